@@ -1,0 +1,3 @@
+# Henhouse Diary
+
+A full-screen diary editor for a backyard hen keeper.

@@ -1,0 +1,53 @@
+// The state of the interface, and what the keeper can do to it. There are no ports here, so the
+// caller says what day it is.
+import time { Date }
+import extra/tui { Editor }
+import ./diary { Diary }
+
+pub data App {
+  diary: Diary,
+  today: Date,
+  // The day whose entry is in the editor.
+  page: Date,
+  editor: Editor,
+}
+
+pub fn App.new(take diary: Diary, today: Date) -> App {
+  editor = Editor.with_text(diary.text_on(today), [])
+  App { diary, today, page: today, editor }
+}
+
+// Pages end at today, unless the diary already has a later entry, as after the clock is set back.
+pub fn App.last_page(self) -> Date {
+  if @diary.entries.last() is some(last) and last.date.is_after(@today) {
+    last.date
+  } else {
+    @today
+  }
+}
+
+pub fn App.open(edit self, date: Date) {
+  @page = date
+  @editor = Editor.with_text(@diary.text_on(date), [])
+}
+
+pub fn App.turn_page(edit self, days: Int) {
+  date = @page.plus_days(days) else return
+  if days < 0 or not date.is_after(@last_page()) { @open(date) }
+}
+
+// Gives a key or a paste to the editor, whose rows are `columns` wide. Returns false if the editor
+// has no use for it.
+pub fn App.type_in(edit self, event: tui.Event, columns: Size) -> Bool {
+  before = @editor.text()
+  match event {
+    :key(:up, :plain) => _ = @editor.move_by_row(false, columns)
+    :key(:down, :plain) => _ = @editor.move_by_row(true, columns)
+    :key(:enter, :plain) => _ = @editor.handle_event(:key(:char('j'), :ctrl))
+    else => if not @editor.handle_event(event) { return false }
+  }
+
+  after = @editor.text()
+  if after != before { @diary.write(@page, after) }
+  true
+}

@@ -1,0 +1,11 @@
+// What the screen shows, and what each key does.
+import extra/term_ui as ui
+import ./app { App }
+import ./page_view
+
+// This runs again after every key or timer, so change the state only inside a handler.
+pub fn show(edit app: App) {
+  page_view.show(edit app)
+  if ui.is_pressed(:char('q'), mods: :ctrl, help: "quit") { ui.quit() }
+  ui.key_help()
+}
