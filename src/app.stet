@@ -2,7 +2,9 @@
 // caller says what day it is.
 import time { Date }
 import extra/tui { Editor }
+import ./calendar
 import ./diary { Diary }
+import ./diary_file { Change, Saved }
 
 pub data App {
   diary: Diary,
@@ -10,6 +12,10 @@ pub data App {
   // The day whose entry is in the editor.
   page: Date,
   editor: Editor,
+  // For each day that has changed since the last save, what the file had.
+  unsaved: Map<Date, Text> = Map(),
+  // Why the last save failed, or what the keeper should know about it.
+  warning: Text = "",
 }
 
 pub fn App.new(take diary: Diary, today: Date) -> App {
@@ -48,6 +54,29 @@ pub fn App.type_in(edit self, event: tui.Event, columns: Size) -> Bool {
   }
 
   after = @editor.text()
-  if after != before { @diary.write(@page, after) }
+  if after != before {
+    _ = @unsaved.get_or_insert(@page, before)
+    @diary.write(@page, after)
+  }
+
   true
+}
+
+pub fn App.changes(self) -> List<Change> {
+  @unsaved.map((date, before) => Change { date, before, after: @diary.text_on(date) })
+}
+
+// Catches up with the file, which may have gained what was written in another window.
+pub fn App.mark_saved(edit self, saved: Saved) {
+  @unsaved.clear()
+  @warning = if saved.clashes.first() is some(date) {
+    "{calendar.long_date(date)} was also changed elsewhere. It has both versions."
+  } else {
+    ""
+  }
+
+  if saved.entries == @diary.entries.map(entry => entry.value) { return }
+  shown = @diary.text_on(@page)
+  @diary = Diary.of(saved.entries)
+  if @diary.text_on(@page) != shown { @open(@page) }
 }

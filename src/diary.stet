@@ -5,7 +5,10 @@ pub data Entry { date: Date, text: Text }
 
 pub type Diary { pub readonly entries: List<Frozen<Entry>> = [] }
 
-pub fn Diary.new() -> Diary { Diary {} }
+// The entries have to be in order of date.
+pub fn Diary.of(entries: [Entry]) -> Diary {
+  Diary { entries: entries.map(entry => Frozen.of(entry)) }
+}
 
 // Returns where this date's entry is, or where it would go.
 fn Diary.position(self, date: Date) -> Size {

@@ -1,14 +1,14 @@
 import ./helpers { january }
 
 test "entries are kept in order of date, one for each day" {
-  var diary = Diary.new()
+  var diary = Diary.of([])
   for (day, text) in [(5, "a"), (2, "b"), (9, "c"), (5, "d")] { diary.write(january(day), text) }
   expect diary.entries.map(entry => entry.date.day) == [2, 5, 9]
   expect diary.text_on(january(5)) == "d" and diary.text_on(january(6)) == ""
 }
 
 test "a blank entry is removed" {
-  var diary = Diary.new()
+  var diary = Diary.of([])
   diary.write(january(5), "rain")
   diary.write(january(5), " \n")
   expect diary.entries.is_empty()

@@ -1,39 +1,98 @@
-// These tests run the real main on a fake terminal. Time is simulated, so waiting takes no time.
-import sockets { FakeSignals }
-import system { FakeDisk, FakeEnv, FakeLog, FakeStdin, FakeStdout }
-import unix { FakeTerminal }
+// These tests run the real main on a simulated machine, where waiting takes no time.
+import extra/tui
+import server/scenarios { HostProcess, becomes_true, read_file, start_command, write_file }
 
-with Env = FakeEnv.new(),
-  Fs, Disk, FileInfo, FileControl = FakeDisk.new(),
-  Log = FakeLog.new(),
-  Signals = FakeSignals.new(),
-  Stdin = FakeStdin { input: [], stays_open: true },
-  Stdout, Console = FakeStdout.new(),
-  Terminal = FakeTerminal.new()
+const quit = "\x11"
+const page_up = "\x1b[5~"
+const leave_full_screen = "\x1b[?1049l"
 
-test "Ctrl-Q quits, and the terminal is put back" {
-  // If the key were lost, the program would rightly keep running.
-  run_as_written()
-  Stdin.after(1s, "rain")
-  Stdin.after(2s, "\x11")
-  expect main() == 0 and Terminal.mode is :normal
-  expect Stdout.out.contains("rain")
+fn screen(window: HostProcess) -> Text {
+  var pane = tui.Pane.new(80, 24, 0)
+  _ = pane.push(window.terminal_output().bytes)
+  pane.frame(0).text()
 }
 
-test "Ctrl-C isn't a success" {
-  run_as_written()
-  Stdin.after(1s, "\x03")
-  expect main() == 130
+// Types the keys, and waits for the screen to show the text.
+fn press(window: HostProcess, keys: Str, expected: Str) {
+  window.type_text(keys)
+  expect becomes_true(3s, () => screen(window).contains(expected))
 }
 
-test "the terminal is put back after SIGTERM" {
-  run_as_written()  // If the signal were lost, the program would rightly keep running.
-  Signals.after(1s, :term)
-  _ = main()
-  expect Terminal.mode is :normal and Signals.exit_signal == :term
+fn open_window() -> HostProcess {
+  window = start_command("diary.txt", has_terminal: true)
+  press(window, "", "today")
+  window
 }
 
-test "it says so if there's no terminal" {
-  Terminal.attached = false
-  expect main() == 1 and Log.lines.any(line => line.contains("can't use the terminal"))
+fn file_has(text: Str) -> Bool { read_file("diary.txt") is some(file) and file.contains(text) }
+
+test "what's written is there the next time, however the program was stopped" with scenarios {
+  scenarios.run(main, autostart: false, () => {
+    first = open_window()
+    first.type_text("rain{quit}")
+    expect first.wait_for_exit(1s) == 0
+
+    second = open_window()
+    second.type_text(", hail\x03")
+    expect second.wait_for_exit(1s) == 130
+
+    third = open_window()
+    press(third, ", sun", "rain, hail, sun")
+    third.signal(:term)
+    _ = third.wait_for_exit(1s)
+    expect file_has("\nrain, hail, sun\n")
+    expect [first, second, third].all(
+      window => window.terminal_output().contains(leave_full_screen)
+    )
+  })
+}
+
+test "writing that's two seconds old survives a power cut" with scenarios {
+  scenarios.run(main, autostart: false, () => {
+    press(open_window(), "rain", "rain")
+    scenarios.wait(2s)
+    scenarios.power_loss()
+    expect file_has("\nrain\n")
+  })
+}
+
+test "two windows that write at once lose nothing" with scenarios {
+  scenarios.run(main, autostart: false, () => {
+    first = open_window()
+    second = open_window()
+    first.type_text("rain{page_up}fog{quit}")
+    second.type_text("hail{page_up}{page_up}snow{quit}")
+    expect first.wait_for_exit(5s) == 0 and second.wait_for_exit(5s) == 0
+    expect ["rain", "fog", "hail", "snow"].all(word => file_has(word))
+  })
+}
+
+test "a save that fails is reported, and tried again" with scenarios {
+  scenarios.run(main, autostart: false, () => {
+    window = open_window()
+    scenarios.set_disk_fault(:full)
+    press(window, "rain", "Not saved")
+    scenarios.set_disk_fault(:ok)
+    expect becomes_true(3s, () => file_has("rain") and not screen(window).contains("Not saved"))
+  })
+}
+
+test "writing that can't be saved is printed at the end" with scenarios {
+  scenarios.run(main, autostart: false, () => {
+    window = open_window()
+    write_file("diary.txt", "shopping list")
+    window.type_text("rain{quit}")
+    expect window.wait_for_exit(1s) == 1 and screen(window).contains("rain")
+    expect read_file("diary.txt") == "shopping list"
+  })
+}
+
+test "it won't start on a file that isn't a diary, or without a terminal" with scenarios {
+  scenarios.run(main, autostart: false, () => {
+    write_file("list.txt", "shopping list")
+    refused = scenarios.run_command("list.txt")
+    expect refused.exit_code == 1 and refused.stderr.contains("line 1 should be a heading")
+    piped = scenarios.run_command("diary.txt")
+    expect piped.exit_code == 1 and piped.stderr.contains("can't use the terminal")
+  })
 }

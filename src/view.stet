@@ -1,5 +1,6 @@
 // What the screen shows, and what each key does.
 import extra/term_ui as ui
+import extra/tui { Style }
 import ./app { App }
 import ./page_view
 
@@ -7,5 +8,9 @@ import ./page_view
 pub fn show(edit app: App) {
   page_view.show(edit app)
   if ui.is_pressed(:char('q'), mods: :ctrl, help: "quit") { ui.quit() }
+  if not app.warning.is_empty() {
+    ui.text(app.warning, style: Style { color: :red, bold: true })
+  }
+
   ui.key_help()
 }

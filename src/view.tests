@@ -11,7 +11,7 @@ const page_down = "\x1b[6~"
 type Desk { app: App, session: ui.Session }
 
 fn Desk.new() -> Desk {
-  Desk { app: App.new(Diary.new(), january(7)), session: ui.Session.new((80, 24)) }
+  Desk { app: App.new(Diary.of([]), january(7)), session: ui.Session.new((80, 24)) }
 }
 
 fn Desk.draw(edit self) -> Frame {

@@ -1,0 +1,110 @@
+// The diary's file. It's plain text, so that it can be read and mended without this program:
+//
+//     # 2027-01-06
+//     two brown eggs and a blue
+//
+// Only the writing is saved. Every figure is worked out from it again.
+import io
+import time { Date }
+import ./diary { Entry }
+
+pub data Malformed { line_number: Int }
+
+pub Malformed is Shown {
+  fn text(self) -> LogLine {
+    "line {@line_number} should be a heading such as # 2027-01-07"
+  }
+}
+
+// A day's new text, and what the file had for that day when the keeper began to change it.
+pub data Change { date: Date, before: Text, after: Text }
+
+// `clashes` has the days that someone else had changed too.
+pub data Saved { entries: List<Entry>, clashes: List<Date> }
+
+pub fn load(path: Path) -> List<Entry> {
+  decode(io.read_text(path) catch io.Error { reason: :missing, .. } { "" })
+}
+
+// Applies the changes to whatever the file holds now, since another window may have saved to it.
+pub fn save(path: Path, changes: [Change]) -> Saved {
+  var saved = Saved { entries: [], clashes: [] }
+  io.update(path, contents => {
+    text = if contents is some(bytes) {
+      bytes.utf8() else fail io.error(path, :not_utf8)
+    } else {
+      ""
+    }
+
+    saved = merge(decode(text), changes)
+    encode(saved.entries).into_bytes()
+  })
+
+  saved
+}
+
+fn merge(entries: [Entry], changes: [Change]) -> Saved {
+  var texts = Map.of(entries, entry => (entry.date, entry.text)), clashes = List<Date>()
+  for change in changes {
+    theirs = texts.get(change.date) else ""
+    if theirs.is_blank() or theirs == change.before or theirs == change.after {
+      texts[change.date] = change.after
+    } else {
+      // The brackets keep the eggs that are in both versions from being counted twice.
+      texts[change.date] = "{change.after}\n[Written elsewhere: {theirs}]"
+      clashes.push(change.date)
+    }
+  }
+
+  Saved { entries: in_order(texts), clashes }
+}
+
+fn in_order(texts: Map<Date, Text>) -> List<Entry> {
+  texts
+    .map((date, text) => Entry { date, text })
+    .filter(entry => not entry.text.is_blank())
+    .sorted_by(entry => entry.date.day_number())
+}
+
+// A backslash in front of a line keeps it from being read as a heading.
+fn needs_escape(line: Str) -> Bool { line.starts_with("#") or line.starts_with("\\") }
+
+pub fn encode(entries: [Entry]) -> Text {
+  var file = ""
+  for entry in entries {
+    file.add("# {entry.date}\n")
+    for line in entry.text.split('\n') {
+      if needs_escape(line) { file.add("\\") }
+      file.add("{line}\n")
+    }
+
+    file.add("\n")
+  }
+
+  file
+}
+
+// Days may be in any order, and a day that has two headings gets the text of both.
+fn decode(file: Str) -> List<Entry> {
+  var texts = Map<Date, Text>(), day: Date? = none, line_number = 0
+  for line in file.trim_prefix("\u{feff}").trim_suffix("\n").split('\n') {
+    line_number += 1
+    if line.strip_prefix("#") is some(heading) {
+      day = Date.parse(heading.trim()) else fail Malformed { line_number }
+    } else if day is some(date) {
+      unescaped = if line.strip_prefix("\\") is some(rest) and needs_escape(rest) {
+        rest
+      } else {
+        line
+      }
+
+      texts.get_or_insert(date, "").add("{unescaped}\n")
+    } else if not line.is_blank() {
+      fail Malformed { line_number }
+    }
+  }
+
+  // This drops the last line's ending, and the blank line between days.
+  in_order(texts)
+    .map(entry => Entry { ..entry, text: entry.text.trim_suffix("\n").trim_suffix("\n") })
+}
