@@ -1,0 +1,108 @@
+// The hens, and which of them could have laid an egg.
+import time { Date }
+import unicode
+
+pub type Shell = white | cream | brown | pink | blue | green
+
+// Why a hen isn't laying.
+pub table Break | label: Str {
+  molting       | "molting"
+  broody        | "broody"
+  resting       | "not laying"
+  too_young     | "too young to lay"
+  rooster       | "a rooster"
+}
+
+// What the diary can say about a hen. She joins the flock the first time that it says any of it.
+pub type News =
+  | is_here
+  | arrives
+  | returns
+  | leaves
+  // None means that her eggs vary, or that the color isn't one of ours.
+  | lays(Shell?)
+  | stops(Break)
+  | is_laying
+
+pub data Hen {
+  name: Text,
+  key: Text,
+  shell: Shell? = none,
+  on_break: Break? = none,
+  // The last day on which the diary said that she laid, or was laying.
+  seen_laying: Date? = none,
+  left_on: Date? = none,
+}
+
+// Hens stay in the list after they leave, so a position always means the same hen.
+pub data Flock { hens: List<Hen> = [] }
+
+// Who laid an egg: one hen, any of several, or none that the diary knows of.
+pub type Credit = hen(Size) | shared | unexplained
+
+// Names are the same if they differ only in case.
+pub fn key_of(name: Str) -> Text { unicode.name_key(name) }
+
+pub fn Flock.find(self, key: Str) -> Size? { @hens.find_where(hen => hen.key == key) }
+
+pub fn Flock.record(edit self, name: Str, news: News, date: Date) {
+  key = key_of(name)
+  at = @find(key) else @hens.size
+  if at == @hens.size { @hens.push(Hen { name, key }) }
+  edit hen = @hens[at]
+  match news {
+    // A newcomer who has the name of a hen that left is another bird.
+    :is_here | :arrives => if hen.left_on is not none { hen = Hen { name, key } }
+    :returns => hen.left_on = none
+    :leaves => if hen.left_on is none { hen.left_on = date }
+    :lays(shell) => hen.shell = shell
+    :stops(reason) => hen.on_break = reason
+    :is_laying => (hen.on_break, hen.seen_laying) = (none, date)
+  }
+}
+
+// The questions below are for the flock as it stands on the evening of `date`.
+
+// A hen may still have laid on the day that she left.
+pub fn Hen.was_here(self, date: Date) -> Bool { @left_on is none or @left_on == date }
+
+// A shell of none is one whose color the diary doesn't give, so it rules nobody out.
+pub fn Hen.matches(self, shell: Shell?) -> Bool {
+  shell is none or @shell is none or @shell == shell
+}
+
+pub fn Hen.could_lay(self, shell: Shell?, date: Date) -> Bool {
+  @was_here(date) and (@on_break is none or @seen_laying == date) and @matches(shell)
+}
+
+// The only three grounds for saying that an egg isn't this hen's.
+spec fn is_ruled_out(hen: Hen, shell: Shell?, date: Date) -> Bool {
+  was_gone = hen.left_on is some(left) and left != date
+  was_on_break = hen.on_break is not none and hen.seen_laying != date
+  is_other_color = hen.shell is some(hers) and shell is some(found) and hers != found
+  was_gone or was_on_break or is_other_color
+}
+
+pub fn Flock.credit(self, shell: Shell?, date: Date) -> Credit {
+  // A hen is credited only if she could have laid the egg, and every other hen is ruled out.
+  claim if result is :hen(at) {
+    at < @hens.size
+      and not is_ruled_out(@hens[at], shell, date)
+      and every other in 0..@hens.size { other == at or is_ruled_out(@hens[other], shell, date) }
+  }
+
+  // An egg that can be credited is.
+  claim (result is :shared) == (@hens.count(hen => not is_ruled_out(hen, shell, date)) >= 2)
+  claim (result is :unexplained) == @hens.all(hen => is_ruled_out(hen, shell, date))
+
+  first = @hens.find_where(hen => hen.could_lay(shell, date)) else return :unexplained
+  if @hens.count(hen => hen.could_lay(shell, date)) == 1 { :hen(first) } else { :shared }
+}
+
+// The harm: of two hens who are both laying the same color, one never gets the other's egg.
+pub proof fn look_alikes_get_no_credit(flock: Flock, a: Size, b: Size, shell: Shell?, date: Date) {
+  require a < flock.hens.size and b < flock.hens.size and a != b
+  require flock.hens[b].left_on is none and flock.hens[b].on_break is none
+  require flock.hens[a].shell == flock.hens[b].shell
+  claim flock.credit(shell, date) != :hen(a)
+}
