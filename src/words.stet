@@ -1,0 +1,105 @@
+// Splits an entry into sentences and words, and keeps track of where each one is.
+import unicode
+
+// A range of bytes in an entry.
+pub data Span { start: Size, end: Size }
+
+// `key` is the word in lower case. A comma, a colon and the like are words too.
+pub data Word { span: Span, key: Text, is_capitalized: Bool = false }
+
+pub data Sentence { span: Span, words: List<Word>, is_question: Bool }
+
+pub fn Span.to(self, other: Span) -> Span {
+  Span { start: min(@start, other.start), end: max(@end, other.end) }
+}
+
+pub fn Span.text_in(self, entry: Str) -> Str { entry[@start..@end] }
+
+// Whatever is in square brackets is an aside, and is left out.
+pub fn sentences(entry: Str) -> List<Sentence> {
+  var found = List<Sentence>(), words = List<Word>(), next: Size = 0, aside_depth = 0
+  for (at, char) in unicode.char_indices(entry) {
+    if at < next { continue }
+    span = Span { start: at, end: at + char.utf8_size() }
+    if char == '[' {
+      aside_depth += 1
+    } else if aside_depth > 0 {
+      if char == ']' { aside_depth -= 1 }
+    } else if is_word_char(char) {
+      next = word_end(entry, at)
+      add_word(edit words, entry, Span { start: at, end: next })
+    } else if char is '.' | '!' | '?' | ';' | '\n' | '…' {
+      if char == '.' and words.last() is some(last) and is_title(last.key) { continue }
+      end_sentence(edit found, edit words, is_question: char == '?')
+    } else if mark(char) is some(key) and not is_hyphen(entry, span) {
+      words.push(Word { span, key })
+    }
+  }
+
+  end_sentence(edit found, edit words, is_question: false)
+  found
+}
+
+fn end_sentence(edit found: List<Sentence>, edit words: List<Word>, is_question: Bool) {
+  if words.is_empty() { return }
+  span = words[0].span.to(words[words.size - 1].span)
+  found.push(Sentence { span, words: replace(edit words, []), is_question })
+}
+
+table mark(char: Char) -> Str? {
+  ',' or ')' or '/'                      => ","
+  ':' or '(' or '=' or '-' or '–' or '—' => ":"
+  '&' or '+'                             => "and"
+  else                                   => none
+}
+
+// The halves of "twenty-four" or "blue-green" are read as two words with nothing between them.
+fn is_hyphen(entry: Str, span: Span) -> Bool {
+  span.text_in(entry) is "-" | "–"
+    and entry[..span.start].bytes.last() is some(before)
+    and not before.is_space()
+    and entry.get(span.end) is some(after)
+    and not after.is_space()
+}
+
+fn is_title(key: Str) -> Bool { key is "mr" | "mrs" | "ms" | "dr" }
+
+// A price or a temperature keeps its sign, so that it isn't taken for a count.
+fn is_word_char(char: Char) -> Bool {
+  unicode.is_letter(char)
+    or char.is_digit()
+    or char is '$' | '£' | '€' | '%' | '°' | '#' | '\u{300}'..='\u{36f}'
+}
+
+// A word runs on through the marks in "isn't", "6:30" and "1.5".
+fn word_end(entry: Str, start: Size) -> Size {
+  var end = start, follows_digit = false
+  while entry.decode_char(end) is some((char, size)) {
+    following = entry.decode_char(end + size)?.0 else ' '
+    joins = match char {
+      '\'' | '’' => unicode.is_letter(following)
+      '.' | ',' | ':' | '/' => follows_digit and following.is_digit()
+      else => is_word_char(char)
+    }
+
+    if not joins { break }
+    end += size
+    follows_digit = char.is_digit()
+  }
+
+  end
+}
+
+// An ending such as the 's of "Mabel's" is a word of its own.
+fn add_word(edit words: List<Word>, entry: Str, span: Span) {
+  text = span.text_in(entry)
+  is_capitalized = text.decode_char(0) is some((first, _)) and unicode.is_upper(first)
+  key = if text.is_ascii() { text.lower_ascii() } else { unicode.lower(text).replace("’", "'") }
+  if key.cut('\'') is (stem, some(ending)) and ending is "s" | "ve" | "ll" | "d" | "re" | "m" {
+    split = span.start + (text.find('\'') else text.find_bytes("’") else panic("it has an ending"))
+    words.push(Word { span: Span { ..span, end: split }, key: stem, is_capitalized })
+    words.push(Word { span: Span { ..span, start: split }, key: "'{ending}" })
+  } else {
+    words.push(Word { span, key, is_capitalized })
+  }
+}
