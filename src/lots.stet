@@ -1,0 +1,168 @@
+// Finds the phrases that could be a number of eggs, such as "two big brown eggs" or "a blue".
+import ./flock { Shell }
+import ./vocabulary { Term, Token, term_at }
+
+// A larger number is taken for a slip of the keyboard, and is pointed out.
+pub const max_count = 1_000_000
+
+pub type Count = Int where 0 <= it <= max_count
+
+pub type Amount =
+  | exact(Count)
+  | too_large
+  | vague
+  // "All" or "the rest".
+  | rest
+  // No number is given, as in "the blue egg" and "the eggs".
+  | singular
+  | plural
+
+pub data Lot {
+  amount: Amount,
+  // A mix, such as "blue-green", lists both.
+  shells: List<Shell> = [],
+  says_eggs: Bool = false,
+  is_cooked: Bool = false,
+  // It says "another" or "more".
+  is_extra: Bool = false,
+}
+
+pub fn Lot.shell(self) -> Shell? {
+  if @shells.size == 1 { @shells[0] } else { none }
+}
+
+// A number by itself could be counting anything.
+pub fn Lot.is_bare_number(self) -> Bool { not @says_eggs and @shells.is_empty() }
+
+// Replaces the tokens of each such phrase with one.
+pub fn gather(tokens: [Token]) -> List<Token> {
+  var gathered = List<Token>(), at: Size = 0
+  while at < tokens.size {
+    if first_lot(tokens[at..]) is some((lot, size)) {
+      gathered.push(Token { term: :lot(lot), span: tokens[at].span.to(tokens[at + size - 1].span) })
+      at += size
+    } else {
+      gathered.push(tokens[at])
+      at += 1
+    }
+  }
+
+  gathered
+}
+
+// Returns the amount that the tokens begin with, and how many tokens it has.
+pub fn first_amount(tokens: [Token]) -> (Amount, Size)? {
+  (number, size): (Int, Size) = match term_at(tokens, 0) {
+    :number(n) => (n, 1)
+    :one | :article => (1, 1)
+    :no => (0, 1)
+    :another => if term_at(tokens, 1) is :number(n) { (n, 2) } else { (1, 1) }
+    :dozen => (1, 0)
+    :half_dozen => (6, 1)
+    :rest => return (:rest, 1)
+    :vague => (0, 0)
+    else => return none
+  }
+
+  var count = i128(number), end = size
+  if term_at(tokens, end) is :and_a_half and term_at(tokens, end + 1) is :dozen {
+    (count, end) = (count * 12 + 6, end + 2)
+  } else if term_at(tokens, end) is :dozen {
+    (count, end) = (count * 12, end + 1)
+    if term_at(tokens, end) is :and_a_half { (count, end) = (count + 6, end + 1) }
+  }
+
+  // "Two or three", "2-3" and "two hundred" mustn't pass for two.
+  exact_end = end
+  while continues_amount(tokens, end) { end += 1 }
+  if end > exact_end { return (:vague, end) }
+  (if count <= max_count { :exact(Int(count)) } else { :too_large }, end)
+}
+
+fn continues_amount(tokens: [Token], at: Size) -> Bool {
+  match term_at(tokens, at) {
+    :number(_) | :vague | :dozen | :and_a_half => true
+    :to => term_at(tokens, at + 1) is :number(_)
+    else => false
+  }
+}
+
+fn first_lot(tokens: [Token]) -> (Lot, Size)? {
+  (amount, amount_size) = first_amount(tokens) else (Amount.plural, 0)
+  var start = amount_size
+  if amount_size > 0 {
+    if term_at(tokens, start) is :of { start += 1 }
+    if term_at(tokens, start) is :filler and (start > amount_size or amount is :rest) { start += 1 }
+  }
+
+  (lot, end) = with_noun(tokens, amount, start) else try without_noun(tokens, amount, start)
+  (described(lot, tokens[..end]), end)
+}
+
+fn is_modifier(term: Term) -> Bool { term is :adjective | :more | :shell(_) }
+
+// Reads a phrase that ends in "egg" or "eggs", whose modifiers begin at `start`.
+fn with_noun(tokens: [Token], amount: Amount, start: Size) -> (Lot, Size)? {
+  var at = start
+
+  // After a number there may be one word that isn't in the vocabulary, as in "two enormous eggs".
+  var unknown_words_left = if start > 0 { 1 } else { 0 }
+  loop {
+    term = term_at(tokens, at)
+    if term is :other | :capitalized and unknown_words_left > 0 {
+      unknown_words_left -= 1
+    } else if not is_modifier(term) and not (term is :cooked and start > 0) {
+      break
+    }
+
+    at += 1
+  }
+
+  is_plural = term_at(tokens, at) is :eggs
+  if not is_plural and term_at(tokens, at) is not :egg { return none }
+
+  // "Two egg cartons" and "a day without eggs" aren't eggs.
+  if not is_plural and term_at(tokens, at + 1) is :other { return none }
+  if is_plural and start == 1 and tokens[0].term is :article { return none }
+
+  unstated: Amount = if is_plural { :plural } else { :singular }
+  (Lot { amount: if start > 0 { amount } else { unstated }, says_eggs: true }, at + 1)
+}
+
+// Reads a phrase that leaves the eggs understood, as "a blue" and the "six" of "gave six away" do.
+fn without_noun(tokens: [Token], amount: Amount, start: Size) -> (Lot, Size)? {
+  var at = start
+  while is_modifier(term_at(tokens, at)) { at += 1 }
+  has_shell = tokens[start..at].any(token => token.term is :shell(_))
+
+  // The "one" of "a blue one" belongs here, and that of "two brown one blue" doesn't.
+  next = term_at(tokens, at + 1)
+  says_one =
+    at > start and term_at(tokens, at) is :one and not is_modifier(next) and next is not :egg
+  if says_one or term_at(tokens, at) is :ones { at += 1 }
+
+  if term_at(tokens, at) is :other | :capitalized | :dish | :of | :egg | :eggs { return none }
+  if start == 0 {
+    return if has_shell and says_one { (Lot { amount: :singular }, at) } else { none }
+  }
+
+  if at == start and term_at(tokens, at - 1) is :of | :filler { return none }
+  is_determiner = start == 1 and tokens[0].term is :article | :no | :vague
+  if is_determiner and not has_shell and not says_one { return none }
+  (Lot { amount }, at)
+}
+
+// Adds what the phrase's other words say.
+fn described(lot: Lot, phrase: [Token]) -> Lot {
+  var shells = List<Shell>()
+  for token in phrase {
+    if token.term is :shell(shell) { shells.push_unique(shell) }
+  }
+
+  Lot {
+    ..lot,
+    shells,
+    is_cooked: phrase.any(token => token.term is :cooked),
+    is_extra: phrase.any(token => token.term is :another | :more),
+  }
+}

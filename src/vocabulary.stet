@@ -1,0 +1,214 @@
+// The words and phrases that the diary knows, and the part that each plays in a sentence.
+import ./flock { Shell }
+import ./lots { Lot }
+import ./words { Span, Word }
+
+pub type Verb =
+  | collect
+  | use
+  | give
+  // What these mean depends on the words around them.
+  | got
+  | had
+  | have
+  | took
+
+pub type Term =
+  | number(Int)
+  | one
+  | article
+  | another
+  | no
+  | dozen
+  | and_a_half
+  | half_dozen
+  | vague
+  | rest
+  | shell(Shell)
+  | egg
+  | eggs
+  | ones
+  | adjective
+  | more
+  | verb(Verb)
+  // This is a verb in "boiled two eggs", and an adjective in "two boiled eggs".
+  | cooked
+  | meal
+  | dish
+  // Eggs that are being counted again, or that aren't the flock's.
+  | stock
+  | total
+  | each
+  // Whatever follows may not have happened.
+  | hedge
+  | negation
+  | today
+  | other_day
+  | away
+  | to
+  | of
+  | using
+  | recipient
+  | preposition
+  // A word that changes nothing.
+  | filler
+  | conjunction
+  | comma
+  | colon
+  | capitalized
+  | other
+  // A whole phrase, such as "two big brown eggs", once its words have been put together.
+  | lot(Lot)
+
+pub data Token { term: Term, span: Span }
+
+const number_words = "zero one two three four five six seven eight nine ten eleven twelve thirteen fourteen fifteen sixteen seventeen eighteen nineteen"
+const tens_words = "twenty thirty forty fifty sixty seventy eighty ninety"
+
+// Phrases are separated by bars. Where several match, the longest wins.
+const phrase_lists: List<(Term, Text)> = [
+  (:one, "one"),
+  (:number(1), "a single"),
+  (:number(2), "a couple|couple|a pair|a brace"),
+  (:article, "a|an"),
+  (:another, "another"),
+  (:no, "no"),
+  (:dozen, "dozen|doz"),
+  (:and_a_half, "and a half"),
+  (:half_dozen, "half a dozen|half dozen|a half dozen|1/2 dozen|1/2 a dozen"),
+  (:vague, "some|a few|few|several|many|lots|loads|plenty|most|half|dozens|hundred|thousand|or"),
+  (:vague, "a lot|a bunch|a handful|a carton|a box|a basket|a tray"),
+  (:rest, "all|both|the rest|them all|the other|the others"),
+  (:shell(:white), "white|whites"),
+  (:shell(:cream), "cream|creams|ivory|tinted|off white"),
+  (:shell(:brown), "brown|browns|tan|chocolate|beige"),
+  (:shell(:pink), "pink|pinks|pinkish"),
+  (:shell(:blue), "blue|blues|bluish"),
+  (:shell(:green), "green|greens|greenish|olive"),
+  (:egg, "egg"),
+  (:eggs, "eggs"),
+  (:ones, "ones|of them|of those|of these|of which"),
+  (:adjective, "big|large|huge|small|little|tiny|medium|fresh|warm|lovely|nice|beautiful|perfect"),
+  (:adjective, "light|dark|pale|deep|speckled|muddy|dirty|new|old|very|whole|colored|coloured"),
+  (:adjective, "first|poor|dear|sweet|young|today 's|yesterday 's|this week 's|last week 's"),
+  (:more, "more|extra"),
+  (
+    :verb(:collect),
+    "collected|gathered|found|picked|picked up|fetched|brought in|there were|there was",
+  ),
+  (:verb(:use), "used|used up|ate|eaten|made|fed|froze|broke|dropped|smashed|tossed|composted"),
+  (:verb(:use), "threw|threw out|thrown out|thrown away|discarded|went into"),
+  (:cooked, "cooked|baked|boiled|hard boiled|soft boiled|fried|scrambled|poached|pickled"),
+  (:cooked, "deviled|devilled|cracked|broken"),
+  (:verb(:give), "gave|given away|given to|sold|donated|gifted|traded|swapped|shared|delivered"),
+  (:verb(:give), "dropped off|went to"),
+  (:verb(:got), "got"),
+  (:verb(:had), "had"),
+  (:verb(:have), "have|has|'ve|'ve got|have got|bought|gave us|gave me|sold us|sold me"),
+  (:verb(:took), "took|brought|sent"),
+  (:meal, "for breakfast|for brunch|for lunch|for dinner|for supper|for tea|for baking"),
+  (:dish, "cake|omelet|omelette|quiche|frittata|pancakes|waffles|muffins|cookies|brownies|custard"),
+  (:stock, "left|left over|remaining|in the basket|in the fridge|in the incubator|on the counter"),
+  (:stock, "from the store|from the shop|from the supermarket|at the store|at the shop"),
+  (:total, "total|in total|in all|a total of|altogether|all told|that makes|that 's"),
+  (:each, "each|apiece"),
+  (:hedge, "will|'ll|would|'d|could|should|might|maybe|perhaps|probably|if|unless|whether|when"),
+  (:hedge, "going to|about to|need|needs|want|wants|hope|hoping|wish|plan|planning|promised"),
+  (:hedge, "expect|expecting|think|wonder|almost|nearly|usually|used to|can"),
+  (:negation, "not|never|nobody|no one|didn't|didnt|don't|doesn't|won't|can't|couldn't"),
+  (:negation, "isn't|isnt|aren't|wasn't|weren't|hasn't|haven't|hadn't"),
+  (:today, "today|tonight|this morning|this afternoon|this evening|last night|overnight|later"),
+  (:today, "morning|afternoon|evening|for the day|for today"),
+  (
+    :other_day,
+    "yesterday|tomorrow|ago|a day|per day|every day|each day|a week|per week|on average",
+  ),
+  (
+    :other_day,
+    "this week|this month|this year|last week|last month|last year|next week|next month",
+  ),
+  (:away, "away"),
+  (:to, "to"),
+  (:of, "of"),
+  (:using, "with|using"),
+  (:recipient, "for"),
+  (:preposition, "in|into|on|at|by|from|under|behind|before|after|during|despite|since|near|over"),
+  (:preposition, "making|baking|like|as|than|same as yesterday|since yesterday|like yesterday"),
+  (:preposition, "than yesterday|for tomorrow"),
+  (:filler, "the|my|our|her|their|those|these|i|we|it|is|are|was|were|been|'s|'re|just|only|also"),
+  (:filler, "even|again|still|now|so far|finally|already|about|exactly|waiting|including|sadly"),
+  (:filler, "monday|tuesday|wednesday|thursday|friday|saturday|sunday"),
+  (:conjunction, "and|plus|but|then|so|because|though|although|while"),
+  (:comma, ","),
+  (:colon, ":"),
+]
+
+// The start of a longer phrase is in here too, with a term of `other` unless it has its own.
+const terms: Map<Text, Term> = index_phrases()
+
+fn index_phrases() -> Map<Text, Term> {
+  var index = Map<Text, Term>()
+  for value, word in number_words.words().list() { index[word] = :number(value) }
+  for tens, word in tens_words.words().list() {
+    index[word] = :number(20 + 10 * tens)
+    for units, unit_word in number_words.words().list()[1..10] {
+      index["{word} {unit_word}"] = :number(21 + 10 * tens + units)
+    }
+  }
+
+  for (term, phrases) in phrase_lists {
+    for phrase in phrases.split('|') {
+      index[phrase] = term
+      for at, byte in phrase.bytes {
+        if byte == ' ' { _ = index.get_or_insert(phrase[..at], :other) }
+      }
+    }
+  }
+
+  index
+}
+
+// Returns the longest phrase that the words begin with, and how many words it has.
+fn first_phrase(words: [Word]) -> (Term, Size) {
+  var best: (Term, Size) = (unlisted(words[0]), 1), phrase = ""
+  for index, word in words {
+    if index > 0 { phrase.add(" ") }
+    phrase.add(word.key)
+    term = terms.get(phrase) else break
+    if term is not :other { best = (term, index + 1) }
+  }
+
+  best
+}
+
+fn unlisted(word: Word) -> Term {
+  if word.key.bytes.all(byte => byte.is_digit() or byte is ',' | '.' | '/') {
+    is_whole = word.key.split(',').list()[1..].all(group => group.size == 3)
+    return if is_whole and word.key.replace(",", "").to_int() is some(n) {
+      :number(n)
+    } else {
+      :vague
+    }
+  }
+
+  if word.is_capitalized { :capitalized } else { :other }
+}
+
+pub fn tokens(words: [Word]) -> List<Token> {
+  var found = List<Token>(), at: Size = 0
+  while at < words.size {
+    (term, size) = first_phrase(words[at..])
+    found.push(Token { term, span: words[at].span.to(words[at + size - 1].span) })
+    at += size
+  }
+
+  found
+}
+
+// Returns the term at this position, and a comma beyond either end, since the clause ends there.
+pub fn term_at(tokens: [Token], at: Int) -> Term { tokens.get(at)?.term else :comma }
+
+test "no phrase is listed twice" {
+  phrases = phrase_lists.flat_map(((_, list)) => list.split('|').map(phrase => Text(phrase)))
+  expect phrases.filter(phrase => phrases.count(each => each == phrase) > 1) == []
+}
