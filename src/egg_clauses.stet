@@ -1,0 +1,192 @@
+// Works out what happened to the eggs in a clause. Where that isn't plain, it counts nothing and
+// says why, since a wrong count is harder to notice than a missing one.
+import ./lots { Count, Lot }
+import ./mention { Doubt, Fact }
+import ./reading { Clause, Reading }
+import ./vocabulary { Term, Token, Verb, term_at }
+import ./words { Span }
+
+type Fate = collected | used | given | unclear(Doubt)
+
+// The last lot in the sentence, which a clause such as "and a blue" may continue.
+data Previous { fate: Fate, lot: Lot, ended_clause: Bool }
+
+pub data EggContext {
+  previous: Previous? = none,
+  // The sentence has counted something else, as "saw three rats, got one" does.
+  counts_other_things: Bool = false,
+}
+
+pub fn read(edit reading: Reading, edit context: EggContext, clause: Clause) {
+  if clause.opener is :sentence_start { context = EggContext {} }
+  var previous = context.previous.take()
+  for at, token in clause.tokens {
+    if token.term is :number(_) | :one { context.counts_other_things = true }
+    :lot(lot) = token.term else continue
+    verb = verb_for(clause.tokens, at)
+    apparent = if verb is some(verb_at) {
+      fate_by_verb(clause, at, lot, verb_at)
+    } else {
+      fate_without_verb(clause, at, lot, previous)
+    }
+
+    var fate = apparent else continue
+    if doubt_about(clause, at, lot, context) is some(doubt) { fate = :unclear(doubt) }
+    if lot.says_eggs { context.counts_other_things = false }
+    previous = Previous { fate, lot, ended_clause: at == clause.tokens.size - 1 }
+    context.previous = previous
+
+    // "Collected the eggs" leaves the count to the rest of the sentence, if there's any.
+    if lot.amount is :plural and fate is :collected and not clause.is_last { continue }
+    reading.add(fact_for(fate, lot), phrase_around(clause.tokens, at, verb), clause)
+  }
+}
+
+// The phrase takes in the verb and an "away", but never another lot.
+fn phrase_around(tokens: [Token], at: Size, verb: Size?) -> Span {
+  var phrase = tokens[at].span
+  if term_at(tokens, at + 1) is :away { phrase = phrase.to(tokens[at + 1].span) }
+  verb_at = verb else return phrase
+  between = tokens[min(at, verb_at) + 1..max(at, verb_at)]
+  if between.any(token => token.term is :lot(_)) { phrase } else { phrase.to(tokens[verb_at].span) }
+}
+
+fn fact_for(fate: Fate, lot: Lot) -> Fact {
+  count: Count = match lot.amount {
+    :exact(n) => n
+    :singular => 1
+    :too_large => return :doubt(:too_large)
+    :vague | :rest | :plural =>
+      return :doubt(if fate is :unclear(doubt) { doubt } else { :how_many })
+  }
+
+  match fate {
+    :collected => :collected(count, lot.shell())
+    :used => :used(count)
+    :given => :given(count)
+    :unclear(doubt) => :doubt(doubt)
+  }
+}
+
+fn as_verb(term: Term) -> Verb? {
+  match term {
+    :verb(verb) => verb
+    :cooked => :use
+    else => none
+  }
+}
+
+// These words may stand between a verb and its eggs.
+fn is_light(term: Term) -> Bool {
+  term is :filler | :adjective | :today | :other_day | :away | :total | :negation | :hedge | :lot(_)
+}
+
+// Returns the position of a verb that follows its eggs, as in "two eggs were used".
+fn verb_after(tokens: [Token], at: Size) -> Size? {
+  var next = at + 1
+  while term_at(tokens, next) is :filler | :today | :negation | :hedge { next += 1 }
+  if term_at(tokens, next) is :verb(:have | :had | :got) { return verb_after(tokens, next) }
+  _ = try as_verb(term_at(tokens, next))
+  if tokens[next..].any(token => token.term is :lot(_)) { none } else { next }
+}
+
+fn verb_for(tokens: [Token], at: Size) -> Size? {
+  tokens[..at].find_last_where(token => as_verb(token.term) is not none) else verb_after(tokens, at)
+}
+
+// None means that the phrase isn't worth pointing out, as it probably isn't about a count of eggs.
+fn unclear(lot: Lot, doubt: Doubt) -> Fate? {
+  if lot.says_eggs and lot.amount is :exact(_) | :too_large { :unclear(doubt) } else { none }
+}
+
+fn fate_by_verb(clause: Clause, at: Size, lot: Lot, verb_at: Size) -> Fate? {
+  tokens = clause.tokens
+  verb = as_verb(tokens[verb_at].term) else panic("verb_for found it")
+  between = if verb_at < at { tokens[verb_at + 1..at] } else { tokens[..at] }
+  gap = between.filter(token => not is_light(token.term))
+  is_connected = gap.is_empty()
+    or verb_at < at and match verb {
+      // "Made a cake with three eggs"
+      :use => gap.last()?.term is some(:using)
+      // "Gave the neighbors six"
+      :give => gap.size <= 2 and gap.all(token => token.term is :other | :capitalized)
+      else => false
+    }
+
+  if not is_connected { return unclear(lot, :what_happened) }
+
+  // "Found two cracked eggs" may never have reached the basket.
+  is_spoiled = lot.is_cooked or verb_at < at and verb_after(tokens, at) is not none
+  is_eaten = lot.is_cooked or tokens.any(token => token.term is :meal | :dish)
+  is_stock = tokens[at..].any(token => token.term is :stock)
+  is_keepers_doing = tokens[..verb_at].all(token => is_light(token.term) or token.term is :verb(_))
+  match verb {
+    :use => :used
+    :give => :given
+    :took if tokens[at..].any(token => token.term is :to) => :given
+    :had if is_eaten => :used
+    :have => unclear(lot, :stock)
+    :collect | :got | :had if is_stock => unclear(lot, :stock)
+    :collect if not is_spoiled => :collected
+    :got | :had if not is_spoiled and is_keepers_doing => :collected
+    :collect | :got | :had | :took => unclear(lot, :what_happened)
+  }
+}
+
+// Eggs with no verb were collected, unless they continue a list or have somewhere to go.
+fn fate_without_verb(clause: Clause, at: Size, lot: Lot, previous: Previous?) -> Fate? {
+  tokens = clause.tokens
+  if not tokens[..at].all(token => is_light(token.term)) { return unclear(lot, :what_happened) }
+  if lot.amount is :singular and at > 0 { return none }
+  rest = tokens[at + 1..]
+  next = rest.first_where(token => not is_light(token.term))?.term
+
+  if rest.any(token => token.term is :stock) { return unclear(lot, :stock) }
+  if next is not none and next is not some(:to | :recipient | :meal | :preposition) {
+    return unclear(lot, :what_happened)
+  }
+
+  is_eaten = lot.is_cooked or rest.any(token => token.term is :meal | :dish)
+  if previous is some(earlier)
+      and continues(earlier, clause, lot, is_eaten or next is some(:to | :recipient)) {
+    return earlier.fate
+  }
+
+  // "Eggs: 4" begins with a heading.
+  if lot.amount is :plural {
+    return if clause.is_last { none } else { :collected }
+  }
+
+  if lot.is_bare_number() { return none }
+  if is_eaten { return :used }
+  match next {
+    some(:to) => :given
+    some(:recipient) => unclear(lot, :what_happened)
+    else => :collected
+  }
+}
+
+// Says whether eggs with no verb share the fate of the ones before them. They do in "used two
+// brown, one blue" and "gave two to Sue, four to Bob", but not in "gave six away, two brown eggs".
+fn continues(earlier: Previous, clause: Clause, lot: Lot, has_destination: Bool) -> Bool {
+  if has_destination {
+    return earlier.fate is :used | :given and lot.is_bare_number()
+  }
+
+  if earlier.lot.amount is :plural and earlier.fate is :collected { return true }
+  if clause.tokens.any(token => token.term is :today) {
+    return lot.is_bare_number() and earlier.fate is :collected
+  }
+
+  if lot.is_bare_number() { return lot.is_extra }
+  earlier.ended_clause and (clause.opener is :conjunction or not earlier.lot.shells.is_empty())
+}
+
+// Returns what stands in the way of counting eggs whose fate is otherwise known.
+fn doubt_about(clause: Clause, at: Size, lot: Lot, context: EggContext) -> Doubt? {
+  lead_in = clause.tokens[..max(at, verb_for(clause.tokens, at) else 0)]
+  if lead_in.any(token => token.term is :hedge | :negation) { return :uncertain }
+  if clause.doubt is not none { return clause.doubt }
+  if lot.is_bare_number() and context.counts_other_things { return :maybe_not_eggs }
+  if clause.tokens.any(token => token.term is :each) { :how_many } else { none }
+}

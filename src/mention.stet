@@ -1,0 +1,20 @@
+// What was made of a phrase in an entry.
+import ./flock { Shell }
+import ./lots { Count }
+import ./words { Span }
+
+// Why a phrase that looks as if it matters wasn't counted.
+pub table Doubt  | advice: Str {
+  how_many       | "how many?"
+  too_large      | "that's over a million"
+  what_happened  | "collected, used or given away?"
+  maybe_not_eggs | "if these are eggs, say so"
+  uncertain      | "it may not have happened"
+  other_day      | "write it on its own day's page"
+  stock          | "the basket only counts your hens' eggs, once"
+}
+
+pub type Fact = collected(Count, Shell?) | used(Count) | given(Count) | doubt(Doubt)
+
+// Both spans are ranges of the entry's text.
+pub data Mention { fact: Fact, phrase: Span, sentence: Span }
