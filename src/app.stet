@@ -25,7 +25,7 @@ pub fn App.new(take diary: Diary, today: Date) -> App {
 
 // Pages end at today, unless the diary already has a later entry, as after the clock is set back.
 pub fn App.last_page(self) -> Date {
-  if @diary.entries.last() is some(last) and last.date.is_after(@today) {
+  if @diary.days.last()?.entry is some(last) and last.date.is_after(@today) {
     last.date
   } else {
     @today
@@ -75,7 +75,7 @@ pub fn App.mark_saved(edit self, saved: Saved) {
     ""
   }
 
-  if saved.entries == @diary.entries.map(entry => entry.value) { return }
+  if saved.entries == @diary.entries() { return }
   shown = @diary.text_on(@page)
   @diary = Diary.of(saved.entries)
   if @diary.text_on(@page) != shown { @open(@page) }

@@ -1,27 +1,106 @@
-// The diary: an entry for each day that has any writing, in order of date.
+// The diary: an entry for each day that has any writing, and the figures that follow from them.
 import time { Date }
+import ./mention { Fact, Mention }
+import ./reading
 
 pub data Entry { date: Date, text: Text }
 
-pub type Diary { pub readonly entries: List<Frozen<Entry>> = [] }
+// An entry, what was understood from it, and how things stood that evening.
+pub data Day { entry: Entry, mentions: List<Mention>, basket: Int }
+
+pub type Diary { pub readonly days: List<Frozen<Day>> = [] }
+  // There's one entry for each date, in order.
+  claim every a in 0..@days.size {
+    every b in 0..a { is_earlier(@days[b].entry, @days[a].entry) }
+  }
+
+  // Nothing that was understood is out of date.
+  claim every day in @days { day.mentions == reading.read(day.entry.text).mentions }
+
+  // The basket is all that was collected, minus all that was used or given away.
+  claim every at in 0..@days.size {
+    @days[at].basket
+      == @days[..at + 1].sum(day => eggs_in(day.mentions))
+        - @days[..at + 1].sum(day => eggs_out(day.mentions))
+  }
+
+spec fn is_earlier(a: Entry, b: Entry) -> Bool { a.date.day_number() < b.date.day_number() }
+
+spec fn eggs_in(mentions: [Mention]) -> Int {
+  mentions.sum(mention => if mention.fact is :collected(count, _) { count } else { 0 })
+}
+
+spec fn eggs_out(mentions: [Mention]) -> Int {
+  mentions.sum(mention => if mention.fact is :used(count) | :given(count) { count } else { 0 })
+}
+
+fn basket_change(fact: Fact) -> Int {
+  match fact {
+    :collected(count, _) => count
+    :used(count) | :given(count) => -count
+    :doubt(_) => 0
+  }
+}
+
+fn read_day(entry: Entry, previous: Frozen<Day>?) -> Day {
+  claim result.entry == entry and result.mentions == reading.read(entry.text).mentions
+  claim result.basket
+    == (previous?.basket else 0) + eggs_in(result.mentions) - eggs_out(result.mentions)
+
+  mentions = reading.read(entry.text).mentions
+  var basket = previous?.basket else 0
+  for at, mention in mentions {
+    invariant basket
+      == (previous?.basket else 0) + eggs_in(mentions[..at]) - eggs_out(mentions[..at])
+
+    basket += basket_change(mention.fact)
+  }
+
+  Day { entry, mentions, basket }
+}
 
 // The entries have to be in order of date.
 pub fn Diary.of(entries: [Entry]) -> Diary {
-  Diary { entries: entries.map(entry => Frozen.of(entry)) }
+  claim result.entries() == entries
+
+  var diary = Diary {}
+  for at, entry in entries {
+    invariant diary.entries() == entries[..at]
+
+    diary.append(entry)
+  }
+
+  diary
 }
 
-// Returns where this date's entry is, or where it would go.
+pub fn Diary.entries(self) -> List<Entry> { @days.map(day => day.entry) }
+
+fn Diary.append(edit self, entry: Entry) {
+  require if @days.last() is some(last) { last.entry.date.day_number() < entry.date.day_number() }
+  claim @entries() == old @entries() + [entry]
+
+  @days.push(Frozen.of(read_day(entry, @days.last())))
+}
+
+// Returns how many entries are from before this date.
 fn Diary.position(self, date: Date) -> Size {
-  @entries.partition_point(entry => entry.date.is_before(date))
+  @days.partition_point(day => day.entry.date.day_number() < date.day_number())
 }
 
-pub fn Diary.text_on(self, date: Date) -> Text {
-  if @entries.get(@position(date)) is some(entry) and entry.date == date { entry.text } else { "" }
-}
-
-// Replaces a day's entry. A blank text removes it.
-pub fn Diary.write(edit self, date: Date, text: Str) {
+// Returns this date's figures, which carry over from the last entry if it has none of its own.
+pub fn Diary.day(self, date: Date) -> Frozen<Day> {
   at = @position(date)
-  if @entries.get(at)?.date == date { _ = @entries.remove(at) }
-  if not text.is_blank() { @entries.insert(at, Frozen.of(Entry { date, text })) }
+  if @days.get(at) is some(day) and day.entry.date == date { return day }
+  Frozen.of(read_day(Entry { date, text: "" }, @days.get(at - 1)))
+}
+
+pub fn Diary.text_on(self, date: Date) -> Text { @day(date).entry.text }
+
+// Replaces a day's entry, and reads the later ones again. A blank text removes the entry.
+pub fn Diary.write(edit self, date: Date, text: Str) {
+  replaced = @days.split_off(@position(date))
+  if not text.is_blank() { @append(Entry { date, text }) }
+  for day in replaced {
+    if day.entry.date != date { @append(day.entry) }
+  }
 }
