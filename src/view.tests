@@ -45,3 +45,31 @@ test "Up moves through the rows of a long line, and stops at the top" {
   text = desk.app.diary.text_on(january(7))
   expect text.size == 91 and text.find('!') is some(at) and at < 45
 }
+
+fn Desk.underlined(edit self) -> List<Text> {
+  @draw().runs().flat_map(row => row.filter(run => run.style.underline).map(run => run.text))
+}
+
+test "what was counted is underlined as it's typed, and what wasn't is explained" {
+  var desk = Desk.new()
+  screen = desk.press("Sunny, 8 eggs\rgave six away\rused a few eggs")
+  expect desk.underlined() == ["8 eggs", "gave six away"]
+  expect screen.contains("gave six away → 6 eggs given away")
+  expect screen.contains("used a few eggs → not counted: how many?")
+  expect screen.contains("│ 2 eggs")
+}
+
+test "the basket follows a correction to an earlier page, even below zero" {
+  var desk = Desk.new()
+  expect desk.press("used 3 eggs").contains("More out than came in")
+  screen = desk.press("{page_up}ten eggs")
+  expect screen.contains("│ 10 eggs") and screen.contains("7 eggs at the last entry")
+  expect desk.press(page_down).contains("│ 7 eggs")
+}
+
+test "a long list of what was understood follows the cursor" {
+  var desk = Desk.new()
+  for count in 1..=30 { _ = desk.press("{count} eggs. ") }
+  expect desk.press("").contains("→ 30 eggs") and not desk.press("").contains("→ 1 egg ")
+  expect desk.press("\x01").contains("→ 1 egg ")
+}

@@ -1,0 +1,31 @@
+// How the screen puts what was understood into words and colors.
+import extra/tui { Style }
+import ./flock { Shell }
+import ./mention { Fact }
+
+pub const muted = Style { dim: true }
+pub const caution = Style { color: :yellow }
+pub const alarm = Style { color: :red, bold: true }
+
+pub fn eggs(count: Int, shell: Shell? = none) -> Text {
+  color = if shell is some(known) { "{known.name} " } else { "" }
+  "{count.with_commas()} {color}{if count.abs() == 1 { "egg" } else { "eggs" }}"
+}
+
+pub fn meaning(fact: Fact) -> Text {
+  match fact {
+    :collected(count, shell) => "{eggs(count, shell)} collected"
+    :used(count) => "{eggs(count)} used"
+    :given(count) => "{eggs(count)} given away"
+    :doubt(doubt) => "not counted: {doubt.advice}"
+  }
+}
+
+// Only what was counted is underlined.
+pub fn phrase_style(fact: Fact) -> Style {
+  match fact {
+    :collected(..) => Style { color: :green, underline: true }
+    :used(_) | :given(_) => Style { color: :magenta, underline: true }
+    :doubt(_) => Style { ..caution, italic: true }
+  }
+}
