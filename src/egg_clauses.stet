@@ -78,7 +78,16 @@ fn as_verb(term: Term) -> Verb? {
 
 // These words may stand between a verb and its eggs.
 fn is_light(term: Term) -> Bool {
-  term is :filler | :adjective | :today | :other_day | :away | :total | :negation | :hedge | :lot(_)
+  term is :filler
+    | :adjective
+    | :today
+    | :recently
+    | :other_day
+    | :away
+    | :total
+    | :negation
+    | :hedge
+    | :lot(_)
 }
 
 // Returns the position of a verb that follows its eggs, as in "two eggs were used".
@@ -109,7 +118,7 @@ fn fate_by_verb(clause: Clause, at: Size, lot: Lot, verb_at: Size) -> Fate? {
       // "Made a cake with three eggs"
       :use => gap.last()?.term is some(:using)
       // "Gave the neighbors six"
-      :give => gap.size <= 2 and gap.all(token => token.term is :other | :capitalized)
+      :give => gap.size <= 2 and gap.all(token => token.term is :other | :capitalized | :birds(_))
       else => false
     }
 
@@ -122,6 +131,7 @@ fn fate_by_verb(clause: Clause, at: Size, lot: Lot, verb_at: Size) -> Fate? {
   is_keepers_doing = tokens[..verb_at].all(token => is_light(token.term) or token.term is :verb(_))
   match verb {
     :use => :used
+    :lays => none
     :give => :given
     :took if tokens[at..].any(token => token.term is :to) => :given
     :had if is_eaten => :used

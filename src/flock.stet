@@ -41,7 +41,9 @@ pub data Flock { hens: List<Hen> = [] }
 pub type Credit = hen(Size) | shared | unexplained
 
 // Names are the same if they differ only in case.
-pub fn key_of(name: Str) -> Text { unicode.name_key(name) }
+pub fn key_of(name: Str) -> Text {
+  if name.is_ascii() { name.lower_ascii() } else { unicode.name_key(name) }
+}
 
 pub fn Flock.find(self, key: Str) -> Size? { @hens.find_where(hen => hen.key == key) }
 

@@ -39,7 +39,7 @@ pub fn gather(tokens: [Token]) -> List<Token> {
   var gathered = List<Token>(), at: Size = 0
   while at < tokens.size {
     if first_lot(tokens[at..]) is some((lot, size)) {
-      gathered.push(Token { term: :lot(lot), span: tokens[at].span.to(tokens[at + size - 1].span) })
+      gathered.push(vocabulary.joined(tokens[at..at + size], :lot(lot)))
       at += size
     } else {
       gathered.push(tokens[at])
@@ -109,7 +109,7 @@ fn with_noun(tokens: [Token], amount: Amount, start: Size) -> (Lot, Size)? {
   var unknown_words_left = if start > 0 { 1 } else { 0 }
   loop {
     term = term_at(tokens, at)
-    if term is :other | :capitalized and unknown_words_left > 0 {
+    if term is :other | :capitalized | :birds(_) and unknown_words_left > 0 {
       unknown_words_left -= 1
     } else if not is_modifier(term) and not (term is :cooked and start > 0) {
       break
@@ -141,7 +141,17 @@ fn without_noun(tokens: [Token], amount: Amount, start: Size) -> (Lot, Size)? {
     at > start and term_at(tokens, at) is :one and not is_modifier(next) and next is not :egg
   if says_one or term_at(tokens, at) is :ones { at += 1 }
 
-  if term_at(tokens, at) is :other | :capitalized | :dish | :of | :egg | :eggs { return none }
+  if term_at(tokens, at) is :other
+      | :capitalized
+      | :dish
+      | :of
+      | :egg
+      | :eggs
+      | :birds(_)
+      | :layer {
+    return none
+  }
+
   if start == 0 {
     return if has_shell and says_one { (Lot { amount: :singular }, at) } else { none }
   }

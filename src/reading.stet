@@ -58,14 +58,14 @@ fn clauses(sentence: Sentence, tokens: [Token]) -> List<Clause> {
   if not clause.tokens.is_empty() { found.push(clause) }
 
   // "Yesterday" at the start of a sentence covers all of it, up to a "today".
-  var is_about_other_day = vocabulary.term_at(tokens, 0) is :other_day
+  var is_about_other_day = vocabulary.term_at(tokens, 0) is :recently | :other_day
   last = found.size - 1
   for index, edit each in found {
     if each.tokens.any(token => token.term is :today) { is_about_other_day = false }
     each.is_last = index == last
     if sentence.is_question {
       each.doubt = :uncertain
-    } else if is_about_other_day or each.tokens.any(token => token.term is :other_day) {
+    } else if is_about_other_day or each.tokens.any(token => token.term is :recently | :other_day) {
       each.doubt = :other_day
     }
   }

@@ -1,6 +1,7 @@
 // The words and phrases that the diary knows, and the part that each plays in a sentence.
-import ./flock { Shell }
+import ./flock { Break, Shell }
 import ./lots { Lot }
+import ./names { Name }
 import ./words { Span, Word }
 
 pub type Verb =
@@ -12,6 +13,7 @@ pub type Verb =
   | had
   | have
   | took
+  | lays
 
 pub type Term =
   | number(Int)
@@ -43,7 +45,12 @@ pub type Term =
   | hedge
   | negation
   | today
+  | recently
   | other_day
+  // A word for chickens, and why that kind doesn't lay.
+  | birds(Break?)
+  | layer
+  | naming
   | away
   | to
   | of
@@ -57,10 +64,16 @@ pub type Term =
   | colon
   | capitalized
   | other
-  // A whole phrase, such as "two big brown eggs", once its words have been put together.
+  // Whole phrases, such as "two brown eggs" and "Mabel and Dot", once they've been put together.
   | lot(Lot)
+  | names(List<Name>)
 
-pub data Token { term: Term, span: Span }
+// `first` is the first of its words.
+pub data Token { term: Term, span: Span, first: Word }
+
+pub fn joined(parts: [Token], take term: Term) -> Token {
+  Token { term, span: parts[0].span.to(parts[parts.size - 1].span), first: parts[0].first }
+}
 
 const number_words = "zero one two three four five six seven eight nine ten eleven twelve thirteen fourteen fifteen sixteen seventeen eighteen nineteen"
 const tens_words = "twenty thirty forty fifty sixty seventy eighty ninety"
@@ -90,7 +103,7 @@ const phrase_lists: List<(Term, Text)> = [
   (:ones, "ones|of them|of those|of these|of which"),
   (:adjective, "big|large|huge|small|little|tiny|medium|fresh|warm|lovely|nice|beautiful|perfect"),
   (:adjective, "light|dark|pale|deep|speckled|muddy|dirty|new|old|very|whole|colored|coloured"),
-  (:adjective, "first|poor|dear|sweet|young|today 's|yesterday 's|this week 's|last week 's"),
+  (:adjective, "first|sweet|young|today 's|yesterday 's|this week 's|last week 's"),
   (:more, "more|extra"),
   (
     :verb(:collect),
@@ -123,10 +136,17 @@ const phrase_lists: List<(Term, Text)> = [
     :other_day,
     "yesterday|tomorrow|ago|a day|per day|every day|each day|a week|per week|on average",
   ),
-  (
-    :other_day,
-    "this week|this month|this year|last week|last month|last year|next week|next month",
-  ),
+  (:other_day, "this month|this year|last week|last month|last year|next week|next month"),
+  (:verb(:lays), "lays|lay"),
+  (:birds(none), "hen|hens|pullet|pullets|chicken|chickens|bird|birds|girl|girls|ladies|flock"),
+  (:birds(none), "bantam|bantams|orpington|orpingtons|buff orpington|buff orpingtons|marans"),
+  (:birds(none), "leghorn|leghorns|wyandotte|wyandottes|australorp|australorps|silkie|silkies"),
+  (:birds(none), "ameraucana|ameraucanas|easter egger|easter eggers|olive egger|olive eggers"),
+  (:birds(none), "barred rock|barred rocks|rhode island red|rhode island reds|sussex|brahma"),
+  (:birds(:too_young), "chick|chicks"),
+  (:birds(:rooster), "rooster|roosters|cockerel|cockerels|roo"),
+  (:layer, "layer|layers|egg layer|egg layers"),
+  (:naming, "named|called|named her|named him|named them|names are|name is"),
   (:away, "away"),
   (:to, "to"),
   (:of, "of"),
@@ -137,10 +157,11 @@ const phrase_lists: List<(Term, Text)> = [
   (:preposition, "than yesterday|for tomorrow"),
   (:filler, "the|my|our|her|their|those|these|i|we|it|is|are|was|were|been|'s|'re|just|only|also"),
   (:filler, "even|again|still|now|so far|finally|already|about|exactly|waiting|including|sadly"),
+  (:filler, "poor|dear|saw|noticed|that|looks like|turns out|unfortunately|thankfully|too"),
   (:filler, "monday|tuesday|wednesday|thursday|friday|saturday|sunday"),
   (:conjunction, "and|plus|but|then|so|because|though|although|while"),
-  (:comma, ","),
-  (:colon, ":"),
+  (:comma, ",|)"),
+  (:colon, ":|("),
 ]
 
 // The start of a longer phrase is in here too, with a term of `other` unless it has its own.
@@ -198,7 +219,7 @@ pub fn tokens(words: [Word]) -> List<Token> {
   var found = List<Token>(), at: Size = 0
   while at < words.size {
     (term, size) = first_phrase(words[at..])
-    found.push(Token { term, span: words[at].span.to(words[at + size - 1].span) })
+    found.push(Token { term, span: words[at].span.to(words[at + size - 1].span), first: words[at] })
     at += size
   }
 

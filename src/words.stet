@@ -47,10 +47,12 @@ fn end_sentence(edit found: List<Sentence>, edit words: List<Word>, is_question:
 }
 
 table mark(char: Char) -> Str? {
-  ',' or ')' or '/'                      => ","
-  ':' or '(' or '=' or '-' or '–' or '—' => ":"
-  '&' or '+'                             => "and"
-  else                                   => none
+  ',' or '/'                      => ","
+  ':' or '=' or '-' or '–' or '—' => ":"
+  '&' or '+'                      => "and"
+  '('                             => "("
+  ')'                             => ")"
+  else                            => none
 }
 
 // The halves of "twenty-four" or "blue-green" are read as two words with nothing between them.

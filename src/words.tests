@@ -7,7 +7,7 @@ expect keys("Two eggs, at last! Rain\nMrs. Cluck sulked")
 
 expect keys("Zoë’s molting; she isn’t laying") == ["zoë 's molting", "she isn't laying"]
 expect keys("twenty-four eggs - $3.50 at 6:30.") == ["twenty four eggs : $3.50 at 6:30"]
-expect keys("Dot (blue) & 'Pip'") == ["dot : blue , and pip"]
+expect keys("Dot (blue) & 'Pip'") == ["dot ( blue ) and pip"]
 expect keys("rain [3 eggs. [or 4] maybe] and sun [unclosed") == ["rain and sun"]
 expect keys(" ...\n") == []
 expect sentences("Two eggs? Yes").map(sentence => sentence.is_question) == [true, false]

@@ -1,0 +1,158 @@
+// Finds the names in a sentence, and lists of them such as "Mabel (brown), Hazel and Dot". Whether
+// a new name is a hen's depends on what's said about it.
+import ./flock { Flock, Shell }
+import ./vocabulary { Term, Token, term_at }
+import ./words { Span }
+
+// `shells` has the colors in brackets after it.
+pub data Name { text: Text, is_known: Bool, shells: List<Shell> = [] }
+
+// The most words that a known name is matched by. One in capitals may have any number.
+const max_lower_case_words = 3
+
+// Replaces the tokens of each name or list with one.
+pub fn gather(tokens: [Token], entry: Str, known: Flock) -> List<Token> {
+  var singles = List<Token>(), at: Size = 0
+  while at < tokens.size {
+    if name_at(tokens, at, entry, known) is some((name, name_end)) {
+      (shells, end) = tag_at(tokens, name_end)
+      singles.push(vocabulary.joined(tokens[at..end], :names([Name { ..name, shells }])))
+      at = end
+    } else {
+      singles.push(tokens[at])
+      at += 1
+    }
+  }
+
+  gather_lists(singles)
+}
+
+// Hens are often named for colors and food, as Olive and Waffles are, or by a pun like Hen Solo.
+fn may_be_name(token: Token) -> Bool {
+  token.term is :other | :capitalized | :shell(_) | :dish | :adjective or token.first.key == "hen"
+}
+
+fn is_proper(token: Token) -> Bool { token.first.is_capitalized and may_be_name(token) }
+
+// Returns the name that starts at this position, and where it ends.
+fn name_at(tokens: [Token], at: Size, entry: Str, known: Flock) -> (Name, Size)? {
+  if not may_be_name(tokens[at]) { return none }
+  var capitals_end = at
+  while tokens.get(capitals_end) is some(token) and is_proper(token) { capitals_end += 1 }
+
+  for end in reverse max(capitals_end, at + 1)..=max(
+    capitals_end,
+    min(at + max_lower_case_words, tokens.size),
+  ) {
+    is_plain_word = end == at + 1 and capitals_end == at and tokens[at].term is not :other
+    if not is_plain_word and known_name(tokens[at..end], entry, known) is some(name) {
+      return (name, end)
+    }
+  }
+
+  if capitals_end == at { return none }
+
+  // The first word of "Wormed Mabel" is in capitals only because it begins the sentence.
+  if at == 0
+      and capitals_end > 1
+      and known_name(tokens[1..capitals_end], entry, known) is not none {
+    return none
+  }
+
+  // So is that of "Cold morning" or "Lovely day".
+  is_ordinary = at == 0 and capitals_end == 1 and term_at(tokens, 1) is :other | :lot(_)
+  if is_ordinary { return none }
+  (Name { text: span_of(tokens[at..capitals_end]).text_in(entry), is_known: false }, capitals_end)
+}
+
+fn span_of(tokens: [Token]) -> Span { tokens[0].span.to(tokens[tokens.size - 1].span) }
+
+fn known_name(tokens: [Token], entry: Str, known: Flock) -> Name? {
+  at = try known.find(flock.key_of(span_of(tokens).text_in(entry)))
+  Name { text: known.hens[at].name, is_known: true }
+}
+
+// Reads brackets such as "(brown)" or "(Leghorn, white eggs)". Returns the colors of eggs in them,
+// and where they end.
+fn tag_at(tokens: [Token], at: Size) -> (List<Shell>, Size) {
+  if tokens.get(at)?.first.key != "(" { return ([], at) }
+  size = tokens[at..].find_where(token => token.first.key == ")") else return ([], at)
+  inside = tokens[at + 1..at + size]
+  if not inside.all(token => is_description(token.term)) { return ([], at) }
+  (shells_in(inside), at + size + 1)
+}
+
+fn is_description(term: Term) -> Bool {
+  match term {
+    :lot(lot) => lot.amount is :plural
+    :shell(_) | :adjective | :article | :layer | :birds(none) | :verb(:lays) | :vague => true
+    :other | :capitalized | :comma | :conjunction | :filler => true
+    else => false
+  }
+}
+
+// Returns the colors of eggs that these words give. That of "a brown hen" is her feathers'.
+pub fn shells_in(tokens: [Token]) -> List<Shell> {
+  var shells = List<Shell>()
+  for at, token in tokens {
+    is_of_feathers = term_at(tokens, at + 1) is :birds(_) | :capitalized | :other | :names(_)
+    if token.term is :shell(shell) and not is_of_feathers { shells.push_unique(shell) }
+    if token.term is :lot(lot) {
+      for shell in lot.shells { shells.push_unique(shell) }
+    }
+  }
+
+  shells
+}
+
+fn gather_lists(tokens: [Token]) -> List<Token> {
+  var gathered = List<Token>(), at: Size = 0
+  while at < tokens.size {
+    if tokens[at].term is :names(_) {
+      end = list_end(tokens, at)
+      list = tokens[at..end].flat_map(token => if token.term is :names(names) { names } else { [] })
+      gathered.push(vocabulary.joined(tokens[at..end], :names(list)))
+      at = end
+    } else {
+      gathered.push(tokens[at])
+      at += 1
+    }
+  }
+
+  gathered
+}
+
+// Returns where the list that begins at this position ends.
+fn list_end(tokens: [Token], at: Size) -> Size {
+  var end = at + 1, has_and = false
+  loop {
+    comma_end = if tokens.get(end)?.first.key == "," { end + 1 } else { end }
+    is_and = tokens.get(comma_end)?.first.key == "and"
+    next = if is_and { comma_end + 1 } else { comma_end }
+    if next == end or term_at(tokens, next) is not :names(_) or has_and and not is_and { break }
+    (end, has_and) = (next + 1, has_and or is_and)
+  }
+
+  if end > at + 1 and is_one_list(tokens, at, end, has_and) { end } else { at + 1 }
+}
+
+// Names that are side by side may be in different clauses, as they are in "six to Sue, Mabel is
+// molting" and in "Rain, Mabel and Dot are broody".
+fn is_one_list(tokens: [Token], at: Size, end: Size, has_and: Bool) -> Bool {
+  before = term_at(tokens, at - 1)
+  is_subject = term_at(tokens, end) is not (:comma | :colon | :conjunction | :preposition | :today
+    | :recently | :other_day | :to | :away)
+  if not is_subject {
+    return has_and or end > at + 3 or before is :colon | :filler | :naming
+  }
+
+  is_object = before is :verb(_) | :preposition | :to | :of | :recipient | :using | :naming | :other
+  is_singular = tokens[end].first.key is "is" | "'s" | "was" | "has" | "lays" | "isn't" | "hasn't"
+  is_stray = at == 0
+    and not is_known(tokens[0].term)
+    and tokens[1].term is :comma
+    and tokens[1..end].any(token => is_known(token.term))
+  has_and and not is_object and not is_singular and not is_stray
+}
+
+fn is_known(term: Term) -> Bool { term is :names(names) and names.all(name => name.is_known) }
