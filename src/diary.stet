@@ -1,12 +1,13 @@
 // The diary: an entry for each day that has any writing, and the figures that follow from them.
 import time { Date }
+import ./flock { Flock }
 import ./mention { Fact, Mention }
-import ./reading
+import ./reading { Reading }
 
 pub data Entry { date: Date, text: Text }
 
 // An entry, what was understood from it, and how things stood that evening.
-pub data Day { entry: Entry, mentions: List<Mention>, basket: Int }
+pub data Day { entry: Entry, mentions: List<Mention>, flock: Flock, basket: Int }
 
 pub type Diary { pub readonly days: List<Frozen<Day>> = [] }
   // There's one entry for each date, in order.
@@ -14,8 +15,13 @@ pub type Diary { pub readonly days: List<Frozen<Day>> = [] }
     every b in 0..a { is_earlier(@days[b].entry, @days[a].entry) }
   }
 
-  // Nothing that was understood is out of date.
-  claim every day in @days { day.mentions == reading.read(day.entry.text).mentions }
+  // Nothing is out of date: each entry is read with the flock that the one before it left.
+  claim every at in 0..@days.size {
+    is_reading_of(
+      @days[at],
+      reading.read(@days[at].entry.date, @days[at].entry.text, flock_after(@days.get(at - 1))),
+    )
+  }
 
   // The basket is all that was collected, minus all that was used or given away.
   claim every at in 0..@days.size {
@@ -25,6 +31,10 @@ pub type Diary { pub readonly days: List<Frozen<Day>> = [] }
   }
 
 spec fn is_earlier(a: Entry, b: Entry) -> Bool { a.date.day_number() < b.date.day_number() }
+
+spec fn is_reading_of(day: Day, fresh: Reading) -> Bool {
+  identical(day.mentions, fresh.mentions) and identical(day.flock, fresh.flock)
+}
 
 spec fn eggs_in(mentions: [Mention]) -> Int {
   mentions.sum(mention => if mention.fact is :collected(count, _) { count } else { 0 })
@@ -38,16 +48,21 @@ fn basket_change(fact: Fact) -> Int {
   match fact {
     :collected(count, _) => count
     :used(count) | :given(count) => -count
-    :doubt(_) => 0
+    :hen(..) | :doubt(_) => 0
   }
 }
 
+fn flock_after(day: Frozen<Day>?) -> Flock {
+  if day is some(known) { known.flock } else { Flock {} }
+}
+
 fn read_day(entry: Entry, previous: Frozen<Day>?) -> Day {
-  claim result.entry == entry and result.mentions == reading.read(entry.text).mentions
+  claim result.entry == entry
+  claim is_reading_of(result, reading.read(entry.date, entry.text, flock_after(previous)))
   claim result.basket
     == (previous?.basket else 0) + eggs_in(result.mentions) - eggs_out(result.mentions)
 
-  mentions = reading.read(entry.text).mentions
+  Reading { mentions, flock, .. } = reading.read(entry.date, entry.text, flock_after(previous))
   var basket = previous?.basket else 0
   for at, mention in mentions {
     invariant basket
@@ -56,7 +71,7 @@ fn read_day(entry: Entry, previous: Frozen<Day>?) -> Day {
     basket += basket_change(mention.fact)
   }
 
-  Day { entry, mentions, basket }
+  Day { entry, mentions, flock, basket }
 }
 
 // The entries have to be in order of date.

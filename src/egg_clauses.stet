@@ -90,6 +90,10 @@ fn is_light(term: Term) -> Bool {
     | :lot(_)
 }
 
+fn is_stock(tail: [Token]) -> Bool {
+  tail.any(token => token.term is :stock or token.first.key == "left")
+}
+
 // Returns the position of a verb that follows its eggs, as in "two eggs were used".
 fn verb_after(tokens: [Token], at: Size) -> Size? {
   var next = at + 1
@@ -118,7 +122,7 @@ fn fate_by_verb(clause: Clause, at: Size, lot: Lot, verb_at: Size) -> Fate? {
       // "Made a cake with three eggs"
       :use => gap.last()?.term is some(:using)
       // "Gave the neighbors six"
-      :give => gap.size <= 2 and gap.all(token => token.term is :other | :capitalized | :birds(_))
+      :give => gap.size <= 2 and gap.all(token => token.term is :other | :names(_) | :birds(_))
       else => false
     }
 
@@ -127,7 +131,6 @@ fn fate_by_verb(clause: Clause, at: Size, lot: Lot, verb_at: Size) -> Fate? {
   // "Found two cracked eggs" may never have reached the basket.
   is_spoiled = lot.is_cooked or verb_at < at and verb_after(tokens, at) is not none
   is_eaten = lot.is_cooked or tokens.any(token => token.term is :meal | :dish)
-  is_stock = tokens[at..].any(token => token.term is :stock)
   is_keepers_doing = tokens[..verb_at].all(token => is_light(token.term) or token.term is :verb(_))
   match verb {
     :use => :used
@@ -135,8 +138,9 @@ fn fate_by_verb(clause: Clause, at: Size, lot: Lot, verb_at: Size) -> Fate? {
     :give => :given
     :took if tokens[at..].any(token => token.term is :to) => :given
     :had if is_eaten => :used
-    :have => unclear(lot, :stock)
-    :collect | :got | :had if is_stock => unclear(lot, :stock)
+    :laid => unclear(lot, :what_happened)
+    :have | :bought | :gave_us => unclear(lot, :stock)
+    :collect | :got | :had if is_stock(tokens[at..]) => unclear(lot, :stock)
     :collect if not is_spoiled => :collected
     :got | :had if not is_spoiled and is_keepers_doing => :collected
     :collect | :got | :had | :took => unclear(lot, :what_happened)
@@ -151,7 +155,7 @@ fn fate_without_verb(clause: Clause, at: Size, lot: Lot, previous: Previous?) ->
   rest = tokens[at + 1..]
   next = rest.first_where(token => not is_light(token.term))?.term
 
-  if rest.any(token => token.term is :stock) { return unclear(lot, :stock) }
+  if is_stock(rest) { return unclear(lot, :stock) }
   if next is not none and next is not some(:to | :recipient | :meal | :preposition) {
     return unclear(lot, :what_happened)
   }

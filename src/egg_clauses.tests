@@ -1,4 +1,5 @@
-import ./helpers { understood }
+import ./flock { Flock }
+import ./helpers { january, understood }
 
 test "eggs that were collected" {
   expect understood("two brown eggs and a blue") == "+2 brown, +1 blue"
@@ -88,7 +89,7 @@ test "the rest of a diary is left alone" {
 
 test "a phrase covers the words that it was read from" {
   entry = "Rain. Two brown eggs and a blue, so I gave six away to Sue."
-  mentions = reading.read(entry).mentions
+  mentions = reading.read(january(7), entry, Flock {}).mentions
   expect mentions.map(mention => Text(mention.phrase.text_in(entry)))
     == ["Two brown eggs", "a blue", "gave six away"]
   expect mentions[2].sentence.text_in(entry)

@@ -47,6 +47,12 @@ pub fn key_of(name: Str) -> Text {
 
 pub fn Flock.find(self, key: Str) -> Size? { @hens.find_where(hen => hen.key == key) }
 
+pub fn Flock.hen_named(self, name: Str) -> read Hen? { @hens[try @find(key_of(name))] }
+
+pub fn Flock.has_present(self, name: Str) -> Bool {
+  @hen_named(name) is some(hen) and hen.left_on is none
+}
+
 pub fn Flock.record(edit self, name: Str, news: News, date: Date) {
   key = key_of(name)
   at = @find(key) else @hens.size
@@ -58,6 +64,7 @@ pub fn Flock.record(edit self, name: Str, news: News, date: Date) {
     :returns => hen.left_on = none
     :leaves => if hen.left_on is none { hen.left_on = date }
     :lays(shell) => hen.shell = shell
+    :stops(:resting) => hen.on_break = hen.on_break else :resting
     :stops(reason) => hen.on_break = reason
     :is_laying => (hen.on_break, hen.seen_laying) = (none, date)
   }

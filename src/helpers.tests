@@ -1,4 +1,5 @@
 import time { Date }
+import ./flock { Flock }
 import ./mention { Fact }
 import ./reading
 
@@ -11,11 +12,22 @@ pub fn brief(fact: Fact) -> Text {
     :collected(count, none) => "+{count}"
     :used(count) => "used {count}"
     :given(count) => "gave {count}"
+    :hen(name, :lays(shell)) => "{name} lays {shell?.name else "any"}"
+    :hen(name, :stops(reason)) => "{name} {reason.name}"
+    :hen(name, :is_here) => "{name} is here"
+    :hen(name, :arrives) => "{name} arrives"
+    :hen(name, :returns) => "{name} returns"
+    :hen(name, :leaves) => "{name} leaves"
+    :hen(name, :is_laying) => "{name} is laying"
     :doubt(doubt) => "? {doubt.name}"
   }
 }
 
-// Returns what's understood from an entry, with commas between the facts.
+// Returns what's understood from an entry, with commas between the facts. Before it, the flock
+// has Mabel, who lays brown eggs, and Dot, who lays blue. Ivy has died.
 pub fn understood(entry: Str) -> Text {
-  reading.read(entry).mentions.map(mention => brief(mention.fact)).join(", ")
+  before = reading.read(january(1), "Mabel (brown), Dot (blue), Ivy (white). Ivy died.", Flock {})
+  reading.read(january(7), entry, before.flock).mentions
+    .map(mention => brief(mention.fact))
+    .join(", ")
 }

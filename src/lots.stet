@@ -5,6 +5,8 @@ import ./vocabulary { Term, Token, term_at }
 // A larger number is taken for a slip of the keyboard, and is pointed out.
 pub const max_count = 1_000_000
 
+const egg_compounds = "carton cartons box boxes basket tray cup shell shells sandwich salad thief eater song bound count day production"
+
 pub type Count = Int where 0 <= it <= max_count
 
 pub type Amount =
@@ -122,7 +124,12 @@ fn with_noun(tokens: [Token], amount: Amount, start: Size) -> (Lot, Size)? {
   if not is_plural and term_at(tokens, at) is not :egg { return none }
 
   // "Two egg cartons" and "a day without eggs" aren't eggs.
-  if not is_plural and term_at(tokens, at + 1) is :other { return none }
+  if not is_plural and tokens.get(at + 1) is some(next) and next.term is :other {
+    if start > 0 and amount != :exact(1) or egg_compounds.words().has(next.first.key) {
+      return none
+    }
+  }
+
   if is_plural and start == 1 and tokens[0].term is :article { return none }
 
   unstated: Amount = if is_plural { :plural } else { :singular }

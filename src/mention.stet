@@ -1,5 +1,5 @@
 // What was made of a phrase in an entry.
-import ./flock { Shell }
+import ./flock { News, Shell }
 import ./lots { Count }
 import ./words { Span }
 
@@ -12,9 +12,16 @@ pub table Doubt  | advice: Str {
   uncertain      | "it may not have happened"
   other_day      | "write it on its own day's page"
   stock          | "the basket only counts your hens' eggs, once"
+  which_hen      | "which hen? A new name needs a capital"
+  has_left       | "she has left the flock"
 }
 
-pub type Fact = collected(Count, Shell?) | used(Count) | given(Count) | doubt(Doubt)
+pub type Fact =
+  | collected(Count, Shell?)
+  | used(Count)
+  | given(Count)
+  | hen(Text, News)
+  | doubt(Doubt)
 
 // Both spans are ranges of the entry's text.
 pub data Mention { fact: Fact, phrase: Span, sentence: Span }

@@ -1,8 +1,7 @@
 // Finds the names in a sentence, and lists of them such as "Mabel (brown), Hazel and Dot". Whether
 // a new name is a hen's depends on what's said about it.
 import ./flock { Flock, Shell }
-import ./vocabulary { Term, Token, term_at }
-import ./words { Span }
+import ./vocabulary { Term, Token, span_of, term_at }
 
 // `shells` has the colors in brackets after it.
 pub data Name { text: Text, is_known: Bool, shells: List<Shell> = [] }
@@ -64,8 +63,6 @@ fn name_at(tokens: [Token], at: Size, entry: Str, known: Flock) -> (Name, Size)?
   if is_ordinary { return none }
   (Name { text: span_of(tokens[at..capitals_end]).text_in(entry), is_known: false }, capitals_end)
 }
-
-fn span_of(tokens: [Token]) -> Span { tokens[0].span.to(tokens[tokens.size - 1].span) }
 
 fn known_name(tokens: [Token], entry: Str, known: Flock) -> Name? {
   at = try known.find(flock.key_of(span_of(tokens).text_in(entry)))

@@ -1,5 +1,6 @@
 import ./helpers { january }
 import ./lots
+import ./words
 
 // Returns each list of names, when the flock has Mabel, Dot and Big Red. A new name ends in "?".
 fn lists_in(entry: Str) -> List<Text> {

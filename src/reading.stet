@@ -1,7 +1,11 @@
 // Reads an entry, one clause at a time.
+import time { Date }
 import ./egg_clauses { EggContext }
+import ./flock { Flock }
+import ./hen_clauses { HenContext }
 import ./lots
 import ./mention { Doubt, Fact, Mention }
+import ./names
 import ./vocabulary { Token }
 import ./words { Sentence, Span }
 
@@ -15,33 +19,40 @@ pub data Clause {
   is_last: Bool = false,
   // This keeps everything in the clause from being counted.
   doubt: Doubt? = none,
+  // The only doubt is a word such as "yesterday". News of a hen still holds today.
+  is_recent: Bool = false,
 }
 
-// What has been understood so far.
-pub data Reading { mentions: List<Mention> = [] }
+// What has been understood so far, and the flock as that leaves it.
+pub data Reading { date: Date, flock: Flock, mentions: List<Mention> = [] }
 
 pub fn Reading.add(edit self, take fact: Fact, phrase: Span, clause: Clause) {
+  if fact is :hen(name, news) { @flock.record(name, news, @date) }
   @mentions.push(Mention { fact, phrase, sentence: clause.sentence })
 }
 
-pub fn read(entry: Str) -> Reading {
-  var reading = Reading {}, eggs = EggContext {}
+// `flock` is as the earlier entries left it.
+pub fn read(date: Date, entry: Str, flock: Flock) -> Reading {
+  var reading = Reading { date, flock }, eggs = EggContext {}, hens = HenContext {}
   for sentence in words.sentences(entry) {
-    tokens = lots.gather(vocabulary.tokens(sentence.words))
-    for clause in clauses(sentence, tokens) { egg_clauses.read(edit reading, edit eggs, clause) }
+    tokens = names.gather(lots.gather(vocabulary.tokens(sentence.words)), entry, reading.flock)
+    for clause in split_clauses(sentence, tokens) {
+      hen_clauses.read(edit reading, edit hens, clause)
+      egg_clauses.read(edit reading, edit eggs, clause)
+    }
   }
 
   reading
 }
 
-fn clauses(sentence: Sentence, tokens: [Token]) -> List<Clause> {
+fn split_clauses(sentence: Sentence, tokens: [Token]) -> List<Clause> {
   var found = List<Clause>()
   var clause = Clause { tokens: [], opener: :sentence_start, sentence: sentence.span }
-  for token in tokens {
+  for at, token in tokens {
     opener: Opener = match token.term {
       :comma => :comma
       :colon => :colon
-      :conjunction => :conjunction
+      :conjunction if not joins_colors(tokens, at) => :conjunction
       else => {
         clause.tokens.push(token)
         continue
@@ -57,18 +68,30 @@ fn clauses(sentence: Sentence, tokens: [Token]) -> List<Clause> {
 
   if not clause.tokens.is_empty() { found.push(clause) }
 
+  mark_doubts(edit found, sentence)
+  found
+}
+
+// The "and" of "lays blue and green eggs" doesn't begin a clause.
+fn joins_colors(tokens: [Token], at: Size) -> Bool {
+  next = vocabulary.term_at(tokens, at + 1)
+  vocabulary.term_at(tokens, at - 1) is :shell(_)
+    and (next is :shell(_) or next is :lot(lot) and lot.amount is :plural)
+}
+
+fn mark_doubts(edit clauses: List<Clause>, sentence: Sentence) {
   // "Yesterday" at the start of a sentence covers all of it, up to a "today".
-  var is_about_other_day = vocabulary.term_at(tokens, 0) is :recently | :other_day
-  last = found.size - 1
-  for index, edit each in found {
-    if each.tokens.any(token => token.term is :today) { is_about_other_day = false }
-    each.is_last = index == last
+  var opening = clauses.first()?.tokens[0].term
+  last = clauses.size - 1
+  for index, edit clause in clauses {
+    if clause.tokens.any(token => token.term is :today) { opening = none }
+    clause.is_last = index == last
     if sentence.is_question {
-      each.doubt = :uncertain
-    } else if is_about_other_day or each.tokens.any(token => token.term is :recently | :other_day) {
-      each.doubt = :other_day
+      clause.doubt = :uncertain
+    } else if opening is some(:other_day) or clause.tokens.any(token => token.term is :other_day) {
+      clause.doubt = :other_day
+    } else if opening is some(:recently) or clause.tokens.any(token => token.term is :recently) {
+      (clause.doubt, clause.is_recent) = (:other_day, true)
     }
   }
-
-  found
 }

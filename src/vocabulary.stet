@@ -1,5 +1,5 @@
 // The words and phrases that the diary knows, and the part that each plays in a sentence.
-import ./flock { Break, Shell }
+import ./flock { Break, News, Shell }
 import ./lots { Lot }
 import ./names { Name }
 import ./words { Span, Word }
@@ -13,7 +13,10 @@ pub type Verb =
   | had
   | have
   | took
+  | bought
+  | gave_us
   | lays
+  | laid
 
 pub type Term =
   | number(Int)
@@ -51,6 +54,12 @@ pub type Term =
   | birds(Break?)
   | layer
   | naming
+  | news(News)
+  // A hen leaves if this is done to her.
+  | removed
+  | predator
+  | pronoun
+  | somebody
   | away
   | to
   | of
@@ -71,8 +80,10 @@ pub type Term =
 // `first` is the first of its words.
 pub data Token { term: Term, span: Span, first: Word }
 
+pub fn span_of(parts: [Token]) -> Span { parts[0].span.to(parts[parts.size - 1].span) }
+
 pub fn joined(parts: [Token], take term: Term) -> Token {
-  Token { term, span: parts[0].span.to(parts[parts.size - 1].span), first: parts[0].first }
+  Token { term, span: span_of(parts), first: parts[0].first }
 }
 
 const number_words = "zero one two three four five six seven eight nine ten eleven twelve thirteen fourteen fifteen sixteen seventeen eighteen nineteen"
@@ -117,27 +128,48 @@ const phrase_lists: List<(Term, Text)> = [
   (:verb(:give), "dropped off|went to"),
   (:verb(:got), "got"),
   (:verb(:had), "had"),
-  (:verb(:have), "have|has|'ve|'ve got|have got|bought|gave us|gave me|sold us|sold me"),
+  (:verb(:have), "have|has|'ve|'ve got|have got"),
+  (:verb(:bought), "bought|adopted|brought home|added|welcomed|sold us|sold me"),
+  (:verb(:gave_us), "gave us|gave me|left us|left me"),
   (:verb(:took), "took|brought|sent"),
   (:meal, "for breakfast|for brunch|for lunch|for dinner|for supper|for tea|for baking"),
   (:dish, "cake|omelet|omelette|quiche|frittata|pancakes|waffles|muffins|cookies|brownies|custard"),
-  (:stock, "left|left over|remaining|in the basket|in the fridge|in the incubator|on the counter"),
+  (:stock, "left over|remaining|in the basket|in the fridge|in the incubator|on the counter"),
   (:stock, "from the store|from the shop|from the supermarket|at the store|at the shop"),
   (:total, "total|in total|in all|a total of|altogether|all told|that makes|that 's"),
   (:each, "each|apiece"),
   (:hedge, "will|'ll|would|'d|could|should|might|maybe|perhaps|probably|if|unless|whether|when"),
   (:hedge, "going to|about to|need|needs|want|wants|hope|hoping|wish|plan|planning|promised"),
   (:hedge, "expect|expecting|think|wonder|almost|nearly|usually|used to|can"),
-  (:negation, "not|never|nobody|no one|didn't|didnt|don't|doesn't|won't|can't|couldn't"),
+  (:negation, "not|no longer|never|nobody|no one|didn't|didnt|don't|doesn't|won't|can't|couldn't"),
   (:negation, "isn't|isnt|aren't|wasn't|weren't|hasn't|haven't|hadn't"),
   (:today, "today|tonight|this morning|this afternoon|this evening|last night|overnight|later"),
+  (:recently, "yesterday|this week"),
   (:today, "morning|afternoon|evening|for the day|for today"),
-  (
-    :other_day,
-    "yesterday|tomorrow|ago|a day|per day|every day|each day|a week|per week|on average",
-  ),
+  (:other_day, "tomorrow|ago|a day|per day|every day|each day|a week|per week|on average"),
   (:other_day, "this month|this year|last week|last month|last year|next week|next month"),
   (:verb(:lays), "lays|lay"),
+  (:verb(:laid), "laid|layed"),
+  (:news(:arrives), "arrived|arrives|joined|joined us|joined the flock|moved in|hatched"),
+  (:news(:returns), "returned|came back|came home|come back|come home|is back|turned up"),
+  (:news(:leaves), "died|dead|passed away|is gone|are gone|missing|disappeared|vanished|ran away"),
+  (:news(:leaves), "left|left the flock|went to a new home|went to live|moved out|flew away"),
+  (:news(:stops(:molting)), "molting|moulting|molt|moult"),
+  (:news(:stops(:broody)), "broody|brooding"),
+  (:news(:stops(:resting)), "stopped laying|quit laying|off lay|off the lay|taking a break"),
+  (:news(:stops(:resting)), "on a break|on strike|retired"),
+  (:news(:stops(:too_young)), "too young|too young to lay"),
+  (:news(:is_laying), "laying|back in lay|back to laying|is back in lay|is back to laying"),
+  (:news(:is_laying), "started to lay|resumed laying|is back laying"),
+  (:news(:is_laying), "finished molting|finished moulting|done molting|done moulting|molt is over"),
+  (:news(:is_laying), "stopped molting|stopped moulting|moult is over|finished her molt"),
+  (:news(:is_laying), "finished her moult|stopped being broody|done being broody"),
+  (:removed, "lost|rehomed|culled|buried|killed|butchered|put down|put to sleep|carried off"),
+  (:removed, "taken by|eaten by"),
+  (:predator, "fox|hawk|raccoon|coyote|owl|eagle|weasel|mink|possum|skunk|badger|bobcat|bear"),
+  (:predator, "snake|rat|crow|magpie"),
+  (:pronoun, "she|he|they|who"),
+  (:somebody, "someone|somebody|everyone|everybody"),
   (:birds(none), "hen|hens|pullet|pullets|chicken|chickens|bird|birds|girl|girls|ladies|flock"),
   (:birds(none), "bantam|bantams|orpington|orpingtons|buff orpington|buff orpingtons|marans"),
   (:birds(none), "leghorn|leghorns|wyandotte|wyandottes|australorp|australorps|silkie|silkies"),
@@ -158,6 +190,8 @@ const phrase_lists: List<(Term, Text)> = [
   (:filler, "the|my|our|her|their|those|these|i|we|it|is|are|was|were|been|'s|'re|just|only|also"),
   (:filler, "even|again|still|now|so far|finally|already|about|exactly|waiting|including|sadly"),
   (:filler, "poor|dear|saw|noticed|that|looks like|turns out|unfortunately|thankfully|too"),
+  (:filler, "started|starting|began|begun|went|gone|going|seems|looks|turned out|be|being|through"),
+  (:filler, "definitely|really|officially|actually|apparently|hard|full|heavy|anymore"),
   (:filler, "monday|tuesday|wednesday|thursday|friday|saturday|sunday"),
   (:conjunction, "and|plus|but|then|so|because|though|although|while"),
   (:comma, ",|)"),

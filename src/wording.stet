@@ -1,6 +1,6 @@
 // How the screen puts what was understood into words and colors.
 import extra/tui { Style }
-import ./flock { Shell }
+import ./flock { News, Shell }
 import ./mention { Fact }
 
 pub const muted = Style { dim: true }
@@ -17,7 +17,21 @@ pub fn meaning(fact: Fact) -> Text {
     :collected(count, shell) => "{eggs(count, shell)} collected"
     :used(count) => "{eggs(count)} used"
     :given(count) => "{eggs(count)} given away"
+    :hen(name, news) => "{name} {predicate(news)}"
     :doubt(doubt) => "not counted: {doubt.advice}"
+  }
+}
+
+fn predicate(news: News) -> Text {
+  match news {
+    :is_here => "is in the flock"
+    :arrives => "arrives"
+    :returns => "is back"
+    :leaves => "leaves the flock"
+    :lays(some(shell)) => "lays {shell.name}"
+    :lays(none) => "may lay any color"
+    :stops(reason) => "is {reason.label}"
+    :is_laying => "could be laying"
   }
 }
 
@@ -26,6 +40,7 @@ pub fn phrase_style(fact: Fact) -> Style {
   match fact {
     :collected(..) => Style { color: :green, underline: true }
     :used(_) | :given(_) => Style { color: :magenta, underline: true }
+    :hen(..) => Style { color: :cyan, underline: true }
     :doubt(_) => Style { ..caution, italic: true }
   }
 }

@@ -1,0 +1,329 @@
+// Works out what a clause says about the hens: who came, who left, and who is laying what.
+import ./flock { Break, News, Shell }
+import ./mention { Doubt }
+import ./names { Name }
+import ./reading { Clause, Reading }
+import ./vocabulary { Term, Token, term_at }
+import ./words { Span }
+
+pub data HenContext {
+  // Who "she" or "they" would be.
+  last_named: List<Name> = [],
+  // Who the last clause was about, since "Mabel is broody and not laying" goes on about her.
+  topic: List<Name> = [],
+  // The last clause ended in a word such as "hens", so names may follow.
+  ended_in_birds: Token? = none,
+  // The sentence has said that it's about chickens.
+  mentions_birds: Bool = false,
+  // It has said "lays", so "Dot blue" means that Dot lays blue.
+  mentions_colors: Bool = false,
+}
+
+// Those that something is said about, and where the words that say it begin.
+data Subject { names: List<Name>, span: Span, end: Size }
+
+// These arrive in a diary too, with a capital at the start of a sentence.
+const not_hens = "spring summer autumn fall winter snow rain frost feed straw mail package order grandma grandpa mom mum dad vet guests visitors family kids"
+
+pub fn read(edit reading: Reading, edit context: HenContext, clause: Clause) {
+  if clause.opener is :sentence_start { context = HenContext { last_named: context.last_named } }
+  tokens = clause.tokens
+  if tokens.any(token => token.term is :birds(_) | :layer) { context.mentions_birds = true }
+
+  if tokens.any(token => token.term is :verb(:lays)) { context.mentions_colors = true }
+  if context.mentions_colors
+      and tokens[0].term is :names(listed)
+      and colors_size(tokens[1..]) == tokens.size - 1
+      and tokens.size > 1 {
+    tell(
+      edit reading,
+      clause,
+      listed,
+      :lays(only(names.shells_in(tokens))),
+      vocabulary.span_of(tokens),
+      true,
+    )
+  }
+
+  var topic = List<Name>()
+  for at, token in tokens {
+    if token.term is :names(names) {
+      read_object(edit reading, context, clause, at, names)
+      (topic, context.last_named) = (names, names)
+    } else if read_predicate(edit reading, context, clause, at) is some(names) {
+      topic = names
+    }
+  }
+
+  context.topic = topic
+  context.ended_in_birds =
+    tokens.last_where(token => token.term is not :filler | :today | :recently)
+  if context.ended_in_birds?.term is not some(:birds(_) | :layer) { context.ended_in_birds = none }
+}
+
+// Records the news for each hen. A name that isn't a hen's yet is ignored unless `may_be_new`.
+fn tell(
+  edit reading: Reading,
+  clause: Clause,
+  names: [Name],
+  take news: News,
+  phrase: Span,
+  may_be_new: Bool,
+) {
+  lead_in = clause.tokens.filter(token => token.span.end <= phrase.end)
+  for name in names {
+    hen = reading.flock.hen_named(name.text)
+    if hen is none and not may_be_new { continue }
+    doubt: Doubt? = if lead_in.any(token => token.term is :hedge)
+        or clause.doubt is some(:uncertain) {
+      :uncertain
+    } else if clause.doubt is not none and not clause.is_recent and news is not :lays(_) {
+      clause.doubt
+    } else if hen is some(known)
+        and not known.was_here(reading.date)
+        and news is :lays(_) | :stops(_) | :is_laying {
+      :has_left
+    } else {
+      none
+    }
+
+    reading.add(
+      if doubt is some(why) { :doubt(why) } else { :hen(name.text, news) },
+      phrase,
+      clause,
+    )
+  }
+}
+
+// Reads what's done to these names, as in "bought Mabel", "a hen named Dot" and "a fox got Pip".
+fn read_object(
+  edit reading: Reading,
+  context: HenContext,
+  clause: Clause,
+  at: Size,
+  names: [Name],
+) {
+  tokens = clause.tokens
+  lead_at = tokens[..at].find_last_where(token => token.term is not :filler | :away)
+  lead = if lead_at is some(found) {
+    tokens[found]
+  } else if clause.opener is :conjunction {
+    none
+  } else {
+    context.ended_in_birds
+  }
+
+  phrase = if lead_at is some(found) {
+    tokens[found].span.to(tokens[at].span)
+  } else {
+    tokens[at].span
+  }
+
+  is_denied = tokens[..at].any(token => token.term is :negation)
+  if not is_denied
+      and lead is some(token)
+      and object_news(tokens, at, token, context) is some(news) {
+    // "Got Mabel from the hedge" doesn't make her new.
+    affected =
+      names.filter(name => news is not :arrives or not reading.flock.has_present(name.text))
+    tell(edit reading, clause, affected, news, phrase, may_be_new: news is not :leaves)
+    kind = if token.term is :naming {
+      tokens[..at].last_where(each => each.term is :birds(_))?.term
+    } else {
+      token.term
+    }
+
+    if kind is some(:birds(some(reason))) {
+      tell(edit reading, clause, names, :stops(reason), phrase, true)
+    }
+  }
+
+  for name in names {
+    if not name.shells.is_empty() {
+      tell(
+        edit reading,
+        clause,
+        [name],
+        :lays(only(name.shells)),
+        tokens[at].span,
+        may_be_new: true,
+      )
+    }
+  }
+}
+
+// `lead` is the last word before the names that says anything.
+fn object_news(tokens: [Token], at: Size, lead: Token, context: HenContext) -> News? {
+  next = term_at(tokens, at + 1)
+  is_whole_object = next is :comma | :today | :recently | :other_day | :preposition | :filler
+    and not is_possessive(tokens, at)
+  is_predators_doing = tokens[..at].any(token => token.term is :predator)
+  is_sent_off = next is :away | :to or term_at(tokens, at - 1) is :away
+  match lead.term {
+    :verb(:got | :took | :use) | :removed if is_predators_doing and is_whole_object => :leaves
+    :removed if is_whole_object or next is :to => :leaves
+    :verb(:give) if is_sent_off or lead.first.key == "sold" and is_whole_object => :leaves
+    :verb(:bought) if is_whole_object => :arrives
+    :verb(:got)
+      if is_whole_object and (next is not :preposition or tokens[at + 1].first.key == "from") =>
+        :arrives
+    :naming if names_a_bird(tokens[..at], lead, context) => :is_here
+    :birds(_) | :layer
+      if is_whole_object and tokens.get(at + 1)?.first.key is not some("is" | "was")
+        or next is :verb(:lays) | :news(_) => :is_here
+    else => none
+  }
+}
+
+// "Called Sue" and "a dog named Rex" don't.
+fn names_a_bird(lead_in: [Token], naming: Token, context: HenContext) -> Bool {
+  named = lead_in.last_where(token => token.term is not :naming | :filler)?.term
+  named is some(:birds(_) | :layer | :names(_) | :pronoun | :ones)
+    or named is none and (context.mentions_birds or naming.first.key != "called")
+}
+
+pub fn is_possessive(tokens: [Token], at: Size) -> Bool { tokens.get(at + 1)?.first.key == "'s" }
+
+// A hen with several colors counts as one whose color isn't known.
+fn only(shells: [Shell]) -> Shell? {
+  if shells.size == 1 { shells[0] } else { none }
+}
+
+// These words may stand between a hen and what's said of her, as in "has gone into a full molt".
+fn is_link(token: Token) -> Bool {
+  token.term is :filler
+      | :adjective
+      | :article
+      | :today
+      | :recently
+      | :negation
+      | :hedge
+      | :each
+      | :to
+      | :shell(_)
+    or token.term is :verb(:have | :had | :got) | :rest
+    or token.term is :lot(lot) and lot.amount is :rest
+    or token.first.key is "in" | "into"
+}
+
+// Returns who the words at this position are about.
+fn subject_of(known: flock.Flock, context: HenContext, tokens: [Token], at: Size) -> Subject? {
+  last = tokens[..at].find_last_where(token => not is_link(token))
+  found = last else {
+    // "Rain, molting season" doesn't make a hen of the rain.
+    names =
+      context.topic.filter(name => context.mentions_birds or known.hen_named(name.text) is not none)
+    return Subject { names, span: tokens[0].span, end: 0 }
+  }
+
+  names = match tokens[found].term {
+    :names(names) => names
+    :pronoun if tokens[found].first.key == "who" => context.last_named
+    :pronoun => context.last_named.filter(name => known.hen_named(name.text) is not none)
+    :birds(_) | :layer | :somebody => []
+    :other if found == 0 => []
+    else => return none
+  }
+
+  Subject { names, span: tokens[found].span, end: found + 1 }
+}
+
+// Reads what's said at this position, as in "is molting" or "lays blue". Returns who it's about.
+fn read_predicate(
+  edit reading: Reading,
+  context: HenContext,
+  clause: Clause,
+  at: Size,
+) -> List<Name>? {
+  tokens = clause.tokens
+  if tokens[at].term is not :news(_)
+      | :verb(:lays | :laid | :give)
+      | :removed
+      | :birds(_)
+      | :layer {
+    return none
+  }
+
+  subject = try subject_of(reading.flock, context, tokens, at)
+
+  // "Mabel and Dot laid a brown and a blue" doesn't say who laid which.
+  is_joint = tokens[at].term is :verb(:laid) and subject.names.size > 1
+  colors = tokens[at + 1..].first_items(if is_joint { 0 } else { colors_size(tokens[at + 1..]) })
+  phrase = subject.span.to((colors.last() else tokens[at]).span)
+  for news in predicate_news(tokens, at, tokens[subject.end..at], colors) {
+    may_be_new = match news {
+      :leaves | :returns => false
+      :arrives => not subject.names.any(name => not_hens.words().has(flock.key_of(name.text)))
+      else => true
+    }
+
+    tell(edit reading, clause, subject.names, news, phrase, may_be_new)
+    if subject.names.is_empty() and tokens[at].term is :news(:stops(_)) and news is :stops(_) {
+      reading.add(:doubt(:which_hen), phrase, clause)
+    }
+  }
+
+  subject.names
+}
+
+// Returns how many of these tokens are a phrase such as "big blue or green eggs".
+fn colors_size(tokens: [Token]) -> Size {
+  size = tokens.find_where(
+    token => token.term is not :article | :shell(_) | :adjective | :vague | :conjunction | :lot(_)
+  ) else tokens.size
+  if names.shells_in(tokens[..size]).is_empty() { 0 } else { size }
+}
+
+// `links` has the words between the subject and this position, and `colors` any colors after it.
+fn predicate_news(tokens: [Token], at: Size, links: [Token], colors: [Token]) -> List<News> {
+  is_denied = links.any(token => token.term is :negation)
+  is_passive = links.any(token => token.first.key is "was" | "were" | "been" | "got")
+  is_about_a_place = tokens.get(at + 1)?.first.key is some("in" | "on" | "under" | "outside")
+  color: List<News> = if colors.is_empty() { [] } else { [:lays(only(names.shells_in(colors)))] }
+  match tokens[at].term {
+    // "Isn't laying in the box" may well be laying under a hedge.
+    :news(:stops(:resting)) if is_about_a_place => []
+    :news(:is_laying) if is_denied => if is_about_a_place or not colors.is_empty() {
+      []
+    } else {
+      [:stops(:resting)]
+    }
+    :news(:stops(_)) if is_denied => if says_no_longer(tokens) { [:is_laying] } else { [] }
+    :verb(:laid) if is_denied and tokens.get(at + 1)?.first.key is some("for" | "since") => [
+      :stops(:resting),
+    ]
+    _ if is_denied => []
+    :news(:is_laying) | :verb(:laid) => [News.is_laying] + color
+    :news(:arrives | :leaves | :returns) if not is_whole_news(tokens, at) => []
+    :news(news) => [news]
+    :verb(:lays) => color
+    :verb(:give) | :removed if is_passive => [:leaves]
+    :layer => if names.shells_in(links).is_empty() {
+      []
+    } else {
+      [:lays(only(names.shells_in(links)))]
+    }
+    :birds(some(reason)) if is_a(links) => [:stops(reason)]
+    :birds(none) if is_a(links) => [:is_here]
+    else => []
+  }
+}
+
+fn says_no_longer(tokens: [Token]) -> Bool {
+  tokens.any(
+    token => token.first.key is "anymore" | "now"
+      or token.term is :negation and token.first.key == "no"
+  )
+}
+
+// "Left the nest" isn't leaving, and someone who "arrived with cake" isn't a hen.
+fn is_whole_news(tokens: [Token], at: Size) -> Bool {
+  term_at(tokens, at + 1) is :comma | :today | :recently | :other_day | :preposition | :of | :to
+    or tokens[at + 1].first.key is "again" | "suddenly" | "peacefully" | "safely"
+}
+
+// "Rex is a rooster" says what Rex is, and "Sue has a rooster" doesn't.
+fn is_a(links: [Token]) -> Bool {
+  not links.is_empty()
+    and links.all(token => token.term is :filler | :article | :adjective | :shell(_) | :to)
+}
