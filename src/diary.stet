@@ -1,6 +1,6 @@
 // The diary: an entry for each day that has any writing, and the figures that follow from them.
 import time { Date }
-import ./flock { Flock }
+import ./flock { Flock, Shell }
 import ./mention { Fact, Mention }
 import ./reading { Reading }
 
@@ -8,6 +8,17 @@ pub data Entry { date: Date, text: Text }
 
 // An entry, what was understood from it, and how things stood that evening.
 pub data Day { entry: Entry, mentions: List<Mention>, flock: Flock, basket: Int }
+
+pub fn Day.collected_by_shell(self) -> Map<Shell?, Int> {
+  var counts = Map<Shell?, Int>()
+  for mention in @mentions {
+    if mention.fact is :collected(count, shell) and count > 0 {
+      counts.get_or_insert(shell, 0) += count
+    }
+  }
+
+  counts
+}
 
 pub type Diary { pub readonly days: List<Frozen<Day>> = [] }
   // There's one entry for each date, in order.

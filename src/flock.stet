@@ -9,7 +9,7 @@ pub table Break | label: Str {
   molting       | "molting"
   broody        | "broody"
   resting       | "not laying"
-  too_young     | "too young to lay"
+  too_young     | "too young"
   rooster       | "a rooster"
 }
 

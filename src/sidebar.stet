@@ -1,12 +1,23 @@
 // How things stood on the evening of the page that's open.
+import time { Date }
 import extra/term_ui as ui
-import extra/tui { Style }
+import extra/tui { Run, Style }
 import ./diary { Day, Diary }
+import ./flock { Hen, Shell }
 import ./wording
 
-const width = 30
+const width = 34
 
-pub fn show(diary: Diary, day: Day) { ui.column(width: :fixed(width), () => basket(diary, day)) }
+// Shared eggs name this many hens at most.
+const max_names = 3
+
+pub fn show(diary: Diary, day: Day) {
+  ui.column(width: :fixed(width), () => {
+    basket(diary, day)
+    who_laid(day)
+    flock_list(day)
+  })
+}
 
 fn basket(diary: Diary, day: Day) {
   ui.panel("Basket", padding: (1, 0), () => {
@@ -34,6 +45,90 @@ fn carton(count: Int) -> Text {
   loose = count - 12 * full
   picture = "●".repeat(loose) + "·".repeat(12 - loose)
   if full > 0 { "{full.with_commas()} dozen + {picture}" } else { picture }
+}
+
+fn who_laid(day: Day) {
+  counts = day.collected_by_shell()
+  if counts.is_empty() { return }
+  ui.panel("Who laid", padding: (1, 0), () => {
+    for shell, count in counts {
+      ui.styled_text([
+        swatch(shell),
+        Run { text: "{count.with_commas()} {shell?.name else "any color"}: " },
+        layers(day, shell, count),
+      ])
+    }
+  })
+}
+
+fn layers(day: Day, shell: Shell?, count: Int) -> Run {
+  hens = day.flock.hens
+  date = day.entry.date
+  match day.flock.credit(shell, date) {
+    // A hen lays once a day at most, so these may be old eggs, or the diary may be behind.
+    :hen(at) if count > 1 => Run {
+      text: "{hens[at].name} (all of them?)",
+      style: Style { bold: true },
+    }
+    :hen(at) => Run { text: hens[at].name, style: Style { bold: true } }
+    :shared => {
+      names = hens.filter(hen => hen.could_lay(shell, date)).map(hen => hen.name)
+      Run {
+        text: if names.size <= max_names {
+          "shared, {names.join(" or ")}"
+        } else {
+          "shared by {names.size} hens"
+        },
+      }
+    }
+    :unexplained => {
+      resting = hens.first_where(
+        hen => hen.was_here(date) and hen.matches(shell) and hen.on_break != :rooster
+      )
+      text = if resting is some(hen) { "is {hen.name} laying?" } else { "no hen fits" }
+      Run { text, style: wording.caution }
+    }
+  }
+}
+
+fn flock_list(day: Day) {
+  date = day.entry.date
+  hens = day.flock.hens.filter(hen => hen.was_here(date))
+  ui.panel(
+    "Flock of {hens.count(hen => hen.left_on is none)}",
+    height: :fill,
+    padding: (1, 0),
+    () => {
+      if hens.is_empty() {
+        ui.text("Write who lives here, as in: Mabel lays brown eggs.", style: wording.muted)
+      }
+
+      ui.scroll_list("flock", hens.size, index => hen_row(hens[index], date))
+    },
+  )
+}
+
+fn hen_row(hen: Hen, date: Date) {
+  ui.row(gap: 1, () => {
+    ui.styled_text([swatch(hen.shell), Run { text: hen.name }], wraps: false, width: :fill)
+    ui.label(hen.shell?.name else "?", style: wording.muted, width: :fixed(5))
+    status = if hen.left_on is not none { "left" } else { hen.on_break?.label else "laying" }
+    ui.label(status, style: Style { dim: not hen.could_lay(none, date) }, width: :fixed(10))
+  })
+}
+
+table shell_color(shell: Shell) -> u8 {
+  :white => 255
+  :cream => 223
+  :brown => 137
+  :pink  => 217
+  :blue  => 117
+  :green => 108
+}
+
+fn swatch(shell: Shell?) -> Run {
+  known = shell else return Run { text: "○ " }
+  Run { text: "● ", style: Style { color: :numbered(shell_color(known)) } }
 }
 
 expect carton(12) == "●●●●●●●●●●●●"

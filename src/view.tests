@@ -73,3 +73,28 @@ test "a long list of what was understood follows the cursor" {
   expect desk.press("").contains("→ 30 eggs") and not desk.press("").contains("→ 1 egg ")
   expect desk.press("\x01").contains("→ 1 egg ")
 }
+
+const three_hens = "Mabel and Hazel lay brown eggs. Dot lays blue."
+
+test "the sidebar lists the flock, and says who laid" {
+  var desk = Desk.new()
+  screen = desk.press("{page_up}{three_hens}{page_down}a brown egg and a blue")
+  expect screen.contains("Flock of 3") and screen.contains("● Mabel      brown laying")
+  expect screen.contains("1 brown: shared, Mabel or") and screen.contains("1 blue: Dot")
+
+  molting = desk.press(", Mabel is molting")
+  expect molting.contains("● Mabel      brown molting") and molting.contains("1 brown: Hazel")
+}
+
+test "an egg that no laying hen fits is questioned" {
+  var desk = Desk.new()
+  screen = desk.press("{three_hens} Dot is broody. A blue egg and a white.")
+  expect screen.contains("1 blue: is Dot laying?") and screen.contains("1 white: no hen fits")
+}
+
+test "a hen is listed on the day she leaves, and not after" {
+  var desk = Desk.new()
+  screen = desk.press("{page_up}{three_hens} Dot died.")
+  expect screen.contains("Flock of 2") and screen.contains("Dot        blue  left")
+  expect not desk.press(page_down).contains("Dot")
+}
