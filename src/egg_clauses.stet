@@ -1,7 +1,10 @@
 // Works out what happened to the eggs in a clause. Where that isn't plain, it counts nothing and
 // says why, since a wrong count is harder to notice than a missing one.
+import ./flock { Hen, Shell }
+import ./layers
 import ./lots { Count, Lot }
 import ./mention { Doubt, Fact }
+import ./names { Name }
 import ./reading { Clause, Reading }
 import ./vocabulary { Term, Token, Verb, term_at }
 import ./words { Span }
@@ -17,30 +20,56 @@ pub data EggContext {
   counts_other_things: Bool = false,
 }
 
-pub fn read(edit reading: Reading, edit context: EggContext, clause: Clause) {
+// `subject` is the hens that the clause is about, if any.
+pub fn read(edit reading: Reading, edit context: EggContext, clause: Clause, subject: [Name]) {
   if clause.opener is :sentence_start { context = EggContext {} }
   var previous = context.previous.take()
   for at, token in clause.tokens {
     if token.term is :number(_) | :one { context.counts_other_things = true }
     :lot(lot) = token.term else continue
     verb = verb_for(clause.tokens, at)
+    hens = layers.named(reading.flock, clause.tokens, at, subject)
     apparent = if verb is some(verb_at) {
-      fate_by_verb(clause, at, lot, verb_at)
+      fate_by_verb(clause, at, lot, verb_at, hens)
     } else {
-      fate_without_verb(clause, at, lot, previous)
+      fate_without_verb(clause, at, lot, previous, hens)
     }
 
     var fate = apparent else continue
     if doubt_about(clause, at, lot, context) is some(doubt) { fate = :unclear(doubt) }
+    if fate is :collected and hens.any(hen => not hen.was_here(reading.date)) {
+      fate = :unclear(:has_left)
+    }
+
     if lot.says_eggs { context.counts_other_things = false }
     previous = Previous { fate, lot, ended_clause: at == clause.tokens.size - 1 }
     context.previous = previous
 
     // "Collected the eggs" leaves the count to the rest of the sentence, if there's any.
     if lot.amount is :plural and fate is :collected and not clause.is_last { continue }
-    reading.add(fact_for(fate, lot), phrase_around(clause.tokens, at, verb), clause)
+    record(edit reading, clause, fate, lot, hens, phrase_around(clause.tokens, at, verb))
   }
 }
+
+fn record(edit reading: Reading, clause: Clause, fate: Fate, lot: Lot, hens: [Hen], phrase: Span) {
+  fact = fact_for(fate, lot, layers.shell_of(lot, hens))
+  if says_each(clause) and (hens.is_empty() or fact is :used(_) | :given(_)) {
+    return reading.add(:doubt(:how_many), phrase, clause)
+  }
+
+  :collected(count, _) = fact else return reading.add(fact, phrase, clause)
+  if says_each(clause) {
+    for hen in hens {
+      reading.add(:collected(count, layers.shell_of(lot, [hen])), phrase, clause)
+    }
+  } else {
+    reading.add(fact, phrase, clause)
+  }
+
+  if count > 0 { layers.note_laying(edit reading, clause, hens, lot, phrase) }
+}
+
+fn says_each(clause: Clause) -> Bool { clause.tokens.any(token => token.term is :each) }
 
 // The phrase takes in the verb and an "away", but never another lot.
 fn phrase_around(tokens: [Token], at: Size, verb: Size?) -> Span {
@@ -51,7 +80,7 @@ fn phrase_around(tokens: [Token], at: Size, verb: Size?) -> Span {
   if between.any(token => token.term is :lot(_)) { phrase } else { phrase.to(tokens[verb_at].span) }
 }
 
-fn fact_for(fate: Fate, lot: Lot) -> Fact {
+fn fact_for(fate: Fate, lot: Lot, shell: Shell?) -> Fact {
   count: Count = match lot.amount {
     :exact(n) => n
     :singular => 1
@@ -61,7 +90,7 @@ fn fact_for(fate: Fate, lot: Lot) -> Fact {
   }
 
   match fate {
-    :collected => :collected(count, lot.shell())
+    :collected => :collected(count, shell)
     :used => :used(count)
     :given => :given(count)
     :unclear(doubt) => :doubt(doubt)
@@ -78,6 +107,7 @@ fn as_verb(term: Term) -> Verb? {
 
 // These words may stand between a verb and its eggs.
 fn is_light(term: Term) -> Bool {
+  if term is :names(names) { return names.all(name => name.is_known) }
   term is :filler
     | :adjective
     | :today
@@ -85,6 +115,7 @@ fn is_light(term: Term) -> Bool {
     | :other_day
     | :away
     | :total
+    | :each
     | :negation
     | :hedge
     | :lot(_)
@@ -112,7 +143,7 @@ fn unclear(lot: Lot, doubt: Doubt) -> Fate? {
   if lot.says_eggs and lot.amount is :exact(_) | :too_large { :unclear(doubt) } else { none }
 }
 
-fn fate_by_verb(clause: Clause, at: Size, lot: Lot, verb_at: Size) -> Fate? {
+fn fate_by_verb(clause: Clause, at: Size, lot: Lot, verb_at: Size, hens: [Hen]) -> Fate? {
   tokens = clause.tokens
   verb = as_verb(tokens[verb_at].term) else panic("verb_for found it")
   between = if verb_at < at { tokens[verb_at + 1..at] } else { tokens[..at] }
@@ -132,13 +163,18 @@ fn fate_by_verb(clause: Clause, at: Size, lot: Lot, verb_at: Size) -> Fate? {
   is_spoiled = lot.is_cooked or verb_at < at and verb_after(tokens, at) is not none
   is_eaten = lot.is_cooked or tokens.any(token => token.term is :meal | :dish)
   is_keepers_doing = tokens[..verb_at].all(token => is_light(token.term) or token.term is :verb(_))
+  is_birds_doing = tokens[..verb_at].any(token => token.term is :birds(_))
+  is_animals_doing = tokens[..min(at, verb_at)].any(token => is_animal(token.term))
   match verb {
+    // What a hen eats or finds never reaches the basket.
+    :use | :collect | :got if is_animals_doing => unclear(lot, :what_happened)
     :use => :used
     :lays => none
     :give => :given
     :took if tokens[at..].any(token => token.term is :to) => :given
     :had if is_eaten => :used
-    :laid => unclear(lot, :what_happened)
+    :laid => :collected
+    :gave_us if is_birds_doing or not hens.is_empty() => :collected
     :have | :bought | :gave_us => unclear(lot, :stock)
     :collect | :got | :had if is_stock(tokens[at..]) => unclear(lot, :stock)
     :collect if not is_spoiled => :collected
@@ -147,8 +183,18 @@ fn fate_by_verb(clause: Clause, at: Size, lot: Lot, verb_at: Size) -> Fate? {
   }
 }
 
+fn is_animal(term: Term) -> Bool {
+  term is :predator | :birds(_) or term is :names(names) and names.any(name => name.is_known)
+}
+
 // Eggs with no verb were collected, unless they continue a list or have somewhere to go.
-fn fate_without_verb(clause: Clause, at: Size, lot: Lot, previous: Previous?) -> Fate? {
+fn fate_without_verb(
+  clause: Clause,
+  at: Size,
+  lot: Lot,
+  previous: Previous?,
+  hens: [Hen],
+) -> Fate? {
   tokens = clause.tokens
   if not tokens[..at].all(token => is_light(token.term)) { return unclear(lot, :what_happened) }
   if lot.amount is :singular and at > 0 { return none }
@@ -171,7 +217,7 @@ fn fate_without_verb(clause: Clause, at: Size, lot: Lot, previous: Previous?) ->
     return if clause.is_last { none } else { :collected }
   }
 
-  if lot.is_bare_number() { return none }
+  if lot.is_bare_number() and hens.is_empty() { return none }
   if is_eaten { return :used }
   match next {
     some(:to) => :given
@@ -201,6 +247,5 @@ fn doubt_about(clause: Clause, at: Size, lot: Lot, context: EggContext) -> Doubt
   lead_in = clause.tokens[..max(at, verb_for(clause.tokens, at) else 0)]
   if lead_in.any(token => token.term is :hedge | :negation) { return :uncertain }
   if clause.doubt is not none { return clause.doubt }
-  if lot.is_bare_number() and context.counts_other_things { return :maybe_not_eggs }
-  if clause.tokens.any(token => token.term is :each) { :how_many } else { none }
+  if lot.is_bare_number() and context.counts_other_things { :maybe_not_eggs } else { none }
 }

@@ -245,10 +245,7 @@ fn read_predicate(
   }
 
   subject = try subject_of(reading.flock, context, tokens, at)
-
-  // "Mabel and Dot laid a brown and a blue" doesn't say who laid which.
-  is_joint = tokens[at].term is :verb(:laid) and subject.names.size > 1
-  colors = tokens[at + 1..].first_items(if is_joint { 0 } else { colors_size(tokens[at + 1..]) })
+  colors = tokens[at + 1..].first_items(colors_size(tokens[at + 1..]))
   phrase = subject.span.to((colors.last() else tokens[at]).span)
   for news in predicate_news(tokens, at, tokens[subject.end..at], colors) {
     may_be_new = match news {
@@ -293,7 +290,8 @@ fn predicate_news(tokens: [Token], at: Size, links: [Token], colors: [Token]) ->
       :stops(:resting),
     ]
     _ if is_denied => []
-    :news(:is_laying) | :verb(:laid) => [News.is_laying] + color
+    :news(:is_laying) => [News.is_laying] + color
+    :verb(:laid) => [:is_laying]
     :news(:arrives | :leaves | :returns) if not is_whole_news(tokens, at) => []
     :news(news) => [news]
     :verb(:lays) => color

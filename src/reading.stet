@@ -38,7 +38,7 @@ pub fn read(date: Date, entry: Str, flock: Flock) -> Reading {
     tokens = names.gather(lots.gather(vocabulary.tokens(sentence.words)), entry, reading.flock)
     for clause in split_clauses(sentence, tokens) {
       hen_clauses.read(edit reading, edit hens, clause)
-      egg_clauses.read(edit reading, edit eggs, clause)
+      egg_clauses.read(edit reading, edit eggs, clause, subject: hens.topic)
     }
   }
 

@@ -1,0 +1,58 @@
+// Reads who the keeper says laid some eggs. That ends her break and tells us the color, but it
+// isn't credit: the flock decides that.
+import ./flock { Hen, Shell }
+import ./hen_clauses
+import ./lots { Lot }
+import ./names { Name }
+import ./reading { Clause, Reading }
+import ./vocabulary { Token }
+import ./words { Span }
+
+// Returns the hens that the lot at this position is from, as in "Mabel laid an egg", "Mabel's egg"
+// or "an egg from Mabel". `subject` is who the clause is about.
+pub fn named(known: flock.Flock, tokens: [Token], at: Size, subject: [Name]) -> List<Hen> {
+  names: [Name] = if source_after(tokens, at) is some(source)
+      and tokens[source].term is :names(after) {
+    after
+  } else if tokens[..at].any(token => token.term is :verb(:laid | :gave_us)) {
+    subject
+  } else if tokens[..at].last_where(token => token.first.key != "'s")?.term
+      is some(:names(before)) {
+    before
+  } else {
+    []
+  }
+
+  names.filter_map(name => if known.hen_named(name.text) is some(hen) { copy hen } else { none })
+}
+
+// Returns the position of what follows a "from" or a "by" after this lot.
+fn source_after(tokens: [Token], at: Size) -> Size? {
+  for next in at + 1..tokens.size - 1 {
+    if tokens[next].term is :lot(_) { break }
+    if tokens[next].first.key is "from" | "by" and not hen_clauses.is_possessive(tokens, next + 1) {
+      return next + 1
+    }
+  }
+
+  none
+}
+
+// Records what follows from these hens' having laid the lot.
+pub fn note_laying(edit reading: Reading, clause: Clause, hens: [Hen], lot: Lot, phrase: Span) {
+  for hen in hens {
+    if hen.seen_laying != reading.date { reading.add(:hen(hen.name, :is_laying), phrase, clause) }
+    if hens.size == 1 and not lot.shells.is_empty() and lot.shell() != hen.shell {
+      reading.add(:hen(hen.name, :lays(lot.shell())), phrase, clause)
+    }
+  }
+}
+
+// Eggs that are all from one hen are her color, if they're given no other.
+pub fn shell_of(lot: Lot, hens: [Hen]) -> Shell? {
+  if lot.shells.is_empty() and hens.size == 1 and lot.amount != :exact(0) {
+    hens[0].shell
+  } else {
+    lot.shell()
+  }
+}
