@@ -6,10 +6,11 @@ import ./lots { Count, Lot }
 import ./mention { Doubt, Fact }
 import ./names { Name }
 import ./reading { Clause, Reading }
+import ./totals { Total }
 import ./vocabulary { Term, Token, Verb, term_at }
 import ./words { Span }
 
-type Fate = collected | used | given | unclear(Doubt)
+pub type Fate = collected | used | given | unclear(Doubt)
 
 // The last lot in the sentence, which a clause such as "and a blue" may continue.
 data Previous { fate: Fate, lot: Lot, ended_clause: Bool }
@@ -18,37 +19,119 @@ pub data EggContext {
   previous: Previous? = none,
   // The sentence has counted something else, as "saw three rats, got one" does.
   counts_other_things: Bool = false,
+  total: Total? = none,
+  // The last clause was a heading such as "Total:".
+  follows_total_heading: Bool = false,
 }
 
 // `subject` is the hens that the clause is about, if any.
 pub fn read(edit reading: Reading, edit context: EggContext, clause: Clause, subject: [Name]) {
-  if clause.opener is :sentence_start { context = EggContext {} }
-  var previous = context.previous.take()
+  if clause.opener is :sentence_start {
+    context = EggContext {
+      total: context.total.map(total => Total { ..total, age: total.age + 1 }),
+    }
+  }
+
+  var has_lot = false
   for at, token in clause.tokens {
     if token.term is :number(_) | :one { context.counts_other_things = true }
     :lot(lot) = token.term else continue
-    verb = verb_for(clause.tokens, at)
+    has_lot = true
     hens = layers.named(reading.flock, clause.tokens, at, subject)
-    apparent = if verb is some(verb_at) {
-      fate_by_verb(clause, at, lot, verb_at, hens)
-    } else {
-      fate_without_verb(clause, at, lot, previous, hens)
+    if not read_part(edit reading, edit context.total, clause, at, lot, hens) {
+      read_lot(edit reading, edit context, clause, at, lot, hens)
     }
-
-    var fate = apparent else continue
-    if doubt_about(clause, at, lot, context) is some(doubt) { fate = :unclear(doubt) }
-    if fate is :collected and hens.any(hen => not hen.was_here(reading.date)) {
-      fate = :unclear(:has_left)
-    }
-
-    if lot.says_eggs { context.counts_other_things = false }
-    previous = Previous { fate, lot, ended_clause: at == clause.tokens.size - 1 }
-    context.previous = previous
-
-    // "Collected the eggs" leaves the count to the rest of the sentence, if there's any.
-    if lot.amount is :plural and fate is :collected and not clause.is_last { continue }
-    record(edit reading, clause, fate, lot, hens, phrase_around(clause.tokens, at, verb))
   }
+
+  if not has_lot { context.previous = none }
+  context.follows_total_heading = not has_lot and says_total(clause)
+}
+
+// Returns false if the lot isn't a part of the total before it.
+fn read_part(
+  edit reading: Reading,
+  edit open_total: Total?,
+  clause: Clause,
+  at: Size,
+  lot: Lot,
+  hens: [Hen],
+) -> Bool {
+  edit total = open_total else return false
+  verb = verb_for(clause.tokens, at)
+  is_plain = if verb is some(verb_at) {
+    clause.tokens[verb_at].term is :verb(:laid) and not lot.says_eggs
+  } else {
+    clause.tokens[..at].all(token => is_light(token.term) and token.term is not :hedge | :negation)
+  }
+
+  if not is_plain { return false }
+  phrase = phrase_around(clause.tokens, at, verb)
+  match total.role_of(clause, lot, has_layers: not hens.is_empty()) {
+    :separate => return false
+    :too_many => reading.add(:doubt(:too_many_parts), phrase, clause)
+    :ambiguous => reading.add(:doubt(:what_happened), phrase, clause)
+    :part(count) => {
+      total.give_up(edit reading, count)
+      if total.fate is :collected {
+        record(edit reading, clause, :collected, Lot { ..lot, amount: :exact(count) }, hens, phrase)
+      }
+    }
+  }
+
+  true
+}
+
+fn read_lot(
+  edit reading: Reading,
+  edit context: EggContext,
+  clause: Clause,
+  at: Size,
+  lot: Lot,
+  hens: [Hen],
+) {
+  verb = verb_for(clause.tokens, at)
+  var fate = if verb is some(verb_at) {
+    fate_by_verb(clause, at, lot, verb_at, hens) else return
+  } else {
+    fate_without_verb(clause, at, lot, context.previous, hens) else return
+  }
+
+  if doubt_about(clause, at, lot, context) is some(doubt) { fate = :unclear(doubt) }
+  if fate is :collected and hens.any(hen => not hen.was_here(reading.date)) {
+    fate = :unclear(:has_left)
+  }
+
+  is_total = context.follows_total_heading or says_total(clause)
+  if fate is :collected and (is_total or verb is none and hens.is_empty()) {
+    match totals.restatement(reading, clause, lot, is_total) {
+      :new_eggs => {}
+      :same_total => return
+      :other_total => fate = :unclear(:other_total)
+    }
+  }
+
+  ended_clause = at == clause.tokens.size - 1
+  if lot.says_eggs { context.counts_other_things = false }
+  context.previous = Previous { fate, lot, ended_clause }
+  context.total = if lot.amount is :exact(count)
+      and count > 0
+      and lot.shells.is_empty()
+      and hens.is_empty()
+      and not says_each(clause) {
+    Total {
+      mention: reading.mentions.size,
+      fate,
+      left: count,
+      sentence: clause.sentence,
+      ended_clause,
+    }
+  } else {
+    none
+  }
+
+  // "Collected the eggs" leaves the count to the rest of the sentence, if there's any.
+  if lot.amount is :plural and fate is :collected and not clause.is_last { return }
+  record(edit reading, clause, fate, lot, hens, phrase_around(clause.tokens, at, verb))
 }
 
 fn record(edit reading: Reading, clause: Clause, fate: Fate, lot: Lot, hens: [Hen], phrase: Span) {
@@ -68,6 +151,8 @@ fn record(edit reading: Reading, clause: Clause, fate: Fate, lot: Lot, hens: [He
 
   if count > 0 { layers.note_laying(edit reading, clause, hens, lot, phrase) }
 }
+
+fn says_total(clause: Clause) -> Bool { clause.tokens.any(token => token.term is :total) }
 
 fn says_each(clause: Clause) -> Bool { clause.tokens.any(token => token.term is :each) }
 

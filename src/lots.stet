@@ -27,6 +27,8 @@ pub data Lot {
   is_cooked: Bool = false,
   // It says "another" or "more".
   is_extra: Bool = false,
+  // It says "of them".
+  is_subset: Bool = false,
 }
 
 pub fn Lot.shell(self) -> Shell? {
@@ -139,6 +141,13 @@ fn with_noun(tokens: [Token], amount: Amount, start: Size) -> (Lot, Size)? {
 // Reads a phrase that leaves the eggs understood, as "a blue" and the "six" of "gave six away" do.
 fn without_noun(tokens: [Token], amount: Amount, start: Size) -> (Lot, Size)? {
   var at = start
+  if start > 0 {
+    // "Two of them were blue"
+    if term_at(tokens, at) is :ones { at += 1 }
+    if tokens.get(at)?.first.key is some("is" | "are" | "was" | "were") { at += 1 }
+    if not is_modifier(term_at(tokens, at)) { at = start }
+  }
+
   while is_modifier(term_at(tokens, at)) { at += 1 }
   has_shell = tokens[start..at].any(token => token.term is :shell(_))
 
@@ -181,5 +190,6 @@ fn described(lot: Lot, phrase: [Token]) -> Lot {
     shells,
     is_cooked: phrase.any(token => token.term is :cooked),
     is_extra: phrase.any(token => token.term is :another | :more),
+    is_subset: phrase.any(token => token.term is :ones and token.first.key == "of"),
   }
 }

@@ -12,6 +12,8 @@ pub table Doubt  | advice: Str {
   uncertain      | "it may not have happened"
   other_day      | "write it on its own day's page"
   stock          | "the basket only counts your hens' eggs, once"
+  too_many_parts | "that's more than the total before it"
+  other_total    | "that isn't the sum of the eggs before it"
   which_hen      | "which hen? A new name needs a capital"
   has_left       | "she has left the flock"
 }
@@ -23,5 +25,15 @@ pub type Fact =
   | hen(Text, News)
   | doubt(Doubt)
 
+pub fn eggs_collected(fact: Fact) -> Int {
+  if fact is :collected(count, _) { count } else { 0 }
+}
+
 // Both spans are ranges of the entry's text.
-pub data Mention { fact: Fact, phrase: Span, sentence: Span }
+pub data Mention {
+  fact: Fact,
+  phrase: Span,
+  sentence: Span,
+  // The phrase is a total, and the fact has just the eggs that later phrases don't list.
+  is_remainder: Bool = false,
+}

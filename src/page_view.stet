@@ -87,6 +87,6 @@ fn explanation(day: Day, mention: Mention) -> List<tui.Run> {
   [
     tui.Run { text: mention.phrase.text_in(day.entry.text), style },
     tui.Run { text: " → ", style: wording.muted },
-    tui.Run { text: wording.meaning(mention.fact) },
+    tui.Run { text: wording.meaning(mention) },
   ]
 }

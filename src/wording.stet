@@ -1,7 +1,7 @@
 // How the screen puts what was understood into words and colors.
 import extra/tui { Style }
 import ./flock { News, Shell }
-import ./mention { Fact }
+import ./mention { Fact, Mention }
 
 pub const muted = Style { dim: true }
 pub const caution = Style { color: :yellow }
@@ -12,8 +12,10 @@ pub fn eggs(count: Int, shell: Shell? = none) -> Text {
   "{count.with_commas()} {color}{if count.abs() == 1 { "egg" } else { "eggs" }}"
 }
 
-pub fn meaning(fact: Fact) -> Text {
-  match fact {
+pub fn meaning(mention: Mention) -> Text {
+  match mention.fact {
+    :collected(0, _) if mention.is_remainder => "the total of these:"
+    :collected(count, _) if mention.is_remainder => "{eggs(count)} collected, besides these:"
     :collected(count, shell) => "{eggs(count, shell)} collected"
     :used(count) => "{eggs(count)} used"
     :given(count) => "{eggs(count)} given away"

@@ -1,0 +1,50 @@
+import ./helpers { understood }
+
+test "a total that's broken down is counted once" {
+  expect understood(
+    each(
+      "Five eggs today, three brown and two blue",
+      "Collected 5 eggs (3 brown, 2 blue)",
+      "5 eggs: 3 brown eggs and 2 blue eggs",
+      "Five eggs! Three brown, two blue.",
+      "Five eggs, three of them were brown and the rest blue",
+    )
+  ) == "+0, +3 brown, +2 blue"
+  expect understood("Four eggs, all brown") == "+0, +4 brown"
+  expect understood("Five eggs, including one blue") == "+4, +1 blue"
+  expect understood("Four eggs, one from Dot") == "+3, +1 blue, Dot is laying"
+  expect understood("Four eggs. Dot laid one of them") == "+3, Dot is laying, +1 blue"
+}
+
+test "the colors of eggs that went out aren't eggs that came in" {
+  expect understood("Gave away six eggs, four brown and two blue") == "gave 6"
+  expect understood("Gave six to Sue (four brown and two blue)") == "gave 6"
+  expect understood("Gave six to Sue, four brown") == "gave 6, ? what_happened"
+  expect understood("Five eggs yesterday: three brown, two blue") == "? other_day"
+}
+
+test "more eggs aren't a part of the total" {
+  expect understood("Two eggs and a blue") == "+2, +1 blue"
+  expect understood("Three eggs this morning, two brown tonight") == "+3, +2 brown"
+  expect understood("Three eggs, two more brown") == "+3, +2 brown"
+  expect understood("Three eggs. Found a blue egg in the hedge") == "+3, +1 blue"
+  expect understood("Three eggs. Dot laid an egg") == "+3, Dot is laying, +1 blue"
+  expect understood("A brown, a blue, two eggs in the hedge") == "+1 brown, +1 blue, +2"
+  expect understood("Five eggs, used two of them") == "+5, used 2"
+}
+
+test "a total that comes afterward isn't added" {
+  expect understood(
+    each(
+      "Three brown and two blue, so five eggs",
+      "Three brown. Two blue. Five eggs in all",
+      "3 brown, 2 blue. Total: 5 eggs",
+    )
+  ) == "+3 brown, +2 blue"
+  expect understood("A total of five eggs") == "+5"
+}
+
+test "sums that don't agree are pointed out" {
+  expect understood("Three eggs: two brown and two blue") == "+1, +2 brown, ? too_many_parts"
+  expect understood("Three brown. Six eggs in all") == "+3 brown, ? other_total"
+}
