@@ -59,7 +59,7 @@ fn basket_change(fact: Fact) -> Int {
   match fact {
     :collected(count, _) => count
     :used(count) | :given(count) => -count
-    :hen(..) | :doubt(_) => 0
+    :hen(..) | :unnamed(_) | :doubt(_) => 0
   }
 }
 

@@ -1,6 +1,7 @@
 // The hens, and which of them could have laid an egg.
 import time { Date }
 import unicode
+import ./lots { Count }
 
 pub type Shell = white | cream | brown | pink | blue | green
 
@@ -24,6 +25,9 @@ pub type News =
   | stops(Break)
   | is_laying
 
+// What the diary can say about hens without naming them.
+pub type Headcount = arrive(Count) | leave(Count) | at_least(Count)
+
 pub data Hen {
   name: Text,
   key: Text,
@@ -34,8 +38,14 @@ pub data Hen {
   left_on: Date? = none,
 }
 
-// Hens stay in the list after they leave, so a position always means the same hen.
-pub data Flock { hens: List<Hen> = [] }
+pub data Flock {
+  // Hens stay in the list after they leave, so a position always means the same hen.
+  hens: List<Hen> = [],
+  // How many more hens there are, of whom nothing is known.
+  unnamed: Int = 0,
+  unnamed_arrived_on: Date? = none,
+  unnamed_left_on: Date? = none,
+}
 
 // Who laid an egg: one hen, any of several, or none that the diary knows of.
 pub type Credit = hen(Size) | shared | unexplained
@@ -56,7 +66,13 @@ pub fn Flock.has_present(self, name: Str) -> Bool {
 pub fn Flock.record(edit self, name: Str, news: News, date: Date) {
   key = key_of(name)
   at = @find(key) else @hens.size
-  if at == @hens.size { @hens.push(Hen { name, key }) }
+  if at == @hens.size {
+    @hens.push(Hen { name, key })
+
+    // A new name belongs to one of the unnamed hens, unless she came after them.
+    if @unnamed > 0 and (news is not :arrives or @unnamed_arrived_on == date) { @unnamed -= 1 }
+  }
+
   edit hen = @hens[at]
   match news {
     // A newcomer who has the name of a hen that left is another bird.
@@ -69,6 +85,18 @@ pub fn Flock.record(edit self, name: Str, news: News, date: Date) {
     :is_laying => (hen.on_break, hen.seen_laying) = (none, date)
   }
 }
+
+pub fn Flock.record_headcount(edit self, headcount: Headcount, date: Date) {
+  require if headcount is :leave(count) { count <= @unnamed }
+
+  match headcount {
+    :arrive(count) => (@unnamed, @unnamed_arrived_on) = (@unnamed + count, date)
+    :at_least(count) => @unnamed += max(count - @size(), 0)
+    :leave(count) => (@unnamed, @unnamed_left_on) = (@unnamed - count, date)
+  }
+}
+
+pub fn Flock.size(self) -> Int { @hens.count(hen => hen.left_on is none) + @unnamed }
 
 // The questions below are for the flock as it stands on the evening of `date`.
 
@@ -83,6 +111,8 @@ pub fn Hen.matches(self, shell: Shell?) -> Bool {
 pub fn Hen.could_lay(self, shell: Shell?, date: Date) -> Bool {
   @was_here(date) and (@on_break is none or @seen_laying == date) and @matches(shell)
 }
+
+pub fn Flock.had_unnamed(self, date: Date) -> Bool { @unnamed > 0 or @unnamed_left_on == date }
 
 // The only three grounds for saying that an egg isn't this hen's.
 spec fn is_ruled_out(hen: Hen, shell: Shell?, date: Date) -> Bool {
@@ -100,10 +130,16 @@ pub fn Flock.credit(self, shell: Shell?, date: Date) -> Credit {
       and every other in 0..@hens.size { other == at or is_ruled_out(@hens[other], shell, date) }
   }
 
-  // An egg that can be credited is.
-  claim (result is :shared) == (@hens.count(hen => not is_ruled_out(hen, shell, date)) >= 2)
-  claim (result is :unexplained) == @hens.all(hen => is_ruled_out(hen, shell, date))
+  // While there's a hen that we know nothing about, any egg could be hers. Otherwise, an egg that
+  // can be credited is.
+  claim if @unnamed > 0 or @unnamed_left_on == date {
+    result is :shared
+  } else {
+    (result is :shared) == (@hens.count(hen => not is_ruled_out(hen, shell, date)) >= 2)
+      and (result is :unexplained) == @hens.all(hen => is_ruled_out(hen, shell, date))
+  }
 
+  if @had_unnamed(date) { return :shared }
   first = @hens.find_where(hen => hen.could_lay(shell, date)) else return :unexplained
   if @hens.count(hen => hen.could_lay(shell, date)) == 1 { :hen(first) } else { :shared }
 }

@@ -19,6 +19,9 @@ pub fn brief(fact: Fact) -> Text {
     :hen(name, :returns) => "{name} returns"
     :hen(name, :leaves) => "{name} leaves"
     :hen(name, :is_laying) => "{name} is laying"
+    :unnamed(:arrive(count)) => "{count} arrive"
+    :unnamed(:leave(count)) => "{count} leave"
+    :unnamed(:at_least(count)) => "at least {count}"
     :doubt(doubt) => "? {doubt.name}"
   }
 }

@@ -3,6 +3,7 @@ import ./flock { Break, News, Shell }
 import ./mention { Doubt }
 import ./names { Name }
 import ./reading { Clause, Reading }
+import ./unnamed_clauses
 import ./vocabulary { Term, Token, term_at }
 import ./words { Span }
 
@@ -11,8 +12,9 @@ pub data HenContext {
   last_named: List<Name> = [],
   // Who the last clause was about, since "Mabel is broody and not laying" goes on about her.
   topic: List<Name> = [],
-  // The last clause ended in a word such as "hens", so names may follow.
-  ended_in_birds: Token? = none,
+  // The word for birds in the last clause, if their names may follow, as in "two hens: Pip and
+  // Dot".
+  birds_to_name: Token? = none,
   // The sentence has said that it's about chickens.
   mentions_birds: Bool = false,
   // It has said "lays", so "Dot blue" means that Dot lays blue.
@@ -45,8 +47,12 @@ pub fn read(edit reading: Reading, edit context: HenContext, clause: Clause) {
     )
   }
 
-  var topic = List<Name>()
+  var topic = List<Name>(), has_arrivals = false
   for at, token in tokens {
+    if token.term is :birds(_) | :layer and unnamed_clauses.read(edit reading, clause, at) {
+      has_arrivals = true
+    }
+
     if token.term is :names(names) {
       read_object(edit reading, context, clause, at, names)
       (topic, context.last_named) = (names, names)
@@ -56,9 +62,11 @@ pub fn read(edit reading: Reading, edit context: HenContext, clause: Clause) {
   }
 
   context.topic = topic
-  context.ended_in_birds =
-    tokens.last_where(token => token.term is not :filler | :today | :recently)
-  if context.ended_in_birds?.term is not some(:birds(_) | :layer) { context.ended_in_birds = none }
+  birds = tokens.find_last_where(token => token.term is :birds(_) | :layer)
+  ending = tokens.find_last_where(token => token.term is not :filler | :today | :recently)
+  is_loss = tokens.any(token => token.term is :removed | :predator | :verb(:give))
+  may_list = has_arrivals or ending == birds and not is_loss
+  context.birds_to_name = if may_list and birds is some(at) { tokens[at] } else { none }
 }
 
 // Records the news for each hen. A name that isn't a hen's yet is ignored unless `may_be_new`.
@@ -104,13 +112,13 @@ fn read_object(
   names: [Name],
 ) {
   tokens = clause.tokens
-  lead_at = tokens[..at].find_last_where(token => token.term is not :filler | :away)
+  lead_at = lead_before(tokens, at)
   lead = if lead_at is some(found) {
     tokens[found]
   } else if clause.opener is :conjunction {
     none
   } else {
-    context.ended_in_birds
+    context.birds_to_name
   }
 
   phrase = if lead_at is some(found) {
@@ -152,6 +160,18 @@ fn read_object(
   }
 }
 
+// Returns the last word before these names that says what happened to them. That's the "lost" of
+// "lost our hen Mabel", and the "hen" of "love our hen Mabel".
+fn lead_before(tokens: [Token], at: Size) -> Size? {
+  nearest = try tokens[..at].find_last_where(token => token.term is not :filler | :away)
+  if tokens[nearest].term is not :birds(_) { return nearest }
+  verb = tokens[..nearest].find_last_where(token => token.term is not :filler | :away | :adjective)
+  is_loss = verb is some(found)
+    and (tokens[found].term is :removed | :verb(:give)
+      or tokens[..found].any(token => token.term is :predator))
+  if is_loss { verb } else { nearest }
+}
+
 // `lead` is the last word before the names that says anything.
 fn object_news(tokens: [Token], at: Size, lead: Token, context: HenContext) -> News? {
   next = term_at(tokens, at + 1)
@@ -170,7 +190,7 @@ fn object_news(tokens: [Token], at: Size, lead: Token, context: HenContext) -> N
     :naming if names_a_bird(tokens[..at], lead, context) => :is_here
     :birds(_) | :layer
       if is_whole_object and tokens.get(at + 1)?.first.key is not some("is" | "was")
-        or next is :verb(:lays) | :news(_) => :is_here
+        or next is :verb(:lays) | :news(:arrives) => :is_here
     else => none
   }
 }

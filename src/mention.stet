@@ -1,5 +1,5 @@
 // What was made of a phrase in an entry.
-import ./flock { News, Shell }
+import ./flock { Headcount, News, Shell }
 import ./lots { Count }
 import ./words { Span }
 
@@ -15,6 +15,7 @@ pub table Doubt  | advice: Str {
   too_many_parts | "that's more than the total before it"
   other_total    | "that isn't the sum of the eggs before it"
   which_hen      | "which hen? A new name needs a capital"
+  unnamed_chicks | "chicks join the flock once they have names"
   has_left       | "she has left the flock"
 }
 
@@ -23,6 +24,7 @@ pub type Fact =
   | used(Count)
   | given(Count)
   | hen(Text, News)
+  | unnamed(Headcount)
   | doubt(Doubt)
 
 pub fn eggs_collected(fact: Fact) -> Int {

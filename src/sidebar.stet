@@ -71,6 +71,7 @@ fn layers(day: Day, shell: Shell?, count: Int) -> Run {
       style: Style { bold: true },
     }
     :hen(at) => Run { text: hens[at].name, style: Style { bold: true } }
+    :shared if day.flock.had_unnamed(date) => Run { text: "shared with the unnamed" }
     :shared => {
       names = hens.filter(hen => hen.could_lay(shell, date)).map(hen => hen.name)
       Run {
@@ -94,18 +95,17 @@ fn layers(day: Day, shell: Shell?, count: Int) -> Run {
 fn flock_list(day: Day) {
   date = day.entry.date
   hens = day.flock.hens.filter(hen => hen.was_here(date))
-  ui.panel(
-    "Flock of {hens.count(hen => hen.left_on is none)}",
-    height: :fill,
-    padding: (1, 0),
-    () => {
-      if hens.is_empty() {
-        ui.text("Write who lives here, as in: Mabel lays brown eggs.", style: wording.muted)
-      }
+  ui.panel("Flock of {day.flock.size().with_commas()}", height: :fill, padding: (1, 0), () => {
+    if day.flock.unnamed > 0 {
+      ui.text("{day.flock.unnamed.with_commas()} not named yet", style: wording.caution)
+    }
 
-      ui.scroll_list("flock", hens.size, index => hen_row(hens[index], date))
-    },
-  )
+    if hens.is_empty() {
+      ui.text("Write who lives here, as in: Mabel lays brown eggs.", style: wording.muted)
+    }
+
+    ui.scroll_list("flock", hens.size, index => hen_row(hens[index], date))
+  })
 }
 
 fn hen_row(hen: Hen, date: Date) {

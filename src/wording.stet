@@ -12,6 +12,8 @@ pub fn eggs(count: Int, shell: Shell? = none) -> Text {
   "{count.with_commas()} {color}{if count.abs() == 1 { "egg" } else { "eggs" }}"
 }
 
+fn hens(count: Int) -> Text { count.with_noun("hen", "hens") }
+
 pub fn meaning(mention: Mention) -> Text {
   match mention.fact {
     :collected(0, _) if mention.is_remainder => "the total of these:"
@@ -20,6 +22,9 @@ pub fn meaning(mention: Mention) -> Text {
     :used(count) => "{eggs(count)} used"
     :given(count) => "{eggs(count)} given away"
     :hen(name, news) => "{name} {predicate(news)}"
+    :unnamed(:arrive(count)) => "{hens(count)} joined the flock"
+    :unnamed(:leave(count)) => "{hens(count)} left the flock"
+    :unnamed(:at_least(count)) => "the flock has at least {hens(count)}"
     :doubt(doubt) => "not counted: {doubt.advice}"
   }
 }
@@ -42,7 +47,7 @@ pub fn phrase_style(fact: Fact) -> Style {
   match fact {
     :collected(..) => Style { color: :green, underline: true }
     :used(_) | :given(_) => Style { color: :magenta, underline: true }
-    :hen(..) => Style { color: :cyan, underline: true }
+    :hen(..) | :unnamed(_) => Style { color: :cyan, underline: true }
     :doubt(_) => Style { ..caution, italic: true }
   }
 }
