@@ -63,7 +63,7 @@ fn basket_change(fact: Fact) -> Int {
   }
 }
 
-fn flock_after(day: Frozen<Day>?) -> Flock {
+pub fn flock_after(day: Frozen<Day>?) -> Flock {
   if day is some(known) { known.flock } else { Flock {} }
 }
 
@@ -109,7 +109,7 @@ fn Diary.append(edit self, entry: Entry) {
 }
 
 // Returns how many entries are from before this date.
-fn Diary.position(self, date: Date) -> Size {
+pub fn Diary.position(self, date: Date) -> Size {
   @days.partition_point(day => day.entry.date.day_number() < date.day_number())
 }
 

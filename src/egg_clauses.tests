@@ -59,6 +59,7 @@ test "what may not have happened today isn't counted" {
 
 test "what isn't plain is pointed out" {
   expect understood("Gave away a few eggs") == "? how_many"
+  expect understood("Gave some away") == "? how_many"
   expect understood("Used the rest") == "? how_many"
   expect understood("Collected the eggs") == "? how_many"
   expect understood("Gave the twins two eggs each") == "? how_many"

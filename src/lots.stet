@@ -173,7 +173,7 @@ fn without_noun(tokens: [Token], amount: Amount, start: Size) -> (Lot, Size)? {
   }
 
   if at == start and term_at(tokens, at - 1) is :of | :filler { return none }
-  is_determiner = start == 1 and tokens[0].term is :article | :no | :vague
+  is_determiner = start == 1 and (tokens[0].term is :article | :no or tokens[0].first.key == "or")
   if is_determiner and not has_shell and not says_one { return none }
   (Lot { amount }, at)
 }

@@ -1,5 +1,6 @@
 // What was made of a phrase in an entry.
-import ./flock { Headcount, News, Shell }
+import time { Date }
+import ./flock { Flock, Headcount, News, Shell }
 import ./lots { Count }
 import ./words { Span }
 
@@ -26,6 +27,14 @@ pub type Fact =
   | hen(Text, News)
   | unnamed(Headcount)
   | doubt(Doubt)
+
+pub fn Fact.apply_to(self, edit flock: Flock, date: Date) {
+  match self {
+    :hen(name, news) => flock.record(name, news, date)
+    :unnamed(headcount) => flock.record_headcount(headcount, date)
+    :collected(..) | :used(_) | :given(_) | :doubt(_) => {}
+  }
+}
 
 pub fn eggs_collected(fact: Fact) -> Int {
   if fact is :collected(count, _) { count } else { 0 }

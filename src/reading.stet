@@ -27,8 +27,7 @@ pub data Clause {
 pub data Reading { date: Date, flock: Flock, mentions: List<Mention> = [] }
 
 pub fn Reading.add(edit self, take fact: Fact, phrase: Span, clause: Clause) {
-  if fact is :hen(name, news) { @flock.record(name, news, @date) }
-  if fact is :unnamed(headcount) { @flock.record_headcount(headcount, @date) }
+  fact.apply_to(edit @flock, @date)
   @mentions.push(Mention { fact, phrase, sentence: clause.sentence })
 }
 
