@@ -1,10 +1,16 @@
 // The state of the interface, and what the keeper can do to it. There are no ports here, so the
 // caller says what day it is.
-import time { Date }
+import time { Date, YearMonth }
 import extra/tui { Editor }
 import ./calendar
 import ./diary { Diary }
 import ./diary_file { Change, Saved }
+import ./tally { Source }
+
+pub type Screen = page | tallies
+
+// Where the keeper is in the tallies: a month, one of its lines, and a sentence behind that.
+pub data TallyPlace { month: YearMonth, line: Size = 0, source: Size = 0 }
 
 pub data App {
   diary: Diary,
@@ -12,6 +18,8 @@ pub data App {
   // The day whose entry is in the editor.
   page: Date,
   editor: Editor,
+  screen: Screen = :page,
+  tallies: TallyPlace,
   // For each day that has changed since the last save, what the file had.
   unsaved: Map<Date, Text> = Map(),
   // Why the last save failed, or what the keeper should know about it.
@@ -20,7 +28,7 @@ pub data App {
 
 pub fn App.new(take diary: Diary, today: Date) -> App {
   editor = Editor.with_text(diary.text_on(today), [])
-  App { diary, today, page: today, editor }
+  App { diary, today, page: today, editor, tallies: TallyPlace { month: today.year_month() } }
 }
 
 // Pages end at today, unless the diary already has a later entry, as after the clock is set back.
@@ -60,6 +68,28 @@ pub fn App.type_in(edit self, event: tui.Event, columns: Size) -> Bool {
   }
 
   true
+}
+
+// Opens the page's month. After following a link, that leads back to where the link was.
+pub fn App.show_tallies(edit self) {
+  @screen = :tallies
+  if @tallies.month != @page.year_month() { @tallies = TallyPlace { month: @page.year_month() } }
+}
+
+pub fn App.turn_month(edit self, months: Int) {
+  month = @tallies.month.plus_months(months) else return
+  if months < 0 or not month.first_day().is_after(@last_page()) { @tallies = TallyPlace { month } }
+}
+
+pub fn App.select_line(edit self, line: Size) {
+  if line != @tallies.line { @tallies = TallyPlace { month: @tallies.month, line } }
+}
+
+// Opens the entry that a figure came from, with the cursor at the phrase.
+pub fn App.follow(edit self, source: Source) {
+  @screen = :page
+  @open(source.day.entry.date)
+  @editor.set_cursor(source.mention.phrase.start)
 }
 
 pub fn App.changes(self) -> List<Change> {

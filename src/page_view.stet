@@ -29,6 +29,7 @@ pub fn show(edit app: App) {
 
   if ui.is_pressed(:page_up, help: "earlier") { app.turn_page(-1) }
   if ui.is_pressed(:page_down, help: "later") { app.turn_page(1) }
+  if ui.is_pressed(:char('t'), mods: :ctrl, help: "tallies") { app.show_tallies() }
 }
 
 fn title(app: App) -> Text {

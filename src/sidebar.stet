@@ -126,7 +126,7 @@ table shell_color(shell: Shell) -> u8 {
   :green => 108
 }
 
-fn swatch(shell: Shell?) -> Run {
+pub fn swatch(shell: Shell?) -> Run {
   known = shell else return Run { text: "○ " }
   Run { text: "● ", style: Style { color: :numbered(shell_color(known)) } }
 }

@@ -4,6 +4,11 @@ import ./diary { Diary }
 import ./helpers { january }
 
 const up = "\x1b[A"
+const down = "\x1b[B"
+const right = "\x1b[C"
+const left = "\x1b[D"
+const escape = "\x1b"
+const tallies = "\x14"
 const page_up = "\x1b[5~"
 const page_down = "\x1b[6~"
 
@@ -97,4 +102,38 @@ test "a hen is listed on the day she leaves, and not after" {
   screen = desk.press("{page_up}{three_hens} Dot died.")
   expect screen.contains("Flock of 2") and screen.contains("Dot        blue  left")
   expect not desk.press(page_down).contains("Dot")
+}
+
+// Returns the figure that's on the line with this title.
+fn figure(screen: Str, title: Str) -> Text {
+  row = screen.lines().first_where(line => line.contains(title))
+    else panic("no {title} in {screen}")
+  cell = row.split_text("│").get(1) else panic("it's in a panel")
+  cell.words().last() else ""
+}
+
+test "a tally leads to its sentence, and a correction there changes it" {
+  var desk = Desk.new()
+  _ = desk.press("a blue egg{page_up}Rain. Two blue eggs at last.{page_up}{three_hens}")
+  screen = desk.press(tallies)
+  expect screen.contains("January 2027") and screen.contains("Basket: 0 → 3")
+  expect figure(screen, "│   Dot") == "3" and figure(screen, "│   Mabel") == "0"
+
+  dots = desk.press("{down}{down}{down}\r")
+  expect dots.contains("Sentences behind “Dot”")
+    and dots.contains("Wed  6   2 Two blue eggs at last")
+  expect desk.press("\r").contains("Wednesday 6 January")
+  expect desk.app.editor.before_cursor == "Rain. "
+
+  corrected = desk.press("\x0bNo eggs{tallies}")
+  expect corrected.contains("Sentences behind “Dot”") and figure(corrected, "│   Dot") == "1"
+}
+
+test "tallies turn by the month, and Esc goes back to the diary" {
+  var desk = Desk.new()
+  expect desk.press("3 eggs{tallies}{left}").contains("December 2026")
+  expect desk.press("\r").contains("None this month")
+  expect figure(desk.press("{right}{right}"), "│ Eggs collected") == "3"
+  _ = desk.press(escape)
+  expect desk.press(", used 1").contains("│ 2 eggs")
 }

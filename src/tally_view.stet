@@ -1,0 +1,144 @@
+// A month's tallies, beside the sentences that the selected one comes from.
+import time { YearMonth }
+import extra/term_ui as ui
+import extra/tui { Run, Style }
+import ./app { App }
+import ./calendar
+import ./sidebar
+import ./tally { Heading, Line, Source, Tally }
+import ./wording
+
+// How much of a long sentence is shown on each side of its phrase.
+const context_bytes = 120
+
+pub fn show(edit app: App) {
+  month = app.tallies.month
+  figures = tally.of_month(app.diary, month)
+  ui.row(height: :fill, () => {
+    ui.panel(
+      calendar.month_name(month),
+      width: :fixed(34),
+      padding: (1, 0),
+      () => lines(edit app, figures),
+    )
+    if figures.lines.get(app.tallies.line) is some(line) {
+      ui.panel(
+        "Sentences behind “{title(line.heading).trim()}”",
+        width: :fill,
+        padding: (1, 0),
+        () => sources(edit app, line),
+      )
+    }
+  })
+
+  if ui.is_pressed(:left, help: "earlier") { app.turn_month(-1) }
+  if ui.is_pressed(:right, help: "later") { app.turn_month(1) }
+  if ui.is_pressed(:escape, help: "diary") or ui.is_pressed(:char('t'), mods: :ctrl) {
+    app.screen = :page
+  }
+}
+
+fn lines(edit app: App, figures: Tally) {
+  ui.label(
+    "Basket: {figures.opening_basket.with_commas()} → {figures.closing_basket.with_commas()}",
+    style: Style { bold: true },
+  )
+  ui.sparkline(eggs_by_day(figures, app.tallies.month), style: Style { color: :green })
+  ui.separator()
+  selected = ui.list(
+    "tallies",
+    figures.lines.size,
+    app.tallies.line,
+    index => line_row(figures.lines[index]),
+  )
+  app.select_line(selected)
+  if not figures.lines[selected].sources.is_empty() and ui.is_pressed(:enter, help: "sentences") {
+    ui.focus("sources")
+  }
+}
+
+fn eggs_by_day(figures: Tally, month: YearMonth) -> List<Size> {
+  var counts = List.filled(month.last_day().day, Size(0))
+  for line in figures.lines {
+    if line.heading is not :collected { continue }
+    for source in line.sources { counts[source.day.entry.date.day - 1] += source.count }
+  }
+
+  counts
+}
+
+fn line_row(line: Line) {
+  style = if line.heading is :not_counted | :unexplained { wording.caution } else { Style {} }
+  ui.row(gap: 1, () => {
+    name = Run { text: title(line.heading), style }
+    ui.styled_text(
+      if line.heading is :shell(shell) {
+        [Run { text: "  " }, sidebar.swatch(shell), name]
+      } else {
+        [name]
+      },
+      wraps: false,
+      width: :fill,
+    )
+    ui.label(line.total().with_commas(), style: style)
+  })
+}
+
+fn title(heading: Heading) -> Text {
+  match heading {
+    :collected => "Eggs collected"
+    :hen(name) => "  {name}"
+    :shared => "  shared"
+    :unexplained => "  no hen fits"
+    :shell(shell) => shell?.name else "color not given"
+    :used => "Eggs used"
+    :given => "Eggs given away"
+    :arrivals => "Arrivals"
+    :departures => "Departures"
+    :not_counted => "Phrases not counted"
+  }
+}
+
+fn sources(edit app: App, line: Line) {
+  if line.sources.is_empty() { return ui.label("None this month.", style: wording.muted) }
+  app.tallies.source = ui.list(
+    "sources",
+    line.sources.size,
+    app.tallies.source,
+    index => source_row(line.sources[index]),
+  )
+  if ui.is_pressed(:enter, help: "open that day") { app.follow(line.sources[app.tallies.source]) }
+  if ui.is_pressed(:escape, help: "tallies") { ui.focus("tallies") }
+}
+
+fn source_row(source: Source) {
+  text = source.day.entry.text
+  phrase = source.mention.phrase
+  sentence = source.mention.sentence
+  before = text[sentence.start..phrase.start]
+  after = text[phrase.end..sentence.end]
+  ui.row(gap: 1, () => {
+    ui.label(calendar.day_name(source.day.entry.date), style: wording.muted, width: :fixed(6))
+    ui.label(source.count.with_commas().pad_start(3), style: Style { bold: true })
+    ui.styled_text(
+      [
+        Run {
+          text: if before.size > context_bytes {
+            "…{before.last_bytes(context_bytes)}"
+          } else {
+            before
+          },
+        },
+        Run { text: phrase.text_in(text), style: wording.phrase_style(source.mention.fact) },
+        Run {
+          text: if after.size > context_bytes {
+            "{after.first_bytes(context_bytes)}…"
+          } else {
+            after
+          },
+        },
+      ],
+      width: :fill,
+    )
+  })
+}
