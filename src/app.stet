@@ -8,6 +8,7 @@ import ./diary_file { Change, Saved }
 import ./tally { Source }
 
 pub type Screen = page | tallies
+pub type Dialog = help | go_to
 
 // Where the keeper is in the tallies: a month, one of its lines, and a sentence behind that.
 pub data TallyPlace { month: YearMonth, line: Size = 0, source: Size = 0 }
@@ -20,6 +21,9 @@ pub data App {
   editor: Editor,
   screen: Screen = :page,
   tallies: TallyPlace,
+  dialog: Dialog? = none,
+  typed_date: Text = "",
+  date_problem: Text = "",
   // For each day that has changed since the last save, what the file had.
   unsaved: Map<Date, Text> = Map(),
   // Why the last save failed, or what the keeper should know about it.
@@ -48,6 +52,21 @@ pub fn App.open(edit self, date: Date) {
 pub fn App.turn_page(edit self, days: Int) {
   date = @page.plus_days(days) else return
   if days < 0 or not date.is_after(@last_page()) { @open(date) }
+}
+
+pub fn App.ask_for_date(edit self) { (@dialog, @typed_date, @date_problem) = (:go_to, "", "") }
+
+// If nothing was typed, this goes to today.
+pub fn App.go_to_typed_date(edit self) {
+  typed: Date? = if @typed_date.is_blank() { @today } else { Date.parse(@typed_date.trim()) }
+  match typed {
+    none => @date_problem = "Write a date like {@today}."
+    some(date) if date.is_after(@last_page()) => @date_problem = "That day hasn't come yet."
+    some(date) => {
+      @dialog = none
+      @open(date)
+    }
+  }
 }
 
 // Gives a key or a paste to the editor, whose rows are `columns` wide. Returns false if the editor

@@ -27,9 +27,10 @@ pub fn show(edit app: App) {
     sidebar.show(app.diary, day)
   })
 
-  if ui.is_pressed(:page_up, help: "earlier") { app.turn_page(-1) }
-  if ui.is_pressed(:page_down, help: "later") { app.turn_page(1) }
+  if ui.is_pressed(:page_up, help: "prev") { app.turn_page(-1) }
+  if ui.is_pressed(:page_down, help: "next") { app.turn_page(1) }
   if ui.is_pressed(:char('t'), mods: :ctrl, help: "tallies") { app.show_tallies() }
+  if ui.is_pressed(:char('g'), mods: :ctrl, help: "date") { app.ask_for_date() }
 }
 
 fn title(app: App) -> Text {

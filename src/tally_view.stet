@@ -31,9 +31,9 @@ pub fn show(edit app: App) {
     }
   })
 
-  if ui.is_pressed(:left, help: "earlier") { app.turn_month(-1) }
-  if ui.is_pressed(:right, help: "later") { app.turn_month(1) }
-  if ui.is_pressed(:escape, help: "diary") or ui.is_pressed(:char('t'), mods: :ctrl) {
+  if ui.is_pressed(:left, help: "prev") { app.turn_month(-1) }
+  if ui.is_pressed(:right, help: "next") { app.turn_month(1) }
+  if ui.is_pressed(:escape, help: "back") or ui.is_pressed(:char('t'), mods: :ctrl) {
     app.screen = :page
   }
 }
@@ -52,7 +52,7 @@ fn lines(edit app: App, figures: Tally) {
     index => line_row(figures.lines[index]),
   )
   app.select_line(selected)
-  if not figures.lines[selected].sources.is_empty() and ui.is_pressed(:enter, help: "sentences") {
+  if not figures.lines[selected].sources.is_empty() and ui.is_pressed(:enter, help: "open") {
     ui.focus("sources")
   }
 }
@@ -107,8 +107,8 @@ fn sources(edit app: App, line: Line) {
     app.tallies.source,
     index => source_row(line.sources[index]),
   )
-  if ui.is_pressed(:enter, help: "open that day") { app.follow(line.sources[app.tallies.source]) }
-  if ui.is_pressed(:escape, help: "tallies") { ui.focus("tallies") }
+  if ui.is_pressed(:enter, help: "open") { app.follow(line.sources[app.tallies.source]) }
+  if ui.is_pressed(:escape, help: "back") { ui.focus("tallies") }
 }
 
 fn source_row(source: Source) {

@@ -1,6 +1,7 @@
 // What the screen shows, and what each key does.
 import extra/term_ui as ui
 import ./app { App }
+import ./dialogs
 import ./page_view
 import ./tally_view
 import ./wording
@@ -12,8 +13,15 @@ pub fn show(edit app: App) {
     :tallies => tally_view.show(edit app)
   }
 
+  if ui.is_pressed(:function(1), help: "help") { app.dialog = :help }
   if ui.is_pressed(:char('q'), mods: :ctrl, help: "quit") { ui.quit() }
   if not app.warning.is_empty() { ui.text(app.warning, style: wording.alarm) }
 
   ui.key_help()
+
+  match app.dialog {
+    some(:help) => dialogs.help(edit app)
+    some(:go_to) => dialogs.go_to(edit app)
+    none => {}
+  }
 }

@@ -9,6 +9,8 @@ const right = "\x1b[C"
 const left = "\x1b[D"
 const escape = "\x1b"
 const tallies = "\x14"
+const go_to = "\x07"
+const f1 = "\x1bOP"
 const page_up = "\x1b[5~"
 const page_down = "\x1b[6~"
 
@@ -136,4 +138,22 @@ test "tallies turn by the month, and Esc goes back to the diary" {
   expect figure(desk.press("{right}{right}"), "│ Eggs collected") == "3"
   _ = desk.press(escape)
   expect desk.press(", used 1").contains("│ 2 eggs")
+}
+
+test "Ctrl-G goes to a date that has come" {
+  var desk = Desk.new()
+  expect desk.press("{go_to}2026-02-30\r").contains("Write a date like 2027-01-07")
+  expect desk.press("\x152027-01-08\r").contains("That day hasn't come yet")
+  expect desk.press("\x152024-02-29\rleap").contains("Thursday 29 February 2024")
+  expect desk.press("{go_to}\r").contains("· today")
+  expect desk.app.diary.entries().map(entry => entry.text) == ["leap"]
+}
+
+test "the help fits the screen, and so does the line of keys" {
+  var desk = Desk.new()
+  expect desk.press("").contains("ctrl+q quit")
+  help = desk.press(f1)
+  expect help.contains("Write as you like") and help.contains("close")
+  expect not desk.press(escape).contains("Write as you like")
+  expect desk.press("3 eggs{tallies}").contains("ctrl+q quit")
 }
