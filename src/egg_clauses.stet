@@ -2,7 +2,7 @@
 // says why, since a wrong count is harder to notice than a missing one.
 import ./flock { Hen, Shell }
 import ./layers
-import ./lots { Count, Lot }
+import ./lots { Lot }
 import ./mention { Doubt, Fact }
 import ./names { Name }
 import ./reading { Clause, Reading }
@@ -35,6 +35,10 @@ pub fn read(edit reading: Reading, edit context: EggContext, clause: Clause, sub
   var has_lot = false
   for at, token in clause.tokens {
     if token.term is :number(_) | :one { context.counts_other_things = true }
+    if token.term is :spent_them and context.previous is not none {
+      reading.add(:doubt(:how_many), token.span, clause)
+    }
+
     :lot(lot) = token.term else continue
     has_lot = true
     hens = layers.named(reading.flock, clause.tokens, at, subject)
@@ -73,7 +77,15 @@ fn read_part(
     :part(count) => {
       total.give_up(edit reading, count)
       if total.fate is :collected {
-        record(edit reading, clause, :collected, Lot { ..lot, amount: :exact(count) }, hens, phrase)
+        part = Lot { ..lot, amount: :exact(count) }
+        record(
+          edit reading,
+          clause,
+          :collected,
+          part,
+          if hens.is_empty() { total.layers } else { hens },
+          phrase,
+        )
       }
     }
   }
@@ -113,20 +125,16 @@ fn read_lot(
   ended_clause = at == clause.tokens.size - 1
   if lot.says_eggs { context.counts_other_things = false }
   context.previous = Previous { fate, lot, ended_clause }
-  context.total = if lot.amount is :exact(count)
-      and count > 0
-      and lot.shells.is_empty()
-      and hens.is_empty()
-      and not says_each(clause) {
-    Total {
+  context.total = none
+  if lot.count() is some(left) and left > 0 and lot.shells.is_empty() and not says_each(clause) {
+    context.total = Total {
       mention: reading.mentions.size,
       fate,
-      left: count,
+      left,
+      layers: hens,
       sentence: clause.sentence,
       ended_clause,
     }
-  } else {
-    none
   }
 
   // "Collected the eggs" leaves the count to the rest of the sentence, if there's any.
@@ -166,14 +174,8 @@ fn phrase_around(tokens: [Token], at: Size, verb: Size?) -> Span {
 }
 
 fn fact_for(fate: Fate, lot: Lot, shell: Shell?) -> Fact {
-  count: Count = match lot.amount {
-    :exact(n) => n
-    :singular => 1
-    :too_large => return :doubt(:too_large)
-    :vague | :rest | :plural =>
-      return :doubt(if fate is :unclear(doubt) { doubt } else { :how_many })
-  }
-
+  if lot.amount is :too_large { return :doubt(:too_large) }
+  count = lot.count() else return :doubt(if fate is :unclear(doubt) { doubt } else { :how_many })
   match fate {
     :collected => :collected(count, shell)
     :used => :used(count)
@@ -201,6 +203,7 @@ fn is_light(term: Term) -> Bool {
     | :away
     | :total
     | :each
+    | :article
     | :negation
     | :hedge
     | :lot(_)
@@ -302,7 +305,15 @@ fn fate_without_verb(
     return if clause.is_last { none } else { :collected }
   }
 
-  if lot.is_bare_number() and hens.is_empty() { return none }
+  if lot.is_bare_number() and hens.is_empty() {
+    is_whole_sentence = clause.opener is :sentence_start and clause.is_last and next is none
+    return if is_whole_sentence and lot.amount is :exact(_) {
+      :unclear(:maybe_not_eggs)
+    } else {
+      none
+    }
+  }
+
   if is_eaten { return :used }
   match next {
     some(:to) => :given

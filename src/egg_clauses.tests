@@ -13,11 +13,13 @@ test "eggs that were collected" {
   expect understood("Eggs today: 4") == "+4"
   expect understood("Collected the eggs, 3 brown and a white") == "+3 brown, +1 white"
   expect understood("First green egg today!") == "+1 green"
+  expect understood("When I looked I found six eggs which is a record") == "+6"
   expect understood("No eggs today") == "+0"
 }
 
 test "eggs that were used" {
   expect understood("Baked a cake with three eggs") == "used 3"
+  expect understood("Made a three egg omelet") == "used 3"
   expect understood("Had two eggs for breakfast") == "used 2"
   expect understood("We had two scrambled eggs") == "used 2"
   expect understood("Four eggs in the quiche") == "used 4"
@@ -60,6 +62,8 @@ test "what may not have happened today isn't counted" {
 test "what isn't plain is pointed out" {
   expect understood("Gave away a few eggs") == "? how_many"
   expect understood("Gave some away") == "? how_many"
+  expect understood("Got 3 eggs and ate them") == "+3, ? how_many"
+  expect understood("Only one today") == "? maybe_not_eggs"
   expect understood("Used the rest") == "? how_many"
   expect understood("Collected the eggs") == "? how_many"
   expect understood("Gave the twins two eggs each") == "? how_many"

@@ -33,19 +33,7 @@ pub fn read(edit reading: Reading, edit context: HenContext, clause: Clause) {
   if tokens.any(token => token.term is :birds(_) | :layer) { context.mentions_birds = true }
 
   if tokens.any(token => token.term is :verb(:lays)) { context.mentions_colors = true }
-  if context.mentions_colors
-      and tokens[0].term is :names(listed)
-      and colors_size(tokens[1..]) == tokens.size - 1
-      and tokens.size > 1 {
-    tell(
-      edit reading,
-      clause,
-      listed,
-      :lays(only(names.shells_in(tokens))),
-      vocabulary.span_of(tokens),
-      true,
-    )
-  }
+  read_shorthand(edit reading, context, clause)
 
   var topic = List<Name>(), has_arrivals = false
   for at, token in tokens {
@@ -54,8 +42,11 @@ pub fn read(edit reading: Reading, edit context: HenContext, clause: Clause) {
     }
 
     if token.term is :names(names) {
+      mentions_before = reading.mentions.size
       read_object(edit reading, context, clause, at, names)
-      (topic, context.last_named) = (names, names)
+      context.last_named = names
+      is_subject = tokens[..at].all(each => is_link(each))
+      if is_subject or reading.mentions.size > mentions_before { topic = names }
     } else if read_predicate(edit reading, context, clause, at) is some(names) {
       topic = names
     }
@@ -67,6 +58,49 @@ pub fn read(edit reading: Reading, edit context: HenContext, clause: Clause) {
   is_loss = tokens.any(token => token.term is :removed | :predator | :verb(:give))
   may_list = has_arrivals or ending == birds and not is_loss
   context.birds_to_name = if may_list and birds is some(at) { tokens[at] } else { none }
+}
+
+// Reads a clause that leaves out its verb, or leans on the clause before it.
+fn read_shorthand(edit reading: Reading, context: HenContext, clause: Clause) {
+  tokens = clause.tokens
+  phrase = vocabulary.span_of(tokens)
+  color = News.lays(only(names.shells_in(tokens)))
+  last = tokens[tokens.size - 1]
+  if tokens[0].term is :names(listed) and tokens.size > 1 {
+    // "Pip lays pink, Fern white"
+    is_listed = context.mentions_colors and colors_size(tokens[1..]) == tokens.size - 1
+
+    // "Pip's eggs are blue"
+    is_described = is_possessive(tokens, 0)
+      and term_at(tokens, 2) is :lot(lot)
+      and lot.amount is :plural
+      and term_at(tokens, 3) is :filler
+      and tokens.size > 4
+      and colors_size(tokens[4..]) == tokens.size - 4
+    if is_listed or is_described { tell(edit reading, clause, listed, color, phrase, true) }
+  } else if tokens.size == 1 and last.term is :lot(lot) and lot.amount is :plural {
+    // "New hen Pip, white eggs"
+    if context.mentions_birds and not lot.shells.is_empty() {
+      tell(edit reading, clause, context.topic, color, phrase, false)
+    }
+  }
+
+  // "Mabel is molting, and so is Dot" or "and Dot too"
+  if tokens.size != 2 or clause.opener is :sentence_start { return }
+  echo = if last.first.key == "too" {
+    tokens[0]
+  } else if tokens[0].first.key is "is" | "are" {
+    last
+  } else {
+    return
+  }
+
+  if echo.term is :names(listed)
+      and reading.mentions.last() is some(mention)
+      and mention.sentence == clause.sentence
+      and mention.fact is :hen(_, news) {
+    tell(edit reading, clause, listed, news, phrase, false)
+  }
 }
 
 // Records the news for each hen. A name that isn't a hen's yet is ignored unless `may_be_new`.
@@ -227,12 +261,15 @@ fn is_link(token: Token) -> Bool {
 }
 
 // Returns who the words at this position are about.
-fn subject_of(known: flock.Flock, context: HenContext, tokens: [Token], at: Size) -> Subject? {
-  last = tokens[..at].find_last_where(token => not is_link(token))
-  found = last else {
-    // "Rain, molting season" doesn't make a hen of the rain.
-    names =
-      context.topic.filter(name => context.mentions_birds or known.hen_named(name.text) is not none)
+fn subject_of(known: flock.Flock, context: HenContext, clause: Clause, at: Size) -> Subject? {
+  tokens = clause.tokens
+  found = tokens[..at].find_last_where(token => not is_link(token)) else {
+    // "Pip, a brown layer" brings in a new name, and "Rain, molting season" doesn't.
+    is_description = tokens[at].term is :birds(_) | :layer
+    is_apposition =
+      tokens[0].term is :article and clause.opener is not :conjunction and at == tokens.size - 1
+    if is_description and not is_apposition { return none }
+    names = context.topic.filter(name => is_description or known.hen_named(name.text) is not none)
     return Subject { names, span: tokens[0].span, end: 0 }
   }
 
@@ -264,23 +301,37 @@ fn read_predicate(
     return none
   }
 
-  subject = try subject_of(reading.flock, context, tokens, at)
+  subject = try subject_of(reading.flock, context, clause, at)
   colors = tokens[at + 1..].first_items(colors_size(tokens[at + 1..]))
   phrase = subject.span.to((colors.last() else tokens[at]).span)
   for news in predicate_news(tokens, at, tokens[subject.end..at], colors) {
     may_be_new = match news {
       :leaves | :returns => false
       :arrives => not subject.names.any(name => not_hens.words().has(flock.key_of(name.text)))
-      else => true
+      else => subject.span.start > clause.sentence.start
+        or has_verb(tokens[subject.end..at + 1])
+        or subject.end == 0
     }
 
     tell(edit reading, clause, subject.names, news, phrase, may_be_new)
-    if subject.names.is_empty() and tokens[at].term is :news(:stops(_)) and news is :stops(_) {
+    is_nobody = subject.names.is_empty()
+      or not may_be_new and subject.names.all(name => reading.flock.hen_named(name.text) is none)
+    if is_nobody and news is :stops(:molting | :broody | :resting) {
       reading.add(:doubt(:which_hen), phrase, clause)
     }
   }
 
   subject.names
+}
+
+// Any word may begin a sentence, as in "Bad molt" or "Let the girls out", so it takes a verb to
+// show that one is a new name.
+fn has_verb(predicate: [Token]) -> Bool {
+  predicate.any(
+    token => token.term is :verb(_) | :negation
+      or token.first.key is "is" | "are" | "was" | "'s" | "went" | "started" | "began" | "turned"
+        | "stopped" | "quit"
+  )
 }
 
 // Returns how many of these tokens are a phrase such as "big blue or green eggs".
@@ -336,7 +387,12 @@ fn says_no_longer(tokens: [Token]) -> Bool {
 
 // "Left the nest" isn't leaving, and someone who "arrived with cake" isn't a hen.
 fn is_whole_news(tokens: [Token], at: Size) -> Bool {
+  if tokens[at].first.key == "left" {
+    return at > 0 and term_at(tokens, at + 1) is :comma | :today | :recently
+  }
+
   term_at(tokens, at + 1) is :comma | :today | :recently | :other_day | :preposition | :of | :to
+    or tokens[at].first.key == "went"
     or tokens[at + 1].first.key is "again" | "suddenly" | "peacefully" | "safely"
 }
 

@@ -31,6 +31,7 @@ test "departures" {
       "Sold Mabel",
       "Mabel has been rehomed",
       "Mabel went missing",
+      "Mabel went to live with Sue",
       "Mabel left today",
       "Found Mabel dead in the run",
     )
@@ -45,6 +46,8 @@ test "shell colors" {
   expect understood("Pip lays blue or green eggs") == "Pip lays any"
   expect understood("Pip lays blue and green eggs") == "Pip lays any"
   expect understood("Pip lays pink, Fern white") == "Pip lays pink, Fern lays white"
+  expect understood("Pip's eggs are blue") == "Pip lays blue"
+  expect understood("New hen Pip, white eggs") == "Pip is here, Pip lays white"
   expect understood("Pip arrived. She lays cream eggs.") == "Pip arrives, Pip lays cream"
   expect understood("Bought Pip, who lays pink") == "Pip arrives, Pip lays pink"
   expect understood("Pip is a brown hen") == "Pip is here"
@@ -57,6 +60,8 @@ test "breaks" {
   expect understood("Mabel stopped laying") == "Mabel resting"
   expect understood("Mabel isn't laying") == "Mabel resting"
   expect understood("Mabel hasn't laid for weeks") == "Mabel resting"
+  expect understood("Mabel is molting, so is Dot") == "Mabel molting, Dot molting"
+  expect understood("Two eggs Mabel is molting") == "+2, Mabel molting"
   expect understood("Rex turned out to be a rooster") == "Rex rooster"
   expect understood("A chick named Pip") == "Pip is here, Pip too_young"
   expect understood("Mabel is molting but still laying") == "Mabel molting, Mabel is laying"
@@ -84,6 +89,7 @@ test "news that can't be relied on is pointed out" {
   expect understood("Mabel was broody last year") == "? other_day"
   expect understood("Ivy was a white layer") == "? has_left"
   expect understood("The hens are molting") == "? which_hen"
+  expect understood("Bad molt") == "? which_hen"
   expect understood("pip is broody") == "? which_hen"
 }
 
@@ -101,6 +107,15 @@ test "other talk of hens and people changes nothing" {
       "Mabel's sister died",
       "Got Mabel from the hedge",
       "Called Sue",
+      "Let the girls out",
+      "Love the brown layers",
+      "Nothing laid",
+      "Keeps laying",
+      "Rain, the hens stayed in",
+      "Fed Mabel and the rooster",
+      "Wormed Mabel and came home",
+      "Mabel jumped off the nest and left",
+      "Mabel left in a huff",
       "Met a dog named Rex",
       "Sue has a rooster",
       "Sue arrived with cake",

@@ -29,10 +29,20 @@ pub data Lot {
   is_extra: Bool = false,
   // It says "of them".
   is_subset: Bool = false,
+  // It ends in "one", as "a blue one" does.
+  says_one: Bool = false,
 }
 
 pub fn Lot.shell(self) -> Shell? {
   if @shells.size == 1 { @shells[0] } else { none }
+}
+
+pub fn Lot.count(self) -> Count? {
+  match @amount {
+    :exact(count) => count
+    :singular => 1
+    :too_large | :vague | :rest | :plural => none
+  }
 }
 
 // A number by itself could be counting anything.
@@ -58,6 +68,8 @@ pub fn gather(tokens: [Token]) -> List<Token> {
 pub fn first_amount(tokens: [Token]) -> (Amount, Size)? {
   (number, size): (Int, Size) = match term_at(tokens, 0) {
     :number(n) => (n, 1)
+    // The count in "a three egg omelet" starts at the three.
+    :article if term_at(tokens, 1) is :number(_) => return none
     :one | :article => (1, 1)
     :no => (0, 1)
     :another => if term_at(tokens, 1) is :number(n) { (n, 2) } else { (1, 1) }
@@ -175,7 +187,7 @@ fn without_noun(tokens: [Token], amount: Amount, start: Size) -> (Lot, Size)? {
   if at == start and term_at(tokens, at - 1) is :of | :filler { return none }
   is_determiner = start == 1 and (tokens[0].term is :article | :no or tokens[0].first.key == "or")
   if is_determiner and not has_shell and not says_one { return none }
-  (Lot { amount }, at)
+  (Lot { amount, says_one }, at)
 }
 
 // Adds what the phrase's other words say.

@@ -53,6 +53,8 @@ fn split_clauses(sentence: Sentence, tokens: [Token]) -> List<Clause> {
       :comma => :comma
       :colon => :colon
       :conjunction if not joins_colors(tokens, at) => :conjunction
+      // "Two brown eggs Mabel is molting" has left out a comma.
+      :names(_) if vocabulary.term_at(tokens, at - 1) is :lot(lot) and lot.says_eggs => :comma
       else => {
         clause.tokens.push(token)
         continue
@@ -64,6 +66,8 @@ fn split_clauses(sentence: Sentence, tokens: [Token]) -> List<Clause> {
     } else if not found.is_empty() {
       clause.opener = opener
     }
+
+    if token.term is :names(_) { clause.tokens.push(token) }
   }
 
   if not clause.tokens.is_empty() { found.push(clause) }

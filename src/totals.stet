@@ -1,6 +1,7 @@
 // Keeps eggs that are mentioned twice from being counted twice, as in "five eggs, three brown and
 // two blue" and "three brown and two blue, so five eggs".
 import ./egg_clauses { Fate }
+import ./flock { Hen }
 import ./lots { Count, Lot }
 import ./mention
 import ./reading { Clause, Reading }
@@ -13,6 +14,8 @@ pub data Total {
   fate: Fate,
   // How many of its eggs no later phrase has accounted for.
   left: Count,
+  // The hens that it's said to be from.
+  layers: List<Hen>,
   sentence: Span,
   ended_clause: Bool,
   has_parts: Bool = false,
@@ -30,6 +33,11 @@ pub fn Total.role_of(self, clause: Clause, lot: Lot, has_layers: Bool) -> Role {
   narrows = not lot.shells.is_empty() or has_layers
   if not narrows or is_addition and not lot.is_subset { return :separate }
 
+  // "Dot laid an egg, a blue one" describes her egg, and "Dot laid an egg, two brown" goes on.
+  if not @layers.is_empty() and (has_layers or not lot.says_one and not lot.is_subset) {
+    return :separate
+  }
+
   is_same_sentence = clause.sentence == @sentence
   is_set_off = lot.is_subset or is_same_sentence and (@has_parts or clause.opener is :colon)
   if @fate is :collected {
@@ -41,13 +49,7 @@ pub fn Total.role_of(self, clause: Clause, lot: Lot, has_layers: Bool) -> Role {
     if not @ended_clause { return :ambiguous }
   }
 
-  count: Count = match lot.amount {
-    :exact(n) => n
-    :singular => 1
-    :rest => @left
-    :too_large | :vague | :plural => return :separate
-  }
-
+  count = if lot.amount is :rest { @left } else { lot.count() else return :separate }
   if count <= @left { :part(count) } else { :too_many }
 }
 
@@ -58,7 +60,8 @@ pub fn Total.give_up(edit self, edit reading: Reading, count: Count) {
   (@left, @has_parts) = (@left - count, true)
   if @fate is :collected {
     edit mention = reading.mentions[@mention]
-    (mention.fact, mention.is_remainder) = (:collected(@left, none), true)
+    :collected(_, shell) = mention.fact else panic("a total that was collected is recorded so")
+    (mention.fact, mention.is_remainder) = (:collected(@left, shell), true)
   }
 }
 

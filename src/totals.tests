@@ -10,6 +10,8 @@ test "a total that's broken down is counted once" {
       "Five eggs, three of them were brown and the rest blue",
     )
   ) == "+0, +3 brown, +2 blue"
+  expect understood("Pip laid her first egg, a tiny white one")
+    == "Pip is laying, +0, +1 white, Pip lays white"
   expect understood("Four eggs, all brown") == "+0, +4 brown"
   expect understood("Five eggs, including one blue") == "+4, +1 blue"
   expect understood("Four eggs, one from Dot") == "+3, +1 blue, Dot is laying"
@@ -30,6 +32,7 @@ test "more eggs aren't a part of the total" {
   expect understood("Three eggs. Found a blue egg in the hedge") == "+3, +1 blue"
   expect understood("Three eggs. Dot laid an egg") == "+3, Dot is laying, +1 blue"
   expect understood("A brown, a blue, two eggs in the hedge") == "+1 brown, +1 blue, +2"
+  expect understood("Dot laid an egg, two brown") == "Dot is laying, +1 blue, +2 brown"
   expect understood("Five eggs, used two of them") == "+5, used 2"
 }
 

@@ -38,6 +38,8 @@ pub type Term =
   | verb(Verb)
   // This is a verb in "boiled two eggs", and an adjective in "two boiled eggs".
   | cooked
+  // Eggs went out, and all that says how many is "them".
+  | spent_them
   | meal
   | dish
   // Eggs that are being counted again, or that aren't the flock's.
@@ -129,16 +131,17 @@ const phrase_lists: List<(Term, Text)> = [
   (:verb(:got), "got"),
   (:verb(:had), "had"),
   (:verb(:have), "have|has|'ve|'ve got|have got"),
-  (:verb(:bought), "bought|adopted|brought home|added|welcomed|sold us|sold me"),
+  (:verb(:bought), "bought|adopted|brought home|added|welcome|welcomed|sold us|sold me"),
   (:verb(:gave_us), "gave us|gave me|left us|left me"),
   (:verb(:took), "took|brought|sent"),
+  (:spent_them, "ate them|used them|sold them|cooked them|boiled them|gave them away|gave them to"),
   (:meal, "for breakfast|for brunch|for lunch|for dinner|for supper|for tea|for baking"),
   (:dish, "cake|omelet|omelette|quiche|frittata|pancakes|waffles|muffins|cookies|brownies|custard"),
   (:stock, "left over|remaining|in the basket|in the fridge|in the incubator|on the counter"),
   (:stock, "from the store|from the shop|from the supermarket|at the store|at the shop"),
   (:total, "total|in total|in all|a total of|altogether|all told|that makes|that 's"),
   (:each, "each|apiece"),
-  (:hedge, "will|'ll|would|'d|could|should|might|maybe|perhaps|probably|if|unless|whether|when"),
+  (:hedge, "will|'ll|would|'d|could|should|might|maybe|perhaps|probably|if|unless|whether"),
   (:hedge, "going to|about to|need|needs|want|wants|hope|hoping|wish|plan|planning|promised"),
   (:hedge, "expect|expecting|think|wonder|almost|nearly|usually|used to|can"),
   (:negation, "not|no longer|never|nobody|no one|didn't|didnt|don't|doesn't|won't|can't|couldn't"),
@@ -152,7 +155,10 @@ const phrase_lists: List<(Term, Text)> = [
   (:verb(:laid), "laid|layed"),
   (:news(:arrives), "arrived|arrives|joined|joined us|joined the flock|moved in|hatched"),
   (:news(:returns), "returned|came back|came home|come back|come home|is back|turned up"),
-  (:news(:leaves), "died|dead|passed away|is gone|are gone|missing|disappeared|vanished|ran away"),
+  (
+    :news(:leaves),
+    "died|dead|passed|passed away|is gone|are gone|missing|disappeared|vanished|ran away",
+  ),
   (:news(:leaves), "left|left the flock|went to a new home|went to live|moved out|flew away"),
   (:news(:stops(:molting)), "molting|moulting|molt|moult"),
   (:news(:stops(:broody)), "broody|brooding"),
@@ -169,7 +175,8 @@ const phrase_lists: List<(Term, Text)> = [
   (:predator, "fox|hawk|raccoon|coyote|owl|eagle|weasel|mink|possum|skunk|badger|bobcat|bear"),
   (:predator, "snake|rat|crow|magpie"),
   (:pronoun, "she|he|they|who"),
-  (:somebody, "someone|somebody|everyone|everybody"),
+  (:somebody, "someone|somebody|everyone|everybody|anyone|nothing|none|neither|either|you"),
+  (:somebody, "something|everything|this|there|here|what|where|how|why"),
   (:birds(none), "hen|hens|pullet|pullets|chicken|chickens|bird|birds|girl|girls|ladies|flock"),
   (:birds(none), "bantam|bantams|orpington|orpingtons|buff orpington|buff orpingtons|marans"),
   (:birds(none), "leghorn|leghorns|wyandotte|wyandottes|australorp|australorps|silkie|silkies"),
@@ -193,7 +200,7 @@ const phrase_lists: List<(Term, Text)> = [
   (:filler, "started|starting|began|begun|went|gone|going|seems|looks|turned out|be|being|through"),
   (:filler, "definitely|really|officially|actually|apparently|hard|full|heavy|anymore"),
   (:filler, "monday|tuesday|wednesday|thursday|friday|saturday|sunday"),
-  (:conjunction, "and|plus|but|then|so|because|though|although|while"),
+  (:conjunction, "and|plus|but|then|so|because|though|although|while|when|which"),
   (:comma, ",|)"),
   (:colon, ":|("),
 ]
