@@ -157,3 +157,39 @@ test "the help fits the screen, and so does the line of keys" {
   expect not desk.press(escape).contains("Write as you like")
   expect desk.press("3 eggs{tallies}").contains("ctrl+q quit")
 }
+
+type Extent = Int where 0 <= it <= 100
+type Step = key(u8) | write(Text) | sample | resize(Extent, Extent)
+
+test "no keys or window sizes part the editor from the diary" (steps: List<Step>) {
+  keys = [
+    up,
+    down,
+    left,
+    right,
+    page_up,
+    page_down,
+    escape,
+    tallies,
+    go_to,
+    f1,
+    "\r",
+    "\t",
+    "\x7f",
+    "\x15",
+    "\x1f",
+  ]
+  var desk = Desk.new()
+  for step in steps.first_items(40) {
+    match step {
+      :key(choice) => desk.session.send_keys(keys[choice % keys.size])
+      :write(text) => desk.session.send_event(:paste(text))
+      :sample => desk.session.send_event(:paste(" {three_hens} 2 brown, used a few. "))
+      :resize(columns, rows) => desk.session.resize((columns, rows))
+    }
+
+    _ = desk.draw()
+    typed = desk.app.editor.text()
+    expect desk.app.diary.text_on(desk.app.page) == if typed.is_blank() { "" } else { typed[..] }
+  }
+}

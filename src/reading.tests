@@ -1,0 +1,32 @@
+import random
+import ./helpers { january }
+
+// Words that reach each part of the grammar. Random text seldom has any.
+const stock_of_words = "two 3 a an one no another dozen half few or all of them the eggs egg ones brown blue more collected used gave got had have took bought laid lays boiled cake total each will not today yesterday away to for from with in is are 's and , : ( ) . ? [ ] - Mabel Dot Pip Olive mabel she who hens hen chicks rooster layer named arrived died left molting laying lost fox too zzz Zoë"
+
+fn check_reading(entry: Str) {
+  flock = read(january(1), "Mabel (brown), Dot (blue). Got a hen", Flock {}).flock
+  reading = read(january(2), entry, flock)
+
+  // The flock changes only by what's listed, and each phrase is a part of its sentence.
+  var replayed = copy flock
+  for mention in reading.mentions {
+    mention.fact.apply_to(edit replayed, january(2))
+    expect mention.sentence.to(mention.phrase) == mention.sentence
+    expect not mention.phrase.text_in(entry).is_blank()
+  }
+
+  expect replayed == reading.flock and replayed.unnamed >= 0
+}
+
+test "any text can be read" (entry: Text) { check_reading(entry) }
+
+test "any jumble of its own words can be read" (seed: u64) {
+  choices = stock_of_words.words().list()
+  var rng = random.new(seed)
+  for _ in 0..50 {
+    check_reading(
+      List.filled_by(1 + rng.below(12), _ => choices[rng.below(choices.size)]).join(" ")
+    )
+  }
+}
