@@ -1,0 +1,54 @@
+#!/usr/bin/env python3
+"""Opens thirty years of entries in the built program, corrects the first, and pastes a long one."""
+import datetime, fcntl, os, pty, re, select, struct, termios, time
+
+DAYS = 30 * 365
+first = datetime.date.today() - datetime.timedelta(days=DAYS)
+with open("diary.txt", "w") as diary:
+    for day in range(DAYS):
+        text = "A cold, bright morning. Two brown eggs and a blue, gave two to Sue. Raked the run."
+        if day % 100 == 0:  # A new hen comes, and the one from 1,000 days ago goes.
+            text += f" Hen{day} (brown) arrived. A fox got Hen{day - 1000}."
+        diary.write(f"# {first + datetime.timedelta(days=day)}\n{text}\n\n")
+
+pid, terminal = pty.fork()
+if pid == 0:
+    fcntl.ioctl(0, termios.TIOCSWINSZ, struct.pack("HHHH", 24, 80, 0, 0))
+    os.execv(os.environ["PROGRAM"], ["henhouse", "diary.txt"])
+
+
+def press(what, keys, expected):
+    """Types the keys, and waits for the program to draw the text."""
+    start, output, unsent = time.time(), b"", keys.encode()
+    while expected not in re.sub(r"\x1b\[[0-9;?]*[a-zA-Z]", "", output.decode(errors="replace")):
+        assert time.time() < start + 60, f"{what}: it never showed {expected}"
+        readable, writable, _ = select.select([terminal], [terminal] if unsent else [], [], 1)
+        if readable:
+            output += os.read(terminal, 1 << 16)
+        if writable:
+            unsent = unsent[os.write(terminal, unsent[:1024]):]
+    print(f"{what}: {time.time() - start:.3f} s")
+
+
+def paste(text):
+    return f"\x1b[200~{text}\x1b[201~"
+
+
+press("opening", "", f"{DAYS:,} eggs")
+press("typing today", "5 eggs", f"{DAYS + 5:,} eggs")
+press("going to the first day", f"\x07{first}\r", "at the last entry")
+press("typing eight keys there", " Used 70", f"{DAYS - 65:,} eggs at the last entry")
+press("its tallies", "\x14", "Eggs collected")
+press("going to today", "\x14\x07\r", "today")
+press("pasting 100 KB", paste(". Found an egg by the gate" * 4000), f"{DAYS + 3935:,} eggs")
+press("typing after that", ". Used 9", f"{DAYS + 3926:,} eggs")
+
+os.write(terminal, b"\x11")
+try:
+    while os.read(terminal, 1 << 16):
+        pass
+except OSError:  # Linux reports the terminal's end this way.
+    pass
+assert os.waitpid(pid, 0)[1] == 0
+saved = open("diary.txt").read()
+assert saved.count("\n# ") == DAYS and "Used 70" in saved and saved.endswith("Used 9\n\n")
