@@ -110,23 +110,65 @@ fn Diary.append(edit self, entry: Entry) {
 
 // Returns how many entries are from before this date.
 pub fn Diary.position(self, date: Date) -> Size {
+  claim result <= @days.size
+  claim every at in 0..@days.size {
+    (at < result) == (@days[at].entry.date.day_number() < date.day_number())
+  }
+
   @days.partition_point(day => day.entry.date.day_number() < date.day_number())
 }
 
 // Returns this date's figures, which carry over from the last entry if it has none of its own.
 pub fn Diary.day(self, date: Date) -> Frozen<Day> {
+  claim result.entry.date == date
+  spec earlier = @days[..@position(date)]
+  claim result.basket
+    == earlier.sum(day => eggs_in(day.mentions))
+      + eggs_in(result.mentions)
+      - earlier.sum(day => eggs_out(day.mentions))
+      - eggs_out(result.mentions)
+
   at = @position(date)
   if @days.get(at) is some(day) and day.entry.date == date { return day }
-  Frozen.of(read_day(Entry { date, text: "" }, @days.get(at - 1)))
+  previous = @days.get(at - 1)
+  Frozen.of(Day {
+    entry: Entry { date, text: "" },
+    mentions: [],
+    flock: flock_after(previous),
+    basket: previous?.basket else 0,
+  })
 }
 
 pub fn Diary.text_on(self, date: Date) -> Text { @day(date).entry.text }
 
 // Replaces a day's entry, and reads the later ones again. A blank text removes the entry.
 pub fn Diary.write(edit self, date: Date, text: Str) {
-  replaced = @days.split_off(@position(date))
+  // The entries before and after that day are kept as they were.
+  spec start = (old self).position(date)
+  spec end = if (old @days).get(start)?.entry.date == date { start + 1 } else { start }
+  claim @entries()
+    == (old @entries())[..start]
+      + (if text.is_blank() { [] } else { [Entry { date, text }] })
+      + (old @entries())[end..]
+
+  var later = @days.split_off(@position(date))
+  if later.first()?.entry.date == date { _ = later.remove(0) }
   if not text.is_blank() { @append(Entry { date, text }) }
-  for day in replaced {
-    if day.entry.date != date { @append(day.entry) }
+  spec kept = @entries()
+  for at, day in later {
+    invariant @entries() == kept + later[..at].map(each => each.entry)
+
+    @append(day.entry)
   }
+}
+
+// The harm: a diary that was corrected never differs from one that was written right the first
+// time.
+pub proof fn history_is_forgotten(corrected: Diary, fresh: Diary, at: Size) {
+  require corrected.entries() == fresh.entries() and at < corrected.days.size
+  claim identical(corrected.days[at].mentions, fresh.days[at].mentions)
+  claim identical(corrected.days[at].flock, fresh.days[at].flock)
+  claim corrected.days[at].basket == fresh.days[at].basket
+
+  if at > 0 { history_is_forgotten(corrected, fresh, at - 1) }
 }
