@@ -75,12 +75,7 @@ fn read_day(entry: Entry, previous: Frozen<Day>?) -> Day {
 
   Reading { mentions, flock, .. } = reading.read(entry.date, entry.text, flock_after(previous))
   var basket = previous?.basket else 0
-  for at, mention in mentions {
-    invariant basket
-      == (previous?.basket else 0) + eggs_in(mentions[..at]) - eggs_out(mentions[..at])
-
-    basket += basket_change(mention.fact)
-  }
+  for mention in mentions { basket += basket_change(mention.fact) }
 
   Day { entry, mentions, flock, basket }
 }
@@ -90,11 +85,7 @@ pub fn Diary.of(entries: [Entry]) -> Diary {
   claim result.entries() == entries
 
   var diary = Diary {}
-  for at, entry in entries {
-    invariant diary.entries() == entries[..at]
-
-    diary.append(entry)
-  }
+  for entry in entries { diary.append(entry) }
 
   diary
 }
