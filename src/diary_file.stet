@@ -27,16 +27,16 @@ pub fn load(path: Path) -> List<Entry> {
 }
 
 // Applies the changes to whatever the file holds now, since another window may have saved to it.
-pub fn save(path: Path, changes: [Change]) -> Saved {
+// If the file has gone, it's made again from `known`, which is the whole diary.
+pub fn save(path: Path, changes: [Change], known: [Entry]) -> Saved {
   var saved = Saved { entries: [], clashes: [] }
   io.update(path, contents => {
-    text = if contents is some(bytes) {
-      bytes.utf8() else fail io.error(path, :not_utf8)
+    saved = if contents is some(bytes) {
+      merge(decode(bytes.utf8() else fail io.error(path, :not_utf8)), changes)
     } else {
-      ""
+      merge(known, changes)
     }
 
-    saved = merge(decode(text), changes)
     encode(saved.entries).into_bytes()
   })
 

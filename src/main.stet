@@ -36,7 +36,9 @@ fn diary_path(options: Options) -> Path {
 fn today(local: Zone) -> Date { local.to_local(Clock.now()).date }
 
 fn save_changes(path: Path, edit app: App) {
-  if not app.unsaved.is_empty() { app.mark_saved(diary_file.save(path, app.changes())) }
+  if not app.unsaved.is_empty() {
+    app.mark_saved(diary_file.save(path, app.changes(), app.diary.entries()))
+  }
 }
 
 // After a save fails, the keeper can go on writing, and it's tried again.
