@@ -66,10 +66,7 @@ fn layers(day: Day, shell: Shell?, count: Int) -> Run {
   date = day.entry.date
   match day.flock.credit(shell, date) {
     // A hen lays once a day at most, so these may be old eggs, or the diary may be behind.
-    :hen(at) if count > 1 => Run {
-      text: "{hens[at].name} (all of them?)",
-      style: Style { bold: true },
-    }
+    :hen(at) if count > 1 => Run { text: "{hens[at].name} (so many?)", style: Style { bold: true } }
     :hen(at) => Run { text: hens[at].name, style: Style { bold: true } }
     :shared if day.flock.had_unnamed(date) => Run { text: "shared with the unnamed" }
     :shared => {

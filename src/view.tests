@@ -99,6 +99,11 @@ test "an egg that no laying hen fits is questioned" {
   expect screen.contains("1 blue: is Dot laying?") and screen.contains("1 white: no hen fits")
 }
 
+test "several eggs from one hen are hers, but are questioned" {
+  var desk = Desk.new()
+  expect desk.press("{three_hens} Two blue eggs.").contains("2 blue: Dot (so many?)")
+}
+
 test "a hen is listed on the day she leaves, and not after" {
   var desk = Desk.new()
   screen = desk.press("{page_up}{three_hens} Dot died.")
