@@ -12,3 +12,26 @@
 4. Every figure in a monthly tally adds up from the sentences that it links to, and no egg is in two hens' tallies.
 5. What's underlined is what was counted, and nothing else is.
 6. I never lose what I wrote.
+
+## Other rules
+Hens:
+- A hen joins the flock when she's first written about, with a capital letter. After that her name may be in any case. What's said of her counts from that day on, and never backward.
+- She could have laid on the day she arrived, and on the day she left.
+- A break covers the day it's written, unless that entry also says that she laid. It lasts until the diary says that it's over, or that she laid.
+- Being ill isn't a break. Being a chick or a rooster is.
+- The colors are white, cream, brown, pink, blue and green. Shades count as their color, so "dark brown" is brown and "olive" is green.
+- A hen with no color or with several could have laid any egg, and an egg with no color could be any laying hen's.
+- "Dot laid an egg" collects an egg of her color. "Dot laid a green egg" makes green her color.
+- Hens that are counted and not named ("bought two hens") keep every egg shared. Each new name after that is one of theirs, unless it arrives on a later day. Unnamed chicks and roosters don't join the flock.
+- A hen who "came back" keeps her color and her break. One who "arrived" with a departed hen's name is a new bird, but shares her line in a month that has both.
+
+Eggs:
+- Eggs with no verb were collected. Broken eggs count as used, and sold ones as given away.
+- An egg that no hen could have laid is in the basket, and is tallied as "no hen fits". Several eggs that only one hen could have laid are all hers, with a query beside them.
+- A total and its colors count once, in either order.
+- Plans, questions, vague amounts, stock-taking, other people's eggs and numbers over a million aren't counted. Nor are yesterday's eggs, which belong on yesterday's page. Yesterday's news of a hen counts from the page that it's on.
+
+The diary:
+- Pages end at today, by the local clock, or at the last entry if that's later.
+- If two windows change the same day, the later save keeps the other's version in square brackets, where it isn't counted.
+- A file that isn't a diary is never overwritten. Writing that still can't be saved at the end is printed, and the exit code is 1.

@@ -1,3 +1,61 @@
 # Henhouse Diary
 
-A full-screen diary editor for a backyard hen keeper.
+A full-screen diary for a backyard hen keeper. Write about the day in everyday sentences, and it underlines the egg counts, arrivals and departures, keeps the flock and the egg basket beside the text, and works out who laid what.
+
+    stet build
+    tmp/main diary.txt
+
+With no file, it opens `~/henhouse-diary.txt`. The diary is plain text, and is saved every second as you write. Start by saying who lives there:
+
+    Mabel and Hazel lay brown eggs. Dot lays blue. Collected ten eggs.
+
+On the next day's page (or press PgUp first, to write that one on yesterday's):
+
+    two brown eggs and a blue, Mabel is molting, gave six away
+
+The basket now has 7 eggs. The blue one is Dot's, and the brown ones are Hazel's, since Mabel is molting.
+
+| Key | |
+|-|-|
+| PgUp, PgDn | The day before or after. Any old entry can be corrected |
+| Ctrl-G | Go to a date |
+| Ctrl-T | Monthly tallies. Left and Right turn the month, Enter lists a figure's sentences, and Enter again opens one. Esc goes back |
+| Tab | Move to the flock, to scroll it |
+| Ctrl-_ | Undo on this page. The other readline keys work too |
+| F1 | Help |
+| Ctrl-Q | Quit |
+
+## What it understands
+It reads English, by a fixed vocabulary, so check the underlines. A yellow phrase wasn't counted, and the list below the entry says why. Text in [square brackets] is left alone.
+
+| | For example |
+|-|-|
+| Collected | `Got 3 eggs`, `Five eggs, three brown and two blue`, `Dot laid an egg` |
+| Used | `Baked a cake with three eggs`, `Two eggs for breakfast`, `Dropped one` |
+| Given away | `Gave Sue half a dozen`, `Sold two dozen` |
+| Arrivals | `Pip arrived`, `Bought two hens, Pip (green) and Fern (white)` |
+| Departures | `Mabel died`, `A fox got Dot`, `Gave Mabel to Sue` |
+| Shell colors | `Pip lays green eggs`, `Pip is a brown layer` |
+| Breaks | `Mabel is molting`, `Dot went broody`, `Mabel stopped laying`, `Mabel is laying again` |
+
+[NOTES.md](NOTES.md) has the finer rules.
+
+## What's proved
+- Each day's basket is all the eggs that were read as collected up to then, minus all that were read as used or given away.
+- Given a day's flock, an egg is credited to a hen only if she could have laid it and every other hen is ruled out: gone before that day, on a break, or laying another color. If just one hen could have laid it, she's credited. While the flock has unnamed hens, nobody is.
+- Changing an entry keeps all the others. Two diaries with the same entries have the same reading, flock and basket for each of them, whatever corrections were made on the way.
+
+## What's only tested
+- What a sentence means, and what that does to the flock. Both are tested on examples, and on generated diaries against a plain model.
+- The monthly tallies and their links, against the same model.
+- The screen, including the underlines.
+- Saving, including a power cut, a full disk and two windows at once.
+
+## The code
+| In src/ | |
+|-|-|
+| words, vocabulary, lots, names | Turn text into phrases |
+| reading, egg_clauses, totals, layers, hen_clauses, unnamed_clauses, mention | Turn phrases into facts |
+| flock, diary, tally | The rules and the figures |
+| app, view, page_view, sidebar, tally_view, dialogs, wording, calendar | The screen and its keys |
+| main, diary_file | Starting, loading and saving |
