@@ -346,6 +346,7 @@ fn colors_size(tokens: [Token]) -> Size {
 fn predicate_news(tokens: [Token], at: Size, links: [Token], colors: [Token]) -> List<News> {
   is_denied = links.any(token => token.term is :negation)
   is_passive = links.any(token => token.first.key is "was" | "were" | "been" | "got")
+  is_past = links.any(token => token.first.key is "was" | "were")
   is_about_a_place = tokens.get(at + 1)?.first.key is some("in" | "on" | "under" | "outside")
   color: List<News> = if colors.is_empty() { [] } else { [:lays(only(names.shells_in(colors)))] }
   match tokens[at].term {
@@ -360,6 +361,8 @@ fn predicate_news(tokens: [Token], at: Size, links: [Token], colors: [Token]) ->
     :verb(:laid) if is_denied and tokens.get(at + 1)?.first.key is some("for" | "since") => [
       :stops(:resting),
     ]
+    // "Was broody in June" is over by now.
+    :news(:stops(_)) if is_past and term_at(tokens, at + 1) is :preposition => []
     _ if is_denied => []
     :news(:is_laying) => [News.is_laying] + color
     :verb(:laid) => [:is_laying]

@@ -111,6 +111,7 @@ test "other talk of hens and people changes nothing" {
       "Love the brown layers",
       "Nothing laid",
       "Keeps laying",
+      "Mabel was broody in June",
       "Rain, the hens stayed in",
       "Fed Mabel and the rooster",
       "Wormed Mabel and came home",
