@@ -1,10 +1,5 @@
 # Notes
 
-## Open questions
-- **Should "Mabel laid an egg" credit Mabel?** The spec credits an egg only when no other hen could have laid it, so the keeper's word isn't taken as proof. The egg is collected, and is shared if another hen fits it.
-- **Should two brown eggs from two brown layers be one each?** Either hen could have laid either egg, so both stay shared.
-- **What if more eggs go out than came in?** The basket has to equal the difference, so it goes below zero, with a warning.
-
 ## Rules that must always hold
 1. My basket is the eggs I collected, minus the eggs I used or gave away.
 2. A hen gets credit for an egg only when no other hen who was here that day could have laid it.
@@ -22,11 +17,14 @@ Hens:
 - The colors are white, cream, brown, pink, blue and green. Shades count as their color, so "dark brown" is brown and "olive" is green.
 - A hen with no color or with several could have laid any egg, and an egg with no color could be any laying hen's.
 - "Dot laid an egg" collects an egg of her color. "Dot laid a green egg" makes green her color.
+- My word alone doesn't credit a hen. "Mabel laid an egg" collects an egg, which is shared if another hen fits it.
+- Two brown eggs from two brown layers stay shared.
 - Hens that are counted and not named ("bought two hens") keep every egg shared. Each new name after that is one of theirs, unless it arrives on a later day. Unnamed chicks and roosters don't join the flock.
 - A hen who "came back" keeps her color and her break. One who "arrived" with a departed hen's name is a new bird, but shares her line in a month that has both.
 
 Eggs:
 - Eggs with no verb were collected. Broken eggs count as used, and sold ones as given away.
+- If more eggs go out than came in, the basket goes below zero, with a warning.
 - An egg that no hen could have laid is in the basket, and is tallied as "no hen fits". Several eggs that only one hen could have laid are all hers, with a query beside them.
 - A total and its colors count once, in either order.
 - Plans, questions, vague amounts, stock-taking, other people's eggs and numbers over a million aren't counted. Nor are yesterday's eggs, which belong on yesterday's page. Yesterday's news of a hen counts from the page that it's on.
