@@ -1,5 +1,6 @@
 // Writes everyday sentences in a diary, and checks the figures that the keeper would see.
 import ./diary { Diary, Entry }
+import ./flock { Shell }
 import ./helpers { january }
 
 const first_page =
@@ -56,4 +57,68 @@ test "a total's colors may take several lines or sentences" {
     == Evening { basket: 54, laid: "1 blue Dot, 1 plain shared, 2 brown shared" }
   expect evening("Three eggs. Found a blue egg in the hedge.")
     == Evening { basket: 54, laid: "1 blue Dot, 3 plain shared" }
+}
+
+type Few = Int where 1 <= it <= 9
+type Spare = Int where 0 <= it <= 2
+
+// Some of a total's eggs, and how they're written.
+data Part { count: Few, shell: Shell, wording: u8, separator: u8 }
+type Parts = List<Part> where 2 <= it.size <= 5
+
+fn pick(choices: [Str], choice: u8) -> Text { choices[choice % choices.size] }
+
+fn egg_word(count: Int) -> Str {
+  if count == 1 { "egg" } else { "eggs" }
+}
+
+// Writes the parts one after another, in whatever sentences or lines they've drawn.
+fn listed(parts: [Part], may_say_eggs: Bool) -> Text {
+  var text = ""
+  for at, part in parts {
+    if at > 0 {
+      text.add(pick([", ", " and ", ". ", "; ", "\n", "\n- ", "\nand "], part.separator))
+    }
+
+    text.add(match part.wording % 3 {
+      0 if may_say_eggs => "{part.count} {part.shell.name} {egg_word(part.count)}"
+      1 => "{part.count} were {part.shell.name}"
+      else => "{part.count} {part.shell.name}"
+    })
+  }
+
+  text
+}
+
+const after_a_total: List<Text> = [", ", ": ", " - ", ". ", "\n", ":\n", ":\n- ", ":\n\n"]
+
+test "however a total's colors are laid out, they're the same eggs" (parts: Parts, spare: Spare) {
+  total = parts.sum(part => Int(part.count)) + spare
+  one_by_one = parts.map(part => "Collected {part.count} {part.shell.name}. ").join("")
+  expected = evening("{one_by_one}Collected {spare}.")
+  expect expected.basket == 50 + total
+  for opening in ["{total} eggs", "Collected {total} eggs today", "Eggs: {total}"] {
+    for separator in after_a_total {
+      expect evening("{opening}{separator}{listed(parts, may_say_eggs: true)}") == expected
+    }
+  }
+}
+
+test "a total after its colors adds nothing to them" (parts: Parts) {
+  total = parts.sum(part => Int(part.count))
+  colors = listed(parts, may_say_eggs: true)
+  for ending in [", so {total} eggs", ". {total} eggs", "\n{total} eggs today"] {
+    expect evening("{colors}{ending}") == evening(colors)
+  }
+}
+
+test "the colors of eggs that went out are never collected" (parts: Parts) {
+  total = parts.sum(part => Int(part.count))
+  for opening in ["Gave away {total} eggs", "Used {total}", "Gave {total} to Sue"] {
+    for separator in after_a_total {
+      colors = listed(parts, may_say_eggs: separator.contains(":"))
+      seen = evening("{opening}{separator}{colors}")
+      expect seen.basket == 50 - total and seen.laid == ""
+    }
+  }
 }
