@@ -1,5 +1,8 @@
 # Notes
 
+## Open questions
+- **Is "Three eggs. One blue egg." three eggs or four?** A single color that says "egg" again, in a sentence of its own, could be either, so it's still a fourth. It's one of the three after a colon, or with other colors beside it.
+
 ## Rules that must always hold
 1. My basket is the eggs I collected, minus the eggs I used or gave away.
 2. A hen gets credit for an egg only when no other hen who was here that day could have laid it.
@@ -7,6 +10,7 @@
 4. Every figure in a monthly tally adds up from the sentences that it links to, and no egg is in two hens' tallies.
 5. What's underlined is what was counted, and nothing else is.
 6. I never lose what I wrote.
+7. Listing a total's colors never changes how many I collected.
 
 ## Other rules
 Hens:
@@ -26,7 +30,8 @@ Eggs:
 - Eggs with no verb were collected. Broken eggs count as used, and sold ones as given away.
 - If more eggs go out than came in, the basket goes below zero, with a warning.
 - An egg that no hen could have laid is in the basket, and is tallied as "no hen fits". Several eggs that only one hen could have laid are all hers, with a query beside them.
-- A total and its colors count once, in either order.
+- A total and its colors count once, in either order, however many lines or sentences they take. A color with a verb or a time of its own ("Found a blue egg") is more eggs.
+- After eggs that went out, colors in a later sentence are those eggs' if they follow a colon, say "were" or "of them", or add up to the total. Otherwise they're the day's eggs.
 - Plans, questions, vague amounts, stock-taking, other people's eggs and numbers over a million aren't counted. Nor are yesterday's eggs, which belong on yesterday's page. Yesterday's news of a hen counts from the page that it's on.
 
 The diary:

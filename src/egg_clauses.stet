@@ -24,14 +24,14 @@ pub data EggContext {
   follows_total_heading: Bool = false,
 }
 
+// `ahead` has the rest of the entry's sentences, from the one that's about to be read.
+pub fn EggContext.begin_sentence(edit self, ahead: [List<Token>]) {
+  self = EggContext { total: @total }
+  if edit @total is some(total) { total.begin_sentence(ahead) }
+}
+
 // `subject` is the hens that the clause is about, if any.
 pub fn read(edit reading: Reading, edit context: EggContext, clause: Clause, subject: [Name]) {
-  if clause.opener is :sentence_start {
-    context = EggContext {
-      total: context.total.map(total => Total { ..total, age: total.age + 1 }),
-    }
-  }
-
   var has_lot = false
   for at, token in clause.tokens {
     if token.term is :number(_) | :one { context.counts_other_things = true }
@@ -70,12 +70,16 @@ fn read_part(
 
   if not is_plain { return false }
   phrase = phrase_around(clause.tokens, at, verb)
-  match total.role_of(clause, lot, has_layers: not hens.is_empty()) {
+  match total.role_of(clause, lot, hens) {
     :separate => return false
     :too_many => reading.add(:doubt(:too_many_parts), phrase, clause)
-    :ambiguous => reading.add(:doubt(:what_happened), phrase, clause)
+    :ambiguous(count) => {
+      (total.left, total.may_have_parts) = (total.left - count, true)
+      reading.add(:doubt(:what_happened), phrase, clause)
+    }
     :part(count) => {
       total.give_up(edit reading, count)
+      total.age = 0
       if total.fate is :collected {
         part = Lot { ..lot, amount: :exact(count) }
         record(
@@ -132,8 +136,8 @@ fn read_lot(
       fate,
       left,
       layers: hens,
-      sentence: clause.sentence,
       ended_clause,
+      is_heading: clause.is_heading,
     }
   }
 

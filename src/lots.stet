@@ -1,6 +1,6 @@
 // Finds the phrases that could be a number of eggs, such as "two big brown eggs" or "a blue".
 import ./flock { Shell }
-import ./vocabulary { Term, Token, term_at }
+import ./vocabulary { Term, Token, is_copula, term_at }
 
 // A larger number is taken for a slip of the keyboard, and is pointed out.
 pub const max_count = 1_000_000
@@ -27,7 +27,7 @@ pub data Lot {
   is_cooked: Bool = false,
   // It says "another" or "more".
   is_extra: Bool = false,
-  // It says "of them".
+  // It says "of them", or what some of them were, as "two were brown" does.
   is_subset: Bool = false,
   // It ends in "one", as "a blue one" does.
   says_one: Bool = false,
@@ -156,7 +156,7 @@ fn without_noun(tokens: [Token], amount: Amount, start: Size) -> (Lot, Size)? {
   if start > 0 {
     // "Two of them were blue"
     if term_at(tokens, at) is :ones { at += 1 }
-    if tokens.get(at)?.first.key is some("is" | "are" | "was" | "were") { at += 1 }
+    if tokens.get(at) is some(token) and is_copula(token) { at += 1 }
     if not is_modifier(term_at(tokens, at)) { at = start }
   }
 
@@ -202,6 +202,7 @@ fn described(lot: Lot, phrase: [Token]) -> Lot {
     shells,
     is_cooked: phrase.any(token => token.term is :cooked),
     is_extra: phrase.any(token => token.term is :another | :more),
-    is_subset: phrase.any(token => token.term is :ones and token.first.key == "of"),
+    is_subset: phrase.any(token => token.term is :ones and token.first.key == "of")
+      or not lot.says_eggs and not shells.is_empty() and phrase.any(token => is_copula(token)),
   }
 }

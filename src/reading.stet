@@ -17,6 +17,8 @@ pub data Clause {
   opener: Opener,
   sentence: Span,
   is_last: Bool = false,
+  // It ends its line with a colon, as "Four eggs today:" does.
+  is_heading: Bool = false,
   // This keeps everything in the clause from being counted.
   doubt: Doubt? = none,
   // The only doubt is a word such as "yesterday". News of a hen still holds today.
@@ -34,8 +36,11 @@ pub fn Reading.add(edit self, take fact: Fact, phrase: Span, clause: Clause) {
 // `flock` is as the earlier entries left it.
 pub fn read(date: Date, entry: Str, flock: Flock) -> Reading {
   var reading = Reading { date, flock }, eggs = EggContext {}, hens = HenContext {}
-  for sentence in words.sentences(entry) {
-    tokens = names.gather(lots.gather(vocabulary.tokens(sentence.words)), entry, reading.flock)
+  sentences = words.sentences(entry)
+  phrases = sentences.map(sentence => lots.gather(vocabulary.tokens(sentence.words)))
+  for index, sentence in sentences {
+    eggs.begin_sentence(phrases[index..])
+    tokens = names.gather(phrases[index], entry, reading.flock)
     for clause in split_clauses(sentence, tokens) {
       hen_clauses.read(edit reading, edit hens, clause)
       egg_clauses.read(edit reading, edit eggs, clause, subject: hens.topic)
@@ -70,7 +75,11 @@ fn split_clauses(sentence: Sentence, tokens: [Token]) -> List<Clause> {
     if token.term is :names(_) { clause.tokens.push(token) }
   }
 
-  if not clause.tokens.is_empty() { found.push(clause) }
+  if not clause.tokens.is_empty() {
+    found.push(clause)
+  } else if edit found.last() is some(last) {
+    last.is_heading = clause.opener is :colon
+  }
 
   mark_doubts(edit found, sentence)
   found

@@ -3,9 +3,9 @@
 import ./egg_clauses { Fate }
 import ./flock { Hen }
 import ./lots { Count, Lot }
-import ./mention
+import ./mention { Mention }
 import ./reading { Clause, Reading }
-import ./words { Span }
+import ./vocabulary { Token }
 
 // A count with no color, which the next phrases may break down.
 pub data Total {
@@ -16,48 +16,115 @@ pub data Total {
   left: Count,
   // The hens that it's said to be from.
   layers: List<Hen>,
-  sentence: Span,
   ended_clause: Bool,
+  // It ended its line with a colon.
+  is_heading: Bool,
   has_parts: Bool = false,
-  // How many sentences have begun since its own.
+  // It has a part, or a phrase that was queried because it might be one.
+  may_have_parts: Bool = false,
+  // How many sentences have begun since its own, or since the last that went on with its parts.
   age: Int = 0,
+  // How many of the coming sentences list its colors. They're read as if they were in its own.
+  list_size: Size = 0,
 }
 
-pub type Role = separate | part(Count) | too_many | ambiguous
+// `ahead` has the rest of the entry's sentences, from the one that's about to be read.
+pub fn Total.begin_sentence(edit self, ahead: [List<Token>]) {
+  if @list_size == 0 { @list_size = @size_of_list(ahead) }
+  if @list_size == 0 { @age += 1 } else { (@age, @list_size) = (0, @list_size - 1) }
+}
 
-// Says how a lot stands to the total, when it has no verb but "laid".
-pub fn Total.role_of(self, clause: Clause, lot: Lot, has_layers: Bool) -> Role {
+// Returns how many of these sentences, from the first on, list the total's colors.
+fn Total.size_of_list(self, ahead: [List<Token>]) -> Size {
+  if @age > 0 and @fate is not :collected { return 0 }
+  is_headed = @is_heading and @age == 0
+  size = ahead.find_where(sentence => not lists_colors(sentence, is_headed)) else ahead.size
+  if size == 0 or is_headed { return size }
+
+  // "Three eggs. And a blue one."
+  if ahead[0][0].term is :conjunction and not @may_have_parts { return 0 }
+
+  parts = ahead[..size].flat_map(sentence => lots_in(sentence))
+  sum = parts.sum(part => Int(part.count() else 0))
+  is_complete = sum == @left or sum < @left and parts.any(part => part.amount is :rest)
+  is_list = if @fate is not :collected {
+    // The day's eggs often come after the ones that went out, so only the sum can show it.
+    is_complete
+  } else if parts[0].says_eggs {
+    // "Three eggs. One blue egg." may be four, but several colors that fit are a list.
+    is_complete or sum < @left and (@has_parts or parts.size > 1)
+  } else {
+    @age == 0 or sum <= @left
+  }
+
+  if is_list { size } else { 0 }
+}
+
+// Under a heading, a line that begins with a color will do. Otherwise a verb, a time or a place
+// makes it news of its own.
+fn lists_colors(sentence: [Token], is_headed: Bool) -> Bool {
+  opening = sentence.first_where(token => token.term is not :colon | :conjunction)
+  opening?.term is some(:lot(lot))
+    and not lot.shells.is_empty()
+    and lot.amount is not :plural
+    and (is_headed or not sentence.any(token => sets_apart(token)))
+}
+
+fn sets_apart(token: Token) -> Bool {
+  token.term is :verb(_) | :today | :preposition | :to | :recipient | :meal
+    and token.first.key != "from"
+}
+
+fn lots_in(sentence: [Token]) -> List<Lot> {
+  sentence.filter_map(token => if token.term is :lot(lot) { lot } else { none })
+}
+
+pub type Role = separate | part(Count) | too_many | ambiguous(Count)
+
+// Says how a lot stands to the total, when it has no verb but "laid". `hens` are said to have laid
+// it.
+pub fn Total.role_of(self, clause: Clause, lot: Lot, hens: [Hen]) -> Role {
+  has_layers = not hens.is_empty()
   is_addition = lot.is_extra
     or clause.tokens.any(token => token.term is :today | :to | :recipient | :meal | :dish)
-    or clause.opener is :conjunction and not @has_parts
+    or clause.opener is :conjunction and not @may_have_parts
   narrows = not lot.shells.is_empty() or has_layers
   if not narrows or is_addition and not lot.is_subset { return :separate }
 
   // "Dot laid an egg, a blue one" describes her egg, and "Dot laid an egg, two brown" goes on.
-  if not @layers.is_empty() and (has_layers or not lot.says_one and not lot.is_subset) {
-    return :separate
-  }
+  if not @layers.is_empty() and (has_layers or not @describes_theirs(lot)) { return :separate }
 
-  is_same_sentence = clause.sentence == @sentence
-  is_set_off = lot.is_subset or is_same_sentence and (@has_parts or clause.opener is :colon)
+  is_same_sentence = @age == 0
+  is_set_off =
+    lot.is_subset or is_same_sentence and (@has_parts or @is_heading or clause.opener is :colon)
   if @fate is :collected {
     if not is_set_off and not is_same_sentence and (lot.says_eggs or @age > 1) { return :separate }
   } else if not is_set_off {
     // "Gave six away, two brown eggs" has moved on to the day's eggs, and with no "eggs" it may
     // have.
     if lot.says_eggs or not is_same_sentence { return :separate }
-    if not @ended_clause { return :ambiguous }
+    if not @ended_clause { return :ambiguous(min(lot.count() else 0, @left)) }
   }
 
   count = if lot.amount is :rest { @left } else { lot.count() else return :separate }
   if count <= @left { :part(count) } else { :too_many }
 }
 
+// For a total that's from named hens. "Mabel and Dot laid three eggs, two brown and a blue" has
+// the colors of theirs.
+fn Total.describes_theirs(self, lot: Lot) -> Bool {
+  lot.says_one
+    or lot.is_subset
+    or (@left > 1 or @has_parts)
+      and (lot.count() else 0) <= @left
+      and @layers.any(hen => hen.matches(lot.shell()))
+}
+
 // Takes eggs out of the total's own mention, for a part's mention to count.
 pub fn Total.give_up(edit self, edit reading: Reading, count: Count) {
   require count <= @left
 
-  (@left, @has_parts) = (@left - count, true)
+  (@left, @has_parts, @may_have_parts) = (@left - count, true, true)
   if @fate is :collected {
     edit mention = reading.mentions[@mention]
     :collected(_, shell) = mention.fact else panic("a total that was collected is recorded so")
@@ -82,13 +149,30 @@ pub fn restatement(reading: Reading, clause: Clause, lot: Lot, says_total: Bool)
     }
   }
 
-  start = reading.mentions.partition_point(each => each.sentence.start < clause.sentence.start)
-  parts = reading.mentions[start..].filter(each => each.fact is :collected(_, some(_)))
-  is_sum = parts.size > 1 and parts.sum(each => mention.eggs_collected(each.fact)) == count
+  mentions = reading.mentions
+  start = mentions.partition_point(each => each.sentence.start < clause.sentence.start)
+
+  // In "Three brown. Two blue. Five eggs." the colors go back as far as the last eggs with none.
+  ends_list = clause.tokens.all(
+    token => token.term is :lot(_) | :filler or token.first.key == "today"
+  ) and (clause.opener is :sentence_start or mentions[start..].any(each => has_color(each)))
+  is_sum = colors_add_up(mentions[start..], count)
+    or ends_list
+      and colors_add_up(
+        mentions[(mentions.find_last_where(each => each.fact is :collected(_, none)) else 0)..],
+        count,
+      )
   is_elsewhere = clause.tokens.any(token => token.term is :preposition)
   if is_sum and lot.shells.is_empty() and not lot.is_extra and not is_elsewhere {
     :same_total
   } else {
     :new_eggs
   }
+}
+
+fn has_color(each: Mention) -> Bool { each.fact is :collected(_, some(_)) }
+
+fn colors_add_up(mentions: [Mention], count: Count) -> Bool {
+  parts = mentions.filter(each => has_color(each))
+  parts.size > 1 and parts.sum(each => mention.eggs_collected(each.fact)) == count
 }

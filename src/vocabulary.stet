@@ -270,6 +270,8 @@ pub fn tokens(words: [Word]) -> List<Token> {
 // Returns the term at this position, and a comma beyond either end, since the clause ends there.
 pub fn term_at(tokens: [Token], at: Int) -> Term { tokens.get(at)?.term else :comma }
 
+pub fn is_copula(token: Token) -> Bool { token.first.key is "is" | "are" | "was" | "were" }
+
 test "no phrase is listed twice" {
   phrases = phrase_lists.flat_map(((_, list)) => list.split('|').map(phrase => Text(phrase)))
   expect phrases.filter(phrase => phrases.count(each => each == phrase) > 1) == []
