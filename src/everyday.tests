@@ -122,3 +122,10 @@ test "the colors of eggs that went out are never collected" (parts: Parts) {
     }
   }
 }
+
+test "an egg that's pointed back to is one that the entry has" {
+  expect evening("Two brown eggs and a blue. Dot laid the blue one.")
+    == Evening { basket: 53, laid: "1 blue Dot, 2 brown shared" }
+  expect evening("Two brown eggs. Mabel laid one of them.")
+    == Evening { basket: 52, laid: "2 brown shared" }
+}
