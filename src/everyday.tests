@@ -129,3 +129,55 @@ test "an egg that's pointed back to is one that the entry has" {
   expect evening("Two brown eggs. Mabel laid one of them.")
     == Evening { basket: 52, laid: "2 brown shared" }
 }
+
+table Layer | called: Str | color: Str {
+  mabel     | "Mabel"     | "brown"
+  dot       | "Dot"       | "blue"
+  pearl     | "Pearl"     | "white"
+}
+
+type Counts = [Few; 3]
+
+// Ways to speak of an egg that the entry already has.
+fn pointers(layer: Layer) -> List<Text> {
+  (hen, color) = (layer.called, layer.color)
+  [
+    "{hen} laid the {color} one",
+    "{hen} laid the {color} egg",
+    "{hen} laid that one",
+    "{hen} laid one of them",
+    "{hen} laid one of the {color} ones",
+    "{hen} laid one of today's eggs",
+    "One of them from {hen}",
+    "The {color} one was from {hen}",
+    "Found the {color} one in the hedge",
+    "Found one of them in the hedge",
+    "One egg was huge",
+  ]
+}
+
+test "pointing back to an egg changes no figure" (counts: Counts, layer: Layer, choice: u8) {
+  colors = Layer.all.map(each => "{counts[Int(each)]} {each.color}")
+  total = counts.sum(count => Int(count))
+  eggs = pick(
+    [
+      colors.join(" and "),
+      colors.join(". "),
+      "{total} eggs:\n{colors.join("\n")}",
+      "{total + 2} eggs, {colors.join(", ")}",
+    ],
+    choice,
+  )
+  for between in [", ", ". ", "\n", ". Rain all day. Cleaned the coop. ", ". Gave two away. "] {
+    expected = evening("{eggs}{between}")
+    for pointer in pointers(layer) { expect evening("{eggs}{between}{pointer}") == expected }
+  }
+}
+
+test "pointing back may give an egg a color, but never adds one" (count: Few, layer: Layer) {
+  for between in [". ", ". Rain all day. Cleaned the coop. "] {
+    for pointer in pointers(layer) {
+      expect evening("{count} {egg_word(count)}{between}{pointer}").basket == 50 + count
+    }
+  }
+}
