@@ -10,7 +10,7 @@
 4. Every figure in a monthly tally adds up from the sentences that it links to, and no egg is in two hens' tallies.
 5. What's underlined is what was counted, and nothing else is.
 6. I never lose what I wrote.
-7. Listing a total's colors never changes how many I collected.
+7. Listing a total's colors, or pointing back to an egg, never changes how many I collected.
 
 ## Other rules
 Hens:
@@ -31,6 +31,7 @@ Eggs:
 - If more eggs go out than came in, the basket goes below zero, with a warning.
 - An egg that no hen could have laid is in the basket, and is tallied as "no hen fits". Several eggs that only one hen could have laid are all hers, with a query beside them.
 - A total and its colors count once, in either order, however many lines or sentences they take. A color with a verb or a time of its own ("Found a blue egg") is more eggs.
+- "The blue one", "one of them" and "one of the eggs" point back to eggs that the entry has, and may give them a color. So does "one from Mabel" after several eggs of her color. If the entry has none that could be meant, they're new eggs.
 - After eggs that went out, colors in a later sentence are those eggs' if they follow a colon, say "were" or "of them", or add up to the total. Otherwise they're the day's eggs.
 - Plans, questions, vague amounts, stock-taking, other people's eggs and numbers over a million aren't counted. Nor are yesterday's eggs, which belong on yesterday's page. Yesterday's news of a hen counts from the page that it's on.
 

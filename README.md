@@ -55,7 +55,7 @@ It reads English, by a fixed vocabulary, so check the underlines. A yellow phras
 | In src/ | |
 |-|-|
 | words, vocabulary, lots, names | Turn text into phrases |
-| reading, egg_clauses, totals, layers, hen_clauses, unnamed_clauses, mention | Turn phrases into facts |
+| reading, egg_clauses, totals, referents, layers, hen_clauses, unnamed_clauses, mention | Turn phrases into facts |
 | flock, diary, tally | The rules and the figures |
 | app, view, page_view, sidebar, tally_view, dialogs, wording, calendar | The screen and its keys |
 | main, diary_file | Starting, loading and saving |

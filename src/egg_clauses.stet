@@ -6,6 +6,7 @@ import ./lots { Lot }
 import ./mention { Doubt, Fact }
 import ./names { Name }
 import ./reading { Clause, Reading }
+import ./referents { Referent }
 import ./totals { Total }
 import ./vocabulary { Term, Token, Verb, term_at }
 import ./words { Span }
@@ -22,11 +23,20 @@ pub data EggContext {
   total: Total? = none,
   // The last clause was a heading such as "Total:".
   follows_total_heading: Bool = false,
+  // The entry has spoken of eggs that it didn't collect, which a phrase may point back to.
+  has_uncollected: Bool = false,
+  // It has collected some without saying how many, so "one of them" may be news.
+  has_uncounted: Bool = false,
 }
 
 // `ahead` has the rest of the entry's sentences, from the one that's about to be read.
 pub fn EggContext.begin_sentence(edit self, ahead: [List<Token>]) {
-  self = EggContext { total: @total }
+  self = EggContext {
+    total: @total,
+    has_uncollected: @has_uncollected,
+    has_uncounted: @has_uncounted,
+  }
+
   if edit @total is some(total) { total.begin_sentence(ahead) }
 }
 
@@ -42,8 +52,14 @@ pub fn read(edit reading: Reading, edit context: EggContext, clause: Clause, sub
     :lot(lot) = token.term else continue
     has_lot = true
     hens = layers.named(reading.flock, clause.tokens, at, subject)
-    if not read_part(edit reading, edit context.total, clause, at, lot, hens) {
-      read_lot(edit reading, edit context, clause, at, lot, hens)
+    referent = referents.find(reading, context, clause, lot, hens)
+
+    // After "three eggs, one blue", Dot's is that blue one, and not one of the other two.
+    is_known = referent is some(:counted)
+      and (lot.is_definite or lot.is_subset and not hens.is_empty())
+      and context.total?.fate is some(:collected)
+    if is_known or not read_part(edit reading, edit context.total, clause, at, lot, hens) {
+      read_lot(edit reading, edit context, clause, at, lot, hens, referent)
     }
   }
 
@@ -81,7 +97,7 @@ fn read_part(
       total.give_up(edit reading, count)
       total.age = 0
       if total.fate is :collected {
-        part = Lot { ..lot, amount: :exact(count) }
+        part = if lot.amount is :rest { Lot { ..lot, amount: :exact(count) } } else { lot }
         record(
           edit reading,
           clause,
@@ -104,12 +120,19 @@ fn read_lot(
   at: Size,
   lot: Lot,
   hens: [Hen],
+  referent: Referent?,
 ) {
   verb = verb_for(clause.tokens, at)
+  phrase = phrase_around(clause.tokens, at, verb)
   var fate = if verb is some(verb_at) {
     fate_by_verb(clause, at, lot, verb_at, hens) else return
+  } else if fate_without_verb(clause, at, lot, context.previous, hens) is some(found) {
+    found
+  } else if referent is not none and not hens.is_empty() {
+    // "The blue one was from Dot"
+    :collected
   } else {
-    fate_without_verb(clause, at, lot, context.previous, hens) else return
+    return
   }
 
   if doubt_about(clause, at, lot, context) is some(doubt) { fate = :unclear(doubt) }
@@ -129,8 +152,14 @@ fn read_lot(
   ended_clause = at == clause.tokens.size - 1
   if lot.says_eggs { context.counts_other_things = false }
   context.previous = Previous { fate, lot, ended_clause }
+  if fate is not :collected { context.has_uncollected = true }
+  if fate is :collected and referent is some(earlier) {
+    return point_back(edit reading, edit context.total, clause, earlier, lot, hens, phrase)
+  }
+
+  if fate is :collected and (lot.count() is none or lot.is_subset) { context.has_uncounted = true }
   context.total = none
-  if lot.count() is some(left) and left > 0 and lot.shells.is_empty() and not says_each(clause) {
+  if lot.count() is some(left) and left > 0 and lot.shells.is_empty() and not clause.says_each() {
     context.total = Total {
       mention: reading.mentions.size,
       fate,
@@ -143,17 +172,42 @@ fn read_lot(
 
   // "Collected the eggs" leaves the count to the rest of the sentence, if there's any.
   if lot.amount is :plural and fate is :collected and not clause.is_last { return }
-  record(edit reading, clause, fate, lot, hens, phrase_around(clause.tokens, at, verb))
+  record(edit reading, clause, fate, lot, hens, phrase)
+}
+
+// Records what's new about eggs that were already counted, which is their color or their hen.
+fn point_back(
+  edit reading: Reading,
+  edit open_total: Total?,
+  clause: Clause,
+  referent: Referent,
+  lot: Lot,
+  hens: [Hen],
+  phrase: Span,
+) {
+  match referent {
+    :counted => layers.note_laying(edit reading, clause, hens, lot, phrase)
+    :too_many => reading.add(:doubt(:too_many_parts), phrase, clause)
+    :uncolored(at, count) => {
+      if edit open_total is some(total) and total.mention == at {
+        total.give_up(edit reading, count)
+      } else {
+        totals.take_from(edit reading.mentions[at], count)
+      }
+
+      record(edit reading, clause, :collected, lot, hens, phrase)
+    }
+  }
 }
 
 fn record(edit reading: Reading, clause: Clause, fate: Fate, lot: Lot, hens: [Hen], phrase: Span) {
   fact = fact_for(fate, lot, layers.shell_of(lot, hens))
-  if says_each(clause) and (hens.is_empty() or fact is :used(_) | :given(_)) {
+  if clause.says_each() and (hens.is_empty() or fact is :used(_) | :given(_)) {
     return reading.add(:doubt(:how_many), phrase, clause)
   }
 
   :collected(count, _) = fact else return reading.add(fact, phrase, clause)
-  if says_each(clause) {
+  if clause.says_each() {
     for hen in hens {
       reading.add(:collected(count, layers.shell_of(lot, [hen])), phrase, clause)
     }
@@ -161,12 +215,10 @@ fn record(edit reading: Reading, clause: Clause, fate: Fate, lot: Lot, hens: [He
     reading.add(fact, phrase, clause)
   }
 
-  if count > 0 { layers.note_laying(edit reading, clause, hens, lot, phrase) }
+  layers.note_laying(edit reading, clause, hens, lot, phrase)
 }
 
 fn says_total(clause: Clause) -> Bool { clause.tokens.any(token => token.term is :total) }
-
-fn says_each(clause: Clause) -> Bool { clause.tokens.any(token => token.term is :each) }
 
 // The phrase takes in the verb and an "away", but never another lot.
 fn phrase_around(tokens: [Token], at: Size, verb: Size?) -> Span {

@@ -38,9 +38,26 @@ fn source_after(tokens: [Token], at: Size) -> Size? {
   none
 }
 
+// Returns how many eggs the lot is in all, which for "one each" is one for each of these hens.
+pub fn eggs_laid(clause: Clause, lot: Lot, hens: [Hen]) -> Int? {
+  count = try lot.count()
+  if not clause.says_each() { return count }
+  if hens.is_empty() { none } else { count * hens.size }
+}
+
 // Records what follows from these hens' having laid the lot.
 pub fn note_laying(edit reading: Reading, clause: Clause, hens: [Hen], lot: Lot, phrase: Span) {
+  count = lot.count() else return
+  if count == 0 or hens.is_empty() { return }
+  if not clause.says_each() {
+    reading.from_named_hens.get_or_insert(shell_meant(lot, hens), 0) += count
+  }
+
   for hen in hens {
+    if clause.says_each() {
+      reading.from_named_hens.get_or_insert(shell_of(lot, [hen]), 0) += count
+    }
+
     if hen.seen_laying != reading.date { reading.add(:hen(hen.name, :is_laying), phrase, clause) }
     if hens.size == 1 and not lot.shells.is_empty() and lot.shell() != hen.shell {
       reading.add(:hen(hen.name, :lays(lot.shell())), phrase, clause)
@@ -55,4 +72,10 @@ pub fn shell_of(lot: Lot, hens: [Hen]) -> Shell? {
   } else {
     lot.shell()
   }
+}
+
+// The same, but several hens will do if they all lay one color.
+pub fn shell_meant(lot: Lot, hens: [Hen]) -> Shell? {
+  is_one_color = hens.all(hen => hen.shell == hens[0].shell)
+  shell_of(lot, if is_one_color { hens.first_items(1) } else { hens })
 }

@@ -27,8 +27,12 @@ pub data Lot {
   is_cooked: Bool = false,
   // It says "another" or "more".
   is_extra: Bool = false,
-  // It says "of them", or what some of them were, as "two were brown" does.
+  // It says "of them".
   is_subset: Bool = false,
+  // It says what some eggs were like, as "two were brown" and "one egg was huge" do.
+  is_described: Bool = false,
+  // It speaks of eggs that are already known, as "the blue one" and "one of the eggs" do.
+  is_definite: Bool = false,
   // It ends in "one", as "a blue one" does.
   says_one: Bool = false,
 }
@@ -48,12 +52,20 @@ pub fn Lot.count(self) -> Count? {
 // A number by itself could be counting anything.
 pub fn Lot.is_bare_number(self) -> Bool { not @says_eggs and @shells.is_empty() }
 
+pub fn Lot.points_back(self) -> Bool { @is_subset or @is_described or @is_definite }
+
 // Replaces the tokens of each such phrase with one.
 pub fn gather(tokens: [Token]) -> List<Token> {
   var gathered = List<Token>(), at: Size = 0
   while at < tokens.size {
     if first_lot(tokens[at..]) is some((lot, size)) {
-      gathered.push(vocabulary.joined(tokens[at..at + size], :lot(lot)))
+      found = Lot {
+        ..lot,
+        is_described: is_described(tokens, at, at + size, lot),
+        is_definite: is_definite(tokens, at, at + size, lot),
+      }
+
+      gathered.push(vocabulary.joined(tokens[at..at + size], :lot(found)))
       at += size
     } else {
       gathered.push(tokens[at])
@@ -62,6 +74,20 @@ pub fn gather(tokens: [Token]) -> List<Token> {
   }
 
   gathered
+}
+
+// The lot is at `start..end`.
+fn is_definite(tokens: [Token], start: Size, end: Size, lot: Lot) -> Bool {
+  determiner = tokens.get(start - 1)?.first.key else ""
+  is_one = lot.amount is :singular or tokens[start].term is :one
+  term_at(tokens, start - 1) is :filler
+      and (determiner is "the" | "these" | "those" or determiner == "that" and is_one)
+    or tokens[start + 1..end].any(token => token.first.key is "the" | "today")
+}
+
+fn is_described(tokens: [Token], start: Size, end: Size, lot: Lot) -> Bool {
+  if not lot.says_eggs { return tokens[start..end].any(token => is_copula(token)) }
+  tokens.get(end) is some(next) and is_copula(next) and term_at(tokens, end + 1) is :adjective
 }
 
 // Returns the amount that the tokens begin with, and how many tokens it has.
@@ -202,7 +228,6 @@ fn described(lot: Lot, phrase: [Token]) -> Lot {
     shells,
     is_cooked: phrase.any(token => token.term is :cooked),
     is_extra: phrase.any(token => token.term is :another | :more),
-    is_subset: phrase.any(token => token.term is :ones and token.first.key == "of")
-      or not lot.says_eggs and not shells.is_empty() and phrase.any(token => is_copula(token)),
+    is_subset: phrase.any(token => token.term is :ones and token.first.key == "of"),
   }
 }

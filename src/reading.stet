@@ -1,7 +1,7 @@
 // Reads an entry, one clause at a time.
 import time { Date }
 import ./egg_clauses { EggContext }
-import ./flock { Flock }
+import ./flock { Flock, Shell }
 import ./hen_clauses { HenContext }
 import ./lots
 import ./mention { Doubt, Fact, Mention }
@@ -25,8 +25,23 @@ pub data Clause {
   is_recent: Bool = false,
 }
 
+pub fn Clause.says_each(self) -> Bool { @tokens.any(token => token.term is :each) }
+
 // What has been understood so far, and the flock as that leaves it.
-pub data Reading { date: Date, flock: Flock, mentions: List<Mention> = [] }
+pub data Reading {
+  date: Date,
+  flock: Flock,
+  mentions: List<Mention> = [],
+  // How many eggs of each color the entry has said are from named hens.
+  from_named_hens: Map<Shell?, Int> = Map(),
+}
+
+// A shell of none stands for every color.
+pub fn Reading.attributed(self, shell: Shell?) -> Int {
+  @from_named_hens
+    .filter_map((color, count) => if shell is none or color == shell { count } else { none })
+    .sum()
+}
 
 pub fn Reading.add(edit self, take fact: Fact, phrase: Span, clause: Clause) {
   fact.apply_to(edit @flock, @date)

@@ -2,6 +2,7 @@
 // two blue" and "three brown and two blue, so five eggs".
 import ./egg_clauses { Fate }
 import ./flock { Hen }
+import ./layers
 import ./lots { Count, Lot }
 import ./mention { Mention }
 import ./reading { Clause, Reading }
@@ -89,14 +90,15 @@ pub fn Total.role_of(self, clause: Clause, lot: Lot, hens: [Hen]) -> Role {
     or clause.tokens.any(token => token.term is :today | :to | :recipient | :meal | :dish)
     or clause.opener is :conjunction and not @may_have_parts
   narrows = not lot.shells.is_empty() or has_layers
-  if not narrows or is_addition and not lot.is_subset { return :separate }
+  is_among_them = lot.is_subset or lot.is_described
+  if not narrows or is_addition and not is_among_them { return :separate }
 
   // "Dot laid an egg, a blue one" describes her egg, and "Dot laid an egg, two brown" goes on.
   if not @layers.is_empty() and (has_layers or not @describes_theirs(lot)) { return :separate }
 
   is_same_sentence = @age == 0
   is_set_off =
-    lot.is_subset or is_same_sentence and (@has_parts or @is_heading or clause.opener is :colon)
+    is_among_them or is_same_sentence and (@has_parts or @is_heading or clause.opener is :colon)
   if @fate is :collected {
     if not is_set_off and not is_same_sentence and (lot.says_eggs or @age > 1) { return :separate }
   } else if not is_set_off {
@@ -106,7 +108,9 @@ pub fn Total.role_of(self, clause: Clause, lot: Lot, hens: [Hen]) -> Role {
     if not @ended_clause { return :ambiguous(min(lot.count() else 0, @left)) }
   }
 
-  count = if lot.amount is :rest { @left } else { lot.count() else return :separate }
+  if lot.amount is :rest and not clause.says_each() { return :part(@left) }
+  count =
+    layers.eggs_laid(clause, lot, if has_layers { hens } else { @layers }) else return :separate
   if count <= @left { :part(count) } else { :too_many }
 }
 
@@ -115,6 +119,7 @@ pub fn Total.role_of(self, clause: Clause, lot: Lot, hens: [Hen]) -> Role {
 fn Total.describes_theirs(self, lot: Lot) -> Bool {
   lot.says_one
     or lot.is_subset
+    or lot.is_described
     or (@left > 1 or @has_parts)
       and (lot.count() else 0) <= @left
       and @layers.any(hen => hen.matches(lot.shell()))
@@ -125,11 +130,12 @@ pub fn Total.give_up(edit self, edit reading: Reading, count: Count) {
   require count <= @left
 
   (@left, @has_parts, @may_have_parts) = (@left - count, true, true)
-  if @fate is :collected {
-    edit mention = reading.mentions[@mention]
-    :collected(_, shell) = mention.fact else panic("a total that was collected is recorded so")
-    (mention.fact, mention.is_remainder) = (:collected(@left, shell), true)
-  }
+  if @fate is :collected { take_from(edit reading.mentions[@mention], count) }
+}
+
+pub fn take_from(edit total: Mention, count: Count) {
+  :collected(had, shell) = total.fact else panic("a total that was collected is recorded so")
+  (total.fact, total.is_remainder) = (:collected(had - count, shell), true)
 }
 
 // How a count of collected eggs stands to those that the entry already has.

@@ -93,7 +93,7 @@ const tens_words = "twenty thirty forty fifty sixty seventy eighty ninety"
 
 // Phrases are separated by bars. Where several match, the longest wins.
 const phrase_lists: List<(Term, Text)> = [
-  (:one, "one"),
+  (:one, "one|the other one"),
   (:number(1), "a single"),
   (:number(2), "a couple|couple|a pair|a brace"),
   (:article, "a|an"),
