@@ -181,3 +181,14 @@ test "pointing back may give an egg a color, but never adds one" (count: Few, la
     }
   }
 }
+
+test "a hen who's left out doesn't get the news" {
+  expect evening("Everyone but Dot is molting. One blue egg.")
+    == Evening { basket: 51, laid: "1 blue Dot", has_yellow: true }
+  expect evening(each("Everyone but Dot laid an egg.", "All but Dot died."))
+    == Evening { basket: 50, has_yellow: true }
+  expect evening("{each("Neither Mabel nor Hazel", "Mabel or Hazel")} is molting. One brown egg.")
+    == Evening { basket: 51, laid: "1 brown shared", has_yellow: true }
+  expect evening("Mabel is molting but Hazel is laying. One brown egg.")
+    == Evening { basket: 51, laid: "1 brown Hazel", flock: "Mabel molting" }
+}
