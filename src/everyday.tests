@@ -192,3 +192,89 @@ test "a hen who's left out doesn't get the news" {
   expect evening("Mabel is molting but Hazel is laying. One brown egg.")
     == Evening { basket: 51, laid: "1 brown Hazel", flock: "Mabel molting" }
 }
+
+// Whatever can be said of a hen.
+const predicates: List<Text> = [
+  "is molting",
+  "has gone broody",
+  "stopped laying",
+  "is laying again",
+  "lays green eggs",
+  "died",
+  "was killed by a hawk",
+  "arrived today",
+  "is a rooster",
+  "laid an egg",
+  "laid two brown and a blue",
+  "laid three eggs: two brown, one blue",
+  "is molting and not laying",
+]
+
+// Whatever can be done to one, or come from one. The birds go in place of the star.
+const frames: List<Text> = ["A fox got *", "Sold *", "Gave * away", "Two eggs from *"]
+
+fn everything_about(birds: Str) -> List<Text> {
+  predicates.map(predicate => "{birds} {predicate}")
+    + frames.map(frame => frame.replace("*", birds))
+}
+
+// Pearl is on a break, so that news which ends one shows too.
+const pearl_molts = "Pearl is molting."
+
+test "hens who are picked out leave every figure as it was" (a: Layer, b: Layer, choice: u8) {
+  group = pick(
+    [
+      "everyone", "all", "all the hens", "all of them", "every hen", "nobody", "the whole flock",
+      "everyone else",
+    ],
+    choice,
+  )
+  (one, other) = (a.called, b.called)
+  picks = [
+    "{group} but {one}",
+    "{group} except {one}",
+    "{group} except for poor old {one}",
+    "{group} but {one} and {other}",
+    "{group} apart from {one}, Hazel and {other}",
+    "{one} but not {other}",
+    "neither {one} nor {other}",
+    "{one} or {other}",
+    "either {one}, Hazel or {other}",
+  ]
+  var entries = picks.flat_map(birds => everything_about(birds))
+  for predicate in predicates[..10] {
+    entries.append([
+      "{group}, except {one}, {predicate}",
+      "{group} {predicate} but {one}",
+      "{group} {predicate}, except {one}",
+      "Except for {one}, {group} {predicate}",
+      "{one} {predicate}, but not {other}",
+      "I hear that {group} but {one} {predicate}",
+    ])
+  }
+
+  unchanged = Evening { ..evening("", pearl_molts), has_yellow: true }
+  for entry in entries {
+    expect (entry, evening(entry, pearl_molts)) == (entry, unchanged)
+    expect (entry, evening("{entry}. They stopped laying", pearl_molts)) == (entry, unchanged)
+  }
+}
+
+test "a but between two statements is as good as a period" (a: Layer, b: Layer, choice: u8) {
+  firsts = predicates.map(predicate => "{a.called} {predicate}") + [
+    "Fed the hens",
+    "Checked everyone",
+    "Wormed {a.called}",
+    "Everyone is well",
+    "No eggs",
+    "Got three",
+    "All quiet",
+  ]
+  second =
+    "{b.called} {pick(["is molting", "died", "isn't laying", "laid an egg", "lays green"], choice)}"
+  for first in firsts {
+    for but in [" but ", ", but "] {
+      expect (first, evening("{first}{but}{second}")) == (first, evening("{first}. {second}"))
+    }
+  }
+}
