@@ -1,7 +1,7 @@
 // Works out what happened to the eggs in a clause. Where that isn't plain, it counts nothing and
 // says why, since a wrong count is harder to notice than a missing one.
 import ./flock { Hen, Shell }
-import ./layers
+import ./layers { Source }
 import ./lots { Lot }
 import ./mention { Doubt, Fact }
 import ./names { Name }
@@ -51,15 +51,15 @@ pub fn read(edit reading: Reading, edit context: EggContext, clause: Clause, sub
 
     :lot(lot) = token.term else continue
     has_lot = true
-    hens = layers.named(reading.flock, clause.tokens, at, subject)
-    referent = referents.find(reading, context, clause, lot, hens)
+    source = layers.named(reading.flock, clause.tokens, at, subject)
+    referent = referents.find(reading, context, clause, lot, source.hens)
 
     // After "three eggs, one blue", Dot's is that blue one, and not one of the other two.
     is_known = referent is some(:counted)
-      and (lot.is_definite or lot.is_subset and not hens.is_empty())
+      and (lot.is_definite or lot.is_subset and not source.hens.is_empty())
       and context.total?.fate is some(:collected)
-    if is_known or not read_part(edit reading, edit context.total, clause, at, lot, hens) {
-      read_lot(edit reading, edit context, clause, at, lot, hens, referent)
+    if is_known or not read_part(edit reading, edit context.total, clause, at, lot, source) {
+      read_lot(edit reading, edit context, clause, at, lot, source, referent)
     }
   }
 
@@ -74,7 +74,7 @@ fn read_part(
   clause: Clause,
   at: Size,
   lot: Lot,
-  hens: [Hen],
+  source: Source,
 ) -> Bool {
   edit total = open_total else return false
   verb = verb_for(clause.tokens, at)
@@ -86,12 +86,16 @@ fn read_part(
 
   if not is_plain { return false }
   phrase = phrase_around(clause.tokens, at, verb)
-  match total.role_of(clause, lot, hens) {
+  match total.role_of(clause, lot, source) {
     :separate => return false
     :too_many => reading.add(:doubt(:too_many_parts), phrase, clause)
     :ambiguous(count) => {
       (total.left, total.may_have_parts) = (total.left - count, true)
       reading.add(:doubt(:what_happened), phrase, clause)
+    }
+    :part(_) if source.doubt is some(doubt) => {
+      (total.age, total.may_have_parts) = (0, true)
+      reading.query(doubt, phrase, clause)
     }
     :part(count) => {
       total.give_up(edit reading, count)
@@ -103,7 +107,7 @@ fn read_part(
           clause,
           :collected,
           part,
-          if hens.is_empty() { total.layers } else { hens },
+          if source.hens.is_empty() { total.layers } else { source.hens },
           phrase,
         )
       }
@@ -119,9 +123,10 @@ fn read_lot(
   clause: Clause,
   at: Size,
   lot: Lot,
-  hens: [Hen],
+  source: Source,
   referent: Referent?,
 ) {
+  hens = source.hens
   verb = verb_for(clause.tokens, at)
   phrase = phrase_around(clause.tokens, at, verb)
   var fate = if verb is some(verb_at) {
@@ -135,7 +140,10 @@ fn read_lot(
     return
   }
 
-  if doubt_about(clause, at, lot, context) is some(doubt) { fate = :unclear(doubt) }
+  if (source.doubt else doubt_about(clause, at, lot, context)) is some(doubt) {
+    fate = :unclear(doubt)
+  }
+
   if fate is :collected and hens.any(hen => not hen.was_here(reading.date)) {
     fate = :unclear(:has_left)
   }
@@ -201,6 +209,7 @@ fn point_back(
 }
 
 fn record(edit reading: Reading, clause: Clause, fate: Fate, lot: Lot, hens: [Hen], phrase: Span) {
+  if fate is :unclear(:picked_out) { return reading.query(:picked_out, phrase, clause) }
   fact = fact_for(fate, lot, layers.shell_of(lot, hens))
   if clause.says_each() and (hens.is_empty() or fact is :used(_) | :given(_)) {
     return reading.add(:doubt(:how_many), phrase, clause)

@@ -1,7 +1,7 @@
 // Works out what a clause says about the hens: who came, who left, and who is laying what.
 import ./flock { Break, News, Shell }
 import ./mention { Doubt }
-import ./names { Name }
+import ./names { Name, doubt_of }
 import ./reading { Clause, Reading }
 import ./unnamed_clauses
 import ./vocabulary { Term, Token, term_at }
@@ -10,6 +10,10 @@ import ./words { Span }
 pub data HenContext {
   // Who "she" or "they" would be.
   last_named: List<Name> = [],
+  // Who "they" would be instead after a stand-in, until a later sentence has a list of names.
+  last_group: List<Name>? = none,
+  // It was this sentence that set `last_group`.
+  mentions_group: Bool = false,
   // Who the last clause was about, since "Mabel is broody and not laying" goes on about her.
   topic: List<Name> = [],
   // The word for birds in the last clause, if their names may follow, as in "two hens: Pip and
@@ -28,7 +32,10 @@ data Subject { names: List<Name>, span: Span, end: Size }
 const not_hens = "spring summer autumn fall winter snow rain frost feed straw mail package order grandma grandpa mom mum dad vet guests visitors family kids"
 
 pub fn read(edit reading: Reading, edit context: HenContext, clause: Clause) {
-  if clause.opener is :sentence_start { context = HenContext { last_named: context.last_named } }
+  if clause.opener is :sentence_start {
+    context = HenContext { last_named: context.last_named, last_group: context.last_group }
+  }
+
   tokens = clause.tokens
   if tokens.any(token => token.term is :birds(_) | :layer) { context.mentions_birds = true }
 
@@ -42,9 +49,19 @@ pub fn read(edit reading: Reading, edit context: HenContext, clause: Clause) {
     }
 
     if token.term is :names(names) {
+      if doubt_of(names) is some(:picked_out) and names[0].is_known {
+        reading.query(:picked_out, token.span, clause)
+      }
+
       mentions_before = reading.mentions.size
       read_object(edit reading, context, clause, at, names)
       context.last_named = names
+      if doubt_of(names) is not none {
+        (context.last_group, context.mentions_group) = (names, true)
+      } else if names.size > 1 and not context.mentions_group {
+        context.last_group = none
+      }
+
       is_subject = tokens[..at].all(each => is_link(each))
       if is_subject or reading.mentions.size > mentions_before { topic = names }
     } else if read_predicate(edit reading, context, clause, at) is some(names) {
@@ -112,6 +129,7 @@ fn tell(
   phrase: Span,
   may_be_new: Bool,
 ) {
+  if doubt_of(names) is some(doubt) { return reading.query(doubt, phrase, clause) }
   lead_in = clause.tokens.filter(token => token.span.end <= phrase.end)
   for name in names {
     hen = reading.flock.hen_named(name.text)
@@ -269,20 +287,25 @@ fn subject_of(known: flock.Flock, context: HenContext, clause: Clause, at: Size)
     is_apposition =
       tokens[0].term is :article and clause.opener is not :conjunction and at == tokens.size - 1
     if is_description and not is_apposition { return none }
-    names = context.topic.filter(name => is_description or known.hen_named(name.text) is not none)
+    names = context.topic.filter(name => is_description or is_introduced(known, name))
     return Subject { names, span: tokens[0].span, end: 0 }
   }
 
   names = match tokens[found].term {
     :names(names) => names
     :pronoun if tokens[found].first.key == "who" => context.last_named
-    :pronoun => context.last_named.filter(name => known.hen_named(name.text) is not none)
+    :pronoun if tokens[found].first.key == "they" and context.last_group is some(group) => group
+    :pronoun => context.last_named.filter(name => is_introduced(known, name))
     :birds(_) | :layer | :somebody => []
     :other if found == 0 => []
     else => return none
   }
 
   Subject { names, span: tokens[found].span, end: found + 1 }
+}
+
+fn is_introduced(known: flock.Flock, name: Name) -> Bool {
+  name.doubt is not none or known.hen_named(name.text) is not none
 }
 
 // Reads what's said at this position, as in "is molting" or "lays blue". Returns who it's about.
@@ -315,7 +338,7 @@ fn read_predicate(
 
     tell(edit reading, clause, subject.names, news, phrase, may_be_new)
     is_nobody = subject.names.is_empty()
-      or not may_be_new and subject.names.all(name => reading.flock.hen_named(name.text) is none)
+      or not may_be_new and subject.names.all(name => not is_introduced(reading.flock, name))
     if is_nobody and news is :stops(:molting | :broody | :resting) {
       reading.add(:doubt(:which_hen), phrase, clause)
     }

@@ -3,14 +3,18 @@
 import ./flock { Hen, Shell }
 import ./hen_clauses
 import ./lots { Lot }
-import ./names { Name }
+import ./mention { Doubt }
+import ./names { Name, doubt_of }
 import ./reading { Clause, Reading }
 import ./vocabulary { Token }
 import ./words { Span }
 
+// `doubt` is why eggs from there aren't counted.
+pub data Source { hens: List<Hen>, doubt: Doubt? }
+
 // Returns the hens that the lot at this position is from, as in "Mabel laid an egg", "Mabel's egg"
 // or "an egg from Mabel". `subject` is who the clause is about.
-pub fn named(known: flock.Flock, tokens: [Token], at: Size, subject: [Name]) -> List<Hen> {
+pub fn named(known: flock.Flock, tokens: [Token], at: Size, subject: [Name]) -> Source {
   names: [Name] = if source_after(tokens, at) is some(source)
       and tokens[source].term is :names(after) {
     after
@@ -23,7 +27,14 @@ pub fn named(known: flock.Flock, tokens: [Token], at: Size, subject: [Name]) -> 
     []
   }
 
-  names.filter_map(name => if known.hen_named(name.text) is some(hen) { copy hen } else { none })
+  Source {
+    hens: names.filter_map(name => if known.hen_named(name.text) is some(hen) {
+      copy hen
+    } else {
+      none
+    }),
+    doubt: doubt_of(names),
+  }
 }
 
 // Returns the position of what follows a "from" or a "by" after this lot.
@@ -31,11 +42,19 @@ fn source_after(tokens: [Token], at: Size) -> Size? {
   for next in at + 1..tokens.size - 1 {
     if tokens[next].term is :lot(_) { break }
     if tokens[next].first.key is "from" | "by" and not hen_clauses.is_possessive(tokens, next + 1) {
-      return next + 1
+      return stand_in_from(tokens, next + 1) else next + 1
     }
   }
 
   none
+}
+
+// A stand-in may have some words of its own before it, as in "the whole flock but Dot".
+fn stand_in_from(tokens: [Token], start: Size) -> Size? {
+  at = start + try tokens[start..].find_where(
+    token => token.term is not :filler | :adjective | :article | :other | :number(_) | :one | :of
+  )
+  if tokens[at].term is :names(names) and doubt_of(names) is not none { at } else { none }
 }
 
 // Returns how many eggs the lot is in all, which for "one each" is one for each of these hens.

@@ -197,6 +197,7 @@ fn without_noun(tokens: [Token], amount: Amount, start: Size) -> (Lot, Size)? {
 
   if term_at(tokens, at) is :other
       | :capitalized
+      | :except
       | :dish
       | :of
       | :egg

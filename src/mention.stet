@@ -18,6 +18,7 @@ pub table Doubt  | advice: Str {
   which_hen      | "which hen? A new name needs a capital"
   unnamed_chicks | "chicks join the flock once they have names"
   has_left       | "she has left the flock"
+  picked_out     | "which hens? Name just those that you mean"
 }
 
 pub type Fact =

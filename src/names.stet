@@ -1,10 +1,25 @@
 // Finds the names in a sentence, and lists of them such as "Mabel (brown), Hazel and Dot". Whether
 // a new name is a hen's depends on what's said about it.
 import ./flock { Flock, Shell }
+import ./mention { Doubt }
 import ./vocabulary { Term, Token, span_of, term_at }
 
-// `shells` has the colors in brackets after it.
-pub data Name { text: Text, is_known: Bool, shells: List<Shell> = [] }
+pub data Name {
+  text: Text,
+  is_known: Bool,
+  // The colors in brackets after it.
+  shells: List<Shell> = [],
+  // It's a stand-in, and this is why nothing that's said of it is counted.
+  doubt: Doubt? = none,
+}
+
+// A stand-in takes the place of birds that aren't any one of the flock. It's read as a name is, so
+// that whatever goes on about them, such as a "they", doesn't land on another hen.
+pub fn stand_in(doubt: Doubt, is_known: Bool) -> Term {
+  :names([Name { text: "", is_known, doubt }])
+}
+
+pub fn doubt_of(names: [Name]) -> Doubt? { try (try names.first()).doubt }
 
 // The most words that a known name is matched by. One in capitals may have any number.
 const max_lower_case_words = 3
@@ -152,4 +167,4 @@ fn is_one_list(tokens: [Token], at: Size, end: Size, has_and: Bool) -> Bool {
   has_and and not is_object and not is_singular and not is_stray
 }
 
-fn is_known(term: Term) -> Bool { term is :names(names) and names.all(name => name.is_known) }
+pub fn is_known(term: Term) -> Bool { term is :names(names) and names.all(name => name.is_known) }

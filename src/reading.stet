@@ -6,6 +6,7 @@ import ./hen_clauses { HenContext }
 import ./lots
 import ./mention { Doubt, Fact, Mention }
 import ./names
+import ./picks
 import ./vocabulary { Token }
 import ./words { Sentence, Span }
 
@@ -48,6 +49,17 @@ pub fn Reading.add(edit self, take fact: Fact, phrase: Span, clause: Clause) {
   @mentions.push(Mention { fact, phrase, sentence: clause.sentence })
 }
 
+// The same stand-in may be read several times, as a subject and as a layer, and is one query.
+pub fn Reading.query(edit self, doubt: Doubt, phrase: Span, clause: Clause) {
+  if edit @mentions.last() is some(last)
+      and last.fact == :doubt(doubt)
+      and last.sentence == clause.sentence {
+    last.phrase = last.phrase.to(phrase)
+  } else {
+    @add(:doubt(doubt), phrase, clause)
+  }
+}
+
 // `flock` is as the earlier entries left it.
 pub fn read(date: Date, entry: Str, flock: Flock) -> Reading {
   var reading = Reading { date, flock }, eggs = EggContext {}, hens = HenContext {}
@@ -55,7 +67,7 @@ pub fn read(date: Date, entry: Str, flock: Flock) -> Reading {
   phrases = sentences.map(sentence => lots.gather(vocabulary.tokens(sentence.words)))
   for index, sentence in sentences {
     eggs.begin_sentence(phrases[index..])
-    tokens = names.gather(phrases[index], entry, reading.flock)
+    tokens = picks.gather(names.gather(phrases[index], entry, reading.flock))
     for clause in split_clauses(sentence, tokens) {
       hen_clauses.read(edit reading, edit hens, clause)
       egg_clauses.read(edit reading, edit eggs, clause, subject: hens.topic)

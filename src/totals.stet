@@ -2,7 +2,7 @@
 // two blue" and "three brown and two blue, so five eggs".
 import ./egg_clauses { Fate }
 import ./flock { Hen }
-import ./layers
+import ./layers { Source }
 import ./lots { Count, Lot }
 import ./mention { Mention }
 import ./reading { Clause, Reading }
@@ -82,10 +82,12 @@ fn lots_in(sentence: [Token]) -> List<Lot> {
 
 pub type Role = separate | part(Count) | too_many | ambiguous(Count)
 
-// Says how a lot stands to the total, when it has no verb but "laid". `hens` are said to have laid
-// it.
-pub fn Total.role_of(self, clause: Clause, lot: Lot, hens: [Hen]) -> Role {
-  has_layers = not hens.is_empty()
+// Says how a lot stands to the total, when it has no verb but "laid".
+pub fn Total.role_of(self, clause: Clause, lot: Lot, source: Source) -> Role {
+  has_layers = not source.hens.is_empty() or source.doubt is not none
+
+  // Dot's egg is her own in "everyone but Dot laid two eggs, Dot laid one".
+  if has_layers and @fate is :unclear(:picked_out) { return :separate }
   is_addition = lot.is_extra
     or clause.tokens.any(token => token.term is :today | :to | :recipient | :meal | :dish)
     or clause.opener is :conjunction and not @may_have_parts
@@ -109,8 +111,8 @@ pub fn Total.role_of(self, clause: Clause, lot: Lot, hens: [Hen]) -> Role {
   }
 
   if lot.amount is :rest and not clause.says_each() { return :part(@left) }
-  count =
-    layers.eggs_laid(clause, lot, if has_layers { hens } else { @layers }) else return :separate
+  count = layers.eggs_laid(clause, lot, if has_layers { source.hens } else { @layers })
+    else return :separate
   if count <= @left { :part(count) } else { :too_many }
 }
 

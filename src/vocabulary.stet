@@ -71,6 +71,7 @@ pub type Term =
   // A word that changes nothing.
   | filler
   | conjunction
+  | except
   | comma
   | colon
   | capitalized
@@ -201,6 +202,7 @@ const phrase_lists: List<(Term, Text)> = [
   (:filler, "definitely|really|officially|actually|apparently|hard|full|heavy|anymore"),
   (:filler, "monday|tuesday|wednesday|thursday|friday|saturday|sunday"),
   (:conjunction, "and|plus|but|then|so|because|though|although|while|when|which"),
+  (:except, "except|except for|apart from|aside from|other than|excluding"),
   (:comma, ",|)"),
   (:colon, ":|("),
 ]
