@@ -278,3 +278,16 @@ test "a but between two statements is as good as a period" (a: Layer, b: Layer, 
     }
   }
 }
+
+test "an owner isn't taken for her birds" {
+  expect evening("Fed Sue's chickens. One blue egg.") == Evening { basket: 51, laid: "1 blue Dot" }
+  expect evening("{each("Sue's", "The neighbor's")} hens laid six eggs.")
+    == Evening { basket: 50, has_yellow: true }
+  expect evening("Tom's rooster woke us up.") == Evening { basket: 50 }
+  expect evening("Mabel's chicks are doing well. One brown egg.")
+    == Evening { basket: 51, laid: "1 brown shared" }
+  expect evening("Mabel's molting. One brown egg.")
+    == Evening { basket: 51, laid: "1 brown Hazel", flock: "Mabel molting" }
+  expect evening("Mabel's molt is over.", "Mabel is molting.") == Evening { basket: 50 }
+  expect evening("Pip's a rooster.") == Evening { basket: 50, flock: "Pip joined, Pip a rooster" }
+}
