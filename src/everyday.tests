@@ -291,3 +291,50 @@ test "an owner isn't taken for her birds" {
   expect evening("Mabel's molt is over.", "Mabel is molting.") == Evening { basket: 50 }
   expect evening("Pip's a rooster.") == Evening { basket: 50, flock: "Pip joined, Pip a rooster" }
 }
+
+// Each thing that can be said of these birds, straight away or after they've been brought up.
+fn talk_of(birds: Str, pronoun: Str) -> List<Text> {
+  everything_about(birds)
+    + ["Fed {birds}", "Gave away {birds}", "{birds} is doing well"]
+    + predicates.flat_map(predicate => [
+      "{birds} is well and {predicate}",
+      "Dot is well. {birds} is ill. {pronoun} {predicate}",
+      "Fed {birds}, who {predicate}",
+    ])
+}
+
+test "other people's birds change no figure" (owner: u8, kind: u8) {
+  owners = pick(
+    [
+      "Sue's", "Sue’s", "the neighbor's", "the neighbors'", "James'", "my friend Sue's",
+      "Sue and Tom's", "two of Sue's", "their",
+    ],
+    owner,
+  )
+  birds = pick(
+    [
+      "hens", "chickens", "three hens", "new brown hens", "noisy hens", "broody hen", "hen Pip",
+      "hen Mabel", "flock",
+    ],
+    kind,
+  )
+  for entry in talk_of("{owners} {birds}", "They")
+      + talk_of("Tom's {pick(["rooster", "chicks", "Leghorns", "brown layers"], kind)}", "She") {
+    seen = Evening { ..evening(entry, pearl_molts), has_yellow: false }
+    expect (entry, seen) == (entry, evening("", pearl_molts))
+  }
+}
+
+test "talk of a hen's chicks is no news of her" (mother: Layer, kind: u8) {
+  hen = mother.called
+  chicks = pick(["chicks", "three chicks", "little chicks", "pullets", "cockerels"], kind)
+  entries = talk_of("{hen}'s {chicks}", "They")
+    + talk_of("{hen}'s chick", "She")
+    + talk_of("Hazel and {hen}'s {chicks}", "They")
+    + predicates.map(predicate => "{hen} is proud of her {chicks}. They {predicate}")
+  for entry in entries {
+    // Her pullets may arrive or lay, since they're the keeper's own.
+    named = evening(entry, pearl_molts).flock.replace(", 3 unnamed", "")
+    expect (entry, named) == (entry, "Pearl molting")
+  }
+}
