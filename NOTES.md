@@ -11,7 +11,7 @@
 5. What's underlined is what was counted, and nothing else is.
 6. I never lose what I wrote.
 7. Listing a total's colors, or pointing back to an egg, never changes how many I collected.
-8. No hen joins, leaves or goes on a break because a sentence left her out.
+8. No hen joins, leaves or goes on a break because a sentence left her out, or spoke of her chicks or of someone else's birds.
 
 ## Other rules
 Hens:
@@ -23,6 +23,7 @@ Hens:
 - A hen with no color or with several could have laid any egg, and an egg with no color could be any laying hen's.
 - "Dot laid an egg" collects an egg of her color. "Dot laid a green egg" makes green her color.
 - Where hens are picked out by "but", "except", "apart from", "but not", "neither … nor" or "or", nothing that's said of them is counted, and the phrase is yellow. That goes for a trailing "but not Hazel" too, and for a "they" that follows. Eggs that are set apart from the phrase, as in "One brown egg (Mabel or Hazel)", are still collected.
+- Birds are someone else's after an owner who isn't in the flock ("Sue's hens", "the neighbors' rooster", "their hens"). News of them, and eggs from them, are yellow. They're mine once I've bought or got them, or they've joined the flock. A hen's own chicks are mine too, and join once they have names.
 - My word alone doesn't credit a hen. "Mabel laid an egg" collects an egg, which is shared if another hen fits it.
 - Two brown eggs from two brown layers stay shared.
 - Hens that are counted and not named ("bought two hens") keep every egg shared. Each new name after that is one of theirs, unless it arrives on a later day. Unnamed chicks and roosters don't join the flock.

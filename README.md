@@ -54,7 +54,7 @@ It reads English, by a fixed vocabulary, so check the underlines. A yellow phras
 ## The code
 | In src/ | |
 |-|-|
-| words, vocabulary, lots, names, picks | Turn text into phrases |
+| words, vocabulary, lots, names, owners, picks | Turn text into phrases |
 | reading, egg_clauses, totals, referents, layers, hen_clauses, unnamed_clauses, mention | Turn phrases into facts |
 | flock, diary, tally | The rules and the figures |
 | app, view, page_view, sidebar, tally_view, dialogs, wording, calendar | The screen and its keys |

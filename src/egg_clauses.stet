@@ -79,7 +79,9 @@ fn read_part(
   edit total = open_total else return false
   verb = verb_for(clause.tokens, at)
   is_plain = if verb is some(verb_at) {
-    clause.tokens[verb_at].term is :verb(:laid) and not lot.says_eggs
+    clause.tokens[verb_at].term is :verb(:laid)
+      and not lot.says_eggs
+      and source.doubt is not some(:not_yours)
   } else {
     clause.tokens[..at].all(token => is_light(token.term) and token.term is not :hedge | :negation)
   }
@@ -209,7 +211,10 @@ fn point_back(
 }
 
 fn record(edit reading: Reading, clause: Clause, fate: Fate, lot: Lot, hens: [Hen], phrase: Span) {
-  if fate is :unclear(:picked_out) { return reading.query(:picked_out, phrase, clause) }
+  if fate is :unclear(doubt) and doubt is :picked_out | :not_yours {
+    return reading.query(doubt, phrase, clause)
+  }
+
   fact = fact_for(fate, lot, layers.shell_of(lot, hens))
   if clause.says_each() and (hens.is_empty() or fact is :used(_) | :given(_)) {
     return reading.add(:doubt(:how_many), phrase, clause)
@@ -271,6 +276,7 @@ fn is_light(term: Term) -> Bool {
     | :article
     | :negation
     | :hedge
+    | :owner(_)
     | :lot(_)
 }
 
@@ -337,7 +343,8 @@ fn fate_by_verb(clause: Clause, at: Size, lot: Lot, verb_at: Size, hens: [Hen]) 
 }
 
 fn is_animal(term: Term) -> Bool {
-  term is :predator | :birds(_) or term is :names(names) and names.any(name => name.is_known)
+  term is :predator | :birds(_)
+    or term is :names(names) and names.any(name => name.is_known or name.doubt is not none)
 }
 
 // Eggs with no verb were collected, unless they continue a list or have somewhere to go.

@@ -10,6 +10,8 @@ import ./words { Span }
 pub data HenContext {
   // Who "she" or "they" would be.
   last_named: List<Name> = [],
+  // Who "she" would be instead, once the talk has turned to a hen's chicks.
+  mother: List<Name>? = none,
   // Who "they" would be instead after a stand-in, until a later sentence has a list of names.
   last_group: List<Name>? = none,
   // It was this sentence that set `last_group`.
@@ -33,7 +35,11 @@ const not_hens = "spring summer autumn fall winter snow rain frost feed straw ma
 
 pub fn read(edit reading: Reading, edit context: HenContext, clause: Clause) {
   if clause.opener is :sentence_start {
-    context = HenContext { last_named: context.last_named, last_group: context.last_group }
+    context = HenContext {
+      last_named: context.last_named,
+      mother: context.mother,
+      last_group: context.last_group,
+    }
   }
 
   tokens = clause.tokens
@@ -55,17 +61,28 @@ pub fn read(edit reading: Reading, edit context: HenContext, clause: Clause) {
 
       mentions_before = reading.mentions.size
       read_object(edit reading, context, clause, at, names)
-      context.last_named = names
+      (context.last_named, context.mother) = (names, none)
       if doubt_of(names) is not none {
         (context.last_group, context.mentions_group) = (names, true)
       } else if names.size > 1 and not context.mentions_group {
         context.last_group = none
       }
 
-      is_subject = tokens[..at].all(each => is_link(each))
+      is_subject =
+        tokens[..at].all(each => is_link(each)) or doubt_of(names) is not none and topic.is_empty()
       if is_subject or reading.mentions.size > mentions_before { topic = names }
-    } else if read_predicate(edit reading, context, clause, at) is some(names) {
-      topic = names
+    } else if token.term is :owner(names) {
+      (context.last_named, context.mother) = (names, none)
+    } else {
+      mentions_before = reading.mentions.size
+      if read_predicate(edit reading, context, clause, at) is some(names) { topic = names }
+      if reading.mentions.size == mentions_before and is_brood(tokens, at) {
+        // "Mabel's chick is ill. She died" is about the chick.
+        is_she = not token.first.key.ends_with("s")
+          and tokens[..at].all(each => is_link(each) or each.term is :owner(_))
+        context.mother = if is_she { none } else { context.mother else context.last_named }
+        (context.last_named, context.last_group) = ([], none)
+      }
     }
   }
 
@@ -75,6 +92,13 @@ pub fn read(edit reading: Reading, edit context: HenContext, clause: Clause) {
   is_loss = tokens.any(token => token.term is :removed | :predator | :verb(:give))
   may_list = has_arrivals or ending == birds and not is_loss
   context.birds_to_name = if may_list and birds is some(at) { tokens[at] } else { none }
+}
+
+// Says whether the word at this position is for chicks, or for other birds that are a hen's own.
+fn is_brood(tokens: [Token], at: Size) -> Bool {
+  :birds(kind) = tokens[at].term else return false
+  lead = tokens[..at].last_where(token => token.term is not :adjective | :shell(_) | :number(_))
+  kind == :too_young or lead?.term is some(:owner(_)) or lead?.first.key == "her"
 }
 
 // Reads a clause that leaves out its verb, or leans on the clause before it.
@@ -217,7 +241,9 @@ fn read_object(
 fn lead_before(tokens: [Token], at: Size) -> Size? {
   nearest = try tokens[..at].find_last_where(token => token.term is not :filler | :away)
   if tokens[nearest].term is not :birds(_) { return nearest }
-  verb = tokens[..nearest].find_last_where(token => token.term is not :filler | :away | :adjective)
+  verb = tokens[..nearest].find_last_where(
+    token => token.term is not :filler | :away | :adjective | :owner(_)
+  )
   is_loss = verb is some(found)
     and (tokens[found].term is :removed | :verb(:give)
       or tokens[..found].any(token => token.term is :predator))
@@ -250,6 +276,7 @@ fn object_news(tokens: [Token], at: Size, lead: Token, context: HenContext) -> N
 // "Called Sue" and "a dog named Rex" don't.
 fn names_a_bird(lead_in: [Token], naming: Token, context: HenContext) -> Bool {
   named = lead_in.last_where(token => token.term is not :naming | :filler)?.term
+  if named is some(:pronoun) and doubt_of(context.last_named) is not none { return false }
   named is some(:birds(_) | :layer | :names(_) | :pronoun | :ones)
     or named is none and (context.mentions_birds or naming.first.key != "called")
 }
@@ -295,6 +322,8 @@ fn subject_of(known: flock.Flock, context: HenContext, clause: Clause, at: Size)
     :names(names) => names
     :pronoun if tokens[found].first.key == "who" => context.last_named
     :pronoun if tokens[found].first.key == "they" and context.last_group is some(group) => group
+    :pronoun if tokens[found].first.key == "she" and context.mother is some(mother) =>
+      mother.filter(name => is_introduced(known, name))
     :pronoun => context.last_named.filter(name => is_introduced(known, name))
     :birds(_) | :layer | :somebody => []
     :other if found == 0 => []

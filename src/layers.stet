@@ -20,8 +20,8 @@ pub fn named(known: flock.Flock, tokens: [Token], at: Size, subject: [Name]) -> 
     after
   } else if tokens[..at].any(token => token.term is :verb(:laid | :gave_us)) {
     subject
-  } else if tokens[..at].last_where(token => token.first.key != "'s")?.term
-      is some(:names(before)) {
+  } else if tokens[..at].last_where(token => token.first.key != "'s")?.term is some(:names(before))
+      and doubt_of(before) is not some(:not_yours) {
     before
   } else {
     []

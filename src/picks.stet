@@ -1,7 +1,7 @@
 // Finds hens that are picked out, as in "everyone but Dot" and "Mabel or Hazel". The diary doesn't
 // work out who is meant, so each such phrase becomes a stand-in that no news is recorded for.
 import ./names
-import ./vocabulary { Term, Token, is_copula, span_of, term_at }
+import ./vocabulary { Token, ends_clause, is_copula, span_of, term_at }
 
 // The tokens at `start..end` become one stand-in. So does each word for hens in `reach`, which is
 // the statement that a phrase such as the last two words of "everyone laid but Dot" belongs to.
@@ -30,8 +30,7 @@ pub fn gather(take tokens: List<Token>) -> List<Token> {
     if keeps_names {
       at = end
     } else {
-      tokens[start] = Token { ..tokens[start], term: stand_in, span }
-      tokens.remove_range(start + 1, end)
+      vocabulary.join(edit tokens, start, end, stand_in)
       at = start + 1
     }
   }
@@ -115,8 +114,6 @@ fn exception(tokens: [Token], at: Size, after: Size) -> Pick? {
   Pick { start: at, end, reach: (clause_start, clause_end), keeps_names: true }
 }
 
-fn ends_clause(term: Term) -> Bool { term is :comma | :colon | :conjunction }
-
 // Returns the range of the clause that leads up to this position, without its closing mark.
 fn clause_before(tokens: [Token], at: Size) -> (Size, Size) {
   end = if at > 0 and tokens[at - 1].term is :comma | :colon { at - 1 } else { at }
@@ -143,7 +140,7 @@ fn hens_after(tokens: [Token], start: Size) -> Size? {
 }
 
 fn is_modifier(token: Token) -> Bool {
-  token.term is :adjective | :shell(_) | :number(_) | :one | :of
+  token.term is :adjective | :shell(_) | :number(_) | :one | :of | :owner(_)
     or token.first.key is "the" | "my" | "our" | "those" | "these" | "poor" | "dear"
       and token.term is :filler
 }

@@ -6,6 +6,7 @@ import ./hen_clauses { HenContext }
 import ./lots
 import ./mention { Doubt, Fact, Mention }
 import ./names
+import ./owners
 import ./picks
 import ./vocabulary { Token }
 import ./words { Sentence, Span }
@@ -67,7 +68,8 @@ pub fn read(date: Date, entry: Str, flock: Flock) -> Reading {
   phrases = sentences.map(sentence => lots.gather(vocabulary.tokens(sentence.words)))
   for index, sentence in sentences {
     eggs.begin_sentence(phrases[index..])
-    tokens = picks.gather(names.gather(phrases[index], entry, reading.flock))
+    named = names.gather(phrases[index], entry, reading.flock)
+    tokens = picks.gather(owners.gather(named, entry, reading.flock))
     for clause in split_clauses(sentence, tokens) {
       hen_clauses.read(edit reading, edit hens, clause)
       egg_clauses.read(edit reading, edit eggs, clause, subject: hens.topic)

@@ -87,7 +87,7 @@ pub fn Total.role_of(self, clause: Clause, lot: Lot, source: Source) -> Role {
   has_layers = not source.hens.is_empty() or source.doubt is not none
 
   // Dot's egg is her own in "everyone but Dot laid two eggs, Dot laid one".
-  if has_layers and @fate is :unclear(:picked_out) { return :separate }
+  if has_layers and @fate is :unclear(:picked_out | :not_yours) { return :separate }
   is_addition = lot.is_extra
     or clause.tokens.any(token => token.term is :today | :to | :recipient | :meal | :dish)
     or clause.opener is :conjunction and not @may_have_parts

@@ -55,7 +55,7 @@ fn amount_before(tokens: [Token], at: Size) -> (Amount, Size)? {
 }
 
 fn is_modifier(token: Token) -> Bool {
-  token.term is :adjective | :more | :shell(_) | :of | :filler | :names(_) | :birds(_)
+  token.term is :adjective | :more | :shell(_) | :of | :filler | :names(_) | :owner(_) | :birds(_)
 }
 
 // Returns what the birds at `start..=at` did, and the first and last tokens that say so.

@@ -79,6 +79,8 @@ pub type Term =
   // Whole phrases, such as "two brown eggs" and "Mabel and Dot", once they've been put together.
   | lot(Lot)
   | names(List<Name>)
+  // The "Mabel's" of "Mabel's chicks".
+  | owner(List<Name>)
 
 // `first` is the first of its words.
 pub data Token { term: Term, span: Span, first: Word }
@@ -87,6 +89,12 @@ pub fn span_of(parts: [Token]) -> Span { parts[0].span.to(parts[parts.size - 1].
 
 pub fn joined(parts: [Token], take term: Term) -> Token {
   Token { term, span: span_of(parts), first: parts[0].first }
+}
+
+// Replaces the tokens at `start..end` with one.
+pub fn join(edit tokens: List<Token>, start: Size, end: Size, take term: Term) {
+  tokens[start] = joined(tokens[start..end], term)
+  tokens.remove_range(start + 1, end)
 }
 
 const number_words = "zero one two three four five six seven eight nine ten eleven twelve thirteen fourteen fifteen sixteen seventeen eighteen nineteen"
@@ -271,6 +279,8 @@ pub fn tokens(words: [Word]) -> List<Token> {
 
 // Returns the term at this position, and a comma beyond either end, since the clause ends there.
 pub fn term_at(tokens: [Token], at: Int) -> Term { tokens.get(at)?.term else :comma }
+
+pub fn ends_clause(term: Term) -> Bool { term is :comma | :colon | :conjunction }
 
 pub fn is_copula(token: Token) -> Bool { token.first.key is "is" | "are" | "was" | "were" }
 

@@ -1,0 +1,154 @@
+// Finds birds that are someone's, as in "Sue's hens" and "Mabel's chicks", so that the owner isn't
+// read as their subject. Other people's birds become a stand-in.
+import ./flock { Flock }
+import ./names
+import ./vocabulary { Term, Token, ends_clause, is_copula, join, term_at }
+
+// After these, 's means "is" or "us".
+const not_owners = "there here this what where how why let"
+
+pub fn gather(take tokens: List<Token>, entry: Str, known: Flock) -> List<Token> {
+  var at: Size = 0
+  while at < tokens.size {
+    owner_end = possessive_end(tokens, at, entry) else {
+      at += 1
+      continue
+    }
+
+    birds_end = birds_after(tokens, owner_end) else {
+      // "Dot is the rooster's favorite"
+      if tokens[at].term is :birds(_) and term_at(tokens, owner_end) is :other {
+        join(edit tokens, at, owner_end, :owner([]))
+      }
+
+      at += 1
+      continue
+    }
+
+    start = owners_start(tokens, at)
+    if not is_ours(tokens[at], tokens[birds_end - 1], known)
+        and not is_taken_in(tokens, start, birds_end) {
+      join(
+        edit tokens,
+        start,
+        names_end(tokens, birds_end),
+        names.stand_in(:not_yours, is_known: false),
+      )
+
+      // Without its colon, "Sue's hens: six eggs" isn't a count of the day's eggs.
+      if ends_clause(term_at(tokens, start - 1))
+          and term_at(tokens, start + 1) is :colon
+          and term_at(tokens, start + 2) is :lot(_) {
+        _ = tokens.remove(start + 1)
+      }
+    } else if not is_pronoun(tokens[at]) {
+      hens = if tokens[at].term is :names(named) { named.filter(name => name.is_known) } else { [] }
+      join(edit tokens, start, owner_end, :owner(hens))
+    }
+
+    at = start + 1
+  }
+
+  tokens
+}
+
+fn is_pronoun(token: Token) -> Bool { token.first.key is "her" | "his" | "their" }
+
+// If the word at this position could be an owner, returns the position after her 's.
+fn possessive_end(tokens: [Token], at: Size, entry: Str) -> Size? {
+  token = tokens[at]
+
+  // "Sold her two hens" says who got them.
+  if is_pronoun(token) {
+    is_recipient =
+      term_at(tokens, at - 1) is :verb(:give) and term_at(tokens, at + 1) is :number(_) | :one
+    return if is_recipient { none } else { at + 1 }
+  }
+
+  if token.term is :filler | :pronoun | :today | :recently | :other_day | :lot(_) { return none }
+  if tokens.get(at + 1)?.first.key == "'s" {
+    return if not_owners.words().has(token.first.key) { none } else { at + 2 }
+  }
+
+  // "The neighbors' hens"
+  rest = entry[token.span.end..]
+  has_apostrophe = rest.starts_with("'") or rest.starts_with("’")
+  if has_apostrophe and token.span.text_in(entry).ends_with("s") { at + 1 } else { none }
+}
+
+// Returns the end of a phrase such as "three noisy hens" that starts here. One with an article
+// says what somebody is, as in "Pip's a rooster".
+fn birds_after(tokens: [Token], start: Size) -> Size? {
+  var at = start
+  while is_modifier(term_at(tokens, at)) { at += 1 }
+
+  // "Sue's broody hen", but "Mabel's brooding chicks"
+  if term_at(tokens, at) is :news(_) and tokens[at].first.key != "brooding" { at += 1 }
+  if term_at(tokens, at) is not :birds(_) | :layer { return none }
+  while term_at(tokens, at) is :birds(_) | :layer { at += 1 }
+
+  // "Dot's laying bantam eggs"
+  if term_at(tokens, at) is :lot(lot) and lot.amount is :singular | :plural { none } else { at }
+}
+
+fn is_modifier(term: Term) -> Bool {
+  match term {
+    :adjective | :shell(_) | :number(_) | :one | :vague | :more | :other => true
+    :lot(lot) => not lot.says_eggs
+    :names(_) => not names.is_known(term)
+    else => false
+  }
+}
+
+// The birds of "Mabel and Hazel's chicks" belong to both, and those of "Mabel and Sue's hens"
+// don't.
+fn owners_start(tokens: [Token], at: Size) -> Size {
+  if tokens[at].term is not :names(_) or tokens.get(at - 1)?.first.key != "and" { return at }
+  other = if tokens.get(at - 2)?.first.key == "'s" { at - 3 } else { at - 2 }
+  is_partner = term_at(tokens, other) is :names(_)
+    and names.is_known(tokens[other].term) == names.is_known(tokens[at].term)
+  if is_partner { other } else { at }
+}
+
+// A hen has chicks and a rooster has hens, but whoever else has hens is a person, even if she
+// shares a hen's name.
+fn is_ours(owner: Token, birds: Token, known: Flock) -> Bool {
+  are_grown = birds.first.key is "hen" | "hens" | "chicken" | "chickens" | "flock" | "birds"
+  match owner.term {
+    :birds(_) | :layer => true
+    :names([name]) if known.hen_named(name.text) is some(hen) =>
+      not are_grown or hen.on_break == :rooster
+    _ if is_pronoun(owner) =>
+      not are_grown or owner.first.key == "his" and known.hens.any(hen => hen.on_break == :rooster)
+    else => false
+  }
+}
+
+// The birds at `start..end` are the keeper's now in "bought two of Sue's hens".
+fn is_taken_in(tokens: [Token], start: Size, end: Size) -> Bool {
+  next = term_at(tokens, end)
+  if next is :news(:arrives) and tokens[end].first.key is "joined" | "moved" { return true }
+  if next is not :comma | :colon | :names(_) | :naming | :today | :recently | :preposition {
+    return false
+  }
+
+  verb = tokens[..start].find_last_where(
+    token => token.term is not :filler | :of and not is_modifier(token.term)
+  ) else return false
+  doer = tokens[..verb].last_where(token => token.term is not :filler | :today | :recently)?.term
+  tokens[verb].term is :verb(:bought | :got)
+    and (ends_clause(doer else :comma) or tokens[verb].first.key == "sold")
+}
+
+// Takes in the birds' own names, as in "Tom's rooster, Rex," and "Sue's hens are Pip and Fern".
+fn names_end(tokens: [Token], birds_end: Size) -> Size {
+  is_set_off = term_at(tokens, birds_end) is :comma | :colon
+  var at = if is_set_off { birds_end + 1 } else { birds_end }
+  if tokens.get(at) is some(token) and is_copula(token) { at += 1 }
+  if term_at(tokens, at) is :naming { at += 1 }
+
+  // "Fed Sue's hens, Mabel is molting" has moved on.
+  is_theirs =
+    term_at(tokens, at) is :names(_) and (not is_set_off or ends_clause(term_at(tokens, at + 1)))
+  if is_theirs { at + 1 } else { birds_end }
+}
