@@ -338,3 +338,13 @@ test "talk of a hen's chicks is no news of her" (mother: Layer, kind: u8) {
     expect (entry, named) == (entry, "Pearl molting")
   }
 }
+
+test "a comparison or a frost isn't eggs" {
+  expect evening("Four eggs, one more than yesterday.")
+    == Evening { basket: 54, laid: "4 plain shared" }
+  expect evening("3 eggs, -5 overnight.") == Evening { basket: 53, laid: "3 plain shared" }
+  expect evening("Four eggs, and one more at dusk.").basket == 55
+  expect evening("4 eggs - 2 brown, 1 blue, 1 white")
+    == Evening { basket: 54, laid: "1 blue Dot, 1 white Pearl, 2 brown shared" }
+  expect evening("3 eggs, 28 overnight.").basket == 81
+}
