@@ -348,3 +348,54 @@ test "a comparison or a frost isn't eggs" {
     == Evening { basket: 54, laid: "1 blue Dot, 1 white Pearl, 2 brown shared" }
   expect evening("3 eggs, 28 overnight.").basket == 81
 }
+
+test "a number that compares or is below zero changes no figure" (n: Few, count: Few, choice: u8) {
+  eggs = egg_word(n)
+  (start, rest) = [
+    ("{count} eggs", ""),
+    ("Collected {count} brown eggs today", ""),
+    ("Used {count}", ""),
+    ("{count + 1} eggs", ", {count} brown and 1 blue"),
+    ("{count} eggs", ", and one more at dusk"),
+  ][choice % 5]
+  remarks = [
+    "-{n} overnight",
+    "−{n} overnight",
+    "–{n} tonight",
+    "-{n}.5 this morning",
+    "-{n} to -12 overnight",
+    "-{n} {eggs}",
+  ]
+    + ["more", "fewer", "less"].flat_map(more => [
+      "{n} {more} than yesterday",
+      "{n} {more} today than on Monday",
+      "{n} {more} {eggs} than usual",
+      "{n} {eggs} {more} than last week",
+      "{n} {more} brown than yesterday",
+      "{n} {more} {eggs} in the box than yesterday",
+      "{n} {more} brown and {n} more blue than yesterday",
+      "that's {n} {more} than Sue got",
+    ])
+  expected = evening("{start}{rest}")
+  for remark in remarks {
+    for set_off in [", {remark}", " ({remark})", " - {remark}", " {remark}"] {
+      // With nothing between them, "used 3 2 more" has no number that could be told apart.
+      if set_off == " {remark}" and start.starts_with("Used") { continue }
+      expect (set_off, evening("{start}{set_off}{rest}")) == (set_off, expected)
+    }
+  }
+}
+
+test "a dash isn't a minus sign" (count: Few, dash: u8) {
+  mark = pick(["-", "–", "—"], dash)
+  eggs = "{count} brown {egg_word(count)}"
+  entries = [
+    "{mark}{eggs}",
+    "Rain\n  {mark}{eggs}",
+    "Rain\n{mark} {eggs}",
+    "Rain {mark} {eggs}",
+    "Eggs:{mark}{eggs}",
+    "Rain {mark}{mark}{eggs}",
+  ]
+  for entry in entries { expect (entry, evening(entry)) == (entry, evening(eggs)) }
+}
