@@ -36,6 +36,7 @@ Eggs:
 - A total and its colors count once, in either order, however many lines or sentences they take. A color with a verb or a time of its own ("Found a blue egg") is more eggs.
 - "The blue one", "one of them" and "one of the eggs" point back to eggs that the entry has, and may give them a color. So does "one from Mabel" after several eggs of her color. If the entry has none that could be meant, they're new eggs.
 - After eggs that went out, colors in a later sentence are those eggs' if they follow a colon, say "were" or "of them", or add up to the total. Otherwise they're the day's eggs.
+- A number that only compares ("one more than yesterday", "two fewer") or that has a minus sign is left alone, even if it says "eggs". A dash is a minus sign when it touches the digits after it and no word before it, and isn't at the head of a line.
 - Plans, questions, vague amounts, stock-taking, other people's eggs and numbers over a million aren't counted. Nor are yesterday's eggs, which belong on yesterday's page. Yesterday's news of a hen counts from the page that it's on.
 
 The diary:

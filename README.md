@@ -38,6 +38,8 @@ It reads English, by a fixed vocabulary, so check the underlines. A yellow phras
 | Shell colors | `Pip lays green eggs`, `Pip is a brown layer` |
 | Breaks | `Mabel is molting`, `Dot went broody`, `Mabel stopped laying`, `Mabel is laying again` |
 
+A bare number after eggs is taken for more eggs, so `3 eggs, 28 overnight` adds 31. Write `28°` or `28 degrees`. A minus sign is enough by itself (`3 eggs, -5 overnight`), and so is a comparison (`one more than yesterday`).
+
 [NOTES.md](NOTES.md) has the finer rules.
 
 ## What's proved

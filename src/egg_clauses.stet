@@ -49,8 +49,9 @@ pub fn read(edit reading: Reading, edit context: EggContext, clause: Clause, sub
       reading.add(:doubt(:how_many), token.span, clause)
     }
 
+    // What comes after "four eggs, one more than yesterday" goes on from the four.
+    if token.term is :lot(_) | :not_eggs { has_lot = true }
     :lot(lot) = token.term else continue
-    has_lot = true
     source = layers.named(reading.flock, clause.tokens, at, subject)
     referent = referents.find(reading, context, clause, lot, source.hens)
 
@@ -277,6 +278,7 @@ fn is_light(term: Term) -> Bool {
     | :negation
     | :hedge
     | :owner(_)
+    | :not_eggs
     | :lot(_)
 }
 

@@ -77,6 +77,22 @@ test "what isn't plain is pointed out" {
   expect understood("Saw three rats, got one") == "? maybe_not_eggs"
 }
 
+test "eggs beside a comparison are still counted" {
+  expect understood(
+    each(
+      "Got two more eggs earlier than usual",
+      "Got two eggs less than an hour later",
+      "Got two more eggs in less than an hour",
+      "Got two eggs, more than yesterday",
+      "Got two eggs more quickly than usual",
+      "Got two eggs rather than five",
+      "Two eggs, one fewer",
+      "Two eggs, 28° overnight",
+      "Two eggs, 28 degrees overnight",
+    )
+  ) == "+2"
+}
+
 test "the rest of a diary is left alone" {
   expect understood(
     each(

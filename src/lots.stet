@@ -1,6 +1,6 @@
 // Finds the phrases that could be a number of eggs, such as "two big brown eggs" or "a blue".
 import ./flock { Shell }
-import ./vocabulary { Term, Token, is_copula, term_at }
+import ./vocabulary { Term, Token, ends_clause, is_copula, term_at }
 
 // A larger number is taken for a slip of the keyboard, and is pointed out.
 pub const max_count = 1_000_000
@@ -59,14 +59,21 @@ pub fn gather(tokens: [Token]) -> List<Token> {
   var gathered = List<Token>(), at: Size = 0
   while at < tokens.size {
     if first_lot(tokens[at..]) is some((lot, size)) {
-      found = Lot {
-        ..lot,
-        is_described: is_described(tokens, at, at + size, lot),
-        is_definite: is_definite(tokens, at, at + size, lot),
+      term: Term = if tokens[at].first.has_minus or compares(tokens[at..], lot, size) {
+        :not_eggs
+      } else {
+        :lot(Lot {
+          ..lot,
+          is_described: is_described(tokens, at, at + size, lot),
+          is_definite: is_definite(tokens, at, at + size, lot),
+        })
       }
 
-      gathered.push(vocabulary.joined(tokens[at..at + size], :lot(found)))
-      at += size
+      end = at
+        + size
+        + if term is :not_eggs and term_at(tokens, at + size) is :more | :fewer { 1 } else { 0 }
+      gathered.push(vocabulary.joined(tokens[at..end], term))
+      at = end
     } else {
       gathered.push(tokens[at])
       at += 1
@@ -74,6 +81,42 @@ pub fn gather(tokens: [Token]) -> List<Token> {
   }
 
   gathered
+}
+
+// Says whether the lot that these tokens begin with is a difference, as in "one more than
+// yesterday", "two eggs fewer than usual" and "one more brown and one more blue than Monday".
+fn compares(tokens: [Token], lot: Lot, size: Size) -> Bool {
+  if tokens[..size].any(token => token.term is :fewer) { return true }
+  if term_at(tokens, size) is :more | :fewer {
+    // "Two eggs more quickly than usual" are eggs.
+    return term_at(tokens, size + 1) is :preposition | :today and leads_to_than(tokens[size + 1..])
+  }
+
+  if not tokens[..size].any(token => token.term is :more) { return false }
+  if not lot.shells.is_empty()
+      and tokens.get(size)?.first.key == "and"
+      and first_lot(tokens[size + 1..]) is some((next, next_size))
+      and not next.shells.is_empty() {
+    return leads_to_than(tokens[size + 1 + next_size..])
+  }
+
+  leads_to_than(tokens[size..])
+}
+
+// The "than" mustn't belong to another word, as in "earlier than usual", or to a time, as in "less
+// than an hour later".
+fn leads_to_than(tokens: [Token]) -> Bool {
+  at = tokens.find_where(
+    token => token.first.key == "than"
+      or ends_clause(token.term)
+      or token.term is :more | :fewer | :number(_) | :one
+  ) else return false
+  tokens[at].first.key == "than"
+    and not (tokens.get(at - 1) is some(before)
+      and before.term is :other
+      and before.first.key.ends_with("er"))
+    and not tokens[at..].first_items(4)
+      .any(token => token.first.key is "hour" | "hours" | "minutes")
 }
 
 // The lot is at `start..end`.
@@ -141,7 +184,7 @@ fn first_lot(tokens: [Token]) -> (Lot, Size)? {
   (described(lot, tokens[..end]), end)
 }
 
-fn is_modifier(term: Term) -> Bool { term is :adjective | :more | :shell(_) }
+fn is_modifier(term: Term) -> Bool { term is :adjective | :more | :fewer | :shell(_) }
 
 // Reads a phrase that ends in "egg" or "eggs", whose modifiers begin at `start`.
 fn with_noun(tokens: [Token], amount: Amount, start: Size) -> (Lot, Size)? {

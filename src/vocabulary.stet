@@ -35,6 +35,7 @@ pub type Term =
   | ones
   | adjective
   | more
+  | fewer
   | verb(Verb)
   // This is a verb in "boiled two eggs", and an adjective in "two boiled eggs".
   | cooked
@@ -78,6 +79,8 @@ pub type Term =
   | other
   // Whole phrases, such as "two brown eggs" and "Mabel and Dot", once they've been put together.
   | lot(Lot)
+  // A number that only compares, or is below zero.
+  | not_eggs
   | names(List<Name>)
   // The "Mabel's" of "Mabel's chicks".
   | owner(List<Name>)
@@ -127,6 +130,7 @@ const phrase_lists: List<(Term, Text)> = [
   (:adjective, "light|dark|pale|deep|speckled|muddy|dirty|new|old|very|whole|colored|coloured"),
   (:adjective, "first|sweet|young|today 's|yesterday 's|this week 's|last week 's"),
   (:more, "more|extra"),
+  (:fewer, "fewer|less"),
   (
     :verb(:collect),
     "collected|gathered|found|picked|picked up|fetched|brought in|there were|there was",
@@ -202,7 +206,7 @@ const phrase_lists: List<(Term, Text)> = [
   (:recipient, "for"),
   (:preposition, "in|into|on|at|by|from|under|behind|before|after|during|despite|since|near|over"),
   (:preposition, "making|baking|like|as|than|same as yesterday|since yesterday|like yesterday"),
-  (:preposition, "than yesterday|for tomorrow"),
+  (:preposition, "than yesterday|than last week|than last month|than last year|for tomorrow"),
   (:filler, "the|my|our|her|their|those|these|i|we|it|is|are|was|were|been|'s|'re|just|only|also"),
   (:filler, "even|again|still|now|so far|finally|already|about|exactly|waiting|including|sadly"),
   (:filler, "poor|dear|saw|noticed|that|looks like|turns out|unfortunately|thankfully|too"),

@@ -5,7 +5,7 @@ import unicode
 pub data Span { start: Size, end: Size }
 
 // `key` is the word in lower case. A comma, a colon and the like are words too.
-pub data Word { span: Span, key: Text, is_capitalized: Bool = false }
+pub data Word { span: Span, key: Text, is_capitalized: Bool = false, has_minus: Bool = false }
 
 pub data Sentence { span: Span, words: List<Word>, is_question: Bool }
 
@@ -64,6 +64,15 @@ fn is_hyphen(entry: Str, span: Span) -> Bool {
     and not after.is_space()
 }
 
+// A dash is a minus sign if it's on the number alone. It isn't in "eggs-4" or "eggs --4", or at the
+// head of a line, where it marks a list.
+fn ends_in_minus(before: Str) -> Bool {
+  if before.ends_with("−") { return true }
+  lead = before.strip_suffix("-") else before.strip_suffix("–") else return false
+  last = lead.bytes.last_where(byte => byte is not ' ' | '\t') else '\n'
+  last != '\n' and lead.bytes.last() is some(' ' | '\t' | ',' | '(' | '/' | '~')
+}
+
 fn is_title(key: Str) -> Bool { key is "mr" | "mrs" | "ms" | "dr" }
 
 // A price or a temperature keeps its sign, so that it isn't taken for a count.
@@ -102,6 +111,11 @@ fn add_word(edit words: List<Word>, entry: Str, span: Span) {
     words.push(Word { span: Span { ..span, end: split }, key: stem, is_capitalized })
     words.push(Word { span: Span { ..span, start: split }, key: "'{ending}" })
   } else {
-    words.push(Word { span, key, is_capitalized })
+    words.push(Word {
+      span,
+      key,
+      is_capitalized,
+      has_minus: key[0].is_digit() and ends_in_minus(entry[..span.start]),
+    })
   }
 }
