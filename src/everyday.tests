@@ -399,3 +399,9 @@ test "a dash isn't a minus sign" (count: Few, dash: u8) {
   ]
   for entry in entries { expect (entry, evening(entry)) == (entry, evening(eggs)) }
 }
+
+test "an egg that I say is Mabel's ends her break" {
+  whose = each(" from Mabel", ", from Mabel", " (Mabel)", " (Mabel's)")
+  expect evening("One brown egg{whose}.", "Mabel is molting.")
+    == Evening { basket: 51, laid: "1 brown shared" }
+}
