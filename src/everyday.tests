@@ -405,3 +405,46 @@ test "an egg that I say is Mabel's ends her break" {
   expect evening("One brown egg{whose}.", "Mabel is molting.")
     == Evening { basket: 51, laid: "1 brown shared" }
 }
+
+const all_molt = "Mabel, Dot and Pearl are molting."
+
+test "every way to say whose eggs they are reads like from" (a: Layer, b: Layer, count: Few) {
+  (hen, eggs) = (a.called, "{count} {a.color} {egg_word(count)}")
+  ways = [
+    ", from {hen}",
+    " (from {hen})",
+    " ({hen})",
+    " ({hen}'s)",
+    " ({hen}’s)",
+    ", {hen}'s",
+    " - {hen}'s",
+    ", laid by {hen}",
+    ", from poor {hen}",
+    ", it was {hen}'s",
+  ]
+  for start in [eggs, "Collected {count}", "Found {eggs} in the hedge", "12 eggs:\n{eggs}"] {
+    for rest in ["", ", gave one away", " and one {b.color} ({b.called})", ", Hazel is broody"] {
+      expected = evening("{start} from {hen}{rest}", all_molt)
+      expect not expected.flock.contains(hen)
+      for way in ways {
+        expect (way, evening("{start}{way}{rest}", all_molt)) == (way, expected)
+      }
+    }
+  }
+}
+
+test "a hen who's only mentioned after an egg stays on her break" (layer: Layer) {
+  hen = layer.called
+  for aside in [
+    "{hen} is sulking",
+    "{hen}'s molting",
+    "{hen}'s box",
+    "not {hen}'s",
+    "from {hen}'s box",
+    "{hen}'s chicks",
+  ] {
+    for entry in ["One brown egg, {aside}", "One brown egg ({aside})"] {
+      expect (entry, evening(entry, all_molt)) == (entry, evening("One brown egg", all_molt))
+    }
+  }
+}
