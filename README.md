@@ -56,7 +56,7 @@ A bare number after eggs is taken for more eggs, so `3 eggs, 28 overnight` adds 
 ## The code
 | In src/ | |
 |-|-|
-| words, vocabulary, lots, names, owners, picks | Turn text into phrases |
+| words, vocabulary, lots, names, owners, picks, attributions | Turn text into phrases |
 | reading, egg_clauses, totals, referents, layers, hen_clauses, unnamed_clauses, mention | Turn phrases into facts |
 | flock, diary, tally | The rules and the figures |
 | app, view, page_view, sidebar, tally_view, dialogs, wording, calendar | The screen and its keys |

@@ -37,24 +37,28 @@ pub fn named(known: flock.Flock, tokens: [Token], at: Size, subject: [Name]) -> 
   }
 }
 
-// Returns the position of what follows a "from" or a "by" after this lot.
+// Returns the position of the names that follow a "from" or a "by" after this lot.
 fn source_after(tokens: [Token], at: Size) -> Size? {
-  for next in at + 1..tokens.size - 1 {
+  for next in at + 1..tokens.size {
     if tokens[next].term is :lot(_) { break }
-    if tokens[next].first.key is "from" | "by" and not hen_clauses.is_possessive(tokens, next + 1) {
-      return stand_in_from(tokens, next + 1) else next + 1
+    if tokens[next].first.key is "from" | "by" and names_from(tokens, next + 1) is some(source) {
+      return source
     }
   }
 
   none
 }
 
-// A stand-in may have some words of its own before it, as in "the whole flock but Dot".
-fn stand_in_from(tokens: [Token], start: Size) -> Size? {
+// Returns the position of the names in a phrase that starts here, such as "poor Mabel". A stand-in
+// may have any words of its own before it, as in "one of my friend Sue's hens".
+pub fn names_from(tokens: [Token], start: Size) -> Size? {
   at = start + try tokens[start..].find_where(
     token => token.term is not :filler | :adjective | :article | :other | :number(_) | :one | :of
   )
-  if tokens[at].term is :names(names) and doubt_of(names) is not none { at } else { none }
+  :names(names) = tokens[at].term else return none
+  is_near = doubt_of(names) is not none
+    or tokens[start..at].all(token => token.term is :filler | :adjective)
+  if is_near and not hen_clauses.is_possessive(tokens, at) { at } else { none }
 }
 
 // Returns how many eggs the lot is in all, which for "one each" is one for each of these hens.
@@ -77,7 +81,10 @@ pub fn note_laying(edit reading: Reading, clause: Clause, hens: [Hen], lot: Lot,
       reading.from_named_hens.get_or_insert(shell_of(lot, [hen]), 0) += count
     }
 
-    if hen.seen_laying != reading.date { reading.add(:hen(hen.name, :is_laying), phrase, clause) }
+    if reading.flock.hen_named(hen.name)?.seen_laying != reading.date {
+      reading.add(:hen(hen.name, :is_laying), phrase, clause)
+    }
+
     if hens.size == 1 and not lot.shells.is_empty() and lot.shell() != hen.shell {
       reading.add(:hen(hen.name, :lays(lot.shell())), phrase, clause)
     }

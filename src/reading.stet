@@ -1,5 +1,6 @@
 // Reads an entry, one clause at a time.
 import time { Date }
+import ./attributions
 import ./egg_clauses { EggContext }
 import ./flock { Flock, Shell }
 import ./hen_clauses { HenContext }
@@ -69,7 +70,7 @@ pub fn read(date: Date, entry: Str, flock: Flock) -> Reading {
   for index, sentence in sentences {
     eggs.begin_sentence(phrases[index..])
     named = names.gather(phrases[index], entry, reading.flock)
-    tokens = picks.gather(owners.gather(named, entry, reading.flock))
+    tokens = attributions.gather(picks.gather(owners.gather(named, entry, reading.flock)))
     for clause in split_clauses(sentence, tokens) {
       hen_clauses.read(edit reading, edit hens, clause)
       egg_clauses.read(edit reading, edit eggs, clause, subject: hens.topic)

@@ -96,7 +96,7 @@ pub fn Total.role_of(self, clause: Clause, lot: Lot, source: Source) -> Role {
   if not narrows or is_addition and not is_among_them { return :separate }
 
   // "Dot laid an egg, a blue one" describes her egg, and "Dot laid an egg, two brown" goes on.
-  if not @layers.is_empty() and (has_layers or not @describes_theirs(lot)) { return :separate }
+  if not @layers.is_empty() and not @describes_theirs(clause, lot, source) { return :separate }
 
   is_same_sentence = @age == 0
   is_set_off =
@@ -117,14 +117,22 @@ pub fn Total.role_of(self, clause: Clause, lot: Lot, source: Source) -> Role {
 }
 
 // For a total that's from named hens. "Mabel and Dot laid three eggs, two brown and a blue" has
-// the colors of theirs.
-fn Total.describes_theirs(self, lot: Lot) -> Bool {
+// the colors of theirs, and "three eggs (Mabel, Dot): one from Dot" says whose one of them is.
+fn Total.describes_theirs(self, clause: Clause, lot: Lot, source: Source) -> Bool {
+  fits = (lot.count() else 0) <= @left
+  if source.doubt is not none { return false }
+  if not source.hens.is_empty() {
+    return fits
+      and @layers.size > 1
+      and source.hens.all(hen => @layers.any(layer => layer.key == hen.key))
+  }
+
+  is_set_off = @is_heading or clause.opener is :colon
+  is_their_color = @layers.any(hen => hen.matches(lot.shell()))
   lot.says_one
     or lot.is_subset
     or lot.is_described
-    or (@left > 1 or @has_parts)
-      and (lot.count() else 0) <= @left
-      and @layers.any(hen => hen.matches(lot.shell()))
+    or fits and (@has_parts or is_their_color and (is_set_off or @left > 1))
 }
 
 // Takes eggs out of the total's own mention, for a part's mention to count.

@@ -1,0 +1,30 @@
+import ./helpers { understood }
+
+test "several hens may be named after their eggs" {
+  expect understood(
+    each("Two eggs (Mabel and Dot)", "Two eggs (Mabel's and Dot's)", "Two eggs: Mabel, Dot")
+  ) == "+2, Mabel is laying, Dot is laying"
+}
+
+test "their colors may still be listed" {
+  expect understood("Two eggs (Mabel, Dot): 1 blue (Dot), 1 brown")
+    == "+0, Mabel is laying, Dot is laying, +1 blue, +1 brown"
+  expect understood("One egg (Dot): 1 blue") == "+0 blue, Dot is laying, +1 blue"
+}
+
+test "an egg may be given to a hen afterward" {
+  expect understood(each("A brown. The brown one was Mabel's", "A brown, Mabel's first since June"))
+    == "+1 brown, Mabel is laying"
+}
+
+test "the eggs of someone else's hens still aren't mine" {
+  expect understood(each("Six eggs, from the neighbor's hens", "Six eggs (Sue's hens)"))
+    == "? not_yours"
+}
+
+test "a name in brackets may go with something else" {
+  expect understood("Saw two (Mabel and Dot)") == ""
+  expect understood("One egg under the broody (Mabel)") == "+1"
+  expect understood("Gave six away (Sue)") == "gave 6"
+  expect understood("Dot laid an egg (Mabel)") == "Dot is laying, +1 blue"
+}
