@@ -93,9 +93,11 @@ fn exception(tokens: [Token], at: Size, after: Size) -> Pick? {
   if follows_names and not is_plain_but { return Pick { start: clause_end - 1, end } }
   is_statement = begins_statement(tokens, end)
   if group_start(before) is some(start) {
-    // "Fed everyone but Dot is molting" is two statements, and so is "Hello all, but Dot is".
+    // "Fed everyone but Dot is molting" is two statements. So is "fed the dog and the hens but Dot
+    // is molting", and so is any with a comma before its "but".
+    is_listed = tokens.get(clause_start - 1)?.first.key == "and" and not is_quantified(before)
     is_apart = is_object(before, start) and term_at(tokens, end) is not :lot(_)
-      or is_plain_but and is_statement and clause_end < at
+      or is_plain_but and is_statement and (clause_end < at or is_listed)
     if not is_apart {
       return Pick { start: clause_start + start, end: list_end(tokens, end) }
     }

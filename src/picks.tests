@@ -43,5 +43,6 @@ test "these words don't always pick out hens" {
   expect understood("Mabel is molting but Dot, sadly, died").starts_with("Mabel molting")
   expect understood("Mabel isn't laying, nor is Dot") == "Mabel resting"
   expect understood("Mabel is molting, not Dot") == "Mabel molting"
+  expect understood("Fed the dog and the hens but Dot is molting") == "Dot molting"
   expect understood("Two eggs but not from Dot") == "+2"
 }
