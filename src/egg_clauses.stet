@@ -200,7 +200,7 @@ fn point_back(
     :counted => layers.note_laying(edit reading, clause, hens, lot, phrase)
     :too_many => reading.add(:doubt(:too_many_parts), phrase, clause)
     :uncolored(at, count) => {
-      if edit open_total is some(total) and total.mention == at {
+      if edit open_total is some(total) and total.fate is :collected and total.mention == at {
         total.give_up(edit reading, count)
       } else {
         totals.take_from(edit reading.mentions[at], count)

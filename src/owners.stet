@@ -2,7 +2,7 @@
 // read as their subject. Other people's birds become a stand-in.
 import ./flock { Flock }
 import ./names
-import ./vocabulary { Term, Token, ends_clause, is_copula, join, term_at }
+import ./vocabulary { Token, ends_clause, is_copula, join, term_at }
 
 // After these, 's means "is" or "us".
 const not_owners = "there here this what where how why let"
@@ -80,22 +80,24 @@ fn possessive_end(tokens: [Token], at: Size, entry: Str) -> Size? {
 // says what somebody is, as in "Pip's a rooster".
 fn birds_after(tokens: [Token], start: Size) -> Size? {
   var at = start
-  while is_modifier(term_at(tokens, at)) { at += 1 }
+  while tokens.get(at) is some(token) and is_modifier(token) { at += 1 }
 
   // "Sue's broody hen", but "Mabel's brooding chicks"
-  if term_at(tokens, at) is :news(_) and tokens[at].first.key != "brooding" { at += 1 }
+  has_news = term_at(tokens, at) is :news(_) and tokens[at].first.key != "brooding"
+  if has_news { at += 1 }
   if term_at(tokens, at) is not :birds(_) | :layer { return none }
   while term_at(tokens, at) is :birds(_) | :layer { at += 1 }
 
   // "Dot's laying bantam eggs"
-  if term_at(tokens, at) is :lot(lot) and lot.amount is :singular | :plural { none } else { at }
+  if has_news and term_at(tokens, at) is :lot(_) { none } else { at }
 }
 
-fn is_modifier(term: Term) -> Bool {
-  match term {
-    :adjective | :shell(_) | :number(_) | :one | :vague | :more | :other => true
+fn is_modifier(token: Token) -> Bool {
+  match token.term {
+    :adjective | :shell(_) | :number(_) | :one | :dozen | :vague | :more | :stock | :other => true
+    :filler => token.first.key is "poor" | "dear" | "only"
     :lot(lot) => not lot.says_eggs
-    :names(_) => not names.is_known(term)
+    :names(_) => not names.is_known(token.term)
     else => false
   }
 }
@@ -133,7 +135,7 @@ fn is_taken_in(tokens: [Token], start: Size, end: Size) -> Bool {
   }
 
   verb = tokens[..start].find_last_where(
-    token => token.term is not :filler | :of and not is_modifier(token.term)
+    token => token.term is not :filler | :of and not is_modifier(token)
   ) else return false
   doer = tokens[..verb].last_where(token => token.term is not :filler | :today | :recently)?.term
   tokens[verb].term is :verb(:bought | :got)

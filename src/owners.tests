@@ -7,6 +7,8 @@ test "other people's eggs are pointed out, and mine beside them are counted" {
       "Got six eggs from Sue's hens",
       "Used six eggs from Sue's hens",
       "Sue's hens gave us six eggs",
+      "Sue's dozen hens laid six eggs",
+      "Sue's poor hens laid six eggs",
       "Visited Sue. Her hens laid six eggs",
       "Aunt Mabel's hens laid six eggs",
     )
@@ -29,6 +31,8 @@ test "their names don't join the flock" {
       "Tom's rooster, Rex, woke us up",
       "Tom's rooster is named Rex",
       "Fed Sue's hens. They are named Pip and Fern",
+      "Sue's hens' eggs are blue",
+      "Mabel's poor chicks died",
       "Dot is the rooster's favorite",
       "Mabel is the chicks' mother",
     )

@@ -191,6 +191,10 @@ fn group_start(clause: [Token]) -> Size? {
     and tail.first()?.first.key is some("in" | "of")
     and not tail.any(token => is_verb(token) or token.term is :lot(_))
   is_whole = tail.all(token => token.term is :today or token.first.key is "else" | "here")
+    or clause[head].first.key == "all"
+      and tail is [count]
+      and count.term is :lot(lot)
+      and lot.is_bare_number()
   if is_whole or is_placed { start } else { none }
 }
 

@@ -18,6 +18,7 @@ test "there are other ways to pick hens out" {
       "Mabel is molting, or Dot is",
       "Mabel, not Dot, is molting",
       "All but two laid an egg",
+      "All 3 but Dot stopped laying",
       "Everyone but the rooster laid an egg",
       "Everyone in the coop but Dot is molting",
       "All the brown ones but Mabel are molting",

@@ -2,7 +2,7 @@ import random
 import ./helpers { january }
 
 // Words that reach each part of the grammar. Random text seldom has any.
-const stock_of_words = "two 3 a an one no another dozen half few or all of them the eggs egg ones brown blue more collected used gave got had have took bought laid lays boiled cake total each will not today yesterday away to for from with in is are 's and , : ( ) . ? [ ] - Mabel Dot Pip Olive mabel she who hens hen chicks rooster layer named arrived died left molting laying lost fox too zzz Zoë"
+const stock_of_words = "two 3 a an one no another dozen half few or all of them the eggs egg ones brown blue more collected used gave got had have took bought laid lays boiled cake total each will not today yesterday away to for from with in is are 's and , : ( ) . ? [ ] - Mabel Dot Pip Olive mabel she who hens hen chicks rooster layer named arrived died left molting laying lost fox too zzz Zoë but except nor neither everyone her their they than fewer -5 were that other ' by"
 
 fn check_reading(entry: Str) {
   flock = read(january(1), "Mabel (brown), Dot (blue). Got a hen", Flock {}).flock
@@ -27,6 +27,19 @@ test "any jumble of its own words can be read" (seed: u64) {
   for _ in 0..50 {
     check_reading(
       List.filled_by(1 + rng.below(12), _ => choices[rng.below(choices.size)]).join(" ")
+    )
+  }
+}
+
+// Single words seldom fall into a total and its parts, or into a pick.
+const stock_of_phrases = "four eggs|two brown|one blue egg|the rest white|two were brown|the blue one|one of them|one each|the other one|Dot laid|Mabel and Dot laid|gave away|found|from Mabel|(Dot's)|(Mabel, Dot)|everyone|but|but not|except|or|Dot|Sue's hens|Mabel's chicks|they|is molting|one more than|-5|and|,|,|:|.|.|\n|:\n"
+
+test "any jumble of its own phrases can be read" (seed: u64) {
+  choices = stock_of_phrases.split('|').list()
+  var rng = random.new(seed)
+  for _ in 0..50 {
+    check_reading(
+      List.filled_by(1 + rng.below(16), _ => choices[rng.below(choices.size)]).join(" ")
     )
   }
 }

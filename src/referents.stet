@@ -4,6 +4,7 @@ import ./flock { Hen, Shell }
 import ./layers
 import ./lots { Count, Lot }
 import ./reading { Clause, Reading }
+import ./vocabulary { Token }
 
 pub type Referent =
   | counted
@@ -40,7 +41,9 @@ pub fn find(
 
   // None of the eggs that were counted fits.
   if context.has_uncounted { return none }
-  if context.has_uncollected and (lot.is_subset or lot.is_definite and not lot.says_eggs) {
+  has_gone_out = reading.mentions.any(each => each.fact is :used(_) | :given(_))
+  if lot.is_subset and context.has_uncollected
+      or lot.is_definite and not lot.says_eggs and has_gone_out {
     return :counted
   }
 
@@ -71,7 +74,13 @@ fn shares_out(
   follows_on
     and fitting > 1
     and count <= fitting - taken
-    and not clause.tokens.any(token => token.term is :today)
+    and not clause.tokens.any(token => is_addition(token))
+}
+
+fn is_addition(token: Token) -> Bool {
+  token.term is :today
+    or token.first.key is "too" | "also"
+    or token.term is :preposition and token.first.key is not "from" | "by"
 }
 
 // A shell of none stands for every color.

@@ -36,12 +36,16 @@ test "an egg that the entry doesn't have is new" {
       "Two brown. Mabel laid another",
       "Two brown. Later, Mabel laid one",
       "Two brown and Mabel laid one",
+      "Two brown. Mabel laid one too",
+      "Two brown. Mabel laid one in the hedge",
     )
   ) == "+2 brown, Mabel is laying, +1 brown"
   expect understood("Mabel laid two. Mabel laid one")
     == "Mabel is laying, +2 brown, Mabel is laying, +1 brown"
   expect understood(each("Two brown, one was blue", "Two of them were brown. One of them was blue"))
     == "+2 brown, +1 blue"
+  expect understood("Sue's hens laid six. Dot laid the blue one")
+    == "? not_yours, Dot is laying, +1 blue"
   expect understood("One white, one was white") == "+1 white, +1 white"
   expect understood("Used one. Collected the eggs. Two of them were brown")
     == "used 1, ? how_many, +2 brown"
