@@ -165,25 +165,20 @@ pub fn restatement(reading: Reading, clause: Clause, lot: Lot, says_total: Bool)
     }
   }
 
+  is_elsewhere = clause.tokens.any(token => token.term is :preposition)
+  if not lot.shells.is_empty() or lot.is_extra or is_elsewhere { return :new_eggs }
   mentions = reading.mentions
   start = mentions.partition_point(each => each.sentence.start < clause.sentence.start)
+  if colors_add_up(mentions[start..], count) { return :same_total }
 
   // In "Three brown. Two blue. Five eggs." the colors go back as far as the last eggs with none.
-  ends_list = clause.tokens.all(
-    token => token.term is :lot(_) | :filler or token.first.key == "today"
-  ) and (clause.opener is :sentence_start or mentions[start..].any(each => has_color(each)))
-  is_sum = colors_add_up(mentions[start..], count)
-    or ends_list
-      and colors_add_up(
-        mentions[(mentions.find_last_where(each => each.fact is :collected(_, none)) else 0)..],
-        count,
-      )
-  is_elsewhere = clause.tokens.any(token => token.term is :preposition)
-  if is_sum and lot.shells.is_empty() and not lot.is_extra and not is_elsewhere {
-    :same_total
-  } else {
-    :new_eggs
-  }
+  is_alone =
+    clause.tokens.all(token => token.term is :lot(_) | :filler or token.first.key == "today")
+  follows_colors =
+    clause.opener is :sentence_start or mentions[start..].any(each => has_color(each))
+  if not is_alone or not follows_colors { return :new_eggs }
+  list_start = mentions.find_last_where(each => each.fact is :collected(_, none)) else 0
+  if colors_add_up(mentions[list_start..], count) { :same_total } else { :new_eggs }
 }
 
 fn has_color(each: Mention) -> Bool { each.fact is :collected(_, some(_)) }

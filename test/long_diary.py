@@ -42,6 +42,9 @@ press("its tallies", "\x14", "Eggs collected")
 press("going to today", "\x14\x07\r", "today")
 press("pasting 100 KB", paste(". Found an egg by the gate" * 4000), f"{DAYS + 3935:,} eggs")
 press("typing after that", ". Used 9", f"{DAYS + 3926:,} eggs")
+colors = "\n6000 eggs:" + "\n1 brown" * 6000 + "\nMabel laid one of them" * 2000
+press("pasting a total with 6,000 lines of colors", paste(colors), f"{DAYS + 9926:,} eggs")
+press("typing after that", ". Used 9", f"{DAYS + 9917:,} eggs")
 
 os.write(terminal, b"\x11")
 try:
