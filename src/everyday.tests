@@ -153,6 +153,7 @@ fn pointers(layer: Layer) -> List<Text> {
     "Found the {color} one in the hedge",
     "Found one of them in the hedge",
     "One egg was huge",
+    "One {color} egg was huge",
   ]
 }
 

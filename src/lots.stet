@@ -29,9 +29,10 @@ pub data Lot {
   is_extra: Bool = false,
   // It says "of them".
   is_subset: Bool = false,
-  // It says what some eggs were like, as "two were brown" and "one egg was huge" do.
+  // It says what some eggs were like, as "two were brown" does.
   is_described: Bool = false,
-  // It speaks of eggs that are already known, as "the blue one" and "one of the eggs" do.
+  // It speaks of eggs that are already known, as "the blue one", "one of the eggs" and "one egg was
+  // huge" do.
   is_definite: Bool = false,
   // It ends in "one", as "a blue one" does.
   says_one: Bool = false,
@@ -62,11 +63,7 @@ pub fn gather(tokens: [Token]) -> List<Token> {
       term: Term = if tokens[at].first.has_minus or compares(tokens[at..], lot, size) {
         :not_eggs
       } else {
-        :lot(Lot {
-          ..lot,
-          is_described: is_described(tokens, at, at + size, lot),
-          is_definite: is_definite(tokens, at, at + size, lot),
-        })
+        :lot(Lot { ..lot, is_definite: is_definite(tokens, at, at + size, lot) })
       }
 
       end = at
@@ -126,11 +123,10 @@ fn is_definite(tokens: [Token], start: Size, end: Size, lot: Lot) -> Bool {
   term_at(tokens, start - 1) is :filler
       and (determiner is "the" | "these" | "those" or determiner == "that" and is_one)
     or tokens[start + 1..end].any(token => token.first.key is "the" | "today")
-}
-
-fn is_described(tokens: [Token], start: Size, end: Size, lot: Lot) -> Bool {
-  if not lot.says_eggs { return tokens[start..end].any(token => is_copula(token)) }
-  tokens.get(end) is some(next) and is_copula(next) and term_at(tokens, end + 1) is :adjective
+    or lot.says_eggs
+      and tokens.get(end) is some(next)
+      and is_copula(next)
+      and term_at(tokens, end + 1) is :adjective
 }
 
 // Returns the amount that the tokens begin with, and how many tokens it has.
@@ -273,5 +269,6 @@ fn described(lot: Lot, phrase: [Token]) -> Lot {
     is_cooked: phrase.any(token => token.term is :cooked),
     is_extra: phrase.any(token => token.term is :another | :more),
     is_subset: phrase.any(token => token.term is :ones and token.first.key == "of"),
+    is_described: phrase.any(token => is_copula(token)),
   }
 }

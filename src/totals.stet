@@ -68,6 +68,7 @@ fn lists_colors(sentence: [Token], is_headed: Bool) -> Bool {
   opening?.term is some(:lot(lot))
     and not lot.shells.is_empty()
     and lot.amount is not :plural
+    and not lot.is_definite
     and (is_headed or not sentence.any(token => sets_apart(token)))
 }
 
