@@ -30,13 +30,15 @@ It reads English, by a fixed vocabulary, so check the underlines. A yellow phras
 
 | | For example |
 |-|-|
-| Collected | `Got 3 eggs`, `Five eggs, three brown and two blue`, `Dot laid an egg` |
+| Collected | `Got 3 eggs`, `Five eggs, three brown and two blue`, `Dot laid an egg`, `One brown egg (Mabel)` |
 | Used | `Baked a cake with three eggs`, `Two eggs for breakfast`, `Dropped one` |
 | Given away | `Gave Sue half a dozen`, `Sold two dozen` |
 | Arrivals | `Pip arrived`, `Bought two hens, Pip (green) and Fern (white)` |
 | Departures | `Mabel died`, `A fox got Dot`, `Gave Mabel to Sue` |
 | Shell colors | `Pip lays green eggs`, `Pip is a brown layer` |
 | Breaks | `Mabel is molting`, `Dot went broody`, `Mabel stopped laying`, `Mabel is laying again` |
+
+A total's colors may follow on their own lines, and `Dot laid the blue one` points back to an egg that the entry already has. It doesn't work out who `everyone but Dot` or `Mabel or Hazel` is, so those are yellow. It knows other people's birds by their owner, as in `Sue's hens`, so put `[the hens next door laid six]` in brackets.
 
 A bare number after eggs is taken for more eggs, so `3 eggs, 28 overnight` adds 31. Write `28°` or `28 degrees`. A minus sign is enough by itself (`3 eggs, -5 overnight`), and so is a comparison (`one more than yesterday`).
 
@@ -49,7 +51,8 @@ A bare number after eggs is taken for more eggs, so `3 eggs, 28 overnight` adds 
 
 ## What's only tested
 - What a sentence means, and what that does to the flock. Both are tested on examples, and on generated diaries against a plain model.
-- The monthly tallies and their links, against the same model.
+- That a total's colors, an egg that's pointed back to, a comparison, a hen who's left out and someone else's birds change no count. These are tested on generated sentences.
+- The monthly tallies and their links, against that model.
 - The screen, including the underlines.
 - Saving, including a power cut, a full disk and two windows at once.
 

@@ -66,6 +66,19 @@ test "what was counted is underlined as it's typed, and what wasn't is explained
   expect screen.contains("│ 2 eggs")
 }
 
+test "hens that are picked out, or are someone else's, are yellow and have a reason" {
+  var desk = Desk.new()
+  _ = desk.press("{page_up}{three_hens}{page_down}")
+  screen = desk.press("All but Dot died.\rSue's hens laid 6.\r3 eggs, -5 overnight")
+  expect desk.underlined() == ["3 eggs"] and screen.contains("Flock of 3")
+  expect screen.contains("All but Dot died → not counted: which") and screen.contains("Name just")
+  expect screen.contains("Sue's hens laid 6 → not counted: those are")
+  yellow = desk.draw()
+    .runs()
+    .flat_map(row => row.filter(run => run.style.color == :yellow).map(run => run.text))
+  expect yellow.first_items(2) == ["All but Dot died", "Sue's hens laid 6"]
+}
+
 test "the basket follows a correction to an earlier page, even below zero" {
   var desk = Desk.new()
   expect desk.press("used 3 eggs").contains("More out than came in")
