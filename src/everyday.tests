@@ -449,3 +449,24 @@ test "a hen who's only mentioned after an egg stays on her break" (layer: Layer)
     }
   }
 }
+
+test "one egg's hen doesn't get them all" {
+  pearls = each(
+    ", including Pearl's first egg.",
+    ", Pearl's first!",
+    " (including Pearl's).",
+    ", even Pearl's.",
+  )
+  expect evening("Three eggs{pearls}")
+    == Evening { basket: 53, laid: "1 white Pearl, 2 plain shared" }
+  expect evening("Three eggs, including Pearl's and Dot's.")
+    == Evening { basket: 53, laid: "1 blue Dot, 1 plain shared, 1 white Pearl" }
+  expect evening("Three eggs, including Mabel's first.", "Mabel is molting.")
+    == Evening { basket: 53, laid: "1 brown shared, 2 plain shared" }
+}
+
+test "a hen may still have laid the whole count" {
+  expect evening(each("Three eggs from Pearl.", "Three eggs (Pearl)."))
+    == Evening { basket: 53, laid: "3 white Pearl" }
+  expect evening("One egg, Pearl's first!") == Evening { basket: 51, laid: "1 white Pearl" }
+}
