@@ -470,3 +470,56 @@ test "a hen may still have laid the whole count" {
     == Evening { basket: 53, laid: "3 white Pearl" }
   expect evening("One egg, Pearl's first!") == Evening { basket: 51, laid: "1 white Pearl" }
 }
+
+// Ways to say, after a count, that one of its eggs is this hen's.
+fn one_egg_of(hen: Str) -> List<Text> {
+  [
+    "including {hen}'s",
+    "including {hen}’s first egg",
+    "including little {hen}'s egg",
+    "including {hen}",
+    "even {hen}'s",
+    "even from {hen}",
+    "{hen}'s first",
+    "{hen}'s very first egg",
+    "{hen}'s first one",
+    "{hen}'s first ever",
+    "{hen}'s first this year",
+    "the first from {hen}",
+  ].flat_map(words => [", {words}", " ({words})", " - {words}"])
+    + [" including {hen}'s", " even from {hen}"]
+}
+
+test "what's said of one egg in a count is said of just one" (layer: Layer, others: Few, form: u8) {
+  (hen, count) = (layer.called, others + 1)
+  start = pick(["{count} eggs", "Got {count}", "Eggs: {count}", "{count} eggs today"], form)
+  for rest in ["", ", gave one away", ", and one more at dusk", ", 1 green", ". She died"] {
+    expected = evening("{start}, including one from {hen}{rest}", all_molt)
+    expect expected.laid.contains("1 {layer.color}") and not expected.flock.contains("{hen} molt")
+    for way in one_egg_of(hen) {
+      expect (way, evening("{start}{way}{rest}", all_molt)) == (way, expected)
+    }
+  }
+}
+
+test "each hen that's named has one of them" (others: Few) {
+  expected = evening("A brown from Mabel, a blue from Dot, a white from Pearl. Got {others}.")
+  for hens in [
+    "including Mabel's, Dot's and Pearl's",
+    "including Mabel, Dot and Pearl's first eggs",
+    "even from Mabel, Dot and Pearl",
+    "Mabel's first, Dot's first and Pearl's first",
+    "Mabel's and Dot's and Pearl's first",
+  ] {
+    expect (hens, evening("{others + 3} eggs, {hens}", all_molt)) == (hens, expected)
+  }
+}
+
+test "one egg's hen changes no count and no color that was given" (layer: Layer, counts: Counts) {
+  colors = Layer.all.map(each => "{counts[Int(each)]} {each.color}").join(" and ")
+  for start in [colors, "Used {colors}", "Gave away 3 eggs", "3 {layer.color} eggs yesterday"] {
+    for way in one_egg_of(layer.called) {
+      expect (way, evening("{start}{way}")) == (way, evening(start))
+    }
+  }
+}
