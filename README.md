@@ -30,7 +30,7 @@ It reads English, by a fixed vocabulary, so check the underlines. A yellow phras
 
 | | For example |
 |-|-|
-| Collected | `Got 3 eggs`, `Five eggs, three brown and two blue`, `Dot laid an egg`, `One brown egg (Mabel)` |
+| Collected | `Got 3 eggs`, `Five eggs, three brown and two blue`, `Dot laid an egg`, `One brown egg (Mabel)`, `Three eggs, including Pearl's first` |
 | Used | `Baked a cake with three eggs`, `Two eggs for breakfast`, `Dropped one` |
 | Given away | `Gave Sue half a dozen`, `Sold two dozen` |
 | Arrivals | `Pip arrived`, `Bought two hens, Pip (green) and Fern (white)` |
@@ -59,7 +59,7 @@ A bare number after eggs is taken for more eggs, so `3 eggs, 28 overnight` adds 
 ## The code
 | In src/ | |
 |-|-|
-| words, vocabulary, lots, names, owners, picks, attributions | Turn text into phrases |
+| words, vocabulary, lots, names, owners, picks, inclusions, attributions | Turn text into phrases |
 | reading, egg_clauses, totals, referents, layers, hen_clauses, unnamed_clauses, mention | Turn phrases into facts |
 | flock, diary, tally | The rules and the figures |
 | app, view, page_view, sidebar, tally_view, dialogs, wording, calendar | The screen and its keys |

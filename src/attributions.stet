@@ -42,10 +42,13 @@ fn attribution_at(tokens: [Token], at: Size) -> (List<Name>, Size)? {
   // The name in "an egg under the broody (Mabel)" goes with the hen.
   if tokens[eggs..at].any(token => token.term is :news(_) | :birds(_)) { return none }
   (hens, end) = try list_at(tokens, start)
+
+  // Whatever "three eggs, Pearl's first time out" means, it doesn't speak of all three.
+  is_several = tokens[eggs].term is :lot(lot) and (lot.amount is :rest or (lot.count() else 0) > 1)
   is_said = if tokens[end - 1].first.key == "'s" {
     ends_clause(term_at(tokens, end))
       or tokens[end].term is :today
-      or tokens[end].first.key == "first"
+      or tokens[end].first.key == "first" and not is_several
   } else {
     start == at + 1 and is_label(tokens, at, end) and are_eggs(tokens[..eggs + 1])
   }
@@ -54,7 +57,7 @@ fn attribution_at(tokens: [Token], at: Size) -> (List<Name>, Size)? {
 }
 
 // Anyone else that's named may be a person. Hens who are picked out stay in their own phrase.
-fn layers_in(term: Term) -> List<Name>? {
+pub fn layers_in(term: Term) -> List<Name>? {
   :names(named) = term else return none
   is_layer = match doubt_of(named) {
     some(doubt) => doubt is :not_yours
@@ -87,7 +90,7 @@ fn is_label(tokens: [Token], start: Size, end: Size) -> Bool {
 }
 
 // These tokens end in a lot. That of "saw two (Mabel and Dot)" counts hens.
-fn are_eggs(tokens: [Token]) -> Bool {
+pub fn are_eggs(tokens: [Token]) -> Bool {
   tokens.any(
     token => token.term is :verb(:collect | :got | :laid)
       or token.term is :lot(lot) and not lot.is_bare_number()

@@ -1,6 +1,7 @@
 // Works out what happened to the eggs in a clause. Where that isn't plain, it counts nothing and
 // says why, since a wrong count is harder to notice than a missing one.
 import ./flock { Hen, Shell }
+import ./inclusions { Share }
 import ./layers { Source }
 import ./lots { Lot }
 import ./mention { Doubt, Fact }
@@ -47,6 +48,12 @@ pub fn read(edit reading: Reading, edit context: EggContext, clause: Clause, sub
     if token.term is :number(_) | :one { context.counts_other_things = true }
     if token.term is :spent_them and context.previous is not none {
       reading.add(:doubt(:how_many), token.span, clause)
+    }
+
+    if token.term is :included(shares) {
+      for share in shares {
+        read_share(edit reading, edit context, clause, share, token.span)
+      }
     }
 
     // What comes after "four eggs, one more than yesterday" goes on from the four.
@@ -184,6 +191,22 @@ fn read_lot(
   // "Collected the eggs" leaves the count to the rest of the sentence, if there's any.
   if lot.amount is :plural and fate is :collected and not clause.is_last { return }
   record(edit reading, clause, fate, lot, hens, phrase)
+}
+
+// A hen's share of the count before it is never more eggs.
+fn read_share(
+  edit reading: Reading,
+  edit context: EggContext,
+  clause: Clause,
+  share: Share,
+  phrase: Span,
+) {
+  if (context.previous?.fate else context.total?.fate) is not some(:collected) { return }
+  if share.hen.doubt is some(doubt) { return reading.query(doubt, phrase, clause) }
+  hen = copy (reading.flock.hen_named(share.hen.text) else return)
+  if not hen.was_here(reading.date) { return reading.query(:has_left, phrase, clause) }
+  referent = referents.of_share(reading, context, clause, share.lot, hen) else return
+  point_back(edit reading, edit context.total, clause, referent, share.lot, [hen], phrase)
 }
 
 // Records what's new about eggs that were already counted, which is their color or their hen.
@@ -364,7 +387,7 @@ fn fate_without_verb(
   next = rest.first_where(token => not is_light(token.term))?.term
 
   if is_stock(rest) { return unclear(lot, :stock) }
-  if next is not none and next is not some(:to | :recipient | :meal | :preposition) {
+  if next is not none and next is not some(:to | :recipient | :meal | :preposition | :included(_)) {
     return unclear(lot, :what_happened)
   }
 
@@ -379,7 +402,7 @@ fn fate_without_verb(
     return if clause.is_last { none } else { :collected }
   }
 
-  if lot.is_bare_number() and hens.is_empty() {
+  if lot.is_bare_number() and hens.is_empty() and next is not some(:included(_)) {
     is_whole_sentence = clause.opener is :sentence_start and clause.is_last and next is none
     return if is_whole_sentence and lot.amount is :exact(_) {
       :unclear(:maybe_not_eggs)

@@ -73,6 +73,8 @@ pub fn read(edit reading: Reading, edit context: HenContext, clause: Clause) {
       if is_subject or reading.mentions.size > mentions_before { topic = names }
     } else if token.term is :owner(names) {
       (context.last_named, context.mother) = (names, none)
+    } else if token.term is :included(shares) {
+      (context.last_named, context.mother) = (shares.map(share => share.hen), none)
     } else {
       mentions_before = reading.mentions.size
       if read_predicate(edit reading, context, clause, at) is some(names) { topic = names }

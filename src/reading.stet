@@ -4,6 +4,7 @@ import ./attributions
 import ./egg_clauses { EggContext }
 import ./flock { Flock, Shell }
 import ./hen_clauses { HenContext }
+import ./inclusions
 import ./lots
 import ./mention { Doubt, Fact, Mention }
 import ./names
@@ -70,7 +71,8 @@ pub fn read(date: Date, entry: Str, flock: Flock) -> Reading {
   for index, sentence in sentences {
     eggs.begin_sentence(phrases[index..])
     named = names.gather(phrases[index], entry, reading.flock)
-    tokens = attributions.gather(picks.gather(owners.gather(named, entry, reading.flock)))
+    picked = picks.gather(owners.gather(named, entry, reading.flock))
+    tokens = attributions.gather(inclusions.gather(picked, reading.flock))
     for clause in split_clauses(sentence, tokens) {
       hen_clauses.read(edit reading, edit hens, clause)
       egg_clauses.read(edit reading, edit eggs, clause, subject: hens.topic)

@@ -52,6 +52,26 @@ pub fn find(
   if lot.shells.is_empty() and count <= in_all { :counted } else { :too_many }
 }
 
+// Her egg in "three eggs, including Pearl's" is one of those three, whatever came before them. In
+// "three eggs, two white, including Pearl's" it's one that already has its color.
+pub fn of_share(
+  reading: Reading,
+  context: EggContext,
+  clause: Clause,
+  lot: Lot,
+  hen: Hen,
+) -> Referent? {
+  count = try lot.count()
+  if context.total is some(total)
+      and total.fate is :collected
+      and not total.has_parts
+      and count <= total.left {
+    return :uncolored(total.mention, count)
+  }
+
+  find(reading, context, clause, lot, [hen])
+}
+
 // A bare number may say whose some eggs are, as in "two brown eggs, one from Mabel". It doesn't in
 // "two brown eggs and one from Mabel", or in "two brown eggs. Later, Mabel laid one".
 fn shares_out(

@@ -1,5 +1,6 @@
 // The words and phrases that the diary knows, and the part that each plays in a sentence.
 import ./flock { Break, News, Shell }
+import ./inclusions { Share }
 import ./lots { Lot }
 import ./names { Name }
 import ./words { Span, Word }
@@ -84,6 +85,8 @@ pub type Term =
   | names(List<Name>)
   // The "Mabel's" of "Mabel's chicks".
   | owner(List<Name>)
+  // The "including Pearl's" of "three eggs, including Pearl's".
+  | included(List<Share>)
 
 // `first` is the first of its words.
 pub data Token { term: Term, span: Span, first: Word }

@@ -1,0 +1,43 @@
+import ./helpers { understood }
+
+test "her share is one egg, unless it says how many" {
+  expect understood(
+    each(
+      "Three today, including Dot's first",
+      "The girls laid three eggs, Dot's first of the season",
+      "Three eggs from the girls, even from Dot",
+      "Three eggs, including Dot's and Pip's",
+    )
+  ) == "+2, +1 blue, Dot is laying"
+  expect understood("Three eggs, including Dot's first two") == "+1, +2 blue, Dot is laying"
+  expect understood("Three eggs, including Dot's first green egg")
+    == "+2, +1 green, Dot is laying, Dot lays green"
+  expect understood("Three eggs, including Dot's and Mabel is molting")
+    == "+2, +1 blue, Dot is laying, Mabel molting"
+}
+
+test "it's taken from the count before it" {
+  expect understood("One blue. Three eggs, including Dot's")
+    == "+1 blue, +2, +1 blue, Dot is laying"
+  expect understood("Four eggs, two blue, including Dot's") == "+2, +2 blue, Dot is laying"
+  expect understood("Four eggs, all brown, even Mabel's") == "+0, +4 brown, Mabel is laying"
+  expect understood("Two brown and a green, Dot's first") == "+2 brown, +1 green, Dot is laying"
+  expect understood("A green egg, Dot's first") == "+1 green, Dot is laying, Dot lays green"
+}
+
+test "a doubt about her egg leaves the count alone" {
+  expect understood("Three eggs, including Ivy's") == "+3, ? has_left"
+  expect understood("Three eggs, even from Sue's hens") == "+3, ? not_yours"
+}
+
+test "these words don't always speak of an egg" {
+  expect understood(
+    each(
+      "Three eggs, Dot's first time out",
+      "Three eggs, not even Dot's",
+      "Three eggs, even Dot is happy",
+      "Three eggs, all are well, even Dot",
+      "Three eggs, saw two, including Dot",
+    )
+  ) == "+3"
+}
