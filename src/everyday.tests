@@ -523,3 +523,25 @@ test "one egg's hen changes no count and no color that was given" (layer: Layer,
     }
   }
 }
+
+test "a hen that I was given is in the flock" {
+  arrival = each(
+    "Sue gave us her hen Clover.",
+    "Sue's hen Clover joined the flock.",
+    "Took in Sue's hen Clover.",
+    "Rescued Sue's hen Clover.",
+  )
+  expect evening("{arrival} She lays blue eggs. One blue egg.")
+    == Evening { basket: 51, laid: "1 blue shared", flock: "Clover joined" }
+
+  // Only her color rules her out.
+  expect evening("{arrival} She lays blue eggs. One white egg.").laid == "1 white Pearl"
+  expect evening("Sue gave me two of her hens, Clover and Fern.")
+    == Evening { basket: 50, flock: "Clover joined, Fern joined" }
+}
+
+test "a hen who may still be Sue's isn't" {
+  expect evening(
+    each("Sue's hen Clover arrived.", "Sue's hen Clover died.", "Sue gave her hen Clover to Tom.")
+  ) == Evening { basket: 50, has_yellow: true }
+}
