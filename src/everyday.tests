@@ -545,3 +545,103 @@ test "a hen who may still be Sue's isn't" {
     each("Sue's hen Clover arrived.", "Sue's hen Clover died.", "Sue gave her hen Clover to Tom.")
   ) == Evening { basket: 50, has_yellow: true }
 }
+
+// Ways for a hen to come to us. She goes in place of the star.
+const comings: List<Text> = [
+  "Sue gave us *",
+  "Sue has given me *",
+  "Sue gave * to us",
+  "I was given *",
+  "* was given to us",
+  "* has been given to me by Tom",
+  "Took in *",
+  "We've taken in *",
+  "I took * in",
+  "Rescued *",
+  "Today we rescued * from the farm",
+  "* joined us",
+  "* has joined the flock",
+  "* joined our flock today",
+  "* was lonely, so we took her in",
+  "* came today and joined the flock",
+]
+
+fn old_owner(choice: u8) -> Text {
+  pick(["Sue's", "the neighbors'", "my friend Sue’s", "Sue and Tom's", "her", "their"], choice)
+}
+
+test "a named hen who has come to us is as mine as one I bought" (
+  owner: u8,
+  wording: u8,
+  news: u8,
+) {
+  whose = old_owner(owner)
+  hen = pick(
+    [
+      "{whose} hen Clover",
+      "{whose} hen, Clover,",
+      "{whose} little brown hen named Clover",
+      "one of {whose} hens (Clover)",
+      "Clover, {whose} hen,",
+    ],
+    wording,
+  )
+  predicate = predicates[news % predicates.size]
+
+  // She isn't one of the unnamed hens who were here before her.
+  for yesterday in ["", "Got two hens."] {
+    for rest in [". She {predicate}", ". Clover {predicate}", " and Mabel {predicate}"] {
+      expected = evening("Bought Clover{rest}. One blue egg", yesterday)
+      expect expected.flock.contains("Clover joined")
+      for coming in comings {
+        entry = "{coming.replace("*", hen)}{rest}. One blue egg"
+        expect (entry, evening(entry, yesterday)) == (entry, expected)
+      }
+    }
+  }
+}
+
+test "so are several, and one whose owner isn't named" (owner: u8) {
+  expected = evening("Bought Clover and Fern. They lay green eggs. One blue egg")
+  whose = old_owner(owner)
+  for hens in ["{whose} hens Clover and Fern", "two of {whose} hens, Clover and Fern,"] {
+    for coming in comings {
+      entry = "{coming.replace("*", hens)}. They lay green eggs. One blue egg"
+      expect (entry, evening(entry)) == (entry, expected)
+    }
+  }
+
+  for coming in comings[..14] {
+    entry = coming.replace("*", "Clover")
+    expect (entry, evening(entry)) == (entry, evening("Bought Clover"))
+  }
+}
+
+test "a hen who hasn't come to us changes no figure" (owner: u8) {
+  for frame in [
+    "Sue gave * to Tom",
+    "Sue gave Tom *",
+    "Sue gave us a picture of *",
+    "Sue gave us *'s feather",
+    "Sue never gave us *",
+    "I wish Sue had given us *",
+    "I've given * a bath",
+    "Tom took in *",
+    "Tom came by and rescued *",
+    "Took * in to the vet",
+    "Took * in the car",
+    "* was rescued",
+    "* was given to Tom",
+    "* joined Tom's flock",
+    "* joined the flock next door",
+    "* hasn't joined us",
+    "* might have joined the flock",
+    "Has * joined the flock?",
+    "* was lonely, so Tom took her in",
+    "* is ill, and Mabel was cold, so I took her in",
+  ] {
+    entry = "{frame.replace("*", "{old_owner(owner)} hen Clover")}. One blue egg"
+    seen = Evening { ..evening(entry), has_yellow: false }
+    expect (entry, seen) == (entry, evening("One blue egg"))
+  }
+}
