@@ -13,6 +13,7 @@ None.
 7. Listing a total's colors, or pointing back to an egg, never changes how many I collected.
 8. No hen joins, leaves or goes on a break because a sentence left her out, or spoke of her chicks or of someone else's birds.
 9. What I say of one egg in a count is never put on the whole count.
+10. A named hen who has come to us is in the flock, whoever owned her before.
 
 ## Other rules
 Hens:
@@ -27,6 +28,7 @@ Hens:
 - After a count, "including", "even" or "first" speaks of one of its eggs for each hen named, or of as many as it says ("including Pearl's first two"). It never adds an egg, and says nothing if the count wasn't collected.
 - Where hens are picked out by "but", "except", "apart from", "but not", "neither … nor" or "or", nothing that's said of them is counted, and the phrase is yellow. That goes for a trailing "but not Hazel" too, and for a "they" that follows. Eggs that are set apart from the phrase, as in "One brown egg (Mabel or Hazel)", are still collected.
 - Birds are someone else's after an owner who isn't in the flock ("Sue's hens", "the neighbors' rooster", "their hens"). News of them, and eggs from them, are yellow. They're mine once I've bought or got them, or they've joined the flock. A hen's own chicks are mine too, and join once they have names.
+- A named hen is also mine when her sentence says that she was given to me or us, that I took her in or rescued her, or that she joined us or the flock. She's a new bird, and not one of the unnamed hens. Rescuing a hen who's already mine changes nothing.
 - My word alone doesn't credit a hen. "Mabel laid an egg" collects an egg, which is shared if another hen fits it.
 - Two brown eggs from two brown layers stay shared.
 - Hens that are counted and not named ("bought two hens") keep every egg shared. Each new name after that is one of theirs, unless it arrives on a later day. Unnamed chicks and roosters don't join the flock.

@@ -559,9 +559,11 @@ const comings: List<Text> = [
   "I took * in",
   "Rescued *",
   "Today we rescued * from the farm",
+  "On Monday we gladly took in *",
   "* joined us",
   "* has joined the flock",
   "* joined our flock today",
+  "* was taken in by us",
   "* was lonely, so we took her in",
   "* came today and joined the flock",
 ]
@@ -606,12 +608,13 @@ test "so are several, and one whose owner isn't named" (owner: u8) {
   whose = old_owner(owner)
   for hens in ["{whose} hens Clover and Fern", "two of {whose} hens, Clover and Fern,"] {
     for coming in comings {
-      entry = "{coming.replace("*", hens)}. They lay green eggs. One blue egg"
+      plural = coming.replace("* was", "* were").replace("* has", "* have").replace("her", "them")
+      entry = "{plural.replace("*", hens)}. They lay green eggs. One blue egg"
       expect (entry, evening(entry)) == (entry, expected)
     }
   }
 
-  for coming in comings[..14] {
+  for coming in comings[..15] {
     entry = coming.replace("*", "Clover")
     expect (entry, evening(entry)) == (entry, evening("Bought Clover"))
   }

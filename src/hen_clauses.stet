@@ -33,6 +33,10 @@ data Subject { names: List<Name>, span: Span, end: Size }
 // These arrive in a diary too, with a capital at the start of a sentence.
 const not_hens = "spring summer autumn fall winter snow rain frost feed straw mail package order grandma grandpa mom mum dad vet guests visitors family kids"
 
+pub fn has_non_hen(names: [Name]) -> Bool {
+  names.any(name => not_hens.words().has(flock.key_of(name.text)))
+}
+
 pub fn read(edit reading: Reading, edit context: HenContext, clause: Clause) {
   if clause.opener is :sentence_start {
     context = HenContext {
@@ -43,12 +47,14 @@ pub fn read(edit reading: Reading, edit context: HenContext, clause: Clause) {
   }
 
   tokens = clause.tokens
-  if tokens.any(token => token.term is :birds(_) | :layer) { context.mentions_birds = true }
+  if tokens.any(token => token.term is :birds(_) | :layer | :newcomers(..)) {
+    context.mentions_birds = true
+  }
 
   if tokens.any(token => token.term is :verb(:lays)) { context.mentions_colors = true }
   read_shorthand(edit reading, context, clause)
 
-  var topic = List<Name>(), has_arrivals = false
+  var topic = List<Name>(), has_arrivals = false, has_newcomers = false
   for at, token in tokens {
     if token.term is :birds(_) | :layer and unnamed_clauses.read(edit reading, clause, at) {
       has_arrivals = true
@@ -61,7 +67,10 @@ pub fn read(edit reading: Reading, edit context: HenContext, clause: Clause) {
 
       mentions_before = reading.mentions.size
       read_object(edit reading, context, clause, at, names)
-      (context.last_named, context.mother) = (names, none)
+
+      // "She" is still Clover after "rescued Clover from Tom".
+      is_giver = has_newcomers and not names.any(name => is_introduced(reading.flock, name))
+      if not is_giver { (context.last_named, context.mother) = (names, none) }
       if doubt_of(names) is not none {
         (context.last_group, context.mentions_group) = (names, true)
       } else if names.size > 1 and not context.mentions_group {
@@ -71,6 +80,15 @@ pub fn read(edit reading: Reading, edit context: HenContext, clause: Clause) {
       is_subject =
         tokens[..at].all(each => is_link(each)) or doubt_of(names) is not none and topic.is_empty()
       if is_subject or reading.mentions.size > mentions_before { topic = names }
+    } else if token.term is :newcomers(names, on_break) {
+      tell(edit reading, clause, names, :arrives, token.span, may_be_new: true)
+      if on_break is some(reason) {
+        tell(edit reading, clause, names, :stops(reason), token.span, true)
+      }
+
+      read_tags(edit reading, clause, names, token.span)
+      (context.last_named, context.mother, context.last_group) = (names, none, none)
+      (topic, has_newcomers) = (names, true)
     } else if token.term is :owner(names) {
       (context.last_named, context.mother) = (names, none)
     } else if token.term is :included(shares) {
@@ -224,16 +242,14 @@ fn read_object(
     }
   }
 
+  read_tags(edit reading, clause, names, tokens[at].span)
+}
+
+// Reads the colors in brackets after these names.
+fn read_tags(edit reading: Reading, clause: Clause, names: [Name], phrase: Span) {
   for name in names {
     if not name.shells.is_empty() {
-      tell(
-        edit reading,
-        clause,
-        [name],
-        :lays(only(name.shells)),
-        tokens[at].span,
-        may_be_new: true,
-      )
+      tell(edit reading, clause, [name], :lays(only(name.shells)), phrase, may_be_new: true)
     }
   }
 }
@@ -321,7 +337,7 @@ fn subject_of(known: flock.Flock, context: HenContext, clause: Clause, at: Size)
   }
 
   names = match tokens[found].term {
-    :names(names) => names
+    :names(names) | :newcomers(names, _) => names
     :pronoun if tokens[found].first.key == "who" => context.last_named
     :pronoun if tokens[found].first.key == "they" and context.last_group is some(group) => group
     :pronoun if tokens[found].first.key == "she" and context.mother is some(mother) =>
@@ -361,7 +377,7 @@ fn read_predicate(
   for news in predicate_news(tokens, at, tokens[subject.end..at], colors) {
     may_be_new = match news {
       :leaves | :returns => false
-      :arrives => not subject.names.any(name => not_hens.words().has(flock.key_of(name.text)))
+      :arrives => not has_non_hen(subject.names)
       else => subject.span.start > clause.sentence.start
         or has_verb(tokens[subject.end..at + 1])
         or subject.end == 0

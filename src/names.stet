@@ -24,7 +24,7 @@ pub fn doubt_of(names: [Name]) -> Doubt? { try (try names.first()).doubt }
 // The most words that a known name is matched by. One in capitals may have any number.
 const max_lower_case_words = 3
 
-// Replaces the tokens of each name or list with one.
+// Replaces the tokens of each name with one.
 pub fn gather(tokens: [Token], entry: Str, known: Flock) -> List<Token> {
   var singles = List<Token>(), at: Size = 0
   while at < tokens.size {
@@ -38,11 +38,12 @@ pub fn gather(tokens: [Token], entry: Str, known: Flock) -> List<Token> {
     }
   }
 
-  gather_lists(singles)
+  singles
 }
 
 // Hens are often named for colors and food, as Olive and Waffles are, or by a pun like Hen Solo.
 fn may_be_name(token: Token) -> Bool {
+  if token.first.key == "rescued" { return false }
   token.term is :other | :capitalized | :shell(_) | :dish | :adjective or token.first.key == "hen"
 }
 
@@ -117,13 +118,13 @@ pub fn shells_in(tokens: [Token]) -> List<Shell> {
   shells
 }
 
-fn gather_lists(tokens: [Token]) -> List<Token> {
+// Replaces the tokens of each list of names with one.
+pub fn gather_lists(tokens: [Token]) -> List<Token> {
   var gathered = List<Token>(), at: Size = 0
   while at < tokens.size {
     if tokens[at].term is :names(_) {
       end = list_end(tokens, at)
-      list = tokens[at..end].flat_map(token => if token.term is :names(names) { names } else { [] })
-      gathered.push(vocabulary.joined(tokens[at..end], :names(list)))
+      gathered.push(vocabulary.joined(tokens[at..end], :names(listed_in(tokens[at..end]))))
       at = end
     } else {
       gathered.push(tokens[at])
@@ -134,8 +135,12 @@ fn gather_lists(tokens: [Token]) -> List<Token> {
   gathered
 }
 
+pub fn listed_in(tokens: [Token]) -> List<Name> {
+  tokens.flat_map(token => if token.term is :names(names) { names } else { [] })
+}
+
 // Returns where the list that begins at this position ends.
-fn list_end(tokens: [Token], at: Size) -> Size {
+pub fn list_end(tokens: [Token], at: Size) -> Size {
   var end = at + 1, has_and = false
   loop {
     comma_end = if tokens.get(end)?.first.key == "," { end + 1 } else { end }

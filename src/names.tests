@@ -7,7 +7,8 @@ fn lists_in(entry: Str) -> List<Text> {
   var known = Flock {}
   for name in ["Mabel", "Dot", "Big Red"] { known.record(name, :arrives, january(1)) }
   words.sentences(entry)
-    .flat_map(sentence => gather(lots.gather(vocabulary.tokens(sentence.words)), entry, known))
+    .map(sentence => gather(lots.gather(vocabulary.tokens(sentence.words)), entry, known))
+    .flat_map(singles => gather_lists(singles))
     .filter_map(token => if token.term is :names(names) {
       names.map(name => shown(name)).join("+")
     } else {

@@ -55,7 +55,7 @@ pub fn gather(take tokens: List<Token>, entry: Str, known: Flock) -> List<Token>
 fn is_pronoun(token: Token) -> Bool { token.first.key is "her" | "his" | "their" }
 
 // If the word at this position could be an owner, returns the position after her 's.
-fn possessive_end(tokens: [Token], at: Size, entry: Str) -> Size? {
+pub fn possessive_end(tokens: [Token], at: Size, entry: Str) -> Size? {
   token = tokens[at]
 
   // "Sold her two hens" says who got them.
@@ -92,7 +92,7 @@ fn birds_after(tokens: [Token], start: Size) -> Size? {
   if has_news and term_at(tokens, at) is :lot(_) { none } else { at }
 }
 
-fn is_modifier(token: Token) -> Bool {
+pub fn is_modifier(token: Token) -> Bool {
   match token.term {
     :adjective | :shell(_) | :number(_) | :one | :dozen | :vague | :more | :stock | :other => true
     :filler => token.first.key is "poor" | "dear" | "only"

@@ -8,6 +8,7 @@ import ./inclusions
 import ./lots
 import ./mention { Doubt, Fact, Mention }
 import ./names
+import ./newcomers
 import ./owners
 import ./picks
 import ./vocabulary { Token }
@@ -70,7 +71,8 @@ pub fn read(date: Date, entry: Str, flock: Flock) -> Reading {
   phrases = sentences.map(sentence => lots.gather(vocabulary.tokens(sentence.words)))
   for index, sentence in sentences {
     eggs.begin_sentence(phrases[index..])
-    named = names.gather(phrases[index], entry, reading.flock)
+    singles = names.gather(phrases[index], entry, reading.flock)
+    named = names.gather_lists(newcomers.gather(singles, entry, reading.flock))
     picked = picks.gather(owners.gather(named, entry, reading.flock))
     tokens = attributions.gather(inclusions.gather(picked, reading.flock))
     for clause in split_clauses(sentence, tokens) {

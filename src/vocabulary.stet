@@ -85,6 +85,8 @@ pub type Term =
   | names(List<Name>)
   // The "Mabel's" of "Mabel's chicks".
   | owner(List<Name>)
+  // All of "gave us her hen Clover", and why that kind of bird doesn't lay.
+  | newcomers(List<Name>, Break?)
   // The "including Pearl's" of "three eggs, including Pearl's".
   | included(List<Share>)
 
@@ -170,6 +172,7 @@ const phrase_lists: List<(Term, Text)> = [
   (:verb(:lays), "lays|lay"),
   (:verb(:laid), "laid|layed"),
   (:news(:arrives), "arrived|arrives|joined|joined us|joined the flock|moved in|hatched"),
+  (:news(:arrives), "joined our flock|joined my flock"),
   (:news(:returns), "returned|came back|came home|come back|come home|is back|turned up"),
   (
     :news(:leaves),
