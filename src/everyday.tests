@@ -648,3 +648,26 @@ test "a hen who hasn't come to us changes no figure" (owner: u8) {
     expect (entry, seen) == (entry, evening("One blue egg"))
   }
 }
+
+test "the evening's eggs aren't among the morning's" {
+  expect evening(
+    each(
+      "Morning: 3 eggs\nEvening: 1 blue, 1 brown",
+      "Morning - 3 eggs\nEvening - 1 blue, 1 brown",
+      "Three eggs this morning. One blue and one brown this evening.",
+    )
+  ) == Evening { basket: 55, laid: "1 blue Dot, 1 brown shared, 3 plain shared" }
+  expect evening("Three eggs this morning. {each("This evening", "Later")}, one blue.")
+    == Evening { basket: 54, laid: "1 blue Dot, 3 plain shared" }
+  expect evening("Morning: 3 eggs\n2 brown, 1 blue")
+    == Evening { basket: 53, laid: "1 blue Dot, 2 brown shared" }
+}
+
+test "a day's total may be listed by its times" {
+  expect evening(
+    each(
+      "Four eggs today: two brown in the morning, a blue and a white in the evening.",
+      "Four eggs today:\nMorning: 2 brown\nEvening: 1 blue, 1 white",
+    )
+  ) == Evening { basket: 54, laid: "1 blue Dot, 1 white Pearl, 2 brown shared" }
+}
