@@ -1,7 +1,9 @@
 # Notes
 
 ## Open questions
-None.
+- **Is "Four eggs: two brown and two blue this morning" four eggs or eight?** The ticket's one exception needs colors at two times, but rule 7 says that listing a total's colors adds nothing. So it's four: one time is enough if the colors add up, and either follow the count's colon or end its sentence with the time. "Four eggs. This evening, two brown and two blue" is eight.
+- **Should "Five eggs today: two brown in the morning, one blue in the evening" add 8?** It does, as the ticket says, since the colors don't add up to five. A total followed by "Morning: 3 eggs" and "Evening: 2 eggs" is still counted twice too, since those aren't colors.
+- **Does rule 11 cover a time that ends a count?** There the mark does what it would with no time. So "Three eggs this morning. One blue egg." adds 4, as settled, and with a colon it adds 3.
 
 ## Rules that must always hold
 1. My basket is the eggs I collected, minus the eggs I used or gave away.
@@ -14,6 +16,7 @@ None.
 8. No hen joins, leaves or goes on a break because a sentence left her out, or spoke of her chicks or of someone else's birds.
 9. What I say of one egg in a count is never put on the whole count.
 10. A named hen who has come to us is in the flock, whoever owned her before.
+11. The punctuation after a time of day never changes how many eggs I collected.
 
 ## Other rules
 Hens:
@@ -39,6 +42,9 @@ Eggs:
 - If more eggs go out than came in, the basket goes below zero, with a warning.
 - An egg that no hen could have laid is in the basket, and is tallied as "no hen fits". Several eggs that only one hen could have laid are all hers, with a query beside them.
 - A total and its colors count once, in either order, however many lines or sentences they take. A color with a verb or a time of its own ("Found a blue egg") is more eggs.
+- A time of day, or "later", covers the whole list of colors that it begins or ends, whatever punctuation sets it off. A list that it begins may go on for several lines. One that it ends goes back no further than its sentence, or an earlier list's "and", as in "two brown and a blue, and a white tonight". A time between two commas begins the list after it.
+- Eggs from different times are different eggs. But a count with no time of day is the total of colors or bare numbers after it, at two or more times, that add up to it. So is a count whose colors repeat its own time and add up.
+- "Noon", "dusk", "after lunch", "PM" and "5pm" are times of day too. "Today" and "a cold morning" aren't.
 - "Three eggs. One blue egg." is four eggs. A single color that says "egg" again is one of the three only after a colon, or with other colors beside it.
 - "The blue one", "one of them" and "one of the eggs" point back to eggs that the entry has, and may give them a color. So does "one from Mabel" after several eggs of her color. If the entry has none that could be meant, they're new eggs.
 - After eggs that went out, colors in a later sentence are those eggs' if they follow a colon, say "were" or "of them", or add up to the total. Otherwise they're the day's eggs.

@@ -181,6 +181,7 @@ fn read_lot(
     context.total = Total {
       mention: reading.mentions.size,
       fate,
+      count: left,
       left,
       layers: hens,
       ended_clause,

@@ -19,6 +19,14 @@ pub type Amount =
   | singular
   | plural
 
+// What a time of day says of some eggs.
+pub type Timing =
+  | untimed
+  // They have a time, so they aren't among the eggs before them.
+  | own
+  // They have one, but with those beside them they add up to this count before them.
+  | part_of(Count)
+
 pub data Lot {
   amount: Amount,
   // A mix, such as "blue-green", lists both.
@@ -36,6 +44,7 @@ pub data Lot {
   is_definite: Bool = false,
   // It ends in "one", as "a blue one" does.
   says_one: Bool = false,
+  timing: Timing = :untimed,
 }
 
 pub fn Lot.shell(self) -> Shell? {

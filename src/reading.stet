@@ -11,6 +11,7 @@ import ./names
 import ./newcomers
 import ./owners
 import ./picks
+import ./timings
 import ./vocabulary { Token }
 import ./words { Sentence, Span }
 
@@ -68,7 +69,7 @@ pub fn Reading.query(edit self, doubt: Doubt, phrase: Span, clause: Clause) {
 pub fn read(date: Date, entry: Str, flock: Flock) -> Reading {
   var reading = Reading { date, flock }, eggs = EggContext {}, hens = HenContext {}
   sentences = words.sentences(entry)
-  phrases = sentences.map(sentence => lots.gather(vocabulary.tokens(sentence.words)))
+  phrases = phrases_of(sentences, entry)
   for index, sentence in sentences {
     eggs.begin_sentence(phrases[index..])
     singles = names.gather(phrases[index], entry, reading.flock)
@@ -82,6 +83,26 @@ pub fn read(date: Date, entry: Str, flock: Flock) -> Reading {
   }
 
   reading
+}
+
+// Returns each sentence's tokens, with the phrases that don't depend on the flock put together.
+fn phrases_of(sentences: [Sentence], entry: Str) -> List<List<Token>> {
+  var tokens = List<Token>()
+  for sentence in sentences {
+    tokens.append(lots.gather(vocabulary.tokens(sentence.words)))
+    tokens.push(vocabulary.period(sentence.span.end))
+  }
+
+  var phrases = List<List<Token>>(), current = List<Token>()
+  for token in take timings.gather(tokens, entry) {
+    if vocabulary.is_period(token) {
+      phrases.push(replace(edit current, []))
+    } else {
+      current.push(token)
+    }
+  }
+
+  phrases
 }
 
 fn split_clauses(sentence: Sentence, tokens: [Token]) -> List<Clause> {

@@ -81,7 +81,7 @@ fn shares_out(
   lot: Lot,
   hens: [Hen],
 ) -> Bool {
-  if not lot.is_bare_number() or lot.is_extra { return false }
+  if not lot.is_bare_number() or lot.is_extra or lot.timing is not :untimed { return false }
   shell = layers.shell_meant(lot, hens)
   is_the_other = clause.tokens.any(token => token.term is :lot(_) and token.first.key == "the")
   if shell is none and not is_the_other { return false }

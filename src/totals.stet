@@ -6,6 +6,7 @@ import ./layers { Source }
 import ./lots { Count, Lot }
 import ./mention { Mention }
 import ./reading { Clause, Reading }
+import ./times
 import ./vocabulary { Token }
 
 // A count with no color, which the next phrases may break down.
@@ -13,6 +14,7 @@ pub data Total {
   // Its position in the reading's mentions.
   mention: Size,
   fate: Fate,
+  count: Count,
   // How many of its eggs no later phrase has accounted for.
   left: Count,
   // The hens that it's said to be from.
@@ -89,8 +91,15 @@ pub fn Total.role_of(self, clause: Clause, lot: Lot, source: Source) -> Role {
 
   // Dot's egg is her own in "everyone but Dot laid two eggs, Dot laid one".
   if has_layers and @fate is :unclear(:picked_out | :not_yours) { return :separate }
+  has_destination = clause.tokens.any(token => token.term is :to | :recipient | :meal | :dish)
+  if lot.timing == :part_of(@count) and not has_destination and lot.count() is some(count) {
+    return if count <= @left { :part(count) } else { :too_many }
+  }
+
   is_addition = lot.is_extra
-    or clause.tokens.any(token => token.term is :today | :to | :recipient | :meal | :dish)
+    or has_destination
+    or lot.timing is not :untimed
+    or clause.tokens.any(token => times.is_whole_day(token))
     or clause.opener is :conjunction and not @may_have_parts
   narrows = not lot.shells.is_empty() or has_layers
   is_among_them = lot.is_subset or lot.is_described
@@ -166,7 +175,8 @@ pub fn restatement(reading: Reading, clause: Clause, lot: Lot, says_total: Bool)
     }
   }
 
-  is_elsewhere = clause.tokens.any(token => token.term is :preposition)
+  is_elsewhere =
+    lot.timing is not :untimed or clause.tokens.any(token => token.term is :preposition)
   if not lot.shells.is_empty() or lot.is_extra or is_elsewhere { return :new_eggs }
   mentions = reading.mentions
   start = mentions.partition_point(each => each.sentence.start < clause.sentence.start)

@@ -292,6 +292,14 @@ pub fn term_at(tokens: [Token], at: Int) -> Term { tokens.get(at)?.term else :co
 
 pub fn ends_clause(term: Term) -> Bool { term is :comma | :colon | :conjunction }
 
+// It stands for the end of a sentence, where an entry's tokens are in one list.
+pub fn period(end: Size) -> Token {
+  span = Span { start: end, end }
+  Token { term: :comma, span, first: Word { span, key: "." } }
+}
+
+pub fn is_period(token: Token) -> Bool { token.term is :comma and token.first.key == "." }
+
 pub fn is_copula(token: Token) -> Bool { token.first.key is "is" | "are" | "was" | "were" }
 
 test "no phrase is listed twice" {
