@@ -773,3 +773,20 @@ test "the punctuation after a time never changes how many I collected" (a: u8, b
     }
   }
 }
+
+test "the odd egg out doesn't get the others' color" {
+  colors = each(
+    "all brown but one",
+    "all brown but Dot's",
+    "all brown, except one",
+    "all brown but one blue",
+    "all but one brown",
+  )
+  expect evening("Four eggs, {colors}.", "Mabel is molting.")
+    == Evening { basket: 54, laid: "4 plain shared", flock: "Mabel molting", has_yellow: true }
+}
+
+test "all of a count may still have one color" {
+  expect evening("Four eggs, all brown{each("", " but small")}.")
+    == Evening { basket: 54, laid: "4 brown shared" }
+}
