@@ -14,7 +14,7 @@
 6. I never lose what I wrote.
 7. Listing a total's colors, or pointing back to an egg, never changes how many I collected.
 8. No hen joins, leaves or goes on a break because a sentence left her out, or spoke of her chicks or of someone else's birds.
-9. What I say of one egg in a count is never put on the whole count.
+9. What I say of one egg in a count, or of all but one, is never put on the whole count.
 10. A named hen who has come to us is in the flock, whoever owned her before.
 11. The punctuation after a time of day never changes how many eggs I collected.
 
@@ -42,6 +42,7 @@ Eggs:
 - If more eggs go out than came in, the basket goes below zero, with a warning.
 - An egg that no hen could have laid is in the basket, and is tallied as "no hen fits". Several eggs that only one hen could have laid are all hers, with a query beside them.
 - A total and its colors count once, in either order, however many lines or sentences they take. A color with a verb or a time of its own ("Found a blue egg") is more eggs.
+- Where "all" of a count, or "the rest", has eggs left out of it by "but", "except" or "apart from", the count gets no color or hen from it, and the whole phrase is yellow. "But one broke" and "but one was tiny" leave no egg out.
 - A time of day, or "later", covers the whole list of colors that it begins or ends, whatever punctuation sets it off. A list that it begins may go on for several lines. One that it ends goes back no further than its sentence, or an earlier list's "and", as in "two brown and a blue, and a white tonight". A time between two commas begins the list after it.
 - Eggs from different times are different eggs. But a count with no time of day is the total of colors or bare numbers after it, at two or more times, that add up to it. So is a count whose colors repeat its own time and add up.
 - "Noon", "dusk", "after lunch", "PM" and "5pm" are times of day too. "Today" and "a cold morning" aren't.

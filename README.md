@@ -38,7 +38,7 @@ It reads English, by a fixed vocabulary, so check the underlines. A yellow phras
 | Shell colors | `Pip lays green eggs`, `Pip is a brown layer` |
 | Breaks | `Mabel is molting`, `Dot went broody`, `Mabel stopped laying`, `Mabel is laying again` |
 
-A total's colors may follow on their own lines, and `Dot laid the blue one` points back to an egg that the entry already has. Eggs from different times are different eggs, so `Morning: 3 eggs` and `Evening: 1 blue` add 4. It doesn't work out who `everyone but Dot` or `Mabel or Hazel` is, so those are yellow. It knows other people's birds by their owner, as in `Sue's hens`, so put `[the hens next door laid six]` in brackets.
+A total's colors may follow on their own lines, and `Dot laid the blue one` points back to an egg that the entry already has. Eggs from different times are different eggs, so `Morning: 3 eggs` and `Evening: 1 blue` add 4. It doesn't work out who `everyone but Dot` or `Mabel or Hazel` is, or the colors in `all brown but one`, so those are yellow. It knows other people's birds by their owner, as in `Sue's hens`, so put `[the hens next door laid six]` in brackets.
 
 `Sue's hen Clover arrived` could mean at Sue's, so it's yellow. She's yours if the sentence that names her says that she was given to you, that you took her in or rescued her, or that she joined you or the flock. After that, call her just `Clover`.
 
@@ -61,7 +61,7 @@ A bare number after eggs is taken for more eggs, so `3 eggs, 28 overnight` and `
 ## The code
 | In src/ | |
 |-|-|
-| words, vocabulary, lots, times, timings, names, newcomers, owners, picks, inclusions, attributions | Turn text into phrases |
+| words, vocabulary, lots, odd_eggs, times, timings, names, newcomers, owners, picks, inclusions, attributions | Turn text into phrases |
 | reading, egg_clauses, totals, referents, layers, hen_clauses, unnamed_clauses, mention | Turn phrases into facts |
 | flock, diary, tally | The rules and the figures |
 | app, view, page_view, sidebar, tally_view, dialogs, wording, calendar | The screen and its keys |

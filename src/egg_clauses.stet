@@ -50,6 +50,7 @@ pub fn read(edit reading: Reading, edit context: EggContext, clause: Clause, sub
       reading.add(:doubt(:how_many), token.span, clause)
     }
 
+    if token.term is :all_but { reading.query(:odd_egg, token.span, clause) }
     if token.term is :included(shares) {
       for share in shares {
         read_share(edit reading, edit context, clause, share, token.span)
@@ -57,7 +58,7 @@ pub fn read(edit reading: Reading, edit context: EggContext, clause: Clause, sub
     }
 
     // What comes after "four eggs, one more than yesterday" goes on from the four.
-    if token.term is :lot(_) | :not_eggs { has_lot = true }
+    if token.term is :lot(_) | :not_eggs | :all_but { has_lot = true }
     :lot(lot) = token.term else continue
     source = layers.named(reading.flock, clause.tokens, at, subject)
     referent = referents.find(reading, context, clause, lot, source.hens)
@@ -303,6 +304,7 @@ fn is_light(term: Term) -> Bool {
     | :hedge
     | :owner(_)
     | :not_eggs
+    | :all_but
     | :lot(_)
 }
 

@@ -19,6 +19,7 @@ pub table Doubt  | advice: Str {
   unnamed_chicks | "chicks join the flock once they have names"
   has_left       | "she has left the flock"
   picked_out     | "which hens? Name just those that you mean"
+  odd_egg        | "which eggs? Give a number for each color"
   not_yours      | "those are someone else's birds"
 }
 

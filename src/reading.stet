@@ -9,6 +9,7 @@ import ./lots
 import ./mention { Doubt, Fact, Mention }
 import ./names
 import ./newcomers
+import ./odd_eggs
 import ./owners
 import ./picks
 import ./timings
@@ -94,7 +95,7 @@ fn phrases_of(sentences: [Sentence], entry: Str) -> List<List<Token>> {
   }
 
   var phrases = List<List<Token>>(), current = List<Token>()
-  for token in take timings.gather(tokens, entry) {
+  for token in take timings.gather(odd_eggs.mark(tokens), entry) {
     if vocabulary.is_period(token) {
       phrases.push(replace(edit current, []))
     } else {

@@ -79,6 +79,14 @@ test "hens that are picked out, or are someone else's, are yellow and have a rea
   expect yellow.first_items(2) == ["All but Dot died", "Sue's hens laid 6"]
 }
 
+test "all but one is yellow and has a reason, and one hen's egg is underlined by itself" {
+  var desk = Desk.new()
+  _ = desk.press("{page_up}{three_hens}{page_down}")
+  screen = desk.press("4 eggs, all brown but one\r3 eggs, even Dot's")
+  expect desk.underlined() == ["4 eggs", "3 eggs", "even Dot's"] and screen.contains("│ 7 eggs")
+  expect screen.contains("all brown but one → not counted: which") and screen.contains("each color")
+}
+
 test "the basket follows a correction to an earlier page, even below zero" {
   var desk = Desk.new()
   expect desk.press("used 3 eggs").contains("More out than came in")

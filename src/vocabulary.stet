@@ -82,6 +82,8 @@ pub type Term =
   | lot(Lot)
   // A number that only compares, or is below zero.
   | not_eggs
+  // Each word of a phrase such as "all brown but one".
+  | all_but
   | names(List<Name>)
   // The "Mabel's" of "Mabel's chicks".
   | owner(List<Name>)
