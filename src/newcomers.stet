@@ -48,15 +48,18 @@ pub fn gather(take tokens: List<Token>, entry: Str, known: Flock) -> List<Token>
   tokens
 }
 
+// Every way of coming to us has one of these words.
 fn is_cue(token: Token) -> Bool {
-  token.term is :verb(:give | :gave_us | :took)
-    or token.first.key is "given" | "taken" | "rescued" | "joined"
+  token.term is :verb(:gave_us)
+    or token.first.key is "us" | "me" | "given" | "gifted" | "took" | "taken" | "rescued" | "joined"
 }
 
 // Returns what the name or the pronoun at this position could stand for, the likeliest first. The
 // list in "gave us her hen Clover and Mabel died" is only one name long.
 fn phrases_at(tokens: [Token], at: Size, entry: Str, antecedent: Birds?) -> List<Birds> {
   if tokens[at].term is :names(_) {
+    // This is the owner in "Sue's hen".
+    if hen_clauses.is_possessive(tokens, at) and term_at(tokens, at + 2) is :birds(_) { return [] }
     return [names.list_end(tokens, at), at + 1].filter_map(end => phrase(tokens, at, end, entry))
   }
 

@@ -89,6 +89,7 @@ pub fn read(date: Date, entry: Str, flock: Flock) -> Reading {
 // Returns each sentence's tokens, with the phrases that don't depend on the flock put together.
 fn phrases_of(sentences: [Sentence], entry: Str) -> List<List<Token>> {
   var tokens = List<Token>()
+  tokens.reserve(sentences.sum(sentence => sentence.words.size + 1))
   for sentence in sentences {
     tokens.append(lots.gather(vocabulary.tokens(sentence.words)))
     tokens.push(vocabulary.period(sentence.span.end))

@@ -12,7 +12,6 @@ data Timeline { times: List<Time>, covers: Map<Size, Cover> = Map() }
 
 pub fn gather(take tokens: List<Token>, entry: Str) -> List<Token> {
   var line = Timeline { times: times.find(tokens, entry) }, headings = List<Time>()
-  if line.times.is_empty() { return tokens }
   for index in 0..line.times.size {
     if line.last_ended(tokens, index) is some(last) {
       line.cover_back(tokens, index, last)
@@ -22,6 +21,7 @@ pub fn gather(take tokens: List<Token>, entry: Str) -> List<Token> {
     }
   }
 
+  if line.covers.is_empty() { return tokens }
   for at, timing in line.timings(tokens) {
     if edit tokens[at].term is :lot(lot) { lot.timing = timing }
   }
@@ -242,6 +242,7 @@ fn with_even_marks(take tokens: List<Token>, headings: [Time]) -> List<Token> {
     }
   }
 
+  if dropped.is_empty() and commas.is_empty() { return tokens }
   var even = List<Token>()
   for at, token in take tokens {
     if commas.has(at) {

@@ -45,6 +45,10 @@ press("typing after that", ". Used 9", f"{DAYS + 3926:,} eggs")
 colors = "\n6000 eggs:" + "\n1 brown" * 6000 + "\nMabel laid one of them" * 2000
 press("pasting a total with 6,000 lines of colors", paste(colors), f"{DAYS + 9926:,} eggs")
 press("typing after that", ". Used 9", f"{DAYS + 9917:,} eggs")
+times = "\n3 eggs, including Pip's first, all brown but one. Sue gave us her hen Pip."
+times += " 4 eggs today: 2 brown at noon, 2 blue tonight. Later, 1 blue."
+press("pasting 100 KB of times and gifts", paste(times * 750), f"{DAYS + 15917:,} eggs")
+press("typing after that", " Used 9", f"{DAYS + 15908:,} eggs")
 
 os.write(terminal, b"\x11")
 try:
