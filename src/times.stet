@@ -77,7 +77,13 @@ fn phrase_end(tokens: [Token], start: Size) -> Size {
     while next < tokens.size and leads_in(tokens, next) { next += 1 }
     word = tokens.get(next) else break
     is_hour = word.term is :lot(lot) and lot.is_bare_number() and tokens[next - 1].first.key == "at"
-    goes_on = names_time(tokens, next)
+
+    // "Tonight at dusk" and "later tonight" are one time, and "this morning tonight" is two.
+    last = tokens[end - 1].first.key
+    is_same_time = tokens[end].first.key is "at" | "around" | "about" | "before" | "after"
+      or last is "later" | "on" | "am" | "pm"
+      or last[0].is_digit()
+    goes_on = is_same_time and names_time(tokens, next)
       or is_hour
       or word.first.key is "day" | "today" | "check" | "round" | "collection"
       or word.first.key == "on" and tokens[next - 1].first.key == "later"

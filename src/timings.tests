@@ -63,6 +63,12 @@ test "there are many ways to give a time" {
   expect understood("Dawn lays blue. Three eggs. Dawn: 1 blue") == "Dawn lays blue, +2, +1 blue"
 }
 
+test "two times side by side may be one or two" {
+  expect understood("Three eggs this morning{each(" ", ", ", ". ")}later one blue") == "+3, +1 blue"
+  time = each("tonight at dusk", "later this evening", "at 5pm this evening")
+  expect understood("Three eggs {time}, one blue") == "+2, +1 blue"
+}
+
 test "numbers at two times may be a count's parts too" {
   expect understood(
     each("Five eggs today - morning: 3, evening: 2", "Five eggs, 3 at noon, 2 tonight")
