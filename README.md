@@ -54,6 +54,7 @@ A bare number after eggs is taken for more eggs, so `3 eggs, 28 overnight` and `
 ## What's only tested
 - What a sentence means, and what that does to the flock. Both are tested on examples, and on generated diaries against a plain model.
 - That a total's colors, an egg that's pointed back to, a comparison, a hen who's left out and someone else's birds change no count. These are tested on generated sentences.
+- That what's said of one egg, or of all but one, isn't put on the whole count, that a hen who has come to you is in the flock, and that eggs from different times are counted apart, whatever marks follow the time. These are tested on generated sentences too.
 - The monthly tallies and their links, against that model.
 - The screen, including the underlines.
 - Saving, including a power cut, a full disk and two windows at once.
