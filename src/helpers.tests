@@ -1,6 +1,6 @@
 import time { Date }
 import ./flock { Flock }
-import ./mention { Fact }
+import ./mention { Fact, Mention }
 import ./reading
 
 pub fn january(day: Int) -> Date { Date.of(2027, 1, day) else panic("January has no day {day}") }
@@ -26,11 +26,13 @@ pub fn brief(fact: Fact) -> Text {
   }
 }
 
-// Returns what's understood from an entry, with commas between the facts. Before it, the flock
-// has Mabel, who lays brown eggs, and Dot, who lays blue. Ivy has died.
-pub fn understood(entry: Str) -> Text {
+// Before the entry, the flock has Mabel, who lays brown eggs, and Dot, who lays blue. Ivy has died.
+pub fn mentions_in(entry: Str) -> List<Mention> {
   before = reading.read(january(1), "Mabel (brown), Dot (blue), Ivy (white). Ivy died.", Flock {})
   reading.read(january(7), entry, before.flock).mentions
-    .map(mention => brief(mention.fact))
-    .join(", ")
+}
+
+// Returns what's understood from such an entry, with commas between the facts.
+pub fn understood(entry: Str) -> Text {
+  mentions_in(entry).map(mention => brief(mention.fact)).join(", ")
 }

@@ -1,0 +1,114 @@
+# Numbers
+{<One|A single|An|Another> egg} => +1
+{<Two|A couple of|Couple of|A pair of|A brace of> eggs} => +2
+{<A dozen|Dozen|1 doz|Twelve> eggs} => +12
+{<Half a dozen|Half dozen|A half dozen|1/2 dozen|1/2 a dozen> eggs} => +6
+{A dozen and a half eggs} => +18
+{Twenty-four eggs} => +24
+{1,200 eggs} => +1200
+{No eggs} => +0
+<Some|A few|Few|Several|Many|Lots of|Loads of|Plenty of|Dozens of|Two or three|2-3> eggs => ? how_many
+<A lot|A bunch|A handful|A carton|A box|A basket|A tray> of eggs => ? how_many
+Used <most|half|two hundred|a thousand|all|both|the rest|the others|the other> => ? how_many
+{Two <big|large|huge|small|little|tiny|medium|fresh|warm|lovely|nice|beautiful|perfect> brown} => +2 brown
+{Two <light|dark|pale|deep|speckled|muddy|dirty|new|old|very|whole|first|sweet|young> brown} => +2 brown
+{Two brown <colored|coloured|ones>} => +2 brown
+{Used two of <today's|yesterday's|this week's|last week's> eggs} => used 2
+{Got 3}, then {two <more|extra>} => +3, +2
+{Four eggs}, two <fewer|less> than <yesterday|last week> => +4
+
+# Colors
+{Two <white|whites>} => +2 white
+{Two <cream|creams|ivory|tinted|off-white>} => +2 cream
+{Two <brown|browns|tan|chocolate|beige>} => +2 brown
+{Two <pink|pinks|pinkish>} => +2 pink
+{Two <blue|blues|bluish>} => +2 blue
+{Two <green|greens|greenish|olive>} => +2 green
+{Two blue-green eggs} => +2
+
+# What happened to them
+{<Collected|Gathered|Found|Picked|Picked up|Fetched|Brought in|There were|Got|Had> four} => +4
+{There was one} => +1
+{<Used|Used up|Ate|Made|Fed|Froze|Broke|Dropped|Smashed|Tossed|Composted|Discarded> four} => used 4
+{<Threw|Threw out|Cooked|Baked|Boiled|Hard boiled|Soft boiled|Fried|Scrambled> four} => used 4
+{<Poached|Pickled|Deviled|Devilled|Cracked> four} => used 4
+{Four eggs were <eaten|thrown out|thrown away|broken>} => used 4
+{Four eggs went into} the pan => used 4
+{Baked bread <with|using> four eggs} => used 4
+{Four eggs} for <breakfast|brunch|lunch|dinner|supper|tea|baking> => used 4
+{Four eggs} in the <cake|omelet|omelette|quiche|frittata|pancakes|waffles|muffins> => used 4
+{Four eggs} in the <cookies|brownies|custard> => used 4
+{<Gave|Sold|Donated|Gifted|Traded|Swapped|Shared|Delivered|Dropped off> four} => gave 4
+{Four eggs were given away} => gave 4
+{Four eggs <given to|went to>} Sue => gave 4
+{<Took|Brought|Sent> four eggs} to Sue => gave 4
+{Got 3} and <ate them|used them|sold them|cooked them|boiled them|gave them away|gave them to Sue> => +3, ? how_many
+{Mabel and Dot laid one} <each|apiece> => Mabel is laying, Dot is laying, +1 brown, +1 blue
+
+# Eggs that aren't today's, or aren't mine
+We <have|have got|bought> four eggs => ? stock
+We've <got |>four eggs => ? stock
+Sue <has|gave us|gave me|left us|left me|sold us|sold me> four eggs => ? stock
+Four eggs <left over|remaining|in the basket|in the fridge|in the incubator|on the counter> => ? stock
+Got four eggs <from the store|from the shop|from the supermarket|at the store|at the shop> => ? stock
+I <will|would|could|should|might|maybe|perhaps|probably|can|almost|nearly|usually> have used 3 eggs => ? uncertain
+<If|Unless|Whether|I think|I wonder|I hope|Hoping|I wish|I expect|Expecting|Promised> we used 3 eggs => ? uncertain
+<I'll|I'd|Going to|About to|Need|Needs|Want|Wants|Plan|Planning|Used to> have used 3 eggs => ? uncertain
+<Not|No longer|Never|Nobody|No one|Didn't|Didnt|Don't|Doesn't|Won't|Can't|Couldn't> used 3 eggs => ? uncertain
+3 eggs <isn't|isnt|aren't|wasn't|weren't|hasn't|haven't|hadn't> used => ? uncertain
+Got four eggs <yesterday|this week|tomorrow|a day|per day|every day|each day|a week|per week> => ? other_day
+Got four eggs <on average|this month|this year|last week|last month|last year|next week|next month> => ? other_day
+Got four eggs ages ago => ? other_day
+{Got four eggs}, <same as yesterday|like yesterday> => +4
+{Got four eggs} <since yesterday|for tomorrow> => +4
+{Got four eggs}, better than <last month|last year> => +4
+
+# Words that change nothing
+{Four eggs} <today|tonight|this morning|this afternoon|this evening|last night|overnight|later> => +4
+{Four eggs} <for the day|for today|again|so far|already|waiting|too|anymore> => +4
+<Morning|Afternoon|Evening>: {four eggs} => +4
+{Four eggs} <in|into|on|at|by|from|under|behind|near|over> the hedge => +4
+{Four eggs} <before|after|during|despite|since> the storm => +4
+{Four eggs} <making|baking|like|as> usual => +4
+<Just|Only|Also|Even|Still|Now|Finally|About|Exactly|Sadly|Unfortunately|Thankfully> {four eggs} => +4
+<I saw|We noticed|Looks like|Turns out|It turned out|Seems|Definitely|Really> {four eggs} => +4
+<Officially|Actually|Apparently|Monday|Tuesday|Wednesday|Thursday|Friday|Saturday|Sunday> {4 eggs} => +4
+Rain <and|plus|but|then|so|because|though|although|while|when> {four eggs} => +4
+
+# Totals and their colors
+{Three brown}, {two blue}. <Total|In total|In all|A total of|Altogether|All told|That makes|That's> 5 eggs => +3 brown, +2 blue
+{Four eggs}, {two <of them|of those|of these|of which> were blue} => +2, +2 blue
+{Four eggs}: {two brown} and {two blue} => +0, +2 brown, +2 blue
+{Four eggs}: {two brown} and {two blue} this morning => +0, +2 brown, +2 blue
+{Four eggs}. This evening, {two brown} and {two blue} => +4, +2 brown, +2 blue
+{Four eggs} today:\n- {2 brown}\n- {2 blue} => +0, +2 brown, +2 blue
+{Four eggs}, all brown <but|except|except for|apart from|aside from|other than|excluding> one => +4, ? odd_egg
+{Three eggs}, {including Dot's} => +2, +1 blue, Dot is laying
+{Three brown eggs}, including {one} from Mabel => +3 brown, Mabel is laying
+{Three eggs}. {One blue egg} => +3, +1 blue
+{Three eggs} and {a blue} today => +3, +1 blue
+{Three eggs}, {two more brown} today => +3, +2 brown
+{Five eggs} today: {two brown} in the morning, {one blue} in the evening => +5, +2 brown, +1 blue
+{Two brown eggs}. {Mabel laid} one and {Pip laid} the other one => +2 brown, Mabel is laying, Pip is laying
+{Two brown} and {a blue}. {Dot laid} the blue one today => +2 brown, +1 blue, Dot is laying
+{Gave away four eggs}, two brown and two blue this morning => gave 4
+
+# Several things in one sentence
+{two brown eggs} and {a blue}, {Mabel is molting}, {gave six away} => +2 brown, +1 blue, Mabel molting, gave 6
+{Used two brown} and {a blue} => used 2, used 1
+{Used two brown} and {a blue} in a cake => used 2, used 1
+{Gave two brown} and {a blue} to Sue => gave 2, gave 1
+{Sold two brown} and {a blue} at the market => gave 2, gave 1
+{Used two brown} and a blue yesterday => used 2, ? other_day
+{Used 2}, {3 eggs} today => used 2, +3
+{Used two eggs}, {a blue} today => used 2, +1 blue
+{Used two eggs} and {three eggs} today => used 2, +3
+{Used two brown} this morning, {a blue} tonight => used 2, +1 blue
+{Used two brown} and {found a blue} today => used 2, +1 blue
+{Gave six away} and {two brown} today => gave 6, +2 brown
+Gave them all to Sue => ? how_many
+{Four eggs}, one for Sue => +4
+{Three eggs} this morning, {dropped one} on the path => +3, used 1
+Cleaned the coop [3 eggs in the old straw], {two eggs} => +2
+Minus ten at dawn and the water froze, but {2 eggs} => +2
+Paid $4 for 2 bags of grit at 6:30 =>

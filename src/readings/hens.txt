@@ -1,0 +1,92 @@
+# Arrivals
+{Pip <arrived|arrives|joined|joined us|joined the flock|joined our flock|joined my flock>} => Pip arrives
+{Pip <moved in|hatched>} => Pip arrives
+{<Bought|Adopted|Brought home|Added|Welcome|Welcomed|Got|Took in|Rescued> Pip} => Pip arrives
+Sue {<gave us|gave me|left us|left me|sold us|sold me> Pip} => Pip arrives
+Sue {gave us Pip and Fern} => Pip arrives, Fern arrives
+Sue {gave us Pip} for Christmas => Pip arrives
+{Got Pip} from the farm => Pip arrives
+I was {given Pip} => Pip arrives
+{Pip was given to us} by Tom => Pip arrives
+The vet {gave me her hen Pip} => Pip arrives
+The vet {gave me a hen named Pip} => Pip arrives
+The vet {gave me Pip (green)} => Pip arrives, Pip lays green
+{Summer lays green} => Summer lays green
+{Bought Summer} => Summer arrives
+{Bought a hen} {named Winter} => 1 arrive, Winter is here
+{Ivy <returned|came back|came home|has come back|has come home|is back|turned up>} => Ivy returns
+{Ivy arrived} => Ivy arrives
+New {hen Ivy} => Ivy is here
+A hen {<named|called> Pip} => Pip is here
+{Got a hen}. {Named her Pip} => 1 arrive, Pip is here
+{Got a hen}. Her {name is Pip} => 1 arrive, Pip is here
+{Got two hens}. {Named them Pip and Fern} => 2 arrive, Pip is here, Fern is here
+{Got two hens}. Their {names are Pip and Fern} => 2 arrive, Pip is here, Fern is here
+New {<hen|pullet|chicken|bird|girl|bantam|Orpington|Buff Orpington|Marans|Leghorn> Pip} => Pip is here
+New {<Wyandotte|Australorp|Silkie|Ameraucana|Easter Egger|Olive Egger|Barred Rock> Pip} => Pip is here
+New {<Rhode Island Red|Sussex|Brahma|layer|egg layer> Pip} => Pip is here
+{Bought two <hens|pullets|chickens|birds|girls|ladies|bantams|Orpingtons|Buff Orpingtons|Leghorns>} => 2 arrive
+{Bought two <Wyandottes|Australorps|Silkies|Ameraucanas|Easter Eggers|Olive Eggers|Barred Rocks>} => 2 arrive
+{Bought two <Rhode Island Reds|layers|egg layers>} => 2 arrive
+Our flock: {Pip, Fern} => Pip is here, Fern is here
+Fed my {hens Pip and Fern} => Pip is here, Fern is here
+Fed our {hen Pip} => Pip is here
+New {<rooster|cockerel|roo> Rex} => Rex is here, Rex rooster
+{Rex and Sam are <roosters|cockerels>} => Rex rooster, Sam rooster
+A chick {named Pip} => Pip is here, Pip too_young
+Bought six chicks => ? unnamed_chicks
+
+# Departures
+{Mabel <died|is dead|passed|passed away|is gone|is missing|disappeared|vanished|ran away>} => Mabel leaves
+{Mabel <left|left the flock|went to a new home|moved out|flew away>} => Mabel leaves
+{Mabel went to live} with Sue => Mabel leaves
+{Mabel and Dot are gone} => Mabel leaves, Dot leaves
+{<Lost|Rehomed|Culled|Buried|Killed|Butchered|Put down> Mabel} => Mabel leaves
+{Mabel was <put to sleep|carried off>} => Mabel leaves
+{Mabel was <taken by|eaten by>} a fox => Mabel leaves
+A <fox|hawk|raccoon|coyote|owl|eagle|weasel|mink|possum|skunk|badger|bobcat|bear> {got Mabel} => Mabel leaves
+A <snake|rat|crow|magpie> ate two eggs => ? what_happened
+{Mabel died}. She was a good hen => Mabel leaves
+{Buried our hen Ivy} => Ivy leaves
+Sue's hen Pip died => ? not_yours
+
+# Laying and breaks
+{Pip lays green eggs} => Pip lays green
+{Pip is laying green eggs} => Pip is laying, Pip lays green
+{Pip and Fern lay green} => Pip lays green, Fern lays green
+{Dot <laid|layed> an egg} => Dot is laying, +1 blue
+{Dot laid a green egg} => Dot is laying, +1 green, Dot lays green
+{Mabel is <molting|moulting|in molt|in a full moult|going through a heavy molt|in a hard molt>} => Mabel molting
+{Mabel <started|is starting|began|has begun|has been|seems to be|looks to be> molting} => Mabel molting
+{Mabel <is broody|is brooding|went broody|has gone broody|is being broody>} => Mabel broody
+{Mabel <stopped laying|quit laying|is off lay|is off the lay|is taking a break|is on a break>} => Mabel resting
+{Mabel <is on strike|is retired|isn't laying>} => Mabel resting
+{Pip is <too young|too young to lay>} => Pip too_young
+{Mabel is <laying|back in lay|back to laying|back laying>} => Mabel is laying
+{Mabel <started to lay|resumed laying|finished molting|finished moulting|finished her molt>} => Mabel is laying
+{Mabel <is done molting|is done moulting|stopped molting|stopped moulting|finished her moult>} => Mabel is laying
+{Mabel <stopped being broody|is done being broody>} => Mabel is laying
+{Mabel's <molt is over|moult is over>} => Mabel is laying
+Poor dear Mabel is thin. {<She's|He's|They're> molting} => Mabel molting
+Fed Mabel, {who is molting} => Mabel molting
+Fed Mabel, which is molting => ? which_hen
+<Someone|Somebody|Everyone|Everybody|Anyone|Something|Everything|This> is molting => ? which_hen
+<Nothing|None|Neither|Either|You|There|Here|What|Where|How|Why> is laying =>
+Everyone but Dot is molting => ? picked_out
+I think that Mabel is molting => ? uncertain
+
+# Talk that brings no bird
+Gave Mabel Baytril =>
+Gave <the hens|the girls|those hens|these birds> Corid =>
+Put the chicks on Corid =>
+Added Corid to the water =>
+Bought Purina feed =>
+Sue gave us Grandma's recipe =>
+Sue gave us her dog Rex =>
+Sue gave us a kitten named Tom =>
+Adopted a kitten, Tom =>
+The dog is called Rex =>
+Sue joined us for lunch =>
+Sue came back =>
+Called the vet, Dr. Smith =>
+Bought Christmas presents =>
