@@ -863,3 +863,10 @@ test "a but that leaves no egg out is as good as a comma" (layer: Layer, count: 
     expect (rest, evening("{start} but {rest}")) == (rest, evening("{start}, {rest}"))
   }
 }
+
+test "a hen who has died may have laid today, though another has her name" {
+  expect evening("One brown egg. Mabel died. Mabel arrived. She lays white eggs.")
+    == Evening { basket: 51, laid: "1 brown shared", flock: "Mabel left, Mabel joined" }
+  expect evening("One brown egg.", "Mabel died. Mabel arrived. She lays white eggs.").laid
+    == "1 brown Hazel"
+}

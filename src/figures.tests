@@ -58,16 +58,19 @@ data ModelHen {
 // `laid_by` has the figures for each month and each name, "shared" and "unexplained".
 data Model {
   hens: Map<Who, ModelHen> = Map(),
+  // Today's hens whose names have gone to newcomers.
+  replaced: List<(Who, ModelHen)> = [],
   basket: Int = 0,
   laid_by: Map<(Int, Text), Int> = Map(),
 }
 
 fn Model.live_through(edit self, month: Int, events: [Event]) {
   for _, edit hen in @hens { (hen.laid_today, hen.left_today) = (false, false) }
+  @replaced = []
   for event in events { @apply(event) }
   for event in events {
     :collect(count, color) = event else continue
-    possible = @hens.filter_map((who, hen) => {
+    possible = (@hens.map((who, hen) => (who, hen)) + @replaced).filter_map(((who, hen)) => {
       is_laying = (hen.is_here or hen.left_today) and (hen.laid_today or not hen.is_resting)
       if is_laying and (color is none or hen.color is none or hen.color == color) {
         who
@@ -92,7 +95,7 @@ fn Model.apply(edit self, event: Event) {
     :use(count) | :give(count) => @basket -= count
     :arrive(who, color) => {
       edit hen = @hens.get_or_insert(who, ModelHen {})
-      if not hen.is_here { hen = ModelHen {} }
+      if not hen.is_here { @replaced.push((who, replace(edit hen, ModelHen {}))) }
       hen.color = color else hen.color
     }
     :leave(who) => if edit @hens.get(who) is some(hen) and hen.is_here {

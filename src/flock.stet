@@ -55,7 +55,8 @@ pub fn key_of(name: Str) -> Text {
   if name.is_ascii() { name.lower_ascii() } else { unicode.name_key(name) }
 }
 
-pub fn Flock.find(self, key: Str) -> Size? { @hens.find_where(hen => hen.key == key) }
+// A name means the latest hen who has had it.
+pub fn Flock.find(self, key: Str) -> Size? { @hens.find_last_where(hen => hen.key == key) }
 
 pub fn Flock.hen_named(self, name: Str) -> read Hen? { @hens[try @find(key_of(name))] }
 
@@ -65,7 +66,12 @@ pub fn Flock.has_present(self, name: Str) -> Bool {
 
 pub fn Flock.record(edit self, name: Str, news: News, date: Date) {
   key = key_of(name)
-  at = @find(key) else @hens.size
+  var at = @find(key) else @hens.size
+
+  // A newcomer who has the name of a hen that left is another bird. That hen keeps her own place,
+  // since she may have laid today.
+  if news is :is_here | :arrives and @hens.get(at)?.left_on is not none { at = @hens.size }
+
   if at == @hens.size {
     @hens.push(Hen { name, key })
 
@@ -75,8 +81,7 @@ pub fn Flock.record(edit self, name: Str, news: News, date: Date) {
 
   edit hen = @hens[at]
   match news {
-    // A newcomer who has the name of a hen that left is another bird.
-    :is_here | :arrives => if hen.left_on is not none { hen = Hen { name, key } }
+    :is_here | :arrives => {}
     :returns => hen.left_on = none
     :leaves => if hen.left_on is none { hen.left_on = date }
     :lays(shell) => hen.shell = shell

@@ -55,6 +55,7 @@ test "a hen who comes back keeps her color, and a namesake doesn't inherit it" {
   for name in ["Mabel", "Hazel"] { flock.record(name, :leaves, january(2)) }
   flock.record("Mabel", :returns, january(5))
   flock.record("Hazel", :arrives, january(5))
-  expect flock.hens.map(hen => hen.shell) == [:brown, none, :blue]
-  expect flock.hens.all(hen => hen.left_on is none)
+  expect flock.hens.map(hen => hen.shell) == [:brown, :brown, :blue, none]
+  expect flock.hens.map(hen => hen.left_on) == [none, january(2), none, none]
+  expect flock.find("hazel") == 3
 }

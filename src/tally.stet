@@ -84,7 +84,7 @@ fn headings(flock: Flock, month: YearMonth, found: Map<Heading, List<Source>>) -
   var all: List<Heading> = [:collected]
   for hen in flock.hens {
     left_earlier = hen.left_on is some(date) and date.is_before(month.first_day())
-    if not left_earlier and hen.on_break != :rooster { all.push(:hen(hen.name)) }
+    if not left_earlier and hen.on_break != :rooster { all.push_unique(:hen(hen.name)) }
   }
 
   for heading, _ in found {

@@ -46,3 +46,11 @@ test "a month with no entries keeps the basket" {
   expect tally.opening_basket == 10 and tally.closing_basket == 10
   expect tally.lines.all(line => line.total() == 0)
 }
+
+test "two hens with one name share a line" {
+  var diary = Diary.of([])
+  diary.write(january(1), "Dot lays blue. A blue egg. Dot died")
+  diary.write(january(2), "Dot (white) arrived. A white egg")
+  lines = of_month(diary, january(1).year_month()).lines.filter(line => line.heading is :hen(_))
+  expect lines.map(line => (line.heading, line.total())) == [(:hen("Dot"), 2)]
+}
