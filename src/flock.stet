@@ -64,7 +64,62 @@ pub fn Flock.has_present(self, name: Str) -> Bool {
   @hen_named(name) is some(hen) and hen.left_on is none
 }
 
+// She's the same bird, and if she was here on `date`, she still counts as having been.
+pub spec fn is_kept(before: Hen, after: Hen, date: Date) -> Bool {
+  after.name == before.name
+    and after.key == before.key
+    and if before.left_on is none or before.left_on == date {
+      after.left_on is none or after.left_on == date
+    } else {
+      true
+    }
+}
+
+spec fn bears_out(hen: Hen, news: News, date: Date) -> Bool {
+  match news {
+    :is_here | :arrives | :returns => hen.left_on is none
+    :leaves => hen.left_on is not none
+    :lays(shell) => hen.shell == shell
+    :stops(_) => hen.on_break is not none
+    :is_laying => hen.on_break is none and hen.seen_laying == date
+  }
+}
+
+// Says that the hen differs only in what this news is about.
+pub spec fn changes_only_by(before: Hen, after: Hen, news: News, date: Date) -> Bool {
+  (after.shell == before.shell or news == :lays(after.shell))
+    and (after.left_on == before.left_on or news is :leaves | :returns)
+    and (after.on_break == before.on_break or news is :stops(_) | :is_laying)
+    and (after.seen_laying == before.seen_laying or after.seen_laying == date)
+}
+
 pub fn Flock.record(edit self, name: Str, news: News, date: Date) {
+  spec before = old @hens
+  spec is_new = match (old self).find(key_of(name)) {
+    none => true
+    some(at) => news is :is_here | :arrives and before[at].left_on is not none
+  }
+
+  // Nobody is lost, and no other hen changes.
+  claim @hens.size == before.size + if is_new { 1 } else { 0 }
+  claim every at in 0..before.size {
+    is_kept(before[at], @hens[at], date)
+      and changes_only_by(before[at], @hens[at], news, date)
+      and (before[at].key == key_of(name) or @hens[at] == before[at])
+  }
+
+  // A hen is added if her name is new, or she has come after one who had it. Nothing else is known
+  // of her, and she's the only way that an unnamed hen can go.
+  claim if is_new {
+    is_kept(Hen { name, key: key_of(name) }, @hens[before.size], date)
+      and changes_only_by(Hen { name, key: key_of(name) }, @hens[before.size], news, date)
+  }
+  claim @unnamed == old @unnamed or is_new and @unnamed == old @unnamed - 1
+  claim @unnamed_left_on == old @unnamed_left_on
+
+  // The news holds for the hen who has that name now.
+  claim @find(key_of(name)) is some(at) and bears_out(@hens[at], news, date)
+
   key = key_of(name)
   var at = @find(key) else @hens.size
 
@@ -93,6 +148,13 @@ pub fn Flock.record(edit self, name: Str, news: News, date: Date) {
 
 pub fn Flock.record_headcount(edit self, headcount: Headcount, date: Date) {
   require if headcount is :leave(count) { count <= @unnamed }
+  claim @hens == old @hens
+  claim match headcount {
+    :arrive(count) => @unnamed == old @unnamed + count
+    :at_least(count) => @size() == max((old self).size(), count)
+    :leave(count) => @unnamed == old @unnamed - count and @unnamed_left_on == date
+  }
+  claim headcount is :leave(_) or @unnamed_left_on == old @unnamed_left_on
 
   match headcount {
     :arrive(count) => (@unnamed, @unnamed_arrived_on) = (@unnamed + count, date)
