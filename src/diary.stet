@@ -1,8 +1,9 @@
 // The diary: an entry for each day that has any writing, and the figures that follow from them.
 import time { Date }
 import ./flock { Flock, Shell }
+import ./flock_rules { follows_from, says_break, says_color }
 import ./mention { Fact, Mention }
-import ./reading { Reading }
+import ./reading { Outcome }
 
 pub data Entry { date: Date, text: Text }
 
@@ -34,6 +35,16 @@ pub type Diary { pub readonly days: List<Frozen<Day>> = [] }
     )
   }
 
+  // Each day's flock follows from the one before it and that day's phrases.
+  claim every at in 0..@days.size {
+    follows_from(
+      flock_after(@days.get(at - 1)),
+      @days[at].mentions,
+      @days[at].flock,
+      @days[at].entry.date,
+    )
+  }
+
   // The basket is all that was collected, minus all that was used or given away.
   claim every at in 0..@days.size {
     @days[at].basket
@@ -43,7 +54,7 @@ pub type Diary { pub readonly days: List<Frozen<Day>> = [] }
 
 spec fn is_earlier(a: Entry, b: Entry) -> Bool { a.date.day_number() < b.date.day_number() }
 
-spec fn is_reading_of(day: Day, fresh: Reading) -> Bool {
+spec fn is_reading_of(day: Day, fresh: Outcome) -> Bool {
   identical(day.mentions, fresh.mentions) and identical(day.flock, fresh.flock)
 }
 
@@ -70,10 +81,11 @@ pub fn flock_after(day: Frozen<Day>?) -> Flock {
 fn read_day(entry: Entry, previous: Frozen<Day>?) -> Day {
   claim result.entry == entry
   claim is_reading_of(result, reading.read(entry.date, entry.text, flock_after(previous)))
+  claim follows_from(flock_after(previous), result.mentions, result.flock, entry.date)
   claim result.basket
     == (previous?.basket else 0) + eggs_in(result.mentions) - eggs_out(result.mentions)
 
-  Reading { mentions, flock, .. } = reading.read(entry.date, entry.text, flock_after(previous))
+  Outcome { mentions, flock } = reading.read(entry.date, entry.text, flock_after(previous))
   var basket = previous?.basket else 0
   for mention in mentions { basket += basket_change(mention.fact) }
 
@@ -162,4 +174,19 @@ pub proof fn history_is_forgotten(corrected: Diary, fresh: Diary, at: Size) {
   claim corrected.days[at].basket == fresh.days[at].basket
 
   if at > 0 { history_is_forgotten(corrected, fresh, at - 1) }
+}
+
+// The harm: a hen who was laying this color that morning never loses the egg to another hen, unless
+// the entry itself gives her a break or another color. It doesn't matter who dies or arrives.
+pub proof fn no_hen_is_passed_over(diary: Diary, at: Size, her: Size, other: Size, shell: Shell?) {
+  spec morning = flock_after(diary.days.get(at - 1))
+
+  require at < diary.days.size and her < morning.hens.size and other != her
+  require morning.hens[her].left_on is none and morning.hens[her].on_break is none
+  require shell is none or morning.hens[her].shell is none or morning.hens[her].shell == shell
+
+  spec day = diary.days[at]
+  claim if day.flock.credit(shell, day.entry.date) == :hen(other) {
+    says_break(day.mentions, day.flock.hens[her]) or says_color(day.mentions, day.flock.hens[her])
+  }
 }

@@ -228,7 +228,7 @@ fn point_back(
       if edit open_total is some(total) and total.fate is :collected and total.mention == at {
         total.give_up(edit reading, count)
       } else {
-        totals.take_from(edit reading.mentions[at], count)
+        reading.take_from(at, count)
       }
 
       record(edit reading, clause, :collected, lot, hens, phrase)

@@ -114,6 +114,7 @@ pub fn Flock.record(edit self, name: Str, news: News, date: Date) {
     is_kept(Hen { name, key: key_of(name) }, @hens[before.size], date)
       and changes_only_by(Hen { name, key: key_of(name) }, @hens[before.size], news, date)
   }
+
   claim @unnamed == old @unnamed or is_new and @unnamed == old @unnamed - 1
   claim @unnamed_left_on == old @unnamed_left_on
 
@@ -154,6 +155,7 @@ pub fn Flock.record_headcount(edit self, headcount: Headcount, date: Date) {
     :at_least(count) => @size() == max((old self).size(), count)
     :leave(count) => @unnamed == old @unnamed - count and @unnamed_left_on == date
   }
+
   claim headcount is :leave(_) or @unnamed_left_on == old @unnamed_left_on
 
   match headcount {

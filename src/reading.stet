@@ -3,9 +3,10 @@ import time { Date }
 import ./attributions
 import ./egg_clauses { EggContext }
 import ./flock { Flock, Shell }
+import ./flock_rules { follows_from }
 import ./hen_clauses { HenContext }
 import ./inclusions
-import ./lots
+import ./lots { Count }
 import ./mention { Doubt, Fact, Mention }
 import ./names
 import ./newcomers
@@ -35,13 +36,16 @@ pub data Clause {
 pub fn Clause.says_each(self) -> Bool { @tokens.any(token => token.term is :each) }
 
 // What has been understood so far, and the flock as that leaves it.
-pub data Reading {
-  date: Date,
-  flock: Flock,
-  mentions: List<Mention> = [],
+pub type Reading {
+  pub readonly date: Date,
+  pub readonly morning: ProofOnly<Flock>,
+  pub readonly flock: Flock,
+  pub readonly mentions: List<Mention> = [],
   // How many eggs of each color the entry has said are from named hens.
-  from_named_hens: Map<Shell?, Int> = Map(),
+  pub from_named_hens: Map<Shell?, Int> = Map(),
 }
+  // However a sentence is read, it changes the flock only through a phrase that's listed.
+  claim follows_from(@morning, @mentions, @flock, @date)
 
 // A shell of none stands for every color.
 pub fn Reading.attributed(self, shell: Shell?) -> Int {
@@ -66,9 +70,22 @@ pub fn Reading.query(edit self, doubt: Doubt, phrase: Span, clause: Clause) {
   }
 }
 
+// Takes eggs out of the total at this position, for a part's own mention to count.
+pub fn Reading.take_from(edit self, at: Size, count: Count) {
+  edit total = @mentions[at]
+  :collected(had, shell) = total.fact else panic("a total that was collected is recorded so")
+  (total.fact, total.is_remainder) = (:collected(had - count, shell), true)
+}
+
+// All that was understood from an entry, and the flock that evening.
+pub data Outcome { mentions: List<Mention>, flock: Flock }
+
 // `flock` is as the earlier entries left it.
-pub fn read(date: Date, entry: Str, flock: Flock) -> Reading {
-  var reading = Reading { date, flock }, eggs = EggContext {}, hens = HenContext {}
+pub fn read(date: Date, entry: Str, flock: Flock) -> Outcome {
+  claim follows_from(flock, result.mentions, result.flock, date)
+
+  var reading = Reading { date, morning: proof_only(flock), flock }
+  var eggs = EggContext {}, hens = HenContext {}
   sentences = words.sentences(entry)
   phrases = phrases_of(sentences, entry)
   for index, sentence in sentences {
@@ -83,7 +100,7 @@ pub fn read(date: Date, entry: Str, flock: Flock) -> Reading {
     }
   }
 
-  reading
+  Outcome { mentions: reading.mentions, flock: reading.flock }
 }
 
 // Returns each sentence's tokens, with the phrases that don't depend on the flock put together.

@@ -150,12 +150,7 @@ pub fn Total.give_up(edit self, edit reading: Reading, count: Count) {
   require count <= @left
 
   (@left, @has_parts, @may_have_parts) = (@left - count, true, true)
-  if @fate is :collected { take_from(edit reading.mentions[@mention], count) }
-}
-
-pub fn take_from(edit total: Mention, count: Count) {
-  :collected(had, shell) = total.fact else panic("a total that was collected is recorded so")
-  (total.fact, total.is_remainder) = (:collected(had - count, shell), true)
+  if @fate is :collected { reading.take_from(@mention, count) }
 }
 
 // How a count of collected eggs stands to those that the entry already has.
