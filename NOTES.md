@@ -26,7 +26,7 @@ Hens:
 - Being ill isn't a break. Being a chick or a rooster is.
 - The colors are white, cream, brown, pink, blue and green. Shades count as their color, so "dark brown" is brown and "olive" is green.
 - A hen with no color or with several could have laid any egg, and an egg with no color could be any laying hen's.
-- "Dot laid an egg" collects an egg of her color. "Dot laid a green egg" makes green her color.
+- "Dot laid an egg" collects an egg of her color. "Dot laid a green egg" makes green her color, and two colors from her in one entry give her several.
 - "An egg from Mabel", "an egg, from Mabel", "an egg (Mabel)" and "an egg (Mabel's)" all say that she laid it. The name has to be in the egg's sentence.
 - After a count, "including", "even" or "first" speaks of one of its eggs for each hen named, or of as many as it says ("including Pearl's first two"). It never adds an egg, and says nothing if the count wasn't collected.
 - Where hens are picked out by "but", "except", "apart from", "but not", "neither … nor" or "or", nothing that's said of them is counted, and the phrase is yellow. That goes for a trailing "but not Hazel" too, and for a "they" that follows. Eggs that are set apart from the phrase, as in "One brown egg (Mabel or Hazel)", are still collected.

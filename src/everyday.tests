@@ -870,3 +870,18 @@ test "a hen who has died may have laid today, though another has her name" {
   expect evening("One brown egg.", "Mabel died. Mabel arrived. She lays white eggs.").laid
     == "1 brown Hazel"
 }
+
+test "an egg that I say is one hen's is never another's" (layer: Layer, a: Shell, b: Shell) {
+  (hen, one, other) = (layer.called, "one {a.name} egg", "one {b.name} egg")
+  for entry in [
+    "{hen} laid {one}. {hen} laid {other}",
+    "{hen} laid {one}, and then she laid {other}",
+    "Found {one} from {hen}, and later {other} ({hen})",
+    "{hen} laid {one}. She is molting",
+    "{hen} laid {one}. {hen} died. {hen} arrived. She laid {other}",
+  ] {
+    for credit in evening(entry).laid.split_text(", ") {
+      expect (entry, credit.ends_with(hen) or credit.ends_with("shared")) == (entry, true)
+    }
+  }
+}

@@ -85,10 +85,19 @@ pub fn note_laying(edit reading: Reading, clause: Clause, hens: [Hen], lot: Lot,
       reading.add(:hen(hen.name, :is_laying), phrase, clause)
     }
 
-    if hens.size == 1 and not lot.shells.is_empty() and lot.shell() != hen.shell {
-      reading.add(:hen(hen.name, :lays(lot.shell())), phrase, clause)
+    if hens.size == 1 and not lot.shells.is_empty() {
+      note_color(edit reading, clause, hen, lot, phrase)
     }
   }
+}
+
+// Her second color in one entry mustn't rule her out for her first, so she then has several.
+fn note_color(edit reading: Reading, clause: Clause, hen: Hen, lot: Lot, phrase: Span) {
+  at = reading.flock.find(hen.key) else panic("a layer is one of the flock")
+  edit colors = reading.colors_laid.get_or_insert(at, Set())
+  colors.extend(lot.shells)
+  shell = if colors.size == 1 { lot.shell() } else { none }
+  if shell != hen.shell { reading.add(:hen(hen.name, :lays(shell)), phrase, clause) }
 }
 
 // Eggs that are all from one hen are her color, if they're given no other.

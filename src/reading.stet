@@ -43,6 +43,8 @@ pub type Reading {
   pub readonly mentions: List<Mention> = [],
   // How many eggs of each color the entry has said are from named hens.
   pub from_named_hens: Map<Shell?, Int> = Map(),
+  // The colors that it has given for each hen's eggs, by her position in the flock.
+  pub colors_laid: Map<Size, Set<Shell>> = Map(),
 }
   // However a sentence is read, it changes the flock only through a phrase that's listed.
   claim follows_from(@morning, @mentions, @flock, @date)

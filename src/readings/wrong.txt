@@ -13,7 +13,6 @@
 {Used 2 eggs} this morning and {3 eggs} tonight => used 2, +3
 {Sold two brown} and a blue quickly => gave 2
 {Five eggs}\nMorning: {3 eggs}\nEvening: {2 eggs} => +5, +3, +2
-{Mabel laid a brown egg}. {Mabel laid a white egg} => Mabel is laying, +1 brown, Mabel is laying, +1 white, Mabel lays white
 {Mabel died}. I miss our {hen Mabel} => Mabel leaves, Mabel is here
 The vet {gave me Baytril} => Baytril arrives
 {Got Baytril} from the vet => Baytril arrives
@@ -28,3 +27,4 @@ Got a dog. {Named him Rex} => Rex is here
 Sue gave me two of her hens =>
 {Gave Sue six}, three brown and {a blue} today => gave 6, +1 blue
 Got a rooster. {Named him Rex} => Rex is here
+{Mabel laid a brown egg} and {a white} => Mabel is laying, +1 brown, +1 white
