@@ -34,7 +34,7 @@ Hens:
 - A named hen is also mine when her sentence says that she was given to me or us, that I took her in or rescued her, or that she joined us or the flock. She's a new bird, and not one of the unnamed hens. Rescuing a hen who's already mine changes nothing.
 - My word alone doesn't credit a hen. "Mabel laid an egg" collects an egg, which is shared if another hen fits it.
 - Two brown eggs from two brown layers stay shared.
-- Hens that are counted and not named ("bought two hens") keep every egg shared. Each new name after that is one of theirs, unless it arrives on a later day. Unnamed chicks and roosters don't join the flock.
+- Hens that are counted and not named ("bought two hens") keep every egg shared. Each new name after that is one of theirs, unless it arrives on a later day, or is brought up as a chick or a rooster ("a rooster named Rex"). Unnamed chicks and roosters don't join the flock.
 - A hen who "came back" keeps her color and her break. One who "arrived" with a departed hen's name is a new bird, but shares her line in a month that has both. If the first one left that same day, either could have laid.
 
 Eggs:

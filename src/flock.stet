@@ -18,6 +18,8 @@ pub table Break | label: Str {
 pub type News =
   | is_here
   | arrives
+  // A bird who's brought up as a chick or a rooster, and so can't be one of the unnamed hens.
+  | comes_as(Break)
   | returns
   | leaves
   // None means that her eggs vary, or that the color isn't one of ours.
@@ -78,6 +80,7 @@ pub spec fn is_kept(before: Hen, after: Hen, date: Date) -> Bool {
 spec fn bears_out(hen: Hen, news: News, date: Date) -> Bool {
   match news {
     :is_here | :arrives | :returns => hen.left_on is none
+    :comes_as(reason) => hen.left_on is none and hen.on_break == reason
     :leaves => hen.left_on is not none
     :lays(shell) => hen.shell == shell
     :stops(_) => hen.on_break is not none
@@ -89,7 +92,7 @@ spec fn bears_out(hen: Hen, news: News, date: Date) -> Bool {
 pub spec fn changes_only_by(before: Hen, after: Hen, news: News, date: Date) -> Bool {
   (after.shell == before.shell or news == :lays(after.shell))
     and (after.left_on == before.left_on or news is :leaves | :returns)
-    and (after.on_break == before.on_break or news is :stops(_) | :is_laying)
+    and (after.on_break == before.on_break or news is :stops(_) | :comes_as(_) | :is_laying)
     and (after.seen_laying == before.seen_laying or after.seen_laying == date)
 }
 
@@ -97,7 +100,7 @@ pub fn Flock.record(edit self, name: Str, news: News, date: Date) {
   spec before = old @hens
   spec is_new = match (old self).find(key_of(name)) {
     none => true
-    some(at) => news is :is_here | :arrives and before[at].left_on is not none
+    some(at) => news is :is_here | :arrives | :comes_as(_) and before[at].left_on is not none
   }
 
   // Nobody is lost, and no other hen changes.
@@ -116,6 +119,7 @@ pub fn Flock.record(edit self, name: Str, news: News, date: Date) {
   }
 
   claim @unnamed == old @unnamed or is_new and @unnamed == old @unnamed - 1
+  claim if news is :comes_as(_) { @unnamed == old @unnamed }
   claim @unnamed_left_on == old @unnamed_left_on
 
   // The news holds for the hen who has that name now.
@@ -126,13 +130,16 @@ pub fn Flock.record(edit self, name: Str, news: News, date: Date) {
 
   // A newcomer who has the name of a hen that left is another bird. That hen keeps her own place,
   // since she may have laid today.
-  if news is :is_here | :arrives and @hens.get(at)?.left_on is not none { at = @hens.size }
+  if news is :is_here | :arrives | :comes_as(_) and @hens.get(at)?.left_on is not none {
+    at = @hens.size
+  }
 
   if at == @hens.size {
     @hens.push(Hen { name, key })
 
     // A new name belongs to one of the unnamed hens, unless she came after them.
-    if @unnamed > 0 and (news is not :arrives or @unnamed_arrived_on == date) { @unnamed -= 1 }
+    is_apart = news is :comes_as(_) or news is :arrives and @unnamed_arrived_on != date
+    if @unnamed > 0 and not is_apart { @unnamed -= 1 }
   }
 
   edit hen = @hens[at]
@@ -142,7 +149,7 @@ pub fn Flock.record(edit self, name: Str, news: News, date: Date) {
     :leaves => if hen.left_on is none { hen.left_on = date }
     :lays(shell) => hen.shell = shell
     :stops(:resting) => hen.on_break = hen.on_break else :resting
-    :stops(reason) => hen.on_break = reason
+    :stops(reason) | :comes_as(reason) => hen.on_break = reason
     :is_laying => (hen.on_break, hen.seen_laying) = (none, date)
   }
 }

@@ -57,7 +57,9 @@ pub spec fn says_color(mentions: [Mention], hen: Hen) -> Bool {
 }
 
 pub spec fn says_break(mentions: [Mention], hen: Hen) -> Bool {
-  mentions.any(mention => mention.fact is :hen(name, :stops(_)) and key_of(name) == hen.key)
+  mentions.any(
+    mention => mention.fact is :hen(name, :stops(_) | :comes_as(_)) and key_of(name) == hen.key
+  )
 }
 
 spec fn says_left(mentions: [Mention], hen: Hen) -> Bool {
@@ -71,7 +73,7 @@ spec fn has_all_those_named(mentions: [Mention], evening: Flock, date: Date) -> 
 
 spec fn is_borne_out(fact: Fact, hens: [Hen], date: Date) -> Bool {
   match fact {
-    :hen(name, :is_here | :arrives | :returns) =>
+    :hen(name, :is_here | :arrives | :comes_as(_) | :returns) =>
       hens.any(hen => hen.key == key_of(name) and (hen.left_on is none or hen.left_on == date))
     :hen(name, :is_laying) => hens.any(hen => hen.key == key_of(name) and hen.seen_laying == date)
     else => true

@@ -16,6 +16,7 @@ pub fn brief(fact: Fact) -> Text {
     :hen(name, :stops(reason)) => "{name} {reason.name}"
     :hen(name, :is_here) => "{name} is here"
     :hen(name, :arrives) => "{name} arrives"
+    :hen(name, :comes_as(reason)) => "{name} comes as {reason.name}"
     :hen(name, :returns) => "{name} returns"
     :hen(name, :leaves) => "{name} leaves"
     :hen(name, :is_laying) => "{name} is laying"

@@ -81,11 +81,8 @@ pub fn read(edit reading: Reading, edit context: HenContext, clause: Clause) {
         tokens[..at].all(each => is_link(each)) or doubt_of(names) is not none and topic.is_empty()
       if is_subject or reading.mentions.size > mentions_before { topic = names }
     } else if token.term is :newcomers(names, on_break) {
-      tell(edit reading, clause, names, :arrives, token.span, may_be_new: true)
-      if on_break is some(reason) {
-        tell(edit reading, clause, names, :stops(reason), token.span, true)
-      }
-
+      news: News = if on_break is some(reason) { :comes_as(reason) } else { :arrives }
+      tell(edit reading, clause, names, news, token.span, may_be_new: true)
       read_tags(edit reading, clause, names, token.span)
       (context.last_named, context.mother, context.last_group) = (names, none, none)
       (topic, has_newcomers) = (names, true)
@@ -227,10 +224,6 @@ fn read_object(
   if not is_denied
       and lead is some(token)
       and object_news(tokens, at, token, context) is some(news) {
-    // "Got Mabel from the hedge" doesn't make her new.
-    affected =
-      names.filter(name => news is not :arrives or not reading.flock.has_present(name.text))
-    tell(edit reading, clause, affected, news, phrase, may_be_new: news is not :leaves)
     kind = if token.term is :naming {
       tokens[..at].last_where(each => each.term is :birds(_))?.term
     } else {
@@ -238,7 +231,12 @@ fn read_object(
     }
 
     if kind is some(:birds(some(reason))) {
-      tell(edit reading, clause, names, :stops(reason), phrase, true)
+      tell(edit reading, clause, names, :comes_as(reason), phrase, may_be_new: true)
+    } else {
+      // "Got Mabel from the hedge" doesn't make her new.
+      affected =
+        names.filter(name => news is not :arrives or not reading.flock.has_present(name.text))
+      tell(edit reading, clause, affected, news, phrase, may_be_new: news is not :leaves)
     }
   }
 

@@ -63,7 +63,7 @@ test "breaks" {
   expect understood("Mabel is molting, so is Dot") == "Mabel molting, Dot molting"
   expect understood("Two eggs Mabel is molting") == "+2, Mabel molting"
   expect understood("Rex turned out to be a rooster") == "Rex rooster"
-  expect understood("A chick named Pip") == "Pip is here, Pip too_young"
+  expect understood("A chick named Pip") == "Pip comes as too_young"
   expect understood("Mabel is molting but still laying") == "Mabel molting, Mabel is laying"
 }
 

@@ -15,8 +15,8 @@ test "the sentence may go on about her" {
 
 test "each bird keeps its kind" {
   expect understood("Took in Sue's hen Pip and her rooster Rex")
-    == "Pip arrives, Rex arrives, Rex rooster"
-  expect understood("Sue gave her chick Pip to me") == "Pip arrives, Pip too_young"
+    == "Pip arrives, Rex comes as rooster"
+  expect understood("Sue gave her chick Pip to me") == "Pip comes as too_young"
 }
 
 test "a list of them ends where other news begins" {

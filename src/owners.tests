@@ -50,7 +50,7 @@ test "so are the birds of one of my own" {
   expect understood("Got two hens. Sue came, and I sold her two hens") == "2 arrive, 2 leave"
   expect understood("Mabel's pullets laid two eggs") == "+2"
   expect understood("Rex is a rooster. Rex's hens laid two eggs") == "Rex rooster, +2"
-  expect understood("Mabel's chick is named Pip") == "Pip is here, Pip too_young"
+  expect understood("Mabel's chick is named Pip") == "Pip comes as too_young"
   expect understood("Mabel's chicks are grown. She is laying again") == "Mabel is laying"
 }
 

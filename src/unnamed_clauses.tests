@@ -53,3 +53,14 @@ test "nobody is credited until they've been named or have gone" {
   expect flock_after(entries).credit(:blue, january(3)) == :hen(0)
   expect flock_after([entries[0], "Pip lays white"]).credit(:blue, january(2)) == :hen(0)
 }
+
+test "a rooster or a chick doesn't take the place of one of them" {
+  bird = each("Got a rooster named Rex", "Sue gave us her rooster Rex", "A new chick, Rex")
+  flock = flock_after(["Dot lays blue. Bought a hen. {bird}"])
+  expect flock.size() == 3 and flock.credit(:blue, january(1)) == :shared
+}
+
+test "one of them may turn out to be a rooster, or too young" {
+  expect flock_after(["Got two hens", "Rex turned out to be a rooster"]).size() == 2
+  expect flock_after(["Bought two pullets, Pip and Fern. They are too young to lay"]).size() == 2
+}

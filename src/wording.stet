@@ -33,6 +33,7 @@ fn predicate(news: News) -> Text {
   match news {
     :is_here => "is in the flock"
     :arrives => "arrives"
+    :comes_as(reason) => "is in the flock, and is {reason.label}"
     :returns => "is back"
     :leaves => "leaves the flock"
     :lays(some(shell)) => "lays {shell.name}"

@@ -31,9 +31,9 @@ New {<Rhode Island Red|Sussex|Brahma|layer|egg layer> Pip} => Pip is here
 Our flock: {Pip, Fern} => Pip is here, Fern is here
 Fed my {hens Pip and Fern} => Pip is here, Fern is here
 Fed our {hen Pip} => Pip is here
-New {<rooster|cockerel|roo> Rex} => Rex is here, Rex rooster
+New {<rooster|cockerel|roo> Rex} => Rex comes as rooster
 {Rex and Sam are <roosters|cockerels>} => Rex rooster, Sam rooster
-A chick {named Pip} => Pip is here, Pip too_young
+A chick {named Pip} => Pip comes as too_young
 Bought six chicks => ? unnamed_chicks
 
 # Departures
