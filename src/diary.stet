@@ -1,5 +1,5 @@
 // The diary: an entry for each day that has any writing, and the figures that follow from them.
-import time { Date }
+import time { Date, YearMonth }
 import ./flock { Flock, Shell }
 import ./flock_rules { follows_from, says_break, says_color }
 import ./mention { Fact, Mention }
@@ -58,11 +58,11 @@ spec fn is_reading_of(day: Day, fresh: Outcome) -> Bool {
   identical(day.mentions, fresh.mentions) and identical(day.flock, fresh.flock)
 }
 
-spec fn eggs_in(mentions: [Mention]) -> Int {
+pub spec fn eggs_in(mentions: [Mention]) -> Int {
   mentions.sum(mention => if mention.fact is :collected(count, _) { count } else { 0 })
 }
 
-spec fn eggs_out(mentions: [Mention]) -> Int {
+pub spec fn eggs_out(mentions: [Mention]) -> Int {
   mentions.sum(mention => if mention.fact is :used(count) | :given(count) { count } else { 0 })
 }
 
@@ -119,6 +119,34 @@ pub fn Diary.position(self, date: Date) -> Size {
   }
 
   @days.partition_point(day => day.entry.date.day_number() < date.day_number())
+}
+
+pub fn Diary.days_in(self, month: YearMonth) -> [Frozen<Day>] {
+  spec first = @position(month.first_day())
+  claim first + result.size <= @days.size and identical(result, @days[first..first + result.size])
+  claim every at in 0..@days.size {
+    (first <= at < first + result.size) == (@days[at].entry.date.year_month() == month)
+  }
+
+  last = month.last_day().day_number()
+  prove every day in @days {
+    (month.first_day().day_number() <= day.entry.date.day_number() <= last)
+      == (day.entry.date.year_month() == month)
+  } by {
+    time.epoch_day_is_monotonic(day.entry.date, month.first_day())
+    time.epoch_day_is_monotonic(month.last_day(), day.entry.date)
+  }
+
+  proof time.epoch_day_is_monotonic(month.last_day(), month.first_day())
+  @days[
+    @position(month.first_day())..@days.partition_point(day => day.entry.date.day_number() <= last)
+  ]
+}
+
+// The basket after this many entries.
+pub spec fn Diary.basket_before(self, count: Size) -> Int {
+  earlier = @days.first_items(count)
+  earlier.sum(day => eggs_in(day.mentions)) - earlier.sum(day => eggs_out(day.mentions))
 }
 
 // Returns this date's figures, which carry over from the last entry if it has none of its own.

@@ -1,8 +1,8 @@
 // A month's figures. Each is the sum of its sources, so it can't differ from what it links to.
 import time { YearMonth }
-import ./diary { Day, Diary, flock_after }
+import ./diary { Day, Diary, eggs_in, eggs_out, flock_after }
 import ./flock { Flock, Shell }
-import ./mention { Mention }
+import ./mention { Fact, Mention }
 
 pub type Heading =
   | collected
@@ -25,25 +25,91 @@ pub data Line { heading: Heading, sources: List<Source> }
 
 pub data Tally { opening_basket: Int, closing_basket: Int, lines: List<Line> }
 
-pub fn Line.total(self) -> Int { @sources.sum(source => source.count) }
+// Each heading's sources, if it has any.
+type Found = Map<Heading, List<Source>>
+
+pub fn Line.total(self) -> Int {
+  claim result == total_of(@sources)
+
+  @sources.sum(source => source.count)
+}
+
+spec fn total_of(sources: [Source]) -> Int { sources.sum(source => source.count) }
+
+// What a phrase adds to a figure. Arrivals and departures depend on the phrases before it too, so
+// they aren't worked out here.
+pub spec fn share(heading: Heading, day: Day, fact: Fact) -> Int {
+  match fact {
+    :collected(count, shell) => if takes_eggs(heading, day, shell) { count } else { 0 }
+    :used(count) => if heading is :used { count } else { 0 }
+    :given(count) => if heading is :given { count } else { 0 }
+    :doubt(_) => if heading is :not_counted { 1 } else { 0 }
+    :hen(..) | :unnamed(_) => 0
+  }
+}
+
+spec fn takes_eggs(heading: Heading, day: Day, shell: Shell?) -> Bool {
+  credit = day.flock.credit(shell, day.entry.date)
+  match heading {
+    :collected => true
+    :hen(name) => credit is :hen(at) and day.flock.hens.get(at)?.name == name
+    :shared => credit is :shared
+    :unexplained => credit is :unexplained
+    :shell(color) => color == shell
+    :used | :given | :arrivals | :departures | :not_counted => false
+  }
+}
+
+spec fn figure(heading: Heading, days: [Frozen<Day>]) -> Int {
+  days.sum(day => day.mentions.sum(mention => share(heading, day, mention.fact)))
+}
+
+// The source is a phrase from one of these days, and has what that phrase adds to the figure.
+spec fn is_link(source: Source, heading: Heading, days: [Frozen<Day>]) -> Bool {
+  days.has(source.day)
+    and source.day.mentions.has(source.mention)
+    and source.count > 0
+    and if heading is :arrivals | :departures {
+      source.mention.fact is :hen(..) | :unnamed(_)
+    } else {
+      source.count == share(heading, source.day, source.mention.fact)
+    }
+}
+
+spec fn sources_of(found: Found, heading: Heading) -> [Source] { found.get(heading) else [] }
 
 pub fn of_month(diary: Diary, month: YearMonth) -> Tally {
-  first = diary.position(month.first_day())
-  before = diary.days.get(first - 1)
-  days = diary.days[first..].filter(day => day.entry.date.year_month() == month)
+  spec its_days = diary.days_in(month)
 
-  var found = Map<Heading, List<Source>>(), flock = flock_after(before)
-  for day in days {
-    for mention in day.mentions {
-      for (heading, count) in contributions(day, mention, edit flock) {
-        if count > 0 {
-          found.get_or_insert(heading, []).push(Source { day, mention, count })
-        }
-      }
-    }
+  // Each figure links to its own phrases, and has all of them.
+  claim every line in result.lines {
+    (line.heading is :arrivals | :departures
+        or total_of(line.sources) == figure(line.heading, its_days))
+      and every source in line.sources { is_link(source, line.heading, its_days) }
   }
 
+  // No figure is listed twice or left out.
+  claim every heading: Heading { result.lines.count(line => line.heading == heading) <= 1 }
+  claim every heading: Heading {
+    heading is :arrivals | :departures
+      or figure(heading, its_days) == 0
+      or result.lines.any(line => line.heading == heading)
+  }
+
+  // The figures account for all that happened to the basket.
+  claim result.opening_basket == diary.basket_before(diary.position(month.first_day()))
+  claim result.closing_basket
+    == result.opening_basket
+      + figure(:collected, its_days)
+      - figure(:used, its_days)
+      - figure(:given, its_days)
+
+  before = diary.days.get(diary.position(month.first_day()) - 1)
+  days = diary.days_in(month)
+  var flock = flock_after(before)
+  found = find_sources(days, edit flock)
   opening_basket = before?.basket else 0
+  proof figures_are_the_baskets(days)
   Tally {
     opening_basket,
     closing_basket: days.last()?.basket else opening_basket,
@@ -52,23 +118,83 @@ pub fn of_month(diary: Diary, month: YearMonth) -> Tally {
   }
 }
 
-// `flock` is as it stood just before the mention, and is moved on past it.
-fn contributions(day: Day, mention: Mention, edit flock: Flock) -> List<(Heading, Int)> {
+// `flock` is as it stood before these days, and is moved on past them.
+fn find_sources(days: [Frozen<Day>], edit flock: Flock) -> Found {
+  claim every heading: Heading {
+    heading is :arrivals | :departures
+      or total_of(sources_of(result, heading)) == figure(heading, days)
+  }
+
+  claim has_only_links(result, days)
+
+  var found = Found()
+  for at, day in days {
+    invariant every heading: Heading {
+      heading is :arrivals | :departures
+        or total_of(sources_of(found, heading)) == figure(heading, days[..at])
+    }
+
+    invariant has_only_links(found, days)
+
+    for next, mention in day.mentions {
+      invariant every heading: Heading {
+        heading is :arrivals | :departures
+          or total_of(sources_of(found, heading))
+            == figure(heading, days[..at])
+              + day.mentions[..next].sum(each => share(heading, day, each.fact))
+      }
+
+      invariant has_only_links(found, days)
+
+      add_mention(edit found, day, mention, edit flock, proof_only(days))
+    }
+  }
+
+  found
+}
+
+spec fn has_only_links(found: Found, days: [Frozen<Day>]) -> Bool {
+  every heading: Heading {
+    every source in sources_of(found, heading) { is_link(source, heading, days) }
+  }
+}
+
+fn add_mention(
+  edit found: Found,
+  day: Frozen<Day>,
+  mention: Mention,
+  edit flock: Flock,
+  days: ProofOnly<List<Frozen<Day>>>,
+) {
+  proved require days.has(day) and day.mentions.has(mention) and has_only_links(found, days)
+  claim has_only_links(found, days)
+  claim every heading: Heading {
+    heading is :arrivals | :departures
+      or total_of(sources_of(found, heading))
+        == total_of(sources_of(old found, heading)) + share(heading, day, mention.fact)
+  }
+
   match mention.fact {
-    :collected(count, shell) => [
-      (:collected, count),
-      (layer(day, shell), count),
-      (:shell(shell), count),
-    ]
-    :used(count) => [(:used, count)]
-    :given(count) => [(:given, count)]
-    :doubt(_) => [(:not_counted, 1)]
+    :collected(count, shell) => {
+      add(edit found, :collected, Source { day, mention, count })
+      add(edit found, layer(day, shell), Source { day, mention, count })
+      add(edit found, :shell(shell), Source { day, mention, count })
+    }
+    :used(count) => add(edit found, :used, Source { day, mention, count })
+    :given(count) => add(edit found, :given, Source { day, mention, count })
+    :doubt(_) => add(edit found, :not_counted, Source { day, mention, count: 1 })
     :hen(..) | :unnamed(_) => {
       size_before = flock.size()
       mention.fact.apply_to(edit flock, day.entry.date)
-      [(:arrivals, flock.size() - size_before), (:departures, size_before - flock.size())]
+      growth = flock.size() - size_before
+      heading: Heading = if growth > 0 { :arrivals } else { :departures }
+      add(edit found, heading, Source { day, mention, count: growth.abs() })
     }
   }
+}
+
+fn add(edit found: Found, heading: Heading, take source: Source) {
+  if source.count > 0 { found.get_or_insert(heading, []).push(source) }
 }
 
 fn layer(day: Day, shell: Shell?) -> Heading {
@@ -80,22 +206,35 @@ fn layer(day: Day, shell: Shell?) -> Heading {
 }
 
 // Every hen who was here has a line, even if it's 0. The rarer lines appear only when they're used.
-fn headings(flock: Flock, month: YearMonth, found: Map<Heading, List<Source>>) -> List<Heading> {
-  var all: List<Heading> = [:collected]
+fn headings(flock: Flock, month: YearMonth, found: Found) -> List<Heading> {
+  claim every heading: Heading { result.count_of(heading) <= 1 }
+  claim every heading: Heading { not found.has(heading) or result.has(heading) }
+
+  var all = Set.of([Heading.collected])
   for hen in flock.hens {
     left_earlier = hen.left_on is some(date) and date.is_before(month.first_day())
-    if not left_earlier and hen.on_break != :rooster { all.push_unique(:hen(hen.name)) }
+    if not left_earlier and hen.on_break != :rooster { all.add(:hen(hen.name)) }
   }
 
-  for heading, _ in found {
-    if heading is :hen(_) { all.push_unique(heading) }
-  }
-
-  all.push(:shared)
+  all.extend(found.keys().filter(heading => heading is :hen(_)))
+  all.add(:shared)
   rare: List<Heading> =
     [Heading.unexplained] + Shell.all.map(shell => Heading.shell(shell)) + [Heading.shell(none)]
-  all.append(rare.filter(heading => found.has(heading)))
-  all.append([:used, :given, :arrivals, :departures])
-  if found.has(:not_counted) { all.push(:not_counted) }
-  all
+  all.extend(rare.filter(heading => found.has(heading)))
+  all.extend([:used, :given, :arrivals, :departures])
+  all.extend(found.keys())
+  all.keys()
+}
+
+// The harm: an egg is never in two hens' tallies, or in a hen's and among the shared ones.
+pub proof fn no_egg_is_tallied_twice(day: Day, fact: Fact, one: Heading, other: Heading) {
+  require one is :hen(_) | :shared | :unexplained and other is :hen(_) | :shared | :unexplained
+  claim one == other or share(one, day, fact) == 0 or share(other, day, fact) == 0
+}
+
+proof fn figures_are_the_baskets(days: [Frozen<Day>]) {
+  claim figure(:collected, days) == days.sum(day => eggs_in(day.mentions))
+  claim figure(:used, days) + figure(:given, days) == days.sum(day => eggs_out(day.mentions))
+
+  if days.size > 0 { figures_are_the_baskets(days[..days.size - 1]) }
 }
