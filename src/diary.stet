@@ -10,7 +10,19 @@ pub data Entry { date: Date, text: Text }
 // An entry, what was understood from it, and how things stood that evening.
 pub data Day { entry: Entry, mentions: List<Mention>, flock: Flock, basket: Int }
 
+pub spec fn eggs_of_color(mentions: [Mention], shell: Shell?) -> Int {
+  mentions.sum(mention => if mention.fact is :collected(count, found) and found == shell {
+    count
+  } else {
+    0
+  })
+}
+
 pub fn Day.collected_by_shell(self) -> Map<Shell?, Int> {
+  claim every shell: Shell? {
+    (result.get(shell) else 0) == eggs_of_color(@mentions, shell)
+  }
+
   var counts = Map<Shell?, Int>()
   for mention in @mentions {
     if mention.fact is :collected(count, shell) and count > 0 {
@@ -152,6 +164,10 @@ pub spec fn Diary.basket_before(self, count: Size) -> Int {
 // Returns this date's figures, which carry over from the last entry if it has none of its own.
 pub fn Diary.day(self, date: Date) -> Frozen<Day> {
   claim result.entry.date == date
+  claim every day in @days { day.entry.date != date or identical(result, day) }
+  claim @days.any(day => day.entry.date == date)
+    or result.mentions.is_empty()
+      and identical(result.flock, flock_after(@days.get(@position(date) - 1)))
   spec earlier = @days[..@position(date)]
   claim result.basket
     == earlier.sum(day => eggs_in(day.mentions))

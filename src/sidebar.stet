@@ -2,7 +2,7 @@
 import time { Date }
 import extra/term_ui as ui
 import extra/tui { Run, Style }
-import ./diary { Day, Diary }
+import ./diary { Day, Diary, eggs_of_color }
 import ./flock { Hen, Shell }
 import ./wording
 
@@ -48,6 +48,10 @@ fn carton(count: Int) -> Text {
 }
 
 fn who_laid(day: Day) {
+  claim before layers(shown, shell, count) {
+    identical(shown, day) and count == eggs_of_color(day.mentions, shell)
+  }
+
   counts = day.collected_by_shell()
   if counts.is_empty() { return }
   ui.panel("Who laid", padding: (1, 0), () => {
@@ -62,6 +66,13 @@ fn who_laid(day: Day) {
 }
 
 fn layers(day: Day, shell: Shell?, count: Int) -> Run {
+  // A hen's name is in bold exactly when she's credited.
+  claim match day.flock.credit(shell, day.entry.date) {
+    :hen(at) => result.style.bold and result.text.starts_with(day.flock.hens[at].name)
+    :shared => not result.style.bold and result.text.starts_with("shared")
+    :unexplained => result.style == wording.caution
+  }
+
   hens = day.flock.hens
   date = day.entry.date
   match day.flock.credit(shell, date) {

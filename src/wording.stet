@@ -43,8 +43,10 @@ fn predicate(news: News) -> Text {
   }
 }
 
-// Only what was counted is underlined.
 pub fn phrase_style(fact: Fact) -> Style {
+  // Only what was counted is underlined.
+  claim result.underline == (fact is not :doubt(_))
+
   match fact {
     :collected(..) => Style { color: :green, underline: true }
     :used(_) | :given(_) => Style { color: :magenta, underline: true }
