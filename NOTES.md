@@ -54,5 +54,5 @@ Eggs:
 
 The diary:
 - Pages end at today, by the local clock, or at the last entry if that's later.
-- If two windows change the same day, the later save keeps the other's version in square brackets, where it isn't counted.
+- If two windows change the same day, the later save keeps the other's version in square brackets, where it isn't counted. If that version has stray brackets of its own, it gets extra ones to match.
 - A file that isn't a diary is never overwritten. Writing that still can't be saved at the end is printed, and the exit code is 1.

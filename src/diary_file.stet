@@ -7,6 +7,7 @@
 import io
 import time { Date }
 import ./diary { Entry }
+import ./words
 
 pub data Malformed { line_number: Int }
 
@@ -46,17 +47,25 @@ pub fn save(path: Path, changes: [Change], known: [Entry]) -> Saved {
 fn merge(entries: [Entry], changes: [Change]) -> Saved {
   var texts = Map.of(entries, entry => (entry.date, entry.text)), clashes = List<Date>()
   for change in changes {
-    theirs = texts.get(change.date) else ""
-    if theirs.is_blank() or theirs == change.before or theirs == change.after {
-      texts[change.date] = change.after
-    } else {
-      // The brackets keep the eggs that are in both versions from being counted twice.
-      texts[change.date] = "{change.after}\n[Written elsewhere: {theirs}]"
-      clashes.push(change.date)
-    }
+    text = merged(texts.get(change.date) else "", change)
+    if text != change.after { clashes.push(change.date) }
+    texts[change.date] = text
   }
 
   Saved { entries: in_order(texts), clashes }
+}
+
+// `theirs` is what the file has for that day now.
+fn merged(theirs: Str, change: Change) -> Text {
+  // Ours is kept, and so is any version that the keeper hadn't seen.
+  claim result.starts_with(change.after)
+  claim theirs.is_blank() or theirs == change.before or result.contains(theirs)
+
+  // Whatever is added to ours is an aside, so eggs that are in both aren't counted twice.
+  claim result == change.after or words.is_one_aside(result.bytes[change.after.size + 1..])
+
+  if theirs.is_blank() or theirs == change.before or theirs == change.after { return change.after }
+  "{change.after}\n{words.as_aside("Written elsewhere: {theirs}")}"
 }
 
 fn in_order(texts: Map<Date, Text>) -> List<Entry> {

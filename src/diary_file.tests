@@ -1,4 +1,4 @@
-import ./helpers { january }
+import ./helpers { january, understood }
 
 fn entry(day: Int, text: Str) -> Entry { Entry { date: january(day), text } }
 
@@ -44,4 +44,67 @@ test "a day that two people changed keeps both versions" {
   change = Change { date: january(7), before: "sun", after: "sunny" }
   expect merge([entry(7, "hail")], [change])
     == Saved { entries: [entry(7, "sunny\n[Written elsewhere: hail]")], clashes: [january(7)] }
+}
+
+test "a stray bracket in the other version doesn't let it out, or shut ours in" {
+  change = Change { date: january(7), before: "", after: "sun" }
+  expect merged("Rain] Four eggs", change) == "sun\n[[Written elsewhere: Rain] Four eggs]"
+  expect merged("Rain [cold", change) == "sun\n[Written elsewhere: Rain [cold]]"
+  expect merged("Rain [cold]", change) == "sun\n[Written elsewhere: Rain [cold]]"
+}
+
+type Scrap = open | close | eggs | news | line_break | any_text(Text)
+
+fn written(scraps: [Scrap]) -> Text {
+  scraps
+    .map(scrap => match scrap {
+      :open => Text("[")
+      :close => "]"
+      :eggs => " Four eggs. "
+      :news => " Mabel died. "
+      :line_break => "\n"
+      :any_text(text) => text
+    })
+    .join("")
+}
+
+test "the other version is never counted" (ours: List<Scrap>, theirs: List<Scrap>) {
+  after = written(ours)
+  both = merged(written(theirs), Change { date: january(7), before: "", after })
+  expect understood(both) == understood(after)
+
+  // What's typed next reads as it would have, and so does a second clash.
+  expect understood("{both}\nUsed 2") == understood("{after}\nUsed 2")
+  expect understood(merged(both, Change { date: january(7), before: "", after: "3 eggs" })) == "+3"
+}
+
+type Version = List<Scrap>?
+
+// What the file had for a day when this window opened it, what it has now, and what was typed.
+data History { seen: Version, saved: Version, typed: Version }
+
+test "a save loses nothing that the keeper didn't see" (days: [History; 3]) {
+  var entries = List<Entry>(), changes = List<Change>()
+  for at, day in days {
+    if (day.saved else day.seen) is some(text) { entries.push(entry(at + 1, written(text))) }
+    if day.typed is some(text) {
+      changes.push(Change {
+        date: january(at + 1),
+        before: written(day.seen else []),
+        after: written(text),
+      })
+    }
+  }
+
+  file = decode(encode(merge(entries, changes).entries))
+  for at, day in days {
+    kept = file.first_where(each => each.date == january(at + 1))?.text else ""
+    (seen, saved) = (written(day.seen else []), written(day.saved else day.seen else []))
+    if day.typed is some(text) {
+      expect written(text).is_blank() or kept.starts_with(written(text))
+      expect saved.is_blank() or saved == seen or kept.contains(saved)
+    } else {
+      expect kept == if saved.is_blank() { "" } else { saved[..] }
+    }
+  }
 }

@@ -15,6 +15,32 @@ pub fn Span.to(self, other: Span) -> Span {
 
 pub fn Span.text_in(self, entry: Str) -> Str { entry[@start..@end] }
 
+// How many square brackets are open after this text.
+spec fn depth_after(text: [u8]) -> Int {
+  text.sum(byte => if byte == '[' { 1 } else if byte == ']' { -1 } else { 0 })
+}
+
+// Its first bracket stays open until its last byte, which closes it.
+pub spec fn is_one_aside(text: [u8]) -> Bool {
+  depth_after(text) == 0 and every at in 1..text.size { depth_after(text[..at]) > 0 }
+}
+
+// Puts the text in as many square brackets as it takes to outlast any stray ones of its own.
+pub fn as_aside(text: Str) -> Text {
+  claim is_one_aside(result.bytes) and result.contains(text)
+
+  var depth = 0, lowest = 0
+  for at, byte in text.bytes {
+    invariant depth == depth_after(text.bytes[..at]) and lowest <= depth and lowest <= 0
+    invariant every end in 0..=at { lowest <= depth_after(text.bytes[..end]) }
+
+    if byte == '[' { depth += 1 } else if byte == ']' { depth -= 1 }
+    lowest = min(lowest, depth)
+  }
+
+  "[".repeat(1 - lowest) + text + "]".repeat(1 - lowest + depth)
+}
+
 // Whatever is in square brackets is an aside, and is left out.
 pub fn sentences(entry: Str) -> List<Sentence> {
   var found = List<Sentence>(), words = List<Word>(), next: Size = 0, aside_depth = 0
