@@ -30,6 +30,8 @@ pub fn load(path: Path) -> List<Entry> {
 // Applies the changes to whatever the file holds now, since another window may have saved to it.
 // If the file has gone, it's made again from `known`, which is the whole diary.
 pub fn save(path: Path, changes: [Change], known: [Entry]) -> Saved {
+  claim never uses files except [io.update]
+
   var saved = Saved { entries: [], clashes: [] }
   io.update(path, contents => {
     saved = if contents is some(bytes) {

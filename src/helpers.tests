@@ -27,9 +27,11 @@ pub fn brief(fact: Fact) -> Text {
   }
 }
 
-// Before the entry, the flock has Mabel, who lays brown eggs, and Dot, who lays blue. Ivy has died.
+pub const first_page = "Mabel (brown), Dot (blue), Ivy (white). Ivy died."
+
+// Reads an entry that comes after that page.
 pub fn mentions_in(entry: Str) -> List<Mention> {
-  before = reading.read(january(1), "Mabel (brown), Dot (blue), Ivy (white). Ivy died.", Flock {})
+  before = reading.read(january(1), first_page, Flock {})
   reading.read(january(7), entry, before.flock).mentions
 }
 

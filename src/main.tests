@@ -56,6 +56,22 @@ test "writing that's two seconds old survives a power cut" with scenarios {
   })
 }
 
+test "a crash or a failing disk during a save never loses what was there" with scenarios {
+  scenarios.run(main, autostart: false, () => {
+    earlier = "# 1969-07-20\nfog\n\n"
+    write_file("diary.txt", earlier)
+    simulate(() => {
+      window = start_command("diary.txt", has_terminal: true)
+      window.type_text("rain{quit}")
+      exit_code = window.wait_for_exit(60s)
+      scenarios.power_loss()
+      file = read_file("diary.txt") else ""
+      expect file.starts_with(earlier)
+      expect file.ends_with("\nrain\n\n") or file == earlier and exit_code != 0
+    })
+  })
+}
+
 test "two windows that write at once lose nothing" with scenarios {
   scenarios.run(main, autostart: false, () => {
     first = open_window()

@@ -8,6 +8,7 @@ import ./diary { Day }
 import ./mention { Mention }
 import ./sidebar
 import ./wording
+import ./words
 
 const placeholder = "Write about the day, as in: two brown eggs and a blue, gave six away"
 
@@ -63,7 +64,11 @@ fn draw_entry(edit frame: Frame, entry: tui.Editor, day: Day, has_focus: Bool) {
     style: wording.phrase_style(mention.fact),
   })
 
-  (rows, cursor) = entry.visible_rows(frame.columns, frame.rows, styles, [hint])
+  // A later style wins, so an aside in the middle of a phrase isn't underlined with it.
+  plain = words.asides(day.entry.text)
+    .map(aside => tui.StyledRange { start: aside.start, end: aside.end, style: Style {} })
+
+  (rows, cursor) = entry.visible_rows(frame.columns, frame.rows, styles + plain, [hint])
   for row, runs in rows { frame.put_row(0, row, runs) }
   if has_focus { frame.cursor = cursor }
 }

@@ -37,6 +37,16 @@ fn cases() -> List<Case> {
 
 pub fn entries() -> List<Text> { cases().map(case => case.entry()) }
 
+// Returns each entry, and its underlined phrases run together.
+pub fn underlines() -> List<(Text, Text)> {
+  cases().map(
+    case => (
+      case.entry(),
+      case.marked.split('\u{7b}').list()[1..].map(part => part.cut('}').0).join(""),
+    )
+  )
+}
+
 fn is_counted(mentions: [Mention], at: Int) -> Bool {
   mentions.any(each => each.fact is not :doubt(_) and each.phrase.start <= at < each.phrase.end)
 }

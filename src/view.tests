@@ -1,7 +1,8 @@
 // A Session runs the view with no terminal.
 import extra/tui { Frame }
 import ./diary { Diary }
-import ./helpers { january }
+import ./helpers { first_page, january }
+import ./readings
 
 const up = "\x1b[A"
 const down = "\x1b[B"
@@ -64,6 +65,23 @@ test "what was counted is underlined as it's typed, and what wasn't is explained
   expect screen.contains("gave six away → 6 eggs given away")
   expect screen.contains("used a few eggs → not counted: how many?")
   expect screen.contains("│ 2 eggs")
+}
+
+test "an aside in the middle of a phrase isn't underlined" {
+  var desk = Desk.new()
+  _ = desk.press("Gave away [not 6 [or 7] eggs] two] eggs")
+  expect desk.underlined() == ["Gave away ", " two] eggs"]
+}
+
+test "the screen underlines what's recorded for each sentence" {
+  var desk = Desk.new()
+  desk.session.resize((140, 12))
+  desk.app.diary.write(january(1), first_page)
+  for (entry, underlined) in readings.underlines() {
+    desk.app.diary.write(january(7), entry)
+    desk.app.open(january(7))
+    expect (entry, desk.underlined().join("")) == (entry, underlined)
+  }
 }
 
 test "hens that are picked out, or are someone else's, are yellow and have a reason" {

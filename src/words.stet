@@ -41,6 +41,22 @@ pub fn as_aside(text: Str) -> Text {
   "[".repeat(1 - lowest) + text + "]".repeat(1 - lowest + depth)
 }
 
+// Returns each aside that's closed, with its brackets.
+pub fn asides(entry: Str) -> List<Span> {
+  var found = List<Span>(), start: Size = 0, depth = 0
+  for at, byte in entry.bytes {
+    if byte == '[' {
+      if depth == 0 { start = at }
+      depth += 1
+    } else if byte == ']' and depth > 0 {
+      depth -= 1
+      if depth == 0 { found.push(Span { start, end: at + 1 }) }
+    }
+  }
+
+  found
+}
+
 // Whatever is in square brackets is an aside, and is left out.
 pub fn sentences(entry: Str) -> List<Sentence> {
   var found = List<Sentence>(), words = List<Word>(), next: Size = 0, aside_depth = 0
