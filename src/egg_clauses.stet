@@ -8,6 +8,7 @@ import ./mention { Doubt, Fact }
 import ./names { Name }
 import ./reading { Clause, Reading }
 import ./referents { Referent }
+import ./times
 import ./totals { Total }
 import ./vocabulary { Term, Token, Verb, term_at }
 import ./words { Span }
@@ -28,6 +29,8 @@ pub data EggContext {
   has_uncollected: Bool = false,
   // It has collected some without saying how many, so "one of them" may be news.
   has_uncounted: Bool = false,
+  // It has spoken of eggs from last night.
+  has_overnight: Bool = false,
 }
 
 // `ahead` has the rest of the entry's sentences, from the one that's about to be read.
@@ -36,6 +39,7 @@ pub fn EggContext.begin_sentence(edit self, ahead: [List<Token>]) {
     total: @total,
     has_uncollected: @has_uncollected,
     has_uncounted: @has_uncounted,
+    has_overnight: @has_overnight,
   }
 
   if edit @total is some(total) { total.begin_sentence(ahead) }
@@ -88,9 +92,16 @@ fn read_part(
   edit total = open_total else return false
   verb = verb_for(clause.tokens, at)
   is_plain = if verb is some(verb_at) {
-    clause.tokens[verb_at].term is :verb(:laid)
-      and not lot.says_eggs
-      and source.doubt is not some(:not_yours)
+    // The verb in "four eggs: two brown and two blue collected" is the whole list's.
+    ends_list = verb_at > at
+      and total.fate is :collected
+      and total.has_parts
+      and total.age == 0
+      and total.left > 0
+    clause.tokens[verb_at].term is :verb(:collect) and ends_list
+      or clause.tokens[verb_at].term is :verb(:laid)
+        and not lot.says_eggs
+        and source.doubt is not some(:not_yours)
   } else {
     clause.tokens[..at].all(token => is_light(token.term) and token.term is not :hedge | :negation)
   }
@@ -177,6 +188,8 @@ fn read_lot(
   }
 
   if fate is :collected and (lot.count() is none or lot.is_subset) { context.has_uncounted = true }
+  is_overnight = clause.tokens.any(token => times.is_overnight(token))
+  if is_overnight { context.has_overnight = true }
   context.total = none
   if lot.count() is some(left) and left > 0 and lot.shells.is_empty() and not clause.says_each() {
     context.total = Total {
@@ -187,6 +200,7 @@ fn read_lot(
       layers: hens,
       ended_clause,
       is_heading: clause.is_heading,
+      is_earlier: is_overnight or fate is :unclear(:other_day),
     }
   }
 
@@ -396,7 +410,7 @@ fn fate_without_verb(
 
   is_eaten = lot.is_cooked or rest.any(token => token.term is :meal | :dish)
   if previous is some(earlier)
-      and continues(earlier, clause, lot, is_eaten or next is some(:to | :recipient)) {
+      and continues(earlier, clause, at, lot, is_eaten or next is some(:to | :recipient)) {
     return earlier.fate
   }
 
@@ -424,14 +438,23 @@ fn fate_without_verb(
 
 // Says whether eggs with no verb share the fate of the ones before them. They do in "used two
 // brown, one blue" and "gave two to Sue, four to Bob", but not in "gave six away, two brown eggs".
-fn continues(earlier: Previous, clause: Clause, lot: Lot, has_destination: Bool) -> Bool {
+fn continues(earlier: Previous, clause: Clause, at: Size, lot: Lot, has_destination: Bool) -> Bool {
   if has_destination {
     return earlier.fate is :used | :given and lot.is_bare_number()
   }
 
   if earlier.lot.amount is :plural and earlier.fate is :collected { return true }
-  if clause.tokens.any(token => token.term is :today) {
-    return lot.is_bare_number() and earlier.fate is :collected
+  if clause.tokens.find_where(token => token.term is :today) is some(time) {
+    if earlier.fate is :collected { return lot.is_bare_number() }
+    if time < at or earlier.fate is :unclear(:other_day) { return false }
+
+    // "Used two this morning and three tonight"
+    has_two_times = earlier.lot.timing is :own and lot.timing is :own
+    if has_two_times and clause.opener is :conjunction { return true }
+
+    // A time may end a list of colors, but "sold six brown, two brown today" isn't one.
+    is_repeat = clause.opener is not :conjunction and lot.shells == earlier.lot.shells
+    if lot.shells.is_empty() or is_repeat { return false }
   }
 
   if lot.is_bare_number() { return lot.is_extra }
@@ -443,5 +466,6 @@ fn doubt_about(clause: Clause, at: Size, lot: Lot, context: EggContext) -> Doubt
   lead_in = clause.tokens[..max(at, verb_for(clause.tokens, at) else 0)]
   if lead_in.any(token => token.term is :hedge | :negation) { return :uncertain }
   if clause.doubt is not none { return clause.doubt }
+  if lot.list_day is some(:other_day) { return :other_day }
   if lot.is_bare_number() and context.counts_other_things { :maybe_not_eggs } else { none }
 }

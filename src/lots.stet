@@ -27,6 +27,9 @@ pub type Timing =
   // They have one, but with those beside them they add up to this count before them.
   | part_of(Count)
 
+// The day that ends a list of colors. `sum` is how many eggs the list has.
+pub type ListDay = today(sum: Int) | other_day
+
 pub data Lot {
   amount: Amount,
   // A mix, such as "blue-green", lists both.
@@ -45,6 +48,7 @@ pub data Lot {
   // It ends in "one", as "a blue one" does.
   says_one: Bool = false,
   timing: Timing = :untimed,
+  list_day: ListDay? = none,
 }
 
 pub fn Lot.shell(self) -> Shell? {

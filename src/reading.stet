@@ -6,6 +6,7 @@ import ./flock { Flock, Shell }
 import ./flock_rules { follows_from }
 import ./hen_clauses { HenContext }
 import ./inclusions
+import ./list_days
 import ./lots { Count }
 import ./mention { Doubt, Fact, Mention }
 import ./names
@@ -117,7 +118,7 @@ fn phrases_of(sentences: [Sentence], entry: Str) -> List<List<Token>> {
   var phrases = List<List<Token>>(), current = List<Token>()
   for token in take timings.gather(odd_eggs.mark(tokens), entry) {
     if vocabulary.is_period(token) {
-      phrases.push(replace(edit current, []))
+      phrases.push(list_days.mark(replace(edit current, [])))
     } else {
       current.push(token)
     }

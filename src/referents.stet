@@ -4,6 +4,7 @@ import ./flock { Hen, Shell }
 import ./layers
 import ./lots { Count, Lot }
 import ./reading { Clause, Reading }
+import ./times
 import ./vocabulary { Token }
 
 pub type Referent =
@@ -94,13 +95,16 @@ fn shares_out(
   follows_on
     and fitting > 1
     and count <= fitting - taken
-    and not clause.tokens.any(token => is_addition(token))
+    and not clause.tokens.any(token => is_addition(token, context))
 }
 
-fn is_addition(token: Token) -> Bool {
+fn is_addition(token: Token, context: EggContext) -> Bool {
+  if times.is_whole_day(token) { return context.has_overnight }
   token.term is :today
     or token.first.key is "too" | "also"
-    or token.term is :preposition and token.first.key is not "from" | "by"
+    or token.term is :preposition
+      and token.first.key is not "from" | "by"
+      and not vocabulary.is_as_usual(token)
 }
 
 // A shell of none stands for every color.

@@ -31,6 +31,11 @@ pub fn is_whole_day(token: Token) -> Bool {
   token.term is :today and token.first.key is "today" | "for"
 }
 
+// Eggs from then aren't the ones that are said to be today's.
+pub fn is_overnight(token: Token) -> Bool {
+  token.term is :today and token.first.key is "overnight" | "last"
+}
+
 fn names_time(tokens: [Token], at: Size) -> Bool {
   token = tokens[at]
   if token.term is :today { return not is_whole_day(token) }

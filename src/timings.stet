@@ -315,7 +315,7 @@ fn is_plural(token: Token) -> Bool { token.term is :lot(lot) and lot.amount is :
 fn is_eggs(token: Token) -> Bool { token.term is :lot(_) and not is_plural(token) }
 
 // Says whether it could be an item in a list of colors.
-fn is_color(token: Token) -> Bool {
+pub fn is_color(token: Token) -> Bool {
   token.term is :lot(lot)
     and not lot.shells.is_empty()
     and lot.count() is not none

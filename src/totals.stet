@@ -7,7 +7,7 @@ import ./lots { Count, Lot }
 import ./mention { Mention }
 import ./reading { Clause, Reading }
 import ./times
-import ./vocabulary { Token }
+import ./vocabulary { Token, is_as_usual }
 
 // A count with no color, which the next phrases may break down.
 pub data Total {
@@ -22,6 +22,8 @@ pub data Total {
   ended_clause: Bool,
   // It ended its line with a colon.
   is_heading: Bool,
+  // "Today" would tell other eggs from these, as it does in "one overnight, two brown today".
+  is_earlier: Bool,
   has_parts: Bool = false,
   // It has a part, or a phrase that was queried because it might be one.
   may_have_parts: Bool = false,
@@ -41,7 +43,7 @@ pub fn Total.begin_sentence(edit self, ahead: [List<Token>]) {
 fn Total.size_of_list(self, ahead: [List<Token>]) -> Size {
   if @age > 0 and @fate is not :collected { return 0 }
   is_headed = @is_heading and @age == 0
-  size = ahead.find_where(sentence => not lists_colors(sentence, is_headed)) else ahead.size
+  size = ahead.find_where(sentence => not @lists_colors(sentence, is_headed)) else ahead.size
   if size == 0 or is_headed { return size }
 
   // "Three eggs. And a blue one."
@@ -65,18 +67,20 @@ fn Total.size_of_list(self, ahead: [List<Token>]) -> Size {
 
 // Under a heading, a line that begins with a color will do. Otherwise a verb, a time or a place
 // makes it news of its own.
-fn lists_colors(sentence: [Token], is_headed: Bool) -> Bool {
+fn Total.lists_colors(self, sentence: [Token], is_headed: Bool) -> Bool {
   opening = sentence.first_where(token => token.term is not :colon | :conjunction)
   opening?.term is some(:lot(lot))
     and not lot.shells.is_empty()
     and lot.amount is not :plural
     and not lot.is_definite
-    and (is_headed or not sentence.any(token => sets_apart(token)))
+    and (is_headed or not sentence.any(token => @is_set_apart_by(token)))
 }
 
-fn sets_apart(token: Token) -> Bool {
+fn Total.is_set_apart_by(self, token: Token) -> Bool {
+  if times.is_whole_day(token) { return @fate is not :collected or @is_earlier }
   token.term is :verb(_) | :today | :preposition | :to | :recipient | :meal
     and token.first.key != "from"
+    and not is_as_usual(token)
 }
 
 fn lots_in(sentence: [Token]) -> List<Lot> {
@@ -99,7 +103,7 @@ pub fn Total.role_of(self, clause: Clause, lot: Lot, source: Source) -> Role {
   is_addition = lot.is_extra
     or has_destination
     or lot.timing is not :untimed
-    or clause.tokens.any(token => times.is_whole_day(token))
+    or @gives_way_to_today(clause, lot)
     or clause.opener is :conjunction and not @may_have_parts
   narrows = not lot.shells.is_empty() or has_layers
   is_among_them = lot.is_subset or lot.is_described
@@ -124,6 +128,17 @@ pub fn Total.role_of(self, clause: Clause, lot: Lot, source: Source) -> Role {
   count = layers.eggs_laid(clause, lot, if has_layers { source.hens } else { @layers })
     else return :separate
   if count <= @left { :part(count) } else { :too_many }
+}
+
+// Says whether a "today" turns from the total to the day's own eggs. It does in "gave Sue six, two
+// brown today", but it adds nothing to "four eggs: two brown and two blue".
+fn Total.gives_way_to_today(self, clause: Clause, lot: Lot) -> Bool {
+  says_today = clause.tokens.any(token => times.is_whole_day(token))
+  if not says_today and lot.list_day is not some(:today(_)) { return false }
+  if @left == 0 or @is_earlier and says_today { return true }
+  if @fate is :collected and not @is_earlier { return false }
+  adds_up = lot.list_day == :today(@left) and not @is_earlier
+  @age > 0 or not (@may_have_parts or @is_heading or clause.opener is :colon or adds_up)
 }
 
 // For a total that's from named hens. "Mabel and Dot laid three eggs, two brown and a blue" has
@@ -170,16 +185,17 @@ pub fn restatement(reading: Reading, clause: Clause, lot: Lot, says_total: Bool)
     }
   }
 
-  is_elsewhere =
-    lot.timing is not :untimed or clause.tokens.any(token => token.term is :preposition)
+  is_elsewhere = lot.timing is not :untimed
+    or clause.tokens.any(token => token.term is :preposition and not is_as_usual(token))
   if not lot.shells.is_empty() or lot.is_extra or is_elsewhere { return :new_eggs }
   mentions = reading.mentions
   start = mentions.partition_point(each => each.sentence.start < clause.sentence.start)
   if colors_add_up(mentions[start..], count) { return :same_total }
 
   // In "Three brown. Two blue. Five eggs." the colors go back as far as the last eggs with none.
-  is_alone =
-    clause.tokens.all(token => token.term is :lot(_) | :filler or token.first.key == "today")
+  is_alone = clause.tokens.all(
+    token => token.term is :lot(_) | :filler or times.is_whole_day(token) or is_as_usual(token)
+  )
   follows_colors =
     clause.opener is :sentence_start or mentions[start..].any(each => has_color(each))
   if not is_alone or not follows_colors { return :new_eggs }

@@ -214,6 +214,7 @@ const phrase_lists: List<(Term, Text)> = [
   (:recipient, "for"),
   (:preposition, "in|into|on|at|by|from|under|behind|before|after|during|despite|since|near|over"),
   (:preposition, "making|baking|like|as|than|same as yesterday|since yesterday|like yesterday"),
+  (:preposition, "as usual|as always"),
   (:preposition, "than yesterday|than last week|than last month|than last year|for tomorrow"),
   (:filler, "the|my|our|her|their|those|these|i|we|it|is|are|was|were|been|'s|'re|just|only|also"),
   (:filler, "even|again|still|now|so far|finally|already|about|exactly|waiting|including|sadly"),
@@ -301,6 +302,11 @@ pub fn period(end: Size) -> Token {
 }
 
 pub fn is_period(token: Token) -> Bool { token.term is :comma and token.first.key == "." }
+
+// Unlike other prepositions, "as usual" doesn't say where or when.
+pub fn is_as_usual(token: Token) -> Bool {
+  token.term is :preposition and token.first.key == "as" and token.span != token.first.span
+}
 
 pub fn is_copula(token: Token) -> Bool { token.first.key is "is" | "are" | "was" | "were" }
 

@@ -70,6 +70,7 @@ Got four eggs ages ago => ? other_day
 {Four eggs} <in|into|on|at|by|from|under|behind|near|over> the hedge => +4
 {Four eggs} <before|after|during|despite|since> the storm => +4
 {Four eggs} <making|baking|like|as> usual => +4
+{Four eggs} as always => +4
 <Just|Only|Also|Even|Still|Now|Finally|About|Exactly|Sadly|Unfortunately|Thankfully> {four eggs} => +4
 <I saw|We noticed|Looks like|Turns out|It turned out|Seems|Definitely|Really> {four eggs} => +4
 <Officially|Actually|Apparently|Monday|Tuesday|Wednesday|Thursday|Friday|Saturday|Sunday> {4 eggs} => +4
@@ -99,7 +100,6 @@ Rain <and|plus|but|then|so|because|though|although|while|when> {four eggs} => +4
 {Used two brown} and {a blue} in a cake => used 2, used 1
 {Gave two brown} and {a blue} to Sue => gave 2, gave 1
 {Sold two brown} and {a blue} at the market => gave 2, gave 1
-{Used two brown} and a blue yesterday => used 2, ? other_day
 {Used 2}, {3 eggs} today => used 2, +3
 {Used two eggs}, {a blue} today => used 2, +1 blue
 {Used two eggs} and {three eggs} today => used 2, +3
@@ -112,3 +112,29 @@ Gave them all to Sue => ? how_many
 Cleaned the coop [3 eggs in the old straw], {two eggs} => +2
 Minus ten at dawn and the water froze, but {2 eggs} => +2
 Paid $4 for 2 bags of grit at 6:30 =>
+
+# A word at the end of a list
+{Four eggs}: {two brown} and {two blue} today => +0, +2 brown, +2 blue
+{Four eggs}: {two brown} and {two blue collected} => +0, +2 brown, +2 blue
+{Gave away four eggs}: two brown and two blue today => gave 4
+{Four eggs}, {all brown} today => +0, +4 brown
+{Two brown eggs}, {one} from Mabel today => +2 brown, Mabel is laying
+{Used two brown} and {a blue} <this morning|today> => used 2, used 1
+Two brown and a blue yesterday => ? other_day, ? other_day
+{Used 2 eggs} this morning and {3 eggs} tonight => used 2, used 3
+{Gave Sue six}, {three brown} and {a blue} today => gave 6, +3 brown, +1 blue
+Used two brown and a blue yesterday => ? other_day, ? other_day
+{Used 2} this morning and {3} tonight => used 2, used 3
+{Two brown} and {two blue}, so four eggs as usual => +2 brown, +2 blue
+{Four eggs}: {two brown} and {two blue}, and {a white} today => +0, +2 brown, +2 blue, +1 white
+{Four eggs}: {two brown} and {two blue}, and {a white found} in the hedge => +0, +2 brown, +2 blue, +1 white
+{Four eggs}, {one blue} today => +3, +1 blue
+{Two eggs} overnight, {one blue} today => +2, +1 blue
+{Two brown} overnight. {Mabel laid one} today => +2 brown, Mabel is laying, +1 brown
+Five eggs yesterday, {two brown} today => ? other_day, +2 brown
+Two brown yesterday and {a blue} today => ? other_day, +1 blue
+{Two brown}, one blue yesterday => +2 brown, ? other_day
+Today {two brown} and a blue yesterday => +2 brown, ? other_day
+{Sold six brown}, {two brown} today => gave 6, +2 brown
+{Used two brown} and later {a blue} => used 2, +1 blue
+{Gave six away}, {two brown} and {a blue} today => gave 6, +2 brown, +1 blue

@@ -1,16 +1,8 @@
 # These are misread. They're recorded as they read now, so that it shows when that changes.
-{Four eggs}: {two brown} and {two blue} today => +2, +2 brown, +2 blue
-{Four eggs}: {two brown} and {two blue collected} => +2, +2 brown, +2 blue
-{Gave away four eggs}: two brown and {two blue} today => gave 4, +2 blue
-{Four eggs}, all brown today => +4, ? how_many
-{Two brown eggs}, {one} from Mabel today => +2 brown, +1 brown, Mabel is laying
-{Used two brown} and {a blue} <this morning|today> => used 2, +1 blue
 {Used two brown} in the cake and {a blue} => used 2, +1 blue
-{Two brown} and a blue yesterday => +2 brown, ? other_day
 {Two brown} and {a blue} for breakfast => +2 brown, used 1
 {Two brown} and {a blue} to Sue => +2 brown, gave 1
 {Two brown} and {a blue were used} => +2 brown, used 1
-{Used 2 eggs} this morning and {3 eggs} tonight => used 2, +3
 {Sold two brown} and a blue quickly => gave 2
 {Five eggs}\nMorning: {3 eggs}\nEvening: {2 eggs} => +5, +3, +2
 {Mabel died}. I miss our {hen Mabel} => Mabel leaves, Mabel is here
@@ -25,6 +17,5 @@ Got a dog. {Named him Rex} => Rex is here
 {Tom laid} the patio => Tom is laying
 {Sue arrived} => Sue arrives
 Sue gave me two of her hens =>
-{Gave Sue six}, three brown and {a blue} today => gave 6, +1 blue
 Got a rooster. {Named him Rex} => Rex is here
 {Mabel laid a brown egg} and {a white} => Mabel is laying, +1 brown, +1 white
