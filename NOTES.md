@@ -32,6 +32,7 @@ Hens:
 - Where hens are picked out by "but", "except", "apart from", "but not", "neither … nor" or "or", nothing that's said of them is counted, and the phrase is yellow. That goes for a trailing "but not Hazel" too, and for a "they" that follows. Eggs that are set apart from the phrase, as in "One brown egg (Mabel or Hazel)", are still collected.
 - Birds are someone else's after an owner who isn't in the flock ("Sue's hens", "the neighbors' rooster", "their hens"). News of them, and eggs from them, are yellow. They're mine once I've bought or got them, or they've joined the flock. A hen's own chicks are mine too, and join once they have names.
 - A named hen is also mine when her sentence says that she was given to me or us, that I took her in or rescued her, or that she joined us or the flock. She's a new bird, and not one of the unnamed hens. Rescuing a hen who's already mine changes nothing.
+- A new name that arrives is yellow, and doesn't join, if it's a well-known medicine, feed, illness or holiday, or if I got it from a vet or a pharmacy. A word for a bird or a shell color settles it, as in "the vet gave me her hen Clover" or a later "Clover lays blue". Names of dogs, cats and farm animals, and what the hens were fed, are left alone.
 - My word alone doesn't credit a hen. "Mabel laid an egg" collects an egg, which is shared if another hen fits it.
 - Two brown eggs from two brown layers stay shared.
 - Hens that are counted and not named ("bought two hens") keep every egg shared. Each new name after that is one of theirs, unless it arrives on a later day, or is brought up as a chick or a rooster ("a rooster named Rex"). Unnamed chicks and roosters don't join the flock.

@@ -184,6 +184,8 @@ fn tell(
         and not known.was_here(reading.date)
         and news is :lays(_) | :stops(_) | :is_laying {
       :has_left
+    } else if hen is none and name.suspicion is not none and news is :arrives {
+      :maybe_not_a_hen
     } else {
       none
     }
@@ -340,7 +342,10 @@ fn subject_of(known: flock.Flock, context: HenContext, clause: Clause, at: Size)
     :pronoun if tokens[found].first.key == "they" and context.last_group is some(group) => group
     :pronoun if tokens[found].first.key == "she" and context.mother is some(mother) =>
       mother.filter(name => is_introduced(known, name))
-    :pronoun => context.last_named.filter(name => is_introduced(known, name))
+    :pronoun => context.last_named.filter(
+      name => is_introduced(known, name)
+        or name.suspicion is some(:is_from_a_vet) and tokens[at].term is :verb(:lays)
+    )
     :birds(_) | :layer | :somebody => []
     :other if found == 0 => []
     else => return none
@@ -376,6 +381,9 @@ fn read_predicate(
     may_be_new = match news {
       :leaves | :returns => false
       :arrives => not has_non_hen(subject.names)
+      // "Tom laid the patio"
+      :is_laying if tokens.get(at + 1)?.first.key == "the" and term_at(tokens, at + 2) is :other =>
+        false
       else => subject.span.start > clause.sentence.start
         or has_verb(tokens[subject.end..at + 1])
         or subject.end == 0

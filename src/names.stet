@@ -4,6 +4,9 @@ import ./flock { Flock, Shell }
 import ./mention { Doubt }
 import ./vocabulary { Term, Token, span_of, term_at }
 
+// It's the name of a medicine or the like, or else it came from a vet.
+pub type Suspicion = is_a_thing | is_from_a_vet
+
 pub data Name {
   text: Text,
   is_known: Bool,
@@ -11,6 +14,8 @@ pub data Name {
   shells: List<Shell> = [],
   // It's a stand-in, and this is why nothing that's said of it is counted.
   doubt: Doubt? = none,
+  // It's new, and coming to us wouldn't show that it's a hen's.
+  suspicion: Suspicion? = none,
 }
 
 // A stand-in takes the place of birds that aren't any one of the flock. It's read as a name is, so

@@ -11,6 +11,7 @@ import ./lots { Count }
 import ./mention { Doubt, Fact, Mention }
 import ./names
 import ./newcomers
+import ./non_birds
 import ./odd_eggs
 import ./owners
 import ./picks
@@ -93,7 +94,7 @@ pub fn read(date: Date, entry: Str, flock: Flock) -> Outcome {
   phrases = phrases_of(sentences, entry)
   for index, sentence in sentences {
     eggs.begin_sentence(phrases[index..])
-    singles = names.gather(phrases[index], entry, reading.flock)
+    singles = non_birds.mark(names.gather(phrases[index], entry, reading.flock))
     named = names.gather_lists(newcomers.gather(singles, entry, reading.flock))
     picked = picks.gather(owners.gather(named, entry, reading.flock))
     tokens = attributions.gather(inclusions.gather(picked, reading.flock))

@@ -91,3 +91,12 @@ Sue joined us for lunch =>
 Sue came back =>
 Called the vet, Dr. Smith =>
 Bought Christmas presents =>
+The vet gave me Baytril => ? maybe_not_a_hen
+Got Baytril from the vet => ? maybe_not_a_hen
+Bought Purina => ? maybe_not_a_hen
+Fed the hens Purina =>
+Christmas arrived => ? maybe_not_a_hen
+Adopted Rex, a beagle =>
+Our dog Rex is molting =>
+Tom laid the patio =>
+The vet gave me Zylox => ? maybe_not_a_hen

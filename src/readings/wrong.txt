@@ -6,16 +6,9 @@
 {Sold two brown} and a blue quickly => gave 2
 {Five eggs}\nMorning: {3 eggs}\nEvening: {2 eggs} => +5, +3, +2
 {Mabel died}. I miss our {hen Mabel} => Mabel leaves, Mabel is here
-The vet {gave me Baytril} => Baytril arrives
-{Got Baytril} from the vet => Baytril arrives
-{Bought Purina} => Purina arrives
-Fed the {hens Purina} => Purina is here
-{Christmas arrived} => Christmas arrives
-{Adopted Rex}, a beagle => Rex arrives
-Our dog {Rex is molting} => Rex molting
 Got a dog. {Named him Rex} => Rex is here
-{Tom laid} the patio => Tom is laying
 {Sue arrived} => Sue arrives
 Sue gave me two of her hens =>
 Got a rooster. {Named him Rex} => Rex is here
 {Mabel laid a brown egg} and {a white} => Mabel is laying, +1 brown, +1 white
+Sue {gave me Zylox} => Zylox arrives
