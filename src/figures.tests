@@ -1,165 +1,144 @@
-// Writes and corrects generated entries, and compares every figure with a plain model of the spec.
-// The model never reads text: it's given the events that the sentences were made from.
-import time { Date }
+// Writes and corrects generated entries, and compares every figure with the plain model's.
+import time { Date, YearMonth }
+import extra/term_ui as ui
 import ./diary { Diary }
 import ./helpers { january }
-import ./tally
-
-type Who = mabel | hazel | olive
-type Color = brown | blue
-type Few = Int where 1 <= it <= 12
+import ./model { Color, Event, Model }
+import ./sidebar
+import ./tally { Heading, Source }
 
 // Some days are in January, and some in February.
 type DayIndex = Int where 0 <= it <= 5
 
-type Event =
-  | collect(Few, Color?)
-  | use(Few)
-  | give(Few)
-  | arrive(Who, Color?)
-  | leave(Who)
-  | molt(Who)
-  | resume(Who)
-  | chatter
+data Told { event: Event, wording: u8, ending: u8 }
+data Write { day: DayIndex, page: List<Told> }
 
-data Write { day: DayIndex, events: List<Event> }
+// An entry, and where the words for each of its events begin.
+data Page { text: Text = "", events: List<Event> = [], starts: List<Size> = [] }
 
-table name_of(who: Who) -> Str {
-  :mabel => "Mabel"
-  :hazel => "Hazel"
-  :olive => "Olive"
-}
+// A figure's name, a day, and the position of one of that day's events.
+type Link = (Text, Date, Int)
 
 fn date_of(day: Int) -> Date { january(29).plus_days(day) else panic("it's in 2027") }
 
-fn sentence(event: Event) -> Text {
-  match event {
-    :collect(count, some(color)) => "Collected {count} {color.name} eggs"
-    :collect(count, none) => "We got {count} eggs"
-    :use(count) => "Baked a cake with {count} eggs"
-    :give(count) => "Gave {count} away"
-    :arrive(who, some(color)) => "{name_of(who)} arrived, and she lays {color.name} eggs"
-    :arrive(who, none) => "{name_of(who)} arrived"
-    :leave(who) => "A fox got {name_of(who)}"
-    :molt(who) => "{name_of(who)} is molting"
-    :resume(who) => "{name_of(who)} is laying again"
-    :chatter => "Cleaned the coop at 6"
+fn page_of(story: [Told]) -> Page {
+  var page = Page {}
+  for told in story {
+    page.starts.push(page.text.size)
+    page.events.push(told.event)
+    page.text.add(model.sentence(told.event, told.wording) + [". ", "\n", "! "][told.ending % 3])
+  }
+
+  page
+}
+
+fn name_of(heading: Heading) -> Text {
+  match heading {
+    :hen(name) => name
+    :shell(shell) => shell?.name else "any color"
+    else => "{heading}"
   }
 }
 
-data ModelHen {
-  color: Color? = none,
-  is_here: Bool = true,
-  is_resting: Bool = false,
-  laid_today: Bool = false,
-  left_today: Bool = false,
-}
-
-// `laid_by` has the figures for each month and each name, "shared" and "unexplained".
-data Model {
-  hens: Map<Who, ModelHen> = Map(),
-  // Today's hens whose names have gone to newcomers.
-  replaced: List<(Who, ModelHen)> = [],
-  basket: Int = 0,
-  laid_by: Map<(Int, Text), Int> = Map(),
-}
-
-fn Model.live_through(edit self, month: Int, events: [Event]) {
-  for _, edit hen in @hens { (hen.laid_today, hen.left_today) = (false, false) }
-  @replaced = []
-  for event in events { @apply(event) }
-  for event in events {
-    :collect(count, color) = event else continue
-    possible = (@hens.map((who, hen) => (who, hen)) + @replaced).filter_map(((who, hen)) => {
-      is_laying = (hen.is_here or hen.left_today) and (hen.laid_today or not hen.is_resting)
-      if is_laying and (color is none or hen.color is none or hen.color == color) {
-        who
-      } else {
-        none
-      }
-    })
-
-    layer = match possible {
-      [] => "unexplained"
-      [who] => name_of(who)
-      else => "shared"
+fn check_figures(diary: Diary, pages: [Page]) {
+  var plain = Model.new(), expected = Map<Link, Int>()
+  for day, page in pages {
+    plain.live_through(page.events)
+    evening = diary.day(date_of(day))
+    expect (page.text, evening.basket, evening.flock.size())
+      == (page.text, plain.basket, plain.size())
+    for (figure, event), count in plain.figures_today {
+      expected[(figure, date_of(day), event)] = count
     }
-
-    @laid_by.get_or_insert((month, layer), 0) += count
-  }
-}
-
-fn Model.apply(edit self, event: Event) {
-  match event {
-    :collect(count, _) => @basket += count
-    :use(count) | :give(count) => @basket -= count
-    :arrive(who, color) => {
-      edit hen = @hens.get_or_insert(who, ModelHen {})
-      if not hen.is_here { @replaced.push((who, replace(edit hen, ModelHen {}))) }
-      hen.color = color else hen.color
-    }
-    :leave(who) => if edit @hens.get(who) is some(hen) and hen.is_here {
-      (hen.is_here, hen.left_today) = (false, true)
-    }
-    :molt(who) => @hens.get_or_insert(who, ModelHen {}).is_resting = true
-    :resume(who) => {
-      edit hen = @hens.get_or_insert(who, ModelHen {})
-      (hen.is_resting, hen.laid_today) = (false, true)
-    }
-    :chatter => {}
-  }
-}
-
-fn check(diary: Diary, pages: [List<Event>]) {
-  var model = Model {}
-  for day, events in pages {
-    model.live_through(date_of(day).month, events)
-    expect diary.day(date_of(day)).basket == model.basket
-    expect diary.day(date_of(day)).flock.size() == model.hens.count((_, hen) => hen.is_here)
   }
 
-  var laid_by = Map<(Int, Text), Int>()
+  var found = Map<Link, Int>()
   for month in [date_of(0).year_month(), date_of(5).year_month()] {
     figures = tally.of_month(diary, month)
-    var net = 0, by_shell = 0, collected = 0, growth = 0
-    for line in figures.lines.filter(line => line.total() > 0) {
-      match line.heading {
-        :hen(name) => laid_by[(month.month, name)] = line.total()
-        :shared => laid_by[(month.month, "shared")] = line.total()
-        :unexplained => laid_by[(month.month, "unexplained")] = line.total()
-        :collected => collected = line.total()
-        :shell(_) => by_shell += line.total()
-        :used | :given => net -= line.total()
-        :arrivals => growth += line.total()
-        :departures => growth -= line.total()
-        :not_counted => {}
-      }
-
-      for source in line.sources { check_link(source, line.heading, month) }
-    }
-
-    expect figures.closing_basket == figures.opening_basket + collected + net
-      and by_shell == collected
     eve = month.first_day().plus_days(-1) else panic("it's in 2026 or 2027")
-    expect growth == diary.day(month.last_day()).flock.size() - diary.day(eve).flock.size()
+    expect figures.opening_basket == diary.day(eve).basket
+    expect figures.closing_basket == diary.day(month.last_day()).basket
+    for line in figures.lines {
+      for source in line.sources {
+        check_link(source, line.heading, month)
+        date = source.day.entry.date
+        starts = pages[time.days_between(date_of(0), date)].starts
+        event = starts.count(start => start <= source.mention.phrase.start) - 1
+        if line.heading is not :not_counted {
+          found.get_or_insert((name_of(line.heading), date, event), 0) += source.count
+        }
+      }
+    }
   }
 
-  expect laid_by == model.laid_by
+  expect found == expected
 }
 
 // A figure about eggs links to a phrase in that month that has its number in it.
-fn check_link(source: tally.Source, heading: tally.Heading, month: time.YearMonth) {
+fn check_link(source: Source, heading: Heading, month: YearMonth) {
   expect source.day.entry.date.year_month() == month
-  if heading is :arrivals | :departures | :not_counted { return }
-  expect source.mention.phrase.text_in(source.day.entry.text).words().has("{source.count}")
+  if heading is :arrivals | :departures | :not_counted or source.mention.is_remainder { return }
+  expect source.mention.phrase.text_in(source.day.entry.text)
+    .words()
+    .any(
+      word => word == "{source.count}"
+        or word == model.number_words[source.count]
+        or source.count == 1 and word is "a" | "an"
+    )
 }
 
 test "the figures match the model after every correction" (writes: List<Write>) {
-  var diary = Diary.of([]), pages = List.filled(6, List<Event>())
+  var diary = Diary.of([]), pages = List.filled(6, Page {})
   for write in writes {
-    pages[write.day] = write.events
-    diary.write(date_of(write.day), write.events.map(event => sentence(event)).join(". "))
-    check(diary, pages)
+    pages[write.day] = page_of(write.page)
+    diary.write(date_of(write.day), pages[write.day].text)
+    check_figures(diary, pages)
     expect diary == Diary.of(diary.entries())
   }
+}
+
+// A generated diary soon has unnamed hens, and then nothing is credited.
+test "they match it when every hen has a name" (stories: [List<Told>; 6]) {
+  var diary = Diary.of([]), pages = List<Page>()
+  for day, story in stories {
+    pages.push(page_of(story.filter(told => told.event is not :buy_hens(_) | :count_hens(_))))
+    diary.write(date_of(day), pages[day].text)
+  }
+
+  check_figures(diary, pages)
+  check_sidebars(diary, pages)
+}
+
+fn check_sidebars(diary: Diary, pages: [Page]) {
+  var plain = Model.new(), session = ui.Session.new((40, 30))
+  for day, page in pages {
+    plain.live_through(page.events)
+    screen = session
+      .render((edit provider) => with ui.View = edit provider {
+        sidebar.show(diary, diary.day(date_of(day)))
+      })
+      .text()
+    expect screen.contains("│ {plain.basket.with_commas()} egg")
+      and screen.contains("Flock of {plain.size()} ")
+    colors: List<Color?> = [:brown, :blue, none]
+    for color in colors {
+      count = plain.eggs_today.sum(egg => if egg.color == color { egg.count } else { 0 })
+      label = " {color?.name else "any color"}: "
+      expect screen.contains(label) == (count > 0)
+      if count == 0 { continue }
+      layers: List<Text> = match plain.layer(color) {
+        "unexplained" => ["no hen fits", "is "]
+        layer => [layer]
+      }
+
+      expect layers.any(layer => screen.contains(" {count.with_commas()}{label}{layer}"))
+    }
+  }
+}
+
+test "the sidebar matches the model" (stories: [List<Told>; 6]) {
+  var diary = Diary.of([])
+  pages = stories.map(story => page_of(story))
+  for day, page in pages { diary.write(date_of(day), page.text) }
+  check_sidebars(diary, pages)
 }

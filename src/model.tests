@@ -1,0 +1,239 @@
+// A plain model of SPEC.md and NOTES.md, and ways to write its events as sentences. The model never
+// reads text, and shares no code with the program.
+
+pub type Who = mabel | hazel | olive
+pub type Color = brown | blue
+pub type Few = Int where 1 <= it <= 12
+pub type Spare = Int where 0 <= it <= 2
+pub type Heads = Int where 1 <= it <= 3
+
+pub type Event =
+  | collect(Few, Color?)
+  // A total, with its brown eggs, its blue ones and those of no color.
+  | total(Few, Few, Spare)
+  | lay(Who, Color?)
+  | use(Few)
+  | give(Few)
+  | arrive(Who, Color?)
+  | leave(Who)
+  | come_back(Who)
+  | describe(Who, Color)
+  | rest(Who)
+  | resume(Who)
+  | buy_hens(Heads)
+  | lose_hen
+  | count_hens(Heads)
+  | chatter
+
+pub table name_of(who: Who) -> Str {
+  :mabel => "Mabel"
+  :hazel => "Hazel"
+  :olive => "Olive"
+}
+
+pub const number_words: List<Text> = [
+  "no", "one", "two", "three", "four", "five", "six", "seven", "eight", "nine", "ten", "eleven",
+  "twelve",
+]
+
+// Each of these means the same whatever comes before it. A hen goes in place of the star.
+fn wordings(event: Event, n: fn(Int) -> Text) -> List<Text> {
+  match event {
+    :collect(count, some(color)) => [
+      "Collected {n(count)} {color.name} eggs",
+      "Found {n(count)} big {color.name} in the hedge",
+      "Cold day, but we still got {n(count)} {color.name} today",
+      "This evening I gathered {n(count)} {color.name} eggs",
+    ]
+    :collect(count, none) => [
+      "We got {n(count)} eggs",
+      "There were {n(count)} eggs in the box",
+      "Picked up {n(count)} at noon",
+      "The girls laid {n(count)} eggs",
+    ]
+    :total(brown, blue, spare) => [
+      ": {n(brown)} brown and {n(blue)} blue",
+      ", {n(blue)} blue and {n(brown)} brown today",
+      " ({n(brown)} brown, {n(blue)} blue)",
+      " today:\n- {n(brown)} brown eggs\n- {n(blue)} blue eggs",
+      ". {n(brown)} were brown. {n(blue)} were blue",
+    ].map(colors => "Collected {n(brown + blue + spare)} eggs{colors}")
+    :lay(_, none) => ["* laid an egg", "* has laid one egg today", "At last * laid a tiny egg"]
+    :lay(_, some(color)) => ["* laid a {color.name} egg", "* laid one {color.name} egg at dusk"]
+    :use(count) => [
+      "Baked a cake with {n(count)} eggs",
+      "Had {n(count)} eggs for breakfast",
+      "Dropped {n(count)} on the path",
+      "{n(count)} eggs were used this morning",
+    ]
+    :give(count) => [
+      "Gave {n(count)} away",
+      "Gave Sue {n(count)} eggs today",
+      "Sold {n(count)} at the market",
+      "Took {n(count)} eggs to work",
+    ]
+    :arrive(_, color) => ["* arrived", "Bought *", "Sue gave us her hen *", "* joined the flock"]
+      .flat_map(coming => if color is some(known) {
+        ["{coming}, and she lays {known.name} eggs", "{coming}. She lays {known.name}"]
+      } else {
+        [coming]
+      })
+    :leave(_) => ["A fox got *", "* died", "Gave * to Sue", "Poor * passed away last night"]
+    :come_back(_) => ["* came back", "* is back", "* turned up this morning"]
+    :describe(_, color) => ["* lays {color.name} eggs", "* is a {color.name} layer"]
+    :rest(_) => ["* is molting", "* has gone broody", "* stopped laying", "* isn't laying"]
+    :resume(_) => ["* is laying again", "* has finished molting", "* is no longer broody"]
+    :buy_hens(count) => ["Bought {n(count)} hens", "{n(count)} new pullets arrived today"]
+    :lose_hen => ["Lost a hen", "A hawk took one of the hens", "One hen died"]
+    :count_hens(count) => ["We have {n(count)} hens"]
+    :chatter => [
+      "Cleaned the coop at 6",
+      "The vet gave me Baytril",
+      "Sue's hens laid six eggs",
+      "Hope we'll get 3 eggs tomorrow",
+      "[used 3 eggs]",
+      "Gave * a bath",
+    ]
+  }
+}
+
+pub fn sentence(event: Event, wording: u8) -> Text {
+  choices = wordings(
+    event,
+    count => if wording % 2 == 1 and count <= 12 { number_words[count] } else { "{count}" },
+  )
+  who: Who = match event {
+    :lay(who, _) | :arrive(who, _) | :describe(who, _) => who
+    :leave(who) | :come_back(who) | :rest(who) | :resume(who) => who
+    else => :mabel
+  }
+
+  choices[wording / 2 % choices.size].replace("*", name_of(who))
+}
+
+data Bird {
+  who: Who,
+  color: Color? = none,
+  is_here: Bool = true,
+  is_resting: Bool = false,
+  left_today: Bool = false,
+  laid_today: Bool = false,
+  colors_today: Set<Color> = Set(),
+}
+
+pub data Egg { event: Int, count: Int, color: Color? }
+
+pub type Model {
+  birds: List<Bird> = [],
+  unnamed: Int = 0,
+  unnamed_came_today: Bool = false,
+  unnamed_left_today: Bool = false,
+  pub readonly basket: Int = 0,
+  pub readonly eggs_today: List<Egg> = [],
+  // What each of today's events, by its position, adds to each figure.
+  pub readonly figures_today: Map<(Text, Int), Int> = Map(),
+}
+
+pub fn Model.new() -> Model { Model {} }
+
+pub fn Model.size(self) -> Int { @birds.count(bird => bird.is_here) + @unnamed }
+
+pub fn Model.live_through(edit self, events: [Event]) {
+  self = Model { birds: @birds, unnamed: @unnamed, basket: @basket }
+  for edit bird in @birds {
+    (bird.left_today, bird.laid_today, bird.colors_today) = (false, false, Set())
+  }
+
+  for at, event in events {
+    before = @size()
+    @apply(at, event)
+    @add("arrivals", at, @size() - before)
+    @add("departures", at, before - @size())
+  }
+
+  for egg in copy @eggs_today {
+    @basket += egg.count
+    for figure in ["collected", egg.color?.name else "any color", @layer(egg.color)] {
+      @add(figure, egg.event, egg.count)
+    }
+  }
+}
+
+// Returns a hen's name, "shared" or "unexplained".
+pub fn Model.layer(self, color: Color?) -> Text {
+  if @unnamed > 0 or @unnamed_left_today { return "shared" }
+  possible = @birds.filter(
+    bird => (bird.is_here or bird.left_today)
+      and (bird.laid_today or not bird.is_resting)
+      and (color is none or bird.color is none or bird.color == color)
+  )
+  match possible {
+    [] => "unexplained"
+    [bird] => name_of(bird.who)
+    else => "shared"
+  }
+}
+
+fn Model.add(edit self, figure: Str, event: Int, count: Int) {
+  if count > 0 { @figures_today.get_or_insert((figure, event), 0) += count }
+}
+
+fn Model.latest(self, who: Who) -> Size? { @birds.find_last_where(bird => bird.who == who) }
+
+fn Model.take_in(edit self, who: Who, may_be_unnamed: Bool) -> Size {
+  if may_be_unnamed and @unnamed > 0 { @unnamed -= 1 }
+  @birds.push(Bird { who })
+  @birds.size - 1
+}
+
+// A hen joins when she's first written about, but news of one who left before today isn't counted.
+fn Model.subject(edit self, who: Who) -> Size? {
+  at = @latest(who) else @take_in(who, may_be_unnamed: true)
+  if @birds[at].is_here or @birds[at].left_today { at } else { none }
+}
+
+fn Model.apply(edit self, event: Int, what: Event) {
+  match what {
+    :collect(count, color) => @eggs_today.push(Egg { event, count, color })
+    :total(brown, blue, spare) => @eggs_today.append([
+      Egg { event, count: brown, color: :brown },
+      Egg { event, count: blue, color: :blue },
+      Egg { event, count: spare, color: none },
+    ])
+    :lay(who, color) => if @subject(who) is some(at) {
+      edit bird = @birds[at]
+      (bird.is_resting, bird.laid_today) = (false, true)
+      @eggs_today.push(Egg { event, count: 1, color: color else bird.color })
+      if color is some(known) {
+        bird.colors_today.add(known)
+        bird.color = if bird.colors_today.size == 1 { known } else { none }
+      }
+    }
+    :use(count) | :give(count) => {
+      @basket -= count
+      @add(if what is :use(_) { "used" } else { "given" }, event, count)
+    }
+    :arrive(who, color) => {
+      at = if @latest(who) is some(known) and @birds[known].is_here {
+        known
+      } else {
+        @take_in(who, may_be_unnamed: @unnamed_came_today)
+      }
+
+      @birds[at].color = color else @birds[at].color
+    }
+    :leave(who) => if @latest(who) is some(at) and @birds[at].is_here {
+      (@birds[at].is_here, @birds[at].left_today) = (false, true)
+    }
+    :come_back(who) => if @latest(who) is some(at) { @birds[at].is_here = true }
+    :describe(who, color) => if @subject(who) is some(at) { @birds[at].color = color }
+    :rest(who) => if @subject(who) is some(at) { @birds[at].is_resting = true }
+    :resume(who) => if @subject(who) is some(at) {
+      (@birds[at].is_resting, @birds[at].laid_today) = (false, true)
+    }
+    :buy_hens(count) => (@unnamed, @unnamed_came_today) = (@unnamed + count, true)
+    :lose_hen => if @unnamed > 0 { (@unnamed, @unnamed_left_today) = (@unnamed - 1, true) }
+    :count_hens(count) => @unnamed += max(count - @size(), 0)
+    :chatter => {}
+  }
+}
