@@ -36,7 +36,7 @@ Hens:
 - My word alone doesn't credit a hen. "Mabel laid an egg" collects an egg, which is shared if another hen fits it.
 - Two brown eggs from two brown layers stay shared.
 - Hens that are counted and not named ("bought two hens") keep every egg shared. Each new name after that is one of theirs, unless it arrives on a later day, or is brought up as a chick or a rooster ("a rooster named Rex"). Unnamed chicks and roosters don't join the flock.
-- A hen who "came back" keeps her color and her break. One who "arrived" with a departed hen's name is a new bird, but shares her line in a month that has both. If the first one left that same day, either could have laid.
+- A hen who "came back" keeps her color and her break. One who "arrived" with a departed hen's name is a new bird, but shares her line in a month that has both. If the first one left that same day, either could have laid. "I miss our hen Mabel" brings nobody back.
 
 Eggs:
 - Eggs with no verb were collected. Broken eggs count as used, and sold ones as given away.

@@ -235,14 +235,24 @@ fn read_object(
     if kind is some(:birds(some(reason))) {
       tell(edit reading, clause, names, :comes_as(reason), phrase, may_be_new: true)
     } else {
-      // "Got Mabel from the hedge" doesn't make her new.
-      affected =
-        names.filter(name => news is not :arrives or not reading.flock.has_present(name.text))
+      // "Got Mabel from the hedge" doesn't make her new, and nor does "I miss our hen Ivy".
+      is_remembered = news is :is_here and is_already_ours(tokens, at)
+      affected = names.filter(name => match reading.flock.hen_named(name.text) {
+        some(hen) => if hen.left_on is none { news is not :arrives } else { not is_remembered }
+        none => true
+      })
+
       tell(edit reading, clause, affected, news, phrase, may_be_new: news is not :leaves)
     }
   }
 
   read_tags(edit reading, clause, names, tokens[at].span)
+}
+
+// Says whether the name at this position ends a phrase such as "our old hen Ivy".
+fn is_already_ours(tokens: [Token], at: Size) -> Bool {
+  tokens.get(at - 2)?.first.key is some("our" | "my" | "poor" | "dear" | "old")
+    and not tokens[..at].any(token => token.term is :verb(:bought | :got))
 }
 
 // Reads the colors in brackets after these names.

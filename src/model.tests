@@ -72,12 +72,16 @@ fn wordings(event: Event, n: fn(Int) -> Text) -> List<Text> {
       "Sold {n(count)} at the market",
       "Took {n(count)} eggs to work",
     ]
-    :arrive(_, color) => ["* arrived", "Bought *", "Sue gave us her hen *", "* joined the flock"]
-      .flat_map(coming => if color is some(known) {
-        ["{coming}, and she lays {known.name} eggs", "{coming}. She lays {known.name}"]
-      } else {
-        [coming]
-      })
+    :arrive(_, color) => [
+      "* arrived",
+      "Bought *",
+      "Sue gave us her hen *",
+      "* joined the flock",
+    ].flat_map(coming => if color is some(known) {
+      ["{coming}, and she lays {known.name} eggs", "{coming}. She lays {known.name}"]
+    } else {
+      [coming]
+    })
     :leave(_) => ["A fox got *", "* died", "Gave * to Sue", "Poor * passed away last night"]
     :come_back(_) => ["* came back", "* is back", "* turned up this morning"]
     :describe(_, color) => ["* lays {color.name} eggs", "* is a {color.name} layer"]
@@ -98,10 +102,12 @@ fn wordings(event: Event, n: fn(Int) -> Text) -> List<Text> {
 }
 
 pub fn sentence(event: Event, wording: u8) -> Text {
-  choices = wordings(
-    event,
-    count => if wording % 2 == 1 and count <= 12 { number_words[count] } else { "{count}" },
-  )
+  choices = wordings(event, count => if wording % 2 == 1 and count <= 12 {
+    number_words[count]
+  } else {
+    "{count}"
+  })
+
   who: Who = match event {
     :lay(who, _) | :arrive(who, _) | :describe(who, _) => who
     :leave(who) | :come_back(who) | :rest(who) | :resume(who) => who

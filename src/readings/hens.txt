@@ -48,6 +48,10 @@ A <fox|hawk|raccoon|coyote|owl|eagle|weasel|mink|possum|skunk|badger|bobcat|bear
 A <snake|rat|crow|magpie> ate two eggs => ? what_happened
 {Mabel died}. She was a good hen => Mabel leaves
 {Buried our hen Ivy} => Ivy leaves
+{Mabel died}. I miss our hen Mabel => Mabel leaves
+We all loved <my|our dear|our poor|our old> hen Ivy =>
+Our new {hen Ivy} => Ivy is here
+Bought Sue's old {hen Ivy} => Ivy is here
 Sue's hen Pip died => ? not_yours
 
 # Laying and breaks

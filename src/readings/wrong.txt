@@ -5,7 +5,6 @@
 {Two brown} and {a blue were used} => +2 brown, used 1
 {Sold two brown} and a blue quickly => gave 2
 {Five eggs}\nMorning: {3 eggs}\nEvening: {2 eggs} => +5, +3, +2
-{Mabel died}. I miss our {hen Mabel} => Mabel leaves, Mabel is here
 Got a dog. {Named him Rex} => Rex is here
 {Sue arrived} => Sue arrives
 Sue gave me two of her hens =>
