@@ -22,6 +22,7 @@ fn set_of(list: Str) -> Set<Text> { Set.of(list.words().map(word => Text(word)))
 // The tokens have single names, not yet lists of them. A name that's plainly something else becomes
 // a word. One that only may be is marked, since a hen who's dropped would lose her eggs to others.
 pub fn mark(take tokens: List<Token>) -> List<Token> {
+  has_healer = tokens.any(token => is_healer(token))
   for at in 0..tokens.size {
     :names([name]) = tokens[at].term else continue
     if name.is_known or not name.shells.is_empty() { continue }
@@ -30,22 +31,19 @@ pub fn mark(take tokens: List<Token>) -> List<Token> {
     if is_animal(before) or is_animal(after) or is_feed(tokens, at) {
       tokens[at].term = :other
     } else if not is_bird(before) and not is_bird(after) {
-      suspicion = suspicion_of(name.text, tokens, at)
+      suspicion: Suspicion? = if is_thing(name.text) {
+        :is_a_thing
+      } else if has_healer and is_from_a_healer(tokens, at) {
+        :is_from_a_vet
+      } else {
+        none
+      }
+
       if edit tokens[at].term is :names(single) { single[0].suspicion = suspicion }
     }
   }
 
   tokens
-}
-
-fn suspicion_of(name: Str, tokens: [Token], at: Size) -> Suspicion? {
-  if is_thing(name) {
-    :is_a_thing
-  } else if is_from_a_healer(tokens, at) {
-    :is_from_a_vet
-  } else {
-    none
-  }
 }
 
 fn is_thing(name: Str) -> Bool {
@@ -106,7 +104,9 @@ fn is_from_a_healer(tokens: [Token], at: Size) -> Bool {
     and not before.any(token => token.term is :birds(_) | :layer)
 }
 
-fn is_healer(token: Token) -> Bool { healers.has(token.first.key) }
+fn is_healer(token: Token) -> Bool {
+  token.term is :other | :names(_) and healers.has(token.first.key)
+}
 
 // A mark between two names doesn't end the clause.
 fn is_in_clause(tokens: [Token], at: Int) -> Bool {
