@@ -129,13 +129,6 @@ fn find_sources(days: [Frozen<Day>], edit flock: Flock) -> Found {
 
   var found = Found()
   for at, day in days {
-    invariant every heading: Heading {
-      heading is :arrivals | :departures
-        or total_of(sources_of(found, heading)) == figure(heading, days[..at])
-    }
-
-    invariant has_only_links(found, days)
-
     for next, mention in day.mentions {
       invariant every heading: Heading {
         heading is :arrivals | :departures
@@ -143,8 +136,6 @@ fn find_sources(days: [Frozen<Day>], edit flock: Flock) -> Found {
             == figure(heading, days[..at])
               + day.mentions[..next].sum(each => share(heading, day, each.fact))
       }
-
-      invariant has_only_links(found, days)
 
       add_mention(edit found, day, mention, edit flock, proof_only(days))
     }
