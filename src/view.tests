@@ -175,6 +175,31 @@ test "a tally leads to its sentence, and a correction there changes it" {
   expect corrected.contains("Sentences behind “Dot”") and figure(corrected, "│   Dot") == "1"
 }
 
+test "each figure is beside its own title" {
+  var desk = Desk.new()
+  _ = desk.press("{page_up}{three_hens} Got 10 brown, 20 blue and 30 green. Used 4, sold 5.")
+  screen = desk.press("{page_down}Got 7 eggs. Used a few. Sold Dot and Hazel{tallies}")
+  expect screen.contains("Basket: 0 → 58")
+  for (title, total) in [
+    ("│ Eggs collected", "67"),
+    ("│   Mabel", "0"),
+    ("│   Dot", "20"),
+    ("│   shared", "17"),
+    ("│   no hen fits", "30"),
+    ("● brown", "10"),
+    ("● blue", "20"),
+    ("● green", "30"),
+    ("○ color not given", "7"),
+    ("│ Eggs used", "4"),
+    ("│ Eggs given away", "5"),
+    ("│ Arrivals", "3"),
+    ("│ Departures", "2"),
+    ("│ Phrases not counted", "1"),
+  ] {
+    expect (title, figure(screen, title)) == (title, total)
+  }
+}
+
 test "tallies turn by the month, and Esc goes back to the diary" {
   var desk = Desk.new()
   expect desk.press("3 eggs{tallies}{left}").contains("December 2026")
