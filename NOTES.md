@@ -1,6 +1,9 @@
 # Notes
 
 ## Open questions
+- **Should a bare new name join the flock?** "Sue gave us Clover" and "Sue gave me Zylox" look alike, so rules 10 and 12 can't both hold for them. Both join, since a missing hen gives her eggs to others, while an extra one only keeps eggs shared. The other choice is to make both yellow until a sentence calls her a hen.
+- **Is a hen who's given to me one of the unnamed hens that came the same day?** She's taken for one, so "Bought a hen. Sue gave us Clover" is one bird. If they're two, the other's eggs can go to someone else once Clover has a color.
+- **Does "to Sue" or "for breakfast" cover a whole list that has no verb?** It covers the last color alone, so "Two brown and a blue for breakfast" collects the brown ones.
 - **Is "Four eggs: two brown and two blue this morning" four eggs or eight?** The ticket's one exception needs colors at two times, but rule 7 says that listing a total's colors adds nothing. So it's four: one time is enough if the colors add up, and either follow the count's colon or end its sentence with the time. "Four eggs. This evening, two brown and two blue" is eight.
 - **Should "Five eggs today: two brown in the morning, one blue in the evening" add 8?** It does, as the ticket says, since the colors don't add up to five. A total followed by "Morning: 3 eggs" and "Evening: 2 eggs" is still counted twice too, since those aren't colors.
 - **Does rule 11 cover a time that ends a count?** There the mark does what it would with no time. So "Three eggs this morning. One blue egg." adds 4, as settled, and with a colon it adds 3.
@@ -17,6 +20,7 @@
 9. What I say of one egg in a count, or of all but one, is never put on the whole count.
 10. A named hen who has come to us is in the flock, whoever owned her before.
 11. The punctuation after a time of day never changes how many eggs I collected.
+12. Only birds join the flock.
 
 ## Other rules
 Hens:
@@ -31,7 +35,7 @@ Hens:
 - After a count, "including", "even" or "first" speaks of one of its eggs for each hen named, or of as many as it says ("including Pearl's first two"). It never adds an egg, and says nothing if the count wasn't collected.
 - Where hens are picked out by "but", "except", "apart from", "but not", "neither … nor" or "or", nothing that's said of them is counted, and the phrase is yellow. That goes for a trailing "but not Hazel" too, and for a "they" that follows. Eggs that are set apart from the phrase, as in "One brown egg (Mabel or Hazel)", are still collected.
 - Birds are someone else's after an owner who isn't in the flock ("Sue's hens", "the neighbors' rooster", "their hens"). News of them, and eggs from them, are yellow. They're mine once I've bought or got them, or they've joined the flock. A hen's own chicks are mine too, and join once they have names.
-- A named hen is also mine when her sentence says that she was given to me or us, that I took her in or rescued her, or that she joined us or the flock. She's a new bird, and not one of the unnamed hens. Rescuing a hen who's already mine changes nothing.
+- A named hen is also mine when her sentence says that she was given to me or us, that I took her in or rescued her, or that she joined us or the flock. She's a new bird, and not one of an earlier day's unnamed hens. Rescuing a hen who's already mine changes nothing.
 - A new name that arrives is yellow, and doesn't join, if it's a well-known medicine, feed, illness or holiday, or if I got it from a vet or a pharmacy. A word for a bird or a shell color settles it, as in "the vet gave me her hen Clover" or a later "Clover lays blue". Names of dogs, cats and farm animals, and what the hens were fed, are left alone.
 - My word alone doesn't credit a hen. "Mabel laid an egg" collects an egg, which is shared if another hen fits it.
 - Two brown eggs from two brown layers stay shared.

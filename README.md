@@ -42,28 +42,42 @@ A total's colors may follow on their own lines, and `Dot laid the blue one` poin
 
 `Sue's hen Clover arrived` could mean at Sue's, so it's yellow. She's yours if the sentence that names her says that she was given to you, that you took her in or rescued her, or that she joined you or the flock. After that, call her just `Clover`.
 
+A capital is all that marks a new name, so a thing or a person can be taken for a hen. It queries `Bought Purina` and `The vet gave me Baytril`, and knows `our dog Rex`. But `Sue arrived`, or a product that it hasn't heard of, joins the flock, so put those in brackets.
+
 A bare number after eggs is taken for more eggs, so `3 eggs, 28 overnight` and `3 eggs, overnight: 28` add 31. Write `28°` or `28 degrees`. A minus sign is enough by itself (`3 eggs, -5 overnight`), and so is a comparison (`one more than yesterday`).
 
 [NOTES.md](NOTES.md) has the finer rules.
 
 ## What's proved
-- Each day's basket is all the eggs that were read as collected up to then, minus all that were read as used or given away.
-- Given a day's flock, an egg is credited to a hen only if she could have laid it and every other hen is ruled out: gone before that day, on a break, or laying another color. If just one hen could have laid it, she's credited. While the flock has unnamed hens, nobody is.
-- Changing an entry keeps all the others. Two diaries with the same entries have the same reading, flock and basket for each of them, whatever corrections were made on the way.
+Every proof starts from the phrases that were read, which are those listed under the entry. None shows that a sentence was read rightly.
+
+- **The basket.** Each day's is all the eggs that were read as collected up to then, minus all that were read as used or given away.
+- **The flock.** Each evening's still holds every named hen who was here that morning or came that day, even if she left or a newcomer took her name. No named hen joins, leaves, starts a break or changes color without a phrase that names her, and one who was read as laying counts as laying all that day. An unnamed hen stays until a new name takes her place or she's read as leaving. Which names take those places, and which spellings are one name, is only tested.
+- **Credit.** An egg is credited to a hen only if she could have laid it and every other hen in that flock is ruled out: gone before that day, on a break, or laying another color. If just one hen could have laid it, she's credited. While the flock has unnamed hens, nobody is. So a hen who was laying a color in the morning is passed over only if that entry gives her a break or another color.
+- **Corrections.** Changing an entry keeps all the others. Two diaries with the same entries have the same reading, flock and basket for each of them, whatever corrections were made on the way.
+- **The tallies.** Each figure about eggs is the sum of all that month's phrases of its kind, and links only to such phrases. A hen's figure has just the eggs that she's credited with, so no egg is in two hens' tallies. No such figure is missing or listed twice, and they take the opening basket to the closing one. Arrivals and departures link only to that month's phrases about hens, but their sizes are only tested.
+- **The sidebar.** Each count under "Who laid" is the day's eggs of that color, and has a hen's name in bold exactly when she's credited. The proof stops at the words and their style, before they're drawn.
+- **Two windows.** When both change a day, its new text has both versions, and the other's is inside brackets that only its last character closes. That brackets are skipped, and that the text reaches the file, is only tested.
+
+The compiler also checks that only the save writes to a file, and only by replacing it whole.
 
 ## What's only tested
-- What a sentence means, and what that does to the flock. Both are tested on examples, and on generated diaries against a plain model.
-- That a total's colors, an egg that's pointed back to, a comparison, a hen who's left out and someone else's birds change no count. These are tested on generated sentences.
+- What a sentence means. [src/readings/](src/readings) records how some 700 sentences read and what's underlined in them, and has every phrase in the vocabulary. A change that alters one of them fails a test. [wrong.txt](src/readings/wrong.txt) has the misreadings that are known.
+- That only birds join the flock. This is tested on examples, and doesn't hold for every name (see above).
+- The basket, the flock's size, each tally's links and the sidebar, on generated diaries against a plain model. Those have totals, unnamed hens, returns, namesakes and hens who lay an egg, and most events have several wordings.
+- That a total's colors, an egg that's pointed back to, a word at the end of a list, a comparison, a hen who's left out and someone else's birds change no count. These are tested on generated sentences.
 - That what's said of one egg, or of all but one, isn't put on the whole count, that a hen who has come to you is in the flock, and that eggs from different times are counted apart, whatever marks follow the time. These are tested on generated sentences too.
-- The monthly tallies and their links, against that model.
 - The screen, including the underlines.
-- Saving, including a power cut, a full disk and two windows at once.
+- Saving, including a crash or a disk fault during a save, a power cut, a full disk and two windows at once.
+
+## What's checked as it runs
+That entries are added in order of date, and that no more unnamed hens leave than there are. Only a bug could fail either check.
 
 ## The code
 | In src/ | |
 |-|-|
-| words, vocabulary, lots, odd_eggs, times, timings, names, newcomers, owners, picks, inclusions, attributions | Turn text into phrases |
+| words, vocabulary, lots, odd_eggs, times, timings, list_days, names, non_birds, newcomers, owners, picks, inclusions, attributions | Turn text into phrases |
 | reading, egg_clauses, totals, referents, layers, hen_clauses, unnamed_clauses, mention | Turn phrases into facts |
-| flock, diary, tally | The rules and the figures |
+| flock, flock_rules, diary, tally | The rules and the figures |
 | app, view, page_view, sidebar, tally_view, dialogs, wording, calendar | The screen and its keys |
 | main, diary_file | Starting, loading and saving |
