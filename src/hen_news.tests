@@ -5,3 +5,42 @@ test "a word in memory of a hen doesn't bring her back" {
   seen = evening("A blue egg", yesterday: "Mabel died. She was a lovely hen.")
   expect seen.flock == "Mabel left" and seen.laid == "1 blue Dot"
 }
+
+// Ways to speak of a bird that don't say that one has come. Her name goes in place of the star.
+fn memories(bird: Str) -> List<Text> {
+  ["", "lovely ", "sweet little ", "good "].flat_map(kind => [
+    "* was a {kind}{bird}",
+    "She was a {kind}{bird}",
+    "* is a {kind}{bird}",
+    "*, a {kind}{bird}",
+    "I miss that {kind}{bird} *",
+    "Goodbye, {kind}{bird} *",
+    "* was a new {bird} when Dot came",
+    "* arrived in 2019",
+    "We bought * in 2019",
+  ])
+}
+
+test "nothing that's remembered of a bird who has gone changes the flock" {
+  (name, arrival) = each(("Mabel", ""), ("Rex", "A rooster named Rex."))
+  for bird in ["hen", "girl", "Buff Orpington", "rooster"] {
+    for memory in memories(bird).map(each => each.replace("*", name)) {
+      gone = "{arrival} {name} died."
+      expected = evening(gone).flock
+      expect (memory, evening("{gone} {memory}").flock) == (memory, expected)
+      expect (memory, evening("{name}! {memory}", yesterday: gone).flock) == (memory, expected)
+    }
+  }
+}
+
+test "a new hen may still be given her name" {
+  coming = each(
+    "Mabel arrived",
+    "Our new hen Mabel",
+    "Got a hen named Mabel",
+    "Bought a hen, Mabel",
+    "Bought a hen. Mabel is a Leghorn",
+    "Sue gave us her hen Mabel",
+  )
+  expect evening(coming, yesterday: "Mabel died.").flock == "Mabel left, Mabel joined"
+}
