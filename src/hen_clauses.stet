@@ -3,6 +3,7 @@ import ./flock { Break, News, Shell }
 import ./mention { Doubt }
 import ./names { Name, doubt_of }
 import ./reading { Clause, Reading }
+import ./times
 import ./unnamed_clauses
 import ./vocabulary { Term, Token, term_at }
 import ./words { Span }
@@ -184,6 +185,10 @@ fn tell(
         and not known.was_here(reading.date)
         and news is :lays(_) | :stops(_) | :is_laying {
       :has_left
+    } else if hen?.left_on is not none
+        and news is :is_here | :arrives | :comes_as(_)
+        and not is_namesake(reading, clause, news) {
+      :has_left
     } else if hen is none and name.suspicion is not none and news is :arrives {
       :maybe_not_a_hen
     } else {
@@ -196,6 +201,20 @@ fn tell(
       clause,
     )
   }
+}
+
+// Says whether a departed hen's name is now a new bird's. It's her own in "Ivy was a lovely hen"
+// and "we bought Ivy in 2019".
+fn is_namesake(reading: Reading, clause: Clause, news: News) -> Bool {
+  tokens = clause.tokens
+  if times.has_year(tokens) { return false }
+  if news is :arrives or tokens.any(token => token.term is :newcomers(..)) { return true }
+  if tokens.any(token => token.first.key is "was" | "were") { return false }
+  reading.flock.unnamed > 0 and reading.flock.unnamed_arrived_on == reading.date
+    or tokens.any(
+      token => token.term is :naming | :verb(:bought | :got) | :news(:arrives)
+        or token.first.key == "new"
+    )
 }
 
 // Reads what's done to these names, as in "bought Mabel", "a hen named Dot" and "a fox got Pip".

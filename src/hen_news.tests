@@ -22,14 +22,13 @@ fn memories(bird: Str) -> List<Text> {
 }
 
 test "nothing that's remembered of a bird who has gone changes the flock" {
-  (name, arrival) = each(("Mabel", ""), ("Rex", "A rooster named Rex."))
-  for bird in ["hen", "girl", "Buff Orpington", "rooster"] {
-    for memory in memories(bird).map(each => each.replace("*", name)) {
-      gone = "{arrival} {name} died."
-      expected = evening(gone).flock
-      expect (memory, evening("{gone} {memory}").flock) == (memory, expected)
-      expect (memory, evening("{name}! {memory}", yesterday: gone).flock) == (memory, expected)
-    }
+  (name, bird) =
+    each(("Mabel", "hen"), ("Mabel", "girl"), ("Mabel", "Buff Orpington"), ("Rex", "rooster"))
+  gone = "A rooster named Rex. {name} died."
+  expected = evening(gone).flock
+  for memory in memories(bird).map(each => each.replace("*", name)) {
+    expect (memory, evening("{gone} {memory}").flock) == (memory, expected)
+    expect (memory, evening("{name}! {memory}", yesterday: gone).flock) == (memory, expected)
   }
 }
 

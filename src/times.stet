@@ -36,6 +36,16 @@ pub fn is_overnight(token: Token) -> Bool {
   token.term is :today and token.first.key is "overnight" | "last"
 }
 
+// Says whether these tokens have a phrase such as "in 2019".
+pub fn has_year(tokens: [Token]) -> Bool {
+  for at, token in tokens {
+    is_year = token.first.key.to_int() is some(1900..=2200)
+    if is_year and tokens.get(at - 1)?.first.key == "in" { return true }
+  }
+
+  false
+}
+
 fn names_time(tokens: [Token], at: Size) -> Bool {
   token = tokens[at]
   if token.term is :today { return not is_whole_day(token) }

@@ -47,6 +47,8 @@ Bought six chicks => ? unnamed_chicks
 A <fox|hawk|raccoon|coyote|owl|eagle|weasel|mink|possum|skunk|badger|bobcat|bear> {got Mabel} => Mabel leaves
 A <snake|rat|crow|magpie> ate two eggs => ? what_happened
 {Mabel died}. She was a good hen => Mabel leaves
+{Mabel died}. She was a lovely hen => Mabel leaves, ? has_left
+We bought Ivy in 2019 => ? has_left
 {Buried our hen Ivy} => Ivy leaves
 {Mabel died}. I miss our hen Mabel => Mabel leaves
 We all loved <my|our dear|our poor|our old> hen Ivy =>
