@@ -43,3 +43,8 @@ test "a new hen may still be given her name" {
   )
   expect evening(coming, yesterday: "Mabel died.").flock == "Mabel left, Mabel joined"
 }
+
+test "hens that I was given could have laid the egg" {
+  expect evening(each("Sue gave us two hens. A blue egg", "Bought two red hens. A blue egg"))
+    == Evening { basket: 51, laid: "1 blue shared", flock: "2 unnamed" }
+}
