@@ -48,3 +48,60 @@ test "hens that I was given could have laid the egg" {
   expect evening(each("Sue gave us two hens. A blue egg", "Bought two red hens. A blue egg"))
     == Evening { basket: 51, laid: "1 blue shared", flock: "2 unnamed" }
 }
+
+const comings: List<Text> = [
+  "Bought *",
+  "Got * from the store",
+  "Picked up * at the farm",
+  "* arrived",
+  "Sue gave us *",
+  "Sue gave * to us",
+  "Tom bought me *",
+  "Sue brought us *",
+  "We were given *",
+  "* were given to us",
+  "Rescued *",
+  "We took in *",
+  "Inherited *",
+]
+
+const kinds: List<Text> = [
+  "hens",
+  "red hens",
+  "laying hens",
+  "broody hens",
+  "fluffy black pullets",
+  "ex-battery hens",
+  "point-of-lay pullets",
+  "rescue hens",
+  "big red Leghorns",
+  "Red Star hens",
+]
+
+test "however hens come and whatever they're like, they're counted" {
+  count = each(("two", 2), ("11", 11), ("a dozen", 12))
+  for coming in comings {
+    for kind in kinds {
+      entry = coming.replace("*", "{count.0} {kind}")
+      expect (entry, evening(entry)) == (entry, Evening { basket: 50, flock: "{count.1} unnamed" })
+    }
+  }
+}
+
+test "it doesn't matter whose they were" {
+  coming = each("Sue gave us", "Sue brought me", "We were given", "Rescued", "We took in")
+  expect evening("{coming} two of {each("her", "Sue's", "the neighbors'")} hens").flock
+    == "2 unnamed"
+}
+
+test "a chicken that can't lay, or one that was here already, isn't a newcomer" {
+  entry = each(
+    "Bought a roast chicken",
+    "Sue gave us a ceramic hen",
+    "Bought two chicken feeders",
+    "Rescued a hen from the netting",
+    "Took two hens to the vet",
+    "Got a shock the hens were out",
+  )
+  expect evening(entry).flock == ""
+}
