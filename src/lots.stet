@@ -259,6 +259,8 @@ fn without_noun(tokens: [Token], amount: Amount, start: Size) -> (Lot, Size)? {
     return none
   }
 
+  // "Two laying hens"
+  if term_at(tokens, at) is :news(_) and term_at(tokens, at + 1) is :birds(_) { return none }
   if start == 0 {
     return if has_shell and says_one { (Lot { amount: :singular }, at) } else { none }
   }

@@ -2,6 +2,7 @@
 // read as their subject. Other people's birds become a stand-in.
 import ./flock { Flock }
 import ./names
+import ./unnamed_clauses
 import ./vocabulary { Token, ends_clause, is_copula, join, term_at }
 
 // After these, 's means "is" or "us".
@@ -136,7 +137,12 @@ fn is_taken_in(tokens: [Token], start: Size, end: Size) -> Bool {
 
   verb = tokens[..start].find_last_where(
     token => token.term is not :filler | :of and not is_modifier(token)
+      or token.first.key is "given" | "rescued" | "us" | "me"
   ) else return false
+  if next is not :names(_) | :naming and unnamed_clauses.adoption_start(tokens, verb) is not none {
+    return true
+  }
+
   doer = tokens[..verb].last_where(token => token.term is not :filler | :today | :recently)?.term
   tokens[verb].term is :verb(:bought | :got)
     and (ends_clause(doer else :comma) or tokens[verb].first.key == "sold")

@@ -3,9 +3,13 @@
 import ./lots { Amount }
 import ./mention { Fact }
 import ./reading { Clause, Reading }
-import ./vocabulary { Token, term_at }
+import ./vocabulary { Term, Token, term_at }
 
-type Movement = arrive | leave | keep
+// Hens who may have arrived may also be ours already, as in "rescued a hen from the pond".
+type Movement = arrive | may_arrive | leave | keep
+
+// These come before a word for birds that will never lay.
+const not_alive = "roast roasted rotisserie frozen meat rubber toy stuffed plastic ceramic china wooden metal concrete"
 
 // Reads the word for birds at this position. Returns true if they've joined the flock.
 pub fn read(edit reading: Reading, clause: Clause, at: Size) -> Bool {
@@ -36,6 +40,7 @@ fn fact_for(movement: Movement, amount: Amount, unnamed: Int) -> Fact {
   :exact(count) = amount else return :doubt(:how_many)
   match movement {
     :arrive => :unnamed(:arrive(count))
+    :may_arrive => :doubt(:maybe_not_new)
     :keep => :unnamed(:at_least(count))
     :leave => if count <= unnamed { :unnamed(:leave(count)) } else { :doubt(:which_hen) }
   }
@@ -43,7 +48,8 @@ fn fact_for(movement: Movement, amount: Amount, unnamed: Int) -> Fact {
 
 // Returns the amount in a phrase such as "two new brown hens", and where the phrase starts.
 fn amount_before(tokens: [Token], at: Size) -> (Amount, Size)? {
-  last = try tokens[..at].find_last_where(token => not is_modifier(token))
+  last =
+    try tokens[..description_start(tokens, at)].find_last_where(token => not is_modifier(token))
   for start in max(last - 3, 0)..=last {
     if lots.first_amount(tokens[start..last + 1]) is some((amount, size))
         and start + size == last + 1 {
@@ -54,6 +60,17 @@ fn amount_before(tokens: [Token], at: Size) -> (Amount, Size)? {
   none
 }
 
+// Returns where the words such as "fluffy black" or "laying" before these birds begin.
+fn description_start(tokens: [Token], at: Size) -> Size {
+  last = tokens[..at].find_last_where(token => not describes(token)) else return 0
+  last + 1
+}
+
+fn describes(token: Token) -> Bool {
+  token.term is :adjective | :shell(_) | :names(_) | :news(:is_laying | :stops(_))
+    or token.term is :other and not not_alive.words().has(token.first.key)
+}
+
 fn is_modifier(token: Token) -> Bool {
   token.term is :adjective | :more | :shell(_) | :of | :filler | :names(_) | :owner(_) | :birds(_)
 }
@@ -61,13 +78,21 @@ fn is_modifier(token: Token) -> Bool {
 // Returns what the birds at `start..=at` did, and the first and last tokens that say so.
 fn movement_of(tokens: [Token], start: Size, at: Size) -> (Movement, Size, Size)? {
   next = term_at(tokens, at + 1)
-  ends_phrase = next is :comma | :today | :recently | :other_day | :preposition | :naming
+  ends_phrase = next is :comma | :today | :recently | :other_day | :preposition | :stock | :naming
   verb_at = tokens[..start].find_last_where(token => token.term is not :filler | :away)
   if verb_at is some(found) and (ends_phrase or next is :away | :to | :recipient) {
     is_predators_doing = tokens[..found].any(token => token.term is :predator)
+    if is_to_us(tokens, found, at + 1) { return (:arrive, found, at + 2) }
+    if ends_phrase and adoption_start(tokens, found) is some(first) {
+      is_saved = tokens[first].first.key == "rescued" and tokens.get(at + 1)?.first.key == "from"
+      return (if is_saved { :may_arrive } else { :arrive }, first, at)
+    }
+
     match tokens[found].term {
       :verb(:got | :took | :use) if is_predators_doing => return (:leave, found, at)
       :removed | :verb(:give) => return (:leave, found, at)
+      :verb(:got | :collect) if is_remark(tokens[start..at], next) =>
+        return (:may_arrive, found, at)
       :verb(:bought | :got | :collect)
         if next is not :preposition or tokens[at + 1].first.key is "from" | "at" =>
           return (:arrive, found, at)
@@ -78,12 +103,42 @@ fn movement_of(tokens: [Token], start: Size, at: Size) -> (Movement, Size, Size)
 
   predicate =
     at + 1 + try tokens[at + 1..].find_where(token => token.term is not :filler | :verb(:have))
+  if is_to_us(tokens, predicate, predicate + 1) { return (:arrive, start, predicate + 1) }
   is_whole =
     term_at(tokens, predicate + 1) is :comma | :today | :recently | :preposition | :other_day
   match tokens[predicate].term {
     :news(:arrives) if is_whole => (:arrive, start, predicate)
     :news(:leaves) | :removed | :verb(:give)
       if is_whole or tokens[at + 1].first.key is "was" | "were" => (:leave, start, predicate)
+    else => none
+  }
+}
+
+// "Got a sick hen" and "got two broody hens" may only say how the flock is. `lead` has the amount
+// and the description.
+fn is_remark(lead: [Token], next: Term) -> Bool {
+  next is :comma | :today
+    and lead.any(
+      token => token.term is :news(:stops(_)) or token.term is :other and lead[0].term is :article
+    )
+}
+
+// Says whether the verb at `verb` hands something over, and the words at `at` say "to us". The "to"
+// may be a part of the verb.
+pub fn is_to_us(tokens: [Token], verb: Size, at: Size) -> Bool {
+  us = if term_at(tokens, at) is :to { at + 1 } else { at }
+  tokens[verb].term is :verb(:give | :took) and tokens.get(us)?.first.key is some("us" | "me")
+}
+
+// If a verb such as "gave us", "rescued" or "took in" ends here, returns where it starts.
+pub fn adoption_start(tokens: [Token], at: Size) -> Size? {
+  before = tokens.get(at - 1)?.first.key else ""
+  match tokens[at].first.key {
+    _ if tokens[at].term is :verb(:gave_us) => at
+    "us" | "me" if before is "bought" | "brought" => at - 1
+    "rescued" => at
+    "given" if tokens[at].term is :other and before is "was" | "were" | "been" => at
+    "in" if before is "took" | "taken" => at - 1
     else => none
   }
 }

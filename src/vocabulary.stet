@@ -136,6 +136,7 @@ const phrase_lists: List<(Term, Text)> = [
   (:adjective, "big|large|huge|small|little|tiny|medium|fresh|warm|lovely|nice|beautiful|perfect"),
   (:adjective, "light|dark|pale|deep|speckled|muddy|dirty|new|old|very|whole|colored|coloured"),
   (:adjective, "first|sweet|young|today 's|yesterday 's|this week 's|last week 's"),
+  (:adjective, "point of lay"),
   (:more, "more|extra"),
   (:fewer, "fewer|less"),
   (
@@ -152,6 +153,7 @@ const phrase_lists: List<(Term, Text)> = [
   (:verb(:had), "had"),
   (:verb(:have), "have|has|'ve|'ve got|have got"),
   (:verb(:bought), "bought|adopted|brought home|added|welcome|welcomed|sold us|sold me"),
+  (:verb(:bought), "inherited"),
   (:verb(:gave_us), "gave us|gave me|left us|left me"),
   (:verb(:took), "took|brought|sent"),
   (:spent_them, "ate them|used them|sold them|cooked them|boiled them|gave them away|gave them to"),

@@ -28,6 +28,12 @@ New {<Rhode Island Red|Sussex|Brahma|layer|egg layer> Pip} => Pip is here
 {Bought two <hens|pullets|chickens|birds|girls|ladies|bantams|Orpingtons|Buff Orpingtons|Leghorns>} => 2 arrive
 {Bought two <Wyandottes|Australorps|Silkies|Ameraucanas|Easter Eggers|Olive Eggers|Barred Rocks>} => 2 arrive
 {Bought two <Rhode Island Reds|layers|egg layers>} => 2 arrive
+Sue {<gave me|brought us|brought me|bought us|bought me> two of her hens} => 2 arrive
+Sue {gave two hens to us} => 2 arrive
+{Two hens were given to us} => 2 arrive
+{<Inherited|Rescued|Took in> two <red|laying|point-of-lay> hens} => 2 arrive
+Rescued two hens from the pond => ? maybe_not_new
+Got a sick hen => ? maybe_not_new
 Our flock: {Pip, Fern} => Pip is here, Fern is here
 Fed my {hens Pip and Fern} => Pip is here, Fern is here
 Fed our {hen Pip} => Pip is here
