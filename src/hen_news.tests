@@ -105,3 +105,9 @@ test "a chicken that can't lay, or one that was here already, isn't a newcomer" 
   )
   expect evening(entry).flock == ""
 }
+
+test "a neighbor's loss isn't mine" {
+  expect evening("A blue egg", yesterday: "Bought two hens. Sue lost two hens.").flock
+    == "2 unnamed"
+  expect evening("Sue bought two hens").flock == ""
+}
