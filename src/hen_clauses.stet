@@ -62,8 +62,9 @@ pub fn read(edit reading: Reading, edit context: HenContext, clause: Clause) {
     }
 
     if token.term is :names(names) {
-      if doubt_of(names) is some(:picked_out) and names[0].is_known {
-        reading.query(:picked_out, token.span, clause)
+      if doubt_of(names) is some(doubt)
+          and (doubt is :not_your_doing or doubt is :picked_out and names[0].is_known) {
+        reading.query(doubt, token.span, clause)
       }
 
       mentions_before = reading.mentions.size

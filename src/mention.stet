@@ -22,6 +22,7 @@ pub table Doubt   | advice: Str {
   has_left        | "she has left the flock"
   picked_out      | "which hens? Name just those that you mean"
   odd_egg         | "which eggs? Give a number for each color"
+  not_your_doing  | "if those are your birds, say I or we"
   not_yours       | "those are someone else's birds"
 }
 

@@ -1,6 +1,8 @@
 // Finds birds that are someone's, as in "Sue's hens" and "Mabel's chicks", so that the owner isn't
-// read as their subject. Other people's birds become a stand-in.
+// read as their subject. Other people's birds become a stand-in, as do those that they buy or lose.
+import ./doers
 import ./flock { Flock }
+import ./mention { Doubt }
 import ./names
 import ./unnamed_clauses
 import ./vocabulary { Token, ends_clause, is_copula, join, term_at }
@@ -11,6 +13,11 @@ const not_owners = "there here this what where how why let"
 pub fn gather(take tokens: List<Token>, entry: Str, known: Flock) -> List<Token> {
   var at: Size = 0
   while at < tokens.size {
+    if dealt_in(tokens, at) is some((start, end)) {
+      doubt: Doubt = if tokens[at].term is :verb(:have) { :not_yours } else { :not_your_doing }
+      join(edit tokens, start, end, names.stand_in(doubt, is_known: false))
+    }
+
     owner_end = possessive_end(tokens, at, entry) else {
       at += 1
       continue
@@ -51,6 +58,56 @@ pub fn gather(take tokens: List<Token>, entry: Str, known: Flock) -> List<Token>
   }
 
   tokens
+}
+
+// If the verb at this position is someone else's, as in "Sue bought two hens" or "Sue adopted
+// Clover", returns where its birds start and end.
+fn dealt_in(tokens: [Token], verb: Size) -> (Size, Size)? {
+  if not is_dealing(tokens[verb]) or not doers.is_someone_else(tokens, verb) { return none }
+  start = if tokens.get(verb + 1)?.first.key == "in" { verb + 2 } else { verb + 1 }
+  var noun = start
+  while tokens.get(noun) is some(token) and leads_to_birds(token) { noun += 1 }
+  end = if birds_after(tokens, noun) is some(birds_end) {
+    names_end(tokens, birds_end)
+  } else if noun == start + 1
+      and tokens[start].term is :names(_)
+      and tokens[verb].term is :verb(:bought | :got) {
+    noun
+  } else {
+    return none
+  }
+
+  // "Tom gave Sue six eggs"
+  if term_at(tokens, end) is :lot(_) | :article | :other | :vague { return none }
+
+  // "Tom sold our hen", "Tom bought me a hen" and "Sue gave a hen to us"
+  are_ours = tokens[start..end].any(token => is_us(token) or names.is_known(token.term))
+    or tokens[start..noun].any(token => token.first.key is "our" | "my")
+    or term_at(tokens, end) is :to | :recipient
+      and tokens.get(end + 1) is some(next)
+      and is_us(next)
+
+  // "She has six chicks"
+  is_brood = term_at(tokens, verb - 1) is :pronoun
+    and tokens[start..end].any(token => token.term is :birds(some(:too_young)))
+  if are_ours or is_brood { none } else { (start, end) }
+}
+
+fn is_us(token: Token) -> Bool { token.first.key is "us" | "me" }
+
+// Whoever does one of these to some birds has them, or had. "Brought home" and "sold us" don't.
+fn is_dealing(verb: Token) -> Bool {
+  is_one_word = verb.span == verb.first.span
+  match verb.first.key {
+    "bought" | "adopted" | "inherited" | "rescued" | "took" | "picked" => true
+    "got" | "has" | "have" | "'ve" | "lost" | "rehomed" => true
+    "sold" | "gave" => is_one_word
+    else => false
+  }
+}
+
+fn leads_to_birds(token: Token) -> Bool {
+  is_modifier(token) or token.term is :article | :another | :of | :filler | :away
 }
 
 fn is_pronoun(token: Token) -> Bool { token.first.key is "her" | "his" | "their" }

@@ -43,7 +43,7 @@ test "birds that I take in are mine" {
   expect understood(each("Bought two of Sue's hens", "Two of Sue's hens joined the flock"))
     == "2 arrive"
   expect understood("Adopted Sue's hen Pip") == "Pip is here"
-  expect understood("Sue bought two of Tom's hens") == ""
+  expect understood("Sue bought two of Tom's hens") == "? not_your_doing"
 }
 
 test "so are the birds of one of my own" {

@@ -60,6 +60,12 @@ We bought Ivy in 2019 => ? has_left
 We all loved <my|our dear|our poor|our old> hen Ivy =>
 Our new {hen Ivy} => Ivy is here
 Bought Sue's old {hen Ivy} => Ivy is here
+Sue <bought|got|picked up|took in|lost|gave away> two hens => ? not_your_doing
+Sue adopted Clover => ? not_your_doing
+Tom {sold our hen Mabel} => Mabel leaves
+Tom {gave Sue six eggs} => gave 6
+Sue has six hens =>
+Tom {bought two hens} for us => 2 arrive
 Sue's hen Pip died => ? not_yours
 
 # Laying and breaks
