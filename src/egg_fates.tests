@@ -4,3 +4,47 @@ import ./evenings { Evening, evening }
 test "eggs that are shared out go out once" {
   expect evening("Gave away 12 eggs: 6 to Sue and 6 to Tom") == Evening { basket: 38 }
 }
+
+type Few = Int where 2 <= it <= 9
+
+// A count that goes in place of the star, and two places that some of its eggs went to or were in.
+const breakdowns: List<(Text, Text, Text)> = [
+  ("Gave away * eggs", "to Sue", "to Tom"),
+  ("Gave * away", "to Sue", "for the raffle"),
+  ("Sold *", "eggs to Sue", "eggs to the shop"),
+  ("Used * eggs", "for breakfast", "in a cake"),
+  ("Used * today", "for a cake", "eggs for lunch"),
+  ("Collected * eggs", "eggs in the box", "eggs under the hedge"),
+]
+
+test "saying where a count's eggs went or were changes no figure" (
+  a: Few,
+  b: Few,
+  has_spare: Bool,
+) {
+  for (opening, first, second) in breakdowns {
+    count = opening.replace("*", "{a + b + if has_spare { 1 } else { 0 }}")
+    for mark in [": ", " - ", " (", ", "] {
+      // After a comma, eggs that were found somewhere may be more eggs.
+      if mark == ", " and opening.starts_with("Collected") { continue }
+      for link in [" and ", ", "] {
+        entry = "{count}{mark}{a} {first}{link}{b} {second}"
+        expect (entry, evening(entry)) == (entry, evening(count))
+      }
+    }
+  }
+}
+
+test "eggs that went somewhere else are other eggs" (a: Few, b: Few) {
+  for entry in [
+    "Gave {a} to Sue, {b} to Tom",
+    "Gave Sue {a}, {b} to Tom",
+    "Gave {a} away and {b} to Tom",
+    "Used {a} for breakfast, {b} in a cake",
+    "Used {a}, {b} to Sue",
+    "Sold {a}, {b} for breakfast",
+    "Sold {a}. {b} eggs to Sue",
+  ] {
+    expect (entry, evening(entry).basket) == (entry, 50 - a - b)
+  }
+}
