@@ -111,6 +111,7 @@ fn read_part(
   match total.role_of(clause, lot, source) {
     :separate => return false
     :too_many => reading.add(:doubt(:too_many_parts), phrase, clause)
+    :placed(count) => (total.unplaced, total.has_places) = (total.unplaced - count, true)
     :ambiguous(count) => {
       (total.left, total.may_have_parts) = (total.left - count, true)
       reading.add(:doubt(:what_happened), phrase, clause)
@@ -199,6 +200,7 @@ fn read_lot(
       left,
       layers: hens,
       ended_clause,
+      unplaced: if totals.has_place(clause.tokens) { 0 } else { left },
       is_heading: clause.is_heading,
       is_earlier: is_overnight or fate is :unclear(:other_day),
     }

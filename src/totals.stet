@@ -20,6 +20,9 @@ pub data Total {
   // The hens that it's said to be from.
   layers: List<Hen>,
   ended_clause: Bool,
+  // How many of its eggs haven't been given a place or a person, by its own clause or a later one.
+  unplaced: Count,
+  has_places: Bool = false,
   // It ended its line with a colon.
   is_heading: Bool,
   // "Today" would tell other eggs from these, as it does in "one overnight, two brown today".
@@ -87,7 +90,7 @@ fn lots_in(sentence: [Token]) -> List<Lot> {
   sentence.filter_map(token => if token.term is :lot(lot) { lot } else { none })
 }
 
-pub type Role = separate | part(Count) | too_many | ambiguous(Count)
+pub type Role = separate | part(Count) | placed(Count) | too_many | ambiguous(Count)
 
 // Says how a lot stands to the total, when it has no verb but "laid".
 pub fn Total.role_of(self, clause: Clause, lot: Lot, source: Source) -> Role {
@@ -98,6 +101,11 @@ pub fn Total.role_of(self, clause: Clause, lot: Lot, source: Source) -> Role {
   has_destination = clause.tokens.any(token => token.term is :to | :recipient | :meal | :dish)
   if lot.timing == :part_of(@count) and not has_destination and lot.count() is some(count) {
     return if count <= @left { :part(count) } else { :too_many }
+  }
+
+  if not has_layers and @is_placed_by(clause, lot) and lot.count() is some(count) {
+    if count <= @unplaced { return :placed(count) }
+    if @has_places and @unplaced > 0 { return :too_many }
   }
 
   is_addition = lot.is_extra
@@ -128,6 +136,32 @@ pub fn Total.role_of(self, clause: Clause, lot: Lot, source: Source) -> Role {
   count = layers.eggs_laid(clause, lot, if has_layers { source.hens } else { @layers })
     else return :separate
   if count <= @left { :part(count) } else { :too_many }
+}
+
+// Says whether the lot tells where some of the total went, as in "sold 12: 6 to Sue and 6 to Tom",
+// or where they were found.
+fn Total.is_placed_by(self, clause: Clause, lot: Lot) -> Bool {
+  if @age > 0 or lot.is_extra or lot.timing is not :untimed { return false }
+  if not lot.shells.is_empty() or clause.opener is :conjunction and not @has_places { return false }
+  tokens = clause.tokens
+  is_eaten = tokens.any(token => token.term is :meal | :dish)
+  match @fate {
+    :used => is_eaten
+    :given => not is_eaten and tokens.any(token => token.term is :to | :recipient)
+    :collected => lot.says_eggs
+      and not is_eaten
+      and (clause.opener is :colon or @has_places)
+      and tokens.any(token => token.first.key is "in" | "under" | "behind" | "on")
+    :unclear(_) => false
+  }
+}
+
+// Says whether these words give a place or a person.
+pub fn has_place(tokens: [Token]) -> Bool {
+  tokens.any(
+    token => token.term is :to | :recipient | :meal | :dish | :names(_) | :other
+      or token.term is :preposition and not is_as_usual(token)
+  )
 }
 
 // Says whether a "today" turns from the total to the day's own eggs. It does in "gave Sue six, two

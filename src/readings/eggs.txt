@@ -93,6 +93,9 @@ Rain <and|plus|but|then|so|because|though|although|while|when> {four eggs} => +4
 {Two brown eggs}. {Mabel laid} one and {Pip laid} the other one => +2 brown, Mabel is laying, Pip is laying
 {Two brown} and {a blue}. {Dot laid} the blue one today => +2 brown, +1 blue, Dot is laying
 {Gave away four eggs}, two brown and two blue this morning => gave 4
+{Gave away 12 eggs}: 6 to Sue and 6 to Tom => gave 12
+{Used five eggs}, two for breakfast, three for a cake => used 5
+{Five eggs}: three eggs in the box and two eggs in the hedge => +5
 
 # Several things in one sentence
 {two brown eggs} and {a blue}, {Mabel is molting}, {gave six away} => +2 brown, +1 blue, Mabel molting, gave 6
