@@ -48,3 +48,9 @@ test "eggs that went somewhere else are other eggs" (a: Few, b: Few) {
     expect (entry, evening(entry).basket) == (entry, 50 - a - b)
   }
 }
+
+test "eggs that went out aren't collected because their verb is a clause away" {
+  expect evening("Sold: 12 eggs") == Evening { basket: 38 }
+  expect evening("Made a cake with flour, sugar and three eggs").laid == ""
+  expect evening("Used two brown in the cake and a blue").laid == ""
+}
