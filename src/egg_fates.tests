@@ -54,3 +54,67 @@ test "eggs that went out aren't collected because their verb is a clause away" {
   expect evening("Made a cake with flour, sugar and three eggs").laid == ""
   expect evening("Used two brown in the cake and a blue").laid == ""
 }
+
+test "a heading does what its verb would" (count: Few) {
+  (heading, sentence) = each(
+    ("Sold", "Sold *"),
+    ("Gave away", "Gave away *"),
+    ("Eggs given away", "Gave away *"),
+    ("Sold to Sue today", "Sold *"),
+    ("To Sue", "Gave * to Sue"),
+    ("Used", "Used *"),
+    ("Eggs used", "Used *"),
+    ("For breakfast", "Used *"),
+    ("Collected", "Collected *"),
+    ("Bought", "Bought * eggs"),
+    ("In the fridge", "* eggs in the fridge"),
+    ("Basket", "* eggs in the basket"),
+    ("Left", "* eggs left"),
+  )
+  expected = evening(sentence.replace("*", "{count}"))
+  for mark in [": ", " - ", ":\n", ":\n- "] {
+    for eggs in ["{count}", "{count} eggs"] {
+      expect (mark, eggs, evening("{heading}{mark}{eggs}")) == (mark, eggs, expected)
+    }
+  }
+}
+
+test "a heading covers its own list, and no more" {
+  expect evening("Sold:\n- 2 brown\n- 3 blue\nOne white egg").basket == 46
+  expect evening("Collected: 4, used: 2, sold: 6. Three eggs").basket == 49
+}
+
+test "eggs that may be a verb's last object are never collected" (count: Few) {
+  for lead in [
+    "Sold honey",
+    "Gave Sue some jam, bread",
+    "Made a cake with flour, sugar",
+    "Ate bacon",
+    "Bought milk",
+    "Sue gave us jam",
+    "I need flour, milk",
+    "Sold six eggs at the market",
+    "Used two brown in the cake",
+  ] {
+    for eggs in ["{count} eggs", "{count} blue"] {
+      seen = evening("{lead} and {eggs}")
+      expect (lead, seen) == (lead, Evening { ..evening(lead), has_yellow: true })
+    }
+  }
+
+  expect evening("Made a cake ({count} eggs)") == Evening { basket: 50, has_yellow: true }
+}
+
+test "the day's eggs may still follow other news" {
+  entry = each(
+    "Made soup, two eggs",
+    "Made soup and two eggs today",
+    "Made soup and found two eggs",
+    "Fed the hens and two eggs",
+    "Bought feed. Two eggs",
+    "Bought feed, but only two eggs",
+    "Made soup, and two eggs from Dot",
+    "Rain and two eggs",
+  )
+  expect evening(entry).basket == 52
+}
