@@ -3,6 +3,7 @@
 import ./flock { Hen, Shell }
 import ./inclusions { Share }
 import ./layers { Source }
+import ./lead_ins { LeadIn }
 import ./lots { Lot }
 import ./mention { Doubt, Fact }
 import ./names { Name }
@@ -20,6 +21,10 @@ data Previous { fate: Fate, lot: Lot, ended_clause: Bool }
 
 pub data EggContext {
   previous: Previous? = none,
+  lead_in: LeadIn? = none,
+  // A heading such as "Sold:" covers the next line, and then any that begin with a dash.
+  heading: Fate? = none,
+  follows_heading: Bool = false,
   // The sentence has counted something else, as "saw three rats, got one" does.
   counts_other_things: Bool = false,
   total: Total? = none,
@@ -35,7 +40,10 @@ pub data EggContext {
 
 // `ahead` has the rest of the entry's sentences, from the one that's about to be read.
 pub fn EggContext.begin_sentence(edit self, ahead: [List<Token>]) {
+  heading = if @follows_heading or ahead[0].first()?.term is some(:colon) { @heading } else { none }
   self = EggContext {
+    lead_in: heading.map(fate => LeadIn.heading(fate)),
+    heading,
     total: @total,
     has_uncollected: @has_uncollected,
     has_uncounted: @has_uncounted,
@@ -77,6 +85,11 @@ pub fn read(edit reading: Reading, edit context: EggContext, clause: Clause, sub
   }
 
   if not has_lot { context.previous = none }
+  context.lead_in = lead_ins.after(clause, context.lead_in, context.previous?.fate)
+  if clause.is_heading {
+    (context.heading, context.follows_heading) = (lead_ins.heading_of(clause), true)
+  }
+
   context.follows_total_heading = not has_lot and says_total(clause)
 }
 
@@ -154,7 +167,7 @@ fn read_lot(
   phrase = phrase_around(clause.tokens, at, verb)
   var fate = if verb is some(verb_at) {
     fate_by_verb(clause, at, lot, verb_at, hens) else return
-  } else if fate_without_verb(clause, at, lot, context.previous, hens) is some(found) {
+  } else if fate_without_verb(clause, at, lot, context, hens) is some(found) {
     found
   } else if referent is not none and not hens.is_empty() {
     // "The blue one was from Dot"
@@ -206,8 +219,9 @@ fn read_lot(
     }
   }
 
-  // "Collected the eggs" leaves the count to the rest of the sentence, if there's any.
-  if lot.amount is :plural and fate is :collected and not clause.is_last { return }
+  // "Collected the eggs" and "eggs sold:" leave the count to what follows, if anything does.
+  is_opening = fate is :collected and not clause.is_last or lead_ins.heading_of(clause) is not none
+  if lot.amount is :plural and is_opening { return }
   record(edit reading, clause, fate, lot, hens, phrase)
 }
 
@@ -396,7 +410,7 @@ fn fate_without_verb(
   clause: Clause,
   at: Size,
   lot: Lot,
-  previous: Previous?,
+  context: EggContext,
   hens: [Hen],
 ) -> Fate? {
   tokens = clause.tokens
@@ -411,7 +425,8 @@ fn fate_without_verb(
   }
 
   is_eaten = lot.is_cooked or rest.any(token => token.term is :meal | :dish)
-  if previous is some(earlier)
+  if context.lead_in is some(:heading(fate)) and lot.amount is not :plural { return fate }
+  if context.previous is some(earlier)
       and continues(earlier, clause, at, lot, is_eaten or next is some(:to | :recipient)) {
     return earlier.fate
   }
@@ -434,6 +449,10 @@ fn fate_without_verb(
   match next {
     some(:to) => :given
     some(:recipient) => unclear(lot, :what_happened)
+    _
+      if context.lead_in is some(:objects)
+        and hens.is_empty()
+        and lead_ins.may_be_object(clause, lot) => :unclear(:what_happened)
     else => :collected
   }
 }

@@ -26,7 +26,11 @@ pub data Clause {
   tokens: List<Token>,
   opener: Opener,
   sentence: Span,
+  // Its conjunction is "and".
+  follows_and: Bool = false,
   is_last: Bool = false,
+  // A colon, a dash or a bracket comes next.
+  ends_in_colon: Bool = false,
   // It ends its line with a colon, as "Four eggs today:" does.
   is_heading: Bool = false,
   // This keeps everything in the clause from being counted.
@@ -145,10 +149,13 @@ fn split_clauses(sentence: Sentence, tokens: [Token]) -> List<Clause> {
     }
 
     if not clause.tokens.is_empty() {
+      clause.ends_in_colon = opener is :colon
       found.push(replace(edit clause, Clause { tokens: [], opener, sentence: sentence.span }))
     } else if not found.is_empty() {
       clause.opener = opener
     }
+
+    clause.follows_and = clause.opener is :conjunction and token.first.key == "and"
 
     if token.term is :names(_) { clause.tokens.push(token) }
   }

@@ -109,6 +109,12 @@ Rain <and|plus|but|then|so|because|though|although|while|when> {four eggs} => +4
 {Used two brown} this morning, {a blue} tonight => used 2, +1 blue
 {Used two brown} and {found a blue} today => used 2, +1 blue
 {Gave six away} and {two brown} today => gave 6, +2 brown
+Sold: {12 eggs} => gave 12
+Collected: {4}, used: {2} => +4, used 2
+It froze - {3 eggs} => +3
+{Sold Mabel} - {3 eggs} => Mabel leaves, +3
+Sold honey and six eggs => ? what_happened
+{Used two brown} in the cake and a blue => used 2, ? what_happened
 Gave them all to Sue => ? how_many
 {Four eggs}, one for Sue => +4
 {Three eggs} this morning, {dropped one} on the path => +3, used 1

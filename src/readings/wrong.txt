@@ -1,5 +1,4 @@
 # These are misread. They're recorded as they read now, so that it shows when that changes.
-{Used two brown} in the cake and {a blue} => used 2, +1 blue
 {Two brown} and {a blue} for breakfast => +2 brown, used 1
 {Two brown} and {a blue} to Sue => +2 brown, gave 1
 {Two brown} and {a blue were used} => +2 brown, used 1
