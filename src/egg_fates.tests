@@ -118,3 +118,8 @@ test "the day's eggs may still follow other news" {
   )
   expect evening(entry).basket == 52
 }
+
+test "a list that ends in what became of it isn't collected" {
+  expect evening("Two brown and a blue {each("were used", "for breakfast")}")
+    == Evening { basket: 47 }
+}
