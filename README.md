@@ -76,7 +76,7 @@ That entries are added in order of date, and that no more unnamed hens leave tha
 ## The code
 | In src/ | |
 |-|-|
-| words, vocabulary, lots, odd_eggs, times, timings, list_days, names, non_birds, newcomers, owners, picks, inclusions, attributions | Turn text into phrases |
+| words, vocabulary, lots, odd_eggs, times, timings, list_ends, names, non_birds, newcomers, owners, picks, inclusions, attributions | Turn text into phrases |
 | reading, egg_clauses, totals, referents, layers, hen_clauses, unnamed_clauses, mention | Turn phrases into facts |
 | flock, flock_rules, diary, tally | The rules and the figures |
 | app, view, page_view, sidebar, tally_view, dialogs, wording, calendar | The screen and its keys |

@@ -338,7 +338,7 @@ fn is_light(term: Term) -> Bool {
     | :lot(_)
 }
 
-fn is_stock(tail: [Token]) -> Bool {
+pub fn is_stock(tail: [Token]) -> Bool {
   tail.any(token => token.term is :stock or token.first.key == "left")
 }
 
@@ -446,6 +446,7 @@ fn fate_without_verb(
   }
 
   if is_eaten { return :used }
+  if lot.list_fate is some(fate) { return fate }
   match next {
     some(:to) => :given
     some(:recipient) => unclear(lot, :what_happened)
@@ -460,6 +461,17 @@ fn fate_without_verb(
 // Says whether eggs with no verb share the fate of the ones before them. They do in "used two
 // brown, one blue" and "gave two to Sue, four to Bob", but not in "gave six away, two brown eggs".
 fn continues(earlier: Previous, clause: Clause, at: Size, lot: Lot, has_destination: Bool) -> Bool {
+  // "Got two brown and a blue for Sue"
+  ends_list = clause.follows_and
+    and earlier.ended_clause
+    and not earlier.lot.shells.is_empty()
+    and not lot.shells.is_empty()
+  if ends_list
+      and term_at(clause.tokens, at + 1) is :recipient
+      and not clause.tokens.any(token => token.term is :dish) {
+    return true
+  }
+
   if has_destination {
     return earlier.fate is :used | :given and lot.is_bare_number()
   }

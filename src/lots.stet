@@ -1,4 +1,5 @@
 // Finds the phrases that could be a number of eggs, such as "two big brown eggs" or "a blue".
+import ./egg_clauses { Fate }
 import ./flock { Shell }
 import ./vocabulary { Term, Token, ends_clause, is_copula, term_at }
 
@@ -49,6 +50,8 @@ pub data Lot {
   says_one: Bool = false,
   timing: Timing = :untimed,
   list_day: ListDay? = none,
+  // What the end of its list says became of it, as in "two brown and a blue for breakfast".
+  list_fate: Fate? = none,
 }
 
 pub fn Lot.shell(self) -> Shell? {

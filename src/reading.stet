@@ -6,7 +6,7 @@ import ./flock { Flock, Shell }
 import ./flock_rules { follows_from }
 import ./hen_clauses { HenContext }
 import ./inclusions
-import ./list_days
+import ./list_ends
 import ./lots { Count }
 import ./mention { Doubt, Fact, Mention }
 import ./names
@@ -102,7 +102,7 @@ pub fn read(date: Date, entry: Str, flock: Flock) -> Outcome {
     named = names.gather_lists(newcomers.gather(singles, entry, reading.flock))
     picked = picks.gather(owners.gather(named, entry, reading.flock))
     tokens = attributions.gather(inclusions.gather(picked, reading.flock))
-    for clause in split_clauses(sentence, tokens) {
+    for clause in split_clauses(sentence, list_ends.mark_fates(tokens)) {
       hen_clauses.read(edit reading, edit hens, clause)
       egg_clauses.read(edit reading, edit eggs, clause, subject: hens.topic)
     }
@@ -123,7 +123,7 @@ fn phrases_of(sentences: [Sentence], entry: Str) -> List<List<Token>> {
   var phrases = List<List<Token>>(), current = List<Token>()
   for token in take timings.gather(odd_eggs.mark(tokens), entry) {
     if vocabulary.is_period(token) {
-      phrases.push(list_days.mark(replace(edit current, [])))
+      phrases.push(list_ends.mark_days(replace(edit current, [])))
     } else {
       current.push(token)
     }

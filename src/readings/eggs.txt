@@ -128,6 +128,11 @@ Paid $4 for 2 bags of grit at 6:30 =>
 {Gave away four eggs}: two brown and two blue today => gave 4
 {Four eggs}, {all brown} today => +0, +4 brown
 {Two brown eggs}, {one} from Mabel today => +2 brown, Mabel is laying
+{Two brown} and {a blue} for breakfast => used 2, used 1
+{Two brown} and {a blue} to Sue => gave 2, gave 1
+{Two brown} and {a blue were used} => used 2, used 1
+{Two brown} and {a blue} for a change => +2 brown, +1 blue
+{Two brown} and {a blue was cracked} => +2 brown, used 1
 {Used two brown} and {a blue} <this morning|today> => used 2, used 1
 Two brown and a blue yesterday => ? other_day, ? other_day
 {Used 2 eggs} this morning and {3 eggs} tonight => used 2, used 3

@@ -1,7 +1,4 @@
 # These are misread. They're recorded as they read now, so that it shows when that changes.
-{Two brown} and {a blue} for breakfast => +2 brown, used 1
-{Two brown} and {a blue} to Sue => +2 brown, gave 1
-{Two brown} and {a blue were used} => +2 brown, used 1
 {Sold two brown} and a blue quickly => gave 2
 {Five eggs}\nMorning: {3 eggs}\nEvening: {2 eggs} => +5, +3, +2
 Got a dog. {Named him Rex} => Rex is here
