@@ -149,3 +149,8 @@ test "a list with a verb or a total of its own keeps it" {
   expect evening("{entry} for Sue").basket == 53
   expect evening("Two brown{each(",", ", and")} a blue for breakfast").basket == 51
 }
+
+test "eggs that aren't my hens' stay out of the basket" {
+  entry = each("Sue gave six eggs to us", "Got six eggs from the neighbor", "Got two duck eggs")
+  expect evening(entry) == Evening { basket: 50, has_yellow: true }
+}
