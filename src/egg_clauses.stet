@@ -9,6 +9,7 @@ import ./mention { Doubt, Fact }
 import ./names { Name }
 import ./reading { Clause, Reading }
 import ./referents { Referent }
+import ./strays
 import ./times
 import ./totals { Total }
 import ./vocabulary { Term, Token, Verb, term_at }
@@ -177,6 +178,14 @@ fn read_lot(
   }
 
   if (source.doubt else doubt_about(clause, at, lot, context)) is some(doubt) {
+    fate = :unclear(doubt)
+  }
+
+  if fate is not :unclear(_) and strays.doubt_about(clause.tokens, at, verb) is some(doubt) {
+    fate = :unclear(doubt)
+  }
+
+  if fate is :collected and strays.doubt_about_source(clause.tokens, at) is some(doubt) {
     fate = :unclear(doubt)
   }
 

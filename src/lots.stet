@@ -1,6 +1,7 @@
 // Finds the phrases that could be a number of eggs, such as "two big brown eggs" or "a blue".
 import ./egg_clauses { Fate }
 import ./flock { Shell }
+import ./strays
 import ./vocabulary { Term, Token, ends_clause, is_copula, term_at }
 
 // A larger number is taken for a slip of the keyboard, and is pointed out.
@@ -37,6 +38,8 @@ pub data Lot {
   shells: List<Shell> = [],
   says_eggs: Bool = false,
   is_cooked: Bool = false,
+  // It says that they're a duck's, or the like.
+  is_foreign: Bool = false,
   // It says "another" or "more".
   is_extra: Bool = false,
   // It says "of them".
@@ -285,6 +288,7 @@ fn described(lot: Lot, phrase: [Token]) -> Lot {
     ..lot,
     shells,
     is_cooked: phrase.any(token => token.term is :cooked),
+    is_foreign: phrase.any(token => strays.is_other_fowl(token)),
     is_extra: phrase.any(token => token.term is :another | :more),
     is_subset: phrase.any(token => token.term is :ones and token.first.key == "of"),
     is_described: phrase.any(token => is_copula(token)),

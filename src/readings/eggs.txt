@@ -51,6 +51,12 @@ We've <got |>four eggs => ? stock
 Sue <has|gave us|gave me|left us|left me|sold us|sold me> four eggs => ? stock
 Four eggs <left over|remaining|in the basket|in the fridge|in the incubator|on the counter> => ? stock
 Got four eggs <from the store|from the shop|from the supermarket|at the store|at the shop> => ? stock
+Sue gave four eggs to us => ? stock
+Got four eggs from <the neighbor|a friend|the market> => ? stock
+Got four eggs from Sue => ? maybe_not_a_hen
+Sue <dropped off|picked up> four eggs => ? what_happened
+Four <duck|goose|quail> eggs => ? stock
+{Goose lays blue}. {An egg} from Goose => Goose lays blue, +1 blue, Goose is laying
 I <will|would|could|should|might|maybe|perhaps|probably|can|almost|nearly|usually> have used 3 eggs => ? uncertain
 <If|Unless|Whether|I think|I wonder|I hope|Hoping|I wish|I expect|Expecting|Promised> we used 3 eggs => ? uncertain
 <I'll|I'd|Going to|About to|Need|Needs|Want|Wants|Plan|Planning|Used to> have used 3 eggs => ? uncertain
