@@ -159,3 +159,10 @@ test "someone else may still bring my hens, or kill them" {
   expect evening("Bought two hens. {each("The dog killed", "A fox got")} a hen").flock
     == "1 unnamed"
 }
+
+test "a hen who only ran off somewhere could still have laid the egg" {
+  news =
+    each("Mabel disappeared into the hedge", "Mabel isn't laying much", "Mabel retired to the coop")
+  seen = evening("A brown egg", yesterday: news)
+  expect seen.flock == "" and seen.laid == "1 brown shared"
+}
