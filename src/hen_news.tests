@@ -166,3 +166,58 @@ test "a hen who only ran off somewhere could still have laid the egg" {
   seen = evening("A brown egg", yesterday: news)
   expect seen.flock == "" and seen.laid == "1 brown shared"
 }
+
+fn is_still_laying(news: Str) -> Bool {
+  evening("A brown egg", yesterday: news) == Evening { basket: 51, laid: "1 brown shared" }
+}
+
+test "going somewhere isn't leaving" {
+  verb = each(
+    "disappeared",
+    "vanished",
+    "ran away",
+    "flew away",
+    "passed",
+    "is gone",
+    "got lost",
+    "was put down",
+    "moved out",
+    "retired",
+  )
+  for place in [
+    "into the hedge", "under the shed", "behind the coop", "from the dog", "by the window",
+    "over the fence", "in the garden", "on the grass", "to bed", "of the nest box",
+  ] {
+    expect (place, is_still_laying("Mabel {verb} {place}")) == (place, true)
+  }
+}
+
+test "laying less, or differently, isn't a break" {
+  verb = each("isn't laying", "is not laying", "stopped laying", "has quit laying")
+  for manner in ["much", "well", "as often", "regularly", "soft eggs", "big eggs", "so early"] {
+    expect (manner, is_still_laying("Mabel {verb} {manner}")) == (manner, true)
+  }
+}
+
+expect is_still_laying(
+  each(
+    "Mabel was a tiny chick once",
+    "Mabel was a chick",
+    "Mabel is a rooster magnet",
+    "Mabel is too young to retire",
+  )
+)
+
+test "saying when or why doesn't keep a hen from leaving, or from a break" {
+  gone = each("disappeared", "ran away", "passed", "went missing", "was put down")
+  for when in ["", " today", " in the night", " at dusk", " during the storm", " after lunch"] {
+    expect (when, evening("Mabel {gone}{when}").flock) == (when, "Mabel left")
+  }
+
+  for when in [
+    "", " yet", " at all", " any more", " eggs", " for the winter", " since the storm",
+    " completely",
+  ] {
+    expect (when, evening("Mabel isn't laying{when}").flock) == (when, "Mabel not laying")
+  }
+}
