@@ -3,6 +3,7 @@ import ./flock { Break, News, Shell }
 import ./mention { Doubt }
 import ./names { Name, doubt_of }
 import ./reading { Clause, Reading }
+import ./senses
 import ./times
 import ./unnamed_clauses
 import ./vocabulary { Term, Token, term_at }
@@ -408,6 +409,16 @@ fn read_predicate(
   colors = tokens[at + 1..].first_items(colors_size(tokens[at + 1..]))
   phrase = subject.span.to((colors.last() else tokens[at]).span)
   for news in predicate_news(tokens, at, tokens[subject.end..at], colors) {
+    if senses.doubt_about(tokens, at, news) is some(doubt)
+        and not subject.names.is_empty()
+        and doubt_of(subject.names) is none {
+      if news is not :leaves or subject.names.any(name => is_introduced(reading.flock, name)) {
+        reading.query(doubt, phrase, clause)
+      }
+
+      continue
+    }
+
     may_be_new = match news {
       :leaves | :returns => false
       :arrives => not has_non_hen(subject.names)
@@ -481,6 +492,7 @@ fn predicate_news(tokens: [Token], at: Size, links: [Token], colors: [Token]) ->
     } else {
       [:lays(only(names.shells_in(links)))]
     }
+    :birds(some(:too_young)) if is_past => []
     :birds(some(reason)) if is_a(links) => [:stops(reason)]
     :birds(none) if is_a(links) => [:is_here]
     else => []

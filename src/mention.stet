@@ -5,25 +5,27 @@ import ./lots { Count }
 import ./words { Span }
 
 // Why a phrase that looks as if it matters wasn't counted.
-pub table Doubt   | advice: Str {
-  how_many        | "how many?"
-  too_large       | "that's over a million"
-  what_happened   | "collected, used or given away?"
-  maybe_not_eggs  | "if these are eggs, say so"
-  uncertain       | "it may not have happened"
-  other_day       | "write it on its own day's page"
-  stock           | "the basket only counts your hens' eggs, once"
-  too_many_parts  | "that's more than the total before it"
-  other_total     | "that isn't the sum of the eggs before it"
-  maybe_not_a_hen | "if she's a hen, say so"
-  maybe_not_new   | "if they've joined the flock, say so"
-  which_hen       | "which hen? A new name needs a capital"
-  unnamed_chicks  | "chicks join the flock once they have names"
-  has_left        | "she has left the flock"
-  picked_out      | "which hens? Name just those that you mean"
-  odd_egg         | "which eggs? Give a number for each color"
-  not_your_doing  | "if those are your birds, say I or we"
-  not_yours       | "those are someone else's birds"
+pub table Doubt    | advice: Str {
+  how_many         | "how many?"
+  too_large        | "that's over a million"
+  what_happened    | "collected, used or given away?"
+  maybe_not_eggs   | "if these are eggs, say so"
+  uncertain        | "it may not have happened"
+  other_day        | "write it on its own day's page"
+  stock            | "the basket only counts your hens' eggs, once"
+  too_many_parts   | "that's more than the total before it"
+  other_total      | "that isn't the sum of the eggs before it"
+  maybe_not_a_hen  | "if she's a hen, say so"
+  maybe_not_new    | "if they've joined the flock, say so"
+  which_hen        | "which hen? A new name needs a capital"
+  unnamed_chicks   | "chicks join the flock once they have names"
+  maybe_still_here | "if she has left the flock, say so"
+  maybe_laying     | "if she has stopped laying, say just that"
+  has_left         | "she has left the flock"
+  picked_out       | "which hens? Name just those that you mean"
+  odd_egg          | "which eggs? Give a number for each color"
+  not_your_doing   | "if those are your birds, say I or we"
+  not_yours        | "those are someone else's birds"
 }
 
 pub type Fact =

@@ -136,7 +136,7 @@ const phrase_lists: List<(Term, Text)> = [
   (:adjective, "big|large|huge|small|little|tiny|medium|fresh|warm|lovely|nice|beautiful|perfect"),
   (:adjective, "light|dark|pale|deep|speckled|muddy|dirty|new|old|very|whole|colored|coloured"),
   (:adjective, "first|sweet|young|today 's|yesterday 's|this week 's|last week 's"),
-  (:adjective, "point of lay"),
+  (:adjective, "point of lay|so much|so well|so often|so early"),
   (:more, "more|extra"),
   (:fewer, "fewer|less"),
   (

@@ -66,6 +66,8 @@ Tom {sold our hen Mabel} => Mabel leaves
 Tom {gave Sue six eggs} => gave 6
 Sue has six hens =>
 Tom {bought two hens} for us => 2 arrive
+Mabel <disappeared into the hedge|ran away from the dog|passed by the window> => ? maybe_still_here
+{Mabel passed} in her sleep => Mabel leaves
 Sue's hen Pip died => ? not_yours
 
 # Laying and breaks
@@ -80,6 +82,8 @@ Sue's hen Pip died => ? not_yours
 {Mabel <is broody|is brooding|went broody|has gone broody|is being broody>} => Mabel broody
 {Mabel <stopped laying|quit laying|is off lay|is off the lay|is taking a break|is on a break>} => Mabel resting
 {Mabel <is on strike|is retired|isn't laying>} => Mabel resting
+Mabel <isn't laying much|stopped laying soft eggs|retired to the coop> => ? maybe_laying
+Mabel isn't laying <so much|so well|so often|so early> => ? maybe_laying
 {Pip is <too young|too young to lay>} => Pip too_young
 {Mabel is <laying|back in lay|back to laying|back laying>} => Mabel is laying
 {Mabel <started to lay|resumed laying|finished molting|finished moulting|finished her molt>} => Mabel is laying

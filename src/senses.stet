@@ -1,0 +1,59 @@
+// Tells news that rules a hen out from the same words in an everyday sense, as in "disappeared into
+// the hedge" and "isn't laying much". A hen who's wrongly ruled out loses her eggs to others, so
+// it's the words that leave no doubt that are listed.
+import ./flock { News }
+import ./mention { Doubt }
+import ./vocabulary { Token, ends_clause, term_at }
+
+const time_words = "night sleep dawn dusk noon storm weekend winter vet age"
+
+// Returns why the words after this position leave its news in doubt.
+pub fn doubt_about(tokens: [Token], at: Size, news: News) -> Doubt? {
+  rest = tokens[at + 1..]
+  match news {
+    :leaves if may_be_a_move(tokens, at) => :maybe_still_here
+    // Only a word as in "a rooster magnet" changes what a bird is.
+    _ if tokens[at].term is :birds(_) and term_at(rest, 0) is not :other => none
+    :stops(:resting | :too_young | :rooster) if not leaves_it_whole(rest) => :maybe_laying
+    else => none
+  }
+}
+
+fn may_be_a_move(tokens: [Token], at: Size) -> Bool {
+  (verb, rest) = (tokens[at], tokens[at + 1..])
+  is_one_word = verb.span == verb.first.span
+  has_two_senses = match verb.first.key {
+    // The last two begin "is gone" and "are gone".
+    "disappeared" | "vanished" | "ran" | "flew" | "moved" | "put" | "is" | "are" => true
+    "passed" => is_one_word
+    // "Was lost to a fox" and "found dead in the run" have just one.
+    "lost" => term_at(rest, 0) is not :to or tokens.get(at - 1)?.first.key == "got"
+    "dead" => term_at(rest, 0) is :to
+    else => false
+  }
+
+  has_two_senses and term_at(rest, 0) is :preposition | :to | :of and not says_when(rest)
+}
+
+fn says_when(phrase: [Token]) -> Bool {
+  phrase[0].first.key is "after" | "before" | "during" | "since" | "despite"
+    or phrase.any(
+      token => token.term is :today
+        or time_words.words().has(token.first.key)
+        or token.first.key.ends_with("day")
+    )
+}
+
+// Says whether these words add at most a time or a reason to a break.
+fn leaves_it_whole(rest: [Token]) -> Bool {
+  next = rest.first_where(token => token.term is not :filler) else return true
+  match next.term {
+    :today | :recently | :other_day | :recipient | :naming | :names(_) | :pronoun => true
+    :lot(lot) => lot.amount is :plural and (next.span == next.first.span or next.first.key == "any")
+    :preposition => next.first.key is "at" | "after" | "since" | "during" | "despite" | "in"
+      or rest.last()?.first.key == "laying"
+    else => ends_clause(next.term)
+      or next.first.key is "yet" | "any" | "this" | "either" | "lately" | "recently" | "due"
+        | "completely" | "entirely" | "altogether" | "days" | "right" | "alright"
+  }
+}
