@@ -221,3 +221,9 @@ test "saying when or why doesn't keep a hen from leaving, or from a break" {
     expect (when, evening("Mabel isn't laying{when}").flock) == (when, "Mabel not laying")
   }
 }
+
+test "a hen whose molt has ended could have laid the egg" {
+  expect is_still_laying(
+    each("Mabel is molting. Mabel's molt has ended", "Mabel is missing. Mabel is back home")
+  )
+}
