@@ -227,3 +227,69 @@ test "a hen whose molt has ended could have laid the egg" {
     each("Mabel is molting. Mabel's molt has ended", "Mabel is missing. Mabel is back home")
   )
 }
+
+fn is_back(news: Str, after: Str) -> Bool {
+  evening("{news}. A brown egg", yesterday: after).flock == ""
+}
+
+test "however the end of a break is put, it ends" {
+  var endings: List<Text> = [
+    "Mabel is through molting",
+    "Mabel is finally through her molt",
+    "Mabel is over her molt",
+    "Mabel has recovered from her molt",
+    "Mabel is broody no more",
+    "Mabel lays again",
+    "Mabel has come back into lay",
+  ]
+  for link in ["is", "has", "is finally", "has now"] {
+    for end in ["over", "ended", "finished", "done"] { endings.push("Mabel's molt {link} {end}") }
+  }
+
+  for ending in endings {
+    expect (ending, is_back(ending, after: "Mabel is molting.")) == (ending, true)
+  }
+}
+
+expect is_back("Mabel is a hen after all", after: "Mabel is a rooster.")
+
+test "a break that hasn't ended goes on" {
+  news = each(
+    "Mabel's molt is nearly over",
+    "Mabel's molt isn't done",
+    "Mabel is going through her molt",
+  )
+  expect evening(news, yesterday: "Mabel is molting.").flock == "Mabel molting"
+}
+
+test "news that's said of a second hen too is hers as well" {
+  echo = each("so is Hazel", "Hazel too", "Hazel is too", "as is Hazel")
+  mark = each(", ", ", and ", ". ", "\n")
+  expect is_back("Mabel is laying again{mark}{echo}", after: "Mabel and Hazel are molting.")
+  expect evening("Mabel is molting{mark}{echo}").flock == "Mabel molting, Hazel molting"
+  expect evening("Mabel died, I am sad{mark}{echo}").flock == "Mabel left"
+}
+
+test "however her return is put, she's back" {
+  verb = each("is back", "is home", "came back", "turned up", "showed up", "reappeared")
+  for more in ["", " home", " alive", " safe", " with six chicks", " this morning"] {
+    expect (more, is_back("Mabel {verb}{more}", after: "Mabel is missing.")) == (more, true)
+  }
+
+  expect is_back("Mabel and Dot are back", after: "Mabel and Dot are missing.")
+}
+
+test "what may put a hen back among the layers is yellow if it doesn't" {
+  for news in ["Everyone is laying again", "The girls are all laying", "Both are laying again"] {
+    expect evening(news, yesterday: "Mabel is molting.").has_yellow and not evening(news).has_yellow
+  }
+
+  for news in [
+    "Found Mabel in the hedge",
+    "Mabel's back",
+    "Got Mabel back",
+    "Looked for Mabel. Found her",
+  ] {
+    expect evening(news, yesterday: "Mabel is missing.").has_yellow and not evening(news).has_yellow
+  }
+}
