@@ -1,4 +1,5 @@
 // Works out what a clause says about the hens: who came, who left, and who is laying what.
+import ./echoes
 import ./flock { Break, News, Shell }
 import ./mention { Doubt }
 import ./names { Name, doubt_of }
@@ -20,6 +21,8 @@ pub data HenContext {
   mentions_group: Bool = false,
   // Who the last clause was about, since "Mabel is broody and not laying" goes on about her.
   topic: List<Name> = [],
+  // What it said of them last, which "so is Dot" says again.
+  last_news: News? = none,
   // The word for birds in the last clause, if their names may follow, as in "two hens: Pip and
   // Dot".
   birds_to_name: Token? = none,
@@ -45,6 +48,7 @@ pub fn read(edit reading: Reading, edit context: HenContext, clause: Clause) {
       last_named: context.last_named,
       mother: context.mother,
       last_group: context.last_group,
+      last_news: context.last_news,
     }
   }
 
@@ -54,6 +58,7 @@ pub fn read(edit reading: Reading, edit context: HenContext, clause: Clause) {
   }
 
   if tokens.any(token => token.term is :verb(:lays)) { context.mentions_colors = true }
+  first_mention = reading.mentions.size
   read_shorthand(edit reading, context, clause)
 
   var topic = List<Name>(), has_arrivals = false, has_newcomers = false
@@ -106,6 +111,13 @@ pub fn read(edit reading: Reading, edit context: HenContext, clause: Clause) {
     }
   }
 
+  if reading.mentions.size == first_mention { query_finding(edit reading, context, clause) }
+  context.last_news = if reading.mentions[first_mention..].last()?.fact is some(:hen(_, news)) {
+    news
+  } else {
+    none
+  }
+
   context.topic = topic
   birds = tokens.find_last_where(token => token.term is :birds(_) | :layer)
   ending = tokens.find_last_where(token => token.term is not :filler | :today | :recently)
@@ -147,21 +159,19 @@ fn read_shorthand(edit reading: Reading, context: HenContext, clause: Clause) {
   }
 
   // "Mabel is molting, and so is Dot" or "and Dot too"
-  if tokens.size != 2 or clause.opener is :sentence_start { return }
-  echo = if last.first.key == "too" {
-    tokens[0]
-  } else if tokens[0].first.key is "is" | "are" {
-    last
-  } else {
-    return
-  }
-
-  if echo.term is :names(listed)
-      and reading.mentions.last() is some(mention)
-      and mention.sentence == clause.sentence
-      and mention.fact is :hen(_, news) {
+  if context.last_news is some(news) and echoes.hens_in(clause) is some(listed) {
     tell(edit reading, clause, listed, news, phrase, false)
   }
+}
+
+// Points out a clause that may bring back a hen who has left, as "found Mabel" or "found her" may.
+fn query_finding(edit reading: Reading, context: HenContext, clause: Clause) {
+  tokens = clause.tokens
+  if not tokens.any(token => token.first.key is "found" | "back" | "alive") { return }
+  is_of_her = tokens.any(token => token.term is :names(_))
+    or tokens.size > 1 and tokens[0].first.key == "found" and tokens[1].first.key == "her"
+  has_left = context.last_named.any(name => reading.flock.hen_named(name.text)?.left_on is not none)
+  if is_of_her and has_left { reading.query(:has_left, vocabulary.span_of(tokens), clause) }
 }
 
 // Records the news for each hen. A name that isn't a hen's yet is ignored unless `may_be_new`.
@@ -436,9 +446,29 @@ fn read_predicate(
     if is_nobody and news is :stops(:molting | :broody | :resting) {
       reading.add(:doubt(:which_hen), phrase, clause)
     }
+
+    if is_nobody and news is :is_laying and may_end_breaks(reading.flock, tokens, at) {
+      reading.add(:doubt(:which_hen), phrase, clause)
+    }
+
+    // "Pip is a hen after all"
+    if news is :is_here and tokens[at].first.key is "hen" | "pullet" | "hens" | "pullets" {
+      roosters =
+        subject.names.filter(name => reading.flock.hen_named(name.text)?.on_break == :rooster)
+      tell(edit reading, clause, roosters, :is_laying, phrase, may_be_new: false)
+    }
   }
 
   subject.names
+}
+
+// "Everyone is laying" may speak of a hen who's on a break, and "the hens are laying well" doesn't.
+fn may_end_breaks(known: flock.Flock, tokens: [Token], at: Size) -> Bool {
+  tokens[at].term is :news(_)
+    and tokens.any(token => token.first.key is "everyone" | "everybody" | "all" | "both" | "again")
+    and known.hens.any(
+      hen => hen.left_on is none and hen.on_break is some(reason) and reason is not :rooster
+    )
 }
 
 // Any word may begin a sentence, as in "Bad molt" or "Let the girls out", so it takes a verb to
@@ -474,6 +504,8 @@ fn predicate_news(tokens: [Token], at: Size, links: [Token], colors: [Token]) ->
     } else {
       [:stops(:resting)]
     }
+    :news(:stops(:molting | :broody))
+      if not is_denied and senses.has_ended(links, tokens[at + 1..]) => [:is_laying]
     :news(:stops(_)) if is_denied => if says_no_longer(tokens) { [:is_laying] } else { [] }
     :verb(:laid) if is_denied and tokens.get(at + 1)?.first.key is some("for" | "since") => [
       :stops(:resting),
@@ -515,6 +547,8 @@ fn is_whole_news(tokens: [Token], at: Size) -> Bool {
   term_at(tokens, at + 1) is :comma | :today | :recently | :other_day | :preposition | :of | :to
     or tokens[at].first.key == "went"
     or tokens[at + 1].first.key is "again" | "suddenly" | "peacefully" | "safely"
+    or tokens[at].term is :news(:returns)
+      and tokens[at + 1].first.key is "home" | "alive" | "safe" | "with"
 }
 
 // "Rex is a rooster" says what Rex is, and "Sue has a rooster" doesn't.

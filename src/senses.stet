@@ -57,3 +57,17 @@ fn leaves_it_whole(rest: [Token]) -> Bool {
         | "completely" | "entirely" | "altogether" | "days" | "right" | "alright"
   }
 }
+
+// Says whether the words before and after "molt" or "broody" put it in the past, as in "is through
+// her molt" and "molt has ended".
+pub fn has_ended(before: [Token], after: [Token]) -> Bool {
+  is_through = before.any(token => token.first.key == "through")
+    and not before.any(token => token.first.key is "going" | "gone" | "went")
+  end = after.find_where(token => token.term is not :filler | :verb(:have)) else return is_through
+  is_through
+    or after[end].first.key is "ended" | "finished" | "done"
+    or after[end].first.key == "over"
+      and end > 0
+      and term_at(after, end + 1) is :comma | :today | :filler
+    or after[end].first.key == "no" and term_at(after, end + 1) is :more
+}

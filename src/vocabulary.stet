@@ -178,6 +178,7 @@ const phrase_lists: List<(Term, Text)> = [
   (:news(:arrives), "arrived|arrives|joined|joined us|joined the flock|moved in|hatched"),
   (:news(:arrives), "joined our flock|joined my flock"),
   (:news(:returns), "returned|came back|came home|come back|come home|is back|turned up"),
+  (:news(:returns), "are back|is home|are home|showed up|reappeared"),
   (
     :news(:leaves),
     "died|dead|passed|passed away|is gone|are gone|missing|disappeared|vanished|ran away",
@@ -193,6 +194,9 @@ const phrase_lists: List<(Term, Text)> = [
   (:news(:is_laying), "finished molting|finished moulting|done molting|done moulting|molt is over"),
   (:news(:is_laying), "stopped molting|stopped moulting|moult is over|finished her molt"),
   (:news(:is_laying), "finished her moult|stopped being broody|done being broody"),
+  (:news(:is_laying), "over her molt|over her moult|recovered from her molt|lays again"),
+  (:news(:is_laying), "come back into lay|came back into lay"),
+  (:news(:is_laying), "are back in lay|are back to laying|are back laying"),
   (:removed, "lost|rehomed|culled|buried|killed|butchered|put down|put to sleep|carried off"),
   (:removed, "taken by|eaten by"),
   (:predator, "fox|hawk|raccoon|coyote|owl|eagle|weasel|mink|possum|skunk|badger|bobcat|bear"),

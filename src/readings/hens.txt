@@ -15,6 +15,9 @@ The vet {gave me Pip (green)} => Pip arrives, Pip lays green
 {Bought Summer} => Summer arrives
 {Bought a hen} {named Winter} => 1 arrive, Winter is here
 {Ivy <returned|came back|came home|has come back|has come home|is back|turned up>} => Ivy returns
+{Ivy <is home|showed up|reappeared>} => Ivy returns
+{Ivy and Mabel <are back|are home>} => Ivy returns, Mabel returns
+Found Ivy in the hedge => ? has_left
 {Ivy arrived} => Ivy arrives
 New {hen Ivy} => Ivy is here
 A hen {<named|called> Pip} => Pip is here
@@ -90,6 +93,11 @@ Mabel isn't laying <so much|so well|so often|so early> => ? maybe_laying
 {Mabel <is done molting|is done moulting|stopped molting|stopped moulting|finished her moult>} => Mabel is laying
 {Mabel <stopped being broody|is done being broody>} => Mabel is laying
 {Mabel's <molt is over|moult is over>} => Mabel is laying
+{Mabel's molt} has ended => Mabel is laying
+{Mabel <is over her molt|is over her moult|recovered from her molt|lays again>} => Mabel is laying
+{Mabel <has come back into lay|came back into lay>} => Mabel is laying
+{Mabel is molting}. So {is Dot} => Mabel molting, Dot molting
+{Mabel and Dot are back <in lay|to laying|laying>} => Mabel is laying, Dot is laying
 Poor dear Mabel is thin. {<She's|He's|They're> molting} => Mabel molting
 Fed Mabel, {who is molting} => Mabel molting
 Fed Mabel, which is molting => ? which_hen
