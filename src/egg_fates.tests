@@ -203,3 +203,8 @@ test "my own eggs may come from anywhere on the place" {
   )
   expect evening(entry).basket == 52
 }
+
+test "the second hen's egg is collected too" {
+  entry = each("Mabel laid an egg and so did Dot", "Mabel and Dot both laid an egg")
+  expect evening(entry) == Evening { basket: 52, laid: "1 blue Dot, 1 brown shared" }
+}
