@@ -1,10 +1,11 @@
 // Works out what happened to the eggs in a clause. Where that isn't plain, it counts nothing and
 // says why, since a wrong count is harder to notice than a missing one.
+import ./echoes
 import ./flock { Hen, Shell }
 import ./inclusions { Share }
 import ./layers { Source }
 import ./lead_ins { LeadIn }
-import ./lots { Lot }
+import ./lots { Count, Lot }
 import ./mention { Doubt, Fact }
 import ./names { Name }
 import ./reading { Clause, Reading }
@@ -23,6 +24,8 @@ data Previous { fate: Fate, lot: Lot, ended_clause: Bool }
 pub data EggContext {
   previous: Previous? = none,
   lead_in: LeadIn? = none,
+  // How many eggs the last clause said that a hen laid, which "so did Dot" says again.
+  last_laid: Count? = none,
   // A heading such as "Sold:" covers the next line, and then any that begin with a dash.
   heading: Fate? = none,
   follows_heading: Bool = false,
@@ -45,6 +48,7 @@ pub fn EggContext.begin_sentence(edit self, ahead: [List<Token>]) {
   self = EggContext {
     lead_in: heading.map(fate => LeadIn.heading(fate)),
     heading,
+    last_laid: @last_laid,
     total: @total,
     has_uncollected: @has_uncollected,
     has_uncounted: @has_uncounted,
@@ -56,6 +60,11 @@ pub fn EggContext.begin_sentence(edit self, ahead: [List<Token>]) {
 
 // `subject` is the hens that the clause is about, if any.
 pub fn read(edit reading: Reading, edit context: EggContext, clause: Clause, subject: [Name]) {
+  if context.last_laid is some(count) and echoes.hens_in(clause) is some(hens) {
+    return read_echo(edit reading, clause, hens, count)
+  }
+
+  context.last_laid = none
   var has_lot = false
   for at, token in clause.tokens {
     if token.term is :number(_) | :one { context.counts_other_things = true }
@@ -92,6 +101,15 @@ pub fn read(edit reading: Reading, edit context: EggContext, clause: Clause, sub
   }
 
   context.follows_total_heading = not has_lot and says_total(clause)
+}
+
+fn read_echo(edit reading: Reading, clause: Clause, hens: [Name], count: Count) {
+  lot = Lot { amount: :exact(count), says_eggs: true }
+  for name in hens {
+    hen = copy (reading.flock.hen_named(name.text) else continue)
+    if not hen.was_here(reading.date) or clause.doubt is not none { continue }
+    record(edit reading, clause, :collected, lot, [hen], vocabulary.span_of(clause.tokens))
+  }
 }
 
 // Returns false if the lot isn't a part of the total before it.
@@ -210,6 +228,8 @@ fn read_lot(
     return point_back(edit reading, edit context.total, clause, earlier, lot, hens, phrase)
   }
 
+  has_laid = verb is some(verb_at) and clause.tokens[verb_at].term is :verb(:laid)
+  if fate is :collected and has_laid and hens.size == 1 { context.last_laid = lot.count() }
   if fate is :collected and (lot.count() is none or lot.is_subset) { context.has_uncounted = true }
   is_overnight = clause.tokens.any(token => times.is_overnight(token))
   if is_overnight { context.has_overnight = true }

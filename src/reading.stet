@@ -39,7 +39,16 @@ pub data Clause {
   is_recent: Bool = false,
 }
 
-pub fn Clause.says_each(self) -> Bool { @tokens.any(token => token.term is :each) }
+// "Both laid an egg" says it too, unlike "both laid, three eggs" and "they all laid six eggs".
+pub fn Clause.says_each(self) -> Bool {
+  if @tokens.any(token => token.term is :each) { return true }
+  verb = @tokens.find_where(token => token.term is :verb(:laid)) else return false
+  @tokens[..verb].any(
+    token => token.first.key is "both" | "all" | "every" | "everyone" | "everybody"
+  )
+    and vocabulary.term_at(@tokens, verb + 1) is :lot(lot)
+    and lot.amount == :exact(1)
+}
 
 // What has been understood so far, and the flock as that leaves it.
 pub type Reading {

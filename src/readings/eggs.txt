@@ -44,6 +44,7 @@ Used <most|half|two hundred|a thousand|all|both|the rest|the others|the other> =
 {<Took|Brought|Sent> four eggs} to Sue => gave 4
 {Got 3} and <ate them|used them|sold them|cooked them|boiled them|gave them away|gave them to Sue> => +3, ? how_many
 {Mabel and Dot laid one} <each|apiece> => Mabel is laying, Dot is laying, +1 brown, +1 blue
+{Mabel laid an egg} and so {did Dot} => Mabel is laying, +1 brown, Dot is laying, +1 blue
 
 # Eggs that aren't today's, or aren't mine
 We <have|have got|bought> four eggs => ? stock
