@@ -293,3 +293,9 @@ test "what may put a hen back among the layers is yellow if it doesn't" {
     expect evening(news, yesterday: "Mabel is missing.").has_yellow and not evening(news).has_yellow
   }
 }
+
+test "a hen who lays two colors could have laid either" {
+  expect evening("A blue egg", yesterday: "Pip lays blue or green. Pip laid a green egg.").laid
+    == "1 blue shared"
+  expect evening("Mabel laid a brown egg and a white").laid == "1 brown shared, 1 white shared"
+}
