@@ -1,5 +1,6 @@
 // Writes everyday news of the hens, and checks the flock and the credit that the keeper would see.
 import ./evenings { Evening, evening }
+import ./flock { Shell }
 
 test "a word in memory of a hen doesn't bring her back" {
   seen = evening("A blue egg", yesterday: "Mabel died. She was a lovely hen.")
@@ -298,4 +299,36 @@ test "a hen who lays two colors could have laid either" {
   expect evening("A blue egg", yesterday: "Pip lays blue or green. Pip laid a green egg.").laid
     == "1 blue shared"
   expect evening("Mabel laid a brown egg and a white").laid == "1 brown shared, 1 white shared"
+}
+
+test "no other hen gets an egg of a color that I've said is one of hers" (a: Shell, b: Shell) {
+  (first, second) = (a.name, b.name)
+  for saying in [
+    "Pip lays {first} or {second}",
+    "Pip lays {first}, {second} and {first}",
+    "Pip lays {first}, sometimes {second}",
+    "Pip lays {first}. She also lays {second}",
+    "Pip lays {first}. She lays {second} too",
+    "Pip laid a {first} egg. Pip laid a {second} egg",
+    "Pip laid a {first} egg and a {second}",
+  ] {
+    for next in ["", "Pip laid a {first} egg.", "Pip laid a {second} egg."] {
+      laid = evening("{next} Found a {first}. Found a {second}", yesterday: saying).laid
+      expect (saying, next, ["Dot", "Pearl", "unexplained"].any(other => laid.contains(other)))
+        == (saying, next, false)
+    }
+  }
+}
+
+test "eggs that I say are two hens' are never a third's" (shell: Shell) {
+  entry =
+    each("Mabel and Hazel laid two {shell.name} eggs", "Two {shell.name} eggs from Mabel and Hazel")
+  expect evening(entry).laid == "2 {shell.name} shared"
+}
+
+test "a hen's color can still be put right" {
+  expect evening("Pip lays green. A blue egg", yesterday: "Pip lays blue or green").laid
+    == "1 blue Dot"
+  expect evening("A blue egg", yesterday: "Pip lays blue. Pip laid a green egg").laid
+    == "1 blue Dot"
 }

@@ -120,6 +120,7 @@ pub fn sentence(event: Event, wording: u8) -> Text {
 data Bird {
   who: Who,
   color: Color? = none,
+  lays_several: Bool = false,
   is_here: Bool = true,
   is_resting: Bool = false,
   left_today: Bool = false,
@@ -212,7 +213,8 @@ fn Model.apply(edit self, event: Int, what: Event) {
       @eggs_today.push(Egg { event, count: 1, color: color else bird.color })
       if color is some(known) {
         bird.colors_today.add(known)
-        bird.color = if bird.colors_today.size == 1 { known } else { none }
+        if bird.colors_today.size > 1 { bird.lays_several = true }
+        bird.color = if bird.lays_several { none } else { known }
       }
     }
     :use(count) | :give(count) => {
@@ -226,13 +228,15 @@ fn Model.apply(edit self, event: Int, what: Event) {
         @take_in(who, may_be_unnamed: @unnamed_came_today)
       }
 
-      @birds[at].color = color else @birds[at].color
+      if color is not none { (@birds[at].color, @birds[at].lays_several) = (color, false) }
     }
     :leave(who) => if @latest(who) is some(at) and @birds[at].is_here {
       (@birds[at].is_here, @birds[at].left_today) = (false, true)
     }
     :come_back(who) => if @latest(who) is some(at) { @birds[at].is_here = true }
-    :describe(who, color) => if @subject(who) is some(at) { @birds[at].color = color }
+    :describe(who, color) => if @subject(who) is some(at) {
+      (@birds[at].color, @birds[at].lays_several) = (color, false)
+    }
     :rest(who) => if @subject(who) is some(at) { @birds[at].is_resting = true }
     :resume(who) => if @subject(who) is some(at) {
       (@birds[at].is_resting, @birds[at].laid_today) = (false, true)
