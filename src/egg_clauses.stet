@@ -19,7 +19,13 @@ import ./words { Span }
 pub type Fate = collected | used | given | unclear(Doubt)
 
 // The last lot in the sentence, which a clause such as "and a blue" may continue.
-data Previous { fate: Fate, lot: Lot, ended_clause: Bool }
+data Previous {
+  fate: Fate,
+  lot: Lot,
+  ended_clause: Bool,
+  // The name of the one hen who "laid" it.
+  layer: Text?,
+}
 
 pub data EggContext {
   previous: Previous? = none,
@@ -82,7 +88,8 @@ pub fn read(edit reading: Reading, edit context: EggContext, clause: Clause, sub
     // What comes after "four eggs, one more than yesterday" goes on from the four.
     if token.term is :lot(_) | :not_eggs | :all_but { has_lot = true }
     :lot(lot) = token.term else continue
-    source = layers.named(reading.flock, clause.tokens, at, subject)
+    source = same_layer(reading, context.previous, clause, lot)
+      else layers.named(reading.flock, clause.tokens, at, subject)
     referent = referents.find(reading, context, clause, lot, source.hens)
 
     // After "three eggs, one blue", Dot's is that blue one, and not one of the other two.
@@ -101,6 +108,20 @@ pub fn read(edit reading: Reading, edit context: EggContext, clause: Clause, sub
   }
 
   context.follows_total_heading = not has_lot and says_total(clause)
+}
+
+// The last egg of "Mabel laid a brown egg and a white" is hers too. The two of "Dot laid a blue egg
+// and two brown" are the rest of the day's.
+fn same_layer(reading: Reading, previous: Previous?, clause: Clause, lot: Lot) -> Source? {
+  earlier = try previous
+  goes_on = clause.follows_and
+    and earlier.ended_clause
+    and not earlier.lot.shells.is_empty()
+    and not lot.shells.is_empty()
+    and (lot.count() else 0) <= (earlier.lot.count() else 0)
+    and clause.tokens.all(token => token.term is :lot(_) | :today | :filler)
+  if not goes_on { return none }
+  Source { hens: [copy try reading.flock.hen_named(try earlier.layer)], doubt: none }
 }
 
 fn read_echo(edit reading: Reading, clause: Clause, hens: [Name], count: Count) {
@@ -222,14 +243,15 @@ fn read_lot(
 
   ended_clause = at == clause.tokens.size - 1
   if lot.says_eggs { context.counts_other_things = false }
-  context.previous = Previous { fate, lot, ended_clause }
+  has_laid = verb is some(verb_at) and clause.tokens[verb_at].term is :verb(:laid)
+  layer: Text? = if hens.size == 1 and has_laid { hens[0].name } else { none }
+  context.previous = Previous { fate, lot, ended_clause, layer }
   if fate is not :collected { context.has_uncollected = true }
   if fate is :collected and referent is some(earlier) {
     return point_back(edit reading, edit context.total, clause, earlier, lot, hens, phrase)
   }
 
-  has_laid = verb is some(verb_at) and clause.tokens[verb_at].term is :verb(:laid)
-  if fate is :collected and has_laid and hens.size == 1 { context.last_laid = lot.count() }
+  if fate is :collected and layer is not none { context.last_laid = lot.count() }
   if fate is :collected and (lot.count() is none or lot.is_subset) { context.has_uncounted = true }
   is_overnight = clause.tokens.any(token => times.is_overnight(token))
   if is_overnight { context.has_overnight = true }

@@ -34,6 +34,8 @@ pub data Hen {
   name: Text,
   key: Text,
   shell: Shell? = none,
+  // The diary has said that her color varies, so no one egg settles it.
+  lays_several: Bool = false,
   on_break: Break? = none,
   // The last day on which the diary said that she laid, or was laying.
   seen_laying: Date? = none,
@@ -147,7 +149,7 @@ pub fn Flock.record(edit self, name: Str, news: News, date: Date) {
     :is_here | :arrives => {}
     :returns => hen.left_on = none
     :leaves => if hen.left_on is none { hen.left_on = date }
-    :lays(shell) => hen.shell = shell
+    :lays(shell) => (hen.shell, hen.lays_several) = (shell, shell is none)
     :stops(:resting) => hen.on_break = hen.on_break else :resting
     :stops(reason) | :comes_as(reason) => hen.on_break = reason
     :is_laying => (hen.on_break, hen.seen_laying) = (none, date)

@@ -207,8 +207,17 @@ fn tell(
       none
     }
 
+    // "She also lays white"
+    adds_color = news is :lays(some(shell))
+      and hen is some(known)
+      and (known.lays_several or not known.matches(shell))
+      and clause.tokens.any(token => token.first.key is "also" | "too")
     reading.add(
-      if doubt is some(why) { :doubt(why) } else { :hen(name.text, news) },
+      if doubt is some(why) {
+        :doubt(why)
+      } else {
+        :hen(name.text, if adds_color { :lays(none) } else { news })
+      },
       phrase,
       clause,
     )
@@ -484,7 +493,14 @@ fn has_verb(predicate: [Token]) -> Bool {
 // Returns how many of these tokens are a phrase such as "big blue or green eggs".
 fn colors_size(tokens: [Token]) -> Size {
   size = tokens.find_where(
-    token => token.term is not :article | :shell(_) | :adjective | :vague | :conjunction | :lot(_)
+    token => token.term is not :article
+        | :shell(_)
+        | :adjective
+        | :vague
+        | :conjunction
+        | :comma
+        | :lot(_)
+      and token.first.key != "sometimes"
   ) else tokens.size
   if names.shells_in(tokens[..size]).is_empty() { 0 } else { size }
 }

@@ -87,6 +87,9 @@ pub fn note_laying(edit reading: Reading, clause: Clause, hens: [Hen], lot: Lot,
 
     if hens.size == 1 and not lot.shells.is_empty() {
       note_color(edit reading, clause, hen, lot, phrase)
+    } else if not hens.any(each => each.matches(lot.shell())) {
+      // One of them lays this color as well, and it isn't said which.
+      reading.add(:hen(hen.name, :lays(none)), phrase, clause)
     }
   }
 }
@@ -97,7 +100,9 @@ fn note_color(edit reading: Reading, clause: Clause, hen: Hen, lot: Lot, phrase:
   edit colors = reading.colors_laid.get_or_insert(at, Set())
   colors.extend(lot.shells)
   shell = if colors.size == 1 { lot.shell() } else { none }
-  if shell != hen.shell { reading.add(:hen(hen.name, :lays(shell)), phrase, clause) }
+  if not hen.lays_several and (shell is none or shell != hen.shell) {
+    reading.add(:hen(hen.name, :lays(shell)), phrase, clause)
+  }
 }
 
 // Eggs that are all from one hen are her color, if they're given no other.

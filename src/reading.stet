@@ -146,7 +146,7 @@ fn split_clauses(sentence: Sentence, tokens: [Token]) -> List<Clause> {
   var clause = Clause { tokens: [], opener: :sentence_start, sentence: sentence.span }
   for at, token in tokens {
     opener: Opener = match token.term {
-      :comma => :comma
+      :comma if not joins_colors(tokens, at) => :comma
       :colon => :colon
       :conjunction if not joins_colors(tokens, at) => :conjunction
       // "Two brown eggs Mabel is molting" has left out a comma.
@@ -179,11 +179,18 @@ fn split_clauses(sentence: Sentence, tokens: [Token]) -> List<Clause> {
   found
 }
 
-// The "and" of "lays blue and green eggs" doesn't begin a clause.
+// The comma and the "and" of "lays white, blue and green eggs" don't begin clauses.
 fn joins_colors(tokens: [Token], at: Size) -> Bool {
-  next = vocabulary.term_at(tokens, at + 1)
-  vocabulary.term_at(tokens, at - 1) is :shell(_)
-    and (next is :shell(_) or next is :lot(lot) and lot.amount is :plural)
+  if vocabulary.term_at(tokens, at - 1) is not :shell(_) or tokens[at].first.key == ")" {
+    return false
+  }
+
+  next = if tokens.get(at + 1)?.first.key == "sometimes" { at + 2 } else { at + 1 }
+  match vocabulary.term_at(tokens, next) {
+    :shell(_) => true
+    :lot(lot) => lot.amount is :plural and tokens[at].term is :conjunction
+    else => false
+  }
 }
 
 fn mark_doubts(edit clauses: List<Clause>, sentence: Sentence) {

@@ -80,6 +80,8 @@ Sue's hen Pip died => ? not_yours
 {Dot <laid|layed> an egg} => Dot is laying, +1 blue
 {Dot laid a green egg} => Dot is laying, +1 green, Dot lays green
 {Mabel laid a brown}. {She laid a white} => Mabel is laying, +1 brown, Mabel is laying, +1 white, Mabel lays any
+{Mabel laid a brown egg} and {a white} => Mabel is laying, +1 brown, +1 white, Mabel lays any
+{Mabel also lays white} => Mabel lays any
 {Mabel is <molting|moulting|in molt|in a full moult|going through a heavy molt|in a hard molt>} => Mabel molting
 {Mabel <started|is starting|began|has begun|has been|seems to be|looks to be> molting} => Mabel molting
 {Mabel <is broody|is brooding|went broody|has gone broody|is being broody>} => Mabel broody

@@ -4,5 +4,4 @@
 Got a dog. {Named him Rex} => Rex is here
 {Sue arrived} => Sue arrives
 Got a rooster. {Named him Rex} => Rex is here
-{Mabel laid a brown egg} and {a white} => Mabel is laying, +1 brown, +1 white
 Sue {gave me Zylox} => Zylox arrives
