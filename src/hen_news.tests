@@ -332,3 +332,8 @@ test "a hen's color can still be put right" {
   expect evening("A blue egg", yesterday: "Pip lays blue. Pip laid a green egg").laid
     == "1 blue Dot"
 }
+
+test "a hen called Hope could have laid the egg" {
+  expect evening("Hope lays blue eggs. A blue egg")
+    == Evening { basket: 51, laid: "1 blue shared", flock: "Hope joined" }
+}
