@@ -30,7 +30,11 @@ pub fn doubt_of(names: [Name]) -> Doubt? { try (try names.first()).doubt }
 const max_lower_case_words = 3
 
 // Replaces the tokens of each name with one.
-pub fn gather(tokens: [Token], entry: Str, known: Flock) -> List<Token> {
+pub fn gather(take tokens: List<Token>, entry: Str, known: Flock) -> List<Token> {
+  for at in 0..tokens.size {
+    if is_borrowed(tokens, at, known) { tokens[at].term = :capitalized }
+  }
+
   var singles = List<Token>(), at: Size = 0
   while at < tokens.size {
     if name_at(tokens, at, entry, known) is some((name, name_end)) {
@@ -44,6 +48,53 @@ pub fn gather(tokens: [Token], entry: Str, known: Flock) -> List<Token> {
   }
 
   singles
+}
+
+// Says whether a word of the vocabulary is a name here, as it is in "Hope lays blue" and in
+// "Chicken Little".
+fn is_borrowed(tokens: [Token], at: Size, known: Flock) -> Bool {
+  token = tokens[at]
+  if not token.first.is_capitalized or token.span != token.first.span { return false }
+  key = token.first.key
+  (before, after) = (tokens.get(at - 1)?.first, tokens.get(at + 1)?.first)
+  if key == "chicken" {
+    return after is some(word) and word.is_capitalized and word.key == "little"
+  }
+
+  if key == "bird" {
+    return before is some(word) and word.is_capitalized and word.key == "big"
+  }
+
+  is_day = key.ends_with("day") and token.term is :filler
+  if not is_day and token.term is not :predator and key is not "hope" | "wish" | "roo" {
+    return false
+  }
+
+  // "On Sunday" and "Hope Mabel lays blue"
+  if before?.key is some("a" | "the" | "on" | "last" | "next" | "i" | "we")
+      or after?.is_capitalized == true {
+    return false
+  }
+
+  is_layer = gives_color(tokens, at + 1)
+  is_likely = key == "hope" or known.find(key) is not none
+  is_layer or is_likely and (at > 0 or follows_subject(tokens, at + 1))
+}
+
+// Says whether "lays" or a color in brackets comes here, after any more names.
+fn gives_color(tokens: [Token], at: Size) -> Bool {
+  next = tokens[at..].first_where(
+    token => token.first.key is not "and" | "," and not token.first.is_capitalized
+  )
+  is_listed = term_at(tokens, at) is :verb(_) or next?.first.key == "lay"
+  is_listed and next?.term is some(:verb(:lays)) or not tag_at(tokens, at).0.is_empty()
+}
+
+fn follows_subject(tokens: [Token], at: Size) -> Bool {
+  token = tokens.get(at) else return false
+  token.term is :verb(:laid | :have) | :news(_)
+    or vocabulary.is_copula(token)
+    or token.first.key is "and" | "'s" | "isn't" | "went"
 }
 
 // Hens are often named for colors and food, as Olive and Waffles are, or by a pun like Hen Solo.

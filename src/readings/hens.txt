@@ -12,6 +12,10 @@ The vet {gave me her hen Pip} => Pip arrives
 The vet {gave me a hen named Pip} => Pip arrives
 The vet {gave me Pip (green)} => Pip arrives, Pip lays green
 {Summer lays green} => Summer lays green
+{Hope lays green} => Hope lays green
+{Bought Hope} => Hope arrives
+Hope Mabel lays blue => ? uncertain
+Sunday {Pip lays blue} => Pip lays blue
 {Bought Summer} => Summer arrives
 {Bought a hen} {named Winter} => 1 arrive, Winter is here
 {Ivy <returned|came back|came home|has come back|has come home|is back|turned up>} => Ivy returns
