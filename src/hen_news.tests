@@ -365,3 +365,8 @@ test "the word keeps its meaning beside a hen of that name" {
   expect evening("A hawk got Mabel", yesterday: hens).flock.starts_with("Mabel left")
   expect evening("Pip arrived on Sunday. Bought Fern on Monday").flock == "Pip joined, Fern joined"
 }
+
+test "laying something else, or nothing, isn't laying" {
+  expect evening("Tom laid straw in the coop").flock == ""
+  expect evening("Dot laid no eggs", yesterday: "Dot is molting.").flock == "Dot molting"
+}
