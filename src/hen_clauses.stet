@@ -438,12 +438,17 @@ fn read_predicate(
       continue
     }
 
+    if senses.may_be_anyones(tokens, at, news)
+        and not subject.names.is_empty()
+        and not subject.names.any(name => is_introduced(reading.flock, name)) {
+      // "Tom laid the patio" leaves no doubt.
+      if tokens.get(at + 1)?.first.key != "the" { reading.query(:maybe_not_a_hen, phrase, clause) }
+      continue
+    }
+
     may_be_new = match news {
       :leaves | :returns => false
       :arrives => not has_non_hen(subject.names)
-      // "Tom laid the patio"
-      :is_laying if tokens.get(at + 1)?.first.key == "the" and term_at(tokens, at + 2) is :other =>
-        false
       else => subject.span.start > clause.sentence.start
         or has_verb(tokens[subject.end..at + 1])
         or subject.end == 0
@@ -529,6 +534,7 @@ fn predicate_news(tokens: [Token], at: Size, links: [Token], colors: [Token]) ->
     // "Was broody in June" is over by now.
     :news(:stops(_)) if is_past and term_at(tokens, at + 1) is :preposition => []
     _ if is_denied => []
+    :news(:is_laying) | :verb(:laid) if senses.is_no_egg(tokens[at + 1..]) => []
     :news(:is_laying) => [News.is_laying] + color
     :verb(:laid) => [:is_laying]
     :news(:arrives | :leaves | :returns) if not is_whole_news(tokens, at) => []

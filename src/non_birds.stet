@@ -26,6 +26,11 @@ pub fn mark(take tokens: List<Token>) -> List<Token> {
   for at in 0..tokens.size {
     :names([name]) = tokens[at].term else continue
     if name.is_known or not name.shells.is_empty() { continue }
+    if name.text is "Ducks" | "Geese" | "Quail" | "Turkeys" | "Guineas" {
+      tokens[at].term = :other
+      continue
+    }
+
     if term_at(tokens, at + 1) is :verb(:lays | :laid) { continue }
     (before, after) = (word_before(tokens, at), word_after(tokens, at))
     if is_animal(before) or is_animal(after) or is_feed(tokens, at) {

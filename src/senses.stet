@@ -71,3 +71,31 @@ pub fn has_ended(before: [Token], after: [Token]) -> Bool {
       and term_at(after, end + 1) is :comma | :today | :filler
     or after[end].first.key == "no" and term_at(after, end + 1) is :more
 }
+
+// Says whether the words after "laid" or "laying" say that there was no egg.
+pub fn is_no_egg(after: [Token]) -> Bool {
+  next = after.first() else return false
+  next.first.key is "nothing" | "none" | "down"
+    or next.term is :lot(lot) and lot.amount == :exact(0)
+}
+
+// People retire and lay straw, so the news at this position may not show that a name is a hen's.
+pub fn may_be_anyones(tokens: [Token], at: Size, news: News) -> Bool {
+  match news {
+    :is_laying =>
+      tokens[at].first.key is "laid" | "layed" | "laying" and is_other_thing(tokens[at + 1..])
+    :stops(:resting) => tokens[at].first.key is "retired" | "taking" | "on"
+    else => false
+  }
+}
+
+fn is_other_thing(after: [Token]) -> Bool {
+  noun = after.first_where(token => token.term is not :filler | :article | :adjective | :vague)
+    else return false
+  noun.term is :other
+    and not noun.first.key.ends_with("ly")
+    and noun.first.key is not "well" | "late" | "twice" | "somewhere" | "outside" | "inside"
+    and not after.any(
+      token => token.term is :lot(lot) and lot.says_eggs or token.term is :egg | :eggs
+    )
+}

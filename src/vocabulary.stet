@@ -203,7 +203,7 @@ const phrase_lists: List<(Term, Text)> = [
   (:predator, "snake|rat|crow|magpie"),
   (:pronoun, "she|he|they|who"),
   (:somebody, "someone|somebody|everyone|everybody|anyone|nothing|none|neither|either|you"),
-  (:somebody, "something|everything|this|there|here|what|where|how|why"),
+  (:somebody, "something|everything|this|there|here|what|where|how|why|whoever"),
   (:birds(none), "hen|hens|pullet|pullets|chicken|chickens|bird|birds|girl|girls|ladies|flock"),
   (:birds(none), "bantam|bantams|orpington|orpingtons|buff orpington|buff orpingtons|marans"),
   (:birds(none), "leghorn|leghorns|wyandotte|wyandottes|australorp|australorps|silkie|silkies"),

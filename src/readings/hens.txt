@@ -104,11 +104,12 @@ Mabel isn't laying <so much|so well|so often|so early> => ? maybe_laying
 {Mabel <has come back into lay|came back into lay>} => Mabel is laying
 {Mabel is molting}. So {is Dot} => Mabel molting, Dot molting
 {Mabel and Dot are back <in lay|to laying|laying>} => Mabel is laying, Dot is laying
+Mabel {laid no eggs} => +0
 Poor dear Mabel is thin. {<She's|He's|They're> molting} => Mabel molting
 Fed Mabel, {who is molting} => Mabel molting
 Fed Mabel, which is molting => ? which_hen
 <Someone|Somebody|Everyone|Everybody|Anyone|Something|Everything|This> is molting => ? which_hen
-<Nothing|None|Neither|Either|You|There|Here|What|Where|How|Why> is laying =>
+<Nothing|None|Neither|Either|You|There|Here|What|Where|How|Why|Whoever> is laying =>
 Everyone but Dot is molting => ? picked_out
 I think that Mabel is molting => ? uncertain
 
@@ -135,4 +136,7 @@ Christmas arrived => ? maybe_not_a_hen
 Adopted Rex, a beagle =>
 Our dog Rex is molting =>
 Tom laid the patio =>
+Tom laid straw => ? maybe_not_a_hen
+Tom is retired => ? maybe_not_a_hen
+Ducks laid 3 eggs => ? stock
 The vet gave me Zylox => ? maybe_not_a_hen
