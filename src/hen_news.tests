@@ -414,3 +414,9 @@ test "a break goes on while she lays nothing" {
       == (nothing, "Dot molting")
   }
 }
+
+test "a dog or a rooster that's named in the next sentence isn't a laying hen" {
+  expect evening("Got a dog. Named him Rex").flock == ""
+  expect evening("Bought a hen. Got a rooster. Named him Rex").flock
+    == "Rex joined, Rex a rooster, 1 unnamed"
+}
