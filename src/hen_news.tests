@@ -420,3 +420,27 @@ test "a dog or a rooster that's named in the next sentence isn't a laying hen" {
   expect evening("Bought a hen. Got a rooster. Named him Rex").flock
     == "Rex joined, Rex a rooster, 1 unnamed"
 }
+
+test "a name in the next clause or sentence reads as it does in the same one" {
+  (creature, pronoun) = each(
+    ("a dog", "him"),
+    ("a new puppy", "her"),
+    ("a goat", "her"),
+    ("a rooster", "him"),
+    ("a chick", "her"),
+    ("a hen", "her"),
+  )
+  expected = evening("Got {creature} named Rex", yesterday: "Bought a hen.").flock
+  for mark in [", ", " and ", ". ", ".\n", ". It rained. "] {
+    for naming in ["named {pronoun} Rex", "we named {pronoun} Rex", "the name is Rex"] {
+      entry = "Got {creature}{mark}{naming}"
+      expect (entry, evening(entry, yesterday: "Bought a hen.").flock) == (entry, expected)
+    }
+  }
+}
+
+test "a hen keeps her name when other creatures come up" {
+  expect evening("Bought a hen and a rooster. Named her Pip").flock == "Pip joined"
+  expect evening("Fed the dog. Bought a hen. Named her Pip").flock == "Pip joined"
+  expect evening("Bought a hen. The dog barked. Named her Pip").has_yellow
+}
