@@ -3,6 +3,7 @@ import ./echoes
 import ./flock { Break, News, Shell }
 import ./mention { Doubt }
 import ./names { Name, doubt_of }
+import ./non_birds
 import ./reading { Clause, Reading }
 import ./senses
 import ./times
@@ -26,11 +27,17 @@ pub data HenContext {
   // The word for birds in the last clause, if their names may follow, as in "two hens: Pip and
   // Dot".
   birds_to_name: Token? = none,
+  // What "named him Rex" could be naming: those of the last sentence that spoke of any.
+  creatures: Set<Creature> = Set(),
+  mentions_creatures: Bool = false,
   // The sentence has said that it's about chickens.
   mentions_birds: Bool = false,
   // It has said "lays", so "Dot blue" means that Dot lays blue.
   mentions_colors: Bool = false,
 }
+
+// A bird has why that kind doesn't lay.
+pub type Creature = bird(Break?) | animal
 
 // Those that something is said about, and where the words that say it begin.
 data Subject { names: List<Name>, span: Span, end: Size }
@@ -49,6 +56,7 @@ pub fn read(edit reading: Reading, edit context: HenContext, clause: Clause) {
       mother: context.mother,
       last_group: context.last_group,
       last_news: context.last_news,
+      creatures: context.creatures,
     }
   }
 
@@ -63,6 +71,7 @@ pub fn read(edit reading: Reading, edit context: HenContext, clause: Clause) {
 
   var topic = List<Name>(), has_arrivals = false, has_newcomers = false
   for at, token in tokens {
+    context.note_creature(token)
     if token.term is :birds(_) | :layer and unnamed_clauses.read(edit reading, clause, at) {
       has_arrivals = true
     }
@@ -124,6 +133,30 @@ pub fn read(edit reading: Reading, edit context: HenContext, clause: Clause) {
   is_loss = tokens.any(token => token.term is :removed | :predator | :verb(:give))
   may_list = has_arrivals or ending == birds and not is_loss
   context.birds_to_name = if may_list and birds is some(at) { tokens[at] } else { none }
+}
+
+fn HenContext.note_creature(edit self, token: Token) {
+  creature: Creature = match token.term {
+    :birds(kind) => :bird(kind)
+    _ if non_birds.is_animal(token) => :animal
+    else => return
+  }
+
+  if not @mentions_creatures { (@creatures, @mentions_creatures) = (Set(), true) }
+  @creatures.add(creature)
+}
+
+// Returns what the names at this position are said to be, after this word.
+fn creature_named(context: HenContext, tokens: [Token], at: Size, lead: Token) -> Creature? {
+  if lead.term is :birds(kind) { return :bird(kind) }
+  if lead.term is not :naming { return none }
+  if tokens[..at].last_where(each => each.term is :birds(_))?.term is some(:birds(kind)) {
+    return :bird(kind)
+  }
+
+  [creature] = context.creatures.keys() else return none
+  is_she = tokens.get(at - 1)?.first.key == "her"
+  if is_she and creature == :bird(:rooster) { none } else { creature }
 }
 
 // Says whether the word at this position is for chicks, or for other birds that are a hen's own.
@@ -266,13 +299,10 @@ fn read_object(
   if not is_denied
       and lead is some(token)
       and object_news(tokens, at, token, context) is some(news) {
-    kind = if token.term is :naming {
-      tokens[..at].last_where(each => each.term is :birds(_))?.term
-    } else {
-      token.term
-    }
-
-    if kind is some(:birds(some(reason))) {
+    creature = creature_named(context, tokens, at, token)
+    if creature is some(:animal) {
+      reading.query(:maybe_not_a_hen, phrase, clause)
+    } else if creature is some(:bird(some(reason))) {
       tell(edit reading, clause, names, :comes_as(reason), phrase, may_be_new: true)
     } else {
       // "Got Mabel from the hedge" doesn't make her new, and nor does "I miss our hen Ivy".

@@ -441,6 +441,7 @@ test "a name in the next clause or sentence reads as it does in the same one" {
 
 test "a hen keeps her name when other creatures come up" {
   expect evening("Bought a hen and a rooster. Named her Pip").flock == "Pip joined"
+  expect evening("Bought a hen. Fed the rooster. Named her Pip").flock == "Pip joined"
   expect evening("Fed the dog. Bought a hen. Named her Pip").flock == "Pip joined"
   expect evening("Bought a hen. The dog barked. Named her Pip").has_yellow
 }

@@ -56,7 +56,7 @@ fn is_thing(name: Str) -> Bool {
   things.has(key.cut(' ').0) or drug_endings.words().any(ending => key.ends_with(ending))
 }
 
-fn is_animal(word: Token?) -> Bool {
+pub fn is_animal(word: Token?) -> Bool {
   word is some(token) and token.term is :other and animals.has(token.first.key)
 }
 

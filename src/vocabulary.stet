@@ -212,7 +212,7 @@ const phrase_lists: List<(Term, Text)> = [
   (:birds(:too_young), "chick|chicks"),
   (:birds(:rooster), "rooster|roosters|cockerel|cockerels|roo"),
   (:layer, "layer|layers|egg layer|egg layers"),
-  (:naming, "named|called|named her|named him|named them|names are|name is"),
+  (:naming, "named|called|named him|named them|names are|name is"),
   (:away, "away"),
   (:to, "to"),
   (:of, "of"),

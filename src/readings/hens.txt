@@ -123,6 +123,8 @@ Sue gave us Grandma's recipe =>
 Sue gave us her dog Rex =>
 Sue gave us a kitten named Tom =>
 Adopted a kitten, Tom =>
+Got a dog. Named him Rex => ? maybe_not_a_hen
+Got a rooster. {Named him Rex} => Rex comes as rooster
 The dog is called Rex =>
 Sue joined us for lunch =>
 Sue came back =>

@@ -1,7 +1,5 @@
 # These are misread. They're recorded as they read now, so that it shows when that changes.
 {Sold two brown} and a blue quickly => gave 2
 {Five eggs}\nMorning: {3 eggs}\nEvening: {2 eggs} => +5, +3, +2
-Got a dog. {Named him Rex} => Rex is here
 {Sue arrived} => Sue arrives
-Got a rooster. {Named him Rex} => Rex is here
 Sue {gave me Zylox} => Zylox arrives
