@@ -93,6 +93,16 @@ test "a file that's removed while it's open is made again in full" with scenario
   })
 }
 
+test "a file that's emptied while it's open is made again in full" with scenarios {
+  scenarios.run(main, autostart: false, () => {
+    write_file("diary.txt", "# 1969-07-20\nfog\n")
+    window = open_window()
+    write_file("diary.txt", "")
+    window.type_text("rain{quit}")
+    expect window.wait_for_exit(1s) == 0 and file_has("fog") and file_has("rain")
+  })
+}
+
 test "a save that fails is reported, and tried again" with scenarios {
   scenarios.run(main, autostart: false, () => {
     window = open_window()
