@@ -103,6 +103,24 @@ test "a file that's emptied while it's open is made again in full" with scenario
   })
 }
 
+test "a day leaves the diary only when somebody erases it" with scenarios {
+  scenarios.run(main, autostart: false, () => {
+    writer = open_window()
+    press(writer, "{page_up}fog", "fog")
+    expect becomes_true(3s, () => file_has("fog"))
+    window = open_window()
+    mishap = each("none", "removed", "emptied", "erased")
+    if mishap == "removed" { scenarios.remove_file("diary.txt") }
+    if mishap == "emptied" { write_file("diary.txt", "") }
+    writer.type_text(if mishap == "erased" { "\x15{quit}" } else { quit })
+    expect writer.wait_for_exit(1s) == 0
+
+    window.type_text("rain{quit}")
+    expect window.wait_for_exit(1s) == 0 and file_has("rain")
+    expect file_has("fog") == (mishap != "erased")
+  })
+}
+
 test "a save that fails is reported, and tried again" with scenarios {
   scenarios.run(main, autostart: false, () => {
     window = open_window()
