@@ -28,19 +28,21 @@ pub fn load(path: Path) -> List<Entry> {
 }
 
 // Applies the changes to whatever the file holds now, since another window may have saved to it.
-// If the file has gone, it's made again from `known`, which is the whole diary.
+// If the file has gone or has been cut to nothing, it's made again from `known`, which is the whole
+// diary.
 pub fn save(path: Path, changes: [Change], known: [Entry]) -> Saved {
   claim never uses files except [io.update]
 
   var saved = Saved { entries: [], clashes: [] }
   io.update(path, contents => {
-    saved = if contents is some(bytes) {
+    saved = if contents is some(bytes) and not bytes.is_empty() {
       merge(decode(bytes.utf8() else fail io.error(path, :not_utf8)), changes)
     } else {
       merge(known, changes)
     }
 
-    encode(saved.entries).into_bytes()
+    // A diary whose last entry was erased mustn't look like one that was cut to nothing.
+    (if saved.entries.is_empty() { "\n" } else { encode(saved.entries) }).into_bytes()
   })
 
   saved
