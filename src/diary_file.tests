@@ -31,6 +31,10 @@ test "a file that was written by hand may repeat a day, or be out of order" {
     == [entry(2, "fog"), entry(7, "sun\nhail")]
 }
 
+test "a file that was mended in Notepad gains no characters" {
+  expect decode("# 2027-01-07\r\nsun\r\nhail\r\n\r\n") == [entry(7, "sun\nhail")]
+}
+
 expect decode("shopping list") fails Malformed { line_number: 1 }
 expect decode("# 2027-01-07\nsun\n# 2027-02-30\n") fails Malformed { line_number: 3 }
 
