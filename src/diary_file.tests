@@ -35,6 +35,13 @@ test "a file that was mended in Notepad gains no characters" {
   expect decode("# 2027-01-07\r\nsun\r\nhail\r\n\r\n") == [entry(7, "sun\nhail")]
 }
 
+test "a file reads the same with either line ending" (days: [List<Scrap>; 3]) {
+  var texts = Map<Date, Text>()
+  for at, scraps in days { texts[january(at + 1)] = written(scraps) }
+  file = encode(in_order(texts))
+  expect decode(file.replace("\n", "\r\n")) == decode(file)
+}
+
 expect decode("shopping list") fails Malformed { line_number: 1 }
 expect decode("# 2027-01-07\nsun\n# 2027-02-30\n") fails Malformed { line_number: 3 }
 
