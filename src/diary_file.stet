@@ -100,9 +100,13 @@ pub fn encode(entries: [Entry]) -> Text {
 // Days may be in any order, and a day that has two headings gets the text of both.
 fn decode(file: Str) -> List<Entry> {
   var texts = Map<Date, Text>(), day: Date? = none, line_number = 0
-  for line in file.trim_prefix("\u{feff}").trim_suffix("\n").split('\n') {
+  var line_ending = ""
+  for whole_line in file.trim_prefix("\u{feff}").trim_suffix("\n").split('\n') {
     line_number += 1
+    line = whole_line.trim_suffix(line_ending)
     if line.strip_prefix("#") is some(heading) {
+      // An entry may have a carriage return of its own, so its heading shows how its lines end.
+      line_ending = if whole_line.ends_with("\r") { "\r" } else { "" }
       day = Date.parse(heading.trim()) else fail Malformed { line_number }
     } else if day is some(date) {
       unescaped = if line.strip_prefix("\\") is some(rest) and needs_escape(rest) {
