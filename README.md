@@ -52,7 +52,7 @@ A bare number after eggs is taken for more eggs, so `3 eggs, 28 overnight` and `
 Every proof starts from the phrases that were read, which are those listed under the entry. None shows that a sentence was read rightly.
 
 - **The basket.** Each day's is all the eggs that were read as collected up to then, minus all that were read as used or given away.
-- **The flock.** Each evening's still holds every named hen who was here that morning or came that day, even if she left or a newcomer took her name. No named hen joins, leaves, starts a break or changes color without a phrase that names her, and one who was read as laying counts as laying all that day. An unnamed hen stays until a new name takes her place or she's read as leaving. Which names take those places, and which spellings are one name, is only tested.
+- **The flock.** Each evening's still holds every named hen who was here that morning or came that day, even if she left or a newcomer took her name. No named hen joins, leaves, comes back, starts or ends a break or changes color without a phrase that names her, and one who was read as laying counts as laying all that day. An unnamed hen who arrived stays until a new name takes her place or she's read as leaving, and still counts on that day. Which names take those places, which spellings are one name, and that each departure, break, color and head count that was read shows in the evening's flock, is only tested.
 - **Credit.** An egg is credited to a hen only if she could have laid it and every other hen in that flock is ruled out: gone before that day, on a break, or laying another color. If just one hen could have laid it, she's credited. While the flock has unnamed hens, nobody is. So a hen who was laying a color in the morning is passed over only if that entry gives her a break or another color.
 - **Corrections.** Changing an entry keeps all the others. Two diaries with the same entries have the same reading, flock and basket for each of them, whatever corrections were made on the way.
 - **The tallies.** Each figure about eggs is the sum of all that month's phrases of its kind, and links only to such phrases. A hen's figure has just the eggs that she's credited with, so no egg is in two hens' tallies. No such figure is missing or listed twice, and they take the opening basket to the closing one. Arrivals and departures link only to that month's phrases about hens, but their sizes are only tested.

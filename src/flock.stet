@@ -95,7 +95,8 @@ pub spec fn changes_only_by(before: Hen, after: Hen, news: News, date: Date) -> 
   (after.shell == before.shell or news == :lays(after.shell))
     and (after.left_on == before.left_on or news is :leaves | :returns)
     and (after.on_break == before.on_break or news is :stops(_) | :comes_as(_) | :is_laying)
-    and (after.seen_laying == before.seen_laying or after.seen_laying == date)
+    and (after.seen_laying == before.seen_laying
+      or news is :is_laying and after.seen_laying == date)
 }
 
 pub fn Flock.record(edit self, name: Str, news: News, date: Date) {

@@ -41,11 +41,15 @@ spec fn is_newcomer(mentions: [Mention], hen: Hen, date: Date) -> Bool {
     and changes_as_written(Hen { name: hen.name, key: hen.key }, mentions, hen)
 }
 
-// Each of these could rule her out, so it takes a phrase that names her.
+// Each of these could rule her out or back in, so it takes a phrase that names her.
 spec fn changes_as_written(before: Hen, mentions: [Mention], after: Hen) -> Bool {
   (after.shell == before.shell or says_color(mentions, after))
     and (after.on_break is none or before.on_break is not none or says_break(mentions, after))
-    and (after.left_on is none or after.left_on == before.left_on or says_left(mentions, after))
+    and (after.left_on is none or after.left_on == before.left_on or says(mentions, after, :leaves))
+    and (after.left_on is not none or before.left_on is none or says(mentions, after, :returns))
+    and (after.seen_laying == before.seen_laying
+        and (after.on_break is not none or before.on_break is none)
+      or says(mentions, after, :is_laying))
 }
 
 pub spec fn says_color(mentions: [Mention], hen: Hen) -> Bool {
@@ -62,8 +66,10 @@ pub spec fn says_break(mentions: [Mention], hen: Hen) -> Bool {
   )
 }
 
-spec fn says_left(mentions: [Mention], hen: Hen) -> Bool {
-  mentions.any(mention => mention.fact is :hen(name, :leaves) and key_of(name) == hen.key)
+spec fn says(mentions: [Mention], hen: Hen, news: News) -> Bool {
+  mentions.any(
+    mention => mention.fact is :hen(name, said) and said == news and key_of(name) == hen.key
+  )
 }
 
 // Whatever the entry goes on to say, a hen who came was here, and one who laid was laying.
@@ -80,13 +86,19 @@ spec fn is_borne_out(fact: Fact, hens: [Hen], date: Date) -> Bool {
   }
 }
 
-// Each unnamed hen is still there or has a name now, unless the flock shows that some left today.
+// Each unnamed hen is still there or has a name now, apart from as many as were read as leaving.
+// Those still count as having been here today.
 spec fn keeps_the_unnamed(morning: Flock, mentions: [Mention], evening: Flock, date: Date) -> Bool {
-  evening.unnamed_left_on == date
-    or evening.unnamed + evening.hens.size
-      >= morning.unnamed + morning.hens.size + mentions.sum(mention => unnamed_in(mention.fact))
+  evening.unnamed + evening.hens.size
+      >= morning.unnamed + morning.hens.size + mentions.sum(mention => unnamed_gain(mention.fact))
+    and (evening.unnamed_left_on == date
+      or not mentions.any(mention => mention.fact is :unnamed(:leave(_))))
 }
 
-spec fn unnamed_in(fact: Fact) -> Int {
-  if fact is :unnamed(:arrive(count)) { count } else { 0 }
+spec fn unnamed_gain(fact: Fact) -> Int {
+  match fact {
+    :unnamed(:arrive(count)) => count
+    :unnamed(:leave(count)) => -count
+    else => 0
+  }
 }
