@@ -65,6 +65,9 @@ fn merged(theirs: Str, change: Change) -> Text {
   claim result.starts_with(change.after)
   claim theirs.is_blank() or theirs == change.before or result.contains(theirs)
 
+  // Nothing is added unless someone else has changed the day.
+  claim if theirs == change.before or theirs == change.after { result == change.after }
+
   // Whatever is added to ours is an aside, so eggs that are in both aren't counted twice.
   claim result == change.after or words.is_one_aside(result.bytes[change.after.size + 1..])
 
