@@ -445,3 +445,9 @@ test "a hen keeps her name when other creatures come up" {
   expect evening("Fed the dog. Bought a hen. Named her Pip").flock == "Pip joined"
   expect evening("Bought a hen. The dog barked. Named her Pip").has_yellow
 }
+
+test "a word that only begins the sentence isn't someone else" {
+  opening = each("Currently", "Luckily", "Yay", "Last Saturday", "The other day", "Me and Tom")
+  expect evening("{opening} bought two hens").flock == "2 unnamed"
+  expect evening("{opening} have six hens").flock == "2 unnamed"
+}
