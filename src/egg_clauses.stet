@@ -501,10 +501,8 @@ fn fate_without_verb(
   match next {
     some(:to) => :given
     some(:recipient) => unclear(lot, :what_happened)
-    _
-      if context.lead_in is some(:objects)
-        and hens.is_empty()
-        and lead_ins.may_be_object(clause, lot) => :unclear(:what_happened)
+    _ if hens.is_empty() and lead_ins.may_be_object(context.lead_in, clause, lot) =>
+      :unclear(:what_happened)
     else => :collected
   }
 }

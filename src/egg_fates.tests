@@ -115,6 +115,8 @@ test "the day's eggs may still follow other news" {
     "Bought feed, but only two eggs",
     "Made soup, and two eggs from Dot",
     "Rain and two eggs",
+    "Bought feed - two eggs",
+    "Might rain - two eggs",
   )
   expect evening(entry).basket == 52
 }

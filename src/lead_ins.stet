@@ -10,6 +10,8 @@ pub type LeadIn =
   | heading(Fate)
   // A verb whose objects may go on.
   | objects
+  // The same, and what was made may have its eggs after a colon or in brackets.
+  | dish
 
 // Returns what this clause leaves for the next. `earlier` is what it was left itself, and `fate` is
 // that of its own last count.
@@ -19,14 +21,15 @@ pub fn after(clause: Clause, earlier: LeadIn?, fate: Fate?) -> LeadIn? {
   has_objects = if fate is not none {
     fate is some(:used | :given)
   } else if tokens.all(token => token.term is :other | :vague | :article | :adjective | :dish) {
-    earlier is some(:objects)
+    earlier is some(:objects | :dish)
   } else {
     tokens[..tokens.size - 1].any(
       token => token.term is :verb(:use | :give | :bought | :gave_us) | :cooked | :hedge
     ) and not tokens.any(token => token.term is :birds(_) or names.is_known(token.term))
   }
 
-  if has_objects { :objects } else { none }
+  if not has_objects { return none }
+  if fate is none and tokens.any(token => token.term is :dish) { :dish } else { :objects }
 }
 
 // If the clause is only a heading such as "Eggs sold to Sue:", returns what it says of the eggs.
@@ -56,8 +59,10 @@ fn is_idle(token: Token) -> Bool {
 
 // Says whether eggs that begin this clause may be one more of a verb's objects. A time of their own
 // sets them apart.
-pub fn may_be_object(clause: Clause, lot: Lot) -> Bool {
-  (clause.follows_and or clause.opener is :colon)
+pub fn may_be_object(lead_in: LeadIn?, clause: Clause, lot: Lot) -> Bool {
+  is_joined = lead_in is some(:objects | :dish) and clause.follows_and
+    or lead_in is some(:dish) and clause.opener is :colon
+  is_joined
     and lot.timing is :untimed
     and lot.list_day is none
     and not clause.tokens.any(token => token.term is :today)
