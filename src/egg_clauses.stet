@@ -27,6 +27,11 @@ data Previous {
   layer: Text?,
 }
 
+// Says whether the lot is the "a blue" of "two brown and a blue".
+fn Previous.is_listed_with(self, clause: Clause, lot: Lot) -> Bool {
+  clause.follows_and and @ended_clause and not @lot.shells.is_empty() and not lot.shells.is_empty()
+}
+
 pub data EggContext {
   previous: Previous? = none,
   lead_in: LeadIn? = none,
@@ -114,10 +119,7 @@ pub fn read(edit reading: Reading, edit context: EggContext, clause: Clause, sub
 // and two brown" are the rest of the day's.
 fn same_layer(reading: Reading, previous: Previous?, clause: Clause, lot: Lot) -> Source? {
   earlier = try previous
-  goes_on = clause.follows_and
-    and earlier.ended_clause
-    and not earlier.lot.shells.is_empty()
-    and not lot.shells.is_empty()
+  goes_on = earlier.is_listed_with(clause, lot)
     and (lot.count() else 0) <= (earlier.lot.count() else 0)
     and clause.tokens.all(token => token.term is :lot(_) | :today | :filler)
   if not goes_on { return none }
@@ -511,11 +513,7 @@ fn fate_without_verb(
 // brown, one blue" and "gave two to Sue, four to Bob", but not in "gave six away, two brown eggs".
 fn continues(earlier: Previous, clause: Clause, at: Size, lot: Lot, has_destination: Bool) -> Bool {
   // "Got two brown and a blue for Sue"
-  ends_list = clause.follows_and
-    and earlier.ended_clause
-    and not earlier.lot.shells.is_empty()
-    and not lot.shells.is_empty()
-  if ends_list
+  if earlier.is_listed_with(clause, lot)
       and term_at(clause.tokens, at + 1) is :recipient
       and not clause.tokens.any(token => token.term is :dish) {
     return true

@@ -458,24 +458,7 @@ fn read_predicate(
   colors = tokens[at + 1..].first_items(colors_size(tokens[at + 1..]))
   phrase = subject.span.to((colors.last() else tokens[at]).span)
   for news in predicate_news(tokens, at, tokens[subject.end..at], colors) {
-    if senses.doubt_about(tokens, at, news) is some(doubt)
-        and not subject.names.is_empty()
-        and doubt_of(subject.names) is none {
-      if news is not :leaves or subject.names.any(name => is_introduced(reading.flock, name)) {
-        reading.query(doubt, phrase, clause)
-      }
-
-      continue
-    }
-
-    if senses.may_be_anyones(tokens, at, news)
-        and not subject.names.is_empty()
-        and not subject.names.any(name => is_introduced(reading.flock, name)) {
-      // "Tom laid the patio" leaves no doubt.
-      if tokens.get(at + 1)?.first.key != "the" { reading.query(:maybe_not_a_hen, phrase, clause) }
-      continue
-    }
-
+    if query_sense(edit reading, clause, at, subject.names, news, phrase) { continue }
     may_be_new = match news {
       :leaves | :returns => false
       :arrives => not has_non_hen(subject.names)
@@ -504,6 +487,30 @@ fn read_predicate(
   }
 
   subject.names
+}
+
+// Returns true if the words at this position may not mean this news, so it isn't to be recorded.
+fn query_sense(
+  edit reading: Reading,
+  clause: Clause,
+  at: Size,
+  names: [Name],
+  news: News,
+  phrase: Span,
+) -> Bool {
+  if names.is_empty() or doubt_of(names) is not none { return false }
+  tokens = clause.tokens
+  is_new = not names.any(name => is_introduced(reading.flock, name))
+  if senses.doubt_about(tokens, at, news) is some(doubt) {
+    if not is_new or news is not :leaves { reading.query(doubt, phrase, clause) }
+    return true
+  }
+
+  if not is_new or not senses.may_be_anyones(tokens, at, news) { return false }
+
+  // "Tom laid the patio" leaves no doubt.
+  if tokens.get(at + 1)?.first.key != "the" { reading.query(:maybe_not_a_hen, phrase, clause) }
+  true
 }
 
 // "Everyone is laying" may speak of a hen who's on a break, and "the hens are laying well" doesn't.

@@ -1,5 +1,5 @@
-// Tells news that rules a hen out from the same words in an everyday sense, as in "disappeared into
-// the hedge" and "isn't laying much". A hen who's wrongly ruled out loses her eggs to others, so
+// Tells news of a hen from the same words in another sense, as in "disappeared into the hedge",
+// "isn't laying much" and "laid straw". A hen who's wrongly ruled out loses her eggs to others, so
 // it's the words that leave no doubt that are listed.
 import ./flock { News }
 import ./mention { Doubt }
