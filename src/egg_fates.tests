@@ -1,5 +1,6 @@
 // Writes everyday sentences about eggs that go out or aren't the flock's, and checks the basket.
 import ./evenings { Evening, evening }
+import ./helpers { understood }
 
 test "eggs that are shared out go out once" {
   expect evening("Gave away 12 eggs: 6 to Sue and 6 to Tom") == Evening { basket: 38 }
@@ -237,4 +238,9 @@ test "an echo of other news adds no egg" {
   entry =
     each("Dot laid an egg. Mabel is molting. Hazel too", "An egg, Mabel is laying, and so is Hazel")
   expect evening(entry).basket == 51
+}
+
+test "where eggs went says how they went" {
+  expect understood("Used 3, six to Sue") == "used 3, gave 6"
+  expect understood("Had two eggs on toast") == "used 2"
 }
