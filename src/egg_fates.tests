@@ -244,3 +244,20 @@ test "where eggs went says how they went" {
   expect understood("Used 3, six to Sue") == "used 3, gave 6"
   expect understood("Had two eggs on toast") == "used 2"
 }
+
+test "eggs go where they're said to, whatever went out before them" (a: Few, b: Few) {
+  (place, fate) = each(
+    ("to Sue", "gave"),
+    ("for breakfast", "used"),
+    ("in a cake", "used"),
+    ("on toast", "used"),
+    ("with bacon", "used"),
+  )
+  for (before, first) in [("Used {a} for lunch", "used"), ("Gave {a} to Tom", "gave")] {
+    for link in [", ", " and "] {
+      expect understood("{before}{link}{b} {place}") == "{first} {a}, {fate} {b}"
+    }
+  }
+
+  if fate == "used" { expect understood("Had {b} eggs {place}") == "used {b}" }
+}
