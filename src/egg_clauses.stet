@@ -481,7 +481,8 @@ fn fate_without_verb(
   if context.lead_in is some(:heading(fate)) and lot.amount is not :plural { return fate }
   if context.previous is some(earlier)
       and continues(earlier, clause, at, lot, is_eaten or next is some(:to | :recipient)) {
-    return earlier.fate
+    if earlier.fate is :used and next is some(:to) { return :given }
+    return if earlier.fate is :given and is_eaten { :used } else { earlier.fate }
   }
 
   // "Eggs: 4" begins with a heading.

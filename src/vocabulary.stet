@@ -158,6 +158,7 @@ const phrase_lists: List<(Term, Text)> = [
   (:verb(:took), "took|brought|sent"),
   (:spent_them, "ate them|used them|sold them|cooked them|boiled them|gave them away|gave them to"),
   (:meal, "for breakfast|for brunch|for lunch|for dinner|for supper|for tea|for baking"),
+  (:meal, "on toast|with toast|with bacon"),
   (:dish, "cake|omelet|omelette|quiche|frittata|pancakes|waffles|muffins|cookies|brownies|custard"),
   (:stock, "left over|remaining|in the basket|in the fridge|in the incubator|on the counter"),
   (:stock, "from the store|from the shop|from the supermarket|at the store|at the shop"),

@@ -36,6 +36,7 @@ Used <most|half|two hundred|a thousand|all|both|the rest|the others|the other> =
 {Four eggs went into} the pan => used 4
 {Baked bread <with|using> four eggs} => used 4
 {Four eggs} for <breakfast|brunch|lunch|dinner|supper|tea|baking> => used 4
+{Had four eggs} <on toast|with toast|with bacon> => used 4
 {Four eggs} in the <cake|omelet|omelette|quiche|frittata|pancakes|waffles|muffins> => used 4
 {Four eggs} in the <cookies|brownies|custard> => used 4
 {<Gave|Sold|Donated|Gifted|Traded|Swapped|Shared|Delivered|Dropped off> four} => gave 4
