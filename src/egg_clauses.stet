@@ -5,6 +5,7 @@ import ./flock { Hen, Shell }
 import ./inclusions { Share }
 import ./layers { Source }
 import ./lead_ins { LeadIn }
+import ./list_ends
 import ./lots { Count, Lot }
 import ./mention { Doubt, Fact }
 import ./names { Name }
@@ -481,7 +482,10 @@ fn fate_without_verb(
   if context.lead_in is some(:heading(fate)) and lot.amount is not :plural { return fate }
   if context.previous is some(earlier)
       and continues(earlier, clause, at, lot, is_eaten or next is some(:to | :recipient)) {
-    if earlier.fate is :used and next is some(:to) { return :given }
+    if earlier.fate is :used and next is some(:to) and list_ends.is_for_somebody(rest) {
+      return :given
+    }
+
     return if earlier.fate is :given and is_eaten { :used } else { earlier.fate }
   }
 

@@ -66,21 +66,24 @@ fn fate_in(ending: [Token]) -> Fate? {
   at = try ending.find_where(token => token.term is not :filler | :today | :verb(:have))
   word = ending[at]
   is_plural = ending[0].first.key is "were" | "are" | "have"
-
-  // "For once" and "to start the week" aren't for anybody.
-  is_for_somebody = vocabulary.term_at(ending, at + 1) is :names(_) | :filler
   match word.term {
     :verb(:give) => :given
-    :to if is_for_somebody => :given
+    :to if is_for_somebody(ending) => :given
     :verb(:use) | :cooked => if is_plural { :used } else { none }
     :meal => :used
     _ if word.first.key is "in" | "for" and ending.any(token => token.term is :dish) => :used
     _ if egg_clauses.is_stock(ending) => :unclear(:stock)
     _ if ending.any(token => token.term is :names(named) and names.doubt_of(named) == :not_yours) =>
       :unclear(:not_yours)
-    :recipient if is_for_somebody => :unclear(:what_happened)
+    :recipient if is_for_somebody(ending) => :unclear(:what_happened)
     else => none
   }
+}
+
+// "For once" and "to glaze a pie" aren't for anybody.
+pub fn is_for_somebody(ending: [Token]) -> Bool {
+  at = ending.find_where(token => token.term is :to | :recipient) else return false
+  vocabulary.term_at(ending, at + 1) is :names(_) | :filler
 }
 
 // Returns where the list begins, given its last color.

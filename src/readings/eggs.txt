@@ -123,6 +123,7 @@ It froze - {3 eggs} => +3
 {Sold Mabel} - {3 eggs} => Mabel leaves, +3
 Sold honey and six eggs => ? what_happened
 {Used two brown} in the cake and a blue => used 2, ? what_happened
+{Used two} for lunch and {one} to glaze a pie => used 2, used 1
 Gave them all to Sue => ? how_many
 {Four eggs}, one for Sue => +4
 {Three eggs} this morning, {dropped one} on the path => +3, used 1
