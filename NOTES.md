@@ -3,7 +3,10 @@
 ## Open questions
 - **Should a bare new name join the flock?** "Sue gave us Clover" and "Sue gave me Zylox" look alike, so rules 10 and 12 can't both hold for them. Both join, since a missing hen gives her eggs to others, while an extra one only keeps eggs shared. The other choice is to make both yellow until a sentence calls her a hen.
 - **Is a hen who's given to me one of the unnamed hens that came the same day?** She's taken for one, so "Bought a hen. Sue gave us Clover" is one bird. If they're two, the other's eggs can go to someone else once Clover has a color.
-- **Does "to Sue" or "for breakfast" cover a whole list that has no verb?** It covers the last color alone, so "Two brown and a blue for breakfast" collects the brown ones.
+- **Is "Tom bought two hens" about my flock?** It's yellow, as "Sue lost two hens" is, since rule 8 keeps other people's birds out and the diary doesn't know who's family. Until it's reworded, eggs can be credited as if those hens weren't there. Tom's collecting, using or giving away eggs does count.
+- **Should a phrase about a hen that isn't understood be yellow?** "A dog got Mabel" and "Bought two ISA Browns" are only left without an underline. A missed arrival gives her eggs to others. The other choice is to query every sentence that names a hen or counts birds and yields nothing, which would take in "Gave Mabel a bath".
+- **Are "Made pancakes, 2 eggs", "3 eggs, 28 overnight" and "Got 30 eggs in December" the day's eggs?** They're all collected. The other choice is yellow, which would take in "Made soup, two brown eggs" too.
+- **If the file loses some of its days while it's open, were they erased on purpose?** The next save takes it so, as it must for another window's erasing, and drops its own copy of them. Only a file that's gone or is cut to nothing is made again. The other choice is a backup file beside the diary.
 - **Is "Four eggs: two brown and two blue this morning" four eggs or eight?** The ticket's one exception needs colors at two times, but rule 7 says that listing a total's colors adds nothing. So it's four: one time is enough if the colors add up, and either follow the count's colon or end its sentence with the time. "Four eggs. This evening, two brown and two blue" is eight.
 - **Should "Five eggs today: two brown in the morning, one blue in the evening" add 8?** It does, as the ticket says, since the colors don't add up to five. A total followed by "Morning: 3 eggs" and "Evening: 2 eggs" is still counted twice too, since those aren't colors.
 - **Does rule 11 cover a time that ends a count?** There the mark does what it would with no time. So "Three eggs this morning. One blue egg." adds 4, as settled, and with a colon it adds 3.
@@ -24,13 +27,15 @@
 
 ## Other rules
 Hens:
-- A hen joins the flock when she's first written about, with a capital letter. After that her name may be in any case. What's said of her counts from that day on, and never backward.
+- A hen joins the flock when she's first written about, with a capital letter. After that her name may be in any case, unless it's a word such as Hope, Magpie or Sunday. What's said of her counts from that day on, and never backward.
 - She could have laid on the day she arrived, and on the day she left.
 - A break covers the day it's written, unless that entry also says that she laid. It lasts until the diary says that it's over, or that she laid.
 - Being ill isn't a break. Being a chick or a rooster is.
 - The colors are white, cream, brown, pink, blue and green. Shades count as their color, so "dark brown" is brown and "olive" is green.
 - A hen with no color or with several could have laid any egg, and an egg with no color could be any laying hen's.
-- "Dot laid an egg" collects an egg of her color. "Dot laid a green egg" makes green her color, and two colors from her in one entry give her several.
+- "Dot laid an egg" collects an egg of her color. "Dot laid a green egg" makes green her color, and two colors from her in one entry give her several. So do "also lays white", and eggs from two hens in a color that neither lays. She keeps several until a sentence says what she lays.
+- "Mabel and Dot both laid an egg" and "Mabel laid an egg and so did Dot" are two eggs. "Laid no eggs" doesn't end a break.
+- A departure or a break that goes on to a place or a manner is yellow, as in "disappeared into the hedge" and "isn't laying much". A time or a reason is fine. So is "died" anywhere.
 - "An egg from Mabel", "an egg, from Mabel", "an egg (Mabel)" and "an egg (Mabel's)" all say that she laid it. The name has to be in the egg's sentence.
 - After a count, "including", "even" or "first" speaks of one of its eggs for each hen named, or of as many as it says ("including Pearl's first two"). It never adds an egg, and says nothing if the count wasn't collected.
 - Where hens are picked out by "but", "except", "apart from", "but not", "neither … nor" or "or", nothing that's said of them is counted, and the phrase is yellow. That goes for a trailing "but not Hazel" too, and for a "they" that follows. Eggs that are set apart from the phrase, as in "One brown egg (Mabel or Hazel)", are still collected.
@@ -39,11 +44,14 @@ Hens:
 - A new name that arrives is yellow, and doesn't join, if it's a well-known medicine, feed, illness or holiday, or if I got it from a vet or a pharmacy. A word for a bird or a shell color settles it, as in "the vet gave me her hen Clover" or a later "Clover lays blue". Names of dogs, cats and farm animals, and what the hens were fed, are left alone.
 - My word alone doesn't credit a hen. "Mabel laid an egg" collects an egg, which is shared if another hen fits it.
 - Two brown eggs from two brown layers stay shared.
-- Hens that are counted and not named ("bought two hens") keep every egg shared. Each new name after that is one of theirs, unless it arrives on a later day, or is brought up as a chick or a rooster ("a rooster named Rex"). Unnamed chicks and roosters don't join the flock.
-- A hen who "came back" keeps her color and her break. One who "arrived" with a departed hen's name is a new bird, but shares her line in a month that has both. If the first one left that same day, either could have laid. "I miss our hen Mabel" brings nobody back.
+- Hens that are counted and not named ("bought two hens") keep every egg shared. Each new name after that is one of theirs, unless it arrives on a later day, or is brought up as a chick or a rooster ("a rooster named Rex"). Unnamed chicks and roosters don't join the flock. "Got a sick hen" and "rescued a hen from the pond" are yellow, since she may be mine already.
+- "Named him Rex" names the dog, the rooster or the chick that was last spoken of, if that sentence had just one kind of creature.
+- A hen who "came back" keeps her color and her break. One who "arrived" with a departed hen's name is a new bird, but shares her line in a month that has both. If the first one left that same day, either could have laid. Remembering or describing her brings nobody back, and "found Mabel" is yellow.
 
 Eggs:
 - Eggs with no verb were collected. Broken eggs count as used, and sold ones as given away.
+- A heading such as "Sold:" covers its own line or the next, and then any that begin with a dash. Eggs that may be a verb's last object, as in "sold honey and six eggs", are yellow.
+- Places after a count share it out, so "Sold 12: 6 to Sue and 6 to Tom" is 12. "To Sue", "for breakfast" or "were used" covers a list of colors that has no verb.
 - If more eggs go out than came in, the basket goes below zero, with a warning.
 - An egg that no hen could have laid is in the basket, and is tallied as "no hen fits". Several eggs that only one hen could have laid are all hers, with a query beside them.
 - A total and its colors count once, in either order, however many lines or sentences they take. A color with a verb or a time of its own ("Found a blue egg") is more eggs.
@@ -57,7 +65,7 @@ Eggs:
 - "The blue one", "one of them" and "one of the eggs" point back to eggs that the entry has, and may give them a color. So does "one from Mabel" after several eggs of her color. If the entry has none that could be meant, they're new eggs.
 - After eggs that went out, colors in a later sentence are those eggs' if they follow a colon, say "were" or "of them", or add up to the total. Otherwise they're the day's eggs.
 - A number that only compares ("one more than yesterday", "two fewer") or that has a minus sign is left alone, even if it says "eggs". A dash is a minus sign when it touches the digits after it and no word before it, and isn't at the head of a line.
-- Plans, questions, vague amounts, stock-taking, other people's eggs and numbers over a million aren't counted. Nor are yesterday's eggs, which belong on yesterday's page. Yesterday's news of a hen counts from the page that it's on.
+- Plans, questions, vague amounts, stock-taking, other people's eggs, ducks' eggs, eggs from a name that isn't in the flock, and numbers over a million aren't counted. Nor are yesterday's eggs, which belong on yesterday's page. Yesterday's news of a hen counts from the page that it's on.
 
 The diary:
 - Pages end at today, by the local clock, or at the last entry if that's later.

@@ -32,13 +32,13 @@ It reads English, by a fixed vocabulary, so check the underlines. A yellow phras
 |-|-|
 | Collected | `Got 3 eggs`, `Five eggs, three brown and two blue`, `Dot laid an egg`, `One brown egg (Mabel)`, `Three eggs, including Pearl's first` |
 | Used | `Baked a cake with three eggs`, `Two eggs for breakfast`, `Dropped one` |
-| Given away | `Gave Sue half a dozen`, `Sold two dozen` |
-| Arrivals | `Pip arrived`, `Bought two hens, Pip (green) and Fern (white)`, `Sue gave us her hen Clover` |
+| Given away | `Gave Sue half a dozen`, `Sold two dozen`, `Sold: 12 eggs` |
+| Arrivals | `Pip arrived`, `Bought two hens, Pip (green) and Fern (white)`, `Sue gave us her hen Clover`, `Rescued three hens` |
 | Departures | `Mabel died`, `A fox got Dot`, `Gave Mabel to Sue` |
 | Shell colors | `Pip lays green eggs`, `Pip is a brown layer` |
 | Breaks | `Mabel is molting`, `Dot went broody`, `Mabel stopped laying`, `Mabel is laying again` |
 
-A total's colors may follow on their own lines, and `Dot laid the blue one` points back to an egg that the entry already has. Eggs from different times are different eggs, so `Morning: 3 eggs` and `Evening: 1 blue` add 4. It doesn't work out who `everyone but Dot` or `Mabel or Hazel` is, or the colors in `all brown but one`, so those are yellow. It knows other people's birds by their owner, as in `Sue's hens`, so put `[the hens next door laid six]` in brackets.
+A total's colors may follow on their own lines, and `Dot laid the blue one` points back to an egg that the entry already has. Eggs from different times are different eggs, so `Morning: 3 eggs` and `Evening: 1 blue` add 4. It doesn't work out who `everyone but Dot` or `Mabel or Hazel` is, or the colors in `all brown but one`, so those are yellow. It knows other people's birds by their owner, as in `Sue's hens`, so put `[the hens next door laid six]` in brackets. `Tom bought two hens` is yellow, since Tom may not be family: write `we bought`.
 
 `Sue's hen Clover arrived` could mean at Sue's, so it's yellow. She's yours if the sentence that names her says that she was given to you, that you took her in or rescued her, or that she joined you or the flock. After that, call her just `Clover`.
 
@@ -57,16 +57,17 @@ Every proof starts from the phrases that were read, which are those listed under
 - **Corrections.** Changing an entry keeps all the others. Two diaries with the same entries have the same reading, flock and basket for each of them, whatever corrections were made on the way.
 - **The tallies.** Each figure about eggs is the sum of all that month's phrases of its kind, and links only to such phrases. A hen's figure has just the eggs that she's credited with, so no egg is in two hens' tallies. No such figure is missing or listed twice, and they take the opening basket to the closing one. Arrivals and departures link only to that month's phrases about hens, but their sizes are only tested.
 - **The sidebar.** Each count under "Who laid" is the day's eggs of that color, and has a hen's name in bold exactly when she's credited. The proof stops at the words and their style, before they're drawn.
-- **Two windows.** When both change a day, its new text has both versions, and the other's is inside brackets that only its last character closes. That brackets are skipped, and that the text reaches the file, is only tested.
+- **Two windows.** When both change a day, its new text has both versions, and the other's is inside brackets that only its last character closes. Nothing is added to a day that only one changed. That brackets are skipped, and that the text reaches the file, is only tested.
 
 The compiler also checks that only the save writes to a file, and only by replacing it whole.
 
 ## What's only tested
-- What a sentence means. [src/readings/](src/readings) records how some 700 sentences read and what's underlined in them, and has every phrase in the vocabulary. A change that alters one of them fails a test. [wrong.txt](src/readings/wrong.txt) has the misreadings that are known.
+- What a sentence means. [src/readings/](src/readings) records how some 800 sentences read and what's underlined in them, and has every phrase in the vocabulary. A change that alters one of them fails a test. [wrong.txt](src/readings/wrong.txt) has the misreadings that are known.
 - That only birds join the flock. This is tested on examples, and doesn't hold for every name (see above).
 - The basket, the flock's size, each tally's links and the sidebar, on generated diaries against a plain model. Those have totals, unnamed hens, returns, namesakes and hens who lay an egg, and most events have several wordings.
 - That a total's colors, an egg that's pointed back to, a word at the end of a list, a comparison, a hen who's left out and someone else's birds change no count. These are tested on generated sentences.
 - That what's said of one egg, or of all but one, isn't put on the whole count, that a hen who has come to you is in the flock, and that eggs from different times are counted apart, whatever marks follow the time. These are tested on generated sentences too.
+- That remembering a hen, an errand of hers or someone else's dealings don't change the flock, that counted hens join it however they come, and that eggs aren't collected when a heading, a list's end or their source says otherwise. These are tested on combinations of wordings, so others may still be misread.
 - The screen, including the underlines.
 - Saving, including a crash or a disk fault during a save, a power cut, a full disk and two windows at once.
 
@@ -76,8 +77,8 @@ That entries are added in order of date, and that no more unnamed hens leave tha
 ## The code
 | In src/ | |
 |-|-|
-| words, vocabulary, lots, odd_eggs, times, timings, list_ends, names, non_birds, newcomers, owners, picks, inclusions, attributions | Turn text into phrases |
-| reading, egg_clauses, totals, referents, layers, hen_clauses, unnamed_clauses, mention | Turn phrases into facts |
+| words, vocabulary, lots, odd_eggs, times, timings, list_ends, names, non_birds, newcomers, doers, owners, picks, inclusions, attributions | Turn text into phrases |
+| reading, egg_clauses, lead_ins, strays, totals, referents, layers, hen_clauses, senses, echoes, unnamed_clauses, mention | Turn phrases into facts |
 | flock, flock_rules, diary, tally | The rules and the figures |
 | app, view, page_view, sidebar, tally_view, dialogs, wording, calendar | The screen and its keys |
 | main, diary_file | Starting, loading and saving |

@@ -3,3 +3,18 @@
 {Five eggs}\nMorning: {3 eggs}\nEvening: {2 eggs} => +5, +3, +2
 {Sue arrived} => Sue arrives
 Sue {gave me Zylox} => Zylox arrives
+{Sue is a sweet girl} => Sue is here
+The hens next door {laid six} => +6
+{3 eggs}, {28} overnight => +3, +28
+{Got 30 eggs} in December => +30
+Last Tuesday I {collected 4 eggs} => +4
+Made pancakes, {2 eggs} => +2
+Temperature {dropped 10} => used 10
+{Sold 2} half-dozen boxes => gave 2
+{Got 6 eggs}: 2 for breakfast and 4 to Sue => +6
+{Found an egg} and dropped it => +1
+{Found a blue egg} by Mabel => +1 blue, Mabel is laying, Mabel lays blue
+{Mabel is laying} in the sun => Mabel is laying
+{Bought two hens}. The {two hens arrived} at noon => 2 arrive, 2 arrive
+Bought <two ISA Browns|two hens online> =>
+<A dog got Mabel|Had to put Mabel down|Sue bought Mabel> =>
