@@ -1,15 +1,10 @@
 # Notes
 
 ## Open questions
-- **Should a bare new name join the flock?** "Sue gave us Clover" and "Sue gave me Zylox" look alike, so rules 10 and 12 can't both hold for them. Both join, since a missing hen gives her eggs to others, while an extra one only keeps eggs shared. The other choice is to make both yellow until a sentence calls her a hen.
 - **Is a hen who's given to me one of the unnamed hens that came the same day?** She's taken for one, so "Bought a hen. Sue gave us Clover" is one bird. If they're two, the other's eggs can go to someone else once Clover has a color.
-- **Is "Tom bought two hens" about my flock?** It's yellow, as "Sue lost two hens" is, since rule 8 keeps other people's birds out and the diary doesn't know who's family. Until it's reworded, eggs can be credited as if those hens weren't there. Tom's collecting, using or giving away eggs does count.
 - **Should a phrase about a hen that isn't understood be yellow?** "A dog got Mabel" and "Bought two ISA Browns" are only left without an underline. A missed arrival gives her eggs to others. The other choice is to query every sentence that names a hen or counts birds and yields nothing, which would take in "Gave Mabel a bath".
 - **Are "Made pancakes, 2 eggs", "3 eggs, 28 overnight" and "Got 30 eggs in December" the day's eggs?** They're all collected. The other choice is yellow, which would take in "Made soup, two brown eggs" too.
-- **If the file loses some of its days while it's open, were they erased on purpose?** The next save takes it so, as it must for another window's erasing, and drops its own copy of them. Only a file that's gone or is cut to nothing is made again. The other choice is a backup file beside the diary.
-- **Is "Four eggs: two brown and two blue this morning" four eggs or eight?** The ticket's one exception needs colors at two times, but rule 7 says that listing a total's colors adds nothing. So it's four: one time is enough if the colors add up, and either follow the count's colon or end its sentence with the time. "Four eggs. This evening, two brown and two blue" is eight.
 - **Should "Five eggs today: two brown in the morning, one blue in the evening" add 8?** It does, as the ticket says, since the colors don't add up to five. A total followed by "Morning: 3 eggs" and "Evening: 2 eggs" is still counted twice too, since those aren't colors.
-- **Does rule 11 cover a time that ends a count?** There the mark does what it would with no time. So "Three eggs this morning. One blue egg." adds 4, as settled, and with a colon it adds 3.
 
 ## Rules that must always hold
 1. My basket is the eggs I collected, minus the eggs I used or gave away.
@@ -23,7 +18,7 @@
 9. What I say of one egg in a count, or of all but one, is never put on the whole count.
 10. A named hen who has come to us is in the flock, whoever owned her before.
 11. The punctuation after a time of day never changes how many eggs I collected.
-12. Only birds join the flock.
+12. A name that the diary knows for a dog's, a medicine's or the like joins the flock only if I say that it's a bird's.
 
 ## Other rules
 Hens:
@@ -59,9 +54,9 @@ Eggs:
 - A time of day, or "later", covers the whole list of colors that it begins or ends, whatever punctuation sets it off. A list that it begins may go on for several lines. One that it ends goes back no further than its sentence, or an earlier list's "and", as in "two brown and a blue, and a white tonight". A time between a count and its colors is the count's if it follows the count directly or ends its line, and otherwise begins the colors.
 - A list of colors shares its verb whatever time ends it, and so do two times that are joined by "and" ("used 2 this morning and 3 tonight"). "Yesterday" after "two brown and a blue" covers both.
 - "Today" and "as usual" add nothing to a total's colors, or to an egg that's pointed back to. "Today" does turn to new eggs after yesterday's or last night's. After eggs that went out it does too, unless the colors follow their colon or add up to them in the same sentence.
-- Eggs from different times are different eggs. But a count with no time of day is the total of colors or bare numbers after it, at two or more times, that add up to it. So is a count whose colors repeat its own time and add up.
+- Eggs from different times are different eggs. But a count with no time of day is the total of colors or bare numbers after it, at two or more times, that add up to it. So is a count whose colors repeat its own time and add up. One time is enough if the colors add up, and either follow the count's colon or end its sentence with the time.
 - "Noon", "dusk", "after lunch", "PM" and "5pm" are times of day too. "Today" and "a cold morning" aren't.
-- "Three eggs. One blue egg." is four eggs. A single color that says "egg" again is one of the three only after a colon, or with other colors beside it.
+- "Three eggs. One blue egg." is four eggs, and so is "Three eggs this morning. One blue egg." A single color that says "egg" again is one of the three only after a colon, or with other colors beside it.
 - "The blue one", "one of them" and "one of the eggs" point back to eggs that the entry has, and may give them a color. So does "one from Mabel" after several eggs of her color. If the entry has none that could be meant, they're new eggs.
 - After eggs that went out, colors in a later sentence are those eggs' if they follow a colon, say "were" or "of them", or add up to the total. Otherwise they're the day's eggs.
 - A number that only compares ("one more than yesterday", "two fewer") or that has a minus sign is left alone, even if it says "eggs". A dash is a minus sign when it touches the digits after it and no word before it, and isn't at the head of a line.

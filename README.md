@@ -38,13 +38,19 @@ It reads English, by a fixed vocabulary, so check the underlines. A yellow phras
 | Shell colors | `Pip lays green eggs`, `Pip is a brown layer` |
 | Breaks | `Mabel is molting`, `Dot went broody`, `Mabel stopped laying`, `Mabel is laying again` |
 
-A total's colors may follow on their own lines, and `Dot laid the blue one` points back to an egg that the entry already has. Eggs from different times are different eggs, so `Morning: 3 eggs` and `Evening: 1 blue` add 4. It doesn't work out who `everyone but Dot` or `Mabel or Hazel` is, or the colors in `all brown but one`, so those are yellow. It knows other people's birds by their owner, as in `Sue's hens`, so put `[the hens next door laid six]` in brackets. `Tom bought two hens` is yellow, since Tom may not be family: write `we bought`.
+A total's colors may follow on their own lines, and `Dot laid the blue one` points back to an egg that the entry already has. Eggs from different times are different eggs, so `Morning: 3 eggs` and `Evening: 1 blue` add 4. It doesn't work out who `everyone but Dot` or `Mabel or Hazel` is, or the colors in `all brown but one`, so those are yellow. It knows other people's birds by their owner, as in `Sue's hens`, so `The hens next door laid six` is collected unless it's in brackets. `Tom bought two hens` is yellow, since Tom may not be family: write `we bought`.
 
 `Sue's hen Clover arrived` could mean at Sue's, so it's yellow. She's yours if the sentence that names her says that she was given to you, that you took her in or rescued her, or that she joined you or the flock. After that, call her just `Clover`.
 
 A capital is all that marks a new name, so a thing or a person can be taken for a hen. It queries `Bought Purina` and `The vet gave me Baytril`, and knows `our dog Rex`. But `Sue arrived`, or a product that it hasn't heard of, joins the flock, so put those in brackets.
 
 A bare number after eggs is taken for more eggs, so `3 eggs, 28 overnight` and `3 eggs, overnight: 28` add 31. Write `28°` or `28 degrees`. A minus sign is enough by itself (`3 eggs, -5 overnight`), and so is a comparison (`one more than yesterday`).
+
+`Four eggs: two brown and two blue this morning` is four. `Three eggs this morning. One blue egg.` is four too, and three with a colon in place of its first period.
+
+Other talk of a hen, such as `Gave Mabel a bath`, is neither underlined nor yellow. `Mabel is laying in the sun` ends her break, which only keeps eggs shared.
+
+Days that go from the file while it's open are taken to have been erased on purpose. Only a file that's gone, or is cut to nothing, is made again.
 
 [NOTES.md](NOTES.md) has the finer rules.
 
@@ -63,7 +69,7 @@ The compiler also checks that only the save writes to a file, and only by replac
 
 ## What's only tested
 - What a sentence means. [src/readings/](src/readings) records how some 800 sentences read and what's underlined in them, and has every phrase in the vocabulary. A change that alters one of them fails a test. [wrong.txt](src/readings/wrong.txt) has the misreadings that are known.
-- That only birds join the flock. This is tested on examples, and doesn't hold for every name (see above).
+- That a name it knows for a dog's or a medicine's stays out of the flock. This is tested on examples. Any other bare new name joins (see above).
 - The basket, the flock's size, each tally's links and the sidebar, on generated diaries against a plain model. Those have totals, unnamed hens, returns, namesakes and hens who lay an egg, and most events have several wordings.
 - That a total's colors, an egg that's pointed back to, a word at the end of a list, a comparison, a hen who's left out and someone else's birds change no count. These are tested on generated sentences.
 - That what's said of one egg, or of all but one, isn't put on the whole count, that a hen who has come to you is in the flock, and that eggs from different times are counted apart, whatever marks follow the time. These are tested on generated sentences too.
