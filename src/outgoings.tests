@@ -9,3 +9,74 @@ test "a number after eggs goes where it's said to" {
   expect evening(each("Gave 6 to Sue. 6 to Tom", "Sold 12: 6 to Sue and 6 to Tom"))
     == Evening { basket: 38 }
 }
+
+type Few = Int where 2 <= it <= 9
+
+// Where eggs may go, and what that makes them.
+const places: List<(Text, Text)> = [
+  ("to Sue", "gave"),
+  ("to the neighbors", "gave"),
+  ("to a friend", "gave"),
+  ("to work today", "gave"),
+  ("for breakfast", "used"),
+  ("on toast", "used"),
+  ("in a cake", "used"),
+]
+
+const marks: List<Text> = [
+  ", ",
+  ": ",
+  " - ",
+  " and ",
+  ". ",
+  "\n",
+  ":\n- ",
+  ". Then ",
+  ". Rain all day. Fed the hens. ",
+]
+
+test "after any eggs, those that went somewhere leave the basket" (a: Few, b: Few) {
+  eggs = each(
+    "Got {a} eggs",
+    "{a} brown and a blue",
+    "{a + 1} eggs: {a} brown, 1 blue",
+    "Dot laid an egg",
+    "Collected: {a}",
+    "Morning: {a} eggs",
+    "Gave {a} to Tom",
+    "Used {a} for lunch",
+  )
+  for mark in marks {
+    for (place, fate) in places {
+      entry = "{eggs}{mark}{b} {place}"
+      expect (entry, understood(entry)) == (entry, "{understood(eggs)}, {fate} {b}")
+    }
+  }
+}
+
+test "eggs that went somewhere are never passed over" (count: Few) {
+  before = each(
+    "",
+    "Got 20 eggs. ",
+    "Got 20 eggs and baked 12 muffins. ",
+    "Got 20 eggs yesterday. ",
+    "12 eggs in the fridge, ",
+  )
+  for eggs in [
+    "{count}",
+    "{count} eggs",
+    "{count} brown",
+    "{count} of them",
+    "handed {count} eggs",
+    "kept {count} brown",
+    "maybe {count} eggs",
+  ] {
+    for (place, _) in places {
+      entry = "{before}{eggs} {place}"
+      (seen, start) = (evening(entry), evening(before))
+      is_out = seen.basket == start.basket - count
+      is_queried = understood(entry).count("?") > understood(before).count("?")
+      expect (entry, is_out or seen.basket == start.basket and is_queried) == (entry, true)
+    }
+  }
+}
