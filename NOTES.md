@@ -19,6 +19,7 @@
 10. A named hen who has come to us is in the flock, whoever owned her before.
 11. The punctuation after a time of day never changes how many eggs I collected.
 12. A name that the diary knows for a dog's, a medicine's or the like joins the flock only if I say that it's a bird's.
+13. Eggs that I say went to someone, or were for a meal, leave the basket once or are yellow.
 
 ## Other rules
 Hens:
@@ -46,6 +47,8 @@ Hens:
 Eggs:
 - Eggs with no verb were collected. Broken eggs count as used, and sold ones as given away.
 - A heading such as "Sold:" covers its own line or the next, and then any that begin with a dash. Eggs that may be a verb's last object, as in "sold honey and six eggs", are yellow.
+- After eggs, a number that's "to Sue", "for breakfast" or "in a cake" goes out. It's yellow if no eggs came before it, if those were yellow, or if other things came between, as in "Baked muffins. Six to Sue". "One for Sue" hasn't gone yet, unless it follows eggs that were given away.
+- "Collected two eggs for breakfast" collects them, and "for breakfast" is yellow.
 - Places after a count share it out, so "Sold 12: 6 to Sue and 6 to Tom" is 12. "To Sue", "for breakfast" or "were used" covers a list of colors that has no verb.
 - If more eggs go out than came in, the basket goes below zero, with a warning.
 - An egg that no hen could have laid is in the basket, and is tallied as "no hen fits". Several eggs that only one hen could have laid are all hers, with a query beside them.

@@ -9,6 +9,7 @@ import ./list_ends
 import ./lots { Count, Lot }
 import ./mention { Doubt, Fact }
 import ./names { Name }
+import ./places
 import ./reading { Clause, Reading }
 import ./referents { Referent }
 import ./strays
@@ -33,7 +34,11 @@ fn Previous.is_listed_with(self, clause: Clause, lot: Lot) -> Bool {
   clause.follows_and and @ended_clause and not @lot.shells.is_empty() and not lot.shells.is_empty()
 }
 
+// What a bare number with somewhere to go, as in "six to Sue", would be counting.
+type Topic = nothing | eggs | unsure
+
 pub data EggContext {
+  topic: Topic = :nothing,
   previous: Previous? = none,
   lead_in: LeadIn? = none,
   // How many eggs the last clause said that a hen laid, which "so did Dot" says again.
@@ -58,6 +63,7 @@ pub data EggContext {
 pub fn EggContext.begin_sentence(edit self, ahead: [List<Token>]) {
   heading = if @follows_heading or ahead[0].first()?.term is some(:colon) { @heading } else { none }
   self = EggContext {
+    topic: @topic,
     lead_in: heading.map(fate => LeadIn.heading(fate)),
     heading,
     last_laid: @last_laid,
@@ -108,12 +114,26 @@ pub fn read(edit reading: Reading, edit context: EggContext, clause: Clause, sub
   }
 
   if not has_lot { context.previous = none }
+  if not has_lot and context.topic is :eggs and has_other_things(clause.tokens) {
+    context.topic = :unsure
+  }
+
   context.lead_in = lead_ins.after(clause, context.lead_in, context.previous?.fate)
   if clause.is_heading {
     (context.heading, context.follows_heading) = (lead_ins.heading_of(clause), true)
   }
 
   context.follows_total_heading = not has_lot and says_total(clause)
+}
+
+// "Saw three rats" and "baked muffins" do.
+fn has_other_things(tokens: [Token]) -> Bool {
+  if tokens.any(token => token.term is :number(_) | :one | :dozen | :half_dozen) { return true }
+  verb = tokens.find_where(token => token.term is :verb(_) | :cooked | :removed) else return false
+  tokens[verb].first.key != "fed"
+    and tokens[verb..].any(
+      token => token.term is :other | :dish | :birds(_) and token.first.key.ends_with("s")
+    )
 }
 
 // The last egg of "Mabel laid a brown egg and a white" is hers too. The two of "Dot laid a blue egg
@@ -208,13 +228,20 @@ fn read_lot(
   hens = source.hens
   verb = verb_for(clause.tokens, at)
   phrase = phrase_around(clause.tokens, at, verb)
-  var fate = if verb is some(verb_at) {
-    fate_by_verb(clause, at, lot, verb_at, hens) else return
-  } else if fate_without_verb(clause, at, lot, context, hens) is some(found) {
+  rest = clause.tokens[at + 1..]
+  stated = if verb is some(verb_at) {
+    fate_by_verb(clause, at, lot, verb_at, hens)
+  } else {
+    fate_without_verb(clause, at, lot, context, hens)
+  }
+
+  var fate = if stated is some(found) {
     found
-  } else if referent is not none and not hens.is_empty() {
+  } else if verb is none and referent is not none and not hens.is_empty() {
     // "The blue one was from Dot"
     :collected
+  } else if may_have_gone(clause, at, lot, context) {
+    :unclear(if lot.is_bare_number() { :maybe_not_eggs } else { :what_happened })
   } else {
     return
   }
@@ -249,6 +276,7 @@ fn read_lot(
   has_laid = verb is some(verb_at) and clause.tokens[verb_at].term is :verb(:laid)
   layer: Text? = if hens.size == 1 and has_laid { hens[0].name } else { none }
   context.previous = Previous { fate, lot, ended_clause, layer }
+  context.topic = if fate is :unclear(_) { :unsure } else { :eggs }
   if fate is not :collected { context.has_uncollected = true }
   if fate is :collected and referent is some(earlier) {
     return point_back(edit reading, edit context.total, clause, earlier, lot, hens, phrase)
@@ -258,8 +286,19 @@ fn read_lot(
   if fate is :collected and (lot.count() is none or lot.is_subset) { context.has_uncounted = true }
   is_overnight = clause.tokens.any(token => times.is_overnight(token))
   if is_overnight { context.has_overnight = true }
-  context.total = none
-  if lot.count() is some(left) and left > 0 and lot.shells.is_empty() and not clause.says_each() {
+
+  // The colors in "six eggs: two to Sue, four brown" are still the six's.
+  is_aside = verb is none
+    and lot.is_bare_number()
+    and fate is not :collected
+    and not clause.ends_in_colon
+    and context.total?.fate is some(:collected)
+  if not is_aside { context.total = none }
+  if context.total is none
+      and lot.count() is some(left)
+      and left > 0
+      and lot.shells.is_empty()
+      and not clause.says_each() {
     context.total = Total {
       mention: reading.mentions.size,
       fate,
@@ -277,6 +316,27 @@ fn read_lot(
   is_opening = fate is :collected and not clause.is_last or lead_ins.heading_of(clause) is not none
   if lot.amount is :plural and is_opening { return }
   record(edit reading, clause, fate, lot, hens, phrase)
+
+  // "Collected two for breakfast" doesn't say that they've been eaten.
+  if fate is :collected and places.fate_after(rest) is not none {
+    place = rest[..(rest.find_where(token => token.term is :lot(_)) else rest.size)]
+    reading.add(:doubt(:maybe_gone), vocabulary.span_of(place), clause)
+  }
+}
+
+// Says whether a lot that isn't understood could be eggs that went somewhere.
+fn may_have_gone(clause: Clause, at: Size, lot: Lot, context: EggContext) -> Bool {
+  (tokens, rest) = (clause.tokens, clause.tokens[at + 1..])
+  has_place = places.fate_after(rest) is not none
+    or at == 0 and term_at(rest, 0) is :to and rest.get(1)?.first.key != "go"
+  if not has_place or lot.amount is :plural or term_at(tokens, at - 1) is :preposition {
+    return false
+  }
+
+  // Before any eggs, the six of "baked 12 muffins, six to Sue" and "invited six for dinner" aren't.
+  not lot.is_bare_number()
+    or context.topic is not :nothing
+    or at == 0 and clause.opener is :sentence_start
 }
 
 // A hen's share of the count before it is never more eggs.
@@ -469,8 +529,9 @@ fn fate_without_verb(
 ) -> Fate? {
   tokens = clause.tokens
   if not tokens[..at].all(token => is_light(token.term)) { return unclear(lot, :what_happened) }
-  if lot.amount is :singular and at > 0 { return none }
   rest = tokens[at + 1..]
+  place = places.fate_after(rest)
+  if lot.amount is :singular and at > 0 { return place }
   next = rest.first_where(token => not is_light(token.term))?.term
 
   if is_stock(rest) { return unclear(lot, :stock) }
@@ -479,13 +540,13 @@ fn fate_without_verb(
   }
 
   is_eaten = lot.is_cooked or rest.any(token => token.term is :meal | :dish)
-  if context.lead_in is some(:heading(fate)) and lot.amount is not :plural { return fate }
+  if context.lead_in is some(:heading(fate)) and lot.amount is not :plural {
+    return if context.topic is :eggs { place else fate } else { fate }
+  }
+
   if context.previous is some(earlier)
       and continues(earlier, clause, at, lot, is_eaten or next is some(:to | :recipient)) {
-    if earlier.fate is :used and next is some(:to) and list_ends.is_for_somebody(rest) {
-      return :given
-    }
-
+    if earlier.fate is :used and place is some(:given) { return :given }
     return if earlier.fate is :given and is_eaten { :used } else { earlier.fate }
   }
 
@@ -495,6 +556,15 @@ fn fate_without_verb(
   }
 
   if lot.is_bare_number() and hens.is_empty() and next is not some(:included(_)) {
+    // "We were six for dinner" counts people.
+    if context.topic is :eggs and not tokens[..at].any(token => vocabulary.is_copula(token)) {
+      if place is not none { return place }
+
+      // "Gave 6 to Sue. 6 for Tom"
+      is_gift = next is some(:recipient) and list_ends.is_for_somebody(rest)
+      if is_gift and context.total?.fate is some(:given) { return :given }
+    }
+
     is_whole_sentence = clause.opener is :sentence_start and clause.is_last and next is none
     return if is_whole_sentence and lot.amount is :exact(_) {
       :unclear(:maybe_not_eggs)

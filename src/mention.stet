@@ -9,6 +9,7 @@ pub table Doubt    | advice: Str {
   how_many         | "how many?"
   too_large        | "that's over a million"
   what_happened    | "collected, used or given away?"
+  maybe_gone       | "if they've been used or given away, say so"
   maybe_not_eggs   | "if these are eggs, say so"
   uncertain        | "it may not have happened"
   other_day        | "write it on its own day's page"

@@ -73,7 +73,8 @@ test "numbers at two times may be a count's parts too" {
   expect understood(
     each("Five eggs today - morning: 3, evening: 2", "Five eggs, 3 at noon, 2 tonight")
   ) == "+0, +3, +2"
-  expect understood("Four eggs, two for dinner tonight, two for lunch at noon") == "+4"
+  expect understood("Four eggs, two for dinner tonight, two for lunch at noon")
+    == "+4, used 2, used 2"
 }
 
 test "a time doesn't bring in eggs that went out, or another day's" {

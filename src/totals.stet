@@ -38,6 +38,8 @@ pub data Total {
 
 // `ahead` has the rest of the entry's sentences, from the one that's about to be read.
 pub fn Total.begin_sentence(edit self, ahead: [List<Token>]) {
+  // "Sold 12. Then 6 to Sue"
+  if ahead[0].first()?.term is some(:conjunction) and not @has_places { @unplaced = 0 }
   if @list_size == 0 { @list_size = @size_of_list(ahead) }
   if @list_size == 0 { @age += 1 } else { (@age, @list_size) = (0, @list_size - 1) }
 }
@@ -141,7 +143,9 @@ pub fn Total.role_of(self, clause: Clause, lot: Lot, source: Source) -> Role {
 // Says whether the lot tells where some of the total went, as in "sold 12: 6 to Sue and 6 to Tom",
 // or where they were found.
 fn Total.is_placed_by(self, clause: Clause, lot: Lot) -> Bool {
-  if @age > 0 or lot.is_extra or lot.timing is not :untimed { return false }
+  // Eggs that are named again in a later sentence are other eggs.
+  is_later = @age > 0 and (@fate is :collected or lot.says_eggs)
+  if is_later or lot.is_extra or lot.timing is not :untimed { return false }
   if not lot.shells.is_empty() or clause.opener is :conjunction and not @has_places { return false }
   tokens = clause.tokens
   is_eaten = tokens.any(token => token.term is :meal | :dish)

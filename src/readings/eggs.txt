@@ -126,6 +126,16 @@ Sold honey and six eggs => ? what_happened
 {Used two} for lunch and {one} to glaze a pie => used 2, used 1
 Gave them all to Sue => ? how_many
 {Four eggs}, one for Sue => +4
+{Got 6 eggs}: {2} for breakfast and {4} to Sue => +6, used 2, gave 4
+{Six eggs}: {two} to <Sue|a friend|the neighbors|work>, {four brown} => +2, gave 2, +4 brown
+{Six eggs}, the {blue one} to Sue => +6, gave 1
+{Gave 6} to Sue. {6} for Tom => gave 6, gave 6
+{Six eggs}, <two to hatch|kept two for breakfast|we were two for dinner> => +6, ? maybe_not_eggs
+{Six eggs}. <Baked muffins|Saw 3 rats|Rehomed the roosters>. Two to Sue => +6, ? maybe_not_eggs
+{Six eggs}<, two to go|. Got up at 6 for breakfast> => +6
+Six to Sue => ? maybe_not_eggs
+Baked 12 muffins, six to Sue =>
+{Collected two eggs} for breakfast => +2, ? maybe_gone
 {Three eggs} this morning, {dropped one} on the path => +3, used 1
 Cleaned the coop [3 eggs in the old straw], {two eggs} => +2
 Minus ten at dawn and the water froze, but {2 eggs} => +2

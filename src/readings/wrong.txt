@@ -11,7 +11,6 @@ Last Tuesday I {collected 4 eggs} => +4
 Made pancakes, {2 eggs} => +2
 Temperature {dropped 10} => used 10
 {Sold 2} half-dozen boxes => gave 2
-{Got 6 eggs}: 2 for breakfast and 4 to Sue => +6
 {Found an egg} and dropped it => +1
 {Found a blue egg} by Mabel => +1 blue, Mabel is laying, Mabel lays blue
 {Mabel is laying} in the sun => Mabel is laying
