@@ -80,3 +80,9 @@ test "eggs that went somewhere are never passed over" (count: Few) {
     }
   }
 }
+
+test "a count's places don't take it out again" {
+  entry =
+    each("Sold 12 at the market: 6 to Sue and 6 to Tom", "Sold 12:\n6 eggs to Sue\n6 eggs to Tom")
+  expect evening(entry) == Evening { basket: 38 }
+}
