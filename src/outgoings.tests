@@ -86,3 +86,33 @@ test "a count's places don't take it out again" {
     each("Sold 12 at the market: 6 to Sue and 6 to Tom", "Sold 12:\n6 eggs to Sue\n6 eggs to Tom")
   expect evening(entry) == Evening { basket: 38 }
 }
+
+test "places that add up to a count that went out change no figure" (a: Few, b: Few) {
+  (count, first, second) = each(
+    ("Sold {a + b}", "to Sue", "to Tom"),
+    ("Tom sold {a + b} eggs", "eggs to Sue", "eggs to the shop"),
+    ("Sold {a + b} at the market", "went to Sue", "went to Tom"),
+    ("{a + b} eggs were sold at the market", "to Sue", "to Tom"),
+    ("Gave away {a + b} brown eggs", "to Sue this morning", "to Tom tonight"),
+    ("Gave away {a + b}", "brown to Sue", "blue to Tom"),
+    ("Sold {a + b - 1} brown and 1 blue", "to Sue", "to Tom"),
+    ("Used {a + b} eggs", "eggs for breakfast", "in a cake"),
+  )
+  for mark in [": ", " - ", ", ", ". ", "\n", ":\n- "] {
+    for link in [" and ", ", ", ". ", "\n- "] {
+      entry = "{count}{mark}{a} {first}{link}{b} {second}"
+      expect (entry, evening(entry)) == (entry, evening(count))
+    }
+  }
+}
+
+test "after a colon they may even follow a place of the count's own" (a: Few, b: Few) {
+  count = each(
+    "Gave the neighbors {a + b}",
+    "Took {a + b} eggs to work",
+    "Got 20 eggs, {a + b} to the neighbors",
+    "Had {a + b} eggs for breakfast",
+  )
+  entry = "{count}: {a} {each("to Sue", "on toast")} and {b} to Tom"
+  expect evening(entry) == evening(count)
+}
