@@ -166,6 +166,11 @@ fn read_part(
   source: Source,
 ) -> Bool {
   edit total = open_total else return false
+  if total.is_shared_by(lot) {
+    (total.unplaced, total.has_places) = (0, true)
+    return true
+  }
+
   verb = verb_for(clause.tokens, at)
   is_plain = if verb is some(verb_at) {
     // The verb in "four eggs: two brown and two blue collected" is the whole list's.
@@ -178,6 +183,8 @@ fn read_part(
       or clause.tokens[verb_at].term is :verb(:laid)
         and not lot.says_eggs
         and source.doubt is not some(:not_yours)
+      // "Sold 12. Six of them went to Sue"
+      or verb_at > at and total.fate is :given and total.is_placed_by(clause, lot)
   } else {
     clause.tokens[..at].all(token => is_light(token.term) and token.term is not :hedge | :negation)
   }
@@ -284,33 +291,9 @@ fn read_lot(
 
   if fate is :collected and layer is not none { context.last_laid = lot.count() }
   if fate is :collected and (lot.count() is none or lot.is_subset) { context.has_uncounted = true }
-  is_overnight = clause.tokens.any(token => times.is_overnight(token))
-  if is_overnight { context.has_overnight = true }
+  if clause.tokens.any(token => times.is_overnight(token)) { context.has_overnight = true }
 
-  // The colors in "six eggs: two to Sue, four brown" are still the six's.
-  is_aside = verb is none
-    and lot.is_bare_number()
-    and fate is not :collected
-    and not clause.ends_in_colon
-    and context.total?.fate is some(:collected)
-  if not is_aside { context.total = none }
-  if context.total is none
-      and lot.count() is some(left)
-      and left > 0
-      and lot.shells.is_empty()
-      and not clause.says_each() {
-    context.total = Total {
-      mention: reading.mentions.size,
-      fate,
-      count: left,
-      left,
-      layers: hens,
-      ended_clause,
-      unplaced: if totals.has_place(clause.tokens) { 0 } else { left },
-      is_heading: clause.is_heading,
-      is_earlier: is_overnight or fate is :unclear(:other_day),
-    }
-  }
+  note_total(edit context.total, reading, clause, at, lot, fate, hens)
 
   // "Collected the eggs" and "eggs sold:" leave the count to what follows, if anything does.
   is_opening = fate is :collected and not clause.is_last or lead_ins.heading_of(clause) is not none
@@ -321,6 +304,47 @@ fn read_lot(
   if fate is :collected and places.fate_after(rest) is not none {
     place = rest[..(rest.find_where(token => token.term is :lot(_)) else rest.size)]
     reading.add(:doubt(:maybe_gone), vocabulary.span_of(place), clause)
+  }
+}
+
+// Makes this lot the total that later phrases may break down, if it can be one.
+fn note_total(
+  edit open_total: Total?,
+  reading: Reading,
+  clause: Clause,
+  at: Size,
+  lot: Lot,
+  fate: Fate,
+  hens: [Hen],
+) {
+  verb = verb_for(clause.tokens, at)
+  var count = if clause.says_each() { 0 } else { lot.count() else 0 }
+  has_color = not lot.shells.is_empty()
+  if verb is none and open_total is some(last) {
+    // The colors in "six eggs: two to Sue, four brown" are still the six's.
+    is_aside = last.fate is :collected and fate is not :collected and lot.is_bare_number()
+    if is_aside and not clause.ends_in_colon { return }
+
+    // "Sold six brown and six blue" is twelve to share out.
+    if has_color and last.has_color and last.fate == fate and last.age == 0 {
+      count = Count.of(count + last.unplaced) else 0
+    }
+  }
+
+  open_total = none
+  if count == 0 or has_color and fate is not :used | :given { return }
+  open_total = Total {
+    mention: reading.mentions.size,
+    fate,
+    count,
+    left: count,
+    has_color,
+    layers: hens,
+    ended_clause: at == clause.tokens.size - 1,
+    unplaced: if totals.has_place(clause, min(verb else 0, at), fate) { 0 } else { count },
+    is_heading: clause.is_heading,
+    is_earlier: clause.tokens.any(token => times.is_overnight(token))
+      or fate is :unclear(:other_day),
   }
 }
 

@@ -55,6 +55,8 @@ pub data Lot {
   list_day: ListDay? = none,
   // What the end of its list says became of it, as in "two brown and a blue for breakfast".
   list_fate: Fate? = none,
+  // With those beside it, it tells where all of the count before them went.
+  is_share: Bool = false,
 }
 
 pub fn Lot.shell(self) -> Shell? {

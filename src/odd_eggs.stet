@@ -1,7 +1,7 @@
 // Finds what's said of all of a count but some, as in "all brown but one" and "all but Dot's were
 // brown". The diary doesn't work out which egg is which, so none of those words is read.
 import ./times
-import ./vocabulary { Token, ends_clause, is_copula, is_period }
+import ./vocabulary { Token, clause_end, ends_clause, is_copula, is_period }
 
 // The tokens are a whole entry's, since "Except one." may be a sentence of its own.
 pub fn mark(take tokens: List<Token>) -> List<Token> {
@@ -158,8 +158,4 @@ fn details_end(tokens: [Token], start: Size) -> Size {
   }
 
   end
-}
-
-fn clause_end(tokens: [Token], at: Size) -> Size {
-  at + (tokens[at..].find_where(token => ends_clause(token.term)) else panic("it ends in a period"))
 }

@@ -1,6 +1,6 @@
 // Reads where some eggs went, when no verb says so, as in "six to Sue" and "two for breakfast".
 import ./egg_clauses { Fate }
-import ./vocabulary { Token }
+import ./vocabulary { Token, clause_end, ends_clause }
 
 // After "to" these need no "the". Any other word may be a verb, as in "two to hatch".
 const recipients = "neighbor neighbors neighbour neighbours friends family mom mum dad grandma grandpa work church school market"
@@ -27,4 +27,70 @@ fn is_dish(words: [Token]) -> Bool {
   words.first_where(
     token => token.term is not :filler | :article | :adjective | :shell(_) | :other
   )?.term is some(:dish)
+}
+
+// Marks the places that add up to the count before them, as in "sold 12 at the market: 6 to Sue and
+// 6 to Tom". They may take several lines, so the tokens are a whole entry's.
+pub fn mark_shares(take tokens: List<Token>) -> List<Token> {
+  var verb: Size? = none
+  for at in 0..tokens.size {
+    if ends_clause(tokens[at].term) { verb = none }
+    if tokens[at].term is :verb(:use | :give) | :cooked { verb = at }
+    :lot(lot) = tokens[at].term else continue
+    count = lot.count() else continue
+    for share in shares_of(tokens, verb else at + 1, count) {
+      if edit tokens[share].term is :lot(part) { part.is_share = true }
+    }
+
+    verb = none
+  }
+
+  tokens
+}
+
+// `start` is where the words begin that may say how the count went out.
+fn shares_of(tokens: [Token], start: Size, count: Int) -> List<Size> {
+  var end = clause_end(tokens, start), shares = List<Size>(), sum = 0
+  own = fate_in(tokens[start..end]) else return []
+  is_set_off = tokens[end].term is :colon
+  if not is_set_off and has_recipient(tokens[start..end]) { return [] }
+  while sum < count {
+    size = tokens[end..].find_where(token => not ends_clause(token.term)) else return []
+    (marks, next) = (tokens[end..end + size], end + size)
+
+    // "Sold 6 and 3 to Tom" goes on, and so does "gave 6 to Sue - 3 to Tom - 3 to Ann".
+    goes_on = if shares.is_empty() {
+      marks.any(mark => mark.term is :conjunction)
+    } else {
+      marks[0].term is :colon
+    }
+
+    :lot(lot) = tokens[next].term else return []
+    end = clause_end(tokens, next)
+    place = tokens[next + 1..end]
+    fate = fate_in(place) else return []
+    if goes_on or lot.is_extra or not has_recipient(place) { return [] }
+    if fate != own and not is_set_off { return [] }
+    sum += lot.count() else return []
+    shares.push(next)
+  }
+
+  if sum == count and shares.size > 1 { shares } else { [] }
+}
+
+// These words begin with a verb or a place.
+fn fate_in(rest: [Token]) -> Fate? {
+  match rest.first_where(token => token.term is not :filler)?.term {
+    some(:verb(:give)) => :given
+    some(:verb(:use) | :cooked) => :used
+    else => fate_after(rest)
+  }
+}
+
+// Says whether a verb's words name a person or a meal, and not just a place such as "at the
+// market".
+pub fn has_recipient(phrase: [Token]) -> Bool {
+  place = phrase.find_where(token => token.term is :preposition) else phrase.size
+  phrase.any(token => token.term is :to | :recipient | :meal | :dish)
+    or phrase[..place].any(token => token.term is :names(_) | :capitalized | :other)
 }

@@ -15,6 +15,7 @@ import ./non_birds
 import ./odd_eggs
 import ./owners
 import ./picks
+import ./places
 import ./timings
 import ./vocabulary { Token }
 import ./words { Sentence, Span }
@@ -130,7 +131,7 @@ fn phrases_of(sentences: [Sentence], entry: Str) -> List<List<Token>> {
   }
 
   var phrases = List<List<Token>>(), current = List<Token>()
-  for token in take timings.gather(odd_eggs.mark(tokens), entry) {
+  for token in take timings.gather(places.mark_shares(odd_eggs.mark(tokens)), entry) {
     if vocabulary.is_period(token) {
       phrases.push(list_ends.mark_days(replace(edit current, [])))
     } else {

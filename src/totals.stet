@@ -5,11 +5,12 @@ import ./flock { Hen }
 import ./layers { Source }
 import ./lots { Count, Lot }
 import ./mention { Mention }
+import ./places
 import ./reading { Clause, Reading }
 import ./times
 import ./vocabulary { Token, is_as_usual }
 
-// A count with no color, which the next phrases may break down.
+// A count that the next phrases may break down.
 pub data Total {
   // Its position in the reading's mentions.
   mention: Size,
@@ -17,6 +18,8 @@ pub data Total {
   count: Count,
   // How many of its eggs no later phrase has accounted for.
   left: Count,
+  // It went out and has its colors, so only its places may follow.
+  has_color: Bool,
   // The hens that it's said to be from.
   layers: List<Hen>,
   ended_clause: Bool,
@@ -110,6 +113,14 @@ pub fn Total.role_of(self, clause: Clause, lot: Lot, source: Source) -> Role {
     if @has_places and @unplaced > 0 { return :too_many }
   }
 
+  // "Gave 6 to Sue, 2 of them for a cake" may speak of those, or of the day's.
+  has_place = has_destination or clause.tokens.any(token => token.term is :verb(:give))
+  if @fate is :used | :given and has_place and lot.is_subset and (lot.count() else 0) <= @count {
+    return :ambiguous(0)
+  }
+
+  if @has_color { return :separate }
+
   is_addition = lot.is_extra
     or has_destination
     or lot.timing is not :untimed
@@ -140,18 +151,33 @@ pub fn Total.role_of(self, clause: Clause, lot: Lot, source: Source) -> Role {
   if count <= @left { :part(count) } else { :too_many }
 }
 
+// Says whether the lot is one of several that tell where all of the total went.
+pub fn Total.is_shared_by(self, lot: Lot) -> Bool {
+  lot.is_share and @fate is not :collected and not @has_other_color(lot)
+}
+
+// The blue ones in "sold six brown: two blue to Sue" aren't among the six.
+fn Total.has_other_color(self, lot: Lot) -> Bool { @has_color and not lot.shells.is_empty() }
+
 // Says whether the lot tells where some of the total went, as in "sold 12: 6 to Sue and 6 to Tom",
 // or where they were found.
-fn Total.is_placed_by(self, clause: Clause, lot: Lot) -> Bool {
-  // Eggs that are named again in a later sentence are other eggs.
-  is_later = @age > 0 and (@fate is :collected or lot.says_eggs)
-  if is_later or lot.is_extra or lot.timing is not :untimed { return false }
-  if not lot.shells.is_empty() or clause.opener is :conjunction and not @has_places { return false }
+pub fn Total.is_placed_by(self, clause: Clause, lot: Lot) -> Bool {
+  if lot.is_extra or lot.timing is not :untimed or @has_other_color(lot) { return false }
   tokens = clause.tokens
+  has_gone = @fate is not :collected
+  is_set_off = has_gone
+    and (lot.points_back() or @has_places or @is_heading or @age == 0 and clause.opener is :colon)
+
+  // Otherwise a color, a verb, or "eggs" in a later sentence, makes them other eggs.
+  is_plain = lot.shells.is_empty()
+    and not tokens.any(token => token.term is :verb(:give))
+    and (@age == 0 or has_gone and not lot.says_eggs)
+    and (clause.opener is not :conjunction or @has_places)
+  if not is_set_off and not is_plain { return false }
   is_eaten = tokens.any(token => token.term is :meal | :dish)
   match @fate {
     :used => is_eaten
-    :given => not is_eaten and tokens.any(token => token.term is :to | :recipient)
+    :given => not is_eaten and tokens.any(token => token.term is :to | :recipient | :verb(:give))
     :collected => lot.says_eggs
       and not is_eaten
       and (clause.opener is :colon or @has_places)
@@ -160,12 +186,13 @@ fn Total.is_placed_by(self, clause: Clause, lot: Lot) -> Bool {
   }
 }
 
-// Says whether these words give a place or a person.
-pub fn has_place(tokens: [Token]) -> Bool {
-  tokens.any(
-    token => token.term is :to | :recipient | :meal | :dish | :names(_) | :other
-      or token.term is :preposition and not is_as_usual(token)
-  )
+// Says whether the clause has said where its eggs went, from this position on. Those of "sold 12 at
+// the market:" may still be shared out.
+pub fn has_place(clause: Clause, start: Size, fate: Fate) -> Bool {
+  phrase = clause.tokens[start..]
+  places.has_recipient(phrase)
+    or (fate is :collected or not clause.ends_in_colon)
+      and phrase.any(token => token.term is :preposition and not is_as_usual(token))
 }
 
 // Says whether a "today" turns from the total to the day's own eggs. It does in "gave Sue six, two

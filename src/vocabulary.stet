@@ -302,6 +302,11 @@ pub fn term_at(tokens: [Token], at: Int) -> Term { tokens.get(at)?.term else :co
 
 pub fn ends_clause(term: Term) -> Bool { term is :comma | :colon | :conjunction }
 
+// The tokens are a whole entry's, with a period after each sentence.
+pub fn clause_end(tokens: [Token], at: Size) -> Size {
+  at + (tokens[at..].find_where(token => ends_clause(token.term)) else panic("it ends in a period"))
+}
+
 // It stands for the end of a sentence, where an entry's tokens are in one list.
 pub fn period(end: Size) -> Token {
   span = Span { start: end, end }

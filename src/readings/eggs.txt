@@ -102,6 +102,13 @@ Rain <and|plus|but|then|so|because|though|although|while|when> {four eggs} => +4
 {Two brown} and {a blue}. {Dot laid} the blue one today => +2 brown, +1 blue, Dot is laying
 {Gave away four eggs}, two brown and two blue this morning => gave 4
 {Gave away 12 eggs}: 6 to Sue and 6 to Tom => gave 12
+{Sold 12} at the market: 6 to Sue and 6 to Tom => gave 12
+{Sold 12}. Six of them went to Sue => gave 12
+{Sold 9 brown}. {7 blue} to Sue. {2 white} to Tom => gave 9, gave 7, gave 2
+{9 eggs were sold}. {7 were sold}. {2 were sold} => gave 9, gave 7, gave 2
+{Sold 12}. Then {6} to Sue => gave 12, gave 6
+{Gave 6} to Sue - {3} to Tom - {3} to Ann => gave 6, gave 3, gave 3
+{Gave 6} to Sue, 2 of them for a cake => gave 6, ? what_happened
 {Used five eggs}, two for breakfast, three for a cake => used 5
 {Five eggs}: three eggs in the box and two eggs in the hedge => +5
 
