@@ -4,7 +4,6 @@
 - **Is a hen who's given to me one of the unnamed hens that came the same day?** She's taken for one, so "Bought a hen. Sue gave us Clover" is one bird. If they're two, the other's eggs can go to someone else once Clover has a color.
 - **Should a phrase about a hen that isn't understood be yellow?** "A dog got Mabel" and "Bought two ISA Browns" are only left without an underline. A missed arrival gives her eggs to others. The other choice is to query every sentence that names a hen or counts birds and yields nothing, which would take in "Gave Mabel a bath".
 - **Are "Made pancakes, 2 eggs", "3 eggs, 28 overnight" and "Got 30 eggs in December" the day's eggs?** They're all collected. The other choice is yellow, which would take in "Made soup, two brown eggs" too.
-- **Should "Five eggs today: two brown in the morning, one blue in the evening" add 8?** It does, as the ticket says, since the colors don't add up to five. A total followed by "Morning: 3 eggs" and "Evening: 2 eggs" is still counted twice too, since those aren't colors.
 
 ## Rules that must always hold
 1. My basket is the eggs I collected, minus the eggs I used or gave away.
@@ -57,7 +56,7 @@ Eggs:
 - A time of day, or "later", covers the whole list of colors that it begins or ends, whatever punctuation sets it off. A list that it begins may go on for several lines. One that it ends goes back no further than its sentence, or an earlier list's "and", as in "two brown and a blue, and a white tonight". A time between a count and its colors is the count's if it follows the count directly or ends its line, and otherwise begins the colors.
 - A list of colors shares its verb whatever time ends it, and so do two times that are joined by "and" ("used 2 this morning and 3 tonight"). "Yesterday" after "two brown and a blue" covers both.
 - "Today" and "as usual" add nothing to a total's colors, or to an egg that's pointed back to. "Today" does turn to new eggs after yesterday's or last night's. After eggs that went out it does too, unless the colors follow their colon or add up to them in the same sentence.
-- Eggs from different times are different eggs. But a count with no time of day is the total of colors or bare numbers after it, at two or more times, that add up to it. So is a count whose colors repeat its own time and add up. One time is enough if the colors add up, and either follow the count's colon or end its sentence with the time.
+- Eggs from different times are different eggs. README.md says when counts at two times are parts of one that has none. A dash or a bracket does for its colon, and a part that doesn't fit is yellow. That goes for eggs that went out too, unless the count has its own person or meal. A count is also the total of colors that repeat its own time and add up. One time is enough if the colors add up, and either follow the count's colon or end its sentence with the time.
 - "Noon", "dusk", "after lunch", "PM" and "5pm" are times of day too. "Today" and "a cold morning" aren't.
 - "Three eggs. One blue egg." is four eggs, and so is "Three eggs this morning. One blue egg." A single color that says "egg" again is one of the three only after a colon, or with other colors beside it.
 - "The blue one", "one of them" and "one of the eggs" point back to eggs that the entry has, and may give them a color. So does "one from Mabel" after several eggs of her color. If the entry has none that could be meant, they're new eggs.

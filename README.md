@@ -46,6 +46,8 @@ A capital is all that marks a new name, so a thing or a person can be taken for 
 
 A bare number after eggs is taken for more eggs, so `3 eggs, 28 overnight` and `3 eggs, overnight: 28` add 31. Write `28°` or `28 degrees`. A minus sign is enough by itself (`3 eggs, -5 overnight`), and so is a comparison (`one more than yesterday`).
 
+Counts at two or more times of day are parts of a count that has no time, if they add up to it (before or after it), or follow its colon in its sentence. So `Five eggs today. Morning: 3 eggs. Evening: 2 eggs` is five, and so is `Five eggs today: two brown in the morning, one blue in the evening`. Otherwise they're more eggs, with no yellow, and `Five eggs. Morning: 3 eggs. Evening: 1 egg` is nine. If a count only happens to be their sum, give it a time or say `five more`.
+
 `Four eggs: two brown and two blue this morning` is four. `Three eggs this morning. One blue egg.` is four too, and three with a colon in place of its first period.
 
 Other talk of a hen, such as `Gave Mabel a bath`, is neither underlined nor yellow. `Mabel is laying in the sun` ends her break, which only keeps eggs shared.
@@ -84,7 +86,7 @@ That entries are added in order of date, and that no more unnamed hens leave tha
 | In src/ | |
 |-|-|
 | words, vocabulary, lots, odd_eggs, times, timings, list_ends, names, non_birds, newcomers, doers, owners, picks, inclusions, attributions | Turn text into phrases |
-| reading, egg_clauses, lead_ins, places, strays, totals, referents, layers, hen_clauses, senses, echoes, unnamed_clauses, mention | Turn phrases into facts |
+| reading, egg_clauses, lead_ins, places, strays, totals, day_totals, referents, layers, hen_clauses, senses, echoes, unnamed_clauses, mention | Turn phrases into facts |
 | flock, flock_rules, diary, tally | The rules and the figures |
 | app, view, page_view, sidebar, tally_view, dialogs, wording, calendar | The screen and its keys |
 | main, diary_file | Starting, loading and saving |

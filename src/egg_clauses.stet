@@ -1,5 +1,6 @@
 // Works out what happened to the eggs in a clause. Where that isn't plain, it counts nothing and
 // says why, since a wrong count is harder to notice than a missing one.
+import ./day_totals { Counted }
 import ./echoes
 import ./flock { Hen, Shell }
 import ./inclusions { Share }
@@ -49,6 +50,8 @@ pub data EggContext {
   // The sentence has counted something else, as "saw three rats, got one" does.
   counts_other_things: Bool = false,
   total: Total? = none,
+  // Those that may yet turn out to be a day's total, or its parts.
+  counts: List<Counted> = [],
   // The last clause was a heading such as "Total:".
   follows_total_heading: Bool = false,
   // The entry has spoken of eggs that it didn't collect, which a phrase may point back to.
@@ -68,6 +71,7 @@ pub fn EggContext.begin_sentence(edit self, ahead: [List<Token>]) {
     heading,
     last_laid: @last_laid,
     total: @total,
+    counts: replace(edit @counts, []),
     has_uncollected: @has_uncollected,
     has_uncounted: @has_uncounted,
     has_overnight: @has_overnight,
@@ -109,7 +113,11 @@ pub fn read(edit reading: Reading, edit context: EggContext, clause: Clause, sub
       and (lot.is_definite or lot.is_subset and not source.hens.is_empty())
       and context.total?.fate is some(:collected)
     if is_known or not read_part(edit reading, edit context.total, clause, at, lot, source) {
+      first = reading.mentions.size
       read_lot(edit reading, edit context, clause, at, lot, source, referent)
+      if referent is none and day_totals.counted(reading, first, clause, at) is some(count) {
+        context.counts.push(count)
+      }
     }
   }
 
@@ -270,6 +278,10 @@ fn read_lot(
   }
 
   is_total = context.follows_total_heading or says_total(clause)
+  if fate is :collected and is_total and day_totals.settle(edit reading, context.counts) {
+    (context.counts, context.total) = ([], none)
+  }
+
   if fate is :collected and (is_total or verb is none and hens.is_empty()) {
     match totals.restatement(reading, clause, lot, is_total) {
       :new_eggs => {}

@@ -686,7 +686,10 @@ test "a count at another time isn't the total of the colors before it" (parts: P
   }
 }
 
-test "colors at two times are a count's only if they add up to it" (parts: Parts, when: u8) {
+test "colors at two times are a count's only if they add up to it or follow its colon" (
+  parts: Parts,
+  when: u8,
+) {
   total = parts.sum(part => Int(part.count))
   mornings = at_time("in the morning", parts[..1])
   for at, second in at_time(later_times[when % later_times.size], parts[1..]) {
@@ -694,7 +697,9 @@ test "colors at two times are a count's only if they add up to it" (parts: Parts
       colors = "{between}{mornings[at]}{if between == ": " { ", " } else { "\n" }}{second}"
       expect (colors, evening("{total} eggs today{colors}"))
         == (colors, evening(collected_apart(parts)))
-      expect (colors, evening("{total + 1} eggs today{colors}").basket) == (colors, 51 + 2 * total)
+      is_one_sentence = not "\n.;".bytes.any(mark => colors.has(mark))
+      expect (colors, evening("{total + 1} eggs today{colors}").basket)
+        == (colors, 51 + if is_one_sentence { total } else { 2 * total })
       expect (colors, evening("At dawn, {total} eggs{colors}").basket) == (colors, 50 + 2 * total)
     }
   }

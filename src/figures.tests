@@ -14,7 +14,12 @@ data Told { event: Event, wording: u8, ending: u8 }
 data Write { day: DayIndex, page: List<Told> }
 
 // An entry, and where the words for each of its events begin.
-data Page { text: Text = "", events: List<Event> = [], starts: List<Size> = [] }
+data Page {
+  text: Text = "",
+  events: List<Event> = [],
+  times: List<Text?> = [],
+  starts: List<Size> = [],
+}
 
 // A figure's name, a day, and the position of one of that day's events.
 type Link = (Text, Date, Int)
@@ -26,6 +31,7 @@ fn page_of(story: [Told]) -> Page {
   for told in story {
     page.starts.push(page.text.size)
     page.events.push(told.event)
+    page.times.push(model.time_of(told.event, told.wording))
     page.text.add(model.sentence(told.event, told.wording) + [". ", "\n", "! "][told.ending % 3])
   }
 
@@ -43,7 +49,7 @@ fn name_of(heading: Heading) -> Text {
 fn check_figures(diary: Diary, pages: [Page]) {
   var plain = Model.new(), expected = Map<Link, Int>()
   for day, page in pages {
-    plain.live_through(page.events)
+    plain.live_through(page.events, page.times)
     evening = diary.day(date_of(day))
     expect (page.text, evening.basket, evening.flock.size())
       == (page.text, plain.basket, plain.size())
@@ -112,7 +118,7 @@ test "they match it when every hen has a name" (stories: [List<Told>; 6]) {
 fn check_sidebars(diary: Diary, pages: [Page]) {
   var plain = Model.new(), session = ui.Session.new((40, 30))
   for day, page in pages {
-    plain.live_through(page.events)
+    plain.live_through(page.events, page.times)
     screen = session
       .render((edit provider) => with ui.View = edit provider {
         sidebar.show(diary, diary.day(date_of(day)))

@@ -52,6 +52,8 @@ pub data Lot {
   // It ends in "one", as "a blue one" does.
   says_one: Bool = false,
   timing: Timing = :untimed,
+  // Eggs from the same time of day have the same name for it.
+  time: Text? = none,
   list_day: ListDay? = none,
   // What the end of its list says became of it, as in "two brown and a blue for breakfast".
   list_fate: Fate? = none,

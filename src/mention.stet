@@ -54,6 +54,8 @@ pub data Mention {
   fact: Fact,
   phrase: Span,
   sentence: Span,
-  // The phrase is a total, and the fact has just the eggs that later phrases don't list.
+  // The phrase is a total, and the fact has just the eggs that other phrases don't count.
   is_remainder: Bool = false,
+  // The phrases that count the others may be anywhere in the entry, and aren't just its parts.
+  is_repeat: Bool = false,
 }

@@ -117,6 +117,12 @@ pub fn sentence(event: Event, wording: u8) -> Text {
   choices[wording / 2 % choices.size].replace("*", name_of(who))
 }
 
+// The time of day that this wording gives, if any.
+pub fn time_of(event: Event, wording: u8) -> Text? {
+  times: List<Text> = ["noon", "evening", "dusk"]
+  times.first_where(time => sentence(event, wording).contains(time))
+}
+
 data Bird {
   who: Who,
   color: Color? = none,
@@ -145,7 +151,7 @@ pub fn Model.new() -> Model { Model {} }
 
 pub fn Model.size(self) -> Int { @birds.count(bird => bird.is_here) + @unnamed }
 
-pub fn Model.live_through(edit self, events: [Event]) {
+pub fn Model.live_through(edit self, events: [Event], times: [Text?]) {
   self = Model { birds: @birds, unnamed: @unnamed, basket: @basket }
   for edit bird in @birds {
     (bird.left_today, bird.laid_today, bird.colors_today) = (false, false, Set())
@@ -158,12 +164,71 @@ pub fn Model.live_through(edit self, events: [Event]) {
     @add("departures", at, before - @size())
   }
 
+  @count_parts_once(times)
   for egg in copy @eggs_today {
     @basket += egg.count
     for figure in ["collected", egg.color?.name else "any color", @layer(egg.color)] {
       @add(figure, egg.event, egg.count)
     }
   }
+}
+
+// Counts at two or more times of day are parts of a count with no time that they add up to.
+fn Model.count_parts_once(edit self, times: [Text?]) {
+  sizes = List.filled_by(times.size, event => @eggs_today.sum(egg => if egg.event == event {
+    egg.count
+  } else {
+    0
+  }))
+
+  for total, size in sizes {
+    if size == 0 or times[total] is not none { continue }
+    later = List.filled_by(times.size - total - 1, at => total + 1 + at)
+    earlier = List.filled_by(total, at => total - 1 - at)
+    (after, before) = (nearest(later, size, sizes, times), nearest(earlier, size, sizes, times))
+    parts = [after, before, before + after].first_where(
+      events => events.sum(event => sizes[event]) == size
+        and events.any(event => times[event] != times[events[0]])
+    ) else continue
+    @drop_repeats(total, parts, size)
+  }
+}
+
+// Takes whole times from these events until they have this many eggs, or a count that large comes.
+fn nearest(events: [Int], size: Int, sizes: [Int], times: [Text?]) -> List<Int> {
+  var parts = List<Int>()
+  for event in events.filter(each => sizes[each] > 0) {
+    if times[event] is none {
+      if sizes[event] >= size { break }
+    } else if parts.sum(part => sizes[part]) < size
+        or times[event] == times[parts[parts.size - 1]] {
+      parts.push(event)
+    } else {
+      break
+    }
+  }
+
+  parts
+}
+
+// Every color that either has is kept. If that's too many, they weren't the same eggs.
+fn Model.drop_repeats(edit self, total: Int, parts: [Int], size: Int) {
+  var eggs = copy @eggs_today, left = size
+  for edit egg in eggs {
+    if egg.event != total or egg.color is none { continue }
+    in_parts = @eggs_today.filter(other => parts.has(other.event) and other.color == egg.color)
+    same = min(egg.count, in_parts.sum(other => other.count))
+    (egg.count, left) = (egg.count - same, left - same)
+  }
+
+  for event in [total] + parts {
+    for edit egg in eggs {
+      same = if egg.event == event and egg.color is none { min(egg.count, left) } else { 0 }
+      (egg.count, left) = (egg.count - same, left - same)
+    }
+  }
+
+  if left == 0 { @eggs_today = eggs }
 }
 
 // Returns a hen's name, "shared" or "unexplained".

@@ -1,6 +1,7 @@
 // Reads an entry, one clause at a time.
 import time { Date }
 import ./attributions
+import ./day_totals
 import ./egg_clauses { EggContext }
 import ./flock { Flock, Shell }
 import ./flock_rules { follows_from }
@@ -32,6 +33,8 @@ pub data Clause {
   is_last: Bool = false,
   // A colon, a dash or a bracket comes next.
   ends_in_colon: Bool = false,
+  // Where the words that it sets off end, in the entry.
+  list_end: Size? = none,
   // It ends its line with a colon, as "Four eggs today:" does.
   is_heading: Bool = false,
   // This keeps everything in the clause from being counted.
@@ -88,11 +91,24 @@ pub fn Reading.query(edit self, doubt: Doubt, phrase: Span, clause: Clause) {
   }
 }
 
-// Takes eggs out of the total at this position, for a part's own mention to count.
-pub fn Reading.take_from(edit self, at: Size, count: Count) {
+// Takes eggs out of the mention at this position, since others count them. Those are its own parts,
+// which follow it, unless `is_repeat`.
+pub fn Reading.take_from(edit self, at: Size, count: Count, is_repeat: Bool = false) {
   edit total = @mentions[at]
-  :collected(had, shell) = total.fact else panic("a total that was collected is recorded so")
-  (total.fact, total.is_remainder) = (:collected(had - count, shell), true)
+  total.fact = match total.fact {
+    :collected(had, shell) => :collected(had - count, shell)
+    :used(had) => :used(had - count)
+    :given(had) => :given(had - count)
+    else => panic("a total that was counted is recorded so")
+  }
+
+  (total.is_remainder, total.is_repeat) = (true, is_repeat)
+}
+
+// Turns the eggs that were counted at this position into a query.
+pub fn Reading.withdraw(edit self, at: Size, doubt: Doubt) {
+  edit counted = @mentions[at]
+  if counted.fact is :collected(..) | :used(_) | :given(_) { counted.fact = :doubt(doubt) }
 }
 
 // All that was understood from an entry, and the flock that evening.
@@ -118,6 +134,7 @@ pub fn read(date: Date, entry: Str, flock: Flock) -> Outcome {
     }
   }
 
+  _ = day_totals.settle(edit reading, eggs.counts)
   Outcome { mentions: reading.mentions, flock: reading.flock }
 }
 
@@ -160,6 +177,7 @@ fn split_clauses(sentence: Sentence, tokens: [Token]) -> List<Clause> {
 
     if not clause.tokens.is_empty() {
       clause.ends_in_colon = opener is :colon
+      if opener is :colon { clause.list_end = list_end(sentence, tokens[at..]) }
       found.push(replace(edit clause, Clause { tokens: [], opener, sentence: sentence.span }))
     } else if not found.is_empty() {
       clause.opener = opener
@@ -178,6 +196,12 @@ fn split_clauses(sentence: Sentence, tokens: [Token]) -> List<Clause> {
 
   mark_doubts(edit found, sentence)
   found
+}
+
+// These tokens begin with a colon, a dash or a bracket.
+fn list_end(sentence: Sentence, tokens: [Token]) -> Size {
+  if tokens[0].first.key != "(" { return sentence.span.end }
+  tokens.first_where(token => token.first.key == ")")?.span.end else sentence.span.end
 }
 
 // The comma and the "and" of "lays white, blue and green eggs" don't begin clauses.

@@ -21,7 +21,8 @@ pub fn gather(take tokens: List<Token>, entry: Str) -> List<Token> {
     }
   }
 
-  if line.covers.is_empty() { return tokens }
+  if line.times.is_empty() { return tokens }
+  line.name_times(edit tokens)
   for at, timing in line.timings(tokens) {
     if edit tokens[at].term is :lot(lot) { lot.timing = timing }
   }
@@ -88,8 +89,8 @@ fn Timeline.first_begun(self, tokens: [Token], index: Size) -> Size? {
     stands_alone(lead) and @heads_next_line(before, is_heading: ahead[0].term is :colon)
   } else {
     // "Went out again this evening, one blue" tells when, and "cold morning, two brown" doesn't.
-    is_noun = tokens[time.start].first.key is "morning" | "afternoon" | "evening" | "the"
-    stands_alone(lead) or ends_at_line_start(before) and size == 0 and not is_noun
+    stands_alone(lead)
+      or ends_at_line_start(before) and size == 0 and not is_noun(tokens[time.start])
   }
 
   if reaches { time.end + start + size } else { none }
@@ -146,6 +147,38 @@ fn Timeline.cover_on(edit self, tokens: [Token], index: Size, first: Size) {
   }
 }
 
+// A time that covers no eggs is still the next count's in "this morning I went out and got six".
+fn Timeline.name_times(self, edit tokens: List<Token>) {
+  covering = Set.of(@covers.map((_, cover) => cover.time))
+  var waiting: Size? = none, next: Size = 0, sentence_start: Size = 0, has_verb = false
+  for at in 0..tokens.size {
+    if @times.get(next)?.start == at {
+      is_remark = is_noun(tokens[at]) and not stands_alone(lead_in(tokens, at))
+      waiting = if is_remark or covering.has(next) { none } else { next }
+      next += 1
+    }
+
+    if is_period(tokens[at]) { (waiting, sentence_start, has_verb) = (none, at, false) }
+    if tokens[at].term is :verb(_) { has_verb = true }
+    if not is_eggs(tokens[at]) or @times.get(next - 1) is some(last) and at < last.end { continue }
+    time = match @covers.get(at) {
+      // A list that a time begins doesn't go on into a sentence with a verb of its own.
+      some(cover)
+        if has_verb and not cover.is_headed and @times[cover.time].end <= sentence_start => none
+      some(cover) => some(cover.time)
+      none => if times.is_whole_day(tokens[at + 1]) { none } else { waiting }
+    }
+
+    if edit tokens[at].term is :lot(lot) { lot.time = time.map(index => @times[index].name) }
+    waiting = none
+  }
+}
+
+// The time that begins with this word may be the "morning" of "cold morning".
+fn is_noun(token: Token) -> Bool {
+  token.first.key is "morning" | "afternoon" | "evening" | "the"
+}
+
 fn Timeline.timings(self, tokens: [Token]) -> Map<Size, Timing> {
   var found = Map<Size, Timing>()
   for at, cover in @covers {
@@ -190,6 +223,11 @@ fn Timeline.parts_of(self, tokens: [Token], at: Size, count: Int, time: Size?) -
       and not lot.is_extra
       and (ends_clause(tokens[next + 1].term) or @times[cover.time].start == next + 1)
     if not is_color(tokens[next]) and not (is_number and time is none) { break }
+
+    // A part with a verb is read as a count of its own, and compared with this one afterward.
+    has_verb = lead_in(tokens, next)
+      .any(token => token.term is :verb(verb) and (verb is not :laid or lot.says_eggs))
+    if has_verb and time is none { break }
     if time is some(own) and @times[own].name != name { break }
     if sum >= count and names.last() != name {
       has_more = true

@@ -15,12 +15,25 @@ pub fn eggs(count: Int, shell: Shell? = none) -> Text {
 fn hens(count: Int) -> Text { count.with_noun("hen", "hens") }
 
 pub fn meaning(mention: Mention) -> Text {
+  others = if mention.is_repeat {
+    ", besides those in other phrases"
+  } else if mention.is_remainder {
+    ", besides these:"
+  } else {
+    ""
+  }
+
   match mention.fact {
-    :collected(0, _) if mention.is_remainder => "the total of these:"
-    :collected(count, _) if mention.is_remainder => "{eggs(count)} collected, besides these:"
-    :collected(count, shell) => "{eggs(count, shell)} collected"
-    :used(count) => "{eggs(count)} used"
-    :given(count) => "{eggs(count)} given away"
+    :collected(0, _) | :used(0) | :given(0) if mention.is_remainder => if mention.is_repeat {
+      "counted in other phrases"
+    } else {
+      "the total of these:"
+    }
+    :collected(count, _) if mention.is_remainder and not mention.is_repeat =>
+      "{eggs(count)} collected{others}"
+    :collected(count, shell) => "{eggs(count, shell)} collected{others}"
+    :used(count) => "{eggs(count)} used{others}"
+    :given(count) => "{eggs(count)} given away{others}"
     :hen(name, news) => "{name} {predicate(news)}"
     :unnamed(:arrive(count)) => "{hens(count)} joined the flock"
     :unnamed(:leave(count)) => "{hens(count)} left the flock"

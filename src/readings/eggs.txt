@@ -97,7 +97,18 @@ Rain <and|plus|but|then|so|because|though|although|while|when> {four eggs} => +4
 {Three eggs}. {One blue egg} => +3, +1 blue
 {Three eggs} and {a blue} today => +3, +1 blue
 {Three eggs}, {two more brown} today => +3, +2 brown
-{Five eggs} today: {two brown} in the morning, {one blue} in the evening => +5, +2 brown, +1 blue
+{Five eggs} today: {two brown} in the morning, {one blue} in the evening => +2, +2 brown, +1 blue
+{Five eggs}\nMorning: {3 eggs}\nEvening: {2 eggs} => +0, +3, +2
+{Five eggs}: {3} in the morning, 4 in the evening => +2, +3, ? too_many_parts
+{Five eggs}. Morning: {5 eggs}. Evening: {no eggs} => +0, +5, +0
+{Five eggs}: {2 eggs} at noon, {1 egg} tonight. Five eggs in all => +2, +2, +1
+{Five brown eggs}. Morning: {3 eggs}. Evening: {2 eggs} => +5 brown, +0, +0
+{Three brown eggs}. {Two blue} at noon, {one white} tonight => +3 brown, +2 blue, +1 white
+{Three eggs} ({2 brown}), {1 egg} at noon, {1 egg} tonight => +1, +2 brown, +1, +1
+{Used five eggs}: {3 eggs} at noon, {2 eggs} tonight => used 5, +0, +0
+{Used five eggs}. Morning: {3 eggs}. Evening: {2 eggs} => used 5, +3, +2
+{Gave 6} to Sue. {3} to Tom at noon, {3} to Ann tonight => gave 6, gave 3, gave 3
+Five eggs yesterday: 3 eggs at noon, 2 eggs at dusk => ? other_day, ? other_day, ? other_day
 {Two brown eggs}. {Mabel laid} one and {Pip laid} the other one => +2 brown, Mabel is laying, Pip is laying
 {Two brown} and {a blue}. {Dot laid} the blue one today => +2 brown, +1 blue, Dot is laying
 {Gave away four eggs}, two brown and two blue this morning => gave 4
