@@ -116,3 +116,8 @@ test "after a colon they may even follow a place of the count's own" (a: Few, b:
   entry = "{count}: {a} {each("to Sue", "on toast")} and {b} to Tom"
   expect evening(entry) == evening(count)
 }
+
+test "the eggs after a dish aren't collected" {
+  expect evening("Baked a cake, 3 eggs") == Evening { basket: 50, has_yellow: true }
+  expect evening(each("Made pancakes, collected 2 eggs", "Made soup, two brown eggs")).basket == 52
+}
