@@ -121,3 +121,31 @@ test "the eggs after a dish aren't collected" {
   expect evening("Baked a cake, 3 eggs") == Evening { basket: 50, has_yellow: true }
   expect evening(each("Made pancakes, collected 2 eggs", "Made soup, two brown eggs")).basket == 52
 }
+
+const dishes: List<Text> = [
+  "Baked a cake",
+  "Made two omelets for Sue",
+  "Had pancakes",
+  "Waffles",
+  "Quiche for lunch",
+]
+
+test "whatever mark follows a dish, its eggs are yellow" (count: Few) {
+  eggs = each("{count} eggs", "{count} brown", "{count} brown eggs and a blue")
+  for dish in dishes {
+    for mark in [", ", ": ", " - ", " (", ":\n"] {
+      entry = "{dish}{mark}{eggs}"
+      expect (entry, evening(entry)) == (entry, Evening { basket: 50, has_yellow: true })
+    }
+  }
+}
+
+test "the day's eggs may still follow a dish" (count: Few) {
+  eggs = each(
+    ", found {count} eggs",
+    ", {count} eggs today",
+    ", but only {count} eggs",
+    ". {count} eggs",
+  )
+  for dish in dishes { expect (dish, understood(dish + eggs)) == (dish, "+{count}") }
+}
