@@ -65,9 +65,12 @@ pub data EggContext {
 // `ahead` has the rest of the entry's sentences, from the one that's about to be read.
 pub fn EggContext.begin_sentence(edit self, ahead: [List<Token>]) {
   heading = if @follows_heading or ahead[0].first()?.term is some(:colon) { @heading } else { none }
+
+  // "Baked a cake:" goes on to the next line too.
+  dish = if @follows_heading and @lead_in is some(:dish) { @lead_in } else { none }
   self = EggContext {
     topic: @topic,
-    lead_in: heading.map(fate => LeadIn.heading(fate)),
+    lead_in: heading.map(fate => LeadIn.heading(fate)) else dish,
     heading,
     last_laid: @last_laid,
     total: @total,

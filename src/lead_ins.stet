@@ -10,7 +10,7 @@ pub type LeadIn =
   | heading(Fate)
   // A verb whose objects may go on.
   | objects
-  // The same, and what was made may have its eggs after a colon or in brackets.
+  // The same, and what was made may have its eggs after a comma, a colon or a bracket.
   | dish
 
 // Returns what this clause leaves for the next. `earlier` is what it was left itself, and `fate` is
@@ -18,9 +18,10 @@ pub type LeadIn =
 pub fn after(clause: Clause, earlier: LeadIn?, fate: Fate?) -> LeadIn? {
   tokens = clause.tokens
   if heading_of(clause) is some(heading) { return :heading(heading) }
+  if fate is none and tokens.any(token => is_dish(token)) { return :dish }
   has_objects = if fate is not none {
     fate is some(:used | :given)
-  } else if tokens.all(token => token.term is :other | :vague | :article | :adjective | :dish) {
+  } else if tokens.all(token => token.term is :other | :vague | :article | :adjective) {
     earlier is some(:objects | :dish)
   } else {
     tokens[..tokens.size - 1].any(
@@ -28,8 +29,15 @@ pub fn after(clause: Clause, earlier: LeadIn?, fate: Fate?) -> LeadIn? {
     ) and not tokens.any(token => token.term is :birds(_) or names.is_known(token.term))
   }
 
-  if not has_objects { return none }
-  if fate is none and tokens.any(token => token.term is :dish) { :dish } else { :objects }
+  if has_objects { :objects } else { none }
+}
+
+// With a capital it has been taken for a new name.
+fn is_dish(token: Token) -> Bool {
+  token.term is :dish
+    or token.term is :names([name])
+      and not name.is_known
+      and vocabulary.tokens([token.first])[0].term is :dish
 }
 
 // If the clause is only a heading such as "Eggs sold to Sue:", returns what it says of the eggs.
@@ -61,7 +69,7 @@ fn is_idle(token: Token) -> Bool {
 // sets them apart.
 pub fn may_be_object(lead_in: LeadIn?, clause: Clause, lot: Lot) -> Bool {
   is_joined = lead_in is some(:objects | :dish) and clause.follows_and
-    or lead_in is some(:dish) and clause.opener is :colon
+    or lead_in is some(:dish) and clause.opener is not :conjunction
   is_joined
     and lot.timing is :untimed
     and lot.list_day is none

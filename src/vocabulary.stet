@@ -160,6 +160,7 @@ const phrase_lists: List<(Term, Text)> = [
   (:meal, "for breakfast|for brunch|for lunch|for dinner|for supper|for tea|for baking"),
   (:meal, "on toast|with toast|with bacon"),
   (:dish, "cake|omelet|omelette|quiche|frittata|pancakes|waffles|muffins|cookies|brownies|custard"),
+  (:dish, "cakes|omelets|omelettes|quiches|frittatas"),
   (:stock, "left over|remaining|in the basket|in the fridge|in the incubator|on the counter"),
   (:stock, "from the store|from the shop|from the supermarket|at the store|at the shop"),
   (:total, "total|in total|in all|a total of|altogether|all told|that makes|that 's"),

@@ -38,7 +38,7 @@ Used <most|half|two hundred|a thousand|all|both|the rest|the others|the other> =
 {Four eggs} for <breakfast|brunch|lunch|dinner|supper|tea|baking> => used 4
 {Had four eggs} <on toast|with toast|with bacon> => used 4
 {Four eggs} in the <cake|omelet|omelette|quiche|frittata|pancakes|waffles|muffins> => used 4
-{Four eggs} in the <cookies|brownies|custard> => used 4
+{Four eggs} in the <cookies|brownies|custard|cakes|omelets|omelettes|quiches|frittatas> => used 4
 {<Gave|Sold|Donated|Gifted|Traded|Swapped|Shared|Delivered|Dropped off> four} => gave 4
 {Four eggs were given away} => gave 4
 {Four eggs <given to|went to>} Sue => gave 4
@@ -139,6 +139,7 @@ Sold: {12 eggs} => gave 12
 Collected: {4}, used: {2} => +4, used 2
 It froze - {3 eggs} => +3
 {Sold Mabel} - {3 eggs} => Mabel leaves, +3
+<Made pancakes,|Pancakes:|Baked a cake:> 2 eggs => ? what_happened
 Sold honey and six eggs => ? what_happened
 {Used two brown} in the cake and a blue => used 2, ? what_happened
 {Used two} for lunch and {one} to glaze a pie => used 2, used 1

@@ -7,7 +7,6 @@ The hens next door {laid six} => +6
 {3 eggs}, {28} overnight => +3, +28
 {Got 30 eggs} in December => +30
 Last Tuesday I {collected 4 eggs} => +4
-Made pancakes, {2 eggs} => +2
 Temperature {dropped 10} => used 10
 {Sold 2} half-dozen boxes => gave 2
 {Found an egg} and dropped it => +1
