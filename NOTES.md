@@ -3,7 +3,6 @@
 ## Open questions
 - **Is a hen who's given to me one of the unnamed hens that came the same day?** She's taken for one, so "Bought a hen. Sue gave us Clover" is one bird. If they're two, the other's eggs can go to someone else once Clover has a color.
 - **Should a phrase about a hen that isn't understood be yellow?** "A dog got Mabel" and "Bought two ISA Browns" are only left without an underline. A missed arrival gives her eggs to others. The other choice is to query every sentence that names a hen or counts birds and yields nothing, which would take in "Gave Mabel a bath".
-- **Are "Made pancakes, 2 eggs", "3 eggs, 28 overnight" and "Got 30 eggs in December" the day's eggs?** They're all collected. The other choice is yellow, which would take in "Made soup, two brown eggs" too.
 
 ## Rules that must always hold
 1. My basket is the eggs I collected, minus the eggs I used or gave away.
@@ -62,7 +61,7 @@ Eggs:
 - "The blue one", "one of them" and "one of the eggs" point back to eggs that the entry has, and may give them a color. So does "one from Mabel" after several eggs of her color. If the entry has none that could be meant, they're new eggs.
 - After eggs that went out, colors in a later sentence are those eggs' if they follow a colon, say "were" or "of them", or add up to the total. Otherwise they're the day's eggs.
 - A number that only compares ("one more than yesterday", "two fewer") or that has a minus sign is left alone, even if it says "eggs". A dash is a minus sign when it touches the digits after it and no word before it, and isn't at the head of a line.
-- Plans, questions, vague amounts, stock-taking, other people's eggs, ducks' eggs, eggs from a name that isn't in the flock, and numbers over a million aren't counted. Nor are yesterday's eggs, which belong on yesterday's page. Yesterday's news of a hen counts from the page that it's on.
+- Plans, questions, vague amounts, stock-taking, other people's eggs, ducks' eggs, eggs from a name that isn't in the flock, and numbers over a million aren't counted. Nor are yesterday's eggs, which belong on yesterday's page. Nor are those from "last Tuesday", "in December" or a date in another month, but "on Tuesday" is taken for today. Yesterday's or last Tuesday's news of a hen counts from the page that it's on.
 
 The diary:
 - Pages end at today, by the local clock, or at the last entry if that's later.

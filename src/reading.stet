@@ -14,6 +14,7 @@ import ./names
 import ./newcomers
 import ./non_birds
 import ./odd_eggs
+import ./other_days
 import ./owners
 import ./picks
 import ./places
@@ -121,7 +122,7 @@ pub fn read(date: Date, entry: Str, flock: Flock) -> Outcome {
   var reading = Reading { date, morning: proof_only(flock), flock }
   var eggs = EggContext {}, hens = HenContext {}
   sentences = words.sentences(entry)
-  phrases = phrases_of(sentences, entry)
+  phrases = phrases_of(sentences, entry, date)
   for index, sentence in sentences {
     eggs.begin_sentence(phrases[index..])
     singles = non_birds.mark(names.gather(phrases[index], entry, reading.flock))
@@ -139,11 +140,12 @@ pub fn read(date: Date, entry: Str, flock: Flock) -> Outcome {
 }
 
 // Returns each sentence's tokens, with the phrases that don't depend on the flock put together.
-fn phrases_of(sentences: [Sentence], entry: Str) -> List<List<Token>> {
+fn phrases_of(sentences: [Sentence], entry: Str, date: Date) -> List<List<Token>> {
   var tokens = List<Token>()
   tokens.reserve(sentences.sum(sentence => sentence.words.size + 1))
   for sentence in sentences {
-    tokens.append(lots.gather(vocabulary.tokens(sentence.words)))
+    counts = lots.gather(other_days.mark_last(vocabulary.tokens(sentence.words)))
+    tokens.append(other_days.mark_dates(counts, date))
     tokens.push(vocabulary.period(sentence.span.end))
   }
 

@@ -66,6 +66,12 @@ I <will|would|could|should|might|maybe|perhaps|probably|can|almost|nearly|usuall
 3 eggs <isn't|isnt|aren't|wasn't|weren't|hasn't|haven't|hadn't> used => ? uncertain
 Got four eggs <yesterday|this week|tomorrow|a day|per day|every day|each day|a week|per week> => ? other_day
 Got four eggs <on average|this month|this year|last week|last month|last year|next week|next month> => ? other_day
+Got four eggs <last Tuesday|next Tuesday|in December|on Dec 3|in 2025> => ? other_day
+<December|December 30>: four eggs => ? other_day
+<January 7|May>: {four eggs} => +4
+{Got four eggs} <on Tuesday|since last Tuesday|in December weather> => +4
+{Got four eggs}, <not bad for December|more than in December> => +4
+{Used four eggs} <from last Tuesday|for next Tuesday> => used 4
 Got four eggs ages ago => ? other_day
 {Got four eggs}, <same as yesterday|like yesterday> => +4
 {Got four eggs} <since yesterday|for tomorrow> => +4

@@ -74,6 +74,7 @@ Tom {gave Sue six eggs} => gave 6
 Sue has six hens =>
 Tom {bought two hens} for us => 2 arrive
 Mabel <disappeared into the hedge|ran away from the dog|passed by the window> => ? maybe_still_here
+{Mabel died} <last Tuesday|in December> => Mabel leaves
 {Mabel passed} in her sleep => Mabel leaves
 Sue's hen Pip died => ? not_yours
 

@@ -5,8 +5,6 @@ Sue {gave me Zylox} => Zylox arrives
 {Sue is a sweet girl} => Sue is here
 The hens next door {laid six} => +6
 {3 eggs}, {28} overnight => +3, +28
-{Got 30 eggs} in December => +30
-Last Tuesday I {collected 4 eggs} => +4
 Temperature {dropped 10} => used 10
 {Sold 2} half-dozen boxes => gave 2
 {Found an egg} and dropped it => +1
