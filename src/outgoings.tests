@@ -149,3 +149,9 @@ test "the day's eggs may still follow a dish" (count: Few) {
   )
   for dish in dishes { expect (dish, understood(dish + eggs)) == (dish, "+{count}") }
 }
+
+test "boxes that go out aren't eggs, and aren't passed over" {
+  expect evening(each("Sold 2 half-dozen boxes", "Sold 2 cartons of eggs"))
+    == Evening { basket: 50, has_yellow: true }
+  expect evening("Sold a dozen in two boxes") == Evening { basket: 38 }
+}
