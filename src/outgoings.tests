@@ -155,3 +155,26 @@ test "boxes that go out aren't eggs, and aren't passed over" {
     == Evening { basket: 50, has_yellow: true }
   expect evening("Sold a dozen in two boxes") == Evening { basket: 38 }
 }
+
+test "however counted boxes go out, they're yellow and change no figure" (count: Few) {
+  frame = each(
+    "Sold *",
+    "Gave Sue *",
+    "Used *",
+    "Took * to work",
+    "* were sold",
+    "* to Sue",
+    "Sold:\n*",
+    "Sold six eggs and *",
+    "Got six eggs. * to Sue",
+  )
+  expected = Evening { ..evening(frame.replace("*", "0 eggs")), has_yellow: true }
+  for size in ["", "big ", "full ", "egg ", "half-dozen ", "dozen-egg ", "six-egg "] {
+    for (amount, box) in [("{count}", "boxes"), ("a dozen", "cartons"), ("one", "carton")] {
+      for contents in ["", " of eggs", " of brown eggs", " of six", " of 12 eggs"] {
+        entry = frame.replace("*", "{amount} {size}{box}{contents}")
+        expect (entry, evening(entry)) == (entry, expected)
+      }
+    }
+  }
+}
