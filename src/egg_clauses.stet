@@ -92,7 +92,10 @@ pub fn read(edit reading: Reading, edit context: EggContext, clause: Clause, sub
   context.last_laid = none
   var has_lot = false
   for at, token in clause.tokens {
-    if token.term is :number(_) | :one { context.counts_other_things = true }
+    if token.term is :number(_) | :one or token.term is :lot(lot) and lot.is_boxed {
+      context.counts_other_things = true
+    }
+
     if token.term is :spent_them and context.previous is not none {
       reading.add(:doubt(:how_many), token.span, clause)
     }
@@ -264,6 +267,8 @@ fn read_lot(
     return
   }
 
+  // "Got 20 cartons" may be empty ones.
+  if fate is :collected and lot.is_boxed and not lot.says_eggs { return }
   if (source.doubt else doubt_about(clause, at, lot, context)) is some(doubt) {
     fate = :unclear(doubt)
   }
@@ -510,7 +515,8 @@ fn verb_for(tokens: [Token], at: Size) -> Size? {
 
 // None means that the phrase isn't worth pointing out, as it probably isn't about a count of eggs.
 fn unclear(lot: Lot, doubt: Doubt) -> Fate? {
-  if lot.says_eggs and lot.amount is :exact(_) | :too_large { :unclear(doubt) } else { none }
+  is_count = lot.is_boxed or lot.amount is :exact(_) | :too_large
+  if lot.says_eggs and is_count { :unclear(doubt) } else { none }
 }
 
 fn fate_by_verb(clause: Clause, at: Size, lot: Lot, verb_at: Size, hens: [Hen]) -> Fate? {
@@ -581,6 +587,15 @@ fn fate_without_verb(
   is_eaten = lot.is_cooked or rest.any(token => token.term is :meal | :dish)
   if context.lead_in is some(:heading(fate)) and lot.amount is not :plural {
     return if context.topic is :eggs { place else fate } else { fate }
+  }
+
+  // The eggs of "sold two cartons (24 eggs)" may be the cartons'.
+  if context.previous is some(earlier)
+      and earlier.lot.is_boxed
+      and earlier.fate is :used | :given
+      and lot.timing is :untimed
+      and not tokens.any(token => token.term is :today) {
+    return :unclear(:what_happened)
   }
 
   if context.previous is some(earlier)

@@ -7,7 +7,9 @@ import ./vocabulary { Term, Token, ends_clause, is_copula, term_at }
 // A larger number is taken for a slip of the keyboard, and is pointed out.
 pub const max_count = 1_000_000
 
-const egg_compounds = "carton cartons box boxes basket tray cup shell shells sandwich salad thief eater song bound count day production"
+const egg_compounds = "carton cartons box boxes basket tray cup cups shell shells sandwich salad thief eater song bound count day production"
+
+const containers = "box boxes carton cartons tray trays pack packs"
 
 pub type Count = Int where 0 <= it <= max_count
 
@@ -38,6 +40,8 @@ pub data Lot {
   shells: List<Shell> = [],
   says_eggs: Bool = false,
   is_cooked: Bool = false,
+  // It counts boxes or cartons, and not the eggs in them.
+  is_boxed: Bool = false,
   // It says that they're a duck's, or the like.
   is_foreign: Bool = false,
   // It says "another" or "more".
@@ -74,7 +78,7 @@ pub fn Lot.count(self) -> Count? {
 }
 
 // A number by itself could be counting anything.
-pub fn Lot.is_bare_number(self) -> Bool { not @says_eggs and @shells.is_empty() }
+pub fn Lot.is_bare_number(self) -> Bool { not @says_eggs and not @is_boxed and @shells.is_empty() }
 
 pub fn Lot.points_back(self) -> Bool { @is_subset or @is_described or @is_definite }
 
@@ -185,7 +189,7 @@ pub fn first_amount(tokens: [Token]) -> (Amount, Size)? {
 
 fn continues_amount(tokens: [Token], at: Size) -> Bool {
   match term_at(tokens, at) {
-    :number(_) | :vague | :dozen | :and_a_half => true
+    :number(_) | :vague | :dozen | :half_dozen | :and_a_half => true
     :to => term_at(tokens, at + 1) is :number(_)
     else => false
   }
@@ -193,6 +197,7 @@ fn continues_amount(tokens: [Token], at: Size) -> Bool {
 
 fn first_lot(tokens: [Token]) -> (Lot, Size)? {
   (amount, amount_size) = first_amount(tokens) else (Amount.plural, 0)
+  if amount_size > 0 and boxes(tokens, amount_size) is some(found) { return found }
   var start = amount_size
   if amount_size > 0 {
     if term_at(tokens, start) is :of { start += 1 }
@@ -201,6 +206,32 @@ fn first_lot(tokens: [Token]) -> (Lot, Size)? {
 
   (lot, end) = with_noun(tokens, amount, start) else try without_noun(tokens, amount, start)
   (described(lot, tokens[..end]), end)
+}
+
+// Reads a phrase such as "two half-dozen boxes" or "2 cartons of eggs", whose amount ends at
+// `start`. The diary doesn't know how many a box holds.
+fn boxes(tokens: [Token], start: Size) -> (Lot, Size)? {
+  noun = start + try tokens[start..].find_where(
+    token => token.term is not :adjective | :more | :egg | :number(_) | :dozen
+      and token.first.key != "full"
+  )
+
+  // "A box of six" begins with a phrase of the vocabulary.
+  is_a_box = tokens[0].term is :vague
+    and tokens[0].first.key == "a"
+    and term_at(tokens, 1) is :of
+    and term_at(tokens, 2) is :number(_)
+  if not is_a_box and not containers.words().has(tokens[noun].first.key) { return none }
+  end = if is_a_box { 1 } else { noun + 1 }
+  if term_at(tokens, end) is :of {
+    // "Two boxes of apples" aren't eggs. Only a few words are tried, lest boxes go on nesting.
+    (contents, size) = try first_lot(tokens[end + 1..].first_items(8))
+    return (Lot { amount: :vague, is_boxed: true, says_eggs: contents.says_eggs }, end + 1 + size)
+  }
+
+  // "Two box cutters"
+  if term_at(tokens, end) is :other and not tokens[noun].first.key.ends_with("s") { return none }
+  (Lot { amount: :vague, is_boxed: true }, end)
 }
 
 fn is_modifier(term: Term) -> Bool { term is :adjective | :more | :fewer | :shell(_) }

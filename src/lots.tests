@@ -53,7 +53,7 @@ test "a number of something else isn't a lot" {
   text = each(
     "two brown dogs",
     "a blue sky",
-    "two egg cartons",
+    "two egg cups",
     "6 inches",
     "one of the nest boxes",
     "two pancakes",
@@ -68,3 +68,5 @@ test "each lot has its own color, unless it's a mix" {
   expect lots.map(lot => (lot.amount, lot.shell()))
     == [(:exact(2), :brown), (:exact(1), :blue), (:exact(1), :green), (:exact(1), none)]
 }
+
+expect lots_in("two egg cartons") == [Lot { amount: :vague, is_boxed: true }]

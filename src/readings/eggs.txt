@@ -9,6 +9,11 @@
 {No eggs} => +0
 <Some|A few|Few|Several|Many|Lots of|Loads of|Plenty of|Dozens of|Two or three|2-3> eggs => ? how_many
 <A lot|A bunch|A handful|A carton|A box|A basket|A tray> of eggs => ? how_many
+Sold <2 half-dozen boxes|2 cartons of eggs|a box of six|2 half dozen> => ? how_many
+Sold two cartons (24 eggs) => ? how_many, ? what_happened
+{Sold a dozen}< in two boxes|, two boxes> => gave 12
+<Sold two boxes of apples|Sold two box cutters|Bought 20 egg cartons|Got 20 cartons|Made 2 nest boxes> =>
+Checked 3 boxes, found 2 => ? maybe_not_eggs
 Used <most|half|two hundred|a thousand|all|both|the rest|the others|the other> => ? how_many
 {Two <big|large|huge|small|little|tiny|medium|fresh|warm|lovely|nice|beautiful|perfect> brown} => +2 brown
 {Two <light|dark|pale|deep|speckled|muddy|dirty|new|old|very|whole|first|sweet|young> brown} => +2 brown
