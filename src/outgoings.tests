@@ -178,3 +178,7 @@ test "however counted boxes go out, they're yellow and change no figure" (count:
     }
   }
 }
+
+test "an egg that I dropped isn't in the basket" {
+  expect understood("Found an egg and dropped it") == "+1, used 1"
+}
