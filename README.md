@@ -31,7 +31,7 @@ It reads English, by a fixed vocabulary, so check the underlines. A yellow phras
 | | For example |
 |-|-|
 | Collected | `Got 3 eggs`, `Five eggs, three brown and two blue`, `Dot laid an egg`, `One brown egg (Mabel)`, `Three eggs, including Pearl's first` |
-| Used | `Baked a cake with three eggs`, `Two eggs for breakfast`, `Dropped one` |
+| Used | `Baked a cake with three eggs`, `Two eggs for breakfast`, `Dropped one`, `Found an egg and dropped it` |
 | Given away | `Gave Sue half a dozen`, `Sold two dozen`, `Sold: 12 eggs`, `Five eggs, two to Sue` |
 | Arrivals | `Pip arrived`, `Bought two hens, Pip (green) and Fern (white)`, `Sue gave us her hen Clover`, `Rescued three hens` |
 | Departures | `Mabel died`, `A fox got Dot`, `Gave Mabel to Sue` |
@@ -86,7 +86,7 @@ That entries are added in order of date, and that no more unnamed hens leave tha
 | In src/ | |
 |-|-|
 | words, vocabulary, lots, odd_eggs, times, timings, other_days, list_ends, names, non_birds, newcomers, doers, owners, picks, inclusions, attributions | Turn text into phrases |
-| reading, egg_clauses, lead_ins, places, strays, totals, day_totals, referents, layers, hen_clauses, senses, echoes, unnamed_clauses, mention | Turn phrases into facts |
+| reading, egg_clauses, lead_ins, places, strays, totals, day_totals, egg_pronouns, referents, layers, hen_clauses, senses, echoes, unnamed_clauses, mention | Turn phrases into facts |
 | flock, flock_rules, diary, tally | The rules and the figures |
 | app, view, page_view, sidebar, tally_view, dialogs, wording, calendar | The screen and its keys |
 | main, diary_file | Starting, loading and saving |

@@ -2,6 +2,7 @@
 // says why, since a wrong count is harder to notice than a missing one.
 import ./day_totals { Counted }
 import ./echoes
+import ./egg_pronouns
 import ./flock { Hen, Shell }
 import ./inclusions { Share }
 import ./layers { Source }
@@ -41,6 +42,8 @@ type Topic = nothing | eggs | unsure
 pub data EggContext {
   topic: Topic = :nothing,
   previous: Previous? = none,
+  // What the last clause collected, which "it" or "them" would be.
+  in_hand: Lot? = none,
   lead_in: LeadIn? = none,
   // How many eggs the last clause said that a hen laid, which "so did Dot" says again.
   last_laid: Count? = none,
@@ -70,6 +73,7 @@ pub fn EggContext.begin_sentence(edit self, ahead: [List<Token>]) {
   dish = if @follows_heading and @lead_in is some(:dish) { @lead_in } else { none }
   self = EggContext {
     topic: @topic,
+    in_hand: @in_hand,
     lead_in: heading.map(fate => LeadIn.heading(fate)) else dish,
     heading,
     last_laid: @last_laid,
@@ -90,13 +94,14 @@ pub fn read(edit reading: Reading, edit context: EggContext, clause: Clause, sub
   }
 
   context.last_laid = none
+  in_hand = context.in_hand.take()
   var has_lot = false
   for at, token in clause.tokens {
     if token.term is :number(_) | :one or token.term is :lot(lot) and lot.is_boxed {
       context.counts_other_things = true
     }
 
-    if token.term is :spent_them and context.previous is not none {
+    if token.term is :spent_them and (context.previous is not none or in_hand is not none) {
       reading.add(:doubt(:how_many), token.span, clause)
     }
 
@@ -124,7 +129,13 @@ pub fn read(edit reading: Reading, edit context: EggContext, clause: Clause, sub
       if referent is none and day_totals.counted(reading, first, clause, at) is some(count) {
         context.counts.push(count)
       }
+    } else if context.total?.fate is some(:collected) {
+      context.in_hand = lot
     }
+  }
+
+  if not has_lot and in_hand is some(lot) and egg_pronouns.read(edit reading, clause, lot) {
+    context.in_hand = lot
   }
 
   if not has_lot { context.previous = none }
@@ -303,6 +314,7 @@ fn read_lot(
   has_laid = verb is some(verb_at) and clause.tokens[verb_at].term is :verb(:laid)
   layer: Text? = if hens.size == 1 and has_laid { hens[0].name } else { none }
   context.previous = Previous { fate, lot, ended_clause, layer }
+  context.in_hand = if fate is :collected and lot.count() != 0 { lot } else { none }
   context.topic = if fate is :unclear(_) { :unsure } else { :eggs }
   if fate is not :collected { context.has_uncollected = true }
   if fate is :collected and referent is some(earlier) {
@@ -559,7 +571,7 @@ fn fate_by_verb(clause: Clause, at: Size, lot: Lot, verb_at: Size, hens: [Hen]) 
   }
 }
 
-fn is_animal(term: Term) -> Bool {
+pub fn is_animal(term: Term) -> Bool {
   term is :predator | :birds(_)
     or term is :names(names) and names.any(name => name.is_known or name.doubt is not none)
 }

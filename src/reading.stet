@@ -31,6 +31,7 @@ pub data Clause {
   sentence: Span,
   // Its conjunction is "and".
   follows_and: Bool = false,
+  follows_which: Bool = false,
   is_last: Bool = false,
   // A colon, a dash or a bracket comes next.
   ends_in_colon: Bool = false,
@@ -186,6 +187,7 @@ fn split_clauses(sentence: Sentence, tokens: [Token]) -> List<Clause> {
     }
 
     clause.follows_and = clause.opener is :conjunction and token.first.key == "and"
+    clause.follows_which = clause.opener is :conjunction and token.first.key == "which"
 
     if token.term is :names(_) { clause.tokens.push(token) }
   }

@@ -49,6 +49,11 @@ Used <most|half|two hundred|a thousand|all|both|the rest|the others|the other> =
 {Four eggs <given to|went to>} Sue => gave 4
 {<Took|Brought|Sent> four eggs} to Sue => gave 4
 {Got 3} and <ate them|used them|sold them|cooked them|boiled them|gave them away|gave them to Sue> => +3, ? how_many
+{Found an egg} and {<dropped it|it broke>} => +1, used 1
+{Found an egg} and <gave it a wash|made it home|dropped it in the basket|it was cracked|it froze> => +1
+{Found an egg} and <nearly dropped it|a crow ate it|took it to the house> => +1, ? maybe_gone
+{Found an egg}. Filled the feeder and dropped it => +1
+{Got 3} and <fed them|gave them water> => +3
 {Mabel and Dot laid one} <each|apiece> => Mabel is laying, Dot is laying, +1 brown, +1 blue
 {Mabel laid an egg} and so {did Dot} => Mabel is laying, +1 brown, Dot is laying, +1 blue
 
