@@ -220,3 +220,7 @@ test "and if it's said of several, they're yellow" (count: Few) {
     }
   }
 }
+
+test "an adverb doesn't hide the last egg" {
+  expect evening("Sold two brown and a blue quickly") == Evening { basket: 47 }
+}
