@@ -1,4 +1,5 @@
 // Finds the phrases that could be a number of eggs, such as "two big brown eggs" or "a blue".
+import ./adverbs
 import ./egg_clauses { Fate }
 import ./flock { Shell }
 import ./strays
@@ -97,7 +98,9 @@ pub fn gather(tokens: [Token]) -> List<Token> {
         + size
         + if term is :not_eggs and term_at(tokens, at + size) is :more | :fewer { 1 } else { 0 }
       gathered.push(vocabulary.joined(tokens[at..end], term))
-      at = end
+
+      // An adverb is left out, so that it doesn't hide what follows.
+      at = if adverbs.is_at(tokens, end) { end + 1 } else { end }
     } else {
       gathered.push(tokens[at])
       at += 1
@@ -257,7 +260,10 @@ fn with_noun(tokens: [Token], amount: Amount, start: Size) -> (Lot, Size)? {
   if not is_plural and term_at(tokens, at) is not :egg { return none }
 
   // "Two egg cartons" and "a day without eggs" aren't eggs.
-  if not is_plural and tokens.get(at + 1) is some(next) and next.term is :other {
+  if not is_plural
+      and tokens.get(at + 1) is some(next)
+      and next.term is :other
+      and not adverbs.is_at(tokens, at + 1) {
     if start > 0 and amount != :exact(1) or egg_compounds.words().has(next.first.key) {
       return none
     }
@@ -288,17 +294,16 @@ fn without_noun(tokens: [Token], amount: Amount, start: Size) -> (Lot, Size)? {
     at > start and term_at(tokens, at) is :one and not is_modifier(next) and next is not :egg
   if says_one or term_at(tokens, at) is :ones { at += 1 }
 
-  if term_at(tokens, at) is :other
-      | :capitalized
-      | :except
-      | :dish
-      | :of
-      | :egg
-      | :eggs
-      | :birds(_)
-      | :layer {
-    return none
-  }
+  has_noun = term_at(tokens, at) is :other
+    | :capitalized
+    | :except
+    | :dish
+    | :of
+    | :egg
+    | :eggs
+    | :birds(_)
+    | :layer
+  if has_noun and not adverbs.is_at(tokens, at) { return none }
 
   // "Two laying hens"
   if term_at(tokens, at) is :news(_) and term_at(tokens, at + 1) is :birds(_) { return none }

@@ -187,6 +187,9 @@ Paid $4 for 2 bags of grit at 6:30 =>
 {Two brown} and {a blue were used} => used 2, used 1
 {Two brown} and {a blue} for a change => +2 brown, +1 blue
 {Two brown} and {a blue was cracked} => +2 brown, used 1
+{Sold two brown} and {a blue} <quickly|online> => gave 2, gave 1
+{Sold two brown} and a blue <bucket|jelly|butterfly> => gave 2
+Four eggs <daily|hopefully> => ? what_happened
 {Used two brown} and {a blue} <this morning|today> => used 2, used 1
 Two brown and a blue yesterday => ? other_day, ? other_day
 {Used 2 eggs} this morning and {3 eggs} tonight => used 2, used 3

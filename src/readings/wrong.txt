@@ -1,5 +1,4 @@
 # These are misread. They're recorded as they read now, so that it shows when that changes.
-{Sold two brown} and a blue quickly => gave 2
 {Sue arrived} => Sue arrives
 Sue {gave me Zylox} => Zylox arrives
 {Sue is a sweet girl} => Sue is here
