@@ -244,3 +244,8 @@ test "saying how it was done changes no figure" (a: Few, b: Few) {
     }
   }
 }
+
+test "a fall in temperature breaks no eggs" {
+  expect understood("Temperature dropped 10") == ""
+  expect evening("Three eggs. Tom dropped 2").basket == 51
+}
