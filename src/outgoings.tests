@@ -249,3 +249,22 @@ test "a fall in temperature breaks no eggs" {
   expect understood("Temperature dropped 10") == ""
   expect evening("Three eggs. Tom dropped 2").basket == 51
 }
+
+test "a number that measures something else changes no figure" (count: Few) {
+  subject =
+    each("Temperature", "The temps", "It", "The price of feed", "Egg production", "Mabel's weight")
+  for verb in ["dropped", "has dropped", "suddenly dropped", "dropped about", "went to"] {
+    for rest in ["", " overnight", " more"] {
+      for frame in ["*", "Three eggs. *", "Got 3, *", "* and 3 eggs"] {
+        entry = frame.replace("*", "{subject} {verb} {count}{rest}")
+        expect (entry, understood(entry)) == (entry, if frame == "*" { "" } else { "+3" })
+      }
+    }
+  }
+}
+
+test "anybody may still drop an egg" (count: Few) {
+  subject =
+    each("Tom", "My son", "The kids", "In the heat I", "Emily", "The temperature fell and I")
+  expect understood("{subject} dropped {count}") == "used {count}"
+}
