@@ -62,7 +62,7 @@ Eggs:
 - "Three eggs. One blue egg." is four eggs, and so is "Three eggs this morning. One blue egg." A single color that says "egg" again is one of the three only after a colon, or with other colors beside it.
 - "The blue one", "one of them" and "one of the eggs" point back to eggs that the entry has, and may give them a color. So does "one from Mabel" after several eggs of her color. If the entry has none that could be meant, they're new eggs.
 - After eggs that went out, colors in a later sentence are those eggs' if they follow a colon, say "were" or "of them", or add up to the total. Otherwise they're the day's eggs.
-- A number that only compares ("one more than yesterday", "two fewer") or that has a minus sign is left alone, even if it says "eggs". A dash is a minus sign when it touches the digits after it and no word before it, and isn't at the head of a line.
+- A number that only compares ("one more than yesterday", "two fewer") or that has a minus sign is left alone, even if it says "eggs". So is a bare one that the temperature, a price, a weight or "it" dropped. A dash is a minus sign when it touches the digits after it and no word before it, and isn't at the head of a line.
 - Plans, questions, vague amounts, stock-taking, other people's eggs, ducks' eggs, eggs from a name that isn't in the flock, and numbers over a million aren't counted. Nor are yesterday's eggs, which belong on yesterday's page. Nor are those from "last Tuesday", "in December" or a date in another month, but "on Tuesday" is taken for today. Yesterday's or last Tuesday's news of a hen counts from the page that it's on.
 
 The diary:

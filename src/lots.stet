@@ -12,6 +12,9 @@ const egg_compounds = "carton cartons box boxes basket tray cup cups shell shell
 
 const containers = "box boxes carton cartons tray trays pack packs"
 
+// These drop, break or go to a number that isn't eggs.
+const measures = "temperature temperatures temp temps thermometer mercury heat humidity pressure barometer wind price prices cost weight production count average"
+
 pub type Count = Int where 0 <= it <= max_count
 
 pub type Amount =
@@ -87,7 +90,10 @@ pub fn Lot.points_back(self) -> Bool { @is_subset or @is_described or @is_defini
 pub fn gather(tokens: [Token]) -> List<Token> {
   var gathered = List<Token>(), at: Size = 0
   while at < tokens.size {
-    if first_lot(tokens[at..]) is some((lot, size)) {
+    if measurement_end(tokens, at) is some(end) {
+      gathered.push(vocabulary.joined(tokens[at..end], :not_eggs))
+      at = end
+    } else if first_lot(tokens[at..]) is some((lot, size)) {
       term: Term = if tokens[at].first.has_minus or compares(tokens[at..], lot, size) {
         :not_eggs
       } else {
@@ -108,6 +114,33 @@ pub fn gather(tokens: [Token]) -> List<Token> {
   }
 
   gathered
+}
+
+// If the verb at this position is that of "the temperature dropped 10", returns its number's end.
+fn measurement_end(tokens: [Token], verb: Size) -> Size? {
+  if tokens[verb].term is not :verb(:use | :give) { return none }
+  number = if tokens.get(verb + 1)?.first.key is some("about" | "nearly" | "almost") {
+    verb + 2
+  } else {
+    verb + 1
+  }
+
+  (lot, size) = try first_lot(tokens[number..])
+  near = tokens[..verb].last_items(6)
+  at = try near.find_last_where(
+    token => token.term is not :verb(:have | :had) | :today | :recently
+      and token.first.key is not "'s" | "just" | "also"
+      and not token.first.key.ends_with("ly")
+  )
+
+  // "The price of feed"
+  subject = near[if term_at(near, at - 1) is :of and at > 1 { at - 2 } else { at }].first.key
+  is_weather = subject == "it" and tokens[verb].first.key is "dropped" | "went"
+  if lot.is_bare_number() and (is_weather or measures.words().has(subject)) {
+    number + size
+  } else {
+    none
+  }
 }
 
 // Says whether the lot that these tokens begin with is a difference, as in "one more than

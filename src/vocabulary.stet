@@ -80,7 +80,7 @@ pub type Term =
   | other
   // Whole phrases, such as "two brown eggs" and "Mabel and Dot", once they've been put together.
   | lot(Lot)
-  // A number that only compares, or is below zero.
+  // A number that only compares or measures, or is below zero.
   | not_eggs
   // Each word of a phrase such as "all brown but one".
   | all_but

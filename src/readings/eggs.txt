@@ -174,6 +174,7 @@ Baked 12 muffins, six to Sue =>
 {Three eggs} this morning, {dropped one} on the path => +3, used 1
 Cleaned the coop [3 eggs in the old straw], {two eggs} => +2
 Minus ten at dawn and the water froze, but {2 eggs} => +2
+Temperature dropped 10 =>
 Paid $4 for 2 bags of grit at 6:30 =>
 
 # A word at the end of a list

@@ -4,7 +4,6 @@ Sue {gave me Zylox} => Zylox arrives
 {Sue is a sweet girl} => Sue is here
 The hens next door {laid six} => +6
 {3 eggs}, {28} overnight => +3, +28
-Temperature {dropped 10} => used 10
 {Found a blue egg} by Mabel => +1 blue, Mabel is laying, Mabel lays blue
 {Mabel is laying} in the sun => Mabel is laying
 {Bought two hens}. The {two hens arrived} at noon => 2 arrive, 2 arrive
