@@ -5,3 +5,19 @@ test "hens that I bought online could have laid the egg" {
   expect evening("Bought two hens online. One blue egg.")
     == Evening { basket: 51, laid: "1 blue shared", flock: "2 unnamed" }
 }
+
+test "saying how or where hens were bought doesn't keep them out" {
+  hens = each("a hen", "two hens", "three red pullets")
+  for how in [
+    "online", "locally", "cheap", "online from a farm", "online yesterday", "in town",
+    "on Craigslist", "on Tuesday", "off Sue", "with the egg money", "too",
+  ] {
+    for verb in ["Bought", "We adopted", "Sue sold us"] {
+      expect (how, evening("{verb} {hens} {how}")) == (how, evening("Bought {hens}"))
+    }
+  }
+
+  for entry in ["Got {hens} online", "Sue gave us {hens} unexpectedly", "{hens} arrived safely"] {
+    expect (entry, evening(entry)) == (entry, evening("Bought {hens}"))
+  }
+}
