@@ -20,3 +20,26 @@ pub fn is_at(tokens: [Token], at: Size) -> Bool {
 }
 
 fn is_insect(word: Str) -> Bool { word.ends_with("fly") and word != "briefly" }
+
+// Leaves out those after birds who are bought or sold. After other verbs they may matter, as in
+// "found two hens outside" and "lost Mabel briefly".
+pub fn drop_after_birds(take tokens: List<Token>) -> List<Token> {
+  var at: Size = 0, is_dealing = false
+  while at < tokens.size {
+    token = tokens[at]
+    if token.term is :verb(_) | :removed or token.first.key == "rescued" {
+      is_dealing = token.term is :verb(:bought | :got | :give | :gave_us)
+        or token.first.key is "rescued" | "picked"
+    }
+
+    is_place = token.first.key is "outside" | "inside" | "outdoors" | "indoors"
+    follows_birds = term_at(tokens, at - 1) is :birds(_) | :layer | :capitalized
+    if is_dealing and follows_birds and not is_place and is_at(tokens, at) {
+      _ = tokens.remove(at)
+    } else {
+      at += 1
+    }
+  }
+
+  tokens
+}

@@ -52,6 +52,11 @@ fn only_refers(tokens: [Token], start: Size, end: Size) -> Bool {
     or tokens.get(end)?.first.key == "'s"
 }
 
+// Says whether these words have a month or a year.
+pub fn has_date(tokens: [Token]) -> Bool {
+  times.has_year(tokens) or tokens.any(token => months.words().has(token.first.key))
+}
+
 fn month_of(token: Token) -> Int? {
   if token.term is not :other | :capitalized { return none }
   key = token.first.key

@@ -1,5 +1,6 @@
 // Reads an entry, one clause at a time.
 import time { Date }
+import ./adverbs
 import ./attributions
 import ./day_totals
 import ./egg_clauses { EggContext }
@@ -146,7 +147,7 @@ fn phrases_of(sentences: [Sentence], entry: Str, date: Date) -> List<List<Token>
   tokens.reserve(sentences.sum(sentence => sentence.words.size + 1))
   for sentence in sentences {
     counts = lots.gather(other_days.mark_last(vocabulary.tokens(sentence.words)))
-    tokens.append(other_days.mark_dates(counts, date))
+    tokens.append(other_days.mark_dates(adverbs.drop_after_birds(counts), date))
     tokens.push(vocabulary.period(sentence.span.end))
   }
 

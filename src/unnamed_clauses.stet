@@ -1,7 +1,9 @@
 // Reads hens that are counted and not named, as in "bought three hens". They matter because they
 // could have laid any egg.
+import ./adverbs
 import ./lots { Amount }
 import ./mention { Fact }
+import ./other_days
 import ./reading { Clause, Reading }
 import ./vocabulary { Term, Token, term_at }
 
@@ -80,6 +82,10 @@ fn movement_of(tokens: [Token], start: Size, at: Size) -> (Movement, Size, Size)
   next = term_at(tokens, at + 1)
   ends_phrase = next is :comma | :today | :recently | :other_day | :preposition | :stock | :naming
   verb_at = tokens[..start].find_last_where(token => token.term is not :filler | :away)
+  if verb_at is some(found) and tokens[found].term is :verb(:bought) {
+    if purchase(tokens[at..]) is some(movement) { return (movement, found, at) }
+  }
+
   if verb_at is some(found) and (ends_phrase or next is :away | :to | :recipient) {
     is_predators_doing = tokens[..found].any(token => token.term is :predator)
     if is_to_us(tokens, found, at + 1) { return (:arrive, found, at + 2) }
@@ -93,7 +99,7 @@ fn movement_of(tokens: [Token], start: Size, at: Size) -> (Movement, Size, Size)
       :removed | :verb(:give) => return (:leave, found, at)
       :verb(:got | :collect) if is_remark(tokens[start..at], next) =>
         return (:may_arrive, found, at)
-      :verb(:bought | :got | :collect)
+      :verb(:got | :collect)
         if next is not :preposition or tokens[at + 1].first.key is "from" | "at" =>
           return (:arrive, found, at)
       :verb(:have) if next is :comma | :today | :naming => return (:keep, found, at)
@@ -107,9 +113,26 @@ fn movement_of(tokens: [Token], start: Size, at: Size) -> (Movement, Size, Size)
   is_whole =
     term_at(tokens, predicate + 1) is :comma | :today | :recently | :preposition | :other_day
   match tokens[predicate].term {
-    :news(:arrives) if is_whole => (:arrive, start, predicate)
+    :news(:arrives) if is_whole or adverbs.is_at(tokens, predicate + 1) =>
+      (:arrive, start, predicate)
     :news(:leaves) | :removed | :verb(:give)
       if is_whole or tokens[at + 1].first.key is "was" | "were" => (:leave, start, predicate)
+    else => none
+  }
+}
+
+// Hens that were bought have come, wherever that was. These tokens begin with the word for them.
+fn purchase(tokens: [Token]) -> Movement? {
+  rest = tokens[1..]
+  next = rest.first_where(token => token.term is not :filler) else return :arrive
+  match next.term {
+    // "In December" may recall hens that are here already.
+    :preposition if other_days.has_date(rest) => :may_arrive
+    :today | :recently | :other_day | :preposition | :stock | :naming => :arrive
+    :away | :to | :recipient | :using => :arrive
+    :other if next.first.key == "off" => :arrive
+    // "Two hens treats" may be for them, and "two chicken feeders" aren't birds.
+    :other if tokens[0].first.key.ends_with("s") => :may_arrive
     else => none
   }
 }

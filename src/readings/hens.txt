@@ -39,6 +39,10 @@ Sue {<gave me|brought us|brought me|bought us|bought me> two of her hens} => 2 a
 Sue {gave two hens to us} => 2 arrive
 {Two hens were given to us} => 2 arrive
 {<Inherited|Rescued|Took in> two <red|laying|point-of-lay> hens} => 2 arrive
+{Bought two hens} <online|in town> => 2 arrive
+{Bought Pip and Fern} online => Pip arrives, Fern arrives
+Bought two hens <in December|in 2019|unseen> => ? maybe_not_new
+<Found two hens outside|Got two hens inside|Bought two hens some treats|Lost Mabel briefly> =>
 Rescued two hens from the pond => ? maybe_not_new
 Got a sick hen => ? maybe_not_new
 Our flock: {Pip, Fern} => Pip is here, Fern is here
