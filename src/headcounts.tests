@@ -21,3 +21,7 @@ test "saying how or where hens were bought doesn't keep them out" {
     expect (entry, evening(entry)) == (entry, evening("Bought {hens}"))
   }
 }
+
+test "a breed that the diary doesn't know isn't passed over" {
+  expect evening("Bought two ISA Browns") == Evening { basket: 50, has_yellow: true }
+}
