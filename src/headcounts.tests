@@ -25,3 +25,21 @@ test "saying how or where hens were bought doesn't keep them out" {
 test "a breed that the diary doesn't know isn't passed over" {
   expect evening("Bought two ISA Browns") == Evening { basket: 50, has_yellow: true }
 }
+
+test "a count of anything unknown with a capital is yellow, however it comes" {
+  count = each("a", "two", "11", "a pair of", "two more", "three young")
+  for breed in ["ISA Browns", "ISA browns", "Welsummers", "Cream Legbars", "Black Copper Zorks"] {
+    for coming in [
+      "Bought *",
+      "Bought * online",
+      "Got * from the farm",
+      "Adopted * today",
+      "Sue gave us *",
+      "* arrived",
+      "Bought *, Pip and Fern",
+    ] {
+      entry = coming.replace("*", "{count} {breed}")
+      expect (entry, evening(entry)) == (entry, Evening { basket: 50, has_yellow: true })
+    }
+  }
+}
