@@ -38,7 +38,7 @@ Hens:
 - A new name that arrives is yellow, and doesn't join, if it's a well-known medicine, feed, illness or holiday, or if I got it from a vet or a pharmacy. A word for a bird or a shell color settles it, as in "the vet gave me her hen Clover" or a later "Clover lays blue". Names of dogs, cats and farm animals, and what the hens were fed, are left alone.
 - My word alone doesn't credit a hen. "Mabel laid an egg" collects an egg, which is shared if another hen fits it.
 - Two brown eggs from two brown layers stay shared.
-- Hens that are counted and not named ("bought two hens") keep every egg shared. Each new name after that is one of theirs, unless it arrives on a later day, or is brought up as a chick or a rooster ("a rooster named Rex"). Unnamed chicks and roosters don't join the flock. "Got a sick hen" and "rescued a hen from the pond" are yellow, since she may be mine already. So is "bought two hens in December".
+- Hens that are counted and not named ("bought two hens") keep every egg shared. Each new name after that is one of theirs, unless it arrives on a later day, or is brought up as a chick or a rooster ("a rooster named Rex"). Unnamed chicks and roosters don't join the flock. "Got a sick hen" and "rescued a hen from the pond" are yellow, since she may be mine already. So is "bought two hens in December", and a count of something unknown with a capital that comes, as in "bought two ISA Browns".
 - "Named him Rex" names the dog, the rooster or the chick that was last spoken of, if that sentence had just one kind of creature.
 - A hen who "came back" keeps her color and her break. One who "arrived" with a departed hen's name is a new bird, but shares her line in a month that has both. If the first one left that same day, either could have laid. Remembering or describing her brings nobody back, and "found Mabel" is yellow.
 

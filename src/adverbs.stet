@@ -33,7 +33,7 @@ pub fn drop_after_birds(take tokens: List<Token>) -> List<Token> {
     }
 
     is_place = token.first.key is "outside" | "inside" | "outdoors" | "indoors"
-    follows_birds = term_at(tokens, at - 1) is :birds(_) | :layer | :capitalized
+    follows_birds = term_at(tokens, at - 1) is :birds(_) | :layer | :capitalized | :shell(_)
     if is_dealing and follows_birds and not is_place and is_at(tokens, at) {
       _ = tokens.remove(at)
     } else {

@@ -27,6 +27,8 @@ pub data HenContext {
   // The word for birds in the last clause, if their names may follow, as in "two hens: Pip and
   // Dot".
   birds_to_name: Token? = none,
+  // The last clause counted hens who came.
+  has_arrivals: Bool = false,
   // What "named him Rex" could be naming: those of the last sentence that spoke of any.
   creatures: Set<Creature> = Set(),
   mentions_creatures: Bool = false,
@@ -78,7 +80,8 @@ pub fn read(edit reading: Reading, edit context: HenContext, clause: Clause) {
 
     if token.term is :names(names) {
       if doubt_of(names) is some(doubt)
-          and (doubt is :not_your_doing or doubt is :picked_out and names[0].is_known) {
+          and (doubt is :not_your_doing | :maybe_hens
+            or doubt is :picked_out and names[0].is_known) {
         reading.query(doubt, token.span, clause)
       }
 
@@ -127,7 +130,7 @@ pub fn read(edit reading: Reading, edit context: HenContext, clause: Clause) {
     none
   }
 
-  context.topic = topic
+  (context.topic, context.has_arrivals) = (topic, has_arrivals)
   birds = tokens.find_last_where(token => token.term is :birds(_) | :layer)
   ending = tokens.find_last_where(token => token.term is not :filler | :today | :recently)
   is_loss = tokens.any(token => token.term is :removed | :predator | :verb(:give))

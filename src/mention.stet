@@ -17,6 +17,7 @@ pub table Doubt    | advice: Str {
   too_many_parts   | "that's more than the total before it"
   other_total      | "that isn't the sum of the eggs before it"
   maybe_not_a_hen  | "if she's a hen, say so"
+  maybe_hens       | "if they're hens, say so"
   maybe_not_new    | "if they've joined the flock, say so"
   which_hen        | "which hen? A new name needs a capital"
   unnamed_chicks   | "chicks join the flock once they have names"

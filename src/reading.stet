@@ -20,6 +20,7 @@ import ./owners
 import ./picks
 import ./places
 import ./timings
+import ./unnamed_clauses
 import ./vocabulary { Token }
 import ./words { Sentence, Span }
 
@@ -131,7 +132,9 @@ pub fn read(date: Date, entry: Str, flock: Flock) -> Outcome {
     named = names.gather_lists(newcomers.gather(singles, entry, reading.flock))
     picked = picks.gather(owners.gather(named, entry, reading.flock))
     tokens = attributions.gather(inclusions.gather(picked, reading.flock))
-    for clause in split_clauses(sentence, list_ends.mark_fates(tokens)) {
+    var clauses = split_clauses(sentence, list_ends.mark_fates(tokens))
+    for edit clause in clauses {
+      unnamed_clauses.mark_breeds(edit clause, follows_hens: hens.has_arrivals)
       hen_clauses.read(edit reading, edit hens, clause)
       egg_clauses.read(edit reading, edit eggs, clause, subject: hens.topic)
     }

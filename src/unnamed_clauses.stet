@@ -3,6 +3,7 @@
 import ./adverbs
 import ./lots { Amount }
 import ./mention { Fact }
+import ./names
 import ./other_days
 import ./reading { Clause, Reading }
 import ./vocabulary { Term, Token, term_at }
@@ -36,6 +37,34 @@ pub fn read(edit reading: Reading, clause: Clause, at: Size) -> Bool {
   reading.add(fact, vocabulary.span_of(tokens[first..last + 1]), clause)
   fact is :unnamed(:arrive(_) | :at_least(_))
 }
+
+// Finds a count of something unknown that has come, such as "two ISA Browns", and makes it a
+// stand-in. `follows_hens` is true after a clause such as "bought two hens".
+pub fn mark_breeds(edit clause: Clause, follows_hens: Bool) {
+  for at in 0..clause.tokens.size {
+    if is_breed(clause, at, follows_hens) {
+      clause.tokens[at].term = names.stand_in(:maybe_hens, is_known: false)
+    }
+  }
+}
+
+fn is_breed(clause: Clause, at: Size, follows_hens: Bool) -> Bool {
+  tokens = clause.tokens
+  :names([name, ..]) = tokens[at].term else return false
+  if name.is_known or name.doubt is not none { return false }
+
+  // The capital in "two Red Star hens" or "a hen Pip" isn't the last word about them.
+  last = if term_at(tokens, at + 1) is :shell(_) { at + 1 } else { at }
+  if term_at(tokens, last + 1) is :birds(_) | :layer | :naming | :other { return false }
+  (:exact(_), start) = amount_before(tokens, at) else return false
+  if not tokens[start + 1..at].all(token => is_in_breed(token.term)) { return false }
+  is_listed = start == 0 and last == tokens.size - 1 and clause.follows_and
+  if is_listed and follows_hens { return true }
+  movement_of(tokens, start, last) is some((:arrive | :may_arrive, first, _))
+    and tokens[first].first.key != "found"
+}
+
+fn is_in_breed(term: Term) -> Bool { term is not :birds(_) | :layer | :filler | :owner(_) }
 
 fn fact_for(movement: Movement, amount: Amount, unnamed: Int) -> Fact {
   if amount is :too_large { return :doubt(:too_large) }

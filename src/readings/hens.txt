@@ -43,6 +43,10 @@ Sue {gave two hens to us} => 2 arrive
 {Bought Pip and Fern} online => Pip arrives, Fern arrives
 Bought two hens <in December|in 2019|unseen> => ? maybe_not_new
 <Found two hens outside|Got two hens inside|Bought two hens some treats|Lost Mabel briefly> =>
+Bought two ISA Browns => ? maybe_hens
+{Bought two hens} and a Welsummer => 2 arrive, ? maybe_hens
+Bought a Welsummer {named Pip} => Pip is here
+<Bought two Christmas presents|Bought two bags of Purina|Found a Frisbee> =>
 Rescued two hens from the pond => ? maybe_not_new
 Got a sick hen => ? maybe_not_new
 Our flock: {Pip, Fern} => Pip is here, Fern is here
