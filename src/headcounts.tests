@@ -43,3 +43,9 @@ test "a count of anything unknown with a capital is yellow, however it comes" {
     }
   }
 }
+
+test "a hen that I was given isn't the one that I bought" {
+  expect evening("Bought a hen. Sue gave us Clover. Clover lays green. One blue egg.")
+    == Evening { basket: 51, laid: "1 blue shared", flock: "Clover joined, 1 unnamed" }
+  expect evening("Bought a hen. Named her Clover.").flock == "Clover joined"
+}
