@@ -49,3 +49,22 @@ test "a hen that I was given isn't the one that I bought" {
     == Evening { basket: 51, laid: "1 blue shared", flock: "Clover joined, 1 unnamed" }
   expect evening("Bought a hen. Named her Clover.").flock == "Clover joined"
 }
+
+type Few = Int where 2 <= it <= 9
+
+test "a gift is one more bird, whatever came before or after it" (count: Few) {
+  gift = each(
+    "Sue gave us Clover",
+    "Sue gave her hen Clover to me",
+    "Sue gave us a hen named Clover",
+    "Clover was given to us",
+    "I was given Clover",
+    "Took in Sue's hen Clover",
+    "Rescued Clover",
+  )
+  for others in ["Bought {count} hens", "{count} pullets arrived", "Tom gave us {count} hens"] {
+    for entry in ["{others}. {gift}", "{gift}. {others}"] {
+      expect (entry, evening(entry).flock) == (entry, "Clover joined, {count} unnamed")
+    }
+  }
+}
