@@ -1,7 +1,6 @@
 # Notes
 
 ## Open questions
-- **Is a hen who's given to me one of the unnamed hens that came the same day?** She's taken for one, so "Bought a hen. Sue gave us Clover" is one bird. If they're two, the other's eggs can go to someone else once Clover has a color.
 - **Should a phrase about a hen that isn't understood be yellow?** "A dog got Mabel" and "Bought two ISA Browns" are only left without an underline. A missed arrival gives her eggs to others. The other choice is to query every sentence that names a hen or counts birds and yields nothing, which would take in "Gave Mabel a bath".
 
 ## Rules that must always hold
@@ -34,11 +33,11 @@ Hens:
 - After a count, "including", "even" or "first" speaks of one of its eggs for each hen named, or of as many as it says ("including Pearl's first two"). It never adds an egg, and says nothing if the count wasn't collected.
 - Where hens are picked out by "but", "except", "apart from", "but not", "neither … nor" or "or", nothing that's said of them is counted, and the phrase is yellow. That goes for a trailing "but not Hazel" too, and for a "they" that follows. Eggs that are set apart from the phrase, as in "One brown egg (Mabel or Hazel)", are still collected.
 - Birds are someone else's after an owner who isn't in the flock ("Sue's hens", "the neighbors' rooster", "their hens"). News of them, and eggs from them, are yellow. They're mine once I've bought or got them, or they've joined the flock. A hen's own chicks are mine too, and join once they have names.
-- A named hen is also mine when her sentence says that she was given to me or us, that I took her in or rescued her, or that she joined us or the flock. She's a new bird, and not one of an earlier day's unnamed hens. Rescuing a hen who's already mine changes nothing.
+- A named hen is also mine when her sentence says that she was given to me or us, that I took her in or rescued her, or that she joined us or the flock. She's a bird of her own, and not one of the unnamed hens. One who only joined may be one of that day's. Rescuing a hen who's already mine changes nothing.
 - A new name that arrives is yellow, and doesn't join, if it's a well-known medicine, feed, illness or holiday, or if I got it from a vet or a pharmacy. A word for a bird or a shell color settles it, as in "the vet gave me her hen Clover" or a later "Clover lays blue". Names of dogs, cats and farm animals, and what the hens were fed, are left alone.
 - My word alone doesn't credit a hen. "Mabel laid an egg" collects an egg, which is shared if another hen fits it.
 - Two brown eggs from two brown layers stay shared.
-- Hens that are counted and not named ("bought two hens") keep every egg shared. Each new name after that is one of theirs, unless it arrives on a later day, or is brought up as a chick or a rooster ("a rooster named Rex"). Unnamed chicks and roosters don't join the flock. "Got a sick hen" and "rescued a hen from the pond" are yellow, since she may be mine already. So is "bought two hens in December", and a count of something unknown with a capital that comes, as in "bought two ISA Browns".
+- Hens that are counted and not named ("bought two hens") keep every egg shared. Each new name after that is one of theirs, unless it arrives on a later day, is given to me or taken in, or is brought up as a chick or a rooster ("a rooster named Rex"). Unnamed chicks and roosters don't join the flock. "Got a sick hen" and "rescued a hen from the pond" are yellow, since she may be mine already. So is "bought two hens in December", and a count of something unknown with a capital that comes, as in "bought two ISA Browns".
 - "Named him Rex" names the dog, the rooster or the chick that was last spoken of, if that sentence had just one kind of creature.
 - A hen who "came back" keeps her color and her break. One who "arrived" with a departed hen's name is a new bird, but shares her line in a month that has both. If the first one left that same day, either could have laid. Remembering or describing her brings nobody back, and "found Mabel" is yellow.
 

@@ -18,7 +18,9 @@ pub table Break | label: Str {
 pub type News =
   | is_here
   | arrives
-  // A bird who's brought up as a chick or a rooster, and so can't be one of the unnamed hens.
+  // She was given to us or taken in, and so can't be one of the unnamed hens.
+  | is_given
+  // Nor can a bird who's brought up as a chick or a rooster.
   | comes_as(Break)
   | returns
   | leaves
@@ -81,7 +83,7 @@ pub spec fn is_kept(before: Hen, after: Hen, date: Date) -> Bool {
 
 spec fn bears_out(hen: Hen, news: News, date: Date) -> Bool {
   match news {
-    :is_here | :arrives | :returns => hen.left_on is none
+    :is_here | :arrives | :is_given | :returns => hen.left_on is none
     :comes_as(reason) => hen.left_on is none and hen.on_break == reason
     :leaves => hen.left_on is not none
     :lays(shell) => hen.shell == shell
@@ -103,7 +105,8 @@ pub fn Flock.record(edit self, name: Str, news: News, date: Date) {
   spec before = old @hens
   spec is_new = match (old self).find(key_of(name)) {
     none => true
-    some(at) => news is :is_here | :arrives | :comes_as(_) and before[at].left_on is not none
+    some(at) =>
+      news is :is_here | :arrives | :is_given | :comes_as(_) and before[at].left_on is not none
   }
 
   // Nobody is lost, and no other hen changes.
@@ -122,7 +125,7 @@ pub fn Flock.record(edit self, name: Str, news: News, date: Date) {
   }
 
   claim @unnamed == old @unnamed or is_new and @unnamed == old @unnamed - 1
-  claim if news is :comes_as(_) { @unnamed == old @unnamed }
+  claim if news is :is_given | :comes_as(_) { @unnamed == old @unnamed }
   claim @unnamed_left_on == old @unnamed_left_on
 
   // The news holds for the hen who has that name now.
@@ -133,7 +136,7 @@ pub fn Flock.record(edit self, name: Str, news: News, date: Date) {
 
   // A newcomer who has the name of a hen that left is another bird. That hen keeps her own place,
   // since she may have laid today.
-  if news is :is_here | :arrives | :comes_as(_) and @hens.get(at)?.left_on is not none {
+  if news is :is_here | :arrives | :is_given | :comes_as(_) and @hens.get(at)?.left_on is not none {
     at = @hens.size
   }
 
@@ -141,13 +144,13 @@ pub fn Flock.record(edit self, name: Str, news: News, date: Date) {
     @hens.push(Hen { name, key })
 
     // A new name belongs to one of the unnamed hens, unless she came after them.
-    is_apart = news is :comes_as(_) or news is :arrives and @unnamed_arrived_on != date
+    is_apart = news is :is_given | :comes_as(_) or news is :arrives and @unnamed_arrived_on != date
     if @unnamed > 0 and not is_apart { @unnamed -= 1 }
   }
 
   edit hen = @hens[at]
   match news {
-    :is_here | :arrives => {}
+    :is_here | :arrives | :is_given => {}
     :returns => hen.left_on = none
     :leaves => if hen.left_on is none { hen.left_on = date }
     :lays(shell) => (hen.shell, hen.lays_several) = (shell, shell is none)

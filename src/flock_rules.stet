@@ -79,7 +79,7 @@ spec fn has_all_those_named(mentions: [Mention], evening: Flock, date: Date) -> 
 
 spec fn is_borne_out(fact: Fact, hens: [Hen], date: Date) -> Bool {
   match fact {
-    :hen(name, :is_here | :arrives | :comes_as(_) | :returns) =>
+    :hen(name, :is_here | :arrives | :is_given | :comes_as(_) | :returns) =>
       hens.any(hen => hen.key == key_of(name) and (hen.left_on is none or hen.left_on == date))
     :hen(name, :is_laying) => hens.any(hen => hen.key == key_of(name) and hen.seen_laying == date)
     else => true

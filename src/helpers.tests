@@ -15,7 +15,7 @@ pub fn brief(fact: Fact) -> Text {
     :hen(name, :lays(shell)) => "{name} lays {shell?.name else "any"}"
     :hen(name, :stops(reason)) => "{name} {reason.name}"
     :hen(name, :is_here) => "{name} is here"
-    :hen(name, :arrives) => "{name} arrives"
+    :hen(name, :arrives | :is_given) => "{name} arrives"
     :hen(name, :comes_as(reason)) => "{name} comes as {reason.name}"
     :hen(name, :returns) => "{name} returns"
     :hen(name, :leaves) => "{name} leaves"

@@ -100,8 +100,7 @@ pub fn read(edit reading: Reading, edit context: HenContext, clause: Clause) {
       is_subject =
         tokens[..at].all(each => is_link(each)) or doubt_of(names) is not none and topic.is_empty()
       if is_subject or reading.mentions.size > mentions_before { topic = names }
-    } else if token.term is :newcomers(names, on_break) {
-      news: News = if on_break is some(reason) { :comes_as(reason) } else { :arrives }
+    } else if token.term is :newcomers(names, news) {
       tell(edit reading, clause, names, news, token.span, may_be_new: true)
       read_tags(edit reading, clause, names, token.span)
       (context.last_named, context.mother, context.last_group) = (names, none, none)
@@ -234,10 +233,10 @@ fn tell(
         and news is :lays(_) | :stops(_) | :is_laying {
       :has_left
     } else if hen?.left_on is not none
-        and news is :is_here | :arrives | :comes_as(_)
+        and news is :is_here | :arrives | :is_given | :comes_as(_)
         and not is_namesake(reading, clause, news) {
       :has_left
-    } else if hen is none and name.suspicion is not none and news is :arrives {
+    } else if hen is none and name.suspicion is not none and news is :arrives | :is_given {
       :maybe_not_a_hen
     } else {
       none

@@ -15,6 +15,7 @@ pub type Event =
   | use(Few)
   | give(Few)
   | arrive(Who, Color?)
+  | receive(Who, Color?)
   | leave(Who)
   | come_back(Who)
   | describe(Who, Color)
@@ -72,16 +73,8 @@ fn wordings(event: Event, n: fn(Int) -> Text) -> List<Text> {
       "Sold {n(count)} at the market",
       "Took {n(count)} eggs to work",
     ]
-    :arrive(_, color) => [
-      "* arrived",
-      "Bought *",
-      "Sue gave us her hen *",
-      "* joined the flock",
-    ].flat_map(coming => if color is some(known) {
-      ["{coming}, and she lays {known.name} eggs", "{coming}. She lays {known.name}"]
-    } else {
-      [coming]
-    })
+    :arrive(_, color) => with_color(["* arrived", "Bought *", "* joined the flock"], color)
+    :receive(_, color) => with_color(["Sue gave us her hen *", "* was given to us"], color)
     :leave(_) => ["A fox got *", "* died", "Gave * to Sue", "Poor * passed away last night"]
     :come_back(_) => ["* came back", "* is back", "* turned up this morning"]
     :describe(_, color) => ["* lays {color.name} eggs", "* is a {color.name} layer"]
@@ -101,6 +94,14 @@ fn wordings(event: Event, n: fn(Int) -> Text) -> List<Text> {
   }
 }
 
+fn with_color(comings: [Str], color: Color?) -> List<Text> {
+  comings.flat_map(coming => if color is some(known) {
+    ["{coming}, and she lays {known.name} eggs", "{coming}. She lays {known.name}"]
+  } else {
+    [Text(coming)]
+  })
+}
+
 pub fn sentence(event: Event, wording: u8) -> Text {
   choices = wordings(event, count => if wording % 2 == 1 and count <= 12 {
     number_words[count]
@@ -109,7 +110,7 @@ pub fn sentence(event: Event, wording: u8) -> Text {
   })
 
   who: Who = match event {
-    :lay(who, _) | :arrive(who, _) | :describe(who, _) => who
+    :lay(who, _) | :arrive(who, _) | :receive(who, _) | :describe(who, _) => who
     :leave(who) | :come_back(who) | :rest(who) | :resume(who) => who
     else => :mabel
   }
@@ -286,11 +287,11 @@ fn Model.apply(edit self, event: Int, what: Event) {
       @basket -= count
       @add(if what is :use(_) { "used" } else { "given" }, event, count)
     }
-    :arrive(who, color) => {
+    :arrive(who, color) | :receive(who, color) => {
       at = if @latest(who) is some(known) and @birds[known].is_here {
         known
       } else {
-        @take_in(who, may_be_unnamed: @unnamed_came_today)
+        @take_in(who, may_be_unnamed: @unnamed_came_today and what is :arrive(..))
       }
 
       if color is not none { (@birds[at].color, @birds[at].lays_several) = (color, false) }

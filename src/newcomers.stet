@@ -1,6 +1,6 @@
 // Finds named hens who have come to us, as in "Sue gave us her hen Clover". Each such statement
 // becomes one token before the owners are looked for, so it doesn't matter whose she was.
-import ./flock { Break, Flock }
+import ./flock { Break, Flock, News }
 import ./hen_clauses
 import ./names { Name }
 import ./owners
@@ -25,7 +25,8 @@ pub fn gather(take tokens: List<Token>, entry: Str, known: Flock) -> List<Token>
   while at < tokens.size {
     phrases = phrases_at(tokens, at, entry, antecedent)
     if phrases.filter_map(birds => coming(tokens, birds, known)).first() is some(found) {
-      vocabulary.join(edit tokens, found.start, found.end, :newcomers(found.names, found.on_break))
+      news = news_of(found, tokens[found.start..found.end])
+      vocabulary.join(edit tokens, found.start, found.end, :newcomers(found.names, news))
       (at, antecedent) = (found.start + 1, none)
       continue
     }
@@ -46,6 +47,12 @@ pub fn gather(take tokens: List<Token>, entry: Str, known: Flock) -> List<Token>
   }
 
   tokens
+}
+
+// One who only "joined us" may be a hen that I've just bought.
+fn news_of(birds: Birds, statement: [Token]) -> News {
+  if birds.on_break is some(reason) { return :comes_as(reason) }
+  if statement.any(token => token.first.key == "joined") { :arrives } else { :is_given }
 }
 
 // Every way of coming to us has one of these words.

@@ -87,8 +87,8 @@ pub type Term =
   | names(List<Name>)
   // The "Mabel's" of "Mabel's chicks".
   | owner(List<Name>)
-  // All of "gave us her hen Clover", and why that kind of bird doesn't lay.
-  | newcomers(List<Name>, Break?)
+  // All of "gave us her hen Clover", and how she came.
+  | newcomers(List<Name>, News)
   // The "including Pearl's" of "three eggs, including Pearl's".
   | included(List<Share>)
 

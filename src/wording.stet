@@ -45,7 +45,7 @@ pub fn meaning(mention: Mention) -> Text {
 fn predicate(news: News) -> Text {
   match news {
     :is_here => "is in the flock"
-    :arrives => "arrives"
+    :arrives | :is_given => "arrives"
     :comes_as(reason) => "is in the flock, and is {reason.label}"
     :returns => "is back"
     :leaves => "leaves the flock"
