@@ -68,3 +68,12 @@ test "a gift is one more bird, whatever came before or after it" (count: Few) {
     }
   }
 }
+
+test "a rooster among the hens that I bought isn't one more" {
+  entry = "Bought three hens. One is a rooster named Rex. Pip lays green. Fern lays white."
+  expect evening("{entry} One blue egg.") == Evening {
+    basket: 51,
+    laid: "1 blue Dot",
+    flock: "Rex joined, Rex a rooster, Pip joined, Fern joined",
+  }
+}
