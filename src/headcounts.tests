@@ -77,3 +77,38 @@ test "a rooster among the hens that I bought isn't one more" {
     flock: "Rex joined, Rex a rooster, Pip joined, Fern joined",
   }
 }
+
+test "saying which is a rooster never changes how many there are" (count: Few) {
+  saying = each(
+    "Rex is a rooster",
+    "one is a rooster named Rex",
+    "one of them is a rooster called Rex",
+    "one of the hens is a young cockerel, Rex",
+    "one is a rooster. Named him Rex",
+    "one of the new hens turned out to be a rooster. His name is Rex",
+    "the last is a rooster (Rex)",
+    "one a rooster named Rex",
+    "including a rooster named Rex",
+    "the rooster is Rex",
+    "named the rooster Rex",
+  )
+  for birds in ["hens", "chickens", "new birds"] {
+    for mark in [". ", ", ", ". Two eggs. "] {
+      entry = "Bought {count} {birds}{mark}{saying}"
+      expect (entry, evening(entry).flock)
+        == (entry, "Rex joined, Rex a rooster, {count - 1} unnamed")
+    }
+  }
+}
+
+test "a rooster who came besides them takes no hen's place" (count: Few) {
+  entry = each(
+    "Bought {count} hens and a rooster. Rex is the rooster",
+    "Got a rooster. Bought {count} hens. The rooster is Rex",
+    "Bought {count} hens. Got a rooster. Rex is a rooster",
+    "Bought {count} hens. Fed the rooster, Rex",
+    "Bought {count} hens. Mabel's chicks are growing. One is a rooster named Rex",
+    "Bought {count} hens. One of the chicks is a rooster named Rex",
+  )
+  expect evening(entry).flock == "Rex joined, Rex a rooster, {count} unnamed"
+}
