@@ -5,6 +5,7 @@ import ./mention { Doubt }
 import ./names { Name, doubt_of }
 import ./non_birds
 import ./reading { Clause, Reading }
+import ./roosters { Roosters }
 import ./senses
 import ./times
 import ./unnamed_clauses
@@ -32,6 +33,7 @@ pub data HenContext {
   // What "named him Rex" could be naming: those of the last sentence that spoke of any.
   creatures: Set<Creature> = Set(),
   mentions_creatures: Bool = false,
+  roosters: Roosters = Roosters {},
   // The sentence has said that it's about chickens.
   mentions_birds: Bool = false,
   // It has said "lays", so "Dot blue" means that Dot lays blue.
@@ -59,6 +61,7 @@ pub fn read(edit reading: Reading, edit context: HenContext, clause: Clause) {
       last_group: context.last_group,
       last_news: context.last_news,
       creatures: context.creatures,
+      roosters: context.roosters,
     }
   }
 
@@ -76,6 +79,16 @@ pub fn read(edit reading: Reading, edit context: HenContext, clause: Clause) {
     context.note_creature(token)
     if token.term is :birds(_) | :layer and unnamed_clauses.read(edit reading, clause, at) {
       has_arrivals = true
+      if reading.mentions.last()?.fact is some(:unnamed(:arrive(_))) {
+        context.roosters.note_new_hens()
+      }
+    }
+
+    if token.term is :birds(some(kind)) {
+      context.roosters.note(tokens, at, kind)
+
+      // "One of the hens is a rooster" speaks of just one kind of creature.
+      if context.roosters.is_counted { context.creatures = Set.of([Creature.bird(kind)]) }
     }
 
     if token.term is :names(names) {
@@ -86,7 +99,7 @@ pub fn read(edit reading: Reading, edit context: HenContext, clause: Clause) {
       }
 
       mentions_before = reading.mentions.size
-      read_object(edit reading, context, clause, at, names)
+      read_object(edit reading, edit context, clause, at, names)
 
       // "She" is still Clover after "rescued Clover from Tom".
       is_giver = has_newcomers and not names.any(name => is_introduced(reading.flock, name))
@@ -276,7 +289,7 @@ fn is_namesake(reading: Reading, clause: Clause, news: News) -> Bool {
 // Reads what's done to these names, as in "bought Mabel", "a hen named Dot" and "a fox got Pip".
 fn read_object(
   edit reading: Reading,
-  context: HenContext,
+  edit context: HenContext,
   clause: Clause,
   at: Size,
   names: [Name],
@@ -305,7 +318,7 @@ fn read_object(
     if creature is some(:animal) {
       reading.query(:maybe_not_a_hen, phrase, clause)
     } else if creature is some(:bird(some(reason))) {
-      tell(edit reading, clause, names, :comes_as(reason), phrase, may_be_new: true)
+      tell(edit reading, clause, names, context.roosters.naming(reason), phrase, may_be_new: true)
     } else {
       // "Got Mabel from the hedge" doesn't make her new, and nor does "I miss our hen Ivy".
       is_remembered = news is :is_here and is_already_ours(tokens, at)
@@ -469,7 +482,12 @@ fn read_predicate(
         or subject.end == 0
     }
 
-    tell(edit reading, clause, subject.names, news, phrase, may_be_new)
+    // "Got a rooster. Rex is the rooster" doesn't make him one of the unnamed hens.
+    is_uncounted = news is :stops(:rooster)
+      and context.roosters.has_spare
+      and not subject.names.any(name => is_introduced(reading.flock, name))
+    told: News = if is_uncounted { :comes_as(:rooster) } else { news }
+    tell(edit reading, clause, subject.names, told, phrase, may_be_new)
     is_nobody = subject.names.is_empty()
       or not may_be_new and subject.names.all(name => not is_introduced(reading.flock, name))
     if is_nobody and news is :stops(:molting | :broody | :resting) {
@@ -482,9 +500,9 @@ fn read_predicate(
 
     // "Pip is a hen after all"
     if news is :is_here and tokens[at].first.key is "hen" | "pullet" | "hens" | "pullets" {
-      roosters =
+      mistaken =
         subject.names.filter(name => reading.flock.hen_named(name.text)?.on_break == :rooster)
-      tell(edit reading, clause, roosters, :is_laying, phrase, may_be_new: false)
+      tell(edit reading, clause, mistaken, :is_laying, phrase, may_be_new: false)
     }
   }
 

@@ -78,7 +78,7 @@ fn fact_for(movement: Movement, amount: Amount, unnamed: Int) -> Fact {
 }
 
 // Returns the amount in a phrase such as "two new brown hens", and where the phrase starts.
-fn amount_before(tokens: [Token], at: Size) -> (Amount, Size)? {
+pub fn amount_before(tokens: [Token], at: Size) -> (Amount, Size)? {
   last =
     try tokens[..description_start(tokens, at)].find_last_where(token => not is_modifier(token))
   for start in max(last - 3, 0)..=last {

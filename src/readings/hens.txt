@@ -54,6 +54,8 @@ Fed my {hens Pip and Fern} => Pip is here, Fern is here
 Fed our {hen Pip} => Pip is here
 New {<rooster|cockerel|roo> Rex} => Rex comes as rooster
 {Rex and Sam are <roosters|cockerels>} => Rex rooster, Sam rooster
+{Bought three hens}. One is a rooster {named Rex} => 3 arrive, Rex rooster
+We {have five hens}. The {rooster is Rex} => at least 5, Rex comes as rooster
 A chick {named Pip} => Pip comes as too_young
 Bought six chicks => ? unnamed_chicks
 
