@@ -112,3 +112,12 @@ test "a rooster who came besides them takes no hen's place" (count: Few) {
   )
   expect evening(entry).flock == "Rex joined, Rex a rooster, {count} unnamed"
 }
+
+test "a list's last kind of bird isn't every name's" {
+  entry = "Bought two hens and a rooster, Pip, Fern and Rex. Pip lays green. Fern lays white."
+  expect evening("{entry} One green egg.") == Evening {
+    basket: 51,
+    laid: "1 green Pip",
+    flock: "Pip joined, Fern joined, Rex joined, Rex a rooster",
+  }
+}
