@@ -121,3 +121,49 @@ test "a list's last kind of bird isn't every name's" {
     flock: "Pip joined, Fern joined, Rex joined, Rex a rooster",
   }
 }
+
+type Some = Int where 1 <= it <= 3
+
+fn listed(words: [Text]) -> Text {
+  if words.size == 1 { return words[0] }
+  "{words[..words.size - 1].join(", ")} and {words[words.size - 1]}"
+}
+
+test "as many names as birds go to them in order" (hens: Some, others: Some, is_first: Bool) {
+  (bird, label) = each(("rooster", "a rooster"), ("chick", "too young"))
+  (her_names, his_names): (List<Text>, List<Text>) = (["Pip", "Fern", "Ivy"], ["Rex", "Sam", "Max"])
+  var kinds: List<Text> = ["{hens} hens", "{others} {bird}s"]
+  var names = [copy her_names[..hens], copy his_names[..others]]
+  if is_first {
+    kinds.reverse()
+    names.reverse()
+  }
+
+  all = names[0] + names[1]
+  expected = all
+    .map(name => if his_names.has(name) {
+      "{name} joined, {name} {label}"
+    } else {
+      "{name} joined"
+    })
+    .join(", ")
+  birds = listed(kinds)
+  for coming in [
+    "Bought {birds}",
+    "Sue gave us {birds} today",
+    "{birds} arrived",
+    "Bought {all.size} birds: {birds}",
+  ] {
+    for lead in [", ", ": ", ". Named them ", ". Their names are "] {
+      entry = "{coming}{lead}{listed(all)}"
+      expect (entry, evening(entry)) == (entry, Evening { basket: 50, flock: expected })
+    }
+  }
+}
+
+test "too few names for a list add no bird that wasn't in it" (count: Few) {
+  birds = "Bought {count + 1} hens and a rooster"
+  expect evening("{birds}, Pip and Fern") == Evening { ..evening(birds), has_yellow: true }
+  expect evening("{birds}{each(", ", " named ", ". Named him ")}Rex").flock
+    == "Rex joined, Rex a rooster, {count + 1} unnamed"
+}
