@@ -85,7 +85,7 @@ That entries are added in order of date, and that no more unnamed hens leave tha
 ## The code
 | In src/ | |
 |-|-|
-| words, vocabulary, adverbs, lots, odd_eggs, times, timings, other_days, list_ends, names, non_birds, newcomers, doers, owners, picks, inclusions, attributions | Turn text into phrases |
+| words, vocabulary, adverbs, lots, odd_eggs, times, timings, other_days, list_ends, names, non_birds, newcomers, batches, doers, owners, picks, inclusions, attributions | Turn text into phrases |
 | reading, egg_clauses, lead_ins, places, strays, totals, day_totals, egg_pronouns, referents, layers, hen_clauses, senses, echoes, unnamed_clauses, roosters, mention | Turn phrases into facts |
 | flock, flock_rules, diary, tally | The rules and the figures |
 | app, view, page_view, sidebar, tally_view, dialogs, wording, calendar | The screen and its keys |

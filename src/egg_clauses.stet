@@ -97,7 +97,7 @@ pub fn read(edit reading: Reading, edit context: EggContext, clause: Clause, sub
   in_hand = context.in_hand.take()
   var has_lot = false
   for at, token in clause.tokens {
-    if token.term is :number(_) | :one or token.term is :lot(lot) and lot.is_boxed {
+    if token.term is :number(_) | :one | :batches(_) or token.term is :lot(lot) and lot.is_boxed {
       context.counts_other_things = true
     }
 
@@ -153,7 +153,10 @@ pub fn read(edit reading: Reading, edit context: EggContext, clause: Clause, sub
 
 // "Saw three rats" and "baked muffins" do.
 fn has_other_things(tokens: [Token]) -> Bool {
-  if tokens.any(token => token.term is :number(_) | :one | :dozen | :half_dozen) { return true }
+  if tokens.any(token => token.term is :number(_) | :one | :dozen | :half_dozen | :batches(_)) {
+    return true
+  }
+
   verb = tokens.find_where(token => token.term is :verb(_) | :cooked | :removed) else return false
   tokens[verb].first.key != "fed"
     and tokens[verb..].any(

@@ -84,11 +84,11 @@ pub fn read(edit reading: Reading, edit context: HenContext, clause: Clause) {
       }
     }
 
-    if token.term is :birds(some(kind)) {
-      context.roosters.note(tokens, at, kind)
+    if token.term is :birds(_) { context.roosters.note(tokens, at) }
 
-      // "One of the hens is a rooster" speaks of just one kind of creature.
-      if context.roosters.is_counted { context.creatures = Set.of([Creature.bird(kind)]) }
+    // "One of the hens is a rooster" speaks of just one kind of creature.
+    if token.term is :birds(some(kind)) and context.roosters.is_counted {
+      context.creatures = Set.of([Creature.bird(kind)])
     }
 
     if token.term is :names(names) {
@@ -151,14 +151,15 @@ pub fn read(edit reading: Reading, edit context: HenContext, clause: Clause) {
 }
 
 fn HenContext.note_creature(edit self, token: Token) {
-  creature: Creature = match token.term {
-    :birds(kind) => :bird(kind)
-    _ if non_birds.is_animal(token) => :animal
+  creatures: List<Creature> = match token.term {
+    :birds(kind) => [:bird(kind)]
+    :batches(listed) => listed.map(batch => Creature.bird(batch.kind))
+    _ if non_birds.is_animal(token) => [:animal]
     else => return
   }
 
   if not @mentions_creatures { (@creatures, @mentions_creatures) = (Set(), true) }
-  @creatures.add(creature)
+  @creatures.extend(creatures)
 }
 
 // Returns what the names at this position are said to be, after this word.
@@ -167,6 +168,13 @@ fn creature_named(context: HenContext, tokens: [Token], at: Size, lead: Token) -
   if lead.term is not :naming { return none }
   if tokens[..at].last_where(each => each.term is :birds(_))?.term is some(:birds(kind)) {
     return :bird(kind)
+  }
+
+  // "Named him" is a phrase of the vocabulary, as "named them" is.
+  is_he =
+    lead.first.key == "named" and lead.span != lead.first.span and tokens[at].term is :names([_])
+  if is_he and context.creatures.has(:bird(:rooster)) and not context.creatures.has(:animal) {
+    return :bird(:rooster)
   }
 
   [creature] = context.creatures.keys() else return none
@@ -315,8 +323,16 @@ fn read_object(
       and lead is some(token)
       and object_news(tokens, at, token, context) is some(news) {
     creature = creature_named(context, tokens, at, token)
+    are_new = news is :is_here and not names.any(name => reading.flock.has_present(name.text))
     if creature is some(:animal) {
       reading.query(:maybe_not_a_hen, phrase, clause)
+    } else if are_new and context.roosters.naming_in_order(names.size) is some(each) {
+      for index, name in names {
+        tell(edit reading, clause, [name], each[index], phrase, may_be_new: true)
+      }
+    } else if creature is some(:bird(some(reason)))
+        and context.roosters.has_fewer_than(names.size, reason) {
+      return reading.query(:which_is_which, phrase, clause)
     } else if creature is some(:bird(some(reason))) {
       tell(edit reading, clause, names, context.roosters.naming(reason), phrase, may_be_new: true)
     } else {

@@ -153,6 +153,7 @@ fn birds_after(tokens: [Token], start: Size) -> Size? {
 pub fn is_modifier(token: Token) -> Bool {
   match token.term {
     :adjective | :shell(_) | :number(_) | :one | :dozen | :vague | :more | :stock | :other => true
+    :batches(_) => true
     :filler => token.first.key is "poor" | "dear" | "only"
     :lot(lot) => not lot.says_eggs
     :names(_) => not names.is_known(token.term)

@@ -2,6 +2,7 @@
 import time { Date }
 import ./adverbs
 import ./attributions
+import ./batches
 import ./day_totals
 import ./egg_clauses { EggContext }
 import ./flock { Flock, Shell }
@@ -130,7 +131,7 @@ pub fn read(date: Date, entry: Str, flock: Flock) -> Outcome {
     eggs.begin_sentence(phrases[index..])
     singles = non_birds.mark(names.gather(phrases[index], entry, reading.flock))
     named = names.gather_lists(newcomers.gather(singles, entry, reading.flock))
-    picked = picks.gather(owners.gather(named, entry, reading.flock))
+    picked = picks.gather(owners.gather(batches.gather(named), entry, reading.flock))
     tokens = attributions.gather(inclusions.gather(picked, reading.flock))
     var clauses = split_clauses(sentence, list_ends.mark_fates(tokens))
     for edit clause in clauses {

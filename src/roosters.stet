@@ -1,5 +1,6 @@
 // Tells a rooster or a chick who's one of the birds that were counted, as in "bought three hens,
 // one is a rooster named Rex", from one who has come besides them.
+import ./batches { Batch }
 import ./flock { Break, News }
 import ./unnamed_clauses
 import ./vocabulary { Token, is_copula, term_at }
@@ -14,12 +15,23 @@ pub data Roosters {
   has_spare: Bool = false,
   // The last that it spoke of is one of the flock's unnamed birds.
   is_counted: Bool = false,
+  // The list of birds that it spoke of last, until they're named.
+  listed: List<Batch> = [],
 }
 
 pub fn Roosters.note_new_hens(edit self) { @group = :new_hens }
 
-// There's a word for this kind of bird at this position.
-pub fn Roosters.note(edit self, tokens: [Token], at: Size, kind: Break) {
+// There's a word for birds at this position.
+pub fn Roosters.note(edit self, tokens: [Token], at: Size) {
+  @listed = batches.before(tokens, at)
+  if @listed.last_where(batch => batch.kind is not none) is some(batch) {
+    @is_counted = batch.is_counted
+    if not batch.is_counted { @group = :uncounted }
+    if not batch.is_counted and batch.kind == :rooster { @has_spare = true }
+    return
+  }
+
+  :birds(some(kind)) = tokens[at].term else return
   if is_the_one(tokens, at) and kind is :rooster {
     @is_counted = @group is :new_hens and not @has_spare
   } else if is_one_of_them(tokens, at) {
@@ -38,6 +50,22 @@ pub fn Roosters.naming(edit self, kind: Break) -> News {
   if @is_counted { return :stops(kind) }
   if kind is :rooster { @has_spare = false }
   :comes_as(kind)
+}
+
+// If there are as many names as birds in the last list, returns what each says of its bird.
+pub fn Roosters.naming_in_order(edit self, count: Int) -> List<News>? {
+  if @listed.sum(batch => Int(batch.count)) != count { return none }
+  if @listed.any(batch => batch.kind == :rooster) { @has_spare = false }
+  replace(edit @listed, []).flat_map(batch => List.filled(batch.count, match batch.kind {
+    some(kind) => if batch.is_counted { News.stops(kind) } else { :comes_as(kind) }
+    none => :is_here
+  }))
+}
+
+// Says whether the last list has too few chicks or roosters for this many names.
+pub fn Roosters.has_fewer_than(self, count: Int, kind: Break) -> Bool {
+  not @listed.is_empty()
+    and @listed.sum(batch => if batch.kind == kind { Int(batch.count) } else { 0 }) < count
 }
 
 // "The rooster is Rex" or "named the rooster Rex"

@@ -1,7 +1,8 @@
 // Reads hens that are counted and not named, as in "bought three hens". They matter because they
 // could have laid any egg.
 import ./adverbs
-import ./lots { Amount }
+import ./batches
+import ./lots { Amount, Count }
 import ./mention { Fact }
 import ./names
 import ./other_days
@@ -19,16 +20,22 @@ pub fn read(edit reading: Reading, clause: Clause, at: Size) -> Bool {
   tokens = clause.tokens
   (amount, start) = amount_before(tokens, at) else return false
   (movement, first, last) = movement_of(tokens, start, at) else return false
-  if tokens[at].term is :birds(some(:rooster))
-      or tokens[..last].any(token => token.term is :negation) {
-    return false
+  listed = batches.before(tokens, at)
+  kind = if listed.any(batch => batch.is_counted) {
+    none
+  } else if tokens[at].term is :birds(own) {
+    own
+  } else {
+    none
   }
+
+  if kind is some(:rooster) or tokens[..last].any(token => token.term is :negation) { return false }
 
   fact: Fact = if tokens[..last].any(token => token.term is :hedge) {
     :doubt(:uncertain)
   } else if clause.doubt is some(doubt) and not clause.is_recent {
     :doubt(doubt)
-  } else if tokens[at].term is :birds(some(:too_young)) {
+  } else if kind is some(:too_young) {
     :doubt(:unnamed_chicks)
   } else {
     fact_for(movement, amount, reading.flock.unnamed)
@@ -79,6 +86,11 @@ fn fact_for(movement: Movement, amount: Amount, unnamed: Int) -> Fact {
 
 // Returns the amount in a phrase such as "two new brown hens", and where the phrase starts.
 pub fn amount_before(tokens: [Token], at: Size) -> (Amount, Size)? {
+  if term_at(tokens, at - 1) is :batches(listed) {
+    sum = listed.sum(batch => if batch.is_counted { Int(batch.count) } else { 0 })
+    return (if Count.of(sum) is some(count) { :exact(count) } else { :too_large }, at - 1)
+  }
+
   last =
     try tokens[..description_start(tokens, at)].find_last_where(token => not is_modifier(token))
   for start in max(last - 3, 0)..=last {
@@ -97,7 +109,7 @@ fn description_start(tokens: [Token], at: Size) -> Size {
   last + 1
 }
 
-fn describes(token: Token) -> Bool {
+pub fn describes(token: Token) -> Bool {
   token.term is :adjective | :shell(_) | :names(_) | :news(:is_laying | :stops(_))
     or token.term is :other and not not_alive.words().has(token.first.key)
 }

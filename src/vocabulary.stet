@@ -1,4 +1,5 @@
 // The words and phrases that the diary knows, and the part that each plays in a sentence.
+import ./batches { Batch }
 import ./flock { Break, News, Shell }
 import ./inclusions { Share }
 import ./lots { Lot }
@@ -89,6 +90,8 @@ pub type Term =
   | owner(List<Name>)
   // All of "gave us her hen Clover", and how she came.
   | newcomers(List<Name>, News)
+  // All but the last word of "two hens and a rooster".
+  | batches(List<Batch>)
   // The "including Pearl's" of "three eggs, including Pearl's".
   | included(List<Share>)
 

@@ -56,6 +56,13 @@ New {<rooster|cockerel|roo> Rex} => Rex comes as rooster
 {Rex and Sam are <roosters|cockerels>} => Rex rooster, Sam rooster
 {Bought three hens}. One is a rooster {named Rex} => 3 arrive, Rex rooster
 We {have five hens}. The {rooster is Rex} => at least 5, Rex comes as rooster
+{Bought two hens and a rooster}, {Pip and Fern and Rex} => 2 arrive, Pip is here, Fern is here, Rex comes as rooster
+{Bought two hens and a rooster}, Pip and Fern => 2 arrive, ? which_is_which
+{Bought <a rooster and two hens|a hen and a pullet>} => 2 arrive
+{Bought four hens, two Leghorns and two Silkies} => 4 arrive
+{Bought five hens}, two Leghorns and a Silkie => 5 arrive
+{Bought two hens} and {a hen died} => 2 arrive, 1 leave
+Sue bought two hens and a rooster, Pip, Fern and Rex => ? not_your_doing
 A chick {named Pip} => Pip comes as too_young
 Bought six chicks => ? unnamed_chicks
 
