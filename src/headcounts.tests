@@ -167,3 +167,8 @@ test "too few names for a list add no bird that wasn't in it" (count: Few) {
   expect evening("{birds}{each(", ", " named ", ". Named him ")}Rex").flock
     == "Rex joined, Rex a rooster, {count + 1} unnamed"
 }
+
+test "the hens that I bought don't arrive twice" {
+  expect evening("Bought two hens. The two hens arrived at noon.")
+    == Evening { basket: 50, flock: "2 unnamed" }
+}
