@@ -172,3 +172,25 @@ test "the hens that I bought don't arrive twice" {
   expect evening("Bought two hens. The two hens arrived at noon.")
     == Evening { basket: 50, flock: "2 unnamed" }
 }
+
+test "pointing back to hens never adds any" (count: Few) {
+  again = each(
+    "The {count} hens arrived at noon",
+    "Those {count} new pullets joined the flock",
+    "Our {count} red hens arrived safely",
+    "Picked up the {count} hens",
+    "Brought home the {count} hens at noon",
+    "One of the hens arrived late",
+  )
+  for coming in [
+    "Bought {count} hens",
+    "Sue gave us {count + 1} hens",
+    "Got {count} hens, Pip and Fern",
+  ] {
+    expect (coming, evening("{coming}. {again}")) == (coming, evening(coming))
+
+    // The next day they may be others.
+    expect (coming, evening(again, yesterday: coming))
+      == (coming, Evening { ..evening("", yesterday: coming), has_yellow: true })
+  }
+}
