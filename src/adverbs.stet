@@ -2,7 +2,7 @@
 // unknown word after a count may be what it counts, as in "a blue bucket".
 import ./vocabulary { Token, ends_clause, term_at }
 
-const plain_adverbs = "online outside inside outdoors indoors fast cheap secondhand"
+const plain_adverbs = "online outside inside outdoors indoors fast late cheap secondhand"
 
 // These end in "ly" too, but they're things, or they say how often, when or whether.
 const false_adverbs = "jelly holly belly lolly dolly lily family supply assembly daily weekly monthly yearly nightly normally typically generally regularly occasionally mostly rarely recently lately previously possibly hopefully supposedly likely"

@@ -31,7 +31,7 @@ pub fn read(edit reading: Reading, clause: Clause, at: Size) -> Bool {
 
   if kind is some(:rooster) or tokens[..last].any(token => token.term is :negation) { return false }
 
-  fact: Fact = if tokens[..last].any(token => token.term is :hedge) {
+  var fact: Fact = if tokens[..last].any(token => token.term is :hedge) {
     :doubt(:uncertain)
   } else if clause.doubt is some(doubt) and not clause.is_recent {
     :doubt(doubt)
@@ -41,8 +41,33 @@ pub fn read(edit reading: Reading, clause: Clause, at: Size) -> Bool {
     fact_for(movement, amount, reading.flock.unnamed)
   }
 
+  // "The two hens" may have been counted when they were bought.
+  if fact is :unnamed(:arrive(count)) and is_definite(tokens, start, at) {
+    if count <= arrivals(reading) { return true }
+    if reading.flock.unnamed_arrived_on is not none { fact = :doubt(:maybe_not_new) }
+  }
+
   reading.add(fact, vocabulary.span_of(tokens[first..last + 1]), clause)
   fact is :unnamed(:arrive(_) | :at_least(_))
+}
+
+// Says whether the birds at `start..=at` are "the two hens", or begin "one of the hens arrived".
+fn is_definite(tokens: [Token], start: Size, at: Size) -> Bool {
+  tokens.get(start - 1) is some(before) and is_determiner(before)
+    or start == 0 and tokens[..at].any(token => is_determiner(token))
+}
+
+fn is_determiner(token: Token) -> Bool {
+  token.term is :filler and token.first.key is "the" | "those" | "these" | "our" | "my"
+}
+
+// Returns how many hens the entry has said came.
+fn arrivals(reading: Reading) -> Int {
+  reading.mentions.sum(mention => match mention.fact {
+    :unnamed(:arrive(count)) => count
+    :hen(_, :arrives | :is_given) => 1
+    else => 0
+  })
 }
 
 // Finds a count of something unknown that has come, such as "two ISA Browns", and makes it a

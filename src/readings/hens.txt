@@ -47,6 +47,10 @@ Bought two ISA Browns => ? maybe_hens
 {Bought two hens} and a Welsummer => 2 arrive, ? maybe_hens
 Bought a Welsummer {named Pip} => Pip is here
 <Bought two Christmas presents|Bought two bags of Purina|Found a Frisbee> =>
+{Bought two hens}. The two hens arrived at noon => 2 arrive
+{Bought two hens}. The three hens arrived => 2 arrive, ? maybe_not_new
+{Bought two hens}. The other {two hens arrived} => 2 arrive, 2 arrive
+The {two hens arrived} => 2 arrive
 Rescued two hens from the pond => ? maybe_not_new
 Got a sick hen => ? maybe_not_new
 Our flock: {Pip, Fern} => Pip is here, Fern is here

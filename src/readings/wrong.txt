@@ -6,5 +6,4 @@ The hens next door {laid six} => +6
 {3 eggs}, {28} overnight => +3, +28
 {Found a blue egg} by Mabel => +1 blue, Mabel is laying, Mabel lays blue
 {Mabel is laying} in the sun => Mabel is laying
-{Bought two hens}. The {two hens arrived} at noon => 2 arrive, 2 arrive
 <A dog got Mabel|Had to put Mabel down|Sue bought Mabel> =>
