@@ -194,3 +194,11 @@ test "pointing back to hens never adds any" (count: Few) {
       == (coming, Evening { ..evening("", yesterday: coming), has_yellow: true })
   }
 }
+
+test "a hen who has gone isn't left in the flock" {
+  gone =
+    each("A dog got Mabel", "Had to put Mabel down", "Had Mabel put to sleep", "Sue bought Mabel")
+  expect evening(gone) == Evening { basket: 50, flock: "Mabel left" }
+  here = each("A dog chased Mabel", "Put Mabel down on the grass", "Sue bought Mabel a treat")
+  expect evening(here) == Evening { basket: 50 }
+}
