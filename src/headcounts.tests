@@ -202,3 +202,58 @@ test "a hen who has gone isn't left in the flock" {
   here = each("A dog chased Mabel", "Put Mabel down on the grass", "Sue bought Mabel a treat")
   expect evening(here) == Evening { basket: 50 }
 }
+
+// Ways to lose the hens that go in place of the star.
+const losses: List<Text> = [
+  "A dog got *",
+  "The neighbor's dog took *",
+  "A cat ate *",
+  "Something got *",
+  "Had to put * down",
+  "The vet put * down",
+  "We put * to sleep",
+  "Had * put down",
+  "Had to have * put to sleep",
+  "* had to be put down",
+]
+
+test "however a hen goes, it's as if a fox had got her" {
+  for hens in ["Mabel", "poor Mabel", "our hen Mabel", "Mabel and Dot"] {
+    for loss in losses + ["Sue bought *", "The neighbors have adopted *"] {
+      for rest in ["", " today", " on Tuesday", ", three eggs"] {
+        entry = "{loss.replace("*", hens)}{rest}"
+        expect (entry, evening(entry)) == (entry, evening("A fox got {hens}{rest}"))
+      }
+    }
+  }
+
+  expect evening("Mabel was ill. Had to put her down").flock == "Mabel left"
+}
+
+test "so it is for a hen with no name" {
+  for loss in losses[..9] {
+    entry = "Bought three hens. {loss.replace("*", "one of the hens")}"
+    expect (entry, evening(entry).flock) == (entry, "2 unnamed")
+  }
+}
+
+test "the same words may leave her where she is" {
+  entry = each(
+    "The dog got Mabel out of the hedge",
+    "The dog dropped Mabel",
+    "A dog nearly got Mabel",
+    "A dog got Mabel's egg",
+    "With the dog I got Mabel from the hedge",
+    "Put Mabel down gently",
+    "Picked up Mabel and put her down",
+    "Put Mabel to bed",
+    "Might have to put Mabel down",
+    "Decided not to put Mabel down",
+    "Sue bought Mabel and Dot some corn",
+    "Sue bought Mabel for us",
+    "Sue bought Mabel in 2019",
+    "Sue never bought Mabel",
+    "Sue and I bought Mabel",
+  )
+  expect evening(entry).flock == ""
+}
