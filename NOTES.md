@@ -1,7 +1,6 @@
 # Notes
 
 ## Open questions
-- **Should a phrase about a hen that isn't understood be yellow?** "A dog got Mabel" and "Bought two ISA Browns" are only left without an underline. A missed arrival gives her eggs to others. The other choice is to query every sentence that names a hen or counts birds and yields nothing, which would take in "Gave Mabel a bath".
 
 ## Rules that must always hold
 1. My basket is the eggs I collected, minus the eggs I used or gave away.
@@ -29,6 +28,7 @@ Hens:
 - A hen with no color or with several could have laid any egg, and an egg with no color could be any laying hen's.
 - "Dot laid an egg" collects an egg of her color. "Dot laid a green egg" makes green her color, and two colors from her in one entry give her several. So do "also lays white", and eggs from two hens in a color that neither lays. She keeps several until a sentence says what she lays.
 - "Mabel and Dot both laid an egg" and "Mabel laid an egg and so did Dot" are two eggs. "Laid no eggs" doesn't end a break.
+- A hen leaves if a dog, a cat or "something" got her, if she's put down or to sleep, or if someone else bought or adopted her. That may be family, so "Tom bought Mabel" takes her out too, unless it's "for us", "from the farm" or "in 2019". "Put her down" needs "had to" or a vet.
 - A departure or a break that goes on to a place or a manner is yellow, as in "disappeared into the hedge" and "isn't laying much". A time or a reason is fine. So is "died" anywhere.
 - "An egg from Mabel", "an egg, from Mabel", "an egg (Mabel)" and "an egg (Mabel's)" all say that she laid it. The name has to be in the egg's sentence.
 - After a count, "including", "even" or "first" speaks of one of its eggs for each hen named, or of as many as it says ("including Pearl's first two"). It never adds an egg, and says nothing if the count wasn't collected.

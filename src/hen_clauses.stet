@@ -375,7 +375,7 @@ fn lead_before(tokens: [Token], at: Size) -> Size? {
   )
   is_loss = verb is some(found)
     and (tokens[found].term is :removed | :verb(:give)
-      or tokens[..found].any(token => token.term is :predator))
+      or senses.is_predators_doing(tokens[..found]))
   if is_loss { verb } else { nearest }
 }
 
@@ -384,9 +384,10 @@ fn object_news(tokens: [Token], at: Size, lead: Token, context: HenContext) -> N
   next = term_at(tokens, at + 1)
   is_whole_object = next is :comma | :today | :recently | :other_day | :preposition | :filler
     and not is_possessive(tokens, at)
-  is_predators_doing = tokens[..at].any(token => token.term is :predator)
+  is_predators_doing = senses.is_predators_doing(tokens[..at])
   is_sent_off = next is :away | :to or term_at(tokens, at - 1) is :away
   match lead.term {
+    _ if lead.first.key == "dropped" and lead.term is :verb(:use) => none
     :verb(:got | :took | :use) | :removed if is_predators_doing and is_whole_object => :leaves
     :removed if is_whole_object or next is :to => :leaves
     :verb(:give) if is_sent_off or lead.first.key == "sold" and is_whole_object => :leaves
@@ -587,6 +588,7 @@ fn colors_size(tokens: [Token]) -> Size {
 fn predicate_news(tokens: [Token], at: Size, links: [Token], colors: [Token]) -> List<News> {
   is_denied = links.any(token => token.term is :negation)
   is_passive = links.any(token => token.first.key is "was" | "were" | "been" | "got")
+    or links.last_items(3).map(token => token.first.key) == ["had", "to", "be"]
   is_past = links.any(token => token.first.key is "was" | "were")
   is_about_a_place = tokens.get(at + 1)?.first.key is some("in" | "on" | "under" | "outside")
   color: List<News> = if colors.is_empty() { [] } else { [:lays(only(names.shells_in(colors)))] }

@@ -4,6 +4,7 @@ import ./doers
 import ./flock { Flock }
 import ./mention { Doubt }
 import ./names
+import ./senses
 import ./unnamed_clauses
 import ./vocabulary { Token, ends_clause, is_copula, join, term_at }
 
@@ -64,6 +65,7 @@ pub fn gather(take tokens: List<Token>, entry: Str, known: Flock) -> List<Token>
 // Clover", returns where its birds start and end.
 fn dealt_in(tokens: [Token], verb: Size) -> (Size, Size)? {
   if not is_dealing(tokens[verb]) or not doers.is_someone_else(tokens, verb) { return none }
+  if senses.is_predators_doing(tokens[..verb].last_items(2)) { return none }
   start = if tokens.get(verb + 1)?.first.key == "in" { verb + 2 } else { verb + 1 }
   var noun = start
   while tokens.get(noun) is some(token) and leads_to_birds(token) { noun += 1 }

@@ -3,9 +3,26 @@
 // it's the words that leave no doubt that are listed.
 import ./flock { News }
 import ./mention { Doubt }
+import ./names
 import ./vocabulary { Token, ends_clause, term_at }
 
 const time_words = "night sleep dawn dusk noon storm weekend winter vet age"
+
+// Besides those in the vocabulary. They aren't there, since a dog that eats an egg was given it.
+const killers = "dog dogs puppy terrier cat cats something foxes hawks raccoons coyotes"
+
+// Says whether these words, which come before a verb, make it the doing of a fox, a dog or the
+// like.
+pub fn is_predators_doing(lead: [Token]) -> Bool {
+  if lead.any(token => token.term is :predator) { return true }
+  killer = lead.find_last_where(
+    token => killers.words().has(token.first.key) and not names.is_known(token.term)
+  ) else return false
+
+  // It isn't in "with the dog I got Mabel from the hedge".
+  not lead[killer..].any(token => token.first.key is "i" | "we")
+    and not lead[..killer].any(token => token.term is :verb(_) | :using)
+}
 
 // Returns why the words after this position leave its news in doubt.
 pub fn doubt_about(tokens: [Token], at: Size, news: News) -> Doubt? {
@@ -35,7 +52,7 @@ fn may_be_a_move(tokens: [Token], at: Size) -> Bool {
   has_two_senses and term_at(rest, 0) is :preposition | :to | :of and not says_when(rest)
 }
 
-fn says_when(phrase: [Token]) -> Bool {
+pub fn says_when(phrase: [Token]) -> Bool {
   phrase[0].first.key is "after" | "before" | "during" | "since" | "despite"
     or phrase.any(
       token => token.term is :today

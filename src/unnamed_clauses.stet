@@ -7,6 +7,7 @@ import ./mention { Fact }
 import ./names
 import ./other_days
 import ./reading { Clause, Reading }
+import ./senses
 import ./vocabulary { Term, Token, term_at }
 
 // Hens who may have arrived may also be ours already, as in "rescued a hen from the pond".
@@ -153,7 +154,7 @@ fn movement_of(tokens: [Token], start: Size, at: Size) -> (Movement, Size, Size)
   }
 
   if verb_at is some(found) and (ends_phrase or next is :away | :to | :recipient) {
-    is_predators_doing = tokens[..found].any(token => token.term is :predator)
+    is_predators_doing = senses.is_predators_doing(tokens[..found])
     if is_to_us(tokens, found, at + 1) { return (:arrive, found, at + 2) }
     if ends_phrase and adoption_start(tokens, found) is some(first) {
       is_saved = tokens[first].first.key == "rescued" and tokens.get(at + 1)?.first.key == "from"

@@ -96,6 +96,12 @@ Sue has six hens =>
 Tom {bought two hens} for us => 2 arrive
 Mabel <disappeared into the hedge|ran away from the dog|passed by the window> => ? maybe_still_here
 {Mabel died} <last Tuesday|in December> => Mabel leaves
+A dog {got Mabel} => Mabel leaves
+Had to {put Mabel down} => Mabel leaves
+{Had Mabel put to sleep} => Mabel leaves
+Sue {bought Mabel} => Mabel leaves
+Had to put Mabel down in the garden => ? maybe_still_here
+Have to put Mabel down => ? uncertain
 {Mabel passed} in her sleep => Mabel leaves
 Sue's hen Pip died => ? not_yours
 

@@ -6,4 +6,3 @@ The hens next door {laid six} => +6
 {3 eggs}, {28} overnight => +3, +28
 {Found a blue egg} by Mabel => +1 blue, Mabel is laying, Mabel lays blue
 {Mabel is laying} in the sun => Mabel is laying
-<A dog got Mabel|Had to put Mabel down|Sue bought Mabel> =>
