@@ -1,3 +1,4 @@
+import ./evenings { Evening, evening }
 import ./helpers { understood }
 
 test "several hens may be named after their eggs" {
@@ -27,4 +28,10 @@ test "a name in brackets may go with something else" {
   expect understood("One egg under the broody (Mabel)") == "+1"
   expect understood("Gave six away (Sue)") == "gave 6"
   expect understood("Dot laid an egg (Mabel)") == "Dot is laying, +1 blue"
+}
+
+test "an egg that's found by a hen isn't hers" {
+  expect evening("Found a blue egg by Mabel. One brown egg.")
+    == Evening { basket: 52, laid: "1 blue Dot, 1 brown shared" }
+  expect evening("A blue egg laid by Mabel. One brown egg.").laid == "1 blue shared, 1 brown Hazel"
 }
