@@ -35,3 +35,27 @@ test "an egg that's found by a hen isn't hers" {
     == Evening { basket: 52, laid: "1 blue Dot, 1 brown shared" }
   expect evening("A blue egg laid by Mabel. One brown egg.").laid == "1 blue shared, 1 brown Hazel"
 }
+
+test "without laid, by says no more of a hen than near does" {
+  frame = each(
+    "Found a blue egg *",
+    "A blue egg, *",
+    "An egg (*)",
+    "Three eggs, one *",
+    "Three eggs, including one *",
+    "Three eggs, the first *",
+    "Two blue eggs. The big one was *",
+    "Dot laid an egg *",
+  )
+  for hens in ["Mabel", "poor Mabel", "Mabel and Pearl", "Sue's hens"] {
+    seen = evening(frame.replace("*", "by {hens}"), yesterday: "Mabel is molting.")
+    expect (hens, seen) == (hens, evening(frame.replace("*", "near {hens}"), "Mabel is molting."))
+    expect seen.flock == "Mabel molting"
+  }
+}
+
+test "with it, by is as good as from" {
+  frame = each("A blue egg*Mabel", "A blue egg,*Mabel", "A green egg*Mabel and a pink*Dot")
+  expect evening(frame.replace("*", " laid by ")) == evening(frame.replace("*", " from "))
+  expect evening("Two eggs laid by Mabel and one by Dot").laid == "1 blue Dot, 2 brown shared"
+}
