@@ -5,6 +5,18 @@ import ./names { Name, doubt_of }
 import ./vocabulary { Term, Token, ends_clause, is_copula, term_at }
 import ./words { Word }
 
+// "By Mabel" only says where an egg was, unless it was "laid by" her, or by another hen earlier in
+// the sentence. Each other "by" becomes "near", so that nothing takes her for its layer.
+pub fn mark_places(take tokens: List<Token>) -> List<Token> {
+  var is_laid_by = false
+  for at in 0..tokens.size {
+    if tokens[at].term is :verb(:laid) { is_laid_by = term_at(tokens, at + 1) is not :lot(_) }
+    if tokens[at].first.key == "by" and not is_laid_by { tokens[at].first.key = "near" }
+  }
+
+  tokens
+}
+
 pub fn gather(take tokens: List<Token>) -> List<Token> {
   var at: Size = 0
   while at < tokens.size {

@@ -133,7 +133,8 @@ pub fn read(date: Date, entry: Str, flock: Flock) -> Outcome {
     singles = non_birds.mark(names.gather(phrases[index], entry, reading.flock))
     named = names.gather_lists(newcomers.gather(singles, entry, reading.flock))
     picked = picks.gather(owners.gather(batches.gather(named), entry, reading.flock))
-    tokens = attributions.gather(inclusions.gather(departures.gather(picked), reading.flock))
+    placed = attributions.mark_places(departures.gather(picked))
+    tokens = attributions.gather(inclusions.gather(placed, reading.flock))
     var clauses = split_clauses(sentence, list_ends.mark_fates(tokens))
     for edit clause in clauses {
       unnamed_clauses.mark_breeds(edit clause, follows_hens: hens.has_arrivals)

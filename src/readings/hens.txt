@@ -110,6 +110,8 @@ Sue's hen Pip died => ? not_yours
 {Pip is laying green eggs} => Pip is laying, Pip lays green
 {Pip and Fern lay green} => Pip lays green, Fern lays green
 {Dot <laid|layed> an egg} => Dot is laying, +1 blue
+{Found a blue egg} by Mabel => +1 blue
+{A blue egg laid} by Mabel => +1 blue, Mabel is laying, Mabel lays blue
 {Dot laid a green egg} => Dot is laying, +1 green, Dot lays green
 {Mabel laid a brown}. {She laid a white} => Mabel is laying, +1 brown, Mabel is laying, +1 white, Mabel lays any
 {Mabel laid a brown egg} and {a white} => Mabel is laying, +1 brown, +1 white, Mabel lays any

@@ -4,5 +4,4 @@ Sue {gave me Zylox} => Zylox arrives
 {Sue is a sweet girl} => Sue is here
 The hens next door {laid six} => +6
 {3 eggs}, {28} overnight => +3, +28
-{Found a blue egg} by Mabel => +1 blue, Mabel is laying, Mabel lays blue
 {Mabel is laying} in the sun => Mabel is laying
