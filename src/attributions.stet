@@ -10,7 +10,12 @@ import ./words { Word }
 pub fn mark_places(take tokens: List<Token>) -> List<Token> {
   var is_laid_by = false
   for at in 0..tokens.size {
-    if tokens[at].term is :verb(:laid) { is_laid_by = term_at(tokens, at + 1) is not :lot(_) }
+    if tokens[at].term is :verb(verb) {
+      subject = tokens[..at].last_where(token => token.term is not :filler)?.term
+      is_laid_by =
+        verb is :laid and (subject is some(:lot(_)) or tokens.get(at + 1)?.first.key == "by")
+    }
+
     if tokens[at].first.key == "by" and not is_laid_by { tokens[at].first.key = "near" }
   }
 

@@ -46,6 +46,8 @@ test "without laid, by says no more of a hen than near does" {
     "Three eggs, the first *",
     "Two blue eggs. The big one was *",
     "Dot laid an egg *",
+    "Dot laid today, and a white egg *",
+    "An egg laid by Dot, and found a white one *",
   )
   for hens in ["Mabel", "poor Mabel", "Mabel and Pearl", "Sue's hens"] {
     seen = evening(frame.replace("*", "by {hens}"), yesterday: "Mabel is molting.")
