@@ -13,6 +13,7 @@ pub data Batch { count: Count, kind: Break?, is_counted: Bool }
 data Item { batch: Batch, start: Size, noun: Size }
 
 pub fn gather(take tokens: List<Token>) -> List<Token> {
+  if tokens.count(token => token.term is :birds(_)) < 2 { return tokens }
   var at: Size = 0
   while at < tokens.size {
     items = items_at(tokens, at)

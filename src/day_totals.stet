@@ -61,6 +61,7 @@ fn eggs_in(fact: Fact) -> Count {
 
 // Returns true if any of the counts were parts of another.
 pub fn settle(edit reading: Reading, counts: [Counted]) -> Bool {
+  if counts.all(count => count.time is none) { return false }
   var has_parts = false
   for at, total in counts {
     if not total.may_be_total { continue }

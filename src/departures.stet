@@ -10,29 +10,27 @@ import ./words { Word }
 data Departure { hens: List<Token>, verb: Word, end: Size }
 
 pub fn gather(take tokens: List<Token>) -> List<Token> {
-  var at: Size = 0
-  while at < tokens.size {
-    if (put_down(tokens, at) else bought(tokens, at)) is some(found) {
-      // "Have to put her down" hasn't happened yet.
-      if term_at(tokens, at - 1) is :to and term_at(tokens, at - 2) is :verb(:have) {
-        tokens[at - 2].term = :hedge
-      }
+  var gathered = List<Token>(), copied: Size = 0
+  for at in 0..tokens.size {
+    if at < copied { continue }
+    found = put_down(tokens, at) else bought(tokens, at) else continue
 
-      span = span_of(tokens[at..found.end])
-      tokens.remove_range(at, found.end)
-      for token in found.hens + [
-        Token { term: :filler, span, first: Word { span, key: "was" } },
-        Token { term: :removed, span, first: found.verb },
-      ] {
-        tokens.insert(at, token)
-        at += 1
-      }
-    } else {
-      at += 1
+    // "Have to put her down" hasn't happened yet.
+    if term_at(tokens, at - 1) is :to and term_at(tokens, at - 2) is :verb(:have) {
+      tokens[at - 2].term = :hedge
     }
+
+    span = span_of(tokens[at..found.end])
+    gathered.extend(tokens[copied..at])
+    gathered.extend(found.hens)
+    gathered.push(Token { term: :filler, span, first: Word { span, key: "was" } })
+    gathered.push(Token { term: :removed, span, first: found.verb })
+    copied = found.end
   }
 
-  tokens
+  if copied == 0 { return tokens }
+  gathered.extend(tokens[copied..])
+  gathered
 }
 
 // "Put Mabel down", "put her to sleep" or "had Mabel put down"

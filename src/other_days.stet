@@ -5,10 +5,15 @@ import time { Date }
 import ./times
 import ./vocabulary { Token, ends_clause, join, term_at }
 
-const months =
-  "january february march april may june july august september october november december"
+const months: List<Text> = [
+  "january", "february", "march", "april", "may", "june", "july", "august", "september", "october",
+  "november", "december",
+]
 
 const days_and_seasons = "monday tuesday wednesday thursday friday saturday sunday weekend spring summer autumn fall winter"
+
+// A date's eggs are looked for this far away, so that a clause with many is still quick to read.
+const max_gap = 12
 
 // These tokens have no lots yet, since the "last" of "sold two last Tuesday" would hide one.
 pub fn mark_last(take tokens: List<Token>) -> List<Token> {
@@ -54,13 +59,13 @@ fn only_refers(tokens: [Token], start: Size, end: Size) -> Bool {
 
 // Says whether these words have a month or a year.
 pub fn has_date(tokens: [Token]) -> Bool {
-  times.has_year(tokens) or tokens.any(token => months.words().has(token.first.key))
+  times.has_year(tokens) or tokens.any(token => months.has(token.first.key))
 }
 
 fn month_of(token: Token) -> Int? {
   if token.term is not :other | :capitalized { return none }
   key = token.first.key
-  index = try months.words().list().find_where(name => key == name or key == name[..3])
+  index = try months.find_where(name => key == name or key == name[..3])
   index + 1
 }
 
@@ -90,7 +95,9 @@ fn date_end(tokens: [Token], start: Size, today: Date) -> Size? {
 }
 
 fn has_eggs_beside(tokens: [Token], start: Size, end: Size) -> Bool {
-  before = tokens[..start].last_where(token => token.term is :lot(_) or ends_clause(token.term))
-  after = tokens[end..].first_where(token => token.term is :lot(_) or ends_clause(token.term))
+  before = tokens[..start].last_items(max_gap)
+    .last_where(token => token.term is :lot(_) or ends_clause(token.term))
+  after = tokens[end..].first_items(max_gap)
+    .first_where(token => token.term is :lot(_) or ends_clause(token.term))
   before?.term is some(:lot(_)) or after?.term is some(:lot(_))
 }

@@ -76,7 +76,7 @@ fn is_the_one(tokens: [Token], at: Size) -> Bool {
 
 // "One is a rooster", "one a rooster" or "including a rooster"
 fn is_one_of_them(tokens: [Token], at: Size) -> Bool {
-  lead = tokens[..at]
+  lead = tokens[..at].last_items(12)
   if lead.any(token => token.first.key == "including") { return true }
   subject = lead.find_where(
     token => token.term is :lot(_) | :one | :number(_) | :rest

@@ -8,20 +8,23 @@ import ./vocabulary { Token, ends_clause, term_at }
 
 const time_words = "night sleep dawn dusk noon storm weekend winter vet age"
 
-// Besides those in the vocabulary. They aren't there, since a dog that eats an egg was given it.
-const killers = "dog dogs puppy terrier cat cats something foxes hawks raccoons coyotes"
+// The vocabulary doesn't have these as predators, since a dog that eats an egg was given it.
+fn may_kill(token: Token) -> Bool {
+  token.first.key is "dog" | "dogs" | "puppy" | "terrier" | "cat" | "cats" | "something" | "foxes"
+      | "hawks" | "raccoons" | "coyotes"
+    and not names.is_known(token.term)
+}
 
 // Says whether these words, which come before a verb, make it the doing of a fox, a dog or the
 // like.
 pub fn is_predators_doing(lead: [Token]) -> Bool {
   if lead.any(token => token.term is :predator) { return true }
-  killer = lead.find_last_where(
-    token => killers.words().has(token.first.key) and not names.is_known(token.term)
-  ) else return false
+  near = lead.last_items(8)
+  killer = near.find_last_where(token => may_kill(token)) else return false
 
   // It isn't in "with the dog I got Mabel from the hedge".
-  not lead[killer..].any(token => token.first.key is "i" | "we")
-    and not lead[..killer].any(token => token.term is :verb(_) | :using)
+  not near[killer..].any(token => token.first.key is "i" | "we")
+    and not near[..killer].any(token => token.term is :verb(_) | :using)
 }
 
 // Returns why the words after this position leave its news in doubt.

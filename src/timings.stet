@@ -23,6 +23,7 @@ pub fn gather(take tokens: List<Token>, entry: Str) -> List<Token> {
 
   if line.times.is_empty() { return tokens }
   line.name_times(edit tokens)
+  if line.covers.is_empty() { return tokens }
   for at, timing in line.timings(tokens) {
     if edit tokens[at].term is :lot(lot) { lot.timing = timing }
   }

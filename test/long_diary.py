@@ -49,6 +49,10 @@ times = "\n3 eggs, including Pip's first, all brown but one. Sue gave us her hen
 times += " 4 eggs today: 2 brown at noon, 2 blue tonight. Later, 1 blue."
 press("pasting 100 KB of times and gifts", paste(times * 750), f"{DAYS + 15917:,} eggs")
 press("typing after that", " Used 9", f"{DAYS + 15908:,} eggs")
+days = "\nSix eggs. Noon: 4 eggs. Evening: 2 eggs. Two to Sue. Sold 2 cartons in December."
+days += " Bought a hen and a rooster online. Had to put a hen down. Found an egg and dropped it."
+press("pasting 100 KB of parts and places", paste(days * 600), f"{DAYS + 18308:,} eggs")
+press("typing after that", " Used 9", f"{DAYS + 18299:,} eggs")
 
 os.write(terminal, b"\x11")
 try:
