@@ -268,3 +268,8 @@ test "anybody may still drop an egg" (count: Few) {
     each("Tom", "My son", "The kids", "In the heat I", "Emily", "The temperature fell and I")
   expect understood("{subject} dropped {count}") == "used {count}"
 }
+
+test "eggs for a meal aren't among those that I broke" {
+  expect understood("Broke one. One for breakfast") == "used 1, used 1"
+  expect understood("Got 6 eggs, 2 for my breakfast") == "+6, used 2"
+}
