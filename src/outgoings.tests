@@ -273,3 +273,19 @@ test "eggs for a meal aren't among those that I broke" {
   expect understood("Broke one. One for breakfast") == "used 1, used 1"
   expect understood("Got 6 eggs, 2 for my breakfast") == "+6, used 2"
 }
+
+test "a place shares out only eggs that could have gone there" (count: Few) {
+  before = each("Broke 9", "Dropped 9 eggs", "Threw out 9", "Composted 9", "Got 9 eggs")
+  for mark in [", ", ". "] {
+    for meal in ["for breakfast", "for my lunch", "for Tom's supper", "in a cake"] {
+      entry = "{before}{mark}{count} {meal}"
+      expect (entry, understood(entry)) == (entry, "{understood(before)}, used {count}")
+    }
+
+    expect understood("Sold 9{mark}also {count} to Sue") == "gave 9, gave {count}"
+    for way in ["over to the neighbors", "went next door"] {
+      expect (way, evening("{before}{mark}{count} {way}"))
+        == (way, Evening { ..evening(before), has_yellow: true })
+    }
+  }
+}
