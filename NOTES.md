@@ -50,7 +50,7 @@ Eggs:
 - A heading such as "Sold:" covers its own line or the next, and then any that begin with a dash. Eggs that may be a verb's last object, as in "sold honey and six eggs", are yellow. So are eggs with no verb or time after a dish and a comma, a colon or a dash.
 - After eggs, a number that's "to Sue", "for breakfast" or "in a cake" goes out. It's yellow if no eggs came before it, if those were yellow, or if other things came between, as in "Baked muffins. Six to Sue". "One for Sue" hasn't gone yet, unless it follows eggs that were given away.
 - "Collected two eggs for breakfast" collects them, and "for breakfast" is yellow.
-- Places after a count that went out share it out, so "Sold 12: 6 to Sue and 6 to Tom" is 12, with a period too. If the count has its own person or meal, they have to follow its colon and add up to it. In a later sentence, those with a color, a verb or "eggs" have to add up too. "To Sue", "for breakfast" or "were used" covers a list of colors that has no verb.
+- Places after a count that went out share it out, so "Sold 12: 6 to Sue and 6 to Tom" is 12, with a period too. If the count has its own person or meal, they have to follow its colon and add up to it. In a later sentence, those with a color, a verb or "eggs" have to add up too. Eggs that were broken or thrown out aren't shared out. "To Sue", "for breakfast" or "were used" covers a list of colors that has no verb.
 - Boxes, cartons, trays and packs that go out are yellow, even if their size is given.
 - "Dropped it" or "gave it to Sue", straight after one egg that was collected, takes that egg out. After several, or with "them", it's yellow.
 - If more eggs go out than came in, the basket goes below zero, with a warning.

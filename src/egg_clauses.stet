@@ -386,8 +386,7 @@ fn note_total(
 // Says whether a lot that isn't understood could be eggs that went somewhere.
 fn may_have_gone(clause: Clause, at: Size, lot: Lot, context: EggContext) -> Bool {
   (tokens, rest) = (clause.tokens, clause.tokens[at + 1..])
-  has_place = places.fate_after(rest) is not none
-    or at == 0 and term_at(rest, 0) is :to and rest.get(1)?.first.key != "go"
+  has_place = places.fate_after(rest) is not none or at == 0 and places.may_lead_somewhere(rest)
   if not has_place or lot.amount is :plural or term_at(tokens, at - 1) is :preposition {
     return false
   }
@@ -599,7 +598,7 @@ fn fate_without_verb(
     return unclear(lot, :what_happened)
   }
 
-  is_eaten = lot.is_cooked or rest.any(token => token.term is :meal | :dish)
+  is_eaten = lot.is_cooked or place is some(:used) or rest.any(token => token.term is :meal | :dish)
   if context.lead_in is some(:heading(fate)) and lot.amount is not :plural {
     return if context.topic is :eggs { place else fate } else { fate }
   }

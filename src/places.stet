@@ -13,8 +13,23 @@ pub fn fate_after(rest: [Token]) -> Fate? {
     :meal => :used
     :to if is_somebody(object) => :given
     _ if word.first.key is "in" | "into" | "for" and is_dish(object) => :used
+    :recipient if is_somebodys_meal(object) => :used
     else => none
   }
+}
+
+// "Two over to Sue", "two to hatch" and "two went next door" may have gone out. "Two to go"
+// haven't.
+pub fn may_lead_somewhere(rest: [Token]) -> Bool {
+  if rest.first()?.first.key == "went" { return true }
+  at = rest.first_items(2).find_where(token => token.term is :to) else return false
+  if at == 0 { rest.get(1)?.first.key != "go" } else { is_somebody(rest[2..]) }
+}
+
+// "My breakfast" or "Tom's lunch"
+fn is_somebodys_meal(words: [Token]) -> Bool {
+  noun = words.first_where(token => token.term is not :filler | :article | :adjective | :names(_))
+  noun?.first.key is some("breakfast" | "brunch" | "lunch" | "dinner" | "supper")
 }
 
 fn is_somebody(words: [Token]) -> Bool {

@@ -164,6 +164,7 @@ fn Total.has_other_color(self, lot: Lot) -> Bool { @has_color and not lot.shells
 pub fn Total.is_placed_by(self, clause: Clause, lot: Lot) -> Bool {
   if lot.is_extra or lot.timing is not :untimed or @has_other_color(lot) { return false }
   tokens = clause.tokens
+  if tokens.any(token => token.first.key is "also" | "too") and not @has_places { return false }
   has_gone = @fate is not :collected
   is_set_off = has_gone
     and (lot.points_back() or @has_places or @is_heading or @age == 0 and clause.opener is :colon)
@@ -191,8 +192,16 @@ pub fn Total.is_placed_by(self, clause: Clause, lot: Lot) -> Bool {
 pub fn has_place(clause: Clause, start: Size, fate: Fate) -> Bool {
   phrase = clause.tokens[start..]
   places.has_recipient(phrase)
+    or phrase.any(token => is_waste(token))
     or (fate is :collected or not clause.ends_in_colon)
       and phrase.any(token => token.term is :preposition and not is_as_usual(token))
+}
+
+// Eggs that were lost weren't for any meal.
+fn is_waste(token: Token) -> Bool {
+  token.term is :verb(:use)
+    and token.first.key is "broke" | "dropped" | "smashed" | "tossed" | "composted" | "threw"
+      | "thrown" | "discarded"
 }
 
 // Says whether a "today" turns from the total to the day's own eggs. It does in "gave Sue six, two
