@@ -257,3 +257,8 @@ test "the same words may leave her where she is" {
   )
   expect evening(entry).flock == ""
 }
+
+test "a rooster at the end of their names is just one of them" {
+  expect evening("Bought three hens: Pip, Fern and a rooster named Rex").flock
+    == "Pip joined, Fern joined, Rex joined, Rex a rooster"
+}
