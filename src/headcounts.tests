@@ -262,3 +262,16 @@ test "a rooster at the end of their names is just one of them" {
   expect evening("Bought three hens: Pip, Fern and a rooster named Rex").flock
     == "Pip joined, Fern joined, Rex joined, Rex a rooster"
 }
+
+test "however he ends the list, the others are hens and nobody is added" (others: Some) {
+  hens: List<Text> = ["Pip", "Fern", "Ivy"]
+  expected = hens[..others].map(name => "{name} joined, ").join("") + "Rex joined, Rex a rooster"
+  for rex in ["a rooster named Rex", "a rooster, Rex", "Rex the rooster", "Rex, a rooster"] {
+    entry = "Bought {others + 1} chickens: {hens[..others].join(", ")} and {rex}"
+    expect (entry, evening(entry).flock) == (entry, expected)
+  }
+
+  // If the names have used up the count, he came besides them.
+  besides = "Bought {others} hens: {listed(hens[..others])}, and a rooster, Rex"
+  expect evening(besides, yesterday: "Got a hen.").flock == "{expected}, 1 unnamed"
+}
