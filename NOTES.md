@@ -39,7 +39,7 @@ Hens:
 - My word alone doesn't credit a hen. "Mabel laid an egg" collects an egg, which is shared if another hen fits it.
 - Two brown eggs from two brown layers stay shared.
 - Hens that are counted and not named ("bought two hens") keep every egg shared. Each new name after that is one of theirs, unless it arrives on a later day, is given to me or taken in, or is brought up as a chick or a rooster ("a rooster named Rex"). Unnamed chicks and roosters don't join the flock. "Got a sick hen" and "rescued a hen from the pond" are yellow, since she may be mine already. So is "bought two hens in December", and a count of something unknown with a capital that comes, as in "bought two ISA Browns".
-- "One is a rooster named Rex" and "Rex is a rooster" make him one of the unnamed hens, unless the entry has chicks or a rooster that he could be. So does "the rooster is Rex", after hens have come in that entry.
+- "One is a rooster named Rex" and "Rex is a rooster" make him one of the unnamed hens, unless the entry has chicks or a rooster that he could be. So does "the rooster is Rex", after hens have come in that entry, and so does "three hens: Pip, Fern and a rooster named Rex".
 - Every hen in a list such as "a rooster, two hens and a pullet" is counted. As many names as it has birds go to them in order, and a rooster or a chick joins the flock then. Other names go to its last kind, and are yellow if they're too many for its roosters or chicks.
 - "The two hens arrived" adds nobody if that many have come in its entry. Otherwise it's yellow if the diary has ever counted hens who came, and adds them if it hasn't.
 - "Named him Rex" names the dog, the rooster or the chick that was last spoken of, if that sentence had just one kind of creature.

@@ -79,8 +79,8 @@ pub fn read(edit reading: Reading, edit context: HenContext, clause: Clause) {
     context.note_creature(token)
     if token.term is :birds(_) | :layer and unnamed_clauses.read(edit reading, clause, at) {
       has_arrivals = true
-      if reading.mentions.last()?.fact is some(:unnamed(:arrive(_))) {
-        context.roosters.note_new_hens()
+      if reading.mentions.last()?.fact is some(:unnamed(:arrive(count))) {
+        context.roosters.note_new_hens(count)
       }
     }
 
@@ -92,6 +92,7 @@ pub fn read(edit reading: Reading, edit context: HenContext, clause: Clause) {
     }
 
     if token.term is :names(names) {
+      if tokens.size == 1 { context.roosters.new_names += names.size }
       if doubt_of(names) is some(doubt)
           and (doubt is :not_your_doing | :maybe_hens
             or doubt is :picked_out and names[0].is_known) {
@@ -486,7 +487,13 @@ fn read_predicate(
     return none
   }
 
-  subject = try subject_of(reading.flock, context, clause, at)
+  var subject = try subject_of(reading.flock, context, clause, at)
+
+  // "Pip, Fern and Rex the rooster" has just one.
+  if tokens[at].term is :birds(some(_)) and not tokens[at].first.key.ends_with("s") {
+    subject.names = copy subject.names.last_items(1)
+  }
+
   colors = tokens[at + 1..].first_items(colors_size(tokens[at + 1..]))
   phrase = subject.span.to((colors.last() else tokens[at]).span)
   for news in predicate_news(tokens, at, tokens[subject.end..at], colors) {

@@ -11,6 +11,9 @@ type Group = unknown | new_hens | uncounted
 // What an entry has said of such birds so far.
 pub data Roosters {
   group: Group = :unknown,
+  // How many hens it last said came, and how many names have followed them.
+  new_hens: Int = 0,
+  new_names: Int = 0,
   // It has spoken of a rooster who has no name yet, and so isn't in the flock.
   has_spare: Bool = false,
   // The last that it spoke of is one of the flock's unnamed birds.
@@ -19,7 +22,9 @@ pub data Roosters {
   listed: List<Batch> = [],
 }
 
-pub fn Roosters.note_new_hens(edit self) { @group = :new_hens }
+pub fn Roosters.note_new_hens(edit self, count: Int) {
+  (@group, @new_hens, @new_names) = (:new_hens, count, 0)
+}
 
 // There's a word for birds at this position.
 pub fn Roosters.note(edit self, tokens: [Token], at: Size) {
@@ -34,7 +39,7 @@ pub fn Roosters.note(edit self, tokens: [Token], at: Size) {
   :birds(some(kind)) = tokens[at].term else return
   if is_the_one(tokens, at) and kind is :rooster {
     @is_counted = @group is :new_hens and not @has_spare
-  } else if is_one_of_them(tokens, at) {
+  } else if is_one_of_them(tokens, at) or @ends_names(tokens, at) {
     @is_counted = @group is not :uncounted
   } else {
     @is_counted = false
@@ -66,6 +71,13 @@ pub fn Roosters.naming_in_order(edit self, count: Int) -> List<News>? {
 pub fn Roosters.has_fewer_than(self, count: Int, kind: Break) -> Bool {
   not @listed.is_empty()
     and @listed.sum(batch => if batch.kind == kind { Int(batch.count) } else { 0 }) < count
+}
+
+// The rooster in "three hens: Pip, Fern and a rooster named Rex" makes up the three.
+fn Roosters.ends_names(self, tokens: [Token], at: Size) -> Bool {
+  @new_names > 0
+    and unnamed_clauses.amount_before(tokens, at) is some((:exact(count), 0))
+    and @new_names + count == @new_hens
 }
 
 // "The rooster is Rex" or "named the rooster Rex"
