@@ -289,3 +289,7 @@ test "a place shares out only eggs that could have gone there" (count: Few) {
     }
   }
 }
+
+test "eggs that Sue took aren't passed over" {
+  expect evening("Got 6 eggs, Sue took 2") == Evening { ..evening("Got 6 eggs"), has_yellow: true }
+}
