@@ -293,3 +293,19 @@ test "a place shares out only eggs that could have gone there" (count: Few) {
 test "eggs that Sue took aren't passed over" {
   expect evening("Got 6 eggs, Sue took 2") == Evening { ..evening("Got 6 eggs"), has_yellow: true }
 }
+
+test "whoever takes or buys some of the eggs, they're yellow" (count: Few) {
+  before = each("Got 20 eggs", "Sold 20")
+  for taker in ["Sue", "the neighbors", "my sister"] {
+    for deed in ["took *", "bought *", "got *", "took * home", "took home *"] {
+      for eggs in ["{count}", "{count} of them", "{count} eggs", "a dozen"] {
+        entry = "{before}. Then {taker} {deed.replace("*", eggs)}"
+        expect (entry, evening(entry)) == (entry, Evening { ..evening(before), has_yellow: true })
+      }
+    }
+  }
+
+  for other in ["Sue took {count} photos", "Sue took {count} hours", "Sue took an hour"] {
+    expect (other, evening("{before}. {other}")) == (other, evening(before))
+  }
+}
