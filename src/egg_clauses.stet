@@ -105,6 +105,10 @@ pub fn read(edit reading: Reading, edit context: EggContext, clause: Clause, sub
       reading.add(:doubt(:how_many), token.span, clause)
     }
 
+    if context.topic is :eggs and places.taken_home(clause.tokens, at) is some(phrase) {
+      reading.add(:doubt(:maybe_not_eggs), phrase, clause)
+    }
+
     if token.term is :all_but { reading.query(:odd_egg, token.span, clause) }
     if token.term is :included(shares) {
       for share in shares {
@@ -386,6 +390,7 @@ fn note_total(
 // Says whether a lot that isn't understood could be eggs that went somewhere.
 fn may_have_gone(clause: Clause, at: Size, lot: Lot, context: EggContext) -> Bool {
   (tokens, rest) = (clause.tokens, clause.tokens[at + 1..])
+  if context.topic is :eggs and places.is_taken_by_somebody(tokens, at) { return true }
   has_place = places.fate_after(rest) is not none or at == 0 and places.may_lead_somewhere(rest)
   if not has_place or lot.amount is :plural or term_at(tokens, at - 1) is :preposition {
     return false

@@ -1,6 +1,8 @@
 // Reads where some eggs went, when no verb says so, as in "six to Sue" and "two for breakfast".
+import ./doers
 import ./egg_clauses { Fate }
 import ./vocabulary { Token, clause_end, ends_clause }
+import ./words { Span }
 
 // After "to" these need no "the". Any other word may be a verb, as in "two to hatch".
 const recipients = "neighbor neighbors neighbour neighbours friends family mom mum dad grandma grandpa work church school market"
@@ -24,6 +26,26 @@ pub fn may_lead_somewhere(rest: [Token]) -> Bool {
   if rest.first()?.first.key == "went" { return true }
   at = rest.first_items(2).find_where(token => token.term is :to) else return false
   if at == 0 { rest.get(1)?.first.key != "go" } else { is_somebody(rest[2..]) }
+}
+
+// Says whether the lot at this position is the two of "Sue took two" or "Sue bought two at noon".
+pub fn is_taken_by_somebody(tokens: [Token], at: Size) -> Bool {
+  verb = tokens[..at].find_last_where(
+    token => token.term is not :filler and token.first.key != "home"
+  ) else return false
+  tokens[verb].term is :verb(:took | :bought | :got) and doers.is_someone_else(tokens, verb)
+}
+
+// Returns a phrase such as "took two of them home" that ends at this position. Its count isn't a
+// lot, since "home" stands where the thing that's counted would.
+pub fn taken_home(tokens: [Token], at: Size) -> Span? {
+  if tokens[at].first.key != "home" { return none }
+  verb = try tokens[..at].find_last_where(
+    token => token.term is :verb(_) | :lot(_) | :other | :birds(_) | :names(_) | :capitalized
+  )
+  has_count = tokens[verb..at].any(token => token.term is :number(_) | :one | :dozen | :half_dozen)
+  if tokens[verb].term is not :verb(:took) or not has_count { return none }
+  vocabulary.span_of(tokens[verb..at + 1])
 }
 
 // "My breakfast" or "Tom's lunch"
