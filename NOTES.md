@@ -1,6 +1,11 @@
 # Notes
 
 ## Open questions
+- Should a rooster with no name be in the flock's count? He isn't today, so "Bought two hens and a rooster" adds two birds, and three once he's named. That's what the ticket's case asks, but it bends rule 14.
+- Rule 14 goes by what one entry says. A day after "Bought three hens", "The rooster is Rex" adds a bird, since he may be a rooster who was never counted. A day after "two hens and a rooster", "Rex is a rooster" takes a hen's place. Neither is yellow. Should the diary remember unnamed roosters?
+- Has "one for Sue" gone? In "Four eggs, one for Sue" it's taken to be put by, so it stays in the basket with no yellow.
+- "Tom bought Mabel" takes her out, as "Sue bought Mabel" does, even if Tom is family. Should both be yellow, as "Tom bought two hens" is?
+- "Sold 12. 6 to Sue" is 12, and "Sold 12. 6 eggs to Sue" is 18. Neither is yellow. Should a place that falls short of the count before it be?
 
 ## Rules that must always hold
 1. My basket is the eggs I collected, minus the eggs I used or gave away.
@@ -49,6 +54,7 @@ Eggs:
 - Eggs with no verb were collected. Broken eggs count as used, and sold ones as given away.
 - A heading such as "Sold:" covers its own line or the next, and then any that begin with a dash. Eggs that may be a verb's last object, as in "sold honey and six eggs", are yellow. So are eggs with no verb or time after a dish and a comma, a colon or a dash.
 - After eggs, a number that's "to Sue", "for breakfast" or "in a cake" goes out. It's yellow if no eggs came before it, if those were yellow, or if other things came between, as in "Baked muffins. Six to Sue". "One for Sue" hasn't gone yet, unless it follows eggs that were given away.
+- After eggs, a number that someone else took, bought or got is yellow, as in "Sue took 2".
 - "Collected two eggs for breakfast" collects them, and "for breakfast" is yellow.
 - Places after a count that went out share it out, so "Sold 12: 6 to Sue and 6 to Tom" is 12, with a period too. If the count has its own person or meal, they have to follow its colon and add up to it. In a later sentence, those with a color, a verb or "eggs" have to add up too. Eggs that were broken or thrown out aren't shared out. "To Sue", "for breakfast" or "were used" covers a list of colors that has no verb.
 - Boxes, cartons, trays and packs that go out are yellow, even if their size is given.

@@ -70,12 +70,13 @@ Every proof starts from the phrases that were read, which are those listed under
 The compiler also checks that only the save writes to a file, and only by replacing it whole.
 
 ## What's only tested
-- What a sentence means. [src/readings/](src/readings) records how some 800 sentences read and what's underlined in them, and has every phrase in the vocabulary. A change that alters one of them fails a test. [wrong.txt](src/readings/wrong.txt) has the misreadings that are known.
+- What a sentence means. [src/readings/](src/readings) records how some 900 sentences read and what's underlined in them, and has every phrase in the vocabulary. A change that alters one of them fails a test. [wrong.txt](src/readings/wrong.txt) has the misreadings that are known.
 - That a name it knows for a dog's or a medicine's stays out of the flock. This is tested on examples. Any other bare new name joins (see above).
-- The basket, the flock's size, each tally's links and the sidebar, on generated diaries against a plain model. Those have totals, unnamed hens, returns, namesakes and hens who lay an egg, and most events have several wordings.
+- The basket, the flock's size, each tally's links and the sidebar, on generated diaries against a plain model. Those have totals, unnamed hens, returns, namesakes, gifts, times of day and hens who lay an egg, and most events have several wordings.
 - That a total's colors, an egg that's pointed back to, a word at the end of a list, a comparison, a hen who's left out and someone else's birds change no count. These are tested on generated sentences.
 - That what's said of one egg, or of all but one, isn't put on the whole count, that a hen who has come to you is in the flock, and that eggs from different times are counted apart, whatever marks follow the time. These are tested on generated sentences too.
 - That remembering a hen, an errand of hers or someone else's dealings don't change the flock, that counted hens join it however they come, and that eggs aren't collected when a heading, a list's end or their source says otherwise. These are tested on combinations of wordings, so others may still be misread.
+- That eggs that went to someone or were for a meal leave the basket once or are yellow, that a day's count isn't added to its times, and that another day's eggs stay out. That naming birds, or saying which is a rooster, doesn't change how many there are, and that a hen leaves however it's put. These are tested on combinations of wordings too, and NOTES.md's open questions give the exceptions that are known.
 - The screen, including the underlines.
 - Saving, including a crash or a disk fault during a save, a power cut, a full disk and two windows at once.
 

@@ -5,3 +5,7 @@ Sue {gave me Zylox} => Zylox arrives
 The hens next door {laid six} => +6
 {3 eggs}, {28} overnight => +3, +28
 {Mabel is laying} in the sun => Mabel is laying
+Sue brought us Clover =>
+Mabel was adopted by Sue =>
+A dog {got Mabel} by the tail => Mabel leaves
+{Sold 12}. {Used 2}. {6} to Sue and {6} to Tom => gave 12, used 2, gave 6, gave 6
