@@ -1,11 +1,7 @@
 # Notes
 
 ## Open questions
-- Should a rooster with no name be in the flock's count? He isn't today, so "Bought two hens and a rooster" adds two birds, and three once he's named. That's what the ticket's case asks, but it bends rule 14.
-- Rule 14 goes by what one entry says. A day after "Bought three hens", "The rooster is Rex" adds a bird, since he may be a rooster who was never counted. A day after "two hens and a rooster", "Rex is a rooster" takes a hen's place. Neither is yellow. Should the diary remember unnamed roosters?
-- Has "one for Sue" gone? In "Four eggs, one for Sue" it's taken to be put by, so it stays in the basket with no yellow.
-- "Tom bought Mabel" takes her out, as "Sue bought Mabel" does, even if Tom is family. Should both be yellow, as "Tom bought two hens" is?
-- "Sold 12. 6 to Sue" is 12, and "Sold 12. 6 eggs to Sue" is 18. Neither is yellow. Should a place that falls short of the count before it be?
+None.
 
 ## Rules that must always hold
 1. My basket is the eggs I collected, minus the eggs I used or gave away.
@@ -20,8 +16,8 @@
 10. A named hen who has come to us is in the flock, whoever owned her before.
 11. The punctuation after a time of day never changes how many eggs I collected.
 12. A name that the diary knows for a dog's, a medicine's or the like joins the flock only if I say that it's a bird's.
-13. Eggs that I say went to someone, or were for a meal, leave the basket once or are yellow.
-14. Naming birds that I've counted, or saying which is a rooster, never changes how many there are.
+13. Eggs that I say went to someone, or were for a meal, leave the basket or are yellow. Eggs that are only "for Sue" haven't gone yet. A count that I sold or gave away leaves once if the places straight after its colon add up to it.
+14. Naming hens that I've counted never changes how many birds there are. Nor does saying which of them is a rooster, in the entry that counts them. A rooster with no name isn't one that I've counted.
 
 ## Other rules
 Hens:

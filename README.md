@@ -50,6 +50,10 @@ Counts at two or more times of day are parts of a count that has no time, if the
 
 `Four eggs: two brown and two blue this morning` is four. `Three eggs this morning. One blue egg.` is four too, and three with a colon in place of its first period.
 
+A rooster with no name isn't counted or remembered. So `Bought two hens and a rooster` adds two birds, and a third once he's named. On a later day, `Rex is a rooster` takes an unnamed hen's place, and `The rooster is Rex` adds a bird even if he's one of the hens that you counted. Neither is yellow, so name him in the entry where he comes.
+
+`Tom bought Mabel` takes her out of the flock, even if Tom is family. In `Four eggs, one for Sue`, the one is put by and stays in the basket. `Sold 12. 6 to Sue` is 12, but `Sold 12. 6 eggs to Sue` is 18. None of those is yellow.
+
 Other talk of a hen, such as `Gave Mabel a bath`, is neither underlined nor yellow. `Mabel is laying in the sun` ends her break, which only keeps eggs shared.
 
 Days that go from the file while it's open are taken to have been erased on purpose. Only a file that's gone, or is cut to nothing, is made again.
@@ -76,7 +80,7 @@ The compiler also checks that only the save writes to a file, and only by replac
 - That a total's colors, an egg that's pointed back to, a word at the end of a list, a comparison, a hen who's left out and someone else's birds change no count. These are tested on generated sentences.
 - That what's said of one egg, or of all but one, isn't put on the whole count, that a hen who has come to you is in the flock, and that eggs from different times are counted apart, whatever marks follow the time. These are tested on generated sentences too.
 - That remembering a hen, an errand of hers or someone else's dealings don't change the flock, that counted hens join it however they come, and that eggs aren't collected when a heading, a list's end or their source says otherwise. These are tested on combinations of wordings, so others may still be misread.
-- That eggs that went to someone or were for a meal leave the basket once or are yellow, that a day's count isn't added to its times, and that another day's eggs stay out. That naming birds, or saying which is a rooster, doesn't change how many there are, and that a hen leaves however it's put. These are tested on combinations of wordings too, and NOTES.md's open questions give the exceptions that are known.
+- That eggs that went to someone or were for a meal leave the basket once or are yellow, that a day's count isn't added to its times, and that another day's eggs stay out. That naming birds, or saying which is a rooster, doesn't change how many there are, and that a hen leaves however it's put. These are tested on combinations of wordings too, and the exceptions that are known are given above and in wrong.txt.
 - The screen, including the underlines.
 - Saving, including a crash or a disk fault during a save, a power cut, a full disk and two windows at once.
 
