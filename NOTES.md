@@ -1,7 +1,8 @@
 # Notes
 
 ## Open questions
-None.
+- Should "Lost no hens" leave a day's eggs to be credited? It reads as unnamed hens leaving, so that day's eggs are all shared, and the ticket keeps every existing figure. Their set may then be one hen, who gets them in her estimate but not under Credited, or nobody, and the record has those under "no hen fits".
+- Is a rooster who molts still a rooster? "Rex is molting" replaces "Rex is a rooster" in the flock list, as it always has. So he gets a line in that year's record, and shares eggs once he "has finished molting".
 
 ## Rules that must always hold
 1. My basket is the eggs I collected, minus the eggs I used or gave away.
@@ -18,6 +19,8 @@ None.
 12. A name that the diary knows for a dog's, a medicine's or the like joins the flock only if I say that it's a bird's.
 13. Eggs that I say went to someone, or were for a meal, leave the basket or are yellow. Eggs that are only "for Sue" haven't gone yet. A count that I sold or gave away leaves once if the places straight after its colon add up to it.
 14. Naming hens that I've counted never changes how many birds there are. Nor does saying which of them is a rooster, in the entry that counts them. A rooster with no name isn't one that I've counted.
+15. The estimates in a year's record add up to its eggs collected, and a month's sets add up to its shared eggs.
+16. A hen's estimate is never less than her credited eggs, and has no part of an egg that she couldn't have laid.
 
 ## Other rules
 Hens:
@@ -69,6 +72,17 @@ Eggs:
 - After eggs that went out, colors in a later sentence are those eggs' if they follow a colon, say "were" or "of them", or add up to the total. Otherwise they're the day's eggs.
 - A number that only compares ("one more than yesterday", "two fewer") or that has a minus sign is left alone, even if it says "eggs". So is a bare one that the temperature, a price, a weight or "it" dropped. A dash is a minus sign when it touches the digits after it and no word before it, and isn't at the head of a line.
 - Plans, questions, vague amounts, stock-taking, other people's eggs, ducks' eggs, eggs from a name that isn't in the flock, and numbers over a million aren't counted. Nor are yesterday's eggs, which belong on yesterday's page. Nor are those from "last Tuesday", "in December" or a date in another month, but "on Tuesday" is taken for today. Yesterday's or last Tuesday's news of a hen counts from the page that it's on.
+
+Sets and the record:
+- A shared egg's set is all who could have laid it that day, in order of joining, and then the unnamed. Unnamed hens count on the day they leave, but not on the day they're named.
+- A month's largest set comes first, and a tie goes to the set with the earlier egg.
+- A later bird with an earlier one's name is "Mabel (2)" in sets and in the record, even in a year that the first wasn't here.
+- The record runs from the diary's first entry to its last, and a year outside them opens the nearest.
+- It has a line for each bird who was here that year, in order of joining, unless he was a rooster on all his days of it. One who was a hen for some of them is off for the rest.
+- A hen's parts from before she was named stay with the unnamed hens, whose days are added together.
+- The year's parts are added exactly, and each line is rounded down. The eggs left over go one each to the largest fractions, and a tie goes to the earlier line.
+- "A week" is the estimate shown, times seven, divided by her days. It has one decimal, with halves rounded up, or is a dash if she has no days.
+- A sentence is listed once for each of its phrases, as in the tallies.
 
 The diary:
 - Pages end at today, by the local clock, or at the last entry if that's later.
