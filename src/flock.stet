@@ -51,10 +51,15 @@ pub data Flock {
   unnamed: Int = 0,
   unnamed_arrived_on: Date? = none,
   unnamed_left_on: Date? = none,
+  // How many left on that day.
+  unnamed_left: Int = 0,
 }
 
 // Who laid an egg: one hen, any of several, or none that the diary knows of.
 pub type Credit = hen(Size) | shared | unexplained
+
+// All who could have laid an egg: the named hens' positions, in order, and a count of the others.
+pub data Layers { hens: List<Size>, unnamed: Size }
 
 // Names are the same if they differ only in case.
 pub fn key_of(name: Str) -> Text {
@@ -174,11 +179,26 @@ pub fn Flock.record_headcount(edit self, headcount: Headcount, date: Date) {
   match headcount {
     :arrive(count) => (@unnamed, @unnamed_arrived_on) = (@unnamed + count, date)
     :at_least(count) => @unnamed += max(count - @size(), 0)
-    :leave(count) => (@unnamed, @unnamed_left_on) = (@unnamed - count, date)
+    :leave(count) => {
+      @unnamed_left = @unnamed_leaving(date) + count
+      (@unnamed, @unnamed_left_on) = (@unnamed - count, date)
+    }
   }
 }
 
 pub fn Flock.size(self) -> Int { @hens.count(hen => hen.left_on is none) + @unnamed }
+
+// Returns each hen's name, with a number if an earlier one had it, as in "Mabel (2)".
+pub fn Flock.distinct_names(self) -> List<Text> {
+  var counts = Map<Text, Int>(), names = List<Text>()
+  for hen in @hens {
+    edit count = counts.get_or_insert(hen.key, 0)
+    count += 1
+    names.push(if count == 1 { hen.name } else { "{hen.name} ({count})" })
+  }
+
+  names
+}
 
 // The questions below are for the flock as it stands on the evening of `date`.
 
@@ -195,6 +215,10 @@ pub fn Hen.could_lay(self, shell: Shell?, date: Date) -> Bool {
 }
 
 pub fn Flock.had_unnamed(self, date: Date) -> Bool { @unnamed > 0 or @unnamed_left_on == date }
+
+fn Flock.unnamed_leaving(self, date: Date) -> Int {
+  if @unnamed_left_on == date { @unnamed_left } else { 0 }
+}
 
 // The only three grounds for saying that an egg isn't this hen's.
 spec fn is_ruled_out(hen: Hen, shell: Shell?, date: Date) -> Bool {
@@ -224,6 +248,15 @@ pub fn Flock.credit(self, shell: Shell?, date: Date) -> Credit {
   if @had_unnamed(date) { return :shared }
   first = @hens.find_where(hen => hen.could_lay(shell, date)) else return :unexplained
   if @hens.count(hen => hen.could_lay(shell, date)) == 1 { :hen(first) } else { :shared }
+}
+
+pub fn Flock.layers(self, shell: Shell?, date: Date) -> Layers {
+  var hens = List<Size>()
+  for at, hen in @hens {
+    if hen.could_lay(shell, date) { hens.push(at) }
+  }
+
+  Layers { hens, unnamed: @unnamed + @unnamed_leaving(date) }
 }
 
 // The harm: of two hens who are both laying the same color, one never gets the other's egg.

@@ -59,3 +59,34 @@ test "a hen who comes back keeps her color, and a namesake doesn't inherit it" {
   expect flock.hens.map(hen => hen.left_on) == [none, january(2), none, none]
   expect flock.find("hazel") == 3
 }
+
+test "an egg's layers are all who could have laid it, in order of joining" {
+  var flock = three_hens()
+  expect flock.layers(:brown, january(2)) == Layers { hens: [0, 1], unnamed: 0 }
+  expect flock.layers(:white, january(2)) == Layers { hens: [], unnamed: 0 }
+  flock.record("Mabel", :stops(:molting), january(2))
+  flock.record("Dot", :leaves, january(2))
+  expect flock.layers(none, january(2)).hens == [1, 2]
+  expect flock.layers(none, january(3)).hens == [1]
+}
+
+test "unnamed hens are among the layers on the day they leave, and not after" {
+  var flock = Flock {}
+  flock.record_headcount(:arrive(5), january(1))
+  flock.record_headcount(:leave(1), january(2))
+  flock.record_headcount(:leave(2), january(2))
+  expect flock.layers(:blue, january(2)).unnamed == 5
+  expect flock.layers(:blue, january(3)).unnamed == 2
+  flock.record_headcount(:leave(1), january(4))
+  expect flock.layers(:blue, january(4)).unnamed == 2
+}
+
+test "a later hen with an earlier one's name has a number" {
+  var flock = three_hens()
+  for name in ["Mabel", "MABEL"] {
+    flock.record(name, :leaves, january(2))
+    flock.record(name, :arrives, january(2))
+  }
+
+  expect flock.distinct_names() == ["Mabel", "Hazel", "Dot", "Mabel (2)", "MABEL (3)"]
+}
