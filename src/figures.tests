@@ -6,6 +6,7 @@ import ./helpers { january }
 import ./model { Color, Event, Model }
 import ./sidebar
 import ./tally { Heading, Source }
+import ./wording
 
 // Some days are in January, and some in February.
 type DayIndex = Int where 0 <= it <= 5
@@ -38,9 +39,10 @@ fn page_of(story: [Told]) -> Page {
   page
 }
 
-fn name_of(heading: Heading) -> Text {
+fn name_of(heading: Heading, names: [Text]) -> Text {
   match heading {
     :hen(name) => name
+    :shared_by(layers) => "set: {wording.any_of(layers, names)}"
     :shell(shell) => shell?.name else "any color"
     else => "{heading}"
   }
@@ -71,7 +73,10 @@ fn check_figures(diary: Diary, pages: [Page]) {
         starts = pages[time.days_between(date_of(0), date)].starts
         event = starts.count(start => start <= source.mention.phrase.start) - 1
         if line.heading is not :not_counted {
-          found.get_or_insert((name_of(line.heading), date, event), 0) += source.count
+          found.get_or_insert(
+            (name_of(line.heading, figures.names), date, event),
+            0,
+          ) += source.count
         }
       }
     }

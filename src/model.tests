@@ -126,6 +126,8 @@ pub fn time_of(event: Event, wording: u8) -> Text? {
 
 data Bird {
   who: Who,
+  // Her name, with a number if she isn't the first to have it.
+  title: Text,
   color: Color? = none,
   lays_several: Bool = false,
   is_here: Bool = true,
@@ -141,7 +143,7 @@ pub type Model {
   birds: List<Bird> = [],
   unnamed: Int = 0,
   unnamed_came_today: Bool = false,
-  unnamed_left_today: Bool = false,
+  unnamed_left_today: Int = 0,
   pub readonly basket: Int = 0,
   pub readonly eggs_today: List<Egg> = [],
   // What each of today's events, by its position, adds to each figure.
@@ -171,6 +173,8 @@ pub fn Model.live_through(edit self, events: [Event], times: [Text?]) {
     for figure in ["collected", egg.color?.name else "any color", @layer(egg.color)] {
       @add(figure, egg.event, egg.count)
     }
+
+    if @layer(egg.color) == "shared" { @add("set: {@set(egg.color)}", egg.event, egg.count) }
   }
 }
 
@@ -234,17 +238,24 @@ fn Model.drop_repeats(edit self, total: Int, parts: [Int], size: Int) {
 
 // Returns a hen's name, "shared" or "unexplained".
 pub fn Model.layer(self, color: Color?) -> Text {
-  if @unnamed > 0 or @unnamed_left_today { return "shared" }
-  possible = @birds.filter(
-    bird => (bird.is_here or bird.left_today)
-      and (bird.laid_today or not bird.is_resting)
-      and (color is none or bird.color is none or bird.color == color)
-  )
-  match possible {
+  if @unnamed + @unnamed_left_today > 0 { return "shared" }
+  match @birds.filter(bird => bird.fits(color)) {
     [] => "unexplained"
     [bird] => name_of(bird.who)
     else => "shared"
   }
+}
+
+fn Bird.fits(self, color: Color?) -> Bool {
+  (@is_here or @left_today)
+    and (@laid_today or not @is_resting)
+    and (color is none or @color is none or @color == color)
+}
+
+fn Model.set(self, color: Color?) -> Text {
+  names = @birds.filter(bird => bird.fits(color)).map(bird => bird.title)
+  unnamed = @unnamed + @unnamed_left_today
+  if unnamed > 0 { (names + ["{unnamed} unnamed"]).join(" or ") } else { names.join(" or ") }
 }
 
 fn Model.add(edit self, figure: Str, event: Int, count: Int) {
@@ -255,7 +266,8 @@ fn Model.latest(self, who: Who) -> Size? { @birds.find_last_where(bird => bird.w
 
 fn Model.take_in(edit self, who: Who, may_be_unnamed: Bool) -> Size {
   if may_be_unnamed and @unnamed > 0 { @unnamed -= 1 }
-  @birds.push(Bird { who })
+  earlier = @birds.count(bird => bird.who == who)
+  @birds.push(Bird { who, title: name_of(who) + if earlier > 0 { " ({earlier + 1})" } else { "" } })
   @birds.size - 1
 }
 
@@ -308,7 +320,9 @@ fn Model.apply(edit self, event: Int, what: Event) {
       (@birds[at].is_resting, @birds[at].laid_today) = (false, true)
     }
     :buy_hens(count) => (@unnamed, @unnamed_came_today) = (@unnamed + count, true)
-    :lose_hen => if @unnamed > 0 { (@unnamed, @unnamed_left_today) = (@unnamed - 1, true) }
+    :lose_hen => if @unnamed > 0 {
+      (@unnamed, @unnamed_left_today) = (@unnamed - 1, @unnamed_left_today + 1)
+    }
     :count_hens(count) => @unnamed += max(count - @size(), 0)
     :chatter => {}
   }

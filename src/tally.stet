@@ -1,7 +1,7 @@
 // A month's figures. Each is the sum of its sources, so it can't differ from what it links to.
 import time { YearMonth }
 import ./diary { Day, Diary, eggs_in, eggs_out, flock_after }
-import ./flock { Flock, Shell }
+import ./flock { Flock, Layers, Shell }
 import ./mention { Fact, Mention }
 
 pub type Heading =
@@ -10,7 +10,9 @@ pub type Heading =
   | hen(Text)
   | shared
   | unexplained
-  // It's under its color too.
+  // A shared egg is under the set of hens who could have laid it too.
+  | shared_by(Layers)
+  // Each is also under its color.
   | shell(Shell?)
   | used
   | given
@@ -23,7 +25,13 @@ pub data Source { day: Frozen<Day>, mention: Mention, count: Int }
 
 pub data Line { heading: Heading, sources: List<Source> }
 
-pub data Tally { opening_basket: Int, closing_basket: Int, lines: List<Line> }
+pub data Tally {
+  opening_basket: Int,
+  closing_basket: Int,
+  lines: List<Line>,
+  // What a set calls each hen, by her position in the flock.
+  names: List<Text>,
+}
 
 // Each heading's sources, if it has any.
 type Found = Map<Heading, List<Source>>
@@ -55,6 +63,7 @@ spec fn takes_eggs(heading: Heading, day: Day, shell: Shell?) -> Bool {
     :hen(name) => credit is :hen(at) and day.flock.hens.get(at)?.name == name
     :shared => credit is :shared
     :unexplained => credit is :unexplained
+    :shared_by(layers) => credit is :shared and layers == day.flock.layers(shell, day.entry.date)
     :shell(color) => color == shell
     :used | :given | :arrivals | :departures | :not_counted => false
   }
@@ -115,6 +124,7 @@ pub fn of_month(diary: Diary, month: YearMonth) -> Tally {
     closing_basket: days.last()?.basket else opening_basket,
     lines: headings(flock, month, found)
       .map(heading => Line { heading, sources: found.get(heading) else [] }),
+    names: flock.distinct_names(),
   }
 }
 
@@ -168,7 +178,13 @@ fn add_mention(
   match mention.fact {
     :collected(count, shell) => {
       add(edit found, :collected, Source { day, mention, count })
-      add(edit found, layer(day, shell), Source { day, mention, count })
+      credited = layer(day, shell)
+      add(edit found, credited, Source { day, mention, count })
+      if credited is :shared {
+        layers = day.flock.layers(shell, day.entry.date)
+        add(edit found, :shared_by(layers), Source { day, mention, count })
+      }
+
       add(edit found, :shell(shell), Source { day, mention, count })
     }
     :used(count) => add(edit found, :used, Source { day, mention, count })
@@ -209,12 +225,24 @@ fn headings(flock: Flock, month: YearMonth, found: Found) -> List<Heading> {
 
   all.extend(found.keys().filter(heading => heading is :hen(_)))
   all.add(:shared)
+  all.extend(sets_by_size(found))
   rare: List<Heading> =
     [Heading.unexplained] + Shell.all.map(shell => Heading.shell(shell)) + [Heading.shell(none)]
   all.extend(rare.filter(heading => found.has(heading)))
   all.extend([:used, :given, :arrivals, :departures])
   all.extend(found.keys())
   all.keys()
+}
+
+// The largest comes first. Ties stay in the order that they were found, which is by earliest egg.
+fn sets_by_size(found: Found) -> List<Heading> {
+  sets = found.filter_map((heading, sources) => if heading is :shared_by(_) {
+    (heading, sources.sum(source => source.count))
+  } else {
+    none
+  })
+
+  sets.sorted_by(((_, eggs)) => -eggs).map(((heading, _)) => heading)
 }
 
 // The harm: an egg is never in two hens' tallies, or in a hen's and among the shared ones.

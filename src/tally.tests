@@ -1,5 +1,6 @@
 import time { Date }
-import ./helpers { january }
+import ./helpers { diary_of, january, june_diary, march_diary, new_year_diary }
+import ./wording
 
 fn sample() -> Diary {
   var diary = Diary.of([])
@@ -22,6 +23,7 @@ test "a month has a line for each hen, color and use" {
     (:hen("Hazel"), 1),
     (:hen("Dot"), 1),
     (:shared, 2),
+    (:shared_by(Layers { hens: [0, 1], unnamed: 0 }), 2),
     (:unexplained, 1),
     (:shell(:brown), 3),
     (:shell(:blue), 1),
@@ -53,4 +55,48 @@ test "two hens with one name share a line" {
   diary.write(january(2), "Dot (white) arrived. A white egg")
   lines = of_month(diary, january(1).year_month()).lines.filter(line => line.heading is :hen(_))
   expect lines.map(line => (line.heading, line.total())) == [(:hen("Dot"), 2)]
+}
+
+// Returns each set of a month in 2026, with its count and the days that it links to.
+fn sets(diary: Diary, month: time.Month) -> List<Text> {
+  tally = of_month(diary, YearMonth { year: 2026, month })
+  tally.lines.filter_map(line => {
+    :shared_by(layers) = line.heading else return none
+    days = line.sources.map(source => source.day.entry.date.day)
+    "{wording.any_of(layers, tally.names)}: {line.total()} on {days}"
+  })
+}
+
+test "shared eggs are listed by set, and a tie goes to the earlier egg" {
+  diary = march_diary()
+  expect sets(diary, 3) == ["Mabel or Hazel: 3 on [1, 10]", "Mabel or Hazel or Dot: 3 on [2]"]
+  lines = of_month(diary, YearMonth { year: 2026, month: 3 }).lines
+  expect lines[1..8].map(line => line.total()) == [0, 1, 1, 6, 3, 3, 1]
+  expect lines[4].heading is :shared and lines[7].heading is :unexplained
+}
+
+test "the largest set comes first" {
+  var diary = march_diary()
+  diary.write(Date { year: 2026, month: 3, day: 10 }, "One brown egg. One green egg.")
+  expect sets(diary, 3) == ["Mabel or Hazel or Dot: 3 on [2]", "Mabel or Hazel: 2 on [1]"]
+}
+
+test "a set ends with its unnamed hens" {
+  expect sets(june_diary(), 6)
+    == ["Dot or 2 unnamed: 6 on [1]", "Dot or 1 unnamed: 4 on [2]", "Pip or 1 unnamed: 3 on [3]"]
+  expect sets(diary_of([("2026-06-01", "Bought a hen. One egg.")]), 6) == ["1 unnamed: 1 on [1]"]
+}
+
+test "a namesake has a number in a set, and still shares her monthly line" {
+  var diary = new_year_diary()
+  diary.write(Date { year: 2026, month: 1, day: 6 }, "Dot is laying again. One egg.")
+  expect sets(diary, 1) == ["Dot or Mabel (2): 1 on [6]"]
+  lines = of_month(diary, YearMonth { year: 2026, month: 1 }).lines
+  expect lines.filter(line => line.heading is :hen(_)).map(line => (line.heading, line.total()))
+    == [(:hen("Mabel"), 3), (:hen("Dot"), 0)]
+}
+
+test "eggs that are shared on a day that lost no hens are still in a set" {
+  diary = diary_of([("2026-06-01", "Dot lays blue. Lost no hens. Two blue eggs and a green.")])
+  expect sets(diary, 6) == ["Dot: 2 on [1]", "nobody: 1 on [1]"]
 }

@@ -23,7 +23,7 @@ pub fn show(edit app: App) {
     )
     if figures.lines.get(app.tallies.line) is some(line) {
       ui.panel(
-        "Sentences behind “{title(line.heading).trim()}”",
+        "Sentences behind “{title(line.heading, figures.names).trim()}”",
         width: :fill,
         padding: (1, 0),
         () => sources(edit app, line),
@@ -49,7 +49,7 @@ fn lines(edit app: App, figures: Tally) {
     "tallies",
     figures.lines.size,
     app.tallies.line,
-    index => line_row(figures.lines[index]),
+    index => line_row(figures.lines[index], figures.names),
   )
   app.select_line(selected)
   if not figures.lines[selected].sources.is_empty() and ui.is_pressed(:enter, help: "open") {
@@ -67,10 +67,10 @@ fn eggs_by_day(figures: Tally, month: YearMonth) -> List<Size> {
   counts
 }
 
-fn line_row(line: Line) {
+fn line_row(line: Line, names: [Text]) {
   style = if line.heading is :not_counted | :unexplained { wording.caution } else { Style {} }
   ui.row(gap: 1, () => {
-    name = Run { text: title(line.heading), style }
+    name = Run { text: title(line.heading, names), style }
     ui.styled_text(
       if line.heading is :shell(shell) {
         [Run { text: "  " }, sidebar.swatch(shell), name]
@@ -84,11 +84,12 @@ fn line_row(line: Line) {
   })
 }
 
-fn title(heading: Heading) -> Text {
+fn title(heading: Heading, names: [Text]) -> Text {
   match heading {
     :collected => "Eggs collected"
     :hen(name) => "  {name}"
     :shared => "  shared"
+    :shared_by(layers) => "    {wording.any_of(layers, names)}"
     :unexplained => "  no hen fits"
     :shell(shell) => shell?.name else "color not given"
     :used => "Eggs used"

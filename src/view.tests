@@ -185,6 +185,8 @@ test "each figure is beside its own title" {
     ("│   Mabel", "0"),
     ("│   Dot", "20"),
     ("│   shared", "17"),
+    ("│     Mabel or Hazel  ", "10"),
+    ("│     Mabel or Hazel or Dot", "7"),
     ("│   no hen fits", "30"),
     ("● brown", "10"),
     ("● blue", "20"),

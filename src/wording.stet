@@ -1,6 +1,6 @@
 // How the screen puts what was understood into words and colors.
 import extra/tui { Style }
-import ./flock { News, Shell }
+import ./flock { Layers, News, Shell }
 import ./mention { Fact, Mention }
 
 pub const muted = Style { dim: true }
@@ -13,6 +13,13 @@ pub fn eggs(count: Int, shell: Shell? = none) -> Text {
 }
 
 fn hens(count: Int) -> Text { count.with_noun("hen", "hens") }
+
+// Names a set of hens, as in "Dot or 2 unnamed". It's only empty on a day that "lost no hens".
+pub fn any_of(layers: Layers, names: [Text]) -> Text {
+  var parts = layers.hens.map(at => names[at])
+  if layers.unnamed > 0 { parts.push("{layers.unnamed.with_commas()} unnamed") }
+  if parts.is_empty() { "nobody" } else { parts.join(" or ") }
+}
 
 pub fn meaning(mention: Mention) -> Text {
   others = if mention.is_repeat {
