@@ -11,6 +11,9 @@ import ./wording
 // How much of a long sentence is shown on each side of its phrase.
 const context_bytes = 120
 
+// What a long set leaves for the panel of sentences, with its border.
+const min_sentence_rows = 4
+
 pub fn show(edit app: App) {
   month = app.tallies.month
   figures = tally.of_month(app.diary, month)
@@ -22,12 +25,16 @@ pub fn show(edit app: App) {
       () => lines(edit app, figures),
     )
     if figures.lines.get(app.tallies.line) is some(line) {
-      ui.panel(
-        "Sentences behind “{title(line.heading, figures.names).trim()}”",
-        width: :fill,
-        padding: (1, 0),
-        () => sources(edit app, line),
-      )
+      name = title(line.heading, figures.names).trim()
+      ui.with_size((columns, rows) => {
+        if line.heading is :shared_by(_) { whole_set(name, columns, rows) }
+        ui.panel(
+          "Sentences behind “{name}”",
+          height: :fill,
+          padding: (1, 0),
+          () => sources(edit app, line),
+        )
+      })
     }
   })
 
@@ -98,6 +105,22 @@ fn title(heading: Heading, names: [Text]) -> Text {
     :departures => "Departures"
     :not_counted => "Phrases not counted"
   }
+}
+
+// Shows a set in full above its sentences, since its own line may cut it short.
+fn whole_set(names: Str, columns: Size, rows: Size) {
+  wrapped = tui.wrap([Run { text: names }], max(columns - 4, 1))
+  room = max(rows - min_sentence_rows - 2, 1)
+  scrolls = wrapped.size > room
+  heading = if scrolls { "Shared by (Tab to scroll)" } else { "Shared by" }
+  ui.panel(heading, height: :fixed(min(wrapped.size, room) + 2), padding: (1, 0), () => {
+    if scrolls {
+      ui.scroll("set", () => ui.text(names))
+      if ui.is_pressed(:escape, help: "back") { ui.focus("tallies") }
+    } else {
+      ui.text(names)
+    }
+  })
 }
 
 fn sources(edit app: App, line: Line) {

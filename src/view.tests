@@ -202,6 +202,37 @@ test "each figure is beside its own title" {
   }
 }
 
+// Returns that many names of hens, from "Henriettaaa" on.
+fn hen_names(count: Size) -> List<Text> {
+  List.filled_by(count, at => "Henrietta{Char(u8(97 + at / 26))}{Char(u8(97 + at % 26))}")
+}
+
+// Writes an entry in which these hens share ten eggs.
+fn Desk.write_flock(edit self, names: [Text]) {
+  entry = names.map(name => "{name} lays brown. ").join("") + "Ten brown eggs"
+  @session.send_event(:paste(entry))
+}
+
+test "a set that's too long for its line is shown whole when it's selected" {
+  var desk = Desk.new()
+  names = hen_names(30)
+  desk.write_flock(names)
+  screen = desk.press(tallies + down.repeat(32))
+  expect names.all(name => screen.contains(name)) and screen.contains("Thu  7  10 Ten brown eggs")
+  expect desk.press("\r\r").contains("Thursday 7 January")
+}
+
+test "a set that's too long for the screen scrolls" {
+  var desk = Desk.new()
+  names = hen_names(80)
+  desk.write_flock(names)
+  top = desk.press(tallies + down.repeat(82))
+  expect top.contains("Tab to scroll") and top.contains("Thu  7  10 Ten brown eggs")
+  bottom = desk.press("\t{page_down}")
+  expect names.all(name => top.contains(name) or bottom.contains(name))
+  expect desk.press(escape).contains("Tab to scroll") and desk.session.focused_name() == "tallies"
+}
+
 test "tallies turn by the month, and Esc goes back to the diary" {
   var desk = Desk.new()
   expect desk.press("3 eggs{tallies}{left}").contains("December 2026")
