@@ -220,6 +220,9 @@ fn Flock.unnamed_leaving(self, date: Date) -> Int {
   if @unnamed_left_on == date { @unnamed_left } else { 0 }
 }
 
+// Unnamed hens count on the day that they leave.
+pub fn Flock.unnamed_on(self, date: Date) -> Int { @unnamed + @unnamed_leaving(date) }
+
 // The only three grounds for saying that an egg isn't this hen's.
 spec fn is_ruled_out(hen: Hen, shell: Shell?, date: Date) -> Bool {
   was_gone = hen.left_on is some(left) and left != date
@@ -256,7 +259,7 @@ pub fn Flock.layers(self, shell: Shell?, date: Date) -> Layers {
     if hen.could_lay(shell, date) { hens.push(at) }
   }
 
-  Layers { hens, unnamed: @unnamed + @unnamed_leaving(date) }
+  Layers { hens, unnamed: @unnamed_on(date) }
 }
 
 // The harm: of two hens who are both laying the same color, one never gets the other's egg.
