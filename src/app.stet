@@ -1,17 +1,21 @@
 // The state of the interface, and what the keeper can do to it. There are no ports here, so the
 // caller says what day it is.
-import time { Date, YearMonth }
+import time { Date, Year, YearMonth }
 import extra/tui { Editor }
 import ./calendar
 import ./diary { Diary }
 import ./diary_file { Change, Saved }
+import ./record
 import ./tally { Source }
 
-pub type Screen = page | tallies
+pub type Screen = page | tallies | record
 pub type Dialog = help | go_to
 
 // Where the keeper is in the tallies: a month, one of its lines, and a sentence behind that.
 pub data TallyPlace { month: YearMonth, line: Size = 0, source: Size = 0 }
+
+// Where the keeper is in the laying record.
+pub data RecordPlace { year: Year, line: Size = 0 }
 
 pub data App {
   diary: Diary,
@@ -21,6 +25,9 @@ pub data App {
   editor: Editor,
   screen: Screen = :page,
   tallies: TallyPlace,
+  record: RecordPlace,
+  // The screen that the record was opened from.
+  before_record: Screen = :page,
   dialog: Dialog? = none,
   typed_date: Text = "",
   date_problem: Text = "",
@@ -32,7 +39,14 @@ pub data App {
 
 pub fn App.new(take diary: Diary, today: Date) -> App {
   editor = Editor.with_text(diary.text_on(today), [])
-  App { diary, today, page: today, editor, tallies: TallyPlace { month: today.year_month() } }
+  App {
+    diary,
+    today,
+    page: today,
+    editor,
+    tallies: TallyPlace { month: today.year_month() },
+    record: RecordPlace { year: today.year },
+  }
 }
 
 // Pages end at today, unless the diary already has a later entry, as after the clock is set back.
@@ -102,6 +116,27 @@ pub fn App.turn_month(edit self, months: Int) {
 
 pub fn App.select_line(edit self, line: Size) {
   if line != @tallies.line { @tallies = TallyPlace { month: @tallies.month, line } }
+}
+
+// Opens the year of the page or the tallies, whichever is showing.
+pub fn App.show_record(edit self) {
+  @go_to_year(if @screen is :tallies { @tallies.month.year } else { @page.year })
+  (@before_record, @screen) = (@screen, :record)
+}
+
+pub fn App.turn_year(edit self, years: Int) {
+  // Another window may have erased the year that was chosen, so this starts from the one shown.
+  shown = record.nearest_year(@diary, @record.year) else return
+  @go_to_year(shown + years)
+}
+
+fn App.go_to_year(edit self, wanted: Int) {
+  year = record.nearest_year(@diary, wanted) else return
+  if year != @record.year { @record = RecordPlace { year } }
+}
+
+pub fn App.select_record_line(edit self, line: Size) {
+  if line != @record.line { @record = RecordPlace { year: @record.year, line } }
 }
 
 // Opens the entry that a figure came from, with the cursor at the phrase.

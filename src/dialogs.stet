@@ -16,6 +16,7 @@ const keys: List<(Text, Text)> = [
   ("PgUp PgDn", "the day before or after"),
   ("Ctrl-G", "go to a date"),
   ("Ctrl-T", "monthly tallies, where Enter follows a link"),
+  ("Ctrl-R", "the year's laying record, with each hen's share"),
   ("Tab", "move between the entry and the flock"),
   ("Ctrl-_", "undo"),
   ("Ctrl-Q", "quit. The diary is saved as you write"),

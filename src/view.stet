@@ -3,6 +3,7 @@ import extra/term_ui as ui
 import ./app { App }
 import ./dialogs
 import ./page_view
+import ./record_view
 import ./tally_view
 import ./wording
 
@@ -11,8 +12,11 @@ pub fn show(edit app: App) {
   match app.screen {
     :page => page_view.show(edit app)
     :tallies => tally_view.show(edit app)
+    :record => record_view.show(edit app)
   }
 
+  // The line of keys has no room for this one at 80 columns, so it's only in the help.
+  if app.screen is not :record and ui.is_pressed(:char('r'), mods: :ctrl) { app.show_record() }
   if ui.is_pressed(:function(1), help: "help") { app.dialog = :help }
   if ui.is_pressed(:char('q'), mods: :ctrl, help: "quit") { ui.quit() }
   if not app.warning.is_empty() { ui.text(app.warning, style: wording.alarm) }

@@ -1,7 +1,8 @@
 // A Session runs the view with no terminal.
 import extra/tui { Frame }
 import ./diary { Diary }
-import ./helpers { first_page, january }
+import ./diary_file
+import ./helpers { diary_of, first_page, january, june_diary, march_diary, new_year_diary }
 import ./readings
 
 const up = "\x1b[A"
@@ -10,6 +11,7 @@ const right = "\x1b[C"
 const left = "\x1b[D"
 const escape = "\x1b"
 const tallies = "\x14"
+const record = "\x12"
 const go_to = "\x07"
 const f1 = "\x1bOP"
 const page_up = "\x1b[5~"
@@ -18,8 +20,8 @@ const page_down = "\x1b[6~"
 // The program on a terminal of 80 by 24, on 7 January 2027.
 type Desk { app: App, session: ui.Session }
 
-fn Desk.new() -> Desk {
-  Desk { app: App.new(Diary.of([]), january(7)), session: ui.Session.new((80, 24)) }
+fn Desk.new(diary: Diary = Diary.of([])) -> Desk {
+  Desk { app: App.new(diary, january(7)), session: ui.Session.new((80, 24)) }
 }
 
 fn Desk.draw(edit self) -> Frame {
@@ -242,6 +244,98 @@ test "tallies turn by the month, and Esc goes back to the diary" {
   expect desk.press(", used 1").contains("│ 2 eggs")
 }
 
+// Says whether a row of the screen has just these words, however they're spaced.
+fn has_row(screen: Str, expected: Str) -> Bool {
+  screen.lines()
+    .any(line => line.replace("│", " ").replace("┃", " ").words().list() == expected.words().list())
+}
+
+test "Ctrl-R opens the nearest year's record, and Esc goes back to the page" {
+  var desk = Desk.new(march_diary())
+  screen = desk.press(record)
+  expect screen.contains("Laying record for 2026") and screen.contains("splits shared eggs evenly")
+  expect has_row(
+    screen,
+    each(
+      "Basket: 0 → 7 · 9 collected · 0 used · 2 given away",
+      "Jan Feb Mar Apr May Jun Jul Aug Sep Oct Nov Dec",
+      "0 0 9 0 0 0 0 0 0 0 0 0",
+      "Hen Credited Estimate Days Off A week",
+      "Mabel 0 3 5 5 4.2",
+      "Hazel 1 3 10 0 2.1",
+      "Dot 1 2 10 0 1.4",
+      "no hen fits 1",
+    ),
+  )
+  expect screen.contains("ctrl+q quit")
+  _ = desk.press(escape)
+  expect desk.press("3 eggs").contains("│ 10 eggs")
+}
+
+test "the unnamed hens have a line in the record" {
+  var desk = Desk.new(june_diary())
+  expect has_row(desk.press(record), "unnamed hens 0 7 4 0 12.3")
+}
+
+test "the record turns by the year, from the first entry's to the last's" {
+  var desk = Desk.new(new_year_diary())
+  screen = desk.press("{record}{right}")
+  expect screen.contains("record for 2026") and screen.contains("Basket: 2 → 5")
+  expect has_row(screen, "Dot 0 0 0 5 –") and has_row(screen, "Mabel (2) 2 2 2 0 7.0")
+  earlier = desk.press(left)
+  expect has_row(earlier, "Mabel 2 2 2 0 7.0") and not earlier.contains("Mabel (2)")
+  expect desk.press(left).contains("record for 2025")
+  expect desk.press(right).contains("record for 2026")
+}
+
+test "in the tallies, Ctrl-R opens their year, and Esc goes back to them" {
+  var desk = Desk.new(new_year_diary())
+  expect desk.press("{tallies}{left.repeat(13)}{down}{record}").contains("record for 2025")
+  _ = desk.press(right)
+  screen = desk.press(escape)
+  expect screen.contains("December 2025") and screen.contains("Sentences behind “Mabel”")
+}
+
+test "an empty diary has nothing yet, and one with no hens says so" {
+  var desk = Desk.new()
+  expect desk.press("{record}{left}{right}\r").contains("There's nothing yet")
+  _ = desk.press(escape)
+  expect desk.press("snow{record}\r").contains("No hens this year")
+}
+
+test "the record follows a change from another window" {
+  var desk = Desk.new(diary_of([("2024-05-01", "1 egg"), ("2026-05-01", "2 eggs")]))
+  expect desk.press(record).contains("record for 2026")
+  entries = diary_of([("2024-05-01", "1 egg"), ("2025-05-01", "3 eggs")]).entries()
+  desk.app.mark_saved(diary_file.Saved { entries, clashes: [] })
+  expect desk.press("").contains("Basket: 1 → 4")
+  expect desk.press(left).contains("record for 2024")
+}
+
+test "thirty hens scroll, with all their columns" {
+  var desk = Desk.new()
+  names = hen_names(30)
+  desk.write_flock(names)
+  _ = desk.press(record)
+  for at, name in names {
+    expect has_row(
+      desk.press(""),
+      if at < 10 { "{name} 0 1 1 0 7.0" } else { "{name} 0 0 1 0 0.0" },
+    )
+    _ = desk.press(down)
+  }
+}
+
+test "the largest counts are shown whole" {
+  var desk = Desk.new(diary_of([
+    ("2026-01-01", "Bought 1000000 hens. Dot lays blue."),
+    ("2026-12-31", "Collected 1000000 eggs. Got 1000000 more eggs."),
+  ]))
+  screen = desk.press(record)
+  expect has_row(screen, "unnamed hens 0 1,999,998 364,999,635 0 0.0")
+  expect has_row(screen, "Aug Sep Oct Nov Dec") and has_row(screen, "0 0 0 0 2,000,000")
+}
+
 test "Ctrl-G goes to a date that has come" {
   var desk = Desk.new()
   expect desk.press("{go_to}2026-02-30\r").contains("Write a date like 2027-01-07")
@@ -256,6 +350,7 @@ test "the help fits the screen, and so does the line of keys" {
   expect desk.press("").contains("ctrl+q quit")
   help = desk.press(f1)
   expect help.contains("Write as you like") and help.contains("close")
+  expect help.contains("Ctrl-R     the year's laying record")
   expect not desk.press(escape).contains("Write as you like")
   expect desk.press("3 eggs{tallies}").contains("ctrl+q quit")
 }
@@ -273,6 +368,7 @@ test "no keys or window sizes part the editor from the diary" (steps: List<Step>
     page_down,
     escape,
     tallies,
+    record,
     go_to,
     f1,
     "\r",

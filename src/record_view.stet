@@ -1,0 +1,93 @@
+// A year's laying record.
+import time
+import extra/term_ui as ui
+import extra/tui { Style }
+import ./app { App }
+import ./record { Line, Record }
+import ./wording
+
+const figure_titles = ["Credited", "Estimate", "Days", "Off", "A week"]
+
+pub fn show(edit app: App) {
+  if record.of_year(app.diary, app.record.year) is some(figures) {
+    summary(figures)
+    ui.panel(
+      "Hens · an estimate splits shared eggs evenly",
+      height: :fill,
+      padding: (1, 0),
+      () => lines(edit app, figures),
+    )
+  } else {
+    ui.panel("Laying record", height: :fill, padding: (1, 0), () => {
+      ui.text("There's nothing yet. Write an entry first.", style: wording.muted)
+    })
+  }
+
+  if ui.is_pressed(:left, help: "prev") { app.turn_year(-1) }
+  if ui.is_pressed(:right, help: "next") { app.turn_year(1) }
+  if ui.is_pressed(:escape, help: "back") { app.screen = app.before_record }
+}
+
+fn summary(figures: Record) {
+  ui.panel("Laying record for {figures.year}", padding: (1, 0), () => {
+    totals = [
+      "Basket: {figures.opening_basket.with_commas()} → {figures.closing_basket.with_commas()}",
+      "{figures.collected.with_commas()} collected",
+      "{figures.used.with_commas()} used",
+      "{figures.given.with_commas()} given away",
+    ]
+    ui.text(totals.join(" · "), style: Style { bold: true })
+    ui.with_size(height: :fit, (columns, _) => months(figures.collected_by_month, columns))
+  })
+}
+
+// Puts each month's eggs under its name, on as many rows as they need.
+fn months(counts: [Int], columns: Size) {
+  width = max(counts.map(count => count.with_commas().size).max() else 0, 4) + 1
+  per_row = max(columns / width, 1)
+  for first in 0..counts.size by per_row {
+    var names = "", eggs = ""
+    for month in first..min(first + per_row, counts.size) {
+      names.add(time.month_names[month][..3].pad_start(width))
+      eggs.add(counts[month].with_commas().pad_start(width))
+    }
+
+    ui.label(names, style: wording.muted)
+    ui.label(eggs)
+  }
+}
+
+fn lines(edit app: App, figures: Record) {
+  if figures.lines.is_empty() { return ui.label("No hens this year.", style: wording.muted) }
+  columns = [ui.TableColumn { title: "Hen" }]
+    + figure_titles.map(title => ui.TableColumn { title, width: :fit, align: :right })
+  selected = ui.table_list(
+    "record",
+    columns,
+    figures.lines.size,
+    app.record.line,
+    (row, column) => {
+      line = figures.lines[row]
+      style = if line.owner is :nobody { wording.caution } else { Style {} }
+      if column == 0 {
+        ui.label(figures.title(line.owner), style: style)
+      } else {
+        ui.label(cells(line)[column - 1], style: style, align: :right)
+      }
+    },
+  )
+
+  app.select_record_line(selected)
+}
+
+// Returns what goes under each of `figure_titles`.
+fn cells(line: Line) -> List<Text> {
+  if line.owner is :nobody { return ["", line.estimate.with_commas(), "", "", ""] }
+  rate = if line.tenths_a_week() is some(tenths) {
+    "{(tenths / 10).with_commas()}.{tenths % 10}"
+  } else {
+    "–"
+  }
+
+  [line.credited, line.estimate, line.days, line.off].map(count => count.with_commas()) + [rate]
+}
