@@ -14,8 +14,8 @@ pub type Dialog = help | go_to
 // Where the keeper is in the tallies: a month, one of its lines, and a sentence behind that.
 pub data TallyPlace { month: YearMonth, line: Size = 0, source: Size = 0 }
 
-// Where the keeper is in the laying record.
-pub data RecordPlace { year: Year, line: Size = 0 }
+// Where the keeper is in the laying record: a year, one of its lines, and a sentence behind that.
+pub data RecordPlace { year: Year, line: Size = 0, source: Size = 0 }
 
 pub data App {
   diary: Diary,
@@ -118,7 +118,8 @@ pub fn App.select_line(edit self, line: Size) {
   if line != @tallies.line { @tallies = TallyPlace { month: @tallies.month, line } }
 }
 
-// Opens the year of the page or the tallies, whichever is showing.
+// Opens the year of the page or the tallies, whichever is showing. After following a link, that
+// leads back to where the link was.
 pub fn App.show_record(edit self) {
   @go_to_year(if @screen is :tallies { @tallies.month.year } else { @page.year })
   (@before_record, @screen) = (@screen, :record)

@@ -14,4 +14,9 @@ pub fn day_name(date: Date) -> Text {
   "{weekday_names[date.weekday() - 1][..3]} {"{date.day}".pad_start(2)}"
 }
 
+// Names a day within its year, as in " 7 Jan".
+pub fn short_date(date: Date) -> Text {
+  "{"{date.day}".pad_start(2)} {time.month_names[date.month - 1][..3]}"
+}
+
 expect long_date(Date { year: 2027, month: 1, day: 7 }) == "Thursday 7 January 2027"

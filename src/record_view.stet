@@ -1,9 +1,11 @@
-// A year's laying record.
+// A year's laying record, above the sentences that the selected line comes from.
 import time
 import extra/term_ui as ui
 import extra/tui { Style }
 import ./app { App }
-import ./record { Line, Record }
+import ./calendar
+import ./record { Clutch, Line, Record }
+import ./tally_view
 import ./wording
 
 const figure_titles = ["Credited", "Estimate", "Days", "Off", "A week"]
@@ -11,12 +13,7 @@ const figure_titles = ["Credited", "Estimate", "Days", "Off", "A week"]
 pub fn show(edit app: App) {
   if record.of_year(app.diary, app.record.year) is some(figures) {
     summary(figures)
-    ui.panel(
-      "Hens · an estimate splits shared eggs evenly",
-      height: :fill,
-      padding: (1, 0),
-      () => lines(edit app, figures),
-    )
+    ui.with_size((_, rows) => hens_and_sentences(edit app, figures, rows))
   } else {
     ui.panel("Laying record", height: :fill, padding: (1, 0), () => {
       ui.text("There's nothing yet. Write an entry first.", style: wording.muted)
@@ -57,6 +54,23 @@ fn months(counts: [Int], columns: Size) {
   }
 }
 
+fn hens_and_sentences(edit app: App, figures: Record, rows: Size) {
+  // The table's border and titles take three rows. A long one leaves a third of the room.
+  ui.panel(
+    "Hens · an estimate splits shared eggs evenly",
+    height: :fixed(min(figures.lines.size + 3, rows * 2 / 3)),
+    padding: (1, 0),
+    () => lines(edit app, figures),
+  )
+  line = figures.lines.get(app.record.line) else return
+  ui.panel(
+    "Sentences behind “{figures.title(line.owner)}”",
+    height: :fill,
+    padding: (1, 0),
+    () => sentences(edit app, figures.clutches_behind(line.owner)),
+  )
+}
+
 fn lines(edit app: App, figures: Record) {
   if figures.lines.is_empty() { return ui.label("No hens this year.", style: wording.muted) }
   columns = [ui.TableColumn { title: "Hen" }]
@@ -78,6 +92,8 @@ fn lines(edit app: App, figures: Record) {
   )
 
   app.select_record_line(selected)
+  has_sentences = not figures.clutches_behind(figures.lines[selected].owner).is_empty()
+  if has_sentences and ui.is_pressed(:enter, help: "open") { ui.focus("sentences") }
 }
 
 // Returns what goes under each of `figure_titles`.
@@ -90,4 +106,27 @@ fn cells(line: Line) -> List<Text> {
   }
 
   [line.credited, line.estimate, line.days, line.off].map(count => count.with_commas()) + [rate]
+}
+
+fn sentences(edit app: App, clutches: [Clutch]) {
+  if clutches.is_empty() { return ui.label("None this year.", style: wording.muted) }
+  app.record.source =
+    ui.list("sentences", clutches.size, app.record.source, index => sentence_row(clutches[index]))
+  if ui.is_pressed(:enter, help: "open") { app.follow(clutches[app.record.source].source) }
+  if ui.is_pressed(:escape, help: "back") { ui.focus("record") }
+}
+
+fn sentence_row(clutch: Clutch) {
+  eggs = wording.eggs(clutch.source.count)
+  sharing = match clutch.hen_count() {
+    0 => eggs
+    1 => "{eggs} from 1 hen"
+    count => "{eggs} among {wording.hens(count)}"
+  }
+
+  ui.row(gap: 1, () => {
+    ui.label(calendar.short_date(clutch.source.day.entry.date), style: wording.muted)
+    ui.label(sharing.pad_end(21), style: Style { bold: true })
+    ui.styled_text(tally_view.in_sentence(clutch.source), width: :fill)
+  })
 }

@@ -136,33 +136,31 @@ fn sources(edit app: App, line: Line) {
 }
 
 fn source_row(source: Source) {
+  ui.row(gap: 1, () => {
+    ui.label(calendar.day_name(source.day.entry.date), style: wording.muted, width: :fixed(6))
+    ui.label(source.count.with_commas().pad_start(3), style: Style { bold: true })
+    ui.styled_text(in_sentence(source), width: :fill)
+  })
+}
+
+// Returns the source's phrase, in its own style, and the sentence around it.
+pub fn in_sentence(source: Source) -> List<Run> {
   text = source.day.entry.text
   phrase = source.mention.phrase
   sentence = source.mention.sentence
   before = text[sentence.start..phrase.start]
   after = text[phrase.end..sentence.end]
-  ui.row(gap: 1, () => {
-    ui.label(calendar.day_name(source.day.entry.date), style: wording.muted, width: :fixed(6))
-    ui.label(source.count.with_commas().pad_start(3), style: Style { bold: true })
-    ui.styled_text(
-      [
-        Run {
-          text: if before.size > context_bytes {
-            "…{before.last_bytes(context_bytes)}"
-          } else {
-            before
-          },
-        },
-        Run { text: phrase.text_in(text), style: wording.phrase_style(source.mention.fact) },
-        Run {
-          text: if after.size > context_bytes {
-            "{after.first_bytes(context_bytes)}…"
-          } else {
-            after
-          },
-        },
-      ],
-      width: :fill,
-    )
-  })
+  [
+    Run {
+      text: if before.size > context_bytes {
+        "…{before.last_bytes(context_bytes)}"
+      } else {
+        before
+      },
+    },
+    Run { text: phrase.text_in(text), style: wording.phrase_style(source.mention.fact) },
+    Run {
+      text: if after.size > context_bytes { "{after.first_bytes(context_bytes)}…" } else { after },
+    },
+  ]
 }

@@ -272,9 +272,50 @@ test "Ctrl-R opens the nearest year's record, and Esc goes back to the page" {
   expect desk.press("3 eggs").contains("│ 10 eggs")
 }
 
+test "a line of the record leads to its sentence, and a correction there changes it" {
+  var desk = Desk.new(march_diary())
+  screen = desk.press(record)
+  expect screen.contains("Sentences behind “Mabel”")
+  expect has_row(screen, "1 Mar 2 eggs among 2 hens Two brown and a blue")
+  expect has_row(screen, "2 Mar 3 eggs among 3 hens Three eggs")
+  expect has_row(screen, "10 Mar 1 egg among 2 hens One brown egg") and not screen.contains("5 Mar")
+  expect desk.press("\r{down}{down}\r").contains("Tuesday 10 March 2026")
+  expect desk.app.editor.before_cursor == "Mabel is laying again. "
+
+  corrected = desk.press("\x15{record}")
+  expect has_row(corrected, "Mabel 0 2 4 6 3.5") and has_row(corrected, "Hazel 2 4 10 0 2.8")
+  expect not corrected.contains("10 Mar")
+}
+
+test "each line of the record has its own sentences, and Esc leaves them first" {
+  var desk = Desk.new(march_diary())
+  expect has_row(desk.press("{record}{down}\r"), "5 Mar 1 egg from 1 hen One brown egg")
+  expect has_row(desk.press("{down}{escape}"), "Hazel 1 3 10 0 2.1")
+  expect has_row(desk.press("{down}{down}"), "10 Mar 1 egg One green egg")
+  _ = desk.press("\r\r")
+  expect desk.app.editor.before_cursor == "Mabel is laying again. One brown egg. "
+  expect desk.press(record).contains("Sentences behind “no hen fits”")
+}
+
+test "a hen with no eggs has no sentences to open" {
+  var desk = Desk.new(new_year_diary())
+  expect desk.press("{record}{down}\r\r").contains("None this year")
+}
+
+test "a year of sentences scrolls" {
+  var diary = Diary.of([])
+  for day in 1..=31 { diary.write(january(day), "{three_hens} {day} brown eggs") }
+  var desk = Desk.new(diary)
+  screen = desk.press("{record}\r{down.repeat(30)}")
+  expect has_row(screen, "31 Jan 31 eggs among 2 hens 31 brown eggs")
+  expect desk.press("\r").contains("Sunday 31 January")
+}
+
 test "the unnamed hens have a line in the record" {
   var desk = Desk.new(june_diary())
-  expect has_row(desk.press(record), "unnamed hens 0 7 4 0 12.3")
+  screen = desk.press("{record}{down}{down}")
+  expect has_row(screen, "unnamed hens 0 7 4 0 12.3")
+  expect has_row(screen, "1 Jun 6 eggs among 3 hens Six eggs")
 }
 
 test "the record turns by the year, from the first entry's to the last's" {

@@ -12,7 +12,7 @@ pub fn eggs(count: Int, shell: Shell? = none) -> Text {
   "{count.with_commas()} {color}{if count.abs() == 1 { "egg" } else { "eggs" }}"
 }
 
-fn hens(count: Int) -> Text { count.with_noun("hen", "hens") }
+pub fn hens(count: Int) -> Text { count.with_noun("hen", "hens") }
 
 // Names a set of hens, as in "Dot or 2 unnamed". It's only empty on a day that "lost no hens".
 pub fn any_of(layers: Layers, names: [Text]) -> Text {
