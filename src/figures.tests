@@ -4,9 +4,11 @@ import extra/term_ui as ui
 import ./diary { Diary }
 import ./helpers { january }
 import ./model { Color, Event, Model }
+import ./record { Record }
 import ./sidebar
 import ./tally { Heading, Source }
 import ./wording
+import ./year_model { Row, YearModel }
 
 // Some days are in January, and some in February.
 type DayIndex = Int where 0 <= it <= 5
@@ -152,4 +154,67 @@ test "the sidebar matches the model" (stories: [List<Told>; 6]) {
   pages = stories.map(story => page_of(story))
   for day, page in pages { diary.write(date_of(day), page.text) }
   check_sidebars(diary, pages)
+}
+
+// These are days after 26 December 2026. They have gaps between them, and one is over the new year.
+const entry_days = [0, 1, 4, 8, 9, 12]
+
+fn rows_of(figures: Record) -> List<Row> {
+  figures.lines.map(line => {
+    var eggs = Map<(Date, Int), Int>()
+    for clutch in figures.clutches_behind(line.owner) {
+      eggs.get_or_insert(
+        (clutch.source.day.entry.date, clutch.hen_count()),
+        0,
+      ) += clutch.source.count
+    }
+
+    Row {
+      title: figures.title(line.owner),
+      credited: line.credited,
+      estimate: line.estimate,
+      days: line.days,
+      off: line.off,
+      eggs,
+    }
+  })
+}
+
+fn check_records(stories: [List<Told>]) {
+  start = Date { year: 2026, month: 12, day: 26 }
+  var diary = Diary.of([]), pages = Map<Date, Page>()
+  for at, story in reverse stories {
+    if story.is_empty() { continue }
+    date = start.plus_days(entry_days[at]) else panic("it's in 2026 or 2027")
+    pages[date] = page_of(story)
+    diary.write(date, page_of(story).text)
+  }
+
+  first = pages.keys().min() else return
+  last = pages.keys().max() else return
+  var plain = Model.new()
+  for year in first.year..=last.year {
+    figures = record.of_year(diary, year) else panic("it has entries")
+    expect figures.opening_basket == plain.basket
+    var expected = YearModel.new(), totals = Map<Text, Int>(), by_month = List.filled(12, 0)
+    for date in first.through(last).filter(each => each.year == year) {
+      page = pages.get(date) else Page {}
+      plain.live_through(page.events, page.times)
+      expected.add_day(date, plain)
+      by_month[date.month - 1] += plain.eggs_today.sum(egg => egg.count)
+      for (figure, _), count in plain.figures_today { totals.get_or_insert(figure, 0) += count }
+    }
+
+    expect rows_of(figures) == expected.rows()
+    expect figures.closing_basket == plain.basket and figures.collected_by_month == by_month
+    expect [figures.collected, figures.used, figures.given][..]
+      == ["collected", "used", "given"].map(figure => totals.get(figure) else 0)[..]
+  }
+}
+
+test "each year's record matches the model" (stories: [List<Told>; 6]) {
+  check_records(stories)
+  check_records(
+    stories.map(story => story.filter(told => told.event is not :buy_hens(_) | :count_hens(_)))
+  )
 }

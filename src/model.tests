@@ -258,6 +258,18 @@ fn Model.set(self, color: Color?) -> Text {
   if unnamed > 0 { (names + ["{unnamed} unnamed"]).join(" or ") } else { names.join(" or ") }
 }
 
+pub fn Model.titles(self) -> List<Text> { @birds.map(bird => bird.title) }
+
+pub fn Model.titles_today(self) -> List<Text> {
+  @birds.filter(bird => bird.is_here or bird.left_today).map(bird => bird.title)
+}
+
+// Each unnamed hen is listed by the title of their line in the record.
+pub fn Model.possible_layers(self, color: Color?) -> List<Text> {
+  @birds.filter(bird => bird.fits(color)).map(bird => bird.title)
+    + List.filled(@unnamed + @unnamed_left_today, Text("unnamed hens"))
+}
+
 fn Model.add(edit self, figure: Str, event: Int, count: Int) {
   if count > 0 { @figures_today.get_or_insert((figure, event), 0) += count }
 }
