@@ -39,6 +39,9 @@ press("typing today", "5 eggs", f"{DAYS + 5:,} eggs")
 press("going to the first day", f"\x07{first}\r", "at the last entry")
 press("typing eight keys there", " Used 70", f"{DAYS - 65:,} eggs at the last entry")
 press("its tallies", "\x14", "Eggs collected")
+press("its record", "\x12", "Laying record")
+press("the thirty years after it", "\x1b[C" * 30, f"{DAYS - 65:,}")
+press("going back to the tallies", "\x1b", "Eggs collected")
 press("going to today", "\x14\x07\r", "today")
 press("pasting 100 KB", paste(". Found an egg by the gate" * 4000), f"{DAYS + 3935:,} eggs")
 press("typing after that", ". Used 9", f"{DAYS + 3926:,} eggs")
@@ -53,6 +56,8 @@ days = "\nSix eggs. Noon: 4 eggs. Evening: 2 eggs. Two to Sue. Sold 2 cartons in
 days += " Bought a hen and a rooster online. Had to put a hen down. Found an egg and dropped it."
 press("pasting 100 KB of parts and places", paste(days * 600), f"{DAYS + 18308:,} eggs")
 press("typing after that", " Used 9", f"{DAYS + 18299:,} eggs")
+press("the record with all that", "\x12", f"{DAYS + 18299:,}")
+press("its next line", "\x1b[B", "Sentences behind")
 
 os.write(terminal, b"\x11")
 try:
