@@ -163,10 +163,7 @@ fn rows_of(figures: Record) -> List<Row> {
   figures.lines.map(line => {
     var eggs = Map<(Date, Int), Int>()
     for clutch in figures.clutches_behind(line.owner) {
-      eggs.get_or_insert(
-        (clutch.source.day.entry.date, clutch.hen_count()),
-        0,
-      ) += clutch.source.count
+      eggs.get_or_insert((clutch.source.day.entry.date, clutch.hen_count), 0) += clutch.source.count
     }
 
     Row {

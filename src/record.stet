@@ -2,15 +2,15 @@
 import time { Date, Year }
 import ./diary { Day, Diary }
 import ./estimates { Pool }
-import ./flock { Credit, Hen, Layers }
+import ./flock { Credit, Hen, Shell }
 import ./mention { Fact, eggs_collected }
 import ./tally { Source }
 
 // Whose line it is. A hen goes by her position in the flock.
 pub type Owner = hen(Size) | unnamed | nobody
 
-// The eggs of one phrase, and who could have laid them.
-pub data Clutch { source: Source, layers: Layers, credit: Credit }
+// The eggs of one phrase, and how many hens could have laid them.
+pub data Clutch { source: Source, shell: Shell?, credit: Credit, hen_count: Int }
 
 pub data Line {
   owner: Owner,
@@ -78,16 +78,19 @@ fn clutches_of(pages: [Frozen<Day>]) -> List<Clutch> {
   for day in pages {
     for mention in day.mentions {
       if mention.fact is :collected(count, shell) and count > 0 {
-        clutches.push(Clutch {
-          source: Source { day, mention, count },
-          layers: day.flock.layers(shell, day.entry.date),
-          credit: day.flock.credit(shell, day.entry.date),
-        })
+        clutches.push(clutch_of(Source { day, mention, count }, shell))
       }
     }
   }
 
   clutches
+}
+
+fn clutch_of(source: Source, shell: Shell?) -> Clutch {
+  flock = source.day.flock
+  date = source.day.entry.date
+  hen_count = flock.hens.count(hen => hen.could_lay(shell, date)) + flock.unnamed_on(date)
+  Clutch { source, shell, credit: flock.credit(shell, date), hen_count }
 }
 
 fn by_month(clutches: [Clutch]) -> List<Int> {
@@ -125,15 +128,14 @@ fn unnamed_days(pages: [Frozen<Day>]) -> Int {
   pages.sum(day => day.flock.unnamed_on(day.entry.date))
 }
 
-// How many hens could have laid these eggs.
-pub fn Clutch.hen_count(self) -> Int { @layers.hens.size + @layers.unnamed }
-
 // How many equal parts of these eggs go to a line.
 fn Clutch.parts_for(self, owner: Owner) -> Size {
+  flock = @source.day.flock
+  date = @source.day.entry.date
   match owner {
-    :hen(at) => if @layers.hens.has(at) { 1 } else { 0 }
-    :unnamed => @layers.unnamed
-    :nobody => if @hen_count() == 0 { 1 } else { 0 }
+    :hen(at) => if flock.hens.get(at) is some(hen) and hen.could_lay(@shell, date) { 1 } else { 0 }
+    :unnamed => flock.unnamed_on(date)
+    :nobody => if @hen_count == 0 { 1 } else { 0 }
   }
 }
 

@@ -25,7 +25,7 @@ test "a year has the basket's figures, and a line for each hen" {
 
 test "a line has the eggs that it takes a part of" {
   behind = year_of(march_diary(), 2026).clutches_behind(:hen(0))
-  expect behind.map(each => (each.source.day.entry.date.day, each.source.count, each.hen_count()))
+  expect behind.map(each => (each.source.day.entry.date.day, each.source.count, each.hen_count))
     == [(1, 2, 2), (2, 3, 3), (10, 1, 2)]
 }
 

@@ -118,7 +118,7 @@ fn sentences(edit app: App, clutches: [Clutch]) {
 
 fn sentence_row(clutch: Clutch) {
   eggs = wording.eggs(clutch.source.count)
-  sharing = match clutch.hen_count() {
+  sharing = match clutch.hen_count {
     0 => eggs
     1 => "{eggs} from 1 hen"
     count => "{eggs} among {wording.hens(count)}"
