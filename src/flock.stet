@@ -176,6 +176,9 @@ pub fn Flock.record_headcount(edit self, headcount: Headcount, date: Date) {
 
   claim headcount is :leave(_) or @unnamed_left_on == old @unnamed_left_on
 
+  // Those who leave still count that day.
+  claim if headcount is :leave(_) { @unnamed_on(date) == (old self).unnamed_on(date) }
+
   match headcount {
     :arrive(count) => (@unnamed, @unnamed_arrived_on) = (@unnamed + count, date)
     :at_least(count) => @unnamed += max(count - @size(), 0)
@@ -253,7 +256,16 @@ pub fn Flock.credit(self, shell: Shell?, date: Date) -> Credit {
   if @hens.count(hen => hen.could_lay(shell, date)) == 1 { :hen(first) } else { :shared }
 }
 
+// They're just the hens who aren't ruled out, and the unnamed who are here or left that day.
+pub spec fn Flock.has_layers(self, layers: Layers, shell: Shell?, date: Date) -> Bool {
+  layers.hens == range_list(0, @hens.size)
+      .filter(at => @hens.get(at) is some(hen) and not is_ruled_out(hen, shell, date))
+    and layers.unnamed == @unnamed + if @unnamed_left_on == date { @unnamed_left } else { 0 }
+}
+
 pub fn Flock.layers(self, shell: Shell?, date: Date) -> Layers {
+  claim @has_layers(result, shell, date)
+
   var hens = List<Size>()
   for at, hen in @hens {
     if hen.could_lay(shell, date) { hens.push(at) }

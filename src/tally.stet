@@ -63,7 +63,7 @@ spec fn takes_eggs(heading: Heading, day: Day, shell: Shell?) -> Bool {
     :hen(name) => credit is :hen(at) and day.flock.hens.get(at)?.name == name
     :shared => credit is :shared
     :unexplained => credit is :unexplained
-    :shared_by(layers) => credit is :shared and layers == day.flock.layers(shell, day.entry.date)
+    :shared_by(layers) => credit is :shared and day.flock.has_layers(layers, shell, day.entry.date)
     :shell(color) => color == shell
     :used | :given | :arrivals | :departures | :not_counted => false
   }
@@ -105,6 +105,13 @@ pub fn of_month(diary: Diary, month: YearMonth) -> Tally {
       or result.lines.any(line => line.heading == heading)
   }
 
+  // The sets add up to the shared eggs.
+  claim result.lines.sum(line => if line.heading is :shared_by(_) {
+    total_of(line.sources)
+  } else {
+    0
+  }) == figure(:shared, its_days)
+
   // The figures account for all that happened to the basket.
   claim result.opening_basket == diary.basket_before(diary.position(month.first_day()))
   claim result.closing_basket
@@ -118,12 +125,13 @@ pub fn of_month(diary: Diary, month: YearMonth) -> Tally {
   var flock = flock_after(before)
   found = find_sources(days, edit flock)
   opening_basket = before?.basket else 0
+  listed = headings(flock, month, found)
   proof figures_are_the_baskets(days)
+  proof sets_add_up(listed, days)
   Tally {
     opening_basket,
     closing_basket: days.last()?.basket else opening_basket,
-    lines: headings(flock, month, found)
-      .map(heading => Line { heading, sources: found.get(heading) else [] }),
+    lines: listed.map(heading => Line { heading, sources: found.get(heading) else [] }),
     names: flock.distinct_names(),
   }
 }
@@ -136,6 +144,9 @@ fn find_sources(days: [Frozen<Day>], edit flock: Flock) -> Found {
   }
 
   claim has_only_links(result, days)
+  claim every day in days {
+    every mention in day.mentions { has_a_set(day, mention.fact) }
+  }
 
   var found = Found()
   for at, day in days {
@@ -154,6 +165,11 @@ fn find_sources(days: [Frozen<Day>], edit flock: Flock) -> Found {
   found
 }
 
+// If it's a phrase about shared eggs, some set takes them.
+spec fn has_a_set(day: Day, fact: Fact) -> Bool {
+  share(:shared, day, fact) == 0 or any layers: Layers { share(:shared_by(layers), day, fact) > 0 }
+}
+
 spec fn has_only_links(found: Found, days: [Frozen<Day>]) -> Bool {
   every heading: Heading {
     every source in sources_of(found, heading) { is_link(source, heading, days) }
@@ -168,7 +184,7 @@ fn add_mention(
   days: ProofOnly<List<Frozen<Day>>>,
 ) {
   proved require days.has(day) and day.mentions.has(mention) and has_only_links(found, days)
-  claim has_only_links(found, days)
+  claim has_only_links(found, days) and has_a_set(day, mention.fact)
   claim every heading: Heading {
     heading is :arrivals | :departures
       or total_of(sources_of(found, heading))
@@ -256,4 +272,63 @@ proof fn figures_are_the_baskets(days: [Frozen<Day>]) {
   claim figure(:used, days) + figure(:given, days) == days.sum(day => eggs_out(day.mentions))
 
   if days.size > 0 { figures_are_the_baskets(days[..days.size - 1]) }
+}
+
+spec fn set_figure(heading: Heading, days: [Frozen<Day>]) -> Int {
+  if heading is :shared_by(_) { figure(heading, days) } else { 0 }
+}
+
+spec fn set_share(heading: Heading, day: Day, fact: Fact) -> Int {
+  if heading is :shared_by(_) { share(heading, day, fact) } else { 0 }
+}
+
+proof fn sets_add_up(listed: [Heading], days: [Frozen<Day>]) {
+  require every day in days {
+    every mention in day.mentions { has_a_set(day, mention.fact) }
+  }
+
+  require every heading: Heading { listed.count_of(heading) <= 1 }
+  require every heading: Heading { set_figure(heading, days) == 0 or listed.has(heading) }
+  claim listed.sum(heading => set_figure(heading, days)) == figure(:shared, days)
+
+  day = days.last() else return
+  earlier = days[..days.size - 1]
+  sets_add_up(listed, earlier)
+  days_sets_add_up(listed, day, day.mentions)
+  prove every heading in listed {
+    set_figure(heading, days)
+      == set_figure(heading, earlier) + days_set_figure(heading, day, day.mentions)
+  }
+}
+
+spec fn days_set_figure(heading: Heading, day: Day, mentions: [Mention]) -> Int {
+  mentions.sum(mention => set_share(heading, day, mention.fact))
+}
+
+proof fn days_sets_add_up(listed: [Heading], day: Day, mentions: [Mention]) {
+  require every mention in mentions { has_a_set(day, mention.fact) }
+  require every heading: Heading { listed.count_of(heading) <= 1 }
+  require every heading: Heading {
+    days_set_figure(heading, day, mentions) == 0 or listed.has(heading)
+  }
+
+  claim listed.sum(heading => days_set_figure(heading, day, mentions))
+    == mentions.sum(mention => share(:shared, day, mention.fact))
+
+  mention = mentions.last() else return
+  days_sets_add_up(listed, day, mentions[..mentions.size - 1])
+  one_set_takes_it(listed, day, mention.fact)
+}
+
+proof fn one_set_takes_it(listed: [Heading], day: Day, fact: Fact) {
+  require has_a_set(day, fact)
+  require every heading: Heading { listed.count_of(heading) <= 1 }
+  require every heading: Heading { set_share(heading, day, fact) == 0 or listed.has(heading) }
+  claim listed.sum(heading => set_share(heading, day, fact)) == share(:shared, day, fact)
+
+  prove every heading in listed {
+    set_share(heading, day, fact) == 0
+      or listed.sum(each => set_share(each, day, fact))
+        == listed.count_of(heading) * share(:shared, day, fact)
+  }
 }
