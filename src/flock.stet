@@ -48,11 +48,11 @@ pub data Flock {
   // Hens stay in the list after they leave, so a position always means the same hen.
   hens: List<Hen> = [],
   // How many more hens there are, of whom nothing is known.
-  unnamed: Int = 0,
+  unnamed: Size = 0,
   unnamed_arrived_on: Date? = none,
   unnamed_left_on: Date? = none,
   // How many left on that day.
-  unnamed_left: Int = 0,
+  unnamed_left: Size = 0,
 }
 
 // Who laid an egg: one hen, any of several, or none that the diary knows of.
@@ -227,7 +227,7 @@ fn Flock.unnamed_leaving(self, date: Date) -> Int {
 pub fn Flock.unnamed_on(self, date: Date) -> Int { @unnamed + @unnamed_leaving(date) }
 
 // The only three grounds for saying that an egg isn't this hen's.
-spec fn is_ruled_out(hen: Hen, shell: Shell?, date: Date) -> Bool {
+pub spec fn is_ruled_out(hen: Hen, shell: Shell?, date: Date) -> Bool {
   was_gone = hen.left_on is some(left) and left != date
   was_on_break = hen.on_break is not none and hen.seen_laying != date
   is_other_color = hen.shell is some(hers) and shell is some(found) and hers != found

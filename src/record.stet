@@ -1,9 +1,9 @@
 // A year's laying record: the basket's figures, and each hen's share of the eggs.
 import time { Date, Year }
-import ./diary { Day, Diary }
-import ./estimates { Pool }
-import ./flock { Credit, Hen, Shell }
-import ./mention { Fact, eggs_collected }
+import ./diary { Day, Diary, eggs_in }
+import ./estimates { Pool, own_eggs, possible_eggs }
+import ./flock { Credit, Hen, Shell, is_ruled_out }
+import ./mention { Fact }
 import ./tally { Source }
 
 // Whose line it is. A hen goes by her position in the flock.
@@ -42,19 +42,56 @@ pub fn nearest_year(diary: Diary, year: Int) -> Year? {
   max(first.entry.date.year, min(year, last.entry.date.year))
 }
 
+// The eggs of a phrase that the hen at this position is credited with.
+spec fn credited_to(at: Size, day: Day, fact: Fact) -> Int {
+  :collected(count, shell) = fact else return 0
+  if day.flock.credit(shell, day.entry.date) == :hen(at) { count } else { 0 }
+}
+
+// The eggs of a phrase that could be hers. She may not have joined yet.
+spec fn open_to(at: Size, day: Day, fact: Fact) -> Int {
+  :collected(count, shell) = fact else return 0
+  hen = day.flock.hens.get(at) else return 0
+  if is_ruled_out(hen, shell, day.entry.date) { 0 } else { count }
+}
+
+spec fn all_credited_to(at: Size, days: [Frozen<Day>]) -> Int {
+  days.sum(day => day.mentions.sum(mention => credited_to(at, day, mention.fact)))
+}
+
+spec fn all_open_to(at: Size, days: [Frozen<Day>]) -> Int {
+  days.sum(day => day.mentions.sum(mention => open_to(at, day, mention.fact)))
+}
+
+// A hen's estimate has all the eggs that she's credited with, and no more than could be hers.
+spec fn is_fair(line: Line, days: [Frozen<Day>]) -> Bool {
+  :hen(at) = line.owner else return true
+  line.credited == all_credited_to(at, days)
+    and line.credited <= line.estimate <= all_open_to(at, days)
+}
+
 // Returns the record of this year, or of the nearest that has one.
 pub fn of_year(diary: Diary, wanted: Year) -> Record? {
+  claim (result is none) == diary.days.is_empty()
+  claim if result is some(record) {
+    its_days = diary.days.filter(day => day.entry.date.year == record.year)
+    record.collected == its_days.sum(day => eggs_in(day.mentions))
+      and record.lines.sum(line => line.estimate) == record.collected
+      and every line in record.lines { is_fair(line, its_days) }
+  }
+
   year = try nearest_year(diary, wanted)
+  entries = diary.days.filter(day => day.entry.date.year == year)
   pages = pages_of(diary, year)
   last = pages.last() else panic("each of the diary's years has a page")
-  clutches = clutches_of(pages)
+  clutches = clutches_of(entries)
   Record {
     year,
     opening_basket: diary.days.get(diary.position(pages[0].entry.date) - 1)?.basket else 0,
     closing_basket: last.basket,
-    collected: total(pages, eggs_collected),
-    used: total(pages, fact => if fact is :used(count) { count } else { 0 }),
-    given: total(pages, fact => if fact is :given(count) { count } else { 0 }),
+    collected: clutches.sum(clutch => clutch.source.count),
+    used: total(entries, fact => if fact is :used(count) { count } else { 0 }),
+    given: total(entries, fact => if fact is :given(count) { count } else { 0 }),
     collected_by_month: by_month(clutches),
     lines: lines_of(owners_of(pages, clutches, last.flock.hens.size), pages, clutches),
     names: last.flock.distinct_names(),
@@ -69,14 +106,48 @@ fn pages_of(diary: Diary, year: Year) -> List<Frozen<Day>> {
   first.through(last).map(date => diary.day(date))
 }
 
-fn total(pages: [Frozen<Day>], eggs: fn(Fact) -> Int) -> Int {
-  pages.sum(day => day.mentions.sum(mention => eggs(mention.fact)))
+fn total(days: [Frozen<Day>], eggs: fn(Fact) -> Int) -> Int {
+  days.sum(day => day.mentions.sum(mention => eggs(mention.fact)))
 }
 
-fn clutches_of(pages: [Frozen<Day>]) -> List<Clutch> {
+// Its figures are those of its own phrase, on its own day.
+spec fn is_sound(clutch: Clutch) -> Bool {
+  day = clutch.source.day
+  clutch.source.mention.fact is :collected(count, shell)
+    and count == clutch.source.count
+    and shell == clutch.shell
+    and clutch.credit == day.flock.credit(shell, day.entry.date)
+    and if clutch.credit is :hen(_) { clutch.hen_count == 1 } else { true }
+}
+
+spec fn credited_in(at: Size, clutches: [Clutch]) -> Int {
+  clutches.sum(clutch => credited_to(at, clutch.source.day, clutch.source.mention.fact))
+}
+
+spec fn open_in(at: Size, clutches: [Clutch]) -> Int {
+  clutches.sum(clutch => open_to(at, clutch.source.day, clutch.source.mention.fact))
+}
+
+fn clutches_of(days: [Frozen<Day>]) -> List<Clutch> {
+  claim every clutch in result { is_sound(clutch) }
+  claim result.sum(clutch => clutch.source.count) == days.sum(day => eggs_in(day.mentions))
+  claim every at: Size {
+    credited_in(at, result) == all_credited_to(at, days)
+      and open_in(at, result) == all_open_to(at, days)
+  }
+
   var clutches = List<Clutch>()
-  for day in pages {
-    for mention in day.mentions {
+  for done, day in days {
+    for next, mention in day.mentions {
+      invariant every at: Size {
+        credited_in(at, clutches)
+            == all_credited_to(at, days[..done])
+              + day.mentions[..next].sum(each => credited_to(at, day, each.fact))
+          and open_in(at, clutches)
+            == all_open_to(at, days[..done])
+              + day.mentions[..next].sum(each => open_to(at, day, each.fact))
+      }
+
       if mention.fact is :collected(count, shell) and count > 0 {
         clutches.push(clutch_of(Source { day, mention, count }, shell))
       }
@@ -103,8 +174,14 @@ fn by_month(clutches: [Clutch]) -> List<Int> {
 }
 
 fn owners_of(pages: [Frozen<Day>], clutches: [Clutch], hen_count: Size) -> List<Owner> {
+  claim every owner: Owner { result.count_of(owner) <= 1 }
+
   var owners = List<Owner>()
   for at in 0..hen_count {
+    invariant every owner: Owner {
+      owners.count_of(owner) <= if owner is :hen(earlier) and earlier < at { 1 } else { 0 }
+    }
+
     if count_days(pages, at, is_a_hen_here) > 0 { owners.push(:hen(at)) }
   }
 
@@ -139,11 +216,64 @@ fn Clutch.parts_for(self, owner: Owner) -> Size {
   }
 }
 
+// The pool has the clutch's eggs. Those that a hen is credited with are hers alone, and she has no
+// part of those that she's ruled out for.
+spec fn is_pool_of(pool: Pool, clutch: Clutch, owners: [Owner]) -> Bool {
+  pool.eggs == clutch.source.count
+    and pool.parts.size == owners.size
+    and every line, owner in owners {
+      if owner is :hen(at) {
+        credited_to(at, clutch.source.day, clutch.source.mention.fact) <= own_eggs(pool, line)
+          and possible_eggs(pool, line)
+            == open_to(at, clutch.source.day, clutch.source.mention.fact)
+      }
+    }
+}
+
+fn pool_of(clutch: Clutch, owners: [Owner]) -> Pool {
+  proved require is_sound(clutch) and every owner: Owner { owners.count_of(owner) <= 1 }
+  claim is_pool_of(result, clutch, owners)
+
+  Pool { eggs: clutch.source.count, parts: owners.map(owner => clutch.parts_for(owner)) }
+}
+
+proof fn pools_keep_bounds(
+  pools: [Pool],
+  clutches: [Clutch],
+  owners: [Owner],
+  line: Size,
+  at: Size,
+) {
+  require line < owners.size and owners[line] == :hen(at) and pools.size == clutches.size
+  require every each in 0..pools.size { is_pool_of(pools[each], clutches[each], owners) }
+  claim credited_in(at, clutches) <= pools.sum(pool => own_eggs(pool, line))
+  claim open_in(at, clutches) == pools.sum(pool => possible_eggs(pool, line))
+
+  if pools.size > 0 {
+    pools_keep_bounds(pools[..pools.size - 1], clutches[..pools.size - 1], owners, line, at)
+  }
+}
+
 fn lines_of(owners: [Owner], pages: [Frozen<Day>], clutches: [Clutch]) -> List<Line> {
-  pools = clutches.map(clutch => Pool {
-    eggs: clutch.source.count,
-    parts: owners.map(owner => clutch.parts_for(owner)),
-  })
+  proved require every owner: Owner { owners.count_of(owner) <= 1 }
+  proved require every clutch in clutches { is_sound(clutch) }
+  claim result.sum(line => line.estimate) == clutches.sum(clutch => clutch.source.count)
+  claim every line in result {
+    if line.owner is :hen(at) {
+      line.credited == credited_in(at, clutches)
+        and line.credited <= line.estimate <= open_in(at, clutches)
+    }
+  }
+
+  pools = clutches.map(clutch => pool_of(clutch, owners))
+  prove every line, owner in owners {
+    if owner is :hen(at) {
+      credited_in(at, clutches) <= pools.sum(pool => own_eggs(pool, line))
+        and open_in(at, clutches) == pools.sum(pool => possible_eggs(pool, line))
+    }
+  } by {
+    if owner is :hen(at) { pools_keep_bounds(pools, clutches, owners, line, at) }
+  }
 
   shares = estimates.split(pools, owners.size)
   List.filled_by(owners.size, at => line_of(owners[at], shares[at], pages, clutches))
