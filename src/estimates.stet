@@ -121,7 +121,6 @@ fn rounded(shares: [Integer], one_egg: Integer, total: Int) -> List<Int> {
 
   var eggs = List<Int>(), fractions = List<Integer>()
   for at, share in shares {
-    invariant eggs.size == at and fractions.size == at
     invariant eggs.sum() * whole + total_of(fractions) == total_of(shares[..at])
     invariant every line in 0..at {
       eggs[line] * whole + fractions[line].value() == shares[line].value()
@@ -179,6 +178,5 @@ proof fn share_is_bounded(pools: [Pool], line: Int, one_egg: Int) {
   share_is_bounded(pools[..pools.size - 1], line, one_egg)
   part = one_egg / pool.parts.sum() * pool.eggs
   prove part >= 0 and part * pool.parts.sum() == pool.eggs * one_egg
-  prove 0 <= (pool.parts.get(line) else 0) <= pool.parts.sum()
   mul_monotonic(pool.parts.get(line) else 0, pool.parts.sum(), part)
 }

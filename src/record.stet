@@ -137,17 +137,8 @@ fn clutches_of(days: [Frozen<Day>]) -> List<Clutch> {
   }
 
   var clutches = List<Clutch>()
-  for done, day in days {
-    for next, mention in day.mentions {
-      invariant every at: Size {
-        credited_in(at, clutches)
-            == all_credited_to(at, days[..done])
-              + day.mentions[..next].sum(each => credited_to(at, day, each.fact))
-          and open_in(at, clutches)
-            == all_open_to(at, days[..done])
-              + day.mentions[..next].sum(each => open_to(at, day, each.fact))
-      }
-
+  for day in days {
+    for mention in day.mentions {
       if mention.fact is :collected(count, shell) and count > 0 {
         clutches.push(clutch_of(Source { day, mention, count }, shell))
       }

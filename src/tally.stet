@@ -151,6 +151,7 @@ fn find_sources(days: [Frozen<Day>], edit flock: Flock) -> Found {
   var found = Found()
   for at, day in days {
     for next, mention in day.mentions {
+      // Each figure has the earlier days' phrases, and this day's so far.
       invariant every heading: Heading {
         heading is :arrivals | :departures
           or total_of(sources_of(found, heading))
