@@ -2,7 +2,7 @@
 
 ## Open questions
 - Should "Lost no hens" leave a day's eggs to be credited? It reads as unnamed hens leaving, so that day's eggs are all shared, and the ticket keeps every existing figure. Their set may then be one hen, who gets them in her estimate but not under Credited, or nobody, and the record has those under "no hen fits".
-- Is a rooster who molts still a rooster? "Rex is molting" replaces "Rex is a rooster" in the flock list, as it always has. So he gets a line in that year's record, and shares eggs once he "has finished molting".
+- Should "Rex has finished molting" leave a rooster a rooster? It has always made him a layer, who then shares eggs, and the ticket keeps every existing figure. So he has a line in that year's record.
 
 ## Rules that must always hold
 1. My basket is the eggs I collected, minus the eggs I used or gave away.
@@ -78,7 +78,7 @@ Sets and the record:
 - A month's largest set comes first, and a tie goes to the set with the earlier egg.
 - A later bird with an earlier one's name is "Mabel (2)" in sets and in the record, even in a year that the first wasn't here.
 - The record runs from the diary's first entry to its last, and a year outside them opens the nearest.
-- It has a line for each bird who was here that year, in order of joining, unless he was a rooster on all his days of it. One who was a hen for some of them is off for the rest.
+- It has a line for each bird who was here that year, in order of joining, unless he was a rooster on all his days of it. One who was a hen for some of them is off for the rest. A rooster stays one through a molt, but not if he lays or goes broody.
 - A hen's parts from before she was named stay with the unnamed hens, whose days are added together.
 - The year's parts are added exactly, and each line is rounded down. The eggs left over go one each to the largest fractions, and a tie goes to the earlier line.
 - "A week" is the estimate shown, times seven, divided by her days. It has one decimal, with halves rounded up, or is a dash if she has no days.

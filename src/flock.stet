@@ -39,6 +39,8 @@ pub data Hen {
   // The diary has said that her color varies, so no one egg settles it.
   lays_several: Bool = false,
   on_break: Break? = none,
+  // He still is one when another break, such as a molt, replaces that in `on_break`.
+  is_rooster: Bool = false,
   // The last day on which the diary said that she laid, or was laying.
   seen_laying: Date? = none,
   left_on: Date? = none,
@@ -162,6 +164,12 @@ pub fn Flock.record(edit self, name: Str, news: News, date: Date) {
     :stops(:resting) => hen.on_break = hen.on_break else :resting
     :stops(reason) | :comes_as(reason) => hen.on_break = reason
     :is_laying => (hen.on_break, hen.seen_laying) = (none, date)
+  }
+
+  match hen.on_break {
+    some(:rooster) => hen.is_rooster = true
+    some(:broody) | none => hen.is_rooster = false
+    some(:molting | :resting | :too_young) => {}
   }
 }
 

@@ -51,6 +51,13 @@ test "a bird has a line only in the years when he wasn't always a rooster" {
   expect only_entry("Pip laid an egg. Pip is a rooster.").rows() == ["Pip: 1 1 1 0 70"]
 }
 
+test "a rooster who molts has no line, but a bird who goes broody or shares eggs has" {
+  expect only_entry("Rex is a rooster. Rex is molting.").rows() == []
+  expect only_entry("Rex is a rooster. Rex went broody.").rows() == ["Rex: 0 0 0 1 -"]
+  expect only_entry("Rex is a rooster. Rex has finished molting. One egg.").rows()
+    == ["Rex: 1 1 1 0 70"]
+}
+
 test "a hen's days away count for nothing, and a chick's are off" {
   diary = diary_of([
     ("2026-05-01", "Dot lays blue. Got a chick named Pip."),
