@@ -20,10 +20,26 @@ The basket now has 7 eggs. The blue one is Dot's, and the brown ones are Hazel's
 | PgUp, PgDn | The day before or after. Any old entry can be corrected |
 | Ctrl-G | Go to a date |
 | Ctrl-T | Monthly tallies. Left and Right turn the month, Enter lists a figure's sentences, and Enter again opens one. Esc goes back |
+| Ctrl-R | The laying record for the year of the page or the tallies. Left and Right turn the year, and Enter and Esc work as in the tallies |
 | Tab | Move to the flock, to scroll it |
 | Ctrl-_ | Undo on this page. The other readline keys work too |
 | F1 | Help |
 | Ctrl-Q | Quit |
+
+## Who earns her keep
+Under "shared", the tallies list each set of hens that shared eggs, such as `Mabel or Hazel` or `Dot or 2 unnamed`. Select one to see it whole. A later hen with an earlier one's name is `Mabel (2)`, there and in the record.
+
+The record has the year's basket and each month's eggs, and then a line for each hen. It runs from the diary's first entry to its last.
+
+| Column | |
+|-|-|
+| Credited | The eggs that only she could have laid |
+| Estimate | Those, plus an equal part of each shared egg that she could have laid, rounded so that the lines add up |
+| Days | The days on which she could have laid, whether or not they have an entry |
+| Off | Her other days here, on a break or too young |
+| A week | Her estimate, times seven, divided by her days |
+
+An estimate can't tell apart two hens who lay the same color on the same days. The unnamed hens share one line, and eggs that no hen fits have their own.
 
 ## What it understands
 It reads English, by a fixed vocabulary, so check the underlines. A yellow phrase wasn't counted, and the list below the entry says why. Text in [square brackets] is left alone.
@@ -68,6 +84,8 @@ Every proof starts from the phrases that were read, which are those listed under
 - **Credit.** An egg is credited to a hen only if she could have laid it and every other hen in that flock is ruled out: gone before that day, on a break, or laying another color. If just one hen could have laid it, she's credited. While the flock has unnamed hens, nobody is. So a hen who was laying a color in the morning is passed over only if that entry gives her a break or another color.
 - **Corrections.** Changing an entry keeps all the others. Two diaries with the same entries have the same reading, flock and basket for each of them, whatever corrections were made on the way.
 - **The tallies.** Each figure about eggs is the sum of all that month's phrases of its kind, and links only to such phrases. A hen's figure has just the eggs that she's credited with, so no egg is in two hens' tallies. No such figure is missing or listed twice, and they take the opening basket to the closing one. Arrivals and departures link only to that month's phrases about hens, but their sizes are only tested.
+- **The sets.** A set's figure has just the shared eggs that those hens, and no others, could have laid, and a month's sets add up to its shared eggs. Their order, their names and the count of unnamed hens who left that day are only tested.
+- **The record.** A year's estimates add up to the eggs that were read as collected in it. A hen's Credited is the eggs that she's credited with that year. Her estimate is at least that, and at most the eggs that she could have laid. Rounding moves a line by less than one egg from the exact sum of its parts, and she has no part of an egg that she's ruled out for. That the parts are equal, who has a line, which lines get the eggs left over, and all the other figures and links are only tested.
 - **The sidebar.** Each count under "Who laid" is the day's eggs of that color, and has a hen's name in bold exactly when she's credited. The proof stops at the words and their style, before they're drawn.
 - **Two windows.** When both change a day, its new text has both versions, and the other's is inside brackets that only its last character closes. Nothing is added to a day that only one changed. That brackets are skipped, and that the text reaches the file, is only tested.
 
@@ -77,6 +95,7 @@ The compiler also checks that only the save writes to a file, and only by replac
 - What a sentence means. [src/readings/](src/readings) records how some 900 sentences read and what's underlined in them, and has every phrase in the vocabulary. A change that alters one of them fails a test. [wrong.txt](src/readings/wrong.txt) has the misreadings that are known.
 - That a name it knows for a dog's or a medicine's stays out of the flock. This is tested on examples. Any other bare new name joins (see above).
 - The basket, the flock's size, each tally's links and the sidebar, on generated diaries against a plain model. Those have totals, unnamed hens, returns, namesakes, gifts, times of day and hens who lay an egg, and most events have several wordings.
+- Each month's sets, and each year's record, on the same kind of diaries against a plain model. Those for the record have days with no entry, and run over a new year. Roosters, chicks, "A week" and the order of sets are tested on examples.
 - That a total's colors, an egg that's pointed back to, a word at the end of a list, a comparison, a hen who's left out and someone else's birds change no count. These are tested on generated sentences.
 - That what's said of one egg, or of all but one, isn't put on the whole count, that a hen who has come to you is in the flock, and that eggs from different times are counted apart, whatever marks follow the time. These are tested on generated sentences too.
 - That remembering a hen, an errand of hers or someone else's dealings don't change the flock, that counted hens join it however they come, and that eggs aren't collected when a heading, a list's end or their source says otherwise. These are tested on combinations of wordings, so others may still be misread.
@@ -85,13 +104,13 @@ The compiler also checks that only the save writes to a file, and only by replac
 - Saving, including a crash or a disk fault during a save, a power cut, a full disk and two windows at once.
 
 ## What's checked as it runs
-That entries are added in order of date, and that no more unnamed hens leave than there are. Only a bug could fail either check.
+That entries are added in order of date, that no more unnamed hens leave than there are, and that every egg in the record has a line to go to. Only a bug could fail these checks.
 
 ## The code
 | In src/ | |
 |-|-|
 | words, vocabulary, adverbs, lots, odd_eggs, times, timings, other_days, list_ends, names, non_birds, newcomers, batches, departures, doers, owners, picks, inclusions, attributions | Turn text into phrases |
 | reading, egg_clauses, lead_ins, places, strays, totals, day_totals, egg_pronouns, referents, layers, hen_clauses, senses, echoes, unnamed_clauses, roosters, mention | Turn phrases into facts |
-| flock, flock_rules, diary, tally | The rules and the figures |
-| app, view, page_view, sidebar, tally_view, dialogs, wording, calendar | The screen and its keys |
+| flock, flock_rules, diary, tally, record, estimates | The rules and the figures |
+| app, view, page_view, sidebar, tally_view, record_view, dialogs, wording, calendar | The screen and its keys |
 | main, diary_file | Starting, loading and saving |
