@@ -1,8 +1,7 @@
 # Notes
 
 ## Open questions
-- Should "Lost no hens" leave a day's eggs to be credited? It reads as unnamed hens leaving, so that day's eggs are all shared, and the ticket keeps every existing figure. Their set may then be one hen, who gets them in her estimate but not under Credited, or nobody, and the record has those under "no hen fits".
-- Should "Rex has finished molting" leave a rooster a rooster? It has always made him a layer, who then shares eggs, and the ticket keeps every existing figure. So he has a line in that year's record.
+- What are the extra eggs, when a count finds more than the diary has? The ticket only speaks of missing ones. For now they're collected on the day of the count, with no color, which keeps rules 1 and 17. So they're shared or credited by that day's flock, though they may have been laid earlier.
 
 ## Rules that must always hold
 1. My basket is the eggs I collected, minus the eggs I used or gave away.
@@ -21,13 +20,16 @@
 14. Naming hens that I've counted never changes how many birds there are. Nor does saying which of them is a rooster, in the entry that counts them. A rooster with no name isn't one that I've counted.
 15. The estimates in a year's record add up to its eggs collected, and a month's sets add up to its shared eggs.
 16. A hen's estimate is never less than her credited eggs, and has no part of an egg that she couldn't have laid.
+17. Straight after an underlined count of the basket, it holds the number that I counted.
+18. A count of the basket never changes the flock, or the eggs that I gave away.
 
 ## Other rules
 Hens:
 - A hen joins the flock when she's first written about, with a capital letter. After that her name may be in any case, unless it's a word such as Hope, Magpie or Sunday. What's said of her counts from that day on, and never backward.
 - She could have laid on the day she arrived, and on the day she left.
 - A break covers the day it's written, unless that entry also says that she laid. It lasts until the diary says that it's over, or that she laid.
-- Being ill isn't a break. Being a chick or a rooster is.
+- Being ill isn't a break. Being a chick or a rooster is. A rooster is still one when his molt ends, but not if he lays, goes broody or is said to be a hen.
+- "Lost no hens" is underlined, and changes nothing.
 - The colors are white, cream, brown, pink, blue and green. Shades count as their color, so "dark brown" is brown and "olive" is green.
 - A hen with no color or with several could have laid any egg, and an egg with no color could be any laying hen's.
 - "Dot laid an egg" collects an egg of her color. "Dot laid a green egg" makes green her color, and two colors from her in one entry give her several. So do "also lays white", and eggs from two hens in a color that neither lays. She keeps several until a sentence says what she lays.
@@ -71,14 +73,22 @@ Eggs:
 - "The blue one", "one of them" and "one of the eggs" point back to eggs that the entry has, and may give them a color. So does "one from Mabel" after several eggs of her color. If the entry has none that could be meant, they're new eggs.
 - After eggs that went out, colors in a later sentence are those eggs' if they follow a colon, say "were" or "of them", or add up to the total. Otherwise they're the day's eggs.
 - A number that only compares ("one more than yesterday", "two fewer") or that has a minus sign is left alone, even if it says "eggs". So is a bare one that the temperature, a price, a weight or "it" dropped. A dash is a minus sign when it touches the digits after it and no word before it, and isn't at the head of a line.
-- Plans, questions, vague amounts, stock-taking, other people's eggs, ducks' eggs, eggs from a name that isn't in the flock, and numbers over a million aren't counted. Nor are yesterday's eggs, which belong on yesterday's page. Nor are those from "last Tuesday", "in December" or a date in another month, but "on Tuesday" is taken for today. Yesterday's or last Tuesday's news of a hen counts from the page that it's on.
+- Plans, questions, vague amounts, stock-taking that isn't a count of the basket, other people's eggs, ducks' eggs, eggs from a name that isn't in the flock, and numbers over a million aren't counted. Nor are yesterday's eggs, which belong on yesterday's page. Nor are those from "last Tuesday", "in December" or a date in another month, but "on Tuesday" is taken for today. Yesterday's or last Tuesday's news of a hen counts from the page that it's on.
+
+Counts of the basket:
+- A count has just a number and "eggs". One of "big eggs" or "boiled eggs" is yellow, as one of blue eggs is. "Only" may go with "we have" or "there are", and "there is" does for one egg.
+- A count may follow a time of day, but not "last night". It may share its sentence with what I did with eggs, with a meal or with news of a hen. Beside anything else, or under another heading, it's yellow, since "Went to the shop, no eggs left" isn't about my basket.
+- Eggs after "Counted the basket:" are the count or are yellow, on its line or the next. A dash or a bracket does for the colon.
+- A count's own colors add no eggs. They're read as those of eggs that went out are, and also after a comma if they add up to it or it follows "Counted the basket:".
+- Eggs are in the basket from the first phrase that tells of them. Giving their colors, hens or times after a count doesn't add them to it again.
+- After a count, "two to Sue" goes out. It's yellow if it could be one of the places of eggs that went out before the count.
 
 Sets and the record:
 - A shared egg's set is all who could have laid it that day, in order of joining, and then the unnamed. Unnamed hens count on the day they leave, but not on the day they're named.
 - A month's largest set comes first, and a tie goes to the set with the earlier egg.
 - A later bird with an earlier one's name is "Mabel (2)" in sets and in the record, even in a year that the first wasn't here.
 - The record runs from the diary's first entry to its last, and a year outside them opens the nearest.
-- It has a line for each bird who was here that year, in order of joining, unless he was a rooster on all his days of it. One who was a hen for some of them is off for the rest. A rooster stays one through a molt, but not if he lays or goes broody.
+- It has a line for each bird who was here that year, in order of joining, unless he was a rooster on all his days of it. One who was a hen for some of them is off for the rest.
 - A hen's parts from before she was named stay with the unnamed hens, whose days are added together.
 - The year's parts are added exactly, and each line is rounded down. The eggs left over go one each to the largest fractions, and a tie goes to the earlier line.
 - "A week" is the estimate shown, times seven, divided by her days. It has one decimal, with halves rounded up, or is a dash if she has no days.
