@@ -179,6 +179,7 @@ pub fn Flock.record_headcount(edit self, headcount: Headcount, date: Date) {
   claim match headcount {
     :arrive(count) => @unnamed == old @unnamed + count
     :at_least(count) => @size() == max((old self).size(), count)
+    :leave(0) => self == old self
     :leave(count) => @unnamed == old @unnamed - count and @unnamed_left_on == date
   }
 
@@ -190,6 +191,7 @@ pub fn Flock.record_headcount(edit self, headcount: Headcount, date: Date) {
   match headcount {
     :arrive(count) => (@unnamed, @unnamed_arrived_on) = (@unnamed + count, date)
     :at_least(count) => @unnamed += max(count - @size(), 0)
+    :leave(0) => {}
     :leave(count) => {
       @unnamed_left = @unnamed_leaving(date) + count
       (@unnamed, @unnamed_left_on) = (@unnamed - count, date)

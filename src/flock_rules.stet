@@ -92,7 +92,7 @@ spec fn keeps_the_unnamed(morning: Flock, mentions: [Mention], evening: Flock, d
   evening.unnamed + evening.hens.size
       >= morning.unnamed + morning.hens.size + mentions.sum(mention => unnamed_gain(mention.fact))
     and (evening.unnamed_left_on == date
-      or not mentions.any(mention => mention.fact is :unnamed(:leave(_))))
+      or not mentions.any(mention => mention.fact is :unnamed(:leave(count)) and count > 0))
 }
 
 spec fn unnamed_gain(fact: Fact) -> Int {

@@ -90,6 +90,7 @@ fn wordings(event: Event, n: fn(Int) -> Text) -> List<Text> {
       "Hope we'll get 3 eggs tomorrow",
       "[used 3 eggs]",
       "Gave * a bath",
+      "Lost no hens",
     ]
   }
 }

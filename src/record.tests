@@ -94,7 +94,7 @@ test "a year outside the diary gives the nearest, and an empty diary has none" {
   expect only_entry("Snow.").rows() == []
 }
 
-test "eggs that are shared on a day that lost no hens are still on a line" {
+test "a day that lost no hens is credited as usual in the record" {
   expect only_entry("Dot lays blue. Lost no hens. Two blue eggs and a green.").rows()
-    == ["Dot: 0 2 1 0 140", "no hen fits: 0 1 0 0 -"]
+    == ["Dot: 2 2 1 0 140", "no hen fits: 0 1 0 0 -"]
 }

@@ -96,7 +96,15 @@ test "a namesake has a number in a set, and still shares her monthly line" {
     == [(:hen("Mabel"), 3), (:hen("Dot"), 0)]
 }
 
-test "eggs that are shared on a day that lost no hens are still in a set" {
-  diary = diary_of([("2026-06-01", "Dot lays blue. Lost no hens. Two blue eggs and a green.")])
-  expect sets(diary, 6) == ["Dot: 2 on [1]", "nobody: 1 on [1]"]
+test "losing no hens changes nothing" {
+  loss = each("Lost no hens", "No hens died", "Sold 0 hens")
+  diary = diary_of([("2026-03-01", "Dot lays blue. {loss}. One blue egg.")])
+  lines = of_month(diary, YearMonth { year: 2026, month: 3 }).lines
+  expect lines.filter(line => line.total() > 0).map(line => (line.heading, line.total()))
+    == [(:collected, 1), (:hen("Dot"), 1), (:shell(:blue), 1), (:arrivals, 1)]
+}
+
+test "a hen who was lost still shares that day's eggs, after no more are" {
+  diary = diary_of([("2026-06-01", "Dot lays blue. Got a hen. Lost a hen. Lost no hens. One egg.")])
+  expect sets(diary, 6) == ["Dot or 1 unnamed: 1 on [1]"]
 }

@@ -14,11 +14,11 @@ pub fn eggs(count: Int, shell: Shell? = none) -> Text {
 
 pub fn hens(count: Int) -> Text { count.with_noun("hen", "hens") }
 
-// Names a set of hens, as in "Dot or 2 unnamed". It's only empty on a day that "lost no hens".
+// Names a set of hens, as in "Dot or 2 unnamed".
 pub fn any_of(layers: Layers, names: [Text]) -> Text {
   var parts = layers.hens.map(at => names[at])
   if layers.unnamed > 0 { parts.push("{layers.unnamed.with_commas()} unnamed") }
-  if parts.is_empty() { "nobody" } else { parts.join(" or ") }
+  parts.join(" or ")
 }
 
 pub fn meaning(mention: Mention) -> Text {
