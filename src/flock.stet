@@ -28,6 +28,9 @@ pub type News =
   | lays(Shell?)
   | stops(Break)
   | is_laying
+  // These two are for a bird who's known as a rooster. A hen whose molt ends `is_laying`.
+  | ends_molt
+  | is_no_rooster
 
 // What the diary can say about hens without naming them.
 pub type Headcount = arrive(Count) | leave(Count) | at_least(Count)
@@ -96,6 +99,8 @@ spec fn bears_out(hen: Hen, news: News, date: Date) -> Bool {
     :lays(shell) => hen.shell == shell
     :stops(_) => hen.on_break is not none
     :is_laying => hen.on_break is none and hen.seen_laying == date
+    :ends_molt => not hen.is_rooster or hen.on_break != :molting
+    :is_no_rooster => hen.is_rooster == (hen.on_break == :rooster)
   }
 }
 
@@ -103,7 +108,9 @@ spec fn bears_out(hen: Hen, news: News, date: Date) -> Bool {
 pub spec fn changes_only_by(before: Hen, after: Hen, news: News, date: Date) -> Bool {
   (after.shell == before.shell or news == :lays(after.shell))
     and (after.left_on == before.left_on or news is :leaves | :returns)
-    and (after.on_break == before.on_break or news is :stops(_) | :comes_as(_) | :is_laying)
+    and (after.on_break == before.on_break
+      or news is :stops(_) | :comes_as(_) | :is_laying
+      or news is :ends_molt and before.on_break == :molting and after.on_break == :rooster)
     and (after.seen_laying == before.seen_laying
       or news is :is_laying and after.seen_laying == date)
 }
@@ -164,6 +171,8 @@ pub fn Flock.record(edit self, name: Str, news: News, date: Date) {
     :stops(:resting) => hen.on_break = hen.on_break else :resting
     :stops(reason) | :comes_as(reason) => hen.on_break = reason
     :is_laying => (hen.on_break, hen.seen_laying) = (none, date)
+    :ends_molt => if hen.is_rooster and hen.on_break == :molting { hen.on_break = :rooster }
+    :is_no_rooster => hen.is_rooster = false
   }
 
   match hen.on_break {

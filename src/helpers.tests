@@ -59,6 +59,8 @@ pub fn brief(fact: Fact) -> Text {
     :hen(name, :returns) => "{name} returns"
     :hen(name, :leaves) => "{name} leaves"
     :hen(name, :is_laying) => "{name} is laying"
+    :hen(name, :ends_molt) => "{name} is still a rooster"
+    :hen(name, :is_no_rooster) => "{name} is a hen"
     :unnamed(:arrive(count)) => "{count} arrive"
     :unnamed(:leave(count)) => "{count} leave"
     :unnamed(:at_least(count)) => "at least {count}"

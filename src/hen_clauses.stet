@@ -138,7 +138,7 @@ pub fn read(edit reading: Reading, edit context: HenContext, clause: Clause) {
 
   if reading.mentions.size == first_mention { query_finding(edit reading, context, clause) }
   context.last_news = if reading.mentions[first_mention..].last()?.fact is some(:hen(_, news)) {
-    news
+    if news is :is_laying and is_about_a_molt(context, clause) { :ends_molt } else { news }
   } else {
     none
   }
@@ -149,6 +149,12 @@ pub fn read(edit reading: Reading, edit context: HenContext, clause: Clause) {
   is_loss = tokens.any(token => token.term is :removed | :predator | :verb(:give))
   may_list = has_arrivals or ending == birds and not is_loss
   context.birds_to_name = if may_list and birds is some(at) { tokens[at] } else { none }
+}
+
+// "So has Rex" repeats that a hen's molt has ended, and not that she could be laying.
+fn is_about_a_molt(context: HenContext, clause: Clause) -> Bool {
+  clause.tokens.any(token => token.term is :news(:ends_molt | :stops(:molting)))
+    or context.last_news is some(:ends_molt) and echoes.hens_in(clause) is not none
 }
 
 fn HenContext.note_creature(edit self, token: Token) {
@@ -252,7 +258,7 @@ fn tell(
       clause.doubt
     } else if hen is some(known)
         and not known.was_here(reading.date)
-        and news is :lays(_) | :stops(_) | :is_laying {
+        and news is :lays(_) | :stops(_) | :is_laying | :ends_molt | :is_no_rooster {
       :has_left
     } else if hen?.left_on is not none
         and news is :is_here | :arrives | :is_given | :comes_as(_)
@@ -272,6 +278,8 @@ fn tell(
     reading.add(
       if doubt is some(why) {
         :doubt(why)
+      } else if news is :ends_molt and hen?.is_rooster != true {
+        :hen(name.text, :is_laying)
       } else {
         :hen(name.text, if adds_color { :lays(none) } else { news })
       },
@@ -518,7 +526,7 @@ fn read_predicate(
       reading.add(:doubt(:which_hen), phrase, clause)
     }
 
-    if is_nobody and news is :is_laying and may_end_breaks(reading.flock, tokens, at) {
+    if is_nobody and news is :is_laying | :ends_molt and may_end_breaks(reading.flock, tokens, at) {
       reading.add(:doubt(:which_hen), phrase, clause)
     }
 
@@ -527,6 +535,12 @@ fn read_predicate(
       mistaken =
         subject.names.filter(name => reading.flock.hen_named(name.text)?.on_break == :rooster)
       tell(edit reading, clause, mistaken, :is_laying, phrase, may_be_new: false)
+
+      // One who's molting goes on with that, and is a hen when it ends.
+      resting = subject.names.filter(
+        name => reading.flock.hen_named(name.text)?.is_rooster == true and not mistaken.has(name)
+      )
+      tell(edit reading, clause, resting, :is_no_rooster, phrase, may_be_new: false)
     }
   }
 
@@ -599,25 +613,31 @@ fn predicate_news(tokens: [Token], at: Size, links: [Token], colors: [Token]) ->
   is_past = links.any(token => token.first.key is "was" | "were")
   is_about_a_place = tokens.get(at + 1)?.first.key is some("in" | "on" | "under" | "outside")
   color: List<News> = if colors.is_empty() { [] } else { [:lays(only(names.shells_in(colors)))] }
+  ending: News = if tokens[at].term is :news(:ends_molt | :stops(:molting)) {
+    :ends_molt
+  } else {
+    :is_laying
+  }
+
   match tokens[at].term {
     // "Isn't laying in the box" may well be laying under a hedge.
     :news(:stops(:resting)) if is_about_a_place => []
-    :news(:is_laying) if is_denied => if is_about_a_place or not colors.is_empty() {
+    :news(:is_laying | :ends_molt) if is_denied => if is_about_a_place or not colors.is_empty() {
       []
     } else {
       [:stops(:resting)]
     }
     :news(:stops(:molting | :broody))
-      if not is_denied and senses.has_ended(links, tokens[at + 1..]) => [:is_laying]
-    :news(:stops(_)) if is_denied => if says_no_longer(tokens) { [:is_laying] } else { [] }
+      if not is_denied and senses.has_ended(links, tokens[at + 1..]) => [ending]
+    :news(:stops(_)) if is_denied => if says_no_longer(tokens) { [ending] } else { [] }
     :verb(:laid) if is_denied and tokens.get(at + 1)?.first.key is some("for" | "since") => [
       :stops(:resting),
     ]
     // "Was broody in June" is over by now.
     :news(:stops(_)) if is_past and term_at(tokens, at + 1) is :preposition => []
     _ if is_denied => []
-    :news(:is_laying) | :verb(:laid) if senses.is_no_egg(tokens[at + 1..]) => []
-    :news(:is_laying) => [News.is_laying] + color
+    :news(:is_laying | :ends_molt) | :verb(:laid) if senses.is_no_egg(tokens[at + 1..]) => []
+    :news(:is_laying | :ends_molt) => [ending] + color
     :verb(:laid) => [:is_laying]
     :news(:arrives | :leaves | :returns) if not is_whole_news(tokens, at) => []
     :news(news) => [news]

@@ -254,6 +254,40 @@ test "however the end of a break is put, it ends" {
 
 expect is_back("Mabel is a hen after all", after: "Mabel is a rooster.")
 
+test "however the end of his molt is put, a rooster is still a rooster" {
+  ending = each(
+    "Rex has finished molting",
+    "Rex is done moulting",
+    "Rex stopped molting",
+    "Rex's molt is over",
+    "Rex's molt has ended",
+    "Rex is through molting",
+    "Rex is no longer molting",
+    "Rex looks well. He has finished molting",
+  )
+  before = "Bought a rooster named Rex. {each("Rex is molting.", "")}"
+  expect evening("{ending}. One blue egg.", yesterday: before)
+    == Evening { basket: 51, laid: "1 blue Dot", flock: "Rex joined, Rex a rooster" }
+}
+
+test "a hen and a rooster may end their molts together" {
+  ending = each(
+    "Mabel and Rex have finished molting",
+    "Mabel has finished molting, and so has Rex",
+    "Mabel is no longer molting. Hazel too. So is Rex",
+    "Rex has finished molting, and so has Mabel",
+  )
+  expect evening(ending, yesterday: "Rex is a rooster. Mabel and Rex are molting.").flock
+    == "Rex joined, Rex a rooster"
+}
+
+test "a molting rooster who turns out to be a hen lays when the molt ends" {
+  before = "Pip is a rooster. Pip is molting. Pip is a hen after all."
+  expect evening("One blue egg.", yesterday: before).laid == "1 blue Dot"
+  expect evening("Pip has finished molting. One blue egg.", yesterday: before).laid
+    == "1 blue shared"
+}
+
 test "a break that hasn't ended goes on" {
   news = each(
     "Mabel's molt is nearly over",

@@ -51,11 +51,19 @@ test "a bird has a line only in the years when he wasn't always a rooster" {
   expect only_entry("Pip laid an egg. Pip is a rooster.").rows() == ["Pip: 1 1 1 0 70"]
 }
 
-test "a rooster who molts has no line, but a bird who goes broody or shares eggs has" {
+test "a rooster who molts has no line, but a bird who goes broody or lays has" {
   expect only_entry("Rex is a rooster. Rex is molting.").rows() == []
   expect only_entry("Rex is a rooster. Rex went broody.").rows() == ["Rex: 0 0 0 1 -"]
-  expect only_entry("Rex is a rooster. Rex has finished molting. One egg.").rows()
-    == ["Rex: 1 1 1 0 70"]
+  expect only_entry("Rex is a rooster. Rex is laying again. One egg.").rows() == ["Rex: 1 1 1 0 70"]
+}
+
+test "a rooster whose molt has ended has no line, and shares no eggs" {
+  diary = diary_of([
+    ("2026-03-01", "Dot lays blue. Bought a rooster named Rex."),
+    ("2026-03-02", "Rex is molting."),
+    ("2026-03-03", "Rex has finished molting. One blue egg."),
+  ])
+  expect year_of(diary, 2026).rows() == ["Dot: 1 1 3 0 23"]
 }
 
 test "a hen's days away count for nothing, and a chick's are off" {

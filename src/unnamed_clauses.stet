@@ -136,7 +136,7 @@ fn description_start(tokens: [Token], at: Size) -> Size {
 }
 
 pub fn describes(token: Token) -> Bool {
-  token.term is :adjective | :shell(_) | :names(_) | :news(:is_laying | :stops(_))
+  token.term is :adjective | :shell(_) | :names(_) | :news(:is_laying | :ends_molt | :stops(_))
     or token.term is :other and not not_alive.words().has(token.first.key)
 }
 

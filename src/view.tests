@@ -145,6 +145,14 @@ test "several eggs from one hen are hers, but are questioned" {
   expect desk.press("{three_hens} Two blue eggs.").contains("2 blue: Dot (so many?)")
 }
 
+test "the flock shows a rooster as one when his molt ends" {
+  var desk = Desk.new()
+  _ = desk.press("{page_up}Dot lays blue. Bought a rooster named Rex. Rex is molting.{page_down}")
+  screen = desk.press("Rex has finished molting. One blue egg.")
+  expect screen.contains("Rex        ?     a rooster") and screen.contains("1 blue: Dot")
+  expect screen.contains("Rex has finished molting → Rex is still a")
+}
+
 test "a hen is listed on the day she leaves, and not after" {
   var desk = Desk.new()
   screen = desk.press("{page_up}{three_hens} Dot died.")

@@ -196,10 +196,10 @@ const phrase_lists: List<(Term, Text)> = [
   (:news(:stops(:too_young)), "too young|too young to lay"),
   (:news(:is_laying), "laying|back in lay|back to laying|is back in lay|is back to laying"),
   (:news(:is_laying), "started to lay|resumed laying|is back laying"),
-  (:news(:is_laying), "finished molting|finished moulting|done molting|done moulting|molt is over"),
-  (:news(:is_laying), "stopped molting|stopped moulting|moult is over|finished her molt"),
-  (:news(:is_laying), "finished her moult|stopped being broody|done being broody"),
-  (:news(:is_laying), "over her molt|over her moult|recovered from her molt|lays again"),
+  (:news(:ends_molt), "finished molting|finished moulting|done molting|done moulting|molt is over"),
+  (:news(:ends_molt), "stopped molting|stopped moulting|moult is over|finished her molt"),
+  (:news(:ends_molt), "finished her moult|over her molt|over her moult|recovered from her molt"),
+  (:news(:is_laying), "stopped being broody|done being broody|lays again"),
   (:news(:is_laying), "come back into lay|came back into lay"),
   (:news(:is_laying), "are back in lay|are back to laying|are back laying"),
   (:removed, "lost|rehomed|culled|buried|killed|butchered|put down|put to sleep|carried off"),

@@ -60,6 +60,8 @@ fn predicate(news: News) -> Text {
     :lays(none) => "may lay any color"
     :stops(reason) => "is {reason.label}"
     :is_laying => "could be laying"
+    :ends_molt => "is still a rooster"
+    :is_no_rooster => "is a hen"
   }
 }
 

@@ -130,6 +130,8 @@ Mabel isn't laying <so much|so well|so often|so early> => ? maybe_laying
 {Mabel <stopped being broody|is done being broody>} => Mabel is laying
 {Mabel's <molt is over|moult is over>} => Mabel is laying
 {Mabel's molt} has ended => Mabel is laying
+{Rex is a rooster}. {He has finished molting} => Rex rooster, Rex is still a rooster
+{Pip is a rooster}. {Pip is molting}. {Pip is a hen} => Pip rooster, Pip molting, Pip is here, Pip is a hen
 {Mabel <is over her molt|is over her moult|recovered from her molt|lays again>} => Mabel is laying
 {Mabel <has come back into lay|came back into lay>} => Mabel is laying
 {Mabel is molting}. So {is Dot} => Mabel molting, Dot molting
