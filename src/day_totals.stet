@@ -29,6 +29,7 @@ pub fn counted(reading: Reading, first_mention: Size, clause: Clause, at: Size) 
   mentions = reading.mentions[first_mention..]
   has_verb = clause.tokens.any(token => token.term is :verb(_) | :cooked)
   fate: Fate? = match mentions.first()?.fact {
+    _ if clause.recount is not none => :unclear(:stock)
     some(:collected(..)) => :collected
     some(:used(_)) => :used
     some(:given(_)) => :given
@@ -55,9 +56,7 @@ pub fn counted(reading: Reading, first_mention: Size, clause: Clause, at: Size) 
   }
 }
 
-fn eggs_in(fact: Fact) -> Count {
-  if fact is :collected(count, _) | :used(count) | :given(count) { count } else { 0 }
-}
+fn eggs_in(fact: Fact) -> Count { mention.basket_change(fact).abs() }
 
 // Returns true if any of the counts were parts of another.
 pub fn settle(edit reading: Reading, counts: [Counted]) -> Bool {

@@ -2,7 +2,7 @@
 import time { Date, YearMonth }
 import ./flock { Flock, Shell }
 import ./flock_rules { follows_from, says_break, says_color }
-import ./mention { Fact, Mention }
+import ./mention { Mention, basket_change }
 import ./reading { Outcome }
 
 pub data Entry { date: Date, text: Text }
@@ -39,11 +39,17 @@ pub type Diary { pub readonly days: List<Frozen<Day>> = [] }
     every b in 0..a { is_earlier(@days[b].entry, @days[a].entry) }
   }
 
-  // Nothing is out of date: each entry is read with the flock that the one before it left.
+  // Nothing is out of date: each entry is read with the flock and the basket that the one before it
+  // left.
   claim every at in 0..@days.size {
     is_reading_of(
       @days[at],
-      reading.read(@days[at].entry.date, @days[at].entry.text, flock_after(@days.get(at - 1))),
+      reading.read(
+        @days[at].entry.date,
+        @days[at].entry.text,
+        flock_after(@days.get(at - 1)),
+        basket_after(@days.get(at - 1)),
+      ),
     )
   }
 
@@ -78,27 +84,24 @@ pub spec fn eggs_out(mentions: [Mention]) -> Int {
   mentions.sum(mention => if mention.fact is :used(count) | :given(count) { count } else { 0 })
 }
 
-fn basket_change(fact: Fact) -> Int {
-  match fact {
-    :collected(count, _) => count
-    :used(count) | :given(count) => -count
-    :hen(..) | :unnamed(_) | :doubt(_) => 0
-  }
-}
-
 pub fn flock_after(day: Frozen<Day>?) -> Flock {
   if day is some(known) { known.flock } else { Flock {} }
 }
 
+fn basket_after(day: Frozen<Day>?) -> Int { day?.basket else 0 }
+
 fn read_day(entry: Entry, previous: Frozen<Day>?) -> Day {
   claim result.entry == entry
-  claim is_reading_of(result, reading.read(entry.date, entry.text, flock_after(previous)))
+  claim is_reading_of(
+    result,
+    reading.read(entry.date, entry.text, flock_after(previous), basket_after(previous)),
+  )
   claim follows_from(flock_after(previous), result.mentions, result.flock, entry.date)
   claim result.basket
-    == (previous?.basket else 0) + eggs_in(result.mentions) - eggs_out(result.mentions)
+    == basket_after(previous) + eggs_in(result.mentions) - eggs_out(result.mentions)
 
-  Outcome { mentions, flock } = reading.read(entry.date, entry.text, flock_after(previous))
-  var basket = previous?.basket else 0
+  var basket = basket_after(previous)
+  Outcome { mentions, flock } = reading.read(entry.date, entry.text, flock_after(previous), basket)
   for mention in mentions { basket += basket_change(mention.fact) }
 
   Day { entry, mentions, flock, basket }
@@ -182,7 +185,7 @@ pub fn Diary.day(self, date: Date) -> Frozen<Day> {
     entry: Entry { date, text: "" },
     mentions: [],
     flock: flock_after(previous),
-    basket: previous?.basket else 0,
+    basket: basket_after(previous),
   })
 }
 

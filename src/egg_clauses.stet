@@ -95,6 +95,7 @@ pub fn read(edit reading: Reading, edit context: EggContext, clause: Clause, sub
 
   context.last_laid = none
   in_hand = context.in_hand.take()
+  if clause.recount is some(found) { reading.add_recount(found, clause) }
   var has_lot = false
   for at, token in clause.tokens {
     if token.term is :number(_) | :one | :batches(_) or token.term is :lot(lot) and lot.is_boxed {
@@ -119,6 +120,11 @@ pub fn read(edit reading: Reading, edit context: EggContext, clause: Clause, sub
     // What comes after "four eggs, one more than yesterday" goes on from the four.
     if token.term is :lot(_) | :not_eggs | :all_but { has_lot = true }
     :lot(lot) = token.term else continue
+    if clause.recount is not none {
+      note_recount(edit context, reading, clause, at, lot)
+      continue
+    }
+
     source = same_layer(reading, context.previous, clause, lot)
       else layers.named(reading.flock, clause.tokens, at, subject)
     referent = referents.find(reading, context, clause, lot, source.hens)
@@ -153,6 +159,17 @@ pub fn read(edit reading: Reading, edit context: EggContext, clause: Clause, sub
   }
 
   context.follows_total_heading = not has_lot and says_total(clause)
+}
+
+// The eggs of a count that has just been recorded aren't new, and nor are their colors or times.
+fn note_recount(edit context: EggContext, reading: Reading, clause: Clause, at: Size, lot: Lot) {
+  fate = Fate.unclear(:stock)
+  context.previous = Previous { fate, lot, ended_clause: at == clause.tokens.size - 1, layer: none }
+  (context.topic, context.counts_other_things, context.has_uncollected) = (:unsure, false, true)
+  note_total(edit context.total, reading, clause, at, lot, fate, [])
+  context.counts.push(
+    day_totals.counted(reading, reading.mentions.size - 1, clause, at) else panic("it has a number")
+  )
 }
 
 // "Saw three rats" and "baked muffins" do.

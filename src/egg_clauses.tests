@@ -71,7 +71,7 @@ test "what isn't plain is pointed out" {
   expect understood("The recipe calls for 3 eggs") == "? what_happened"
   expect understood("Found two cracked eggs") == "? what_happened"
   expect understood("Two eggs hatched") == "? what_happened"
-  expect understood("12 eggs left") == "? stock"
+  expect understood("12 eggs left over") == "? stock"
   expect understood("Sue gave us six eggs") == "? stock"
   expect understood("Got a dozen eggs from the store") == "? stock"
   expect understood("Saw three rats, got one") == "? maybe_not_eggs"

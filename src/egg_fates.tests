@@ -70,7 +70,7 @@ test "a heading does what its verb would" (count: Few) {
     ("Bought", "Bought * eggs"),
     ("In the fridge", "* eggs in the fridge"),
     ("Basket", "* eggs in the basket"),
-    ("Left", "* eggs left"),
+    ("Left", "* eggs left over"),
   )
   expected = evening(sentence.replace("*", "{count}"))
   for mark in [": ", " - ", ":\n", ":\n- "] {

@@ -1,7 +1,7 @@
 import time { Date }
 import ./diary { Diary, Entry }
 import ./flock { Flock }
-import ./mention { Fact, Mention }
+import ./mention { Mention }
 import ./reading
 
 pub fn january(day: Int) -> Date { Date.of(2027, 1, day) else panic("January has no day {day}") }
@@ -44,9 +44,10 @@ pub fn new_year_diary() -> Diary {
   ])
 }
 
-// Puts a fact in a few words, such as "+2 brown", "used 3" or "? how_many".
-pub fn brief(fact: Fact) -> Text {
-  match fact {
+// Puts a mention in a few words, such as "+2 brown", "used 3" or "? how_many".
+pub fn brief(mention: Mention) -> Text {
+  if mention.recount is some(recount) { return "counted {recount.eggs}" }
+  match mention.fact {
     :collected(count, some(shell)) => "+{count} {shell.name}"
     :collected(count, none) => "+{count}"
     :used(count) => "used {count}"
@@ -78,5 +79,5 @@ pub fn mentions_in(entry: Str) -> List<Mention> {
 
 // Returns what's understood from such an entry, with commas between the facts.
 pub fn understood(entry: Str) -> Text {
-  mentions_in(entry).map(mention => brief(mention.fact)).join(", ")
+  mentions_in(entry).map(mention => brief(mention)).join(", ")
 }

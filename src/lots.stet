@@ -43,6 +43,8 @@ pub data Lot {
   // A mix, such as "blue-green", lists both.
   shells: List<Shell> = [],
   says_eggs: Bool = false,
+  // It has just a number and "eggs", with no word for their kind or their owner.
+  is_only_eggs: Bool = false,
   is_cooked: Bool = false,
   // It counts boxes or cartons, and not the eggs in them.
   is_boxed: Bool = false,
@@ -350,6 +352,10 @@ fn without_noun(tokens: [Token], amount: Amount, start: Size) -> (Lot, Size)? {
   (Lot { amount, says_one }, at)
 }
 
+fn is_in_number(term: Term) -> Bool {
+  term is :number(_) | :one | :article | :no | :dozen | :half_dozen | :and_a_half
+}
+
 // Adds what the phrase's other words say.
 fn described(lot: Lot, phrase: [Token]) -> Lot {
   var shells = List<Shell>()
@@ -360,6 +366,8 @@ fn described(lot: Lot, phrase: [Token]) -> Lot {
   Lot {
     ..lot,
     shells,
+    is_only_eggs: lot.says_eggs
+      and phrase.all(token => token.term is :egg | :eggs | :of or is_in_number(token.term)),
     is_cooked: phrase.any(token => token.term is :cooked),
     is_foreign: phrase.any(token => strays.is_other_fowl(token)),
     is_extra: phrase.any(token => token.term is :another | :more),

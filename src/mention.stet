@@ -32,9 +32,10 @@ pub table Doubt    | advice: Str {
 }
 
 pub type Fact =
-  | collected(Count, Shell?)
-  | used(Count)
-  | given(Count)
+  // A count of the basket may find or miss more eggs than a phrase can state.
+  | collected(Size, Shell?)
+  | used(Size)
+  | given(Size)
   | hen(Text, News)
   | unnamed(Headcount)
   | doubt(Doubt)
@@ -51,6 +52,17 @@ pub fn eggs_collected(fact: Fact) -> Int {
   if fact is :collected(count, _) { count } else { 0 }
 }
 
+pub fn basket_change(fact: Fact) -> Int {
+  match fact {
+    :collected(count, _) => count
+    :used(count) | :given(count) => -count
+    :hen(..) | :unnamed(_) | :doubt(_) => 0
+  }
+}
+
+// A count of the basket.
+pub data Recount { eggs: Count }
+
 // Both spans are ranges of the entry's text.
 pub data Mention {
   fact: Fact,
@@ -60,4 +72,6 @@ pub data Mention {
   is_remainder: Bool = false,
   // The phrases that count the others may be anywhere in the entry, and aren't just its parts.
   is_repeat: Bool = false,
+  // The phrase counts the basket, and the fact has the eggs that bring it to that number.
+  recount: Recount? = none,
 }

@@ -12,7 +12,7 @@ import ./hen_clauses { HenContext }
 import ./inclusions
 import ./list_ends
 import ./lots { Count }
-import ./mention { Doubt, Fact, Mention }
+import ./mention { Doubt, Fact, Mention, Recount, basket_change }
 import ./names
 import ./newcomers
 import ./non_birds
@@ -21,6 +21,7 @@ import ./other_days
 import ./owners
 import ./picks
 import ./places
+import ./recounts
 import ./timings
 import ./unnamed_clauses
 import ./vocabulary { Token }
@@ -47,6 +48,8 @@ pub data Clause {
   doubt: Doubt? = none,
   // The only doubt is a word such as "yesterday". News of a hen still holds today.
   is_recent: Bool = false,
+  // It's a count of the basket.
+  recount: recounts.Found? = none,
 }
 
 // "Both laid an egg" says it too, unlike "both laid, three eggs" and "they all laid six eggs".
@@ -86,6 +89,29 @@ pub fn Reading.add(edit self, take fact: Fact, phrase: Span, clause: Clause) {
   @mentions.push(Mention { fact, phrase, sentence: clause.sentence })
 }
 
+// It uses no eggs until `settle_recounts`, since a later phrase may change those before it.
+pub fn Reading.add_recount(edit self, found: recounts.Found, clause: Clause) {
+  @mentions.push(Mention {
+    fact: :used(0),
+    phrase: found.phrase,
+    sentence: clause.sentence,
+    recount: Recount { eggs: found.eggs },
+  })
+}
+
+// Has each count use the eggs that are missing, or collect those that the diary didn't have.
+fn Reading.settle_recounts(edit self, opening_basket: Int) {
+  var basket = opening_basket
+  for edit each in @mentions {
+    if each.recount is some(recount) {
+      missing = basket - recount.eggs
+      each.fact = if missing >= 0 { :used(missing) } else { :collected(-missing, none) }
+    }
+
+    basket += basket_change(each.fact)
+  }
+}
+
 // The same stand-in may be read several times, as a subject and as a layer, and is one query.
 pub fn Reading.query(edit self, doubt: Doubt, phrase: Span, clause: Clause) {
   if edit @mentions.last() is some(last)
@@ -120,8 +146,8 @@ pub fn Reading.withdraw(edit self, at: Size, doubt: Doubt) {
 // All that was understood from an entry, and the flock that evening.
 pub data Outcome { mentions: List<Mention>, flock: Flock }
 
-// `flock` is as the earlier entries left it.
-pub fn read(date: Date, entry: Str, flock: Flock) -> Outcome {
+// `flock` and `basket` are as the earlier entries left them.
+pub fn read(date: Date, entry: Str, flock: Flock, basket: Int = 0) -> Outcome {
   claim follows_from(flock, result.mentions, result.flock, date)
 
   var reading = Reading { date, morning: proof_only(flock), flock }
@@ -136,6 +162,7 @@ pub fn read(date: Date, entry: Str, flock: Flock) -> Outcome {
     placed = attributions.mark_places(departures.gather(picked))
     tokens = attributions.gather(inclusions.gather(placed, reading.flock))
     var clauses = split_clauses(sentence, list_ends.mark_fates(tokens))
+    recounts.mark(edit clauses, sentence, entry)
     for edit clause in clauses {
       unnamed_clauses.mark_breeds(edit clause, follows_hens: hens.has_arrivals)
       hen_clauses.read(edit reading, edit hens, clause)
@@ -144,6 +171,7 @@ pub fn read(date: Date, entry: Str, flock: Flock) -> Outcome {
   }
 
   _ = day_totals.settle(edit reading, eggs.counts)
+  reading.settle_recounts(basket)
   Outcome { mentions: reading.mentions, flock: reading.flock }
 }
 

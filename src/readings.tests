@@ -61,7 +61,7 @@ fn as_read(entry: Str) -> Case {
     }
   }
 
-  Case { marked: marked + entry[start..], facts: mentions.map(each => brief(each.fact)).join(", ") }
+  Case { marked: marked + entry[start..], facts: mentions.map(each => brief(each)).join(", ") }
 }
 
 test "every sentence reads as it's recorded" {

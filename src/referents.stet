@@ -42,7 +42,10 @@ pub fn find(
 
   // None of the eggs that were counted fits.
   if context.has_uncounted { return none }
-  has_gone_out = reading.mentions.any(each => each.fact is :used(_) | :given(_))
+
+  // A count of the basket is among these, unless it found no eggs to point back to.
+  has_gone_out =
+    reading.mentions.any(each => each.fact is :used(_) | :given(_) and each.recount?.eggs != 0)
   if lot.is_subset and context.has_uncollected
       or lot.is_definite and not lot.says_eggs and has_gone_out {
     return :counted

@@ -185,6 +185,25 @@ test "a tally leads to its sentence, and a correction there changes it" {
   expect corrected.contains("Sentences behind “Dot”") and figure(corrected, "│   Dot") == "1"
 }
 
+test "a count says how many eggs it used, and the tallies lead back to it" {
+  var desk = Desk.new(diary_of([("2026-03-01", "Dot lays blue. Collected 20 blue eggs.")]))
+  screen = desk.press("{go_to}2026-03-05\rRain. 12 eggs left in the fridge.")
+  expect desk.underlined() == ["12 eggs left in the fridge"] and screen.contains("│ 12 eggs  ")
+  expect screen.contains("left in the fridge → counted 12,") and screen.contains("│ so 8 used")
+  used = desk.press("{page_down}{tallies}{down.repeat(4)}")
+  expect figure(used, "│ Eggs used") == "8" and used.contains("Thu  5   8 12 eggs left in the")
+  expect desk.press("\r\r").contains("Thursday 5 March")
+    and desk.app.editor.before_cursor == "Rain. "
+  expect has_row(desk.press(record), "Basket: 0 → 12 · 20 collected · 8 used · 0 given away")
+}
+
+test "a count says how many eggs it found, or that it used none" {
+  var desk = Desk.new()
+  screen = desk.press("3 eggs left. Used 1. 2 eggs left")
+  expect screen.contains("counted 3, so 3 more") and screen.contains("counted 2, so 0 used")
+  expect desk.underlined() == ["3 eggs left", "Used 1", "2 eggs left"]
+}
+
 test "each figure is beside its own title" {
   var desk = Desk.new()
   _ = desk.press("{page_up}{three_hens} Got 10 brown, 20 blue and 30 green. Used 4, sold 5.")

@@ -22,6 +22,15 @@ pub fn any_of(layers: Layers, names: [Text]) -> Text {
 }
 
 pub fn meaning(mention: Mention) -> Text {
+  if mention.recount is some(recount) {
+    return match mention.fact {
+      :collected(extra, _) =>
+        "counted {recount.eggs.with_commas()}, so {extra.with_commas()} more collected"
+      :used(missing) => "counted {recount.eggs.with_commas()}, so {missing.with_commas()} used"
+      else => panic("a count only uses eggs or collects them")
+    }
+  }
+
   others = if mention.is_repeat {
     ", besides those in other phrases"
   } else if mention.is_remainder {

@@ -87,6 +87,30 @@ Got four eggs ages ago => ? other_day
 {Got four eggs} <since yesterday|for tomorrow> => +4
 {Got four eggs}, better than <last month|last year> => +4
 
+# Counts of the basket
+{<|Only |We have |There are >12 eggs left<| in the basket| in the fridge>} => counted 12
+{<We have only|We only have|There are only> twelve eggs left} => counted 12
+{<One|An|A single|There is one|There is only one> egg left} => counted 1
+{<Half a dozen|Six|1/2 dozen> eggs left} => counted 6
+{A dozen and a half eggs left} => counted 18
+{A couple of eggs left} => counted 2
+{1,200 eggs left} => counted 1200
+{<No|Zero|There are no> eggs left} => counted 0
+<About |~|They have |Sue has |I have >12 eggs left => ? stock
+12 <blue|big|boiled|duck|Easter|more|of the> eggs left => ? stock
+12 eggs left <over|in the incubator|on the counter|at Sue's|or so|to sell|today> => ? stock
+12 eggs left <yesterday|last Tuesday> => ? other_day
+12 eggs left? => ? uncertain
+<A few|10-12> eggs left =>
+2000000 eggs left => ? too_large
+−5 eggs left =>
+{12 eggs left}. 8 brown and 4 blue => counted 12, ? what_happened, ? what_happened
+{12 eggs left}. Two were blue => counted 12
+{12 eggs left}. The blue one is huge => counted 12
+{No eggs left}. {Found the blue one} in the hedge => counted 0, +1 blue
+{12 eggs left}. {Two brown eggs} and {a blue} => counted 12, +2 brown, +1 blue
+{12 eggs left}. {Five eggs} in all => counted 12, +5
+
 # Words that change nothing
 {Four eggs} <today|tonight|this morning|this afternoon|this evening|last night|overnight|later> => +4
 {Four eggs} <for the day|for today|again|so far|already|waiting|too|anymore> => +4

@@ -1,0 +1,91 @@
+import time { Date, YearMonth }
+import ./diary { Diary }
+import ./evenings { Evening, evening }
+import ./helpers { diary_of }
+import ./record
+import ./tally { Heading }
+
+fn march(day: Int) -> Date { Date.of(2026, 3, day) else panic("March has no day {day}") }
+
+// The basket has 20 eggs before this entry, which is on 5 March.
+fn counted(entry: Str) -> Diary {
+  diary_of([("2026-03-01", "Dot lays blue. Collected 20 blue eggs."), ("2026-03-05", entry)])
+}
+
+// Returns what each sentence adds to one of March's figures.
+fn links(diary: Diary, heading: Heading) -> List<(Int, Text)> {
+  tally.of_month(diary, YearMonth { year: 2026, month: 3 }).lines
+    .filter(line => line.heading == heading)
+    .flat_map(line => line.sources)
+    .map(source => (source.count, Text(source.mention.sentence.text_in(source.day.entry.text))))
+}
+
+fn total(diary: Diary, heading: Heading) -> Int { links(diary, heading).sum(link => link.0) }
+
+test "eggs that have gone missing are used on the day of the count" {
+  diary = counted("12 eggs left in the fridge.")
+  expect [4, 5, 6].map(day => diary.day(march(day)).basket) == [20, 12, 12]
+  month = tally.of_month(diary, YearMonth { year: 2026, month: 3 })
+  expect (month.opening_basket, month.closing_basket) == (0, 12)
+  expect total(diary, :collected) == 20 and total(diary, :hen("Dot")) == 20
+  expect links(diary, :used) == [(8, "12 eggs left in the fridge")]
+  expect record.of_year(diary, 2026)?.used == 8
+}
+
+test "a meal that's written later comes out of what the count used" {
+  var diary = counted("12 eggs left in the fridge.")
+  diary.write(march(3), "Baked a cake with three eggs.")
+  expect [3, 5].map(day => diary.day(march(day)).basket) == [17, 12]
+  expect links(diary, :used)
+    == [(3, "Baked a cake with three eggs"), (5, "12 eggs left in the fridge")]
+  diary.write(march(5), "")
+  expect diary.day(march(5)).basket == 17 and total(diary, :used) == 3
+}
+
+test "later sentences go on from the count" {
+  diary = counted("Three eggs. Only ten eggs left. Gave Sue six eggs.")
+  expect diary.day(march(5)).basket == 4
+  expect [Heading.collected, :used, :given].map(heading => total(diary, heading)) == [23, 13, 6]
+  expect links(counted("15 eggs left. Got two eggs. 9 eggs left."), :used)
+    == [(5, "15 eggs left"), (8, "9 eggs left")]
+}
+
+test "a count may have any number" {
+  (entry, left) = each(("We have a dozen eggs left.", 12), ("No eggs left.", 0))
+  expect counted(entry).day(march(5)).basket == left and total(counted(entry), :used) == 20 - left
+}
+
+test "other talk of what's left is yellow, and leaves the basket alone" {
+  entry = each(
+    "Three eggs in the basket.",
+    "Two blue eggs left.",
+    "About a dozen eggs left.",
+    "Sue has 12 eggs left.",
+    "12 eggs left yesterday.",
+    "Are there 12 eggs left?",
+    "Two eggs left over from the cake.",
+    "Two eggs left in the nest.",
+  )
+  day = counted(entry).day(march(5))
+  expect day.basket == 20 and day.mentions.map(mention => mention.fact is :doubt(_)) == [true]
+}
+
+test "eggs that the diary didn't have are collected on the day of the count" {
+  diary = counted("25 eggs left.")
+  expect diary.day(march(5)).basket == 25 and links(diary, :used) == []
+  expect links(diary, :shell(none)) == [(5, "25 eggs left")] and total(diary, :collected) == 25
+  expect record.of_year(diary, 2026)?.lines.map(line => line.estimate) == [25]
+  expect evening("52 eggs left") == Evening { basket: 52, laid: "2 plain shared" }
+}
+
+test "a count mends a basket that's below zero" {
+  diary = counted("Gave Sue 23 eggs. No eggs left.")
+  expect diary.day(march(5)).basket == 0
+  expect [Heading.collected, :used, :given].map(heading => total(diary, heading)) == [23, 0, 23]
+}
+
+test "a count may be more than a million eggs out" {
+  expect total(counted("Got 1000000 eggs. Got 1000000 more eggs. No eggs left."), :used)
+    == 2_000_020
+  expect total(counted("Sold 1000000 eggs. 1000000 eggs left."), :collected) == 2_000_000
+}
