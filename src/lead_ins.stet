@@ -4,6 +4,7 @@ import ./egg_clauses { Fate }
 import ./lots { Lot }
 import ./names
 import ./reading { Clause }
+import ./recounts
 import ./vocabulary { Token }
 
 pub type LeadIn =
@@ -42,6 +43,7 @@ fn is_dish(token: Token) -> Bool {
 
 // If the clause is only a heading such as "Eggs sold to Sue:", returns what it says of the eggs.
 pub fn heading_of(clause: Clause) -> Fate? {
+  if recounts.says_counted(clause) { return :unclear(:stock) }
   if not clause.ends_in_colon or clause.doubt is not none { return none }
   words = clause.tokens.filter(token => not is_idle(token))
   first = try words.first()

@@ -151,7 +151,7 @@ pub fn read(date: Date, entry: Str, flock: Flock, basket: Int = 0) -> Outcome {
   claim follows_from(flock, result.mentions, result.flock, date)
 
   var reading = Reading { date, morning: proof_only(flock), flock }
-  var eggs = EggContext {}, hens = HenContext {}
+  var eggs = EggContext {}, hens = HenContext {}, heading: Clause? = none
   sentences = words.sentences(entry)
   phrases = phrases_of(sentences, entry, date)
   for index, sentence in sentences {
@@ -162,7 +162,8 @@ pub fn read(date: Date, entry: Str, flock: Flock, basket: Int = 0) -> Outcome {
     placed = attributions.mark_places(departures.gather(picked))
     tokens = attributions.gather(inclusions.gather(placed, reading.flock))
     var clauses = split_clauses(sentence, list_ends.mark_fates(tokens))
-    recounts.mark(edit clauses, sentence, entry)
+    recounts.mark(edit clauses, heading, sentence, entry)
+    heading = if clauses.last() is some(last) and last.is_heading { copy last } else { none }
     for edit clause in clauses {
       unnamed_clauses.mark_breeds(edit clause, follows_hens: hens.has_arrivals)
       hen_clauses.read(edit reading, edit hens, clause)

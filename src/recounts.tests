@@ -50,8 +50,19 @@ test "later sentences go on from the count" {
     == [(5, "15 eggs left"), (8, "9 eggs left")]
 }
 
-test "a count may have any number" {
-  (entry, left) = each(("We have a dozen eggs left.", 12), ("No eggs left.", 0))
+test "a count that agrees with the diary has no link" {
+  diary = counted("Counted the basket: 20 eggs.")
+  expect diary.day(march(5)).basket == 20 and total(diary, :collected) == 20
+  expect links(diary, :used) == [] and links(diary, :not_counted) == []
+}
+
+test "a count may be put in several ways" {
+  (entry, left) = each(
+    ("We have a dozen eggs left.", 12),
+    ("Counted the basket: 12 eggs", 12),
+    ("No eggs left.", 0),
+    ("The basket is empty.", 0),
+  )
   expect counted(entry).day(march(5)).basket == left and total(counted(entry), :used) == 20 - left
 }
 

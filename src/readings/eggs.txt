@@ -104,6 +104,18 @@ Got four eggs ages ago => ? other_day
 <A few|10-12> eggs left =>
 2000000 eggs left => ? too_large
 −5 eggs left =>
+{The basket is empty} => counted 0
+<The basket is nearly empty|Sue's basket is empty|The basket was empty|Is the basket empty?> =>
+{<Counted|I counted|We counted> the basket<: | - >12 eggs} => counted 12
+Counted the basket:<\n|\n- >{12 eggs} => counted 12
+{Counted the basket: <no eggs|there are no eggs left>} => counted 0
+Counted the basket: <12 blue eggs|about 12 eggs|12|12 eggs in the nest> => ? stock
+<Sue counted the basket|Counted Sue's basket|Counted the basket yesterday>: 12 eggs => ? stock
+Counted the basket: 12 eggs <yesterday|last week> => ? other_day
+Counted the basket: 12 eggs? => ? uncertain
+Counted the basket: 8 brown and 4 blue => ? stock, ? stock
+{Counted the basket: 12 eggs}. 8 brown and 4 blue => counted 12
+{Counted the basket: 12 eggs}. {Three eggs} tonight => counted 12, +3
 {12 eggs left}. 8 brown and 4 blue => counted 12, ? what_happened, ? what_happened
 {12 eggs left}. Two were blue => counted 12
 {12 eggs left}. The blue one is huge => counted 12

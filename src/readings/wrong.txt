@@ -9,3 +9,4 @@ Sue brought us Clover =>
 Mabel was adopted by Sue =>
 A dog {got Mabel} by the tail => Mabel leaves
 {Sold 12}. {Used 2}. {6} to Sue and {6} to Tom => gave 12, used 2, gave 6, gave 6
+Counted the basket<,|.> {12 eggs} => +12
