@@ -13,6 +13,7 @@ import ./mention { Doubt, Fact }
 import ./names { Name }
 import ./places
 import ./reading { Clause, Reading }
+import ./recounts
 import ./referents { Referent }
 import ./strays
 import ./times
@@ -95,7 +96,12 @@ pub fn read(edit reading: Reading, edit context: EggContext, clause: Clause, sub
 
   context.last_laid = none
   in_hand = context.in_hand.take()
-  if clause.recount is some(found) { reading.add_recount(found, clause) }
+  if clause.recount is some(found) {
+    reading.add_recount(found, clause)
+  } else if recounts.says_empty(clause.tokens) {
+    reading.add(:doubt(clause.doubt else :stock), vocabulary.span_of(clause.tokens), clause)
+  }
+
   var has_lot = false
   for at, token in clause.tokens {
     if token.term is :number(_) | :one | :batches(_) or token.term is :lot(lot) and lot.is_boxed {

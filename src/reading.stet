@@ -163,7 +163,7 @@ pub fn read(date: Date, entry: Str, flock: Flock, basket: Int = 0) -> Outcome {
     tokens = attributions.gather(inclusions.gather(placed, reading.flock))
     var clauses = split_clauses(sentence, list_ends.mark_fates(tokens))
     recounts.mark(edit clauses, heading, sentence, entry)
-    heading = if clauses.last() is some(last) and last.is_heading { copy last } else { none }
+    heading = recounts.heading_after(clauses, heading, phrases.get(index + 1) else [], entry)
     for edit clause in clauses {
       unnamed_clauses.mark_breeds(edit clause, follows_hens: hens.has_arrivals)
       hen_clauses.read(edit reading, edit hens, clause)

@@ -1,7 +1,9 @@
 // Finds the counts of the basket, such as "12 eggs left". A wrong one could use up every egg, so
 // only wordings that leave no doubt are listed.
 import ./lots { Count }
+import ./names
 import ./reading { Clause }
+import ./times
 import ./vocabulary { Token }
 import ./words { Sentence, Span }
 
@@ -14,15 +16,90 @@ const openings: List<Text> = [
 
 const endings: List<Text> = ["left", "left in the basket", "left in the fridge"]
 
-// The clauses are this sentence's, and `heading` is the one that ended the line before in a colon.
+// Eggs that are left after talk of these may still be there.
+const nest_words = "nest nests box boxes coop incubator broody under hatched"
+
+// The clauses are this sentence's, and `heading` is the one that it comes under.
 pub fn mark(edit clauses: List<Clause>, heading: Clause?, sentence: Sentence, entry: Str) {
-  if clauses is [only] {
-    is_announced = heading is some(above) and is_announcement(above)
-    clauses[0].recount = count_in(only, is_announced, sentence, entry)
-  } else if clauses is [first, last] and is_announcement(first) {
-    found = count_in(last, true, sentence, entry) else return
-    clauses[1].recount = Found { ..found, phrase: first.tokens[0].span.to(found.phrase) }
+  var counts = Map<Size, Found>()
+  for at, clause in clauses {
+    is_announced = (clauses.get(at - 1) else heading) is some(lead) and is_announcement(lead, entry)
+    var found = count_in(clause, is_announced, sentence, entry) else continue
+    if is_announced and at > 0 {
+      found.phrase = found.phrase.to(clauses[at - 1].tokens[0].span)
+    }
+
+    counts[at] = found
   }
+
+  if counts.is_empty() or heading is some(above) and not may_go_with_a_count(above, entry) {
+    return
+  }
+
+  for at, clause in clauses {
+    if not counts.has(at) and not may_go_with_a_count(clause, entry) { return }
+  }
+
+  for at, found in counts { clauses[at].recount = found }
+}
+
+// A heading covers the next line, and then any that begin with a dash, but it announces just one
+// count. `next` has the words of the sentence after these clauses.
+pub fn heading_after(
+  clauses: [Clause],
+  take heading: Clause?,
+  next: [Token],
+  entry: Str,
+) -> Clause? {
+  if clauses.last() is some(last) and last.is_heading { return last }
+  goes_on = vocabulary.term_at(next, 0) is :colon
+    and heading is some(above)
+    and not is_announcement(above, entry)
+  if goes_on { heading } else { none }
+}
+
+// The other clauses of a count's sentence have to be about the keeper's own day, since "went to the
+// shop, no eggs left" isn't about her basket, and "12 eggs left, I think" is rough.
+fn may_go_with_a_count(clause: Clause, entry: Str) -> Bool {
+  tokens = after_time(clause.tokens, entry)
+  is_elsewhere =
+    tokens.any(token => token.term is :stock or nest_words.words().has(token.first.key))
+  if clause.doubt is not none or is_elsewhere or tokens.any(token => token.term is :hedge) {
+    return false
+  }
+
+  if is_announcement(clause, entry) or tokens.all(token => times.is_whole_day(token)) {
+    return true
+  }
+
+  first = tokens.first_where(token => token.term is not :filler and not times.is_whole_day(token))
+    else return false
+  has_meal = tokens.any(token => token.term is :meal | :dish | :cooked)
+  match first.term {
+    // "Went to" is one of the verbs for giving.
+    :verb(:collect | :use | :give | :got | :had) | :cooked if first.first.key != "went" =>
+      has_meal or tokens.any(token => token.term is :lot(_))
+    :lot(lot) => lot.amount is not :plural
+      and (not lot.is_bare_number() or has_meal or tokens.any(token => token.term is :to))
+    :names(_) =>
+      names.is_known(first.term) and tokens.any(token => token.term is :news(_) | :verb(:laid))
+    else => first.term is :spent_them
+  }
+}
+
+// Leaves out a time of day that begins the clause. A count from last night is yesterday's.
+fn after_time(tokens: [Token], entry: Str) -> [Token] {
+  time = times.find(tokens, entry).first() else return tokens
+  if time.start == 0 and not tokens[..time.end].any(token => times.is_overnight(token)) {
+    tokens[time.end..]
+  } else {
+    tokens
+  }
+}
+
+pub fn says_empty(tokens: [Token]) -> Bool {
+  tokens.last()?.first.key == "empty"
+    and keys_of(tokens.last_items(4)) is ["the", "basket", "is", "empty"]
 }
 
 // "Counted Sue's basket" and "counted the basket yesterday" do too, and collect no eggs either.
@@ -31,10 +108,10 @@ pub fn says_counted(clause: Clause) -> Bool {
     and ["counted", "basket"].all(key => clause.tokens.any(token => token.first.key == key))
 }
 
-fn is_announcement(clause: Clause) -> Bool {
+fn is_announcement(clause: Clause, entry: Str) -> Bool {
   clause.ends_in_colon
     and clause.doubt is none
-    and keys_of(clause.tokens) is ["counted", "the", "basket"]
+    and keys_of(after_time(clause.tokens, entry)) is ["counted", "the", "basket"]
       | ["i" | "we", "counted", "the", "basket"]
 }
 
@@ -42,20 +119,20 @@ fn keys_of(tokens: [Token]) -> List<Str> { tokens.map(token => token.first.key[.
 
 // `is_announced` after "Counted the basket:", where the eggs need no "left".
 fn count_in(clause: Clause, is_announced: Bool, sentence: Sentence, entry: Str) -> Found? {
-  tokens = clause.tokens
-  if clause.doubt is not none { return none }
-  if not is_announced and not tokens.any(token => token.first.key is "left" | "empty") {
-    return none
+  may_be_one = is_announced or clause.tokens.any(token => token.first.key is "left" | "empty")
+  if not may_be_one or clause.doubt is not none { return none }
+  tokens = after_time(clause.tokens, entry)
+  if tokens.size == 4 and says_empty(tokens) {
+    return Found { eggs: 0, phrase: vocabulary.span_of(tokens) }
   }
 
-  phrase = vocabulary.span_of(tokens)
-  if keys_of(tokens) is ["the", "basket", "is", "empty"] { return Found { eggs: 0, phrase } }
   at = try tokens.find_where(token => token.term is :lot(_))
   :lot(lot) = tokens[at].term else panic("it was found so")
   :exact(eggs) = lot.amount else return none
-  number = tokens[at].span
+  (phrase, number) = (vocabulary.span_of(tokens), tokens[at].span)
   ending = words_in(sentence, number.end, phrase.end)
   is_count = lot.is_only_eggs
+    and lot.time is not some("last night" | "overnight")
     and not is_rough(entry[..number.start])
     and openings.has(words_in(sentence, phrase.start, number.start))
     and (endings.has(ending) or is_announced and ending.is_empty())

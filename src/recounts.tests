@@ -100,3 +100,12 @@ test "a count may be more than a million eggs out" {
     == 2_000_020
   expect total(counted("Sold 1000000 eggs. 1000000 eggs left."), :collected) == 2_000_000
 }
+
+test "the punctuation after a time of day doesn't change a count" {
+  time = each("Evening", "This morning", "At noon", "5pm", "Later")
+  mark = each(" ", ", ", ": ", " - ", "\n", ":\n", ":\n- ")
+  (count, left) =
+    each(("60 eggs left", 60), ("counted the basket: 12 eggs", 12), ("the basket is empty", 0))
+  expect evening("{time}{mark}{count}").basket == left
+  expect evening("Last night{mark}60 eggs left") == Evening { basket: 50, has_yellow: true }
+}

@@ -116,6 +116,24 @@ Counted the basket: 12 eggs? => ? uncertain
 Counted the basket: 8 brown and 4 blue => ? stock, ? stock
 {Counted the basket: 12 eggs}. 8 brown and 4 blue => counted 12
 {Counted the basket: 12 eggs}. {Three eggs} tonight => counted 12, +3
+The basket is empty? => ? uncertain
+<Today|Evening|At noon|This morning><,|:|:\n> {12 eggs left} => counted 12
+<Last night|Sue's|At Sue's|In the nest|Blue|Roughly><,|:|:\n> 12 eggs left => ? stock
+Yesterday<,|:> 12 eggs left => ? other_day
+Yesterday:\n12 eggs left => ? stock
+Sue's fridge:\n- milk\n- 12 eggs left => ? stock
+Sue's fridge:\n- milk\n{12 eggs left} => counted 12
+{Gave Sue six}<,|, so| and| -> {12 eggs left} => gave 6, counted 12
+{Three eggs} today, {12 eggs left}, {Mabel is molting} => +3, counted 12, Mabel molting
+Used a few eggs, {12 eggs left} => ? how_many, counted 12
+<Baked bread|Made a cake|We had pancakes> and {the basket is empty} => counted 0
+{Counted the basket: 12 eggs}, {gave six away} => counted 12, gave 6
+<Went to the shop|Checked the nest|Sue baked a cake|If I bake|Ten>, <no|12> eggs left => ? stock
+Went to Sue's, the basket is empty => ? stock
+{Found two eggs} in the nest, one egg left => +2, ? stock
+Two eggs hatched, three eggs left => ? what_happened, ? stock
+{Mabel is broody}, three eggs left => Mabel broody, ? stock
+12 eggs left, <I think|more or less|roughly|Sue says|in the nest> => ? stock
 {12 eggs left}. 8 brown and 4 blue => counted 12, ? what_happened, ? what_happened
 {12 eggs left}. Two were blue => counted 12
 {12 eggs left}. The blue one is huge => counted 12
