@@ -171,7 +171,12 @@ pub fn read(edit reading: Reading, edit context: EggContext, clause: Clause, sub
 fn note_recount(edit context: EggContext, reading: Reading, clause: Clause, at: Size, lot: Lot) {
   fate = Fate.unclear(:stock)
   context.previous = Previous { fate, lot, ended_clause: at == clause.tokens.size - 1, layer: none }
-  (context.topic, context.counts_other_things, context.has_uncollected) = (:unsure, false, true)
+  (context.counts_other_things, context.has_uncollected) = (false, true)
+
+  // The six of "Sold 12. 8 eggs left. 6 to Sue" may be among those that have gone already.
+  has_open_places =
+    context.total is some(total) and total.fate is :used | :given and total.unplaced > 0
+  context.topic = if has_open_places or context.topic is :unsure { :unsure } else { :eggs }
   note_total(edit context.total, reading, clause, at, lot, fate, [])
   context.counts.push(
     day_totals.counted(reading, reading.mentions.size - 1, clause, at) else panic("it has a number")

@@ -4,10 +4,12 @@ import ./lots { Count }
 import ./names
 import ./reading { Clause }
 import ./times
+import ./timings
 import ./vocabulary { Token }
 import ./words { Sentence, Span }
 
-pub data Found { eggs: Count, phrase: Span }
+// `is_announced` after "Counted the basket:", where the eggs need no "left".
+pub data Found { eggs: Count, phrase: Span, is_announced: Bool }
 
 const openings: List<Text> = [
   "", "only", "we have", "we have only", "we only have", "there are", "there are only", "there is",
@@ -21,6 +23,13 @@ const nest_words = "nest nests box boxes coop incubator broody under hatched"
 
 // The clauses are this sentence's, and `heading` is the one that it comes under.
 pub fn mark(edit clauses: List<Clause>, heading: Clause?, sentence: Sentence, entry: Str) {
+  // "Counted" was taken for a new name, which a later "she" mustn't mean.
+  for edit clause in clauses {
+    if is_announcement(clause, entry) and clause.tokens[0].first.key == "counted" {
+      clause.tokens[0].term = :other
+    }
+  }
+
   var counts = Map<Size, Found>()
   for at, clause in clauses {
     is_announced = (clauses.get(at - 1) else heading) is some(lead) and is_announcement(lead, entry)
@@ -40,7 +49,25 @@ pub fn mark(edit clauses: List<Clause>, heading: Clause?, sentence: Sentence, en
     if not counts.has(at) and not may_go_with_a_count(clause, entry) { return }
   }
 
-  for at, found in counts { clauses[at].recount = found }
+  for at, found in counts {
+    clauses[at].recount = found
+
+    // With a colon, the colors are read as the count's own and not as the day's eggs.
+    if lists_its_colors(clauses[at + 1..], found) { clauses[at + 1].opener = :colon }
+  }
+}
+
+// Says whether these clauses begin as those after "12 eggs left, 8 brown eggs and 4 blue" do.
+fn lists_its_colors(rest: [Clause], count: Found) -> Bool {
+  colors = rest[..(rest.find_where(clause => eggs_of_one_color(clause) is none) else rest.size)]
+  colors.first()?.opener is some(:comma)
+    and (count.is_announced
+      or colors.filter_map(clause => eggs_of_one_color(clause)).sum() == count.eggs)
+}
+
+fn eggs_of_one_color(clause: Clause) -> Int? {
+  [token] = clause.tokens else return none
+  if timings.is_color(token) and token.term is :lot(lot) { try lot.count() } else { none }
 }
 
 // A heading covers the next line, and then any that begin with a dash, but it announces just one
@@ -117,13 +144,12 @@ fn is_announcement(clause: Clause, entry: Str) -> Bool {
 
 fn keys_of(tokens: [Token]) -> List<Str> { tokens.map(token => token.first.key[..]) }
 
-// `is_announced` after "Counted the basket:", where the eggs need no "left".
 fn count_in(clause: Clause, is_announced: Bool, sentence: Sentence, entry: Str) -> Found? {
   may_be_one = is_announced or clause.tokens.any(token => token.first.key is "left" | "empty")
   if not may_be_one or clause.doubt is not none { return none }
   tokens = after_time(clause.tokens, entry)
   if tokens.size == 4 and says_empty(tokens) {
-    return Found { eggs: 0, phrase: vocabulary.span_of(tokens) }
+    return Found { eggs: 0, phrase: vocabulary.span_of(tokens), is_announced }
   }
 
   at = try tokens.find_where(token => token.term is :lot(_))
@@ -136,7 +162,7 @@ fn count_in(clause: Clause, is_announced: Bool, sentence: Sentence, entry: Str) 
     and not is_rough(entry[..number.start])
     and openings.has(words_in(sentence, phrase.start, number.start))
     and (endings.has(ending) or is_announced and ending.is_empty())
-  if is_count { Found { eggs, phrase } } else { none }
+  if is_count { Found { eggs, phrase, is_announced } } else { none }
 }
 
 // The sign in "~12 eggs" isn't one of the sentence's words.

@@ -109,3 +109,21 @@ test "the punctuation after a time of day doesn't change a count" {
   expect evening("{time}{mark}{count}").basket == left
   expect evening("Last night{mark}60 eggs left") == Evening { basket: 50, has_yellow: true }
 }
+
+test "a count between two sentences changes neither the flock nor what's given away" {
+  (before, after) = each(
+    ("Mabel is thin", "She died"),
+    ("Bought a rooster", "Named him Rex"),
+    ("Bought two hens", "Pip lays green"),
+    ("Three eggs", "Two to Sue"),
+    ("Gave Sue six", "Two to Tom"),
+    ("Sold 12", "6 to Sue and 6 to Tom"),
+    ("Sold 12", "6 to Sue"),
+    ("Sold 12. 8 eggs left", "6 to Sue"),
+    ("Baked 12 muffins. Got 3 eggs yesterday", "6 to Sue"),
+  )
+  count = each("12 eggs left", "Counted the basket: 12 eggs", "No eggs left", "The basket is empty")
+  (plain, with_count) = (counted("{before}. {after}"), counted("{before}. {count}. {after}"))
+  expect with_count.day(march(5)).flock == plain.day(march(5)).flock
+  expect total(with_count, :given) == total(plain, :given)
+}

@@ -135,6 +135,13 @@ Two eggs hatched, three eggs left => ? what_happened, ? stock
 {Mabel is broody}, three eggs left => Mabel broody, ? stock
 12 eggs left, <I think|more or less|roughly|Sue says|in the nest> => ? stock
 {12 eggs left}. 8 brown and 4 blue => counted 12, ? what_happened, ? what_happened
+{12 eggs left}<,|:> 8 brown< eggs|> and 4 blue => counted 12
+{12 eggs left}:\n- 8 brown eggs\n- 4 blue eggs => counted 12
+{Counted the basket: 12 eggs}, 8 brown eggs => counted 12
+{12 eggs left}, {two brown eggs} => counted 12, +2 brown
+{12 eggs left}: 8 eggs at noon, 4 eggs tonight => counted 12, ? stock, ? stock
+{<12 eggs left|Counted the basket: 12 eggs>}. {Two} to Sue => counted 12, gave 2
+{Sold 12}. {8 eggs left}. 6 to Sue and 6 to Tom => gave 12, counted 8, ? maybe_not_eggs, ? maybe_not_eggs
 {12 eggs left}. Two were blue => counted 12
 {12 eggs left}. The blue one is huge => counted 12
 {No eggs left}. {Found the blue one} in the hedge => counted 0, +1 blue
