@@ -145,7 +145,7 @@ fn eggs_of(reading: Reading, counts: [Counted], at: Size) -> List<Eggs> {
 
 fn merge(edit reading: Reading, counts: [Counted], at: Size, parts: [Size]) {
   total = counts[at]
-  var room = total.count, twice = 0, theirs = List<Eggs>()
+  var room = total.count, merged = List<Counted>(), theirs = List<Eggs>()
   for index in parts {
     (part, eggs) = (counts[index], eggs_of(reading, counts, index))
     if part.count > room {
@@ -159,12 +159,27 @@ fn merge(edit reading: Reading, counts: [Counted], at: Size, parts: [Size]) {
     } else if part.fate != total.fate {
       for each in eggs { reading.take_from(each.mention, each.count, is_repeat: true) }
     } else {
-      twice += part.count
+      merged.push(part)
       theirs.append(eggs)
     }
   }
 
-  for (index, count) in repeats(eggs_of(reading, counts, at), theirs, twice) else [] {
+  own = eggs_of(reading, counts, at)
+  chosen = repeats(own, theirs, merged.sum(part => part.count)) else return
+
+  // For a count of the basket among them, each egg is there from the first phrase that tells of it.
+  end = (copy own + theirs).map(each => each.mention).max() else return
+  sign = if total.fate is some(:collected) { 1 } else { -1 }
+  for part in merged {
+    reading.carry_past_recounts(
+      max(part.first_mention, total.first_mention),
+      end,
+      -sign * part.count,
+    )
+  }
+
+  for (index, count) in chosen {
+    reading.carry_past_recounts(index, end, sign * count)
     is_first = index == total.first_mention and parts.all(part => part > at)
     reading.take_from(index, count, is_repeat: not is_first)
   }

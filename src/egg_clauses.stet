@@ -463,7 +463,7 @@ fn point_back(
       if edit open_total is some(total) and total.fate is :collected and total.mention == at {
         total.give_up(edit reading, count)
       } else {
-        reading.take_from(at, count)
+        reading.hand_on(at, count)
       }
 
       record(edit reading, clause, :collected, lot, hens, phrase)

@@ -61,7 +61,12 @@ pub fn basket_change(fact: Fact) -> Int {
 }
 
 // A count of the basket.
-pub data Recount { eggs: Count }
+pub data Recount {
+  eggs: Count,
+  // What the basket had gained by then, though later mentions have it. That's the blue egg in
+  // "Three eggs. Ten eggs left. The blue one was Dot's".
+  listed_later: Int = 0,
+}
 
 // Both spans are ranges of the entry's text.
 pub data Mention {

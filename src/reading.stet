@@ -73,6 +73,8 @@ pub type Reading {
   pub from_named_hens: Map<Shell?, Int> = Map(),
   // The colors that it has given for each hen's eggs, by her position in the flock.
   pub colors_laid: Map<Size, Set<Shell>> = Map(),
+  // The positions of the mentions that count the basket, in order.
+  recounts: List<Size> = [],
 }
   // However a sentence is read, it changes the flock only through a phrase that's listed.
   claim follows_from(@morning, @mentions, @flock, @date)
@@ -91,6 +93,7 @@ pub fn Reading.add(edit self, take fact: Fact, phrase: Span, clause: Clause) {
 
 // It uses no eggs until `settle_recounts`, since a later phrase may change those before it.
 pub fn Reading.add_recount(edit self, found: recounts.Found, clause: Clause) {
+  @recounts.push(@mentions.size)
   @mentions.push(Mention {
     fact: :used(0),
     phrase: found.phrase,
@@ -104,7 +107,7 @@ fn Reading.settle_recounts(edit self, opening_basket: Int) {
   var basket = opening_basket
   for edit each in @mentions {
     if each.recount is some(recount) {
-      missing = basket - recount.eggs
+      missing = basket + recount.listed_later - recount.eggs
       each.fact = if missing >= 0 { :used(missing) } else { :collected(-missing, none) }
     }
 
@@ -135,6 +138,20 @@ pub fn Reading.take_from(edit self, at: Size, count: Count, is_repeat: Bool = fa
   }
 
   (total.is_remainder, total.is_repeat) = (true, is_repeat)
+}
+
+// Takes eggs out of a collected total, for the next mention to give their color or their hen.
+pub fn Reading.hand_on(edit self, at: Size, count: Count) {
+  @take_from(at, count)
+  @carry_past_recounts(at, @mentions.size, count)
+}
+
+// Has the counts of the basket between these positions allow for eggs that are listed after them.
+pub fn Reading.carry_past_recounts(edit self, start: Size, end: Size, change: Int) {
+  for at in @recounts[@recounts.partition_point(each => each <= start)..] {
+    if at >= end { break }
+    if edit @mentions[at].recount is some(recount) { recount.listed_later += change }
+  }
 }
 
 // Turns the eggs that were counted at this position into a query.

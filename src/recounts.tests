@@ -127,3 +127,40 @@ test "a count between two sentences changes neither the flock nor what's given a
   expect with_count.day(march(5)).flock == plain.day(march(5)).flock
   expect total(with_count, :given) == total(plain, :given)
 }
+
+type Few = Int where 1 <= it <= 12
+
+test "eggs from before a count aren't added again by their colors, hens or times" (a: Few, b: Few) {
+  (before, after, change) = each(
+    ("{a + 1} eggs", "The blue one was Dot's", 0),
+    ("{a + b} eggs today", "Morning: {a} eggs. Evening: {b} eggs", 0),
+    ("{a + b} eggs today. Morning: {a} eggs", "Evening: {b} eggs", 0),
+    (
+      "{a + b + 1} eggs today. Morning: {a + 1} eggs",
+      "The blue one was Dot's. Evening: {b} eggs",
+      0,
+    ),
+    ("{a + b} brown eggs today. Morning: {a} eggs", "Evening: {b} eggs", 0),
+    ("{a + b} eggs", "Morning: {a} blue. Evening: {b} brown. Gave Sue two", -2),
+    ("Used {a + b} eggs", "Used {a} this morning. Used {b} tonight", 0),
+    ("Morning: {a} eggs", "Evening: {b} eggs. Got {a + b} eggs today", b),
+    ("Morning: {a} eggs", "Evening: {b} eggs. Got {a + b} brown eggs today", b),
+    ("Morning: {a} eggs. Evening: {b} eggs", "Got {a + b} brown eggs today", 0),
+  )
+  (count, left) = each(
+    ("15 eggs left", 15),
+    ("Counted the basket: 70 eggs", 70),
+    ("The basket is empty", 0),
+    ("16 eggs left. 15 eggs left", 15),
+  )
+  entry = "{before}. {count}. {after}."
+  expect (entry, evening(entry).basket) == (entry, left + change)
+}
+
+test "pointing back past a count leaves what it used, and credits the hen" {
+  diary = counted("Three eggs. Only ten eggs left. The blue one was Dot's.")
+  expect total(diary, :collected) == 23 and links(diary, :used) == [(13, "Only ten eggs left")]
+  expect total(diary, :shell(:blue)) == 21
+  expect evening("Three eggs. The basket is empty. Two brown and a blue.")
+    == Evening { basket: 0, laid: "1 blue Dot, 2 brown shared" }
+}

@@ -239,7 +239,7 @@ pub fn Total.give_up(edit self, edit reading: Reading, count: Count) {
   require count <= @left
 
   (@left, @has_parts, @may_have_parts) = (@left - count, true, true)
-  if @fate is :collected { reading.take_from(@mention, count) }
+  if @fate is :collected { reading.hand_on(@mention, count) }
 }
 
 // How a count of collected eggs stands to those that the entry already has.
