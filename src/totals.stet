@@ -76,11 +76,13 @@ fn Total.size_of_list(self, ahead: [List<Token>]) -> Size {
 // Under a heading, a line that begins with a color will do. Otherwise a verb, a time or a place
 // makes it news of its own.
 fn Total.lists_colors(self, sentence: [Token], is_headed: Bool) -> Bool {
-  opening = sentence.first_where(token => token.term is not :colon | :conjunction)
-  opening?.term is some(:lot(lot))
+  at = sentence.find_where(token => token.term is not :colon | :conjunction) else return false
+  sentence[at].term is :lot(lot)
     and not lot.shells.is_empty()
     and lot.amount is not :plural
     and not lot.is_definite
+    // "Two blue eggs left" is stock-taking, even if the total has two eggs with no color.
+    and sentence.get(at + 1)?.first.key != "left"
     and (is_headed or not sentence.any(token => @is_set_apart_by(token)))
 }
 

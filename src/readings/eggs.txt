@@ -100,6 +100,9 @@ Got four eggs ages ago => ? other_day
 12 <blue|big|boiled|duck|Easter|more|of the> eggs left => ? stock
 12 eggs left <over|in the incubator|on the counter|at Sue's|or so|to sell|today> => ? stock
 12 eggs left <yesterday|last Tuesday> => ? other_day
+{Four eggs}:< |\n- >{two brown}. Two blue eggs left => +2, +2 brown, ? stock
+{Two eggs}. Two blue eggs left => +2, ? stock
+{Four eggs}. {Three brown eggs} and {a blue}, then {Mabel left} => +0, +3 brown, +1 blue, Mabel leaves
 12 eggs left? => ? uncertain
 <A few|10-12> eggs left =>
 2000000 eggs left => ? too_large
