@@ -87,10 +87,12 @@ fn check_figures(diary: Diary, pages: [Page]) {
   expect found == expected
 }
 
-// A figure about eggs links to a phrase in that month that has its number in it.
+// A figure about eggs links to a phrase in that month that has its number in it, or that counts
+// the basket.
 fn check_link(source: Source, heading: Heading, month: YearMonth) {
   expect source.day.entry.date.year_month() == month
   if heading is :arrivals | :departures | :not_counted or source.mention.is_remainder { return }
+  if source.mention.recount is not none { return }
   expect source.mention.phrase.text_in(source.day.entry.text)
     .words()
     .any(

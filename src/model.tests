@@ -5,6 +5,7 @@ pub type Who = mabel | hazel | olive
 pub type Color = brown | blue
 pub type Few = Int where 1 <= it <= 12
 pub type Spare = Int where 0 <= it <= 2
+pub type Stock = Int where 0 <= it <= 30
 pub type Heads = Int where 1 <= it <= 3
 
 pub type Event =
@@ -14,6 +15,7 @@ pub type Event =
   | lay(Who, Color?)
   | use(Few)
   | give(Few)
+  | count_basket(Stock)
   | arrive(Who, Color?)
   | receive(Who, Color?)
   | leave(Who)
@@ -73,6 +75,14 @@ fn wordings(event: Event, n: fn(Int) -> Text) -> List<Text> {
       "Sold {n(count)} at the market",
       "Took {n(count)} eggs to work",
     ]
+    :count_basket(count) => [
+      "{n(count)} eggs left",
+      "Only {n(count)} eggs left in the fridge",
+      "We have {n(count)} eggs left in the basket",
+      "There are {n(count)} eggs left",
+      "Counted the basket: {n(count)} eggs",
+      if count == 0 { "The basket is empty" } else { "Baked bread, so {n(count)} eggs left" },
+    ]
     :arrive(_, color) => with_color(["* arrived", "Bought *", "* joined the flock"], color)
     :receive(_, color) => with_color(["Sue gave us her hen *", "* was given to us"], color)
     :leave(_) => ["A fox got *", "* died", "Gave * to Sue", "Poor * passed away last night"]
@@ -91,6 +101,7 @@ fn wordings(event: Event, n: fn(Int) -> Text) -> List<Text> {
       "[used 3 eggs]",
       "Gave * a bath",
       "Lost no hens",
+      "Two blue eggs left",
     ]
   }
 }
@@ -161,6 +172,7 @@ pub fn Model.live_through(edit self, events: [Event], times: [Text?]) {
     (bird.left_today, bird.laid_today, bird.colors_today) = (false, false, Set())
   }
 
+  morning = @basket
   for at, event in events {
     before = @size()
     @apply(at, event)
@@ -168,7 +180,7 @@ pub fn Model.live_through(edit self, events: [Event], times: [Text?]) {
     @add("departures", at, before - @size())
   }
 
-  @count_parts_once(times)
+  @count_basket(events, morning, @count_parts_once(times))
   for egg in copy @eggs_today {
     @basket += egg.count
     for figure in ["collected", egg.color?.name else "any color", @layer(egg.color)] {
@@ -179,14 +191,34 @@ pub fn Model.live_through(edit self, events: [Event], times: [Text?]) {
   }
 }
 
-// Counts at two or more times of day are parts of a count with no time that they add up to.
-fn Model.count_parts_once(edit self, times: [Text?]) {
+// Goes through the day with the basket in hand. Eggs that a count misses were eaten, and any others
+// were laid.
+fn Model.count_basket(edit self, events: [Event], morning: Int, new_eggs: [Int]) {
+  var held = morning
+  for at, event in events {
+    held += new_eggs[at]
+    if event is :use(count) | :give(count) { held -= count }
+    :count_basket(count) = event else continue
+    if count > held {
+      @eggs_today.push(Egg { event: at, count: count - held, color: none })
+    }
+
+    @add("used", at, held - count)
+    @basket -= max(held - count, 0)
+    held = count
+  }
+}
+
+// Counts at two or more times of day are parts of a count with no time that they add up to. Returns
+// how many eggs each event is the first to tell of.
+fn Model.count_parts_once(edit self, times: [Text?]) -> List<Int> {
   sizes = List.filled_by(times.size, event => @eggs_today.sum(egg => if egg.event == event {
     egg.count
   } else {
     0
   }))
 
+  var new_eggs = copy sizes
   for total, size in sizes {
     if size == 0 or times[total] is not none { continue }
     later = List.filled_by(times.size - total - 1, at => total + 1 + at)
@@ -196,8 +228,11 @@ fn Model.count_parts_once(edit self, times: [Text?]) {
       events => events.sum(event => sizes[event]) == size
         and events.any(event => times[event] != times[events[0]])
     ) else continue
-    @drop_repeats(total, parts, size)
+    if not @drop_repeats(total, parts, size) { continue }
+    for part in parts { new_eggs[max(part, total)] -= sizes[part] }
   }
+
+  new_eggs
 }
 
 // Takes whole times from these events until they have this many eggs, or a count that large comes.
@@ -218,7 +253,7 @@ fn nearest(events: [Int], size: Int, sizes: [Int], times: [Text?]) -> List<Int> 
 }
 
 // Every color that either has is kept. If that's too many, they weren't the same eggs.
-fn Model.drop_repeats(edit self, total: Int, parts: [Int], size: Int) {
+fn Model.drop_repeats(edit self, total: Int, parts: [Int], size: Int) -> Bool {
   var eggs = copy @eggs_today, left = size
   for edit egg in eggs {
     if egg.event != total or egg.color is none { continue }
@@ -235,6 +270,7 @@ fn Model.drop_repeats(edit self, total: Int, parts: [Int], size: Int) {
   }
 
   if left == 0 { @eggs_today = eggs }
+  left == 0
 }
 
 // Returns a hen's name, "shared" or "unexplained".
@@ -337,6 +373,6 @@ fn Model.apply(edit self, event: Int, what: Event) {
       (@unnamed, @unnamed_left_today) = (@unnamed - 1, @unnamed_left_today + 1)
     }
     :count_hens(count) => @unnamed += max(count - @size(), 0)
-    :chatter => {}
+    :count_basket(_) | :chatter => {}
   }
 }
