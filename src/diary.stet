@@ -2,7 +2,7 @@
 import time { Date, YearMonth }
 import ./flock { Flock, Shell }
 import ./flock_rules { follows_from, says_break, says_color }
-import ./mention { Mention, basket_change }
+import ./mention { Mention, basket_change, eggs_in, eggs_out, keeps_its_counts }
 import ./reading { Outcome }
 
 pub data Entry { date: Date, text: Text }
@@ -70,18 +70,15 @@ pub type Diary { pub readonly days: List<Frozen<Day>> = [] }
         - @days[..at + 1].sum(day => eggs_out(day.mentions))
   }
 
+  // Each count of the basket holds, whatever is written or corrected before it.
+  claim every at in 0..@days.size {
+    keeps_its_counts(basket_after(@days.get(at - 1)), @days[at].mentions)
+  }
+
 spec fn is_earlier(a: Entry, b: Entry) -> Bool { a.date.day_number() < b.date.day_number() }
 
 spec fn is_reading_of(day: Day, fresh: Outcome) -> Bool {
   identical(day.mentions, fresh.mentions) and identical(day.flock, fresh.flock)
-}
-
-pub spec fn eggs_in(mentions: [Mention]) -> Int {
-  mentions.sum(mention => if mention.fact is :collected(count, _) { count } else { 0 })
-}
-
-pub spec fn eggs_out(mentions: [Mention]) -> Int {
-  mentions.sum(mention => if mention.fact is :used(count) | :given(count) { count } else { 0 })
 }
 
 pub fn flock_after(day: Frozen<Day>?) -> Flock {
@@ -97,6 +94,7 @@ fn read_day(entry: Entry, previous: Frozen<Day>?) -> Day {
     reading.read(entry.date, entry.text, flock_after(previous), basket_after(previous)),
   )
   claim follows_from(flock_after(previous), result.mentions, result.flock, entry.date)
+  claim keeps_its_counts(basket_after(previous), result.mentions)
   claim result.basket
     == basket_after(previous) + eggs_in(result.mentions) - eggs_out(result.mentions)
 
@@ -221,6 +219,14 @@ pub proof fn history_is_forgotten(corrected: Diary, fresh: Diary, at: Size) {
   claim corrected.days[at].basket == fresh.days[at].basket
 
   if at > 0 { history_is_forgotten(corrected, fresh, at - 1) }
+}
+
+// The harm: however much was forgotten, an entry that ends in a count leaves just those eggs.
+pub proof fn a_count_settles_the_basket(diary: Diary, at: Size) {
+  require at < diary.days.size
+  claim if diary.days[at].mentions.last()?.recount is some(recount) and recount.listed_later == 0 {
+    diary.days[at].basket == recount.eggs
+  }
 }
 
 // The harm: a hen who was laying this color that morning never loses the egg to another hen, unless

@@ -80,3 +80,29 @@ pub data Mention {
   // The phrase counts the basket, and the fact has the eggs that bring it to that number.
   recount: Recount? = none,
 }
+
+// A count of the basket can use eggs or collect them, but can't give any away or change the flock.
+pub spec fn is_harmless(mention: Mention) -> Bool {
+  mention.recount is none or mention.fact is :used(_) | :collected(_, none)
+}
+
+pub spec fn eggs_in(mentions: [Mention]) -> Int {
+  mentions.sum(mention => if mention.fact is :collected(count, _) { count } else { 0 })
+}
+
+pub spec fn eggs_out(mentions: [Mention]) -> Int {
+  mentions.sum(mention => if mention.fact is :used(count) | :given(count) { count } else { 0 })
+}
+
+// Straight after each count, a basket that began the day with `opening` holds what was counted.
+pub spec fn keeps_its_counts(opening: Int, mentions: [Mention]) -> Bool {
+  every at, mention in mentions {
+    is_harmless(mention)
+      and if mention.recount is some(recount) {
+        opening + eggs_in(mentions[..at + 1]) - eggs_out(mentions[..at + 1]) + recount.listed_later
+          == recount.eggs
+      } else {
+        true
+      }
+  }
+}

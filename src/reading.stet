@@ -12,7 +12,9 @@ import ./hen_clauses { HenContext }
 import ./inclusions
 import ./list_ends
 import ./lots { Count }
-import ./mention { Doubt, Fact, Mention, Recount, basket_change }
+import ./mention {
+  Doubt, Fact, Mention, Recount, basket_change, eggs_in, eggs_out, is_harmless, keeps_its_counts,
+}
 import ./names
 import ./newcomers
 import ./non_birds
@@ -78,6 +80,7 @@ pub type Reading {
 }
   // However a sentence is read, it changes the flock only through a phrase that's listed.
   claim follows_from(@morning, @mentions, @flock, @date)
+  claim every each in @mentions { is_harmless(each) }
 
 // A shell of none stands for every color.
 pub fn Reading.attributed(self, shell: Shell?) -> Int {
@@ -104,8 +107,13 @@ pub fn Reading.add_recount(edit self, found: recounts.Found, clause: Clause) {
 
 // Has each count use the eggs that are missing, or collect those that the diary didn't have.
 fn Reading.settle_recounts(edit self, opening_basket: Int) {
+  claim keeps_its_counts(opening_basket, @mentions)
+
   var basket = opening_basket
-  for edit each in @mentions {
+  for at, edit each in @mentions {
+    invariant basket == opening_basket + eggs_in(@mentions[..at]) - eggs_out(@mentions[..at])
+    invariant keeps_its_counts(opening_basket, @mentions[..at])
+
     if each.recount is some(recount) {
       missing = basket + recount.listed_later - recount.eggs
       each.fact = if missing >= 0 { :used(missing) } else { :collected(-missing, none) }
@@ -157,7 +165,9 @@ pub fn Reading.carry_past_recounts(edit self, start: Size, end: Size, change: In
 // Turns the eggs that were counted at this position into a query.
 pub fn Reading.withdraw(edit self, at: Size, doubt: Doubt) {
   edit counted = @mentions[at]
-  if counted.fact is :collected(..) | :used(_) | :given(_) { counted.fact = :doubt(doubt) }
+  if counted.recount is none and counted.fact is :collected(..) | :used(_) | :given(_) {
+    counted.fact = :doubt(doubt)
+  }
 }
 
 // All that was understood from an entry, and the flock that evening.
@@ -166,6 +176,7 @@ pub data Outcome { mentions: List<Mention>, flock: Flock }
 // `flock` and `basket` are as the earlier entries left them.
 pub fn read(date: Date, entry: Str, flock: Flock, basket: Int = 0) -> Outcome {
   claim follows_from(flock, result.mentions, result.flock, date)
+  claim keeps_its_counts(basket, result.mentions)
 
   var reading = Reading { date, morning: proof_only(flock), flock }
   var eggs = EggContext {}, hens = HenContext {}, heading: Clause? = none

@@ -1,9 +1,9 @@
 // A year's laying record: the basket's figures, and each hen's share of the eggs.
 import time { Date, Year }
-import ./diary { Day, Diary, eggs_in }
+import ./diary { Day, Diary }
 import ./estimates { Pool, own_eggs, possible_eggs }
 import ./flock { Credit, Hen, Shell, is_ruled_out }
-import ./mention { Fact }
+import ./mention { Fact, eggs_in }
 import ./tally { Source }
 
 // Whose line it is. A hen goes by her position in the flock.

@@ -1,8 +1,8 @@
 // A month's figures. Each is the sum of its sources, so it can't differ from what it links to.
 import time { YearMonth }
-import ./diary { Day, Diary, eggs_in, eggs_out, flock_after }
+import ./diary { Day, Diary, flock_after }
 import ./flock { Flock, Layers, Shell }
-import ./mention { Fact, Mention }
+import ./mention { Fact, Mention, eggs_in, eggs_out }
 
 pub type Heading =
   | collected
