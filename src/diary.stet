@@ -150,7 +150,6 @@ pub fn Diary.days_in(self, month: YearMonth) -> [Frozen<Day>] {
     time.epoch_day_is_monotonic(month.last_day(), day.entry.date)
   }
 
-  proof time.epoch_day_is_monotonic(month.last_day(), month.first_day())
   @days[
     @position(month.first_day())..@days.partition_point(day => day.entry.date.day_number() <= last)
   ]
