@@ -26,6 +26,17 @@ The basket now has 7 eggs. The blue one is Dot's, and the brown ones are Hazel's
 | F1 | Help |
 | Ctrl-Q | Quit |
 
+## Counting the basket
+If the basket has drifted, count it and say so:
+
+    12 eggs left in the fridge.
+
+At that place in the entry the basket holds 12, and later sentences and days go on from there. If the diary had 20, the missing 8 are used that day. The list below the entry says `counted 12, so 8 used`, and "Eggs used" in the tallies links to the count. Write a forgotten meal on an earlier page, and the count uses that many fewer. If the diary had only 10, the other 2 are collected that day, with no color.
+
+`12 eggs left` may go on `in the basket` or `in the fridge`, and may begin with `only`, `we have` or `there are`. `Counted the basket: 12 eggs`, `No eggs left` and `The basket is empty` are counts too. Keep to those words: `I have 12 eggs left` and `12 eggs left today` are yellow, and `Counted the basket, 12 eggs`, with no colon, collects 12.
+
+`Three eggs in the basket` may be today's eggs, so it's yellow. So are counts of one color, rough ones, other people's, yesterday's, questions, and eggs that are left over or left anywhere else. A count is safest in a sentence of its own, though `Gave Sue six, 12 eggs left` works.
+
 ## Who earns her keep
 Under "shared", the tallies list each set of hens that shared eggs, such as `Mabel or Hazel` or `Dot or 2 unnamed`. Select one to see it whole. A later hen with an earlier one's name is `Mabel (2)`, there and in the record.
 
@@ -49,6 +60,7 @@ It reads English, by a fixed vocabulary, so check the underlines. A yellow phras
 | Collected | `Got 3 eggs`, `Five eggs, three brown and two blue`, `Dot laid an egg`, `One brown egg (Mabel)`, `Three eggs, including Pearl's first` |
 | Used | `Baked a cake with three eggs`, `Two eggs for breakfast`, `Dropped one`, `Found an egg and dropped it` |
 | Given away | `Gave Sue half a dozen`, `Sold two dozen`, `Sold: 12 eggs`, `Five eggs, two to Sue` |
+| Counts of the basket | `Only ten eggs left`, `Counted the basket: 12 eggs`, `The basket is empty` |
 | Arrivals | `Pip arrived`, `Bought two hens, Pip (green) and Fern (white)`, `Sue gave us her hen Clover`, `Rescued three hens` |
 | Departures | `Mabel died`, `A fox got Dot`, `Gave Mabel to Sue`, `Sue bought Mabel`, `Had to put Mabel down` |
 | Shell colors | `Pip lays green eggs`, `Pip is a brown layer` |
@@ -79,7 +91,8 @@ Days that go from the file while it's open are taken to have been erased on purp
 ## What's proved
 Every proof starts from the phrases that were read, which are those listed under the entry. None shows that a sentence was read rightly.
 
-- **The basket.** Each day's is all the eggs that were read as collected up to then, minus all that were read as used or given away.
+- **The basket.** Each day's is all the eggs that were read as collected up to then, minus all that were read as used or given away. Those include what a count collects or uses.
+- **Counts.** Straight after a count, the basket holds the number that was counted, whatever is corrected before it. The count itself only uses eggs, or collects some with no color, so it gives none away and changes no hen. Eggs from before a count whose colors, hens or times come after it are part of that number. Working out how many those are is only tested, and so is that a count doesn't change how the sentences around it are read.
 - **The flock.** Each evening's still holds every named hen who was here that morning or came that day, even if she left or a newcomer took her name. No named hen joins, leaves, comes back, starts or ends a break or changes color without a phrase that names her, and one who was read as laying counts as laying all that day. An unnamed hen who arrived stays until a new name takes her place or she's read as leaving, and still counts on that day. Which names take those places, which spellings are one name, and that each departure, break, color and head count that was read shows in the evening's flock, is only tested.
 - **Credit.** An egg is credited to a hen only if she could have laid it and every other hen in that flock is ruled out: gone before that day, on a break, or laying another color. If just one hen could have laid it, she's credited. While the flock has unnamed hens, nobody is. So a hen who was laying a color in the morning is passed over only if that entry gives her a break or another color.
 - **Corrections.** Changing an entry keeps all the others. Two diaries with the same entries have the same reading, flock and basket for each of them, whatever corrections were made on the way.
@@ -92,9 +105,9 @@ Every proof starts from the phrases that were read, which are those listed under
 The compiler also checks that only the save writes to a file, and only by replacing it whole.
 
 ## What's only tested
-- What a sentence means. [src/readings/](src/readings) records how some 900 sentences read and what's underlined in them, and has every phrase in the vocabulary. A change that alters one of them fails a test. [wrong.txt](src/readings/wrong.txt) has the misreadings that are known.
+- What a sentence means. [src/readings/](src/readings) records how some 1,100 sentences read and what's underlined in them, and has every phrase in the vocabulary. A change that alters one of them fails a test. [wrong.txt](src/readings/wrong.txt) has the misreadings that are known.
 - That a name it knows for a dog's or a medicine's stays out of the flock. This is tested on examples. Any other bare new name joins (see above).
-- The basket, the flock's size, each tally's links and the sidebar, on generated diaries against a plain model. Those have totals, unnamed hens, returns, namesakes, gifts, times of day and hens who lay an egg, and most events have several wordings.
+- The basket, the flock's size, each tally's links and the sidebar, on generated diaries against a plain model. Those have totals, unnamed hens, returns, namesakes, gifts, counts of the basket, times of day and hens who lay an egg, and most events have several wordings.
 - Each month's sets, and each year's record, on the same kind of diaries against a plain model. Those for the record have days with no entry, and run over a new year. Roosters, chicks, "A week" and the order of sets are tested on examples.
 - That a total's colors, an egg that's pointed back to, a word at the end of a list, a comparison, a hen who's left out and someone else's birds change no count. These are tested on generated sentences.
 - That what's said of one egg, or of all but one, isn't put on the whole count, that a hen who has come to you is in the flock, and that eggs from different times are counted apart, whatever marks follow the time. These are tested on generated sentences too.
@@ -110,7 +123,7 @@ That entries are added in order of date, that no more unnamed hens leave than th
 | In src/ | |
 |-|-|
 | words, vocabulary, adverbs, lots, odd_eggs, times, timings, other_days, list_ends, names, non_birds, newcomers, batches, departures, doers, owners, picks, inclusions, attributions | Turn text into phrases |
-| reading, egg_clauses, lead_ins, places, strays, totals, day_totals, egg_pronouns, referents, layers, hen_clauses, senses, echoes, unnamed_clauses, roosters, mention | Turn phrases into facts |
+| reading, egg_clauses, lead_ins, recounts, places, strays, totals, day_totals, egg_pronouns, referents, layers, hen_clauses, senses, echoes, unnamed_clauses, roosters, mention | Turn phrases into facts |
 | flock, flock_rules, diary, tally, record, estimates | The rules and the figures |
 | app, view, page_view, sidebar, tally_view, record_view, dialogs, wording, calendar | The screen and its keys |
 | main, diary_file | Starting, loading and saving |

@@ -8,6 +8,7 @@ const examples: List<(Text, Text)> = [
   ("Hens", "Mabel lays brown eggs. Dot (blue) arrived."),
   ("Eggs", "Two brown eggs and a blue. Five eggs, one green."),
   ("Basket", "Baked a cake with three eggs. Gave half a dozen away."),
+  ("Counting", "12 eggs left. Counted the basket: 12 eggs."),
   ("Breaks", "Mabel is molting. Dot went broody. Mabel is laying again."),
   ("Leaving", "A fox got Dot. Gave Mabel to Sue."),
 ]

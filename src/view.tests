@@ -418,6 +418,7 @@ test "the help fits the screen, and so does the line of keys" {
   expect desk.press("").contains("ctrl+q quit")
   help = desk.press(f1)
   expect help.contains("Write as you like") and help.contains("close")
+  expect help.contains("Counting   12 eggs left.")
   expect help.contains("Ctrl-R     the year's laying record")
   expect not desk.press(escape).contains("Write as you like")
   expect desk.press("3 eggs{tallies}").contains("ctrl+q quit")

@@ -58,6 +58,10 @@ press("pasting 100 KB of parts and places", paste(days * 600), f"{DAYS + 18308:,
 press("typing after that", " Used 9", f"{DAYS + 18299:,} eggs")
 press("the record with all that", "\x12", f"{DAYS + 18299:,}")
 press("its next line", "\x1b[B", "Sentences behind")
+press("going back to the page", "\x1b", "Understood")
+counts = "\nThree eggs. Only ten eggs left. The blue one was Dot's. Counted the basket: 12 eggs."
+press("pasting 100 KB of counts", paste(counts * 1200 + " 777777 eggs left"), "777,777")
+press("typing after that", ". Used 9", "777,768")
 
 os.write(terminal, b"\x11")
 try:
