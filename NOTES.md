@@ -81,7 +81,7 @@ Counts of the basket:
 - Eggs after "Counted the basket:" are the count or are yellow, on its line or the next. A dash or a bracket does for the colon.
 - A count's own colors add no eggs. They're read as those of eggs that went out are, and also after a comma if they add up to it or it follows "Counted the basket:".
 - Eggs are in the basket from the first phrase that tells of them. Giving their colors, hens or times after a count doesn't add them to it again.
-- After a count, "two to Sue" goes out. It's yellow if it could be one of the places of eggs that went out before the count, or if other things came between those eggs and it.
+- "12 eggs left" isn't the eggs that a bare "two to Sue" needs before it, but "Counted the basket: 12 eggs" is. After either, that number is yellow if it could be one of the places of eggs that went out before the count.
 
 Sets and the record:
 - A shared egg's set is all who could have laid it that day, in order of joining, and then the unnamed. Unnamed hens count on the day they leave, but not on the day they're named.

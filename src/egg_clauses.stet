@@ -176,7 +176,9 @@ fn note_recount(edit context: EggContext, reading: Reading, clause: Clause, at: 
   // The six of "Sold 12. 8 eggs left. 6 to Sue" may be among those that have gone already.
   has_open_places =
     context.total is some(total) and total.fate is :used | :given and total.unplaced > 0
-  context.topic = if has_open_places or context.topic is :unsure { :unsure } else { :eggs }
+  follows_eggs =
+    context.topic is :eggs or context.topic is :nothing and clause.recount?.is_announced == true
+  context.topic = if follows_eggs and not has_open_places { :eggs } else { :unsure }
   note_total(edit context.total, reading, clause, at, lot, fate, [])
   context.counts.push(
     day_totals.counted(reading, reading.mentions.size - 1, clause, at) else panic("it has a number")

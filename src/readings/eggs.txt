@@ -143,7 +143,9 @@ Two eggs hatched, three eggs left => ? what_happened, ? stock
 {Counted the basket: 12 eggs}, 8 brown eggs => counted 12
 {12 eggs left}, {two brown eggs} => counted 12, +2 brown
 {12 eggs left}: 8 eggs at noon, 4 eggs tonight => counted 12, ? stock, ? stock
-{<12 eggs left|Counted the basket: 12 eggs>}. {Two} to Sue => counted 12, gave 2
+{Counted the basket: 12 eggs}. {Two} to Sue => counted 12, gave 2
+{Three eggs}. {12 eggs left}. {Two} to Sue => +3, counted 12, gave 2
+{12 eggs left}<.|,> two to Sue => counted 12, ? maybe_not_eggs
 {Sold 12}. {8 eggs left}. 6 to Sue and 6 to Tom => gave 12, counted 8, ? maybe_not_eggs, ? maybe_not_eggs
 {12 eggs left}. Two were blue => counted 12
 {12 eggs left}. The blue one is huge => counted 12
