@@ -92,7 +92,7 @@ Days that go from the file while it's open are taken to have been erased on purp
 Every proof starts from the phrases that were read, which are those listed under the entry. None shows that a sentence was read rightly.
 
 - **The basket.** Each day's is all the eggs that were read as collected up to then, minus all that were read as used or given away. Those include what a count collects or uses.
-- **Counts.** Straight after a count, the basket holds the number that was counted, whatever is corrected before it. The count itself only uses eggs, or collects some with no color, so it gives none away and changes no hen. Eggs from before a count whose colors, hens or times come after it are part of that number. Working out how many those are is only tested. So is that the sentences around a count give the same flock, and the same eggs away, as they would without it.
+- **Counts.** Straight after a count, the basket holds the number that was counted, whatever is corrected before it. The count itself only uses eggs, or collects some with no color, so it gives none away and changes no hen. Eggs from before a count whose colors, hens or times come after it are part of that number. Working out how many those are is only tested. How the sentences around a count are read is tested on examples. Like any other sentence, a count parts `it` or `so is Dot` from what came before.
 - **The flock.** Each evening's still holds every named hen who was here that morning or came that day, even if she left or a newcomer took her name. No named hen joins, leaves, comes back, starts or ends a break or changes color without a phrase that names her, and one who was read as laying counts as laying all that day. An unnamed hen who arrived stays until a new name takes her place or she's read as leaving, and still counts on that day. Which names take those places, which spellings are one name, and that each departure, break, color and head count that was read shows in the evening's flock, is only tested.
 - **Credit.** An egg is credited to a hen only if she could have laid it and every other hen in that flock is ruled out: gone before that day, on a break, or laying another color. If just one hen could have laid it, she's credited. While the flock has unnamed hens, nobody is. So a hen who was laying a color in the morning is passed over only if that entry gives her a break or another color.
 - **Corrections.** Changing an entry keeps all the others. Two diaries with the same entries have the same reading, flock and basket for each of them, whatever corrections were made on the way.
