@@ -89,18 +89,20 @@ Days that go from the file while it's open are taken to have been erased on purp
 [NOTES.md](NOTES.md) has the finer rules.
 
 ## What's proved
-Every proof starts from the phrases that were read, which are those listed under the entry. None shows that a sentence was read rightly.
+The proofs start from the phrases that are listed under an entry, and stop before anything is drawn or saved. Reading your sentences rightly, the screen and the file are only tested. [REVIEWS.md](REVIEWS.md) has sentences that are known to give wrong figures.
 
-- **The basket.** Each day's is all the eggs that were read as collected up to then, minus all that were read as used or given away. Those include what a count collects or uses.
-- **Counts.** Straight after a count, the basket holds the number that was counted, whatever is corrected before it. The count itself only uses eggs, or collects some with no color, so it gives none away and changes no hen. Eggs from before a count whose colors, hens or times come after it are part of that number. Working out how many those are is only tested. How the sentences around a count are read is tested on examples. Like any other sentence, a count parts `it` or `so is Dot` from what came before.
-- **The flock.** Each evening's still holds every named hen who was here that morning or came that day, even if she left or a newcomer took her name. No named hen joins, leaves, comes back, starts or ends a break or changes color without a phrase that names her, and one who was read as laying counts as laying all that day. An unnamed hen who arrived stays until a new name takes her place or she's read as leaving, and still counts on that day. Which names take those places, which spellings are one name, and that each departure, break, color and head count that was read shows in the evening's flock, is only tested.
-- **Credit.** An egg is credited to a hen only if she could have laid it and every other hen in that flock is ruled out: gone before that day, on a break, or laying another color. If just one hen could have laid it, she's credited. While the flock has unnamed hens, nobody is. So a hen who was laying a color in the morning is passed over only if that entry gives her a break or another color.
-- **Corrections.** Changing an entry keeps all the others. Two diaries with the same entries have the same reading, flock and basket for each of them, whatever corrections were made on the way.
-- **The tallies.** Each figure about eggs is the sum of all that month's phrases of its kind, and links only to such phrases. A hen's figure has just the eggs that she's credited with, so no egg is in two hens' tallies. No such figure is missing or listed twice, and they take the opening basket to the closing one. Arrivals and departures link only to that month's phrases about hens, but their sizes are only tested.
-- **The sets.** A set's figure has just the shared eggs that those hens, and no others, could have laid, and a month's sets add up to its shared eggs. Their order, their names and the count of unnamed hens who left that day are only tested.
-- **The record.** A year's estimates add up to the eggs that were read as collected in it. A hen's Credited is the eggs that she's credited with that year. Her estimate is at least that, and at most the eggs that she could have laid. Rounding moves a line by less than one egg from the exact sum of its parts, and she has no part of an egg that she's ruled out for. That the parts are equal, who has a line, which lines get the eggs left over, and all the other figures and links are only tested.
-- **The sidebar.** Each count under "Who laid" is the day's eggs of that color, and has a hen's name in bold exactly when she's credited. The proof stops at the words and their style, before they're drawn.
-- **Two windows.** When both change a day, its new text has both versions, and the other's is inside brackets that only its last character closes. Nothing is added to a day that only one changed. That brackets are skipped, and that the text reaches the file, is only tested.
+- **The basket.** Each day's basket is all the eggs collected up to then, minus all those used or given away. That includes what a count collects or uses.
+- **Counts.** A count sets the basket to your number at that place in the entry, whatever you correct before it. To do so it only uses eggs, or collects some with no color. It never gives eggs away or changes a hen itself. Two things are only tested:
+  - A count allows for earlier eggs that you describe after it, as in `Three eggs. Ten eggs left. The blue one was Dot's.` The proof takes that allowance on trust, so the basket is right only if the allowance is.
+  - A count shouldn't change how the sentences around it are read, but it can. Between a sale and its buyers it can double the sale, and between a total and its colors it can double the total. It's safest at the end of an entry.
+- **The flock.** No named hen joins, leaves, comes back, starts or ends a break or changes color without a phrase that names her. A hen counts as here all day on the days that she comes and leaves, even if a newcomer takes her name. One who laid counts as laying all that day. An unnamed hen who arrived stays until a new name takes her place or she leaves, and she counts on the day that she leaves. It's only tested that each departure, break, color and head count takes effect, that a rooster stays one, which names take unnamed hens' places, and which spellings are one name.
+- **Credit.** A hen is credited with an egg exactly when she could have laid it, there are no unnamed hens that day, and every other hen is ruled out: gone before that day, on a break, or laying another color. A hen who was laying that color in the morning loses the egg to another only if that day's entry gives her a break or a new color. All this takes an egg to have been laid on the day of its entry. So a count's extra eggs, which may be older, can go to a hen who didn't lay them.
+- **Corrections.** Changing an entry keeps all the others. Each day's phrases, flock and basket are then just as if you had written it that way in the first place.
+- **The tallies.** Each figure about eggs is the sum of all that month's phrases of its kind, and links only to those. None is missing or listed twice, and together they take the opening basket to the closing one. A hen's figure has just the eggs credited to her name, so no egg is in two hens' figures. Arrivals and departures link only to that month's phrases about hens, but their sizes are only tested.
+- **The sets.** A set's figure has just the shared eggs that those hens, and no others, could have laid. A month's sets add up to its shared eggs. Their order, their names and the number of unnamed hens who left that day are only tested.
+- **The record.** A year's estimates add up to the eggs collected in it. A hen's "Credited" is the eggs that she's credited with that year. Her estimate is at least that, and at most the eggs that she could have laid, and she gets no part of an egg that she's ruled out for. Rounding moves a share by less than one egg. The rest is only tested: that shared eggs are split equally, who has a line, who gets the eggs left over from rounding, and all the other figures and links.
+- **Who laid.** Each number worked out for this panel is the day's eggs of that color. It gets a hen's name in bold exactly when she's credited.
+- **Two windows.** When two changed versions of a day are merged, the result has both, with the other window's in square brackets. If only this window changed the day, nothing is added. Keeping track of what each window changed, keeping the other days, and skipping what's in brackets are only tested.
 
 The compiler also checks that only the save writes to a file, and only by replacing it whole.
 
