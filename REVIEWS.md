@@ -46,3 +46,69 @@ These are named in README.md or NOTES.md, or follow from their rules. I tried ea
 - **A count can be taken from another place.** `Went to the shop. No eggs left.` used all 20. `12 eggs left in the basket and 6 eggs left in the fridge.` left 6, and not 18.
 - **A `[` that's never closed hides the rest of the entry**, with no yellow: `Rain [cold. Gave Sue six eggs. 12 eggs left.` counted nothing.
 - **The known misreadings still give wrong figures with no yellow.** `Tom bought Mabel` and `A dog got Mabel by the tail` take her out, `Mabel was adopted by Sue` leaves her in, `Sue arrived` adds a hen, and `Sue brought us Clover` doesn't. `3 eggs, 28 overnight` collects 31, `The hens next door laid six` collects 6, and `Sold 12. 6 eggs to Sue` gives 18 away.
+
+## 7 January 2027, a second look, at a471f02
+The review above was about counts, so I tried the rest: some 780 handwritten entries on hens' news, names, lists, headings and numbers, through a scratch caller of the reader. I saw each bug below in the built program, on a terminal, and I haven't repeated those above. These were fine: pasted line endings, tabs and control characters, Ctrl-C, a missing folder, a link to no file, a bad heading, the year 0, 30 KB with no period, and reading a flock of 500. So were 100,000 jumbled diaries, which I only checked for panics in the reader, the tallies and the record, and for phrases outside their sentences.
+
+Unless it says "a new diary", each input comes after an earlier day's `Mabel and Hazel lay brown eggs. Dot lays blue. Collected 20 eggs.` A `/` turns to the next day, and `⏎` is a line break. There's no yellow unless it says so.
+
+### Bugs, worst first
+1. **The hens who are left are taken to have left.** `Hazel died. Only Mabel and Dot are left.` / `One blue egg.`
+   - Right: a flock of 2, and the egg is Dot's. The sentence says that they're still here.
+   - The flock was 0, and the egg was "no hen fits". In a new diary, `Dot lays blue. Bought four hens.` / `We have four hens left.` / `One blue egg.` took all four out and credited Dot, against rule 2.
+2. **A hen leaves because of what's said of something else.** `A hawk went for Mabel. He flew away.` / `One brown egg.`
+   - Right: Mabel stays, and the egg is shared (rule 2).
+   - She left, and the egg went to Hazel. So it did after `Mabel had mites but they are gone.` and `I thought Mabel was dead.` A hen named Betty left at `Our dog Betty died.` and at `My aunt Betty died.`
+3. **A hen who sees a rooster becomes one.** `Mabel saw a rooster.` / `One brown egg.`
+   - Right: nothing changes, and the egg is shared (rule 2).
+   - The flock showed Mabel as "a rooster", and the egg went to Hazel. `Mabel saw the chicks.` made her "too young".
+4. **A layer is left out, and another hen gets her eggs.** A new diary has `Mabel lays brown eggs and so does Hazel. One brown egg.`
+   - Right: two brown layers and a shared egg (rule 2), or yellow. NOTES.md says that a hen joins when she's first written about.
+   - The flock had only Mabel, and the egg was hers. So it was with `Hazel always lays brown eggs.` or `Hazel the Orpington lays brown eggs.` after `Mabel lays brown.`
+5. **Two hens become one if a name ends in the other's.** A new diary has `Ann lays brown. Mary Ann lays brown. One brown egg.`
+   - Right: two hens and a shared egg (rule 2).
+   - The flock had only Ann, and the egg was hers. `Red lays brown. Little Red lays blue.` left one hen, Red, laying blue.
+6. **Eggs that went out are collected.** `Sold:⏎- Sue: 12 eggs⏎- Tom: 6 eggs`
+   - Right: 18 given away and a basket of 2, or yellow (rule 13). NOTES.md says that the heading covers lines with a dash.
+   - It collected 18, and the basket had 38. `Gave Sue, our neighbor, six eggs.` collected 6, `Sold Sue B. a dozen eggs.` 12, and `Breakfast: 2 eggs` and `Made bread (2 eggs).` 2 each.
+7. **Eggs that came in are taken out.** `Brought three eggs to the house.`
+   - Right: 3 collected and a basket of 23, or yellow. Nobody was given them.
+   - It gave 3 away, and the basket had 17. So did `Three eggs to start the day.`, and `Three eggs went into the basket.` used 3.
+8. **A hen who's laying again, or is back, is still ruled out.** `Mabel is broody.` / `Mabel isn't broody any more. One brown egg.`
+   - Right: the egg is shared (rule 2), as it is with `anymore`.
+   - She stayed broody, and it went to Hazel. So it did the day after `Mabel is still laying even though she is molting.` In a new diary, `Dot lays blue. Bought two hens.` / `Two hens went missing.` / `The two hens came back.` / `One blue egg.` had a flock of 1, and credited Dot.
+9. **A second window breaks up the sentence that's being typed.** Open the diary in two windows, and write `Three eggs.` in one. A moment later, type `Gave Sue six eggs.` in the other, at five keys a second.
+   - Right: that sentence whole, with 6 given away, and the other version in brackets after it.
+   - The cursor jumped at the first save, and the file had `Gav⏎[Written elsewhere: Three eggs.]e Sue six eggs.` Nothing was given away, and "six eggs" was yellow. The warning about two versions had gone by the end of the sentence.
+10. **Two windows that take turns blow the file up.** With both on today's page, type one character in each in turn, over a second apart.
+    - Right: a file of about the size of what was written, with each version once or so.
+    - It grew 2.6 times with each round: 38 KB after 8 rounds, and 12 MB after 14, for 28 characters. All of that is in the day's entry.
+11. **Other days' eggs are collected today.** `Mabel died. She laid 600 eggs in her life.`
+    - Right: the basket stays at 20. NOTES.md says that yesterday's eggs and those of other months aren't counted.
+    - It had 620. `Four eggs. 100 eggs since Christmas.` collected 104. `Yesterday:⏎5 eggs` collected 5, though it's yellow on one line.
+12. **A hen who died stays in the flock.** `Mabel suddenly died.` / `One brown egg.`
+    - Right: she leaves and the egg is Hazel's, or yellow.
+    - She was still laying, and shared it. So she was after `Mabel, our oldest hen, died.` and `Mabel the Orpington died.`
+13. **An egg that's described is collected twice.** `Found an egg. It was a blue egg.`
+    - Right: one egg (rule 7).
+    - It collected 2. So did `Dot laid her first egg! A tiny blue egg.`
+14. **Other things go out as eggs, and eggs go out twice.** `Baked muffins and gave six to Sue.`
+    - Right: the basket stays at 20, as NOTES.md has it for "Baked muffins. Six to Sue".
+    - It gave 6 eggs away. `Bought three hens. Gave one to Sue.` gave an egg away and kept the hen. `Boiled six eggs and ate two of them.` used 8, and not 6.
+15. **A later collection is dropped.** `Collected 3 eggs at 7am and 2 at 5pm.`
+    - Right: 5, or a yellow "2". NOTES.md says that eggs from different times are different eggs, and that "5pm" is a time.
+    - It collected 3, and said nothing of the 2.
+16. **A plan or a guess is counted.** `I want to give Sue six eggs and two eggs to Tom.`
+    - Right: both are yellow. NOTES.md says that plans aren't counted.
+    - The six were yellow, and the two were given away. `I may have used 3 eggs.` used 3, and `Mabel may have laid an egg.` collected one.
+
+### For the owner to decide
+These follow from README.md or NOTES.md, or could be meant. I tried each, and each could hurt.
+- **A hen named for a food or a plant leaves with it**, since a name may be in any case. `Sold honey at the market.` took Honey out, and `Gave pumpkin to the hens.` took Pumpkin out.
+- **A name with other punctuation is a second hen.** `Mrs Cluck is molting` added one beside Mrs. Cluck, and `O’Hara` one beside O'Hara.
+- **Saying who laid the day's eggs adds them again.** `Three eggs today. Dot laid an egg, Mabel laid an egg and Hazel laid an egg.` collected 6.
+- **Only a dash marks a list.** `Sold:⏎* 12 eggs⏎* 6 eggs` gave 12 away and collected 6.
+- **A broken egg that never reached the basket comes out of it.** `Two eggs and one broken egg.` added 1.
+- **A sale with no "eggs" can be missed with no yellow**, as in `Sue bought a dozen.`
+- **Shopping and wild birds count.** `Bought a whole chicken.` added an unnamed hen, who then shared Dot's egg. `Found a blue robin egg.` was credited to Dot.
+- **An open window doesn't see another's writing until it saves.** It showed an old basket, and an empty page for a day that had an entry. Writing there puts that entry in brackets, where its eggs aren't counted, and the warning lasts only until the next save.
