@@ -1,26 +1,15 @@
-import time { Date, YearMonth }
+import time { YearMonth }
 import ./diary { Diary }
 import ./evenings { Evening, evening }
 import ./helpers { diary_of }
+import ./march { links, march, total }
 import ./record
 import ./tally { Heading }
-
-fn march(day: Int) -> Date { Date.of(2026, 3, day) else panic("March has no day {day}") }
 
 // The basket has 20 eggs before this entry, which is on 5 March.
 fn counted(entry: Str) -> Diary {
   diary_of([("2026-03-01", "Dot lays blue. Collected 20 blue eggs."), ("2026-03-05", entry)])
 }
-
-// Returns what each sentence adds to one of March's figures.
-fn links(diary: Diary, heading: Heading) -> List<(Int, Text)> {
-  tally.of_month(diary, YearMonth { year: 2026, month: 3 }).lines
-    .filter(line => line.heading == heading)
-    .flat_map(line => line.sources)
-    .map(source => (source.count, Text(source.mention.sentence.text_in(source.day.entry.text))))
-}
-
-fn total(diary: Diary, heading: Heading) -> Int { links(diary, heading).sum(link => link.0) }
 
 test "eggs that have gone missing are used on the day of the count" {
   diary = counted("12 eggs left in the fridge.")
