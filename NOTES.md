@@ -22,6 +22,7 @@
 16. A hen's estimate is never less than her credited eggs, and has no part of an egg that she couldn't have laid.
 17. Straight after an underlined count of the basket, it holds the number that I counted.
 18. A count of the basket never changes the flock, or the eggs that I gave away.
+19. Saying which hens are left, or how many, never takes one out of the flock.
 
 ## Other rules
 Hens:
@@ -30,6 +31,7 @@ Hens:
 - A break covers the day it's written, unless that entry also says that she laid. It lasts until the diary says that it's over, or that she laid.
 - Being ill isn't a break. Being a chick or a rooster is. A rooster is still one when his molt ends, but not if he lays, goes broody or is said to be a hen.
 - "Lost no hens" is underlined, and changes nothing.
+- "Mabel and Dot are left" and "four hens are left" are left alone, and "we have four hens left" says what "we have four hens" does. "Mabel and Dot left" is a departure, but it's yellow if they're the whole flock and the entry has just lost another.
 - The colors are white, cream, brown, pink, blue and green. Shades count as their color, so "dark brown" is brown and "olive" is green.
 - A hen with no color or with several could have laid any egg, and an egg with no color could be any laying hen's.
 - "Dot laid an egg" collects an egg of her color. "Dot laid a green egg" makes green her color, and two colors from her in one entry give her several. So do "also lays white", and eggs from two hens in a color that neither lays. She keeps several until a sentence says what she lays.

@@ -68,6 +68,8 @@ It reads English, by a fixed vocabulary, so check the underlines. A yellow phras
 
 A total's colors may follow on their own lines, and `Dot laid the blue one` points back to an egg that the entry already has. Eggs from different times are different eggs, so `Morning: 3 eggs` and `Evening: 1 blue` add 4. It doesn't work out who `everyone but Dot` or `Mabel or Hazel` is, or the colors in `all brown but one`, so those are yellow. It knows other people's birds by their owner, as in `Sue's hens`, so `The hens next door laid six` is collected unless it's in brackets. `Tom bought two hens` is yellow, since Tom may not be family: write `we bought`.
 
+`Mabel left` and `Two hens have left` are departures. `Only Mabel and Dot are left` and `We have four hens left` take nobody out. `Two hens left`, `Only Mabel left` and `Mabel's left` could mean either, so they're yellow.
+
 `Sue's hen Clover arrived` could mean at Sue's, so it's yellow. She's yours if the sentence that names her says that she was given to you, that you took her in or rescued her, or that she joined you or the flock. After that, call her just `Clover`.
 
 A capital is all that marks a new name, so a thing or a person can be taken for a hen. It queries `Bought Purina` and `The vet gave me Baytril`, and knows `our dog Rex`. But `Sue arrived`, or a product that it hasn't heard of, joins the flock, so put those in brackets.
@@ -124,7 +126,7 @@ That entries are added in order of date, that no more unnamed hens leave than th
 ## The code
 | In src/ | |
 |-|-|
-| words, vocabulary, adverbs, lots, odd_eggs, times, timings, other_days, list_ends, names, non_birds, newcomers, batches, departures, doers, owners, picks, inclusions, attributions | Turn text into phrases |
+| words, vocabulary, adverbs, lots, odd_eggs, times, timings, other_days, list_ends, names, non_birds, newcomers, batches, departures, survivors, doers, owners, picks, inclusions, attributions | Turn text into phrases |
 | reading, egg_clauses, lead_ins, recounts, places, strays, totals, day_totals, egg_pronouns, referents, layers, hen_clauses, senses, echoes, unnamed_clauses, roosters, mention | Turn phrases into facts |
 | flock, flock_rules, diary, tally, record, estimates | The rules and the figures |
 | app, view, page_view, sidebar, tally_view, record_view, dialogs, wording, calendar | The screen and its keys |

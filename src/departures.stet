@@ -105,8 +105,8 @@ fn hens_at(tokens: [Token], start: Size) -> (List<Token>, Size)? {
 }
 
 fn begins_statement(tokens: [Token], at: Size) -> Bool {
-  tokens.get(at) is some(token)
-    and (is_copula(token) or token.term is :verb(_) | :news(_) | :negation)
+  token = tokens.get(at) else return false
+  is_copula(token) or token.term is :verb(_) | :news(_) | :negation or token.first.key == "still"
 }
 
 // "Bought Mabel a treat" and "put Mabel down gently" go on.

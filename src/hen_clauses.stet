@@ -7,6 +7,7 @@ import ./non_birds
 import ./reading { Clause, Reading }
 import ./roosters { Roosters }
 import ./senses
+import ./survivors { Sense }
 import ./times
 import ./unnamed_clauses
 import ./vocabulary { Term, Token, term_at }
@@ -30,6 +31,8 @@ pub data HenContext {
   birds_to_name: Token? = none,
   // The last clause counted hens who came.
   has_arrivals: Bool = false,
+  // The last clause may have begun a list of the hens who are left.
+  may_list_survivors: Bool = false,
   // What "named him Rex" could be naming: those of the last sentence that spoke of any.
   creatures: Set<Creature> = Set(),
   mentions_creatures: Bool = false,
@@ -144,6 +147,8 @@ pub fn read(edit reading: Reading, edit context: HenContext, clause: Clause) {
   }
 
   (context.topic, context.has_arrivals) = (topic, has_arrivals)
+  context.may_list_survivors = survivors.begins_list(tokens)
+    or context.may_list_survivors and tokens.all(token => is_link(token) or token.term is :names(_))
   birds = tokens.find_last_where(token => token.term is :birds(_) | :layer)
   ending = tokens.find_last_where(token => token.term is not :filler | :today | :recently)
   is_loss = tokens.any(token => token.term is :removed | :predator | :verb(:give))
@@ -475,8 +480,10 @@ fn subject_of(known: flock.Flock, context: HenContext, clause: Clause, at: Size)
   Subject { names, span: tokens[found].span, end: found + 1 }
 }
 
+fn is_hen(known: flock.Flock, name: Name) -> Bool { known.hen_named(name.text) is not none }
+
 fn is_introduced(known: flock.Flock, name: Name) -> Bool {
-  name.doubt is not none or known.hen_named(name.text) is not none
+  name.doubt is not none or is_hen(known, name)
 }
 
 // Reads what's said at this position, as in "is molting" or "lays blue". Returns who it's about.
@@ -506,6 +513,12 @@ fn read_predicate(
   phrase = subject.span.to((colors.last() else tokens[at]).span)
   for news in predicate_news(tokens, at, tokens[subject.end..at], colors) {
     if query_sense(edit reading, clause, at, subject.names, news, phrase) { continue }
+    if survivors.is_left(tokens[at]) and subject.names.any(name => is_hen(reading.flock, name)) {
+      sense = sense_of_left(reading, context, tokens, subject, at)
+      if sense is :either { reading.query(:gone_or_here, phrase, clause) }
+      if sense is not :gone { continue }
+    }
+
     may_be_new = match news {
       :leaves | :returns => false
       :arrives => not has_non_hen(subject.names)
@@ -545,6 +558,24 @@ fn read_predicate(
   }
 
   subject.names
+}
+
+// Returns what the "left" at this position says of its subject.
+fn sense_of_left(
+  reading: Reading,
+  context: HenContext,
+  tokens: [Token],
+  subject: Subject,
+  at: Size,
+) -> Sense {
+  links = tokens[subject.end..at]
+  sense = survivors.sense(tokens[..max(subject.end - 1, 0)], links, are_named: true)
+
+  // "Hazel died. Mabel and Dot left" may list the survivors, if there are no others.
+  are_the_rest = 1 < subject.names.size == reading.flock.size()
+    and reading.mentions.any(each => each.fact is :hen(_, :leaves) | :unnamed(:leave(_)))
+  may_stay = links.is_empty() and (are_the_rest or context.may_list_survivors)
+  if sense is :gone and may_stay { :either } else { sense }
 }
 
 // Returns true if the words at this position may not mean this news, so it isn't to be recorded.

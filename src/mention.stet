@@ -23,6 +23,7 @@ pub table Doubt    | advice: Str {
   which_is_which   | "which is which? Name them all, in order"
   unnamed_chicks   | "chicks join the flock once they have names"
   maybe_still_here | "if she has left the flock, say so"
+  gone_or_here     | "gone, or still here? Say “have left” or “are left”"
   maybe_laying     | "if she has stopped laying, say just that"
   has_left         | "she has left the flock"
   picked_out       | "which hens? Name just those that you mean"

@@ -2,6 +2,7 @@
 // a new name is a hen's depends on what's said about it.
 import ./flock { Flock, Shell }
 import ./mention { Doubt }
+import ./survivors
 import ./vocabulary { Term, Token, span_of, term_at }
 
 // It's the name of a medicine or the like, or else it came from a vet.
@@ -212,6 +213,7 @@ pub fn list_end(tokens: [Token], at: Size) -> Size {
 // Names that are side by side may be in different clauses, as they are in "six to Sue, Mabel is
 // molting" and in "Rain, Mabel and Dot are broody".
 fn is_one_list(tokens: [Token], at: Size, end: Size, has_and: Bool) -> Bool {
+  if survivors.are_one_list(tokens, at, end) is some(is_one) { return is_one and has_and }
   before = term_at(tokens, at - 1)
   is_subject = term_at(tokens, end) is not (:comma | :colon | :conjunction | :preposition | :today
     | :recently | :other_day | :to | :away)

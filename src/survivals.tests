@@ -50,7 +50,16 @@ const losses: List<Text> = [
 ]
 
 test "saying which hens are left, or how many, takes none out" {
-  hens = each("Mabel and Dot", "poor Mabel and Dot", "Dot", "two hens", "two of the hens", "a hen")
+  hens = each(
+    "Mabel and Dot",
+    "poor Mabel and Dot",
+    "Mabel, Hazel and little Dot",
+    "the pullets and Dot",
+    "Dot",
+    "two hens",
+    "two of the hens",
+    "a hen",
+  )
   for survival in survivals.map(each => each.replace("*", hens)) {
     for entry in [survival, "{survival} today", "{survival} in the coop", "{survival}, sadly"] {
       seen = roll_call(usual_diary(["Bought four hens", entry]))

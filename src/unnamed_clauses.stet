@@ -3,15 +3,16 @@
 import ./adverbs
 import ./batches
 import ./lots { Amount, Count }
-import ./mention { Fact }
+import ./mention { Doubt, Fact }
 import ./names
 import ./other_days
 import ./reading { Clause, Reading }
 import ./senses
+import ./survivors
 import ./vocabulary { Term, Token, term_at }
 
 // Hens who may have arrived may also be ours already, as in "rescued a hen from the pond".
-type Movement = arrive | may_arrive | leave | keep
+type Movement = arrive | may_arrive | leave | may_leave(Doubt) | keep
 
 // These come before a word for birds that will never lay.
 const not_alive = "roast roasted rotisserie frozen meat rubber toy stuffed plastic ceramic china wooden metal concrete"
@@ -105,6 +106,7 @@ fn fact_for(movement: Movement, amount: Amount, unnamed: Int) -> Fact {
   match movement {
     :arrive => :unnamed(:arrive(count))
     :may_arrive => :doubt(:maybe_not_new)
+    :may_leave(doubt) => :doubt(doubt)
     :keep => :unnamed(:at_least(count))
     :leave => if count <= unnamed { :unnamed(:leave(count)) } else { :doubt(:which_hen) }
   }
@@ -179,7 +181,21 @@ fn movement_of(tokens: [Token], start: Size, at: Size) -> (Movement, Size, Size)
   if is_to_us(tokens, predicate, predicate + 1) { return (:arrive, start, predicate + 1) }
   is_whole =
     term_at(tokens, predicate + 1) is :comma | :today | :recently | :preposition | :other_day
+  if survivors.is_left(tokens[predicate]) and is_whole {
+    match survivors.sense(tokens[..start], tokens[at + 1..predicate], are_named: false) {
+      :gone => return (:leave, start, predicate)
+      :either => return (:may_leave(:gone_or_here), start, predicate)
+      // "We have four hens left" says what "we have four hens" does.
+      :still_here => {
+        verb = try verb_at
+        return if tokens[verb].term is :verb(:have) { (:keep, verb, predicate) } else { none }
+      }
+    }
+  }
+
   match tokens[predicate].term {
+    // "Two hens were left behind"
+    _ if survivors.is_left(tokens[predicate]) => none
     :news(:arrives) if is_whole or adverbs.is_at(tokens, predicate + 1) =>
       (:arrive, start, predicate)
     :news(:leaves) | :removed | :verb(:give)

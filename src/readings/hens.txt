@@ -73,6 +73,10 @@ Bought six chicks => ? unnamed_chicks
 # Departures
 {Mabel <died|is dead|passed|passed away|is gone|is missing|disappeared|vanished|ran away>} => Mabel leaves
 {Mabel <left|left the flock|went to a new home|moved out|flew away>} => Mabel leaves
+<Only Mabel and Dot are|We have Mabel and Dot|Four hens are|There were two hens> left =>
+<Only Mabel|Mabel's|Two hens|Only one hen|No hens> left => ? gone_or_here
+We {have four hens left} => at least 4
+{Bought two hens}. {Two hens <have left|left the flock>} => 2 arrive, 2 leave
 {Mabel went to live} with Sue => Mabel leaves
 {Mabel and Dot are gone} => Mabel leaves, Dot leaves
 {<Lost|Rehomed|Culled|Buried|Killed|Butchered|Put down> Mabel} => Mabel leaves
