@@ -78,6 +78,24 @@ test "eggs that the diary didn't have are collected on the day of the count" {
   expect evening("52 eggs left") == Evening { basket: 52, laid: "2 plain shared" }
 }
 
+// Pip comes to an empty coop, and the basket has ten eggs more than the diary.
+fn pips_diary() -> Diary {
+  diary_of([
+    ("2026-03-01", "Mabel lays brown eggs. Two brown eggs."),
+    ("2026-03-04", "Mabel died."),
+    ("2026-03-05", "Pip arrived. 12 eggs left."),
+    ("2026-03-06", "One green egg."),
+  ])
+}
+
+test "a newcomer doesn't get the eggs that a count found" {
+  diary = pips_diary()
+  expect diary.day(march(6)).basket == 13 and total(diary, :collected) == 13
+  expect [Heading.hen("Mabel"), :hen("Pip"), :shared].map(each => total(diary, each)) == [2, 1, 0]
+  pip = (record.of_year(diary, 2026) else panic("it has entries")).lines[1]
+  expect pip.estimate == 1 and pip.tenths_a_week() == 35
+}
+
 test "a count mends a basket that's below zero" {
   diary = counted("Gave Sue 23 eggs. No eggs left.")
   expect diary.day(march(5)).basket == 0
