@@ -3,7 +3,7 @@ import time { Date, Year }
 import ./diary { Day, Diary }
 import ./estimates { Pool, own_eggs, possible_eggs }
 import ./flock { Credit, Hen, Shell, is_ruled_out }
-import ./mention { Fact, eggs_in }
+import ./mention { Fact, Mention, eggs_in }
 import ./tally { Source }
 
 // Whose line it is. A hen goes by her position in the flock.
@@ -68,6 +68,13 @@ spec fn is_fair(line: Line, days: [Frozen<Day>]) -> Bool {
   :hen(at) = line.owner else return true
   line.credited == all_credited_to(at, days)
     and line.credited <= line.estimate <= all_open_to(at, days)
+}
+
+// The harm: the eggs that a count found aren't among those that a hen's estimate may draw on.
+pub proof fn counts_are_in_no_estimate(diary: Diary, at: Size, mention: Mention, hen: Size) {
+  require at < diary.days.size and diary.days[at].mentions.has(mention)
+  require mention.recount is not none
+  claim open_to(hen, diary.days[at], mention.fact) == 0
 }
 
 // Returns the record of this year, or of the nearest that has one.

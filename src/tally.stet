@@ -268,6 +268,14 @@ pub proof fn no_egg_is_tallied_twice(day: Day, fact: Fact, one: Heading, other: 
   claim one == other or share(one, day, fact) == 0 or share(other, day, fact) == 0
 }
 
+// The harm: nobody knows when the eggs that a count found were laid, so no hen is credited with
+// them, and no hens share them.
+pub proof fn counts_credit_nobody(diary: Diary, at: Size, mention: Mention, heading: Heading) {
+  require at < diary.days.size and diary.days[at].mentions.has(mention)
+  require mention.recount is not none and heading is :hen(_) | :shared | :shared_by(_)
+  claim share(heading, diary.days[at], mention.fact) == 0
+}
+
 proof fn figures_are_the_baskets(days: [Frozen<Day>]) {
   claim figure(:collected, days) == days.sum(day => eggs_in(day.mentions))
   claim figure(:used, days) + figure(:given, days) == days.sum(day => eggs_out(day.mentions))
