@@ -1,7 +1,7 @@
 # Notes
 
 ## Open questions
-- What are the extra eggs, when a count finds more than the diary has? The ticket only speaks of missing ones. For now they're collected on the day of the count, with no color, which keeps rules 1 and 17. So they're shared or credited by that day's flock, though they may have been laid earlier.
+None.
 
 ## Rules that must always hold
 1. My basket is the eggs I collected, minus the eggs I used or gave away.
@@ -18,11 +18,12 @@
 12. A name that the diary knows for a dog's, a medicine's or the like joins the flock only if I say that it's a bird's.
 13. Eggs that I say went to someone, or were for a meal, leave the basket or are yellow. Eggs that are only "for Sue" haven't gone yet. A count that I sold or gave away leaves once if the places straight after its colon add up to it.
 14. Naming hens that I've counted never changes how many birds there are. Nor does saying which of them is a rooster, in the entry that counts them. A rooster with no name isn't one that I've counted.
-15. The estimates in a year's record add up to its eggs collected, and a month's sets add up to its shared eggs.
+15. The estimates in a year's record, with the eggs found by counting, add up to its eggs collected, and a month's sets add up to its shared eggs.
 16. A hen's estimate is never less than her credited eggs, and has no part of an egg that she couldn't have laid.
 17. Straight after an underlined count of the basket, it holds the number that I counted.
 18. A count of the basket never changes the flock, or the eggs that I gave away.
 19. Saying which hens are left, or how many, never takes one out of the flock.
+20. No hen is credited with an egg that only a count found, or has a part of one in her estimate.
 
 ## Other rules
 Hens:
@@ -81,6 +82,7 @@ Counts of the basket:
 - A count has just a number and "eggs". One of "big eggs" or "boiled eggs" is yellow, as one of blue eggs is. "Only" may go with "we have" or "there are", and "there is" does for one egg.
 - A count may follow a time of day, but not "last night". It may share its sentence with what I did with eggs, with a meal or with news of a hen. Beside anything else, or under another heading, it's yellow, since "Went to the shop, no eggs left" isn't about my basket.
 - Eggs after "Counted the basket:" are the count or are yellow, on its line or the next. A dash or a bracket does for the colon.
+- Eggs that are found by counting are also tallied under "color not given", so the colors add up.
 - A count's own colors add no eggs. They're read as those of eggs that went out are, and also after a comma if they add up to it or it follows "Counted the basket:".
 - Eggs are in the basket from the first phrase that tells of them. Giving their colors, hens or times after a count doesn't add them to it again.
 - "12 eggs left" isn't the eggs that a bare "two to Sue" needs before it, but "Counted the basket: 12 eggs" is. After either, that number is yellow if it could be one of the places of eggs that went out before the count.

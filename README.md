@@ -31,7 +31,7 @@ If the basket has drifted, count it and say so:
 
     12 eggs left in the fridge.
 
-At that place in the entry the basket holds 12, and later sentences and days go on from there. If the diary had 20, the missing 8 are used that day. The list below the entry says `counted 12, so 8 used`, and "Eggs used" in the tallies links to the count. Write a forgotten meal on an earlier page, and the count uses that many fewer. If the diary had only 10, the other 2 are collected that day, with no color.
+At that place in the entry the basket holds 12, and later sentences and days go on from there. If the diary had 20, the missing 8 are used that day. The list below the entry says `counted 12, so 8 used`, and "Eggs used" in the tallies links to the count. Write a forgotten meal on an earlier page, and the count uses that many fewer. If the diary had only 10, the other 2 are collected that day, with no color. They may have been laid on any day, so they're neither credited nor shared. They're shown as "found by counting" beside the entry, in the tallies and in the record, and link to the count.
 
 `12 eggs left` may go on `in the basket` or `in the fridge`, and may begin with `only`, `we have` or `there are`. `Counted the basket: 12 eggs`, `No eggs left` and `The basket is empty` are counts too. Keep to those words: `I have 12 eggs left` and `12 eggs left today` are yellow, and `Counted the basket, 12 eggs`, with no colon, collects 12.
 
@@ -50,7 +50,7 @@ The record has the year's basket and each month's eggs, and then a line for each
 | Off | Her other days here, on a break or too young |
 | A week | Her estimate, times seven, divided by her days |
 
-An estimate can't tell apart two hens who lay the same color on the same days. The unnamed hens share one line, and eggs that no hen fits have their own.
+An estimate can't tell apart two hens who lay the same color on the same days. The unnamed hens share one line, and eggs that no hen fits have their own. So do eggs that were found by counting.
 
 ## What it understands
 It reads English, by a fixed vocabulary, so check the underlines. A yellow phrase wasn't counted, and the list below the entry says why. Text in [square brackets] is left alone.
@@ -94,16 +94,16 @@ Days that go from the file while it's open are taken to have been erased on purp
 The proofs start from the phrases that are listed under an entry, and stop before anything is drawn or saved. Reading your sentences rightly, the screen and the file are only tested. [REVIEWS.md](REVIEWS.md) has sentences that are known to give wrong figures.
 
 - **The basket.** Each day's basket is all the eggs collected up to then, minus all those used or given away. That includes what a count collects or uses.
-- **Counts.** A count sets the basket to your number at that place in the entry, whatever you correct before it. To do so it only uses eggs, or collects some with no color. It never gives eggs away or changes a hen itself. Two things are only tested:
+- **Counts.** A count sets the basket to your number at that place in the entry, whatever you correct before it. To do so it only uses eggs, or collects some as "found by counting". Those are in no hen's tally, aren't shared, and aren't among the eggs that limit a hen's estimate. It never gives eggs away or changes a hen itself. Two things are only tested:
   - A count allows for earlier eggs that you describe after it, as in `Three eggs. Ten eggs left. The blue one was Dot's.` The proof takes that allowance on trust, so the basket is right only if the allowance is.
   - A count shouldn't change how the sentences around it are read, but it can. Between a sale and its buyers it can double the sale, and between a total and its colors it can double the total. It's safest at the end of an entry.
 - **The flock.** No named hen joins, leaves, comes back, starts or ends a break or changes color without a phrase that names her. A hen counts as here all day on the days that she comes and leaves, even if a newcomer takes her name. One who laid counts as laying all that day. An unnamed hen who arrived stays until a new name takes her place or she leaves, and she counts on the day that she leaves. It's only tested that each departure, break, color and head count takes effect, that a rooster stays one, which names take unnamed hens' places, and which spellings are one name.
-- **Credit.** A hen is credited with an egg exactly when she could have laid it, there are no unnamed hens that day, and every other hen is ruled out: gone before that day, on a break, or laying another color. A hen who was laying that color in the morning loses the egg to another only if that day's entry gives her a break or a new color. All this takes an egg to have been laid on the day of its entry. So a count's extra eggs, which may be older, can go to a hen who didn't lay them.
+- **Credit.** A hen is credited with an egg exactly when she could have laid it, there are no unnamed hens that day, and every other hen is ruled out: gone before that day, on a break, or laying another color. A hen who was laying that color in the morning loses the egg to another only if that day's entry gives her a break or a new color. All this takes an egg to have been laid on the day of its entry. It doesn't apply to a count's extra eggs.
 - **Corrections.** Changing an entry keeps all the others. Each day's phrases, flock and basket are then just as if you had written it that way in the first place.
 - **The tallies.** Each figure about eggs is the sum of all that month's phrases of its kind, and links only to those. None is missing or listed twice, and together they take the opening basket to the closing one. A hen's figure has just the eggs credited to her name, so no egg is in two hens' figures. Arrivals and departures link only to that month's phrases about hens, but their sizes are only tested.
 - **The sets.** A set's figure has just the shared eggs that those hens, and no others, could have laid. A month's sets add up to its shared eggs. Their order, their names and the number of unnamed hens who left that day are only tested.
 - **The record.** A year's estimates add up to the eggs collected in it. A hen's "Credited" is the eggs that she's credited with that year. Her estimate is at least that, and at most the eggs that she could have laid, and she gets no part of an egg that she's ruled out for. Rounding moves a share by less than one egg. The rest is only tested: that shared eggs are split equally, who has a line, who gets the eggs left over from rounding, and all the other figures and links.
-- **Who laid.** Each number worked out for this panel is the day's eggs of that color. It gets a hen's name in bold exactly when she's credited.
+- **Who laid.** Each number worked out for a color in this panel is the day's eggs of that color. It gets a hen's name in bold exactly when she's credited. The number found by counting is only tested.
 - **Two windows.** When two changed versions of a day are merged, the result has both, with the other window's in square brackets. If only this window changed the day, nothing is added. Keeping track of what each window changed, keeping the other days, and skipping what's in brackets are only tested.
 
 The compiler also checks that only the save writes to a file, and only by replacing it whole.

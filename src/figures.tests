@@ -135,6 +135,8 @@ fn check_sidebars(diary: Diary, pages: [Page]) {
       .text()
     expect screen.contains("│ {plain.basket.with_commas()} egg")
       and screen.contains("Flock of {plain.size()} ")
+    expect screen.contains("found by counting") == (plain.found_today > 0)
+    expect plain.found_today == 0 or screen.contains(" {plain.found_today} found by counting")
     colors: List<Color?> = [:brown, :blue, none]
     for color in colors {
       count = plain.eggs_today.sum(egg => if egg.color == color { egg.count } else { 0 })
@@ -200,7 +202,7 @@ fn check_records(stories: [List<Told>]) {
       page = pages.get(date) else Page {}
       plain.live_through(page.events, page.times)
       expected.add_day(date, plain)
-      by_month[date.month - 1] += plain.eggs_today.sum(egg => egg.count)
+      by_month[date.month - 1] += plain.eggs_today.sum(egg => egg.count) + plain.found_today
       for (figure, _), count in plain.figures_today { totals.get_or_insert(figure, 0) += count }
     }
 

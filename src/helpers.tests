@@ -50,6 +50,7 @@ pub fn brief(mention: Mention) -> Text {
   match mention.fact {
     :collected(count, some(shell)) => "+{count} {shell.name}"
     :collected(count, none) => "+{count}"
+    :found(count) => "found {count}"
     :used(count) => "used {count}"
     :given(count) => "gave {count}"
     :hen(name, :lays(shell)) => "{name} lays {shell?.name else "any"}"

@@ -33,8 +33,10 @@ pub table Doubt    | advice: Str {
 }
 
 pub type Fact =
-  // A count of the basket may find or miss more eggs than a phrase can state.
   | collected(Size, Shell?)
+  // Only a count of the basket found these, so nobody knows when they were laid, or by whom. It may
+  // find or miss more eggs than a phrase can state.
+  | found(Size)
   | used(Size)
   | given(Size)
   | hen(Text, News)
@@ -45,17 +47,17 @@ pub fn Fact.apply_to(self, edit flock: Flock, date: Date) {
   match self {
     :hen(name, news) => flock.record(name, news, date)
     :unnamed(headcount) => flock.record_headcount(headcount, date)
-    :collected(..) | :used(_) | :given(_) | :doubt(_) => {}
+    :collected(..) | :found(_) | :used(_) | :given(_) | :doubt(_) => {}
   }
 }
 
 pub fn eggs_collected(fact: Fact) -> Int {
-  if fact is :collected(count, _) { count } else { 0 }
+  if fact is :collected(count, _) | :found(count) { count } else { 0 }
 }
 
 pub fn basket_change(fact: Fact) -> Int {
   match fact {
-    :collected(count, _) => count
+    :collected(count, _) | :found(count) => count
     :used(count) | :given(count) => -count
     :hen(..) | :unnamed(_) | :doubt(_) => 0
   }
@@ -82,13 +84,17 @@ pub data Mention {
   recount: Recount? = none,
 }
 
-// A count of the basket can use eggs or collect them, but can't give any away or change the flock.
+// A count of the basket can use eggs or find them, but can't give any away or change the flock.
 pub spec fn is_harmless(mention: Mention) -> Bool {
-  mention.recount is none or mention.fact is :used(_) | :collected(_, none)
+  mention.recount is none or mention.fact is :used(_) | :found(_)
 }
 
 pub spec fn eggs_in(mentions: [Mention]) -> Int {
-  mentions.sum(mention => if mention.fact is :collected(count, _) { count } else { 0 })
+  mentions.sum(mention => if mention.fact is :collected(count, _) | :found(count) {
+    count
+  } else {
+    0
+  })
 }
 
 pub spec fn eggs_out(mentions: [Mention]) -> Int {

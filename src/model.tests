@@ -158,6 +158,8 @@ pub type Model {
   unnamed_left_today: Int = 0,
   pub readonly basket: Int = 0,
   pub readonly eggs_today: List<Egg> = [],
+  // How many more eggs today's counts found.
+  pub readonly found_today: Int = 0,
   // What each of today's events, by its position, adds to each figure.
   pub readonly figures_today: Map<(Text, Int), Int> = Map(),
 }
@@ -192,19 +194,17 @@ pub fn Model.live_through(edit self, events: [Event], times: [Text?]) {
 }
 
 // Goes through the day with the basket in hand. Eggs that a count misses were eaten, and any others
-// were laid.
+// are collected, but are nobody's.
 fn Model.count_basket(edit self, events: [Event], morning: Int, new_eggs: [Int]) {
   var held = morning
   for at, event in events {
     held += new_eggs[at]
     if event is :use(count) | :give(count) { held -= count }
     :count_basket(count) = event else continue
-    if count > held {
-      @eggs_today.push(Egg { event: at, count: count - held, color: none })
-    }
-
+    for figure in ["collected", "found", "any color"] { @add(figure, at, count - held) }
     @add("used", at, held - count)
-    @basket -= max(held - count, 0)
+    @found_today += max(count - held, 0)
+    @basket += count - held
     held = count
   }
 }

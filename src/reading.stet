@@ -105,7 +105,7 @@ pub fn Reading.add_recount(edit self, found: recounts.Found, clause: Clause) {
   })
 }
 
-// Has each count use the eggs that are missing, or collect those that the diary didn't have.
+// Has each count use the eggs that are missing, or find those that the diary didn't have.
 fn Reading.settle_recounts(edit self, opening_basket: Int) {
   claim keeps_its_counts(opening_basket, @mentions)
 
@@ -116,7 +116,7 @@ fn Reading.settle_recounts(edit self, opening_basket: Int) {
 
     if each.recount is some(recount) {
       missing = basket + recount.listed_later - recount.eggs
-      each.fact = if missing >= 0 { :used(missing) } else { :collected(-missing, none) }
+      each.fact = if missing >= 0 { :used(missing) } else { :found(-missing) }
     }
 
     basket += basket_change(each.fact)

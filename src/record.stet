@@ -6,11 +6,12 @@ import ./flock { Credit, Hen, Shell, is_ruled_out }
 import ./mention { Fact, Mention, eggs_in }
 import ./tally { Source }
 
-// Whose line it is. A hen goes by her position in the flock.
-pub type Owner = hen(Size) | unnamed | nobody
+// Whose line it is. A hen goes by her position in the flock. The last is for what counts found.
+pub type Owner = hen(Size) | unnamed | nobody | counts
 
-// The eggs of one phrase, and how many hens could have laid them.
-pub data Clutch { source: Source, shell: Shell?, credit: Credit, hen_count: Int }
+// The eggs of one phrase, and how many hens could have laid them. Those that a count found have no
+// credit, and no hens.
+pub data Clutch { source: Source, shell: Shell?, credit: Credit?, hen_count: Int }
 
 pub data Line {
   owner: Owner,
@@ -120,11 +121,14 @@ fn total(days: [Frozen<Day>], eggs: fn(Fact) -> Int) -> Int {
 // Its figures are those of its own phrase, on its own day.
 spec fn is_sound(clutch: Clutch) -> Bool {
   day = clutch.source.day
-  clutch.source.mention.fact is :collected(count, shell)
-    and count == clutch.source.count
-    and shell == clutch.shell
-    and clutch.credit == day.flock.credit(shell, day.entry.date)
-    and if clutch.credit is :hen(_) { clutch.hen_count == 1 } else { true }
+  match clutch.source.mention.fact {
+    :collected(count, shell) => count == clutch.source.count
+      and shell == clutch.shell
+      and clutch.credit == day.flock.credit(shell, day.entry.date)
+      and if clutch.credit is some(:hen(_)) { clutch.hen_count == 1 } else { true }
+    :found(count) => count == clutch.source.count and clutch.credit is none
+    else => false
+  }
 }
 
 spec fn credited_in(at: Size, clutches: [Clutch]) -> Int {
@@ -148,6 +152,9 @@ fn clutches_of(days: [Frozen<Day>]) -> List<Clutch> {
     for mention in day.mentions {
       if mention.fact is :collected(count, shell) and count > 0 {
         clutches.push(clutch_of(Source { day, mention, count }, shell))
+      } else if mention.fact is :found(count) and count > 0 {
+        source = Source { day, mention, count }
+        clutches.push(Clutch { source, shell: none, credit: none, hen_count: 0 })
       }
     }
   }
@@ -185,6 +192,7 @@ fn owners_of(pages: [Frozen<Day>], clutches: [Clutch], hen_count: Size) -> List<
 
   if unnamed_days(pages) > 0 { owners.push(:unnamed) }
   if clutches.any(clutch => clutch.parts_for(:nobody) > 0) { owners.push(:nobody) }
+  if clutches.any(clutch => clutch.parts_for(:counts) > 0) { owners.push(:counts) }
 
   owners
 }
@@ -205,12 +213,17 @@ fn unnamed_days(pages: [Frozen<Day>]) -> Int {
 
 // How many equal parts of these eggs go to a line.
 fn Clutch.parts_for(self, owner: Owner) -> Size {
+  if @credit is none {
+    return if owner is :counts { 1 } else { 0 }
+  }
+
   flock = @source.day.flock
   date = @source.day.entry.date
   match owner {
     :hen(at) => if flock.hens.get(at) is some(hen) and hen.could_lay(@shell, date) { 1 } else { 0 }
     :unnamed => flock.unnamed_on(date)
     :nobody => if @hen_count == 0 { 1 } else { 0 }
+    :counts => 0
   }
 }
 
@@ -287,7 +300,7 @@ fn line_of(owner: Owner, estimate: Int, pages: [Frozen<Day>], clutches: [Clutch]
       Line { owner, credited, estimate, days, off: days_here - days }
     }
     :unnamed => Line { owner, credited: 0, estimate, days: unnamed_days(pages), off: 0 }
-    :nobody => Line { owner, credited: 0, estimate, days: 0, off: 0 }
+    :nobody | :counts => Line { owner, credited: 0, estimate, days: 0, off: 0 }
   }
 }
 
@@ -307,5 +320,6 @@ pub fn Record.title(self, owner: Owner) -> Text {
     :hen(at) => @names[at]
     :unnamed => "unnamed hens"
     :nobody => "no hen fits"
+    :counts => "found by counting"
   }
 }

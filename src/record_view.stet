@@ -98,7 +98,7 @@ fn lines(edit app: App, figures: Record) {
 
 // Returns what goes under each of `figure_titles`.
 fn cells(line: Line) -> List<Text> {
-  if line.owner is :nobody { return ["", line.estimate.with_commas(), "", "", ""] }
+  if line.owner is :nobody | :counts { return ["", line.estimate.with_commas(), "", "", ""] }
   rate = if line.tenths_a_week() is some(tenths) {
     "{(tenths / 10).with_commas()}.{tenths % 10}"
   } else {

@@ -11,6 +11,11 @@ fn counted(entry: Str) -> Diary {
   diary_of([("2026-03-01", "Dot lays blue. Collected 20 blue eggs."), ("2026-03-05", entry)])
 }
 
+fn estimates(diary: Diary) -> List<Text> {
+  year = record.of_year(diary, 2026) else panic("it has entries")
+  year.lines.map(line => "{year.title(line.owner)} {line.estimate}")
+}
+
 test "eggs that have gone missing are used on the day of the count" {
   diary = counted("12 eggs left in the fridge.")
   expect [4, 5, 6].map(day => diary.day(march(day)).basket) == [20, 12, 12]
@@ -74,8 +79,8 @@ test "eggs that the diary didn't have are collected on the day of the count" {
   diary = counted("25 eggs left.")
   expect diary.day(march(5)).basket == 25 and links(diary, :used) == []
   expect links(diary, :shell(none)) == [(5, "25 eggs left")] and total(diary, :collected) == 25
-  expect record.of_year(diary, 2026)?.lines.map(line => line.estimate) == [25]
-  expect evening("52 eggs left") == Evening { basket: 52, laid: "2 plain shared" }
+  expect estimates(diary) == ["Dot 20", "found by counting 5"]
+  expect evening("52 eggs left") == Evening { basket: 52 }
 }
 
 // Pip comes to an empty coop, and the basket has ten eggs more than the diary.
@@ -94,6 +99,19 @@ test "a newcomer doesn't get the eggs that a count found" {
   expect [Heading.hen("Mabel"), :hen("Pip"), :shared].map(each => total(diary, each)) == [2, 1, 0]
   pip = (record.of_year(diary, 2026) else panic("it has entries")).lines[1]
   expect pip.estimate == 1 and pip.tenths_a_week() == 35
+}
+
+test "they have a line of their own, which follows a correction" {
+  var diary = pips_diary()
+  expect links(diary, :found) == [(10, "12 eggs left")]
+  expect estimates(diary) == ["Mabel 2", "Pip 1", "found by counting 10"]
+  diary.write(march(2), "Four brown eggs.")
+  expect [Heading.hen("Mabel"), :hen("Pip"), :found].map(each => total(diary, each)) == [6, 1, 6]
+  expect estimates(diary) == ["Mabel 6", "Pip 1", "found by counting 6"]
+  diary.write(march(5), "Pip arrived.")
+  month = tally.of_month(diary, YearMonth { year: 2026, month: 3 })
+  expect not month.lines.any(line => line.heading is :found)
+  expect estimates(diary) == ["Mabel 6", "Pip 1"]
 }
 
 test "a count mends a basket that's below zero" {

@@ -53,7 +53,8 @@ fn who_laid(day: Day) {
   }
 
   counts = day.collected_by_shell()
-  if counts.is_empty() { return }
+  found = day.mentions.sum(mention => if mention.fact is :found(count) { count } else { 0 })
+  if counts.is_empty() and found == 0 { return }
   ui.panel("Who laid", padding: (1, 0), () => {
     for shell, count in counts {
       ui.styled_text([
@@ -61,6 +62,10 @@ fn who_laid(day: Day) {
         Run { text: "{count.with_commas()} {shell?.name else "any color"}: " },
         layers(day, shell, count),
       ])
+    }
+
+    if found > 0 {
+      ui.styled_text([swatch(none), Run { text: "{found.with_commas()} {wording.found}" }])
     }
   })
 }

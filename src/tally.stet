@@ -6,10 +6,11 @@ import ./mention { Fact, Mention, eggs_in, eggs_out }
 
 pub type Heading =
   | collected
-  // Each collected egg is under one of these three.
+  // Each collected egg is under one of these four.
   | hen(Text)
   | shared
   | unexplained
+  | found
   // A shared egg is under the set of hens who could have laid it too.
   | shared_by(Layers)
   // Each is also under its color.
@@ -49,6 +50,7 @@ spec fn total_of(sources: [Source]) -> Int { sources.sum(source => source.count)
 pub spec fn share(heading: Heading, day: Day, fact: Fact) -> Int {
   match fact {
     :collected(count, shell) => if takes_eggs(heading, day, shell) { count } else { 0 }
+    :found(count) => if heading is :collected | :found | :shell(none) { count } else { 0 }
     :used(count) => if heading is :used { count } else { 0 }
     :given(count) => if heading is :given { count } else { 0 }
     :doubt(_) => if heading is :not_counted { 1 } else { 0 }
@@ -65,7 +67,7 @@ spec fn takes_eggs(heading: Heading, day: Day, shell: Shell?) -> Bool {
     :unexplained => credit is :unexplained
     :shared_by(layers) => credit is :shared and day.flock.has_layers(layers, shell, day.entry.date)
     :shell(color) => color == shell
-    :used | :given | :arrivals | :departures | :not_counted => false
+    :found | :used | :given | :arrivals | :departures | :not_counted => false
   }
 }
 
@@ -204,6 +206,11 @@ fn add_mention(
 
       add(edit found, :shell(shell), Source { day, mention, count })
     }
+    :found(count) => {
+      add(edit found, :collected, Source { day, mention, count })
+      add(edit found, :found, Source { day, mention, count })
+      add(edit found, :shell(none), Source { day, mention, count })
+    }
     :used(count) => add(edit found, :used, Source { day, mention, count })
     :given(count) => add(edit found, :given, Source { day, mention, count })
     :doubt(_) => add(edit found, :not_counted, Source { day, mention, count: 1 })
@@ -243,8 +250,9 @@ fn headings(flock: Flock, month: YearMonth, found: Found) -> List<Heading> {
   all.extend(found.keys().filter(heading => heading is :hen(_)))
   all.add(:shared)
   all.extend(sets_by_size(found))
-  rare: List<Heading> =
-    [Heading.unexplained] + Shell.all.map(shell => Heading.shell(shell)) + [Heading.shell(none)]
+  rare: List<Heading> = [Heading.unexplained, :found]
+    + Shell.all.map(shell => Heading.shell(shell))
+    + [Heading.shell(none)]
   all.extend(rare.filter(heading => found.has(heading)))
   all.extend([:used, :given, :arrivals, :departures])
   all.extend(found.keys())
@@ -264,7 +272,8 @@ fn sets_by_size(found: Found) -> List<Heading> {
 
 // The harm: an egg is never in two hens' tallies, or in a hen's and among the shared ones.
 pub proof fn no_egg_is_tallied_twice(day: Day, fact: Fact, one: Heading, other: Heading) {
-  require one is :hen(_) | :shared | :unexplained and other is :hen(_) | :shared | :unexplained
+  require one is :hen(_) | :shared | :unexplained | :found
+  require other is :hen(_) | :shared | :unexplained | :found
   claim one == other or share(one, day, fact) == 0 or share(other, day, fact) == 0
 }
 

@@ -98,6 +98,7 @@ fn title(heading: Heading, names: [Text]) -> Text {
     :shared => "  shared"
     :shared_by(layers) => "    {wording.any_of(layers, names)}"
     :unexplained => "  no hen fits"
+    :found => "  {wording.found}"
     :shell(shell) => shell?.name else "color not given"
     :used => "Eggs used"
     :given => "Eggs given away"

@@ -204,6 +204,19 @@ test "a count says how many eggs it found, or that it used none" {
   expect desk.underlined() == ["3 eggs left", "Used 1", "2 eggs left"]
 }
 
+test "eggs that a count found are shown apart, and each line leads back to the count" {
+  var desk = Desk.new(diary_of([("2026-03-01", "Pip lays green. Two green eggs.")]))
+  page = desk.press("{go_to}2026-03-05\rRain. 12 eggs left.")
+  expect page.contains("○ 10 found by counting") and not page.contains("any color")
+  month = desk.press("{tallies}{down.repeat(3)}")
+  expect figure(month, "│   found by counting") == "10" and figure(month, "│   Pip") == "2"
+  expect desk.press("\r\r").contains("Thursday 5 March")
+    and desk.app.editor.before_cursor == "Rain. "
+  year = desk.press("{page_down}{record}{down}")
+  expect has_row(year, "Pip 2 2 5 0 2.8") and has_row(year, "found by counting 10")
+  expect desk.press("\r\r").contains("Thursday 5 March")
+}
+
 test "each figure is beside its own title" {
   var desk = Desk.new()
   _ = desk.press("{page_up}{three_hens} Got 10 brown, 20 blue and 30 green. Used 4, sold 5.")

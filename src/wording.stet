@@ -7,6 +7,8 @@ pub const muted = Style { dim: true }
 pub const caution = Style { color: :yellow }
 pub const alarm = Style { color: :red, bold: true }
 
+pub const found = "found by counting"
+
 pub fn eggs(count: Int, shell: Shell? = none) -> Text {
   color = if shell is some(known) { "{known.name} " } else { "" }
   "{count.with_commas()} {color}{if count.abs() == 1 { "egg" } else { "eggs" }}"
@@ -24,10 +26,10 @@ pub fn any_of(layers: Layers, names: [Text]) -> Text {
 pub fn meaning(mention: Mention) -> Text {
   if mention.recount is some(recount) {
     return match mention.fact {
-      :collected(extra, _) =>
+      :found(extra) =>
         "counted {recount.eggs.with_commas()}, so {extra.with_commas()} more collected"
       :used(missing) => "counted {recount.eggs.with_commas()}, so {missing.with_commas()} used"
-      else => panic("a count only uses eggs or collects them")
+      else => panic("a count only uses eggs or finds them")
     }
   }
 
@@ -48,6 +50,7 @@ pub fn meaning(mention: Mention) -> Text {
     :collected(count, _) if mention.is_remainder and not mention.is_repeat =>
       "{eggs(count)} collected{others}"
     :collected(count, shell) => "{eggs(count, shell)} collected{others}"
+    :found(count) => "{eggs(count)} {found}"
     :used(count) => "{eggs(count)} used{others}"
     :given(count) => "{eggs(count)} given away{others}"
     :hen(name, news) => "{name} {predicate(news)}"
@@ -79,7 +82,7 @@ pub fn phrase_style(fact: Fact) -> Style {
   claim result.underline == (fact is not :doubt(_))
 
   match fact {
-    :collected(..) => Style { color: :green, underline: true }
+    :collected(..) | :found(_) => Style { color: :green, underline: true }
     :used(_) | :given(_) => Style { color: :magenta, underline: true }
     :hen(..) | :unnamed(_) => Style { color: :cyan, underline: true }
     :doubt(_) => Style { ..caution, italic: true }

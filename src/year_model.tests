@@ -24,6 +24,8 @@ pub type YearModel {
   days: Map<Text, Int> = Map(),
   off: Map<Text, Int> = Map(),
   finds: List<Find> = [],
+  // The eggs that counts found, as a Row lists them.
+  counted: Map<(Date, Int), Int> = Map(),
 }
 
 pub fn YearModel.new() -> YearModel { YearModel {} }
@@ -33,6 +35,7 @@ pub fn YearModel.add_day(edit self, date: Date, evening: Model) {
   laying = evening.possible_layers(none)
   for title in laying { @days.increment(title) }
   for title in evening.titles_today().filter(each => not laying.has(each)) { @off.increment(title) }
+  if evening.found_today > 0 { @counted[(date, 0)] = evening.found_today }
   for egg in evening.eggs_today.filter(each => each.count > 0) {
     @finds.push(Find {
       date,
@@ -48,6 +51,13 @@ fn Find.takers(self) -> List<Text> {
 }
 
 pub fn YearModel.rows(self) -> List<Row> {
+  if @counted.is_empty() { return @layers_rows() }
+  estimate = @counted.values().sum()
+  @layers_rows()
+    + [Row { title: "found by counting", credited: 0, estimate, days: 0, off: 0, eggs: @counted }]
+}
+
+fn YearModel.layers_rows(self) -> List<Row> {
   titles = (@titles + ["unnamed hens", "no hen fits"]).filter(
     title => @days.has(title) or @off.has(title) or @finds.any(find => find.takers().has(title))
   )
