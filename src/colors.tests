@@ -10,3 +10,61 @@ test "a second brown layer isn't left out" {
   ])
   expect roll_call(diary) == "Mabel brown, Hazel brown" and total(diary, :shared) == 1
 }
+
+test "however it's said that she lays the same, she joins with that color" {
+  hazel = each(
+    " and so does Hazel",
+    ". So does Hazel",
+    ", as does Hazel",
+    ". Hazel does too",
+    ", and Hazel too",
+    ". Hazel always lays brown",
+    ". Hazel reliably lays big brown eggs",
+    ". Poor Hazel still always lays brown",
+  )
+  diary = new_diary(["Mabel lays brown eggs{hazel}"])
+  expect roll_call(diary) == "Mabel brown, Hazel brown" and yellow(diary) == []
+  expect roll_call(new_diary(["Mabel lays blue, and so do Pip and Fern"]))
+    == "Mabel blue, Pip blue, Fern blue"
+}
+
+test "a color that's laid goes to its hen or is yellow" {
+  subject = each(
+    "Hazel",
+    "hazel",
+    "Hazel mostly",
+    "Hazel sometimes",
+    "Hazel never",
+    "Hazel, our oldest,",
+    "Hazel from next door",
+    "Hazel's sister",
+    "The new one",
+    "The Orpington",
+    "It",
+  )
+  for eggs in [
+    " brown",
+    " enormous brown eggs",
+    " eggs that are brown",
+    " big, brown eggs",
+    ": brown",
+  ] {
+    for entry in ["{subject} lays{eggs}", "Mabel lays brown eggs and so does {subject}"] {
+      diary = new_diary([entry])
+      is_noted = roll_call(diary).contains("Hazel brown") or not yellow(diary).is_empty()
+      expect (entry, is_noted) == (entry, true)
+    }
+  }
+}
+
+test "laying with no color of egg is left alone" {
+  entry = each(
+    "Mabel lays well",
+    "My brown hen lays well",
+    "Mabel lays in the blue bucket",
+    "Mabel lays, rain",
+    "Mabel is molting and so does Sue",
+  )
+  diary = new_diary(["Mabel lays white", entry])
+  expect roll_call(diary) == "Mabel white" and yellow(diary) == []
+}
