@@ -35,6 +35,7 @@ Hens:
 - "Mabel and Dot are left" and "four hens are left" are left alone, and "we have four hens left" says what "we have four hens" does. "Mabel and Dot left" is a departure, but it's yellow if they're the whole flock and the entry has just lost another.
 - The colors are white, cream, brown, pink, blue and green. Shades count as their color, so "dark brown" is brown and "olive" is green.
 - A hen with no color or with several could have laid any egg, and an egg with no color could be any laying hen's.
+- "Hazel always lays brown" and "so does Hazel" give her the color, and bring her in if she's new. Any other "lays" with a color that isn't given to a hen is yellow, as "mostly lays" and "never lays" are.
 - "Dot laid an egg" collects an egg of her color. "Dot laid a green egg" makes green her color, and two colors from her in one entry give her several. So do "also lays white", and eggs from two hens in a color that neither lays. She keeps several until a sentence says what she lays.
 - "Mabel and Dot both laid an egg" and "Mabel laid an egg and so did Dot" are two eggs. "Laid no eggs" doesn't end a break.
 - A hen leaves if a dog, a cat or "something" got her, if she's put down or to sleep, or if someone else bought or adopted her. That may be family, so "Tom bought Mabel" takes her out too, unless it's "for us", "from the farm" or "in 2019". "Put her down" needs "had to" or a vet.

@@ -63,7 +63,7 @@ It reads English, by a fixed vocabulary, so check the underlines. A yellow phras
 | Counts of the basket | `Only ten eggs left`, `Counted the basket: 12 eggs`, `The basket is empty` |
 | Arrivals | `Pip arrived`, `Bought two hens, Pip (green) and Fern (white)`, `Sue gave us her hen Clover`, `Rescued three hens` |
 | Departures | `Mabel died`, `A fox got Dot`, `Gave Mabel to Sue`, `Sue bought Mabel`, `Had to put Mabel down` |
-| Shell colors | `Pip lays green eggs`, `Pip is a brown layer` |
+| Shell colors | `Pip lays green eggs`, `Pip is a brown layer`, `Pip lays green and so does Fern` |
 | Breaks | `Mabel is molting`, `Dot went broody`, `Mabel stopped laying`, `Mabel is laying again` |
 
 A total's colors may follow on their own lines, and `Dot laid the blue one` points back to an egg that the entry already has. Eggs from different times are different eggs, so `Morning: 3 eggs` and `Evening: 1 blue` add 4. It doesn't work out who `everyone but Dot` or `Mabel or Hazel` is, or the colors in `all brown but one`, so those are yellow. It knows other people's birds by their owner, as in `Sue's hens`, so `The hens next door laid six` is collected unless it's in brackets. `Tom bought two hens` is yellow, since Tom may not be family: write `we bought`.

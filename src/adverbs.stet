@@ -40,3 +40,13 @@ pub fn drop_after_birds(take tokens: List<Token>) -> List<Token> {
   if not dropped.is_empty() { tokens.retain(token => not dropped.has(token.span.start)) }
   tokens
 }
+
+// "Always lays" says just what "lays" does, unlike "mostly lays" and "sometimes lays".
+pub fn mark_always(take tokens: List<Token>) -> List<Token> {
+  for at in 1..tokens.size {
+    is_steady = tokens[at - 1].first.key is "always" | "reliably" | "consistently" | "faithfully"
+    if is_steady and tokens[at].term is :verb(:lays) { tokens[at - 1].term = :filler }
+  }
+
+  tokens
+}

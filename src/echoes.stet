@@ -3,15 +3,28 @@ import ./names { Name }
 import ./reading { Clause }
 
 // Returns the hens of "so is Dot", "as did Dot", "Dot too" or "Dot is too".
-pub fn hens_in(clause: Clause) -> List<Name>? {
+pub fn hens_in(clause: Clause) -> List<Name>? { hens_with(clause, ["is", "are", "did", "has"]) }
+
+// After "lays", "so does Dot" will do as well.
+pub fn layers_in(clause: Clause) -> List<Name>? {
+  hens_in(clause) else hens_with(clause, ["does", "do"])
+}
+
+// Says whether it's "so does" or "as does", whoever follows.
+pub fn says_so_does(clause: Clause) -> Bool {
+  verb = clause.tokens.first_where(token => token.first.key != "as") else return false
+  verb.first.key is "does" | "do" and verb.span.start > clause.sentence.start
+}
+
+fn hens_with(clause: Clause, verbs: [Str]) -> List<Name>? {
   tokens = clause.tokens
   at = try tokens.find_where(token => token.term is :names(_))
   :names(hens) = tokens[at].term else panic("it was found so")
   if tokens.size > 3 { return none }
   words = tokens.map(token => if token.term is :names(_) { "*" } else { token.first.key[..] })
   match words {
-    ["is" | "are" | "did" | "has", "*"] | ["as", "is" | "are" | "did" | "has", "*"] => hens
-    ["*", "too"] | ["*", "is" | "are" | "did" | "has", "too"] => hens
+    ["*", "too"] => hens
+    [verb, "*"] | ["as", verb, "*"] | ["*", verb, "too"] if verbs.has(verb) => hens
     else => none
   }
 }

@@ -41,6 +41,8 @@ pub data HenContext {
   mentions_birds: Bool = false,
   // It has said "lays", so "Dot blue" means that Dot lays blue.
   mentions_colors: Bool = false,
+  // The last clause said "lays" and no color, as in "Dot lays big, blue eggs".
+  awaits_color: Bool = false,
 }
 
 // A bird has why that kind doesn't lay.
@@ -139,6 +141,14 @@ pub fn read(edit reading: Reading, edit context: HenContext, clause: Clause) {
     }
   }
 
+  // A layer who's passed over would lose her eggs to another hen.
+  is_noted =
+    reading.mentions[first_mention..].any(each => each.fact is :hen(_, :lays(_)) | :doubt(_))
+  if not is_noted and tells_a_color(context, clause) {
+    reading.query(:whose_color, vocabulary.span_of(tokens), clause)
+  }
+
+  context.awaits_color = not is_noted and tokens.any(token => token.term is :verb(:lays))
   if reading.mentions.size == first_mention { query_finding(edit reading, context, clause) }
   context.last_news = if reading.mentions[first_mention..].last()?.fact is some(:hen(_, news)) {
     if news is :is_laying and is_about_a_molt(context, clause) { :ends_molt } else { news }
@@ -226,10 +236,26 @@ fn read_shorthand(edit reading: Reading, context: HenContext, clause: Clause) {
     }
   }
 
-  // "Mabel is molting, and so is Dot" or "and Dot too"
-  if context.last_news is some(news) and echoes.hens_in(clause) is some(listed) {
-    tell(edit reading, clause, listed, news, phrase, false)
+  // "Mabel is molting, and so is Dot" or "and Dot too". A color shows that a new name is a hen's.
+  news = context.last_news else return
+  is_color = news is :lays(_)
+  listed = (if is_color { echoes.layers_in(clause) } else { echoes.hens_in(clause) }) else return
+  tell(edit reading, clause, listed, news, phrase, may_be_new: is_color)
+}
+
+// Says whether the clause tells what color is laid, whether or not that can be read.
+fn tells_a_color(context: HenContext, clause: Clause) -> Bool {
+  tokens = clause.tokens
+  if tokens.find_where(token => token.term is :verb(:lays)) is some(verb) {
+    // "A blue egg lay in the grass" doesn't.
+    start = if tokens[verb].first.key == "lay" { verb } else { 0 }
+    return not names.shells_in(tokens[start..]).is_empty()
   }
+
+  context.last_news is some(:lays(_)) and echoes.says_so_does(clause)
+    or context.awaits_color
+      and colors_size(tokens) == tokens.size
+      and not tokens.any(token => token.term is :lot(lot) and lot.amount is not :plural)
 }
 
 // Points out a clause that may bring back a hen who has left, as "found Mabel" or "found her" may.

@@ -20,6 +20,7 @@ pub table Doubt    | advice: Str {
   maybe_hens       | "if they're hens, say so"
   maybe_not_new    | "if they've joined the flock, say so"
   which_hen        | "which hen? A new name needs a capital"
+  whose_color      | "which hen, and which color? Write it as “Mabel lays brown”"
   which_is_which   | "which is which? Name them all, in order"
   unnamed_chicks   | "chicks join the flock once they have names"
   maybe_still_here | "if she has left the flock, say so"

@@ -132,7 +132,10 @@ fn name_at(tokens: [Token], at: Size, entry: Str, known: Flock) -> (Name, Size)?
   }
 
   // So is that of "Cold morning" or "Lovely day".
-  is_ordinary = at == 0 and capitals_end == 1 and term_at(tokens, 1) is :other | :lot(_)
+  is_ordinary = at == 0
+    and capitals_end == 1
+    and term_at(tokens, 1) is :other | :lot(_)
+    and tokens[1..].first_items(2).map(token => token.first.key) != ["does", "too"]
   if is_ordinary { return none }
   (Name { text: span_of(tokens[at..capitals_end]).text_in(entry), is_known: false }, capitals_end)
 }

@@ -87,5 +87,5 @@ test "a later she isn't the medicine" {
   expect understood("Mabel is on Baytril. She laid an egg") == "+1"
   expect understood("The vet gave me {each("Baytril", "Zylox")}. She laid an egg")
     == "? maybe_not_a_hen, +1"
-  expect understood("The vet gave me Baytril. She lays brown") == "? maybe_not_a_hen"
+  expect understood("The vet gave me Baytril. She lays brown") == "? maybe_not_a_hen, ? whose_color"
 }

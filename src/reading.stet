@@ -209,7 +209,8 @@ fn phrases_of(sentences: [Sentence], entry: Str, date: Date) -> List<List<Token>
   var tokens = List<Token>()
   tokens.reserve(sentences.sum(sentence => sentence.words.size + 1))
   for sentence in sentences {
-    counts = lots.gather(other_days.mark_last(vocabulary.tokens(sentence.words)))
+    plain = adverbs.mark_always(vocabulary.tokens(sentence.words))
+    counts = lots.gather(other_days.mark_last(plain))
     tokens.append(other_days.mark_dates(adverbs.drop_after_birds(counts), date))
     tokens.push(vocabulary.period(sentence.span.end))
   }

@@ -112,6 +112,10 @@ Sue's hen Pip died => ? not_yours
 # Laying and breaks
 {Pip lays green eggs} => Pip lays green
 {Pip is laying green eggs} => Pip is laying, Pip lays green
+{Pip <always|reliably|consistently|faithfully> lays green} => Pip lays green
+{Pip lays green} and so {does Fern} => Pip lays green, Fern lays green
+{Pip lays green} and so does the bantam => Pip lays green, ? whose_color
+<Pip mostly lays|Dot never lays|The hens lay|Leghorns lay> white eggs => ? whose_color
 {Pip and Fern lay green} => Pip lays green, Fern lays green
 {Dot <laid|layed> an egg} => Dot is laying, +1 blue
 {Found a blue egg} by Mabel => +1 blue
