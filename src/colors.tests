@@ -68,3 +68,9 @@ test "laying with no color of egg is left alone" {
   diary = new_diary(["Mabel lays white", entry])
   expect roll_call(diary) == "Mabel white" and yellow(diary) == []
 }
+
+test "a hen's breed isn't taken for her" {
+  expect roll_call(new_diary(["Pip the Araucana arrived."])) == "Pip"
+  diary = new_diary(["Mabel lays brown. Hazel the Orpington lays brown eggs. One brown egg."])
+  expect roll_call(diary) == "Mabel brown, Hazel brown" and total(diary, :shared) == 1
+}
