@@ -28,6 +28,7 @@ None.
 ## Other rules
 Hens:
 - A hen joins the flock when she's first written about, with a capital letter. After that her name may be in any case, unless it's a word such as Hope, Magpie or Sunday. What's said of her counts from that day on, and never backward.
+- A breed after her name is a part of the phrase, so "Pip the Araucana arrived" adds Pip. A plain "the hen" isn't a breed.
 - She could have laid on the day she arrived, and on the day she left.
 - A break covers the day it's written, unless that entry also says that she laid. It lasts until the diary says that it's over, or that she laid.
 - Being ill isn't a break. Being a chick or a rooster is. A rooster is still one when his molt ends, but not if he lays, goes broody or is said to be a hen.

@@ -61,7 +61,7 @@ It reads English, by a fixed vocabulary, so check the underlines. A yellow phras
 | Used | `Baked a cake with three eggs`, `Two eggs for breakfast`, `Dropped one`, `Found an egg and dropped it` |
 | Given away | `Gave Sue half a dozen`, `Sold two dozen`, `Sold: 12 eggs`, `Five eggs, two to Sue` |
 | Counts of the basket | `Only ten eggs left`, `Counted the basket: 12 eggs`, `The basket is empty` |
-| Arrivals | `Pip arrived`, `Bought two hens, Pip (green) and Fern (white)`, `Sue gave us her hen Clover`, `Rescued three hens` |
+| Arrivals | `Pip arrived`, `Pip the Araucana arrived`, `Bought two hens, Pip (green) and Fern (white)`, `Sue gave us her hen Clover`, `Rescued three hens` |
 | Departures | `Mabel died`, `A fox got Dot`, `Gave Mabel to Sue`, `Sue bought Mabel`, `Had to put Mabel down` |
 | Shell colors | `Pip lays green eggs`, `Pip is a brown layer`, `Pip lays green and so does Fern` |
 | Breaks | `Mabel is molting`, `Dot went broody`, `Mabel stopped laying`, `Mabel is laying again` |
@@ -126,7 +126,7 @@ That entries are added in order of date, that no more unnamed hens leave than th
 ## The code
 | In src/ | |
 |-|-|
-| words, vocabulary, adverbs, lots, odd_eggs, times, timings, other_days, list_ends, names, non_birds, newcomers, batches, departures, survivors, doers, owners, picks, inclusions, attributions | Turn text into phrases |
+| words, vocabulary, adverbs, lots, odd_eggs, times, timings, other_days, list_ends, names, breeds, non_birds, newcomers, batches, departures, survivors, doers, owners, picks, inclusions, attributions | Turn text into phrases |
 | reading, egg_clauses, lead_ins, recounts, places, strays, totals, day_totals, egg_pronouns, referents, layers, hen_clauses, senses, echoes, unnamed_clauses, roosters, mention | Turn phrases into facts |
 | flock, flock_rules, diary, tally, record, estimates | The rules and the figures |
 | app, view, page_view, sidebar, tally_view, record_view, dialogs, wording, calendar | The screen and its keys |

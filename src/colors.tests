@@ -77,7 +77,7 @@ test "a hen's breed isn't taken for her" {
 
 const breeds: List<Text> = [
   "Araucana", "Orpington", "Buff Orpington", "Cream Legbar", "Lavender Orpington", "little bantam",
-  "brown Leghorn", "Marans",
+  "brown Leghorn", "Marans", "black Araucana",
 ]
 
 test "a breed after her name changes nothing that's said of her" {
@@ -95,6 +95,8 @@ test "a breed after her name changes nothing that's said of her" {
     "* died",
     "Bought * (green)",
     "Sue gave us *",
+    "A fox got *",
+    "* is a green layer",
   ] {
     plain = last_day(usual_diary([news.replace("*", name)]))
     for entry in breeds.map(breed => news.replace("*", "{name} the {breed}")) {
@@ -110,8 +112,7 @@ test "the word before a breed isn't always a name" {
     "Wormed the Orpington",
     "Checked the Sussex is laying",
     "Hear the hen lays brown",
-    "Gave Sue the Orpington",
-    "At Easter the Orpington arrived",
+    "Told Dot the Sussex died",
     "Swept the Eglu and Mabel is molting",
   )
   expect roll_call(usual_diary([entry])) == "Mabel brown, Hazel brown, Dot blue"

@@ -10,10 +10,12 @@ pub fn layers_in(clause: Clause) -> List<Name>? {
   hens_in(clause) else hens_with(clause, ["does", "do"])
 }
 
-// Says whether it's "so does" or "as does", whoever follows.
+// Says whether it's "so does", "also does" or the like, whoever it speaks of.
 pub fn says_so_does(clause: Clause) -> Bool {
-  verb = clause.tokens.first_where(token => token.first.key != "as") else return false
-  verb.first.key is "does" | "do" and verb.span.start > clause.sentence.start
+  tokens = clause.tokens
+  verb = tokens.find_where(token => token.first.key is "does" | "do") else return false
+  verb == 0 and tokens[0].span.start > clause.sentence.start
+    or tokens.any(token => token.first.key is "as" | "also" | "too" | "same")
 }
 
 fn hens_with(clause: Clause, verbs: [Str]) -> List<Name>? {

@@ -1,5 +1,6 @@
 // Finds the names in a sentence, and lists of them such as "Mabel (brown), Hazel and Dot". Whether
 // a new name is a hen's depends on what's said about it.
+import ./breeds
 import ./flock { Flock, Shell }
 import ./mention { Doubt }
 import ./survivors
@@ -39,7 +40,8 @@ pub fn gather(take tokens: List<Token>, entry: Str, known: Flock) -> List<Token>
   var singles = List<Token>(), at: Size = 0
   while at < tokens.size {
     if name_at(tokens, at, entry, known) is some((name, name_end)) {
-      (shells, end) = tag_at(tokens, name_end)
+      (shells, end) =
+        tag_at(tokens, breeds.end_after(tokens, name, at, name_end, known) else name_end)
       singles.push(vocabulary.joined(tokens[at..end], :names([Name { ..name, shells }])))
       at = end
     } else {
@@ -147,7 +149,7 @@ fn known_name(tokens: [Token], entry: Str, known: Flock) -> Name? {
 
 // Reads brackets such as "(brown)" or "(Leghorn, white eggs)". Returns the colors of eggs in them,
 // and where they end.
-fn tag_at(tokens: [Token], at: Size) -> (List<Shell>, Size) {
+pub fn tag_at(tokens: [Token], at: Size) -> (List<Shell>, Size) {
   if tokens.get(at)?.first.key != "(" { return ([], at) }
   size = tokens[at..].find_where(token => token.first.key == ")") else return ([], at)
   inside = tokens[at + 1..at + size]

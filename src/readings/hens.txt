@@ -11,6 +11,9 @@ I was {given Pip} => Pip arrives
 The vet {gave me her hen Pip} => Pip arrives
 The vet {gave me a hen named Pip} => Pip arrives
 The vet {gave me Pip (green)} => Pip arrives, Pip lays green
+{Pip the <Araucana|Orpington|Cream Legbar> arrived} => Pip arrives
+{Pip the Orpington lays brown eggs} => Pip lays brown
+Pip the hen lays brown eggs => ? whose_color
 {Summer lays green} => Summer lays green
 {Hope lays green} => Hope lays green
 {Bought Hope} => Hope arrives
@@ -114,7 +117,7 @@ Sue's hen Pip died => ? not_yours
 {Pip is laying green eggs} => Pip is laying, Pip lays green
 {Pip <always|reliably|consistently|faithfully> lays green} => Pip lays green
 {Pip lays green} and so {does Fern} => Pip lays green, Fern lays green
-{Pip lays green} and so does the bantam => Pip lays green, ? whose_color
+{Pip lays green} and <so does the bantam|Fern also does|Fern does as well> => Pip lays green, ? whose_color
 <Pip mostly lays|Dot never lays|The hens lay|Leghorns lay> white eggs => ? whose_color
 {Pip and Fern lay green} => Pip lays green, Fern lays green
 {Dot <laid|layed> an egg} => Dot is laying, +1 blue
