@@ -1,6 +1,7 @@
 // Writes everyday sentences about where eggs went, and checks that they leave the basket once.
 import ./evenings { Evening, evening }
 import ./helpers { understood }
+import ./march { last_day, total, usual_diary, yellow }
 
 test "a number after eggs goes where it's said to" {
   expect evening("Two brown and a blue, six to Sue")
@@ -308,4 +309,14 @@ test "whoever takes or buys some of the eggs, they're yellow" (count: Few) {
   for other in ["Sue took {count} photos", "Sue took {count} hours", "Sue took an hour"] {
     expect (other, evening("{before}. {other}")) == (other, evening(before))
   }
+}
+
+test "eggs that went out aren't collected behind a name, a meal or a bracket" {
+  sold = usual_diary(["Sold:\n- Sue: 12 eggs\n- Tom: 6 eggs"])
+  expect total(sold, :given) == 18 and last_day(sold).basket == 2
+  diary = usual_diary([
+    each("Gave Sue, our neighbor, six eggs.", "Breakfast: 2 eggs", "Made bread (2 eggs)."),
+  ])
+  expect total(diary, :collected) == 20 and yellow(diary).size == 1
+  expect total(usual_diary(["Morning: 2 eggs"]), :collected) == 22
 }
