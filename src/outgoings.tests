@@ -320,3 +320,78 @@ test "eggs that went out aren't collected behind a name, a meal or a bracket" {
   expect total(diary, :collected) == 20 and yellow(diary).size == 1
   expect total(usual_diary(["Morning: 2 eggs"]), :collected) == 22
 }
+
+test "a heading covers its list whoever each line names" (a: Few, b: Few) {
+  (first, second) = each(("Sue", "Tom"), ("Mrs Smith", "the neighbors"), ("Dot", "market"))
+  for mark in [": ", " - ", ", ", " ("] {
+    for eggs in ["", " eggs", " brown eggs"] {
+      entry = "Sold:\n- {first}{mark}{a}{eggs}\n- {second}{mark}{b}{eggs}\nGot one egg"
+      diary = usual_diary([entry])
+      expect (entry, total(diary, :given), total(diary, :collected)) == (entry, a + b, 21)
+    }
+  }
+}
+
+test "whatever stands between, eggs that went out leave the basket or are yellow" (count: Few) {
+  eggs = each("{count} eggs", "{count} brown eggs and a blue")
+  for lead in [
+    "Gave Sue, our neighbor, *",
+    "Gave Sue, a friend, * today",
+    "Gave my sister, Ann, *",
+    "Sold Tom, who lives next door, * this morning",
+    "Gave Sue - our neighbor - *",
+    "Gave Sue, *",
+    "Breakfast: *",
+    "Lunch - *",
+    "Dinner, *",
+    "Supper *",
+    "Brunch (*)",
+    "Breakfast\n*",
+    "Sunday breakfast: *",
+    "Breakfast today: *",
+    "Had lunch: *",
+    "Breakfast: toast, bacon and *",
+    "Breakfast:\n- toast\n- *",
+    "For breakfast, *",
+    "Made bread (*)",
+    "Baked a pie: *",
+    "Made pasta - *",
+    "Made bread (flour, milk, *)",
+    "Made bread:\n- flour\n- *",
+    "Gave Sue a present (*)",
+    "Gave Sue some (*)",
+    "Sold: honey, *",
+    "Sold: Sue: 3 eggs, Tom: *",
+    "Sold:\nSue: 3 eggs\nTom: *",
+    "Sold 18 eggs:\n- Sue: 3 eggs\n- Tom: *",
+  ] {
+    entry = lead.replace("*", eggs)
+    diary = usual_diary([entry])
+    is_noted = total(diary, :used) + total(diary, :given) >= count or not yellow(diary).is_empty()
+    expect (entry, total(diary, :collected), is_noted) == (entry, 20, true)
+  }
+}
+
+test "the day's eggs may still follow a gift, a meal or a chore" (count: Few) {
+  for lead in [
+    "Morning: *",
+    "After breakfast: *",
+    "At lunch, *",
+    "Lunchtime: *",
+    "Lunch was late. *",
+    "Lunch: soup. *",
+    "Lunch: soup, evening: *",
+    "Breakfast, then found *",
+    "Gave Sue a lift, *",
+    "Gave Dot a bath - *",
+    "Fed the hens (*)",
+    "Sold the tractor, *",
+    "Made a perch - * today",
+    "Sold:\nSue: 3 eggs\nEvening: *",
+    "Sold:\nSue: 3 eggs\nDot: *",
+    "Sold 3, evening: *",
+  ] {
+    entry = lead.replace("*", "{count} eggs")
+    expect (entry, total(usual_diary([entry]), :collected)) == (entry, 20 + count)
+  }
+}
