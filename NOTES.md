@@ -59,6 +59,8 @@ Hens:
 Eggs:
 - Eggs with no verb were collected. Broken eggs count as used, and sold ones as given away.
 - A heading such as "Sold:" covers its own line or the next, and then any that begin with a dash. Eggs that may be a verb's last object, as in "sold honey and six eggs", are yellow. So are eggs with no verb or time after a dish and a comma, a colon or a dash.
+- Under such a heading a line may begin with a label, as in "- Sue: 12 eggs". A bare number after the label is yellow, and so are the eggs of a second such line with no dash.
+- Eggs with no verb are yellow after a meal's name ("Breakfast: 2 eggs") or a gift that has only said who got it ("Gave Sue, our neighbor, six eggs"). So are those with no time after a colon, a dash or a bracket that follows what was made, eaten, given or sold. "At breakfast" is a time of day.
 - After eggs, a number that's "to Sue", "for breakfast" or "in a cake" goes out. It's yellow if no eggs came before it, if those were yellow, or if other things came between, as in "Baked muffins. Six to Sue". "One for Sue" hasn't gone yet, unless it follows eggs that were given away.
 - After eggs, a number that someone else took, bought or got is yellow, as in "Sue took 2".
 - "Collected two eggs for breakfast" collects them, and "for breakfast" is yellow.

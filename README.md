@@ -74,6 +74,8 @@ A total's colors may follow on their own lines, and `Dot laid the blue one` poin
 
 A capital is all that marks a new name, so a thing or a person can be taken for a hen. It queries `Bought Purina` and `The vet gave me Baytril`, and knows `our dog Rex`. But `Sue arrived`, or a product that it hasn't heard of, joins the flock, so put those in brackets.
 
+Under `Sold:`, each line such as `- Sue: 12 eggs` is given away. `Breakfast: 2 eggs`, `Made bread (2 eggs)` and `Gave Sue, our neighbor, six eggs` are yellow, so write `2 eggs for breakfast`, `Made bread with 2 eggs` or `Gave Sue six eggs`.
+
 A bare number after eggs is taken for more eggs, so `3 eggs, 28 overnight` and `3 eggs, overnight: 28` add 31. Write `28°` or `28 degrees`. A minus sign is enough by itself (`3 eggs, -5 overnight`), and so is a comparison (`one more than yesterday`).
 
 Counts at two or more times of day are parts of a count that has no time, if they add up to it (before or after it), or follow its colon in its sentence. So `Five eggs today. Morning: 3 eggs. Evening: 2 eggs` is five, and so is `Five eggs today: two brown in the morning, one blue in the evening`. Otherwise they're more eggs, with no yellow, and `Five eggs. Morning: 3 eggs. Evening: 1 egg` is nine. If a count only happens to be their sum, give it a time or say `five more`.

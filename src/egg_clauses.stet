@@ -49,8 +49,10 @@ pub data EggContext {
   // How many eggs the last clause said that a hen laid, which "so did Dot" says again.
   last_laid: Count? = none,
   // A heading such as "Sold:" covers the next line, and then any that begin with a dash.
-  heading: Fate? = none,
+  heading: LeadIn? = none,
   follows_heading: Bool = false,
+  // The sentence is a line such as "Sue: 12 eggs" in a list, which the next may go on with.
+  is_item: Bool = false,
   // The sentence has counted something else, as "saw three rats, got one" does.
   counts_other_things: Bool = false,
   total: Total? = none,
@@ -70,12 +72,10 @@ pub data EggContext {
 pub fn EggContext.begin_sentence(edit self, ahead: [List<Token>]) {
   heading = if @follows_heading or ahead[0].first()?.term is some(:colon) { @heading } else { none }
 
-  // "Baked a cake:" goes on to the next line too.
-  dish = if @follows_heading and @lead_in is some(:dish) { @lead_in } else { none }
   self = EggContext {
     topic: @topic,
     in_hand: @in_hand,
-    lead_in: heading.map(fate => LeadIn.heading(fate)) else dish,
+    lead_in: heading else if @is_item { LeadIn.objects } else { none },
     heading,
     last_laid: @last_laid,
     total: @total,
@@ -160,8 +160,13 @@ pub fn read(edit reading: Reading, edit context: EggContext, clause: Clause, sub
   }
 
   context.lead_in = lead_ins.after(clause, context.lead_in, context.previous?.fate)
-  if clause.is_heading {
-    (context.heading, context.follows_heading) = (lead_ins.heading_of(clause), true)
+  if lead_ins.heads_next_line(clause) {
+    (context.heading, context.follows_heading) = (context.lead_in, true)
+  } else if clause.ends_in_colon and context.lead_in is some(:item(_) | :unfinished) {
+    context.is_item = true
+
+    // Tom's eggs aren't the colors of Sue's.
+    if context.total?.fate is some(:used | :given) { context.total = none }
   }
 
   context.follows_total_heading = not has_lot and says_total(clause)
@@ -363,6 +368,9 @@ fn read_lot(
   if clause.tokens.any(token => times.is_overnight(token)) { context.has_overnight = true }
 
   note_total(edit context.total, reading, clause, at, lot, fate, hens)
+
+  // An item's label has said where its eggs went.
+  if context.lead_in is some(:item(_)) and edit context.total is some(total) { total.unplaced = 0 }
 
   // "Collected the eggs" and "eggs sold:" leave the count to what follows, if anything does.
   is_opening = fate is :collected and not clause.is_last or lead_ins.heading_of(clause) is not none
@@ -638,6 +646,11 @@ fn fate_without_verb(
     return if context.topic is :eggs { place else fate } else { fate }
   }
 
+  // The three of "Honey: 3" aren't eggs.
+  if context.lead_in is some(:item(fate)) and lot.amount is not :plural {
+    return if lot.is_bare_number() { :unclear(:maybe_not_eggs) } else { fate }
+  }
+
   // The eggs of "sold two cartons (24 eggs)" may be the cartons'.
   if context.previous is some(earlier)
       and earlier.lot.is_boxed
@@ -669,7 +682,8 @@ fn fate_without_verb(
     }
 
     is_whole_sentence = clause.opener is :sentence_start and clause.is_last and next is none
-    return if is_whole_sentence and lot.amount is :exact(_) {
+    is_awaited = context.lead_in is some(:unfinished) and next is none
+    return if (is_whole_sentence or is_awaited) and lot.amount is :exact(_) {
       :unclear(:maybe_not_eggs)
     } else {
       none

@@ -3,23 +3,36 @@
 import ./egg_clauses { Fate }
 import ./lots { Lot }
 import ./names
+import ./places
 import ./reading { Clause }
 import ./recounts
+import ./times
 import ./vocabulary { Token }
 
 pub type LeadIn =
   | heading(Fate)
+  // A label under a heading, such as the "Sue:" of a list of buyers.
+  | item(Fate)
   // A verb whose objects may go on.
   | objects
   // The same, and what was made may have its eggs after a comma, a colon or a bracket.
   | dish
+  // A meal or a gift that hasn't said yet what it was, as in "gave Sue, our neighbor,".
+  | unfinished
+
+const meals = "breakfast brunch lunch dinner supper tea"
 
 // Returns what this clause leaves for the next. `earlier` is what it was left itself, and `fate` is
 // that of its own last count.
 pub fn after(clause: Clause, earlier: LeadIn?, fate: Fate?) -> LeadIn? {
   tokens = clause.tokens
   if heading_of(clause) is some(heading) { return :heading(heading) }
-  if fate is none and tokens.any(token => is_dish(token)) { return :dish }
+  if earlier is some(lead_in) and carried(lead_in, clause) is some(next) { return next }
+  if fate is none and (is_meal(clause) or names_only_a_recipient(tokens)) { return :unfinished }
+  if fate is none and tokens.any(token => is_dish(token)) or may_list_its_eggs(clause) {
+    return :dish
+  }
+
   has_objects = if fate is not none {
     fate is some(:used | :given)
   } else if tokens.all(token => token.term is :other | :vague | :article | :adjective) {
@@ -31,6 +44,76 @@ pub fn after(clause: Clause, earlier: LeadIn?, fate: Fate?) -> LeadIn? {
   }
 
   if has_objects { :objects } else { none }
+}
+
+// Returns what's left of a lead-in after a clause that's only a label or a remark.
+fn carried(lead_in: LeadIn, clause: Clause) -> LeadIn? {
+  tokens = clause.tokens
+  has_news = tokens.any(token => token.term is :verb(_) | :news(_) | :birds(_) | :somebody)
+  if tokens.any(token => token.term is :lot(_)) or has_news and tokens[0].first.key != "who" {
+    return none
+  }
+
+  follows_dash = clause.opener is :sentence_start and clause.sentence.start < tokens[0].span.start
+  is_label =
+    (clause.ends_in_colon or follows_dash) and not tokens.any(token => token.term is :total)
+  moves_on = clause.opener is :conjunction and not clause.follows_and
+    or tokens.any(token => token.term is :today and not times.is_whole_day(token))
+  match lead_in {
+    :heading(:collected) => none
+    :heading(fate) | :item(fate) if is_label => :item(fate)
+    _ if moves_on => none
+    :heading(_) | :item(_) | :unfinished => :unfinished
+    :objects | :dish if is_label and (follows_dash or tokens.all(token => is_stranger(token))) =>
+      :unfinished
+    :dish if tokens.all(token => token.term is :other) => :dish
+    else => none
+  }
+}
+
+fn is_stranger(token: Token) -> Bool {
+  token.term is :names(named) and named.all(name => not name.is_known and name.suspicion is none)
+}
+
+// "Breakfast" and "Sunday lunch:" are meals, and "after breakfast" is only a time.
+fn is_meal(clause: Clause) -> Bool {
+  words = clause.tokens.filter(token => not is_idle(token))
+  last = words.last() else return false
+  (last.term is :meal or meals.words().has(last.first.key))
+    and (words.size == 1 or clause.ends_in_colon)
+    and not words.any(token => token.term is :preposition or egg_clauses.is_animal(token.term))
+}
+
+// Says whether the clause is a heading even with no colon after it.
+pub fn heads_next_line(clause: Clause) -> Bool {
+  clause.is_heading or clause.is_last and clause.opener is :sentence_start and is_meal(clause)
+}
+
+// "Gave Sue" and "gave my friend Ann" do, unlike "gave Sue a lift" and "sold the tractor".
+fn names_only_a_recipient(tokens: [Token]) -> Bool {
+  verb = tokens.find_where(token => token.term is :verb(:give)) else return false
+  (key, rest) = (tokens[verb].first.key, tokens[verb + 1..])
+  is_somebody = match rest.filter(token => token.term is not :filler | :adjective | :to) {
+    [name] if is_stranger(name) => true
+    [noun] => rest.size > 1 and noun.term is :other and key == "gave" or places.is_recipient(noun)
+    [noun, name] => noun.term is :other and is_stranger(name)
+    else => false
+  }
+
+  is_somebody and key != "went"
+}
+
+// "Made bread (" and "gave Sue some:" may go on to the eggs that they took.
+fn may_list_its_eggs(clause: Clause) -> Bool {
+  tokens = clause.tokens
+  clause.ends_in_colon
+    and tokens[..tokens.size - 1].any(
+      token => token.term is :cooked or token.first.key is "made" | "ate" | "used" | "gave" | "sold"
+    )
+    and not tokens.any(
+      token => egg_clauses.is_animal(token.term)
+        or token.term is :lot(lot) and (lot.count() is not none or lot.is_boxed)
+    )
 }
 
 // With a capital it has been taken for a new name.
@@ -68,8 +151,12 @@ fn is_idle(token: Token) -> Bool {
 }
 
 // Says whether eggs that begin this clause may be one more of a verb's objects. A time of their own
-// sets them apart.
+// sets them apart, unless the verb has none yet.
 pub fn may_be_object(lead_in: LeadIn?, clause: Clause, lot: Lot) -> Bool {
+  if lead_in is some(:unfinished) {
+    return clause.opener is not :conjunction or clause.follows_and
+  }
+
   is_joined = lead_in is some(:objects | :dish) and clause.follows_and
     or lead_in is some(:dish) and clause.opener is not :conjunction
   is_joined

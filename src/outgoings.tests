@@ -324,7 +324,7 @@ test "eggs that went out aren't collected behind a name, a meal or a bracket" {
 test "a heading covers its list whoever each line names" (a: Few, b: Few) {
   (first, second) = each(("Sue", "Tom"), ("Mrs Smith", "the neighbors"), ("Dot", "market"))
   for mark in [": ", " - ", ", ", " ("] {
-    for eggs in ["", " eggs", " brown eggs"] {
+    for eggs in [" eggs", " brown eggs"] {
       entry = "Sold:\n- {first}{mark}{a}{eggs}\n- {second}{mark}{b}{eggs}\nGot one egg"
       diary = usual_diary([entry])
       expect (entry, total(diary, :given), total(diary, :collected)) == (entry, a + b, 21)

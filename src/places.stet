@@ -56,9 +56,10 @@ fn is_somebodys_meal(words: [Token]) -> Bool {
 
 fn is_somebody(words: [Token]) -> Bool {
   first = words.first() else return false
-  first.term is :names(_) | :capitalized | :filler | :article
-    or recipients.words().has(first.first.key)
+  first.term is :names(_) | :capitalized | :filler | :article or is_recipient(first)
 }
+
+pub fn is_recipient(token: Token) -> Bool { recipients.words().has(token.first.key) }
 
 fn is_dish(words: [Token]) -> Bool {
   words.first_where(

@@ -218,6 +218,15 @@ Five eggs yesterday: 3 eggs at noon, 2 eggs at dusk => ? other_day, ? other_day,
 {Used two brown} and {found a blue} today => used 2, +1 blue
 {Gave six away} and {two brown} today => gave 6, +2 brown
 Sold: {12 eggs} => gave 12
+Sold:\n- Sue: {12 eggs}\n- Tom: {6 eggs} => gave 12, gave 6
+Sold:\n- Sue: {12 eggs}\n- {6} to Tom => gave 12, gave 6
+Sold:\n- Sue: {12 eggs}\n- Total: 12 eggs => gave 12, ? what_happened
+Sold:\n- <Sue|Honey>: 12 => ? maybe_not_eggs
+Used:\n- cake: {3 eggs}\n- breakfast: {2 eggs} => used 3, used 2
+<Gave Sue, our neighbor,|Breakfast:|Tea:|Made bread:> 2 eggs => ? what_happened
+<Gave Sue, our neighbor,|Gave to Sue,> half a dozen => ? maybe_not_eggs
+Sold <at the market|yesterday>:\n- Sue: 12 eggs\n- the vet: 6 eggs => ? what_happened, ? what_happened
+Breakfast: {2 boiled eggs} => used 2
 Collected: {4}, used: {2} => +4, used 2
 It froze - {3 eggs} => +3
 {Sold Mabel} - {3 eggs} => Mabel leaves, +3
