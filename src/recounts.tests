@@ -2,7 +2,7 @@ import time { YearMonth }
 import ./diary { Diary }
 import ./evenings { Evening, evening }
 import ./helpers { diary_of }
-import ./march { links, march, total }
+import ./march { last_day, links, march, total, usual_diary, yellow }
 import ./record
 import ./tally { Heading }
 
@@ -151,6 +151,22 @@ test "a count between two sentences changes neither the flock nor what's given a
   (plain, with_count) = (counted("{before}. {after}"), counted("{before}. {count}. {after}"))
   expect with_count.day(march(5)).flock == plain.day(march(5)).flock
   expect total(with_count, :given) == total(plain, :given)
+}
+
+test "a count between a sale and its buyers doesn't double the sale" {
+  diary = usual_diary([
+    each(
+      "Sold 12 eggs, 8 eggs left. Six went to Sue and six went to Tom.",
+      "Sold 12 eggs. 8 eggs left. 6 eggs to Sue and 6 eggs to Tom.",
+    ),
+  ])
+  expect total(diary, :given) == 12 and total(diary, :used) == 0 and last_day(diary).basket == 8
+}
+
+test "a count in the middle of a sale doesn't cut it short" {
+  diary = usual_diary(["Sold six brown (12 eggs left) and two blue."])
+  expect total(diary, :given) == 8 and total(diary, :collected) == 20
+  expect yellow(diary) == ["12 eggs left"]
 }
 
 type Few = Int where 1 <= it <= 12
