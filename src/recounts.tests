@@ -171,6 +171,37 @@ test "a count in the middle of a sale doesn't cut it short" {
 
 type Few = Int where 1 <= it <= 12
 
+test "wherever a count interrupts a sale, no egg is added to it or collected" (a: Few, b: Few) {
+  (before, mark, after) = each(
+    ("Sold {a + b} eggs", ". ", "{a} went to Sue and {b} went to Tom"),
+    ("Sold {a + b} eggs", ". ", "{a} eggs to Sue. {b} eggs to Tom"),
+    ("Sold {a + b}", ". ", "{a} brown to Sue and {b} blue to Tom"),
+    ("Sold {a + b} eggs", ". ", "{a} of them went to Sue"),
+    ("Sold {a + b} eggs", ", ", "{a} eggs to Sue and {b} eggs to Tom"),
+    ("Sold {a + b} eggs: {a} to Sue", ". ", "{b} eggs to Tom"),
+    ("Used {a + b} eggs", ". ", "{a} eggs for breakfast and {b} eggs in a cake"),
+    ("Gave Sue {a + b} eggs", ". ", "{a} eggs to Tom and {b} eggs to Ann"),
+    ("Sold {a} brown", " and ", "{b} blue"),
+    ("Sold {a} brown", ", ", "{b} blue"),
+    ("Sold: {a} brown eggs", " and ", "{b} blue eggs"),
+    ("Gave {a} to Sue", " and ", "{b} to Tom"),
+  )
+  given = total(usual_diary([before + mark + after]), :given)
+  for count in [
+    "30 eggs left",
+    "no eggs left",
+    "the basket is empty",
+    "counted the basket: 30 eggs",
+  ] {
+    for (open, close) in [(", ", ""), (" (", ")"), (" - ", ""), (mark.replace(" and", ","), "")] {
+      entry = "{before}{open}{count}{close}{mark}{after}"
+      diary = usual_diary([entry])
+      collected = total(diary, :collected) - total(diary, :found)
+      expect (entry, total(diary, :given), collected) == (entry, given, 20)
+    }
+  }
+}
+
 test "eggs from before a count aren't added again by their colors, hens or times" (a: Few, b: Few) {
   (before, after, change) = each(
     ("{a + 1} eggs", "The blue one was Dot's", 0),
