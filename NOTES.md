@@ -89,7 +89,7 @@ Counts of the basket:
 - Eggs that are found by counting are also tallied under "color not given", so the colors add up.
 - A count's own colors add no eggs. They're read as those of eggs that went out are, and also after a comma if they add up to it or it follows "Counted the basket:".
 - Eggs are in the basket from the first phrase that tells of them. Giving their colors, hens or times after a count doesn't add them to it again.
-- "12 eggs left" isn't the eggs that a bare "two to Sue" needs before it, but "Counted the basket: 12 eggs" is. After either, that number is yellow if it could be one of the places of eggs that went out before the count.
+- "12 eggs left" isn't the eggs that a bare "two to Sue" needs before it, but "Counted the basket: 12 eggs" is. After either, that number is yellow if it could be one of the places of eggs that went out before the count. Places that add up to those eggs share them out, as they would with no count.
 
 Sets and the record:
 - A shared egg's set is all who could have laid it that day, in order of joining, and then the unnamed. Unnamed hens count on the day they leave, but not on the day they're named.

@@ -35,7 +35,7 @@ At that place in the entry the basket holds 12, and later sentences and days go 
 
 `12 eggs left` may go on `in the basket` or `in the fridge`, and may begin with `only`, `we have` or `there are`. `Counted the basket: 12 eggs`, `No eggs left` and `The basket is empty` are counts too. Keep to those words: `I have 12 eggs left` and `12 eggs left today` are yellow, and `Counted the basket, 12 eggs`, with no colon, collects 12.
 
-`Three eggs in the basket` may be today's eggs, so it's yellow. So are counts of one color, rough ones, other people's, yesterday's, questions, and eggs that are left over or left anywhere else. A count is safest in a sentence of its own, though `Gave Sue six, 12 eggs left` works.
+`Three eggs in the basket` may be today's eggs, so it's yellow. So are counts of one color, rough ones, other people's, yesterday's, questions, and eggs that are left over or left anywhere else. A count is safest in a sentence of its own, though `Gave Sue six, 12 eggs left` works. In the middle of a sale, as in `Sold six brown (12 eggs left) and two blue`, it's yellow, and the sale is read without it.
 
 ## Who earns her keep
 Under "shared", the tallies list each set of hens that shared eggs, such as `Mabel or Hazel` or `Dot or 2 unnamed`. Select one to see it whole. A later hen with an earlier one's name is `Mabel (2)`, there and in the record.
@@ -98,7 +98,7 @@ The proofs start from the phrases that are listed under an entry, and stop befor
 - **The basket.** Each day's basket is all the eggs collected up to then, minus all those used or given away. That includes what a count collects or uses.
 - **Counts.** A count sets the basket to your number at that place in the entry, whatever you correct before it. To do so it only uses eggs, or collects some as "found by counting". Those are in no hen's tally, aren't shared, and aren't among the eggs that limit a hen's estimate. It never gives eggs away or changes a hen itself. Two things are only tested:
   - A count allows for earlier eggs that you describe after it, as in `Three eggs. Ten eggs left. The blue one was Dot's.` The proof takes that allowance on trust, so the basket is right only if the allowance is.
-  - A count shouldn't change how the sentences around it are read, but it can. Between a sale and its buyers it can double the sale, and between a total and its colors it can double the total. It's safest at the end of an entry.
+  - A count shouldn't change how the sentences around it are read, but it can. It's tested in and after a sale, but between a total and its colors it can double the total. It's safest at the end of an entry.
 - **The flock.** No named hen joins, leaves, comes back, starts or ends a break or changes color without a phrase that names her. A hen counts as here all day on the days that she comes and leaves, even if a newcomer takes her name. One who laid counts as laying all that day. An unnamed hen who arrived stays until a new name takes her place or she leaves, and she counts on the day that she leaves. It's only tested that each departure, break, color and head count takes effect, that a rooster stays one, which names take unnamed hens' places, and which spellings are one name.
 - **Credit.** A hen is credited with an egg exactly when she could have laid it, there are no unnamed hens that day, and every other hen is ruled out: gone before that day, on a break, or laying another color. A hen who was laying that color in the morning loses the egg to another only if that day's entry gives her a break or a new color. All this takes an egg to have been laid on the day of its entry. It doesn't apply to a count's extra eggs.
 - **Corrections.** Changing an entry keeps all the others. Each day's phrases, flock and basket are then just as if you had written it that way in the first place.

@@ -56,6 +56,9 @@ pub data EggContext {
   // The sentence has counted something else, as "saw three rats, got one" does.
   counts_other_things: Bool = false,
   total: Total? = none,
+  // Eggs that went out, while `total` is a later count of the basket. Their places may still
+  // follow.
+  interrupted: Total? = none,
   // Those that may yet turn out to be a day's total, or its parts.
   counts: List<Counted> = [],
   // The last clause was a heading such as "Total:".
@@ -79,6 +82,7 @@ pub fn EggContext.begin_sentence(edit self, ahead: [List<Token>]) {
     heading,
     last_laid: @last_laid,
     total: @total,
+    interrupted: @interrupted,
     counts: replace(edit @counts, []),
     has_uncollected: @has_uncollected,
     has_uncounted: @has_uncounted,
@@ -86,10 +90,15 @@ pub fn EggContext.begin_sentence(edit self, ahead: [List<Token>]) {
   }
 
   if edit @total is some(total) { total.begin_sentence(ahead) }
+  if edit @interrupted is some(total) { total.begin_sentence(ahead) }
 }
 
 // `subject` is the hens that the clause is about, if any.
 pub fn read(edit reading: Reading, edit context: EggContext, clause: Clause, subject: [Name]) {
+  if clause.is_aside {
+    return reading.query(:mid_sale, vocabulary.span_of(clause.tokens), clause)
+  }
+
   if context.last_laid is some(count) and echoes.hens_in(clause) is some(hens) {
     return read_echo(edit reading, clause, hens, count)
   }
@@ -129,6 +138,10 @@ pub fn read(edit reading: Reading, edit context: EggContext, clause: Clause, sub
     if clause.recount is not none {
       note_recount(edit context, reading, clause, at, lot)
       continue
+    }
+
+    if context.interrupted is some(sale) and sale.is_resumed_by(clause, lot) {
+      context.total = context.interrupted.take()
     }
 
     source = same_layer(reading, context.previous, clause, lot)
@@ -178,9 +191,12 @@ fn note_recount(edit context: EggContext, reading: Reading, clause: Clause, at: 
   context.previous = Previous { fate, lot, ended_clause: at == clause.tokens.size - 1, layer: none }
   (context.counts_other_things, context.has_uncollected) = (false, true)
 
+  if context.total is some(total) and total.fate is :used | :given {
+    context.interrupted = Total { ..total, precedes_count: true }
+  }
+
   // The six of "Sold 12. 8 eggs left. 6 to Sue" may be among those that have gone already.
-  has_open_places =
-    context.total is some(total) and total.fate is :used | :given and total.unplaced > 0
+  has_open_places = context.interrupted is some(sale) and sale.unplaced > 0
   follows_eggs =
     context.topic is :eggs or context.topic is :nothing and clause.recount?.is_announced == true
   context.topic = if follows_eggs and not has_open_places { :eggs } else { :unsure }
@@ -261,7 +277,10 @@ fn read_part(
   match total.role_of(clause, lot, source) {
     :separate => return false
     :too_many => reading.add(:doubt(:too_many_parts), phrase, clause)
-    :placed(count) => (total.unplaced, total.has_places) = (total.unplaced - count, true)
+    :placed(count) => {
+      (total.unplaced, total.has_places) = (total.unplaced - count, true)
+      if total.precedes_count { reading.add(:doubt(:maybe_gone), phrase, clause) }
+    }
     :ambiguous(count) => {
       (total.left, total.may_have_parts) = (total.left - count, true)
       reading.add(:doubt(:what_happened), phrase, clause)
@@ -368,6 +387,7 @@ fn read_lot(
   if clause.tokens.any(token => times.is_overnight(token)) { context.has_overnight = true }
 
   note_total(edit context.total, reading, clause, at, lot, fate, hens)
+  context.interrupted = none
 
   // An item's label has said where its eggs went.
   if context.lead_in is some(:item(_)) and edit context.total is some(total) { total.unplaced = 0 }

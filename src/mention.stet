@@ -14,6 +14,7 @@ pub table Doubt    | advice: Str {
   uncertain        | "it may not have happened"
   other_day        | "write it on its own day's page"
   stock            | "the basket only counts your hens' eggs, once"
+  mid_sale         | "count the basket after the sale"
   too_many_parts   | "that's more than the total before it"
   other_total      | "that isn't the sum of the eggs before it"
   maybe_not_a_hen  | "if she's a hen, say so"

@@ -1,6 +1,7 @@
 // Reads where some eggs went, when no verb says so, as in "six to Sue" and "two for breakfast".
 import ./doers
 import ./egg_clauses { Fate }
+import ./recounts
 import ./vocabulary { Token, clause_end, ends_clause }
 import ./words { Span }
 
@@ -90,9 +91,10 @@ pub fn mark_shares(take tokens: List<Token>) -> List<Token> {
 fn shares_of(tokens: [Token], start: Size, count: Int) -> List<Size> {
   var end = clause_end(tokens, start), shares = List<Size>(), sum = 0
   own = fate_in(tokens[start..end]) else return []
-  is_set_off = tokens[end].term is :colon
+  is_set_off = tokens[recounts.past_counts(tokens, end)].term is :colon
   if not is_set_off and has_recipient(tokens[start..end]) { return [] }
   while sum < count {
+    end = recounts.past_counts(tokens, end)
     size = tokens[end..].find_where(token => not ends_clause(token.term)) else return []
     (marks, next) = (tokens[end..end + size], end + size)
 

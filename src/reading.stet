@@ -52,6 +52,8 @@ pub data Clause {
   is_recent: Bool = false,
   // It's a count of the basket.
   recount: recounts.Found? = none,
+  // It takes stock in the middle of a sale, which goes on after it.
+  is_aside: Bool = false,
 }
 
 // "Both laid an egg" says it too, unlike "both laid, three eggs" and "they all laid six eggs".

@@ -5,7 +5,7 @@ import ./names
 import ./reading { Clause }
 import ./times
 import ./timings
-import ./vocabulary { Token }
+import ./vocabulary { Token, ends_clause }
 import ./words { Sentence, Span }
 
 // `is_announced` after "Counted the basket:", where the eggs need no "left".
@@ -30,8 +30,10 @@ pub fn mark(edit clauses: List<Clause>, heading: Clause?, sentence: Sentence, en
     }
   }
 
+  mark_asides(edit clauses, heading)
   var counts = Map<Size, Found>()
   for at, clause in clauses {
+    if clause.is_aside { continue }
     is_announced = (clauses.get(at - 1) else heading) is some(lead) and is_announcement(lead, entry)
     var found = count_in(clause, is_announced, sentence, entry) else continue
     if is_announced and at > 0 {
@@ -46,7 +48,9 @@ pub fn mark(edit clauses: List<Clause>, heading: Clause?, sentence: Sentence, en
   }
 
   for at, clause in clauses {
-    if not counts.has(at) and not may_go_with_a_count(clause, entry) { return }
+    if not counts.has(at) and not clause.is_aside and not may_go_with_a_count(clause, entry) {
+      return
+    }
   }
 
   for at, found in counts {
@@ -57,12 +61,75 @@ pub fn mark(edit clauses: List<Clause>, heading: Clause?, sentence: Sentence, en
   }
 }
 
+// The count in "sold six brown (12 eggs left) and two blue" may be from before the two went or
+// after. So it's an aside, and the sale is read as if it weren't there.
+fn mark_asides(edit clauses: List<Clause>, heading: Clause?) {
+  var is_sale = heading is some(above) and sends_eggs_out(above), start: Size = 0
+  for at in 0..clauses.size {
+    follows_announcement = clauses.get(at - 1) is some(lead) and says_counted(lead)
+    if takes_stock(clauses[at].tokens) or follows_announcement { continue }
+    if is_sale and 0 < start < at and goes_on(clauses[start - 1], clauses[at - 1], clauses[at..]) {
+      for edit clause in clauses[start..at] { clause.is_aside = true }
+    }
+
+    (is_sale, start) = (is_sale or sends_eggs_out(clauses[at]), at + 1)
+  }
+}
+
+fn sends_eggs_out(clause: Clause) -> Bool {
+  clause.tokens.any(token => token.term is :verb(:use | :give) | :cooked)
+}
+
+// Says whether the clauses after a count begin with more of the sale's eggs.
+fn goes_on(sale: Clause, count: Clause, rest: [Clause]) -> Bool {
+  next = rest[0]
+  has_eggs = next.tokens[0].term is :lot(_) and sale.tokens.any(token => token.term is :lot(_))
+  if not has_eggs or next.tokens.any(token => token.term is :verb(_) | :cooked) { return false }
+  are_colors =
+    timings.is_color(next.tokens[0]) and sale.tokens.any(token => timings.is_color(token))
+  if next.follows_and {
+    return are_colors or not next.tokens.any(token => token.term is :today)
+  }
+
+  are_its_own =
+    count.tokens.any(token => token.term is :lot(lot) and lot.count() == colors_sum(rest))
+  are_colors and next.opener is :comma and not are_its_own
+}
+
+// Says whether a clause with these words only tells what's left, whether or not it's a count.
+fn takes_stock(tokens: [Token]) -> Bool {
+  if tokens.any(token => token.term is :verb(:use | :give) | :cooked) { return false }
+  eggs = tokens.find_where(token => token.term is :lot(_))
+    else return says_empty(tokens) or has_counted(tokens)
+  tokens.get(eggs + 1)?.first.key == "left"
+}
+
+// A clause ends at this position in a whole entry's tokens. Returns where it would end if it took
+// in any counts that follow it.
+pub fn past_counts(tokens: [Token], start: Size) -> Size {
+  var end = start, is_announced = false
+  while tokens[end..].find_where(token => not ends_clause(token.term)) is some(marks) {
+    words = tokens[end + marks..vocabulary.clause_end(tokens, end + marks)]
+    if not is_announced and not takes_stock(words) { break }
+    end += marks + words.size
+    is_announced = has_counted(words) and tokens[end].term is :colon
+  }
+
+  end
+}
+
 // Says whether these clauses begin as those after "12 eggs left, 8 brown eggs and 4 blue" do.
 fn lists_its_colors(rest: [Clause], count: Found) -> Bool {
-  colors = rest[..(rest.find_where(clause => eggs_of_one_color(clause) is none) else rest.size)]
-  colors.first()?.opener is some(:comma)
-    and (count.is_announced
-      or colors.filter_map(clause => eggs_of_one_color(clause)).sum() == count.eggs)
+  rest.first() is some(next)
+    and next.opener is :comma
+    and eggs_of_one_color(next) is not none
+    and (count.is_announced or colors_sum(rest) == count.eggs)
+}
+
+// Adds up the colors that these clauses begin with.
+fn colors_sum(clauses: [Clause]) -> Int {
+  size = clauses.find_where(clause => eggs_of_one_color(clause) is none) else clauses.size
+  clauses[..size].filter_map(clause => eggs_of_one_color(clause)).sum()
 }
 
 fn eggs_of_one_color(clause: Clause) -> Int? {
@@ -130,9 +197,10 @@ pub fn says_empty(tokens: [Token]) -> Bool {
 }
 
 // "Counted Sue's basket" and "counted the basket yesterday" do too, and collect no eggs either.
-pub fn says_counted(clause: Clause) -> Bool {
-  clause.ends_in_colon
-    and ["counted", "basket"].all(key => clause.tokens.any(token => token.first.key == key))
+pub fn says_counted(clause: Clause) -> Bool { clause.ends_in_colon and has_counted(clause.tokens) }
+
+fn has_counted(tokens: [Token]) -> Bool {
+  ["counted", "basket"].all(key => tokens.any(token => token.first.key == key))
 }
 
 fn is_announcement(clause: Clause, entry: Str) -> Bool {

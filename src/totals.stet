@@ -26,6 +26,8 @@ pub data Total {
   // How many of its eggs haven't been given a place or a person, by its own clause or a later one.
   unplaced: Count,
   has_places: Bool = false,
+  // The basket has been counted since, so a place may be for these eggs or for those that are left.
+  precedes_count: Bool = false,
   // It ended its line with a colon.
   is_heading: Bool,
   // "Today" would tell other eggs from these, as it does in "one overnight, two brown today".
@@ -105,7 +107,7 @@ pub fn Total.role_of(self, clause: Clause, lot: Lot, source: Source) -> Role {
 
   // Dot's egg is her own in "everyone but Dot laid two eggs, Dot laid one".
   if has_layers and @fate is :unclear(:picked_out | :not_yours) { return :separate }
-  has_destination = clause.tokens.any(token => token.term is :to | :recipient | :meal | :dish)
+  has_destination = names_a_place(clause)
   if lot.timing == :part_of(@count) and not has_destination and lot.count() is some(count) {
     return if count <= @left { :part(count) } else { :too_many }
   }
@@ -151,6 +153,16 @@ pub fn Total.role_of(self, clause: Clause, lot: Lot, source: Source) -> Role {
   count = layers.eggs_laid(clause, lot, if has_layers { source.hens } else { @layers })
     else return :separate
   if count <= @left { :part(count) } else { :too_many }
+}
+
+fn names_a_place(clause: Clause) -> Bool {
+  clause.tokens.any(token => token.term is :to | :recipient | :meal | :dish)
+}
+
+// Says whether the lot goes back to these eggs, which went out before a count of the basket.
+pub fn Total.is_resumed_by(self, clause: Clause, lot: Lot) -> Bool {
+  has_place = names_a_place(clause) or clause.tokens.any(token => token.term is :verb(:give))
+  lot.is_share or @unplaced > 0 and has_place
 }
 
 // Says whether the lot is one of several that tell where all of the total went.

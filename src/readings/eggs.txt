@@ -146,7 +146,12 @@ Two eggs hatched, three eggs left => ? what_happened, ? stock
 {Counted the basket: 12 eggs}. {Two} to Sue => counted 12, gave 2
 {Three eggs}. {12 eggs left}. {Two} to Sue => +3, counted 12, gave 2
 {12 eggs left}<.|,> two to Sue => counted 12, ? maybe_not_eggs
-{Sold 12}. {8 eggs left}. 6 to Sue and 6 to Tom => gave 12, counted 8, ? maybe_not_eggs, ? maybe_not_eggs
+{Sold 12}. {8 eggs left}. 6 to Sue and 6 to Tom => gave 12, counted 8
+{Sold 12}. {8 eggs left}. <6|6 of them went> to Sue => gave 12, counted 8, ? maybe_gone
+{Sold 12}. {8 eggs left}. {Gave Sue two} => gave 12, counted 8, gave 2
+{Sold six brown} (<12 eggs left|about 12 eggs left|12 left>) and {two blue} => gave 6, ? mid_sale, gave 2
+{Sold six brown}, {12 eggs left}, 8 brown and 4 blue => gave 6, counted 12
+{Gave Sue six}, {12 eggs left}, {two brown eggs} => gave 6, counted 12, +2 brown
 {12 eggs left}. Two were blue => counted 12
 {12 eggs left}. The blue one is huge => counted 12
 {No eggs left}. {Found the blue one} in the hedge => counted 0, +1 blue
