@@ -83,6 +83,22 @@ test "two windows that write at once lose nothing" with scenarios {
   })
 }
 
+test "two windows that take turns on one page keep the file small" with scenarios {
+  scenarios.run(main, autostart: false, () => {
+    (first, second) = (open_window(), open_window())
+    for _ in 0..14 {
+      for (window, letter) in [(first, "x"), (second, "z")] {
+        window.type_text(letter)
+        scenarios.wait(1100ms)
+      }
+
+      expect (read_file("diary.txt") else "").size < 5000
+    }
+
+    expect file_has("\n{"z".repeat(14)}\n[Written elsewhere: {"x".repeat(14)}]\n\n")
+  })
+}
+
 test "a file that's removed while it's open is made again in full" with scenarios {
   scenarios.run(main, autostart: false, () => {
     write_file("diary.txt", "# 1969-07-20\nfog\n")
