@@ -119,3 +119,30 @@ test "a save loses nothing that the keeper didn't see" (days: [History; 3]) {
     }
   }
 }
+
+type Window = Int where 0 <= it <= 2
+type Spot = start | first_line_end | end
+type Mark = plain | open | close | line_break
+
+data Turn { window: Window, spot: Spot, mark: Mark }
+
+test "however windows take turns, the day has each word and no version twice" (turns: List<Turn>) {
+  var saved = "", shown = List.filled(3, Text(""))
+  for at, turn in turns.first_items(16) {
+    before = shown[turn.window]
+    cursor = match turn.spot {
+      :start => 0
+      :first_line_end => before.find('\n') else before.size
+      :end => before.size
+    }
+
+    typed = "<{at}>{["", "[", "]", "\n"][Int(turn.mark)]}"
+    after = before[..cursor] + typed + before[cursor..]
+    saved = merged(saved, Change { date: january(7), before, after })
+    shown[turn.window] = saved
+
+    // Each save makes one new version, and this one's isn't in brackets.
+    expect saved.count("Written elsewhere") <= at
+    for word in 0..=at { expect saved.contains("<{word}>") }
+  }
+}
