@@ -104,5 +104,5 @@ Sets and the record:
 
 The diary:
 - Pages end at today, by the local clock, or at the last entry if that's later.
-- If two windows change the same day, the later save keeps the other's version in square brackets, where it isn't counted. If that version has stray brackets of its own, it gets extra ones to match.
+- If two windows change the same day, the later save keeps the other's version in square brackets, where it isn't counted. If that version has stray brackets of its own, it gets extra ones to match. A version that the window has already seen isn't added again, and one at the entry's end gives way to a later one that only goes on from it. The cursor stays where it was.
 - A file that isn't a diary is never overwritten. Writing that still can't be saved at the end is printed, and the exit code is 1.

@@ -106,7 +106,7 @@ The proofs start from the phrases that are listed under an entry, and stop befor
 - **The sets.** A set's figure has just the shared eggs that those hens, and no others, could have laid. A month's sets add up to its shared eggs. Their order, their names and the number of unnamed hens who left that day are only tested.
 - **The record.** A year's estimates add up to the eggs collected in it. A hen's "Credited" is the eggs that she's credited with that year. Her estimate is at least that, and at most the eggs that she could have laid, and she gets no part of an egg that she's ruled out for. Rounding moves a share by less than one egg. The rest is only tested: that shared eggs are split equally, who has a line, who gets the eggs left over from rounding, and all the other figures and links.
 - **Who laid.** Each number worked out for a color in this panel is the day's eggs of that color. It gets a hen's name in bold exactly when she's credited. The number found by counting is only tested.
-- **Two windows.** When two changed versions of a day are merged, the result has both, with the other window's in square brackets. If only this window changed the day, nothing is added. Keeping track of what each window changed, keeping the other days, and skipping what's in brackets are only tested.
+- **Two windows.** When two changed versions of a day are merged, the result has this window's writing, and each of the file's versions that this window hadn't seen, in square brackets and added once. An older version in brackets goes only if a later one goes on from it. If only this window changed the day, nothing is added. Telling the versions apart in an entry that already has several, keeping track of what each window changed, keeping the other days, and skipping what's in brackets are only tested.
 
 The compiler also checks that only the save writes to a file, and only by replacing it whole.
 
@@ -132,4 +132,4 @@ That entries are added in order of date, that no more unnamed hens leave than th
 | reading, egg_clauses, lead_ins, recounts, places, strays, totals, day_totals, egg_pronouns, referents, layers, hen_clauses, senses, echoes, unnamed_clauses, roosters, mention | Turn phrases into facts |
 | flock, flock_rules, diary, tally, record, estimates | The rules and the figures |
 | app, view, page_view, sidebar, tally_view, record_view, dialogs, wording, calendar | The screen and its keys |
-| main, diary_file | Starting, loading and saving |
+| main, diary_file, versions | Starting, loading and saving |

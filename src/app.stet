@@ -163,5 +163,11 @@ pub fn App.mark_saved(edit self, saved: Saved) {
   if saved.entries == @diary.entries() { return }
   shown = @diary.text_on(@page)
   @diary = Diary.of(saved.entries)
-  if @diary.text_on(@page) != shown { @open(@page) }
+  text = @diary.text_on(@page)
+  if text == shown { return }
+
+  // The keeper may be in the middle of a sentence, which mustn't go on after the other version.
+  typed = copy @editor.before_cursor
+  @open(@page)
+  if saved.clashes.has(@page) and text.starts_with(typed) { @editor.set_cursor(typed.size) }
 }

@@ -7,7 +7,7 @@
 import io
 import time { Date }
 import ./diary { Entry }
-import ./words
+import ./versions
 
 pub data Malformed { line_number: Int }
 
@@ -61,18 +61,22 @@ fn merge(entries: [Entry], changes: [Change]) -> Saved {
 
 // `theirs` is what the file has for that day now.
 fn merged(theirs: Str, change: Change) -> Text {
-  // Ours is kept, and so is any version that the keeper hadn't seen.
-  claim result.starts_with(change.after)
-  claim theirs.is_blank() or theirs == change.before or result.contains(theirs)
+  // Ours is kept, up to the other windows' versions at its end, and so is any version that the
+  // keeper hadn't seen.
+  claim result == change.after or result.starts_with(versions.split_off_last(change.after).0)
+  claim theirs.is_blank() or every version in versions.all_in(theirs) {
+    versions.all_in(change.before).has(version)
+      or versions.all_in(change.after).has(version)
+      or result.contains(version)
+  }
 
   // Nothing is added unless someone else has changed the day.
   claim if theirs == change.before or theirs == change.after { result == change.after }
 
-  // Whatever is added to ours is an aside, so eggs that are in both aren't counted twice.
-  claim result == change.after or words.is_one_aside(result.bytes[change.after.size + 1..])
-
   if theirs.is_blank() or theirs == change.before or theirs == change.after { return change.after }
-  "{change.after}\n{words.as_aside("Written elsewhere: {theirs}")}"
+  seen = versions.all_in(change.before) + versions.all_in(change.after)
+  (own, others) = versions.split_off_last(change.after)
+  versions.joined(own, versions.to_list(others, versions.all_in(theirs), seen))
 }
 
 fn in_order(texts: Map<Date, Text>) -> List<Entry> {

@@ -64,6 +64,30 @@ test "a stray bracket in the other version doesn't let it out, or shut ours in" 
   expect merged("Rain [cold]", change) == "sun\n[Written elsewhere: Rain [cold]]"
 }
 
+test "a later version takes the place of one that it goes on from" {
+  change = Change {
+    date: january(7),
+    before: "sun\n[Written elsewhere: hail]",
+    after: "sunny\n[Written elsewhere: hail]",
+  }
+
+  expect merged("hail, fog\n[Written elsewhere: sun]", change)
+    == "sunny\n[Written elsewhere: hail, fog]"
+  expect merged("fog\n[Written elsewhere: sun]", change)
+    == "sunny\n[Written elsewhere: hail]\n[Written elsewhere: fog]"
+}
+
+test "a version isn't taken for seen because ours has its letters" {
+  expect merged("2 eggs", Change { date: january(7), before: "", after: "12 eggs" })
+    == "12 eggs\n[Written elsewhere: 2 eggs]"
+}
+
+test "what's typed after the other version is on a line of its own" {
+  change = Change { date: january(7), before: "sun", after: "sunny" }
+  expect merged("Got 2\n[Written elsewhere: sun]3 eggs", change)
+    == "sunny\n[Written elsewhere: Got 2\n3 eggs]"
+}
+
 type Scrap = open | close | eggs | news | line_break | any_text(Text)
 
 fn written(scraps: [Scrap]) -> Text {

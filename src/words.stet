@@ -41,6 +41,24 @@ pub fn as_aside(text: Str) -> Text {
   "[".repeat(1 - lowest) + text + "]".repeat(1 - lowest + depth)
 }
 
+// If the text begins with an aside that's closed, returns its size.
+pub fn aside_size(text: [u8]) -> Size? {
+  claim if result is some(size) { size <= text.size and is_one_aside(text[..size]) }
+
+  var depth = 0
+  for at, byte in text {
+    invariant depth == depth_after(text[..at])
+    invariant every end in 1..=at { depth_after(text[..end]) > 0 }
+
+    if byte == '[' { depth += 1 } else if byte == ']' { depth -= 1 }
+    if depth <= 0 {
+      return if at > 0 { at + 1 } else { none }
+    }
+  }
+
+  none
+}
+
 // Returns each aside that's closed, with its brackets.
 pub fn asides(entry: Str) -> List<Span> {
   var found = List<Span>(), start: Size = 0, depth = 0
