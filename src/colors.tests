@@ -1,4 +1,5 @@
 // Writes what color a hen lays, and checks that it goes to her and to no other bird.
+import ./flock { Layers }
 import ./march { last_day, new_diary, roll_call, total, usual_diary, yellow }
 
 test "a second brown layer isn't left out" {
@@ -116,4 +117,17 @@ test "the word before a breed isn't always a name" {
     "Swept the Eglu and Mabel is molting",
   )
   expect roll_call(usual_diary([entry])) == "Mabel brown, Hazel brown, Dot blue"
+}
+
+test "a new hen's color in brackets doesn't put her in another's place" {
+  diary = new_diary(["Bought a hen.", "Dot (blue) arrived. One blue egg."])
+  expect roll_call(diary) == "Dot blue, 1 unnamed" and total(diary, :shared) == 1
+}
+
+test "nor does it go to the hen who had her name" {
+  same_day = usual_diary(["One brown egg. Mabel died. Mabel (white) arrived."])
+  expect last_day(same_day).flock.hens.map(hen => hen.shell) == [:brown, :brown, :blue, :white]
+  expect total(same_day, :shared_by(Layers { hens: [0, 1], unnamed: 0 })) == 1
+  later = usual_diary(["Mabel died.", "Mabel (white) arrived.", "One brown egg."])
+  expect yellow(later) == [] and total(later, :hen("Hazel")) == 1
 }
