@@ -131,3 +131,46 @@ test "nor does it go to the hen who had her name" {
   later = usual_diary(["Mabel died.", "Mabel (white) arrived.", "One brown egg."])
   expect yellow(later) == [] and total(later, :hen("Hazel")) == 1
 }
+
+test "the color that she comes with changes only her" {
+  (name, earlier, lead) = each(
+    ("Pip", "Bought two hens", ""),
+    ("Pip", "Rain", "Bought two hens. "),
+    ("Mabel", "Mabel died. Bought a hen", ""),
+    ("Mabel", "Bought a hen", "Mabel died. "),
+  )
+  for coming in [
+    "* arrived",
+    "* has joined the flock",
+    "* and Fern arrived",
+    "Bought *",
+    "Got * from the farm",
+    "Sue gave us her hen *",
+    "Our new hen * arrived",
+    "* arrives tomorrow",
+    "* hasn't arrived",
+    "Maybe * arrived",
+    "Bought * last week",
+    "Sue gave us * last week",
+    "Bought *. Dot too",
+    "Bought a hen named * last week",
+    "* arrived. So did Dot",
+  ] {
+    var expected = last_day(usual_diary([earlier, lead + coming.replace("*", name)])).flock
+    for edit hen in expected.hens[3..] {
+      if hen.name == name { hen.shell = :white }
+    }
+
+    entry = lead + coming.replace("*", "{name} (white)")
+    expect (entry, last_day(usual_diary([earlier, entry])).flock) == (entry, expected)
+  }
+}
+
+test "a color shows that whoever arrives is a hen, and a new one" {
+  entry = each(
+    "Summer (green) arrived",
+    "Summer (green) arrived with a cold",
+    "Pip arrived. So did Summer (green)",
+  )
+  expect roll_call(new_diary(["Bought a hen", entry])).ends_with("Summer green, 1 unnamed")
+}

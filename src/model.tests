@@ -108,7 +108,11 @@ fn wordings(event: Event, n: fn(Int) -> Text) -> List<Text> {
 
 fn with_color(comings: [Str], color: Color?) -> List<Text> {
   comings.flat_map(coming => if color is some(known) {
-    ["{coming}, and she lays {known.name} eggs", "{coming}. She lays {known.name}"]
+    [
+      "{coming}, and she lays {known.name} eggs",
+      "{coming}. She lays {known.name}",
+      coming.replace("*", "* ({known.name})"),
+    ]
   } else {
     [Text(coming)]
   })
