@@ -24,10 +24,12 @@ None.
 18. A count of the basket never changes the flock, or the eggs that I gave away.
 19. Saying which hens are left, or how many, never takes one out of the flock.
 20. No hen is credited with an egg that only a count found, or has a part of one in her estimate.
+21. The color that a new hen arrives with never changes another bird, or how many there are.
 
 ## Other rules
 Hens:
 - A hen joins the flock when she's first written about, with a capital letter. After that her name may be in any case, unless it's a word such as Hope, Magpie or Sunday. What's said of her counts from that day on, and never backward.
+- A color in brackets is read after her arrival, and isn't counted if that isn't. It shows that she's a hen, so "Summer (green) arrived" adds one.
 - A breed after her name is a part of the phrase, so "Pip the Araucana arrived" adds Pip. A plain "the hen" isn't a breed.
 - She could have laid on the day she arrived, and on the day she left.
 - A break covers the day it's written, unless that entry also says that she laid. It lasts until the diary says that it's over, or that she laid.

@@ -169,6 +169,8 @@ test "the color that she comes with changes only her" {
 test "a color shows that whoever arrives is a hen, and a new one" {
   entry = each(
     "Summer (green) arrived",
+    "Summer (green) came today",
+    "Summer (green) suddenly arrived",
     "Summer (green) arrived with a cold",
     "Pip arrived. So did Summer (green)",
   )

@@ -79,7 +79,7 @@ pub fn read(edit reading: Reading, edit context: HenContext, clause: Clause) {
   first_mention = reading.mentions.size
   read_shorthand(edit reading, context, clause)
 
-  var topic = List<Name>(), has_arrivals = false, has_newcomers = false
+  var topic = List<Name>(), has_arrivals = false, has_newcomers = false, tags = List<Tag>()
   for at, token in tokens {
     context.note_creature(token)
     if token.term is :birds(_) | :layer and unnamed_clauses.read(edit reading, clause, at) {
@@ -105,7 +105,19 @@ pub fn read(edit reading: Reading, edit context: HenContext, clause: Clause) {
       }
 
       mentions_before = reading.mentions.size
+      absent = names.filter(name => not reading.flock.has_present(name.text))
       read_object(edit reading, edit context, clause, at, names)
+      (arrives, is_object) =
+        (is_arriving(context, clause, at), reading.mentions.size > mentions_before)
+      for name in names.filter(each => not each.shells.is_empty()) {
+        tag = Tag { name, phrase: token.span, arrives: arrives == true }
+        may_be_coming = arrives is not none or is_object or is_hen(reading.flock, name)
+        if absent.has(name) and may_be_coming {
+          tags.push(tag)
+        } else {
+          tag.read(edit reading, clause)
+        }
+      }
 
       // "She" is still Clover after "rescued Clover from Tom".
       is_giver = has_newcomers and not names.any(name => is_introduced(reading.flock, name))
@@ -121,7 +133,10 @@ pub fn read(edit reading: Reading, edit context: HenContext, clause: Clause) {
       if is_subject or reading.mentions.size > mentions_before { topic = names }
     } else if token.term is :newcomers(names, news) {
       tell(edit reading, clause, names, news, token.span, may_be_new: true)
-      read_tags(edit reading, clause, names, token.span)
+      for name in names.filter(each => not each.shells.is_empty()) {
+        tags.push(Tag { name, phrase: token.span })
+      }
+
       (context.last_named, context.mother, context.last_group) = (names, none, none)
       (topic, has_newcomers) = (names, true)
     } else if token.term is :owner(names) {
@@ -155,6 +170,9 @@ pub fn read(edit reading: Reading, edit context: HenContext, clause: Clause) {
   } else {
     none
   }
+
+  is_doubted = reading.mentions[first_mention..].any(each => each.fact is :doubt(_))
+  for tag in tags { tag.read_after_arrival(edit reading, clause, is_doubted) }
 
   (context.topic, context.has_arrivals) = (topic, has_arrivals)
   context.may_list_survivors = survivors.begins_list(tokens)
@@ -386,8 +404,6 @@ fn read_object(
       tell(edit reading, clause, affected, news, phrase, may_be_new: news is not :leaves)
     }
   }
-
-  read_tags(edit reading, clause, names, tokens[at].span)
 }
 
 // Says whether the name at this position ends a phrase such as "our old hen Ivy".
@@ -396,12 +412,41 @@ fn is_already_ours(tokens: [Token], at: Size) -> Bool {
     and not tokens[..at].any(token => token.term is :verb(:bought | :got))
 }
 
-// Reads the colors in brackets after these names.
-fn read_tags(edit reading: Reading, clause: Clause, names: [Name], phrase: Span) {
-  for name in names {
-    if not name.shells.is_empty() {
-      tell(edit reading, clause, [name], :lays(only(name.shells)), phrase, may_be_new: true)
-    }
+// If the clause speaks of the arrival of the names at this position, says whether it affirms it.
+fn is_arriving(context: HenContext, clause: Clause, at: Size) -> Bool? {
+  if context.last_news is some(:arrives) and echoes.hens_in(clause) is not none { return true }
+  rest = clause.tokens[at + 1..]
+  verb = try rest.find_where(token => not is_link(token) and not token.first.key.ends_with("ly"))
+  has_come = rest[verb].term is :other
+    and rest[verb].first.key == "came"
+    and term_at(rest, verb + 1) is :comma | :today | :recently
+  if not has_come and rest[verb].term is not :news(:arrives) { return none }
+  not rest[..verb].any(token => token.term is :negation)
+}
+
+// A name with colors in brackets. `arrives` if its clause says so, even in words that wouldn't show
+// that it's a hen's.
+data Tag { name: Name, phrase: Span, arrives: Bool = false }
+
+fn Tag.read(self, edit reading: Reading, clause: Clause) {
+  tell(edit reading, clause, [@name], :lays(only(@name.shells)), @phrase, may_be_new: true)
+}
+
+// A newcomer's color waits until she's in the flock. Before that her name would mean an unnamed
+// hen, or the one who had it. `is_doubted` if the clause is yellow already.
+fn Tag.read_after_arrival(self, edit reading: Reading, clause: Clause, is_doubted: Bool) {
+  if @arrives and not is_doubted and not is_hen(reading.flock, @name) {
+    tell(edit reading, clause, [@name], :arrives, @phrase, may_be_new: true)
+  }
+
+  if reading.flock.has_present(@name.text) {
+    @read(edit reading, clause)
+  } else if not is_doubted {
+    reading.query(
+      if is_hen(reading.flock, @name) { :has_left } else { :maybe_not_new },
+      @phrase,
+      clause,
+    )
   }
 }
 
