@@ -169,6 +169,11 @@ test "a count in the middle of a sale doesn't cut it short" {
   expect yellow(diary) == ["12 eggs left"]
 }
 
+test "eating the eggs that were counted isn't passed over" {
+  diary = usual_diary(["Only two eggs left. Ate them for lunch."])
+  expect last_day(diary).basket == 2 and yellow(diary) == ["Ate them"]
+}
+
 type Few = Int where 1 <= it <= 12
 
 test "wherever a count interrupts a sale, no egg is added to it or collected" (a: Few, b: Few) {
