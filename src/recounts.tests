@@ -176,6 +176,28 @@ test "eating the eggs that were counted isn't passed over" {
 
 type Few = Int where 1 <= it <= 12
 
+test "what became of the eggs reads after a count as it does after collecting them" (count: Few) {
+  eggs = each("{count} eggs*", "{count + 1} eggs*: 1 blue and {count} brown")
+  for fate in [
+    "Ate them for lunch",
+    "Gave them to Sue",
+    "Dropped them",
+    "They were sold",
+    "Ate it",
+    "Took it to Sue",
+    "Washed them. Sold them",
+    "It rained",
+  ] {
+    for mark in [". ", "\n"] {
+      (collected, left) = (eggs.replace("*", ""), eggs.replace("*", " left"))
+      expected = evening("Used 50. {collected}{mark}{fate}")
+      seen = evening("{left}{mark}{fate}")
+      expect (left, mark, fate, seen.basket, seen.has_yellow)
+        == (left, mark, fate, expected.basket, expected.has_yellow)
+    }
+  }
+}
+
 test "wherever a count interrupts a sale, no egg is added to it or collected" (a: Few, b: Few) {
   (before, mark, after) = each(
     ("Sold {a + b} eggs", ". ", "{a} went to Sue and {b} went to Tom"),
