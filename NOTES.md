@@ -68,7 +68,7 @@ Eggs:
 - "Collected two eggs for breakfast" collects them, and "for breakfast" is yellow.
 - Places after a count that went out share it out, so "Sold 12: 6 to Sue and 6 to Tom" is 12, with a period too. If the count has its own person or meal, they have to follow its colon and add up to it. In a later sentence, those with a color, a verb or "eggs" have to add up too. Eggs that were broken or thrown out aren't shared out. "To Sue", "for breakfast" or "were used" covers a list of colors that has no verb.
 - Boxes, cartons, trays and packs that go out are yellow, even if their size is given.
-- "Dropped it" or "gave it to Sue", straight after one egg that was collected, takes that egg out. After several, or with "them", it's yellow.
+- "Dropped it" or "gave it to Sue", straight after one egg that was collected or counted, takes that egg out. After several, or with "them", it's yellow.
 - If more eggs go out than came in, the basket goes below zero, with a warning.
 - An egg that no hen could have laid is in the basket, and is tallied as "no hen fits". Several eggs that only one hen could have laid are all hers, with a query beside them.
 - A total and its colors count once, in either order, however many lines or sentences they take. A color with a verb or a time of its own ("Found a blue egg") is more eggs.

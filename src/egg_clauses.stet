@@ -43,7 +43,7 @@ type Topic = nothing | eggs | unsure
 pub data EggContext {
   topic: Topic = :nothing,
   previous: Previous? = none,
-  // What the last clause collected, which "it" or "them" would be.
+  // What the last clause collected or counted, which "it" or "them" would be.
   in_hand: Lot? = none,
   lead_in: LeadIn? = none,
   // How many eggs the last clause said that a hen laid, which "so did Dot" says again.
@@ -158,7 +158,7 @@ pub fn read(edit reading: Reading, edit context: EggContext, clause: Clause, sub
       if referent is none and day_totals.counted(reading, first, clause, at) is some(count) {
         context.counts.push(count)
       }
-    } else if context.total?.fate is some(:collected) {
+    } else if context.total?.fate is some(:collected | :unclear(:stock)) {
       context.in_hand = lot
     }
   }
@@ -190,6 +190,7 @@ fn note_recount(edit context: EggContext, reading: Reading, clause: Clause, at: 
   fate = Fate.unclear(:stock)
   context.previous = Previous { fate, lot, ended_clause: at == clause.tokens.size - 1, layer: none }
   (context.counts_other_things, context.has_uncollected) = (false, true)
+  context.in_hand = if lot.count() != 0 { lot } else { none }
 
   if context.total is some(total) and total.fate is :used | :given {
     context.interrupted = Total { ..total, precedes_count: true }
