@@ -174,6 +174,11 @@ test "eating the eggs that were counted isn't passed over" {
   expect last_day(diary).basket == 2 and yellow(diary) == ["Ate them"]
 }
 
+test "a count with a comma or a period isn't collected" {
+  diary = usual_diary([each("Counted the basket, 12 eggs.", "Counted the basket. 12 eggs.")])
+  expect last_day(diary).basket == 20 and yellow(diary) == ["12 eggs"]
+}
+
 type Few = Int where 1 <= it <= 12
 
 test "what became of the eggs reads after a count as it does after collecting them" (count: Few) {
