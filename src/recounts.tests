@@ -203,6 +203,35 @@ test "what became of the eggs reads after a count as it does after collecting th
   }
 }
 
+test "the eggs that follow counting the basket are the count or are yellow" (count: Few) {
+  counting =
+    each("Counted the basket", "I counted the basket tonight", "Counted the eggs in the basket")
+  for mark in [", ", ". ", "\n", ": ", " - ", " and ", "! ", ", wow, "] {
+    for eggs in [
+      "* eggs", "* eggs today", "only * eggs", "* eggs in all", "* brown and a blue",
+      "there were * eggs", "found * eggs", "we had * eggs",
+    ] {
+      entry = counting + mark + eggs.replace("*", "{count}")
+      seen = evening(entry)
+      is_right = seen.laid == "" and seen.basket == if seen.has_yellow { 50 } else { count }
+      expect (entry, is_right) == (entry, true)
+    }
+  }
+}
+
+test "other news may still follow counting the basket" {
+  (news, change) = each(
+    ("Collected 3 eggs", 3),
+    ("Found 3 eggs in the hedge", 3),
+    ("Dot laid an egg", 1),
+    ("Evening: 3 eggs", 3),
+    ("Rain. 3 eggs", 3),
+    ("3 eggs for breakfast", -3),
+  )
+  seen = evening("Counted the basket. {news}")
+  expect seen.basket == 50 + change and not seen.has_yellow
+}
+
 test "wherever a count interrupts a sale, no egg is added to it or collected" (a: Few, b: Few) {
   (before, mark, after) = each(
     ("Sold {a + b} eggs", ". ", "{a} went to Sue and {b} went to Tom"),
