@@ -87,7 +87,7 @@ Eggs:
 Counts of the basket:
 - A count has just a number and "eggs". One of "big eggs" or "boiled eggs" is yellow, as one of blue eggs is. "Only" may go with "we have" or "there are", and "there is" does for one egg.
 - A count may follow a time of day, but not "last night". It may share its sentence with what I did with eggs, with a meal or with news of a hen. Beside anything else, or under another heading, it's yellow, since "Went to the shop, no eggs left" isn't about my basket.
-- Eggs after "Counted the basket:" are the count or are yellow, on its line or the next. A dash or a bracket does for the colon.
+- Eggs after "Counted the basket:" are the count or are yellow, on its line or the next. A dash or a bracket does for the colon. With no colon they're yellow, in that sentence or the next, unless they went out, or are said to be collected, a hen's or found somewhere, or follow a time of day.
 - Eggs that are found by counting are also tallied under "color not given", so the colors add up.
 - A count's own colors add no eggs. They're read as those of eggs that went out are, and also after a comma if they add up to it or it follows "Counted the basket:".
 - Eggs are in the basket from the first phrase that tells of them. Giving their colors, hens or times after a count doesn't add them to it again.

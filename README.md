@@ -33,7 +33,7 @@ If the basket has drifted, count it and say so:
 
 At that place in the entry the basket holds 12, and later sentences and days go on from there. If the diary had 20, the missing 8 are used that day. The list below the entry says `counted 12, so 8 used`, and "Eggs used" in the tallies links to the count. Write a forgotten meal on an earlier page, and the count uses that many fewer. If the diary had only 10, the other 2 are collected that day, with no color. They may have been laid on any day, so they're neither credited nor shared. They're shown as "found by counting" beside the entry, in the tallies and in the record, and link to the count.
 
-`12 eggs left` may go on `in the basket` or `in the fridge`, and may begin with `only`, `we have` or `there are`. `Counted the basket: 12 eggs`, `No eggs left` and `The basket is empty` are counts too. Keep to those words: `I have 12 eggs left` and `12 eggs left today` are yellow, and `Counted the basket, 12 eggs`, with no colon, collects 12.
+`12 eggs left` may go on `in the basket` or `in the fridge`, and may begin with `only`, `we have` or `there are`. `Counted the basket: 12 eggs`, `No eggs left` and `The basket is empty` are counts too. Keep to those words: `I have 12 eggs left` and `12 eggs left today` are yellow, and so is `Counted the basket, 12 eggs`, with no colon.
 
 `Three eggs in the basket` may be today's eggs, so it's yellow. So are counts of one color, rough ones, other people's, yesterday's, questions, and eggs that are left over or left anywhere else. A count is safest in a sentence of its own, though `Gave Sue six, 12 eggs left` works. In the middle of a sale, as in `Sold six brown (12 eggs left) and two blue`, it's yellow, and the sale is read without it.
 

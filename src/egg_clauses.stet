@@ -354,6 +354,12 @@ fn read_lot(
     fate = :unclear(doubt)
   }
 
+  if fate is :collected
+      and hens.is_empty()
+      and lead_ins.may_be_counted(context.lead_in, clause.tokens, verb) {
+    fate = :unclear(:stock)
+  }
+
   if fate is :collected and hens.any(hen => not hen.was_here(reading.date)) {
     fate = :unclear(:has_left)
   }
@@ -663,7 +669,7 @@ fn fate_without_verb(
   }
 
   is_eaten = lot.is_cooked or place is some(:used) or rest.any(token => token.term is :meal | :dish)
-  if context.lead_in is some(:heading(fate)) and lot.amount is not :plural {
+  if context.lead_in?.fate() is some(fate) and lot.amount is not :plural {
     return if context.topic is :eggs { place else fate } else { fate }
   }
 

@@ -19,6 +19,8 @@ pub type LeadIn =
   | dish
   // A meal or a gift that hasn't said yet what it was, as in "gave Sue, our neighbor,".
   | unfinished
+  // The basket was counted. A colon says that its eggs come next.
+  | counting(has_colon: Bool)
 
 const meals = "breakfast brunch lunch dinner supper tea"
 
@@ -26,6 +28,7 @@ const meals = "breakfast brunch lunch dinner supper tea"
 // that of its own last count.
 pub fn after(clause: Clause, earlier: LeadIn?, fate: Fate?) -> LeadIn? {
   tokens = clause.tokens
+  if fate is none and recounts.has_counted(tokens) { return :counting(clause.ends_in_colon) }
   if heading_of(clause) is some(heading) { return :heading(heading) }
   if earlier is some(lead_in) and carried(lead_in, clause) is some(next) { return next }
   if fate is none and (is_meal(clause) or names_only_a_recipient(tokens)) { return :unfinished }
@@ -63,6 +66,7 @@ fn carried(lead_in: LeadIn, clause: Clause) -> LeadIn? {
     :heading(:collected) => none
     :heading(fate) | :item(fate) if is_label => :item(fate)
     _ if moves_on => none
+    :counting(_) => :counting(false)
     :heading(_) | :item(_) | :unfinished => :unfinished
     :objects | :dish if is_label and (follows_dash or tokens.all(token => is_stranger(token))) =>
       :unfinished
@@ -84,9 +88,29 @@ fn is_meal(clause: Clause) -> Bool {
     and not words.any(token => token.term is :preposition or egg_clauses.is_animal(token.term))
 }
 
+// Returns what a heading says of the eggs that come next.
+pub fn LeadIn.fate(self) -> Fate? {
+  match self {
+    :heading(fate) => fate
+    :counting(true) => :unclear(:stock)
+    else => none
+  }
+}
+
 // Says whether the clause is a heading even with no colon after it.
 pub fn heads_next_line(clause: Clause) -> Bool {
-  clause.is_heading or clause.is_last and clause.opener is :sentence_start and is_meal(clause)
+  clause.is_heading
+    or clause.is_last and clause.opener is :sentence_start and is_meal(clause)
+    or clause.is_last and recounts.has_counted(clause.tokens)
+}
+
+// Says whether the eggs in this clause may be those that were in the basket, as in "counted the
+// basket and found 12 eggs". `verb` is their verb's position.
+pub fn may_be_counted(lead_in: LeadIn?, tokens: [Token], verb: Size?) -> Bool {
+  if lead_in is not some(:counting(_)) { return false }
+  at = verb else return true
+  tokens[at].first.key is "there" | "found" | "got" | "had"
+    and not tokens[at..].any(token => token.term is :preposition)
 }
 
 // "Gave Sue" and "gave my friend Ann" do, unlike "gave Sue a lift" and "sold the tractor".

@@ -199,8 +199,9 @@ pub fn says_empty(tokens: [Token]) -> Bool {
 // "Counted Sue's basket" and "counted the basket yesterday" do too, and collect no eggs either.
 pub fn says_counted(clause: Clause) -> Bool { clause.ends_in_colon and has_counted(clause.tokens) }
 
-fn has_counted(tokens: [Token]) -> Bool {
-  ["counted", "basket"].all(key => tokens.any(token => token.first.key == key))
+pub fn has_counted(tokens: [Token]) -> Bool {
+  tokens.any(token => token.first.key == "counted")
+    and tokens.any(token => token.first.key == "basket" or token.term is :stock)
 }
 
 fn is_announcement(clause: Clause, entry: Str) -> Bool {

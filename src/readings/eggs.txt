@@ -115,6 +115,8 @@ Counted the basket:<\n|\n- >{12 eggs} => counted 12
 Counted the basket: <12 blue eggs|about 12 eggs|12|12 eggs in the nest> => ? stock
 <Sue counted the basket|Counted Sue's basket|Counted the basket yesterday>: 12 eggs => ? stock
 Counted the basket: 12 eggs <yesterday|last week> => ? other_day
+Counted the basket<,|.| and found|: there were> 12 eggs => ? stock
+Bought: feed, {found 3 eggs} => +3
 Counted the basket: 12 eggs? => ? uncertain
 Counted the basket: 8 brown and 4 blue => ? stock, ? stock
 {Counted the basket: 12 eggs}. 8 brown and 4 blue => counted 12

@@ -9,7 +9,6 @@ Sue brought us Clover =>
 Mabel was adopted by Sue =>
 A dog {got Mabel} by the tail => Mabel leaves
 {Sold 12}. {Used 2}. {6} to Sue and {6} to Tom => gave 12, used 2, gave 6, gave 6
-Counted the basket<,|.> {12 eggs} => +12
 {Five eggs}, {two blue eggs} left => +3, +2 blue
 Gave {Sue the Orpington} => Sue is here
 At {Easter the Orpington} arrived => Easter is here
