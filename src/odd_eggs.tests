@@ -1,3 +1,4 @@
+import ./evenings { Evening, evening }
 import ./flock { Flock }
 import ./helpers { january, understood }
 import ./reading
@@ -32,4 +33,8 @@ test "what's plainly said beside it still counts" {
   expect understood("Four eggs, all brown but one. One was blue") == "+3, ? odd_egg, +1 blue"
   expect understood("Four eggs, all brown but one, and one more at dusk") == "+4, ? odd_egg, +1"
   expect understood("Four eggs. The hens are all brown but one") == "+4"
+}
+
+test "the eggs that I kept aren't the ones that I used" {
+  expect evening("Used all but two eggs.") == Evening { basket: 50, has_yellow: true }
 }
