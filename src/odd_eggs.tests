@@ -38,3 +38,28 @@ test "what's plainly said beside it still counts" {
 test "the eggs that I kept aren't the ones that I used" {
   expect evening("Used all but two eggs.") == Evening { basket: 50, has_yellow: true }
 }
+
+test "eggs that are left out of all of them change no figure, and are yellow" {
+  all_but = each(
+    "all but",
+    "all the eggs but",
+    "all of them but",
+    "everything but",
+    "every egg but",
+    "all except for",
+  )
+  for eggs in ["two", "two eggs", "a dozen eggs", "the two blue eggs", "two brown and a blue"] {
+    for fate in [
+      "Used *", "Boiled * today", "Gave Sue *", "Sold * to Tom", "Collected *", "* were sold",
+    ] {
+      entry = fate.replace("*", "{all_but} {eggs}")
+      expect (entry, evening(entry)) == (entry, Evening { basket: 50, has_yellow: true })
+    }
+  }
+}
+
+test "a but may still begin other news" {
+  expect understood("Used all the eggs but found two eggs") == "? how_many, +2"
+  expect understood("Used all the eggs but two eggs were collected") == "? how_many, +2"
+  expect understood("Wormed all but two") == ""
+}
