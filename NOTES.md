@@ -72,7 +72,7 @@ Eggs:
 - If more eggs go out than came in, the basket goes below zero, with a warning.
 - An egg that no hen could have laid is in the basket, and is tallied as "no hen fits". Several eggs that only one hen could have laid are all hers, with a query beside them.
 - A total and its colors count once, in either order, however many lines or sentences they take. A color with a verb or a time of its own ("Found a blue egg") is more eggs.
-- Where "all" of a count, or "the rest", has eggs left out of it by "but", "except" or "apart from", the count gets no color or hen from it, and the whole phrase is yellow. "But one broke" and "but one was tiny" leave no egg out.
+- Where "all" of a count, or "the rest", has eggs left out of it by "but", "except" or "apart from", the count gets no color or hen from it, and the whole phrase is yellow. "But one broke" and "but one was tiny" leave no egg out. "Used all but two eggs" is yellow too.
 - A time of day, or "later", covers the whole list of colors that it begins or ends, whatever punctuation sets it off. A list that it begins may go on for several lines. One that it ends goes back no further than its sentence, or an earlier list's "and", as in "two brown and a blue, and a white tonight". A time between a count and its colors is the count's if it follows the count directly or ends its line, and otherwise begins the colors.
 - A list of colors shares its verb whatever time ends it, and so do two times that are joined by "and" ("used 2 this morning and 3 tonight"). "Yesterday" after "two brown and a blue" covers both.
 - "Today" and "as usual" add nothing to a total's colors, or to an egg that's pointed back to. "Today" does turn to new eggs after yesterday's or last night's. After eggs that went out it does too, unless the colors follow their colon or add up to them in the same sentence.

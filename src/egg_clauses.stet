@@ -125,7 +125,11 @@ pub fn read(edit reading: Reading, edit context: EggContext, clause: Clause, sub
       reading.add(:doubt(:maybe_not_eggs), phrase, clause)
     }
 
-    if token.term is :all_but { reading.query(:odd_egg, token.span, clause) }
+    if token.term is :all_but {
+      has_gone = clause.tokens.any(each => each.term is :verb(:use | :give) | :cooked)
+      reading.query(if has_gone { :how_many } else { :odd_egg }, token.span, clause)
+    }
+
     if token.term is :included(shares) {
       for share in shares {
         read_share(edit reading, edit context, clause, share, token.span)

@@ -1,6 +1,7 @@
 // Finds what's said of all of a count but some, as in "all brown but one" and "all but Dot's were
 // brown". The diary doesn't work out which egg is which, so none of those words is read.
 import ./times
+import ./timings
 import ./vocabulary { Token, clause_end, ends_clause, is_copula, is_period }
 
 // The tokens are a whole entry's, since "Except one." may be a sentence of its own.
@@ -8,7 +9,8 @@ pub fn mark(take tokens: List<Token>) -> List<Token> {
   var at: Size = 0, has_count = false
   while at < tokens.size {
     if tokens[at].term is :lot(lot) and lot.count() is not none { has_count = true }
-    if has_count and (all_but(tokens, at) else but_all(tokens, at)) is some(end) {
+    described = if has_count { all_but(tokens, at) else but_all(tokens, at) } else { none }
+    if (described else all_but_some(tokens, at)) is some(end) {
       for edit token in tokens[at..end] {
         if not is_period(token) { token.term = :all_but }
       }
@@ -46,6 +48,38 @@ fn all_but(tokens: [Token], start: Size) -> Size? {
   }
 
   if is_told { end } else { none }
+}
+
+// Returns the end of a phrase that starts here, such as that of "used all but two eggs". Its number
+// is of the eggs that its verb doesn't speak of.
+fn all_but_some(tokens: [Token], start: Size) -> Size? {
+  if not is_all(tokens[start]) and tokens[start].first.key is not "every" | "everything" {
+    return none
+  }
+
+  but = if tokens[start + 1].term is :lot(_) { start + 2 } else { start + 1 }
+  if tokens[but].term is not :except and tokens[but].first.key != "but" { return none }
+  var last = if tokens[but + 1].first.key is "the" | "for" { but + 2 } else { but + 1 }
+  if tokens[last].term is not :lot(_) | :one | :number(_) or not is_odd(tokens, last) {
+    return none
+  }
+
+  while tokens[last + 1].first.key is "and" | "," and timings.is_color(tokens[last + 2]) {
+    last += 2
+  }
+
+  // It has one verb. With none it may count hens, and with two it's two statements, as "all brown
+  // but one broke" is.
+  lead = tokens[..start].last_items(6)
+  before = lead[(lead.find_last_where(token => ends_clause(token.term)) else 0)..]
+  next = tokens[last + 1..].first_where(token => token.term is not :filler | :verb(:have))?.term
+  has_verb = if before.any(token => token.term is :verb(_) | :cooked) {
+    next is not some(:verb(_) | :cooked | :news(_) | :birds(_) | :other)
+  } else {
+    next is some(:verb(:use | :give) | :cooked | :meal) and not tells_apart(tokens[start])
+  }
+
+  if has_verb { last + 1 } else { none }
 }
 
 // Returns the end of a phrase such as "apart from one, all brown" that starts here.
