@@ -179,6 +179,11 @@ test "a count with a comma or a period isn't collected" {
   expect last_day(diary).basket == 20 and yellow(diary) == ["12 eggs"]
 }
 
+test "a count below zero isn't read without its sign" {
+  diary = usual_diary(["-3 eggs left."])
+  expect last_day(diary).basket == 20 and yellow(diary) == ["3 eggs"]
+}
+
 type Few = Int where 1 <= it <= 12
 
 test "what became of the eggs reads after a count as it does after collecting them" (count: Few) {
