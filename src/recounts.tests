@@ -224,6 +224,16 @@ test "the eggs that follow counting the basket are the count or are yellow" (cou
   }
 }
 
+test "a dash that touches a count's number makes it yellow, wherever it is" (count: Few) {
+  lead = each("", "Rain\n", "Rain. ", "Gave Sue none, ", "We have ", "Counted the basket:", "- ")
+  for sign in ["-", "–", "−"] {
+    entry = "{lead}{sign}{count} eggs left"
+    expect (entry, evening(entry)) == (entry, Evening { basket: 50, has_yellow: true })
+  }
+
+  expect evening(each("- {count} eggs left", "Today --{count} eggs left")).basket == count
+}
+
 test "other news may still follow counting the basket" {
   (news, change) = each(
     ("Collected 3 eggs", 3),
