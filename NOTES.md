@@ -86,6 +86,7 @@ Eggs:
 
 Counts of the basket:
 - A count has just a number and "eggs". One of "big eggs" or "boiled eggs" is yellow, as one of blue eggs is. "Only" may go with "we have" or "there are", and "there is" does for one egg.
+- A count with a minus sign is yellow, and so is one whose number touches a dash at the head of its line.
 - A count may follow a time of day, but not "last night". It may share its sentence with what I did with eggs, with a meal or with news of a hen. Beside anything else, or under another heading, it's yellow, since "Went to the shop, no eggs left" isn't about my basket.
 - Eggs after "Counted the basket:" are the count or are yellow, on its line or the next. A dash or a bracket does for the colon. With no colon they're yellow, in that sentence or the next, unless they went out, or are said to be collected, a hen's or found somewhere, or follow a time of day.
 - Eggs that are found by counting are also tallied under "color not given", so the colors add up.

@@ -109,6 +109,8 @@ pub fn read(edit reading: Reading, edit context: EggContext, clause: Clause, sub
     reading.add_recount(found, clause)
   } else if recounts.says_empty(clause.tokens) {
     reading.add(:doubt(clause.doubt else :stock), vocabulary.span_of(clause.tokens), clause)
+  } else if recounts.below_zero(clause.tokens) is some(phrase) {
+    reading.add(:doubt(:stock), phrase, clause)
   }
 
   var has_lot = false

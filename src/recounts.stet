@@ -228,15 +228,23 @@ fn count_in(clause: Clause, is_announced: Bool, sentence: Sentence, entry: Str) 
   ending = words_in(sentence, number.end, phrase.end)
   is_count = lot.is_only_eggs
     and lot.time is not some("last night" | "overnight")
-    and not is_rough(entry[..number.start])
+    and not has_sign(entry[..number.start])
     and openings.has(words_in(sentence, phrase.start, number.start))
     and (endings.has(ending) or is_announced and ending.is_empty())
   if is_count { Found { eggs, phrase, is_announced } } else { none }
 }
 
-// The sign in "~12 eggs" isn't one of the sentence's words.
-fn is_rough(before: Str) -> Bool {
+// The sign in "~12 eggs" or "-3 eggs" isn't one of the sentence's words. That dash may mark a list,
+// but it may be a minus.
+fn has_sign(before: Str) -> Bool {
   ["~", "≈", "<", ">"].any(sign => before.trim_end().ends_with(sign))
+    or ["-", "–"].any(dash => before.ends_with(dash)) and not before.ends_with("--")
+}
+
+// Returns a phrase such as the "3 eggs" of "we have -3 eggs left".
+pub fn below_zero(tokens: [Token]) -> Span? {
+  at = try tokens.find_where(token => token.term is :not_eggs and token.first.has_minus)
+  if tokens.get(at + 1)?.first.key == "left" { tokens[at].span } else { none }
 }
 
 // Returns the words in this range of the entry, in lower case and with a space between them.

@@ -106,7 +106,7 @@ Got four eggs ages ago => ? other_day
 12 eggs left? => ? uncertain
 <A few|10-12> eggs left =>
 2000000 eggs left => ? too_large
-−5 eggs left =>
+<−|->5 eggs left => ? stock
 {The basket is empty} => counted 0
 <The basket is nearly empty|Sue's basket is empty|The basket was empty|Is the basket empty?> =>
 {<Counted|I counted|We counted> the basket<: | - >12 eggs} => counted 12
