@@ -172,6 +172,10 @@ fn is_still_laying(news: Str) -> Bool {
   evening("A brown egg", yesterday: news) == Evening { basket: 51, laid: "1 brown shared" }
 }
 
+test "a hen who was only grabbed is still here" {
+  expect evening("A dog got Mabel by the tail.") == Evening { basket: 50, has_yellow: true }
+}
+
 test "going somewhere isn't leaving" {
   verb = each(
     "disappeared",
