@@ -176,6 +176,26 @@ test "a hen who was only grabbed is still here" {
   expect evening("A dog got Mabel by the tail.") == Evening { basket: 50, has_yellow: true }
 }
 
+test "whatever has a hen by a part of her, she may have got away" {
+  hen = each("Mabel", "our hen Mabel", "Mabel and Dot", "a hen")
+  for attack in ["A dog got", "The fox took", "Something got", "A hawk carried off"] {
+    for part in [
+      "by the tail",
+      "by her neck",
+      "by one leg",
+      "on the wing",
+      "by the tail feathers",
+    ] {
+      entry = "{attack} {hen} {part}"
+      expect (entry, evening(entry, yesterday: "Bought a hen."))
+        == (entry, Evening { basket: 50, flock: "1 unnamed", has_yellow: true })
+    }
+  }
+
+  expect evening(each("A fox got Mabel by the pond", "A fox killed Mabel by the neck")).flock
+    == "Mabel left"
+}
+
 test "going somewhere isn't leaving" {
   verb = each(
     "disappeared",
