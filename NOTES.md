@@ -42,7 +42,7 @@ Hens:
 - "Dot laid an egg" collects an egg of her color. "Dot laid a green egg" makes green her color, and two colors from her in one entry give her several. So do "also lays white", and eggs from two hens in a color that neither lays. She keeps several until a sentence says what she lays.
 - "Mabel and Dot both laid an egg" and "Mabel laid an egg and so did Dot" are two eggs. "Laid no eggs" doesn't end a break.
 - A hen leaves if a dog, a cat or "something" got her, if she's put down or to sleep, or if someone else bought or adopted her. That may be family, so "Tom bought Mabel" takes her out too, unless it's "for us", "from the farm" or "in 2019". "Put her down" needs "had to" or a vet.
-- A departure or a break that goes on to a place or a manner is yellow, as in "disappeared into the hedge" and "isn't laying much". A time or a reason is fine. So is "died" anywhere.
+- A departure or a break that goes on to a place or a manner is yellow, as in "disappeared into the hedge" and "isn't laying much". A time or a reason is fine. So is "died" anywhere. "A dog got Mabel by the tail" is yellow, as is any other part of her, but "by the pond" takes her out.
 - "An egg from Mabel", "an egg, from Mabel", "an egg (Mabel)" and "an egg (Mabel's)" all say that she laid it. "By Mabel" does only after "laid". The name has to be in the egg's sentence.
 - After a count, "including", "even" or "first" speaks of one of its eggs for each hen named, or of as many as it says ("including Pearl's first two"). It never adds an egg, and says nothing if the count wasn't collected.
 - Where hens are picked out by "but", "except", "apart from", "but not", "neither … nor" or "or", nothing that's said of them is counted, and the phrase is yellow. That goes for a trailing "but not Hazel" too, and for a "they" that follows. Eggs that are set apart from the phrase, as in "One brown egg (Mabel or Hazel)", are still collected.

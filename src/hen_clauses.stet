@@ -384,6 +384,8 @@ fn read_object(
     are_new = news is :is_here and not names.any(name => reading.flock.has_present(name.text))
     if creature is some(:animal) {
       reading.query(:maybe_not_a_hen, phrase, clause)
+    } else if news is :leaves and senses.is_a_grab(token, tokens[at + 1..]) {
+      reading.query(:maybe_still_here, phrase, clause)
     } else if are_new and context.roosters.naming_in_order(names.size) is some(each) {
       for index, name in names {
         tell(edit reading, clause, [name], each[index], phrase, may_be_new: true)

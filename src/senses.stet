@@ -8,6 +8,8 @@ import ./vocabulary { Token, ends_clause, term_at }
 
 const time_words = "night sleep dawn dusk noon storm weekend winter vet age"
 
+const body_parts = "tail feathers wing wings leg legs foot feet toe neck throat scruff head comb"
+
 // The vocabulary doesn't have these as predators, since a dog that eats an egg was given it.
 fn may_kill(token: Token) -> Bool {
   token.first.key is "dog" | "dogs" | "puppy" | "terrier" | "cat" | "cats" | "something" | "foxes"
@@ -25,6 +27,13 @@ pub fn is_predators_doing(lead: [Token]) -> Bool {
   // It isn't in "with the dog I got Mabel from the hedge".
   not near[killer..].any(token => token.first.key is "i" | "we")
     and not near[..killer].any(token => token.term is :verb(_) | :using)
+}
+
+// Says whether a hen was only grabbed, as in "got Mabel by the tail". `rest` follows her.
+pub fn is_a_grab(verb: Token, rest: [Token]) -> Bool {
+  verb.first.key is "got" | "took" | "carried"
+    and term_at(rest, 0) is :preposition
+    and rest.first_items(4).any(token => body_parts.words().has(token.first.key))
 }
 
 // Returns why the words after this position leave its news in doubt.

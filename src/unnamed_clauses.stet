@@ -164,6 +164,8 @@ fn movement_of(tokens: [Token], start: Size, at: Size) -> (Movement, Size, Size)
     }
 
     match tokens[found].term {
+      _ if is_predators_doing and senses.is_a_grab(tokens[found], tokens[at + 1..]) =>
+        return (:may_leave(:maybe_still_here), found, at)
       :verb(:got | :took | :use) if is_predators_doing => return (:leave, found, at)
       :removed | :verb(:give) => return (:leave, found, at)
       :verb(:got | :collect) if is_remark(tokens[start..at], next) =>

@@ -104,6 +104,7 @@ Tom {bought two hens} for us => 2 arrive
 Mabel <disappeared into the hedge|ran away from the dog|passed by the window> => ? maybe_still_here
 {Mabel died} <last Tuesday|in December> => Mabel leaves
 A dog {got Mabel} => Mabel leaves
+A dog got Mabel by the tail => ? maybe_still_here
 Had to {put Mabel down} => Mabel leaves
 {Had Mabel put to sleep} => Mabel leaves
 Sue {bought Mabel} => Mabel leaves

@@ -7,7 +7,6 @@ The hens next door {laid six} => +6
 {Mabel is laying} in the sun => Mabel is laying
 Sue brought us Clover =>
 Mabel was adopted by Sue =>
-A dog {got Mabel} by the tail => Mabel leaves
 {Sold 12}. {Used 2}. {6} to Sue and {6} to Tom => gave 12, used 2, gave 6, gave 6
 {Five eggs}, {two blue eggs} left => +3, +2 blue
 Gave {Sue the Orpington} => Sue is here
