@@ -1,4 +1,5 @@
 import ./helpers { understood }
+import ./march { roll_call, total, usual_diary, yellow }
 
 test "her share is one egg, unless it says how many" {
   expect understood(
@@ -40,4 +41,10 @@ test "these words don't always speak of an egg" {
       "Three eggs, saw two, including Dot",
     )
   ) == "+3"
+}
+
+test "an egg that doesn't fit its count isn't one more" {
+  diary = usual_diary(["Three brown eggs, including one from Dot."])
+  expect total(diary, :collected) == 23 and yellow(diary) == ["one"]
+  expect roll_call(diary) == "Mabel brown, Hazel brown, Dot blue"
 }
