@@ -48,3 +48,35 @@ test "an egg that doesn't fit its count isn't one more" {
   expect total(diary, :collected) == 23 and yellow(diary) == ["one"]
   expect roll_call(diary) == "Mabel brown, Hazel brown, Dot blue"
 }
+
+test "whatever a count includes, no egg is added to it" {
+  (count, collected) = each(
+    ("Three brown eggs", 3),
+    ("Three eggs", 3),
+    ("Got two brown and a green", 3),
+    ("Sold three eggs", 0),
+    ("12 eggs left", 0),
+  )
+  for mark in [", ", " ", " (", " - ", ". "] {
+    for part in [
+      "including one from Dot",
+      "including a blue egg from Dot",
+      "including one laid by Dot",
+      "including two blue eggs",
+      "including one huge egg",
+      "including five from Mabel",
+      "including one from Mabel and one from Dot",
+      "even one from Dot",
+    ] {
+      entry = count + mark + part
+      diary = usual_diary([entry])
+      expect (entry, total(diary, :collected), roll_call(diary))
+        == (entry, 20 + collected, "Mabel brown, Hazel brown, Dot blue")
+    }
+  }
+}
+
+test "eggs that no count includes are still collected" {
+  expect understood("A busy day, including three eggs") == "+3"
+  expect understood("Three brown eggs and even a blue") == "+3 brown, +1 blue"
+}
