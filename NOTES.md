@@ -44,7 +44,7 @@ Hens:
 - A hen leaves if a dog, a cat or "something" got her, if she's put down or to sleep, or if someone else bought or adopted her. That may be family, so "Tom bought Mabel" takes her out too, unless it's "for us", "from the farm" or "in 2019". "Put her down" needs "had to" or a vet.
 - A departure or a break that goes on to a place or a manner is yellow, as in "disappeared into the hedge" and "isn't laying much". A time or a reason is fine. So is "died" anywhere. "A dog got Mabel by the tail" is yellow, as is any other part of her, but "by the pond" takes her out.
 - "An egg from Mabel", "an egg, from Mabel", "an egg (Mabel)" and "an egg (Mabel's)" all say that she laid it. "By Mabel" does only after "laid". The name has to be in the egg's sentence.
-- After a count, "including", "even" or "first" speaks of one of its eggs for each hen named, or of as many as it says ("including Pearl's first two"). It never adds an egg, and says nothing if the count wasn't collected.
+- After a count, "including", "even" or "first" speaks of one of its eggs for each hen named, or of as many as it says ("including Pearl's first two"). It never adds an egg, and says nothing if the count wasn't collected. Eggs after "including" that don't fit the count are yellow, as Dot's is in "three brown eggs, including one from Dot" if she lays blue.
 - Where hens are picked out by "but", "except", "apart from", "but not", "neither … nor" or "or", nothing that's said of them is counted, and the phrase is yellow. That goes for a trailing "but not Hazel" too, and for a "they" that follows. Eggs that are set apart from the phrase, as in "One brown egg (Mabel or Hazel)", are still collected.
 - Birds are someone else's after an owner who isn't in the flock ("Sue's hens", "the neighbors' rooster", "their hens"). News of them, and eggs from them, are yellow. They're mine once I've bought or got them, or they've joined the flock. A hen's own chicks are mine too, and join once they have names.
 - A named hen is also mine when her sentence says that she was given to me or us, that I took her in or rescued her, or that she joined us or the flock. She's a bird of her own, and not one of the unnamed hens. One who only joined may be one of that day's. Rescuing a hen who's already mine changes nothing.

@@ -61,6 +61,8 @@ pub data EggContext {
   interrupted: Total? = none,
   // Those that may yet turn out to be a day's total, or its parts.
   counts: List<Counted> = [],
+  // The sentence has said "including", so "and one from Dot" is included too.
+  says_including: Bool = false,
   // The last clause was a heading such as "Total:".
   follows_total_heading: Bool = false,
   // The entry has spoken of eggs that it didn't collect, which a phrase may point back to.
@@ -186,6 +188,10 @@ pub fn read(edit reading: Reading, edit context: EggContext, clause: Clause, sub
 
     // Tom's eggs aren't the colors of Sue's.
     if context.total?.fate is some(:used | :given) { context.total = none }
+  }
+
+  if has_lot and clause.tokens.any(token => token.first.key == "including") {
+    context.says_including = true
   }
 
   context.follows_total_heading = not has_lot and says_total(clause)
@@ -369,6 +375,12 @@ fn read_lot(
   if fate is :collected and hens.any(hen => not hen.was_here(reading.date)) {
     fate = :unclear(:has_left)
   }
+
+  is_included = inclusions.is_included(clause, at, has_hens: not hens.is_empty())
+    or context.says_including and verb is none and not hens.is_empty()
+  would_add = fate is :collected and referent is none and context.topic is not :nothing
+    or fate is :used | :given and context.previous?.fate == fate
+  if is_included and would_add { fate = :unclear(:not_among_them) }
 
   is_total = context.follows_total_heading or says_total(clause)
   if fate is :collected and is_total and day_totals.settle(edit reading, context.counts) {

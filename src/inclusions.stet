@@ -4,6 +4,7 @@ import ./attributions
 import ./flock { Flock }
 import ./lots { Lot }
 import ./names { Name }
+import ./reading { Clause }
 import ./vocabulary { Token, ends_clause, is_copula, term_at }
 
 // The part of a count that a hen is said to have laid.
@@ -25,6 +26,13 @@ pub fn gather(take tokens: List<Token>, known: Flock) -> List<Token> {
 }
 
 fn includes(token: Token) -> Bool { token.first.key is "including" | "even" }
+
+// Says whether the lot at this position is said to be among earlier eggs. "Even a blue" and "and
+// even one from Dot" may be one more.
+pub fn is_included(clause: Clause, at: Size, has_hens: Bool) -> Bool {
+  word = clause.tokens[..at].find_last_where(token => includes(token)) else return false
+  clause.tokens[word].first.key == "including" or has_hens and (word > 0 or not clause.follows_and)
+}
 
 fn singles_out(token: Token) -> Bool { includes(token) or token.first.key == "first" }
 

@@ -68,10 +68,13 @@ test "whatever a count includes, no egg is added to it" {
       "including one from Mabel and one from Dot",
       "even one from Dot",
     ] {
+      // With no mark before it, "laid" makes the count itself yellow.
+      if mark == " " and part.contains("laid") { continue }
       entry = count + mark + part
       diary = usual_diary([entry])
       expect (entry, total(diary, :collected), roll_call(diary))
         == (entry, 20 + collected, "Mabel brown, Hazel brown, Dot blue")
+      expect (entry, total(diary, :given)) == (entry, total(usual_diary([count]), :given))
     }
   }
 }

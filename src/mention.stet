@@ -16,6 +16,7 @@ pub table Doubt    | advice: Str {
   stock            | "the basket only counts your hens' eggs, once"
   mid_sale         | "count the basket after the sale"
   too_many_parts   | "that's more than the total before it"
+  not_among_them   | "that doesn't fit the eggs before it"
   other_total      | "that isn't the sum of the eggs before it"
   maybe_not_a_hen  | "if she's a hen, say so"
   maybe_hens       | "if they're hens, say so"
