@@ -47,6 +47,18 @@ test "what's written is there the next time, however the program was stopped" wi
   })
 }
 
+test "Ctrl-Q saves and quits with the help or the date box open" with scenarios {
+  scenarios.run(main, autostart: false, () => {
+    (keys, title) = each(("\x1bOP", "Write as you like"), ("\x07", "Go to a date"))
+    windows = [open_window(), open_window()]
+    for at, window in windows {
+      press(window, "rain {at}{keys}", title)
+      window.type_text(quit)
+      expect window.wait_for_exit(1s) == 0 and file_has("rain {at}")
+    }
+  })
+}
+
 test "writing that's two seconds old survives a power cut" with scenarios {
   scenarios.run(main, autostart: false, () => {
     press(open_window(), "rain", "rain")
