@@ -440,7 +440,7 @@ test "the help fits the screen, and so does the line of keys" {
 type Extent = Int where 0 <= it <= 100
 type Step = key(u8) | write(Text) | sample | resize(Extent, Extent)
 
-test "no keys or window sizes part the editor from the diary" (steps: List<Step>) {
+test "no keys or sizes part the editor from the diary, or stop Ctrl-Q" (steps: List<Step>) {
   keys = [
     up,
     down,
@@ -472,4 +472,7 @@ test "no keys or window sizes part the editor from the diary" (steps: List<Step>
     typed = desk.app.editor.text()
     expect desk.app.diary.text_on(desk.app.page) == if typed.is_blank() { "" } else { typed[..] }
   }
+
+  _ = desk.press("\x11")
+  expect desk.session.has_quit()
 }
