@@ -7,6 +7,17 @@ import ./record_view
 import ./tally_view
 import ./wording
 
+// A dialog hides the shortcuts outside it, so the key is taken before any widget gets it. The
+// shortcut puts it in the line of keys.
+fn quit_key() {
+  _ = ui.is_pressed(:char('q'), mods: :ctrl, help: "quit")
+  ui.intercept_keys(event => {
+    if event is not :key(:char('q'), :ctrl) { return false }
+    ui.quit()
+    true
+  })
+}
+
 // This runs again after every key or timer, so change the state only inside a handler.
 pub fn show(edit app: App) {
   match app.screen {
@@ -18,7 +29,7 @@ pub fn show(edit app: App) {
   // The line of keys has no room for this one at 80 columns, so it's only in the help.
   if app.screen is not :record and ui.is_pressed(:char('r'), mods: :ctrl) { app.show_record() }
   if ui.is_pressed(:function(1), help: "help") { app.dialog = :help }
-  if ui.is_pressed(:char('q'), mods: :ctrl, help: "quit") { ui.quit() }
+  quit_key()
   if not app.warning.is_empty() { ui.text(app.warning, style: wording.alarm) }
 
   ui.key_help()
