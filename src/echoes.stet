@@ -22,7 +22,9 @@ fn hens_with(clause: Clause, verbs: [Str]) -> List<Name>? {
   tokens = clause.tokens
   at = try tokens.find_where(token => token.term is :names(_))
   :names(hens) = tokens[at].term else panic("it was found so")
-  if tokens.size > 3 { return none }
+
+  // "Too young" begins as "too" does.
+  if tokens.size > 3 or tokens.any(token => token.term is :news(:stops(_))) { return none }
   words = tokens.map(token => if token.term is :names(_) { "*" } else { token.first.key[..] })
   match words {
     ["*", "too"] => hens

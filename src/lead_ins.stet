@@ -61,7 +61,7 @@ fn carried(lead_in: LeadIn, clause: Clause) -> LeadIn? {
   is_label =
     (clause.ends_in_colon or follows_dash) and not tokens.any(token => token.term is :total)
   moves_on = clause.opener is :conjunction and not clause.follows_and
-    or tokens.any(token => token.term is :today and not times.is_whole_day(token))
+    or tokens.any(token => times.may_name_a_time(token))
   match lead_in {
     :heading(:collected) => none
     :heading(fate) | :item(fate) if is_label => :item(fate)
@@ -76,14 +76,15 @@ fn carried(lead_in: LeadIn, clause: Clause) -> LeadIn? {
 }
 
 fn is_stranger(token: Token) -> Bool {
-  token.term is :names(named) and named.all(name => not name.is_known and name.suspicion is none)
+  token.term is :names(named)
+    and named.all(name => not name.is_known and name.doubt is none and name.suspicion is none)
 }
 
 // "Breakfast" and "Sunday lunch:" are meals, and "after breakfast" is only a time.
 fn is_meal(clause: Clause) -> Bool {
   words = clause.tokens.filter(token => not is_idle(token))
   last = words.last() else return false
-  (last.term is :meal or meals.words().has(last.first.key))
+  (last.term is :meal and words.size == 1 or meals.words().has(last.first.key))
     and (words.size == 1 or clause.ends_in_colon)
     and not words.any(token => token.term is :preposition or egg_clauses.is_animal(token.term))
 }
@@ -132,7 +133,9 @@ fn may_list_its_eggs(clause: Clause) -> Bool {
   tokens = clause.tokens
   clause.ends_in_colon
     and tokens[..tokens.size - 1].any(
-      token => token.term is :cooked or token.first.key is "made" | "ate" | "used" | "gave" | "sold"
+      token => token.term is :cooked
+        or token.term is :verb(:use | :give)
+          and token.first.key is "made" | "ate" | "used" | "gave" | "sold"
     )
     and not tokens.any(
       token => egg_clauses.is_animal(token.term)

@@ -84,6 +84,7 @@ fn sends_eggs_out(clause: Clause) -> Bool {
 fn goes_on(sale: Clause, count: Clause, rest: [Clause]) -> Bool {
   next = rest[0]
   has_eggs = next.tokens[0].term is :lot(_) and sale.tokens.any(token => token.term is :lot(_))
+  if count.tokens.any(token => timings.is_color(token)) { return false }
   if not has_eggs or next.tokens.any(token => token.term is :verb(_) | :cooked) { return false }
   are_colors =
     timings.is_color(next.tokens[0]) and sale.tokens.any(token => timings.is_color(token))

@@ -1,4 +1,5 @@
 // Tells the hens who are left from those who have left.
+import ./names
 import ./senses
 import ./vocabulary { Token, ends_clause, is_copula, term_at }
 
@@ -28,7 +29,12 @@ pub fn sense(lead: [Token], links: [Token], are_named: Bool) -> Sense {
 // and little Dot left".
 pub fn begins_list(tokens: [Token]) -> Bool {
   last = tokens.size - 1
-  tokens[last].term is :names(_) | :birds(_) and sense(tokens[..last], [], true) is not :gone
+
+  // "Got two hens" is an arrival.
+  is_new =
+    tokens.any(token => token.term is :verb(:got)) and tokens.any(token => token.term is :number(_))
+  (names.is_known(tokens[last].term) or tokens[last].term is :birds(_) and not is_new)
+    and sense(tokens[..last], [], true) is not :gone
 }
 
 // Says whether the hens after these words are the keeper's still, as after "we only have".
@@ -36,7 +42,8 @@ fn are_kept(lead: [Token]) -> Bool {
   start = opening_start(lead)
   verb = lead.get(start - 1) else return false
   clause = lead[(lead[..start].find_last_where(token => ends_clause(token.term)) else 0)..start]
-  verb.term is :verb(:have | :had) | :using
+  verb.term is :verb(:have | :had)
+    or verb.term is :using and ends_clause(term_at(lead, start - 2))
     or verb.term is :verb(:got) and not senses.is_predators_doing(clause)
     or verb.first.key is "there" | "leaves" | "leaving"
 }
@@ -55,7 +62,7 @@ fn opening_start(lead: [Token]) -> Size {
 pub fn are_one_list(tokens: [Token], start: Size, end: Size) -> Bool? {
   (lead, rest) = (tokens[..start], tokens[end..])
   says_left = rest.first_where(token => token.term is not :filler) is some(next) and is_left(next)
-  if says_left and are_kept(lead) { return true }
+  if says_left and names.is_known(tokens[start].term) and are_kept(lead) { return true }
   are_subject = says_left or rest.first()?.first.key is some("are" | "were")
   follows_loss = term_at(lead, opening_start(lead) - 1) is :removed | :verb(:give | :got | :took)
   if are_subject and follows_loss { false } else { none }

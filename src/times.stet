@@ -46,6 +46,19 @@ pub fn has_year(tokens: [Token]) -> Bool {
   false
 }
 
+fn is_only_a_time(word: Str) -> Bool { word is "noon" | "midday" | "lunchtime" | "pm" | "bedtime" }
+
+fn has_other_uses(word: Str) -> Bool {
+  word is "dawn" | "sunrise" | "breakfast" | "am" | "lunch" | "dinner" | "supper" | "sunset"
+    | "dusk" | "night"
+}
+
+// It may have been taken for a name, as the "Noon" of "Noon: 3 eggs" is.
+pub fn may_name_a_time(token: Token) -> Bool {
+  key = token.first.key
+  token.term is :today and not is_whole_day(token) or is_only_a_time(key) or has_other_uses(key)
+}
+
 fn names_time(tokens: [Token], at: Size) -> Bool {
   token = tokens[at]
   if token.term is :today { return not is_whole_day(token) }
@@ -56,10 +69,8 @@ fn names_time(tokens: [Token], at: Size) -> Bool {
   }
 
   if key is "am" | "pm" and term_at(tokens, at - 1) is :number(_) { return true }
-  is_plain = key is "noon" | "midday" | "lunchtime" | "pm" | "bedtime"
-  has_other_uses = key is "dawn" | "sunrise" | "breakfast" | "am" | "lunch" | "dinner" | "supper"
-    | "sunset" | "dusk" | "night"
-  if not is_plain and not has_other_uses { return false }
+  is_plain = is_only_a_time(key)
+  if not is_plain and not has_other_uses(key) { return false }
 
   // "A cold night" and "laid by Dawn" don't say when, and "Dawn: 1 blue" may be a hen.
   if at > 0 and leads_in(tokens, at - 1) {

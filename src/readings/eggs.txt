@@ -233,6 +233,10 @@ Used:\n- cake: {3 eggs}\n- breakfast: {2 eggs} => used 3, used 2
 <Gave Sue, our neighbor,|Breakfast:|Tea:|Made bread:> 2 eggs => ? what_happened
 <Gave Sue, our neighbor,|Gave to Sue,> half a dozen => ? maybe_not_eggs
 Sold <at the market|yesterday>:\n- Sue: 12 eggs\n- the vet: 6 eggs => ? what_happened, ? what_happened
+Came home for lunch - {3 eggs} => +3
+Sue gave away two hens - {3 eggs} => ? not_your_doing, +3
+{Sold four}, Noon: {3 eggs} => gave 4, +3
+Sue gave us jam - {3 eggs} => +3
 Breakfast: {2 boiled eggs} => used 2
 Collected: {4}, used: {2} => +4, used 2
 It froze - {3 eggs} => +3

@@ -78,6 +78,9 @@ Bought six chicks => ? unnamed_chicks
 {Mabel <left|left the flock|went to a new home|moved out|flew away>} => Mabel leaves
 <Only Mabel and Dot are|We have Mabel and Dot|Four hens are|There were two hens> left =>
 <Only Mabel|Mabel's|Two hens|Only one hen|No hens> left => ? gone_or_here
+{Got Pip}<,| and> {Mabel left} => Pip arrives, Mabel leaves
+{Got two hens} and {Mabel left} => 2 arrive, Mabel leaves
+Sat with Dot and {Mabel left} => Mabel leaves
 We {have four hens left} => at least 4
 {Bought two hens}. {Two hens <have left|left the flock>} => 2 arrive, 2 leave
 {Mabel went to live} with Sue => Mabel leaves
@@ -120,6 +123,7 @@ Sue's hen Pip died => ? not_yours
 {Pip lays green} and so {does Fern} => Pip lays green, Fern lays green
 {Pip lays green} and <so does the bantam|Fern also does|Fern does as well> => Pip lays green, ? whose_color
 <Pip mostly lays|Dot never lays|The hens lay|Leghorns lay> white eggs => ? whose_color
+{Dot lays blue}. {Pip is too young} => Dot lays blue, Pip too_young
 {Pip and Fern lay green} => Pip lays green, Fern lays green
 {Dot <laid|layed> an egg} => Dot is laying, +1 blue
 {Found a blue egg} by Mabel => +1 blue
