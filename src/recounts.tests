@@ -312,3 +312,16 @@ test "pointing back past a count leaves what it used, and credits the hen" {
   expect evening("Three eggs. The basket is empty. Two brown and a blue.")
     == Evening { basket: 0, laid: "1 blue Dot, 2 brown shared" }
 }
+
+test "a count's time or colors don't part a sale from its places" {
+  count = each(
+    "Evening: 8 eggs left",
+    "This evening, 8 eggs left",
+    "8 eggs left: 6 brown and 2 blue",
+    "8 eggs left (6 brown eggs, 2 blue eggs)",
+    "Counted the basket: 8 eggs, 6 brown and 2 blue",
+  )
+  places = each("6 eggs to Sue and 6 eggs to Tom", "Six went to Sue and six went to Tom")
+  diary = usual_diary(["Sold 12 eggs. {count}. {places}."])
+  expect (total(diary, :given), total(diary, :collected), total(diary, :used)) == (12, 20, 0)
+}
