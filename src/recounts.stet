@@ -106,14 +106,19 @@ fn takes_stock(tokens: [Token]) -> Bool {
 }
 
 // A clause ends at this position in a whole entry's tokens. Returns where it would end if it took
-// in any counts that follow it.
+// in any counts that follow it, with their times and colors.
 pub fn past_counts(tokens: [Token], start: Size) -> Size {
-  var end = start, is_announced = false
-  while tokens[end..].find_where(token => not ends_clause(token.term)) is some(marks) {
-    words = tokens[end + marks..vocabulary.clause_end(tokens, end + marks)]
-    if not is_announced and not takes_stock(words) { break }
-    end += marks + words.size
-    is_announced = has_counted(words) and tokens[end].term is :colon
+  var end = start, at = start, is_announced = false
+  while tokens[at..].find_where(token => not ends_clause(token.term)) is some(marks) {
+    words = tokens[at + marks..vocabulary.clause_end(tokens, at + marks)]
+    goes_on = end > start and not tokens[at..at + marks].all(mark => vocabulary.is_period(mark))
+    is_its_color = goes_on and words is [token] and timings.is_color(token)
+    at += marks + words.size
+    if is_announced or is_its_color or takes_stock(words) {
+      (end, is_announced) = (at, has_counted(words) and tokens[at].term is :colon)
+    } else if not times.is_whole_clause(words) {
+      break
+    }
   }
 
   end

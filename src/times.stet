@@ -59,6 +59,16 @@ pub fn may_name_a_time(token: Token) -> Bool {
   token.term is :today and not is_whole_day(token) or is_only_a_time(key) or has_other_uses(key)
 }
 
+// Says whether these words are a time and no more, as "this evening" is.
+pub fn is_whole_clause(tokens: [Token]) -> Bool {
+  for at in 0..tokens.size {
+    if names_time(tokens, at) { return phrase_end(tokens, at + 1) == tokens.size }
+    if not leads_in(tokens, at) { break }
+  }
+
+  false
+}
+
 fn names_time(tokens: [Token], at: Size) -> Bool {
   token = tokens[at]
   if token.term is :today { return not is_whole_day(token) }
