@@ -119,8 +119,9 @@ The compiler also checks that only the save writes to a file, and only by replac
 - That what's said of one egg, or of all but one, isn't put on the whole count, that a hen who has come to you is in the flock, and that eggs from different times are counted apart, whatever marks follow the time. These are tested on generated sentences too.
 - That remembering a hen, an errand of hers or someone else's dealings don't change the flock, that counted hens join it however they come, and that eggs aren't collected when a heading, a list's end or their source says otherwise. These are tested on combinations of wordings, so others may still be misread.
 - That eggs that went to someone or were for a meal leave the basket once or are yellow, that a day's count isn't added to its times, and that another day's eggs stay out. That naming birds, or saying which is a rooster, doesn't change how many there are, and that a hen leaves however it's put. These are tested on combinations of wordings too, and the exceptions that are known are given above and in wrong.txt.
-- The screen, including the underlines.
-- Saving, including a crash or a disk fault during a save, a power cut, a full disk and two windows at once.
+- That saying which hens are left takes none out, that a color that's laid goes to its hen or is yellow, that a breed or a newcomer's color in brackets changes no other bird, and that a count doesn't change the sale that it interrupts. These are tested on combinations of wordings too.
+- The screen, including the underlines, and that Ctrl-Q quits whatever is open.
+- Saving, including a crash or a disk fault during a save, a power cut, a full disk and two windows at once. That windows which take turns don't repeat a version is tested on generated turns.
 
 ## What's checked as it runs
 That entries are added in order of date, that no more unnamed hens leave than there are, and that every egg in the record has a line to go to. Only a bug could fail these checks.

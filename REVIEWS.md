@@ -1,4 +1,5 @@
 # Reviews
+Bugs that have been fixed since are taken out.
 
 ## 7 January 2027, at feb8734
 I tried some 450 handwritten entries on counts, roosters and "Lost no hens" through a scratch caller of the reader, and saw each bug below again in the built program, on a terminal. These were fine: the ticket's cases 1 and 2 by keys, erasing a count and undoing that, two windows (one through a link), a hangup while typing, and terminals down to 1×1. So were 150,000 jumbles of recorded sentences and counts, which I only checked for panics. In test/long_diary.py a key took at most about 0.3 s.
@@ -6,46 +7,38 @@ I tried some 450 handwritten entries on counts, roosters and "Lost no hens" thro
 Unless it says otherwise, each input is a day's whole entry, after an earlier day's `Mabel and Hazel lay brown eggs. Dot lays blue. Collected 20 eggs.` None of the bugs has any yellow.
 
 ### Bugs, worst first
-1. **A count between a sale and its places doubles the sale.** `Sold 12 eggs, 8 eggs left. Six went to Sue and six went to Tom.`
-   - Right: 12 given away and a basket of 8, as without the count. The ticket says that a count never changes the eggs given away (rule 18).
-   - It gave 24 away, and left the basket at -4. So did `Sold 12 eggs. 8 eggs left. 6 eggs to Sue and 6 eggs to Tom.` The other way round, `Sold six brown (12 eggs left) and two blue.` gave 6 away for 8, and collected the two blue for Dot.
-2. **A total's colors are collected again after a count or a gift.** `Five eggs today. 12 eggs left. Three brown and two blue.`
+1. **A total's colors are collected again after a count or a gift.** `Five eggs today. 12 eggs left. Three brown and two blue.`
    - Right: 5 collected and a basket of 12, by rule 7 and NOTES.md's "Giving their colors, hens or times after a count doesn't add them to it again".
    - It collected 10, and the basket had 17. With `Dot laid one.` as the last sentence it collected 6, though that's 5 without the count. `Five eggs today. Gave Sue two. Three brown and two blue.` collected 10 too.
-3. **A second person's eggs stay in the basket.** `Gave Sue six eggs and Tom two.`
+2. **A second person's eggs stay in the basket.** `Gave Sue six eggs and Tom two.`
    - Right: 8 given away, or a yellow "two" (rule 13).
    - It gave 6 away, and said nothing of Tom's.
-4. **Eggs after "Counted the basket:" can still be collected.** `Counted the basket: there were 12 eggs.`
-   - Right: a basket of 12, or yellow. NOTES.md says that such eggs "are the count or are yellow".
-   - It collected 12, and the basket had 32. So did `Counted the basket: wow, 12 eggs.`
-5. **A count's own eggs are added to it.** `12 eggs left, including two blue eggs.`
-   - Right: a basket of 12, and none collected. NOTES.md says that "including" never adds an egg, and that a count's own colors add none.
-   - It collected 2 for Dot, and the basket had 14. `Sold 12 eggs, including two blue eggs.` collected 2 too. `Counted the basket: 12 eggs. 8 brown eggs and 4 blue eggs.` and `Counted the basket: 12 eggs, 8 big eggs and 4 small eggs.` each collected 12, for a basket of 24.
-6. **The reason for a count is taken out after it.** `12 eggs left because I gave Sue six.`
+3. **A count's own eggs are added to it.** `Counted the basket: 12 eggs. 8 brown eggs and 4 blue eggs.`
+   - Right: a basket of 12, and none collected. NOTES.md says that a count's own colors add none.
+   - It collected 12, for a basket of 24. So did `Counted the basket: 12 eggs, 8 big eggs and 4 small eggs.`
+4. **The reason for a count is taken out after it.** `12 eggs left because I gave Sue six.`
    - Right: a basket of 12, with 6 given away and 2 used, or yellow. The sentence says that the gift came first.
    - It used 8 and then gave 6, so the basket had 6. `No eggs left because I sold 20.` left it at -20.
-7. **A rooster who's first named while he molts becomes a layer.** A new diary has `Dot lays blue. Our rooster Rex is molting.` and, on a later day, `Rex has finished molting. One blue egg.`
+5. **A rooster who's first named while he molts becomes a layer.** A new diary has `Dot lays blue. Our rooster Rex is molting.` and, on a later day, `Rex has finished molting. One blue egg.`
    - Right: the egg is Dot's, and Rex is a rooster with no line in the record, as the ticket says.
    - The flock showed Rex as laying, the egg was "shared, Dot or Rex", and he had a line.
-8. **"½" is skipped, though it's underlined.** `Gave Sue ½ dozen eggs.`
+6. **"½" is skipped, though it's underlined.** `Gave Sue ½ dozen eggs.`
    - Right: 6, as with `1/2 dozen`, or yellow.
    - It gave 12 away. `1½ dozen eggs left.` set the basket to 12, and not 18 (rule 17).
-9. **A rough count, or someone else's, sets the basket.** `Approx. 12 eggs left.` and `"No eggs left!" said Sue.`
+7. **A rough count, or someone else's, sets the basket.** `Approx. 12 eggs left.` and `"No eggs left!" said Sue.`
    - Right: both are yellow, and the basket stays at 20, as the ticket says.
    - The first used 8 eggs, and the second used all 20.
-10. **A new egg is lost after a count or a meal.** `12 eggs left. Got the first blue one today.`
-    - Right: a blue egg for Dot and a basket of 13. The second sentence collects one by itself, and the ticket says that later sentences go on from the count.
-    - It collected nothing, and the basket had 12. The egg was lost after `Ate two eggs.` too.
+8. **A new egg is lost after a count or a meal.** `12 eggs left. Got the first blue one today.`
+   - Right: a blue egg for Dot and a basket of 13. The second sentence collects one by itself, and the ticket says that later sentences go on from the count.
+   - It collected nothing, and the basket had 12. The egg was lost after `Ate two eggs.` too.
 
 ### For the owner to decide
 These are named in README.md or NOTES.md, or follow from their rules. I tried each, and each could hurt.
-- **A count's extra eggs can be credited to the wrong hen** (the open question in NOTES.md). A new diary has `Mabel lays brown eggs. Dot lays blue.`, later `Mabel died.`, and two days after that `Counted the basket: 12 eggs, all brown.` All 12 are credited to Dot, and her record says 12.0 a week. The only sign is "(so many?)" in the sidebar. That goes against the spirit of rule 2, and crediting such eggs to nobody would keep it.
 - **A file that's cut short while it's open stays short.** The next save kept the cut, and dropped the window's whole copy of the lost days with no warning.
 - **Erased text is gone once the page is turned.** Undo doesn't bring it back, and the file no longer has it.
-- **A near miss of a count adds to the basket.** `Counted the basket, 12 eggs.` and `Counted the basket and found 12 eggs.` each made it 32, with no yellow.
 - **A count can be taken from another place.** `Went to the shop. No eggs left.` used all 20. `12 eggs left in the basket and 6 eggs left in the fridge.` left 6, and not 18.
 - **A `[` that's never closed hides the rest of the entry**, with no yellow: `Rain [cold. Gave Sue six eggs. 12 eggs left.` counted nothing.
-- **The known misreadings still give wrong figures with no yellow.** `Tom bought Mabel` and `A dog got Mabel by the tail` take her out, `Mabel was adopted by Sue` leaves her in, `Sue arrived` adds a hen, and `Sue brought us Clover` doesn't. `3 eggs, 28 overnight` collects 31, `The hens next door laid six` collects 6, and `Sold 12. 6 eggs to Sue` gives 18 away.
+- **The known misreadings still give wrong figures with no yellow.** `Tom bought Mabel` takes her out, `Mabel was adopted by Sue` leaves her in, `Sue arrived` adds a hen, and `Sue brought us Clover` doesn't. `3 eggs, 28 overnight` collects 31, `The hens next door laid six` collects 6, and `Sold 12. 6 eggs to Sue` gives 18 away.
 
 ## 7 January 2027, a second look, at a471f02
 The review above was about counts, so I tried the rest: some 780 handwritten entries on hens' news, names, lists, headings and numbers, through a scratch caller of the reader. I saw each bug below in the built program, on a terminal, and I haven't repeated those above. These were fine: pasted line endings, tabs and control characters, Ctrl-C, a missing folder, a link to no file, a bad heading, the year 0, 30 KB with no period, and reading a flock of 500. So were 100,000 jumbled diaries, which I only checked for panics in the reader, the tallies and the record, and for phrases outside their sentences.
@@ -53,52 +46,40 @@ The review above was about counts, so I tried the rest: some 780 handwritten ent
 Unless it says "a new diary", each input comes after an earlier day's `Mabel and Hazel lay brown eggs. Dot lays blue. Collected 20 eggs.` A `/` turns to the next day, and `⏎` is a line break. There's no yellow unless it says so.
 
 ### Bugs, worst first
-1. **The hens who are left are taken to have left.** `Hazel died. Only Mabel and Dot are left.` / `One blue egg.`
-   - Right: a flock of 2, and the egg is Dot's. The sentence says that they're still here.
-   - The flock was 0, and the egg was "no hen fits". In a new diary, `Dot lays blue. Bought four hens.` / `We have four hens left.` / `One blue egg.` took all four out and credited Dot, against rule 2.
-2. **A hen leaves because of what's said of something else.** `A hawk went for Mabel. He flew away.` / `One brown egg.`
+1. **A hen leaves because of what's said of something else.** `A hawk went for Mabel. He flew away.` / `One brown egg.`
    - Right: Mabel stays, and the egg is shared (rule 2).
    - She left, and the egg went to Hazel. So it did after `Mabel had mites but they are gone.` and `I thought Mabel was dead.` A hen named Betty left at `Our dog Betty died.` and at `My aunt Betty died.`
-3. **A hen who sees a rooster becomes one.** `Mabel saw a rooster.` / `One brown egg.`
+2. **A hen who sees a rooster becomes one.** `Mabel saw a rooster.` / `One brown egg.`
    - Right: nothing changes, and the egg is shared (rule 2).
    - The flock showed Mabel as "a rooster", and the egg went to Hazel. `Mabel saw the chicks.` made her "too young".
-4. **A layer is left out, and another hen gets her eggs.** A new diary has `Mabel lays brown eggs and so does Hazel. One brown egg.`
-   - Right: two brown layers and a shared egg (rule 2), or yellow. NOTES.md says that a hen joins when she's first written about.
-   - The flock had only Mabel, and the egg was hers. So it was with `Hazel always lays brown eggs.` or `Hazel the Orpington lays brown eggs.` after `Mabel lays brown.`
-5. **Two hens become one if a name ends in the other's.** A new diary has `Ann lays brown. Mary Ann lays brown. One brown egg.`
+3. **Two hens become one if a name ends in the other's.** A new diary has `Ann lays brown. Mary Ann lays brown. One brown egg.`
    - Right: two hens and a shared egg (rule 2).
    - The flock had only Ann, and the egg was hers. `Red lays brown. Little Red lays blue.` left one hen, Red, laying blue.
-6. **Eggs that went out are collected.** `Sold:⏎- Sue: 12 eggs⏎- Tom: 6 eggs`
-   - Right: 18 given away and a basket of 2, or yellow (rule 13). NOTES.md says that the heading covers lines with a dash.
-   - It collected 18, and the basket had 38. `Gave Sue, our neighbor, six eggs.` collected 6, `Sold Sue B. a dozen eggs.` 12, and `Breakfast: 2 eggs` and `Made bread (2 eggs).` 2 each.
-7. **Eggs that came in are taken out.** `Brought three eggs to the house.`
+4. **Eggs that went out are collected.** `Sold Sue B. a dozen eggs.`
+   - Right: 12 given away and a basket of 8, or yellow (rule 13).
+   - It collected 12, and the basket had 32.
+5. **Eggs that came in are taken out.** `Brought three eggs to the house.`
    - Right: 3 collected and a basket of 23, or yellow. Nobody was given them.
    - It gave 3 away, and the basket had 17. So did `Three eggs to start the day.`, and `Three eggs went into the basket.` used 3.
-8. **A hen who's laying again, or is back, is still ruled out.** `Mabel is broody.` / `Mabel isn't broody any more. One brown egg.`
+6. **A hen who's laying again, or is back, is still ruled out.** `Mabel is broody.` / `Mabel isn't broody any more. One brown egg.`
    - Right: the egg is shared (rule 2), as it is with `anymore`.
    - She stayed broody, and it went to Hazel. So it did the day after `Mabel is still laying even though she is molting.` In a new diary, `Dot lays blue. Bought two hens.` / `Two hens went missing.` / `The two hens came back.` / `One blue egg.` had a flock of 1, and credited Dot.
-9. **A second window breaks up the sentence that's being typed.** Open the diary in two windows, and write `Three eggs.` in one. A moment later, type `Gave Sue six eggs.` in the other, at five keys a second.
-   - Right: that sentence whole, with 6 given away, and the other version in brackets after it.
-   - The cursor jumped at the first save, and the file had `Gav⏎[Written elsewhere: Three eggs.]e Sue six eggs.` Nothing was given away, and "six eggs" was yellow. The warning about two versions had gone by the end of the sentence.
-10. **Two windows that take turns blow the file up.** With both on today's page, type one character in each in turn, over a second apart.
-    - Right: a file of about the size of what was written, with each version once or so.
-    - It grew 2.6 times with each round: 38 KB after 8 rounds, and 12 MB after 14, for 28 characters. All of that is in the day's entry.
-11. **Other days' eggs are collected today.** `Mabel died. She laid 600 eggs in her life.`
-    - Right: the basket stays at 20. NOTES.md says that yesterday's eggs and those of other months aren't counted.
-    - It had 620. `Four eggs. 100 eggs since Christmas.` collected 104. `Yesterday:⏎5 eggs` collected 5, though it's yellow on one line.
-12. **A hen who died stays in the flock.** `Mabel suddenly died.` / `One brown egg.`
-    - Right: she leaves and the egg is Hazel's, or yellow.
-    - She was still laying, and shared it. So she was after `Mabel, our oldest hen, died.` and `Mabel the Orpington died.`
-13. **An egg that's described is collected twice.** `Found an egg. It was a blue egg.`
-    - Right: one egg (rule 7).
-    - It collected 2. So did `Dot laid her first egg! A tiny blue egg.`
-14. **Other things go out as eggs, and eggs go out twice.** `Baked muffins and gave six to Sue.`
+7. **Other days' eggs are collected today.** `Mabel died. She laid 600 eggs in her life.`
+   - Right: the basket stays at 20. NOTES.md says that yesterday's eggs and those of other months aren't counted.
+   - It had 620. `Four eggs. 100 eggs since Christmas.` collected 104. `Yesterday:⏎5 eggs` collected 5, though it's yellow on one line.
+8. **A hen who died stays in the flock.** `Mabel suddenly died.` / `One brown egg.`
+   - Right: she leaves and the egg is Hazel's, or yellow.
+   - She was still laying, and shared it. So she was after `Mabel, our oldest hen, died.`
+9. **An egg that's described is collected twice.** `Found an egg. It was a blue egg.`
+   - Right: one egg (rule 7).
+   - It collected 2. So did `Dot laid her first egg! A tiny blue egg.`
+10. **Other things go out as eggs, and eggs go out twice.** `Baked muffins and gave six to Sue.`
     - Right: the basket stays at 20, as NOTES.md has it for "Baked muffins. Six to Sue".
     - It gave 6 eggs away. `Bought three hens. Gave one to Sue.` gave an egg away and kept the hen. `Boiled six eggs and ate two of them.` used 8, and not 6.
-15. **A later collection is dropped.** `Collected 3 eggs at 7am and 2 at 5pm.`
+11. **A later collection is dropped.** `Collected 3 eggs at 7am and 2 at 5pm.`
     - Right: 5, or a yellow "2". NOTES.md says that eggs from different times are different eggs, and that "5pm" is a time.
     - It collected 3, and said nothing of the 2.
-16. **A plan or a guess is counted.** `I want to give Sue six eggs and two eggs to Tom.`
+12. **A plan or a guess is counted.** `I want to give Sue six eggs and two eggs to Tom.`
     - Right: both are yellow. NOTES.md says that plans aren't counted.
     - The six were yellow, and the two were given away. `I may have used 3 eggs.` used 3, and `Mabel may have laid an egg.` collected one.
 
