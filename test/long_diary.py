@@ -62,6 +62,10 @@ press("going back to the page", "\x1b", "Understood")
 counts = "\nThree eggs. Only ten eggs left. The blue one was Dot's. Counted the basket: 12 eggs."
 press("pasting 100 KB of counts", paste(counts * 1200 + " 777777 eggs left"), "777,777")
 press("typing after that", ". Used 9", "777,768")
+news = "\nSold:\n- Sue: 2 eggs\nSold six brown (12 eggs left) and two blue. Only Mabel is left."
+news += " Mabel lays brown and so does Hazel. Pip (green) arrived. Pip the Araucana died."
+press("pasting 100 KB of lists and hens", paste(f".{news * 600} 888888 eggs left"), "888,888")
+press("typing after that", ". Used 9", "888,879")
 
 os.write(terminal, b"\x11")
 try:
