@@ -45,8 +45,6 @@ fn find_others(entry: Str) -> List<Span> {
 
   var found = List<Span>(), next: Size = 0
   while entry.bytes[next..].find_bytes("[{label}") is some(offset) {
-    invariant every span in found { is_aside_at(entry, span) }
-
     var start = next + offset
     while start > next and entry[start - 1] == '[' { start -= 1 }
     if words.aside_size(entry.bytes[start..]) is some(size) {

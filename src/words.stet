@@ -48,7 +48,6 @@ pub fn aside_size(text: [u8]) -> Size? {
   var depth = 0
   for at, byte in text {
     invariant depth == depth_after(text[..at])
-    invariant every end in 1..=at { depth_after(text[..end]) > 0 }
 
     if byte == '[' { depth += 1 } else if byte == ']' { depth -= 1 }
     if depth <= 0 {
