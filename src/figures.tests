@@ -136,7 +136,8 @@ fn check_sidebars(diary: Diary, pages: [Page]) {
     expect screen.contains("│ {plain.basket.with_commas()} egg")
       and screen.contains("Flock of {plain.size()} ")
     expect screen.contains("found by counting") == (plain.found_today > 0)
-    expect plain.found_today == 0 or screen.contains(" {plain.found_today} found by counting")
+    expect plain.found_today == 0
+      or screen.contains(" {plain.found_today.with_commas()} found by counting")
     colors: List<Color?> = [:brown, :blue, none]
     for color in colors {
       count = plain.eggs_today.sum(egg => if egg.color == color { egg.count } else { 0 })
