@@ -113,6 +113,11 @@ test "the other version is never counted" (ours: List<Scrap>, theirs: List<Scrap
   expect understood(merged(both, Change { date: january(7), before: "", after: "3 eggs" })) == "+3"
 }
 
+test "versions that differ only in their last closing brackets are both kept" {
+  (ours, theirs) = (each("Rain [[cold", "Rain [[cold]"), each("Rain [[cold]]", "Rain [[cold]]]"))
+  expect merged(theirs, Change { date: january(7), before: "", after: ours }).contains(theirs)
+}
+
 type Version = List<Scrap>?
 
 // What the file had for a day when this window opened it, what it has now, and what was typed.
