@@ -60,7 +60,7 @@ test "a day that two people changed keeps both versions" {
 test "a stray bracket in the other version doesn't let it out, or shut ours in" {
   change = Change { date: january(7), before: "", after: "sun" }
   expect merged("Rain] Four eggs", change) == "sun\n[[Written elsewhere: Rain] Four eggs]"
-  expect merged("Rain [cold", change) == "sun\n[Written elsewhere: Rain [cold]]"
+  expect merged("Rain [cold", change) == "sun\n[[Written elsewhere: Rain [cold]]]"
   expect merged("Rain [cold]", change) == "sun\n[Written elsewhere: Rain [cold]]"
 }
 

@@ -25,20 +25,25 @@ pub spec fn is_one_aside(text: [u8]) -> Bool {
   depth_after(text) == 0 and every at in 1..text.size { depth_after(text[..at]) > 0 }
 }
 
-// Puts the text in as many square brackets as it takes to outlast any stray ones of its own.
+// Puts the text in square brackets. If its own don't pair up, it gets one more for each of them.
+// That outlasts them, and keeps "a [b" and "a [b]" from making the same aside.
 pub fn as_aside(text: Str) -> Text {
   claim is_one_aside(result.bytes) and result.contains(text)
 
-  var depth = 0, lowest = 0
+  var depth = 0, lowest = 0, brackets = 0
   for at, byte in text.bytes {
-    invariant depth == depth_after(text.bytes[..at]) and lowest <= depth and lowest <= 0
+    invariant depth == depth_after(text.bytes[..at])
+      and lowest <= depth
+      and -brackets <= lowest <= 0
     invariant every end in 0..=at { lowest <= depth_after(text.bytes[..end]) }
 
     if byte == '[' { depth += 1 } else if byte == ']' { depth -= 1 }
+    if byte is '[' | ']' { brackets += 1 }
     lowest = min(lowest, depth)
   }
 
-  "[".repeat(1 - lowest) + text + "]".repeat(1 - lowest + depth)
+  layers = if lowest == 0 and depth == 0 { 1 } else { 1 + brackets }
+  "[".repeat(layers) + text + "]".repeat(layers + depth)
 }
 
 // If the text begins with an aside that's closed, returns its size.
