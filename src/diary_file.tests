@@ -123,6 +123,20 @@ type Version = List<Scrap>?
 // What the file had for a day when this window opened it, what it has now, and what was typed.
 data History { seen: Version, saved: Version, typed: Version }
 
+// An entry with several versions may be taken apart at their brackets.
+fn keeps_its_versions(kept: Str, entry: Str, erased: Str) -> Bool {
+  pieces = entry.replace("Written elsewhere: ", "\n").replace("[", "\n").replace("]", "\n")
+  entry.contains("[Written elsewhere: ")
+    and pieces.split('\n')
+      .all(piece => piece.is_blank() or kept.contains(piece) or erased.contains(piece))
+}
+
+test "a version in the middle of the file's entry is listed after the rest" {
+  change = Change { date: january(7), before: "", after: "sun" }
+  expect merged("Rain[Written elsewhere: snow]cold", change)
+    == "sun\n[Written elsewhere: Rain\ncold]\n[Written elsewhere: snow]"
+}
+
 test "a save loses nothing that the keeper didn't see" (days: [History; 3]) {
   var entries = List<Entry>(), changes = List<Change>()
   for at, day in days {
@@ -141,8 +155,14 @@ test "a save loses nothing that the keeper didn't see" (days: [History; 3]) {
     kept = file.first_where(each => each.date == january(at + 1))?.text else ""
     (seen, saved) = (written(day.seen else []), written(day.saved else day.seen else []))
     if day.typed is some(text) {
-      expect written(text).is_blank() or kept.starts_with(written(text))
-      expect saved.is_blank() or saved == seen or kept.contains(saved)
+      expect written(text).is_blank()
+        or kept.starts_with(written(text))
+        or keeps_its_versions(kept, written(text), erased: "")
+      expect saved.is_blank()
+        or saved == seen
+        or seen.contains("[Written elsewhere: {saved}]")
+        or kept.contains(saved)
+        or keeps_its_versions(kept, saved, erased: seen)
     } else {
       expect kept == if saved.is_blank() { "" } else { saved[..] }
     }
