@@ -6,6 +6,7 @@
 // Braces are around what's underlined, "<a|b>" tries both wordings, and "\n" is a line break. The
 // flock is that of `understood`. A line that ends in "=>" has no facts.
 import ./helpers { brief, mentions_in }
+import ./march { last_day, roll_call, total, usual_diary, yellow }
 import ./mention { Mention }
 
 const files = embed "readings/"
@@ -71,6 +72,40 @@ test "every sentence reads as it's recorded" {
   })
 
   expect changes == []
+}
+
+// These are wrong, and are in wrong.txt too. Here they have a basket to be wrong in.
+test "the known misreadings give the figures that they did" {
+  for (entry, collected, used, given, basket) in [
+    ("Two eggs. Plus a blue.", 2, 0, 0, 22),
+    ("Two eggs before breakfast and one after lunch.", 2, 0, 0, 22),
+    ("Counted the fridge: 12 eggs.", 12, 0, 0, 32),
+    ("12 eggs left. 12 eggs in all.", 12, 8, 0, 24),
+    ("Dropped a dozen to Sue.", 0, 12, 0, 8),
+    ("Sold 12 eggs. Evening: 6 eggs to Sue and 6 eggs to Tom.", 0, 0, 24, -4),
+    ("Three eggs including a double yolker.", 0, 0, 0, 20),
+  ] {
+    diary = usual_diary([entry])
+    expect (entry, total(diary, :collected) - 20, total(diary, :used), total(diary, :given))
+      == (entry, collected, used, given)
+    expect (entry, last_day(diary).basket) == (entry, basket)
+  }
+
+  expect yellow(usual_diary(["Three eggs including a double yolker."])) == ["Three eggs"]
+}
+
+test "the known misreadings leave the flock that they did" {
+  for (entry, flock) in [
+    ("Something's got Mabel in a mood.", "Hazel brown, Dot blue"),
+    ("Had to put Mabel down for a minute.", "Hazel brown, Dot blue"),
+    ("Hazel died and Mabel left too.", "Mabel brown, Dot blue"),
+    ("Picked up two hens to check for mites.", "Mabel brown, Hazel brown, Dot blue, 2 unnamed"),
+  ] {
+    expect (entry, roll_call(usual_diary([entry]))) == (entry, flock)
+  }
+
+  day = last_day(usual_diary(["One brown egg not from Mabel."]))
+  expect day.mentions.any(each => each.fact == :hen("Mabel", :is_laying))
 }
 
 expect wordings("<a|b> <c|>") == ["a c", "a ", "b c", "b "]
