@@ -95,6 +95,53 @@ test "two windows that write at once lose nothing" with scenarios {
   })
 }
 
+test "the second window to save a day warns, and counts only its own version" with scenarios {
+  scenarios.run(main, autostart: false, () => {
+    (first, second) = (open_window(), open_window())
+    for window in [first, second] { press(window, "\x072026-03-02\r", "Monday 2 March 2026") }
+    first.type_text("Three eggs.")
+    expect becomes_true(3s, () => file_has("Three eggs."))
+    press(
+      second,
+      "Two eggs.",
+      "Monday 2 March 2026 was also changed elsewhere. It has both versions.",
+    )
+    expect screen(second).contains("│ 2 eggs ")
+    expect read_file("diary.txt") == "# 2026-03-02\nTwo eggs.\n[Written elsewhere: Three eggs.]\n\n"
+  })
+}
+
+test "a file with a byte order mark and CR LF opens" with scenarios {
+  scenarios.run(main, autostart: false, () => {
+    write_file("diary.txt", "\u{feff}# 2026-03-01\r\nTwo eggs.\r\n")
+    press(open_window(), "", "│ 2 eggs ")
+  })
+}
+
+test "with no file named, the diary is in my home folder" with scenarios {
+  scenarios.run(
+    main,
+    autostart: false,
+    settings: ["HOME=/home/keeper"],
+    files: [("/home/keeper/other.txt", "")],
+    () => {
+      window = start_command("", has_terminal: true)
+      press(window, "", "today")
+      window.type_text("Two eggs.{quit}")
+      expect window.wait_for_exit(1s) == 0
+      expect read_file("/home/keeper/henhouse-diary.txt")
+        == "# {time.date(Clock.now())}\nTwo eggs.\n\n"
+    },
+  )
+}
+
+test "with no file named and no home folder, it says so" with scenarios {
+  scenarios.run(main, autostart: false, () => {
+    refused = scenarios.run_command("")
+    expect refused.exit_code == 2 and refused.stderr == "henhouse: HOME: it isn't set\n"
+  })
+}
+
 test "two windows that take turns on one page keep the file small" with scenarios {
   scenarios.run(main, autostart: false, () => {
     (first, second) = (open_window(), open_window())

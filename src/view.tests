@@ -3,6 +3,7 @@ import extra/tui { Frame }
 import ./diary { Diary }
 import ./diary_file
 import ./helpers { diary_of, first_page, january, june_diary, march_diary, new_year_diary }
+import ./march { new_diary }
 import ./readings
 
 const up = "\x1b[A"
@@ -47,6 +48,14 @@ test "each page keeps its own entry, and pages end at today" {
   expect screen.contains("Wednesday 6 January 2027 · yesterday") and not screen.contains("snow")
   expect desk.press("{page_down}{page_down}").contains("snow") and desk.app.page == january(7)
   expect desk.app.diary.text_on(january(6)) == "rain"
+}
+
+test "pages go on past today to the last entry, and no further" {
+  var desk = Desk.new(diary_of([("2027-01-09", "Two eggs.")]))
+  screen = desk.press(page_down.repeat(3))
+  expect screen.contains("Saturday 9 January 2027 · still to come") and desk.app.page == january(9)
+  expect screen.contains("│ 2 eggs ")
+  expect desk.press("{go_to}2027-01-10\r").contains("That day hasn't come yet.")
 }
 
 test "Up moves through the rows of a long line, and stops at the top" {
@@ -132,6 +141,24 @@ test "the sidebar lists the flock, and says who laid" {
 
   molting = desk.press(", Mabel is molting")
   expect molting.contains("● Mabel      brown molting") and molting.contains("1 brown: Hazel")
+}
+
+test "shared eggs name three hens at most" {
+  var desk = Desk.new()
+  expect desk.press("Mabel, Hazel, Dot and Pip lay brown eggs. Two brown eggs.")
+    .contains("2 brown: shared by 4 hens")
+  screen = desk.press(" Pip is molting.")
+  expect sidebar_text(screen).contains("2 brown: shared, Mabel or Hazel or Dot ")
+}
+
+// Returns the words in the sidebar, so that it doesn't matter where its lines wrap.
+fn sidebar_text(screen: Str) -> Text {
+  screen.lines()
+    .flat_map(line => line.char_list().last_items(33).first_items(32).map(char => "{char}"))
+    .join("")
+    .words()
+    .list()
+    .join(" ")
 }
 
 test "an egg that no laying hen fits is questioned" {
@@ -356,6 +383,47 @@ test "the unnamed hens have a line in the record" {
   screen = desk.press("{record}{down}{down}")
   expect has_row(screen, "unnamed hens 0 7 4 0 12.3")
   expect has_row(screen, "1 Jun 6 eggs among 3 hens Six eggs")
+}
+
+// Returns the rows of the screen's first panel, with one space between their words.
+fn first_column(screen: Str) -> Text {
+  screen.lines()
+    .filter_map(line => line.split_text("│").get(1).map(cell => cell.words().list().join(" ")))
+    .join("\n")
+}
+
+test "eggs that no hen fits and eggs that a count found are told apart on every screen" {
+  var desk = Desk.new(new_diary([
+    "Dot lays blue. One blue egg. One green egg.",
+    "Bought a hen. Two eggs.",
+    "9 eggs left.",
+  ]))
+  page = sidebar_text(desk.press("{go_to}2026-03-02\r"))
+  expect page.contains("2 any color: shared with the unnamed")
+  expect desk.press("").contains("Flock of 2") and page.contains("1 not named yet")
+
+  month = desk.press(tallies)
+  expect first_column(month).contains(
+    "Eggs collected 9\nDot 1\nshared 2\nDot or 1 unnamed 2\nno hen fits 1\nfound by counting 5\n"
+  )
+  expect figure(month, "color not given") == "7"
+
+  expect first_column(desk.press(record))
+    .contains("Dot 1 2 3 0 4.7\nunnamed hens 0 1 2 0 3.5\nno hen fits 1\nfound by counting 5")
+  expect has_row(desk.press("{down}{down}"), "1 Mar 1 egg One green egg")
+  expect has_row(desk.press(down), "3 Mar 5 eggs 9 eggs left")
+}
+
+// This is a known fault. Only the record has it right.
+test "a molting rooster is taken for a hen in the sidebar and the tallies" {
+  var desk = Desk.new(new_diary([
+    "Dot lays blue. Bought a rooster named Rex.",
+    "Rex is molting. One green egg.",
+  ]))
+  expect desk.press("{go_to}2026-03-02\r").contains("1 green: is Rex laying?")
+  expect figure(desk.press(tallies), "│   Rex") == "0"
+  year = desk.press(record)
+  expect year.contains("Laying record for 2026") and not year.contains("Rex")
 }
 
 test "the record turns by the year, from the first entry's to the last's" {
