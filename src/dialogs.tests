@@ -1,7 +1,7 @@
 import ./flock { Flock }
 import ./helpers { january }
-import ./reading
-import ./words
+import ./reader/reading
+import ./reader/words
 
 test "every sentence in the help is understood" {
   entry = examples.map(((_, text)) => text).join(" ")

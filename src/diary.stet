@@ -3,7 +3,7 @@ import time { Date, YearMonth }
 import ./flock { Flock, Shell }
 import ./flock_rules { follows_from, says_break, says_color }
 import ./mention { Mention, basket_change, eggs_in, eggs_out, keeps_its_counts }
-import ./reading { Outcome }
+import ./reader/reading { Outcome }
 
 pub data Entry { date: Date, text: Text }
 

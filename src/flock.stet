@@ -1,7 +1,7 @@
 // The hens, and which of them could have laid an egg.
 import time { Date }
 import unicode
-import ./lots { Count }
+import ./reader/phrases/lots { Count }
 
 pub type Shell = white | cream | brown | pink | blue | green
 

@@ -2,7 +2,7 @@ import time { Date }
 import ./diary { Diary, Entry }
 import ./flock { Flock }
 import ./mention { Mention }
-import ./reading
+import ./reader/reading
 
 pub fn january(day: Int) -> Date { Date.of(2027, 1, day) else panic("January has no day {day}") }
 

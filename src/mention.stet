@@ -1,8 +1,8 @@
 // What was made of a phrase in an entry.
 import time { Date }
 import ./flock { Flock, Headcount, News, Shell }
-import ./lots { Count }
-import ./words { Span }
+import ./reader/phrases/lots { Count }
+import ./reader/words { Span }
 
 // Why a phrase that looks as if it matters wasn't counted.
 pub table Doubt    | advice: Str {

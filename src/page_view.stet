@@ -6,9 +6,9 @@ import ./app { App }
 import ./calendar
 import ./diary { Day }
 import ./mention { Mention }
+import ./reader/words
 import ./sidebar
 import ./wording
-import ./words
 
 const placeholder = "Write about the day, as in: two brown eggs and a blue, gave six away"
 

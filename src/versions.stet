@@ -3,7 +3,7 @@
 //
 //     Three eggs.
 //     [Written elsewhere: Gave Sue six.]
-import ./words { Span, is_one_aside }
+import ./reader/words { Span, is_one_aside }
 
 const label = "Written elsewhere: "
 

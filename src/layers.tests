@@ -1,34 +1,0 @@
-import ./helpers { understood }
-
-test "an egg from a named hen is her color, and shows that she's laying" {
-  expect understood("Mabel laid an egg") == "Mabel is laying, +1 brown"
-  expect understood("Dot laid her first egg!") == "Dot is laying, +1 blue"
-  expect understood(
-    each("An egg from Dot", "Found Dot's egg", "Dot gave us an egg", "One from Dot")
-  ) == "+1 blue, Dot is laying"
-  expect understood("Mabel laid a brown, Dot a blue")
-    == "Mabel is laying, +1 brown, +1 blue, Dot is laying"
-}
-
-test "her egg's color is news if it wasn't known" {
-  expect understood("Pip laid a green egg") == "Pip is laying, +1 green, Pip lays green"
-}
-
-test "several hens don't say whose is which, unless they laid one each" {
-  expect understood("Mabel and Dot laid a blue and a brown")
-    == "Mabel is laying, Dot is laying, +1 blue, +1 brown"
-  expect understood("Mabel and Dot each laid an egg")
-    == "Mabel is laying, Dot is laying, +1 brown, +1 blue"
-  expect understood("The girls laid five eggs") == "+5"
-  expect understood("The girls gave us five eggs") == "+5"
-}
-
-test "a hen who's only near an egg didn't lay it" {
-  expect understood("Used Mabel's egg") == "used 1"
-  expect understood("Got an egg from Mabel's box") == "+1"
-  expect understood("No eggs from Mabel") == "+0"
-  expect understood("Worms everywhere. Mabel got three") == ""
-  expect understood("Mabel ate two eggs") == "? what_happened"
-  expect understood("A snake ate two eggs") == "? what_happened"
-  expect understood("An egg from Ivy") == "? has_left"
-}

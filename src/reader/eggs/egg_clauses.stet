@@ -1,0 +1,788 @@
+// Works out what happened to the eggs in a clause. Where that isn't plain, it counts nothing and
+// says why, since a wrong count is harder to notice than a missing one.
+import /src/flock { Hen, Shell }
+import /src/mention { Doubt, Fact }
+import /src/reader/hens/echoes
+import /src/reader/phrases/inclusions { Share }
+import /src/reader/phrases/list_ends
+import /src/reader/phrases/lots { Count, Lot }
+import /src/reader/phrases/names { Name }
+import /src/reader/phrases/times
+import /src/reader/reading { Clause, Reading }
+import /src/reader/vocabulary { Term, Token, Verb, term_at }
+import /src/reader/words { Span }
+import ./day_totals { Counted }
+import ./egg_pronouns
+import ./layers { Source }
+import ./lead_ins { LeadIn }
+import ./places
+import ./recounts
+import ./referents { Referent }
+import ./strays
+import ./totals { Total }
+
+pub type Fate = collected | used | given | unclear(Doubt)
+
+// The last lot in the sentence, which a clause such as "and a blue" may continue.
+data Previous {
+  fate: Fate,
+  lot: Lot,
+  ended_clause: Bool,
+  // The name of the one hen who "laid" it.
+  layer: Text?,
+}
+
+// Says whether the lot is the "a blue" of "two brown and a blue".
+fn Previous.is_listed_with(self, clause: Clause, lot: Lot) -> Bool {
+  clause.follows_and and @ended_clause and not @lot.shells.is_empty() and not lot.shells.is_empty()
+}
+
+// What a bare number with somewhere to go, as in "six to Sue", would be counting.
+type Topic = nothing | eggs | unsure
+
+pub data EggContext {
+  topic: Topic = :nothing,
+  previous: Previous? = none,
+  // What the last clause collected or counted, which "it" or "them" would be.
+  in_hand: Lot? = none,
+  lead_in: LeadIn? = none,
+  // How many eggs the last clause said that a hen laid, which "so did Dot" says again.
+  last_laid: Count? = none,
+  // A heading such as "Sold:" covers the next line, and then any that begin with a dash.
+  heading: LeadIn? = none,
+  follows_heading: Bool = false,
+  // The sentence is a line such as "Sue: 12 eggs" in a list, which the next may go on with.
+  is_item: Bool = false,
+  // The sentence has counted something else, as "saw three rats, got one" does.
+  counts_other_things: Bool = false,
+  total: Total? = none,
+  // Eggs that went out, while `total` is a later count of the basket. Their places may still
+  // follow.
+  interrupted: Total? = none,
+  // Those that may yet turn out to be a day's total, or its parts.
+  counts: List<Counted> = [],
+  // The sentence has said "including", so "and one from Dot" is included too.
+  says_including: Bool = false,
+  // The last clause was a heading such as "Total:".
+  follows_total_heading: Bool = false,
+  // The entry has spoken of eggs that it didn't collect, which a phrase may point back to.
+  has_uncollected: Bool = false,
+  // It has collected some without saying how many, so "one of them" may be news.
+  has_uncounted: Bool = false,
+  // It has spoken of eggs from last night.
+  has_overnight: Bool = false,
+}
+
+// `ahead` has the rest of the entry's sentences, from the one that's about to be read.
+pub fn EggContext.begin_sentence(edit self, ahead: [List<Token>]) {
+  heading = if @follows_heading or ahead[0].first()?.term is some(:colon) { @heading } else { none }
+
+  self = EggContext {
+    topic: @topic,
+    in_hand: @in_hand,
+    lead_in: heading else if @is_item { LeadIn.objects } else { none },
+    heading,
+    last_laid: @last_laid,
+    total: @total,
+    interrupted: @interrupted,
+    counts: replace(edit @counts, []),
+    has_uncollected: @has_uncollected,
+    has_uncounted: @has_uncounted,
+    has_overnight: @has_overnight,
+  }
+
+  if edit @total is some(total) { total.begin_sentence(ahead) }
+  if edit @interrupted is some(total) { total.begin_sentence(ahead) }
+}
+
+// `subject` is the hens that the clause is about, if any.
+pub fn read(edit reading: Reading, edit context: EggContext, clause: Clause, subject: [Name]) {
+  if clause.is_aside {
+    return reading.query(:mid_sale, vocabulary.span_of(clause.tokens), clause)
+  }
+
+  if context.last_laid is some(count) and echoes.hens_in(clause) is some(hens) {
+    return read_echo(edit reading, clause, hens, count)
+  }
+
+  context.last_laid = none
+  in_hand = context.in_hand.take()
+  if clause.recount is some(found) {
+    reading.add_recount(found, clause)
+  } else if recounts.says_empty(clause.tokens) {
+    reading.add(:doubt(clause.doubt else :stock), vocabulary.span_of(clause.tokens), clause)
+  } else if recounts.below_zero(clause.tokens) is some(phrase) {
+    reading.add(:doubt(:stock), phrase, clause)
+  }
+
+  var has_lot = false
+  for at, token in clause.tokens {
+    if token.term is :number(_) | :one | :batches(_) or token.term is :lot(lot) and lot.is_boxed {
+      context.counts_other_things = true
+    }
+
+    if token.term is :spent_them and (context.previous is not none or in_hand is not none) {
+      reading.add(:doubt(:how_many), token.span, clause)
+    }
+
+    if context.topic is :eggs and places.taken_home(clause.tokens, at) is some(phrase) {
+      reading.add(:doubt(:maybe_not_eggs), phrase, clause)
+    }
+
+    if token.term is :all_but {
+      has_gone = clause.tokens.any(each => each.term is :verb(:use | :give) | :cooked)
+      reading.query(if has_gone { :how_many } else { :odd_egg }, token.span, clause)
+    }
+
+    if token.term is :included(shares) {
+      for share in shares {
+        read_share(edit reading, edit context, clause, share, token.span)
+      }
+    }
+
+    // What comes after "four eggs, one more than yesterday" goes on from the four.
+    if token.term is :lot(_) | :not_eggs | :all_but { has_lot = true }
+    :lot(lot) = token.term else continue
+    if clause.recount is not none {
+      note_recount(edit context, reading, clause, at, lot)
+      continue
+    }
+
+    if context.interrupted is some(sale) and sale.is_resumed_by(clause, lot) {
+      context.total = context.interrupted.take()
+    }
+
+    source = same_layer(reading, context.previous, clause, lot)
+      else layers.named(reading.flock, clause.tokens, at, subject)
+    referent = referents.find(reading, context, clause, lot, source.hens)
+
+    // After "three eggs, one blue", Dot's is that blue one, and not one of the other two.
+    is_known = referent is some(:counted)
+      and (lot.is_definite or lot.is_subset and not source.hens.is_empty())
+      and context.total?.fate is some(:collected)
+    if is_known or not read_part(edit reading, edit context.total, clause, at, lot, source) {
+      first = reading.mentions.size
+      read_lot(edit reading, edit context, clause, at, lot, source, referent)
+      if referent is none and day_totals.counted(reading, first, clause, at) is some(count) {
+        context.counts.push(count)
+      }
+    } else if context.total?.fate is some(:collected | :unclear(:stock)) {
+      context.in_hand = lot
+    }
+  }
+
+  if not has_lot and in_hand is some(lot) and egg_pronouns.read(edit reading, clause, lot) {
+    context.in_hand = lot
+  }
+
+  if not has_lot { context.previous = none }
+  if not has_lot and context.topic is :eggs and has_other_things(clause.tokens) {
+    context.topic = :unsure
+  }
+
+  context.lead_in = lead_ins.after(clause, context.lead_in, context.previous?.fate)
+  if lead_ins.heads_next_line(clause) {
+    (context.heading, context.follows_heading) = (context.lead_in, true)
+  } else if clause.ends_in_colon and context.lead_in is some(:item(_) | :unfinished) {
+    context.is_item = true
+
+    // Tom's eggs aren't the colors of Sue's.
+    if context.total?.fate is some(:used | :given) { context.total = none }
+  }
+
+  if has_lot and clause.tokens.any(token => token.first.key == "including") {
+    context.says_including = true
+  }
+
+  context.follows_total_heading = not has_lot and says_total(clause)
+}
+
+// The eggs of a count that has just been recorded aren't new, and nor are their colors or times.
+fn note_recount(edit context: EggContext, reading: Reading, clause: Clause, at: Size, lot: Lot) {
+  fate = Fate.unclear(:stock)
+  context.previous = Previous { fate, lot, ended_clause: at == clause.tokens.size - 1, layer: none }
+  (context.counts_other_things, context.has_uncollected) = (false, true)
+  context.in_hand = if lot.count() != 0 { lot } else { none }
+
+  if context.total is some(total) and total.fate is :used | :given {
+    context.interrupted = Total { ..total, precedes_count: true }
+  }
+
+  // The six of "Sold 12. 8 eggs left. 6 to Sue" may be among those that have gone already.
+  has_open_places = context.interrupted is some(sale) and sale.unplaced > 0
+  follows_eggs =
+    context.topic is :eggs or context.topic is :nothing and clause.recount?.is_announced == true
+  context.topic = if follows_eggs and not has_open_places { :eggs } else { :unsure }
+  note_total(edit context.total, reading, clause, at, lot, fate, [])
+  context.counts.push(
+    day_totals.counted(reading, reading.mentions.size - 1, clause, at) else panic("it has a number")
+  )
+}
+
+// "Saw three rats" and "baked muffins" do.
+fn has_other_things(tokens: [Token]) -> Bool {
+  if tokens.any(token => token.term is :number(_) | :one | :dozen | :half_dozen | :batches(_)) {
+    return true
+  }
+
+  verb = tokens.find_where(token => token.term is :verb(_) | :cooked | :removed) else return false
+  tokens[verb].first.key != "fed"
+    and tokens[verb..].any(
+      token => token.term is :other | :dish | :birds(_) and token.first.key.ends_with("s")
+    )
+}
+
+// The last egg of "Mabel laid a brown egg and a white" is hers too. The two of "Dot laid a blue egg
+// and two brown" are the rest of the day's.
+fn same_layer(reading: Reading, previous: Previous?, clause: Clause, lot: Lot) -> Source? {
+  earlier = try previous
+  goes_on = earlier.is_listed_with(clause, lot)
+    and (lot.count() else 0) <= (earlier.lot.count() else 0)
+    and clause.tokens.all(token => token.term is :lot(_) | :today | :filler)
+  if not goes_on { return none }
+  Source { hens: [copy try reading.flock.hen_named(try earlier.layer)], doubt: none }
+}
+
+fn read_echo(edit reading: Reading, clause: Clause, hens: [Name], count: Count) {
+  lot = Lot { amount: :exact(count), says_eggs: true }
+  for name in hens {
+    hen = copy (reading.flock.hen_named(name.text) else continue)
+    if not hen.was_here(reading.date) or clause.doubt is not none { continue }
+    record(edit reading, clause, :collected, lot, [hen], vocabulary.span_of(clause.tokens))
+  }
+}
+
+// Returns false if the lot isn't a part of the total before it.
+fn read_part(
+  edit reading: Reading,
+  edit open_total: Total?,
+  clause: Clause,
+  at: Size,
+  lot: Lot,
+  source: Source,
+) -> Bool {
+  edit total = open_total else return false
+  if total.is_shared_by(lot) {
+    (total.unplaced, total.has_places) = (0, true)
+    return true
+  }
+
+  verb = verb_for(clause.tokens, at)
+  is_plain = if verb is some(verb_at) {
+    // The verb in "four eggs: two brown and two blue collected" is the whole list's.
+    ends_list = verb_at > at
+      and total.fate is :collected
+      and total.has_parts
+      and total.age == 0
+      and total.left > 0
+    clause.tokens[verb_at].term is :verb(:collect) and ends_list
+      or clause.tokens[verb_at].term is :verb(:laid)
+        and not lot.says_eggs
+        and source.doubt is not some(:not_yours)
+      // "Sold 12. Six of them went to Sue"
+      or verb_at > at and total.fate is :given and total.is_placed_by(clause, lot)
+  } else {
+    clause.tokens[..at].all(token => is_light(token.term) and token.term is not :hedge | :negation)
+  }
+
+  if not is_plain { return false }
+  phrase = phrase_around(clause.tokens, at, verb)
+  match total.role_of(clause, lot, source) {
+    :separate => return false
+    :too_many => reading.add(:doubt(:too_many_parts), phrase, clause)
+    :placed(count) => {
+      (total.unplaced, total.has_places) = (total.unplaced - count, true)
+      if total.precedes_count { reading.add(:doubt(:maybe_gone), phrase, clause) }
+    }
+    :ambiguous(count) => {
+      (total.left, total.may_have_parts) = (total.left - count, true)
+      reading.add(:doubt(:what_happened), phrase, clause)
+    }
+    :part(_) if source.doubt is some(doubt) => {
+      (total.age, total.may_have_parts) = (0, true)
+      reading.query(doubt, phrase, clause)
+    }
+    :part(count) => {
+      total.give_up(edit reading, count)
+      total.age = 0
+      if total.fate is :collected {
+        part = if lot.amount is :rest { Lot { ..lot, amount: :exact(count) } } else { lot }
+        record(
+          edit reading,
+          clause,
+          :collected,
+          part,
+          if source.hens.is_empty() { total.layers } else { source.hens },
+          phrase,
+        )
+      }
+    }
+  }
+
+  true
+}
+
+fn read_lot(
+  edit reading: Reading,
+  edit context: EggContext,
+  clause: Clause,
+  at: Size,
+  lot: Lot,
+  source: Source,
+  referent: Referent?,
+) {
+  hens = source.hens
+  verb = verb_for(clause.tokens, at)
+  phrase = phrase_around(clause.tokens, at, verb)
+  rest = clause.tokens[at + 1..]
+  stated = if verb is some(verb_at) {
+    fate_by_verb(clause, at, lot, verb_at, hens)
+  } else {
+    fate_without_verb(clause, at, lot, context, hens)
+  }
+
+  var fate = if stated is some(found) {
+    found
+  } else if verb is none and referent is not none and not hens.is_empty() {
+    // "The blue one was from Dot"
+    :collected
+  } else if may_have_gone(clause, at, lot, context) {
+    :unclear(if lot.is_bare_number() { :maybe_not_eggs } else { :what_happened })
+  } else {
+    return
+  }
+
+  // "Got 20 cartons" may be empty ones.
+  if fate is :collected and lot.is_boxed and not lot.says_eggs { return }
+  if (source.doubt else doubt_about(clause, at, lot, context)) is some(doubt) {
+    fate = :unclear(doubt)
+  }
+
+  if fate is not :unclear(_) and strays.doubt_about(clause.tokens, at, verb) is some(doubt) {
+    fate = :unclear(doubt)
+  }
+
+  if fate is :collected and strays.doubt_about_source(clause.tokens, at) is some(doubt) {
+    fate = :unclear(doubt)
+  }
+
+  if fate is :collected
+      and hens.is_empty()
+      and lead_ins.may_be_counted(context.lead_in, clause.tokens, verb) {
+    fate = :unclear(:stock)
+  }
+
+  if fate is :collected and hens.any(hen => not hen.was_here(reading.date)) {
+    fate = :unclear(:has_left)
+  }
+
+  is_included = inclusions.is_included(clause, at, has_hens: not hens.is_empty())
+    or context.says_including and verb is none and not hens.is_empty()
+  would_add = fate is :collected and referent is none and context.topic is not :nothing
+    or fate is :used | :given and context.previous?.fate == fate
+  if is_included and would_add { fate = :unclear(:not_among_them) }
+
+  is_total = context.follows_total_heading or says_total(clause)
+  if fate is :collected and is_total and day_totals.settle(edit reading, context.counts) {
+    (context.counts, context.total) = ([], none)
+  }
+
+  if fate is :collected and (is_total or verb is none and hens.is_empty()) {
+    match totals.restatement(reading, clause, lot, is_total) {
+      :new_eggs => {}
+      :same_total => return
+      :other_total => fate = :unclear(:other_total)
+    }
+  }
+
+  ended_clause = at == clause.tokens.size - 1
+  if lot.says_eggs { context.counts_other_things = false }
+  has_laid = verb is some(verb_at) and clause.tokens[verb_at].term is :verb(:laid)
+  layer: Text? = if hens.size == 1 and has_laid { hens[0].name } else { none }
+  context.previous = Previous { fate, lot, ended_clause, layer }
+  context.in_hand = if fate is :collected and lot.count() != 0 { lot } else { none }
+  context.topic = if fate is :unclear(_) { :unsure } else { :eggs }
+  if fate is not :collected { context.has_uncollected = true }
+  if fate is :collected and referent is some(earlier) {
+    return point_back(edit reading, edit context.total, clause, earlier, lot, hens, phrase)
+  }
+
+  if fate is :collected and layer is not none { context.last_laid = lot.count() }
+  if fate is :collected and (lot.count() is none or lot.is_subset) { context.has_uncounted = true }
+  if clause.tokens.any(token => times.is_overnight(token)) { context.has_overnight = true }
+
+  note_total(edit context.total, reading, clause, at, lot, fate, hens)
+  context.interrupted = none
+
+  // An item's label has said where its eggs went.
+  if context.lead_in is some(:item(_)) and edit context.total is some(total) { total.unplaced = 0 }
+
+  // "Collected the eggs" and "eggs sold:" leave the count to what follows, if anything does.
+  is_opening = fate is :collected and not clause.is_last or lead_ins.heading_of(clause) is not none
+  if lot.amount is :plural and is_opening { return }
+  record(edit reading, clause, fate, lot, hens, phrase)
+
+  // "Collected two for breakfast" doesn't say that they've been eaten.
+  if fate is :collected and places.fate_after(rest) is not none {
+    place = rest[..(rest.find_where(token => token.term is :lot(_)) else rest.size)]
+    reading.add(:doubt(:maybe_gone), vocabulary.span_of(place), clause)
+  }
+}
+
+// Makes this lot the total that later phrases may break down, if it can be one.
+fn note_total(
+  edit open_total: Total?,
+  reading: Reading,
+  clause: Clause,
+  at: Size,
+  lot: Lot,
+  fate: Fate,
+  hens: [Hen],
+) {
+  verb = verb_for(clause.tokens, at)
+  var count = if clause.says_each() { 0 } else { lot.count() else 0 }
+  has_color = not lot.shells.is_empty()
+  if verb is none and open_total is some(last) {
+    // The colors in "six eggs: two to Sue, four brown" are still the six's.
+    is_aside = last.fate is :collected and fate is not :collected and lot.is_bare_number()
+    if is_aside and not clause.ends_in_colon { return }
+
+    // "Sold six brown and six blue" is twelve to share out.
+    if has_color and last.has_color and last.fate == fate and last.age == 0 {
+      count = Count.of(count + last.unplaced) else 0
+    }
+  }
+
+  open_total = none
+  if count == 0 or has_color and fate is not :used | :given { return }
+  open_total = Total {
+    mention: reading.mentions.size,
+    fate,
+    count,
+    left: count,
+    has_color,
+    layers: hens,
+    ended_clause: at == clause.tokens.size - 1,
+    unplaced: if totals.has_place(clause, min(verb else 0, at), fate) { 0 } else { count },
+    is_heading: clause.is_heading,
+    is_earlier: clause.tokens.any(token => times.is_overnight(token))
+      or fate is :unclear(:other_day),
+  }
+}
+
+// Says whether a lot that isn't understood could be eggs that went somewhere.
+fn may_have_gone(clause: Clause, at: Size, lot: Lot, context: EggContext) -> Bool {
+  (tokens, rest) = (clause.tokens, clause.tokens[at + 1..])
+  if context.topic is :eggs and places.is_taken_by_somebody(tokens, at) { return true }
+  has_place = places.fate_after(rest) is not none or at == 0 and places.may_lead_somewhere(rest)
+  if not has_place or lot.amount is :plural or term_at(tokens, at - 1) is :preposition {
+    return false
+  }
+
+  // Before any eggs, the six of "baked 12 muffins, six to Sue" and "invited six for dinner" aren't.
+  not lot.is_bare_number()
+    or context.topic is not :nothing
+    or at == 0 and clause.opener is :sentence_start
+}
+
+// A hen's share of the count before it is never more eggs.
+fn read_share(
+  edit reading: Reading,
+  edit context: EggContext,
+  clause: Clause,
+  share: Share,
+  phrase: Span,
+) {
+  if (context.previous?.fate else context.total?.fate) is not some(:collected) { return }
+  if share.hen.doubt is some(doubt) { return reading.query(doubt, phrase, clause) }
+  hen = copy (reading.flock.hen_named(share.hen.text) else return)
+  if not hen.was_here(reading.date) { return reading.query(:has_left, phrase, clause) }
+  referent = referents.of_share(reading, context, clause, share.lot, hen) else return
+  point_back(edit reading, edit context.total, clause, referent, share.lot, [hen], phrase)
+}
+
+// Records what's new about eggs that were already counted, which is their color or their hen.
+fn point_back(
+  edit reading: Reading,
+  edit open_total: Total?,
+  clause: Clause,
+  referent: Referent,
+  lot: Lot,
+  hens: [Hen],
+  phrase: Span,
+) {
+  match referent {
+    :counted => layers.note_laying(edit reading, clause, hens, lot, phrase)
+    :too_many => reading.add(:doubt(:too_many_parts), phrase, clause)
+    :uncolored(at, count) => {
+      if edit open_total is some(total) and total.fate is :collected and total.mention == at {
+        total.give_up(edit reading, count)
+      } else {
+        reading.hand_on(at, count)
+      }
+
+      record(edit reading, clause, :collected, lot, hens, phrase)
+    }
+  }
+}
+
+fn record(edit reading: Reading, clause: Clause, fate: Fate, lot: Lot, hens: [Hen], phrase: Span) {
+  if fate is :unclear(doubt) and doubt is :picked_out | :not_yours {
+    return reading.query(doubt, phrase, clause)
+  }
+
+  fact = fact_for(fate, lot, layers.shell_of(lot, hens))
+  if clause.says_each() and (hens.is_empty() or fact is :used(_) | :given(_)) {
+    return reading.add(:doubt(:how_many), phrase, clause)
+  }
+
+  :collected(count, _) = fact else return reading.add(fact, phrase, clause)
+  if clause.says_each() {
+    for hen in hens {
+      reading.add(:collected(count, layers.shell_of(lot, [hen])), phrase, clause)
+    }
+  } else {
+    reading.add(fact, phrase, clause)
+  }
+
+  layers.note_laying(edit reading, clause, hens, lot, phrase)
+}
+
+fn says_total(clause: Clause) -> Bool { clause.tokens.any(token => token.term is :total) }
+
+// The phrase takes in the verb and an "away", but never another lot.
+fn phrase_around(tokens: [Token], at: Size, verb: Size?) -> Span {
+  var phrase = tokens[at].span
+  if term_at(tokens, at + 1) is :away { phrase = phrase.to(tokens[at + 1].span) }
+  verb_at = verb else return phrase
+  between = tokens[min(at, verb_at) + 1..max(at, verb_at)]
+  if between.any(token => token.term is :lot(_)) { phrase } else { phrase.to(tokens[verb_at].span) }
+}
+
+fn fact_for(fate: Fate, lot: Lot, shell: Shell?) -> Fact {
+  if lot.amount is :too_large { return :doubt(:too_large) }
+  count = lot.count() else return :doubt(if fate is :unclear(doubt) { doubt } else { :how_many })
+  match fate {
+    :collected => :collected(count, shell)
+    :used => :used(count)
+    :given => :given(count)
+    :unclear(doubt) => :doubt(doubt)
+  }
+}
+
+fn as_verb(term: Term) -> Verb? {
+  match term {
+    :verb(verb) => verb
+    :cooked => :use
+    else => none
+  }
+}
+
+// These words may stand between a verb and its eggs.
+fn is_light(term: Term) -> Bool {
+  if term is :names(names) { return names.all(name => name.is_known) }
+  term is :filler
+    | :adjective
+    | :today
+    | :recently
+    | :other_day
+    | :away
+    | :total
+    | :each
+    | :article
+    | :negation
+    | :hedge
+    | :owner(_)
+    | :not_eggs
+    | :all_but
+    | :lot(_)
+}
+
+pub fn is_stock(tail: [Token]) -> Bool {
+  tail.any(token => token.term is :stock or token.first.key == "left")
+}
+
+// Returns the position of a verb that follows its eggs, as in "two eggs were used".
+fn verb_after(tokens: [Token], at: Size) -> Size? {
+  var next = at + 1
+  while term_at(tokens, next) is :filler | :today | :negation | :hedge { next += 1 }
+  if term_at(tokens, next) is :verb(:have | :had | :got) { return verb_after(tokens, next) }
+  _ = try as_verb(term_at(tokens, next))
+  if tokens[next..].any(token => token.term is :lot(_)) { none } else { next }
+}
+
+fn verb_for(tokens: [Token], at: Size) -> Size? {
+  tokens[..at].find_last_where(token => as_verb(token.term) is not none) else verb_after(tokens, at)
+}
+
+// None means that the phrase isn't worth pointing out, as it probably isn't about a count of eggs.
+fn unclear(lot: Lot, doubt: Doubt) -> Fate? {
+  is_count = lot.is_boxed or lot.amount is :exact(_) | :too_large
+  if lot.says_eggs and is_count { :unclear(doubt) } else { none }
+}
+
+fn fate_by_verb(clause: Clause, at: Size, lot: Lot, verb_at: Size, hens: [Hen]) -> Fate? {
+  tokens = clause.tokens
+  verb = as_verb(tokens[verb_at].term) else panic("verb_for found it")
+  between = if verb_at < at { tokens[verb_at + 1..at] } else { tokens[..at] }
+  gap = between.filter(token => not is_light(token.term))
+  is_connected = gap.is_empty()
+    or verb_at < at and match verb {
+      // "Made a cake with three eggs"
+      :use => gap.last()?.term is some(:using)
+      // "Gave the neighbors six"
+      :give => gap.size <= 2 and gap.all(token => token.term is :other | :names(_) | :birds(_))
+      else => false
+    }
+
+  if not is_connected { return unclear(lot, :what_happened) }
+
+  // "Found two cracked eggs" may never have reached the basket.
+  is_spoiled = lot.is_cooked or verb_at < at and verb_after(tokens, at) is not none
+  is_eaten = lot.is_cooked or tokens.any(token => token.term is :meal | :dish)
+  is_keepers_doing = tokens[..verb_at].all(token => is_light(token.term) or token.term is :verb(_))
+  is_birds_doing = tokens[..verb_at].any(token => token.term is :birds(_))
+  is_animals_doing = tokens[..min(at, verb_at)].any(token => is_animal(token.term))
+  match verb {
+    // What a hen eats or finds never reaches the basket.
+    :use | :collect | :got if is_animals_doing => unclear(lot, :what_happened)
+    :use => :used
+    :lays => none
+    :give => :given
+    :took if tokens[at..].any(token => token.term is :to) => :given
+    :had if is_eaten => :used
+    :laid => :collected
+    :gave_us if is_birds_doing or not hens.is_empty() => :collected
+    :have | :bought | :gave_us => unclear(lot, :stock)
+    :collect | :got | :had if is_stock(tokens[at..]) => unclear(lot, :stock)
+    :collect if not is_spoiled => :collected
+    :got | :had if not is_spoiled and is_keepers_doing => :collected
+    :collect | :got | :had | :took => unclear(lot, :what_happened)
+  }
+}
+
+pub fn is_animal(term: Term) -> Bool {
+  term is :predator | :birds(_)
+    or term is :names(names) and names.any(name => name.is_known or name.doubt is not none)
+}
+
+// Eggs with no verb were collected, unless they continue a list or have somewhere to go.
+fn fate_without_verb(
+  clause: Clause,
+  at: Size,
+  lot: Lot,
+  context: EggContext,
+  hens: [Hen],
+) -> Fate? {
+  tokens = clause.tokens
+  if not tokens[..at].all(token => is_light(token.term)) { return unclear(lot, :what_happened) }
+  rest = tokens[at + 1..]
+  place = places.fate_after(rest)
+  if lot.amount is :singular and at > 0 { return place }
+  next = rest.first_where(token => not is_light(token.term))?.term
+
+  if is_stock(rest) { return unclear(lot, :stock) }
+  if next is not none and next is not some(:to | :recipient | :meal | :preposition | :included(_)) {
+    return unclear(lot, :what_happened)
+  }
+
+  is_eaten = lot.is_cooked or place is some(:used) or rest.any(token => token.term is :meal | :dish)
+  if context.lead_in?.fate() is some(fate) and lot.amount is not :plural {
+    return if context.topic is :eggs { place else fate } else { fate }
+  }
+
+  // The three of "Honey: 3" aren't eggs.
+  if context.lead_in is some(:item(fate)) and lot.amount is not :plural {
+    return if lot.is_bare_number() { :unclear(:maybe_not_eggs) } else { fate }
+  }
+
+  // The eggs of "sold two cartons (24 eggs)" may be the cartons'.
+  if context.previous is some(earlier)
+      and earlier.lot.is_boxed
+      and earlier.fate is :used | :given
+      and lot.timing is :untimed
+      and not tokens.any(token => token.term is :today) {
+    return :unclear(:what_happened)
+  }
+
+  if context.previous is some(earlier)
+      and continues(earlier, clause, at, lot, is_eaten or next is some(:to | :recipient)) {
+    if earlier.fate is :used and place is some(:given) { return :given }
+    return if earlier.fate is :given and is_eaten { :used } else { earlier.fate }
+  }
+
+  // "Eggs: 4" begins with a heading.
+  if lot.amount is :plural {
+    return if clause.is_last { none } else { :collected }
+  }
+
+  if lot.is_bare_number() and hens.is_empty() and next is not some(:included(_)) {
+    // "We were six for dinner" counts people.
+    if context.topic is :eggs and not tokens[..at].any(token => vocabulary.is_copula(token)) {
+      if place is not none { return place }
+
+      // "Gave 6 to Sue. 6 for Tom"
+      is_gift = next is some(:recipient) and list_ends.is_for_somebody(rest)
+      if is_gift and context.total?.fate is some(:given) { return :given }
+    }
+
+    is_whole_sentence = clause.opener is :sentence_start and clause.is_last and next is none
+    is_awaited = context.lead_in is some(:unfinished) and next is none
+    return if (is_whole_sentence or is_awaited) and lot.amount is :exact(_) {
+      :unclear(:maybe_not_eggs)
+    } else {
+      none
+    }
+  }
+
+  if is_eaten { return :used }
+  if lot.list_fate is some(fate) { return fate }
+  match next {
+    some(:to) => :given
+    some(:recipient) => unclear(lot, :what_happened)
+    _ if hens.is_empty() and lead_ins.may_be_object(context.lead_in, clause, lot) =>
+      :unclear(:what_happened)
+    else => :collected
+  }
+}
+
+// Says whether eggs with no verb share the fate of the ones before them. They do in "used two
+// brown, one blue" and "gave two to Sue, four to Bob", but not in "gave six away, two brown eggs".
+fn continues(earlier: Previous, clause: Clause, at: Size, lot: Lot, has_destination: Bool) -> Bool {
+  // "Got two brown and a blue for Sue"
+  if earlier.is_listed_with(clause, lot)
+      and term_at(clause.tokens, at + 1) is :recipient
+      and not clause.tokens.any(token => token.term is :dish) {
+    return true
+  }
+
+  if has_destination {
+    return earlier.fate is :used | :given and lot.is_bare_number()
+  }
+
+  if earlier.lot.amount is :plural and earlier.fate is :collected { return true }
+  if clause.tokens.find_where(token => token.term is :today) is some(time) {
+    if earlier.fate is :collected { return lot.is_bare_number() }
+    if time < at or earlier.fate is :unclear(:other_day) { return false }
+
+    // "Used two this morning and three tonight"
+    has_two_times = earlier.lot.timing is :own and lot.timing is :own
+    if has_two_times and clause.opener is :conjunction { return true }
+
+    // A time may end a list of colors, but "sold six brown, two brown today" isn't one.
+    is_repeat = clause.opener is not :conjunction and lot.shells == earlier.lot.shells
+    if lot.shells.is_empty() or is_repeat { return false }
+  }
+
+  if lot.is_bare_number() { return lot.is_extra }
+  earlier.ended_clause and (clause.opener is :conjunction or not earlier.lot.shells.is_empty())
+}
+
+// Returns what stands in the way of counting eggs whose fate is otherwise known.
+fn doubt_about(clause: Clause, at: Size, lot: Lot, context: EggContext) -> Doubt? {
+  lead_in = clause.tokens[..max(at, verb_for(clause.tokens, at) else 0)]
+  if lead_in.any(token => token.term is :hedge | :negation) { return :uncertain }
+  if clause.doubt is not none { return clause.doubt }
+  if lot.list_day is some(:other_day) { return :other_day }
+  if lot.is_bare_number() and context.counts_other_things { :maybe_not_eggs } else { none }
+}

@@ -1,0 +1,36 @@
+// Finds out whether it was someone other than the keeper who did something.
+import /src/reader/vocabulary { Token, ends_clause }
+import ./names
+
+// These have a capital at the start of a sentence, as a name does.
+const openers = "currently luckily happily quickly eventually recently accidentally somehow yay hooray woohoo oops well last"
+
+// A subject is looked for this far back, so that a clause with many verbs is still quick to read.
+const max_lead = 12
+
+// Says whether the verb at this position has a subject such as "Sue", "they" or "my sister".
+pub fn is_someone_else(tokens: [Token], verb: Size) -> Bool {
+  near = tokens[..verb].last_items(max_lead)
+  start = near.find_last_where(token => ends_clause(token.term)).map(mark => mark + 1)
+  lead = near[(start else 0)..].filter(token => not is_idle(token))
+  subject = lead.last() else return false
+  if lead.any(token => token.term is :preposition or token.first.key is "i" | "we") { return false }
+  if subject.span == subject.first.span and openers.words().has(subject.first.key) { return false }
+
+  // "Me and Tom" and "the other day"
+  if subject.first.key is "me" | "day" { return false }
+  match subject.term {
+    :names(_) => not names.is_known(subject.term)
+    :pronoun | :capitalized => true
+    :other if subject.first.key is "coop" | "henhouse" | "run" => false
+    :other =>
+      lead[0].first.key is "the" | "my" | "our" | "a" or lead.any(token => token.first.key == "'s")
+    else => false
+  }
+}
+
+fn is_idle(token: Token) -> Bool {
+  token.term is :today | :recently | :other_day | :verb(:have | :had)
+    or token.term is :filler and token.first.key is not "i" | "we" | "the" | "my" | "our" | "'s"
+    or token.term is :other and token.first.key.ends_with("ly") and token.first.key != "family"
+}

@@ -1,0 +1,85 @@
+import /src/helpers { understood }
+import /src/march { roll_call, total, usual_diary, yellow }
+
+test "her share is one egg, unless it says how many" {
+  expect understood(
+    each(
+      "Three today, including Dot's first",
+      "The girls laid three eggs, Dot's first of the season",
+      "Three eggs from the girls, even from Dot",
+      "Three eggs, including Dot's and Pip's",
+    )
+  ) == "+2, +1 blue, Dot is laying"
+  expect understood("Three eggs, including Dot's first two") == "+1, +2 blue, Dot is laying"
+  expect understood("Three eggs, including Dot's first green egg")
+    == "+2, +1 green, Dot is laying, Dot lays green"
+  expect understood("Three eggs, including Dot's and Mabel is molting")
+    == "+2, +1 blue, Dot is laying, Mabel molting"
+}
+
+test "it's taken from the count before it" {
+  expect understood("One blue. Three eggs, including Dot's")
+    == "+1 blue, +2, +1 blue, Dot is laying"
+  expect understood("Four eggs, two blue, including Dot's") == "+2, +2 blue, Dot is laying"
+  expect understood("Four eggs, all brown, even Mabel's") == "+0, +4 brown, Mabel is laying"
+  expect understood("Two brown and a green, Dot's first") == "+2 brown, +1 green, Dot is laying"
+  expect understood("A green egg, Dot's first") == "+1 green, Dot is laying, Dot lays green"
+}
+
+test "a doubt about her egg leaves the count alone" {
+  expect understood("Three eggs, including Ivy's") == "+3, ? has_left"
+  expect understood("Three eggs, even from Sue's hens") == "+3, ? not_yours"
+}
+
+test "these words don't always speak of an egg" {
+  expect understood(
+    each(
+      "Three eggs, Dot's first time out",
+      "Three eggs, not even Dot's",
+      "Three eggs, even Dot is happy",
+      "Three eggs, all are well, even Dot",
+      "Three eggs, saw two, including Dot",
+    )
+  ) == "+3"
+}
+
+test "an egg that doesn't fit its count isn't one more" {
+  diary = usual_diary(["Three brown eggs, including one from Dot."])
+  expect total(diary, :collected) == 23 and yellow(diary) == ["one"]
+  expect roll_call(diary) == "Mabel brown, Hazel brown, Dot blue"
+}
+
+test "whatever a count includes, no egg is added to it" {
+  (count, collected) = each(
+    ("Three brown eggs", 3),
+    ("Three eggs", 3),
+    ("Got two brown and a green", 3),
+    ("Sold three eggs", 0),
+    ("12 eggs left", 0),
+  )
+  for mark in [", ", " ", " (", " - ", ". "] {
+    for part in [
+      "including one from Dot",
+      "including a blue egg from Dot",
+      "including one laid by Dot",
+      "including two blue eggs",
+      "including one huge egg",
+      "including five from Mabel",
+      "including one from Mabel and one from Dot",
+      "even one from Dot",
+    ] {
+      // With no mark before it, "laid" makes the count itself yellow.
+      if mark == " " and part.contains("laid") { continue }
+      entry = count + mark + part
+      diary = usual_diary([entry])
+      expect (entry, total(diary, :collected), roll_call(diary))
+        == (entry, 20 + collected, "Mabel brown, Hazel brown, Dot blue")
+      expect (entry, total(diary, :given)) == (entry, total(usual_diary([count]), :given))
+    }
+  }
+}
+
+test "eggs that no count includes are still collected" {
+  expect understood("A busy day, including three eggs") == "+3"
+  expect understood("Three brown eggs and even a blue") == "+3 brown, +1 blue"
+}

@@ -1,0 +1,65 @@
+import /src/evenings { Evening, evening }
+import /src/flock { Flock }
+import /src/helpers { january, understood }
+import /src/reader/reading
+
+test "the count is underlined, and the rest is one yellow phrase" {
+  rest = each("all brown, except one", "all but one brown, the other blue", "all brown but Dot's")
+  entry = "Four eggs, {rest}, gave two away"
+  mentions = reading.read(january(2), entry, Flock {}).mentions
+  expect mentions.map(mention => (mention.fact, Text(mention.phrase.text_in(entry))))
+    == [(:collected(4, none), "Four eggs"), (:doubt(:odd_egg), rest), (:given(2), "gave two away")]
+}
+
+test "there are other ways to leave an egg out" {
+  expect understood(
+    each(
+      "Four eggs all brown but one",
+      "Four eggs (all brown) but one",
+      "Four eggs, all brown and warm but one",
+      "Four eggs, all, except one, were brown",
+      "Four eggs, all Mabel's but one",
+      "Four eggs, all brown but not Dot's",
+      "Four eggs, all brown but one was blue",
+      "Four eggs, all brown but the one Dot laid",
+      "Four eggs, all brown but one today",
+    )
+  ) == "+4, ? odd_egg"
+  expect understood("Four eggs. Mabel laid all but one") == "+4, Mabel is laying, ? odd_egg"
+}
+
+test "what's plainly said beside it still counts" {
+  expect understood("Five eggs, one blue, the rest brown but one") == "+4, +1 blue, ? odd_egg"
+  expect understood("Four eggs, all brown but one. One was blue") == "+3, ? odd_egg, +1 blue"
+  expect understood("Four eggs, all brown but one, and one more at dusk") == "+4, ? odd_egg, +1"
+  expect understood("Four eggs. The hens are all brown but one") == "+4"
+}
+
+test "the eggs that I kept aren't the ones that I used" {
+  expect evening("Used all but two eggs.") == Evening { basket: 50, has_yellow: true }
+}
+
+test "eggs that are left out of all of them change no figure, and are yellow" {
+  all_but = each(
+    "all but",
+    "all the eggs but",
+    "all of them but",
+    "everything but",
+    "every egg but",
+    "all except for",
+  )
+  for eggs in ["two", "two eggs", "a dozen eggs", "the two blue eggs", "two brown and a blue"] {
+    for fate in [
+      "Used *", "Boiled * today", "Gave Sue *", "Sold * to Tom", "Collected *", "* were sold",
+    ] {
+      entry = fate.replace("*", "{all_but} {eggs}")
+      expect (entry, evening(entry)) == (entry, Evening { basket: 50, has_yellow: true })
+    }
+  }
+}
+
+test "a but may still begin other news" {
+  expect understood("Used all the eggs but found two eggs") == "? how_many, +2"
+  expect understood("Used all the eggs but two eggs were collected") == "? how_many, +2"
+  expect understood("Wormed all but two") == ""
+}
