@@ -306,10 +306,22 @@ pub fn term_at(tokens: [Token], at: Int) -> Term { tokens.get(at)?.term else :co
 
 pub fn ends_clause(term: Term) -> Bool { term is :comma | :colon | :conjunction }
 
-// The tokens are a whole entry's, with a period after each sentence.
-pub fn clause_end(tokens: [Token], at: Size) -> Size {
-  at + (tokens[at..].find_where(token => ends_clause(token.term)) else panic("it ends in a period"))
+// Returns the position after the last mark or conjunction before this one, or 0 if there's none.
+pub fn clause_start(tokens: [Token], at: Size) -> Size {
+  tokens[..at].find_last_where(token => ends_clause(token.term)).map(mark => mark + 1) else 0
 }
+
+// Returns the position of the next mark or conjunction, which may be this one, or else the end of
+// the tokens. A whole entry's tokens always have one, since they end in a period.
+pub fn clause_end(tokens: [Token], at: Size) -> Size {
+  tokens[at..].find_where(token => ends_clause(token.term)).map(size => at + size) else tokens.size
+}
+
+// Returns the words of this position's clause that come before it.
+pub fn clause_before(tokens: [Token], at: Size) -> [Token] { tokens[clause_start(tokens, at)..at] }
+
+// Returns the rest of the clause, from this position on.
+pub fn clause_from(tokens: [Token], at: Size) -> [Token] { tokens[at..clause_end(tokens, at)] }
 
 // It stands for the end of a sentence, where an entry's tokens are in one list.
 pub fn period(end: Size) -> Token {

@@ -41,7 +41,7 @@ pub fn begins_list(tokens: [Token]) -> Bool {
 fn are_kept(lead: [Token]) -> Bool {
   start = opening_start(lead)
   verb = lead.get(start - 1) else return false
-  clause = lead[(lead[..start].find_last_where(token => ends_clause(token.term)) else 0)..start]
+  clause = vocabulary.clause_before(lead, start)
   verb.term is :verb(:have | :had)
     or verb.term is :using and ends_clause(term_at(lead, start - 2))
     or verb.term is :verb(:got) and not senses.is_predators_doing(clause)

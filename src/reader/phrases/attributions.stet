@@ -43,8 +43,7 @@ fn attribution_at(tokens: [Token], at: Size) -> (List<Name>, Size)? {
   // "The brown one was Mabel's"
   is_linked = is_copula(tokens[at]) and term_at(tokens, at - 1) is :lot(lot) and lot.points_back()
   if tokens[at].term is not :comma | :colon and not is_linked { return none }
-  clause_start =
-    tokens[..at].find_last_where(token => ends_clause(token.term)).map(mark => mark + 1) else 0
+  clause_start = vocabulary.clause_start(tokens, at)
   clause = tokens[clause_start..at]
   eggs = clause_start + try clause.find_last_where(token => token.term is :lot(_))
   if clause.any(token => names.is_known(token.term)) { return none }

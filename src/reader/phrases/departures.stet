@@ -1,7 +1,7 @@
 // Finds a departure whose words don't stand where "Mabel was rehomed" has them, as in "had to put
 // Mabel down" and "Sue bought Mabel". Each is put in that order, so they all read alike.
 import /src/reader/hens/senses
-import /src/reader/vocabulary { Token, ends_clause, is_copula, span_of, term_at }
+import /src/reader/vocabulary { Token, clause_from, ends_clause, is_copula, span_of, term_at }
 import /src/reader/words { Word }
 import ./doers
 import ./names
@@ -115,9 +115,4 @@ fn is_whole(tokens: [Token], end: Size) -> Bool {
   ends_clause(next)
     or next is :today | :recently | :other_day | :preposition | :recipient
     or tokens[end].first.key == "due"
-}
-
-fn clause_from(tokens: [Token], start: Size) -> [Token] {
-  rest = tokens[start..]
-  rest[..(rest.find_where(token => ends_clause(token.term)) else rest.size)]
 }

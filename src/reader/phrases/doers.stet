@@ -1,5 +1,5 @@
 // Finds out whether it was someone other than the keeper who did something.
-import /src/reader/vocabulary { Token, ends_clause }
+import /src/reader/vocabulary { Token, clause_before }
 import ./names
 
 // These have a capital at the start of a sentence, as a name does.
@@ -11,8 +11,7 @@ const max_lead = 12
 // Says whether the verb at this position has a subject such as "Sue", "they" or "my sister".
 pub fn is_someone_else(tokens: [Token], verb: Size) -> Bool {
   near = tokens[..verb].last_items(max_lead)
-  start = near.find_last_where(token => ends_clause(token.term)).map(mark => mark + 1)
-  lead = near[(start else 0)..].filter(token => not is_idle(token))
+  lead = clause_before(near, near.size).filter(token => not is_idle(token))
   subject = lead.last() else return false
   if lead.any(token => token.term is :preposition or token.first.key is "i" | "we") { return false }
   if subject.span == subject.first.span and openers.words().has(subject.first.key) { return false }

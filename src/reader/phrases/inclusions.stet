@@ -127,9 +127,9 @@ fn item_at(tokens: [Token], start: Size) -> (List<Share>, Size)? {
 // Takes in a remark on a first egg, as in "Pearl's first this year" and "her first of the season".
 fn remark_end(tokens: [Token], start: Size) -> Size {
   if term_at(tokens, start) is not :preposition | :of | :recently | :other_day { return start }
-  size = tokens[start..].find_where(token => ends_clause(token.term)) else tokens.size - start
-  has_news = tokens[start..start + size].any(
+  end = vocabulary.clause_end(tokens, start)
+  has_news = tokens[start..end].any(
     token => token.term is :lot(_) | :verb(_) or names.is_known(token.term) or is_copula(token)
   )
-  if has_news { start } else { start + size }
+  if has_news { start } else { end }
 }

@@ -1,7 +1,7 @@
 // Finds what ends a list of colors, as in "two brown and a blue yesterday" or "… were used". Each
 // color is read in a clause of its own, so the earlier ones have to be told.
 import /src/reader/eggs/egg_clauses { Fate }
-import /src/reader/vocabulary { Token, ends_clause }
+import /src/reader/vocabulary { Token, clause_from }
 import ./lots { ListDay }
 import ./names
 import ./times
@@ -44,9 +44,7 @@ pub fn mark_days(take tokens: List<Token>) -> List<Token> {
 pub fn mark_fates(take tokens: List<Token>) -> List<Token> {
   for last in 2..tokens.size {
     if not is_color(tokens[last]) or tokens[last - 1].first.key != "and" { continue }
-    rest = tokens[last + 1..]
-    fate = fate_in(rest[..(rest.find_where(token => ends_clause(token.term)) else rest.size)])
-      else continue
+    fate = fate_in(clause_from(tokens, last + 1)) else continue
     start = list_start(tokens, last)
 
     // "Two brown, and a blue for breakfast" is two statements.

@@ -2,7 +2,7 @@
 // becomes one token before the owners are looked for, so it doesn't matter whose she was.
 import /src/flock { Break, Flock, News }
 import /src/reader/hens/hen_clauses
-import /src/reader/vocabulary { Token, ends_clause, term_at }
+import /src/reader/vocabulary { Token, clause_before, ends_clause, term_at }
 import ./names { Name }
 import ./owners
 
@@ -147,7 +147,7 @@ fn coming(tokens: [Token], birds: Birds, known: Flock) -> Birds? {
     else given_to_us(tokens, birds)
     else taken_in(tokens, birds, known)
     else return none
-  is_doubted = lead_in(tokens, start).any(token => token.term is :hedge | :negation)
+  is_doubted = clause_before(tokens, start).any(token => token.term is :hedge | :negation)
   if is_doubted or not ends_statement(tokens, end) { none } else { Birds { ..birds, start, end } }
 }
 
@@ -230,16 +230,10 @@ fn is_auxiliary(token: Token) -> Bool {
     or token.term is :other and token.first.key.ends_with("ly")
 }
 
-// Returns the words of this position's clause that come before it.
-fn lead_in(tokens: [Token], at: Size) -> [Token] {
-  start = tokens[..at].find_last_where(token => ends_clause(token.term)).map(mark => mark + 1)
-  tokens[(start else 0)..at]
-}
-
 // Says whether the verb at this position is the keeper's. One with no subject is, unless it shares
 // someone else's, as in "Tom came and rescued her".
 fn is_keeper(tokens: [Token], verb: Size) -> Bool {
-  lead = lead_in(tokens, verb)
+  lead = clause_before(tokens, verb)
   if lead.find_last_where(token => token.first.key is "i" | "we") is some(subject) {
     return lead[subject..].all(token => is_auxiliary(token))
   }

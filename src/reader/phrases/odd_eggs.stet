@@ -71,7 +71,7 @@ fn all_but_some(tokens: [Token], start: Size) -> Size? {
   // It has one verb. With none it may count hens, and with two it's two statements, as "all brown
   // but one broke" is.
   lead = tokens[..start].last_items(6)
-  before = lead[(lead.find_last_where(token => ends_clause(token.term)) else 0)..]
+  before = vocabulary.clause_before(lead, lead.size)
   next = tokens[last + 1..].first_where(token => token.term is not :filler | :verb(:have))?.term
   has_verb = if before.any(token => token.term is :verb(_) | :cooked) {
     next is not some(:verb(_) | :cooked | :news(_) | :birds(_) | :other)

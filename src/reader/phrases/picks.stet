@@ -50,7 +50,7 @@ fn pick_at(tokens: [Token], at: Size) -> Pick? {
 }
 
 fn alternative(tokens: [Token], at: Size) -> Pick? {
-  (clause_start, clause_end) = clause_before(tokens, at)
+  (clause_start, clause_end) = clause_leading_to(tokens, at)
   hens_end = hens_after(tokens, at + 1)
   if term_at(tokens, clause_end - 1) is :names(_) and (clause_end == at or hens_end is not none) {
     var start = clause_end - 1
@@ -72,7 +72,7 @@ fn alternative(tokens: [Token], at: Size) -> Pick? {
 // The words at `at..after` are "but", "except", "but not" or the like.
 fn exception(tokens: [Token], at: Size, after: Size) -> Pick? {
   end = try hens_after(tokens, after)
-  (clause_start, clause_end) = clause_before(tokens, at)
+  (clause_start, clause_end) = clause_leading_to(tokens, at)
   before = tokens[clause_start..clause_end]
   is_except = tokens[at].term is :except
   is_plain_but = tokens[at].first.key == "but" and after == at + 1
@@ -86,8 +86,8 @@ fn exception(tokens: [Token], at: Size, after: Size) -> Pick? {
   // "Except for Dot, everyone laid"
   if before.is_empty() and is_except {
     next = min(list_end(tokens, end) + 1, tokens.size)
-    size = tokens[next..].find_where(token => ends_clause(token.term)) else tokens.size - next
-    return Pick { start: at, end: list_end(tokens, end), reach: (next, next + size) }
+    reach = (next, vocabulary.clause_end(tokens, next))
+    return Pick { start: at, end: list_end(tokens, end), reach }
   }
 
   if follows_names and not is_plain_but { return Pick { start: clause_end - 1, end } }
@@ -116,13 +116,10 @@ fn exception(tokens: [Token], at: Size, after: Size) -> Pick? {
   Pick { start: at, end, reach: (clause_start, clause_end), keeps_names: true }
 }
 
-// Returns the range of the clause that leads up to this position, without its closing mark.
-fn clause_before(tokens: [Token], at: Size) -> (Size, Size) {
+// Returns the range of the clause that leads up to this position, even past a comma or a colon.
+fn clause_leading_to(tokens: [Token], at: Size) -> (Size, Size) {
   end = if at > 0 and tokens[at - 1].term is :comma | :colon { at - 1 } else { at }
-  (
-    tokens[..end].find_last_where(token => ends_clause(token.term)).map(mark => mark + 1) else 0,
-    end,
-  )
+  (vocabulary.clause_start(tokens, end), end)
 }
 
 // Returns the end of a phrase such as "poor Dot" or "the two brown hens" that starts here.

@@ -84,7 +84,7 @@ fn Timeline.first_begun(self, tokens: [Token], index: Size) -> Size? {
   if not is_eggs(ahead[start + size]) { return none }
   if start == 0 { return time.end + size }
 
-  lead = lead_in(tokens, time.start)
+  lead = clause_since_eggs(tokens, time.start)
   before = tokens[..time.start - lead.size]
   reaches = if ahead[..start].any(token => is_period(token)) {
     stands_alone(lead) and @heads_next_line(before, is_heading: ahead[0].term is :colon)
@@ -118,9 +118,7 @@ fn ends_at_line_start(tokens: [Token]) -> Bool {
 fn Timeline.cover_back(edit self, tokens: [Token], index: Size, last: Size) {
   cover = Cover { time: index, leads: false }
   if @covers.get(last)?.is_headed is not some(true) { @covers[last] = cover }
-  rest = tokens[last + 1..]
-  size = rest.find_where(token => ends_clause(token.term)) else rest.size
-  if rest[..size].any(token => ends_list(token)) { return }
+  if vocabulary.clause_from(tokens, last + 1).any(token => ends_list(token)) { return }
   var at = last
   while is_color(tokens[at])
       and lot_before(tokens, @floor(index), at) is some((earlier, gap))
@@ -154,7 +152,7 @@ fn Timeline.name_times(self, edit tokens: List<Token>) {
   var waiting: Size? = none, next: Size = 0, sentence_start: Size = 0, has_verb = false
   for at in 0..tokens.size {
     if @times.get(next)?.start == at {
-      is_remark = is_noun(tokens[at]) and not stands_alone(lead_in(tokens, at))
+      is_remark = is_noun(tokens[at]) and not stands_alone(clause_since_eggs(tokens, at))
       waiting = if is_remark or covering.has(next) { none } else { next }
       next += 1
     }
@@ -208,7 +206,7 @@ fn Timeline.sums_up(self, tokens: [Token], at: Size, cover: Cover) -> Bool {
   if cover.leads or time.is_later or time.start != at + 1 or is_color(tokens[at]) { return false }
   (earlier, _) = lot_before(tokens, 0, at) else return false
   is_color(tokens[earlier])
-    and lead_in(tokens, at).all(token => token.term is :filler)
+    and clause_since_eggs(tokens, at).all(token => token.term is :filler)
     and (@covers.get(earlier).map(theirs => @times[theirs.time].name == time.name) else true)
 }
 
@@ -226,7 +224,7 @@ fn Timeline.parts_of(self, tokens: [Token], at: Size, count: Int, time: Size?) -
     if not is_color(tokens[next]) and not (is_number and time is none) { break }
 
     // A part with a verb is read as a count of its own, and compared with this one afterward.
-    has_verb = lead_in(tokens, next)
+    has_verb = clause_since_eggs(tokens, next)
       .any(token => token.term is :verb(verb) and (verb is not :laid or lot.says_eggs))
     if has_verb and time is none { break }
     if time is some(own) and @times[own].name != name { break }
@@ -265,7 +263,7 @@ fn Timeline.is_plain_list(self, tokens: [Token], at: Size, parts: [Size]) -> Boo
 fn with_even_marks(take tokens: List<Token>, headings: [Time]) -> List<Token> {
   var dropped = Set<Size>(), commas = Set<Size>()
   for time in headings {
-    lead = lead_in(tokens, time.start)
+    lead = clause_since_eggs(tokens, time.start)
     if not stands_alone(lead) { continue }
     var next = time.end
     while tokens[next].term is :comma | :colon and not is_period(tokens[next]) { next += 1 }
@@ -321,7 +319,7 @@ fn lot_before(tokens: [Token], floor: Size, end: Size) -> (Size, List<Token>)? {
 
 // Returns the marks at the end of these tokens, unless another clause comes before them.
 fn closing_marks(gap: [Token]) -> [Token]? {
-  marks = gap[(gap.find_where(token => ends_clause(token.term)) else gap.size)..]
+  marks = gap[vocabulary.clause_end(gap, 0)..]
   if marks.all(token => ends_clause(token.term)) { marks } else { none }
 }
 
@@ -338,8 +336,8 @@ fn ends_list(token: Token) -> Bool {
     and token.term is not :verb(:collect | :laid)
 }
 
-// Returns the words before this position, back to the start of its clause or to any eggs.
-fn lead_in(tokens: [Token], at: Size) -> [Token] {
+// Returns what `vocabulary.clause_before` does, but goes back no further than the last eggs.
+fn clause_since_eggs(tokens: [Token], at: Size) -> [Token] {
   last = tokens[..at].find_last_where(token => ends_clause(token.term) or is_eggs(token))
   tokens[(last.map(found => found + 1) else 0)..at]
 }
