@@ -43,7 +43,7 @@ pub data Clause {
   // A colon, a dash or a bracket comes next.
   ends_in_colon: Bool = false,
   // Where the words that it sets off end, in the entry.
-  list_end: Size? = none,
+  set_off_end: Size? = none,
   // It ends its line with a colon, as "Four eggs today:" does.
   is_heading: Bool = false,
   // This keeps everything in the clause from being counted.
@@ -247,7 +247,7 @@ fn split_clauses(sentence: Sentence, tokens: [Token]) -> List<Clause> {
 
     if not clause.tokens.is_empty() {
       clause.ends_in_colon = opener is :colon
-      if opener is :colon { clause.list_end = list_end(sentence, tokens[at..]) }
+      if opener is :colon { clause.set_off_end = set_off_end(sentence, tokens[at..]) }
       found.push(replace(edit clause, Clause { tokens: [], opener, sentence: sentence.span }))
     } else if not found.is_empty() {
       clause.opener = opener
@@ -269,8 +269,8 @@ fn split_clauses(sentence: Sentence, tokens: [Token]) -> List<Clause> {
   found
 }
 
-// These tokens begin with a colon, a dash or a bracket.
-fn list_end(sentence: Sentence, tokens: [Token]) -> Size {
+// Returns where the words end that a colon, a dash or a bracket sets off. The tokens begin with it.
+fn set_off_end(sentence: Sentence, tokens: [Token]) -> Size {
   if tokens[0].first.key != "(" { return sentence.span.end }
   tokens.first_where(token => token.first.key == ")")?.span.end else sentence.span.end
 }

@@ -98,6 +98,9 @@ pub type Term =
 // `first` is the first of its words.
 pub data Token { term: Term, span: Span, first: Word }
 
+// A token that `first` begins may be a longer phrase, such as "left the flock" or "sold us".
+pub fn Token.is_one_word(self) -> Bool { @span == @first.span }
+
 pub fn span_of(parts: [Token]) -> Span { parts[0].span.to(parts[parts.size - 1].span) }
 
 pub fn joined(parts: [Token], take term: Term) -> Token {
@@ -333,10 +336,17 @@ pub fn is_period(token: Token) -> Bool { token.term is :comma and token.first.ke
 
 // Unlike other prepositions, "as usual" doesn't say where or when.
 pub fn is_as_usual(token: Token) -> Bool {
-  token.term is :preposition and token.first.key == "as" and token.span != token.first.span
+  token.term is :preposition and token.first.key == "as" and not token.is_one_word()
 }
 
 pub fn is_copula(token: Token) -> Bool { token.first.key is "is" | "are" | "was" | "were" }
+
+pub fn is_us(token: Token) -> Bool { token.first.key is "us" | "me" }
+
+pub fn is_us_at(tokens: [Token], at: Int) -> Bool { tokens.get(at) is some(token) and is_us(token) }
+
+// Says whether an 's follows the token at this position.
+pub fn is_possessive(tokens: [Token], at: Size) -> Bool { tokens.get(at + 1)?.first.key == "'s" }
 
 test "no phrase is listed twice" {
   phrases = phrase_lists.flat_map(((_, list)) => list.split('|').map(phrase => Text(phrase)))

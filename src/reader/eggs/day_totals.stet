@@ -18,7 +18,7 @@ pub data Counted {
   may_be_total: Bool,
   span: Span,
   // Where the words after its colon end, if it has one.
-  list_end: Size?,
+  set_off_end: Size?,
   // Its mentions, and those of its colors, go from here up to the next count's.
   first_mention: Size,
 }
@@ -51,7 +51,7 @@ pub fn counted(reading: Reading, first_mention: Size, clause: Clause, at: Size) 
     has_verb,
     may_be_total,
     span,
-    list_end: clause.list_end,
+    set_off_end: clause.set_off_end,
     first_mention,
   }
 }
@@ -78,11 +78,11 @@ fn has_two_times(counts: [Counted], parts: [Size]) -> Bool {
 
 // Returns the positions of the parts that follow the colon of the count at this position.
 fn listed(counts: [Counted], at: Size) -> List<Size>? {
-  end = try counts[at].list_end
+  end = try counts[at].set_off_end
   var parts = List<Size>()
   for next in at + 1..counts.size {
     part = counts[next]
-    if part.span.end > end or part.time is none and part.list_end is not none { break }
+    if part.span.end > end or part.time is none and part.set_off_end is not none { break }
 
     // Eggs with no verb were read as collected, but those of "used five:" weren't.
     is_alike = part.fate is none

@@ -62,7 +62,7 @@ fn fate_by(verb: Token, rest: [Token], is_plain: Bool) -> Fate? {
     :verb(:had) => if is_eaten { :used } else { none }
     :verb(:took) if not is_sent => none
     // "Took it to the house" and "gave it to me"
-    _ if rest.any(token => token.first.key is "us" | "me") => :unclear(:maybe_gone)
+    _ if rest.any(token => vocabulary.is_us(token)) => :unclear(:maybe_gone)
     :verb(:took) if term_at(rest, 1) is not :names(_) => :unclear(:maybe_gone)
     else => :given
   }

@@ -2,7 +2,6 @@
 // isn't credit: the flock decides that.
 import /src/flock { Hen, Shell }
 import /src/mention { Doubt }
-import /src/reader/hens/hen_clauses
 import /src/reader/phrases/lots { Lot }
 import /src/reader/phrases/names { Name, doubt_of }
 import /src/reader/reading { Clause, Reading }
@@ -58,7 +57,7 @@ pub fn names_from(tokens: [Token], start: Size) -> Size? {
   :names(names) = tokens[at].term else return none
   is_near = doubt_of(names) is not none
     or tokens[start..at].all(token => token.term is :filler | :adjective)
-  if is_near and not hen_clauses.is_possessive(tokens, at) { at } else { none }
+  if is_near and not vocabulary.is_possessive(tokens, at) { at } else { none }
 }
 
 // Returns how many eggs the lot is in all, which for "one each" is one for each of these hens.

@@ -32,7 +32,7 @@ pub fn after(clause: Clause, earlier: LeadIn?, fate: Fate?) -> LeadIn? {
   if heading_of(clause) is some(heading) { return :heading(heading) }
   if earlier is some(lead_in) and carried(lead_in, clause) is some(next) { return next }
   if fate is none and (is_meal(clause) or names_only_a_recipient(tokens)) { return :unfinished }
-  if fate is none and tokens.any(token => is_dish(token)) or may_list_its_eggs(clause) {
+  if fate is none and tokens.any(token => names_a_dish(token)) or may_list_its_eggs(clause) {
     return :dish
   }
 
@@ -82,7 +82,7 @@ fn is_stranger(token: Token) -> Bool {
 
 // "Breakfast" and "Sunday lunch:" are meals, and "after breakfast" is only a time.
 fn is_meal(clause: Clause) -> Bool {
-  words = clause.tokens.filter(token => not is_idle(token))
+  words = clause.tokens.filter(token => not is_idle_in_heading(token))
   last = words.last() else return false
   (last.term is :meal and words.size == 1 or meals.words().has(last.first.key))
     and (words.size == 1 or clause.ends_in_colon)
@@ -144,7 +144,7 @@ fn may_list_its_eggs(clause: Clause) -> Bool {
 }
 
 // With a capital it has been taken for a new name.
-fn is_dish(token: Token) -> Bool {
+fn names_a_dish(token: Token) -> Bool {
   token.term is :dish
     or token.term is :names([name])
       and not name.is_known
@@ -155,7 +155,7 @@ fn is_dish(token: Token) -> Bool {
 pub fn heading_of(clause: Clause) -> Fate? {
   if recounts.says_counted(clause) { return :unclear(:stock) }
   if not clause.ends_in_colon or clause.doubt is not none { return none }
-  words = clause.tokens.filter(token => not is_idle(token))
+  words = clause.tokens.filter(token => not is_idle_in_heading(token))
   first = try words.first()
   is_whole = words[1..].all(
     token => token.term is :to | :meal or token.term is :names(_) and not names.is_known(token.term)
@@ -173,7 +173,7 @@ pub fn heading_of(clause: Clause) -> Fate? {
   }
 }
 
-fn is_idle(token: Token) -> Bool {
+fn is_idle_in_heading(token: Token) -> Bool {
   token.term is :filler | :today | :away or token.term is :lot(lot) and lot.amount is :plural
 }
 

@@ -15,7 +15,7 @@ pub fn fate_after(rest: [Token]) -> Fate? {
   match word.term {
     :meal => :used
     :to if is_somebody(object) => :given
-    _ if word.first.key is "in" | "into" | "for" and is_dish(object) => :used
+    _ if word.first.key is "in" | "into" | "for" and begins_with_dish(object) => :used
     :recipient if is_somebodys_meal(object) => :used
     else => none
   }
@@ -62,7 +62,7 @@ fn is_somebody(words: [Token]) -> Bool {
 
 pub fn is_recipient(token: Token) -> Bool { recipients.words().has(token.first.key) }
 
-fn is_dish(words: [Token]) -> Bool {
+fn begins_with_dish(words: [Token]) -> Bool {
   words.first_where(
     token => token.term is not :filler | :article | :adjective | :shell(_) | :other
   )?.term is some(:dish)

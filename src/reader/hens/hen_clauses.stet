@@ -5,7 +5,7 @@ import /src/reader/phrases/names { Name, doubt_of }
 import /src/reader/phrases/non_birds
 import /src/reader/phrases/times
 import /src/reader/reading { Clause, Reading }
-import /src/reader/vocabulary { Term, Token, term_at }
+import /src/reader/vocabulary { Term, Token, is_possessive, term_at }
 import /src/reader/words { Span }
 import ./echoes
 import ./roosters { Roosters }
@@ -194,7 +194,7 @@ fn HenContext.note_creature(edit self, token: Token) {
   creatures: List<Creature> = match token.term {
     :birds(kind) => [:bird(kind)]
     :batches(listed) => listed.map(batch => Creature.bird(batch.kind))
-    _ if non_birds.is_animal(token) => [:animal]
+    _ if non_birds.is_pet_or_livestock(token) => [:animal]
     else => return
   }
 
@@ -211,8 +211,7 @@ fn creature_named(context: HenContext, tokens: [Token], at: Size, lead: Token) -
   }
 
   // "Named him" is a phrase of the vocabulary, as "named them" is.
-  is_he =
-    lead.first.key == "named" and lead.span != lead.first.span and tokens[at].term is :names([_])
+  is_he = lead.first.key == "named" and not lead.is_one_word() and tokens[at].term is :names([_])
   if is_he and context.creatures.has(:bird(:rooster)) and not context.creatures.has(:animal) {
     return :bird(:rooster)
   }
@@ -497,8 +496,6 @@ fn names_a_bird(lead_in: [Token], naming: Token, context: HenContext) -> Bool {
   named is some(:birds(_) | :layer | :names(_) | :pronoun | :ones)
     or named is none and (context.mentions_birds or naming.first.key != "called")
 }
-
-pub fn is_possessive(tokens: [Token], at: Size) -> Bool { tokens.get(at + 1)?.first.key == "'s" }
 
 // A hen with several colors counts as one whose color isn't known.
 fn only(shells: [Shell]) -> Shell? {

@@ -50,11 +50,10 @@ pub fn doubt_about(tokens: [Token], at: Size, news: News) -> Doubt? {
 
 fn may_be_a_move(tokens: [Token], at: Size) -> Bool {
   (verb, rest) = (tokens[at], tokens[at + 1..])
-  is_one_word = verb.span == verb.first.span
   has_two_senses = match verb.first.key {
     // The last two begin "is gone" and "are gone".
     "disappeared" | "vanished" | "ran" | "flew" | "moved" | "put" | "is" | "are" => true
-    "passed" => is_one_word
+    "passed" => verb.is_one_word()
     // "Was lost to a fox" and "found dead in the run" have just one.
     "lost" => term_at(rest, 0) is not :to or tokens.get(at - 1)?.first.key == "got"
     "dead" => term_at(rest, 0) is :to
@@ -78,7 +77,7 @@ fn leaves_it_whole(rest: [Token]) -> Bool {
   next = rest.first_where(token => token.term is not :filler) else return true
   match next.term {
     :today | :recently | :other_day | :recipient | :naming | :names(_) | :pronoun => true
-    :lot(lot) => lot.amount is :plural and (next.span == next.first.span or next.first.key == "any")
+    :lot(lot) => lot.amount is :plural and (next.is_one_word() or next.first.key == "any")
     :preposition => next.first.key is "at" | "after" | "since" | "during" | "despite" | "in"
       or rest.last()?.first.key == "laying"
     else => ends_clause(next.term)

@@ -6,9 +6,7 @@ import ./senses
 pub type Sense = gone | still_here | either
 
 // It isn't the start of "left the flock".
-pub fn is_left(token: Token) -> Bool {
-  token.first.key == "left" and token.span == token.first.span
-}
+pub fn is_left(token: Token) -> Bool { token.first.key == "left" and token.is_one_word() }
 
 // `lead` has the words before some hens, and `links` those between them and "left". With no other
 // sign, "Mabel left" has gone, but "two hens left" may not have.

@@ -55,11 +55,11 @@ pub fn read(edit reading: Reading, clause: Clause, at: Size) -> Bool {
 
 // Says whether the birds at `start..=at` are "the two hens", or begin "one of the hens arrived".
 fn is_definite(tokens: [Token], start: Size, at: Size) -> Bool {
-  tokens.get(start - 1) is some(before) and is_determiner(before)
-    or start == 0 and tokens[..at].any(token => is_determiner(token))
+  tokens.get(start - 1) is some(before) and marks_known_birds(before)
+    or start == 0 and tokens[..at].any(token => marks_known_birds(token))
 }
 
-fn is_determiner(token: Token) -> Bool {
+fn marks_known_birds(token: Token) -> Bool {
   token.term is :filler and token.first.key is "the" | "those" | "these" | "our" | "my"
 }
 
@@ -119,8 +119,9 @@ pub fn amount_before(tokens: [Token], at: Size) -> (Amount, Size)? {
     return (if Count.of(sum) is some(count) { :exact(count) } else { :too_large }, at - 1)
   }
 
-  last =
-    try tokens[..description_start(tokens, at)].find_last_where(token => not is_modifier(token))
+  last = try tokens[..description_start(tokens, at)].find_last_where(
+    token => not may_follow_amount(token)
+  )
   for start in max(last - 3, 0)..=last {
     if lots.first_amount(tokens[start..last + 1]) is some((amount, size))
         and start + size == last + 1 {
@@ -142,7 +143,8 @@ pub fn describes(token: Token) -> Bool {
     or token.term is :other and not not_alive.words().has(token.first.key)
 }
 
-fn is_modifier(token: Token) -> Bool {
+// These words may stand between a number and its birds, as in "two more of our hens".
+fn may_follow_amount(token: Token) -> Bool {
   token.term is :adjective | :more | :shell(_) | :of | :filler | :names(_) | :owner(_) | :birds(_)
 }
 
@@ -235,7 +237,7 @@ fn is_remark(lead: [Token], next: Term) -> Bool {
 // may be a part of the verb.
 pub fn is_to_us(tokens: [Token], verb: Size, at: Size) -> Bool {
   us = if term_at(tokens, at) is :to { at + 1 } else { at }
-  tokens[verb].term is :verb(:give | :took) and tokens.get(us)?.first.key is some("us" | "me")
+  tokens[verb].term is :verb(:give | :took) and vocabulary.is_us_at(tokens, us)
 }
 
 // If a verb such as "gave us", "rescued" or "took in" ends here, returns where it starts.

@@ -66,7 +66,7 @@ fn bought(tokens: [Token], at: Size) -> Departure? {
   if not names.is_known(hens[hens.size - 1].term) or not is_whole(tokens, end) { return none }
 
   // "For us", "from the farm" and "in 2019" tell how she came.
-  has_us = tokens.get(end + 1)?.first.key is some("us" | "me")
+  has_us = vocabulary.is_us_at(tokens, end + 1)
   has_gone = match tokens.get(end)?.first.key {
     some("for") => not has_us
     some("from") => has_us

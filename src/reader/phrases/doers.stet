@@ -11,10 +11,10 @@ const max_lead = 12
 // Says whether the verb at this position has a subject such as "Sue", "they" or "my sister".
 pub fn is_someone_else(tokens: [Token], verb: Size) -> Bool {
   near = tokens[..verb].last_items(max_lead)
-  lead = clause_before(near, near.size).filter(token => not is_idle(token))
+  lead = clause_before(near, near.size).filter(token => not is_idle_in_subject(token))
   subject = lead.last() else return false
   if lead.any(token => token.term is :preposition or token.first.key is "i" | "we") { return false }
-  if subject.span == subject.first.span and openers.words().has(subject.first.key) { return false }
+  if subject.is_one_word() and openers.words().has(subject.first.key) { return false }
 
   // "Me and Tom" and "the other day"
   if subject.first.key is "me" | "day" { return false }
@@ -28,7 +28,7 @@ pub fn is_someone_else(tokens: [Token], verb: Size) -> Bool {
   }
 }
 
-fn is_idle(token: Token) -> Bool {
+fn is_idle_in_subject(token: Token) -> Bool {
   token.term is :today | :recently | :other_day | :verb(:have | :had)
     or token.term is :filler and token.first.key is not "i" | "we" | "the" | "my" | "our" | "'s"
     or token.term is :other and token.first.key.ends_with("ly") and token.first.key != "family"

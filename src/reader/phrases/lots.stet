@@ -272,7 +272,7 @@ fn boxes(tokens: [Token], start: Size) -> (Lot, Size)? {
   (Lot { amount: :vague, is_boxed: true }, end)
 }
 
-fn is_modifier(term: Term) -> Bool { term is :adjective | :more | :fewer | :shell(_) }
+fn describes_eggs(term: Term) -> Bool { term is :adjective | :more | :fewer | :shell(_) }
 
 // Reads a phrase that ends in "egg" or "eggs", whose modifiers begin at `start`.
 fn with_noun(tokens: [Token], amount: Amount, start: Size) -> (Lot, Size)? {
@@ -284,7 +284,7 @@ fn with_noun(tokens: [Token], amount: Amount, start: Size) -> (Lot, Size)? {
     term = term_at(tokens, at)
     if term is :other | :capitalized | :birds(_) and unknown_words_left > 0 {
       unknown_words_left -= 1
-    } else if not is_modifier(term) and not (term is :cooked and start > 0) {
+    } else if not describes_eggs(term) and not (term is :cooked and start > 0) {
       break
     }
 
@@ -317,16 +317,16 @@ fn without_noun(tokens: [Token], amount: Amount, start: Size) -> (Lot, Size)? {
     // "Two of them were blue"
     if term_at(tokens, at) is :ones { at += 1 }
     if tokens.get(at) is some(token) and is_copula(token) { at += 1 }
-    if not is_modifier(term_at(tokens, at)) { at = start }
+    if not describes_eggs(term_at(tokens, at)) { at = start }
   }
 
-  while is_modifier(term_at(tokens, at)) { at += 1 }
+  while describes_eggs(term_at(tokens, at)) { at += 1 }
   has_shell = tokens[start..at].any(token => token.term is :shell(_))
 
   // The "one" of "a blue one" belongs here, and that of "two brown one blue" doesn't.
   next = term_at(tokens, at + 1)
   says_one =
-    at > start and term_at(tokens, at) is :one and not is_modifier(next) and next is not :egg
+    at > start and term_at(tokens, at) is :one and not describes_eggs(next) and next is not :egg
   if says_one or term_at(tokens, at) is :ones { at += 1 }
 
   has_noun = term_at(tokens, at) is :other

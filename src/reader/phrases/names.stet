@@ -57,7 +57,7 @@ pub fn gather(take tokens: List<Token>, entry: Str, known: Flock) -> List<Token>
 // "Chicken Little".
 fn is_borrowed(tokens: [Token], at: Size, known: Flock) -> Bool {
   token = tokens[at]
-  if not token.first.is_capitalized or token.span != token.first.span { return false }
+  if not token.first.is_capitalized or not token.is_one_word() { return false }
   key = token.first.key
   (before, after) = (tokens.get(at - 1)?.first, tokens.get(at + 1)?.first)
   if key == "chicken" {

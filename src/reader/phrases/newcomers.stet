@@ -2,7 +2,9 @@
 // becomes one token before the owners are looked for, so it doesn't matter whose she was.
 import /src/flock { Break, Flock, News }
 import /src/reader/hens/hen_clauses
-import /src/reader/vocabulary { Token, clause_before, ends_clause, term_at }
+import /src/reader/vocabulary {
+  Token, clause_before, ends_clause, is_possessive, is_us_at, term_at,
+}
 import ./names { Name }
 import ./owners
 
@@ -66,7 +68,7 @@ fn is_cue(token: Token) -> Bool {
 fn phrases_at(tokens: [Token], at: Size, entry: Str, antecedent: Birds?) -> List<Birds> {
   if tokens[at].term is :names(_) {
     // This is the owner in "Sue's hen".
-    if hen_clauses.is_possessive(tokens, at) and term_at(tokens, at + 2) is :birds(_) { return [] }
+    if is_possessive(tokens, at) and term_at(tokens, at + 2) is :birds(_) { return [] }
     return [names.list_end(tokens, at), at + 1].filter_map(end => phrase(tokens, at, end, entry))
   }
 
@@ -119,17 +121,18 @@ fn describes_birds(tokens: [Token], at: Int) -> Bool {
   before = term_at(tokens, at - 1)
   match token.first.key {
     "us" | "me" | "given" | "taken" => false
-    "rescued" => before is :article or tokens.get(at - 1) is some(word) and is_determiner(word)
+    "rescued" =>
+      before is :article or tokens.get(at - 1) is some(word) and is_the_or_possessive(word)
     "of" => before is :number(_) | :one | :vague | :rest
-    "and" => before is :names(_) and hen_clauses.is_possessive(tokens, max(at + 1, 0))
-    else => is_determiner(token)
-      or owners.is_modifier(token)
+    "and" => before is :names(_) and is_possessive(tokens, max(at + 1, 0))
+    else => is_the_or_possessive(token)
+      or owners.describes_owned_birds(token)
       or token.term is :birds(_) | :layer | :article | :rest | :names(_)
       or token.term is :news(:stops(_)) and term_at(tokens, at + 1) is :birds(_)
   }
 }
 
-fn is_determiner(token: Token) -> Bool {
+fn is_the_or_possessive(token: Token) -> Bool {
   token.first.key is "the" | "my" | "our" | "her" | "his" | "their" | "'s"
 }
 
@@ -159,13 +162,13 @@ fn as_subject(tokens: [Token], birds: Birds) -> (Size, Size)? {
   at = next + try tokens[next..].find_where(token => not is_auxiliary(token))
 
   // A bare "joined" doesn't say whom.
-  has_joined = tokens[at].first.key == "joined" and tokens[at].span != tokens[at].first.span
+  has_joined = tokens[at].first.key == "joined" and not tokens[at].is_one_word()
   if has_joined and birds.has_owner { return (birds.start, at + 1) }
   by = if term_at(tokens, at + 2) is :preposition { at + 2 } else { at + 1 }
   match tokens[at].first.key {
     "given" | "gifted" => (birds.start, try to_us_end(tokens, at + 1))
     "rescued" | "taken"
-      if birds.has_owner and tokens.get(by)?.first.key == "by" and is_us(tokens, by + 1) =>
+      if birds.has_owner and tokens.get(by)?.first.key == "by" and is_us_at(tokens, by + 1) =>
         (birds.start, by + 2)
     else => none
   }
@@ -175,7 +178,7 @@ fn given_to_us(tokens: [Token], birds: Birds) -> (Size, Size)? {
   verb = birds.start - 1
   if verb < 0 or birds.start == birds.end { return none }
   if tokens[verb].term is :verb(:gave_us) { return (verb, birds.end) }
-  if is_us(tokens, verb) and is_giving(tokens, verb - 1) { return (verb - 1, birds.end) }
+  if is_us_at(tokens, verb) and is_giving(tokens, verb - 1) { return (verb - 1, birds.end) }
 
   // "Gave us her hen Clover and her rooster Rex"
   if tokens[verb].first.key == "and" and term_at(tokens, verb - 1) is :newcomers(..) {
@@ -217,12 +220,10 @@ fn is_giving(tokens: [Token], at: Int) -> Bool {
   tokens.get(at)?.first.key is some("gave" | "given" | "gifted")
 }
 
-fn is_us(tokens: [Token], at: Int) -> Bool { tokens.get(at)?.first.key is some("us" | "me") }
-
 // The "to" may be a part of the verb before this position.
 fn to_us_end(tokens: [Token], start: Size) -> Size? {
   at = if term_at(tokens, start) is :to { start + 1 } else { start }
-  if is_us(tokens, at) { at + 1 } else { none }
+  if is_us_at(tokens, at) { at + 1 } else { none }
 }
 
 fn is_auxiliary(token: Token) -> Bool {
@@ -241,7 +242,7 @@ fn is_keeper(tokens: [Token], verb: Size) -> Bool {
   shares_subject = tokens.get(verb - lead.size - 1)?.first.key == "and"
   is_about_another = tokens[0].term is :names(_) | :capitalized | :pronoun
       and not tokens[0].first.key.ends_with("ed")
-    or is_determiner(tokens[0])
+    or is_the_or_possessive(tokens[0])
   lead.all(token => is_auxiliary(token)) and not (shares_subject and is_about_another)
 }
 

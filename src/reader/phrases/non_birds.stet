@@ -33,7 +33,7 @@ pub fn mark(take tokens: List<Token>) -> List<Token> {
 
     if term_at(tokens, at + 1) is :verb(:lays | :laid) { continue }
     (before, after) = (word_before(tokens, at), word_after(tokens, at))
-    if is_animal(before) or is_animal(after) or is_feed(tokens, at) {
+    if is_pet_or_livestock(before) or is_pet_or_livestock(after) or is_feed(tokens, at) {
       tokens[at].term = :other
     } else if not is_bird(before) and not is_bird(after) {
       suspicion: Suspicion? = if is_thing(name.text) {
@@ -56,7 +56,7 @@ fn is_thing(name: Str) -> Bool {
   things.has(key.cut(' ').0) or drug_endings.words().any(ending => key.ends_with(ending))
 }
 
-pub fn is_animal(word: Token?) -> Bool {
+pub fn is_pet_or_livestock(word: Token?) -> Bool {
   word is some(token) and token.term is :other and animals.has(token.first.key)
 }
 
@@ -68,7 +68,7 @@ fn word_before(tokens: [Token], at: Size) -> Token? {
     return tokens[at - 2]
   }
 
-  is_named = term_at(tokens, at - 1) is :naming and is_animal(tokens.get(at - 2))
+  is_named = term_at(tokens, at - 1) is :naming and is_pet_or_livestock(tokens.get(at - 2))
   tokens.get(at - if is_named { 2 } else { 1 })
 }
 

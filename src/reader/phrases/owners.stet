@@ -4,7 +4,7 @@ import /src/flock { Flock }
 import /src/mention { Doubt }
 import /src/reader/hens/senses
 import /src/reader/hens/unnamed_clauses
-import /src/reader/vocabulary { Token, ends_clause, is_copula, join, term_at }
+import /src/reader/vocabulary { Token, ends_clause, is_copula, is_us, join, term_at }
 import ./doers
 import ./names
 
@@ -85,9 +85,7 @@ fn dealt_in(tokens: [Token], verb: Size) -> (Size, Size)? {
   // "Tom sold our hen", "Tom bought me a hen" and "Sue gave a hen to us"
   are_ours = tokens[start..end].any(token => is_us(token) or names.is_known(token.term))
     or tokens[start..noun].any(token => token.first.key is "our" | "my")
-    or term_at(tokens, end) is :to | :recipient
-      and tokens.get(end + 1) is some(next)
-      and is_us(next)
+    or term_at(tokens, end) is :to | :recipient and vocabulary.is_us_at(tokens, end + 1)
 
   // "She has six chicks"
   is_brood = term_at(tokens, verb - 1) is :pronoun
@@ -95,21 +93,18 @@ fn dealt_in(tokens: [Token], verb: Size) -> (Size, Size)? {
   if are_ours or is_brood { none } else { (start, end) }
 }
 
-fn is_us(token: Token) -> Bool { token.first.key is "us" | "me" }
-
 // Whoever does one of these to some birds has them, or had. "Brought home" and "sold us" don't.
 fn is_dealing(verb: Token) -> Bool {
-  is_one_word = verb.span == verb.first.span
   match verb.first.key {
     "bought" | "adopted" | "inherited" | "rescued" | "took" | "picked" => true
     "got" | "has" | "have" | "'ve" | "lost" | "rehomed" => true
-    "sold" | "gave" => is_one_word
+    "sold" | "gave" => verb.is_one_word()
     else => false
   }
 }
 
 fn leads_to_birds(token: Token) -> Bool {
-  is_modifier(token) or token.term is :article | :another | :of | :filler | :away
+  describes_owned_birds(token) or token.term is :article | :another | :of | :filler | :away
 }
 
 fn is_pronoun(token: Token) -> Bool { token.first.key is "her" | "his" | "their" }
@@ -126,7 +121,7 @@ pub fn possessive_end(tokens: [Token], at: Size, entry: Str) -> Size? {
   }
 
   if token.term is :filler | :pronoun | :today | :recently | :other_day | :lot(_) { return none }
-  if tokens.get(at + 1)?.first.key == "'s" {
+  if vocabulary.is_possessive(tokens, at) {
     return if not_owners.words().has(token.first.key) { none } else { at + 2 }
   }
 
@@ -140,7 +135,7 @@ pub fn possessive_end(tokens: [Token], at: Size, entry: Str) -> Size? {
 // says what somebody is, as in "Pip's a rooster".
 fn birds_after(tokens: [Token], start: Size) -> Size? {
   var at = start
-  while tokens.get(at) is some(token) and is_modifier(token) { at += 1 }
+  while tokens.get(at) is some(token) and describes_owned_birds(token) { at += 1 }
 
   // "Sue's broody hen", but "Mabel's brooding chicks"
   has_news = term_at(tokens, at) is :news(_) and tokens[at].first.key != "brooding"
@@ -152,7 +147,8 @@ fn birds_after(tokens: [Token], start: Size) -> Size? {
   if has_news and term_at(tokens, at) is :lot(_) { none } else { at }
 }
 
-pub fn is_modifier(token: Token) -> Bool {
+// These words may stand between an owner and her birds, as in "Sue's three noisy hens".
+pub fn describes_owned_birds(token: Token) -> Bool {
   match token.term {
     :adjective | :shell(_) | :number(_) | :one | :dozen | :vague | :more | :stock | :other => true
     :batches(_) => true
@@ -196,7 +192,7 @@ fn is_taken_in(tokens: [Token], start: Size, end: Size) -> Bool {
   }
 
   verb = tokens[..start].find_last_where(
-    token => token.term is not :filler | :of and not is_modifier(token)
+    token => token.term is not :filler | :of and not describes_owned_birds(token)
       or token.first.key is "given" | "rescued" | "us" | "me"
   ) else return false
   if next is not :names(_) | :naming and unnamed_clauses.adoption_start(tokens, verb) is not none {

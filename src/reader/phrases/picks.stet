@@ -85,9 +85,9 @@ fn exception(tokens: [Token], at: Size, after: Size) -> Pick? {
 
   // "Except for Dot, everyone laid"
   if before.is_empty() and is_except {
-    next = min(list_end(tokens, end) + 1, tokens.size)
+    next = min(further_names_end(tokens, end) + 1, tokens.size)
     reach = (next, vocabulary.clause_end(tokens, next))
-    return Pick { start: at, end: list_end(tokens, end), reach }
+    return Pick { start: at, end: further_names_end(tokens, end), reach }
   }
 
   if follows_names and not is_plain_but { return Pick { start: clause_end - 1, end } }
@@ -99,14 +99,14 @@ fn exception(tokens: [Token], at: Size, after: Size) -> Pick? {
     is_apart = is_object(before, start) and term_at(tokens, end) is not :lot(_)
       or is_plain_but and is_statement and (clause_end < at or is_listed)
     if not is_apart {
-      return Pick { start: clause_start + start, end: list_end(tokens, end) }
+      return Pick { start: clause_start + start, end: further_names_end(tokens, end) }
     }
   }
 
   if is_statement {
     // Nothing that's left of "the brown ones but Hazel are molting" is a statement either.
     is_subject = is_except and not before.any(token => is_verb(token)) or disagrees(tokens, end)
-    return if is_subject { Pick { start: at, end: list_end(tokens, end) } } else { none }
+    return if is_subject { Pick { start: at, end: further_names_end(tokens, end) } } else { none }
   }
 
   // "Everyone is well except Dot, who is molting" still has news of Dot.
@@ -125,7 +125,7 @@ fn clause_leading_to(tokens: [Token], at: Size) -> (Size, Size) {
 // Returns the end of a phrase such as "poor Dot" or "the two brown hens" that starts here.
 fn hens_after(tokens: [Token], start: Size) -> Size? {
   at = start + try tokens[start..].find_where(
-    token => not is_modifier(token) and token.term is not :hedge | :article | :another
+    token => not describes_picked_hens(token) and token.term is not :hedge | :article | :another
   )
   match tokens[at].term {
     :names(_) | :birds(_) | :layer => at + 1
@@ -138,14 +138,15 @@ fn hens_after(tokens: [Token], start: Size) -> Size? {
   }
 }
 
-fn is_modifier(token: Token) -> Bool {
+// These words may come before a hen who's picked out, as in "but the two brown hens".
+fn describes_picked_hens(token: Token) -> Bool {
   token.term is :adjective | :shell(_) | :number(_) | :one | :of | :owner(_)
     or token.first.key is "the" | "my" | "our" | "those" | "these" | "poor" | "dear"
       and token.term is :filler
 }
 
 // Takes in any more names that go on from here.
-fn list_end(tokens: [Token], start: Size) -> Size {
+fn further_names_end(tokens: [Token], start: Size) -> Size {
   var end = start
   while tokens.get(end)?.first.key is some("," | "and") and term_at(tokens, end + 1) is :names(_) {
     end += 2
@@ -167,7 +168,9 @@ fn is_hens(token: Token) -> Bool {
   token.term is :names(_) | :pronoun | :birds(_) | :layer or is_quantifier(token)
 }
 
-fn is_determiner(token: Token) -> Bool { token.first.key is "every" | "each" | "whole" | "entire" }
+fn means_every_one(token: Token) -> Bool {
+  token.first.key is "every" | "each" | "whole" | "entire"
+}
 
 // If the clause ends in a group, such as "all the hens" or "everyone in the coop", returns where
 // that starts.
@@ -176,9 +179,9 @@ fn group_start(clause: [Token]) -> Size? {
   if clause[head].term is :names(_) { return none }
   var start = head
   while clause.get(start - 1) is some(token)
-      and (is_modifier(token)
+      and (describes_picked_hens(token)
         or is_quantifier(token)
-        or is_determiner(token)
+        or means_every_one(token)
         or token.term is :birds(_)) {
     start -= 1
   }
@@ -197,7 +200,7 @@ fn group_start(clause: [Token]) -> Size? {
 
 fn is_quantified(phrase: [Token]) -> Bool {
   phrase.any(token => is_quantifier(token))
-    or phrase.any(token => is_determiner(token)) and phrase.any(token => token.term is :birds(_))
+    or phrase.any(token => means_every_one(token)) and phrase.any(token => token.term is :birds(_))
 }
 
 // Says whether something is done to the group at `start..`. "Everyone but" is taken for a subject
