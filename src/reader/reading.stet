@@ -294,7 +294,7 @@ fn mark_doubts(edit clauses: List<Clause>, sentence: Sentence) {
   var opening = clauses.first()?.tokens[0].term
   last = clauses.size - 1
   for index, edit clause in clauses {
-    if clause.tokens.any(token => token.term is :today) { opening = none }
+    if clause.tokens.any(token => token.term is :today(_)) { opening = none }
     clause.is_last = index == last
     if sentence.is_question {
       clause.doubt = :uncertain

@@ -20,6 +20,9 @@ pub type Verb =
   | lays
   | laid
 
+// How much of today a phrase speaks of. The night before belongs to today's page.
+pub type Stretch = whole_day | overnight | part_of_day
+
 pub type Term =
   | number(Int)
   | one
@@ -52,7 +55,7 @@ pub type Term =
   // Whatever follows may not have happened.
   | hedge
   | negation
-  | today
+  | today(Stretch)
   | recently
   | other_day
   // A word for chickens, and why that kind doesn't lay.
@@ -176,9 +179,11 @@ const phrase_lists: List<(Term, Text)> = [
   (:hedge, "expect|expecting|think|wonder|almost|nearly|usually|used to|can"),
   (:negation, "not|no longer|never|nobody|no one|didn't|didnt|don't|doesn't|won't|can't|couldn't"),
   (:negation, "isn't|isnt|aren't|wasn't|weren't|hasn't|haven't|hadn't"),
-  (:today, "today|tonight|this morning|this afternoon|this evening|last night|overnight|later"),
+  (:today(:whole_day), "today|for the day|for today"),
+  (:today(:overnight), "last night|overnight"),
+  (:today(:part_of_day), "tonight|this morning|this afternoon|this evening|later"),
+  (:today(:part_of_day), "morning|afternoon|evening"),
   (:recently, "yesterday|this week"),
-  (:today, "morning|afternoon|evening|for the day|for today"),
   (:other_day, "tomorrow|ago|a day|per day|every day|each day|a week|per week|on average"),
   (:other_day, "this month|this year|last week|last month|last year|next week|next month"),
   (:verb(:lays), "lays|lay"),

@@ -238,7 +238,7 @@ fn same_layer(reading: Reading, previous: Previous?, clause: Clause, lot: Lot) -
   earlier = try previous
   goes_on = earlier.is_listed_with(clause, lot)
     and (lot.count() else 0) <= (earlier.lot.count() else 0)
-    and clause.tokens.all(token => token.term is :lot(_) | :today | :filler)
+    and clause.tokens.all(token => token.term is :lot(_) | :today(_) | :filler)
   if not goes_on { return none }
   Source { hens: [copy try reading.flock.hen_named(try earlier.layer)], doubt: none }
 }
@@ -583,7 +583,7 @@ fn is_light(term: Term) -> Bool {
   if term is :names(names) { return names.all(name => name.is_known) }
   term is :filler
     | :adjective
-    | :today
+    | :today(_)
     | :recently
     | :other_day
     | :away
@@ -605,7 +605,7 @@ pub fn is_stock(tail: [Token]) -> Bool {
 // Returns the position of a verb that follows its eggs, as in "two eggs were used".
 fn verb_after(tokens: [Token], at: Size) -> Size? {
   var next = at + 1
-  while term_at(tokens, next) is :filler | :today | :negation | :hedge { next += 1 }
+  while term_at(tokens, next) is :filler | :today(_) | :negation | :hedge { next += 1 }
   if term_at(tokens, next) is :verb(:have | :had | :got) { return verb_after(tokens, next) }
   _ = try as_verb(term_at(tokens, next))
   if tokens[next..].any(token => token.term is :lot(_)) { none } else { next }
@@ -701,7 +701,7 @@ fn fate_without_verb(
       and earlier.lot.is_boxed
       and earlier.fate is :used | :given
       and lot.timing is :untimed
-      and not tokens.any(token => token.term is :today) {
+      and not tokens.any(token => token.term is :today(_)) {
     return :unclear(:what_happened)
   }
 
@@ -761,7 +761,7 @@ fn continues(earlier: Previous, clause: Clause, at: Size, lot: Lot, has_destinat
   }
 
   if earlier.lot.amount is :plural and earlier.fate is :collected { return true }
-  if clause.tokens.find_where(token => token.term is :today) is some(time) {
+  if clause.tokens.find_where(token => token.term is :today(_)) is some(time) {
     if earlier.fate is :collected { return lot.is_bare_number() }
     if time < at or earlier.fate is :unclear(:other_day) { return false }
 

@@ -174,7 +174,7 @@ pub fn heading_of(clause: Clause) -> Fate? {
 }
 
 fn is_idle_in_heading(token: Token) -> Bool {
-  token.term is :filler | :today | :away or token.term is :lot(lot) and lot.amount is :plural
+  token.term is :filler | :today(_) | :away or token.term is :lot(lot) and lot.amount is :plural
 }
 
 // Says whether eggs that begin this clause may be one more of a verb's objects. A time of their own
@@ -189,5 +189,5 @@ pub fn may_be_object(lead_in: LeadIn?, clause: Clause, lot: Lot) -> Bool {
   is_joined
     and lot.timing is :untimed
     and lot.list_day is none
-    and not clause.tokens.any(token => token.term is :today)
+    and not clause.tokens.any(token => token.term is :today(_))
 }

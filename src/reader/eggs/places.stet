@@ -10,7 +10,7 @@ const recipients = "neighbor neighbors neighbour neighbours friends family mom m
 
 // `rest` has the words after the eggs.
 pub fn fate_after(rest: [Token]) -> Fate? {
-  at = try rest.find_where(token => token.term is not :filler | :today | :each)
+  at = try rest.find_where(token => token.term is not :filler | :today(_) | :each)
   (word, object) = (rest[at], rest[at + 1..])
   match word.term {
     :meal => :used

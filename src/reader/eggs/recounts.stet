@@ -89,7 +89,7 @@ fn goes_on(sale: Clause, count: Clause, rest: [Clause]) -> Bool {
   are_colors =
     timings.is_color(next.tokens[0]) and sale.tokens.any(token => timings.is_color(token))
   if next.follows_and {
-    return are_colors or not next.tokens.any(token => token.term is :today)
+    return are_colors or not next.tokens.any(token => token.term is :today(_))
   }
 
   are_its_own =

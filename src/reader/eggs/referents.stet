@@ -103,7 +103,7 @@ fn shares_out(
 
 fn is_addition(token: Token, context: EggContext) -> Bool {
   if times.is_whole_day(token) { return context.has_overnight }
-  token.term is :today
+  token.term is :today(_)
     or token.first.key is "too" | "also"
     or token.term is :preposition
       and token.first.key is not "from" | "by"

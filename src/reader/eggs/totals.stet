@@ -90,7 +90,7 @@ fn Total.lists_colors(self, sentence: [Token], is_headed: Bool) -> Bool {
 
 fn Total.is_set_apart_by(self, token: Token) -> Bool {
   if times.is_whole_day(token) { return @fate is not :collected or @is_earlier }
-  token.term is :verb(_) | :today | :preposition | :to | :recipient | :meal
+  token.term is :verb(_) | :today(_) | :preposition | :to | :recipient | :meal
     and token.first.key != "from"
     and not is_as_usual(token)
 }

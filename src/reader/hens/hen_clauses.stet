@@ -178,7 +178,7 @@ pub fn read(edit reading: Reading, edit context: HenContext, clause: Clause) {
   context.may_list_survivors = survivors.begins_list(tokens)
     or context.may_list_survivors and tokens.all(token => is_link(token) or token.term is :names(_))
   birds = tokens.find_last_where(token => token.term is :birds(_) | :layer)
-  ending = tokens.find_last_where(token => token.term is not :filler | :today | :recently)
+  ending = tokens.find_last_where(token => token.term is not :filler | :today(_) | :recently)
   is_loss = tokens.any(token => token.term is :removed | :predator | :verb(:give))
   may_list = has_arrivals or ending == birds and not is_loss
   context.birds_to_name = if may_list and birds is some(at) { tokens[at] } else { none }
@@ -420,7 +420,7 @@ fn is_arriving(context: HenContext, clause: Clause, at: Size) -> Bool? {
   verb = try rest.find_where(token => not is_link(token) and not token.first.key.ends_with("ly"))
   has_come = rest[verb].term is :other
     and rest[verb].first.key == "came"
-    and term_at(rest, verb + 1) is :comma | :today | :recently
+    and term_at(rest, verb + 1) is :comma | :today(_) | :recently
   if not has_come and rest[verb].term is not :news(:arrives) { return none }
   not rest[..verb].any(token => token.term is :negation)
 }
@@ -468,7 +468,7 @@ fn lead_before(tokens: [Token], at: Size) -> Size? {
 // `lead` is the last word before the names that says anything.
 fn object_news(tokens: [Token], at: Size, lead: Token, context: HenContext) -> News? {
   next = term_at(tokens, at + 1)
-  is_whole_object = next is :comma | :today | :recently | :other_day | :preposition | :filler
+  is_whole_object = next is :comma | :today(_) | :recently | :other_day | :preposition | :filler
     and not is_possessive(tokens, at)
   is_predators_doing = senses.is_predators_doing(tokens[..at])
   is_sent_off = next is :away | :to or term_at(tokens, at - 1) is :away
@@ -507,7 +507,7 @@ fn is_link(token: Token) -> Bool {
   token.term is :filler
       | :adjective
       | :article
-      | :today
+      | :today(_)
       | :recently
       | :negation
       | :hedge
@@ -766,10 +766,10 @@ fn says_no_longer(tokens: [Token]) -> Bool {
 // "Left the nest" isn't leaving, and someone who "arrived with cake" isn't a hen.
 fn is_whole_news(tokens: [Token], at: Size) -> Bool {
   if tokens[at].first.key == "left" {
-    return at > 0 and term_at(tokens, at + 1) is :comma | :today | :recently
+    return at > 0 and term_at(tokens, at + 1) is :comma | :today(_) | :recently
   }
 
-  term_at(tokens, at + 1) is :comma | :today | :recently | :other_day | :preposition | :of | :to
+  term_at(tokens, at + 1) is :comma | :today(_) | :recently | :other_day | :preposition | :of | :to
     or tokens[at].first.key == "went"
     or tokens[at + 1].first.key is "again" | "suddenly" | "peacefully" | "safely"
     or tokens[at].term is :news(:returns)

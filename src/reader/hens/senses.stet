@@ -66,7 +66,7 @@ fn may_be_a_move(tokens: [Token], at: Size) -> Bool {
 pub fn says_when(phrase: [Token]) -> Bool {
   phrase[0].first.key is "after" | "before" | "during" | "since" | "despite"
     or phrase.any(
-      token => token.term is :today
+      token => token.term is :today(_)
         or time_words.words().has(token.first.key)
         or token.first.key.ends_with("day")
     )
@@ -76,7 +76,7 @@ pub fn says_when(phrase: [Token]) -> Bool {
 fn leaves_it_whole(rest: [Token]) -> Bool {
   next = rest.first_where(token => token.term is not :filler) else return true
   match next.term {
-    :today | :recently | :other_day | :recipient | :naming | :names(_) | :pronoun => true
+    :today(_) | :recently | :other_day | :recipient | :naming | :names(_) | :pronoun => true
     :lot(lot) => lot.amount is :plural and (next.is_one_word() or next.first.key == "any")
     :preposition => next.first.key is "at" | "after" | "since" | "during" | "despite" | "in"
       or rest.last()?.first.key == "laying"
@@ -96,7 +96,7 @@ pub fn has_ended(before: [Token], after: [Token]) -> Bool {
     or after[end].first.key is "ended" | "finished" | "done"
     or after[end].first.key == "over"
       and end > 0
-      and term_at(after, end + 1) is :comma | :today | :filler
+      and term_at(after, end + 1) is :comma | :today(_) | :filler
     or after[end].first.key == "no" and term_at(after, end + 1) is :more
 }
 

@@ -151,7 +151,8 @@ fn may_follow_amount(token: Token) -> Bool {
 // Returns what the birds at `start..=at` did, and the first and last tokens that say so.
 fn movement_of(tokens: [Token], start: Size, at: Size) -> (Movement, Size, Size)? {
   next = term_at(tokens, at + 1)
-  ends_phrase = next is :comma | :today | :recently | :other_day | :preposition | :stock | :naming
+  ends_phrase =
+    next is :comma | :today(_) | :recently | :other_day | :preposition | :stock | :naming
   verb_at = tokens[..start].find_last_where(token => token.term is not :filler | :away)
   if verb_at is some(found) and tokens[found].term is :verb(:bought) {
     if purchase(tokens[at..]) is some(movement) { return (movement, found, at) }
@@ -175,7 +176,7 @@ fn movement_of(tokens: [Token], start: Size, at: Size) -> (Movement, Size, Size)
       :verb(:got | :collect)
         if next is not :preposition or tokens[at + 1].first.key is "from" | "at" =>
           return (:arrive, found, at)
-      :verb(:have) if next is :comma | :today | :naming => return (:keep, found, at)
+      :verb(:have) if next is :comma | :today(_) | :naming => return (:keep, found, at)
       else => {}
     }
   }
@@ -184,7 +185,7 @@ fn movement_of(tokens: [Token], start: Size, at: Size) -> (Movement, Size, Size)
     at + 1 + try tokens[at + 1..].find_where(token => token.term is not :filler | :verb(:have))
   if is_to_us(tokens, predicate, predicate + 1) { return (:arrive, start, predicate + 1) }
   is_whole =
-    term_at(tokens, predicate + 1) is :comma | :today | :recently | :preposition | :other_day
+    term_at(tokens, predicate + 1) is :comma | :today(_) | :recently | :preposition | :other_day
   if survivors.is_left(tokens[predicate]) and is_whole {
     match survivors.sense(tokens[..start], tokens[at + 1..predicate], are_named: false) {
       :gone => return (:leave, start, predicate)
@@ -215,7 +216,7 @@ fn purchase(tokens: [Token]) -> Movement? {
   match next.term {
     // "In December" may recall hens that are here already.
     :preposition if other_days.has_date(rest) => :may_arrive
-    :today | :recently | :other_day | :preposition | :stock | :naming => :arrive
+    :today(_) | :recently | :other_day | :preposition | :stock | :naming => :arrive
     :away | :to | :recipient | :using => :arrive
     :other if next.first.key == "off" => :arrive
     // "Two hens treats" may be for them, and "two chicken feeders" aren't birds.
@@ -227,7 +228,7 @@ fn purchase(tokens: [Token]) -> Movement? {
 // "Got a sick hen" and "got two broody hens" may only say how the flock is. `lead` has the amount
 // and the description.
 fn is_remark(lead: [Token], next: Term) -> Bool {
-  next is :comma | :today
+  next is :comma | :today(_)
     and lead.any(
       token => token.term is :news(:stops(_)) or token.term is :other and lead[0].term is :article
     )

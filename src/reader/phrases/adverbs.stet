@@ -15,7 +15,7 @@ pub fn is_at(tokens: [Token], at: Size) -> Bool {
     or key.ends_with("ly") and not false_adverbs.words().has(key) and not is_insect(key)
   is_adverb
     and (ends_clause(next)
-      or next is :preposition | :to | :recipient | :meal | :today | :recently | :other_day)
+      or next is :preposition | :to | :recipient | :meal | :today(_) | :recently | :other_day)
 }
 
 fn is_place(word: Str) -> Bool { word is "outside" | "inside" | "outdoors" | "indoors" }

@@ -63,7 +63,7 @@ fn attribution_at(tokens: [Token], at: Size) -> (List<Name>, Size)? {
   is_several = tokens[eggs].term is :lot(lot) and (lot.amount is :rest or (lot.count() else 0) > 1)
   is_said = if tokens[end - 1].first.key == "'s" {
     ends_clause(term_at(tokens, end))
-      or tokens[end].term is :today
+      or tokens[end].term is :today(_)
       or tokens[end].first.key == "first" and not is_several
   } else {
     start == at + 1 and is_label(tokens, at, end) and are_eggs(tokens[..eggs + 1])

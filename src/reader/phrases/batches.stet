@@ -60,7 +60,7 @@ fn items_at(tokens: [Token], start: Size) -> List<Item> {
   if items.size > 1 and not ends_clause(term_at(tokens, start - 1)) {
     after = term_at(tokens, items[items.size - 1].noun + 1)
     is_object = ends_clause(after)
-      or after is :today
+      or after is :today(_)
         | :recently
         | :other_day
         | :preposition

@@ -113,6 +113,6 @@ fn begins_statement(tokens: [Token], at: Size) -> Bool {
 fn is_whole(tokens: [Token], end: Size) -> Bool {
   next = term_at(tokens, end)
   ends_clause(next)
-    or next is :today | :recently | :other_day | :preposition | :recipient
+    or next is :today(_) | :recently | :other_day | :preposition | :recipient
     or tokens[end].first.key == "due"
 }

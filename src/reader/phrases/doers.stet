@@ -29,7 +29,7 @@ pub fn is_someone_else(tokens: [Token], verb: Size) -> Bool {
 }
 
 fn is_idle_in_subject(token: Token) -> Bool {
-  token.term is :today | :recently | :other_day | :verb(:have | :had)
+  token.term is :today(_) | :recently | :other_day | :verb(:have | :had)
     or token.term is :filler and token.first.key is not "i" | "we" | "the" | "my" | "our" | "'s"
     or token.term is :other and token.first.key.ends_with("ly") and token.first.key != "family"
 }

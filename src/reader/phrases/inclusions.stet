@@ -111,7 +111,7 @@ fn item_at(tokens: [Token], start: Size) -> (List<Share>, Size)? {
 
   // "Pearl's first molt" and "even Pearl is laying" aren't eggs.
   is_whole = ends_clause(term_at(tokens, end))
-    or tokens[end].term is :today | :preposition | :pronoun
+    or tokens[end].term is :today(_) | :preposition | :pronoun
     or tokens[end].first.key == "too"
   if not is_source and not is_whole { return none }
 

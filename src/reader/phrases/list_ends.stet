@@ -11,7 +11,7 @@ import ./timings { is_color }
 pub fn mark_days(take tokens: List<Token>) -> List<Token> {
   var has_today = false
   for end in 1..tokens.size {
-    if tokens[end - 1].term is :today { has_today = true }
+    if tokens[end - 1].term is :today(_) { has_today = true }
     is_today = times.is_whole_day(tokens[end])
     if not is_today and tokens[end].term is not :recently | :other_day { continue }
     if not is_color(tokens[end - 1]) { continue }
@@ -61,7 +61,7 @@ pub fn mark_fates(take tokens: List<Token>) -> List<Token> {
 // "broke" may be said of the last egg alone.
 fn fate_in(ending: [Token]) -> Fate? {
   if ending.any(token => token.term is :lot(_)) { return none }
-  at = try ending.find_where(token => token.term is not :filler | :today | :verb(:have))
+  at = try ending.find_where(token => token.term is not :filler | :today(_) | :verb(:have))
   word = ending[at]
   is_plural = ending[0].first.key is "were" | "are" | "have"
   match word.term {

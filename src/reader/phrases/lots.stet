@@ -130,7 +130,7 @@ fn measurement_end(tokens: [Token], verb: Size) -> Size? {
   (lot, size) = try first_lot(tokens[number..])
   near = tokens[..verb].last_items(6)
   at = try near.find_last_where(
-    token => token.term is not :verb(:have | :had) | :today | :recently
+    token => token.term is not :verb(:have | :had) | :today(_) | :recently
       and token.first.key is not "'s" | "just" | "also"
       and not token.first.key.ends_with("ly")
   )
@@ -151,7 +151,8 @@ fn compares(tokens: [Token], lot: Lot, size: Size) -> Bool {
   if tokens[..size].any(token => token.term is :fewer) { return true }
   if term_at(tokens, size) is :more | :fewer {
     // "Two eggs more quickly than usual" are eggs.
-    return term_at(tokens, size + 1) is :preposition | :today and leads_to_than(tokens[size + 1..])
+    return term_at(tokens, size + 1) is :preposition | :today(_)
+      and leads_to_than(tokens[size + 1..])
   }
 
   if not tokens[..size].any(token => token.term is :more) { return false }

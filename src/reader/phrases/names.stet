@@ -220,8 +220,15 @@ pub fn list_end(tokens: [Token], at: Size) -> Size {
 fn is_one_list(tokens: [Token], at: Size, end: Size, has_and: Bool) -> Bool {
   if survivors.are_one_list(tokens, at, end) is some(is_one) { return is_one and has_and }
   before = term_at(tokens, at - 1)
-  is_subject = term_at(tokens, end) is not (:comma | :colon | :conjunction | :preposition | :today
-    | :recently | :other_day | :to | :away)
+  is_subject = term_at(tokens, end) is not (:comma
+    | :colon
+    | :conjunction
+    | :preposition
+    | :today(_)
+    | :recently
+    | :other_day
+    | :to
+    | :away)
   if not is_subject {
     return has_and or end > at + 3 or before is :colon | :filler | :naming
   }

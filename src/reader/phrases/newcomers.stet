@@ -227,7 +227,7 @@ fn to_us_end(tokens: [Token], start: Size) -> Size? {
 }
 
 fn is_auxiliary(token: Token) -> Bool {
-  token.term is :filler | :verb(:have | :had) | :today | :recently | :other_day
+  token.term is :filler | :verb(:have | :had) | :today(_) | :recently | :other_day
     or token.term is :other and token.first.key.ends_with("ly")
 }
 
@@ -249,7 +249,13 @@ fn is_keeper(tokens: [Token], verb: Size) -> Bool {
 // It goes on in "gave us her hen Clover's egg" and "joined the flock next door".
 fn ends_statement(tokens: [Token], at: Size) -> Bool {
   ends_clause(term_at(tokens, at))
-    or tokens[at].term is :today | :recently | :other_day | :preposition | :recipient | :to | :using
+    or tokens[at].term is :today(_)
+      | :recently
+      | :other_day
+      | :preposition
+      | :recipient
+      | :to
+      | :using
     or tokens[at].first.key is "who" | "that" | "too" | "last"
     or tokens[at].first.key.ends_with("day")
 }

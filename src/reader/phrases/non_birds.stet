@@ -89,7 +89,7 @@ fn word_after(tokens: [Token], at: Size) -> Token? {
 fn is_feed(tokens: [Token], at: Size) -> Bool {
   birds = tokens.get(at - 1) else return false
   is_last =
-    term_at(tokens, at + 1) is :today | :preposition | :meal or not is_in_clause(tokens, at + 1)
+    term_at(tokens, at + 1) is :today(_) | :preposition | :meal or not is_in_clause(tokens, at + 1)
   birds.term is :birds(_)
     and (birds.first.key.ends_with("s") or birds.first.key == "flock")
     and tokens[..at - 1].last_where(token => token.term is not :filler)?.first.key == "fed"

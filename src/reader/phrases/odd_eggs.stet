@@ -99,7 +99,7 @@ fn is_all(token: Token) -> Bool {
   token.term is :rest or token.term is :lot(lot) and lot.amount is :rest
 }
 
-fn is_time(token: Token) -> Bool { token.term is :today and not times.is_whole_day(token) }
+fn is_time(token: Token) -> Bool { token.term is :today(_) and not times.is_whole_day(token) }
 
 // It gives a color or a hen.
 fn tells_apart(token: Token) -> Bool {
@@ -167,7 +167,7 @@ fn is_hens_egg(tokens: [Token], at: Size) -> Bool {
   if tokens[end].first.key != "'s" { return false }
   next = tokens[end + 1..].first_where(token => token.term is not :adjective) else return false
   ends_clause(next.term)
-    or next.term is :lot(_) | :shell(_) | :today
+    or next.term is :lot(_) | :shell(_) | :today(_)
     or is_copula(next)
     or next.first.key == "from"
 }

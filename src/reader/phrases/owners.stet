@@ -120,7 +120,7 @@ pub fn possessive_end(tokens: [Token], at: Size, entry: Str) -> Size? {
     return if is_recipient { none } else { at + 1 }
   }
 
-  if token.term is :filler | :pronoun | :today | :recently | :other_day | :lot(_) { return none }
+  if token.term is :filler | :pronoun | :today(_) | :recently | :other_day | :lot(_) { return none }
   if vocabulary.is_possessive(tokens, at) {
     return if not_owners.words().has(token.first.key) { none } else { at + 2 }
   }
@@ -187,7 +187,7 @@ fn is_ours(owner: Token, birds: Token, known: Flock) -> Bool {
 fn is_taken_in(tokens: [Token], start: Size, end: Size) -> Bool {
   next = term_at(tokens, end)
   if next is :news(:arrives) and tokens[end].first.key is "joined" | "moved" { return true }
-  if next is not :comma | :colon | :names(_) | :naming | :today | :recently | :preposition {
+  if next is not :comma | :colon | :names(_) | :naming | :today(_) | :recently | :preposition {
     return false
   }
 
@@ -199,7 +199,7 @@ fn is_taken_in(tokens: [Token], start: Size, end: Size) -> Bool {
     return true
   }
 
-  doer = tokens[..verb].last_where(token => token.term is not :filler | :today | :recently)?.term
+  doer = tokens[..verb].last_where(token => token.term is not :filler | :today(_) | :recently)?.term
   tokens[verb].term is :verb(:bought | :got)
     and (ends_clause(doer else :comma) or tokens[verb].first.key == "sold")
 }

@@ -190,7 +190,7 @@ fn group_start(clause: [Token]) -> Size? {
   is_placed = is_quantified(clause[start..])
     and tail.first()?.first.key is some("in" | "of")
     and not tail.any(token => is_verb(token) or token.term is :lot(_))
-  is_whole = tail.all(token => token.term is :today or token.first.key is "else" | "here")
+  is_whole = tail.all(token => token.term is :today(_) or token.first.key is "else" | "here")
     or clause[head].first.key == "all"
       and tail is [count]
       and count.term is :lot(lot)
@@ -206,7 +206,8 @@ fn is_quantified(phrase: [Token]) -> Bool {
 // Says whether something is done to the group at `start..`. "Everyone but" is taken for a subject
 // unless that's plain, and "the hens but" for an object unless it begins the clause.
 fn is_object(clause: [Token], start: Size) -> Bool {
-  lead = clause[..start].last_where(token => token.term is not :today | :recently) else return false
+  lead =
+    clause[..start].last_where(token => token.term is not :today(_) | :recently) else return false
   if not is_quantified(clause[start..]) { return true }
   if reporting_verbs.words().has(lead.first.key) { return false }
   lead.term is :verb(_) | :removed | :to | :recipient | :using | :total
@@ -219,7 +220,7 @@ fn is_verb(token: Token) -> Bool { token.term is :verb(_) | :news(_) or is_copul
 // Says whether the words at this position go on to say something of the hens before them.
 fn begins_statement(tokens: [Token], at: Size) -> Bool {
   next = term_at(tokens, at)
-  not ends_clause(next) and next is not :today | :recently | :preposition | :away | :to
+  not ends_clause(next) and next is not :today(_) | :recently | :preposition | :away | :to
 }
 
 // One hen can't be the subject of "are".

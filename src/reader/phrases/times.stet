@@ -26,15 +26,10 @@ pub fn find(tokens: [Token], entry: Str) -> List<Time> {
   found
 }
 
-// "Today" and "for the day" have the same term as "this evening".
-pub fn is_whole_day(token: Token) -> Bool {
-  token.term is :today and token.first.key is "today" | "for"
-}
+pub fn is_whole_day(token: Token) -> Bool { token.term is :today(:whole_day) }
 
 // Eggs from then aren't the ones that are said to be today's.
-pub fn is_overnight(token: Token) -> Bool {
-  token.term is :today and token.first.key is "overnight" | "last"
-}
+pub fn is_overnight(token: Token) -> Bool { token.term is :today(:overnight) }
 
 // Says whether these tokens have a phrase such as "in 2019".
 pub fn has_year(tokens: [Token]) -> Bool {
@@ -56,7 +51,7 @@ fn has_other_uses(word: Str) -> Bool {
 // It may have been taken for a name, as the "Noon" of "Noon: 3 eggs" is.
 pub fn may_name_a_time(token: Token) -> Bool {
   key = token.first.key
-  token.term is :today and not is_whole_day(token) or is_only_a_time(key) or has_other_uses(key)
+  token.term is :today(_) and not is_whole_day(token) or is_only_a_time(key) or has_other_uses(key)
 }
 
 // Says whether these words are a time and no more, as "this evening" is.
@@ -71,7 +66,7 @@ pub fn is_whole_clause(tokens: [Token]) -> Bool {
 
 fn names_time(tokens: [Token], at: Size) -> Bool {
   token = tokens[at]
-  if token.term is :today { return not is_whole_day(token) }
+  if token.term is :today(_) { return not is_whole_day(token) }
   if token.term is not :other | :capitalized { return false }
   key = token.first.key
   if key[0].is_digit() {

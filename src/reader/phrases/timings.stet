@@ -269,7 +269,7 @@ fn with_even_marks(take tokens: List<Token>, headings: [Time]) -> List<Token> {
     while tokens[next].term is :comma | :colon and not is_period(tokens[next]) { next += 1 }
     is_number = tokens[next].term is :lot(lot)
       and lot.is_bare_number()
-      and tokens[time.start..time.end].all(token => token.term is :today | :filler)
+      and tokens[time.start..time.end].all(token => token.term is :today(_) | :filler)
     shares_subject =
       term_at(tokens, time.start - lead.size - 1) is :conjunction and not is_eggs(tokens[next])
     if is_number or lead.any(token => token.term is :recently | :other_day) {
@@ -343,7 +343,7 @@ fn clause_since_eggs(tokens: [Token], at: Size) -> [Token] {
 }
 
 fn stands_alone(lead: [Token]) -> Bool {
-  lead.all(token => token.term is :filler | :today | :recently | :other_day or is_plural(token))
+  lead.all(token => token.term is :filler | :today(_) | :recently | :other_day or is_plural(token))
 }
 
 // The "eggs" of "evening eggs: 1 blue" is only a heading.
