@@ -2,8 +2,9 @@
 // Evening: 2 eggs". They may come in any order, so this goes back over what has been read.
 import /src/flock { Shell }
 import /src/mention { Fact }
+import /src/reader/clauses { Clause }
 import /src/reader/phrases/lots { Count }
-import /src/reader/reading { Clause, Reading }
+import /src/reader/reading { Reading }
 import /src/reader/words { Span }
 import ./egg_clauses { Fate }
 import ./places

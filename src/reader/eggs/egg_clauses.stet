@@ -2,13 +2,14 @@
 // says why, since a wrong count is harder to notice than a missing one.
 import /src/flock { Hen, Shell }
 import /src/mention { Doubt, Fact }
+import /src/reader/clauses { Clause }
 import /src/reader/hens/echoes
 import /src/reader/phrases/inclusions { Share }
 import /src/reader/phrases/list_ends
 import /src/reader/phrases/lots { Count, Lot }
 import /src/reader/phrases/names { Name }
 import /src/reader/phrases/times
-import /src/reader/reading { Clause, Reading }
+import /src/reader/reading { Reading }
 import /src/reader/vocabulary { Term, Token, Verb, term_at }
 import /src/reader/words { Span }
 import ./day_totals { Counted }

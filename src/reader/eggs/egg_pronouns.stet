@@ -1,7 +1,8 @@
 // Reads what became of eggs that a clause only points to, as in "found an egg and dropped it".
 import /src/mention { Fact }
+import /src/reader/clauses { Clause }
 import /src/reader/phrases/lots { Lot }
-import /src/reader/reading { Clause, Reading }
+import /src/reader/reading { Reading }
 import /src/reader/vocabulary { Token, term_at }
 import /src/reader/words { Span }
 import ./egg_clauses { Fate }

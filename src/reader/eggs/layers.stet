@@ -2,9 +2,10 @@
 // isn't credit: the flock decides that.
 import /src/flock { Hen, Shell }
 import /src/mention { Doubt }
+import /src/reader/clauses { Clause }
 import /src/reader/phrases/lots { Lot }
 import /src/reader/phrases/names { Name, doubt_of }
-import /src/reader/reading { Clause, Reading }
+import /src/reader/reading { Reading }
 import /src/reader/vocabulary { Token }
 import /src/reader/words { Span }
 

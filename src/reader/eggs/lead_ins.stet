@@ -1,9 +1,9 @@
 // Finds what an earlier clause says of eggs that have no verb in their own, as in "sold: 12 eggs"
 // and "sold honey and six eggs". Without it they'd be taken for collected.
+import /src/reader/clauses { Clause }
 import /src/reader/phrases/lots { Lot }
 import /src/reader/phrases/names
 import /src/reader/phrases/times
-import /src/reader/reading { Clause }
 import /src/reader/vocabulary { Token }
 import ./egg_clauses { Fate }
 import ./places

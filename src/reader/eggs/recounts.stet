@@ -1,10 +1,10 @@
 // Finds the counts of the basket, such as "12 eggs left". A wrong one could use up every egg, so
 // only wordings that leave no doubt are listed.
+import /src/reader/clauses { Clause }
 import /src/reader/phrases/lots { Count }
 import /src/reader/phrases/names
 import /src/reader/phrases/times
 import /src/reader/phrases/timings
-import /src/reader/reading { Clause }
 import /src/reader/vocabulary { Token, ends_clause }
 import /src/reader/words { Sentence, Span }
 
@@ -22,7 +22,7 @@ const endings: List<Text> = ["left", "left in the basket", "left in the fridge"]
 const nest_words = "nest nests box boxes coop incubator broody under hatched"
 
 // The clauses are this sentence's, and `heading` is the one that it comes under.
-pub fn mark(edit clauses: List<Clause>, heading: Clause?, sentence: Sentence, entry: Str) {
+pub fn mark_counts(edit clauses: List<Clause>, heading: Clause?, sentence: Sentence, entry: Str) {
   // "Counted" was taken for a new name, which a later "she" mustn't mean.
   for edit clause in clauses {
     if is_announcement(clause, entry) and clause.tokens[0].first.key == "counted" {

@@ -1,8 +1,9 @@
 // Finds the eggs that a phrase points back to, as "the blue one" and "one of them" do.
 import /src/flock { Hen, Shell }
+import /src/reader/clauses { Clause }
 import /src/reader/phrases/lots { Count, Lot }
 import /src/reader/phrases/times
-import /src/reader/reading { Clause, Reading }
+import /src/reader/reading { Reading }
 import /src/reader/vocabulary { Token }
 import ./egg_clauses { EggContext }
 import ./layers

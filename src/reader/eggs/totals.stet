@@ -2,9 +2,10 @@
 // two blue" and "three brown and two blue, so five eggs".
 import /src/flock { Hen }
 import /src/mention { Mention }
+import /src/reader/clauses { Clause }
 import /src/reader/phrases/lots { Count, Lot }
 import /src/reader/phrases/times
-import /src/reader/reading { Clause, Reading }
+import /src/reader/reading { Reading }
 import /src/reader/vocabulary { Token, is_as_usual }
 import ./egg_clauses { Fate }
 import ./layers { Source }

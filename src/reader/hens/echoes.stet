@@ -1,6 +1,6 @@
 // Finds a clause that only says the last one again of other hens, as "so is Dot" does.
+import /src/reader/clauses { Clause }
 import /src/reader/phrases/names { Name }
-import /src/reader/reading { Clause }
 
 // Returns the hens of "so is Dot", "as did Dot", "Dot too" or "Dot is too".
 pub fn hens_in(clause: Clause) -> List<Name>? { hens_with(clause, ["is", "are", "did", "has"]) }

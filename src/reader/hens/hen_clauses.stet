@@ -1,10 +1,11 @@
 // Works out what a clause says about the hens: who came, who left, and who is laying what.
 import /src/flock { Break, News, Shell }
 import /src/mention { Doubt }
+import /src/reader/clauses { Clause }
 import /src/reader/phrases/names { Name, doubt_of }
 import /src/reader/phrases/non_birds
 import /src/reader/phrases/times
-import /src/reader/reading { Clause, Reading }
+import /src/reader/reading { Reading }
 import /src/reader/vocabulary { Term, Token, is_possessive, term_at }
 import /src/reader/words { Span }
 import ./echoes

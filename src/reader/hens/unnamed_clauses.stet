@@ -1,12 +1,13 @@
 // Reads hens that are counted and not named, as in "bought three hens". They matter because they
 // could have laid any egg.
 import /src/mention { Doubt, Fact }
+import /src/reader/clauses { Clause }
 import /src/reader/phrases/adverbs
 import /src/reader/phrases/batches
 import /src/reader/phrases/lots { Amount, Count }
 import /src/reader/phrases/names
 import /src/reader/phrases/other_days
-import /src/reader/reading { Clause, Reading }
+import /src/reader/reading { Reading }
 import /src/reader/vocabulary { Term, Token, term_at }
 import ./senses
 import ./survivors

@@ -22,7 +22,7 @@ pub fn mark_places(take tokens: List<Token>) -> List<Token> {
   tokens
 }
 
-pub fn gather(take tokens: List<Token>) -> List<Token> {
+pub fn put_as_from(take tokens: List<Token>) -> List<Token> {
   var at: Size = 0
   while at < tokens.size {
     if attribution_at(tokens, at) is some((hens, end)) {

@@ -12,7 +12,7 @@ pub data Batch { count: Count, kind: Break?, is_counted: Bool }
 // An item, and the positions of its first word and its last.
 data Item { batch: Batch, start: Size, noun: Size }
 
-pub fn gather(take tokens: List<Token>) -> List<Token> {
+pub fn join_batches(take tokens: List<Token>) -> List<Token> {
   if tokens.count(token => token.term is :birds(_)) < 2 { return tokens }
   var at: Size = 0
   while at < tokens.size {

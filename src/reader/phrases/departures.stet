@@ -9,7 +9,7 @@ import ./names
 // The statement ends at `end`. `verb` is the word that says how the hens went.
 data Departure { hens: List<Token>, verb: Word, end: Size }
 
-pub fn gather(take tokens: List<Token>) -> List<Token> {
+pub fn put_in_order(take tokens: List<Token>) -> List<Token> {
   var gathered = List<Token>(), copied: Size = 0
   for at in 0..tokens.size {
     if at < copied { continue }

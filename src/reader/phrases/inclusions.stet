@@ -1,7 +1,7 @@
 // Finds the words after a count that speak of one egg for each hen named, such as "including
 // Pearl's", "even from Dot" and "Mabel's first". They become one token in the count's own clause.
 import /src/flock { Flock }
-import /src/reader/reading { Clause }
+import /src/reader/clauses { Clause }
 import /src/reader/vocabulary { Token, ends_clause, is_copula, term_at }
 import ./attributions
 import ./lots { Lot }
@@ -10,7 +10,7 @@ import ./names { Name }
 // The part of a count that a hen is said to have laid.
 pub data Share { hen: Name, lot: Lot }
 
-pub fn gather(take tokens: List<Token>, known: Flock) -> List<Token> {
+pub fn join_shares(take tokens: List<Token>, known: Flock) -> List<Token> {
   var at: Size = 0
   while at < tokens.size {
     if inclusion_at(tokens, at, known) is some((shares, start, end)) {

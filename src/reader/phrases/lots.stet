@@ -89,7 +89,7 @@ pub fn Lot.is_bare_number(self) -> Bool { not @says_eggs and not @is_boxed and @
 pub fn Lot.points_back(self) -> Bool { @is_subset or @is_described or @is_definite }
 
 // Replaces the tokens of each such phrase with one.
-pub fn gather(tokens: [Token]) -> List<Token> {
+pub fn join_lots(tokens: [Token]) -> List<Token> {
   var gathered = List<Token>(), at: Size = 0
   while at < tokens.size {
     if measurement_end(tokens, at) is some(end) {

@@ -3,7 +3,7 @@ import /src/reader/words
 
 fn lots_in(text: Str) -> List<Lot> {
   words.sentences(text)
-    .flat_map(sentence => gather(vocabulary.tokens(sentence.words)))
+    .flat_map(sentence => join_lots(vocabulary.tokens(sentence.words)))
     .filter_map(token => if token.term is :lot(lot) { lot } else { none })
 }
 

@@ -32,7 +32,7 @@ pub fn doubt_of(names: [Name]) -> Doubt? { try (try names.first()).doubt }
 const max_lower_case_words = 3
 
 // Replaces the tokens of each name with one.
-pub fn gather(take tokens: List<Token>, entry: Str, known: Flock) -> List<Token> {
+pub fn join_names(take tokens: List<Token>, entry: Str, known: Flock) -> List<Token> {
   for at in 0..tokens.size {
     if is_borrowed(tokens, at, known) { tokens[at].term = :capitalized }
   }
@@ -181,7 +181,7 @@ pub fn shells_in(tokens: [Token]) -> List<Shell> {
 }
 
 // Replaces the tokens of each list of names with one.
-pub fn gather_lists(tokens: [Token]) -> List<Token> {
+pub fn join_lists(tokens: [Token]) -> List<Token> {
   var gathered = List<Token>(), at: Size = 0
   while at < tokens.size {
     if tokens[at].term is :names(_) {

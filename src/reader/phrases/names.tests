@@ -7,8 +7,8 @@ fn lists_in(entry: Str) -> List<Text> {
   var known = Flock {}
   for name in ["Mabel", "Dot", "Big Red"] { known.record(name, :arrives, january(1)) }
   words.sentences(entry)
-    .map(sentence => gather(lots.gather(vocabulary.tokens(sentence.words)), entry, known))
-    .flat_map(singles => gather_lists(singles))
+    .map(sentence => join_names(lots.join_lots(vocabulary.tokens(sentence.words)), entry, known))
+    .flat_map(singles => join_lists(singles))
     .filter_map(token => if token.term is :names(names) {
       names.map(name => shown(name)).join("+")
     } else {

@@ -21,7 +21,7 @@ data Birds {
 }
 
 // The tokens have single names, not yet lists of them.
-pub fn gather(take tokens: List<Token>, entry: Str, known: Flock) -> List<Token> {
+pub fn join_comings(take tokens: List<Token>, entry: Str, known: Flock) -> List<Token> {
   if not tokens.any(token => is_cue(token)) { return tokens }
   var at: Size = 0, antecedent: Birds? = none
   while at < tokens.size {

@@ -21,7 +21,7 @@ fn set_of(list: Str) -> Set<Text> { Set.of(list.words().map(word => Text(word)))
 
 // The tokens have single names, not yet lists of them. A name that's plainly something else becomes
 // a word. One that only may be is marked, since a hen who's dropped would lose her eggs to others.
-pub fn mark(take tokens: List<Token>) -> List<Token> {
+pub fn mark_names(take tokens: List<Token>) -> List<Token> {
   has_healer = tokens.any(token => is_healer(token))
   for at in 0..tokens.size {
     :names([name]) = tokens[at].term else continue

@@ -5,7 +5,7 @@ import ./times
 import ./timings
 
 // The tokens are a whole entry's, since "Except one." may be a sentence of its own.
-pub fn mark(take tokens: List<Token>) -> List<Token> {
+pub fn mark_all_but(take tokens: List<Token>) -> List<Token> {
   var at: Size = 0, has_count = false
   while at < tokens.size {
     if tokens[at].term is :lot(lot) and lot.count() is not none { has_count = true }

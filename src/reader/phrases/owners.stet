@@ -11,7 +11,7 @@ import ./names
 // After these, 's means "is" or "us".
 const not_owners = "there here this what where how why let"
 
-pub fn gather(take tokens: List<Token>, entry: Str, known: Flock) -> List<Token> {
+pub fn join_owned_birds(take tokens: List<Token>, entry: Str, known: Flock) -> List<Token> {
   var at: Size = 0
   while at < tokens.size {
     if dealt_in(tokens, at) is some((start, end)) {

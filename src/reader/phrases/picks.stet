@@ -10,7 +10,7 @@ data Pick { start: Size, end: Size, reach: (Size, Size) = (0, 0), keeps_names: B
 // What follows one of these is a statement, so the hens in it aren't its object.
 const reporting_verbs = "found realized realised discovered learned noticed decided confirmed"
 
-pub fn gather(take tokens: List<Token>) -> List<Token> {
+pub fn join_picks(take tokens: List<Token>) -> List<Token> {
   var at: Size = 0
   while at < tokens.size {
     Pick { start, end, reach, keeps_names } = pick_at(tokens, at) else {

@@ -10,7 +10,7 @@ data Cover { time: Size, leads: Bool, is_headed: Bool = false }
 
 data Timeline { times: List<Time>, covers: Map<Size, Cover> = Map() }
 
-pub fn gather(take tokens: List<Token>, entry: Str) -> List<Token> {
+pub fn mark_times(take tokens: List<Token>, entry: Str) -> List<Token> {
   var line = Timeline { times: times.find(tokens, entry) }, headings = List<Time>()
   for index in 0..line.times.size {
     if line.last_ended(tokens, index) is some(last) {
