@@ -6,7 +6,7 @@ import /src/reader/clauses { Clause }
 import /src/reader/phrases/lots { Count }
 import /src/reader/reading { Reading }
 import /src/reader/words { Span }
-import ./egg_clauses { Fate }
+import ./fates { Fate }
 import ./places
 
 // A count that wasn't read as a part of an earlier one.

@@ -4,6 +4,7 @@ import /src/flock { Hen, Shell }
 import /src/mention { Doubt, Fact }
 import /src/reader/clauses { Clause }
 import /src/reader/hens/echoes
+import /src/reader/phrases/doers
 import /src/reader/phrases/inclusions { Share }
 import /src/reader/phrases/list_ends
 import /src/reader/phrases/lots { Count, Lot }
@@ -14,6 +15,7 @@ import /src/reader/vocabulary { Term, Token, Verb, term_at }
 import /src/reader/words { Span }
 import ./day_totals { Counted }
 import ./egg_pronouns
+import ./fates { Fate, is_stock }
 import ./layers { Source }
 import ./lead_ins { LeadIn }
 import ./places
@@ -21,8 +23,6 @@ import ./recounts
 import ./referents { Referent }
 import ./strays
 import ./totals { Total }
-
-pub type Fate = collected | used | given | unclear(Doubt)
 
 // The last lot in the sentence, which a clause such as "and a blue" may continue.
 data Previous {
@@ -599,10 +599,6 @@ fn is_light(term: Term) -> Bool {
     | :lot(_)
 }
 
-pub fn is_stock(tail: [Token]) -> Bool {
-  tail.any(token => token.term is :stock or token.first.key == "left")
-}
-
 // Returns the position of a verb that follows its eggs, as in "two eggs were used".
 fn verb_after(tokens: [Token], at: Size) -> Size? {
   var next = at + 1
@@ -643,7 +639,7 @@ fn fate_by_verb(clause: Clause, at: Size, lot: Lot, verb_at: Size, hens: [Hen]) 
   is_eaten = lot.is_cooked or tokens.any(token => token.term is :meal | :dish)
   is_keepers_doing = tokens[..verb_at].all(token => is_light(token.term) or token.term is :verb(_))
   is_birds_doing = tokens[..verb_at].any(token => token.term is :birds(_))
-  is_animals_doing = tokens[..min(at, verb_at)].any(token => is_animal(token.term))
+  is_animals_doing = tokens[..min(at, verb_at)].any(token => doers.is_animal(token.term))
   match verb {
     // What a hen eats or finds never reaches the basket.
     :use | :collect | :got if is_animals_doing => unclear(lot, :what_happened)
@@ -660,11 +656,6 @@ fn fate_by_verb(clause: Clause, at: Size, lot: Lot, verb_at: Size, hens: [Hen]) 
     :got | :had if not is_spoiled and is_keepers_doing => :collected
     :collect | :got | :had | :took => unclear(lot, :what_happened)
   }
-}
-
-pub fn is_animal(term: Term) -> Bool {
-  term is :predator | :birds(_)
-    or term is :names(names) and names.any(name => name.is_known or name.doubt is not none)
 }
 
 // Eggs with no verb were collected, unless they continue a list or have somewhere to go.

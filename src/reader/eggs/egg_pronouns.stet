@@ -1,11 +1,12 @@
 // Reads what became of eggs that a clause only points to, as in "found an egg and dropped it".
 import /src/mention { Fact }
 import /src/reader/clauses { Clause }
+import /src/reader/phrases/doers
 import /src/reader/phrases/lots { Lot }
 import /src/reader/reading { Reading }
 import /src/reader/vocabulary { Token, term_at }
 import /src/reader/words { Span }
-import ./egg_clauses { Fate }
+import ./fates { Fate }
 
 // `lot` was collected just before this clause, which has none. Returns true if the next clause may
 // still point to it, as it does after "picked it up".
@@ -37,7 +38,7 @@ fn fact_in(clause: Clause, lot: Lot) -> (Fact, Span)? {
 
   is_one = lot.count() == 1 and not tokens.any(token => token.first.key is "them" | "they")
   is_sure = clause.doubt is none
-    and not lead.any(token => token.term is :hedge | :negation or egg_clauses.is_animal(token.term))
+    and not lead.any(token => token.term is :hedge | :negation or doers.is_animal(token.term))
   fact: Fact = match fate {
     :used if is_one and is_sure => :used(1)
     :given if is_one and is_sure => :given(1)
@@ -50,7 +51,7 @@ fn fact_in(clause: Clause, lot: Lot) -> (Fact, Span)? {
 
 // `rest` has the words after the verb and its pronoun. `is_plain` unless "it" may be the weather.
 fn fate_by(verb: Token, rest: [Token], is_plain: Bool) -> Fate? {
-  if egg_clauses.is_stock(rest) { return none }
+  if fates.is_stock(rest) { return none }
   is_sent = term_at(rest, 0) is :to | :away
   is_eaten = rest.any(token => token.term is :meal | :dish | :cooked)
   match verb.term {

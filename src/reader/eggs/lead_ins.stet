@@ -1,11 +1,12 @@
 // Finds what an earlier clause says of eggs that have no verb in their own, as in "sold: 12 eggs"
 // and "sold honey and six eggs". Without it they'd be taken for collected.
 import /src/reader/clauses { Clause }
+import /src/reader/phrases/doers
 import /src/reader/phrases/lots { Lot }
 import /src/reader/phrases/names
 import /src/reader/phrases/times
 import /src/reader/vocabulary { Token }
-import ./egg_clauses { Fate }
+import ./fates { Fate }
 import ./places
 import ./recounts
 
@@ -86,7 +87,7 @@ fn is_meal(clause: Clause) -> Bool {
   last = words.last() else return false
   (last.term is :meal and words.size == 1 or meals.words().has(last.first.key))
     and (words.size == 1 or clause.ends_in_colon)
-    and not words.any(token => token.term is :preposition or egg_clauses.is_animal(token.term))
+    and not words.any(token => token.term is :preposition or doers.is_animal(token.term))
 }
 
 // Returns what a heading says of the eggs that come next.
@@ -138,7 +139,7 @@ fn may_list_its_eggs(clause: Clause) -> Bool {
           and token.first.key is "made" | "ate" | "used" | "gave" | "sold"
     )
     and not tokens.any(
-      token => egg_clauses.is_animal(token.term)
+      token => doers.is_animal(token.term)
         or token.term is :lot(lot) and (lot.count() is not none or lot.is_boxed)
     )
 }

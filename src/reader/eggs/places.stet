@@ -2,7 +2,7 @@
 import /src/reader/phrases/doers
 import /src/reader/vocabulary { Token, clause_end, ends_clause }
 import /src/reader/words { Span }
-import ./egg_clauses { Fate }
+import ./fates { Fate }
 import ./recounts
 
 // After "to" these need no "the". Any other word may be a verb, as in "two to hatch".

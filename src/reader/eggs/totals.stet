@@ -7,7 +7,7 @@ import /src/reader/phrases/lots { Count, Lot }
 import /src/reader/phrases/times
 import /src/reader/reading { Reading }
 import /src/reader/vocabulary { Token, is_as_usual }
-import ./egg_clauses { Fate }
+import ./fates { Fate }
 import ./layers { Source }
 import ./places
 

@@ -52,13 +52,6 @@ pub type Creature = bird(Break?) | animal
 // Those that something is said about, and where the words that say it begin.
 data Subject { names: List<Name>, span: Span, end: Size }
 
-// These arrive in a diary too, with a capital at the start of a sentence.
-const not_hens = "spring summer autumn fall winter snow rain frost feed straw mail package order grandma grandpa mom mum dad vet guests visitors family kids"
-
-pub fn has_non_hen(names: [Name]) -> Bool {
-  names.any(name => not_hens.words().has(flock.key_of(name.text)))
-}
-
 pub fn read(edit reading: Reading, edit context: HenContext, clause: Clause) {
   if clause.opener is :sentence_start {
     context = HenContext {
@@ -592,7 +585,7 @@ fn read_predicate(
 
     may_be_new = match news {
       :leaves | :returns => false
-      :arrives => not has_non_hen(subject.names)
+      :arrives => not non_birds.has_non_hen(subject.names)
       else => subject.span.start > clause.sentence.start
         or has_verb(tokens[subject.end..at + 1])
         or subject.end == 0

@@ -1,5 +1,5 @@
 // Finds out whether it was someone other than the keeper who did something.
-import /src/reader/vocabulary { Token, clause_before }
+import /src/reader/vocabulary { Term, Token, clause_before }
 import ./names
 
 // These have a capital at the start of a sentence, as a name does.
@@ -32,4 +32,10 @@ fn is_idle_in_subject(token: Token) -> Bool {
   token.term is :today(_) | :recently | :other_day | :verb(:have | :had)
     or token.term is :filler and token.first.key is not "i" | "we" | "the" | "my" | "our" | "'s"
     or token.term is :other and token.first.key.ends_with("ly") and token.first.key != "family"
+}
+
+// Says whether it's a bird or a predator, whose doings with an egg aren't the keeper's.
+pub fn is_animal(term: Term) -> Bool {
+  term is :predator | :birds(_)
+    or term is :names(names) and names.any(name => name.is_known or name.doubt is not none)
 }

@@ -1,6 +1,6 @@
 // Finds what ends a list of colors, as in "two brown and a blue yesterday" or "… were used". Each
 // color is read in a clause of its own, so the earlier ones have to be told.
-import /src/reader/eggs/egg_clauses { Fate }
+import /src/reader/eggs/fates { Fate }
 import /src/reader/vocabulary { Token, clause_from }
 import ./lots { ListDay }
 import ./names
@@ -70,7 +70,7 @@ fn fate_in(ending: [Token]) -> Fate? {
     :verb(:use) | :cooked => if is_plural { :used } else { none }
     :meal => :used
     _ if word.first.key is "in" | "for" and ending.any(token => token.term is :dish) => :used
-    _ if egg_clauses.is_stock(ending) => :unclear(:stock)
+    _ if fates.is_stock(ending) => :unclear(:stock)
     _ if ending.any(token => token.term is :names(named) and names.doubt_of(named) == :not_yours) =>
       :unclear(:not_yours)
     :recipient if is_for_somebody(ending) => :unclear(:what_happened)

@@ -1,6 +1,6 @@
 // Finds the phrases that could be a number of eggs, such as "two big brown eggs" or "a blue".
 import /src/flock { Shell }
-import /src/reader/eggs/egg_clauses { Fate }
+import /src/reader/eggs/fates { Fate }
 import /src/reader/eggs/strays
 import /src/reader/vocabulary { Term, Token, ends_clause, is_copula, term_at }
 import ./adverbs

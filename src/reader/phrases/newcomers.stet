@@ -1,11 +1,11 @@
 // Finds named hens who have come to us, as in "Sue gave us her hen Clover". Each such statement
 // becomes one token before the owners are looked for, so it doesn't matter whose she was.
 import /src/flock { Break, Flock, News }
-import /src/reader/hens/hen_clauses
 import /src/reader/vocabulary {
   Token, clause_before, ends_clause, is_possessive, is_us_at, term_at,
 }
 import ./names { Name }
+import ./non_birds
 import ./owners
 
 // A phrase at `start..end`, such as "two of her hens, Clover and Fern".
@@ -107,7 +107,7 @@ fn phrase(tokens: [Token], first: Size, last: Size, entry: Str) -> Birds? {
       and term_at(tokens, noun) is :birds(_) | :layer
       and ends_clause(term_at(tokens, noun + 1))
       and has_owner(tokens, last, noun, entry)
-    if is_set_off { end = noun + 1 } else if hen_clauses.has_non_hen(listed) { return none }
+    if is_set_off { end = noun + 1 } else if non_birds.has_non_hen(listed) { return none }
   }
 
   on_break = if start <= noun < end and tokens[noun].term is :birds(kind) { kind } else { none }

@@ -2,11 +2,14 @@
 // is all that marks a name, so it takes a sign such as one of these to tell.
 import /src/flock
 import /src/reader/vocabulary { Token, ends_clause, term_at }
-import ./names { Suspicion }
+import ./names { Name, Suspicion }
 
 const things: Set<Text> = set_of(
   "baytril corid tylan tylenol aspirin advil benadryl metacam flubenvet safeguard valbazen panacur vetericyn vetrx neosporin betadine vaseline elector sevin nutridrench epsom amprolium purina layena nutrena dumor kalmbach cheerios tupperware amazon covid christmas easter thanksgiving halloween"
 )
+
+// These arrive in a diary too, with a capital at the start of a sentence.
+const not_hens = "spring summer autumn fall winter snow rain frost feed straw mail package order grandma grandpa mom mum dad vet guests visitors family kids"
 
 const drug_endings = "cillin mycin cycline floxacin mectin azole oxicam methrin"
 
@@ -54,6 +57,10 @@ pub fn mark_names(take tokens: List<Token>) -> List<Token> {
 fn is_thing(name: Str) -> Bool {
   key = flock.key_of(name)
   things.has(key.cut(' ').0) or drug_endings.words().any(ending => key.ends_with(ending))
+}
+
+pub fn has_non_hen(names: [Name]) -> Bool {
+  names.any(name => not_hens.words().has(flock.key_of(name.text)))
 }
 
 pub fn is_pet_or_livestock(word: Token?) -> Bool {

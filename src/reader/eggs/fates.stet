@@ -1,0 +1,10 @@
+// What may have become of some eggs.
+import /src/mention { Doubt }
+import /src/reader/vocabulary { Token }
+
+pub type Fate = collected | used | given | unclear(Doubt)
+
+// Says whether the words after some eggs only take stock of them, as "in the fridge" does.
+pub fn is_stock(tail: [Token]) -> Bool {
+  tail.any(token => token.term is :stock or token.first.key == "left")
+}
