@@ -7,9 +7,11 @@ import /src/mention {
 }
 import ./clauses { Clause }
 import ./eggs/day_totals
-import ./eggs/egg_clauses { EggContext }
+import ./eggs/egg_clauses
+import ./eggs/egg_context { EggContext }
 import ./eggs/recounts
-import ./hens/hen_clauses { HenContext }
+import ./hens/hen_clauses
+import ./hens/hen_context { HenContext }
 import ./hens/unnamed_clauses
 import ./passes
 import ./phrases/lots { Count }
@@ -133,6 +135,7 @@ pub fn read(date: Date, entry: Str, flock: Flock, basket: Int = 0) -> Outcome {
   sentences = words.sentences(entry)
   phrases = passes.phrases_of(sentences, entry, date)
   for index, sentence in sentences {
+    hens.begin_sentence()
     eggs.begin_sentence(phrases[index..])
     var clauses = passes.clauses_of(sentence, phrases[index], entry, reading.flock)
 
@@ -140,16 +143,16 @@ pub fn read(date: Date, entry: Str, flock: Flock, basket: Int = 0) -> Outcome {
     recounts.mark_counts(edit clauses, heading, sentence, entry)
     heading = recounts.heading_after(clauses, heading, phrases.get(index + 1) else [], entry)
     for edit clause in clauses {
-      unnamed_clauses.mark_breeds(edit clause, follows_hens: hens.has_arrivals)
+      unnamed_clauses.mark_breeds(edit clause, follows_hens: hens.handover.has_arrivals)
 
       // The hens come first, since eggs may be from one who joins in this very clause.
       hen_clauses.read(edit reading, edit hens, clause)
-      egg_clauses.read(edit reading, edit eggs, clause, subject: hens.topic)
+      egg_clauses.read(edit reading, edit eggs, clause, subject: hens.handover.topic)
     }
   }
 
   // A count of the basket goes by all the eggs before it, so those have to be settled first.
-  _ = day_totals.settle(edit reading, eggs.counts)
+  _ = day_totals.settle(edit reading, eggs.entry.counts)
   reading.settle_recounts(basket)
   Outcome { mentions: reading.mentions, flock: reading.flock }
 }

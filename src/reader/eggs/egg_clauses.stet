@@ -13,88 +13,17 @@ import /src/reader/phrases/times
 import /src/reader/reading { Reading }
 import /src/reader/vocabulary { Term, Token, Verb, term_at }
 import /src/reader/words { Span }
-import ./day_totals { Counted }
+import ./day_totals
+import ./egg_context { EggContext, Previous }
 import ./egg_pronouns
 import ./fates { Fate, is_stock }
 import ./layers { Source }
-import ./lead_ins { LeadIn }
+import ./lead_ins
 import ./places
 import ./recounts
 import ./referents { Referent }
 import ./strays
 import ./totals { Total }
-
-// The last lot in the sentence, which a clause such as "and a blue" may continue.
-data Previous {
-  fate: Fate,
-  lot: Lot,
-  ended_clause: Bool,
-  // The name of the one hen who "laid" it.
-  layer: Text?,
-}
-
-// Says whether the lot is the "a blue" of "two brown and a blue".
-fn Previous.is_listed_with(self, clause: Clause, lot: Lot) -> Bool {
-  clause.follows_and and @ended_clause and not @lot.shells.is_empty() and not lot.shells.is_empty()
-}
-
-// What a bare number with somewhere to go, as in "six to Sue", would be counting.
-type Topic = nothing | eggs | unsure
-
-pub data EggContext {
-  topic: Topic = :nothing,
-  previous: Previous? = none,
-  // What the last clause collected or counted, which "it" or "them" would be.
-  in_hand: Lot? = none,
-  lead_in: LeadIn? = none,
-  // How many eggs the last clause said that a hen laid, which "so did Dot" says again.
-  last_laid: Count? = none,
-  // A heading such as "Sold:" covers the next line, and then any that begin with a dash.
-  heading: LeadIn? = none,
-  follows_heading: Bool = false,
-  // The sentence is a line such as "Sue: 12 eggs" in a list, which the next may go on with.
-  is_item: Bool = false,
-  // The sentence has counted something else, as "saw three rats, got one" does.
-  counts_other_things: Bool = false,
-  total: Total? = none,
-  // Eggs that went out, while `total` is a later count of the basket. Their places may still
-  // follow.
-  interrupted: Total? = none,
-  // Those that may yet turn out to be a day's total, or its parts.
-  counts: List<Counted> = [],
-  // The sentence has said "including", so "and one from Dot" is included too.
-  says_including: Bool = false,
-  // The last clause was a heading such as "Total:".
-  follows_total_heading: Bool = false,
-  // The entry has spoken of eggs that it didn't collect, which a phrase may point back to.
-  has_uncollected: Bool = false,
-  // It has collected some without saying how many, so "one of them" may be news.
-  has_uncounted: Bool = false,
-  // It has spoken of eggs from last night.
-  has_overnight: Bool = false,
-}
-
-// `ahead` has the rest of the entry's sentences, from the one that's about to be read.
-pub fn EggContext.begin_sentence(edit self, ahead: [List<Token>]) {
-  heading = if @follows_heading or ahead[0].first()?.term is some(:colon) { @heading } else { none }
-
-  self = EggContext {
-    topic: @topic,
-    in_hand: @in_hand,
-    lead_in: heading else if @is_item { LeadIn.objects } else { none },
-    heading,
-    last_laid: @last_laid,
-    total: @total,
-    interrupted: @interrupted,
-    counts: replace(edit @counts, []),
-    has_uncollected: @has_uncollected,
-    has_uncounted: @has_uncounted,
-    has_overnight: @has_overnight,
-  }
-
-  if edit @total is some(total) { total.begin_sentence(ahead) }
-  if edit @interrupted is some(total) { total.begin_sentence(ahead) }
-}
 
 // `subject` is the hens that the clause is about, if any.
 pub fn read(edit reading: Reading, edit context: EggContext, clause: Clause, subject: [Name]) {
@@ -102,12 +31,12 @@ pub fn read(edit reading: Reading, edit context: EggContext, clause: Clause, sub
     return reading.query(:mid_sale, vocabulary.span_of(clause.tokens), clause)
   }
 
-  if context.last_laid is some(count) and echoes.hens_in(clause) is some(hens) {
+  if context.handover.last_laid is some(count) and echoes.hens_in(clause) is some(hens) {
     return read_echo(edit reading, clause, hens, count)
   }
 
-  context.last_laid = none
-  in_hand = context.in_hand.take()
+  context.handover.last_laid = none
+  in_hand = context.handover.in_hand.take()
   if clause.recount is some(found) {
     reading.add_recount(found, clause)
   } else if recounts.says_empty(clause.tokens) {
@@ -119,14 +48,15 @@ pub fn read(edit reading: Reading, edit context: EggContext, clause: Clause, sub
   var has_lot = false
   for at, token in clause.tokens {
     if token.term is :number(_) | :one | :batches(_) or token.term is :lot(lot) and lot.is_boxed {
-      context.counts_other_things = true
+      context.sentence.counts_other_things = true
     }
 
-    if token.term is :spent_them and (context.previous is not none or in_hand is not none) {
+    if token.term is :spent_them
+        and (context.sentence.previous is not none or in_hand is not none) {
       reading.add(:doubt(:how_many), token.span, clause)
     }
 
-    if context.topic is :eggs and places.taken_home(clause.tokens, at) is some(phrase) {
+    if context.entry.topic is :eggs and places.taken_home(clause.tokens, at) is some(phrase) {
       reading.add(:doubt(:maybe_not_eggs), phrase, clause)
     }
 
@@ -149,73 +79,80 @@ pub fn read(edit reading: Reading, edit context: EggContext, clause: Clause, sub
       continue
     }
 
-    if context.interrupted is some(sale) and sale.is_resumed_by(clause, lot) {
-      context.total = context.interrupted.take()
+    if context.entry.interrupted is some(sale) and sale.is_resumed_by(clause, lot) {
+      context.entry.total = context.entry.interrupted.take()
     }
 
-    source = same_layer(reading, context.previous, clause, lot)
+    source = same_layer(reading, context.sentence.previous, clause, lot)
       else layers.named(reading.flock, clause.tokens, at, subject)
     referent = referents.find(reading, context, clause, lot, source.hens)
 
     // After "three eggs, one blue", Dot's is that blue one, and not one of the other two.
     is_known = referent is some(:counted)
       and (lot.is_definite or lot.is_subset and not source.hens.is_empty())
-      and context.total?.fate is some(:collected)
-    if is_known or not read_part(edit reading, edit context.total, clause, at, lot, source) {
+      and context.entry.total?.fate is some(:collected)
+    if is_known or not read_part(edit reading, edit context.entry.total, clause, at, lot, source) {
       first = reading.mentions.size
       read_lot(edit reading, edit context, clause, at, lot, source, referent)
       if referent is none and day_totals.counted(reading, first, clause, at) is some(count) {
-        context.counts.push(count)
+        context.entry.counts.push(count)
       }
-    } else if context.total?.fate is some(:collected | :unclear(:stock)) {
-      context.in_hand = lot
+    } else if context.entry.total?.fate is some(:collected | :unclear(:stock)) {
+      context.handover.in_hand = lot
     }
   }
 
   if not has_lot and in_hand is some(lot) and egg_pronouns.read(edit reading, clause, lot) {
-    context.in_hand = lot
+    context.handover.in_hand = lot
   }
 
-  if not has_lot { context.previous = none }
-  if not has_lot and context.topic is :eggs and has_other_things(clause.tokens) {
-    context.topic = :unsure
+  if not has_lot { context.sentence.previous = none }
+  if not has_lot and context.entry.topic is :eggs and has_other_things(clause.tokens) {
+    context.entry.topic = :unsure
   }
 
-  context.lead_in = lead_ins.after(clause, context.lead_in, context.previous?.fate)
+  context.handover.lead_in =
+    lead_ins.after(clause, context.handover.lead_in, context.sentence.previous?.fate)
   if lead_ins.heads_next_line(clause) {
-    (context.heading, context.follows_heading) = (context.lead_in, true)
-  } else if clause.ends_in_colon and context.lead_in is some(:item(_) | :unfinished) {
-    context.is_item = true
+    (context.sentence.heading, context.sentence.is_heading) = (context.handover.lead_in, true)
+  } else if clause.ends_in_colon and context.handover.lead_in is some(:item(_) | :unfinished) {
+    context.sentence.is_item = true
 
     // Tom's eggs aren't the colors of Sue's.
-    if context.total?.fate is some(:used | :given) { context.total = none }
+    if context.entry.total?.fate is some(:used | :given) { context.entry.total = none }
   }
 
   if has_lot and clause.tokens.any(token => token.first.key == "including") {
-    context.says_including = true
+    context.sentence.says_including = true
   }
 
-  context.follows_total_heading = not has_lot and says_total(clause)
+  context.handover.is_total_heading = not has_lot and says_total(clause)
 }
 
 // The eggs of a count that has just been recorded aren't new, and nor are their colors or times.
 fn note_recount(edit context: EggContext, reading: Reading, clause: Clause, at: Size, lot: Lot) {
   fate = Fate.unclear(:stock)
-  context.previous = Previous { fate, lot, ended_clause: at == clause.tokens.size - 1, layer: none }
-  (context.counts_other_things, context.has_uncollected) = (false, true)
-  context.in_hand = if lot.count() != 0 { lot } else { none }
+  context.sentence.previous = Previous {
+    fate,
+    lot,
+    ended_clause: at == clause.tokens.size - 1,
+    layer: none,
+  }
 
-  if context.total is some(total) and total.fate is :used | :given {
-    context.interrupted = Total { ..total, precedes_count: true }
+  (context.sentence.counts_other_things, context.entry.has_uncollected) = (false, true)
+  context.handover.in_hand = if lot.count() != 0 { lot } else { none }
+
+  if context.entry.total is some(total) and total.fate is :used | :given {
+    context.entry.interrupted = Total { ..total, precedes_count: true }
   }
 
   // The six of "Sold 12. 8 eggs left. 6 to Sue" may be among those that have gone already.
-  has_open_places = context.interrupted is some(sale) and sale.unplaced > 0
-  follows_eggs =
-    context.topic is :eggs or context.topic is :nothing and clause.recount?.is_announced == true
-  context.topic = if follows_eggs and not has_open_places { :eggs } else { :unsure }
-  note_total(edit context.total, reading, clause, at, lot, fate, [])
-  context.counts.push(
+  has_open_places = context.entry.interrupted is some(sale) and sale.unplaced > 0
+  follows_eggs = context.entry.topic is :eggs
+    or context.entry.topic is :nothing and clause.recount?.is_announced == true
+  context.entry.topic = if follows_eggs and not has_open_places { :eggs } else { :unsure }
+  note_total(edit context.entry.total, reading, clause, at, lot, fate, [])
+  context.entry.counts.push(
     day_totals.counted(reading, reading.mentions.size - 1, clause, at) else panic("it has a number")
   )
 }
@@ -369,7 +306,7 @@ fn read_lot(
 
   if fate is :collected
       and hens.is_empty()
-      and lead_ins.may_be_counted(context.lead_in, clause.tokens, verb) {
+      and lead_ins.may_be_counted(context.handover.lead_in, clause.tokens, verb) {
     fate = :unclear(:stock)
   }
 
@@ -378,14 +315,14 @@ fn read_lot(
   }
 
   is_included = inclusions.is_included(clause, at, has_hens: not hens.is_empty())
-    or context.says_including and verb is none and not hens.is_empty()
-  would_add = fate is :collected and referent is none and context.topic is not :nothing
-    or fate is :used | :given and context.previous?.fate == fate
+    or context.sentence.says_including and verb is none and not hens.is_empty()
+  would_add = fate is :collected and referent is none and context.entry.topic is not :nothing
+    or fate is :used | :given and context.sentence.previous?.fate == fate
   if is_included and would_add { fate = :unclear(:not_among_them) }
 
-  is_total = context.follows_total_heading or says_total(clause)
-  if fate is :collected and is_total and day_totals.settle(edit reading, context.counts) {
-    (context.counts, context.total) = ([], none)
+  is_total = context.handover.is_total_heading or says_total(clause)
+  if fate is :collected and is_total and day_totals.settle(edit reading, context.entry.counts) {
+    (context.entry.counts, context.entry.total) = ([], none)
   }
 
   if fate is :collected and (is_total or verb is none and hens.is_empty()) {
@@ -397,26 +334,31 @@ fn read_lot(
   }
 
   ended_clause = at == clause.tokens.size - 1
-  if lot.says_eggs { context.counts_other_things = false }
+  if lot.says_eggs { context.sentence.counts_other_things = false }
   has_laid = verb is some(verb_at) and clause.tokens[verb_at].term is :verb(:laid)
   layer: Text? = if hens.size == 1 and has_laid { hens[0].name } else { none }
-  context.previous = Previous { fate, lot, ended_clause, layer }
-  context.in_hand = if fate is :collected and lot.count() != 0 { lot } else { none }
-  context.topic = if fate is :unclear(_) { :unsure } else { :eggs }
-  if fate is not :collected { context.has_uncollected = true }
+  context.sentence.previous = Previous { fate, lot, ended_clause, layer }
+  context.handover.in_hand = if fate is :collected and lot.count() != 0 { lot } else { none }
+  context.entry.topic = if fate is :unclear(_) { :unsure } else { :eggs }
+  if fate is not :collected { context.entry.has_uncollected = true }
   if fate is :collected and referent is some(earlier) {
-    return point_back(edit reading, edit context.total, clause, earlier, lot, hens, phrase)
+    return point_back(edit reading, edit context.entry.total, clause, earlier, lot, hens, phrase)
   }
 
-  if fate is :collected and layer is not none { context.last_laid = lot.count() }
-  if fate is :collected and (lot.count() is none or lot.is_subset) { context.has_uncounted = true }
-  if clause.tokens.any(token => times.is_overnight(token)) { context.has_overnight = true }
+  if fate is :collected and layer is not none { context.handover.last_laid = lot.count() }
+  if fate is :collected and (lot.count() is none or lot.is_subset) {
+    context.entry.has_uncounted = true
+  }
 
-  note_total(edit context.total, reading, clause, at, lot, fate, hens)
-  context.interrupted = none
+  if clause.tokens.any(token => times.is_overnight(token)) { context.entry.has_overnight = true }
+
+  note_total(edit context.entry.total, reading, clause, at, lot, fate, hens)
+  context.entry.interrupted = none
 
   // An item's label has said where its eggs went.
-  if context.lead_in is some(:item(_)) and edit context.total is some(total) { total.unplaced = 0 }
+  if context.handover.lead_in is some(:item(_)) and edit context.entry.total is some(total) {
+    total.unplaced = 0
+  }
 
   // "Collected the eggs" and "eggs sold:" leave the count to what follows, if anything does.
   is_opening = fate is :collected and not clause.is_last or lead_ins.heading_of(clause) is not none
@@ -474,7 +416,7 @@ fn note_total(
 // Says whether a lot that isn't understood could be eggs that went somewhere.
 fn may_have_gone(clause: Clause, at: Size, lot: Lot, context: EggContext) -> Bool {
   (tokens, rest) = (clause.tokens, clause.tokens[at + 1..])
-  if context.topic is :eggs and places.is_taken_by_somebody(tokens, at) { return true }
+  if context.entry.topic is :eggs and places.is_taken_by_somebody(tokens, at) { return true }
   has_place = places.fate_after(rest) is not none or at == 0 and places.may_lead_somewhere(rest)
   if not has_place or lot.amount is :plural or term_at(tokens, at - 1) is :preposition {
     return false
@@ -482,7 +424,7 @@ fn may_have_gone(clause: Clause, at: Size, lot: Lot, context: EggContext) -> Boo
 
   // Before any eggs, the six of "baked 12 muffins, six to Sue" and "invited six for dinner" aren't.
   not lot.is_bare_number()
-    or context.topic is not :nothing
+    or context.entry.topic is not :nothing
     or at == 0 and clause.opener is :sentence_start
 }
 
@@ -494,12 +436,15 @@ fn read_share(
   share: Share,
   phrase: Span,
 ) {
-  if (context.previous?.fate else context.total?.fate) is not some(:collected) { return }
+  if (context.sentence.previous?.fate else context.entry.total?.fate) is not some(:collected) {
+    return
+  }
+
   if share.hen.doubt is some(doubt) { return reading.query(doubt, phrase, clause) }
   hen = copy (reading.flock.hen_named(share.hen.text) else return)
   if not hen.was_here(reading.date) { return reading.query(:has_left, phrase, clause) }
   referent = referents.of_share(reading, context, clause, share.lot, hen) else return
-  point_back(edit reading, edit context.total, clause, referent, share.lot, [hen], phrase)
+  point_back(edit reading, edit context.entry.total, clause, referent, share.lot, [hen], phrase)
 }
 
 // Records what's new about eggs that were already counted, which is their color or their hen.
@@ -679,17 +624,17 @@ fn fate_without_verb(
   }
 
   is_eaten = lot.is_cooked or place is some(:used) or rest.any(token => token.term is :meal | :dish)
-  if context.lead_in?.fate() is some(fate) and lot.amount is not :plural {
-    return if context.topic is :eggs { place else fate } else { fate }
+  if context.handover.lead_in?.fate() is some(fate) and lot.amount is not :plural {
+    return if context.entry.topic is :eggs { place else fate } else { fate }
   }
 
   // The three of "Honey: 3" aren't eggs.
-  if context.lead_in is some(:item(fate)) and lot.amount is not :plural {
+  if context.handover.lead_in is some(:item(fate)) and lot.amount is not :plural {
     return if lot.is_bare_number() { :unclear(:maybe_not_eggs) } else { fate }
   }
 
   // The eggs of "sold two cartons (24 eggs)" may be the cartons'.
-  if context.previous is some(earlier)
+  if context.sentence.previous is some(earlier)
       and earlier.lot.is_boxed
       and earlier.fate is :used | :given
       and lot.timing is :untimed
@@ -697,7 +642,7 @@ fn fate_without_verb(
     return :unclear(:what_happened)
   }
 
-  if context.previous is some(earlier)
+  if context.sentence.previous is some(earlier)
       and continues(earlier, clause, at, lot, is_eaten or next is some(:to | :recipient)) {
     if earlier.fate is :used and place is some(:given) { return :given }
     return if earlier.fate is :given and is_eaten { :used } else { earlier.fate }
@@ -710,16 +655,16 @@ fn fate_without_verb(
 
   if lot.is_bare_number() and hens.is_empty() and next is not some(:included(_)) {
     // "We were six for dinner" counts people.
-    if context.topic is :eggs and not tokens[..at].any(token => vocabulary.is_copula(token)) {
+    if context.entry.topic is :eggs and not tokens[..at].any(token => vocabulary.is_copula(token)) {
       if place is not none { return place }
 
       // "Gave 6 to Sue. 6 for Tom"
       is_gift = next is some(:recipient) and list_ends.is_for_somebody(rest)
-      if is_gift and context.total?.fate is some(:given) { return :given }
+      if is_gift and context.entry.total?.fate is some(:given) { return :given }
     }
 
     is_whole_sentence = clause.opener is :sentence_start and clause.is_last and next is none
-    is_awaited = context.lead_in is some(:unfinished) and next is none
+    is_awaited = context.handover.lead_in is some(:unfinished) and next is none
     return if (is_whole_sentence or is_awaited) and lot.amount is :exact(_) {
       :unclear(:maybe_not_eggs)
     } else {
@@ -732,7 +677,7 @@ fn fate_without_verb(
   match next {
     some(:to) => :given
     some(:recipient) => unclear(lot, :what_happened)
-    _ if hens.is_empty() and lead_ins.may_be_object(context.lead_in, clause, lot) =>
+    _ if hens.is_empty() and lead_ins.may_be_object(context.handover.lead_in, clause, lot) =>
       :unclear(:what_happened)
     else => :collected
   }
@@ -776,5 +721,5 @@ fn doubt_about(clause: Clause, at: Size, lot: Lot, context: EggContext) -> Doubt
   if lead_in.any(token => token.term is :hedge | :negation) { return :uncertain }
   if clause.doubt is not none { return clause.doubt }
   if lot.list_day is some(:other_day) { return :other_day }
-  if lot.is_bare_number() and context.counts_other_things { :maybe_not_eggs } else { none }
+  if lot.is_bare_number() and context.sentence.counts_other_things { :maybe_not_eggs } else { none }
 }

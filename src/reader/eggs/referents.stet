@@ -5,7 +5,7 @@ import /src/reader/phrases/lots { Count, Lot }
 import /src/reader/phrases/times
 import /src/reader/reading { Reading }
 import /src/reader/vocabulary { Token }
-import ./egg_clauses { EggContext }
+import ./egg_context { EggContext }
 import ./layers
 
 pub type Referent =
@@ -42,12 +42,12 @@ pub fn find(
   }
 
   // None of the eggs that were counted fits.
-  if context.has_uncounted { return none }
+  if context.entry.has_uncounted { return none }
 
   // A count of the basket is among these, unless it found no eggs to point back to.
   has_gone_out =
     reading.mentions.any(each => each.fact is :used(_) | :given(_) and each.recount?.eggs != 0)
-  if lot.is_subset and context.has_uncollected
+  if lot.is_subset and context.entry.has_uncollected
       or lot.is_definite and not lot.says_eggs and has_gone_out {
     return :counted
   }
@@ -67,7 +67,7 @@ pub fn of_share(
   hen: Hen,
 ) -> Referent? {
   count = try lot.count()
-  if context.total is some(total)
+  if context.entry.total is some(total)
       and total.fate is :collected
       and not total.has_parts
       and count <= total.left {
@@ -95,7 +95,7 @@ fn shares_out(
   follows_on = is_the_other
     or taken > 0
     or clause.tokens[0].span.start == clause.sentence.start
-    or context.previous is not none and clause.opener is not :conjunction
+    or context.sentence.previous is not none and clause.opener is not :conjunction
   follows_on
     and fitting > 1
     and count <= fitting - taken
@@ -103,7 +103,7 @@ fn shares_out(
 }
 
 fn is_addition(token: Token, context: EggContext) -> Bool {
-  if times.is_whole_day(token) { return context.has_overnight }
+  if times.is_whole_day(token) { return context.entry.has_overnight }
   token.term is :today(_)
     or token.first.key is "too" | "also"
     or token.term is :preposition

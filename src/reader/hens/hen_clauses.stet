@@ -1,5 +1,5 @@
 // Works out what a clause says about the hens: who came, who left, and who is laying what.
-import /src/flock { Break, News, Shell }
+import /src/flock { News, Shell }
 import /src/mention { Doubt }
 import /src/reader/clauses { Clause }
 import /src/reader/phrases/names { Name, doubt_of }
@@ -9,67 +9,21 @@ import /src/reader/reading { Reading }
 import /src/reader/vocabulary { Term, Token, is_possessive, term_at }
 import /src/reader/words { Span }
 import ./echoes
-import ./roosters { Roosters }
+import ./hen_context { Creature, HenContext }
 import ./senses
 import ./survivors { Sense }
 import ./unnamed_clauses
-
-pub data HenContext {
-  // Who "she" or "they" would be.
-  last_named: List<Name> = [],
-  // Who "she" would be instead, once the talk has turned to a hen's chicks.
-  mother: List<Name>? = none,
-  // Who "they" would be instead after a stand-in, until a later sentence has a list of names.
-  last_group: List<Name>? = none,
-  // It was this sentence that set `last_group`.
-  mentions_group: Bool = false,
-  // Who the last clause was about, since "Mabel is broody and not laying" goes on about her.
-  topic: List<Name> = [],
-  // What it said of them last, which "so is Dot" says again.
-  last_news: News? = none,
-  // The word for birds in the last clause, if their names may follow, as in "two hens: Pip and
-  // Dot".
-  birds_to_name: Token? = none,
-  // The last clause counted hens who came.
-  has_arrivals: Bool = false,
-  // The last clause may have begun a list of the hens who are left.
-  may_list_survivors: Bool = false,
-  // What "named him Rex" could be naming: those of the last sentence that spoke of any.
-  creatures: Set<Creature> = Set(),
-  mentions_creatures: Bool = false,
-  roosters: Roosters = Roosters {},
-  // The sentence has said that it's about chickens.
-  mentions_birds: Bool = false,
-  // It has said "lays", so "Dot blue" means that Dot lays blue.
-  mentions_colors: Bool = false,
-  // The last clause said "lays" and no color, as in "Dot lays big, blue eggs".
-  awaits_color: Bool = false,
-}
-
-// A bird has why that kind doesn't lay.
-pub type Creature = bird(Break?) | animal
 
 // Those that something is said about, and where the words that say it begin.
 data Subject { names: List<Name>, span: Span, end: Size }
 
 pub fn read(edit reading: Reading, edit context: HenContext, clause: Clause) {
-  if clause.opener is :sentence_start {
-    context = HenContext {
-      last_named: context.last_named,
-      mother: context.mother,
-      last_group: context.last_group,
-      last_news: context.last_news,
-      creatures: context.creatures,
-      roosters: context.roosters,
-    }
-  }
-
   tokens = clause.tokens
   if tokens.any(token => token.term is :birds(_) | :layer | :newcomers(..)) {
-    context.mentions_birds = true
+    context.sentence.mentions_birds = true
   }
 
-  if tokens.any(token => token.term is :verb(:lays)) { context.mentions_colors = true }
+  if tokens.any(token => token.term is :verb(:lays)) { context.sentence.mentions_colors = true }
   first_mention = reading.mentions.size
   read_shorthand(edit reading, context, clause)
 
@@ -79,19 +33,19 @@ pub fn read(edit reading: Reading, edit context: HenContext, clause: Clause) {
     if token.term is :birds(_) | :layer and unnamed_clauses.read(edit reading, clause, at) {
       has_arrivals = true
       if reading.mentions.last()?.fact is some(:unnamed(:arrive(count))) {
-        context.roosters.note_new_hens(count)
+        context.entry.roosters.note_new_hens(count)
       }
     }
 
-    if token.term is :birds(_) { context.roosters.note(tokens, at) }
+    if token.term is :birds(_) { context.entry.roosters.note(tokens, at) }
 
     // "One of the hens is a rooster" speaks of just one kind of creature.
-    if token.term is :birds(some(kind)) and context.roosters.is_counted {
-      context.creatures = Set.of([Creature.bird(kind)])
+    if token.term is :birds(some(kind)) and context.entry.roosters.is_counted {
+      context.entry.creatures = Set.of([Creature.bird(kind)])
     }
 
     if token.term is :names(names) {
-      if tokens.size == 1 { context.roosters.new_names += names.size }
+      if tokens.size == 1 { context.entry.roosters.new_names += names.size }
       if doubt_of(names) is some(doubt)
           and (doubt is :not_your_doing | :maybe_hens
             or doubt is :picked_out and names[0].is_known) {
@@ -115,11 +69,14 @@ pub fn read(edit reading: Reading, edit context: HenContext, clause: Clause) {
 
       // "She" is still Clover after "rescued Clover from Tom".
       is_giver = has_newcomers and not names.any(name => is_introduced(reading.flock, name))
-      if not is_giver { (context.last_named, context.mother) = (names, none) }
+      if not is_giver {
+        (context.entry.last_named, context.entry.mother) = (names, none)
+      }
+
       if doubt_of(names) is not none {
-        (context.last_group, context.mentions_group) = (names, true)
-      } else if names.size > 1 and not context.mentions_group {
-        context.last_group = none
+        (context.entry.last_group, context.sentence.mentions_group) = (names, true)
+      } else if names.size > 1 and not context.sentence.mentions_group {
+        context.entry.last_group = none
       }
 
       is_subject =
@@ -131,12 +88,13 @@ pub fn read(edit reading: Reading, edit context: HenContext, clause: Clause) {
         tags.push(Tag { name, phrase: token.span })
       }
 
-      (context.last_named, context.mother, context.last_group) = (names, none, none)
+      (context.entry.last_named, context.entry.mother, context.entry.last_group) =
+        (names, none, none)
       (topic, has_newcomers) = (names, true)
     } else if token.term is :owner(names) {
-      (context.last_named, context.mother) = (names, none)
+      (context.entry.last_named, context.entry.mother) = (names, none)
     } else if token.term is :included(shares) {
-      (context.last_named, context.mother) = (shares.map(share => share.hen), none)
+      (context.entry.last_named, context.entry.mother) = (shares.map(share => share.hen), none)
     } else {
       mentions_before = reading.mentions.size
       if read_predicate(edit reading, context, clause, at) is some(names) { topic = names }
@@ -144,8 +102,13 @@ pub fn read(edit reading: Reading, edit context: HenContext, clause: Clause) {
         // "Mabel's chick is ill. She died" is about the chick.
         is_she = not token.first.key.ends_with("s")
           and tokens[..at].all(each => is_link(each) or each.term is :owner(_))
-        context.mother = if is_she { none } else { context.mother else context.last_named }
-        (context.last_named, context.last_group) = ([], none)
+        context.entry.mother = if is_she {
+          none
+        } else {
+          context.entry.mother else context.entry.last_named
+        }
+
+        (context.entry.last_named, context.entry.last_group) = ([], none)
       }
     }
   }
@@ -157,9 +120,10 @@ pub fn read(edit reading: Reading, edit context: HenContext, clause: Clause) {
     reading.query(:whose_color, vocabulary.span_of(tokens), clause)
   }
 
-  context.awaits_color = not is_noted and tokens.any(token => token.term is :verb(:lays))
+  context.handover.awaits_color = not is_noted and tokens.any(token => token.term is :verb(:lays))
   if reading.mentions.size == first_mention { query_finding(edit reading, context, clause) }
-  context.last_news = if reading.mentions[first_mention..].last()?.fact is some(:hen(_, news)) {
+  context.handover.last_news = if reading.mentions[first_mention..].last()?.fact
+      is some(:hen(_, news)) {
     if news is :is_laying and is_about_a_molt(context, clause) { :ends_molt } else { news }
   } else {
     none
@@ -168,32 +132,21 @@ pub fn read(edit reading: Reading, edit context: HenContext, clause: Clause) {
   is_doubted = reading.mentions[first_mention..].any(each => each.fact is :doubt(_))
   for tag in tags { tag.read_after_arrival(edit reading, clause, is_doubted) }
 
-  (context.topic, context.has_arrivals) = (topic, has_arrivals)
-  context.may_list_survivors = survivors.begins_list(tokens)
-    or context.may_list_survivors and tokens.all(token => is_link(token) or token.term is :names(_))
+  (context.handover.topic, context.handover.has_arrivals) = (topic, has_arrivals)
+  context.handover.may_list_survivors = survivors.begins_list(tokens)
+    or context.handover.may_list_survivors
+      and tokens.all(token => is_link(token) or token.term is :names(_))
   birds = tokens.find_last_where(token => token.term is :birds(_) | :layer)
   ending = tokens.find_last_where(token => token.term is not :filler | :today(_) | :recently)
   is_loss = tokens.any(token => token.term is :removed | :predator | :verb(:give))
   may_list = has_arrivals or ending == birds and not is_loss
-  context.birds_to_name = if may_list and birds is some(at) { tokens[at] } else { none }
+  context.handover.birds_to_name = if may_list and birds is some(at) { tokens[at] } else { none }
 }
 
 // "So has Rex" repeats that a hen's molt has ended, and not that she could be laying.
 fn is_about_a_molt(context: HenContext, clause: Clause) -> Bool {
   clause.tokens.any(token => token.term is :news(:ends_molt | :stops(:molting)))
-    or context.last_news is some(:ends_molt) and echoes.hens_in(clause) is not none
-}
-
-fn HenContext.note_creature(edit self, token: Token) {
-  creatures: List<Creature> = match token.term {
-    :birds(kind) => [:bird(kind)]
-    :batches(listed) => listed.map(batch => Creature.bird(batch.kind))
-    _ if non_birds.is_pet_or_livestock(token) => [:animal]
-    else => return
-  }
-
-  if not @mentions_creatures { (@creatures, @mentions_creatures) = (Set(), true) }
-  @creatures.extend(creatures)
+    or context.handover.last_news is some(:ends_molt) and echoes.hens_in(clause) is not none
 }
 
 // Returns what the names at this position are said to be, after this word.
@@ -206,11 +159,13 @@ fn creature_named(context: HenContext, tokens: [Token], at: Size, lead: Token) -
 
   // "Named him" is a phrase of the vocabulary, as "named them" is.
   is_he = lead.first.key == "named" and not lead.is_one_word() and tokens[at].term is :names([_])
-  if is_he and context.creatures.has(:bird(:rooster)) and not context.creatures.has(:animal) {
+  if is_he
+      and context.entry.creatures.has(:bird(:rooster))
+      and not context.entry.creatures.has(:animal) {
     return :bird(:rooster)
   }
 
-  [creature] = context.creatures.keys() else return none
+  [creature] = context.entry.creatures.keys() else return none
   is_she = tokens.get(at - 1)?.first.key == "her"
   if is_she and creature == :bird(:rooster) { none } else { creature }
 }
@@ -230,7 +185,7 @@ fn read_shorthand(edit reading: Reading, context: HenContext, clause: Clause) {
   last = tokens[tokens.size - 1]
   if tokens[0].term is :names(listed) and tokens.size > 1 {
     // "Pip lays pink, Fern white"
-    is_listed = context.mentions_colors and colors_size(tokens[1..]) == tokens.size - 1
+    is_listed = context.sentence.mentions_colors and colors_size(tokens[1..]) == tokens.size - 1
 
     // "Pip's eggs are blue"
     is_described = is_possessive(tokens, 0)
@@ -242,13 +197,13 @@ fn read_shorthand(edit reading: Reading, context: HenContext, clause: Clause) {
     if is_listed or is_described { tell(edit reading, clause, listed, color, phrase, true) }
   } else if tokens.size == 1 and last.term is :lot(lot) and lot.amount is :plural {
     // "New hen Pip, white eggs"
-    if context.mentions_birds and not lot.shells.is_empty() {
-      tell(edit reading, clause, context.topic, color, phrase, false)
+    if context.sentence.mentions_birds and not lot.shells.is_empty() {
+      tell(edit reading, clause, context.handover.topic, color, phrase, false)
     }
   }
 
   // "Mabel is molting, and so is Dot" or "and Dot too". A color shows that a new name is a hen's.
-  news = context.last_news else return
+  news = context.handover.last_news else return
   is_color = news is :lays(_)
   listed = (if is_color { echoes.layers_in(clause) } else { echoes.hens_in(clause) }) else return
   tell(edit reading, clause, listed, news, phrase, may_be_new: is_color)
@@ -263,8 +218,8 @@ fn tells_a_color(context: HenContext, clause: Clause) -> Bool {
     return not names.shells_in(tokens[start..]).is_empty()
   }
 
-  context.last_news is some(:lays(_)) and echoes.says_so_does(clause)
-    or context.awaits_color
+  context.handover.last_news is some(:lays(_)) and echoes.says_so_does(clause)
+    or context.handover.awaits_color
       and colors_size(tokens) == tokens.size
       and not tokens.any(token => token.term is :lot(lot) and lot.amount is not :plural)
 }
@@ -275,7 +230,8 @@ fn query_finding(edit reading: Reading, context: HenContext, clause: Clause) {
   if not tokens.any(token => token.first.key is "found" | "back" | "alive") { return }
   is_of_her = tokens.any(token => token.term is :names(_))
     or tokens.size > 1 and tokens[0].first.key == "found" and tokens[1].first.key == "her"
-  has_left = context.last_named.any(name => reading.flock.hen_named(name.text)?.left_on is not none)
+  has_left =
+    context.entry.last_named.any(name => reading.flock.hen_named(name.text)?.left_on is not none)
   if is_of_her and has_left { reading.query(:has_left, vocabulary.span_of(tokens), clause) }
 }
 
@@ -360,7 +316,7 @@ fn read_object(
   } else if clause.opener is :conjunction {
     none
   } else {
-    context.birds_to_name
+    context.handover.birds_to_name
   }
 
   phrase = if lead_at is some(found) {
@@ -379,15 +335,22 @@ fn read_object(
       reading.query(:maybe_not_a_hen, phrase, clause)
     } else if news is :leaves and senses.is_a_grab(token, tokens[at + 1..]) {
       reading.query(:maybe_still_here, phrase, clause)
-    } else if are_new and context.roosters.naming_in_order(names.size) is some(each) {
+    } else if are_new and context.entry.roosters.naming_in_order(names.size) is some(each) {
       for index, name in names {
         tell(edit reading, clause, [name], each[index], phrase, may_be_new: true)
       }
     } else if creature is some(:bird(some(reason)))
-        and context.roosters.has_fewer_than(names.size, reason) {
+        and context.entry.roosters.has_fewer_than(names.size, reason) {
       return reading.query(:which_is_which, phrase, clause)
     } else if creature is some(:bird(some(reason))) {
-      tell(edit reading, clause, names, context.roosters.naming(reason), phrase, may_be_new: true)
+      tell(
+        edit reading,
+        clause,
+        names,
+        context.entry.roosters.naming(reason),
+        phrase,
+        may_be_new: true,
+      )
     } else {
       // "Got Mabel from the hedge" doesn't make her new, and nor does "I miss our hen Ivy".
       is_remembered = news is :is_here and is_already_ours(tokens, at)
@@ -409,7 +372,10 @@ fn is_already_ours(tokens: [Token], at: Size) -> Bool {
 
 // If the clause speaks of the arrival of the names at this position, says whether it affirms it.
 fn is_arriving(context: HenContext, clause: Clause, at: Size) -> Bool? {
-  if context.last_news is some(:arrives) and echoes.hens_in(clause) is not none { return true }
+  if context.handover.last_news is some(:arrives) and echoes.hens_in(clause) is not none {
+    return true
+  }
+
   rest = clause.tokens[at + 1..]
   verb = try rest.find_where(token => not is_link(token) and not token.first.key.ends_with("ly"))
   has_come = rest[verb].term is :other
@@ -486,9 +452,9 @@ fn object_news(tokens: [Token], at: Size, lead: Token, context: HenContext) -> N
 // "Called Sue" and "a dog named Rex" don't.
 fn names_a_bird(lead_in: [Token], naming: Token, context: HenContext) -> Bool {
   named = lead_in.last_where(token => token.term is not :naming | :filler)?.term
-  if named is some(:pronoun) and doubt_of(context.last_named) is not none { return false }
+  if named is some(:pronoun) and doubt_of(context.entry.last_named) is not none { return false }
   named is some(:birds(_) | :layer | :names(_) | :pronoun | :ones)
-    or named is none and (context.mentions_birds or naming.first.key != "called")
+    or named is none and (context.sentence.mentions_birds or naming.first.key != "called")
 }
 
 // A hen with several colors counts as one whose color isn't known.
@@ -522,17 +488,18 @@ fn subject_of(known: flock.Flock, context: HenContext, clause: Clause, at: Size)
     is_apposition =
       tokens[0].term is :article and clause.opener is not :conjunction and at == tokens.size - 1
     if is_description and not is_apposition { return none }
-    names = context.topic.filter(name => is_description or is_introduced(known, name))
+    names = context.handover.topic.filter(name => is_description or is_introduced(known, name))
     return Subject { names, span: tokens[0].span, end: 0 }
   }
 
   names = match tokens[found].term {
     :names(names) | :newcomers(names, _) => names
-    :pronoun if tokens[found].first.key == "who" => context.last_named
-    :pronoun if tokens[found].first.key == "they" and context.last_group is some(group) => group
-    :pronoun if tokens[found].first.key == "she" and context.mother is some(mother) =>
+    :pronoun if tokens[found].first.key == "who" => context.entry.last_named
+    :pronoun if tokens[found].first.key == "they" and context.entry.last_group is some(group) =>
+      group
+    :pronoun if tokens[found].first.key == "she" and context.entry.mother is some(mother) =>
       mother.filter(name => is_introduced(known, name))
-    :pronoun => context.last_named.filter(
+    :pronoun => context.entry.last_named.filter(
       name => is_introduced(known, name)
         or name.suspicion is some(:is_from_a_vet) and tokens[at].term is :verb(:lays)
     )
@@ -593,7 +560,7 @@ fn read_predicate(
 
     // "Got a rooster. Rex is the rooster" doesn't make him one of the unnamed hens.
     is_uncounted = news is :stops(:rooster)
-      and context.roosters.has_spare
+      and context.entry.roosters.has_spare
       and not subject.names.any(name => is_introduced(reading.flock, name))
     told: News = if is_uncounted { :comes_as(:rooster) } else { news }
     tell(edit reading, clause, subject.names, told, phrase, may_be_new)
@@ -638,7 +605,7 @@ fn sense_of_left(
   // "Hazel died. Mabel and Dot left" may list the survivors, if there are no others.
   are_the_rest = 1 < subject.names.size == reading.flock.size()
     and reading.mentions.any(each => each.fact is :hen(_, :leaves) | :unnamed(:leave(_)))
-  may_stay = links.is_empty() and (are_the_rest or context.may_list_survivors)
+  may_stay = links.is_empty() and (are_the_rest or context.handover.may_list_survivors)
   if sense is :gone and may_stay { :either } else { sense }
 }
 
