@@ -37,6 +37,32 @@ pub fn read(edit reading: Reading, edit context: EggContext, clause: Clause, sub
 
   context.handover.last_laid = none
   in_hand = context.handover.in_hand.take()
+  read_stock_taking(edit reading, clause)
+  for at, token in clause.tokens {
+    if counts_something_else(token) { context.sentence.counts_other_things = true }
+    query_uncounted(edit reading, context, clause, at, has_in_hand: in_hand is not none)
+    match token.term {
+      :lot(lot) if clause.recount is not none =>
+        note_recount(edit context, reading, clause, at, lot)
+      :lot(lot) => read_eggs(edit reading, edit context, clause, at, lot, subject)
+      :included(shares) => for share in shares {
+        read_share(edit reading, edit context, clause, share, token.span)
+      }
+      else => {}
+    }
+  }
+
+  // What comes after "four eggs, one more than yesterday" goes on from the four.
+  has_lot = clause.tokens.any(token => token.term is :lot(_) | :not_eggs | :all_but)
+  if not has_lot {
+    read_without_lot(edit reading, edit context, clause, in_hand)
+  }
+
+  end_clause(edit context, clause, has_lot)
+}
+
+// Records a count of the basket, or points out what would be one if it were plain.
+fn read_stock_taking(edit reading: Reading, clause: Clause) {
   if clause.recount is some(found) {
     reading.add_recount(found, clause)
   } else if recounts.says_empty(clause.tokens) {
@@ -44,78 +70,58 @@ pub fn read(edit reading: Reading, edit context: EggContext, clause: Clause, sub
   } else if recounts.below_zero(clause.tokens) is some(phrase) {
     reading.add(:doubt(:stock), phrase, clause)
   }
+}
 
-  var has_lot = false
-  for at, token in clause.tokens {
-    if token.term is :number(_) | :one | :batches(_) or token.term is :lot(lot) and lot.is_boxed {
-      context.sentence.counts_other_things = true
-    }
+fn counts_something_else(token: Token) -> Bool {
+  token.term is :number(_) | :one | :batches(_) or token.term is :lot(lot) and lot.is_boxed
+}
 
-    if token.term is :spent_them
-        and (context.sentence.previous is not none or in_hand is not none) {
-      reading.add(:doubt(:how_many), token.span, clause)
-    }
-
-    if context.entry.topic is :eggs and places.taken_home(clause.tokens, at) is some(phrase) {
-      reading.add(:doubt(:maybe_not_eggs), phrase, clause)
-    }
-
-    if token.term is :all_but {
-      has_gone = clause.tokens.any(each => each.term is :verb(:use | :give) | :cooked)
-      reading.query(if has_gone { :how_many } else { :odd_egg }, token.span, clause)
-    }
-
-    if token.term is :included(shares) {
-      for share in shares {
-        read_share(edit reading, edit context, clause, share, token.span)
-      }
-    }
-
-    // What comes after "four eggs, one more than yesterday" goes on from the four.
-    if token.term is :lot(_) | :not_eggs | :all_but { has_lot = true }
-    :lot(lot) = token.term else continue
-    if clause.recount is not none {
-      note_recount(edit context, reading, clause, at, lot)
-      continue
-    }
-
-    if context.entry.interrupted is some(sale) and sale.is_resumed_by(clause, lot) {
-      context.entry.total = context.entry.interrupted.take()
-    }
-
-    source = same_layer(reading, context.sentence.previous, clause, lot)
-      else layers.named(reading.flock, clause.tokens, at, subject)
-    referent = referents.find(reading, context, clause, lot, source.hens)
-
-    // After "three eggs, one blue", Dot's is that blue one, and not one of the other two.
-    is_known = referent is some(:counted)
-      and (lot.is_definite or lot.is_subset and not source.hens.is_empty())
-      and context.entry.total?.fate is some(:collected)
-    if is_known or not read_part(edit reading, edit context.entry.total, clause, at, lot, source) {
-      first = reading.mentions.size
-      read_lot(edit reading, edit context, clause, at, lot, source, referent)
-      if referent is none and day_totals.counted(reading, first, clause, at) is some(count) {
-        context.entry.counts.push(count)
-      }
-    } else if context.entry.total?.fate is some(:collected | :unclear(:stock)) {
-      context.handover.in_hand = lot
-    }
+// Points out words at this position that speak of eggs, but aren't a lot that could be counted.
+fn query_uncounted(
+  edit reading: Reading,
+  context: EggContext,
+  clause: Clause,
+  at: Size,
+  has_in_hand: Bool,
+) {
+  token = clause.tokens[at]
+  if token.term is :spent_them and (context.sentence.previous is not none or has_in_hand) {
+    reading.add(:doubt(:how_many), token.span, clause)
   }
 
-  if not has_lot and in_hand is some(lot) and egg_pronouns.read(edit reading, clause, lot) {
+  if context.entry.topic is :eggs and places.taken_home(clause.tokens, at) is some(phrase) {
+    reading.add(:doubt(:maybe_not_eggs), phrase, clause)
+  }
+
+  if token.term is :all_but {
+    has_gone = clause.tokens.any(each => each.term is :verb(:use | :give) | :cooked)
+    reading.query(if has_gone { :how_many } else { :odd_egg }, token.span, clause)
+  }
+}
+
+// Such a clause may still point to the eggs `in_hand`, or turn the talk to other things.
+fn read_without_lot(
+  edit reading: Reading,
+  edit context: EggContext,
+  clause: Clause,
+  in_hand: Lot?,
+) {
+  if in_hand is some(lot) and egg_pronouns.read(edit reading, clause, lot) {
     context.handover.in_hand = lot
   }
 
-  if not has_lot { context.sentence.previous = none }
-  if not has_lot and context.entry.topic is :eggs and has_other_things(clause.tokens) {
+  context.sentence.previous = none
+  if context.entry.topic is :eggs and has_other_things(clause.tokens) {
     context.entry.topic = :unsure
   }
+}
 
-  context.handover.lead_in =
-    lead_ins.after(clause, context.handover.lead_in, context.sentence.previous?.fate)
+// Remembers what the clause says of the eggs that come after it.
+fn end_clause(edit context: EggContext, clause: Clause, has_lot: Bool) {
+  lead_in = lead_ins.after(clause, context.handover.lead_in, context.sentence.previous?.fate)
   if lead_ins.heads_next_line(clause) {
-    (context.sentence.heading, context.sentence.is_heading) = (context.handover.lead_in, true)
-  } else if clause.ends_in_colon and context.handover.lead_in is some(:item(_) | :unfinished) {
+    (context.sentence.heading, context.sentence.is_heading) = (lead_in, true)
+  } else if clause.ends_in_colon and lead_in is some(:item(_) | :unfinished) {
     context.sentence.is_item = true
 
     // Tom's eggs aren't the colors of Sue's.
@@ -126,7 +132,44 @@ pub fn read(edit reading: Reading, edit context: EggContext, clause: Clause, sub
     context.sentence.says_including = true
   }
 
+  context.handover.lead_in = lead_in
   context.handover.is_total_heading = not has_lot and says_total(clause)
+}
+
+// A lot, and what the words around it say of it. `at` and `verb` are positions in its clause.
+data Eggs { lot: read Lot, at: Size, verb: Size?, source: Source, referent: Referent? }
+
+// Reads the lot at this position, as a part of the total before it or else by itself.
+fn read_eggs(
+  edit reading: Reading,
+  edit context: EggContext,
+  clause: Clause,
+  at: Size,
+  lot: Lot,
+  subject: [Name],
+) {
+  if context.entry.interrupted is some(sale) and sale.is_resumed_by(clause, lot) {
+    context.entry.total = context.entry.interrupted.take()
+  }
+
+  source = same_layer(reading, context.sentence.previous, clause, lot)
+    else layers.named(reading.flock, clause.tokens, at, subject)
+  referent = referents.find(reading, context, clause, lot, source.hens)
+
+  // After "three eggs, one blue", Dot's is that blue one, and not one of the other two.
+  is_known = referent is some(:counted)
+    and (lot.is_definite or lot.is_subset and not source.hens.is_empty())
+    and context.entry.total?.fate is some(:collected)
+  eggs = Eggs { lot, at, verb: verb_for(clause.tokens, at), source, referent }
+  if is_known or not read_part(edit reading, edit context.entry.total, clause, eggs) {
+    first = reading.mentions.size
+    read_lot(edit reading, edit context, clause, eggs)
+    if referent is none and day_totals.counted(reading, first, clause, at) is some(count) {
+      context.entry.counts.push(count)
+    }
+  } else if context.entry.total?.fate is some(:collected | :unclear(:stock)) {
+    context.handover.in_hand = lot
+  }
 }
 
 // The eggs of a count that has just been recorded aren't new, and nor are their colors or times.
@@ -191,21 +234,14 @@ fn read_echo(edit reading: Reading, clause: Clause, hens: [Name], count: Count) 
 }
 
 // Returns false if the lot isn't a part of the total before it.
-fn read_part(
-  edit reading: Reading,
-  edit open_total: Total?,
-  clause: Clause,
-  at: Size,
-  lot: Lot,
-  source: Source,
-) -> Bool {
+fn read_part(edit reading: Reading, edit open_total: Total?, clause: Clause, eggs: Eggs) -> Bool {
+  Eggs { lot, at, verb, source, .. } = eggs
   edit total = open_total else return false
   if total.is_shared_by(lot) {
     (total.unplaced, total.has_places) = (0, true)
     return true
   }
 
-  verb = verb_for(clause.tokens, at)
   is_plain = if verb is some(verb_at) {
     // The verb in "four eggs: two brown and two blue collected" is the whole list's.
     ends_list = verb_at > at
@@ -260,115 +296,183 @@ fn read_part(
   true
 }
 
-fn read_lot(
+fn read_lot(edit reading: Reading, edit context: EggContext, clause: Clause, eggs: Eggs) {
+  Eggs { lot, at, verb, source, referent } = eggs
+  fate = decide_fate(edit reading, edit context, clause, eggs) else return
+  phrase = phrase_around(clause.tokens, at, verb)
+  note_last_lot(edit context, clause, eggs, fate)
+  if fate is :collected and referent is some(earlier) {
+    return point_back(
+      edit reading,
+      edit context.entry.total,
+      clause,
+      earlier,
+      lot,
+      source.hens,
+      phrase,
+    )
+  }
+
+  note_new_eggs(edit context, reading, clause, eggs, fate)
+
+  // "Collected the eggs" and "eggs sold:" leave the count to what follows, if anything does.
+  is_opening = fate is :collected and not clause.is_last or lead_ins.heading_of(clause) is not none
+  if lot.amount is :plural and is_opening { return }
+  record(edit reading, clause, fate, lot, source.hens, phrase)
+
+  // "Collected two for breakfast" doesn't say that they've been eaten.
+  rest = clause.tokens[at + 1..]
+  if fate is :collected and places.fate_after(rest) is not none {
+    place = rest[..(rest.find_where(token => token.term is :lot(_)) else rest.size)]
+    reading.add(:doubt(:maybe_gone), vocabulary.span_of(place), clause)
+  }
+}
+
+// Returns none if the lot isn't eggs, or only repeats the entry's total.
+fn decide_fate(
   edit reading: Reading,
   edit context: EggContext,
   clause: Clause,
-  at: Size,
-  lot: Lot,
-  source: Source,
-  referent: Referent?,
-) {
-  hens = source.hens
-  verb = verb_for(clause.tokens, at)
-  phrase = phrase_around(clause.tokens, at, verb)
-  rest = clause.tokens[at + 1..]
-  stated = if verb is some(verb_at) {
-    fate_by_verb(clause, at, lot, verb_at, hens)
-  } else {
-    fate_without_verb(clause, at, lot, context, hens)
-  }
-
-  var fate = if stated is some(found) {
-    found
-  } else if verb is none and referent is not none and not hens.is_empty() {
-    // "The blue one was from Dot"
-    :collected
-  } else if may_have_gone(clause, at, lot, context) {
-    :unclear(if lot.is_bare_number() { :maybe_not_eggs } else { :what_happened })
-  } else {
-    return
-  }
+  eggs: Eggs,
+) -> Fate? {
+  fate = try apparent_fate(context, clause, eggs)
 
   // "Got 20 cartons" may be empty ones.
-  if fate is :collected and lot.is_boxed and not lot.says_eggs { return }
-  if (source.doubt else doubt_about(clause, at, lot, context)) is some(doubt) {
-    fate = :unclear(doubt)
-  }
+  if fate is :collected and eggs.lot.is_boxed and not eggs.lot.says_eggs { return none }
+  if first_doubt(reading, context, clause, eggs, fate) is some(doubt) { return :unclear(doubt) }
+  if fate is not :collected { return fate }
 
-  if fate is not :unclear(_) and strays.doubt_about(clause.tokens, at, verb) is some(doubt) {
-    fate = :unclear(doubt)
-  }
-
-  if fate is :collected and strays.doubt_about_source(clause.tokens, at) is some(doubt) {
-    fate = :unclear(doubt)
-  }
-
-  if fate is :collected
-      and hens.is_empty()
-      and lead_ins.may_be_counted(context.handover.lead_in, clause.tokens, verb) {
-    fate = :unclear(:stock)
-  }
-
-  if fate is :collected and hens.any(hen => not hen.was_here(reading.date)) {
-    fate = :unclear(:has_left)
-  }
-
-  is_included = inclusions.is_included(clause, at, has_hens: not hens.is_empty())
-    or context.sentence.says_including and verb is none and not hens.is_empty()
-  would_add = fate is :collected and referent is none and context.entry.topic is not :nothing
-    or fate is :used | :given and context.sentence.previous?.fate == fate
-  if is_included and would_add { fate = :unclear(:not_among_them) }
-
+  // A total is compared with the day's eggs, so none of those may still be there twice.
   is_total = context.handover.is_total_heading or says_total(clause)
-  if fate is :collected and is_total and day_totals.settle(edit reading, context.entry.counts) {
+  if is_total and day_totals.settle(edit reading, context.entry.counts) {
     (context.entry.counts, context.entry.total) = ([], none)
   }
 
-  if fate is :collected and (is_total or verb is none and hens.is_empty()) {
-    match totals.restatement(reading, clause, lot, is_total) {
-      :new_eggs => {}
-      :same_total => return
-      :other_total => fate = :unclear(:other_total)
-    }
+  may_restate = is_total or eggs.verb is none and eggs.source.hens.is_empty()
+  if not may_restate { return :collected }
+  match totals.restatement(reading, clause, eggs.lot, is_total) {
+    :new_eggs => :collected
+    :same_total => none
+    :other_total => :unclear(:other_total)
+  }
+}
+
+// Returns what the words say became of the eggs, if nothing stands in the way.
+fn apparent_fate(context: EggContext, clause: Clause, eggs: Eggs) -> Fate? {
+  Eggs { lot, at, verb, source, referent } = eggs
+  stated = if verb is some(verb_at) {
+    fate_by_verb(clause, at, lot, verb_at, source.hens)
+  } else {
+    fate_without_verb(clause, at, lot, context, source.hens)
   }
 
-  ended_clause = at == clause.tokens.size - 1
+  if stated is not none { return stated }
+
+  // "The blue one was from Dot"
+  if verb is none and referent is not none and not source.hens.is_empty() { return :collected }
+  if not may_have_gone(clause, at, lot, context) { return none }
+  :unclear(if lot.is_bare_number() { :maybe_not_eggs } else { :what_happened })
+}
+
+// A phrase shows one doubt, so where several apply, the first here wins.
+fn first_doubt(
+  reading: Reading,
+  context: EggContext,
+  clause: Clause,
+  eggs: Eggs,
+  fate: Fate,
+) -> Doubt? {
+  eggs.source.doubt
+    else doubt_about_event(context, clause, eggs)
+    else fate.doubt()
+    else strays.doubt_about(clause.tokens, eggs.at, eggs.verb)
+    else (if fate is :collected {
+      doubt_about_collecting(reading, context, clause, eggs)
+    } else {
+      none
+    })
+    else doubt_about_inclusion(context, clause, eggs, fate)
+}
+
+// Returns why this may not have happened today, or to eggs.
+fn doubt_about_event(context: EggContext, clause: Clause, eggs: Eggs) -> Doubt? {
+  lead = clause.tokens[..max(eggs.at, eggs.verb else 0)]
+  if lead.any(token => token.term is :hedge | :negation) { return :uncertain }
+  if clause.doubt is not none { return clause.doubt }
+  if eggs.lot.list_day is some(:other_day) { return :other_day }
+  may_be_other = eggs.lot.is_bare_number() and context.sentence.counts_other_things
+  if may_be_other { :maybe_not_eggs } else { none }
+}
+
+// Returns why eggs that seem to be collected may not be new ones from the flock.
+fn doubt_about_collecting(
+  reading: Reading,
+  context: EggContext,
+  clause: Clause,
+  eggs: Eggs,
+) -> Doubt? {
+  hens = eggs.source.hens
+  if strays.doubt_about_source(clause.tokens, eggs.at) is some(doubt) { return doubt }
+  if hens.is_empty()
+      and lead_ins.may_be_counted(context.handover.lead_in, clause.tokens, eggs.verb) {
+    return :stock
+  }
+
+  if hens.any(hen => not hen.was_here(reading.date)) { :has_left } else { none }
+}
+
+// Eggs that a count is said to include must never add to it.
+fn doubt_about_inclusion(context: EggContext, clause: Clause, eggs: Eggs, fate: Fate) -> Doubt? {
+  has_hens = not eggs.source.hens.is_empty()
+  is_included = inclusions.is_included(clause, eggs.at, has_hens)
+    or context.sentence.says_including and eggs.verb is none and has_hens
+  would_add = fate is :collected and eggs.referent is none and context.entry.topic is not :nothing
+    or fate is :used | :given and context.sentence.previous?.fate == fate
+  if is_included and would_add { :not_among_them } else { none }
+}
+
+// Remembers the lot for the words that go on from it, whether or not its eggs are new to the entry.
+fn note_last_lot(edit context: EggContext, clause: Clause, eggs: Eggs, fate: Fate) {
+  Eggs { lot, at, verb, source, .. } = eggs
   if lot.says_eggs { context.sentence.counts_other_things = false }
   has_laid = verb is some(verb_at) and clause.tokens[verb_at].term is :verb(:laid)
-  layer: Text? = if hens.size == 1 and has_laid { hens[0].name } else { none }
-  context.sentence.previous = Previous { fate, lot, ended_clause, layer }
+  layer: Text? = if source.hens.size == 1 and has_laid { source.hens[0].name } else { none }
+  context.sentence.previous = Previous {
+    fate,
+    lot,
+    ended_clause: at == clause.tokens.size - 1,
+    layer,
+  }
+
   context.handover.in_hand = if fate is :collected and lot.count() != 0 { lot } else { none }
   context.entry.topic = if fate is :unclear(_) { :unsure } else { :eggs }
   if fate is not :collected { context.entry.has_uncollected = true }
-  if fate is :collected and referent is some(earlier) {
-    return point_back(edit reading, edit context.entry.total, clause, earlier, lot, hens, phrase)
-  }
+}
 
-  if fate is :collected and layer is not none { context.handover.last_laid = lot.count() }
-  if fate is :collected and (lot.count() is none or lot.is_subset) {
-    context.entry.has_uncounted = true
+// Remembers eggs that aren't only pointed back to. They're about to be recorded.
+fn note_new_eggs(
+  edit context: EggContext,
+  reading: Reading,
+  clause: Clause,
+  eggs: Eggs,
+  fate: Fate,
+) {
+  lot = eggs.lot
+  if fate is :collected {
+    if context.sentence.previous is some(last) and last.layer is not none {
+      context.handover.last_laid = lot.count()
+    }
+
+    if lot.count() is none or lot.is_subset { context.entry.has_uncounted = true }
   }
 
   if clause.tokens.any(token => times.is_overnight(token)) { context.entry.has_overnight = true }
-
-  note_total(edit context.entry.total, reading, clause, at, lot, fate, hens)
+  note_total(edit context.entry.total, reading, clause, eggs.at, lot, fate, eggs.source.hens)
   context.entry.interrupted = none
 
   // An item's label has said where its eggs went.
   if context.handover.lead_in is some(:item(_)) and edit context.entry.total is some(total) {
     total.unplaced = 0
-  }
-
-  // "Collected the eggs" and "eggs sold:" leave the count to what follows, if anything does.
-  is_opening = fate is :collected and not clause.is_last or lead_ins.heading_of(clause) is not none
-  if lot.amount is :plural and is_opening { return }
-  record(edit reading, clause, fate, lot, hens, phrase)
-
-  // "Collected two for breakfast" doesn't say that they've been eaten.
-  if fate is :collected and places.fate_after(rest) is not none {
-    place = rest[..(rest.find_where(token => token.term is :lot(_)) else rest.size)]
-    reading.add(:doubt(:maybe_gone), vocabulary.span_of(place), clause)
   }
 }
 
@@ -507,7 +611,7 @@ fn phrase_around(tokens: [Token], at: Size, verb: Size?) -> Span {
 
 fn fact_for(fate: Fate, lot: Lot, shell: Shell?) -> Fact {
   if lot.amount is :too_large { return :doubt(:too_large) }
-  count = lot.count() else return :doubt(if fate is :unclear(doubt) { doubt } else { :how_many })
+  count = lot.count() else return :doubt(fate.doubt() else :how_many)
   match fate {
     :collected => :collected(count, shell)
     :used => :used(count)
@@ -713,13 +817,4 @@ fn continues(earlier: Previous, clause: Clause, at: Size, lot: Lot, has_destinat
 
   if lot.is_bare_number() { return lot.is_extra }
   earlier.ended_clause and (clause.opener is :conjunction or not earlier.lot.shells.is_empty())
-}
-
-// Returns what stands in the way of counting eggs whose fate is otherwise known.
-fn doubt_about(clause: Clause, at: Size, lot: Lot, context: EggContext) -> Doubt? {
-  lead_in = clause.tokens[..max(at, verb_for(clause.tokens, at) else 0)]
-  if lead_in.any(token => token.term is :hedge | :negation) { return :uncertain }
-  if clause.doubt is not none { return clause.doubt }
-  if lot.list_day is some(:other_day) { return :other_day }
-  if lot.is_bare_number() and context.sentence.counts_other_things { :maybe_not_eggs } else { none }
 }
