@@ -29,6 +29,8 @@ pub type Reading {
   pub colors_laid: Map<Size, Set<Shell>> = Map(),
   // The positions of the mentions that count the basket, in order.
   recounts: List<Size> = [],
+  // The position of the first mention from the clause that's being read.
+  clause_start: Size = 0,
 }
   // However a sentence is read, it changes the flock only through a phrase that's listed.
   claim follows_from(@morning, @mentions, @flock, @date)
@@ -40,6 +42,9 @@ pub fn Reading.attributed(self, shell: Shell?) -> Int {
     .filter_map((color, count) => if shell is none or color == shell { count } else { none })
     .sum()
 }
+
+// Returns what has been made so far of the clause that's being read.
+pub fn Reading.clause_mentions(self) -> [Mention] { @mentions[@clause_start..] }
 
 pub fn Reading.add(edit self, take fact: Fact, phrase: Span, clause: Clause) {
   fact.apply_to(edit @flock, @date)
@@ -76,14 +81,17 @@ fn Reading.settle_recounts(edit self, opening_basket: Int) {
 }
 
 // The same stand-in may be read several times, as a subject and as a layer, and is one query.
-pub fn Reading.query(edit self, doubt: Doubt, phrase: Span, clause: Clause) {
+// Returns true if this makes a new mention, and false if it only lengthens the last.
+pub fn Reading.query(edit self, doubt: Doubt, phrase: Span, clause: Clause) -> ignorable Bool {
   if edit @mentions.last() is some(last)
       and last.fact == :doubt(doubt)
       and last.sentence == clause.sentence {
     last.phrase = last.phrase.to(phrase)
-  } else {
-    @add(:doubt(doubt), phrase, clause)
+    return false
   }
+
+  @add(:doubt(doubt), phrase, clause)
+  true
 }
 
 // Takes eggs out of the mention at this position, since others count them. Those are its own parts,
@@ -143,6 +151,7 @@ pub fn read(date: Date, entry: Str, flock: Flock, basket: Int = 0) -> Outcome {
     recounts.mark_counts(edit clauses, heading, sentence, entry)
     heading = recounts.heading_after(clauses, heading, phrases.get(index + 1) else [], entry)
     for edit clause in clauses {
+      reading.clause_start = reading.mentions.size
       unnamed_clauses.mark_breeds(edit clause, follows_hens: hens.handover.has_arrivals)
 
       // The hens come first, since eggs may be from one who joins in this very clause.

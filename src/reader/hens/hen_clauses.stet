@@ -9,7 +9,7 @@ import /src/reader/reading { Reading }
 import /src/reader/vocabulary { Term, Token, is_possessive, term_at }
 import /src/reader/words { Span }
 import ./echoes
-import ./hen_context { Creature, HenContext }
+import ./hen_context { Creature, Handover, HenContext }
 import ./senses
 import ./survivors { Sense }
 import ./unnamed_clauses
@@ -17,130 +17,167 @@ import ./unnamed_clauses
 // Those that something is said about, and where the words that say it begin.
 data Subject { names: List<Name>, span: Span, end: Size }
 
-pub fn read(edit reading: Reading, edit context: HenContext, clause: Clause) {
-  tokens = clause.tokens
-  if tokens.any(token => token.term is :birds(_) | :layer | :newcomers(..)) {
-    context.sentence.mentions_birds = true
-  }
+// What the clause has said so far.
+data Progress {
+  // Who it's about.
+  topic: List<Name> = [],
+  // It has counted hens who came.
+  has_arrivals: Bool = false,
+  // It has named hens who came to us.
+  has_newcomers: Bool = false,
+  // Newcomers' colors, which wait for the end of the clause.
+  tags: List<Tag> = [],
+}
 
-  if tokens.any(token => token.term is :verb(:lays)) { context.sentence.mentions_colors = true }
-  first_mention = reading.mentions.size
+pub fn read(edit reading: Reading, edit context: HenContext, clause: Clause) {
+  context.note_subject_matter(clause.tokens)
   read_shorthand(edit reading, context, clause)
 
-  var topic = List<Name>(), has_arrivals = false, has_newcomers = false, tags = List<Tag>()
-  for at, token in tokens {
+  var progress = Progress {}
+  for at, token in clause.tokens {
     context.note_creature(token)
-    if token.term is :birds(_) | :layer and unnamed_clauses.read(edit reading, clause, at) {
-      has_arrivals = true
-      if reading.mentions.last()?.fact is some(:unnamed(:arrive(count))) {
-        context.entry.roosters.note_new_hens(count)
-      }
-    }
-
-    if token.term is :birds(_) { context.entry.roosters.note(tokens, at) }
-
-    // "One of the hens is a rooster" speaks of just one kind of creature.
-    if token.term is :birds(some(kind)) and context.entry.roosters.is_counted {
-      context.entry.creatures = Set.of([Creature.bird(kind)])
-    }
-
-    if token.term is :names(names) {
-      if tokens.size == 1 { context.entry.roosters.new_names += names.size }
-      if doubt_of(names) is some(doubt)
-          and (doubt is :not_your_doing | :maybe_hens
-            or doubt is :picked_out and names[0].is_known) {
-        reading.query(doubt, token.span, clause)
-      }
-
-      mentions_before = reading.mentions.size
-      absent = names.filter(name => not reading.flock.has_present(name.text))
-      read_object(edit reading, edit context, clause, at, names)
-      (arrives, is_object) =
-        (is_arriving(context, clause, at), reading.mentions.size > mentions_before)
-      for name in names.filter(each => not each.shells.is_empty()) {
-        tag = Tag { name, phrase: token.span, arrives: arrives == true }
-        may_be_coming = arrives is not none or is_object or is_hen(reading.flock, name)
-        if absent.has(name) and may_be_coming {
-          tags.push(tag)
-        } else {
-          tag.read(edit reading, clause)
-        }
-      }
-
-      // "She" is still Clover after "rescued Clover from Tom".
-      is_giver = has_newcomers and not names.any(name => is_introduced(reading.flock, name))
-      if not is_giver {
-        (context.entry.last_named, context.entry.mother) = (names, none)
-      }
-
-      if doubt_of(names) is not none {
-        (context.entry.last_group, context.sentence.mentions_group) = (names, true)
-      } else if names.size > 1 and not context.sentence.mentions_group {
+    match token.term {
+      :names(names) => read_names(edit reading, edit context, edit progress, clause, at, names)
+      :newcomers(names, news) => {
+        tell(edit reading, clause, names, news, token.span, may_be_new: true)
+        progress.note_newcomers(names, token.span)
+        context.turn_to(names)
         context.entry.last_group = none
       }
-
-      is_subject =
-        tokens[..at].all(each => is_link(each)) or doubt_of(names) is not none and topic.is_empty()
-      if is_subject or reading.mentions.size > mentions_before { topic = names }
-    } else if token.term is :newcomers(names, news) {
-      tell(edit reading, clause, names, news, token.span, may_be_new: true)
-      for name in names.filter(each => not each.shells.is_empty()) {
-        tags.push(Tag { name, phrase: token.span })
-      }
-
-      (context.entry.last_named, context.entry.mother, context.entry.last_group) =
-        (names, none, none)
-      (topic, has_newcomers) = (names, true)
-    } else if token.term is :owner(names) {
-      (context.entry.last_named, context.entry.mother) = (names, none)
-    } else if token.term is :included(shares) {
-      (context.entry.last_named, context.entry.mother) = (shares.map(share => share.hen), none)
-    } else {
-      mentions_before = reading.mentions.size
-      if read_predicate(edit reading, context, clause, at) is some(names) { topic = names }
-      if reading.mentions.size == mentions_before and is_brood(tokens, at) {
-        // "Mabel's chick is ill. She died" is about the chick.
-        is_she = not token.first.key.ends_with("s")
-          and tokens[..at].all(each => is_link(each) or each.term is :owner(_))
-        context.entry.mother = if is_she {
-          none
-        } else {
-          context.entry.mother else context.entry.last_named
-        }
-
-        (context.entry.last_named, context.entry.last_group) = ([], none)
+      :owner(names) => context.turn_to(names)
+      :included(shares) => context.turn_to(shares.map(share => share.hen))
+      :birds(_) | :layer => read_birds(edit reading, edit context, edit progress, clause, at)
+      else => if read_predicate(edit reading, context, clause, at) is some(said) {
+        progress.topic = said.names
       }
     }
   }
 
+  end_clause(edit reading, edit context, clause, progress)
+}
+
+fn Progress.note_newcomers(edit self, names: [Name], phrase: Span) {
+  for name in names.filter(each => not each.shells.is_empty()) { @tags.push(Tag { name, phrase }) }
+  (@topic, @has_newcomers) = (names, true)
+}
+
+// Reads the word for birds at this position, which may count them or say what a bird is.
+fn read_birds(
+  edit reading: Reading,
+  edit context: HenContext,
+  edit progress: Progress,
+  clause: Clause,
+  at: Size,
+) {
+  tokens = clause.tokens
+  if unnamed_clauses.read(edit reading, clause, at) {
+    progress.has_arrivals = true
+    if reading.mentions.last()?.fact is some(:unnamed(:arrive(count))) {
+      context.entry.roosters.note_new_hens(count)
+    }
+  }
+
+  if tokens[at].term is :birds(_) { context.entry.roosters.note(tokens, at) }
+
+  // "One of the hens is a rooster" speaks of just one kind of creature.
+  if tokens[at].term is :birds(some(kind)) and context.entry.roosters.is_counted {
+    context.entry.creatures = Set.of([Creature.bird(kind)])
+  }
+
+  said = read_predicate(edit reading, context, clause, at)
+  if said is some(found) { progress.topic = found.names }
+  if said?.has_mention != true and is_brood(tokens, at) {
+    // "Mabel's chick is ill. She died" is about the chick.
+    is_she = not tokens[at].first.key.ends_with("s")
+      and tokens[..at].all(each => is_link(each) or each.term is :owner(_))
+    context.turn_to_brood(is_she)
+  }
+}
+
+// Reads the names at this position, and what's done to them.
+fn read_names(
+  edit reading: Reading,
+  edit context: HenContext,
+  edit progress: Progress,
+  clause: Clause,
+  at: Size,
+  names: [Name],
+) {
+  (tokens, phrase) = (clause.tokens, clause.tokens[at].span)
+  if tokens.size == 1 { context.entry.roosters.new_names += names.size }
+  if doubt_of(names) is some(doubt)
+      and (doubt is :not_your_doing | :maybe_hens or doubt is :picked_out and names[0].is_known) {
+    reading.query(doubt, phrase, clause)
+  }
+
+  absent = names.filter(name => not reading.flock.has_present(name.text))
+  is_object = read_object(edit reading, edit context, clause, at, names)
+  arrives = is_arriving(context, clause, at)
+  var has_mention = is_object
+  for name in names.filter(each => not each.shells.is_empty()) {
+    tag = Tag { name, phrase, arrives: arrives == true }
+    may_be_coming = arrives is not none or is_object or is_hen(reading.flock, name)
+    if absent.has(name) and may_be_coming {
+      progress.tags.push(tag)
+    } else if tag.read(edit reading, clause) {
+      has_mention = true
+    }
+  }
+
+  // "She" is still Clover after "rescued Clover from Tom".
+  is_giver = progress.has_newcomers and not names.any(name => is_introduced(reading.flock, name))
+  if not is_giver { context.turn_to(names) }
+  context.note_group(names)
+
+  is_subject = tokens[..at].all(each => is_link(each))
+    or doubt_of(names) is not none and progress.topic.is_empty()
+  if is_subject or has_mention { progress.topic = names }
+}
+
+// Reads what had to wait for the whole clause, and hands over to the next.
+fn end_clause(
+  edit reading: Reading,
+  edit context: HenContext,
+  clause: Clause,
+  take progress: Progress,
+) {
+  tokens = clause.tokens
+
   // A layer who's passed over would lose her eggs to another hen.
-  is_noted =
-    reading.mentions[first_mention..].any(each => each.fact is :hen(_, :lays(_)) | :doubt(_))
+  is_noted = reading.clause_mentions().any(each => each.fact is :hen(_, :lays(_)) | :doubt(_))
   if not is_noted and tells_a_color(context, clause) {
     reading.query(:whose_color, vocabulary.span_of(tokens), clause)
   }
 
-  context.handover.awaits_color = not is_noted and tokens.any(token => token.term is :verb(:lays))
-  if reading.mentions.size == first_mention { query_finding(edit reading, context, clause) }
-  context.handover.last_news = if reading.mentions[first_mention..].last()?.fact
-      is some(:hen(_, news)) {
-    if news is :is_laying and is_about_a_molt(context, clause) { :ends_molt } else { news }
-  } else {
-    none
+  if reading.clause_mentions().is_empty() { query_finding(edit reading, context, clause) }
+  last_news = news_to_echo(reading, context, clause)
+  is_doubted = reading.clause_mentions().any(each => each.fact is :doubt(_))
+  for tag in progress.tags { tag.read_after_arrival(edit reading, clause, is_doubted) }
+
+  goes_on_listing = context.handover.may_list_survivors
+    and tokens.all(token => is_link(token) or token.term is :names(_))
+  context.handover = Handover {
+    last_news,
+    topic: take progress.topic,
+    birds_to_name: birds_to_name(tokens, progress.has_arrivals),
+    has_arrivals: progress.has_arrivals,
+    may_list_survivors: goes_on_listing or survivors.begins_list(tokens),
+    awaits_color: not is_noted and tokens.any(token => token.term is :verb(:lays)),
   }
+}
 
-  is_doubted = reading.mentions[first_mention..].any(each => each.fact is :doubt(_))
-  for tag in tags { tag.read_after_arrival(edit reading, clause, is_doubted) }
+// Returns what a "so is Dot" after this clause would say of her.
+fn news_to_echo(reading: Reading, context: HenContext, clause: Clause) -> News? {
+  :hen(_, news) = (try reading.clause_mentions().last()).fact else return none
+  if news is :is_laying and is_about_a_molt(context, clause) { :ends_molt } else { news }
+}
 
-  (context.handover.topic, context.handover.has_arrivals) = (topic, has_arrivals)
-  context.handover.may_list_survivors = survivors.begins_list(tokens)
-    or context.handover.may_list_survivors
-      and tokens.all(token => is_link(token) or token.term is :names(_))
-  birds = tokens.find_last_where(token => token.term is :birds(_) | :layer)
+// Returns the clause's last word for birds, if their names may follow it.
+fn birds_to_name(tokens: [Token], has_arrivals: Bool) -> Token? {
+  birds = try tokens.find_last_where(token => token.term is :birds(_) | :layer)
   ending = tokens.find_last_where(token => token.term is not :filler | :today(_) | :recently)
   is_loss = tokens.any(token => token.term is :removed | :predator | :verb(:give))
-  may_list = has_arrivals or ending == birds and not is_loss
-  context.handover.birds_to_name = if may_list and birds is some(at) { tokens[at] } else { none }
+  if has_arrivals or ending == birds and not is_loss { tokens[birds] } else { none }
 }
 
 // "So has Rex" repeats that a hen's molt has ended, and not that she could be laying.
@@ -236,6 +273,7 @@ fn query_finding(edit reading: Reading, context: HenContext, clause: Clause) {
 }
 
 // Records the news for each hen. A name that isn't a hen's yet is ignored unless `may_be_new`.
+// Returns true if that made any mention.
 fn tell(
   edit reading: Reading,
   clause: Clause,
@@ -243,9 +281,10 @@ fn tell(
   take news: News,
   phrase: Span,
   may_be_new: Bool,
-) {
+) -> ignorable Bool {
   if doubt_of(names) is some(doubt) { return reading.query(doubt, phrase, clause) }
   lead_in = clause.tokens.filter(token => token.span.end <= phrase.end)
+  var has_mention = false
   for name in names {
     hen = reading.flock.hen_named(name.text)
     if hen is none and not may_be_new { continue }
@@ -284,7 +323,10 @@ fn tell(
       phrase,
       clause,
     )
+    has_mention = true
   }
+
+  has_mention
 }
 
 // Says whether a departed hen's name is now a new bird's. It's her own in "Ivy was a lovely hen"
@@ -302,13 +344,14 @@ fn is_namesake(reading: Reading, clause: Clause, news: News) -> Bool {
 }
 
 // Reads what's done to these names, as in "bought Mabel", "a hen named Dot" and "a fox got Pip".
+// Returns true if that made any mention.
 fn read_object(
   edit reading: Reading,
   edit context: HenContext,
   clause: Clause,
   at: Size,
   names: [Name],
-) {
+) -> Bool {
   tokens = clause.tokens
   lead_at = lead_before(tokens, at)
   lead = if lead_at is some(found) {
@@ -325,43 +368,44 @@ fn read_object(
     tokens[at].span
   }
 
-  is_denied = tokens[..at].any(token => token.term is :negation)
-  if not is_denied
-      and lead is some(token)
-      and object_news(tokens, at, token, context) is some(news) {
-    creature = creature_named(context, tokens, at, token)
-    are_new = news is :is_here and not names.any(name => reading.flock.has_present(name.text))
-    if creature is some(:animal) {
-      reading.query(:maybe_not_a_hen, phrase, clause)
-    } else if news is :leaves and senses.is_a_grab(token, tokens[at + 1..]) {
-      reading.query(:maybe_still_here, phrase, clause)
-    } else if are_new and context.entry.roosters.naming_in_order(names.size) is some(each) {
-      for index, name in names {
-        tell(edit reading, clause, [name], each[index], phrase, may_be_new: true)
-      }
-    } else if creature is some(:bird(some(reason)))
-        and context.entry.roosters.has_fewer_than(names.size, reason) {
-      return reading.query(:which_is_which, phrase, clause)
-    } else if creature is some(:bird(some(reason))) {
-      tell(
-        edit reading,
-        clause,
-        names,
-        context.entry.roosters.naming(reason),
-        phrase,
-        may_be_new: true,
-      )
-    } else {
-      // "Got Mabel from the hedge" doesn't make her new, and nor does "I miss our hen Ivy".
-      is_remembered = news is :is_here and is_already_ours(tokens, at)
-      affected = names.filter(name => match reading.flock.hen_named(name.text) {
-        some(hen) => if hen.left_on is none { news is not :arrives } else { not is_remembered }
-        none => true
-      })
-
-      tell(edit reading, clause, affected, news, phrase, may_be_new: news is not :leaves)
-    }
+  if tokens[..at].any(token => token.term is :negation) { return false }
+  token = lead else return false
+  news = object_news(tokens, at, token, context) else return false
+  creature = creature_named(context, tokens, at, token)
+  if creature is some(:animal) { return reading.query(:maybe_not_a_hen, phrase, clause) }
+  if news is :leaves and senses.is_a_grab(token, tokens[at + 1..]) {
+    return reading.query(:maybe_still_here, phrase, clause)
   }
+
+  edit roosters = context.entry.roosters
+  are_new = news is :is_here and not names.any(name => reading.flock.has_present(name.text))
+  if are_new and roosters.naming_in_order(names.size) is some(each) {
+    var has_mention = false
+    for index, name in names {
+      if tell(edit reading, clause, [name], each[index], phrase, may_be_new: true) {
+        has_mention = true
+      }
+    }
+
+    return has_mention
+  }
+
+  if creature is some(:bird(some(reason))) {
+    if roosters.has_fewer_than(names.size, reason) {
+      return reading.query(:which_is_which, phrase, clause)
+    }
+
+    return tell(edit reading, clause, names, roosters.naming(reason), phrase, may_be_new: true)
+  }
+
+  // "Got Mabel from the hedge" doesn't make her new, and nor does "I miss our hen Ivy".
+  is_remembered = news is :is_here and is_already_ours(tokens, at)
+  affected = names.filter(name => match reading.flock.hen_named(name.text) {
+    some(hen) => if hen.left_on is none { news is not :arrives } else { not is_remembered }
+    none => true
+  })
+
+  tell(edit reading, clause, affected, news, phrase, may_be_new: news is not :leaves)
 }
 
 // Says whether the name at this position ends a phrase such as "our old hen Ivy".
@@ -389,7 +433,7 @@ fn is_arriving(context: HenContext, clause: Clause, at: Size) -> Bool? {
 // that it's a hen's.
 data Tag { name: Name, phrase: Span, arrives: Bool = false }
 
-fn Tag.read(self, edit reading: Reading, clause: Clause) {
+fn Tag.read(self, edit reading: Reading, clause: Clause) -> ignorable Bool {
   tell(edit reading, clause, [@name], :lays(only(@name.shells)), @phrase, may_be_new: true)
 }
 
@@ -517,13 +561,11 @@ fn is_introduced(known: flock.Flock, name: Name) -> Bool {
   name.doubt is not none or is_hen(known, name)
 }
 
-// Reads what's said at this position, as in "is molting" or "lays blue". Returns who it's about.
-fn read_predicate(
-  edit reading: Reading,
-  context: HenContext,
-  clause: Clause,
-  at: Size,
-) -> List<Name>? {
+// Who some words are about, and whether any mention was made of them.
+data Said { names: List<Name>, has_mention: Bool }
+
+// Reads what's said at this position, as in "is molting" or "lays blue".
+fn read_predicate(edit reading: Reading, context: HenContext, clause: Clause, at: Size) -> Said? {
   tokens = clause.tokens
   if tokens[at].term is not :news(_)
       | :verb(:lays | :laid | :give)
@@ -542,53 +584,69 @@ fn read_predicate(
 
   colors = tokens[at + 1..].first_items(colors_size(tokens[at + 1..]))
   phrase = subject.span.to((colors.last() else tokens[at]).span)
+  var has_mention = false
   for news in predicate_news(tokens, at, tokens[subject.end..at], colors) {
-    if query_sense(edit reading, clause, at, subject.names, news, phrase) { continue }
-    if survivors.is_left(tokens[at]) and subject.names.any(name => is_hen(reading.flock, name)) {
-      sense = sense_of_left(reading, context, tokens, subject, at)
-      if sense is :either { reading.query(:gone_or_here, phrase, clause) }
-      if sense is not :gone { continue }
+    is_new_mention = match meaning_of(reading, context, tokens, at, subject, news) {
+      :plain => read_news(edit reading, context, clause, at, subject, news, phrase)
+      :unclear(doubt) => reading.query(doubt, phrase, clause)
+      :something_else => false
     }
 
-    may_be_new = match news {
-      :leaves | :returns => false
-      :arrives => not non_birds.has_non_hen(subject.names)
-      else => subject.span.start > clause.sentence.start
-        or has_verb(tokens[subject.end..at + 1])
-        or subject.end == 0
-    }
-
-    // "Got a rooster. Rex is the rooster" doesn't make him one of the unnamed hens.
-    is_uncounted = news is :stops(:rooster)
-      and context.entry.roosters.has_spare
-      and not subject.names.any(name => is_introduced(reading.flock, name))
-    told: News = if is_uncounted { :comes_as(:rooster) } else { news }
-    tell(edit reading, clause, subject.names, told, phrase, may_be_new)
-    is_nobody = subject.names.is_empty()
-      or not may_be_new and subject.names.all(name => not is_introduced(reading.flock, name))
-    if is_nobody and news is :stops(:molting | :broody | :resting) {
-      reading.add(:doubt(:which_hen), phrase, clause)
-    }
-
-    if is_nobody and news is :is_laying | :ends_molt and may_end_breaks(reading.flock, tokens, at) {
-      reading.add(:doubt(:which_hen), phrase, clause)
-    }
-
-    // "Pip is a hen after all"
-    if news is :is_here and tokens[at].first.key is "hen" | "pullet" | "hens" | "pullets" {
-      mistaken =
-        subject.names.filter(name => reading.flock.hen_named(name.text)?.on_break == :rooster)
-      tell(edit reading, clause, mistaken, :is_laying, phrase, may_be_new: false)
-
-      // One who's molting goes on with that, and is a hen when it ends.
-      resting = subject.names.filter(
-        name => reading.flock.hen_named(name.text)?.is_rooster == true and not mistaken.has(name)
-      )
-      tell(edit reading, clause, resting, :is_no_rooster, phrase, may_be_new: false)
-    }
+    if is_new_mention { has_mention = true }
   }
 
-  subject.names
+  Said { names: take subject.names, has_mention }
+}
+
+// Records what the words at this position plainly say. Returns true if that made any mention.
+fn read_news(
+  edit reading: Reading,
+  context: HenContext,
+  clause: Clause,
+  at: Size,
+  subject: Subject,
+  news: News,
+  phrase: Span,
+) -> Bool {
+  tokens = clause.tokens
+  may_be_new = match news {
+    :leaves | :returns => false
+    :arrives => not non_birds.has_non_hen(subject.names)
+    else => subject.span.start > clause.sentence.start
+      or has_verb(tokens[subject.end..at + 1])
+      or subject.end == 0
+  }
+
+  // "Got a rooster. Rex is the rooster" doesn't make him one of the unnamed hens.
+  is_uncounted = news is :stops(:rooster)
+    and context.entry.roosters.has_spare
+    and not subject.names.any(name => is_introduced(reading.flock, name))
+  told: News = if is_uncounted { :comes_as(:rooster) } else { news }
+  is_told = tell(edit reading, clause, subject.names, told, phrase, may_be_new)
+
+  is_nobody = subject.names.is_empty()
+    or not may_be_new and subject.names.all(name => not is_introduced(reading.flock, name))
+  needs_a_hen = is_nobody
+    and (news is :stops(:molting | :broody | :resting)
+      or news is :is_laying | :ends_molt and may_end_breaks(reading.flock, tokens, at))
+  if needs_a_hen { reading.add(:doubt(:which_hen), phrase, clause) }
+
+  says_hen = news is :is_here and tokens[at].first.key is "hen" | "pullet" | "hens" | "pullets"
+  is_corrected = says_hen and correct_roosters(edit reading, clause, subject.names, phrase)
+  is_told or needs_a_hen or is_corrected
+}
+
+// Reads "Pip is a hen after all". Returns true if that made any mention.
+fn correct_roosters(edit reading: Reading, clause: Clause, names: [Name], phrase: Span) -> Bool {
+  mistaken = names.filter(name => reading.flock.hen_named(name.text)?.on_break == :rooster)
+  has_mistaken = tell(edit reading, clause, mistaken, :is_laying, phrase, may_be_new: false)
+
+  // One who's molting goes on with that, and is a hen when it ends.
+  resting = names.filter(
+    name => reading.flock.hen_named(name.text)?.is_rooster == true and not mistaken.has(name)
+  )
+  has_resting = tell(edit reading, clause, resting, :is_no_rooster, phrase, may_be_new: false)
+  has_mistaken or has_resting
 }
 
 // Returns what the "left" at this position says of its subject.
@@ -609,28 +667,38 @@ fn sense_of_left(
   if sense is :gone and may_stay { :either } else { sense }
 }
 
-// Returns true if the words at this position may not mean this news, so it isn't to be recorded.
-fn query_sense(
-  edit reading: Reading,
-  clause: Clause,
+type Meaning = plain | unclear(Doubt) | something_else
+
+// Says whether the words at this position mean this news, since they may have another sense.
+fn meaning_of(
+  reading: Reading,
+  context: HenContext,
+  tokens: [Token],
   at: Size,
-  names: [Name],
+  subject: Subject,
   news: News,
-  phrase: Span,
-) -> Bool {
-  if names.is_empty() or doubt_of(names) is not none { return false }
-  tokens = clause.tokens
-  is_new = not names.any(name => is_introduced(reading.flock, name))
-  if senses.doubt_about(tokens, at, news) is some(doubt) {
-    if not is_new or news is not :leaves { reading.query(doubt, phrase, clause) }
-    return true
+) -> Meaning {
+  if not subject.names.is_empty() and doubt_of(subject.names) is none {
+    is_new = not subject.names.any(name => is_introduced(reading.flock, name))
+    if senses.doubt_about(tokens, at, news) is some(doubt) {
+      return if is_new and news is :leaves { :something_else } else { :unclear(doubt) }
+    }
+
+    if is_new and senses.may_be_anyones(tokens, at, news) {
+      // "Tom laid the patio" leaves no doubt.
+      is_a_chore = tokens.get(at + 1)?.first.key == "the"
+      return if is_a_chore { :something_else } else { :unclear(:maybe_not_a_hen) }
+    }
   }
 
-  if not is_new or not senses.may_be_anyones(tokens, at, news) { return false }
-
-  // "Tom laid the patio" leaves no doubt.
-  if tokens.get(at + 1)?.first.key != "the" { reading.query(:maybe_not_a_hen, phrase, clause) }
-  true
+  says_left =
+    survivors.is_left(tokens[at]) and subject.names.any(name => is_hen(reading.flock, name))
+  if not says_left { return :plain }
+  match sense_of_left(reading, context, tokens, subject, at) {
+    :gone => :plain
+    :either => :unclear(:gone_or_here)
+    :still_here => :something_else
+  }
 }
 
 // "Everyone is laying" may speak of a hen who's on a break, and "the hens are laying well" doesn't.

@@ -1,6 +1,6 @@
 // What the reader remembers of the hens, by how long it lasts.
 import /src/flock { Break, News }
-import /src/reader/phrases/names { Name }
+import /src/reader/phrases/names { Name, doubt_of }
 import /src/reader/phrases/non_birds
 import /src/reader/vocabulary { Token }
 import ./roosters { Roosters }
@@ -58,6 +58,35 @@ pub type Creature = bird(Break?) | animal
 pub fn HenContext.begin_sentence(edit self) {
   @sentence = InSentence {}
   @handover = Handover { last_news: @handover.last_news }
+}
+
+// Notes what these words show that their sentence is about.
+pub fn HenContext.note_subject_matter(edit self, tokens: [Token]) {
+  if tokens.any(token => token.term is :birds(_) | :layer | :newcomers(..)) {
+    @sentence.mentions_birds = true
+  }
+
+  if tokens.any(token => token.term is :verb(:lays)) { @sentence.mentions_colors = true }
+}
+
+// Makes these hens the ones that "she" or "they" would be.
+pub fn HenContext.turn_to(edit self, take names: List<Name>) {
+  (@entry.last_named, @entry.mother) = (names, none)
+}
+
+// The talk has turned to a hen's chicks. "She" is still their mother, unless `is_she`.
+pub fn HenContext.turn_to_brood(edit self, is_she: Bool) {
+  @entry.mother = if is_she { none } else { @entry.mother else @entry.last_named }
+  (@entry.last_named, @entry.last_group) = ([], none)
+}
+
+// Keeps `last_group` up to date, after these names.
+pub fn HenContext.note_group(edit self, names: [Name]) {
+  if doubt_of(names) is not none {
+    (@entry.last_group, @sentence.mentions_group) = (names, true)
+  } else if names.size > 1 and not @sentence.mentions_group {
+    @entry.last_group = none
+  }
 }
 
 pub fn HenContext.note_creature(edit self, token: Token) {
