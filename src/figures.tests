@@ -168,11 +168,12 @@ fn rows_of(figures: Record) -> List<Row> {
   figures.lines.map(line => {
     var eggs = Map<(Date, Int), Int>()
     for clutch in figures.clutches_behind(line.owner) {
-      eggs.get_or_insert((clutch.source.day.entry.date, clutch.hen_count), 0) += clutch.source.count
+      hen_count = if clutch.origin is :laid(laying) { laying.hen_count } else { 0 }
+      eggs.get_or_insert((clutch.source.day.entry.date, hen_count), 0) += clutch.source.count
     }
 
     Row {
-      title: figures.title(line.owner),
+      title: wording.owner_title(line.owner, figures.names),
       credited: line.credited,
       estimate: line.estimate,
       days: line.days,

@@ -6,12 +6,21 @@ import ./flock { Credit, Hen, Shell, is_ruled_out }
 import ./mention { Fact, Mention, eggs_in }
 import ./tally { Source }
 
-// Whose line it is. A hen goes by her position in the flock. The last is for what counts found.
-pub type Owner = hen(Size) | unnamed | nobody | counts
+// Whose line it is. A hen goes by her position in the flock. The last two are as in `Origin`.
+pub type Owner = hen(Size) | unnamed | unexplained | found
 
-// The eggs of one phrase, and how many hens could have laid them. Those that a count found have no
-// credit, and no hens.
-pub data Clutch { source: Source, shell: Shell?, credit: Credit?, hen_count: Int }
+// Eggs that at least one hen could have laid, and how many hens could.
+pub data Laying { shell: Shell?, credit: Credit, hen_count: Int }
+
+pub type Origin =
+  | laid(Laying)
+  // They were collected, but no hen fits them.
+  | unexplained
+  // Only a count of the basket found them, so they may be from any day.
+  | found
+
+// The eggs of one phrase.
+pub data Clutch { source: Source, origin: Origin }
 
 pub data Line {
   owner: Owner,
@@ -123,11 +132,20 @@ spec fn is_sound(clutch: Clutch) -> Bool {
   day = clutch.source.day
   match clutch.source.mention.fact {
     :collected(count, shell) => count == clutch.source.count
-      and shell == clutch.shell
-      and clutch.credit == day.flock.credit(shell, day.entry.date)
-      and if clutch.credit is some(:hen(_)) { clutch.hen_count == 1 } else { true }
-    :found(count) => count == clutch.source.count and clutch.credit is none
+      and is_origin_of(clutch.origin, shell, day.flock.credit(shell, day.entry.date))
+    :found(count) => count == clutch.source.count and clutch.origin is :found
     else => false
+  }
+}
+
+spec fn is_origin_of(origin: Origin, shell: Shell?, credit: Credit) -> Bool {
+  match origin {
+    :laid(laying) => laying.shell == shell
+      and laying.credit == credit
+      and credit is not :unexplained
+      and if credit is :hen(_) { laying.hen_count == 1 } else { true }
+    :unexplained => credit is :unexplained
+    :found => false
   }
 }
 
@@ -153,8 +171,7 @@ fn clutches_of(days: [Frozen<Day>]) -> List<Clutch> {
       if mention.fact is :collected(count, shell) and count > 0 {
         clutches.push(clutch_of(Source { day, mention, count }, shell))
       } else if mention.fact is :found(count) and count > 0 {
-        source = Source { day, mention, count }
-        clutches.push(Clutch { source, shell: none, credit: none, hen_count: 0 })
+        clutches.push(Clutch { source: Source { day, mention, count }, origin: :found })
       }
     }
   }
@@ -165,8 +182,10 @@ fn clutches_of(days: [Frozen<Day>]) -> List<Clutch> {
 fn clutch_of(source: Source, shell: Shell?) -> Clutch {
   flock = source.day.flock
   date = source.day.entry.date
+  credit = flock.credit(shell, date)
+  if credit is :unexplained { return Clutch { source, origin: :unexplained } }
   hen_count = flock.hens.count(hen => hen.could_lay(shell, date)) + flock.unnamed_on(date)
-  Clutch { source, shell, credit: flock.credit(shell, date), hen_count }
+  Clutch { source, origin: :laid(Laying { shell, credit, hen_count }) }
 }
 
 fn by_month(clutches: [Clutch]) -> List<Int> {
@@ -191,8 +210,8 @@ fn owners_of(pages: [Frozen<Day>], clutches: [Clutch], hen_count: Size) -> List<
   }
 
   if unnamed_days(pages) > 0 { owners.push(:unnamed) }
-  if clutches.any(clutch => clutch.parts_for(:nobody) > 0) { owners.push(:nobody) }
-  if clutches.any(clutch => clutch.parts_for(:counts) > 0) { owners.push(:counts) }
+  if clutches.any(clutch => clutch.origin is :unexplained) { owners.push(:unexplained) }
+  if clutches.any(clutch => clutch.origin is :found) { owners.push(:found) }
 
   owners
 }
@@ -213,17 +232,18 @@ fn unnamed_days(pages: [Frozen<Day>]) -> Int {
 
 // How many equal parts of these eggs go to a line.
 fn Clutch.parts_for(self, owner: Owner) -> Size {
-  if @credit is none {
-    return if owner is :counts { 1 } else { 0 }
-  }
-
   flock = @source.day.flock
   date = @source.day.entry.date
-  match owner {
-    :hen(at) => if flock.hens.get(at) is some(hen) and hen.could_lay(@shell, date) { 1 } else { 0 }
-    :unnamed => flock.unnamed_on(date)
-    :nobody => if @hen_count == 0 { 1 } else { 0 }
-    :counts => 0
+  match (@origin, owner) {
+    (:laid(laying), :hen(at)) => if flock.hens.get(at) is some(hen)
+        and hen.could_lay(laying.shell, date) {
+      1
+    } else {
+      0
+    }
+    (:laid(_), :unnamed) => flock.unnamed_on(date)
+    (:unexplained, :unexplained) | (:found, :found) => 1
+    else => 0
   }
 }
 
@@ -293,14 +313,19 @@ fn lines_of(owners: [Owner], pages: [Frozen<Day>], clutches: [Clutch]) -> List<L
 fn line_of(owner: Owner, estimate: Int, pages: [Frozen<Day>], clutches: [Clutch]) -> Line {
   match owner {
     :hen(at) => {
-      credited =
-        clutches.sum(clutch => if clutch.credit == :hen(at) { clutch.source.count } else { 0 })
+      credited = clutches.sum(
+        clutch => if clutch.origin is :laid(laying) and laying.credit == :hen(at) {
+          clutch.source.count
+        } else {
+          0
+        }
+      )
       days = count_days(pages, at, (hen, date) => hen.could_lay(none, date))
       days_here = count_days(pages, at, (hen, date) => hen.was_here(date))
       Line { owner, credited, estimate, days, off: days_here - days }
     }
     :unnamed => Line { owner, credited: 0, estimate, days: unnamed_days(pages), off: 0 }
-    :nobody | :counts => Line { owner, credited: 0, estimate, days: 0, off: 0 }
+    :unexplained | :found => Line { owner, credited: 0, estimate, days: 0, off: 0 }
   }
 }
 
@@ -313,13 +338,4 @@ pub fn Line.tenths_a_week(self) -> Int? {
 // Returns the eggs that a line has a part of, by date.
 pub fn Record.clutches_behind(self, owner: Owner) -> List<Clutch> {
   @clutches.filter(clutch => clutch.parts_for(owner) > 0)
-}
-
-pub fn Record.title(self, owner: Owner) -> Text {
-  match owner {
-    :hen(at) => @names[at]
-    :unnamed => "unnamed hens"
-    :nobody => "no hen fits"
-    :counts => "found by counting"
-  }
 }

@@ -1,4 +1,5 @@
 import ./helpers { diary_of, june_diary, march_diary, new_year_diary }
+import ./wording
 
 fn year_of(diary: Diary, year: Year) -> Record { of_year(diary, year) else panic("it has entries") }
 
@@ -6,7 +7,7 @@ fn year_of(diary: Diary, year: Year) -> Record { of_year(diary, year) else panic
 fn Record.rows(self) -> List<Text> {
   @lines.map(line => {
     rate = if line.tenths_a_week() is some(tenths) { "{tenths}" } else { "-" }
-    "{@title(line.owner)}: {line.credited} {line.estimate} {line.days} {line.off} {rate}"
+    "{wording.owner_title(line.owner, @names)}: {line.credited} {line.estimate} {line.days} {line.off} {rate}"
   })
 }
 
@@ -25,8 +26,11 @@ test "a year has the basket's figures, and a line for each hen" {
 
 test "a line has the eggs that it takes a part of" {
   behind = year_of(march_diary(), 2026).clutches_behind(:hen(0))
-  expect behind.map(each => (each.source.day.entry.date.day, each.source.count, each.hen_count))
-    == [(1, 2, 2), (2, 3, 3), (10, 1, 2)]
+  expect behind.map(each => (each.source.day.entry.date.day, each.source.count, each.origin)) == [
+    (1, 2, :laid(Laying { shell: :brown, credit: :shared, hen_count: 2 })),
+    (2, 3, :laid(Laying { shell: none, credit: :shared, hen_count: 3 })),
+    (10, 1, :laid(Laying { shell: :brown, credit: :shared, hen_count: 2 })),
+  ]
 }
 
 test "each unnamed hen takes a part, and a hen's parts from before she was named stay theirs" {

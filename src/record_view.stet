@@ -64,7 +64,7 @@ fn hens_and_sentences(edit app: App, figures: Record, rows: Size) {
   )
   line = figures.lines.get(app.record.line) else return
   ui.panel(
-    "Sentences behind “{figures.title(line.owner)}”",
+    "Sentences behind “{wording.owner_title(line.owner, figures.names)}”",
     height: :fill,
     padding: (1, 0),
     () => sentences(edit app, figures.clutches_behind(line.owner)),
@@ -82,9 +82,9 @@ fn lines(edit app: App, figures: Record) {
     app.record.line,
     (row, column) => {
       line = figures.lines[row]
-      style = if line.owner is :nobody { wording.caution } else { Style {} }
+      style = if line.owner is :unexplained { wording.caution } else { Style {} }
       if column == 0 {
-        ui.label(figures.title(line.owner), style: style)
+        ui.label(wording.owner_title(line.owner, figures.names), style: style)
       } else {
         ui.label(cells(line)[column - 1], style: style, align: :right)
       }
@@ -98,7 +98,7 @@ fn lines(edit app: App, figures: Record) {
 
 // Returns what goes under each of `figure_titles`.
 fn cells(line: Line) -> List<Text> {
-  if line.owner is :nobody | :counts { return ["", line.estimate.with_commas(), "", "", ""] }
+  if line.owner is :unexplained | :found { return ["", line.estimate.with_commas(), "", "", ""] }
   rate = if line.tenths_a_week() is some(tenths) {
     "{(tenths / 10).with_commas()}.{tenths % 10}"
   } else {
@@ -118,10 +118,10 @@ fn sentences(edit app: App, clutches: [Clutch]) {
 
 fn sentence_row(clutch: Clutch) {
   eggs = wording.eggs(clutch.source.count)
-  sharing = match clutch.hen_count {
-    0 => eggs
-    1 => "{eggs} from 1 hen"
-    count => "{eggs} among {wording.hens(count)}"
+  sharing = match clutch.origin {
+    :laid(laying) if laying.hen_count == 1 => "{eggs} from 1 hen"
+    :laid(laying) => "{eggs} among {wording.hens(laying.hen_count)}"
+    :unexplained | :found => eggs
   }
 
   ui.row(gap: 1, () => {

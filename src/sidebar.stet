@@ -99,7 +99,7 @@ fn layers(day: Day, shell: Shell?, count: Int) -> Run {
       resting = hens.first_where(
         hen => hen.was_here(date) and hen.matches(shell) and hen.on_break != :rooster
       )
-      text = if resting is some(hen) { "is {hen.name} laying?" } else { "no hen fits" }
+      text = if resting is some(hen) { "is {hen.name} laying?" } else { wording.unexplained }
       Run { text, style: wording.caution }
     }
   }

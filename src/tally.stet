@@ -35,7 +35,7 @@ pub data Tally {
 }
 
 // Each heading's sources, if it has any.
-type Found = Map<Heading, List<Source>>
+type SourcesByHeading = Map<Heading, List<Source>>
 
 pub fn Line.total(self) -> Int {
   claim result == total_of(@sources)
@@ -87,7 +87,9 @@ spec fn is_link(source: Source, heading: Heading, days: [Frozen<Day>]) -> Bool {
     }
 }
 
-spec fn sources_of(found: Found, heading: Heading) -> [Source] { found.get(heading) else [] }
+spec fn sources_of(filed: SourcesByHeading, heading: Heading) -> [Source] {
+  filed.get(heading) else []
+}
 
 pub fn of_month(diary: Diary, month: YearMonth) -> Tally {
   spec its_days = diary.days_in(month)
@@ -125,21 +127,21 @@ pub fn of_month(diary: Diary, month: YearMonth) -> Tally {
   before = diary.days.get(diary.position(month.first_day()) - 1)
   days = diary.days_in(month)
   var flock = flock_after(before)
-  found = find_sources(days, edit flock)
+  filed = find_sources(days, edit flock)
   opening_basket = before?.basket else 0
-  listed = headings(flock, month, found)
+  listed = headings(flock, month, filed)
   proof figures_are_the_baskets(days)
   proof sets_add_up(listed, days)
   Tally {
     opening_basket,
     closing_basket: days.last()?.basket else opening_basket,
-    lines: listed.map(heading => Line { heading, sources: found.get(heading) else [] }),
+    lines: listed.map(heading => Line { heading, sources: filed.get(heading) else [] }),
     names: flock.distinct_names(),
   }
 }
 
 // `flock` is as it stood before these days, and is moved on past them.
-fn find_sources(days: [Frozen<Day>], edit flock: Flock) -> Found {
+fn find_sources(days: [Frozen<Day>], edit flock: Flock) -> SourcesByHeading {
   claim every heading: Heading {
     heading is :arrivals | :departures
       or total_of(sources_of(result, heading)) == figure(heading, days)
@@ -150,22 +152,22 @@ fn find_sources(days: [Frozen<Day>], edit flock: Flock) -> Found {
     every mention in day.mentions { has_a_set(day, mention.fact) }
   }
 
-  var found = Found()
+  var filed = SourcesByHeading()
   for at, day in days {
     for next, mention in day.mentions {
       // Each figure has the earlier days' phrases, and this day's so far.
       invariant every heading: Heading {
         heading is :arrivals | :departures
-          or total_of(sources_of(found, heading))
+          or total_of(sources_of(filed, heading))
             == figure(heading, days[..at])
               + day.mentions[..next].sum(each => share(heading, day, each.fact))
       }
 
-      add_mention(edit found, day, mention, edit flock, proof_only(days))
+      add_mention(edit filed, day, mention, edit flock, proof_only(days))
     }
   }
 
-  found
+  filed
 }
 
 // If it's a phrase about shared eggs, some set takes them.
@@ -173,59 +175,59 @@ spec fn has_a_set(day: Day, fact: Fact) -> Bool {
   share(:shared, day, fact) == 0 or any layers: Layers { share(:shared_by(layers), day, fact) > 0 }
 }
 
-spec fn has_only_links(found: Found, days: [Frozen<Day>]) -> Bool {
+spec fn has_only_links(filed: SourcesByHeading, days: [Frozen<Day>]) -> Bool {
   every heading: Heading {
-    every source in sources_of(found, heading) { is_link(source, heading, days) }
+    every source in sources_of(filed, heading) { is_link(source, heading, days) }
   }
 }
 
 fn add_mention(
-  edit found: Found,
+  edit filed: SourcesByHeading,
   day: Frozen<Day>,
   mention: Mention,
   edit flock: Flock,
   days: ProofOnly<List<Frozen<Day>>>,
 ) {
-  proved require days.has(day) and day.mentions.has(mention) and has_only_links(found, days)
-  claim has_only_links(found, days) and has_a_set(day, mention.fact)
+  proved require days.has(day) and day.mentions.has(mention) and has_only_links(filed, days)
+  claim has_only_links(filed, days) and has_a_set(day, mention.fact)
   claim every heading: Heading {
     heading is :arrivals | :departures
-      or total_of(sources_of(found, heading))
-        == total_of(sources_of(old found, heading)) + share(heading, day, mention.fact)
+      or total_of(sources_of(filed, heading))
+        == total_of(sources_of(old filed, heading)) + share(heading, day, mention.fact)
   }
 
   match mention.fact {
     :collected(count, shell) => {
-      add(edit found, :collected, Source { day, mention, count })
+      add(edit filed, :collected, Source { day, mention, count })
       credited = layer(day, shell)
-      add(edit found, credited, Source { day, mention, count })
+      add(edit filed, credited, Source { day, mention, count })
       if credited is :shared {
         layers = day.flock.layers(shell, day.entry.date)
-        add(edit found, :shared_by(layers), Source { day, mention, count })
+        add(edit filed, :shared_by(layers), Source { day, mention, count })
       }
 
-      add(edit found, :shell(shell), Source { day, mention, count })
+      add(edit filed, :shell(shell), Source { day, mention, count })
     }
     :found(count) => {
-      add(edit found, :collected, Source { day, mention, count })
-      add(edit found, :found, Source { day, mention, count })
-      add(edit found, :shell(none), Source { day, mention, count })
+      add(edit filed, :collected, Source { day, mention, count })
+      add(edit filed, :found, Source { day, mention, count })
+      add(edit filed, :shell(none), Source { day, mention, count })
     }
-    :used(count) => add(edit found, :used, Source { day, mention, count })
-    :given(count) => add(edit found, :given, Source { day, mention, count })
-    :doubt(_) => add(edit found, :not_counted, Source { day, mention, count: 1 })
+    :used(count) => add(edit filed, :used, Source { day, mention, count })
+    :given(count) => add(edit filed, :given, Source { day, mention, count })
+    :doubt(_) => add(edit filed, :not_counted, Source { day, mention, count: 1 })
     :hen(..) | :unnamed(_) => {
       size_before = flock.size()
       mention.fact.apply_to(edit flock, day.entry.date)
       growth = flock.size() - size_before
       heading: Heading = if growth > 0 { :arrivals } else { :departures }
-      add(edit found, heading, Source { day, mention, count: growth.abs() })
+      add(edit filed, heading, Source { day, mention, count: growth.abs() })
     }
   }
 }
 
-fn add(edit found: Found, heading: Heading, take source: Source) {
-  if source.count > 0 { found.get_or_insert(heading, []).push(source) }
+fn add(edit filed: SourcesByHeading, heading: Heading, take source: Source) {
+  if source.count > 0 { filed.get_or_insert(heading, []).push(source) }
 }
 
 fn layer(day: Day, shell: Shell?) -> Heading {
@@ -237,9 +239,9 @@ fn layer(day: Day, shell: Shell?) -> Heading {
 }
 
 // Every hen who was here has a line, even if it's 0. The rarer lines appear only when they're used.
-fn headings(flock: Flock, month: YearMonth, found: Found) -> List<Heading> {
+fn headings(flock: Flock, month: YearMonth, filed: SourcesByHeading) -> List<Heading> {
   claim every heading: Heading { result.count_of(heading) <= 1 }
-  claim every heading: Heading { not found.has(heading) or result.has(heading) }
+  claim every heading: Heading { not filed.has(heading) or result.has(heading) }
 
   var all = Set.of([Heading.collected])
   for hen in flock.hens {
@@ -247,21 +249,21 @@ fn headings(flock: Flock, month: YearMonth, found: Found) -> List<Heading> {
     if not left_earlier and hen.on_break != :rooster { all.add(:hen(hen.name)) }
   }
 
-  all.extend(found.keys().filter(heading => heading is :hen(_)))
+  all.extend(filed.keys().filter(heading => heading is :hen(_)))
   all.add(:shared)
-  all.extend(sets_by_size(found))
+  all.extend(sets_by_size(filed))
   rare: List<Heading> = [Heading.unexplained, :found]
     + Shell.all.map(shell => Heading.shell(shell))
     + [Heading.shell(none)]
-  all.extend(rare.filter(heading => found.has(heading)))
+  all.extend(rare.filter(heading => filed.has(heading)))
   all.extend([:used, :given, :arrivals, :departures])
-  all.extend(found.keys())
+  all.extend(filed.keys())
   all.keys()
 }
 
 // The largest comes first. Ties stay in the order that they were found, which is by earliest egg.
-fn sets_by_size(found: Found) -> List<Heading> {
-  sets = found.filter_map((heading, sources) => if heading is :shared_by(_) {
+fn sets_by_size(filed: SourcesByHeading) -> List<Heading> {
+  sets = filed.filter_map((heading, sources) => if heading is :shared_by(_) {
     (heading, sources.sum(source => source.count))
   } else {
     none

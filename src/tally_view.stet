@@ -97,7 +97,7 @@ fn title(heading: Heading, names: [Text]) -> Text {
     :hen(name) => "  {name}"
     :shared => "  shared"
     :shared_by(layers) => "    {wording.any_of(layers, names)}"
-    :unexplained => "  no hen fits"
+    :unexplained => "  {wording.unexplained}"
     :found => "  {wording.found}"
     :shell(shell) => shell?.name else "color not given"
     :used => "Eggs used"

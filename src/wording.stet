@@ -2,11 +2,14 @@
 import extra/tui { Style }
 import ./flock { Layers, News, Shell }
 import ./mention { Fact, Mention }
+import ./record { Owner }
 
 pub const muted = Style { dim: true }
 pub const caution = Style { color: :yellow }
 pub const alarm = Style { color: :red, bold: true }
 
+// The titles for eggs that aren't any hen's, wherever they're shown.
+pub const unexplained = "no hen fits"
 pub const found = "found by counting"
 
 pub fn eggs(count: Int, shell: Shell? = none) -> Text {
@@ -21,6 +24,16 @@ pub fn any_of(layers: Layers, names: [Text]) -> Text {
   var parts = layers.hens.map(at => names[at])
   if layers.unnamed > 0 { parts.push("{layers.unnamed.with_commas()} unnamed") }
   parts.join(" or ")
+}
+
+// Returns the title of a line of the record.
+pub fn owner_title(owner: Owner, names: [Text]) -> Text {
+  match owner {
+    :hen(at) => names[at]
+    :unnamed => "unnamed hens"
+    :unexplained => unexplained
+    :found => found
+  }
 }
 
 pub fn meaning(mention: Mention) -> Text {

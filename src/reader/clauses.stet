@@ -26,7 +26,7 @@ pub data Clause {
   // The only doubt is a word such as "yesterday". News of a hen still holds today.
   is_recent: Bool = false,
   // It's a count of the basket.
-  recount: recounts.Found? = none,
+  recount: recounts.BasketCount? = none,
   // It takes stock in the middle of a sale, which goes on after it.
   is_aside: Bool = false,
 }

@@ -52,13 +52,13 @@ pub fn Reading.add(edit self, take fact: Fact, phrase: Span, clause: Clause) {
 }
 
 // It uses no eggs until `settle_recounts`, since a later phrase may change those before it.
-pub fn Reading.add_recount(edit self, found: recounts.Found, clause: Clause) {
+pub fn Reading.add_recount(edit self, count: recounts.BasketCount, clause: Clause) {
   @recounts.push(@mentions.size)
   @mentions.push(Mention {
     fact: :used(0),
-    phrase: found.phrase,
+    phrase: count.phrase,
     sentence: clause.sentence,
-    recount: Recount { eggs: found.eggs },
+    recount: Recount { eggs: count.eggs },
   })
 }
 

@@ -63,8 +63,8 @@ pub fn read(edit reading: Reading, edit context: EggContext, clause: Clause, sub
 
 // Records a count of the basket, or points out what would be one if it were plain.
 fn read_stock_taking(edit reading: Reading, clause: Clause) {
-  if clause.recount is some(found) {
-    reading.add_recount(found, clause)
+  if clause.recount is some(count) {
+    reading.add_recount(count, clause)
   } else if recounts.says_empty(clause.tokens) {
     reading.add(:doubt(clause.doubt else :stock), vocabulary.span_of(clause.tokens), clause)
   } else if recounts.below_zero(clause.tokens) is some(phrase) {

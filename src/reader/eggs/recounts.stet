@@ -9,7 +9,7 @@ import /src/reader/vocabulary { Token, ends_clause }
 import /src/reader/words { Sentence, Span }
 
 // `is_announced` after "Counted the basket:", where the eggs need no "left".
-pub data Found { eggs: Count, phrase: Span, is_announced: Bool }
+pub data BasketCount { eggs: Count, phrase: Span, is_announced: Bool }
 
 const openings: List<Text> = [
   "", "only", "we have", "we have only", "we only have", "there are", "there are only", "there is",
@@ -31,16 +31,16 @@ pub fn mark_counts(edit clauses: List<Clause>, heading: Clause?, sentence: Sente
   }
 
   mark_asides(edit clauses, heading)
-  var counts = Map<Size, Found>()
+  var counts = Map<Size, BasketCount>()
   for at, clause in clauses {
     if clause.is_aside { continue }
     is_announced = (clauses.get(at - 1) else heading) is some(lead) and is_announcement(lead, entry)
-    var found = count_in(clause, is_announced, sentence, entry) else continue
+    var count = count_in(clause, is_announced, sentence, entry) else continue
     if is_announced and at > 0 {
-      found.phrase = found.phrase.to(clauses[at - 1].tokens[0].span)
+      count.phrase = count.phrase.to(clauses[at - 1].tokens[0].span)
     }
 
-    counts[at] = found
+    counts[at] = count
   }
 
   if counts.is_empty() or heading is some(above) and not may_go_with_a_count(above, entry) {
@@ -53,11 +53,11 @@ pub fn mark_counts(edit clauses: List<Clause>, heading: Clause?, sentence: Sente
     }
   }
 
-  for at, found in counts {
-    clauses[at].recount = found
+  for at, count in counts {
+    clauses[at].recount = count
 
     // With a colon, the colors are read as the count's own and not as the day's eggs.
-    if lists_its_colors(clauses[at + 1..], found) { clauses[at + 1].opener = :colon }
+    if lists_its_colors(clauses[at + 1..], count) { clauses[at + 1].opener = :colon }
   }
 }
 
@@ -125,7 +125,7 @@ pub fn past_counts(tokens: [Token], start: Size) -> Size {
 }
 
 // Says whether these clauses begin as those after "12 eggs left, 8 brown eggs and 4 blue" do.
-fn lists_its_colors(rest: [Clause], count: Found) -> Bool {
+fn lists_its_colors(rest: [Clause], count: BasketCount) -> Bool {
   rest.first() is some(next)
     and next.opener is :comma
     and eggs_of_one_color(next) is not none
@@ -219,12 +219,12 @@ fn is_announcement(clause: Clause, entry: Str) -> Bool {
 
 fn keys_of(tokens: [Token]) -> List<Str> { tokens.map(token => token.first.key[..]) }
 
-fn count_in(clause: Clause, is_announced: Bool, sentence: Sentence, entry: Str) -> Found? {
+fn count_in(clause: Clause, is_announced: Bool, sentence: Sentence, entry: Str) -> BasketCount? {
   may_be_one = is_announced or clause.tokens.any(token => token.first.key is "left" | "empty")
   if not may_be_one or clause.doubt is not none { return none }
   tokens = after_time(clause.tokens, entry)
   if tokens.size == 4 and says_empty(tokens) {
-    return Found { eggs: 0, phrase: vocabulary.span_of(tokens), is_announced }
+    return BasketCount { eggs: 0, phrase: vocabulary.span_of(tokens), is_announced }
   }
 
   at = try tokens.find_where(token => token.term is :lot(_))
@@ -237,7 +237,7 @@ fn count_in(clause: Clause, is_announced: Bool, sentence: Sentence, entry: Str) 
     and not has_sign(entry[..number.start])
     and openings.has(words_in(sentence, phrase.start, number.start))
     and (endings.has(ending) or is_announced and ending.is_empty())
-  if is_count { Found { eggs, phrase, is_announced } } else { none }
+  if is_count { BasketCount { eggs, phrase, is_announced } } else { none }
 }
 
 // The sign in "~12 eggs" or "-3 eggs" isn't one of the sentence's words. That dash may mark a list,

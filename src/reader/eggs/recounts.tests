@@ -5,6 +5,7 @@ import /src/helpers { diary_of }
 import /src/march { last_day, links, march, total, usual_diary, yellow }
 import /src/record
 import /src/tally { Heading }
+import /src/wording
 
 // The basket has 20 eggs before this entry, which is on 5 March.
 fn counted(entry: Str) -> Diary {
@@ -13,7 +14,7 @@ fn counted(entry: Str) -> Diary {
 
 fn estimates(diary: Diary) -> List<Text> {
   year = record.of_year(diary, 2026) else panic("it has entries")
-  year.lines.map(line => "{year.title(line.owner)} {line.estimate}")
+  year.lines.map(line => "{wording.owner_title(line.owner, year.names)} {line.estimate}")
 }
 
 test "eggs that have gone missing are used on the day of the count" {
