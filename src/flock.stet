@@ -42,11 +42,26 @@ pub data Hen {
   // The diary has said that her color varies, so no one egg settles it.
   lays_several: Bool = false,
   on_break: Break? = none,
-  // He still is one when another break, such as a molt, replaces that in `on_break`.
+  // He still is one when another break, such as a molt, replaces that in `on_break`. Other
+  // modules ask `kind`, and not these two fields.
   is_rooster: Bool = false,
   // The last day on which the diary said that she laid, or was laying.
   seen_laying: Date? = none,
   left_on: Date? = none,
+}
+
+// A rooster who's molting, or who's called a chick, is listed with that break in place of "a
+// rooster". Each caller has to say which side he's on.
+pub type Kind = hen | rooster | rooster_on_other_break
+
+pub fn Hen.kind(self) -> Kind {
+  if @on_break == :rooster {
+    :rooster
+  } else if @is_rooster {
+    :rooster_on_other_break
+  } else {
+    :hen
+  }
 }
 
 pub data Flock {

@@ -81,6 +81,21 @@ test "unnamed hens are among the layers on the day they leave, and not after" {
   expect flock.layers(:blue, january(4)).unnamed == 2
 }
 
+test "a rooster is another kind while he molts, and a hen if he lays" {
+  var flock = three_hens()
+  for (news, kind) in [
+    (News.comes_as(:rooster), Kind.rooster),
+    (:stops(:molting), :rooster_on_other_break),
+    (:ends_molt, :rooster),
+    (:stops(:resting), :rooster),
+    (:stops(:too_young), :rooster_on_other_break),
+    (:is_laying, :hen),
+  ] {
+    flock.record("Rex", news, january(2))
+    expect (news, flock.hens[3].kind()) == (news, kind)
+  }
+}
+
 test "a later hen with an earlier one's name has a number" {
   var flock = three_hens()
   for name in ["Mabel", "MABEL"] {

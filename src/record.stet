@@ -218,7 +218,7 @@ fn owners_of(pages: [Frozen<Day>], clutches: [Clutch], hen_count: Size) -> List<
 
 // One who laid and was then called a rooster may be credited with that day's egg.
 fn is_a_hen_here(hen: Hen, date: Date) -> Bool {
-  hen.was_here(date) and not hen.is_rooster or hen.could_lay(none, date)
+  hen.was_here(date) and hen.kind() is :hen or hen.could_lay(none, date)
 }
 
 // Counts the days on which the hen at this position had joined, and passes the test.

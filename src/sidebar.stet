@@ -96,8 +96,11 @@ fn layers(day: Day, shell: Shell?, count: Int) -> Run {
       }
     }
     :unexplained => {
+      // It's a known fault that this may ask whether a molting rooster is laying.
       resting = hens.first_where(
-        hen => hen.was_here(date) and hen.matches(shell) and hen.on_break != :rooster
+        hen => hen.was_here(date)
+          and hen.matches(shell)
+          and hen.kind() is :hen | :rooster_on_other_break
       )
       text = if resting is some(hen) { "is {hen.name} laying?" } else { wording.unexplained }
       Run { text, style: wording.caution }

@@ -246,7 +246,10 @@ fn headings(flock: Flock, month: YearMonth, filed: SourcesByHeading) -> List<Hea
   var all = Set.of([Heading.collected])
   for hen in flock.hens {
     left_earlier = hen.left_on is some(date) and date.is_before(month.first_day())
-    if not left_earlier and hen.on_break != :rooster { all.add(:hen(hen.name)) }
+
+    // It's a known fault that a molting rooster gets a line.
+    has_line = hen.kind() is :hen | :rooster_on_other_break
+    if not left_earlier and has_line { all.add(:hen(hen.name)) }
   }
 
   all.extend(filed.keys().filter(heading => heading is :hen(_)))

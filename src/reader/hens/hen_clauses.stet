@@ -315,7 +315,7 @@ fn tell(
     reading.add(
       if doubt is some(why) {
         :doubt(why)
-      } else if news is :ends_molt and hen?.is_rooster != true {
+      } else if news is :ends_molt and hen?.kind() is none | some(:hen) {
         :hen(name.text, :is_laying)
       } else {
         :hen(name.text, if adds_color { :lays(none) } else { news })
@@ -638,13 +638,12 @@ fn read_news(
 
 // Reads "Pip is a hen after all". Returns true if that made any mention.
 fn correct_roosters(edit reading: Reading, clause: Clause, names: [Name], phrase: Span) -> Bool {
-  mistaken = names.filter(name => reading.flock.hen_named(name.text)?.on_break == :rooster)
+  mistaken = names.filter(name => reading.flock.hen_named(name.text)?.kind() == :rooster)
   has_mistaken = tell(edit reading, clause, mistaken, :is_laying, phrase, may_be_new: false)
 
   // One who's molting goes on with that, and is a hen when it ends.
-  resting = names.filter(
-    name => reading.flock.hen_named(name.text)?.is_rooster == true and not mistaken.has(name)
-  )
+  resting =
+    names.filter(name => reading.flock.hen_named(name.text)?.kind() == :rooster_on_other_break)
   has_resting = tell(edit reading, clause, resting, :is_no_rooster, phrase, may_be_new: false)
   has_mistaken or has_resting
 }
@@ -706,7 +705,9 @@ fn may_end_breaks(known: flock.Flock, tokens: [Token], at: Size) -> Bool {
   tokens[at].term is :news(_)
     and tokens.any(token => token.first.key is "everyone" | "everybody" | "all" | "both" | "again")
     and known.hens.any(
-      hen => hen.left_on is none and hen.on_break is some(reason) and reason is not :rooster
+      hen => hen.left_on is none
+        and hen.on_break is not none
+        and hen.kind() is :hen | :rooster_on_other_break
     )
 }
 

@@ -170,15 +170,15 @@ fn owners_start(tokens: [Token], at: Size) -> Size {
 }
 
 // A hen has chicks and a rooster has hens, but whoever else has hens is a person, even if she
-// shares a hen's name.
+// shares a hen's name. So is a rooster while he's on another break.
 fn is_ours(owner: Token, birds: Token, known: Flock) -> Bool {
   are_grown = birds.first.key is "hen" | "hens" | "chicken" | "chickens" | "flock" | "birds"
   match owner.term {
     :birds(_) | :layer => true
     :names([name]) if known.hen_named(name.text) is some(hen) =>
-      not are_grown or hen.on_break == :rooster
+      not are_grown or hen.kind() is :rooster
     _ if is_pronoun(owner) =>
-      not are_grown or owner.first.key == "his" and known.hens.any(hen => hen.on_break == :rooster)
+      not are_grown or owner.first.key == "his" and known.hens.any(hen => hen.kind() is :rooster)
     else => false
   }
 }
