@@ -194,7 +194,9 @@ fn note_recount(edit context: EggContext, reading: Reading, clause: Clause, at: 
   follows_eggs = context.entry.topic is :eggs
     or context.entry.topic is :nothing and clause.recount?.is_announced == true
   context.entry.topic = if follows_eggs and not has_open_places { :eggs } else { :unsure }
-  note_total(edit context.entry.total, reading, clause, at, lot, fate, [])
+  source = Source { hens: [], doubt: none }
+  eggs = Eggs { lot, at, verb: verb_for(clause.tokens, at), source, referent: none }
+  note_total(edit context.entry.total, reading, clause, eggs, fate)
   context.entry.counts.push(
     day_totals.counted(reading, reading.mentions.size - 1, clause, at) else panic("it has a number")
   )
@@ -467,7 +469,7 @@ fn note_new_eggs(
   }
 
   if clause.tokens.any(token => times.is_overnight(token)) { context.entry.has_overnight = true }
-  note_total(edit context.entry.total, reading, clause, eggs.at, lot, fate, eggs.source.hens)
+  note_total(edit context.entry.total, reading, clause, eggs, fate)
   context.entry.interrupted = none
 
   // An item's label has said where its eggs went.
@@ -477,16 +479,8 @@ fn note_new_eggs(
 }
 
 // Makes this lot the total that later phrases may break down, if it can be one.
-fn note_total(
-  edit open_total: Total?,
-  reading: Reading,
-  clause: Clause,
-  at: Size,
-  lot: Lot,
-  fate: Fate,
-  hens: [Hen],
-) {
-  verb = verb_for(clause.tokens, at)
+fn note_total(edit open_total: Total?, reading: Reading, clause: Clause, eggs: Eggs, fate: Fate) {
+  Eggs { lot, at, verb, source, .. } = eggs
   var count = if clause.says_each() { 0 } else { lot.count() else 0 }
   has_color = not lot.shells.is_empty()
   if verb is none and open_total is some(last) {
@@ -508,7 +502,7 @@ fn note_total(
     count,
     left: count,
     has_color,
-    layers: hens,
+    layers: source.hens,
     ended_clause: at == clause.tokens.size - 1,
     unplaced: if totals.has_place(clause, min(verb else 0, at), fate) { 0 } else { count },
     is_heading: clause.is_heading,

@@ -84,9 +84,12 @@ fn read_birds(
     context.entry.creatures = Set.of([Creature.bird(kind)])
   }
 
-  said = read_predicate(edit reading, context, clause, at)
-  if said is some(found) { progress.topic = found.names }
-  if said?.has_mention != true and is_brood(tokens, at) {
+  if read_predicate(edit reading, context, clause, at) is some(said) {
+    progress.topic = said.names
+    if said.has_mention { return }
+  }
+
+  if is_brood(tokens, at) {
     // "Mabel's chick is ill. She died" is about the chick.
     is_she = not tokens[at].first.key.ends_with("s")
       and tokens[..at].all(each => is_link(each) or each.term is :owner(_))
