@@ -1,6 +1,6 @@
 // Writes what color a hen lays, and checks that it goes to her and to no other bird.
 import ./flock { Layers }
-import ./march { last_day, new_diary, roll_call, total, usual_diary, yellow }
+import ./testing/diaries { last_day, new_diary, roll_call, three_hen_diary, total, yellow }
 
 test "a second brown layer isn't left out" {
   diary = new_diary([
@@ -99,9 +99,9 @@ test "a breed after her name changes nothing that's said of her" {
     "A fox got *",
     "* is a green layer",
   ] {
-    plain = last_day(usual_diary([news.replace("*", name)]))
+    plain = last_day(three_hen_diary([news.replace("*", name)]))
     for entry in breeds.map(breed => news.replace("*", "{name} the {breed}")) {
-      expect (entry, last_day(usual_diary([entry])).flock) == (entry, plain.flock)
+      expect (entry, last_day(three_hen_diary([entry])).flock) == (entry, plain.flock)
     }
   }
 }
@@ -116,7 +116,7 @@ test "the word before a breed isn't always a name" {
     "Told Dot the Sussex died",
     "Swept the Eglu and Mabel is molting",
   )
-  expect roll_call(usual_diary([entry])) == "Mabel brown, Hazel brown, Dot blue"
+  expect roll_call(three_hen_diary([entry])) == "Mabel brown, Hazel brown, Dot blue"
 }
 
 test "a new hen's color in brackets doesn't put her in another's place" {
@@ -125,10 +125,10 @@ test "a new hen's color in brackets doesn't put her in another's place" {
 }
 
 test "nor does it go to the hen who had her name" {
-  same_day = usual_diary(["One brown egg. Mabel died. Mabel (white) arrived."])
+  same_day = three_hen_diary(["One brown egg. Mabel died. Mabel (white) arrived."])
   expect last_day(same_day).flock.hens.map(hen => hen.shell) == [:brown, :brown, :blue, :white]
   expect total(same_day, :shared_by(Layers { hens: [0, 1], unnamed: 0 })) == 1
-  later = usual_diary(["Mabel died.", "Mabel (white) arrived.", "One brown egg."])
+  later = three_hen_diary(["Mabel died.", "Mabel (white) arrived.", "One brown egg."])
   expect yellow(later) == [] and total(later, :hen("Hazel")) == 1
 }
 
@@ -156,13 +156,13 @@ test "the color that she comes with changes only her" {
     "Bought a hen named * last week",
     "* arrived. So did Dot",
   ] {
-    var expected = last_day(usual_diary([earlier, lead + coming.replace("*", name)])).flock
+    var expected = last_day(three_hen_diary([earlier, lead + coming.replace("*", name)])).flock
     for edit hen in expected.hens[3..] {
       if hen.name == name { hen.shell = :white }
     }
 
     entry = lead + coming.replace("*", "{name} (white)")
-    expect (entry, last_day(usual_diary([earlier, entry])).flock) == (entry, expected)
+    expect (entry, last_day(three_hen_diary([earlier, entry])).flock) == (entry, expected)
   }
 }
 

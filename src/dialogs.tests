@@ -1,7 +1,7 @@
 import ./flock { Flock }
-import ./helpers { january }
 import ./reader/reading
 import ./reader/words
+import ./testing/diaries { january }
 
 test "every sentence in the help is understood" {
   entry = examples.map(((_, text)) => text).join(" ")

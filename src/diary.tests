@@ -1,4 +1,4 @@
-import ./helpers { january }
+import ./testing/diaries { january }
 
 test "entries are kept in order of date, one for each day" {
   var diary = Diary.of([])

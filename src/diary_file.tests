@@ -1,4 +1,5 @@
-import ./helpers { january, understood }
+import ./testing/diaries { january }
+import ./testing/facts { understood }
 
 fn entry(day: Int, text: Str) -> Entry { Entry { date: january(day), text } }
 

@@ -1,6 +1,6 @@
 // Writes everyday sentences in a diary, and checks the figures that the keeper would see.
-import ./evenings { Evening, evening }
 import ./flock { Shell }
+import ./testing/evenings { Evening, evening }
 
 test "a total's colors may take several lines or sentences" {
   bullet = each("", "- ")

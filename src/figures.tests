@@ -2,11 +2,11 @@
 import time { Date, YearMonth }
 import extra/term_ui as ui
 import ./diary { Diary }
-import ./helpers { january }
 import ./model { Color, Event, Model }
 import ./record { Record }
 import ./sidebar
 import ./tally { Heading, Source }
+import ./testing/diaries { january }
 import ./wording
 import ./year_model { Row, YearModel }
 

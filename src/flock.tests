@@ -1,4 +1,4 @@
-import ./helpers { january }
+import ./testing/diaries { january }
 
 // Mabel and Hazel lay brown eggs, and Dot lays blue ones.
 fn three_hens() -> Flock {

@@ -1,7 +1,7 @@
 // Writes everyday sentences about where eggs went, and checks that they leave the basket once.
-import ./evenings { Evening, evening }
-import ./helpers { understood }
-import ./march { last_day, total, usual_diary, yellow }
+import ./testing/diaries { last_day, three_hen_diary, total, yellow }
+import ./testing/evenings { Evening, evening }
+import ./testing/facts { understood }
 
 test "a number after eggs goes where it's said to" {
   expect evening("Two brown and a blue, six to Sue")
@@ -312,13 +312,13 @@ test "whoever takes or buys some of the eggs, they're yellow" (count: Few) {
 }
 
 test "eggs that went out aren't collected behind a name, a meal or a bracket" {
-  sold = usual_diary(["Sold:\n- Sue: 12 eggs\n- Tom: 6 eggs"])
+  sold = three_hen_diary(["Sold:\n- Sue: 12 eggs\n- Tom: 6 eggs"])
   expect total(sold, :given) == 18 and last_day(sold).basket == 2
-  diary = usual_diary([
+  diary = three_hen_diary([
     each("Gave Sue, our neighbor, six eggs.", "Breakfast: 2 eggs", "Made bread (2 eggs)."),
   ])
   expect total(diary, :collected) == 20 and yellow(diary).size == 1
-  expect total(usual_diary(["Morning: 2 eggs"]), :collected) == 22
+  expect total(three_hen_diary(["Morning: 2 eggs"]), :collected) == 22
 }
 
 test "a heading covers its list whoever each line names" (a: Few, b: Few) {
@@ -326,7 +326,7 @@ test "a heading covers its list whoever each line names" (a: Few, b: Few) {
   for mark in [": ", " - ", ", ", " ("] {
     for eggs in [" eggs", " brown eggs"] {
       entry = "Sold:\n- {first}{mark}{a}{eggs}\n- {second}{mark}{b}{eggs}\nGot one egg"
-      diary = usual_diary([entry])
+      diary = three_hen_diary([entry])
       expect (entry, total(diary, :given), total(diary, :collected)) == (entry, a + b, 21)
     }
   }
@@ -366,7 +366,7 @@ test "whatever stands between, eggs that went out leave the basket or are yellow
     "Sold 18 eggs:\n- Sue: 3 eggs\n- Tom: *",
   ] {
     entry = lead.replace("*", eggs)
-    diary = usual_diary([entry])
+    diary = three_hen_diary([entry])
     is_noted = total(diary, :used) + total(diary, :given) >= count or not yellow(diary).is_empty()
     expect (entry, total(diary, :collected), is_noted) == (entry, 20, true)
   }
@@ -392,6 +392,6 @@ test "the day's eggs may still follow a gift, a meal or a chore" (count: Few) {
     "Sold 3, evening: *",
   ] {
     entry = lead.replace("*", "{count} eggs")
-    expect (entry, total(usual_diary([entry]), :collected)) == (entry, 20 + count)
+    expect (entry, total(three_hen_diary([entry]), :collected)) == (entry, 20 + count)
   }
 }

@@ -5,9 +5,9 @@
 //
 // Braces are around what's underlined, "<a|b>" tries both wordings, and "\n" is a line break. The
 // flock is that of `understood`. A line that ends in "=>" has no facts.
-import ./helpers { brief, mentions_in }
-import ./march { last_day, roll_call, total, usual_diary, yellow }
 import ./mention { Mention }
+import ./testing/diaries { last_day, roll_call, three_hen_diary, total, yellow }
+import ./testing/facts { brief, mentions_in }
 
 const files = embed "readings/"
 
@@ -85,13 +85,13 @@ test "the known misreadings give the figures that they did" {
     ("Sold 12 eggs. Evening: 6 eggs to Sue and 6 eggs to Tom.", 0, 0, 24, -4),
     ("Three eggs including a double yolker.", 0, 0, 0, 20),
   ] {
-    diary = usual_diary([entry])
+    diary = three_hen_diary([entry])
     expect (entry, total(diary, :collected) - 20, total(diary, :used), total(diary, :given))
       == (entry, collected, used, given)
     expect (entry, last_day(diary).basket) == (entry, basket)
   }
 
-  expect yellow(usual_diary(["Three eggs including a double yolker."])) == ["Three eggs"]
+  expect yellow(three_hen_diary(["Three eggs including a double yolker."])) == ["Three eggs"]
 }
 
 test "the known misreadings leave the flock that they did" {
@@ -101,10 +101,10 @@ test "the known misreadings leave the flock that they did" {
     ("Hazel died and Mabel left too.", "Mabel brown, Dot blue"),
     ("Picked up two hens to check for mites.", "Mabel brown, Hazel brown, Dot blue, 2 unnamed"),
   ] {
-    expect (entry, roll_call(usual_diary([entry]))) == (entry, flock)
+    expect (entry, roll_call(three_hen_diary([entry]))) == (entry, flock)
   }
 
-  day = last_day(usual_diary(["One brown egg not from Mabel."]))
+  day = last_day(three_hen_diary(["One brown egg not from Mabel."]))
   expect day.mentions.any(each => each.fact == :hen("Mabel", :is_laying))
 }
 

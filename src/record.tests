@@ -1,4 +1,4 @@
-import ./helpers { diary_of, june_diary, march_diary, new_year_diary }
+import ./testing/diaries { diary_of, june_diary, march_diary, new_year_diary }
 import ./wording
 
 fn year_of(diary: Diary, year: Year) -> Record { of_year(diary, year) else panic("it has entries") }

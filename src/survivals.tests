@@ -1,8 +1,9 @@
 // Writes which hens are left, or how many, and checks that they're still in the flock.
-import ./march { last_day, new_diary, roll_call, total, usual_diary, yellow }
+import ./testing/diaries { last_day, new_diary, roll_call, three_hen_diary, total, yellow }
 
 test "the hens who are left stay in the flock" {
-  diary = usual_diary(["Hazel died. Only Mabel and Dot are left.", "One blue egg. One brown egg."])
+  diary =
+    three_hen_diary(["Hazel died. Only Mabel and Dot are left.", "One blue egg. One brown egg."])
   expect roll_call(diary) == "Mabel brown, Dot blue" and total(diary, :departures) == 1
   expect total(diary, :hen("Mabel")) == 1 and total(diary, :hen("Dot")) == 1
 }
@@ -62,7 +63,7 @@ test "saying which hens are left, or how many, takes none out" {
   )
   for survival in survivals.map(each => each.replace("*", hens)) {
     for entry in [survival, "{survival} today", "{survival} in the coop", "{survival}, sadly"] {
-      seen = roll_call(usual_diary(["Bought four hens", entry]))
+      seen = roll_call(three_hen_diary(["Bought four hens", entry]))
       expect (entry, seen) == (entry, "Mabel brown, Hazel brown, Dot blue, 4 unnamed")
     }
   }
@@ -73,14 +74,14 @@ test "after a loss, only the hen who was lost goes" {
   for loss in losses {
     for survival in survivals + ["* left"] {
       entry = loss + mark + survival.replace("*", "Mabel and Dot")
-      expect (entry, roll_call(usual_diary([entry]))) == (entry, "Mabel brown, Dot blue")
+      expect (entry, roll_call(three_hen_diary([entry]))) == (entry, "Mabel brown, Dot blue")
     }
   }
 }
 
 test "what may mean either is yellow" {
   entry = each("Two hens left", "One hen left today", "Only Mabel left", "Mabel's left")
-  diary = usual_diary(["Bought four hens", entry])
+  diary = three_hen_diary(["Bought four hens", entry])
   expect last_day(diary).flock.size() == 7 and yellow(diary).size == 1
 }
 
@@ -96,6 +97,6 @@ test "hens who have left are still gone" {
     ("Two hens have left", 2),
     ("Two hens left the flock", 2),
   )
-  diary = usual_diary(["Bought four hens", entry])
+  diary = three_hen_diary(["Bought four hens", entry])
   expect last_day(diary).flock.size() == 7 - gone and yellow(diary) == []
 }

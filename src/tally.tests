@@ -1,5 +1,5 @@
 import time { Date }
-import ./helpers { diary_of, january, june_diary, march_diary, new_year_diary }
+import ./testing/diaries { diary_of, january, june_diary, march_diary, new_year_diary }
 import ./wording
 
 fn sample() -> Diary {

@@ -2,9 +2,11 @@
 import extra/tui { Frame }
 import ./diary { Diary }
 import ./diary_file
-import ./helpers { diary_of, first_page, january, june_diary, march_diary, new_year_diary }
-import ./march { new_diary }
 import ./readings
+import ./testing/diaries {
+  diary_of, january, june_diary, march_diary, new_diary, new_year_diary, total,
+}
+import ./testing/first_pages { three_hens, two_hens_and_a_loss }
 
 const up = "\x1b[A"
 const down = "\x1b[B"
@@ -87,7 +89,7 @@ test "an aside in the middle of a phrase isn't underlined" {
 test "the screen underlines what's recorded for each sentence" {
   var desk = Desk.new()
   desk.session.resize((140, 12))
-  desk.app.diary.write(january(1), first_page)
+  desk.app.diary.write(january(1), two_hens_and_a_loss)
   for (entry, underlined) in readings.underlines() {
     desk.app.diary.write(january(7), entry)
     desk.app.open(january(7))
@@ -130,8 +132,6 @@ test "a long list of what was understood follows the cursor" {
   expect desk.press("").contains("→ 30 eggs") and not desk.press("").contains("→ 1 egg ")
   expect desk.press("\x01").contains("→ 1 egg ")
 }
-
-const three_hens = "Mabel and Hazel lay brown eggs. Dot lays blue."
 
 test "the sidebar lists the flock, and says who laid" {
   var desk = Desk.new()

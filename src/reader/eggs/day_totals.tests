@@ -1,5 +1,5 @@
-import /src/evenings { Evening, evening }
-import /src/helpers { mentions_in }
+import /src/testing/evenings { Evening, evening }
+import /src/testing/facts { mentions_in }
 import /src/wording
 
 test "a day's count isn't added to its times" {

@@ -1,5 +1,6 @@
 import /src/flock { Flock }
-import /src/helpers { january, understood }
+import /src/testing/diaries { january }
+import /src/testing/facts { understood }
 
 test "eggs that were collected" {
   expect understood("two brown eggs and a blue") == "+2 brown, +1 blue"

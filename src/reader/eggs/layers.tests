@@ -1,4 +1,4 @@
-import /src/helpers { understood }
+import /src/testing/facts { understood }
 
 test "an egg from a named hen is her color, and shows that she's laying" {
   expect understood("Mabel laid an egg") == "Mabel is laying, +1 brown"

@@ -1,16 +1,12 @@
 import time { YearMonth }
 import /src/diary { Diary }
-import /src/evenings { Evening, evening }
-import /src/helpers { diary_of }
-import /src/march { last_day, links, march, total, usual_diary, yellow }
 import /src/record
 import /src/tally { Heading }
-import /src/wording
-
-// The basket has 20 eggs before this entry, which is on 5 March.
-fn counted(entry: Str) -> Diary {
-  diary_of([("2026-03-01", "Dot lays blue. Collected 20 blue eggs."), ("2026-03-05", entry)])
+import /src/testing/diaries {
+  diary_of, last_day, links, march, one_hen_diary, three_hen_diary, total, yellow,
 }
+import /src/testing/evenings { Evening, evening }
+import /src/wording
 
 fn estimates(diary: Diary) -> List<Text> {
   year = record.of_year(diary, 2026) else panic("it has entries")
@@ -18,7 +14,7 @@ fn estimates(diary: Diary) -> List<Text> {
 }
 
 test "eggs that have gone missing are used on the day of the count" {
-  diary = counted("12 eggs left in the fridge.")
+  diary = one_hen_diary("12 eggs left in the fridge.")
   expect [4, 5, 6].map(day => diary.day(march(day)).basket) == [20, 12, 12]
   month = tally.of_month(diary, YearMonth { year: 2026, month: 3 })
   expect (month.opening_basket, month.closing_basket) == (0, 12)
@@ -28,7 +24,7 @@ test "eggs that have gone missing are used on the day of the count" {
 }
 
 test "a meal that's written later comes out of what the count used" {
-  var diary = counted("12 eggs left in the fridge.")
+  var diary = one_hen_diary("12 eggs left in the fridge.")
   diary.write(march(3), "Baked a cake with three eggs.")
   expect [3, 5].map(day => diary.day(march(day)).basket) == [17, 12]
   expect links(diary, :used)
@@ -38,15 +34,15 @@ test "a meal that's written later comes out of what the count used" {
 }
 
 test "later sentences go on from the count" {
-  diary = counted("Three eggs. Only ten eggs left. Gave Sue six eggs.")
+  diary = one_hen_diary("Three eggs. Only ten eggs left. Gave Sue six eggs.")
   expect diary.day(march(5)).basket == 4
   expect [Heading.collected, :used, :given].map(heading => total(diary, heading)) == [23, 13, 6]
-  expect links(counted("15 eggs left. Got two eggs. 9 eggs left."), :used)
+  expect links(one_hen_diary("15 eggs left. Got two eggs. 9 eggs left."), :used)
     == [(5, "15 eggs left"), (8, "9 eggs left")]
 }
 
 test "a count that agrees with the diary has no link" {
-  diary = counted("Counted the basket: 20 eggs.")
+  diary = one_hen_diary("Counted the basket: 20 eggs.")
   expect diary.day(march(5)).basket == 20 and total(diary, :collected) == 20
   expect links(diary, :used) == [] and links(diary, :not_counted) == []
 }
@@ -58,7 +54,8 @@ test "a count may be put in several ways" {
     ("No eggs left.", 0),
     ("The basket is empty.", 0),
   )
-  expect counted(entry).day(march(5)).basket == left and total(counted(entry), :used) == 20 - left
+  expect one_hen_diary(entry).day(march(5)).basket == left
+    and total(one_hen_diary(entry), :used) == 20 - left
 }
 
 test "other talk of what's left is yellow, and leaves the basket alone" {
@@ -72,12 +69,12 @@ test "other talk of what's left is yellow, and leaves the basket alone" {
     "Two eggs left over from the cake.",
     "Two eggs left in the nest.",
   )
-  day = counted(entry).day(march(5))
+  day = one_hen_diary(entry).day(march(5))
   expect day.basket == 20 and day.mentions.map(mention => mention.fact is :doubt(_)) == [true]
 }
 
 test "eggs that the diary didn't have are collected on the day of the count" {
-  diary = counted("25 eggs left.")
+  diary = one_hen_diary("25 eggs left.")
   expect diary.day(march(5)).basket == 25 and links(diary, :used) == []
   expect links(diary, :shell(none)) == [(5, "25 eggs left")] and total(diary, :collected) == 25
   expect estimates(diary) == ["Dot 20", "found by counting 5"]
@@ -116,15 +113,15 @@ test "they have a line of their own, which follows a correction" {
 }
 
 test "a count mends a basket that's below zero" {
-  diary = counted("Gave Sue 23 eggs. No eggs left.")
+  diary = one_hen_diary("Gave Sue 23 eggs. No eggs left.")
   expect diary.day(march(5)).basket == 0
   expect [Heading.collected, :used, :given].map(heading => total(diary, heading)) == [23, 0, 23]
 }
 
 test "a count may be more than a million eggs out" {
-  expect total(counted("Got 1000000 eggs. Got 1000000 more eggs. No eggs left."), :used)
+  expect total(one_hen_diary("Got 1000000 eggs. Got 1000000 more eggs. No eggs left."), :used)
     == 2_000_020
-  expect total(counted("Sold 1000000 eggs. 1000000 eggs left."), :collected) == 2_000_000
+  expect total(one_hen_diary("Sold 1000000 eggs. 1000000 eggs left."), :collected) == 2_000_000
 }
 
 test "the punctuation after a time of day doesn't change a count" {
@@ -149,13 +146,14 @@ test "a count between two sentences changes neither the flock nor what's given a
     ("Baked 12 muffins. Got 3 eggs yesterday", "6 to Sue"),
   )
   count = each("12 eggs left", "Counted the basket: 12 eggs", "No eggs left", "The basket is empty")
-  (plain, with_count) = (counted("{before}. {after}"), counted("{before}. {count}. {after}"))
+  (plain, with_count) =
+    (one_hen_diary("{before}. {after}"), one_hen_diary("{before}. {count}. {after}"))
   expect with_count.day(march(5)).flock == plain.day(march(5)).flock
   expect total(with_count, :given) == total(plain, :given)
 }
 
 test "a count between a sale and its buyers doesn't double the sale" {
-  diary = usual_diary([
+  diary = three_hen_diary([
     each(
       "Sold 12 eggs, 8 eggs left. Six went to Sue and six went to Tom.",
       "Sold 12 eggs. 8 eggs left. 6 eggs to Sue and 6 eggs to Tom.",
@@ -165,23 +163,23 @@ test "a count between a sale and its buyers doesn't double the sale" {
 }
 
 test "a count in the middle of a sale doesn't cut it short" {
-  diary = usual_diary(["Sold six brown (12 eggs left) and two blue."])
+  diary = three_hen_diary(["Sold six brown (12 eggs left) and two blue."])
   expect total(diary, :given) == 8 and total(diary, :collected) == 20
   expect yellow(diary) == ["12 eggs left"]
 }
 
 test "eating the eggs that were counted isn't passed over" {
-  diary = usual_diary(["Only two eggs left. Ate them for lunch."])
+  diary = three_hen_diary(["Only two eggs left. Ate them for lunch."])
   expect last_day(diary).basket == 2 and yellow(diary) == ["Ate them"]
 }
 
 test "a count with a comma or a period isn't collected" {
-  diary = usual_diary([each("Counted the basket, 12 eggs.", "Counted the basket. 12 eggs.")])
+  diary = three_hen_diary([each("Counted the basket, 12 eggs.", "Counted the basket. 12 eggs.")])
   expect last_day(diary).basket == 20 and yellow(diary) == ["12 eggs"]
 }
 
 test "a count below zero isn't read without its sign" {
-  diary = usual_diary(["-3 eggs left."])
+  diary = three_hen_diary(["-3 eggs left."])
   expect last_day(diary).basket == 20 and yellow(diary) == ["3 eggs"]
 }
 
@@ -263,7 +261,7 @@ test "wherever a count interrupts a sale, no egg is added to it or collected" (a
     ("Sold: {a} brown eggs", " and ", "{b} blue eggs"),
     ("Gave {a} to Sue", " and ", "{b} to Tom"),
   )
-  given = total(usual_diary([before + mark + after]), :given)
+  given = total(three_hen_diary([before + mark + after]), :given)
   for count in [
     "30 eggs left",
     "no eggs left",
@@ -272,7 +270,7 @@ test "wherever a count interrupts a sale, no egg is added to it or collected" (a
   ] {
     for (open, close) in [(", ", ""), (" (", ")"), (" - ", ""), (mark.replace(" and", ","), "")] {
       entry = "{before}{open}{count}{close}{mark}{after}"
-      diary = usual_diary([entry])
+      diary = three_hen_diary([entry])
       collected = total(diary, :collected) - total(diary, :found)
       expect (entry, total(diary, :given), collected) == (entry, given, 20)
     }
@@ -307,7 +305,7 @@ test "eggs from before a count aren't added again by their colors, hens or times
 }
 
 test "pointing back past a count leaves what it used, and credits the hen" {
-  diary = counted("Three eggs. Only ten eggs left. The blue one was Dot's.")
+  diary = one_hen_diary("Three eggs. Only ten eggs left. The blue one was Dot's.")
   expect total(diary, :collected) == 23 and links(diary, :used) == [(13, "Only ten eggs left")]
   expect total(diary, :shell(:blue)) == 21
   expect evening("Three eggs. The basket is empty. Two brown and a blue.")
@@ -323,6 +321,6 @@ test "a count's time or colors don't part a sale from its places" {
     "Counted the basket: 8 eggs, 6 brown and 2 blue",
   )
   places = each("6 eggs to Sue and 6 eggs to Tom", "Six went to Sue and six went to Tom")
-  diary = usual_diary(["Sold 12 eggs. {count}. {places}."])
+  diary = three_hen_diary(["Sold 12 eggs. {count}. {places}."])
   expect (total(diary, :given), total(diary, :collected), total(diary, :used)) == (12, 20, 0)
 }

@@ -1,4 +1,4 @@
-import /src/helpers { understood }
+import /src/testing/facts { understood }
 
 test "pointing back tells of the hen, and leaves the egg where it was counted" {
   expect understood("Two brown and a blue. The blue one was from Dot")

@@ -1,4 +1,4 @@
-import /src/helpers { understood }
+import /src/testing/facts { understood }
 
 test "a total that's broken down is counted once" {
   expect understood(

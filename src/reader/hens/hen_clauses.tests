@@ -1,4 +1,4 @@
-import /src/helpers { understood }
+import /src/testing/facts { understood }
 
 test "the spec's own sentence" {
   expect understood("two brown eggs and a blue, Mabel is molting, gave six away")

@@ -1,5 +1,6 @@
 import /src/flock { Flock }
-import /src/helpers { january, understood }
+import /src/testing/diaries { january }
+import /src/testing/facts { understood }
 
 test "hens may be counted without being named" {
   expect understood("Bought three new brown hens from the farm") == "3 arrive"

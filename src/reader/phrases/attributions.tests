@@ -1,5 +1,5 @@
-import /src/evenings { Evening, evening }
-import /src/helpers { understood }
+import /src/testing/evenings { Evening, evening }
+import /src/testing/facts { understood }
 
 test "several hens may be named after their eggs" {
   expect understood(

@@ -1,5 +1,5 @@
-import /src/helpers { understood }
-import /src/march { roll_call, total, usual_diary, yellow }
+import /src/testing/diaries { roll_call, three_hen_diary, total, yellow }
+import /src/testing/facts { understood }
 
 test "her share is one egg, unless it says how many" {
   expect understood(
@@ -44,7 +44,7 @@ test "these words don't always speak of an egg" {
 }
 
 test "an egg that doesn't fit its count isn't one more" {
-  diary = usual_diary(["Three brown eggs, including one from Dot."])
+  diary = three_hen_diary(["Three brown eggs, including one from Dot."])
   expect total(diary, :collected) == 23 and yellow(diary) == ["one"]
   expect roll_call(diary) == "Mabel brown, Hazel brown, Dot blue"
 }
@@ -71,10 +71,10 @@ test "whatever a count includes, no egg is added to it" {
       // With no mark before it, "laid" makes the count itself yellow.
       if mark == " " and part.contains("laid") { continue }
       entry = count + mark + part
-      diary = usual_diary([entry])
+      diary = three_hen_diary([entry])
       expect (entry, total(diary, :collected), roll_call(diary))
         == (entry, 20 + collected, "Mabel brown, Hazel brown, Dot blue")
-      expect (entry, total(diary, :given)) == (entry, total(usual_diary([count]), :given))
+      expect (entry, total(diary, :given)) == (entry, total(three_hen_diary([count]), :given))
     }
   }
 }

@@ -1,5 +1,5 @@
-import /src/helpers { january }
 import /src/reader/words
+import /src/testing/diaries { january }
 import ./lots
 
 // Returns each list of names, when the flock has Mabel, Dot and Big Red. A new name ends in "?".

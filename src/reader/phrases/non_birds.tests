@@ -1,4 +1,4 @@
-import /src/helpers { understood }
+import /src/testing/facts { understood }
 
 // Ways to bring in a new name. It goes in place of the star.
 const arrivals: List<Text> = [

@@ -1,7 +1,8 @@
-import /src/evenings { Evening, evening }
 import /src/flock { Flock }
-import /src/helpers { january, understood }
 import /src/reader/reading
+import /src/testing/diaries { january }
+import /src/testing/evenings { Evening, evening }
+import /src/testing/facts { understood }
 
 test "the count is underlined, and the rest is one yellow phrase" {
   rest = each("all brown, except one", "all but one brown, the other blue", "all brown but Dot's")

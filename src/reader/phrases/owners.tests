@@ -1,4 +1,4 @@
-import /src/helpers { understood }
+import /src/testing/facts { understood }
 
 test "other people's eggs are pointed out, and mine beside them are counted" {
   expect understood(

@@ -1,6 +1,7 @@
 import /src/flock { Flock }
-import /src/helpers { january, understood }
 import /src/reader/reading
+import /src/testing/diaries { january }
+import /src/testing/facts { understood }
 
 test "a pick is one yellow phrase" {
   entry = each("Everyone but Dot laid an egg", "A fox got Pip or Dot", "All laid an egg except Dot")

@@ -1,4 +1,4 @@
-import /src/helpers { understood }
+import /src/testing/facts { understood }
 
 test "a count's own time leaves its colors among its eggs" {
   expect understood(

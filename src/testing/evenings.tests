@@ -1,9 +1,7 @@
 // Writes an entry in a diary that has four hens, and gives the figures that the keeper would see.
-import ./diary { Diary, Entry }
-import ./helpers { january }
-
-const first_page =
-  "Mabel and Hazel lay brown eggs. Dot lays blue. Pearl lays white. Collected 50 eggs."
+import /src/diary { Diary, Entry }
+import ./diaries { january }
+import ./first_pages { four_hens_and_50_eggs }
 
 pub data Evening {
   basket: Int,
@@ -18,7 +16,7 @@ pub data Evening {
 pub fn evening(entry: Str, yesterday: Str = "") -> Evening {
   date = january(7)
   day = Diary.of([
-    Entry { date: january(6), text: "{first_page} {yesterday}" },
+    Entry { date: january(6), text: "{four_hens_and_50_eggs} {yesterday}" },
     Entry { date, text: entry },
   ]).day(date)
 
