@@ -1,12 +1,11 @@
 // Writes everyday sentences about eggs that go out or aren't the flock's, and checks the basket.
 import ./testing/evenings { Evening, evening }
 import ./testing/facts { understood }
+import ./testing/samples { TwoToNine }
 
 test "eggs that are shared out go out once" {
   expect evening("Gave away 12 eggs: 6 to Sue and 6 to Tom") == Evening { basket: 38 }
 }
-
-type Few = Int where 2 <= it <= 9
 
 // A count that goes in place of the star, and two places that some of its eggs went to or were in.
 const breakdowns: List<(Text, Text, Text)> = [
@@ -19,8 +18,8 @@ const breakdowns: List<(Text, Text, Text)> = [
 ]
 
 test "saying where a count's eggs went or were changes no figure" (
-  a: Few,
-  b: Few,
+  a: TwoToNine,
+  b: TwoToNine,
   has_spare: Bool,
 ) {
   for (opening, first, second) in breakdowns {
@@ -36,7 +35,7 @@ test "saying where a count's eggs went or were changes no figure" (
   }
 }
 
-test "eggs that went somewhere else are other eggs" (a: Few, b: Few) {
+test "eggs that went somewhere else are other eggs" (a: TwoToNine, b: TwoToNine) {
   for entry in [
     "Gave {a} to Sue, {b} to Tom",
     "Gave Sue {a}, {b} to Tom",
@@ -56,7 +55,7 @@ test "eggs that went out aren't collected because their verb is a clause away" {
   expect evening("Used two brown in the cake and a blue").laid == ""
 }
 
-test "a heading does what its verb would" (count: Few) {
+test "a heading does what its verb would" (count: TwoToNine) {
   (heading, sentence) = each(
     ("Sold", "Sold *"),
     ("Gave away", "Gave away *"),
@@ -85,7 +84,7 @@ test "a heading covers its own list, and no more" {
   expect evening("Collected: 4, used: 2, sold: 6. Three eggs").basket == 49
 }
 
-test "eggs that may be a verb's last object are never collected" (count: Few) {
+test "eggs that may be a verb's last object are never collected" (count: TwoToNine) {
   for lead in [
     "Sold honey",
     "Gave Sue some jam, bread",
@@ -127,7 +126,11 @@ test "a list that ends in what became of it isn't collected" {
     == Evening { basket: 47 }
 }
 
-test "what ends a list is said of each of its colors" (a: Few, b: Few, has_third: Bool) {
+test "what ends a list is said of each of its colors" (
+  a: TwoToNine,
+  b: TwoToNine,
+  has_third: Bool,
+) {
   colors = ["{a} brown eggs", "{b} blue"] + if has_third { ["2 white"] } else { [] }
   list = "{colors[..colors.size - 1].join(", ")} and {colors[colors.size - 1]}"
   for ending in [
@@ -158,7 +161,7 @@ test "eggs that aren't my hens' stay out of the basket" {
   expect evening(entry) == Evening { basket: 50, has_yellow: true }
 }
 
-test "however they come, eggs from elsewhere are yellow and change no figure" (count: Few) {
+test "however they come, eggs from elsewhere are yellow and change no figure" (count: TwoToNine) {
   var entries = List<Text>()
   for verb in ["gave", "brought", "sold", "delivered", "sent"] {
     entries.append(["Sue {verb} * to us", "The neighbor {verb} * to me today"])
@@ -178,7 +181,7 @@ test "however they come, eggs from elsewhere are yellow and change no figure" (c
   }
 }
 
-test "other birds' eggs are yellow and change no figure" (count: Few) {
+test "other birds' eggs are yellow and change no figure" (count: TwoToNine) {
   for bird in ["duck", "goose", "quail", "turkey"] {
     for entry in [
       "{count} {bird} eggs",
@@ -245,7 +248,7 @@ test "where eggs went says how they went" {
   expect understood("Had two eggs on toast") == "used 2"
 }
 
-test "eggs go where they're said to, whatever went out before them" (a: Few, b: Few) {
+test "eggs go where they're said to, whatever went out before them" (a: TwoToNine, b: TwoToNine) {
   (place, fate) = each(
     ("to Sue", "gave"),
     ("for breakfast", "used"),

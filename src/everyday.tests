@@ -1,6 +1,7 @@
 // Writes everyday sentences in a diary, and checks the figures that the keeper would see.
 import ./flock { Shell }
 import ./testing/evenings { Evening, evening }
+import ./testing/samples { OneToNine, ZeroToTwo }
 
 test "a total's colors may take several lines or sentences" {
   bullet = each("", "- ")
@@ -12,11 +13,8 @@ test "a total's colors may take several lines or sentences" {
     == Evening { basket: 54, laid: "1 blue Dot, 3 plain shared" }
 }
 
-type Few = Int where 1 <= it <= 9
-type Spare = Int where 0 <= it <= 2
-
 // Some of a total's eggs, and how they're written.
-data Part { count: Few, shell: Shell, wording: u8, separator: u8 }
+data Part { count: OneToNine, shell: Shell, wording: u8, separator: u8 }
 type Parts = List<Part> where 2 <= it.size <= 5
 
 fn pick(choices: [Str], choice: u8) -> Text { choices[choice % choices.size] }
@@ -45,7 +43,10 @@ fn listed(parts: [Part], may_say_eggs: Bool) -> Text {
 
 const after_a_total: List<Text> = [", ", ": ", " - ", ". ", "\n", ":\n", ":\n- ", ":\n\n"]
 
-test "however a total's colors are laid out, they're the same eggs" (parts: Parts, spare: Spare) {
+test "however a total's colors are laid out, they're the same eggs" (
+  parts: Parts,
+  spare: ZeroToTwo,
+) {
   total = parts.sum(part => Int(part.count)) + spare
   one_by_one = parts.map(part => "Collected {part.count} {part.shell.name}. ").join("")
   expected = evening("{one_by_one}Collected {spare}.")
@@ -89,7 +90,7 @@ table Layer | called: Str | color: Str {
   pearl     | "Pearl"     | "white"
 }
 
-type Counts = [Few; 3]
+type Counts = [OneToNine; 3]
 
 // Ways to speak of an egg that the entry already has.
 fn pointers(layer: Layer) -> List<Text> {
@@ -128,7 +129,7 @@ test "pointing back to an egg changes no figure" (counts: Counts, layer: Layer, 
   }
 }
 
-test "pointing back may give an egg a color, but never adds one" (count: Few, layer: Layer) {
+test "pointing back may give an egg a color, but never adds one" (count: OneToNine, layer: Layer) {
   for between in [". ", ". Rain all day. Cleaned the coop. "] {
     for pointer in pointers(layer) {
       expect evening("{count} {egg_word(count)}{between}{pointer}").basket == 50 + count
@@ -303,7 +304,11 @@ test "a comparison or a frost isn't eggs" {
   expect evening("3 eggs, 28 overnight.").basket == 81
 }
 
-test "a number that compares or is below zero changes no figure" (n: Few, count: Few, choice: u8) {
+test "a number that compares or is below zero changes no figure" (
+  n: OneToNine,
+  count: OneToNine,
+  choice: u8,
+) {
   eggs = egg_word(n)
   (start, rest) = [
     ("{count} eggs", ""),
@@ -340,7 +345,7 @@ test "a number that compares or is below zero changes no figure" (n: Few, count:
   }
 }
 
-test "a dash isn't a minus sign" (count: Few, dash: u8) {
+test "a dash isn't a minus sign" (count: OneToNine, dash: u8) {
   mark = pick(["-", "–", "—"], dash)
   eggs = "{count} brown {egg_word(count)}"
   entries = [
@@ -362,7 +367,7 @@ test "an egg that I say is Mabel's ends her break" {
 
 const all_molt = "Mabel, Dot and Pearl are molting."
 
-test "every way to say whose eggs they are reads like from" (a: Layer, b: Layer, count: Few) {
+test "every way to say whose eggs they are reads like from" (a: Layer, b: Layer, count: OneToNine) {
   (hen, eggs) = (a.called, "{count} {a.color} {egg_word(count)}")
   ways = [
     ", from {hen}",
@@ -443,7 +448,11 @@ fn one_egg_of(hen: Str) -> List<Text> {
     + [" including {hen}'s", " even from {hen}"]
 }
 
-test "what's said of one egg in a count is said of just one" (layer: Layer, others: Few, form: u8) {
+test "what's said of one egg in a count is said of just one" (
+  layer: Layer,
+  others: OneToNine,
+  form: u8,
+) {
   (hen, count) = (layer.called, others + 1)
   start = pick(["{count} eggs", "Got {count}", "Eggs: {count}", "{count} eggs today"], form)
   for rest in ["", ", gave one away", ", and one more at dusk", ", 1 green", ". She died"] {
@@ -455,7 +464,7 @@ test "what's said of one egg in a count is said of just one" (layer: Layer, othe
   }
 }
 
-test "each hen that's named has one of them" (others: Few) {
+test "each hen that's named has one of them" (others: OneToNine) {
   expected = evening("A brown from Mabel, a blue from Dot, a white from Pearl. Got {others}.")
   for hens in [
     "including Mabel's, Dot's and Pearl's",
@@ -656,7 +665,7 @@ fn collected_apart(parts: [Part]) -> Text {
   parts.map(part => "Collected {part.count} {part.shell.name}. ").join("")
 }
 
-test "eggs from different times are different eggs" (parts: Parts, spare: Spare, when: u8) {
+test "eggs from different times are different eggs" (parts: Parts, spare: ZeroToTwo, when: u8) {
   // The colors would fit the count, so only their time tells them from it.
   count = parts.sum(part => Int(part.count)) + spare
   expected = evening("{collected_apart(parts)}Collected {count}.")
@@ -749,7 +758,11 @@ test "all of a count may still have one color" {
     == Evening { basket: 54, laid: "4 brown shared" }
 }
 
-test "what's said of all but one egg is never put on the count" (layer: Layer, n: Few, form: u8) {
+test "what's said of all but one egg is never put on the count" (
+  layer: Layer,
+  n: OneToNine,
+  form: u8,
+) {
   (hen, color, count) = (layer.called, layer.color, n + 2)
   start =
     pick(["{count} eggs", "Collected {count}", "Eggs: {count}", "Gave away {count} eggs"], form)
@@ -801,7 +814,7 @@ test "what's said of all but one egg is never put on the count" (layer: Layer, n
   }
 }
 
-test "a but that leaves no egg out is as good as a comma" (layer: Layer, count: Few) {
+test "a but that leaves no egg out is as good as a comma" (layer: Layer, count: OneToNine) {
   start = "{count + 1} eggs, all {layer.color}"
   for rest in [
     "small",
@@ -858,7 +871,7 @@ const idle_endings: List<Text> = [
 
 test "an idle word after a total's colors changes no figure" (
   parts: Parts,
-  spare: Spare,
+  spare: ZeroToTwo,
   form: u8,
 ) {
   total = parts.sum(part => Int(part.count))
@@ -873,7 +886,7 @@ test "an idle word after a total's colors changes no figure" (
   }
 }
 
-test "an idle word after an egg that's pointed back to adds none" (layer: Layer, count: Few) {
+test "an idle word after an egg that's pointed back to adds none" (layer: Layer, count: OneToNine) {
   eggs = "{count + 1} {layer.color} eggs"
   for pointer in pointers(layer) + ["One from {layer.called}", "{layer.called} laid one"] {
     for ending in idle_endings {

@@ -1,5 +1,6 @@
 // Writes everyday sentences about birds who come and go, and checks how many there are.
 import ./testing/evenings { Evening, evening }
+import ./testing/samples { OneToThree, TwoToNine }
 
 test "hens that I bought online could have laid the egg" {
   expect evening("Bought two hens online. One blue egg.")
@@ -50,9 +51,7 @@ test "a hen that I was given isn't the one that I bought" {
   expect evening("Bought a hen. Named her Clover.").flock == "Clover joined"
 }
 
-type Few = Int where 2 <= it <= 9
-
-test "a gift is one more bird, whatever came before or after it" (count: Few) {
+test "a gift is one more bird, whatever came before or after it" (count: TwoToNine) {
   gift = each(
     "Sue gave us Clover",
     "Sue gave her hen Clover to me",
@@ -78,7 +77,7 @@ test "a rooster among the hens that I bought isn't one more" {
   }
 }
 
-test "saying which is a rooster never changes how many there are" (count: Few) {
+test "saying which is a rooster never changes how many there are" (count: TwoToNine) {
   saying = each(
     "Rex is a rooster",
     "one is a rooster named Rex",
@@ -101,7 +100,7 @@ test "saying which is a rooster never changes how many there are" (count: Few) {
   }
 }
 
-test "a rooster who came besides them takes no hen's place" (count: Few) {
+test "a rooster who came besides them takes no hen's place" (count: TwoToNine) {
   entry = each(
     "Bought {count} hens and a rooster. Rex is the rooster",
     "Got a rooster. Bought {count} hens. The rooster is Rex",
@@ -122,14 +121,16 @@ test "a list's last kind of bird isn't every name's" {
   }
 }
 
-type Some = Int where 1 <= it <= 3
-
 fn listed(words: [Text]) -> Text {
   if words.size == 1 { return words[0] }
   "{words[..words.size - 1].join(", ")} and {words[words.size - 1]}"
 }
 
-test "as many names as birds go to them in order" (hens: Some, others: Some, is_first: Bool) {
+test "as many names as birds go to them in order" (
+  hens: OneToThree,
+  others: OneToThree,
+  is_first: Bool,
+) {
   (bird, label) = each(("rooster", "a rooster"), ("chick", "too young"))
   (her_names, his_names): (List<Text>, List<Text>) = (["Pip", "Fern", "Ivy"], ["Rex", "Sam", "Max"])
   var kinds: List<Text> = ["{hens} hens", "{others} {bird}s"]
@@ -161,7 +162,7 @@ test "as many names as birds go to them in order" (hens: Some, others: Some, is_
   }
 }
 
-test "too few names for a list add no bird that wasn't in it" (count: Few) {
+test "too few names for a list add no bird that wasn't in it" (count: TwoToNine) {
   birds = "Bought {count + 1} hens and a rooster"
   expect evening("{birds}, Pip and Fern") == Evening { ..evening(birds), has_yellow: true }
   expect evening("{birds}{each(", ", " named ", ". Named him ")}Rex").flock
@@ -173,7 +174,7 @@ test "the hens that I bought don't arrive twice" {
     == Evening { basket: 50, flock: "2 unnamed" }
 }
 
-test "pointing back to hens never adds any" (count: Few) {
+test "pointing back to hens never adds any" (count: TwoToNine) {
   again = each(
     "The {count} hens arrived at noon",
     "Those {count} new pullets joined the flock",
@@ -263,7 +264,7 @@ test "a rooster at the end of their names is just one of them" {
     == "Pip joined, Fern joined, Rex joined, Rex a rooster"
 }
 
-test "however he ends the list, the others are hens and nobody is added" (others: Some) {
+test "however he ends the list, the others are hens and nobody is added" (others: OneToThree) {
   hens: List<Text> = ["Pip", "Fern", "Ivy"]
   expected = hens[..others].map(name => "{name} joined, ").join("") + "Rex joined, Rex a rooster"
   for rex in ["a rooster named Rex", "a rooster, Rex", "Rex the rooster", "Rex, a rooster"] {

@@ -1,20 +1,20 @@
 // A plain model of SPEC.md and NOTES.md, and ways to write its events as sentences. The model never
 // reads text, and shares no code with the program.
+import ./testing/samples { OneToTwelve }
 
 pub type Who = mabel | hazel | olive
 pub type Color = brown | blue
-pub type Few = Int where 1 <= it <= 12
 pub type Spare = Int where 0 <= it <= 2
 pub type Stock = Int where 0 <= it <= 30
 pub type Heads = Int where 1 <= it <= 3
 
 pub type Event =
-  | collect(Few, Color?)
+  | collect(OneToTwelve, Color?)
   // A total, with its brown eggs, its blue ones and those of no color.
-  | total(Few, Few, Spare)
+  | total(OneToTwelve, OneToTwelve, Spare)
   | lay(Who, Color?)
-  | use(Few)
-  | give(Few)
+  | use(OneToTwelve)
+  | give(OneToTwelve)
   | count_basket(Stock)
   | arrive(Who, Color?)
   | receive(Who, Color?)

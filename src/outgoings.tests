@@ -2,6 +2,7 @@
 import ./testing/diaries { last_day, three_hen_diary, total, yellow }
 import ./testing/evenings { Evening, evening }
 import ./testing/facts { understood }
+import ./testing/samples { TwoToNine }
 
 test "a number after eggs goes where it's said to" {
   expect evening("Two brown and a blue, six to Sue")
@@ -10,8 +11,6 @@ test "a number after eggs goes where it's said to" {
   expect evening(each("Gave 6 to Sue. 6 to Tom", "Sold 12: 6 to Sue and 6 to Tom"))
     == Evening { basket: 38 }
 }
-
-type Few = Int where 2 <= it <= 9
 
 // Where eggs may go, and what that makes them.
 const places: List<(Text, Text)> = [
@@ -36,7 +35,7 @@ const marks: List<Text> = [
   ". Rain all day. Fed the hens. ",
 ]
 
-test "after any eggs, those that went somewhere leave the basket" (a: Few, b: Few) {
+test "after any eggs, those that went somewhere leave the basket" (a: TwoToNine, b: TwoToNine) {
   eggs = each(
     "Got {a} eggs",
     "{a} brown and a blue",
@@ -55,7 +54,7 @@ test "after any eggs, those that went somewhere leave the basket" (a: Few, b: Fe
   }
 }
 
-test "eggs that went somewhere are never passed over" (count: Few) {
+test "eggs that went somewhere are never passed over" (count: TwoToNine) {
   before = each(
     "",
     "Got 20 eggs. ",
@@ -88,7 +87,7 @@ test "a count's places don't take it out again" {
   expect evening(entry) == Evening { basket: 38 }
 }
 
-test "places that add up to a count that went out change no figure" (a: Few, b: Few) {
+test "places that add up to a count that went out change no figure" (a: TwoToNine, b: TwoToNine) {
   (count, first, second) = each(
     ("Sold {a + b}", "to Sue", "to Tom"),
     ("Tom sold {a + b} eggs", "eggs to Sue", "eggs to the shop"),
@@ -107,7 +106,7 @@ test "places that add up to a count that went out change no figure" (a: Few, b: 
   }
 }
 
-test "after a colon they may even follow a place of the count's own" (a: Few, b: Few) {
+test "after a colon they may even follow a place of the count's own" (a: TwoToNine, b: TwoToNine) {
   count = each(
     "Gave the neighbors {a + b}",
     "Took {a + b} eggs to work",
@@ -131,7 +130,7 @@ const dishes: List<Text> = [
   "Quiche for lunch",
 ]
 
-test "whatever mark follows a dish, its eggs are yellow" (count: Few) {
+test "whatever mark follows a dish, its eggs are yellow" (count: TwoToNine) {
   eggs = each("{count} eggs", "{count} brown", "{count} brown eggs and a blue")
   for dish in dishes {
     for mark in [", ", ": ", " - ", " (", ":\n"] {
@@ -141,7 +140,7 @@ test "whatever mark follows a dish, its eggs are yellow" (count: Few) {
   }
 }
 
-test "the day's eggs may still follow a dish" (count: Few) {
+test "the day's eggs may still follow a dish" (count: TwoToNine) {
   eggs = each(
     ", found {count} eggs",
     ", {count} eggs today",
@@ -157,7 +156,7 @@ test "boxes that go out aren't eggs, and aren't passed over" {
   expect evening("Sold a dozen in two boxes") == Evening { basket: 38 }
 }
 
-test "however counted boxes go out, they're yellow and change no figure" (count: Few) {
+test "however counted boxes go out, they're yellow and change no figure" (count: TwoToNine) {
   frame = each(
     "Sold *",
     "Gave Sue *",
@@ -209,7 +208,7 @@ test "whatever becomes of an egg may be said of it" {
   }
 }
 
-test "and if it's said of several, they're yellow" (count: Few) {
+test "and if it's said of several, they're yellow" (count: TwoToNine) {
   expected = Evening { ..evening("Got {count} eggs"), has_yellow: true }
   others: List<Text> = ["they went to Sue", "which we had for breakfast"]
   for doing in doings.map(each => each.replace("*", "them")) + others {
@@ -226,7 +225,7 @@ test "an adverb doesn't hide the last egg" {
   expect evening("Sold two brown and a blue quickly") == Evening { basket: 47 }
 }
 
-test "saying how it was done changes no figure" (a: Few, b: Few) {
+test "saying how it was done changes no figure" (a: TwoToNine, b: TwoToNine) {
   verb = each("Sold", "Used", "Collected", "Gave Sue")
   for eggs in [
     "{a}",
@@ -251,7 +250,7 @@ test "a fall in temperature breaks no eggs" {
   expect evening("Three eggs. Tom dropped 2").basket == 51
 }
 
-test "a number that measures something else changes no figure" (count: Few) {
+test "a number that measures something else changes no figure" (count: TwoToNine) {
   subject =
     each("Temperature", "The temps", "It", "The price of feed", "Egg production", "Mabel's weight")
   for verb in ["dropped", "has dropped", "suddenly dropped", "dropped about", "went to"] {
@@ -264,7 +263,7 @@ test "a number that measures something else changes no figure" (count: Few) {
   }
 }
 
-test "anybody may still drop an egg" (count: Few) {
+test "anybody may still drop an egg" (count: TwoToNine) {
   subject =
     each("Tom", "My son", "The kids", "In the heat I", "Emily", "The temperature fell and I")
   expect understood("{subject} dropped {count}") == "used {count}"
@@ -275,7 +274,7 @@ test "eggs for a meal aren't among those that I broke" {
   expect understood("Got 6 eggs, 2 for my breakfast") == "+6, used 2"
 }
 
-test "a place shares out only eggs that could have gone there" (count: Few) {
+test "a place shares out only eggs that could have gone there" (count: TwoToNine) {
   before = each("Broke 9", "Dropped 9 eggs", "Threw out 9", "Composted 9", "Got 9 eggs")
   for mark in [", ", ". "] {
     for meal in ["for breakfast", "for my lunch", "for Tom's supper", "in a cake"] {
@@ -295,7 +294,7 @@ test "eggs that Sue took aren't passed over" {
   expect evening("Got 6 eggs, Sue took 2") == Evening { ..evening("Got 6 eggs"), has_yellow: true }
 }
 
-test "whoever takes or buys some of the eggs, they're yellow" (count: Few) {
+test "whoever takes or buys some of the eggs, they're yellow" (count: TwoToNine) {
   before = each("Got 20 eggs", "Sold 20")
   for taker in ["Sue", "the neighbors", "my sister"] {
     for deed in ["took *", "bought *", "got *", "took * home", "took home *"] {
@@ -321,7 +320,7 @@ test "eggs that went out aren't collected behind a name, a meal or a bracket" {
   expect total(three_hen_diary(["Morning: 2 eggs"]), :collected) == 22
 }
 
-test "a heading covers its list whoever each line names" (a: Few, b: Few) {
+test "a heading covers its list whoever each line names" (a: TwoToNine, b: TwoToNine) {
   (first, second) = each(("Sue", "Tom"), ("Mrs Smith", "the neighbors"), ("Dot", "market"))
   for mark in [": ", " - ", ", ", " ("] {
     for eggs in [" eggs", " brown eggs"] {
@@ -332,7 +331,9 @@ test "a heading covers its list whoever each line names" (a: Few, b: Few) {
   }
 }
 
-test "whatever stands between, eggs that went out leave the basket or are yellow" (count: Few) {
+test "whatever stands between, eggs that went out leave the basket or are yellow" (
+  count: TwoToNine,
+) {
   eggs = each("{count} eggs", "{count} brown eggs and a blue")
   for lead in [
     "Gave Sue, our neighbor, *",
@@ -372,7 +373,7 @@ test "whatever stands between, eggs that went out leave the basket or are yellow
   }
 }
 
-test "the day's eggs may still follow a gift, a meal or a chore" (count: Few) {
+test "the day's eggs may still follow a gift, a meal or a chore" (count: TwoToNine) {
   for lead in [
     "Morning: *",
     "After breakfast: *",

@@ -1,5 +1,6 @@
 import /src/testing/evenings { Evening, evening }
 import /src/testing/facts { mentions_in }
+import /src/testing/samples { OneToThree, TwoToNine }
 import /src/wording
 
 test "a day's count isn't added to its times" {
@@ -12,9 +13,6 @@ test "a day's count isn't added to its times" {
     == Evening { basket: 55, laid: "1 blue Dot, 2 brown shared, 2 plain shared" }
   expect evening("Five eggs. Morning: 3 eggs. Evening: 1 egg.").basket == 59
 }
-
-type Few = Int where 2 <= it <= 9
-type Spare = Int where 1 <= it <= 3
 
 // Ways to give this many eggs at a time of day, within one sentence.
 fn at_time(count: Int, time: Str) -> List<Text> {
@@ -34,7 +32,7 @@ fn at_two_times(a: Int, b: Int, mark: Str) -> List<Text> {
     .flat_map(first => at_time(b, "in the evening").map(second => first + mark + second))
 }
 
-test "a count that its times add up to changes no figure" (a: Few, b: Few) {
+test "a count that its times add up to changes no figure" (a: TwoToNine, b: TwoToNine) {
   total = each("{a + b} eggs", "Collected {a + b} today", "Eggs: {a + b}")
   for parts in at_two_times(a, b, each(". ", "\n", ". Sold 20. ")) {
     for entry in ["{total}. {parts}", "{total}:\n{parts}", "{parts}. {total}"] {
@@ -43,7 +41,11 @@ test "a count that its times add up to changes no figure" (a: Few, b: Few) {
   }
 }
 
-test "times that fall short are its parts only after its colon" (a: Few, b: Few, spare: Spare) {
+test "times that fall short are its parts only after its colon" (
+  a: TwoToNine,
+  b: TwoToNine,
+  spare: OneToThree,
+) {
   total = a + b + spare
   for parts in at_two_times(a, b, ", ") {
     expect (parts, evening("{total} eggs today: {parts}"))
@@ -54,7 +56,7 @@ test "times that fall short are its parts only after its colon" (a: Few, b: Few,
   }
 }
 
-test "one time, or a time of the count's own, keeps them apart" (a: Few, b: Few) {
+test "one time, or a time of the count's own, keeps them apart" (a: TwoToNine, b: TwoToNine) {
   entry = each(
     "{a + b} eggs. Morning: {a} eggs. Morning: {b} eggs",
     "At dawn I went and got {a + b} eggs. Noon: {a} eggs. Evening: {b} eggs",

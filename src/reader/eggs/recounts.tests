@@ -6,6 +6,7 @@ import /src/testing/diaries {
   diary_of, last_day, links, march, one_hen_diary, three_hen_diary, total, yellow,
 }
 import /src/testing/evenings { Evening, evening }
+import /src/testing/samples { OneToTwelve }
 import /src/wording
 
 fn estimates(diary: Diary) -> List<Text> {
@@ -183,9 +184,9 @@ test "a count below zero isn't read without its sign" {
   expect last_day(diary).basket == 20 and yellow(diary) == ["3 eggs"]
 }
 
-type Few = Int where 1 <= it <= 12
-
-test "what became of the eggs reads after a count as it does after collecting them" (count: Few) {
+test "what became of the eggs reads after a count as it does after collecting them" (
+  count: OneToTwelve,
+) {
   eggs = each("{count} eggs*", "{count + 1} eggs*: 1 blue and {count} brown")
   for fate in [
     "Ate them for lunch",
@@ -207,7 +208,7 @@ test "what became of the eggs reads after a count as it does after collecting th
   }
 }
 
-test "the eggs that follow counting the basket are the count or are yellow" (count: Few) {
+test "the eggs that follow counting the basket are the count or are yellow" (count: OneToTwelve) {
   counting =
     each("Counted the basket", "I counted the basket tonight", "Counted the eggs in the basket")
   for mark in [", ", ". ", "\n", ": ", " - ", " and ", "! ", ", wow, "] {
@@ -223,7 +224,7 @@ test "the eggs that follow counting the basket are the count or are yellow" (cou
   }
 }
 
-test "a dash that touches a count's number makes it yellow, wherever it is" (count: Few) {
+test "a dash that touches a count's number makes it yellow, wherever it is" (count: OneToTwelve) {
   lead = each("", "Rain\n", "Rain. ", "Gave Sue none, ", "We have ", "Counted the basket:", "- ")
   for sign in ["-", "–", "−"] {
     entry = "{lead}{sign}{count} eggs left"
@@ -246,7 +247,10 @@ test "other news may still follow counting the basket" {
   expect seen.basket == 50 + change and not seen.has_yellow
 }
 
-test "wherever a count interrupts a sale, no egg is added to it or collected" (a: Few, b: Few) {
+test "wherever a count interrupts a sale, no egg is added to it or collected" (
+  a: OneToTwelve,
+  b: OneToTwelve,
+) {
   (before, mark, after) = each(
     ("Sold {a + b} eggs", ". ", "{a} went to Sue and {b} went to Tom"),
     ("Sold {a + b} eggs", ". ", "{a} eggs to Sue. {b} eggs to Tom"),
@@ -277,7 +281,10 @@ test "wherever a count interrupts a sale, no egg is added to it or collected" (a
   }
 }
 
-test "eggs from before a count aren't added again by their colors, hens or times" (a: Few, b: Few) {
+test "eggs from before a count aren't added again by their colors, hens or times" (
+  a: OneToTwelve,
+  b: OneToTwelve,
+) {
   (before, after, change) = each(
     ("{a + 1} eggs", "The blue one was Dot's", 0),
     ("{a + b} eggs today", "Morning: {a} eggs. Evening: {b} eggs", 0),
