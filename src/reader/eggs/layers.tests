@@ -1,4 +1,6 @@
+import /src/testing/evenings { Evening, evening }
 import /src/testing/facts { understood }
+import /src/testing/samples { Layer }
 
 test "an egg from a named hen is her color, and shows that she's laying" {
   expect understood("Mabel laid an egg") == "Mabel is laying, +1 brown"
@@ -31,4 +33,26 @@ test "a hen who's only near an egg didn't lay it" {
   expect understood("Mabel ate two eggs") == "? what_happened"
   expect understood("A snake ate two eggs") == "? what_happened"
   expect understood("An egg from Ivy") == "? has_left"
+}
+
+test "a hen who has died may have laid today, though another has her name" {
+  expect evening("One brown egg. Mabel died. Mabel arrived. She lays white eggs.")
+    == Evening { basket: 51, laid: "1 brown shared", flock: "Mabel left, Mabel joined" }
+  expect evening("One brown egg.", "Mabel died. Mabel arrived. She lays white eggs.").laid
+    == "1 brown Hazel"
+}
+
+test "an egg that I say is one hen's is never another's" (layer: Layer, a: Shell, b: Shell) {
+  (hen, one, other) = (layer.called, "one {a.name} egg", "one {b.name} egg")
+  for entry in [
+    "{hen} laid {one}. {hen} laid {other}",
+    "{hen} laid {one}, and then she laid {other}",
+    "Found {one} from {hen}, and later {other} ({hen})",
+    "{hen} laid {one}. She is molting",
+    "{hen} laid {one}. {hen} died. {hen} arrived. She laid {other}",
+  ] {
+    for credit in evening(entry).laid.split_text(", ") {
+      expect (entry, credit.ends_with(hen) or credit.ends_with("shared")) == (entry, true)
+    }
+  }
 }

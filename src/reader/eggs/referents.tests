@@ -1,4 +1,6 @@
+import /src/testing/evenings { Evening, evening }
 import /src/testing/facts { understood }
+import /src/testing/samples { Counts, Layer, OneToNine, egg_word, idle_endings, pick }
 
 test "pointing back tells of the hen, and leaves the egg where it was counted" {
   expect understood("Two brown and a blue. The blue one was from Dot")
@@ -51,4 +53,66 @@ test "an egg that the entry doesn't have is new" {
     == "used 1, ? how_many, +2 brown"
   expect understood("One egg. Found the other one in the hedge") == "+1, +1"
   expect understood("Two brown and a blue. Ate the blue one") == "+2 brown, +1 blue, used 1"
+}
+
+test "an egg that's pointed back to is one that the entry has" {
+  expect evening("Two brown eggs and a blue. Dot laid the blue one.")
+    == Evening { basket: 53, laid: "1 blue Dot, 2 brown shared" }
+  expect evening("Two brown eggs. Mabel laid one of them.")
+    == Evening { basket: 52, laid: "2 brown shared" }
+}
+
+// Ways to speak of an egg that the entry already has.
+fn pointers(layer: Layer) -> List<Text> {
+  (hen, color) = (layer.called, layer.color)
+  [
+    "{hen} laid the {color} one",
+    "{hen} laid the {color} egg",
+    "{hen} laid that one",
+    "{hen} laid one of them",
+    "{hen} laid one of the {color} ones",
+    "{hen} laid one of today's eggs",
+    "One of them from {hen}",
+    "The {color} one was from {hen}",
+    "Found the {color} one in the hedge",
+    "Found one of them in the hedge",
+    "One egg was huge",
+    "One {color} egg was huge",
+  ]
+}
+
+test "pointing back to an egg changes no figure" (counts: Counts, layer: Layer, choice: u8) {
+  colors = Layer.all.map(each => "{counts[Int(each)]} {each.color}")
+  total = counts.sum(count => Int(count))
+  eggs = pick(
+    [
+      colors.join(" and "),
+      colors.join(". "),
+      "{total} eggs:\n{colors.join("\n")}",
+      "{total + 2} eggs, {colors.join(", ")}",
+    ],
+    choice,
+  )
+  for between in [", ", ". ", "\n", ". Rain all day. Cleaned the coop. ", ". Gave two away. "] {
+    expected = evening("{eggs}{between}")
+    for pointer in pointers(layer) { expect evening("{eggs}{between}{pointer}") == expected }
+  }
+}
+
+test "pointing back may give an egg a color, but never adds one" (count: OneToNine, layer: Layer) {
+  for between in [". ", ". Rain all day. Cleaned the coop. "] {
+    for pointer in pointers(layer) {
+      expect evening("{count} {egg_word(count)}{between}{pointer}").basket == 50 + count
+    }
+  }
+}
+
+test "an idle word after an egg that's pointed back to adds none" (layer: Layer, count: OneToNine) {
+  eggs = "{count + 1} {layer.color} eggs"
+  for pointer in pointers(layer) + ["One from {layer.called}", "{layer.called} laid one"] {
+    for ending in idle_endings {
+      entry = "{eggs}. {pointer}{ending}"
+      expect (entry, evening(entry).basket) == (entry, 51 + count)
+    }
+  }
 }

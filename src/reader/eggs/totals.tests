@@ -1,4 +1,6 @@
+import /src/testing/evenings { Evening, evening }
 import /src/testing/facts { understood }
+import /src/testing/samples { Part, Parts, ZeroToTwo, egg_word, idle_endings, pick }
 
 test "a total that's broken down is counted once" {
   expect understood(
@@ -79,4 +81,85 @@ test "sums that don't agree are pointed out" {
   expect understood("Three eggs: two brown and two blue") == "+1, +2 brown, ? too_many_parts"
   expect understood("Three eggs:\n2 brown\n2 blue") == "+1, +2 brown, ? too_many_parts"
   expect understood("Three brown. Six eggs in all") == "+3 brown, ? other_total"
+}
+
+test "a total's colors may take several lines or sentences" {
+  bullet = each("", "- ")
+  expect evening("Four eggs today:\n{bullet}2 brown\n{bullet}1 blue\n{bullet}1 white")
+    == Evening { basket: 54, laid: "1 blue Dot, 1 white Pearl, 2 brown shared" }
+  expect evening("Four eggs. Two were brown. One was blue.")
+    == Evening { basket: 54, laid: "1 blue Dot, 1 plain shared, 2 brown shared" }
+  expect evening("Three eggs. Found a blue egg in the hedge.")
+    == Evening { basket: 54, laid: "1 blue Dot, 3 plain shared" }
+}
+
+// Writes the parts one after another, in whatever sentences or lines they've drawn.
+fn colors_listed(parts: [Part], may_say_eggs: Bool) -> Text {
+  var text = ""
+  for at, part in parts {
+    if at > 0 {
+      text.add(pick([", ", " and ", ". ", "; ", "\n", "\n- ", "\nand "], part.separator))
+    }
+
+    text.add(match part.wording % 3 {
+      0 if may_say_eggs => "{part.count} {part.shell.name} {egg_word(part.count)}"
+      1 => "{part.count} were {part.shell.name}"
+      else => "{part.count} {part.shell.name}"
+    })
+  }
+
+  text
+}
+
+const after_a_total: List<Text> = [", ", ": ", " - ", ". ", "\n", ":\n", ":\n- ", ":\n\n"]
+
+test "however a total's colors are laid out, they're the same eggs" (
+  parts: Parts,
+  spare: ZeroToTwo,
+) {
+  total = parts.sum(part => Int(part.count)) + spare
+  one_by_one = parts.map(part => "Collected {part.count} {part.shell.name}. ").join("")
+  expected = evening("{one_by_one}Collected {spare}.")
+  expect expected.basket == 50 + total
+  for opening in ["{total} eggs", "Collected {total} eggs today", "Eggs: {total}"] {
+    for separator in after_a_total {
+      expect evening("{opening}{separator}{colors_listed(parts, may_say_eggs: true)}") == expected
+    }
+  }
+}
+
+test "a total after its colors adds nothing to them" (parts: Parts) {
+  total = parts.sum(part => Int(part.count))
+  colors = colors_listed(parts, may_say_eggs: true)
+  for ending in [", so {total} eggs", ". {total} eggs", "\n{total} eggs today"] {
+    expect evening("{colors}{ending}") == evening(colors)
+  }
+}
+
+test "the colors of eggs that went out are never collected" (parts: Parts) {
+  total = parts.sum(part => Int(part.count))
+  for opening in ["Gave away {total} eggs", "Used {total}", "Gave {total} to Sue"] {
+    for separator in after_a_total {
+      colors = colors_listed(parts, may_say_eggs: separator.contains(":"))
+      seen = evening("{opening}{separator}{colors}")
+      expect seen.basket == 50 - total and seen.laid == ""
+    }
+  }
+}
+
+test "an idle word after a total's colors changes no figure" (
+  parts: Parts,
+  spare: ZeroToTwo,
+  form: u8,
+) {
+  total = parts.sum(part => Int(part.count))
+  colors = colors_listed(parts, may_say_eggs: true)
+  opening = pick(["{total + spare} eggs", "Used 2. Got {total + spare} today"], form)
+  entries = after_a_total.map(separator => "{opening}{separator}{colors}")
+    + ["{opening}, all brown", "{colors}, so {total} eggs", "{colors}. {total} eggs"]
+  for entry in entries {
+    for ending in idle_endings {
+      expect (entry + ending, evening(entry + ending)) == (entry + ending, evening(entry))
+    }
+  }
 }

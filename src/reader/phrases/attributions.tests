@@ -1,5 +1,6 @@
 import /src/testing/evenings { Evening, evening }
 import /src/testing/facts { understood }
+import /src/testing/samples { Layer, OneToNine, all_molt, egg_word }
 
 test "several hens may be named after their eggs" {
   expect understood(
@@ -60,4 +61,51 @@ test "with it, by is as good as from" {
   frame = each("A blue egg*Mabel", "A blue egg,*Mabel", "A green egg*Mabel and a pink*Dot")
   expect evening(frame.replace("*", " laid by ")) == evening(frame.replace("*", " from "))
   expect evening("Two eggs laid by Mabel and one by Dot").laid == "1 blue Dot, 2 brown shared"
+}
+
+test "an egg that I say is Mabel's ends her break" {
+  whose = each(" from Mabel", ", from Mabel", " (Mabel)", " (Mabel's)")
+  expect evening("One brown egg{whose}.", "Mabel is molting.")
+    == Evening { basket: 51, laid: "1 brown shared" }
+}
+
+test "every way to say whose eggs they are reads like from" (a: Layer, b: Layer, count: OneToNine) {
+  (hen, eggs) = (a.called, "{count} {a.color} {egg_word(count)}")
+  ways = [
+    ", from {hen}",
+    " (from {hen})",
+    " ({hen})",
+    " ({hen}'s)",
+    " ({hen}’s)",
+    ", {hen}'s",
+    " - {hen}'s",
+    ", laid by {hen}",
+    ", from poor {hen}",
+    ", it was {hen}'s",
+  ]
+  for start in [eggs, "Collected {count}", "Found {eggs} in the hedge", "12 eggs:\n{eggs}"] {
+    for rest in ["", ", gave one away", " and one {b.color} ({b.called})", ", Hazel is broody"] {
+      expected = evening("{start} from {hen}{rest}", all_molt)
+      expect not expected.flock.contains(hen)
+      for way in ways {
+        expect (way, evening("{start}{way}{rest}", all_molt)) == (way, expected)
+      }
+    }
+  }
+}
+
+test "a hen who's only mentioned after an egg stays on her break" (layer: Layer) {
+  hen = layer.called
+  for aside in [
+    "{hen} is sulking",
+    "{hen}'s molting",
+    "{hen}'s box",
+    "not {hen}'s",
+    "from {hen}'s box",
+    "{hen}'s chicks",
+  ] {
+    for entry in ["One brown egg, {aside}", "One brown egg ({aside})"] {
+      expect (entry, evening(entry, all_molt)) == (entry, evening("One brown egg", all_molt))
+    }
+  }
 }

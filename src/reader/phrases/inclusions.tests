@@ -1,5 +1,7 @@
 import /src/testing/diaries { roll_call, three_hen_diary, total, yellow }
+import /src/testing/evenings { Evening, evening }
 import /src/testing/facts { understood }
+import /src/testing/samples { Counts, Layer, OneToNine, all_molt, pick }
 
 test "her share is one egg, unless it says how many" {
   expect understood(
@@ -82,4 +84,82 @@ test "whatever a count includes, no egg is added to it" {
 test "eggs that no count includes are still collected" {
   expect understood("A busy day, including three eggs") == "+3"
   expect understood("Three brown eggs and even a blue") == "+3 brown, +1 blue"
+}
+
+test "one egg's hen doesn't get them all" {
+  pearls = each(
+    ", including Pearl's first egg.",
+    ", Pearl's first!",
+    " (including Pearl's).",
+    ", even Pearl's.",
+  )
+  expect evening("Three eggs{pearls}")
+    == Evening { basket: 53, laid: "1 white Pearl, 2 plain shared" }
+  expect evening("Three eggs, including Pearl's and Dot's.")
+    == Evening { basket: 53, laid: "1 blue Dot, 1 plain shared, 1 white Pearl" }
+  expect evening("Three eggs, including Mabel's first.", "Mabel is molting.")
+    == Evening { basket: 53, laid: "1 brown shared, 2 plain shared" }
+}
+
+test "a hen may still have laid the whole count" {
+  expect evening(each("Three eggs from Pearl.", "Three eggs (Pearl)."))
+    == Evening { basket: 53, laid: "3 white Pearl" }
+  expect evening("One egg, Pearl's first!") == Evening { basket: 51, laid: "1 white Pearl" }
+}
+
+// Ways to say, after a count, that one of its eggs is this hen's.
+fn one_egg_of(hen: Str) -> List<Text> {
+  [
+    "including {hen}'s",
+    "including {hen}’s first egg",
+    "including little {hen}'s egg",
+    "including {hen}",
+    "even {hen}'s",
+    "even from {hen}",
+    "{hen}'s first",
+    "{hen}'s very first egg",
+    "{hen}'s first one",
+    "{hen}'s first ever",
+    "{hen}'s first this year",
+    "the first from {hen}",
+  ].flat_map(words => [", {words}", " ({words})", " - {words}"])
+    + [" including {hen}'s", " even from {hen}"]
+}
+
+test "what's said of one egg in a count is said of just one" (
+  layer: Layer,
+  others: OneToNine,
+  form: u8,
+) {
+  (hen, count) = (layer.called, others + 1)
+  start = pick(["{count} eggs", "Got {count}", "Eggs: {count}", "{count} eggs today"], form)
+  for rest in ["", ", gave one away", ", and one more at dusk", ", 1 green", ". She died"] {
+    expected = evening("{start}, including one from {hen}{rest}", all_molt)
+    expect expected.laid.contains("1 {layer.color}") and not expected.flock.contains("{hen} molt")
+    for way in one_egg_of(hen) {
+      expect (way, evening("{start}{way}{rest}", all_molt)) == (way, expected)
+    }
+  }
+}
+
+test "each hen that's named has one of them" (others: OneToNine) {
+  expected = evening("A brown from Mabel, a blue from Dot, a white from Pearl. Got {others}.")
+  for hens in [
+    "including Mabel's, Dot's and Pearl's",
+    "including Mabel, Dot and Pearl's first eggs",
+    "even from Mabel, Dot and Pearl",
+    "Mabel's first, Dot's first and Pearl's first",
+    "Mabel's and Dot's and Pearl's first",
+  ] {
+    expect (hens, evening("{others + 3} eggs, {hens}", all_molt)) == (hens, expected)
+  }
+}
+
+test "one egg's hen changes no count and no color that was given" (layer: Layer, counts: Counts) {
+  colors = Layer.all.map(each => "{counts[Int(each)]} {each.color}").join(" and ")
+  for start in [colors, "Used {colors}", "Gave away 3 eggs", "3 {layer.color} eggs yesterday"] {
+    for way in one_egg_of(layer.called) {
+      expect (way, evening("{start}{way}")) == (way, evening(start))
+    }
+  }
 }

@@ -1,5 +1,7 @@
 import /src/reader/vocabulary
 import /src/reader/words
+import /src/testing/evenings { Evening, evening }
+import /src/testing/samples { OneToNine, egg_word, pick }
 
 fn lots_in(text: Str) -> List<Lot> {
   words.sentences(text)
@@ -70,3 +72,68 @@ test "each lot has its own color, unless it's a mix" {
 }
 
 expect lots_in("two egg cartons") == [Lot { amount: :vague, is_boxed: true }]
+
+test "a comparison or a frost isn't eggs" {
+  expect evening("Four eggs, one more than yesterday.")
+    == Evening { basket: 54, laid: "4 plain shared" }
+  expect evening("3 eggs, -5 overnight.") == Evening { basket: 53, laid: "3 plain shared" }
+  expect evening("Four eggs, and one more at dusk.").basket == 55
+  expect evening("4 eggs - 2 brown, 1 blue, 1 white")
+    == Evening { basket: 54, laid: "1 blue Dot, 1 white Pearl, 2 brown shared" }
+  expect evening("3 eggs, 28 overnight.").basket == 81
+}
+
+test "a number that compares or is below zero changes no figure" (
+  n: OneToNine,
+  count: OneToNine,
+  choice: u8,
+) {
+  eggs = egg_word(n)
+  (start, rest) = [
+    ("{count} eggs", ""),
+    ("Collected {count} brown eggs today", ""),
+    ("Used {count}", ""),
+    ("{count + 1} eggs", ", {count} brown and 1 blue"),
+    ("{count} eggs", ", and one more at dusk"),
+  ][choice % 5]
+  remarks = [
+    "-{n} overnight",
+    "−{n} overnight",
+    "–{n} tonight",
+    "-{n}.5 this morning",
+    "-{n} to -12 overnight",
+    "-{n} {eggs}",
+  ]
+    + ["more", "fewer", "less"].flat_map(more => [
+      "{n} {more} than yesterday",
+      "{n} {more} today than on Monday",
+      "{n} {more} {eggs} than usual",
+      "{n} {eggs} {more} than last week",
+      "{n} {more} brown than yesterday",
+      "{n} {more} {eggs} in the box than yesterday",
+      "{n} {more} brown and {n} more blue than yesterday",
+      "that's {n} {more} than Sue got",
+    ])
+  expected = evening("{start}{rest}")
+  for remark in remarks {
+    for set_off in [", {remark}", " ({remark})", " - {remark}", " {remark}"] {
+      // With nothing between them, "used 3 2 more" has no number that could be told apart.
+      if set_off == " {remark}" and start.starts_with("Used") { continue }
+      expect (set_off, evening("{start}{set_off}{rest}")) == (set_off, expected)
+    }
+  }
+}
+
+test "a dash isn't a minus sign" (count: OneToNine, dash: u8) {
+  mark = pick(["-", "–", "—"], dash)
+  eggs = "{count} brown {egg_word(count)}"
+  entries = [
+    "{mark}{eggs}",
+    "Rain\n  {mark}{eggs}",
+    "Rain\n{mark} {eggs}",
+    "Rain {mark} {eggs}",
+    "Eggs:{mark}{eggs}",
+    "Rain {mark}{mark}{eggs}",
+  ]
+  for entry in entries { expect (entry, evening(entry)) == (entry, evening(eggs)) }
+}

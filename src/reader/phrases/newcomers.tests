@@ -1,4 +1,6 @@
+import /src/testing/evenings { Evening, evening }
 import /src/testing/facts { understood }
+import /src/testing/samples { pick, predicates }
 
 test "the sentence may go on about her" {
   expect understood(
@@ -42,4 +44,129 @@ test "these words don't always bring a hen" {
     )
   ) == ""
   expect understood("Sue gave us her hen Pip last year") == "? other_day"
+}
+
+test "a hen that I was given is in the flock" {
+  arrival = each(
+    "Sue gave us her hen Clover.",
+    "Sue's hen Clover joined the flock.",
+    "Took in Sue's hen Clover.",
+    "Rescued Sue's hen Clover.",
+  )
+  expect evening("{arrival} She lays blue eggs. One blue egg.")
+    == Evening { basket: 51, laid: "1 blue shared", flock: "Clover joined" }
+
+  // Only her color rules her out.
+  expect evening("{arrival} She lays blue eggs. One white egg.").laid == "1 white Pearl"
+  expect evening("Sue gave me two of her hens, Clover and Fern.")
+    == Evening { basket: 50, flock: "Clover joined, Fern joined" }
+}
+
+test "a hen who may still be Sue's isn't" {
+  expect evening(
+    each("Sue's hen Clover arrived.", "Sue's hen Clover died.", "Sue gave her hen Clover to Tom.")
+  ) == Evening { basket: 50, has_yellow: true }
+}
+
+// Ways for a hen to come to us. She goes in place of the star.
+const comings: List<Text> = [
+  "Sue gave us *",
+  "Sue has given me *",
+  "Sue gave * to us",
+  "I was given *",
+  "* was given to us",
+  "* has been given to me by Tom",
+  "Took in *",
+  "We've taken in *",
+  "I took * in",
+  "Rescued *",
+  "Today we rescued * from the farm",
+  "On Monday we gladly took in *",
+  "* joined us",
+  "* has joined the flock",
+  "* joined our flock today",
+  "* was taken in by us",
+  "* was lonely, so we took her in",
+  "* came today and joined the flock",
+]
+
+fn old_owner(choice: u8) -> Text {
+  pick(["Sue's", "the neighbors'", "my friend Sue’s", "Sue and Tom's", "her", "their"], choice)
+}
+
+test "a named hen who has come to us is as mine as one I bought" (
+  owner: u8,
+  wording: u8,
+  news: u8,
+) {
+  whose = old_owner(owner)
+  hen = pick(
+    [
+      "{whose} hen Clover",
+      "{whose} hen, Clover,",
+      "{whose} little brown hen named Clover",
+      "one of {whose} hens (Clover)",
+      "Clover, {whose} hen,",
+    ],
+    wording,
+  )
+  predicate = predicates[news % predicates.size]
+
+  // She isn't one of the unnamed hens who were here before her.
+  for yesterday in ["", "Got two hens."] {
+    for rest in [". She {predicate}", ". Clover {predicate}", " and Mabel {predicate}"] {
+      expected = evening("Bought Clover{rest}. One blue egg", yesterday)
+      expect expected.flock.contains("Clover joined")
+      for coming in comings {
+        entry = "{coming.replace("*", hen)}{rest}. One blue egg"
+        expect (entry, evening(entry, yesterday)) == (entry, expected)
+      }
+    }
+  }
+}
+
+test "so are several, and one whose owner isn't named" (owner: u8) {
+  expected = evening("Bought Clover and Fern. They lay green eggs. One blue egg")
+  whose = old_owner(owner)
+  for hens in ["{whose} hens Clover and Fern", "two of {whose} hens, Clover and Fern,"] {
+    for coming in comings {
+      plural = coming.replace("* was", "* were").replace("* has", "* have").replace("her", "them")
+      entry = "{plural.replace("*", hens)}. They lay green eggs. One blue egg"
+      expect (entry, evening(entry)) == (entry, expected)
+    }
+  }
+
+  for coming in comings[..15] {
+    entry = coming.replace("*", "Clover")
+    expect (entry, evening(entry)) == (entry, evening("Bought Clover"))
+  }
+}
+
+test "a hen who hasn't come to us changes no figure" (owner: u8) {
+  for frame in [
+    "Sue gave * to Tom",
+    "Sue gave Tom *",
+    "Sue gave us a picture of *",
+    "Sue gave us *'s feather",
+    "Sue never gave us *",
+    "I wish Sue had given us *",
+    "I've given * a bath",
+    "Tom took in *",
+    "Tom came by and rescued *",
+    "Took * in to the vet",
+    "Took * in the car",
+    "* was rescued",
+    "* was given to Tom",
+    "* joined Tom's flock",
+    "* joined the flock next door",
+    "* hasn't joined us",
+    "* might have joined the flock",
+    "Has * joined the flock?",
+    "* was lonely, so Tom took her in",
+    "* is ill, and Mabel was cold, so I took her in",
+  ] {
+    entry = "{frame.replace("*", "{old_owner(owner)} hen Clover")}. One blue egg"
+    seen = Evening { ..evening(entry), has_yellow: false }
+    expect (entry, seen) == (entry, evening("One blue egg"))
+  }
 }

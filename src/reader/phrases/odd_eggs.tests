@@ -3,6 +3,7 @@ import /src/reader/reading
 import /src/testing/diaries { january }
 import /src/testing/evenings { Evening, evening }
 import /src/testing/facts { understood }
+import /src/testing/samples { Layer, OneToNine, all_molt, pick }
 
 test "the count is underlined, and the rest is one yellow phrase" {
   rest = each("all brown, except one", "all but one brown, the other blue", "all brown but Dot's")
@@ -63,4 +64,98 @@ test "a but may still begin other news" {
   expect understood("Used all the eggs but found two eggs") == "? how_many, +2"
   expect understood("Used all the eggs but two eggs were collected") == "? how_many, +2"
   expect understood("Wormed all but two") == ""
+}
+
+test "the odd egg out doesn't get the others' color" {
+  colors = each(
+    "all brown but one",
+    "all brown but Dot's",
+    "all brown, except one",
+    "all brown but one blue",
+    "all but one brown",
+  )
+  expect evening("Four eggs, {colors}.", "Mabel is molting.")
+    == Evening { basket: 54, laid: "4 plain shared", flock: "Mabel molting", has_yellow: true }
+}
+
+test "all of a count may still have one color" {
+  expect evening("Four eggs, all brown{each("", " but small")}.")
+    == Evening { basket: 54, laid: "4 brown shared" }
+}
+
+test "what's said of all but one egg is never put on the count" (
+  layer: Layer,
+  n: OneToNine,
+  form: u8,
+) {
+  (hen, color, count) = (layer.called, layer.color, n + 2)
+  start =
+    pick(["{count} eggs", "Collected {count}", "Eggs: {count}", "Gave away {count} eggs"], form)
+  between = pick([", ", ": ", ". ", "\n"], form / 4)
+  odd = pick(
+    [
+      "one",
+      "two",
+      "Hazel's",
+      "Hazel's and Dot's",
+      "one green",
+      "a green one",
+      "the green egg",
+      "one from Hazel",
+      "one (green)",
+      "one, which was green",
+      "one green and one pink",
+      "the last",
+      "one oddball",
+    ],
+    form / 16,
+  )
+  var phrases: List<Text> = ["apart from {odd}, all {color}", "except for {odd}, all were {color}"]
+  for but in [" but ", ", but ", " except ", ", except for ", ". Except ", " apart from "] {
+    for all in [
+      "all {color}",
+      "all of them were {color}",
+      "all {count} {color}",
+      "all from {hen}",
+    ] {
+      phrases.push("{all}{but}{odd}")
+    }
+  }
+
+  for but in ["but", "except", "apart from"] {
+    for left_out in ["one", "two", "Hazel's"] {
+      for said in [color, "were {color}", "from {hen}"] {
+        phrases.push("all {but} {left_out} {said}")
+      }
+    }
+  }
+
+  for rest in ["", ", gave one away"] {
+    expected = Evening { ..evening("{start}{rest}", all_molt), has_yellow: true }
+    for phrase in phrases {
+      entry = "{start}{between}{phrase}{rest}"
+      expect (entry, evening(entry, all_molt)) == (entry, expected)
+    }
+  }
+}
+
+test "a but that leaves no egg out is as good as a comma" (layer: Layer, count: OneToNine) {
+  start = "{count + 1} eggs, all {layer.color}"
+  for rest in [
+    "small",
+    "one was cracked",
+    "one was tiny",
+    "two went to Sue",
+    "gave one away",
+    "one more at dusk",
+    "one fewer than yesterday",
+    "no blue",
+    "a green one later",
+    "Dot's molting",
+    "Dot's sulking",
+    "one hen is ill",
+    "the coop leaks",
+  ] {
+    expect (rest, evening("{start} but {rest}")) == (rest, evening("{start}, {rest}"))
+  }
 }

@@ -1,7 +1,9 @@
 import /src/flock { Flock }
 import /src/reader/reading
 import /src/testing/diaries { january }
+import /src/testing/evenings { Evening, evening }
 import /src/testing/facts { understood }
+import /src/testing/samples { Layer, everything_about, pearl_molts, pick, predicates }
 
 test "a pick is one yellow phrase" {
   entry = each("Everyone but Dot laid an egg", "A fox got Pip or Dot", "All laid an egg except Dot")
@@ -47,4 +49,73 @@ test "these words don't always pick out hens" {
   expect understood("Mabel is molting, not Dot") == "Mabel molting"
   expect understood("Fed the dog and the hens but Dot is molting") == "Dot molting"
   expect understood("Two eggs but not from Dot") == "+2"
+}
+
+test "a hen who's left out doesn't get the news" {
+  expect evening("Everyone but Dot is molting. One blue egg.")
+    == Evening { basket: 51, laid: "1 blue Dot", has_yellow: true }
+  expect evening(each("Everyone but Dot laid an egg.", "All but Dot died."))
+    == Evening { basket: 50, has_yellow: true }
+  expect evening("{each("Neither Mabel nor Hazel", "Mabel or Hazel")} is molting. One brown egg.")
+    == Evening { basket: 51, laid: "1 brown shared", has_yellow: true }
+  expect evening("Mabel is molting but Hazel is laying. One brown egg.")
+    == Evening { basket: 51, laid: "1 brown Hazel", flock: "Mabel molting" }
+}
+
+test "hens who are picked out leave every figure as it was" (a: Layer, b: Layer, choice: u8) {
+  group = pick(
+    [
+      "everyone", "all", "all the hens", "all of them", "every hen", "nobody", "the whole flock",
+      "everyone else",
+    ],
+    choice,
+  )
+  (one, other) = (a.called, b.called)
+  picks = [
+    "{group} but {one}",
+    "{group} except {one}",
+    "{group} except for poor old {one}",
+    "{group} but {one} and {other}",
+    "{group} apart from {one}, Hazel and {other}",
+    "{one} but not {other}",
+    "neither {one} nor {other}",
+    "{one} or {other}",
+    "either {one}, Hazel or {other}",
+  ]
+  var entries = picks.flat_map(birds => everything_about(birds))
+  for predicate in predicates[..10] {
+    entries.append([
+      "{group}, except {one}, {predicate}",
+      "{group} {predicate} but {one}",
+      "{group} {predicate}, except {one}",
+      "Except for {one}, {group} {predicate}",
+      "{one} {predicate}, but not {other}",
+      "I hear that {group} but {one} {predicate}",
+    ])
+  }
+
+  unchanged = Evening { ..evening("", pearl_molts), has_yellow: true }
+  for entry in entries {
+    expect (entry, evening(entry, pearl_molts)) == (entry, unchanged)
+    expect (entry, evening("{entry}. They stopped laying", pearl_molts)) == (entry, unchanged)
+  }
+}
+
+test "a but between two statements is as good as a period" (a: Layer, b: Layer, choice: u8) {
+  firsts = predicates.map(predicate => "{a.called} {predicate}") + [
+    "Fed the hens",
+    "Checked everyone",
+    "Wormed {a.called}",
+    "Everyone is well",
+    "No eggs",
+    "Got three",
+    "All quiet",
+  ]
+  second =
+    "{b.called} {pick(["is molting", "died", "isn't laying", "laid an egg", "lays green"], choice)}"
+  for first in firsts {
+    for but in [" but ", ", but "] {
+      expect (first, evening("{first}{but}{second}")) == (first, evening("{first}. {second}"))
+    }
+  }
 }
