@@ -56,3 +56,36 @@ test "an egg that I say is one hen's is never another's" (layer: Layer, a: Shell
     }
   }
 }
+
+test "the second hen's egg is collected too" {
+  entry = each("Mabel laid an egg and so did Dot", "Mabel and Dot both laid an egg")
+  expect evening(entry) == Evening { basket: 52, laid: "1 blue Dot, 1 brown shared" }
+}
+
+test "however several hens are said to have laid an egg, each has hers" {
+  (a, b) = (each("Mabel", "Dot", "Pearl"), "Hazel")
+  expected = evening("{a} laid an egg. {b} laid an egg")
+  var entries: List<Text> = [
+    "{a} and {b} both laid an egg",
+    "Both {a} and {b} laid an egg",
+    "{a} and {b} each laid one",
+  ]
+  for mark in [", ", " and ", ". "] {
+    for echo in ["so did {b}", "{b} too", "{b} did too", "as did {b}"] {
+      entries.push("{a} laid an egg{mark}{echo}")
+    }
+  }
+
+  for entry in entries { expect (entry, evening(entry)) == (entry, expected) }
+}
+
+test "an egg from every hen isn't one egg" {
+  expect evening("{each("Every hen", "Everyone", "Both", "They all")} laid an egg")
+    == Evening { basket: 50, has_yellow: true }
+}
+
+test "an echo of other news adds no egg" {
+  entry =
+    each("Dot laid an egg. Mabel is molting. Hazel too", "An egg, Mabel is laying, and so is Hazel")
+  expect evening(entry).basket == 51
+}

@@ -1,7 +1,8 @@
 import /src/reader/vocabulary
 import /src/reader/words
 import /src/testing/evenings { Evening, evening }
-import /src/testing/samples { OneToNine, egg_word, pick }
+import /src/testing/facts { understood }
+import /src/testing/samples { OneToNine, TwoToNine, egg_word, pick }
 
 fn lots_in(text: Str) -> List<Lot> {
   words.sentences(text)
@@ -136,4 +137,57 @@ test "a dash isn't a minus sign" (count: OneToNine, dash: u8) {
     "Rain {mark}{mark}{eggs}",
   ]
   for entry in entries { expect (entry, evening(entry)) == (entry, evening(eggs)) }
+}
+
+test "boxes that go out aren't eggs, and aren't passed over" {
+  expect evening(each("Sold 2 half-dozen boxes", "Sold 2 cartons of eggs"))
+    == Evening { basket: 50, has_yellow: true }
+  expect evening("Sold a dozen in two boxes") == Evening { basket: 38 }
+}
+
+test "however counted boxes go out, they're yellow and change no figure" (count: TwoToNine) {
+  frame = each(
+    "Sold *",
+    "Gave Sue *",
+    "Used *",
+    "Took * to work",
+    "* were sold",
+    "* to Sue",
+    "Sold:\n*",
+    "Sold six eggs and *",
+    "Got six eggs. * to Sue",
+  )
+  expected = Evening { ..evening(frame.replace("*", "0 eggs")), has_yellow: true }
+  for size in ["", "big ", "full ", "egg ", "half-dozen ", "dozen-egg ", "six-egg "] {
+    for (amount, box) in [("{count}", "boxes"), ("a dozen", "cartons"), ("one", "carton")] {
+      for contents in ["", " of eggs", " of brown eggs", " of six", " of 12 eggs"] {
+        entry = frame.replace("*", "{amount} {size}{box}{contents}")
+        expect (entry, evening(entry)) == (entry, expected)
+      }
+    }
+  }
+}
+
+test "a fall in temperature breaks no eggs" {
+  expect understood("Temperature dropped 10") == ""
+  expect evening("Three eggs. Tom dropped 2").basket == 51
+}
+
+test "a number that measures something else changes no figure" (count: TwoToNine) {
+  subject =
+    each("Temperature", "The temps", "It", "The price of feed", "Egg production", "Mabel's weight")
+  for verb in ["dropped", "has dropped", "suddenly dropped", "dropped about", "went to"] {
+    for rest in ["", " overnight", " more"] {
+      for frame in ["*", "Three eggs. *", "Got 3, *", "* and 3 eggs"] {
+        entry = frame.replace("*", "{subject} {verb} {count}{rest}")
+        expect (entry, understood(entry)) == (entry, if frame == "*" { "" } else { "+3" })
+      }
+    }
+  }
+}
+
+test "anybody may still drop an egg" (count: TwoToNine) {
+  subject =
+    each("Tom", "My son", "The kids", "In the heat I", "Emily", "The temperature fell and I")
+  expect understood("{subject} dropped {count}") == "used {count}"
 }
