@@ -45,3 +45,13 @@ pub fn evening(entry: Str, yesterday: Str = "") -> Evening {
     has_yellow: day.mentions.any(mention => mention.fact is :doubt(_)),
   }
 }
+
+// Says whether Mabel still shares a brown egg the day after this news.
+pub fn is_still_laying(news: Str) -> Bool {
+  evening("A brown egg", yesterday: news) == Evening { basket: 51, laid: "1 brown shared" }
+}
+
+// Says whether this news leaves every hen here and laying, the day `after` some other.
+pub fn is_back(news: Str, after: Str) -> Bool {
+  evening("{news}. A brown egg", yesterday: after).flock == ""
+}

@@ -1,5 +1,6 @@
 import /src/reader/words
 import /src/testing/diaries { january }
+import /src/testing/evenings { Evening, evening }
 import ./lots
 
 // Returns each list of names, when the flock has Mabel, Dot and Big Red. A new name ends in "?".
@@ -41,4 +42,37 @@ test "a list doesn't run from one clause into the next" {
   expect lists_in("six to Sue, Mabel and Dot are here") == ["Sue?", "Mabel+Dot"]
   expect lists_in("Rain, Mabel and Dot are here") == ["Rain?", "Mabel+Dot"]
   expect lists_in("Rain and Mabel is here") == ["Rain?", "Mabel"]
+}
+
+test "a hen called Hope could have laid the egg" {
+  expect evening("Hope lays blue eggs. A blue egg")
+    == Evening { basket: 51, laid: "1 blue shared", flock: "Hope joined" }
+}
+
+test "a name that's also a word reads as any other name does" {
+  name =
+    each("Hope", "Wish", "Magpie", "Bear", "Hawk", "Wednesday", "Roo", "Chicken Little", "Big Bird")
+  for (yesterday, entry) in [
+    ("", "* lays blue eggs. A blue egg"),
+    ("", "Pip and * lay green"),
+    ("", "* and Pip lay green"),
+    ("", "* (green) arrived"),
+    ("* lays blue.", "* is molting. A blue egg"),
+    ("* lays green.", "* laid an egg. An egg from *"),
+    ("* lays green.", "* died"),
+    ("* lays green.", "A fox got *"),
+  ] {
+    seen = evening(entry.replace("*", name), yesterday: yesterday.replace("*", name))
+    usual = evening(entry.replace("*", "Fern"), yesterday: yesterday.replace("*", "Fern"))
+    expect (entry, "{seen}") == (entry, "{usual}".replace("Fern", name))
+  }
+}
+
+test "the word keeps its meaning beside a hen of that name" {
+  hens = "Hope, Hawk and Sunday lay green."
+  expect evening("Hope we got 3 eggs", yesterday: hens).basket == 50
+  expect evening("Sunday we got 3 eggs", yesterday: hens).basket == 53
+  expect evening("{each("A hawk", "Hawk", "A Hawk")} got Mabel").flock == "Mabel left"
+  expect evening("A hawk got Mabel", yesterday: hens).flock.starts_with("Mabel left")
+  expect evening("Pip arrived on Sunday. Bought Fern on Monday").flock == "Pip joined, Fern joined"
 }

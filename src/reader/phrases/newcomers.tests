@@ -1,6 +1,6 @@
 import /src/testing/evenings { Evening, evening }
 import /src/testing/facts { understood }
-import /src/testing/samples { pick, predicates }
+import /src/testing/samples { TwoToNine, pick, predicates }
 
 test "the sentence may go on about her" {
   expect understood(
@@ -168,5 +168,28 @@ test "a hen who hasn't come to us changes no figure" (owner: u8) {
     entry = "{frame.replace("*", "{old_owner(owner)} hen Clover")}. One blue egg"
     seen = Evening { ..evening(entry), has_yellow: false }
     expect (entry, seen) == (entry, evening("One blue egg"))
+  }
+}
+
+test "a hen that I was given isn't the one that I bought" {
+  expect evening("Bought a hen. Sue gave us Clover. Clover lays green. One blue egg.")
+    == Evening { basket: 51, laid: "1 blue shared", flock: "Clover joined, 1 unnamed" }
+  expect evening("Bought a hen. Named her Clover.").flock == "Clover joined"
+}
+
+test "a gift is one more bird, whatever came before or after it" (count: TwoToNine) {
+  gift = each(
+    "Sue gave us Clover",
+    "Sue gave her hen Clover to me",
+    "Sue gave us a hen named Clover",
+    "Clover was given to us",
+    "I was given Clover",
+    "Took in Sue's hen Clover",
+    "Rescued Clover",
+  )
+  for others in ["Bought {count} hens", "{count} pullets arrived", "Tom gave us {count} hens"] {
+    for entry in ["{others}. {gift}", "{gift}. {others}"] {
+      expect (entry, evening(entry).flock) == (entry, "Clover joined, {count} unnamed")
+    }
   }
 }

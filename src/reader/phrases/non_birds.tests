@@ -1,3 +1,4 @@
+import /src/testing/evenings { evening }
 import /src/testing/facts { understood }
 
 // Ways to bring in a new name. It goes in place of the star.
@@ -88,4 +89,35 @@ test "a later she isn't the medicine" {
   expect understood("The vet gave me {each("Baytril", "Zylox")}. She laid an egg")
     == "? maybe_not_a_hen, +1"
   expect understood("The vet gave me Baytril. She lays brown") == "? maybe_not_a_hen, ? whose_color"
+}
+
+test "a dog or a rooster that's named in the next sentence isn't a laying hen" {
+  expect evening("Got a dog. Named him Rex").flock == ""
+  expect evening("Bought a hen. Got a rooster. Named him Rex").flock
+    == "Rex joined, Rex a rooster, 1 unnamed"
+}
+
+test "a name in the next clause or sentence reads as it does in the same one" {
+  (creature, pronoun) = each(
+    ("a dog", "him"),
+    ("a new puppy", "her"),
+    ("a goat", "her"),
+    ("a rooster", "him"),
+    ("a chick", "her"),
+    ("a hen", "her"),
+  )
+  expected = evening("Got {creature} named Rex", yesterday: "Bought a hen.").flock
+  for mark in [", ", " and ", ". ", ".\n", ". It rained. "] {
+    for naming in ["named {pronoun} Rex", "we named {pronoun} Rex", "the name is Rex"] {
+      entry = "Got {creature}{mark}{naming}"
+      expect (entry, evening(entry, yesterday: "Bought a hen.").flock) == (entry, expected)
+    }
+  }
+}
+
+test "a hen keeps her name when other creatures come up" {
+  expect evening("Bought a hen and a rooster. Named her Pip").flock == "Pip joined"
+  expect evening("Bought a hen. Fed the rooster. Named her Pip").flock == "Pip joined"
+  expect evening("Fed the dog. Bought a hen. Named her Pip").flock == "Pip joined"
+  expect evening("Bought a hen. The dog barked. Named her Pip").has_yellow
 }

@@ -1,5 +1,5 @@
 // Writes which hens are left, or how many, and checks that they're still in the flock.
-import ./testing/diaries { last_day, new_diary, roll_call, three_hen_diary, total, yellow }
+import /src/testing/diaries { last_day, new_diary, roll_call, three_hen_diary, total, yellow }
 
 test "the hens who are left stay in the flock" {
   diary =

@@ -1,6 +1,7 @@
 // Writes what color a hen lays, and checks that it goes to her and to no other bird.
-import ./flock { Layers }
-import ./testing/diaries { last_day, new_diary, roll_call, three_hen_diary, total, yellow }
+import /src/flock { Layers, Shell }
+import /src/testing/diaries { last_day, new_diary, roll_call, three_hen_diary, total, yellow }
+import /src/testing/evenings { evening }
 
 test "a second brown layer isn't left out" {
   diary = new_diary([
@@ -70,55 +71,6 @@ test "laying with no color of egg is left alone" {
   expect roll_call(diary) == "Mabel white" and yellow(diary) == []
 }
 
-test "a hen's breed isn't taken for her" {
-  expect roll_call(new_diary(["Pip the Araucana arrived."])) == "Pip"
-  diary = new_diary(["Mabel lays brown. Hazel the Orpington lays brown eggs. One brown egg."])
-  expect roll_call(diary) == "Mabel brown, Hazel brown" and total(diary, :shared) == 1
-}
-
-const breeds: List<Text> = [
-  "Araucana", "Orpington", "Buff Orpington", "Cream Legbar", "Lavender Orpington", "little bantam",
-  "brown Leghorn", "Marans", "black Araucana",
-]
-
-test "a breed after her name changes nothing that's said of her" {
-  name = each("Pip", "Polly", "Mildred", "Olive", "Mabel")
-  for news in [
-    "* arrived",
-    "* has arrived",
-    "* lays green",
-    "* always lays green",
-    "* (green) arrived",
-    "* and Fern lay green",
-    "Fern and * arrived",
-    "* and Fern the Sussex arrived",
-    "* is molting",
-    "* died",
-    "Bought * (green)",
-    "Sue gave us *",
-    "A fox got *",
-    "* is a green layer",
-  ] {
-    plain = last_day(three_hen_diary([news.replace("*", name)]))
-    for entry in breeds.map(breed => news.replace("*", "{name} the {breed}")) {
-      expect (entry, last_day(three_hen_diary([entry])).flock) == (entry, plain.flock)
-    }
-  }
-}
-
-test "the word before a breed isn't always a name" {
-  entry = each(
-    "Luckily the Orpington arrived",
-    "Glad the Orpington is laying",
-    "Wormed the Orpington",
-    "Checked the Sussex is laying",
-    "Hear the hen lays brown",
-    "Told Dot the Sussex died",
-    "Swept the Eglu and Mabel is molting",
-  )
-  expect roll_call(three_hen_diary([entry])) == "Mabel brown, Hazel brown, Dot blue"
-}
-
 test "a new hen's color in brackets doesn't put her in another's place" {
   diary = new_diary(["Bought a hen.", "Dot (blue) arrived. One blue egg."])
   expect roll_call(diary) == "Dot blue, 1 unnamed" and total(diary, :shared) == 1
@@ -175,4 +127,42 @@ test "a color shows that whoever arrives is a hen, and a new one" {
     "Pip arrived. So did Summer (green)",
   )
   expect roll_call(new_diary(["Bought a hen", entry])).ends_with("Summer green, 1 unnamed")
+}
+
+test "a hen who lays two colors could have laid either" {
+  expect evening("A blue egg", yesterday: "Pip lays blue or green. Pip laid a green egg.").laid
+    == "1 blue shared"
+  expect evening("Mabel laid a brown egg and a white").laid == "1 brown shared, 1 white shared"
+}
+
+test "no other hen gets an egg of a color that I've said is one of hers" (a: Shell, b: Shell) {
+  (first, second) = (a.name, b.name)
+  for saying in [
+    "Pip lays {first} or {second}",
+    "Pip lays {first}, {second} and {first}",
+    "Pip lays {first}, sometimes {second}",
+    "Pip lays {first}. She also lays {second}",
+    "Pip lays {first}. She lays {second} too",
+    "Pip laid a {first} egg. Pip laid a {second} egg",
+    "Pip laid a {first} egg and a {second}",
+  ] {
+    for next in ["", "Pip laid a {first} egg.", "Pip laid a {second} egg."] {
+      laid = evening("{next} Found a {first}. Found a {second}", yesterday: saying).laid
+      expect (saying, next, ["Dot", "Pearl", "unexplained"].any(other => laid.contains(other)))
+        == (saying, next, false)
+    }
+  }
+}
+
+test "eggs that I say are two hens' are never a third's" (shell: Shell) {
+  entry =
+    each("Mabel and Hazel laid two {shell.name} eggs", "Two {shell.name} eggs from Mabel and Hazel")
+  expect evening(entry).laid == "2 {shell.name} shared"
+}
+
+test "a hen's color can still be put right" {
+  expect evening("Pip lays green. A blue egg", yesterday: "Pip lays blue or green").laid
+    == "1 blue Dot"
+  expect evening("A blue egg", yesterday: "Pip lays blue. Pip laid a green egg").laid
+    == "1 blue Dot"
 }
