@@ -1,5 +1,9 @@
+// Reads random text, and checks what has to hold whatever it says.
 import random
+import /src/flock { Flock }
+import /src/mention { basket_change }
 import /src/testing/diaries { january }
+import ./reading { read }
 
 // Words that reach each part of the grammar. Random text seldom has any.
 const stock_of_words = "two 3 a an one no another dozen half few or all of them the eggs egg ones brown blue more collected used gave got had have took bought laid lays boiled cake total each will not today yesterday away to for from with in is are 's and , : ( ) . ? [ ] - Mabel Dot Pip Olive mabel she who hens hen chicks rooster layer named arrived died left molting laying lost fox too zzz Zoë but except nor neither everyone her their they than fewer -5 were that other ' by"
