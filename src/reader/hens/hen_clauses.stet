@@ -6,7 +6,7 @@ import /src/reader/phrases/names { Name, doubt_of }
 import /src/reader/phrases/non_birds
 import /src/reader/phrases/times
 import /src/reader/reading { Reading }
-import /src/reader/vocabulary { Term, Token, is_possessive, term_at }
+import /src/reader/vocabulary { Token, is_possessive, term_at }
 import /src/reader/words { Span }
 import ./echoes
 import ./hen_context { Creature, Handover, HenContext }

@@ -1,8 +1,8 @@
 // Works out which eggs each time of day is said of, so that no punctuation has to be weighed later.
 // A time may head the next line, so this reads a whole entry, with a period after each sentence.
-import /src/reader/vocabulary { Token, ends_clause, is_copula, is_period, term_at }
+import /src/reader/vocabulary { Token, ends_clause, is_period, term_at }
 import /src/reader/words { Word }
-import ./lots { Lot, Timing }
+import ./lots { Timing }
 import ./times { Time }
 
 // A lot's time, by its position among the entry's. `is_headed` if it's the first lot after it.
