@@ -4,6 +4,8 @@
 None.
 
 ## Rules that must always hold
+The known misreadings break some of these. [README.md](README.md#limits) says how.
+
 1. My basket is the eggs I collected, minus the eggs I used or gave away.
 2. A hen gets credit for an egg only when no other hen who was here that day could have laid it.
 3. When I correct an old entry, every later figure is as if I had written it that way in the first place.

@@ -1,19 +1,31 @@
 # Henhouse Diary
 
-A full-screen diary for a backyard hen keeper. Write about the day in everyday sentences, and it underlines the egg counts, arrivals and departures, keeps the flock and the egg basket beside the text, and works out who laid what.
+Henhouse Diary is a full-screen terminal diary for someone who keeps a few hens. You write about the day in everyday sentences. It underlines the egg counts, arrivals and departures, keeps the flock and the egg basket beside the text, and works out which hen laid what. Its monthly tallies and its yearly record link back to your sentences.
+
+## Try it
+Build the program, and open a new diary:
 
     stet build
-    tmp/main diary.txt
+    tmp/main tmp/diary.txt
 
-With no file, it opens `~/henhouse-diary.txt`. The diary is plain text, and is saved every second as you write. Start by saying who lives there:
+It opens on today's page. Type these two lines:
 
-    Mabel and Hazel lay brown eggs. Dot lays blue. Collected ten eggs.
+    Mabel and Hazel lay brown eggs. Dot lays blue. Mabel is molting.
+    One brown egg and a blue. Gave one to Sue.
 
-On the next day's page (or press PgUp first, to write that one on yesterday's):
+The basket now has 1 egg, and the flock has three hens. The blue egg is credited to Dot. The brown one is credited to Hazel, since Mabel is molting.
 
-    two brown eggs and a blue, Mabel is molting, gave six away
+Press Ctrl-T to see the month's tallies. They begin like this:
 
-The basket now has 7 eggs. The blue one is Dot's, and the brown ones are Hazel's, since Mabel is molting.
+    Eggs collected              2
+      Mabel                     0
+      Hazel                     1
+      Dot                       1
+      shared                    0
+
+Press Down three times to select Dot, and the sentence behind her egg appears on the right. Press Enter twice to go back to that sentence, and Ctrl-Q to quit.
+
+The diary is plain text, and is saved every second as you write. If you name no file, the program opens `~/henhouse-diary.txt`. These are its keys:
 
 | Key | |
 |-|-|
@@ -26,7 +38,33 @@ The basket now has 7 eggs. The blue one is Dot's, and the brown ones are Hazel's
 | F1 | Help |
 | Ctrl-Q | Quit |
 
-## Counting the basket
+## What it understands
+It reads English by a fixed vocabulary, so check the underlines. A yellow phrase wasn't counted, and the list below the entry says why. Text in [square brackets] is left alone. So is other talk of a hen, such as `Gave Mabel a bath`. [NOTES.md](NOTES.md) has the finer rules.
+
+| | For example |
+|-|-|
+| Collected | `Got 3 eggs`, `Five eggs, three brown and two blue`, `Dot laid an egg`, `One brown egg (Mabel)`, `Three eggs, including Pearl's first` |
+| Used | `Baked a cake with three eggs`, `Two eggs for breakfast`, `Dropped one`, `Found an egg and dropped it` |
+| Given away | `Gave Sue half a dozen`, `Sold two dozen`, `Sold: 12 eggs`, `Five eggs, two to Sue` |
+| Counts of the basket | `Only ten eggs left`, `Counted the basket: 12 eggs`, `The basket is empty` |
+| Arrivals | `Pip arrived`, `Pip the Araucana arrived`, `Bought two hens, Pip (green) and Fern (white)`, `Sue gave us her hen Clover`, `Rescued three hens` |
+| Departures | `Mabel died`, `A fox got Dot`, `Gave Mabel to Sue`, `Sue bought Mabel`, `Had to put Mabel down` |
+| Shell colors | `Pip lays green eggs`, `Pip is a brown layer`, `Pip lays green and so does Fern` |
+| Breaks | `Mabel is molting`, `Dot went broody`, `Mabel stopped laying`, `Mabel is laying again` |
+
+### Eggs that you collect
+A total's colors may follow on their own lines, and `Dot laid the blue one` points back to an egg that the entry already has. `Four eggs: two brown and two blue this morning` is four eggs. `Three eggs this morning. One blue egg.` is four too, but it's three with a colon in place of its first period.
+
+Eggs from different times are different eggs, so `Morning: 3 eggs` and `Evening: 1 blue` add 4. Counts at two or more times are parts of a count that has no time in two cases: if they add up to it, before or after it, or if they follow its colon in its sentence. So `Five eggs today. Morning: 3 eggs. Evening: 2 eggs` is five, and so is `Five eggs today: two brown in the morning, one blue in the evening`. Otherwise they're more eggs, with no yellow, and `Five eggs. Morning: 3 eggs. Evening: 1 egg` is nine. If a count only happens to be their sum, give it a time or say `five more`.
+
+A number with a minus sign isn't eggs (`3 eggs, -5 overnight`), and nor is a comparison (`one more than yesterday`).
+
+### Eggs that you use or give away
+Under `Sold:`, each line such as `- Sue: 12 eggs` is given away. `Sold 12. 6 to Sue` is 12 in all. In `Four eggs, one for Sue`, the one is only put by, and stays in the basket.
+
+`Breakfast: 2 eggs`, `Made bread (2 eggs)` and `Gave Sue, our neighbor, six eggs` are yellow. Write `2 eggs for breakfast`, `Made bread with 2 eggs` or `Gave Sue six eggs`.
+
+### Counting the basket
 If the basket has drifted, count it and say so:
 
     12 eggs left in the fridge.
@@ -36,6 +74,13 @@ At that place in the entry the basket holds 12, and later sentences and days go 
 `12 eggs left` may go on `in the basket` or `in the fridge`, and may begin with `only`, `we have` or `there are`. `Counted the basket: 12 eggs`, `No eggs left` and `The basket is empty` are counts too. Keep to those words: `I have 12 eggs left` and `12 eggs left today` are yellow, and so is `Counted the basket, 12 eggs`, with no colon.
 
 `Three eggs in the basket` may be today's eggs, so it's yellow. So are counts of one color, rough ones, other people's, yesterday's, questions, and eggs that are left over or left anywhere else. A count is safest in a sentence of its own, though `Gave Sue six, 12 eggs left` works. In the middle of a sale, as in `Sold six brown (12 eggs left) and two blue`, it's yellow, and the sale is read without it.
+
+### Hens who come and go
+`Mabel left` and `Two hens have left` are departures. `Only Mabel and Dot are left` and `We have four hens left` take nobody out. `Two hens left`, `Only Mabel left` and `Mabel's left` could mean either, so they're yellow.
+
+`Sue's hen Clover arrived` could mean at Sue's, so it's yellow. She's yours if the sentence that names her says that she was given to you, that you took her in or rescued her, or that she joined you or the flock. She's then a bird of her own, and not one of the unnamed hens. After that, call her just `Clover`. `Tom bought two hens` is yellow, since Tom may not be family, so write `we bought`.
+
+A rooster with no name isn't counted or remembered. So `Bought two hens and a rooster` adds two birds, and a third once he's named.
 
 ## Who earns her keep
 Under "shared", the tallies list each set of hens that shared eggs, such as `Mabel or Hazel` or `Dot or 2 unnamed`. Select one to see it whole. A later hen with an earlier one's name is `Mabel (2)`, there and in the record.
@@ -50,55 +95,40 @@ The record has the year's basket and each month's eggs, and then a line for each
 | Off | Her other days here, on a break or too young |
 | A week | Her estimate, times seven, divided by her days |
 
-An estimate can't tell apart two hens who lay the same color on the same days. The unnamed hens share one line, and eggs that no hen fits have their own. So do eggs that were found by counting.
+The unnamed hens share one line, and eggs that no hen fits have their own. So do eggs that were found by counting.
 
-## What it understands
-It reads English, by a fixed vocabulary, so check the underlines. A yellow phrase wasn't counted, and the list below the entry says why. Text in [square brackets] is left alone.
+## Limits
+### Sentences that it misreads
+Some sentences are misread and give wrong figures, most of them with no yellow. [wrong.txt](src/readings/wrong.txt) lists those that are known, grouped by what goes wrong.
 
-| | For example |
-|-|-|
-| Collected | `Got 3 eggs`, `Five eggs, three brown and two blue`, `Dot laid an egg`, `One brown egg (Mabel)`, `Three eggs, including Pearl's first` |
-| Used | `Baked a cake with three eggs`, `Two eggs for breakfast`, `Dropped one`, `Found an egg and dropped it` |
-| Given away | `Gave Sue half a dozen`, `Sold two dozen`, `Sold: 12 eggs`, `Five eggs, two to Sue` |
-| Counts of the basket | `Only ten eggs left`, `Counted the basket: 12 eggs`, `The basket is empty` |
-| Arrivals | `Pip arrived`, `Pip the Araucana arrived`, `Bought two hens, Pip (green) and Fern (white)`, `Sue gave us her hen Clover`, `Rescued three hens` |
-| Departures | `Mabel died`, `A fox got Dot`, `Gave Mabel to Sue`, `Sue bought Mabel`, `Had to put Mabel down` |
-| Shell colors | `Pip lays green eggs`, `Pip is a brown layer`, `Pip lays green and so does Fern` |
-| Breaks | `Mabel is molting`, `Dot went broody`, `Mabel stopped laying`, `Mabel is laying again` |
+**These misreadings break some of the rules that [NOTES.md](NOTES.md) says must always hold.** `Five eggs today. 12 eggs left. Three brown and two blue.` collects ten, which breaks rule 7. `Gave Sue six eggs and Tom two.` leaves Tom's eggs in the basket, which breaks rule 13. `Mabel saw a rooster.` makes her one, so that Hazel is credited with an egg that could be Mabel's, which breaks rule 2.
 
-A total's colors may follow on their own lines, and `Dot laid the blue one` points back to an egg that the entry already has. Eggs from different times are different eggs, so `Morning: 3 eggs` and `Evening: 1 blue` add 4. It doesn't work out who `everyone but Dot` or `Mabel or Hazel` is, or the colors in `all brown but one`, so those are yellow. It knows other people's birds by their owner, as in `Sue's hens`, so `The hens next door laid six` is collected unless it's in brackets. `Tom bought two hens` is yellow, since Tom may not be family: write `we bought`.
+These habits avoid the commonest:
+- **Put a count of the basket at the end of the entry.** Between a total and its colors it can double the total.
+- **Put people and products in brackets if they come or go.** A capital is all that marks a new name. It queries `Bought Purina` and `The vet gave me Baytril`, and knows `our dog Rex`. But `Sue arrived`, or a product that it hasn't heard of, joins the flock. `Tom bought Mabel` takes her out, even if Tom is family.
+- **Put other people's eggs in brackets.** It knows their birds only by an owner, as in `Sue's hens`, so `The hens next door laid six` is collected.
+- **Close each bracket.** A `[` that's never closed hides the rest of the entry.
+- **Give other numbers a unit.** A bare number after eggs is taken for more eggs, so `3 eggs, 28 overnight` and `3 eggs, overnight: 28` add 31. Write `28°` or `28 degrees`.
+- **Don't say "eggs" again for a part of a sale.** `Sold 12. 6 eggs to Sue` gives 18 away.
+- **Name a rooster in the entry where he comes.** On a later day, `Rex is a rooster` takes an unnamed hen's place, and `The rooster is Rex` adds a bird even if he's one of the hens that you counted.
+- **Take care with a hen who's named for a food.** `Gave pumpkin to the hens` takes Pumpkin out of the flock. A yellow phrase then covers a part of that underline, which breaks rule 5.
 
-`Mabel left` and `Two hens have left` are departures. `Only Mabel and Dot are left` and `We have four hens left` take nobody out. `Two hens left`, `Only Mabel left` and `Mabel's left` could mean either, so they're yellow.
+### What it doesn't work out
+- It doesn't work out who `everyone but Dot` or `Mabel or Hazel` is, or the colors in `all brown but one`, so those are yellow.
+- `Mabel is laying in the sun` ends her break, which only keeps eggs shared.
+- An estimate can't tell apart two hens who lay the same color on the same days.
+- While a rooster molts, the tallies give him a line, and an egg that no hen fits may ask "is Rex laying?". `Rex's hens` are then taken for someone else's. The record still knows him for a rooster.
 
-`Sue's hen Clover arrived` could mean at Sue's, so it's yellow. She's yours if the sentence that names her says that she was given to you, that you took her in or rescued her, or that she joined you or the flock. After that, call her just `Clover`.
-
-A capital is all that marks a new name, so a thing or a person can be taken for a hen. It queries `Bought Purina` and `The vet gave me Baytril`, and knows `our dog Rex`. But `Sue arrived`, or a product that it hasn't heard of, joins the flock, so put those in brackets.
-
-Under `Sold:`, each line such as `- Sue: 12 eggs` is given away. `Breakfast: 2 eggs`, `Made bread (2 eggs)` and `Gave Sue, our neighbor, six eggs` are yellow, so write `2 eggs for breakfast`, `Made bread with 2 eggs` or `Gave Sue six eggs`.
-
-A bare number after eggs is taken for more eggs, so `3 eggs, 28 overnight` and `3 eggs, overnight: 28` add 31. Write `28°` or `28 degrees`. A minus sign is enough by itself (`3 eggs, -5 overnight`), and so is a comparison (`one more than yesterday`).
-
-Counts at two or more times of day are parts of a count that has no time, if they add up to it (before or after it), or follow its colon in its sentence. So `Five eggs today. Morning: 3 eggs. Evening: 2 eggs` is five, and so is `Five eggs today: two brown in the morning, one blue in the evening`. Otherwise they're more eggs, with no yellow, and `Five eggs. Morning: 3 eggs. Evening: 1 egg` is nine. If a count only happens to be their sum, give it a time or say `five more`.
-
-`Four eggs: two brown and two blue this morning` is four. `Three eggs this morning. One blue egg.` is four too, and three with a colon in place of its first period.
-
-A rooster with no name isn't counted or remembered. So `Bought two hens and a rooster` adds two birds, and a third once he's named. On a later day, `Rex is a rooster` takes an unnamed hen's place, and `The rooster is Rex` adds a bird even if he's one of the hens that you counted. Neither is yellow, so name him in the entry where he comes.
-
-`Tom bought Mabel` takes her out of the flock, even if Tom is family. In `Four eggs, one for Sue`, the one is put by and stays in the basket. `Sold 12. 6 to Sue` is 12, but `Sold 12. 6 eggs to Sue` is 18. None of those is yellow.
-
-Other talk of a hen, such as `Gave Mabel a bath`, is neither underlined nor yellow. `Mabel is laying in the sun` ends her break, which only keeps eggs shared.
-
-Days that go from the file while it's open are taken to have been erased on purpose. Only a file that's gone, or is cut to nothing, is made again.
-
-[NOTES.md](NOTES.md) has the finer rules.
+### Saving and undoing
+- Undo works only until you turn the page. After that, text that you erased is gone from the file too.
+- Days that go from the file while it's open are taken to have been erased on purpose. So a file that's cut short stays short, with no warning. Only a file that's gone, or is cut to nothing, is made again.
+- A window doesn't see another's writing until it next saves, so it may show an old basket, or an empty page for a day that has an entry. If both write on one day, the later save keeps the other's version in square brackets, where its eggs aren't counted. The warning about that lasts only until the next save.
 
 ## What's proved
-The proofs start from the phrases that are listed under an entry, and stop before anything is drawn or saved. Reading your sentences rightly, the screen and the file are only tested. [REVIEWS.md](REVIEWS.md) has sentences that are known to give wrong figures.
+The proofs start from the phrases that are listed under an entry, and stop before anything is drawn or saved. Reading your sentences rightly, the screen and the file are only tested.
 
 - **The basket.** Each day's basket is all the eggs collected up to then, minus all those used or given away. That includes what a count collects or uses.
-- **Counts.** A count sets the basket to your number at that place in the entry, whatever you correct before it. To do so it only uses eggs, or collects some as "found by counting". Those are in no hen's tally, aren't shared, and aren't among the eggs that limit a hen's estimate. It never gives eggs away or changes a hen itself. Two things are only tested:
-  - A count allows for earlier eggs that you describe after it, as in `Three eggs. Ten eggs left. The blue one was Dot's.` The proof takes that allowance on trust, so the basket is right only if the allowance is.
-  - A count shouldn't change how the sentences around it are read, but it can. It's tested in and after a sale, but between a total and its colors it can double the total. It's safest at the end of an entry.
+- **Counts.** A count sets the basket to your number at that place in the entry, whatever you correct before it. To do so it only uses eggs, or collects some as "found by counting". Those are in no hen's tally, aren't shared, and aren't among the eggs that limit a hen's estimate. It never gives eggs away or changes a hen itself. It's only tested that a count leaves the sentences around it as they were, and [sometimes it doesn't](#limits). A count also allows for earlier eggs that you describe after it, as in `Three eggs. Ten eggs left. The blue one was Dot's.` The proof takes that allowance on trust, so the basket is right only if the allowance is.
 - **The flock.** No named hen joins, leaves, comes back, starts or ends a break or changes color without a phrase that names her. A hen counts as here all day on the days that she comes and leaves, even if a newcomer takes her name. One who laid counts as laying all that day. An unnamed hen who arrived stays until a new name takes her place or she leaves, and she counts on the day that she leaves. It's only tested that each departure, break, color and head count takes effect, that a rooster stays one, which names take unnamed hens' places, and which spellings are one name.
 - **Credit.** A hen is credited with an egg exactly when she could have laid it, there are no unnamed hens that day, and every other hen is ruled out: gone before that day, on a break, or laying another color. A hen who was laying that color in the morning loses the egg to another only if that day's entry gives her a break or a new color. All this takes an egg to have been laid on the day of its entry. It doesn't apply to a count's extra eggs.
 - **Corrections.** Changing an entry keeps all the others. Each day's phrases, flock and basket are then just as if you had written it that way in the first place.
@@ -110,27 +140,51 @@ The proofs start from the phrases that are listed under an entry, and stop befor
 
 The compiler also checks that only the save writes to a file, and only by replacing it whole.
 
-## What's only tested
-- What a sentence means. [src/readings/](src/readings) records how some 1,100 sentences read and what's underlined in them, and has every phrase in the vocabulary. A change that alters one of them fails a test. [wrong.txt](src/readings/wrong.txt) has the misreadings that are known.
-- That a name it knows for a dog's or a medicine's stays out of the flock. This is tested on examples. Any other bare new name joins (see above).
-- The basket, the flock's size, each tally's links and the sidebar, on generated diaries against a plain model. Those have totals, unnamed hens, returns, namesakes, gifts, counts of the basket, times of day and hens who lay an egg, and most events have several wordings.
-- Each month's sets, and each year's record, on the same kind of diaries against a plain model. Those for the record have days with no entry, and run over a new year. Roosters, chicks, "A week" and the order of sets are tested on examples.
-- That a total's colors, an egg that's pointed back to, a word at the end of a list, a comparison, a hen who's left out and someone else's birds change no count. These are tested on generated sentences.
-- That what's said of one egg, or of all but one, isn't put on the whole count, that a hen who has come to you is in the flock, and that eggs from different times are counted apart, whatever marks follow the time. These are tested on generated sentences too.
-- That remembering a hen, an errand of hers or someone else's dealings don't change the flock, that counted hens join it however they come, and that eggs aren't collected when a heading, a list's end or their source says otherwise. These are tested on combinations of wordings, so others may still be misread.
-- That eggs that went to someone or were for a meal leave the basket once or are yellow, that a day's count isn't added to its times, and that another day's eggs stay out. That naming birds, or saying which is a rooster, doesn't change how many there are, and that a hen leaves however it's put. These are tested on combinations of wordings too, and the exceptions that are known are given above and in wrong.txt.
-- That saying which hens are left takes none out, that a color that's laid goes to its hen or is yellow, that a breed or a newcomer's color in brackets changes no other bird, and that a count doesn't change the sale that it interrupts. These are tested on combinations of wordings too.
-- The screen, including the underlines, and that Ctrl-Q quits whatever is open.
-- Saving, including a crash or a disk fault during a save, a power cut, a full disk and two windows at once. That windows which take turns don't repeat a version is tested on generated turns.
+Three more things are checked as the program runs, and only a bug could fail them. Entries are added in order of date, no more unnamed hens leave than there are, and every egg in the record has a line to go to.
 
-## What's checked as it runs
-That entries are added in order of date, that no more unnamed hens leave than there are, and that every egg in the record has a line to go to. Only a bug could fail these checks.
+## What's only tested
+- **What a sentence means.** [src/readings/](src/readings) records how more than a thousand sentences read and what's underlined in them, and has every phrase in the vocabulary. A change that alters one of them fails a test. The next four subjects are tested on generated sentences and combinations of wordings, so other wordings may still be misread.
+- **Eggs that you collect.** The tests check that no count is changed by a total's colors, an egg that's pointed back to, a word at the end of a list or a comparison. What's said of one egg, or of all but one, isn't put on the whole count. Eggs from different times are counted apart, whatever marks follow the time, and a day's count isn't added to its times. Another day's eggs stay out.
+- **Eggs that go out.** The tests check that eggs that went to someone, or were for a meal, leave the basket once or are yellow. Eggs aren't collected when a heading, a list's end or their source says otherwise. A count of the basket doesn't change the sale that it interrupts.
+- **Who's in the flock.** The tests check that a hen who has come to you is in it, that counted hens join however they come, and that a hen leaves however it's put. Nothing changes because of a hen who's left out or remembered, an errand of hers, someone else's birds or dealings, or saying which hens are left. Naming birds, or saying which is a rooster, doesn't change how many there are. Examples show that a name it knows for a dog's or a medicine's stays out.
+- **Shell colors.** The tests check that a color that's laid goes to its hen or is yellow, and that a breed or a newcomer's color in brackets changes no other bird.
+- **The figures.** The basket, the flock's size, each tally's links, the sidebar, each month's sets and each year's record are compared with a plain model, on generated diaries. Those have totals, unnamed hens, returns, namesakes, gifts, counts of the basket, times of day and hens who lay an egg, and most events have several wordings. Those for the record have days with no entry, and run over a new year. Roosters, chicks, "A week" and the order of sets are tested on examples.
+- **The screen.** The tests cover what it shows, including the underlines, and that Ctrl-Q quits whatever is open.
+- **Saving.** The tests cover a crash or a disk fault during a save, a power cut, a full disk and two windows at once. Generated turns check that windows which take turns don't repeat a version.
 
 ## The code
-| In src/ | |
+An entry goes through the reader, which turns it into a list of `Mention`s, each a phrase and the fact that it gives. The rules work out every figure from those, and the screen shows them.
+
+| In src/ | What it's for |
 |-|-|
-| words, vocabulary, adverbs, lots, odd_eggs, times, timings, other_days, list_ends, names, breeds, non_birds, newcomers, batches, departures, survivors, doers, owners, picks, inclusions, attributions | Turn text into phrases |
-| reading, egg_clauses, lead_ins, recounts, places, strays, totals, day_totals, egg_pronouns, referents, layers, hen_clauses, senses, echoes, unnamed_clauses, roosters, mention | Turn phrases into facts |
-| flock, flock_rules, diary, tally, record, estimates | The rules and the figures |
+| reader/ | The reader, which is described below |
+| mention, flock, flock_rules, diary, tally, record, estimates | The facts, the rules and the figures |
 | app, view, page_view, sidebar, tally_view, record_view, dialogs, wording, calendar | The screen and its keys |
 | main, diary_file, versions | Starting, loading and saving |
+
+### The reader
+Start at `read` in [reading.stet](src/reader/reading.stet), which takes these steps:
+
+1. `words` splits the entry into sentences and words, and `vocabulary` makes tokens of them. `vocabulary` also has the small tools that every step uses, such as `clause_start` and `clause_end`.
+2. [passes.stet](src/reader/passes.stet) puts tokens together into phrases, such as a *lot* ("two brown eggs") or a list of names. It lists the passes in order, and says why they're in that order and where a new one goes. Most of them are in phrases/. Then `clauses` splits each sentence.
+3. `hen_clauses`, in hens/, reads what each clause says of the birds. Then `egg_clauses`, in eggs/, reads what it says of eggs. `hen_context` and `egg_context` have what they remember from earlier clauses.
+4. `day_totals` keeps a day's count from being added to its parts, and each count of the basket is given the eggs that it used or found.
+
+### The tests
+Run `stet test` for the tests, and `stet prove` for the proofs. A module's tests are beside it, in a `.tests` file of the same name. The tests of a kind of sentence are with the module that reads it:
+
+| Sentences about | Tests in src/reader/ |
+|-|-|
+| Numbers, boxes and plain verbs | phrases/lots, phrases/adverbs, eggs/egg_clauses |
+| A total and its colors | eggs/totals, eggs/referents, phrases/list_ends, phrases/odd_eggs |
+| Times and days | phrases/timings, eggs/day_totals, phrases/other_days |
+| Where eggs went or came from | eggs/places, eggs/lead_ins (headings and dishes), eggs/egg_pronouns, eggs/strays |
+| Who laid an egg | eggs/layers, phrases/attributions, phrases/inclusions |
+| Counts of the basket | eggs/recounts |
+| Names | phrases/names, phrases/breeds, phrases/non_birds, phrases/picks |
+| Birds who come | phrases/newcomers, hens/unnamed_clauses, phrases/batches, hens/roosters |
+| Birds who go, or are left | phrases/departures, hens/survivors |
+| Other people and their birds | phrases/owners, phrases/doers |
+| Other news of a hen | hens/hen_clauses, hens/breaks, hens/shell_colors, hens/echoes, hens/senses |
+
+readings.tests checks the recorded sentences, and reader/jumbles.tests reads random text. figures.tests compares the program with the plain models in model.tests and year_model.tests. The shared helpers are in src/testing/, and [first_pages.tests](src/testing/first_pages.tests) says which one a new test needs. The scripts in test/ run the built program on a terminal.

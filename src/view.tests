@@ -212,6 +212,17 @@ test "a tally leads to its sentence, and a correction there changes it" {
   expect corrected.contains("Sentences behind “Dot”") and figure(corrected, "│   Dot") == "1"
 }
 
+test "the example in README.md runs as it's shown" {
+  var desk = Desk.new()
+  page = desk.press("{three_hens} Mabel is molting.\rOne brown egg and a blue. Gave one to Sue.")
+  expect page.contains(each("│ 1 egg ", "Flock of 3", "1 blue: Dot", "1 brown: Hazel"))
+  expect first_column(desk.press(tallies))
+    .contains("Eggs collected 2\nMabel 0\nHazel 1\nDot 1\nshared 0\n")
+  screen = desk.press(down.repeat(3))
+  expect screen.contains("Sentences behind “Dot”") and screen.contains("One brown egg and a blue")
+  expect desk.press("\r\r").contains("Thursday 7 January 2027 · today")
+}
+
 test "a count says how many eggs it used, and the tallies lead back to it" {
   var desk = Desk.new(diary_of([("2026-03-01", "Dot lays blue. Collected 20 blue eggs.")]))
   screen = desk.press("{go_to}2026-03-05\rRain. 12 eggs left in the fridge.")
