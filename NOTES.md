@@ -34,7 +34,7 @@ These are the finer rules, which SPEC.md and README.md don't give.
 - A hen who "came back" keeps her color and her break. One who "arrived" with a departed hen's name is a new bird, but shares her line in a month that has both. If the first one left that same day, either could have laid. Remembering or describing her brings nobody back, and "found Mabel" is yellow.
 
 ### Hens who leave
-- A hen leaves if a dog, a cat or "something" got her, if she's put down or to sleep, or if someone else bought or adopted her. She stays if it was "for us", "from the farm" or "in 2019". "Put her down" needs "had to" or a vet.
+- A hen leaves if a dog, a cat or "something" got her, if she's put down or to sleep, or if someone else bought or adopted her. She stays if they bought her "for us", "from the farm" or "in 2019". "Put her down" needs "had to" or a vet.
 - A departure or a break that goes on to a place or a manner is yellow, as in "disappeared into the hedge" and "isn't laying much". A time or a reason is fine. So is "died" anywhere. "A dog got Mabel by the tail" is yellow, as is any other part of her, but "by the pond" takes her out.
 - "Mabel and Dot are left" and "four hens are left" are left alone, and "we have four hens left" says what "we have four hens" does. "Mabel and Dot left" is a departure, but it's yellow if they're the whole flock and the entry has just lost another.
 - "Lost no hens" is underlined, and changes nothing.
